@@ -1,0 +1,250 @@
+"""Parses Python with ast, and reduces the tree to the forms in syntax.stet."""
+import ast
+import contextlib
+import importlib.util
+import itertools
+import warnings
+
+from stet import (
+    Argument, BadSyntax, Call, Constant, ConstantKind, Entry, Expr, Form, Function, Import, Module, Parameter,
+    Passing, Statement, Target,
+)
+
+LONGEST_SOURCE = 60
+DEEPEST = 56  # A tree of 64 levels can't be returned to Stet, and reducing a node may add a few.
+FUNCTIONS = (ast.FunctionDef, ast.AsyncFunctionDef)
+
+# An odd escape in somebody's string isn't this program's business.
+warnings.simplefilter("ignore")
+
+
+def parse(source):
+    try:
+        return ModuleReader(ast.parse(source), importlib.util.decode_source(source)).read()
+    except SyntaxError as error:
+        raise BadSyntax(error.lineno or 1, valid_text(error.msg))
+    except ValueError as error:
+        raise BadSyntax(1, valid_text(str(error)))
+    except (RecursionError, MemoryError):
+        raise BadSyntax(1, "the code is nested too deeply")
+
+
+def valid_text(text):
+    """A Python string may hold half of a surrogate pair, which Stet's text can't."""
+    return text.encode("utf-8", "backslashreplace").decode()
+
+
+def constant(value):
+    if isinstance(value, str):
+        kind = ConstantKind.text(valid_text(value))
+    else:
+        kind = ConstantKind.null if value is None else ConstantKind.other
+    return Form.constant(Constant(repr(value), kind, bool(value)))
+
+
+def own_nodes(body):
+    """Yields the nodes of one scope in order, without entering the scopes inside it."""
+    pending = body[::-1]
+    while pending:
+        node = pending.pop()
+        yield node
+        if isinstance(node, (*FUNCTIONS, ast.ClassDef)):
+            pending += node.decorator_list
+        elif isinstance(node, ast.comprehension):
+            pending += [node.iter, *node.ifs]
+        elif not isinstance(node, ast.Lambda):
+            pending += list(ast.iter_child_nodes(node))[::-1]
+
+
+def bound_name(node):
+    """Returns the name that this node binds, if any."""
+    match node:
+        case ast.Name(name, ast.Store() | ast.Del()) | ast.MatchMapping(rest=name):
+            return name
+        case ast.FunctionDef() | ast.AsyncFunctionDef() | ast.ClassDef() | ast.ExceptHandler():
+            return node.name
+        case ast.MatchAs() | ast.MatchStar():
+            return node.name
+        case ast.alias(name, alias) if name != "*":
+            return alias or name.partition(".")[0]
+
+
+def imported(statement, alias):
+    """Returns what one name in an import statement is bound to."""
+    if isinstance(statement, ast.Import):
+        path = alias.name.split(".")
+        return Form.imported(Import(0, path if alias.asname else path[:1]))
+    path = statement.module.split(".") if statement.module else []
+    return Form.imported(Import(statement.level, [*path, alias.name]))
+
+
+class ModuleReader:
+    def __init__(self, tree, text):
+        self.tree = tree
+        self.lines = text.encode().split(b"\n")  # ast counts columns in bytes.
+        self.ids = itertools.count()
+        self.functions = []
+        self.depth = 0
+
+    def read(self):
+        top = Scope(self, {})
+        for node in own_nodes(self.tree.body):
+            if isinstance(node, FUNCTIONS):
+                top.function(node)
+        return Module(self.functions)
+
+    @contextlib.contextmanager
+    def inside(self, node):
+        if self.depth == DEEPEST:
+            raise BadSyntax(node.lineno, "the code is nested too deeply")
+        self.depth += 1
+        yield
+        self.depth -= 1
+
+    def source(self, node):
+        lines = self.lines[node.lineno - 1:min(node.end_lineno, node.lineno + LONGEST_SOURCE)]
+        if node.end_lineno < node.lineno + LONGEST_SOURCE:
+            lines[-1] = lines[-1][:node.end_col_offset]
+        lines[0] = lines[0][node.col_offset:]
+        text = b" ".join(line.strip() for line in lines).decode()
+        return text if len(text) <= LONGEST_SOURCE else text[:LONGEST_SOURCE - 3] + "..."
+
+
+class Scope:
+    """Reduces the code of one function, or of a module's top level."""
+
+    def __init__(self, module, variables):
+        self.module = module
+        self.variables = variables  # From each local's name in Python to its name in Stet.
+
+    def function(self, node):
+        """Adds a function that's defined in this scope to the module, and returns its position."""
+        arguments = node.args
+        positional = arguments.posonlyargs + arguments.args
+        defaults = [None] * (len(positional) - len(arguments.defaults)) + arguments.defaults + arguments.kw_defaults
+        parameters = [
+            Parameter(each.arg, each in positional, each not in arguments.posonlyargs, default and self.expr(default))
+            for each, default in zip(positional + arguments.kwonlyargs, defaults)
+        ]
+        extra_positions, catch_all = (each and each.arg for each in (arguments.vararg, arguments.kwarg))
+
+        nodes = list(own_nodes(node.body))
+        names = {*(each.name for each in parameters), extra_positions, catch_all, *map(bound_name, nodes)} - {None}
+        names -= {name for each in nodes if isinstance(each, (ast.Global, ast.Nonlocal)) for name in each.names}
+        body = Scope(self.module, {name: name for name in names}).block(node.body)
+
+        self.module.functions.append(Function(node.name, node.lineno, parameters, extra_positions, catch_all, body))
+        return len(self.module.functions) - 1
+
+    def block(self, nodes):
+        statements = []
+        for node in nodes:
+            with self.module.inside(node):
+                statements += self.statements(node)
+        return statements
+
+    def statements(self, node):
+        match node:
+            case ast.Expr(value):
+                yield Statement.evaluate(self.expr(value))
+            case ast.Assign(targets, value):
+                yield Statement.assign([self.target(each) for each in targets], self.expr(value))
+            case ast.AnnAssign(target, _, value):
+                if value:
+                    yield Statement.assign([self.target(target)], self.expr(value))
+            case ast.AugAssign(target, operator, value):
+                left, right = self.expr(target), self.expr(value)
+                form = Form.merge(left, right, True) if isinstance(operator, ast.BitOr) else Form.keeping([left, right])
+                yield Statement.assign([self.target(target)], self.made(node, form))
+            case ast.Delete(targets):
+                for each in targets:
+                    if isinstance(each, ast.Subscript):
+                        yield Statement.delete(self.expr(each.value), self.expr(each.slice))
+            case ast.Return(value):
+                yield Statement.leave(self.expr(value) if value else self.made(node, constant(None)))
+            case ast.Raise():
+                yield Statement.throw
+            case ast.Import() | ast.ImportFrom():
+                for alias in node.names:
+                    if bound_name(alias) in self.variables:
+                        yield Statement.assign([self.named(bound_name(alias))], self.made(alias, imported(node, alias)))
+            case ast.Pass() | ast.Global() | ast.Nonlocal():
+                pass
+            case _:
+                names = filter(None, map(bound_name, own_nodes([node])))
+                yield Statement.assign([self.named(name) for name in names], self.made(node, self.mentions(node)))
+
+    def named(self, name):
+        return Target.local(self.variables[name]) if name in self.variables else Target.elsewhere
+
+    def target(self, node):
+        match node:
+            case ast.Name(name):
+                return self.named(name)
+            case ast.Subscript(container, key):
+                return Target.item(self.expr(container), self.expr(key))
+            case ast.Tuple(parts) | ast.List(parts):
+                return Target.several([self.target(each) for each in parts])
+            case ast.Starred(inner):
+                return Target.several([self.target(inner)])
+        return Target.elsewhere
+
+    def made(self, node, form):
+        return Expr(next(self.module.ids), self.module.source(node), form)
+
+    def expr(self, node):
+        with self.module.inside(node):
+            return self.made(node, self.form(node))
+
+    def form(self, node):
+        match node:
+            case ast.Constant(value):
+                return constant(value)
+            case ast.UnaryOp(ast.USub(), ast.Constant(int() | float() as value)):
+                return constant(-value)
+            case ast.Name(name):
+                return Form.local(self.variables[name]) if name in self.variables else Form.outer(name)
+            case ast.Attribute(value, name):
+                return Form.attribute(self.expr(value), name)
+            case ast.Subscript(container, key):
+                return Form.item(self.expr(container), self.expr(key))
+            case ast.Call(callee, positional, keywords):
+                arguments = [self.argument(each) for each in positional + keywords]
+                return Form.call(Call(node.lineno, self.expr(callee), arguments))
+            case ast.Dict(keys, values):
+                return Form.dictionary([Entry(key and self.expr(key), self.expr(value)) for key, value in zip(keys, values)])
+            case ast.BinOp(left, ast.BitOr(), right):
+                return Form.merge(self.expr(left), self.expr(right), False)
+            case ast.Tuple(items) if not any(isinstance(each, ast.Starred) for each in items):
+                return Form.sequence([self.expr(each) for each in items])
+            case ast.Await(value):
+                return self.form(value)
+            case ast.BinOp() | ast.UnaryOp() | ast.JoinedStr() | ast.FormattedValue() | ast.Compare() | ast.Slice():
+                return Form.reading(self.operands(node))
+            case ast.List() | ast.Set() | ast.Tuple() | ast.Starred() | ast.Yield() | ast.YieldFrom():
+                return Form.keeping(self.operands(node))
+        return self.mentions(node)
+
+    def argument(self, node):
+        match node:
+            case ast.keyword(name, value):
+                passing = Passing.keyword(name) if name else Passing.keywords
+            case ast.Starred(value):
+                passing = Passing.positions
+            case value:
+                passing = Passing.position
+        return Argument(node.lineno, passing, self.expr(value))
+
+    def operands(self, node):
+        """Flattens a + b + c, since a page can be a sum of hundreds of pieces."""
+        later = []
+        while isinstance(node, ast.BinOp) and isinstance(node.left, ast.BinOp):
+            later.append(node.right)
+            node = node.left
+        children = [each for each in ast.iter_child_nodes(node) if isinstance(each, ast.expr)]
+        return [self.expr(each) for each in children + later[::-1]]
+
+    def mentions(self, node):
+        """Stands for code that isn't understood, and so may do anything with the locals that it names."""
+        names = (each for each in ast.walk(node) if isinstance(each, ast.Name) and each.id in self.variables)
+        return Form.keeping([self.expr(each) for each in names])

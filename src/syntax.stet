@@ -1,0 +1,65 @@
+// The part of Python's syntax that matters for following options. syntax.py answers the port: it
+// parses a file with Python's ast, and reduces everything to these few forms. It runs none of it.
+
+pub port Parser {
+  parse(source: [u8]) readonly -> Module fails BadSyntax
+}
+
+pub data BadSyntax { line: Int, message: Text }
+
+pub data Module { functions: List<Function> }
+
+// `level` counts the leading dots of a relative import.
+pub data Import { level: Size, path: List<Text> }
+
+pub data Function {
+  name: Text,
+  line: Int,
+  parameters: List<Parameter>,
+  extra_positions: Text?,  // *args
+  catch_all: Text?,        // **kwargs
+  body: List<Statement>,
+}
+
+pub data Parameter { name: Text, by_position: Bool, by_name: Bool, default: Expr? }
+
+pub type Statement =
+  | evaluate(Expr)
+  | assign(List<Target>, Expr)
+  | delete(Expr, Expr)  // del container[key]
+  | leave(Expr)         // return
+  | throw
+
+pub type Target =
+  | local(Text)
+  | item(Expr, Expr)
+  | several(List<Target>)
+  | elsewhere  // an attribute or a global, where a value can't be followed
+
+// `id` is unique in its module, and `source` is the expression as it's written, cut short if long.
+pub data Expr { id: Int, source: Text, form: Form }
+
+pub type Form =
+  | constant(Constant)
+  | local(Text)
+  | outer(Text)  // a global or a builtin
+  | imported(Import)
+  | attribute(Expr, Text)
+  | item(Expr, Expr)
+  | call(Call)
+  | dictionary(List<Entry>)
+  | merge(Expr, Expr, Bool)  // a | b, which is in place if it's true
+  | sequence(List<Expr>)     // a tuple, or a list or a set that's never changed
+  | reading(List<Expr>)      // anything else that works out a new value from these
+  | keeping(List<Expr>)      // anything else that may hold on to them
+
+// `shown` is the constant's repr. A marker is a sentinel, as in `MISSING = object()`.
+pub data Constant { shown: Text, kind: ConstantKind, is_truthy: Bool }
+pub type ConstantKind = text(Text) | null | marker | other
+
+// An entry with no key is `**value`.
+pub data Entry { key: Expr?, value: Expr }
+
+pub data Call { line: Int, callee: Expr, arguments: List<Argument> }
+pub data Argument { line: Int, passing: Passing, value: Expr }
+pub type Passing = position | positions | keyword(Text) | keywords
