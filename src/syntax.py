@@ -6,13 +6,14 @@ import itertools
 import warnings
 
 from stet import (
-    Argument, BadSyntax, Call, Constant, ConstantKind, Entry, Expr, Form, Function, Import, Module, Parameter,
-    Passing, Statement, Target,
+    Argument, BadSyntax, Binding, Call, Constant, ConstantKind, Entry, Expr, Form, Function, Global, Import, Module,
+    Parameter, Passing, Star, Statement, Target,
 )
 
 LONGEST_SOURCE = 60
 DEEPEST = 56  # A tree of 64 levels can't be returned to Stet, and reducing a node may add a few.
 FUNCTIONS = (ast.FunctionDef, ast.AsyncFunctionDef)
+MUTATORS = {"add", "append", "clear", "discard", "extend", "insert", "pop", "popitem", "remove", "setdefault", "update"}
 
 # An odd escape in somebody's string isn't this program's business.
 warnings.simplefilter("ignore")
@@ -74,8 +75,39 @@ def imported(statement, alias):
     if isinstance(statement, ast.Import):
         path = alias.name.split(".")
         return Form.imported(Import(0, path if alias.asname else path[:1]))
-    path = statement.module.split(".") if statement.module else []
-    return Form.imported(Import(statement.level, [*path, alias.name]))
+    return Form.imported(Import(statement.level, [*module_path(statement), alias.name]))
+
+
+def module_path(statement):
+    return statement.module.split(".") if statement.module else []
+
+
+def changed_by(node):
+    """Returns the name, such as a or a.b, whose value this node replaces or changes in place."""
+    match node:
+        case ast.Attribute(ctx=ast.Store() | ast.Del()) | ast.Subscript(ctx=ast.Store() | ast.Del()):
+            changed = node
+        case ast.Call(ast.Attribute(changed, method)) if method in MUTATORS:
+            pass
+        case _:
+            return None
+    while isinstance(changed, ast.Subscript):
+        changed = changed.value
+    return changed
+
+
+def is_same_import(first, second):
+    """`import site.menus` and `import site.forms` both bind `site`, to the same thing."""
+    match first, second:
+        case Binding.value_(Expr(form=Form.imported(one))), Binding.value_(Expr(form=Form.imported(other))):
+            return one == other
+    return False
+
+
+def exports(names):
+    match names.get("__all__"):
+        case Global(binding=Binding.value_(Expr(form=Form.sequence(items)))):
+            return [item.source.strip("'\"") for item in items]
 
 
 class ModuleReader:
@@ -84,14 +116,34 @@ class ModuleReader:
         self.lines = text.encode().split(b"\n")  # ast counts columns in bytes.
         self.ids = itertools.count()
         self.functions = []
+        self.changed = []
         self.depth = 0
 
     def read(self):
         top = Scope(self, {})
-        for node in own_nodes(self.tree.body):
-            if isinstance(node, FUNCTIONS):
-                top.function(node)
-        return Module(self.functions)
+        nodes = list(own_nodes(self.tree.body))
+        top.note_changes(nodes)
+
+        names, stars, bindings = {}, [], {}
+        for node in nodes:
+            match node:
+                case ast.FunctionDef() | ast.AsyncFunctionDef():
+                    bindings[node] = Binding.function(top.function(node))
+                case ast.Assign([ast.Name() as target], value) | ast.AnnAssign(ast.Name() as target, _, value) if value:
+                    bindings[target] = top.binding(target.id, value)
+                case ast.ImportFrom(names=[ast.alias("*")]):
+                    stars.append(Star(node.lineno, Import(node.level, module_path(node))))
+                case ast.Import(aliases) | ast.ImportFrom(names=aliases):
+                    bindings |= {each: Binding.value_(top.made(each, imported(node, each))) for each in aliases}
+            if name := bound_name(node):
+                binding = bindings.get(node, Binding.unknown)
+                is_new = name not in names or is_same_import(names[name].binding, binding)
+                names[name] = Global(node.lineno, binding if is_new else Binding.unknown)
+
+        for node in ast.walk(self.tree):
+            if isinstance(node, ast.Global):
+                names |= {name: Global(node.lineno, Binding.unknown) for name in node.names}
+        return Module(self.functions, names, stars, exports(names), self.changed)
 
     @contextlib.contextmanager
     def inside(self, node):
@@ -131,10 +183,35 @@ class Scope:
         nodes = list(own_nodes(node.body))
         names = {*(each.name for each in parameters), extra_positions, catch_all, *map(bound_name, nodes)} - {None}
         names -= {name for each in nodes if isinstance(each, (ast.Global, ast.Nonlocal)) for name in each.names}
-        body = Scope(self.module, {name: name for name in names}).block(node.body)
+        inner = Scope(self.module, {name: name for name in names})
+        inner.note_changes(nodes)
+        body = inner.block(node.body)
 
         self.module.functions.append(Function(node.name, node.lineno, parameters, extra_positions, catch_all, body))
         return len(self.module.functions) - 1
+
+    def note_changes(self, nodes):
+        for changed in filter(None, map(changed_by, nodes)):
+            root = changed
+            while isinstance(root, ast.Attribute):
+                root = root.value
+            if isinstance(root, ast.Name) and root.id not in self.variables:
+                self.module.changed.append(self.expr(changed))
+
+    def binding(self, name, value):
+        """Returns what `name = value` means at the top level."""
+        match value:
+            case ast.Call(ast.Name("object"), [], []):
+                return Binding.value_(self.made(value, Form.constant(Constant(name, ConstantKind.marker, True))))
+            case ast.Call(ast.Name("frozenset" | "set" | "tuple"), [ast.List() | ast.Set() | ast.Tuple() as items], []):
+                return Binding.value_(self.unchanging(items))
+        return Binding.value_(self.unchanging(value))
+
+    def unchanging(self, node):
+        """Like expr, for a value that nothing changes, so that a list or a set is as good as a tuple."""
+        if isinstance(node, (ast.List, ast.Set)):
+            node = ast.copy_location(ast.Tuple(node.elts), node)
+        return self.expr(node)
 
     def block(self, nodes):
         statements = []

@@ -7,7 +7,21 @@ pub port Parser {
 
 pub data BadSyntax { line: Int, message: Text }
 
-pub data Module { functions: List<Function> }
+pub data Module {
+  functions: List<Function>,
+  globals: Map<Text, Global>,
+  stars: List<Star>,
+  exports: List<Text>?,  // the names in `__all__`
+  changed: List<Expr>,   // names from outside a function that some code changes in place
+}
+
+pub data Global { line: Int, binding: Binding }
+
+// A name that's bound more than once is unknown. A function is a position in `Module.functions`.
+pub type Binding = function(Size) | value(Expr) | unknown
+
+// `from module import *`
+pub data Star { line: Int, module: Import }
 
 // `level` counts the leading dots of a relative import.
 pub data Import { level: Size, path: List<Text> }

@@ -1,0 +1,180 @@
+// The files that were read, and what each name in them stands for.
+import ./syntax { Expr, Function, Import, Module }
+
+// `name` is for messages. `path` is absolute, and decides how the file can be imported.
+pub data File { name: Text, path: Text, module: Module }
+
+pub data FunctionId { file: Size, index: Size }
+
+pub type Meaning =
+  | function(FunctionId)
+  | module(Text)                   // its place, which is its path without .py or /__init__.py
+  | value(file: Size, name: Text)  // a global that's set once and never changed
+  | unknown(Text)                  // anything else, by its dotted name
+
+pub type Project {
+  pub readonly files: List<File>,
+  places: List<Text> = [],           // one for each file
+  modules: Map<Text, Size> = Map(),  // the file at each place
+  folders: Set<Text> = Set(),
+  top_level: Map<Text, List<Text>> = Map(),  // the places that `import name` could mean
+  changed: Set<Meaning> = Set(),
+}
+
+// The globals that one search has been through, so that it ends if imports form a cycle.
+type Visited = Set<(Size, Text)>
+
+fn folder_of(path: Str) -> Str { path.cut_last('/').0 }
+
+pub fn Project.new(take files: List<File>) -> Project {
+  places = files.map(file => "{file.path.trim_suffix(".py").trim_suffix("/__init__")}")
+  var project = Project { files, places }
+  for index, file in project.files {
+    project.modules[project.places[index]] = index
+    var folder = folder_of(file.path)
+    while not folder.is_empty() {
+      project.folders.add(folder)
+      folder = folder_of(folder)
+    }
+  }
+
+  // Any folder that isn't a package may be on Python's path.
+  packages =
+    Set.of(project.files.filter_map(file => "{try file.path.strip_suffix("/__init__.py")}"))
+  for place in project.places + project.folders.keys() {
+    (folder, some(name)) = place.cut_last('/') else continue
+    if not packages.has(folder) { project.top_level.get_or_insert(name, []).push_unique(place) }
+  }
+
+  var changed = Set<Meaning>()
+  for index, file in project.files {
+    for expr in file.module.changed {
+      if project.meaning(index, expr) is some(meaning) { changed.add(meaning) }
+    }
+  }
+
+  project.changed = changed
+  project
+}
+
+pub fn Project.function(self, id: FunctionId) -> read Function {
+  @files[id.file].module.functions[id.index]
+}
+
+// Returns the expression that a `Meaning.value` is set to.
+pub fn Project.definition(self, file: Size, name: Str) -> read Expr {
+  :value(expr) = @files[file].module.globals[name].binding else panic("a value has a definition")
+  expr
+}
+
+// Returns none unless `expr` is a global, an import or an attribute of one.
+pub fn Project.meaning(self, file: Size, expr: Expr) -> Meaning? {
+  var visited = Visited()
+  @unless_changed(try @search(file, expr, edit visited))
+}
+
+// Returns what `module.name` stands for.
+pub fn Project.member(self, place: Str, name: Str) -> Meaning {
+  var visited = Visited()
+  @unless_changed(@search_member(:module(place), name, edit visited))
+}
+
+fn Project.unless_changed(self, take meaning: Meaning) -> Meaning {
+  if not @changed.has(meaning) { return meaning }
+  match meaning {
+    :function(id) => :unknown(@function(id).name)
+    :value(_, name) => :unknown(name)
+    :module(_) | :unknown(_) => meaning
+  }
+}
+
+fn Project.search(self, file: Size, expr: Expr, edit visited: Visited) -> Meaning? {
+  match expr.form {
+    :outer(name) => @search_global(file, name, edit visited) else :unknown("builtins.{name}")
+    :imported(what) => @search_import(file, what, edit visited)
+    :attribute(owner, name) => {
+      meaning = try @search(file, owner, edit visited)
+      if meaning is :value(_, _) { return none }
+      @search_member(meaning, name, edit visited)
+    }
+    else => none
+  }
+}
+
+fn Project.search_global(self, file: Size, name: Str, edit visited: Visited) -> Meaning? {
+  if not visited.add((file, name)) { return none }
+  module = @files[file].module
+  own = module.globals.get(name)
+
+  for star in reverse module.stars {
+    if own is some(global) and global.line > star.line { break }
+    :module(place) = @module_named(file, star.module.level, star.module.path) else continue
+    other = @modules.get(place) else continue
+    if not offers(@files[other].module, name) { continue }
+    if @search_global(other, name, edit visited) is some(meaning) { return meaning }
+  }
+
+  match (try own).binding {
+    :function(index) => :function(FunctionId { file, index })
+    :value(expr) => @search(file, expr, edit visited) else :value(file, name)
+    :unknown => :unknown(name)
+  }
+}
+
+// Whether `import *` would take this name, if the module has it.
+fn offers(module: Module, name: Str) -> Bool {
+  if module.exports is some(names) { names.has(name) } else { not name.starts_with("_") }
+}
+
+fn Project.search_member(self, owner: Meaning, name: Str, edit visited: Visited) -> Meaning {
+  place = match owner {
+    :module(place) => place
+    :function(id) => return :unknown("{@function(id).name}.{name}")
+    :value(_, outer) | :unknown(outer) => return :unknown("{outer}.{name}")
+  }
+
+  if @modules.get(place) is some(file)
+      and @search_global(file, name, edit visited) is some(meaning) {
+    return meaning
+  }
+
+  @submodule(place, name)
+}
+
+fn Project.submodule(self, place: Str, name: Str) -> Meaning {
+  below = "{place}/{name}"
+  if @modules.has(below) or @folders.has(below) { :module(below) } else { :unknown(name) }
+}
+
+// Only the last name in an import can be a global. The others are modules.
+fn Project.search_import(self, file: Size, what: Import, edit visited: Visited) -> Meaning {
+  if what.level == 0 and what.path.size == 1 { return @module_named(file, 0, what.path) }
+  last = what.path.size - 1
+  @search_member(@module_named(file, what.level, what.path[..last]), what.path[last], edit visited)
+}
+
+fn Project.module_named(self, importer: Size, level: Size, path: [Text]) -> Meaning {
+  var folder = @files[importer].path[..]
+  for _ in 0..level { folder = folder_of(folder) }
+
+  var meaning = if level > 0 {
+    Meaning.module(folder)
+  } else {
+    @top_level_module(importer, path[0])
+  }
+
+  for name in if level > 0 { path } else { path[1..] } {
+    :module(place) = meaning else return :unknown(path.join("."))
+    meaning = @submodule(place, name)
+  }
+
+  meaning
+}
+
+// Prefers the module that's nearest above the importer. Otherwise there has to be just one.
+fn Project.top_level_module(self, importer: Size, name: Str) -> Meaning {
+  places = @top_level.get(name) else return :unknown(name)
+  above = places.filter(place => @files[importer].path.starts_with("{folder_of(place)}/"))
+  if above.max_by(place => place.size) is some(nearest) { return :module(nearest) }
+  if places is [only] { :module(only) } else { :unknown(name) }
+}

@@ -1,0 +1,87 @@
+import ./fixtures { project_of }
+
+// Says what `it` stands for in a page that has this code, beside the other files.
+fn it_in(page: Str, others: [(Str, Str)] = []) -> Text {
+  code = "{page}\ndef last(): return it"
+  project = project_of([("pages/home.py", code[..])] + others)
+  [:leave(it)] = (project.files[0].module.functions.last() else panic("no function")).body
+    else panic("no return")
+  match project.meaning(0, it) else panic("it's a global") {
+    :function(id) => "{project.function(id).name} in {project.files[id.file].name}"
+    :module(place) => "module {place}"
+    :value(file, name) => "{name} = {project.definition(file, name).source}"
+    :unknown(name) => "unknown {name}"
+  }
+}
+
+const buttons = "def button(**kw): pass\ndef _inner(): pass\nSIZE = 'md'"
+
+test "a helper is found however it's imported" {
+  page = each(
+    "from kit.buttons import button as it",
+    "import kit.buttons\nimport kit.forms\nit = kit.buttons.button",
+    "import kit.buttons as b\nit = b.button",
+    "from kit import buttons\nit = buttons.button",
+    "from kit import button\nit = button",
+    "from kit import *\nit = button",
+    "from ..kit.buttons import button as it",
+  )
+  init = "from . import buttons\nfrom .buttons import *"
+  expect it_in(page, [("kit/__init__.py", init), ("kit/buttons.py", buttons)])
+    == "button in kit/buttons.py"
+}
+
+test "a package may export a function with the name of its module" {
+  files = [("kit/__init__.py", "from .button import button"), ("kit/button.py", buttons)]
+  page = each("from kit import button as it", "from kit.button import button as it")
+  expect it_in(page, files) == "button in kit/button.py"
+}
+
+test "a module in a package doesn't hide one of Python's own" {
+  files = [("kit/__init__.py", ""), ("kit/html.py", "def escape(): pass")]
+  expect it_in("from html import escape as it", files) == "unknown html.escape"
+  expect it_in("from html import escape as it", files[1..]) == "escape in kit/html.py"
+}
+
+test "of two modules with one name, the nearer is meant, or else neither" {
+  page = "from buttons import button as it"
+  expect it_in(page, [("buttons.py", buttons), ("pages/buttons.py", buttons)])
+    == "button in pages/buttons.py"
+  expect it_in(page, [("a/buttons.py", buttons), ("b/buttons.py", buttons)])
+    == "unknown buttons.button"
+}
+
+test "a star brings only what's offered, and the later binding wins" {
+  expect it_in("from b import *\nit = _inner", [("b.py", buttons)]) == "unknown builtins._inner"
+  expect it_in("from b import *", [("b.py", "__all__ = ['a']\nit = 1")]) == "unknown builtins.it"
+  expect it_in("it = 2\nfrom b import *", [("b.py", "it = 1")]) == "it = 1"
+  expect it_in("from b import *\nit = 2", [("b.py", "it = 1")]) == "it = 2"
+}
+
+test "a global that may have changed is unknown" {
+  page = each(
+    "it = 1\nit = 2",
+    "it = 1\ndef f():\n  global it\n  it = 2",
+    "it = \{}\nit['a']['b'] = 1",
+    "it = \{}\ndef f(): it.update(a=1)",
+    "class it: pass",
+  )
+  expect it_in(page) == "unknown it"
+  expect it_in("it = \{}\ndef f(it): it.update(a=1)") == "it = \{}"
+
+  other = ("pages/other.py", "import b\nb.SIZE = 'lg'")
+  expect it_in("from b import SIZE as it", [("b.py", buttons)]) == "SIZE = 'md'"
+  expect it_in("from b import SIZE as it", [("b.py", buttons), other]) == "unknown SIZE"
+}
+
+test "imports that form a cycle end" {
+  expect it_in("from a import it", [("a.py", "from b import it"), ("b.py", "from a import it")])
+    == "unknown it"
+  expect it_in("from a import *", [("a.py", "from b import *"), ("b.py", "from a import *")])
+    == "unknown builtins.it"
+  expect it_in("from a import *", [
+    ("a/__init__.py", "from .b import *\nfrom .c import *"),
+    ("a/b.py", "it = 1"),
+    ("a/c.py", ""),
+  ]) == "it = 1"
+}
