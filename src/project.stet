@@ -1,5 +1,5 @@
 // The files that were read, and what each name in them stands for.
-import ./syntax { Expr, Function, Import, Module }
+import ./syntax { Expr, Function, Global, Import, Module }
 
 // `name` is for messages. `path` is absolute, and decides how the file can be imported.
 pub data File { name: Text, path: Text, module: Module }
@@ -104,7 +104,7 @@ fn Project.search(self, file: Size, expr: Expr, edit visited: Visited) -> Meanin
 fn Project.search_global(self, file: Size, name: Str, edit visited: Visited) -> Meaning? {
   if not visited.add((file, name)) { return none }
   module = @files[file].module
-  own = module.globals.get(name)
+  own: read Global? = module.globals.get(name)
 
   for star in reverse module.stars {
     if own is some(global) and global.line > star.line { break }

@@ -1,0 +1,87 @@
+// What the tracer knows about a Python value: the set of things that it may be.
+import ./project { FunctionId }
+import ./syntax { Constant }
+
+// The value of an option that's being followed. `alias` is the name that it now goes by.
+pub data Given { option: Text, alias: Text }
+
+pub type Atom =
+  | absent  // there's no such entry
+  | given(Given)
+  | supplied(Text)  // what the caller gave for this other option, which isn't being followed
+  | anything        // the same, before its name is known
+  | constant(Constant)
+  | computed(Text)  // the result of this code
+  | altered(Text)   // whatever this unknown code put there
+  | sequence(List<Value>)
+  | dictionary(Int)  // a Bundle in the tracer's heap
+  | function(FunctionId)
+  | module(Text)
+  | external(Text)  // a name from outside the project, such as builtins.dict
+
+pub data Value { atoms: List<Atom> }
+
+pub fn only(take atom: Atom) -> Value { Value { atoms: [atom] } }
+
+// The value of code that's never reached.
+pub fn nothing() -> Value { Value { atoms: [] } }
+
+pub fn Value.may_be_absent(self) -> Bool { @atoms.has(:absent) }
+pub fn Value.may_be_present(self) -> Bool { @atoms.any(atom => atom != :absent) }
+
+// Widens this value, so that it may also be whatever `other` may be.
+pub fn Value.include(edit self, other: Value) {
+  claim every atom: Atom {
+    @atoms.has(atom) == ((old @atoms).has(atom) or other.atoms.has(atom))
+  }
+
+  for at, added in other.atoms {
+    invariant every atom: Atom {
+      @atoms.has(atom) == ((old @atoms).has(atom) or other.atoms[..at].has(atom))
+    }
+
+    @atoms.push_unique(added)
+  }
+}
+
+pub fn Value.or_else(self, other: Value) -> Value {
+  var value = copy self
+  value.include(other)
+  value
+}
+
+pub fn Value.present(self) -> Value {
+  claim every atom: Atom {
+    result.atoms.has(atom) == (@atoms.has(atom) and atom != :absent)
+  }
+
+  Value { atoms: @atoms.filter(atom => atom != :absent) }
+}
+
+// Applies a default, as `pop`, `get`, `setdefault`, a merge and a parameter all do.
+pub fn Value.or_default(self, default: Value) -> Value {
+  // A default never takes effect where an earlier layer has supplied a value.
+  claim if not @may_be_absent() { result == self }
+
+  // Otherwise it does, and nothing else is gained or lost.
+  claim if @may_be_absent() {
+    every atom: Atom {
+      result.atoms.has(atom) == (default.atoms.has(atom) or (@atoms.has(atom) and atom != :absent))
+    }
+  }
+
+  if @may_be_absent() { @present().or_else(default) } else { self }
+}
+
+// Returns this value as it's known once it has been stored or passed under `name`.
+pub fn Value.named(self, name: Str) -> Value {
+  Value { atoms: @atoms.map(atom => named(atom, name)) }
+}
+
+fn named(atom: Atom, name: Str) -> Atom {
+  match atom {
+    :given(given) => :given(Given { ..given, alias: name })
+    :anything => :supplied(name)
+    else => atom
+  }
+}
