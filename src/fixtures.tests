@@ -1,4 +1,4 @@
-import ./project { File, Project }
+import ./project { File, FunctionId, Project }
 import ./syntax { Parser }
 
 // Each file is a name, such as "site/helpers.py", and its code.
@@ -8,4 +8,10 @@ pub fn project_of(files: [(Str, Str)]) -> Project {
     path: "/web/{name}",
     module: Parser.parse(code),
   }))
+}
+
+// Returns the function with this name in the first file.
+pub fn function_named(project: Project, name: Str) -> FunctionId {
+  :function(index) = project.files[0].module.globals[name].binding else panic("not a function")
+  FunctionId { file: 0, index }
 }

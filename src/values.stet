@@ -85,3 +85,30 @@ fn named(atom: Atom, name: Str) -> Atom {
     else => atom
   }
 }
+
+// Returns the options whose values this may be.
+pub fn Value.givens(self) -> List<Given> {
+  @atoms.filter_map(atom => if atom is :given(given) { given } else { none })
+}
+
+// Returns this value once its options have been used, so that they're followed no further.
+pub fn Value.spent(self, source: Str) -> Value {
+  claim every atom in result.atoms { atom is not :given(_) }
+
+  Value { atoms: @atoms.map(atom => if atom is :given(_) { :computed(source) } else { atom }) }
+}
+
+// Returns the dictionary that this refers to, if any.
+pub fn Atom.dictionary_id(self) -> Int? {
+  if self is :dictionary(id) { id } else { none }
+}
+
+// Returns this value with what can't be worked out named by `source`, which is where it's wanted.
+pub fn Value.labeled(self, source: Str) -> Value {
+  var value = nothing()
+  for atom in @atoms {
+    value.atoms.push_unique(if atom is :computed(_) { :computed(source) } else { atom })
+  }
+
+  value
+}

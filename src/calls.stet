@@ -1,0 +1,303 @@
+part of trace
+
+// A trace has to end, so past these limits a call is treated as unknown code.
+const max_steps = 200_000
+const max_layers = 500
+const max_recursion = 3
+
+// One call in the code. `name` is how the callee is written, and `source` is the whole call.
+data Calling { site: Site, name: Text, source: Text, has_bundle: Bool = false }
+
+// All that a call's outcome depends on.
+data Context { function: FunctionId, arguments: Arguments, dictionaries: List<Bundle> }
+
+fn Arguments.values(self) -> List<Value> {
+  @positional + @keywords.entries.values() + [@keywords.rest]
+}
+
+fn Tracer.call(edit self, edit state: State, call: Call, expr: Expr) -> Value fails Raised {
+  callee = @evaluate(edit state, call.callee)
+  @note(callee, @site(call.callee))
+  has_bundle = call.arguments.any(argument => argument.passing == :keywords)
+  calling = Calling { site: @site(expr), name: call.callee.source, source: expr.source, has_bundle }
+
+  var arguments = Arguments {}
+  for argument in call.arguments {
+    value = @evaluate(edit state, argument.value)
+    match argument.passing {
+      :position =>
+        @add_positions(edit state, edit arguments, only(:sequence([value])), argument.value)
+      :positions => @add_positions(edit state, edit arguments, value, argument.value)
+      :keyword(name) => {
+        var one = Bundle()
+        one.put(name, value.named(name))
+        @add_keywords(edit arguments, one, calling)
+      }
+      :keywords => @add_keywords(
+        edit arguments,
+        @contents(edit state, value, @site(argument.value), argument.value.source),
+        calling,
+      )
+    }
+  }
+
+  @apply(edit state, callee, arguments, calling)
+}
+
+fn Tracer.add_positions(
+  edit self,
+  edit state: State,
+  edit arguments: Arguments,
+  items: Value,
+  origin: Expr,
+) {
+  if arguments.more is none and items.atoms is [:sequence(known)] {
+    arguments.positional += known
+    return
+  }
+
+  @release(edit state, items, @site(origin), origin.source)
+  is_callers = arguments.more is none and items.atoms is [:anything]
+  arguments.more = if is_callers { items } else { unknown(origin) }
+}
+
+fn Tracer.add_keywords(edit self, edit arguments: Arguments, added: Bundle, calling: Calling)
+    fails Raised {
+  var is_twice = false
+  var keywords = arguments.keywords.under(added)
+  for key, value in arguments.keywords.entries {
+    if value.may_be_absent() { continue }
+    if not added.get(key).may_be_absent() {
+      is_twice = true
+      @note_clash(
+        if added.get(key).givens().is_empty() { value } else { added.get(key) },
+        :twice,
+        calling.name,
+      )
+    }
+
+    // Unlike in a merge, the call only goes ahead if the later one is absent.
+    keywords.put(key, value)
+  }
+
+  if is_twice { fail Raised {} }
+  arguments.keywords = keywords
+}
+
+fn Tracer.note_clash(edit self, value: Value, kind: ClashKind, callee: Str) {
+  for given in value.givens() {
+    @trace.clashes.add(Clash { option: given.option, kind, callee, caller: @frame.function })
+  }
+}
+
+// Returns what `**value` spreads.
+fn Tracer.contents(edit self, edit state: State, value: Value, site: Site, source: Str) -> Bundle {
+  @note(value, site)
+  var contents: Bundle? = none
+  for atom in value.atoms {
+    bundle = if atom is :dictionary(id) {
+      state.heap[id].bundle
+    } else {
+      @release(edit state, only(atom), site.below("**"), source)
+      Bundle(Value { atoms: [:absent, :altered("**{source}")] })
+    }
+
+    contents = if contents is some(earlier) { earlier.or_else(bundle) } else { bundle }
+  }
+
+  contents else Bundle()
+}
+
+fn Tracer.allocate(edit self, edit state: State, take bundle: Bundle) -> Value {
+  @dictionaries_made += 1
+  state.heap[@dictionaries_made] = Dictionary { bundle, maker: @frame.function }
+  only(:dictionary(@dictionaries_made))
+}
+
+// Calls each thing that `callee` may be.
+fn Tracer.apply(
+  edit self,
+  edit state: State,
+  callee: Value,
+  arguments: Arguments,
+  calling: Calling,
+) -> Value fails Raised {
+  if callee.atoms is [one] { return @apply_one(edit state, one, arguments, calling) }
+
+  var exits = List<(State, Value)>()
+  for atom in callee.atoms {
+    var path = copy state
+    value = @apply_one(edit path, atom, arguments, calling) catch _ { continue }
+    exits.push((path, value))
+  }
+
+  (joined, value) = join_exits(exits)
+  state = joined
+  value
+}
+
+fn join_exits(take exits: List<(State, Value)>) -> (State, Value) fails Raised {
+  var joined = exits.pop() else fail Raised {}
+  for (state, value) in exits {
+    joined = ((take joined.0).or_else(state), value.or_else(joined.1))
+  }
+
+  joined
+}
+
+fn Tracer.apply_one(
+  edit self,
+  edit state: State,
+  callee: Atom,
+  arguments: Arguments,
+  calling: Calling,
+) -> Value fails Raised {
+  match callee {
+    :function(id) if @defining.is_empty() => @call_function(edit state, id, arguments, calling)
+    else => @call_unknown(edit state, arguments, calling)
+  }
+}
+
+fn Tracer.call_unknown(
+  edit self,
+  edit state: State,
+  arguments: Arguments,
+  calling: Calling,
+) -> Value {
+  for at, value in arguments.positional {
+    @release(edit state, value, calling.site.below("{at}"), calling.name)
+  }
+
+  keywords = @allocate(edit state, arguments.keywords)
+  @release(edit state, keywords, calling.site, calling.name)
+  state.heap.swap_remove(@dictionaries_made)
+  only(:computed(calling.source))
+}
+
+fn Tracer.call_function(
+  edit self,
+  edit state: State,
+  id: FunctionId,
+  take arguments: Arguments,
+  calling: Calling,
+) -> Value fails Raised {
+  if not calling.has_bundle {
+    // In `escape(title)`, it's the caller that uses the title. It isn't passing an option on.
+    for at, edit value in arguments.positional {
+      @note(value, calling.site.below("{at}"))
+      value = value.spent(calling.source)
+    }
+
+    is_plain =
+      arguments.keywords.entries.is_empty() and state.reachable(arguments.positional).is_empty()
+    if is_plain and not arguments.positional.is_empty() {
+      return @call_unknown(edit state, arguments, calling)
+    }
+  }
+
+  recursion = @active.count(context => context.function == id)
+  if @steps > max_steps or @active.size >= max_layers or recursion >= max_recursion {
+    return @call_unknown(edit state, arguments, Calling {
+      ..calling,
+      name: "{calling.name} (too tangled to follow)",
+    })
+  }
+
+  @enter(edit state, id, arguments).labeled(calling.source)
+}
+
+fn Tracer.enter(edit self, edit state: State, id: FunctionId, arguments: Arguments) -> Value
+    fails Raised {
+  project = @project
+  function = project.function(id)
+  shared = state.reachable(arguments.values()).keys()
+  context = Context {
+    function: id,
+    arguments,
+    dictionaries: shared.map(each => state.heap[each].bundle),
+  }
+
+  // The same call again, whether it's finished or still going on, can show nothing new.
+  if @active.has(context) { return only(:computed(function.name)) }
+  if @finished.get(id) is some(calls)
+      and calls.first_where(call => call.0 == context) is some(call) {
+    return call.1 else fail Raised {}
+  }
+
+  var inner = State { heap: Map.of(shared, each => (each, state.heap[each])) }
+  @bind(edit inner, id, arguments)
+
+  @active.push(context)
+  outer =
+    replace(edit @frame, Frame { function: id, file: id.file, is_assistant: not shared.is_empty() })
+  ends = @run_block([inner], function.body)
+  var exits = replace(edit @frame, outer).exits
+  _ = @active.pop()
+
+  for end in take ends { exits.push((end, python_none())) }
+  (after, result) = join_exits(exits) catch e {
+    if shared.is_empty() { @finished.get_or_insert(id, []).push((context, none)) }
+    fail e
+  }
+
+  kept = after.reachable([result] + shared.map(each => only(:dictionary(each))))
+  for each in kept { state.heap[each] = after.heap[each] }
+  if kept.is_empty() { @finished.get_or_insert(id, []).push((context, result)) }
+  result
+}
+
+fn python_none() -> Value {
+  only(:constant(Constant { shown: "None", kind: :null, is_truthy: false }))
+}
+
+// Gives each parameter its value, as Python does.
+fn Tracer.bind(edit self, edit state: State, id: FunctionId, arguments: Arguments) fails Raised {
+  project = @project
+  function = project.function(id)
+  var keywords = arguments.keywords, positional = arguments.positional[..], is_refused = false
+
+  for parameter in function.parameters {
+    var value = if parameter.by_name { keywords.remove(parameter.name) } else { only(:absent) }
+    if parameter.by_position and positional is [first, ..] {
+      if not value.may_be_absent() {
+        @note_clash(value, :twice, function.name)
+        is_refused = true
+      }
+
+      value = first
+      positional = positional[1..]
+    } else if parameter.by_position and arguments.more is some(more) {
+      value = value.or_default(more.or_else(only(:absent)))
+    }
+
+    if value.may_be_absent() and parameter.default is some(default) {
+      value = value.or_default(@defined_value(edit state, id.file, default))
+    }
+
+    if not value.may_be_present() { is_refused = true }
+    state.variables[parameter.name] = value.present().named(parameter.name)
+  }
+
+  if function.extra_positions is some(name) {
+    state.variables[name] = only(:sequence(positional))
+    if arguments.more is some(more) {
+      @release(edit state, only(:sequence(positional)), Site { function: id, node: -2 }, "*{name}")
+      state.variables[name] = more
+    }
+  } else if not positional.is_empty() {
+    is_refused = true
+  }
+
+  if function.catch_all is some(name) {
+    state.variables[name] = @allocate(edit state, keywords)
+    state.heap[@dictionaries_made].maker = id
+  } else {
+    for _, value in keywords.entries {
+      if value.may_be_absent() { continue }
+      @note_clash(value, :unexpected, function.name)
+      is_refused = true
+    }
+  }
+
+  if is_refused { fail Raised {} }
+}

@@ -1,0 +1,104 @@
+part of trace
+
+fn Tracer.evaluate(edit self, edit state: State, expr: Expr) -> Value fails Raised {
+  if @project.meaning(@frame.file, expr) is some(meaning) {
+    return @value_of(edit state, meaning, expr.source)
+  }
+
+  match expr.form {
+    :constant(constant) => only(:constant(constant))
+    :local(name) => if state.variables.get(name) is some(value) { value } else { unknown(expr) }
+    :outer(_) | :imported(_) => panic("a global always has a meaning")
+    :attribute(owner, name) => {
+      value = @evaluate(edit state, owner)
+      @attribute(edit state, value, name, expr)
+    }
+    :item(container, key) =>
+      @subscript(edit state, "__getitem__", container, key).labeled(expr.source)
+    :call(call) => @call(edit state, call, expr)
+    :sequence(items) => only(:sequence(items.map(item => @evaluate(edit state, item))))
+    :dictionary(entries) => @opaque(edit state, entries.map(entry => entry.value), expr, true)
+    :merge(left, right, _) => @opaque(edit state, [left, right], expr, true)
+    :reading(parts) => @opaque(edit state, parts, expr, false)
+    :keeping(parts) => @opaque(edit state, parts, expr, true)
+  }
+}
+
+fn unknown(expr: Expr) -> Value { only(:computed(expr.source)) }
+
+fn Tracer.opaque(
+  edit self,
+  edit state: State,
+  parts: [Expr],
+  whole: Expr,
+  may_change: Bool,
+) -> Value fails Raised {
+  for part in parts {
+    value = @evaluate(edit state, part)
+    @release(edit state, value, @site(part), whole.source, may_change)
+  }
+
+  unknown(whole)
+}
+
+fn Tracer.value_of(edit self, edit state: State, meaning: Meaning, source: Str) -> Value {
+  match meaning {
+    :function(id) => only(:function(id))
+    :module(place) => only(:module(place))
+    :unknown(name) => only(:external(name))
+    :value(file, name) => {
+      project = @project
+      @defined_value(edit state, file, project.definition(file, name)).labeled(source)
+    }
+  }
+}
+
+// Evaluates a global's definition or a parameter's default, which happens before any call.
+fn Tracer.defined_value(edit self, edit state: State, file: Size, definition: Expr) -> Value {
+  @steps += 1
+  if @defining.has((file, definition.id)) or @steps > max_steps { return unknown(definition) }
+
+  @defining.push((file, definition.id))
+  outer = replace(edit @frame, Frame { function: @frame.function, file })
+  value = @evaluate(edit state, definition) catch _ { unknown(definition) }
+  @frame = outer
+  _ = @defining.pop()
+  value
+}
+
+fn Tracer.attribute(edit self, edit state: State, owner: Value, name: Str, expr: Expr) -> Value {
+  var result = nothing(), others = nothing()
+  for atom in owner.atoms {
+    match atom {
+      :module(place) =>
+        result.include(@value_of(edit state, @project.member(place, name), expr.source))
+      :external(outer) => result.include(only(:external("{outer}.{name}")))
+      else => {
+        others.atoms.push(atom)
+        result.include(unknown(expr))
+      }
+    }
+  }
+
+  @release(edit state, others, @site(expr).below("."), expr.source)
+  result
+}
+
+// Reads, sets or deletes `container[key]`, by calling the method that Python would.
+fn Tracer.subscript(
+  edit self,
+  edit state: State,
+  method: Str,
+  container: Expr,
+  key: Expr,
+  stored: [Value] = [],
+) -> Value fails Raised {
+  owner = @evaluate(edit state, container)
+  callee = @attribute(edit state, owner, method, container)
+  arguments = Arguments { positional: [@evaluate(edit state, key)] + stored }
+  @apply(edit state, callee, arguments, Calling {
+    site: @site(key),
+    name: container.source,
+    source: container.source,
+  })
+}

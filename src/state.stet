@@ -1,0 +1,53 @@
+// The variables and dictionaries of one function, at one point on one path.
+import ./bundle { Bundle }
+import ./project { FunctionId }
+import ./values { Value }
+
+// `holder` is the unknown code that has been handed this dictionary, if any has.
+pub data Dictionary { bundle: Bundle, maker: FunctionId, holder: Text? = none }
+
+pub data State { variables: Map<Text, Value> = Map(), heap: Map<Int, Dictionary> = Map() }
+
+// Returns the state after two paths meet.
+pub fn State.or_else(take self, other: State) -> State {
+  for name, value in other.variables { @variables.get_or_insert(name, value).include(value) }
+  for id, theirs in other.heap {
+    edit ours = @heap.get_or_insert(id, theirs)
+    if ours.bundle != theirs.bundle { ours.bundle = ours.bundle.or_else(theirs.bundle) }
+    if ours.holder is none { ours.holder = theirs.holder }
+  }
+
+  self
+}
+
+// Returns the dictionaries that these values lead to.
+pub fn State.reachable(self, values: [Value]) -> Set<Int> {
+  var ids = Set<Int>()
+  for value in values { @reach(value, edit ids) }
+  ids
+}
+
+fn State.reach(self, value: Value, edit ids: Set<Int>) {
+  for atom in value.atoms {
+    if atom is :sequence(items) {
+      for item in items { @reach(item, edit ids) }
+    } else if atom.dictionary_id() is some(id) and ids.add(id) {
+      for _, entry in @heap[id].bundle.entries { @reach(entry, edit ids) }
+      @reach(@heap[id].bundle.rest, edit ids)
+    }
+  }
+}
+
+// Whether an option that's being followed is somewhere in these values.
+pub fn State.carries_option(self, values: [Value]) -> Bool {
+  values.any(holds_option)
+    or @reachable(values).any(id => @heap[id].bundle.entries.any((_, entry) => holds_option(entry)))
+}
+
+fn holds_option(value: Value) -> Bool {
+  value.atoms.any(atom => match atom {
+    :given(_) => true
+    :sequence(items) => items.any(holds_option)
+    else => false
+  })
+}

@@ -1,0 +1,172 @@
+// Walks through one call of a helper without running it, and records what becomes of the options.
+part expressions, calls
+
+import ./bundle { Bundle }
+import ./project { FunctionId, Meaning, Project }
+import ./state { Dictionary, State }
+import ./syntax { Call, Constant, Expr, Statement, Target }
+import ./values { Atom, Given, Value, nothing, only }
+
+// `more` is what any further positional arguments may be, if their number isn't known.
+pub data Arguments {
+  positional: List<Value> = [],
+  more: Value? = none,
+  keywords: Bundle = Bundle(),
+}
+
+// A place where a value is looked at. `key` tells apart the entries that pass through one node.
+pub data Site { function: FunctionId, node: Int, key: Text = "" }
+
+pub type Manner =
+  | used
+  | handed_to(Text)  // it's in a dictionary that this unknown code gets
+
+// `user` is the function that's credited with it.
+pub data Use { given: Given, user: FunctionId, site: Site, manner: Manner }
+
+// A TypeError that Python would raise in binding the arguments of `callee`.
+pub data Clash { option: Text, kind: ClashKind, callee: Text, caller: FunctionId }
+pub type ClashKind = twice | unexpected
+
+pub data Trace {
+  returns: Bool = false,  // whether any path ends without an exception
+  uses: Set<Use> = Set(),
+  clashes: Set<Clash> = Set(),
+}
+
+// Every path through the code that was being traced raises an exception.
+type Raised {}
+
+type Frame {
+  function: FunctionId,
+  file: Size,
+  // A function that's handed a dictionary works for its caller, so what it returns isn't used yet.
+  is_assistant: Bool = false,
+  exits: List<(State, Value)> = [],
+}
+
+type Tracer {
+  project: read Project,
+  frame: Frame,
+  trace: Trace = Trace {},
+  dictionaries_made: Int = 0,
+  steps: Int = 0,
+  active: List<Context> = [],
+  finished: Map<FunctionId, List<(Context, Value?)>> = Map(),
+  // the definitions of globals and defaults that are being evaluated
+  defining: List<(Size, Int)> = [],
+}
+
+pub fn run(project: Project, function: FunctionId, arguments: Arguments) -> Trace {
+  var tracer = Tracer { project, frame: Frame { function, file: function.file } }, state = State {}
+  site = Site { function, node: -1 }
+  result = tracer.enter(edit state, function, arguments) catch _ { return tracer.trace }
+  tracer.release(edit state, result, site, "the caller of {project.function(function).name}")
+  Trace { ..tracer.trace, returns: true }
+}
+
+fn Tracer.site(self, expr: Expr) -> Site { Site { function: @frame.function, node: expr.id } }
+
+fn Site.below(self, key: Str) -> Site { Site { ..self, key: "{@key}/{key}" } }
+
+// Returns the states in which the block runs to its end.
+fn Tracer.run_block(edit self, take states: List<State>, block: [Statement]) -> List<State> {
+  for statement in block {
+    var next = List<State>()
+    for state in take states {
+      @steps += 1
+      next += (@run_statement(state, statement) catch _ { [] })
+    }
+
+    states = next
+  }
+
+  states
+}
+
+fn Tracer.run_statement(edit self, take state: State, statement: Statement) -> List<State>
+    fails Raised {
+  match statement {
+    :evaluate(expr) => _ = @evaluate(edit state, expr)
+    :assign(targets, expr) => {
+      value = @evaluate(edit state, expr)
+      for target in targets { @assign(edit state, target, value, expr) }
+    }
+    :delete(container, key) => _ = @subscript(edit state, "__delitem__", container, key)
+    :leave(expr) => {
+      var value = @evaluate(edit state, expr)
+      if not @frame.is_assistant {
+        @note(value, @site(expr))
+        value = value.spent(expr.source)
+      }
+
+      @frame.exits.push((state, value))
+      return []
+    }
+    :throw => fail Raised {}
+  }
+
+  [state]
+}
+
+// `origin` is the expression that the value came from.
+fn Tracer.assign(edit self, edit state: State, target: Target, value: Value, origin: Expr)
+    fails Raised {
+  match target {
+    :local(name) => state.variables[name] = value
+    :item(container, key) => _ = @subscript(edit state, "__setitem__", container, key, [value])
+    :several(targets) => if value.atoms is [:sequence(items)] and items.size == targets.size {
+      for at, inner in targets { @assign(edit state, inner, items[at], origin) }
+    } else {
+      @release(edit state, value, @site(origin), origin.source)
+      for inner in targets {
+        @assign(edit state, inner, only(:computed(origin.source)), origin)
+      }
+    }
+    :elsewhere => @release(edit state, value, @site(origin), "an attribute or a global")
+  }
+}
+
+// Records that the options in this value are used here. It doesn't look inside dictionaries.
+fn Tracer.note(
+  edit self,
+  value: Value,
+  site: Site,
+  manner: Manner = :used,
+  user: FunctionId? = none,
+) {
+  for given in value.givens() {
+    @trace.uses.add(Use { given, user: user else @frame.function, site, manner })
+  }
+}
+
+// Hands a value, and all that's in it, to code that can't be followed.
+fn Tracer.release(
+  edit self,
+  edit state: State,
+  value: Value,
+  site: Site,
+  receiver: Str,
+  may_change: Bool = true,
+) {
+  @note_items(value, site, :used, @frame.function)
+  for id in state.reachable([value]) {
+    edit dictionary = state.heap[id]
+    for key, entry in dictionary.bundle.entries {
+      @note_items(entry, site.below(key), :handed_to(receiver), dictionary.maker)
+    }
+
+    if may_change {
+      dictionary.bundle.alter(receiver)
+      dictionary.holder = receiver
+    }
+  }
+}
+
+fn Tracer.note_items(edit self, value: Value, site: Site, manner: Manner, user: FunctionId) {
+  @note(value, site, manner, user)
+  for atom in value.atoms {
+    :sequence(items) = atom else continue
+    for at, item in items { @note_items(item, site.below("{at}"), manner, user) }
+  }
+}
