@@ -90,30 +90,6 @@ fn Tracer.note_clash(edit self, value: Value, kind: ClashKind, callee: Str) {
   }
 }
 
-// Returns what `**value` spreads.
-fn Tracer.contents(edit self, edit state: State, value: Value, site: Site, source: Str) -> Bundle {
-  @note(value, site)
-  var contents: Bundle? = none
-  for atom in value.atoms {
-    bundle = if atom is :dictionary(id) {
-      state.heap[id].bundle
-    } else {
-      @release(edit state, only(atom), site.below("**"), source)
-      Bundle(Value { atoms: [:absent, :altered("**{source}")] })
-    }
-
-    contents = if contents is some(earlier) { earlier.or_else(bundle) } else { bundle }
-  }
-
-  contents else Bundle()
-}
-
-fn Tracer.allocate(edit self, edit state: State, take bundle: Bundle) -> Value {
-  @dictionaries_made += 1
-  state.heap[@dictionaries_made] = Dictionary { bundle, maker: @frame.function }
-  only(:dictionary(@dictionaries_made))
-}
-
 // Calls each thing that `callee` may be.
 fn Tracer.apply(
   edit self,
@@ -154,6 +130,9 @@ fn Tracer.apply_one(
 ) -> Value fails Raised {
   match callee {
     :function(id) if @defining.is_empty() => @call_function(edit state, id, arguments, calling)
+    :method(id, name) => @call_method(edit state, id, name, arguments, calling)
+    :external(name) => @call_builtin(edit state, name, arguments, calling)
+      else @call_unknown(edit state, arguments, calling)
     else => @call_unknown(edit state, arguments, calling)
   }
 }

@@ -13,12 +13,11 @@ fn Tracer.evaluate(edit self, edit state: State, expr: Expr) -> Value fails Rais
       value = @evaluate(edit state, owner)
       @attribute(edit state, value, name, expr)
     }
-    :item(container, key) =>
-      @subscript(edit state, "__getitem__", container, key).labeled(expr.source)
+    :item(container, key) => @subscript(edit state, "__getitem__", container, key)
     :call(call) => @call(edit state, call, expr)
     :sequence(items) => only(:sequence(items.map(item => @evaluate(edit state, item))))
-    :dictionary(entries) => @opaque(edit state, entries.map(entry => entry.value), expr, true)
-    :merge(left, right, _) => @opaque(edit state, [left, right], expr, true)
+    :dictionary(entries) => @display(edit state, entries, expr)
+    :merge(left, right, is_in_place) => @merge(edit state, left, right, is_in_place, expr)
     :reading(parts) => @opaque(edit state, parts, expr, false)
     :keeping(parts) => @opaque(edit state, parts, expr, true)
   }
@@ -67,11 +66,15 @@ fn Tracer.defined_value(edit self, edit state: State, file: Size, definition: Ex
 }
 
 fn Tracer.attribute(edit self, edit state: State, owner: Value, name: Str, expr: Expr) -> Value {
+  // A change to one of several dictionaries can't be pinned on any of them.
+  can_follow =
+    not changes_dictionary(name) or owner.atoms.count(atom => atom is :dictionary(_)) == 1
   var result = nothing(), others = nothing()
   for atom in owner.atoms {
     match atom {
       :module(place) =>
         result.include(@value_of(edit state, @project.member(place, name), expr.source))
+      :dictionary(id) if can_follow => result.include(only(:method(id, name)))
       :external(outer) => result.include(only(:external("{outer}.{name}")))
       else => {
         others.atoms.push(atom)
@@ -96,9 +99,6 @@ fn Tracer.subscript(
   owner = @evaluate(edit state, container)
   callee = @attribute(edit state, owner, method, container)
   arguments = Arguments { positional: [@evaluate(edit state, key)] + stored }
-  @apply(edit state, callee, arguments, Calling {
-    site: @site(key),
-    name: container.source,
-    source: container.source,
-  })
+  source = "{container.source}[{key.source}]"
+  @apply(edit state, callee, arguments, Calling { site: @site(key), name: source, source })
 }

@@ -1,10 +1,10 @@
 // Walks through one call of a helper without running it, and records what becomes of the options.
-part expressions, calls
+part expressions, calls, dictionaries
 
 import ./bundle { Bundle }
 import ./project { FunctionId, Meaning, Project }
 import ./state { Dictionary, State }
-import ./syntax { Call, Constant, Expr, Statement, Target }
+import ./syntax { Call, Constant, Entry, Expr, Statement, Target }
 import ./values { Atom, Given, Value, nothing, only }
 
 // `more` is what any further positional arguments may be, if their number isn't known.

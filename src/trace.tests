@@ -69,3 +69,78 @@ test "layers that each call the next twice don't take exponential time" {
   for n in 0..60 { code.add("def g{n}(**kw): g{n + 1}(**kw); g{n + 1}(**kw)\n") }
   expect fate_of("color", code) == "base.color"
 }
+
+// The same, where `lines` are the body of `f(**kw)`.
+fn fate_in(option: Str, lines: Str) -> Text {
+  fate_of(option, "def f(**kw):\n  {lines.replace("\n", "\n  ")}")
+}
+
+test "an option that's removed doesn't reach the helper beneath" {
+  removal = each("kw.pop('color')", "kw.pop('color', None)", "del kw['color']", "kw.clear()")
+  expect fate_in("color", "{removal}\nreturn base(**kw)") == ""
+  expect fate_in("color", "c = kw.pop('color')\nreturn c + base(**kw)") == "f.color"
+}
+
+test "an option that's only looked at reaches it too" {
+  look =
+    each("kw.get('color')", "kw['color']", "kw.setdefault('color', 1)", "dict(kw).pop('color')")
+  expect fate_in("color", "c = {look}\nreturn c + base(**kw)") == "f.color, base.color"
+}
+
+test "a rename moves an option, and overwrites what had that name" {
+  lines = "kw['color'] = kw.pop('colour', 'blue')\nreturn base(**kw)"
+  expect fate_in("colour", lines) == "base.color"
+  expect fate_in("color", lines) == ""
+}
+
+test "in a merge, the later entry wins" {
+  beneath = each(
+    `{'color': 1, **kw}`,
+    `{'color': 1} | kw`,
+    `dict({'color': 1}, **kw)`,
+    "kw.copy()",
+    "copy.deepcopy(kw)",
+  )
+  expect fate_in("color", "import copy\nreturn base(**({beneath}))") == "base.color"
+
+  above = each(
+    `kw = {**kw, 'color': 1}`,
+    `kw |= {'color': 1}`,
+    "kw.update(color=1)",
+    "kw = dict(kw, color=1)",
+  )
+  expect fate_in("color", "{above}\nreturn base(**kw)") == ""
+}
+
+test "a change is seen through every name for the dictionary, but not in a copy" {
+  expect fate_in("color", "same = kw\nsame.pop('color')\nbase(**kw)") == ""
+  expect fate_in("color", "other = kw.copy()\nother.pop('color')\nbase(**kw)") == "base.color"
+
+  take_out = "def take(options, key): return options.pop(key, 0)\n"
+  expect fate_of("color", "{take_out}def f(**kw): return take(kw, 'color') + base(**kw)")
+    == "f.color"
+  expect fate_of("color", "def g(**kw): del kw['color']\ndef f(**kw): g(**kw); base(**kw)")
+    == "base.color"
+}
+
+test "a missing key raises" {
+  expect fate_in("color", "kw['size']\nbase(**kw)") == "raises"
+}
+
+test "a key that's worked out as the code runs may be any option" {
+  expect fate_in("a", "return kw.get(pick())") == "f.a to kw.get(pick())"
+  expect fate_in("a", "kw.popitem()") == "f.a to kw.popitem"
+}
+
+test "a table of helpers leads to each of them" {
+  kinds = "def g(color): str(color)\nKINDS = \{'a': base, 'b': g}\n"
+  expect fate_of("color", "{kinds}def f(**kw): KINDS[pick()](**kw)") == "base.color, g.color"
+}
+
+test "unknown code sees what's added to a dictionary that it already holds" {
+  expect fate_in("a", "held = \{}\nregister(held)\nheld['a'] = kw.pop('a')") == "f.a to register"
+}
+
+test "an empty table is unknown code" {
+  expect fate_of("a", "KINDS = \{}\ndef f(**kw): KINDS[pick()](**kw)") == "f.a to KINDS[pick()]"
+}

@@ -14,7 +14,8 @@ pub type Atom =
   | computed(Text)  // the result of this code
   | altered(Text)   // whatever this unknown code put there
   | sequence(List<Value>)
-  | dictionary(Int)  // a Bundle in the tracer's heap
+  | dictionary(Int)    // a Bundle in the tracer's heap
+  | method(Int, Text)  // a method of such a dictionary
   | function(FunctionId)
   | module(Text)
   | external(Text)  // a name from outside the project, such as builtins.dict
@@ -100,7 +101,7 @@ pub fn Value.spent(self, source: Str) -> Value {
 
 // Returns the dictionary that this refers to, if any.
 pub fn Atom.dictionary_id(self) -> Int? {
-  if self is :dictionary(id) { id } else { none }
+  if self is :dictionary(id) | :method(id, _) { id } else { none }
 }
 
 // Returns this value with what can't be worked out named by `source`, which is where it's wanted.
@@ -111,4 +112,9 @@ pub fn Value.labeled(self, source: Str) -> Value {
   }
 
   value
+}
+
+// Returns the string that this is sure to be.
+pub fn Value.text(self) -> Text? {
+  if @atoms is [:constant(Constant { kind: :text(text), .. })] { text } else { none }
 }

@@ -1,0 +1,185 @@
+part of trace
+
+fn Tracer.allocate(edit self, edit state: State, take bundle: Bundle) -> Value {
+  @dictionaries_made += 1
+  state.heap[@dictionaries_made] = Dictionary { bundle, maker: @frame.function }
+  only(:dictionary(@dictionaries_made))
+}
+
+// Returns what `**value` spreads.
+fn Tracer.contents(edit self, edit state: State, value: Value, site: Site, source: Str) -> Bundle {
+  @note(value, site)
+  var contents: Bundle? = none
+  for atom in value.atoms {
+    bundle = if atom is :dictionary(id) {
+      state.heap[id].bundle
+    } else {
+      @release(edit state, only(atom), site.below("**"), source)
+      Bundle(Value { atoms: [:absent, :altered("**{source}")] })
+    }
+
+    contents = if contents is some(earlier) { earlier.or_else(bundle) } else { bundle }
+  }
+
+  contents else Bundle()
+}
+
+// Evaluates `{key: value, **more}`.
+fn Tracer.display(edit self, edit state: State, entries: [Entry], whole: Expr) -> Value
+    fails Raised {
+  result = @allocate(edit state, Bundle())
+  id = @dictionaries_made
+  for entry in entries {
+    var positional = List<Value>()
+    if entry.key is some(key) { positional.push(@evaluate(edit state, key)) }
+    positional.push(@evaluate(edit state, entry.value))
+
+    method = if entry.key is none { "update" } else { "__setitem__" }
+    source = if entry.key is none { entry.value.source } else { whole.source }
+    calling = Calling { site: @site(entry.value), name: source, source }
+    _ = @call_method(edit state, id, method, Arguments { positional }, calling)
+  }
+
+  result
+}
+
+// Evaluates `left | right`, or `left |= right`.
+fn Tracer.merge(
+  edit self,
+  edit state: State,
+  left: Expr,
+  right: Expr,
+  is_in_place: Bool,
+  whole: Expr,
+) -> Value fails Raised {
+  beneath = @evaluate(edit state, left)
+  above = @evaluate(edit state, right)
+  if state.reachable([beneath, above]).is_empty() {
+    @release(edit state, beneath, @site(left), whole.source)
+    @release(edit state, above, @site(right), whole.source)
+    return unknown(whole)
+  }
+
+  result = if is_in_place and beneath.atoms is [:dictionary(_)] {
+    beneath
+  } else {
+    @allocate(edit state, @contents(edit state, beneath, @site(left), left.source))
+  }
+
+  [:dictionary(id)] = result.atoms else panic("either way, it's one dictionary")
+  calling = Calling { site: @site(right), name: right.source, source: right.source }
+  _ = @call_method(edit state, id, "update", Arguments { positional: [above] }, calling)
+  result
+}
+
+// Returns none unless this is one of Python's own functions on dictionaries.
+fn Tracer.call_builtin(
+  edit self,
+  edit state: State,
+  name: Str,
+  arguments: Arguments,
+  calling: Calling,
+) -> Value? fails Raised {
+  is_copy = name is "copy.copy" | "copy.deepcopy"
+    and arguments.positional is [Value { atoms: [:dictionary(_)] }]
+  if not is_copy and name is not "builtins.dict" | "collections.OrderedDict" { return none }
+
+  result = @allocate(edit state, Bundle())
+  _ = @call_method(edit state, @dictionaries_made, "update", arguments, calling)
+  result
+}
+
+fn changes_dictionary(method: Str) -> Bool { method is not "get" | "__getitem__" | "copy" }
+
+fn Tracer.call_method(
+  edit self,
+  edit state: State,
+  id: Int,
+  method: Str,
+  arguments: Arguments,
+  calling: Calling,
+) -> Value fails Raised {
+  var bundle = copy state.heap[id].bundle
+  var result = python_none()
+  match (method, arguments.positional[..]) {
+    _ if arguments.more is not none =>
+      return @call_unknown_method(edit state, id, arguments, calling)
+    ("copy", []) => return @allocate(edit state, bundle)
+    ("clear", []) => bundle = Bundle()
+    ("update", []) => bundle = bundle.under(arguments.keywords)
+    ("update", [other]) => {
+      added = @contents(edit state, other, calling.site.below("0"), calling.source)
+      bundle = bundle.under(added).under(arguments.keywords)
+    }
+    ("get" | "pop" | "setdefault" | "__getitem__" | "__setitem__" | "__delitem__", [key, ..]) => {
+      @note(key, calling.site.below("0"))
+      second = arguments.positional.get(1)
+      if key.text() is some(name) {
+        result = apply_to_entry(edit bundle, method, name, second)
+      } else if changes_dictionary(method) {
+        return @call_unknown_method(edit state, id, arguments, calling)
+      } else {
+        result = @any_entry(edit state, id, calling)
+        if method == "get" { result.include(second else python_none()) }
+      }
+
+      if result.atoms.is_empty() { fail Raised {} }  // a KeyError
+    }
+    else => return @call_unknown_method(edit state, id, arguments, calling)
+  }
+
+  if changes_dictionary(method) {
+    state.heap[id].bundle = bundle
+    holder = state.heap[id].holder
+    if holder is some(name) {
+      @release(edit state, only(:dictionary(id)), calling.site, name)
+    }
+  }
+
+  result
+}
+
+// Returns what the method does, which is nothing if it raises a KeyError.
+fn apply_to_entry(edit bundle: Bundle, method: Str, key: Str, second: Value?) -> Value {
+  match method {
+    "get" => bundle.get(key).or_default(second else python_none())
+    "pop" | "__delitem__" => bundle.remove(key).or_default(second else nothing())
+    "__getitem__" => bundle.get(key).present()
+    "setdefault" => {
+      bundle.put(key, bundle.get(key).or_default((second else python_none()).named(key)))
+      bundle.get(key)
+    }
+    else => {
+      bundle.put(key, (second else nothing()).named(key))
+      bundle.get(key)
+    }
+  }
+}
+
+// Reads an entry whose key is only known when the code runs.
+fn Tracer.any_entry(edit self, edit state: State, id: Int, calling: Calling) -> Value {
+  bundle = copy state.heap[id].bundle
+  var value = copy bundle.rest
+  for key, entry in bundle.entries {
+    @note(entry, calling.site.below(key), :handed_to(calling.source))
+    value.include(entry)
+  }
+
+  // An empty table is filled by code that we haven't seen.
+  if value.may_be_present() {
+    value.present().spent(calling.source)
+  } else {
+    only(:computed(calling.source))
+  }
+}
+
+fn Tracer.call_unknown_method(
+  edit self,
+  edit state: State,
+  id: Int,
+  arguments: Arguments,
+  calling: Calling,
+) -> Value {
+  @release(edit state, only(:dictionary(id)), calling.site.below("."), calling.name)
+  @call_unknown(edit state, arguments, calling)
+}
