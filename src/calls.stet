@@ -9,7 +9,12 @@ const max_recursion = 3
 data Calling { site: Site, name: Text, source: Text, has_bundle: Bool = false }
 
 // All that a call's outcome depends on.
-data Context { function: FunctionId, arguments: Arguments, dictionaries: List<Bundle> }
+data Context {
+  function: FunctionId,
+  arguments: Arguments,
+  dictionaries: List<Bundle>,
+  is_watched: Bool,
+}
 
 fn Arguments.values(self) -> List<Value> {
   @positional + @keywords.entries.values() + [@keywords.rest]
@@ -17,7 +22,7 @@ fn Arguments.values(self) -> List<Value> {
 
 fn Tracer.call(edit self, edit state: State, call: Call, expr: Expr) -> Value fails Raised {
   callee = @evaluate(edit state, call.callee)
-  @note(callee, @site(call.callee))
+  @note(state, callee, @site(call.callee))
   has_bundle = call.arguments.any(argument => argument.passing == :keywords)
   calling = Calling { site: @site(expr), name: call.callee.source, source: expr.source, has_bundle }
 
@@ -80,6 +85,7 @@ fn Tracer.add_keywords(edit self, edit arguments: Arguments, added: Bundle, call
     keywords.put(key, value)
   }
 
+  @note_names(keywords)
   if is_twice { fail Raised {} }
   arguments.keywords = keywords
 }
@@ -163,7 +169,7 @@ fn Tracer.call_function(
   if not calling.has_bundle {
     // In `escape(title)`, it's the caller that uses the title. It isn't passing an option on.
     for at, edit value in arguments.positional {
-      @note(value, calling.site.below("{at}"))
+      @note(state, value, calling.site.below("{at}"))
       value = value.spent(calling.source)
     }
 
@@ -182,11 +188,20 @@ fn Tracer.call_function(
     })
   }
 
-  @enter(edit state, id, arguments).labeled(calling.source)
+  @enter(edit state, id, arguments, calling.site).labeled(calling.source)
 }
 
-fn Tracer.enter(edit self, edit state: State, id: FunctionId, arguments: Arguments) -> Value
-    fails Raised {
+fn Tracer.enter(
+  edit self,
+  edit state: State,
+  id: FunctionId,
+  arguments: Arguments,
+  site: Site,
+) -> Value fails Raised {
+  @trace.calls[site] =
+    (@trace.calls.get(site) else false) or state.carries_option(arguments.values())
+  is_watched = @frame.is_watched and not @watch.bystanders.has(site)
+
   project = @project
   function = project.function(id)
   shared = state.reachable(arguments.values()).keys()
@@ -194,6 +209,7 @@ fn Tracer.enter(edit self, edit state: State, id: FunctionId, arguments: Argumen
     function: id,
     arguments,
     dictionaries: shared.map(each => state.heap[each].bundle),
+    is_watched,
   }
 
   // The same call again, whether it's finished or still going on, can show nothing new.
@@ -207,8 +223,13 @@ fn Tracer.enter(edit self, edit state: State, id: FunctionId, arguments: Argumen
   @bind(edit inner, id, arguments)
 
   @active.push(context)
-  outer =
-    replace(edit @frame, Frame { function: id, file: id.file, is_assistant: not shared.is_empty() })
+  outer = replace(edit @frame, Frame {
+    function: id,
+    file: id.file,
+    is_assistant: not shared.is_empty(),
+    is_watched,
+  })
+
   ends = @run_block([inner], function.body)
   var exits = replace(edit @frame, outer).exits
   _ = @active.pop()
@@ -245,7 +266,9 @@ fn Tracer.bind(edit self, edit state: State, id: FunctionId, arguments: Argument
 
       value = first
       positional = positional[1..]
-    } else if parameter.by_position and arguments.more is some(more) {
+    } else if parameter.by_position
+        and arguments.more is some(more)
+        and parameter.name != @watch.omitted {
       value = value.or_default(more.or_else(only(:absent)))
     }
 
@@ -257,6 +280,7 @@ fn Tracer.bind(edit self, edit state: State, id: FunctionId, arguments: Argument
     state.variables[parameter.name] = value.present().named(parameter.name)
   }
 
+  @note_names(keywords)
   if function.extra_positions is some(name) {
     state.variables[name] = only(:sequence(positional))
     if arguments.more is some(more) {

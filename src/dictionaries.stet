@@ -8,7 +8,7 @@ fn Tracer.allocate(edit self, edit state: State, take bundle: Bundle) -> Value {
 
 // Returns what `**value` spreads.
 fn Tracer.contents(edit self, edit state: State, value: Value, site: Site, source: Str) -> Bundle {
-  @note(value, site)
+  @note(state, value, site)
   var contents: Bundle? = none
   for atom in value.atoms {
     bundle = if atom is :dictionary(id) {
@@ -112,9 +112,10 @@ fn Tracer.call_method(
       bundle = bundle.under(added).under(arguments.keywords)
     }
     ("get" | "pop" | "setdefault" | "__getitem__" | "__setitem__" | "__delitem__", [key, ..]) => {
-      @note(key, calling.site.below("0"))
+      @note(state, key, calling.site.below("0"))
       second = arguments.positional.get(1)
       if key.text() is some(name) {
+        if bundle.is_open() { @trace.names.add(name) }
         result = apply_to_entry(edit bundle, method, name, second)
       } else if changes_dictionary(method) {
         return @call_unknown_method(edit state, id, arguments, calling)
@@ -129,6 +130,7 @@ fn Tracer.call_method(
   }
 
   if changes_dictionary(method) {
+    @note_names(bundle)
     state.heap[id].bundle = bundle
     holder = state.heap[id].holder
     if holder is some(name) {
@@ -161,7 +163,7 @@ fn Tracer.any_entry(edit self, edit state: State, id: Int, calling: Calling) -> 
   bundle = copy state.heap[id].bundle
   var value = copy bundle.rest
   for key, entry in bundle.entries {
-    @note(entry, calling.site.below(key), :handed_to(calling.source))
+    @note(state, entry, calling.site.below(key), :handed_to(calling.source))
     value.include(entry)
   }
 

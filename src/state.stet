@@ -1,7 +1,7 @@
 // The variables and dictionaries of one function, at one point on one path.
 import ./bundle { Bundle }
 import ./project { FunctionId }
-import ./values { Value }
+import ./values { Value, only }
 
 // `holder` is the unknown code that has been handed this dictionary, if any has.
 pub data Dictionary { bundle: Bundle, maker: FunctionId, holder: Text? = none }
@@ -50,4 +50,35 @@ fn holds_option(value: Value) -> Bool {
     :sequence(items) => items.any(holds_option)
     else => false
   })
+}
+
+// Returns the value with its dictionaries and tuples written out, so that it needs no heap.
+pub fn State.snapshot(self, value: Value) -> Value {
+  Value {
+    atoms: value.atoms.map(atom => if atom is :dictionary(_) | :sequence(_) {
+      :computed(@written(only(atom), 3))
+    } else {
+      atom
+    }),
+  }
+}
+
+fn State.written(self, value: Value, depth: Int) -> Text {
+  match value.atoms {
+    [:constant(constant)] => constant.shown
+    [:computed(text)] | [:supplied(text)] => text
+    [:sequence([item])] if depth > 0 => "({@written(item, depth - 1)},)"
+    [:sequence(items)] if depth > 0 => "({items.map(item => @written(item, depth - 1)).join(", ")})"
+    [:dictionary(id)] if depth > 0 => {
+      bundle = @heap[id].bundle
+      var parts = List<Text>()
+      for key, entry in bundle.entries {
+        if entry.may_be_present() { parts.push("'{key}': {@written(entry, depth - 1)}") }
+      }
+
+      if bundle.rest.may_be_present() { parts.push("...") }
+      "\{{parts.join(", ")}}"
+    }
+    else => "..."
+  }
 }

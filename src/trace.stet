@@ -32,7 +32,14 @@ pub data Trace {
   returns: Bool = false,  // whether any path ends without an exception
   uses: Set<Use> = Set(),
   clashes: Set<Clash> = Set(),
+  names: Set<Text> = Set(),        // those that the code looks for, or sets, in an open bundle
+  calls: Map<Site, Bool> = Map(),  // each call that was followed, and whether it ever got an option
+  seen: Map<Site, Value> = Map(),  // what arrived at each site that was watched
 }
+
+// To find an option's default, a call is traced without it, while watching the sites that used it.
+// `bystanders` are the calls that it didn't pass through, which may reach the same sites.
+pub data Watch { omitted: Text? = none, sites: Set<Site> = Set(), bystanders: Set<Site> = Set() }
 
 // Every path through the code that was being traced raises an exception.
 type Raised {}
@@ -42,11 +49,13 @@ type Frame {
   file: Size,
   // A function that's handed a dictionary works for its caller, so what it returns isn't used yet.
   is_assistant: Bool = false,
+  is_watched: Bool = false,
   exits: List<(State, Value)> = [],
 }
 
 type Tracer {
   project: read Project,
+  watch: read Watch,
   frame: Frame,
   trace: Trace = Trace {},
   dictionaries_made: Int = 0,
@@ -57,10 +66,16 @@ type Tracer {
   defining: List<(Size, Int)> = [],
 }
 
-pub fn run(project: Project, function: FunctionId, arguments: Arguments) -> Trace {
-  var tracer = Tracer { project, frame: Frame { function, file: function.file } }, state = State {}
+pub fn run(
+  project: Project,
+  function: FunctionId,
+  arguments: Arguments,
+  watch: Watch = Watch {},
+) -> Trace {
+  frame = Frame { function, file: function.file, is_watched: not watch.sites.is_empty() }
+  var tracer = Tracer { project, watch, frame }, state = State {}
   site = Site { function, node: -1 }
-  result = tracer.enter(edit state, function, arguments) catch _ { return tracer.trace }
+  result = tracer.enter(edit state, function, arguments, site) catch _ { return tracer.trace }
   tracer.release(edit state, result, site, "the caller of {project.function(function).name}")
   Trace { ..tracer.trace, returns: true }
 }
@@ -96,7 +111,7 @@ fn Tracer.run_statement(edit self, take state: State, statement: Statement) -> L
     :leave(expr) => {
       var value = @evaluate(edit state, expr)
       if not @frame.is_assistant {
-        @note(value, @site(expr))
+        @note(state, value, @site(expr))
         value = value.spent(expr.source)
       }
 
@@ -130,6 +145,7 @@ fn Tracer.assign(edit self, edit state: State, target: Target, value: Value, ori
 // Records that the options in this value are used here. It doesn't look inside dictionaries.
 fn Tracer.note(
   edit self,
+  state: State,
   value: Value,
   site: Site,
   manner: Manner = :used,
@@ -138,6 +154,14 @@ fn Tracer.note(
   for given in value.givens() {
     @trace.uses.add(Use { given, user: user else @frame.function, site, manner })
   }
+
+  if @frame.is_watched and @watch.sites.has(site) {
+    @trace.seen.get_or_insert(site, nothing()).include(state.snapshot(value))
+  }
+}
+
+fn Tracer.note_names(edit self, bundle: Bundle) {
+  if bundle.is_open() { @trace.names.extend(bundle.entries.keys()) }
 }
 
 // Hands a value, and all that's in it, to code that can't be followed.
@@ -149,24 +173,31 @@ fn Tracer.release(
   receiver: Str,
   may_change: Bool = true,
 ) {
-  @note_items(value, site, :used, @frame.function)
+  @note_items(state, value, site, :used, @frame.function)
   for id in state.reachable([value]) {
-    edit dictionary = state.heap[id]
+    dictionary = state.heap[id]
     for key, entry in dictionary.bundle.entries {
-      @note_items(entry, site.below(key), :handed_to(receiver), dictionary.maker)
+      @note_items(state, entry, site.below(key), :handed_to(receiver), dictionary.maker)
     }
 
     if may_change {
-      dictionary.bundle.alter(receiver)
-      dictionary.holder = receiver
+      state.heap[id].bundle.alter(receiver)
+      state.heap[id].holder = receiver
     }
   }
 }
 
-fn Tracer.note_items(edit self, value: Value, site: Site, manner: Manner, user: FunctionId) {
-  @note(value, site, manner, user)
+fn Tracer.note_items(
+  edit self,
+  state: State,
+  value: Value,
+  site: Site,
+  manner: Manner,
+  user: FunctionId,
+) {
+  @note(state, value, site, manner, user)
   for atom in value.atoms {
     :sequence(items) = atom else continue
-    for at, item in items { @note_items(item, site.below("{at}"), manner, user) }
+    for at, item in items { @note_items(state, item, site.below("{at}"), manner, user) }
   }
 }

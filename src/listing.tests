@@ -1,0 +1,111 @@
+import ./fixtures { function_named, project_of }
+
+const base = "def base(color='red'): return f'\{color}'"
+
+fn summary(project: Project, row: Row) -> Text {
+  default = row.default.map(each => match each {
+    :required => "required"
+    :unset => "unset"
+    :code(text) => text
+    :option(name) => "<{name}>"
+    :set_by(name) => "?{name}"
+  })
+
+  users = row.users.map(user => user.unknown else project.function(user.function).name)
+  "{default.join("|")} by {users.join("+")}"
+}
+
+// Lists the options of f, which is defined in `code` along with base.
+fn options_of(code: Str) -> Text {
+  project = project_of([("helpers.py", "{base}\n{code}")])
+  listing = of(project, function_named(project, "f"))
+  names = listing.names.map(each => {
+    rows = each.rows.map(row => summary(project, row))
+    "{each.name} {if each.fate == :taken { rows.join(" & ") } else { each.fate.name }}"
+  })
+
+  others = if listing.is_incomplete() { "incomplete" } else { "others {listing.others.name}" }
+  (names + [others]).join(", ")
+}
+
+// The same, where `lines` are the body of `f(**kw)`.
+fn options_in(lines: Str) -> Text { options_of("def f(**kw):\n  {lines.replace("\n", "\n  ")}") }
+
+test "a wrapper has the options of the helper beneath it" {
+  expect options_in("return base(**kw)") == "color 'red' by base, others refused"
+}
+
+test "an option that a wrapper consumes is credited to the wrapper" {
+  expect options_in("return kw.pop('color', 'blue') + base(**kw)")
+    == "color 'blue' by f, others refused"
+  expect options_of("def f(color='blue', **kw): return color + base(**kw)")
+    == "color 'blue' by f, others refused"
+}
+
+test "the outermost default wins" {
+  inner = "def g(**kw): kw.setdefault('color', 'green'); return base(**kw)\n"
+  outer = each(
+    "def f(**kw): kw.setdefault('color', 'blue'); kw.setdefault('color', 'pink'); return g(**kw)",
+    "def f(color='blue', **kw): return g(color=color, **kw)",
+    "def f(**kw): return g(color=kw.pop('color', 'blue'), **kw)",
+    "LOOK = dict(color='blue')\ndef f(**kw): return g(**\{**LOOK, **kw})",
+    "BLUE = 'blue'\ndef f(color=BLUE, **kw): return g(color=color, **kw)",
+  )
+  expect options_of(inner + outer) == "color 'blue' by base, others refused"
+  expect options_of(inner + "def f(**kw): return g(**kw)")
+    == "color 'green' by base, others refused"
+}
+
+test "a None that's passed on hides the default beneath it" {
+  expect options_in("return base(color=kw.get('color'))") == "color None by base, others swallowed"
+}
+
+test "users that disagree about the default each have a row" {
+  expect options_in("return kw.get('color', 'blue') + base(**kw)")
+    == "color 'blue' by f & 'red' by base, others refused"
+  expect options_in("return kw.get('color', 'red') + base(**kw)")
+    == "color 'red' by f+base, others refused"
+}
+
+test "another call of the same helper doesn't lend its value as a default" {
+  expect options_in("return base(color='black') + base(**kw) + base()")
+    == "color 'red' by base, others refused"
+}
+
+test "a default may be code, a container or another option" {
+  expect options_in("return base(color=kw.get('color', theme.pick(1)))")
+    .starts_with("color theme.pick(1) by base")
+  expect options_of("def f(a=\{'x': (1, 2)}, b=[], c=-1): str(a, b, c)")
+    == "a \{'x': (1, 2)} by f, b [] by f, c -1 by f, others refused"
+  expect options_of("def f(text, **kw): kw.setdefault('color', text); return base(**kw)")
+    == "color <text> by base, text required by base, others refused"
+}
+
+test "an option with no default is required" {
+  expect options_in("return base(color=kw['tint'])") == "tint required by base, others swallowed"
+  expect options_of("def g(a): str(a)\ndef f(*args, **kw): g(*args, **kw)")
+    == "a required by g, others refused"
+}
+
+test "a name that can't be set isn't an option" {
+  expect options_in("kw['color'] = 'blue'\nreturn base(**kw)") == "color swallowed, others refused"
+  expect options_in("return base(color='blue', **kw)") == "color twice, others refused"
+  expect options_in("return kw.get('size') + base(**kw)")
+    == "color 'red' by base, size refused, others refused"
+}
+
+test "a list is incomplete if its bundle reaches unknown code" {
+  expect options_in("kw.setdefault('timeout', 5)\nreturn requests.get(**kw)")
+    == "timeout 5 by requests.get, incomplete"
+  expect options_in("fix(kw)\nreturn base(**kw)") == "color 'red'|?fix by base, incomplete"
+  expect options_of("def g(**kw): lib(**kw)\ndef f(**kw): g(**kw)") == "incomplete"
+}
+
+test "named values that go to a library leave the list complete" {
+  expect options_of("def f(a=1, b=2): render(\{'a': a}, b=b)")
+    == "a 1 by f, b 2 by f, others refused"
+}
+
+test "a helper that always raises doesn't blame its options" {
+  expect options_of("def f(a=1): str(a); raise Stop") == "a 1 by f, others refused"
+}

@@ -1,0 +1,61 @@
+// Tries one name on a helper, in a call that may have any other options beside it.
+import ./bundle { Bundle }
+import ./project { FunctionId, Project }
+import ./trace { Arguments, Site, Trace, Watch }
+import ./values { Given, Value, only }
+
+pub type Fate =
+  | taken  // something uses it, or it reaches unknown code
+  | swallowed
+  | twice  // a wrapper passes that argument itself
+  | refused
+
+// Stands for every name that the code doesn't mention.
+pub const stranger = "*"
+
+pub type Prober { project: read Project, helper: FunctionId, survey: Trace }
+
+pub fn Prober.new(project: Project, helper: FunctionId) -> Prober {
+  Prober { project, helper, survey: trace.run(project, helper, any_call(Bundle.open())) }
+}
+
+fn any_call(take keywords: Bundle) -> Arguments { Arguments { more: only(:anything), keywords } }
+
+fn call_with(name: Str, take value: Value) -> Arguments {
+  var keywords = Bundle.open()
+  keywords.put(name, value)
+  any_call(keywords)
+}
+
+// The names that the code mentions, each of which may or may not be an option.
+pub fn Prober.names(self) -> List<Text> { @survey.names.keys().sorted() }
+
+pub fn Prober.always_raises(self) -> Bool { not @survey.returns }
+
+pub fn Prober.supply(self, name: Str) -> Trace {
+  trace.run(@project, @helper, call_with(name, only(:given(Given { option: name, alias: name }))))
+}
+
+// Traces a call without the option, and watches the places that it reached when it was `supplied`.
+pub fn Prober.omit(self, name: Str, supplied: Trace) -> Trace {
+  watch = Watch {
+    omitted: name,
+    sites: Set.of(supplied.uses.map(use => use.site)),
+    bystanders: Set.of(supplied.calls.filter_map((site, carries) => if carries {
+      none
+    } else {
+      site
+    })),
+  }
+
+  trace.run(@project, @helper, call_with(name, only(:absent)), watch)
+}
+
+// `supplied` is the trace of a call with one option.
+pub fn Prober.fate(self, supplied: Trace) -> Fate {
+  // An option isn't to blame for an exception that every call ends in.
+  survives = supplied.returns or (@always_raises() and supplied.clashes.is_empty())
+  if survives and not supplied.uses.is_empty() { return :taken }
+  if supplied.clashes.any(clash => clash.kind == :twice) { return :twice }
+  if survives and supplied.clashes.is_empty() { :swallowed } else { :refused }
+}
