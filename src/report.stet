@@ -1,0 +1,80 @@
+// Puts the results into words.
+import printf
+import unicode
+import ./listing { Default, Listing, User }
+import ./probe { Fate }
+import ./project { FunctionId, Project }
+
+pub fn listing(project: Project, list: Listing) -> Text {
+  helper = project.function(list.helper)
+  mark = if list.is_incomplete() { " INCOMPLETE" } else { "" }
+  var lines: List<Text> = ["{helper.name} ({place_of(project, list.helper)}){mark}"]
+
+  var rows: List<List<Text>> = [["OPTION", "DEFAULT", "USED BY"]]
+  for option in list.names {
+    for row in option.rows {
+      users = row.users.map(user => user_text(project, list.helper, user, option.name))
+      rows.push([option.name, row.default.map(default_text).join(" or "), users.join(", ")])
+    }
+  }
+
+  body = if rows.size > 1 { unicode.format_table(rows, []) } else { "It has no named options." }
+  for line in body.lines() { lines.push("  {line}") }
+
+  for fate in Fate.all {
+    label = unusable_label(fate) else continue
+    names = list.names.filter(each => each.fate == fate).map(each => each.name)
+    if not names.is_empty() { lines.push("  {label}: {names.join(", ")}") }
+  }
+
+  lines.push("  {others_text(project, list)}")
+  if list.always_raises { lines.push("  Every call ends in an exception.") }
+  lines.map(line => "{printf.replace_control_chars(line)}\n").join("")
+}
+
+fn place_of(project: Project, id: FunctionId) -> Text {
+  "{project.files[id.file].name}:{project.function(id).line}"
+}
+
+// Names a function, and says where it is if that isn't the helper's own file.
+fn function_text(project: Project, helper: FunctionId, id: FunctionId) -> Text {
+  name = project.function(id).name
+  if id.file == helper.file { name } else { "{name} ({place_of(project, id)})" }
+}
+
+fn user_text(project: Project, helper: FunctionId, user: User, option: Str) -> Text {
+  function = function_text(project, helper, user.function)
+  alias = if user.alias == option { "" } else { " as {user.alias}" }
+  if user.unknown is some(code) { "unknown code ({code}){alias}" } else { "{function}{alias}" }
+}
+
+fn default_text(default: Default) -> Text {
+  match default {
+    :required => "(required)"
+    :unset => "(unset)"
+    :code(source) => source
+    :option(name) => "(the value of {name})"
+    :set_by(code) => "(whatever {code} sets)"
+  }
+}
+
+table unusable_label(fate: Fate) -> Str? {
+  :taken     => none
+  :swallowed => "Swallowed, with no effect"
+  :twice     => "Already supplied by a wrapper"
+  :refused   => "Refused further down"
+}
+
+fn others_text(project: Project, list: Listing) -> Text {
+  if list.is_incomplete() {
+    unknown = Set.of(list.other_users.filter_map(user => user.unknown)).keys()
+    return "There may be more options, as they reach unknown code: {unknown.join(", ")}"
+  }
+
+  users = Set.of(list.other_users.map(user => function_text(project, list.helper, user.function)))
+  match list.others {
+    :taken => "Other names may be used too, by {users.keys().join(", ")}."
+    :swallowed => "Any other name is swallowed."
+    :twice | :refused => "Any other name is refused."
+  }
+}

@@ -1,0 +1,50 @@
+// Finds and parses the Python files that the command line names.
+import cli
+import io
+import ./project { File }
+import ./syntax { Parser }
+
+// A file that can't be read is a problem to report, and is then left as unknown code.
+pub type Sources {
+  pub readonly files: List<File> = [],
+  pub readonly problems: List<Text> = [],
+  paths: Set<Text> = Set(),
+}
+
+pub fn Sources.new() -> Sources { Sources {} }
+
+// Adds a file, or all the Python files below a folder, apart from any that were added before.
+pub fn Sources.add(edit self, operand: cli.File) {
+  @add_tree(operand.text(), operand.path()) catch e { @problems.push(e.unquoted()) }
+}
+
+fn Sources.add_tree(edit self, name: Str, path: Path) {
+  top = io.real_path(path)
+  if io.stat(path)?.kind != :folder { return @add_file(name, path, top) }
+
+  entries = io.walk(path, is_entered, (_, e) => @problems.push(e.unquoted()))
+  found = entries.filter(
+    entry => entry.name.ends_with(".py") and entry.stat.kind != :folder and is_entered(entry.name)
+  )
+  if found.is_empty() { @problems.push("{name}: there are no Python files here") }
+  for entry in found {
+    @add_file(
+      "{name.trim_suffix("/")}/{entry.name}".trim_prefix("./"),
+      entry.path,
+      "{top.trim_suffix("/")}/{entry.name}",
+    )
+  }
+}
+
+// Hidden names and installed packages aren't the department's own code.
+fn is_entered(below: Str) -> Bool {
+  name = below.cut_last('/').1 else below
+  not name.starts_with(".") and name != "site-packages"
+}
+
+fn Sources.add_file(edit self, name: Str, path: Path, real_path: Str) {
+  if not @paths.add(real_path) { return }
+  source = io.read(path) catch e { return @problems.push(e.unquoted()) }
+  module = Parser.parse(source) catch e { return @problems.push("{name}:{e.line}: {e.message}") }
+  @files.push(File { name, path: real_path, module })
+}
