@@ -113,18 +113,19 @@ fn Tracer.apply(
     exits.push((path, value))
   }
 
-  (joined, value) = join_exits(exits)
-  state = joined
-  value
+  join_exits(edit state, exits)
 }
 
-fn join_exits(take exits: List<(State, Value)>) -> (State, Value) fails Raised {
-  var joined = exits.pop() else fail Raised {}
-  for (state, value) in exits {
-    joined = ((take joined.0).or_else(state), value.or_else(joined.1))
+// Sets `joined` to the state after any of these ways out, and returns the value.
+fn join_exits(edit joined: State, take exits: List<(State, Value)>) -> Value fails Raised {
+  var all: State? = none, result = nothing()
+  for (state, value) in take exits {
+    all = either_state(all, state)
+    result.include(value)
   }
 
-  joined
+  joined = all else fail Raised {}
+  result
 }
 
 fn Tracer.apply_one(
@@ -235,7 +236,8 @@ fn Tracer.enter(
   _ = @active.pop()
 
   for end in take ends { exits.push((end, python_none())) }
-  (after, result) = join_exits(exits) catch e {
+  var after = State {}
+  result = join_exits(edit after, exits) catch e {
     if shared.is_empty() { @finished.get_or_insert(id, []).push((context, none)) }
     fail e
   }

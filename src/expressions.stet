@@ -18,6 +18,14 @@ fn Tracer.evaluate(edit self, edit state: State, expr: Expr) -> Value fails Rais
     :sequence(items) => only(:sequence(items.map(item => @evaluate(edit state, item))))
     :dictionary(entries) => @display(edit state, entries, expr)
     :merge(left, right, is_in_place) => @merge(edit state, left, right, is_in_place, expr)
+    :compare(_, _, _) | :negation(_) => @choose(edit state, expr, [])
+    :choice(test, sides) => @choose(edit state, test, sides)
+    :logic(parts, stops_at) => @first_to_stop(edit state, parts, stops_at)
+    :naming(target, inner) => {
+      value = @evaluate(edit state, inner)
+      @assign(edit state, target, value, inner)
+      value
+    }
     :reading(parts) => @opaque(edit state, parts, expr, false)
     :keeping(parts) => @opaque(edit state, parts, expr, true)
   }

@@ -33,15 +33,12 @@ pub fn of(project: Project, helper: FunctionId) -> Listing {
     if fate != :taken { return Name { name, fate, rows: [] } }
 
     omitted = prober.omit(name, supplied)
-    is_required = not omitted.returns and not prober.always_raises()
-    var groups = final_users(supplied, stranger).map(((user, uses)) => {
-      (
-        user,
-        if is_required { [Default.required] } else { default_at(project, name, uses, omitted) },
-      )
-    })
+    var credits = final_credits(credits_for(project, name, supplied, omitted, stranger))
+    if not omitted.returns and not prober.always_raises() {
+      for edit credit in credits { credit.default = [:required] }
+    }
 
-    Name { name, fate, rows: rows_of(groups) }
+    Name { name, fate, rows: rows_of(credits) }
   })
 
   Listing {
@@ -63,36 +60,64 @@ fn user_of(use: Use, stranger: Trace) -> User {
   User { function: use.user, alias: use.given.alias, unknown }
 }
 
-// Groups the uses by user. Unknown code is only named if nothing else uses the option.
-fn final_users(supplied: Trace, stranger: Trace) -> List<(User, List<Use>)> {
-  var groups = Map<User, List<Use>>()
-  for use in supplied.uses { groups.get_or_insert(user_of(use, stranger), []).push(use) }
-  if groups.any((user, _) => user.unknown is none) {
-    groups.retain((user, _) => user.unknown is none)
-  }
-
-  groups.into_list()
+// One user of an option, and what it gets in the option's place. `default` is empty if it gets
+// nothing, because that code isn't reached.
+data Credit {
+  user: User,
+  only_tests: Bool,
+  default: List<Default> = [],
+  real_values: List<Default> = [],
 }
 
-// Returns what arrives in the option's place, at the sites where it was used.
-fn default_at(project: Project, name: Str, uses: [Use], omitted: Trace) -> List<Default> {
-  var found = List<Default>()
-  for use in uses {
+fn credits_for(
+  project: Project,
+  name: Str,
+  supplied: Trace,
+  omitted: Trace,
+  stranger: Trace,
+) -> List<Credit> {
+  var credits = Map<(User, Bool), Credit>()
+  for use in supplied.uses {
+    user = user_of(use, stranger)
+    only_tests = use.manner == :tested
+    edit credit = credits.get_or_insert((user, only_tests), Credit { user, only_tests })
     seen = omitted.seen.get(use.site) else continue
     for atom in seen.atoms {
-      if as_default(project, atom) is some(default) and default != :option(name) {
-        found.push_unique(default)
-      }
+      default = as_default(project, atom) else continue
+      if default != :option(name) { credit.default.push_unique(default) }
+      if is_real_value(atom) { credit.real_values.push(default) }
     }
   }
 
-  found.sort_by(default => match default {
-    :code(_) => 0
-    :unset | :required => 1
-    :option(_) | :set_by(_) => 2
-  })
+  credits.values()
+}
 
-  if found.is_empty() { [:unset] } else { found }
+// None, "", 0 and sentinels are what a wrapper tests for, in order to fill in the real default.
+fn is_real_value(atom: Atom) -> Bool {
+  :constant(constant) = atom else return false
+  constant.kind != :marker and (constant.is_truthy or constant.shown == "False")
+}
+
+// Leaves out the users that an option only passes on its way to another.
+fn final_credits(credits: [Credit]) -> List<Credit> {
+  tests = credits.filter(credit => credit.only_tests)
+  var uses = credits.filter(credit => not credit.only_tests)
+  if uses.is_empty() { return tests }
+  if uses.any(use => use.user.unknown is none) { uses.retain(use => use.user.unknown is none) }
+
+  // In `if icon: draw(icon)`, the default is what the test sees.
+  for edit use in uses {
+    if use.default.is_empty() {
+      use.default = Set.of(tests.flat_map(test => test.default)).keys()
+    }
+  }
+
+  uses + tests.filter(test => {
+    uses.all(
+      use => use.user.function != test.user.function
+        and test.real_values.any(value => not use.default.has(value))
+    )
+  })
 }
 
 fn as_default(project: Project, atom: Atom) -> Default? {
@@ -104,7 +129,7 @@ fn as_default(project: Project, atom: Atom) -> Default? {
     :module(place) => :code(place.cut_last('/').1 else place)
     :external(name) => :code(name.trim_prefix("builtins."))
     :method(_, name) => :code("dict.{name}")
-    :supplied(name) => :option(name)
+    :supplied(name, _) => :option(name)
     :altered(by) => :set_by(by)
     :anything => none
     :given(_) | :dictionary(_) | :sequence(_) =>
@@ -112,8 +137,23 @@ fn as_default(project: Project, atom: Atom) -> Default? {
   }
 }
 
-fn rows_of(groups: [(User, List<Default>)]) -> List<Row> {
+fn rows_of(credits: [Credit]) -> List<Row> {
   var users = Map<List<Default>, List<User>>()
-  for (user, default) in groups { users.get_or_insert(default, []).push(user) }
+  for credit in credits {
+    default: List<Default> = if credit.default.is_empty() {
+      [:unset]
+    } else {
+      credit.default.sorted_by(rank)
+    }
+
+    users.get_or_insert(default, []).push_unique(credit.user)
+  }
+
   users.map((default, sharing) => Row { default, users: sharing })
+}
+
+table rank(default: Default) -> Int {
+  :code(_)                 => 0
+  :unset or :required      => 1
+  :option(_) or :set_by(_) => 2
 }

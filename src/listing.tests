@@ -109,3 +109,55 @@ test "named values that go to a library leave the list complete" {
 test "a helper that always raises doesn't blame its options" {
   expect options_of("def f(a=1): str(a); raise Stop") == "a 1 by f, others refused"
 }
+
+test "a default that's filled in by a test is the one that's shown" {
+  filling = each(
+    "if 'color' not in kw: kw['color'] = 'blue'",
+    "if kw.get('color') is None: kw['color'] = 'blue'",
+    "if not kw.get('color'): kw['color'] = 'blue'",
+    "kw['color'] = kw.get('color') or 'blue'",
+    "c = kw.pop('color', None)\nif c is None: c = 'blue'\nkw['color'] = c",
+    "c = kw.pop('color', '')\nkw.update(color=c if c else 'blue')",
+    "if (c := kw.get('color')) is None: return base(color='blue')",
+  )
+  expect options_in("{filling}\nreturn base(**kw)") == "color 'blue' by base, others refused"
+}
+
+test "an option that's only passed on if it's given has the default beneath" {
+  passing =
+    each("if color is not None: kw['color'] = color", "if color: return base(color=color, **kw)")
+  expect options_of("def f(color=None, **kw):\n  {passing}\n  return base(**kw)")
+    == "color 'red' by base, others refused"
+}
+
+test "an alias and its option share a default" {
+  expect options_in("if 'colour' in kw: kw['color'] = kw.pop('colour')\nreturn base(**kw)")
+    == "color 'red'|<colour> by base, colour 'red'|<color> by base, others refused"
+}
+
+test "a flag is used by the function that tests it, and may change another default" {
+  lines = "if kw.pop('dark', False): kw.setdefault('color', 'white')\n"
+  expect options_in(lines + "return base(**kw)")
+    == "color 'white'|'red' by base, dark False by f, others refused"
+  expect options_in(lines + "if 'color' not in kw: kw['color'] = 'blue'\nreturn base(**kw)")
+    == "color 'blue'|'white' by base, dark False by f, others refused"
+}
+
+test "an option that's only used if it's given has the default that the test sees" {
+  expect options_of("def f(icon=None):\n  if icon: draw(icon)") == "icon None by f, others refused"
+  expect options_in("if 'icon' in kw: draw(kw['icon'])") == "icon unset by f, others swallowed"
+}
+
+test "a test with a default of its own has a row" {
+  expect options_in("if kw.get('color', True): show()\nreturn base(**kw)")
+    == "color 'red' by base & True by f, others refused"
+}
+
+test "two tests of one option agree, so what one consumes the other can't pass on" {
+  code = """
+    def f(own=False, **kw):
+      if own: draw(kw.pop('color', 'blue'))
+      if own: base(**kw)
+    """
+  expect options_of(code) == "color 'blue' by f, own False by f, others refused"
+}

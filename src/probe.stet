@@ -32,8 +32,13 @@ pub fn Prober.names(self) -> List<Text> { @survey.names.keys().sorted() }
 
 pub fn Prober.always_raises(self) -> Bool { not @survey.returns }
 
+// The value is a true one, so that it isn't mistaken for the None that often means "left out".
 pub fn Prober.supply(self, name: Str) -> Trace {
-  trace.run(@project, @helper, call_with(name, only(:given(Given { option: name, alias: name }))))
+  trace.run(@project, @helper, call_with(name, only(:given(Given {
+    option: name,
+    alias: name,
+    is_truthy: true,
+  }))))
 }
 
 // Traces a call without the option, and watches the places that it reached when it was `supplied`.

@@ -20,6 +20,44 @@ pub fn State.or_else(take self, other: State) -> State {
   self
 }
 
+const max_paths = 16
+
+// Joins the paths that can be joined without forgetting which dictionary a variable names, or where
+// an option is. The others are kept apart, as long as there are few of them.
+pub fn settle(take states: List<State>) -> List<State> {
+  var settled = List<State>()
+  for state in take states {
+    alike = settled.find_where(other => other.has_shape_of(state))
+    if alike is none and settled.size < max_paths {
+      settled.push(state)
+    } else {
+      at = alike else settled.size - 1
+      settled[at] = replace(edit settled[at], State {}).or_else(state)
+    }
+  }
+
+  settled
+}
+
+fn State.has_shape_of(self, other: State) -> Bool {
+  @variables.all((name, value) => {
+    theirs = other.variables.get(name) else return true
+    dictionaries_in(value) == dictionaries_in(theirs)
+  })
+    and @heap.all((id, ours) => {
+      theirs = other.heap.get(id) else return true
+      keys_with_options(ours.bundle) == keys_with_options(theirs.bundle)
+    })
+}
+
+fn dictionaries_in(value: Value) -> List<Int> {
+  value.atoms.filter_map(atom => atom.dictionary_id())
+}
+
+fn keys_with_options(bundle: Bundle) -> List<Str> {
+  bundle.entries.filter_map((key, entry) => if holds_option(entry) { key } else { none }).sorted()
+}
+
 // Returns the dictionaries that these values lead to.
 pub fn State.reachable(self, values: [Value]) -> Set<Int> {
   var ids = Set<Int>()
@@ -66,7 +104,7 @@ pub fn State.snapshot(self, value: Value) -> Value {
 fn State.written(self, value: Value, depth: Int) -> Text {
   match value.atoms {
     [:constant(constant)] => constant.shown
-    [:computed(text)] | [:supplied(text)] => text
+    [:computed(text)] | [:supplied(text, _)] => text
     [:sequence([item])] if depth > 0 => "({@written(item, depth - 1)},)"
     [:sequence(items)] if depth > 0 => "({items.map(item => @written(item, depth - 1)).join(", ")})"
     [:dictionary(id)] if depth > 0 => {

@@ -6,13 +6,18 @@ import itertools
 import warnings
 
 from stet import (
-    Argument, BadSyntax, Binding, Call, Constant, ConstantKind, Entry, Expr, Form, Function, Global, Import, Module,
-    Parameter, Passing, Star, Statement, Target,
+    Argument, Arm, BadSyntax, Binding, Call, Comparison, Constant, ConstantKind, Entry, Expr, Form, Function, Global,
+    Import, Module, Parameter, Passing, Star, Statement, Target,
 )
 
 LONGEST_SOURCE = 60
 DEEPEST = 56  # A tree of 64 levels can't be returned to Stet, and reducing a node may add a few.
 FUNCTIONS = (ast.FunctionDef, ast.AsyncFunctionDef)
+COMPARISONS = {
+    ast.Is: Comparison.same, ast.IsNot: Comparison.same,
+    ast.Eq: Comparison.equal, ast.NotEq: Comparison.equal,
+    ast.In: Comparison.within, ast.NotIn: Comparison.within,
+}
 MUTATORS = {"add", "append", "clear", "discard", "extend", "insert", "pop", "popitem", "remove", "setdefault", "update"}
 
 # An odd escape in somebody's string isn't this program's business.
@@ -224,6 +229,12 @@ class Scope:
         match node:
             case ast.Expr(value):
                 yield Statement.evaluate(self.expr(value))
+            case ast.Assign(targets, ast.IfExp(test, first, second)):
+                # As a statement, the two sides can be kept apart if they're different dictionaries.
+                sides = ([ast.copy_location(ast.Assign(targets, side), node)] for side in (first, second))
+                yield self.branch(ast.If(test, *sides))
+            case ast.Assign(targets, ast.BoolOp(ast.Or(), [ast.Name() as first, second])):
+                yield from self.statements(ast.copy_location(ast.Assign(targets, ast.IfExp(first, first, second)), node))
             case ast.Assign(targets, value):
                 yield Statement.assign([self.target(each) for each in targets], self.expr(value))
             case ast.AnnAssign(target, _, value):
@@ -241,6 +252,17 @@ class Scope:
                 yield Statement.leave(self.expr(value) if value else self.made(node, constant(None)))
             case ast.Raise():
                 yield Statement.throw
+            case ast.If():
+                yield self.branch(node)
+            case ast.Assert(test):
+                yield Statement.branch([Arm(self.expr(test), [])], [Statement.throw])
+            case ast.Match(subject, cases):
+                yield self.unpacking(subject, [case.pattern for case in cases], Form.reading)
+                yield Statement.branch([Arm(self.case_test(case), self.block(case.body)) for case in cases], [])
+            case ast.With(items, body) | ast.AsyncWith(items, body):
+                for item in items:
+                    yield self.unpacking(item.context_expr, [item.optional_vars] if item.optional_vars else [], Form.keeping)
+                yield from self.block(body)
             case ast.Import() | ast.ImportFrom():
                 for alias in node.names:
                     if bound_name(alias) in self.variables:
@@ -250,6 +272,23 @@ class Scope:
             case _:
                 names = filter(None, map(bound_name, own_nodes([node])))
                 yield Statement.assign([self.named(name) for name in names], self.made(node, self.mentions(node)))
+
+    def branch(self, node):
+        arms = [Arm(self.expr(node.test), self.block(node.body))]
+        while len(node.orelse) == 1 and isinstance(node.orelse[0], ast.If):
+            node = node.orelse[0]
+            arms.append(Arm(self.expr(node.test), self.block(node.body)))
+        return Statement.branch(arms, self.block(node.orelse))
+
+    def unpacking(self, value, patterns, form):
+        """Gives each name in the patterns an unknown part of the value."""
+        names = filter(None, map(bound_name, own_nodes(patterns)))
+        return Statement.assign([self.named(name) for name in names], self.made(value, form([self.expr(value)])))
+
+    def case_test(self, case):
+        always_fits = isinstance(case.pattern, ast.MatchAs) and not case.pattern.pattern
+        tests = [self.made(case.pattern, constant(True) if always_fits else Form.reading([]))]
+        return self.made(case.pattern, Form.logic(tests + ([self.expr(case.guard)] if case.guard else []), False))
 
     def named(self, name):
         return Target.local(self.variables[name]) if name in self.variables else Target.elsewhere
@@ -294,6 +333,18 @@ class Scope:
                 return Form.merge(self.expr(left), self.expr(right), False)
             case ast.Tuple(items) if not any(isinstance(each, ast.Starred) for each in items):
                 return Form.sequence([self.expr(each) for each in items])
+            case ast.Compare(left, [operator], [right]) if type(operator) in COMPARISONS:
+                form = Form.compare(COMPARISONS[type(operator)], self.expr(left), self.unchanging(right))
+                is_negated = isinstance(operator, (ast.IsNot, ast.NotEq, ast.NotIn))
+                return Form.negation(self.made(node, form)) if is_negated else form
+            case ast.UnaryOp(ast.Not(), operand):
+                return Form.negation(self.expr(operand))
+            case ast.BoolOp(operator, parts):
+                return Form.logic([self.expr(each) for each in parts], isinstance(operator, ast.Or))
+            case ast.IfExp(test, first, second):
+                return Form.choice(self.expr(test), [self.expr(first), self.expr(second)])
+            case ast.NamedExpr(target, value):
+                return Form.naming(self.target(target), self.expr(value))
             case ast.Await(value):
                 return self.form(value)
             case ast.BinOp() | ast.UnaryOp() | ast.JoinedStr() | ast.FormattedValue() | ast.Compare() | ast.Slice():

@@ -43,6 +43,9 @@ pub type Statement =
   | delete(Expr, Expr)  // del container[key]
   | leave(Expr)         // return
   | throw
+  | branch(List<Arm>, List<Statement>)  // if, each elif, and else
+
+pub data Arm { test: Expr, body: List<Statement> }
 
 pub type Target =
   | local(Text)
@@ -64,8 +67,15 @@ pub type Form =
   | dictionary(List<Entry>)
   | merge(Expr, Expr, Bool)  // a | b, which is in place if it's true
   | sequence(List<Expr>)     // a tuple, or a list or a set that's never changed
-  | reading(List<Expr>)      // anything else that works out a new value from these
-  | keeping(List<Expr>)      // anything else that may hold on to them
+  | compare(Comparison, Expr, Expr)
+  | negation(Expr)
+  | logic(List<Expr>, Bool)   // `or` stops at true, and `and` at false
+  | choice(Expr, List<Expr>)  // a test, and the values for when it passes and fails
+  | naming(Target, Expr)      // :=
+  | reading(List<Expr>)       // anything else that works out a new value from these
+  | keeping(List<Expr>)       // anything else that may hold on to them
+
+pub type Comparison = same | equal | within  // is, == and in
 
 // `shown` is the constant's repr. A marker is a sentinel, as in `MISSING = object()`.
 pub data Constant { shown: Text, kind: ConstantKind, is_truthy: Bool }

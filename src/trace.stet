@@ -1,10 +1,11 @@
 // Walks through one call of a helper without running it, and records what becomes of the options.
-part expressions, calls, dictionaries
+part expressions, calls, dictionaries, branches
 
 import ./bundle { Bundle }
+import ./conditions { Outcome, for_any }
 import ./project { FunctionId, Meaning, Project }
-import ./state { Dictionary, State }
-import ./syntax { Call, Constant, Entry, Expr, Statement, Target }
+import ./state { Dictionary, State, settle }
+import ./syntax { Argument, Arm, Call, Constant, Entry, Expr, Statement, Target }
 import ./values { Atom, Given, Value, nothing, only }
 
 // `more` is what any further positional arguments may be, if their number isn't known.
@@ -19,6 +20,7 @@ pub data Site { function: FunctionId, node: Int, key: Text = "" }
 
 pub type Manner =
   | used
+  | tested           // it decides a condition
   | handed_to(Text)  // it's in a dictionary that this unknown code gets
 
 // `user` is the function that's credited with it.
@@ -93,7 +95,7 @@ fn Tracer.run_block(edit self, take states: List<State>, block: [Statement]) -> 
       next += (@run_statement(state, statement) catch _ { [] })
     }
 
-    states = next
+    states = settle(next)
   }
 
   states
@@ -119,6 +121,7 @@ fn Tracer.run_statement(edit self, take state: State, statement: Statement) -> L
       return []
     }
     :throw => fail Raised {}
+    :branch(arms, otherwise) => return @run_branch(state, arms, otherwise)
   }
 
   [state]

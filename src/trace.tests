@@ -144,3 +144,45 @@ test "unknown code sees what's added to a dictionary that it already holds" {
 test "an empty table is unknown code" {
   expect fate_of("a", "KINDS = \{}\ndef f(**kw): KINDS[pick()](**kw)") == "f.a to KINDS[pick()]"
 }
+
+test "a branch that can't be taken isn't followed" {
+  condition = each(
+    "'color' in kw",
+    "kw",
+    "kw.get('color', 1) is not MISSING",
+    "not ('size' in kw or 0)",
+    "'a' in ['a', 'b']",
+  )
+  code = "MISSING = object()\ndef f(**kw):\n  if {condition}: return base(**kw)\n  return lib(**kw)"
+  expect fate_of("color", code).trim_prefix("f.color, ") == "base.color"
+}
+
+test "every branch that can be taken is" {
+  choice = each(
+    "if a(): base(**kw)\nelif b(): lib(**kw)",
+    "base(**kw) if a() else lib(**kw)",
+    "a() and base(**kw) or lib(**kw)",
+    "(base if a() else lib)(**kw)",
+    "match a():\n  case 1: base(**kw)\n  case _: lib(**kw)",
+    "with a() as b: base(**kw)\nlib(**kw)",
+  )
+  expect fate_in("color", choice).starts_with("base.color, f.color to ")
+}
+
+test "leftovers may be refused by hand" {
+  refusal = each("if kw: raise TypeError(kw)", "assert not kw")
+  expect fate_in("a", "str(kw.pop('color', 1))\n{refusal}") == "raises"
+  expect fate_in("color", "str(kw.pop('color', 1))\n{refusal}") == "f.color"
+}
+
+test "a test that only drops or moves an option doesn't use it" {
+  tidying = each("del kw['a']", "kw.pop('a')", "kw['b'] = kw.pop('a')")
+  expect fate_in("a", "if 'a' in kw: {tidying}") == ""
+  expect fate_in("a", "if 'a' in kw: {tidying}; show()") == "f.a"
+  expect fate_in("a", "if 'a' in kw: del kw['a']; kw.pop('c', 0)") == "f.a"
+}
+
+test "a removal holds for whichever dictionary a variable names" {
+  choice = each("if a(): kw = dict(kw)", "kw = dict(kw) if a() else kw", "kw = kw or \{}")
+  expect fate_in("color", "{choice}\nkw.pop('color')\nbase(**kw)") == ""
+}

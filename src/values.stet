@@ -3,13 +3,13 @@ import ./project { FunctionId }
 import ./syntax { Constant }
 
 // The value of an option that's being followed. `alias` is the name that it now goes by.
-pub data Given { option: Text, alias: Text }
+pub data Given { option: Text, alias: Text, literal: Constant? = none, is_truthy: Bool? = none }
 
 pub type Atom =
   | absent  // there's no such entry
   | given(Given)
-  | supplied(Text)  // what the caller gave for this other option, which isn't being followed
-  | anything        // the same, before its name is known
+  | supplied(Text, Bool?)  // what the caller gave for this other option, and its truth if known
+  | anything               // the same, before its name is known
   | constant(Constant)
   | computed(Text)  // the result of this code
   | altered(Text)   // whatever this unknown code put there
@@ -82,7 +82,7 @@ pub fn Value.named(self, name: Str) -> Value {
 fn named(atom: Atom, name: Str) -> Atom {
   match atom {
     :given(given) => :given(Given { ..given, alias: name })
-    :anything => :supplied(name)
+    :anything => :supplied(name, none)
     else => atom
   }
 }

@@ -1,0 +1,262 @@
+part of trace
+
+// The states in which a test passes and fails. Each is none if the test can't come out that way.
+data Split { passed: State?, failed: State? }
+
+fn either_state(take first: State?, take second: State?) -> State? {
+  one = first else return second
+  if second is some(other) { one.or_else(other) } else { one }
+}
+
+fn listed(take state: State?) -> List<State> {
+  if state is some(one) { [one] } else { [] }
+}
+
+fn Tracer.run_branch(
+  edit self,
+  take state: State,
+  arms: [Arm],
+  otherwise: [Statement],
+) -> List<State> {
+  tidied = tidied_option(state, arms.flat_map(arm => arm.body) + otherwise)
+  var ends = List<State>(), untaken: State? = state
+  for arm in arms {
+    Split { passed, failed } = @split(untaken.take() else break, arm.test, tidied) catch _ { break }
+    ends += @run_block(listed(passed), arm.body)
+    untaken = failed
+  }
+
+  ends + @run_block(listed(untaken), otherwise)
+}
+
+// In `if "size" in kw: del kw["size"]`, the test doesn't make size an option. This returns the
+// entry's name, if all that the statements do is to drop or move that one entry.
+fn tidied_option(state: State, statements: [Statement]) -> Text? {
+  names = statements.map(statement => match statement {
+    :delete(_, key) => text_of(state, key)
+    :evaluate(expr) => entry_read_by(state, expr)?.key
+    :assign([:item(_, _)], Expr { form: :local(name), .. }) =>
+      state.variables.get(name)?.givens().first()?.alias
+    :assign([:item(_, _)], expr) => entry_read_by(state, expr)?.key
+    else => none
+  })
+
+  first = try names.first()
+  if names.all(name => name == first) { first } else { none }
+}
+
+fn text_of(state: State, expr: Expr) -> Text? {
+  match expr.form {
+    :constant(Constant { kind: :text(text), .. }) => text
+    :local(name) => (try state.variables.get(name)).text()
+    else => none
+  }
+}
+
+// `default` is what the expression gives if the entry is absent.
+data EntryRead { dictionary: Int, key: Text, is_removed: Bool, default: Value }
+
+// Recognizes `d[key]`, `d.get(key)` and `d.pop(key)`, where d is a local.
+fn entry_read_by(state: State, expr: Expr) -> EntryRead? {
+  if expr.form is :item(owner, key) { return entry_in(state, owner, key, false, nothing()) }
+
+  :call(call) = expr.form else return none
+  :attribute(owner, method) = call.callee.form else return none
+  if method is not "get" | "pop" { return none }
+  default = match call.arguments {
+    [_] => python_none()
+    [_, Argument { value: Expr { form: :constant(constant), .. }, .. }] => only(:constant(constant))
+    [_, second] => unknown(second.value)
+    else => return none
+  }
+
+  entry_in(state, owner, call.arguments[0].value, method == "pop", default)
+}
+
+fn entry_in(
+  state: State,
+  owner: Expr,
+  key: Expr,
+  is_removed: Bool,
+  take default: Value,
+) -> EntryRead? {
+  :local(name) = owner.form else return none
+  [:dictionary(dictionary)] = (try state.variables.get(name)).atoms else return none
+  EntryRead { dictionary, key: try text_of(state, key), is_removed, default }
+}
+
+fn Tracer.split(edit self, take state: State, test: Expr, tidied: Text? = none) -> Split
+    fails Raised {
+  match test.form {
+    :negation(inner) => {
+      Split { passed, failed } = @split(state, inner, tidied)
+      Split { passed: failed, failed: passed }
+    }
+    :logic(parts, stops_at) => {
+      var going: State? = state, stopped: State? = none
+      for part in parts {
+        Split { passed, failed } = @split(going.take() else break, part, tidied) catch _ { break }
+        stopped = either_state(stopped, if stops_at { passed } else { failed })
+        going = if stops_at { failed } else { passed }
+      }
+
+      if stops_at {
+        Split { passed: stopped, failed: going }
+      } else {
+        Split { passed: going, failed: stopped }
+      }
+    }
+    :compare(comparison, left, right) => {
+      subject = @evaluate(edit state, left)
+      other = @evaluate(edit state, right)
+      @note_test(state, subject, @site(left), tidied)
+      @note_test(state, other, @site(right), tidied)
+      if comparison == :within and other.atoms.any(atom => atom.dictionary_id() is not none) {
+        return @split_on_entry(state, other, subject, test, tidied)
+      }
+
+      divide(state, left, subject, (value, passes) => Value {
+        atoms: value.atoms.filter(
+          atom => for_any(other, each => conditions.compare(comparison, atom, each)).allows(passes)
+        ),
+      })
+    }
+    else => {
+      subject = @evaluate(edit state, test)
+      @note_test(state, subject, @site(test), tidied)
+      divide(copy state, test, subject, (value, passes) => part_with_truth(state, value, passes))
+    }
+  }
+}
+
+fn Tracer.note_test(edit self, state: State, value: Value, site: Site, tidied: Text?) {
+  // A page that passes None on purpose means for it to be dropped.
+  counted = value.atoms.filter(
+    atom => not (atom is :given(given)
+      and given.alias == tidied
+      and conditions.truth(atom).may_pass)
+  )
+  @note_items(state, Value { atoms: counted }, site, :tested, @frame.function)
+}
+
+// Splits on `key in container`.
+fn Tracer.split_on_entry(
+  edit self,
+  take state: State,
+  container: Value,
+  key: Value,
+  test: Expr,
+  tidied: Text?,
+) -> Split {
+  ([:dictionary(id)], some(name)) = (container.atoms[..], key.text()) else {
+    @release(edit state, container, @site(test), test.source, may_change: false)
+    return Split { passed: copy state, failed: state }
+  }
+
+  if state.heap[id].bundle.is_open() { @trace.names.add(name) }
+  entry = state.heap[id].bundle.get(name)
+  @note_test(state, entry, @site(test), tidied)
+
+  var with_entry = copy state
+  with_entry.heap[id].bundle.put(name, entry.present())
+  state.heap[id].bundle.put(name, only(:absent))
+  Split {
+    passed: if entry.may_be_present() { with_entry } else { none },
+    failed: if entry.may_be_absent() { state } else { none },
+  }
+}
+
+fn part_with_truth(state: State, value: Value, is_truthy: Bool) -> Value {
+  var part = nothing()
+  for atom in value.atoms {
+    outcome = if atom.dictionary_id() is some(id) and atom is not :method(_, _) {
+      bundle = state.heap[id].bundle
+      Outcome {
+        may_pass: bundle.rest.may_be_present()
+          or bundle.entries.any((_, entry) => entry.may_be_present()),
+        may_fail: bundle.entries.all((_, entry) => entry.may_be_absent()),
+      }
+    } else {
+      conditions.truth(atom)
+    }
+
+    if outcome.allows(is_truthy) {
+      part.atoms.push_unique(conditions.with_truth(atom, is_truthy))
+    }
+  }
+
+  part
+}
+
+// `part` returns the part of a value for which the test passes, or fails. On each side, the
+// variable or entry that `expr` read is narrowed to that part.
+fn divide(take state: State, expr: Expr, value: Value, part: fn(Value, Bool) -> Value) -> Split {
+  if part(value, false).atoms.is_empty() { return Split { passed: state, failed: none } }
+  if part(value, true).atoms.is_empty() { return Split { passed: none, failed: state } }
+
+  var passed = copy state
+  narrow(edit passed, expr, whole => part(whole, true))
+  narrow(edit state, expr, whole => part(whole, false))
+  Split { passed, failed: state }
+}
+
+fn narrow(edit state: State, expr: Expr, part: fn(Value) -> Value) {
+  if expr.form is :local(name) | :naming(:local(name), _)
+      and edit state.variables.get(name) is some(value) {
+    value = part(value)
+  } else if entry_read_by(state, expr) is some(read) and not read.is_removed {
+    edit bundle = state.heap[read.dictionary].bundle
+    var entry = part(bundle.get(read.key).present())
+    if bundle.get(read.key).may_be_absent() and not part(read.default).atoms.is_empty() {
+      entry.atoms.push(:absent)
+    }
+
+    bundle.put(read.key, entry)
+  }
+}
+
+// Evaluates `a if test else b`. With no `sides`, it gives the test's own True or False.
+fn Tracer.choose(edit self, edit state: State, test: Expr, sides: [Expr]) -> Value fails Raised {
+  Split { passed, failed } = @split(copy state, test)
+  var exits = List<(State, Value)>()
+  for at, side in take [passed, failed] {
+    var path = side else continue
+    value = if sides.get(at) is some(expr) {
+      @evaluate(edit path, expr) catch _ { continue }
+    } else {
+      python_bool(at == 0)
+    }
+
+    exits.push((path, value))
+  }
+
+  join_exits(edit state, exits)
+}
+
+fn python_bool(is_truthy: Bool) -> Value {
+  only(:constant(Constant {
+    shown: if is_truthy { "True" } else { "False" },
+    kind: :other,
+    is_truthy,
+  }))
+}
+
+// Evaluates `a or b`, or `a and b`.
+fn Tracer.first_to_stop(edit self, edit state: State, parts: [Expr], stops_at: Bool) -> Value
+    fails Raised {
+  var exits = List<(State, Value)>()
+  for at, part in parts {
+    value = @evaluate(edit state, part) catch _ { break }
+    if at == parts.size - 1 {
+      exits.push((state, value))
+      break
+    }
+
+    @note_test(state, value, @site(part), none)
+    stopping = part_with_truth(state, value, stops_at)
+    if not stopping.atoms.is_empty() { exits.push((state, stopping)) }
+    if part_with_truth(state, value, not stops_at).atoms.is_empty() { break }
+  }
+
+  join_exits(edit state, exits)
+}

@@ -1,0 +1,91 @@
+// Decides Python's tests, as far as what's known of their operands allows.
+import ./syntax { Comparison, Constant }
+import ./values { Atom, Value }
+
+// Whether a test may pass, and whether it may fail.
+pub data Outcome { may_pass: Bool, may_fail: Bool }
+
+pub const either = Outcome { may_pass: true, may_fail: true }
+const neither = Outcome { may_pass: false, may_fail: false }
+
+pub fn surely(passes: Bool) -> Outcome { Outcome { may_pass: passes, may_fail: not passes } }
+
+pub fn Outcome.allows(self, passes: Bool) -> Bool {
+  if passes { @may_pass } else { @may_fail }
+}
+
+// The outcome of a test on whichever of these atoms the value turns out to be.
+pub fn for_any(value: Value, test: fn(Atom) -> Outcome) -> Outcome {
+  var all = neither
+  for atom in value.atoms {
+    one = test(atom)
+    all = Outcome { may_pass: all.may_pass or one.may_pass, may_fail: all.may_fail or one.may_fail }
+  }
+
+  all
+}
+
+fn constant_in(atom: Atom) -> Constant? {
+  match atom {
+    :constant(constant) => constant
+    :given(given) => given.literal
+    else => none
+  }
+}
+
+// A dictionary's truth depends on the heap, so it's left to the caller.
+pub fn truth(atom: Atom) -> Outcome {
+  if constant_in(atom) is some(constant) { return surely(constant.is_truthy) }
+  match atom {
+    :given(given) if given.is_truthy is some(known) => surely(known)
+    :supplied(_, some(known)) => surely(known)
+    :sequence(items) => surely(not items.is_empty())
+    :function(_) | :module(_) | :method(_, _) => surely(true)
+    else => either
+  }
+}
+
+// Remembers how an option's test came out, so that a second test of it agrees with the first.
+pub fn with_truth(atom: Atom, is_truthy: Bool) -> Atom {
+  match atom {
+    :given(given) => :given(values.Given { ..given, is_truthy })
+    :supplied(name, _) => :supplied(name, is_truthy)
+    else => atom
+  }
+}
+
+pub fn compare(comparison: Comparison, left: Atom, right: Atom) -> Outcome {
+  if comparison == :within {
+    :sequence(items) = right else return either
+    matches = items.map(item => for_any(item, atom => compare(:equal, left, atom)))
+    return Outcome {
+      may_pass: matches.any(each => each.may_pass),
+      may_fail: matches.all(each => each.may_fail),
+    }
+  }
+
+  match (constant_in(left), constant_in(right)) {
+    (some(first), some(second)) => {
+      if first.shown == second.shown { return surely(true) }
+
+      // 1, 1.0 and True are all equal.
+      are_numbers = first.kind == :other and second.kind == :other
+      if comparison == :equal and are_numbers and first.is_truthy == second.is_truthy {
+        either
+      } else {
+        surely(false)
+      }
+    }
+    (some(constant), none) => if may_equal(right, constant) { either } else { surely(false) }
+    (none, some(constant)) => if may_equal(left, constant) { either } else { surely(false) }
+    (none, none) => either
+  }
+}
+
+fn may_equal(atom: Atom, constant: Constant) -> Bool {
+  match atom {
+    :dictionary(_) | :sequence(_) => false
+    :given(_) | :supplied(_, _) if constant.kind == :marker => false  // A sentinel is private.
+    else => truth(atom).allows(constant.is_truthy)
+  }
+}
