@@ -18,7 +18,7 @@ fn Tracer.run_branch(
   arms: [Arm],
   otherwise: [Statement],
 ) -> List<State> {
-  tidied = tidied_option(state, arms.flat_map(arm => arm.body) + otherwise)
+  tidied = @tidied_option(state, arms.flat_map(arm => arm.body) + otherwise)
   var ends = List<State>(), untaken: State? = state
   for arm in arms {
     Split { passed, failed } = @split(untaken.take() else break, arm.test, tidied) catch _ { break }
@@ -31,8 +31,9 @@ fn Tracer.run_branch(
 
 // In `if "size" in kw: del kw["size"]`, the test doesn't make size an option. This returns the
 // entry's name, if all that the statements do is to drop or move that one entry.
-fn tidied_option(state: State, statements: [Statement]) -> Text? {
+fn Tracer.tidied_option(self, state: State, statements: [Statement]) -> Text? {
   names = statements.map(statement => match statement {
+    :skip => "{try @frame.key.cut_last('/').1}"
     :delete(_, key) => text_of(state, key)
     :evaluate(expr) => entry_read_by(state, expr)?.key
     :assign([:item(_, _)], Expr { form: :local(name), .. }) =>
@@ -109,11 +110,24 @@ fn Tracer.split(edit self, take state: State, test: Expr, tidied: Text? = none) 
     :compare(comparison, left, right) => {
       subject = @evaluate(edit state, left)
       other = @evaluate(edit state, right)
-      @note_test(state, subject, @site(left), tidied)
-      @note_test(state, other, @site(right), tidied)
-      if comparison == :within and other.atoms.any(atom => atom.dictionary_id() is not none) {
-        return @split_on_entry(state, other, subject, test, tidied)
+      if comparison is :equal | :within and subject.atoms.any(atom => atom is :any_key(_)) {
+        @note_candidates(state, other)
       }
+
+      is_lookup =
+        comparison == :within and other.atoms.any(atom => atom.dictionary_id() is not none)
+
+      // A loop compares every key with a name, which only matters to the key that has it.
+      concerned = subject.atoms.filter(atom => match atom {
+        :key(given) if is_lookup => state.reachable([other])
+          .any(id => state.heap[id].bundle.get(given.alias).may_be_present())
+        :key(_) => for_any(other, each => conditions.compare(comparison, atom, each)).may_pass
+        else => true
+      })
+
+      @note_test(state, Value { atoms: concerned }, @site(left), tidied)
+      @note_test(state, other, @site(right), tidied)
+      if is_lookup { return @split_on_entry(state, other, subject, test, tidied) }
 
       divide(state, left, subject, (value, passes) => Value {
         atoms: value.atoms.filter(
@@ -132,11 +146,22 @@ fn Tracer.split(edit self, take state: State, test: Expr, tidied: Text? = none) 
 fn Tracer.note_test(edit self, state: State, value: Value, site: Site, tidied: Text?) {
   // A page that passes None on purpose means for it to be dropped.
   counted = value.atoms.filter(
-    atom => not (atom is :given(given)
+    atom => not (atom is :given(given) | :key(given)
       and given.alias == tidied
       and conditions.truth(atom).may_pass)
   )
   @note_items(state, Value { atoms: counted }, site, :tested, @frame.function)
+}
+
+// Records the names that the keys of an open bundle are compared with.
+fn Tracer.note_candidates(edit self, state: State, names: Value) {
+  for atom in names.atoms {
+    match atom {
+      :sequence(items) => for item in items { @note_candidates(state, item) }
+      :dictionary(id) | :view(id, _) => @trace.names.extend(state.heap[id].bundle.entries.keys())
+      else => if atom.text() is some(name) { @trace.names.add(name) }
+    }
+  }
 }
 
 // Splits on `key in container`.
@@ -148,7 +173,7 @@ fn Tracer.split_on_entry(
   test: Expr,
   tidied: Text?,
 ) -> Split {
-  ([:dictionary(id)], some(name)) = (container.atoms[..], key.text()) else {
+  ([:dictionary(id) | :view(id, :keys)], some(name)) = (container.atoms[..], key.text()) else {
     @release(edit state, container, @site(test), test.source, may_change: false)
     return Split { passed: copy state, failed: state }
   }

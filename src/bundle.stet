@@ -72,6 +72,13 @@ fn Bundle.keys_with(self, other: Bundle) -> List<Text> {
   @entries.keys() + other.entries.keys().filter(key => not @entries.has(key))
 }
 
+// Allows for any entry, apart from those that are `spared`, having been set to `value`.
+pub fn Bundle.may_set_others(edit self, spared: [Text], value: Value) {
+  var change = Bundle(value.or_else(only(:absent)))
+  for key in spared { change.put(key, only(:absent)) }
+  self = @under(change)
+}
+
 // Allows for unknown code having set or removed any entry.
 pub fn Bundle.alter(edit self, by: Str) {
   self = @or_else(Bundle(Value { atoms: [:absent, :altered(by)] }))

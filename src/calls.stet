@@ -13,7 +13,14 @@ data Context {
   function: FunctionId,
   arguments: Arguments,
   dictionaries: List<Bundle>,
+  key: Text,
   is_watched: Bool,
+}
+
+fn Context.is_same_call(self, other: Context) -> Bool {
+  @function == other.function
+    and @arguments == other.arguments
+    and @dictionaries == other.dictionaries
 }
 
 fn Arguments.values(self) -> List<Value> {
@@ -35,7 +42,7 @@ fn Tracer.call(edit self, edit state: State, call: Call, expr: Expr) -> Value fa
       :positions => @add_positions(edit state, edit arguments, value, argument.value)
       :keyword(name) => {
         var one = Bundle()
-        one.put(name, value.named(name))
+        one.put(name, value.present().named(name))
         @add_keywords(edit arguments, one, calling)
       }
       :keywords => @add_keywords(
@@ -210,11 +217,12 @@ fn Tracer.enter(
     function: id,
     arguments,
     dictionaries: shared.map(each => state.heap[each].bundle),
+    key: @frame.key,
     is_watched,
   }
 
   // The same call again, whether it's finished or still going on, can show nothing new.
-  if @active.has(context) { return only(:computed(function.name)) }
+  if @active.any(each => each.is_same_call(context)) { return only(:computed(function.name)) }
   if @finished.get(id) is some(calls)
       and calls.first_where(call => call.0 == context) is some(call) {
     return call.1 else fail Raised {}
@@ -228,6 +236,7 @@ fn Tracer.enter(
     function: id,
     file: id.file,
     is_assistant: not shared.is_empty(),
+    key: context.key,
     is_watched,
   })
 

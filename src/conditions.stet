@@ -29,6 +29,7 @@ fn constant_in(atom: Atom) -> Constant? {
   match atom {
     :constant(constant) => constant
     :given(given) => given.literal
+    :key(given) => values.text_constant(given.alias)
     else => none
   }
 }
@@ -57,15 +58,16 @@ pub fn with_truth(atom: Atom, is_truthy: Bool) -> Atom {
 pub fn compare(comparison: Comparison, left: Atom, right: Atom) -> Outcome {
   if comparison == :within {
     :sequence(items) = right else return either
-    matches = items.map(item => for_any(item, atom => compare(:equal, left, atom)))
-    return Outcome {
-      may_pass: matches.any(each => each.may_pass),
-      may_fail: matches.all(each => each.may_fail),
-    }
+    return any_item(items, item => compare(:equal, left, item))
+  }
+
+  if comparison is :starts_with | :ends_with {
+    return has_end(left, right, comparison == :starts_with)
   }
 
   match (constant_in(left), constant_in(right)) {
     (some(first), some(second)) => {
+      if first.kind is :text(_) { return surely(first.kind == second.kind) }
       if first.shown == second.shown { return surely(true) }
 
       // 1, 1.0 and True are all equal.
@@ -80,6 +82,24 @@ pub fn compare(comparison: Comparison, left: Atom, right: Atom) -> Outcome {
     (none, some(constant)) => if may_equal(left, constant) { either } else { surely(false) }
     (none, none) => either
   }
+}
+
+fn any_item(items: [Value], test: fn(Atom) -> Outcome) -> Outcome {
+  outcomes = items.map(item => for_any(item, test))
+  Outcome {
+    may_pass: outcomes.any(each => each.may_pass),
+    may_fail: outcomes.all(each => each.may_fail),
+  }
+}
+
+fn has_end(whole: Atom, end: Atom, is_start: Bool) -> Outcome {
+  if end is :sequence(items) {
+    return any_item(items, item => has_end(whole, item, is_start))
+  }
+
+  (some(text), some(wanted)) = (whole.text(), end.text()) else return either
+  if text == values.stranger { return either }
+  surely(if is_start { text.starts_with(wanted) } else { text.ends_with(wanted) })
 }
 
 fn may_equal(atom: Atom, constant: Constant) -> Bool {

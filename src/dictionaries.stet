@@ -11,7 +11,7 @@ fn Tracer.contents(edit self, edit state: State, value: Value, site: Site, sourc
   @note(state, value, site)
   var contents: Bundle? = none
   for atom in value.atoms {
-    bundle = if atom is :dictionary(id) {
+    bundle = if atom is :dictionary(id) | :view(id, :items) {
       state.heap[id].bundle
     } else {
       @release(edit state, only(atom), site.below("**"), source)
@@ -80,6 +80,14 @@ fn Tracer.call_builtin(
   arguments: Arguments,
   calling: Calling,
 ) -> Value? fails Raised {
+  if name is "builtins.list" | "builtins.tuple" | "builtins.sorted" | "builtins.reversed"
+      | "builtins.set" {
+    [Value { atoms: [:dictionary(id) | :view(id, _)] }] = arguments.positional else return none
+    side = if arguments.positional[0].atoms is [:view(_, viewed)] { viewed } else { Side.keys }
+    _ = @allocate(edit state, state.heap[id].bundle)
+    return only(:view(@dictionaries_made, side))
+  }
+
   is_copy = name is "copy.copy" | "copy.deepcopy"
     and arguments.positional is [Value { atoms: [:dictionary(_)] }]
   if not is_copy and name is not "builtins.dict" | "collections.OrderedDict" { return none }
@@ -89,7 +97,9 @@ fn Tracer.call_builtin(
   result
 }
 
-fn changes_dictionary(method: Str) -> Bool { method is not "get" | "__getitem__" | "copy" }
+fn changes_dictionary(method: Str) -> Bool {
+  method is not "get" | "__getitem__" | "copy" | "keys" | "values" | "items"
+}
 
 fn Tracer.call_method(
   edit self,
@@ -105,6 +115,7 @@ fn Tracer.call_method(
     _ if arguments.more is not none =>
       return @call_unknown_method(edit state, id, arguments, calling)
     ("copy", []) => return @allocate(edit state, bundle)
+    (_, []) if Side.from_name(method) is some(side) => return only(:view(id, side))
     ("clear", []) => bundle = Bundle()
     ("update", []) => bundle = bundle.under(arguments.keywords)
     ("update", [other]) => {
@@ -112,11 +123,19 @@ fn Tracer.call_method(
       bundle = bundle.under(added).under(arguments.keywords)
     }
     ("get" | "pop" | "setdefault" | "__getitem__" | "__setitem__" | "__delitem__", [key, ..]) => {
-      @note(state, key, calling.site.below("0"))
+      @note(
+        state,
+        Value { atoms: key.atoms.filter(atom => atom is not :key(_)) },
+        calling.site.below("0"),
+      )
       second = arguments.positional.get(1)
-      if key.text() is some(name) {
-        if bundle.is_open() { @trace.names.add(name) }
-        result = apply_to_entry(edit bundle, method, name, second)
+      if key.atoms.all(atom => can_follow_key(state, bundle, method, atom, second)) {
+        if key.atoms.any(atom => atom is :any_key(_)) {
+          @note_candidates(state, only(:dictionary(id)))
+        }
+
+        if bundle.is_open() { @note_candidates(state, key) }
+        result = apply_to_each_key(edit bundle, method, key, second)
       } else if changes_dictionary(method) {
         return @call_unknown_method(edit state, id, arguments, calling)
       } else {
@@ -141,6 +160,47 @@ fn Tracer.call_method(
   result
 }
 
+// A key that isn't known can be followed as long as it can't move an option that is.
+fn can_follow_key(state: State, bundle: Bundle, method: Str, key: Atom, second: Value?) -> Bool {
+  :any_key(spared) = key else return key.text() is not none
+  if method is "__setitem__" | "setdefault" {
+    return not state.carries_option([second else nothing()])
+  }
+
+  bundle.entries.all((name, entry) => spared.has(name) or not state.carries_option([entry]))
+}
+
+fn apply_to_each_key(edit bundle: Bundle, method: Str, keys: Value, second: Value?) -> Value {
+  var joined: Bundle? = none, result = nothing()
+  for key in keys.atoms {
+    var changed = copy bundle
+    result.include(match key {
+      :any_key(spared) => apply_to_others(edit changed, method, spared, second)
+      else =>
+        apply_to_entry(edit changed, method, key.text() else panic("it can be followed"), second)
+    })
+
+    joined = if joined is some(earlier) { earlier.or_else(changed) } else { changed }
+  }
+
+  if take joined is some(after) { bundle = after }
+  result
+}
+
+// A removal is left out, since the entry that the loop is on may have been absent anyway.
+fn apply_to_others(edit bundle: Bundle, method: Str, spared: [Text], second: Value?) -> Value {
+  if method is "__setitem__" | "setdefault" {
+    bundle.may_set_others(spared, (second else python_none()).present())
+  }
+
+  var value = copy bundle.rest
+  for name, entry in bundle.entries {
+    if not spared.has(name) { value.include(entry) }
+  }
+
+  value.or_default(second else if method == "get" { python_none() } else { nothing() })
+}
+
 // Returns what the method does, which is nothing if it raises a KeyError.
 fn apply_to_entry(edit bundle: Bundle, method: Str, key: Str, second: Value?) -> Value {
   match method {
@@ -148,11 +208,11 @@ fn apply_to_entry(edit bundle: Bundle, method: Str, key: Str, second: Value?) ->
     "pop" | "__delitem__" => bundle.remove(key).or_default(second else nothing())
     "__getitem__" => bundle.get(key).present()
     "setdefault" => {
-      bundle.put(key, bundle.get(key).or_default((second else python_none()).named(key)))
+      bundle.put(key, bundle.get(key).or_default((second else python_none()).present().named(key)))
       bundle.get(key)
     }
     else => {
-      bundle.put(key, (second else nothing()).named(key))
+      bundle.put(key, (second else nothing()).present().named(key))
       bundle.get(key)
     }
   }

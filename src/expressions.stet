@@ -26,6 +26,7 @@ fn Tracer.evaluate(edit self, edit state: State, expr: Expr) -> Value fails Rais
       @assign(edit state, target, value, inner)
       value
     }
+    :block(statements, result) => @evaluate_block(edit state, statements, result)
     :reading(parts) => @opaque(edit state, parts, expr, false)
     :keeping(parts) => @opaque(edit state, parts, expr, true)
   }

@@ -26,7 +26,7 @@ pub fn Listing.is_incomplete(self) -> Bool { @other_users.any(user => user.unkno
 
 pub fn of(project: Project, helper: FunctionId) -> Listing {
   prober = Prober(project, helper)
-  stranger = prober.supply(probe.stranger)
+  stranger = prober.supply(values.stranger)
   names = prober.names().map(name => {
     supplied = prober.supply(name)
     fate = prober.fate(supplied)
@@ -131,8 +131,8 @@ fn as_default(project: Project, atom: Atom) -> Default? {
     :method(_, name) => :code("dict.{name}")
     :supplied(name, _) => :option(name)
     :altered(by) => :set_by(by)
-    :anything => none
-    :given(_) | :dictionary(_) | :sequence(_) =>
+    :anything | :any_key(_) => none
+    :given(_) | :key(_) | :dictionary(_) | :view(_, _) | :sequence(_) =>
       panic("a snapshot without the option has none of these")
   }
 }

@@ -161,3 +161,30 @@ test "two tests of one option agree, so what one consumes the other can't pass o
     """
   expect options_of(code) == "color 'blue' by f, own False by f, others refused"
 }
+
+test "a helper that writes out every entry takes any name" {
+  tag = "def tag(**attrs): return ' '.join(f'\{k}=\{v}' for k, v in attrs.items())\n"
+  expect options_of(
+    tag + "def f(**kw): kw.setdefault('role', 'menu'); kw.setdefault('id', 7); return tag(**kw)"
+  ) == "id 7 by tag, role 'menu' by tag, others taken"
+  expect options_of(
+    tag + "def f(**kw):\n  if busy(): kw.setdefault('role', 'menu')\n  return tag(**kw)"
+  ) == "role 'menu'|unset by tag, others taken"
+}
+
+test "defaults and aliases may come from tables" {
+  defaults = "LOOK = \{'color': 'blue'}\ndef f(**kw):\n  for k, v in LOOK.items(): kw.setdefault(k, v)\n  base(**kw)"
+  expect options_of(defaults) == "color 'blue' by base, others refused"
+
+  copied = "look = \{'color': 'blue'}\nfor k, v in kw.items(): look[k] = v\nbase(**look)"
+  expect options_in(copied) == "color 'blue' by base, others refused"
+
+  aliases =
+    "SAME = \{'tint': 'color'}\ndef f(**kw): base(**\{SAME.get(k, k): v for k, v in kw.items()})"
+  expect options_of(aliases) == "color 'red' by base, tint 'red'|<color> by base, others refused"
+}
+
+test "a list of the names that are allowed is found" {
+  expect options_in("for k, v in kw.items():\n  if k in ('a', 'b'): draw(v)")
+    == "a unset by f, b unset by f, others swallowed"
+}

@@ -10,9 +10,6 @@ pub type Fate =
   | twice  // a wrapper passes that argument itself
   | refused
 
-// Stands for every name that the code doesn't mention.
-pub const stranger = "*"
-
 pub type Prober { project: read Project, helper: FunctionId, survey: Trace }
 
 pub fn Prober.new(project: Project, helper: FunctionId) -> Prober {

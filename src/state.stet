@@ -1,7 +1,7 @@
 // The variables and dictionaries of one function, at one point on one path.
 import ./bundle { Bundle }
 import ./project { FunctionId }
-import ./values { Value, only }
+import ./values { Atom, Value, only }
 
 // `holder` is the unknown code that has been handed this dictionary, if any has.
 pub data Dictionary { bundle: Bundle, maker: FunctionId, holder: Text? = none }
@@ -84,7 +84,7 @@ pub fn State.carries_option(self, values: [Value]) -> Bool {
 
 fn holds_option(value: Value) -> Bool {
   value.atoms.any(atom => match atom {
-    :given(_) => true
+    :given(_) | :key(_) => true
     :sequence(items) => items.any(holds_option)
     else => false
   })
@@ -93,7 +93,7 @@ fn holds_option(value: Value) -> Bool {
 // Returns the value with its dictionaries and tuples written out, so that it needs no heap.
 pub fn State.snapshot(self, value: Value) -> Value {
   Value {
-    atoms: value.atoms.map(atom => if atom is :dictionary(_) | :sequence(_) {
+    atoms: value.atoms.map(atom => if atom is :dictionary(_) | :view(_, _) | :sequence(_) {
       :computed(@written(only(atom), 3))
     } else {
       atom
@@ -118,5 +118,32 @@ fn State.written(self, value: Value, depth: Int) -> Text {
       "\{{parts.join(", ")}}"
     }
     else => "..."
+  }
+}
+
+// That a variable, or its entry with some key, may hold an atom. A program has only so many facts,
+// since they leave out which dictionary it is.
+pub type Facts = Set<(Text, Text?, Atom)>
+
+pub fn State.add_facts(self, edit facts: Facts) {
+  for name, value in @variables {
+    add_facts_of(edit facts, name, none, value)
+    for id in @reachable([value]) {
+      bundle = @heap[id].bundle
+      for key, entry in bundle.entries { add_facts_of(edit facts, name, key, entry) }
+      add_facts_of(edit facts, name, "", bundle.rest)
+    }
+  }
+}
+
+fn add_facts_of(edit facts: Facts, name: Str, key: Text?, value: Value) {
+  for atom in value.atoms {
+    if atom is :sequence(items) {
+      for item in items { add_facts_of(edit facts, name, key, item) }
+    } else if atom.dictionary_id() is none {
+      facts.add((name, key, atom))
+    } else {
+      facts.add((name, key, :dictionary(0)))
+    }
   }
 }

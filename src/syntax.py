@@ -7,7 +7,7 @@ import warnings
 
 from stet import (
     Argument, Arm, BadSyntax, Binding, Call, Comparison, Constant, ConstantKind, Entry, Expr, Form, Function, Global,
-    Import, Module, Parameter, Passing, Star, Statement, Target,
+    Import, Loop, Module, Parameter, Passing, Star, Statement, Target,
 )
 
 LONGEST_SOURCE = 60
@@ -254,6 +254,14 @@ class Scope:
                 yield Statement.throw
             case ast.If():
                 yield self.branch(node)
+            case ast.For(target, over, body, otherwise) | ast.AsyncFor(target, over, body, otherwise):
+                yield Statement.for_each(Loop(self.target(target), self.unchanging(over), self.block(body), self.block(otherwise)))
+            case ast.While(test, body, otherwise):
+                yield Statement.repeat(Arm(self.expr(test), self.block(body)), self.block(otherwise))
+            case ast.Break():
+                yield Statement.stop
+            case ast.Continue():
+                yield Statement.skip
             case ast.Assert(test):
                 yield Statement.branch([Arm(self.expr(test), [])], [Statement.throw])
             case ast.Match(subject, cases):
@@ -324,6 +332,13 @@ class Scope:
                 return Form.attribute(self.expr(value), name)
             case ast.Subscript(container, key):
                 return Form.item(self.expr(container), self.expr(key))
+            case ast.Call(ast.Attribute(whole, "startswith" | "endswith" as method), [end], []):
+                comparison = Comparison.starts_with if method == "startswith" else Comparison.ends_with
+                return Form.compare(comparison, self.expr(whole), self.expr(end))
+            case ast.DictComp(key, value, clauses) | ast.Call(ast.Name("dict"), [ast.GeneratorExp(ast.Tuple([key, value]), clauses)], []):
+                return self.comprehension(node, clauses, value, key)
+            case ast.ListComp(value, clauses) | ast.SetComp(value, clauses) | ast.GeneratorExp(value, clauses):
+                return self.comprehension(node, clauses, value)
             case ast.Call(callee, positional, keywords):
                 arguments = [self.argument(each) for each in positional + keywords]
                 return Form.call(Call(node.lineno, self.expr(callee), arguments))
@@ -352,6 +367,28 @@ class Scope:
             case ast.List() | ast.Set() | ast.Tuple() | ast.Starred() | ast.Yield() | ast.YieldFrom():
                 return Form.keeping(self.operands(node))
         return self.mentions(node)
+
+    def comprehension(self, node, clauses, value, key=None):
+        """Reduces a comprehension to loops, whose variables get names that nothing else has."""
+        suffix = f"#{next(self.module.ids)}"
+        names = filter(None, map(bound_name, own_nodes([clause.target for clause in clauses])))
+        inner = Scope(self.module, self.variables | {name: name + suffix for name in names})
+
+        def loops(at):
+            if at == len(clauses):
+                if key:
+                    return [Statement.assign([Target.item(self.made(node, Form.local(suffix)), inner.expr(key))], inner.expr(value))]
+                return [Statement.evaluate(self.made(node, Form.keeping([inner.expr(value)])))]
+            clause = clauses[at]
+            with self.module.inside(node):
+                over = (inner if at else self).unchanging(clause.iter)
+                filters = [Statement.branch([Arm(inner.expr(test), [])], [Statement.skip]) for test in clause.ifs]
+                return [Statement.for_each(Loop(inner.target(clause.target), over, filters + loops(at + 1), []))]
+
+        if not key:
+            return Form.block(loops(0), self.made(node, Form.reading([])))
+        start = Statement.assign([Target.local(suffix)], self.made(node, Form.dictionary([])))
+        return Form.block([start, *loops(0)], self.made(node, Form.local(suffix)))
 
     def argument(self, node):
         match node:

@@ -44,7 +44,12 @@ pub type Statement =
   | leave(Expr)         // return
   | throw
   | branch(List<Arm>, List<Statement>)  // if, each elif, and else
+  | for_each(Loop)
+  | repeat(Arm, List<Statement>)  // while, and its else
+  | stop                          // break
+  | skip                          // continue
 
+pub data Loop { target: Target, over: Expr, body: List<Statement>, otherwise: List<Statement> }
 pub data Arm { test: Expr, body: List<Statement> }
 
 pub type Target =
@@ -69,13 +74,14 @@ pub type Form =
   | sequence(List<Expr>)     // a tuple, or a list or a set that's never changed
   | compare(Comparison, Expr, Expr)
   | negation(Expr)
-  | logic(List<Expr>, Bool)   // `or` stops at true, and `and` at false
-  | choice(Expr, List<Expr>)  // a test, and the values for when it passes and fails
-  | naming(Target, Expr)      // :=
-  | reading(List<Expr>)       // anything else that works out a new value from these
-  | keeping(List<Expr>)       // anything else that may hold on to them
+  | logic(List<Expr>, Bool)       // `or` stops at true, and `and` at false
+  | choice(Expr, List<Expr>)      // a test, and the values for when it passes and fails
+  | naming(Target, Expr)          // :=
+  | block(List<Statement>, Expr)  // a comprehension, as loops and their result
+  | reading(List<Expr>)           // anything else that works out a new value from these
+  | keeping(List<Expr>)           // anything else that may hold on to them
 
-pub type Comparison = same | equal | within  // is, == and in
+pub type Comparison = same | equal | within | starts_with | ends_with
 
 // `shown` is the constant's repr. A marker is a sentinel, as in `MISSING = object()`.
 pub data Constant { shown: Text, kind: ConstantKind, is_truthy: Bool }

@@ -1,12 +1,12 @@
 // Walks through one call of a helper without running it, and records what becomes of the options.
-part expressions, calls, dictionaries, branches
+part expressions, calls, dictionaries, branches, loops
 
 import ./bundle { Bundle }
 import ./conditions { Outcome, for_any }
 import ./project { FunctionId, Meaning, Project }
-import ./state { Dictionary, State, settle }
-import ./syntax { Argument, Arm, Call, Constant, Entry, Expr, Statement, Target }
-import ./values { Atom, Given, Value, nothing, only }
+import ./state { Dictionary, Facts, State, settle }
+import ./syntax { Argument, Arm, Call, Constant, Entry, Expr, Loop, Statement, Target }
+import ./values { Atom, Given, Side, Value, nothing, only, text_constant }
 
 // `more` is what any further positional arguments may be, if their number isn't known.
 pub data Arguments {
@@ -52,7 +52,9 @@ type Frame {
   // A function that's handed a dictionary works for its caller, so what it returns isn't used yet.
   is_assistant: Bool = false,
   is_watched: Bool = false,
+  key: Text = "",  // the entries that the loops around this code are on
   exits: List<(State, Value)> = [],
+  jumps: Jumps = Jumps {},
 }
 
 type Tracer {
@@ -82,7 +84,9 @@ pub fn run(
   Trace { ..tracer.trace, returns: true }
 }
 
-fn Tracer.site(self, expr: Expr) -> Site { Site { function: @frame.function, node: expr.id } }
+fn Tracer.site(self, expr: Expr) -> Site {
+  Site { function: @frame.function, node: expr.id, key: @frame.key }
+}
 
 fn Site.below(self, key: Str) -> Site { Site { ..self, key: "{@key}/{key}" } }
 
@@ -122,6 +126,16 @@ fn Tracer.run_statement(edit self, take state: State, statement: Statement) -> L
     }
     :throw => fail Raised {}
     :branch(arms, otherwise) => return @run_branch(state, arms, otherwise)
+    :for_each(each) => return @run_each(state, each)
+    :repeat(arm, otherwise) => return @run_while(state, arm, otherwise)
+    :stop => {
+      @frame.jumps.stopped.push(state)
+      return []
+    }
+    :skip => {
+      @frame.jumps.skipped.push(state)
+      return []
+    }
   }
 
   [state]
@@ -154,8 +168,12 @@ fn Tracer.note(
   manner: Manner = :used,
   user: FunctionId? = none,
 ) {
-  for given in value.givens() {
-    @trace.uses.add(Use { given, user: user else @frame.function, site, manner })
+  for atom in value.atoms {
+    :given(given) | :key(given) = atom else continue
+
+    // What takes a key's place isn't a default, so it gets a site that nothing arrives at.
+    place = if atom is :key(_) { site.below("=") } else { site }
+    @trace.uses.add(Use { given, user: user else @frame.function, site: place, manner })
   }
 
   if @frame.is_watched and @watch.sites.has(site) {

@@ -186,3 +186,44 @@ test "a removal holds for whichever dictionary a variable names" {
   choice = each("if a(): kw = dict(kw)", "kw = dict(kw) if a() else kw", "kw = kw or \{}")
   expect fate_in("color", "{choice}\nkw.pop('color')\nbase(**kw)") == ""
 }
+
+test "a loop over names removes each of them" {
+  lines = "for name in ['size', 'color']: kw.pop(name, None)\nbase(**kw)"
+  expect fate_in(each("size", "color"), lines) == ""
+  expect fate_in("text", lines) == "base.text"
+}
+
+test "a filter drops the options that it names" {
+  filter = each(
+    `rest = {k: v for k, v in kw.items() if k not in ('color', 'b')}`,
+    `rest = {k: kw[k] for k in kw if k == 'text'}`,
+    "rest = dict((k, v) for k, v in sorted(kw.items()) if not k.startswith(('co', 'x')))",
+    "rest = \{}\nfor k, v in kw.items():\n  if k in \{'color': 1}: continue\n  rest[k] = v",
+    "rest = kw\nfor k in list(kw):\n  if k.endswith('or'): del kw[k]",
+  )
+  expect fate_in("color", "{filter}\nbase(**rest)") == ""
+  expect fate_in("text", "{filter}\nbase(**rest)") == "base.text"
+}
+
+test "a loop may use an entry's value, or only its key" {
+  expect fate_in("a", "return ' '.join(f'\{v}' for v in kw.values())") == "f.a"
+  expect fate_in("a", "return [k for k, v in kw.items() if v]") == "f.a"
+  expect fate_in("a", "for k in kw:\n  if k == 'a': show()") == "f.a"
+  expect fate_in("b", "for k in kw:\n  if k == 'a': show()") == ""
+}
+
+test "a value is followed however many times round a loop it takes" {
+  start = each("while more():", "for _ in things():")
+  expect fate_in("tint", "a = b = c = 0\n{start}\n  a = b; b = c; c = kw['tint']\nbase(color=a)")
+    == "base.color"
+}
+
+test "break, continue and else go where they do in Python" {
+  expect fate_in("color", "for n in (1, 2):\n  break\nelse: del kw['color']\nbase(**kw)")
+    == "base.color"
+  expect fate_in(
+    "color",
+    "for n in (1, 2):\n  continue\n  lib(**kw)\nelse: del kw['color']\nbase(**kw)",
+  ) == ""
+  expect fate_in("color", "while True:\n  kw.clear()\n  if done(): break\nbase(**kw)") == ""
+}

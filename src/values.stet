@@ -10,15 +10,23 @@ pub type Atom =
   | given(Given)
   | supplied(Text, Bool?)  // what the caller gave for this other option, and its truth if known
   | anything               // the same, before its name is known
+  | key(Given)             // the name of an option that's being followed, as a loop sees it
+  | any_key(List<Text>)    // the name of any entry but these
   | constant(Constant)
   | computed(Text)  // the result of this code
   | altered(Text)   // whatever this unknown code put there
   | sequence(List<Value>)
   | dictionary(Int)    // a Bundle in the tracer's heap
   | method(Int, Text)  // a method of such a dictionary
+  | view(Int, Side)
   | function(FunctionId)
   | module(Text)
   | external(Text)  // a name from outside the project, such as builtins.dict
+
+pub type Side = keys | values | items
+
+// The option that stands for every name that the code doesn't mention.
+pub const stranger = "*"
 
 pub data Value { atoms: List<Atom> }
 
@@ -87,6 +95,10 @@ fn named(atom: Atom, name: Str) -> Atom {
   }
 }
 
+pub fn text_constant(text: Str) -> Constant {
+  Constant { shown: "'{text}'", kind: :text(text), is_truthy: not text.is_empty() }
+}
+
 // Returns the options whose values this may be.
 pub fn Value.givens(self) -> List<Given> {
   @atoms.filter_map(atom => if atom is :given(given) { given } else { none })
@@ -96,12 +108,14 @@ pub fn Value.givens(self) -> List<Given> {
 pub fn Value.spent(self, source: Str) -> Value {
   claim every atom in result.atoms { atom is not :given(_) }
 
-  Value { atoms: @atoms.map(atom => if atom is :given(_) { :computed(source) } else { atom }) }
+  Value {
+    atoms: @atoms.map(atom => if atom is :given(_) | :key(_) { :computed(source) } else { atom }),
+  }
 }
 
 // Returns the dictionary that this refers to, if any.
 pub fn Atom.dictionary_id(self) -> Int? {
-  if self is :dictionary(id) | :method(id, _) { id } else { none }
+  if self is :dictionary(id) | :method(id, _) | :view(id, _) { id } else { none }
 }
 
 // Returns this value with what can't be worked out named by `source`, which is where it's wanted.
@@ -116,5 +130,14 @@ pub fn Value.labeled(self, source: Str) -> Value {
 
 // Returns the string that this is sure to be.
 pub fn Value.text(self) -> Text? {
-  if @atoms is [:constant(Constant { kind: :text(text), .. })] { text } else { none }
+  text = try (try @atoms.first()).text()
+  if @atoms.all(atom => atom.text() == text) { text } else { none }
+}
+
+pub fn Atom.text(self) -> Text? {
+  match self {
+    :constant(Constant { kind: :text(text), .. }) => text
+    :key(given) => given.alias
+    else => none
+  }
 }

@@ -1,0 +1,160 @@
+part of trace
+
+// One time around a loop. `key` is the entry or the name that it's about, if there is one.
+data Pass { item: Value, key: Text? = none, how_often: HowOften }
+type HowOften = once | at_most_once | any_number
+
+// The states that have left the innermost loop's body early.
+data Jumps { stopped: List<State> = [], skipped: List<State> = [] }
+
+fn Tracer.run_each(edit self, take state: State, each: Loop) -> List<State> fails Raised {
+  over = @evaluate(edit state, each.over)
+  passes = @passes_over(edit state, over, each.over)
+  outer = replace(edit @frame.jumps, Jumps {})
+
+  var states: List<State> = [state]
+  for pass in passes {
+    states = match pass.how_often {
+      :once => @run_pass(states, each, pass)
+      :at_most_once => settle(@run_pass(states, each, pass) + states)
+      :any_number =>
+        @until_settled(states, each.over, (tracer, before) => tracer.run_pass(before, each, pass))
+    }
+  }
+
+  stopped = replace(edit @frame.jumps, outer).stopped
+  @run_block(states, each.otherwise) + stopped
+}
+
+fn Tracer.run_pass(edit self, states: [State], each: Loop, pass: Pass) -> List<State> {
+  outer_key = copy @frame.key
+  if pass.key is some(key) { @frame.key.add("/{key}") }
+
+  var started = List<State>()
+  for state in states {
+    var path = copy state
+    @assign(edit path, each.target, pass.item, each.over) catch _ { continue }
+    started.push(path)
+  }
+
+  ends = @run_body(started, each.body)
+  @frame.key = outer_key
+  ends
+}
+
+fn Tracer.run_body(edit self, take states: List<State>, body: [Statement]) -> List<State> {
+  ends = @run_block(states, body)
+  settle(ends + replace(edit @frame.jumps.skipped, []))
+}
+
+fn Tracer.run_while(edit self, take state: State, arm: Arm, otherwise: [Statement]) -> List<State> {
+  outer = replace(edit @frame.jumps, Jumps {})
+  var finished = List<State>()
+  _ = @until_settled([state], arm.test, (tracer, before) => {
+    var going = List<State>()
+    for path in before {
+      Split { passed, failed } = tracer.split(path, arm.test) catch _ { continue }
+      going += listed(passed)
+      finished += listed(failed)
+    }
+
+    tracer.run_body(going, arm.body)
+  })
+
+  stopped = replace(edit @frame.jumps, outer).stopped
+  @run_block(settle(finished), otherwise) + stopped
+}
+
+// Goes round a loop until no variable can take a new value.
+fn Tracer.until_settled(
+  edit self,
+  take states: List<State>,
+  cause: Expr,
+  round: fn(edit Tracer, [State]) -> List<State>,
+) -> List<State> {
+  var facts = Facts()
+  for state in states { state.add_facts(edit facts) }
+  loop {
+    known = facts.size
+    states = settle(round(edit self, states) + states)
+    for state in states { state.add_facts(edit facts) }
+    if facts.size == known { return states }
+    if @steps > max_steps { break }
+  }
+
+  for edit state in states {
+    @release_variables(edit state, @site(cause), "a loop that's too tangled to follow")
+  }
+
+  states
+}
+
+fn Tracer.release_variables(edit self, edit state: State, site: Site, receiver: Str) {
+  for name, value in copy state.variables {
+    @release(edit state, value, site.below(name), receiver)
+  }
+}
+
+fn Tracer.passes_over(edit self, edit state: State, over: Value, expr: Expr) -> List<Pass> {
+  @note(state, over, @site(expr))
+  var passes = List<Pass>()
+  for atom in over.atoms {
+    match atom {
+      :sequence(items) => for item in items {
+        passes.push(Pass { item, key: item.text(), how_often: :once })
+      }
+      :dictionary(id) => passes += entry_passes(state.heap[id].bundle, :keys)
+      :view(id, side) => passes += entry_passes(state.heap[id].bundle, side)
+      else => passes.push(Pass { item: unknown(expr), how_often: :any_number })
+    }
+  }
+
+  for edit pass in passes {
+    if over.atoms.size > 1 and pass.how_often == :once { pass.how_often = :at_most_once }
+  }
+
+  passes
+}
+
+// A value still says if its entry may be absent, so that the option's default can say so too.
+fn entry_passes(bundle: Bundle, side: Side) -> List<Pass> {
+  var passes = List<Pass>()
+  for key, entry in bundle.entries {
+    if not entry.may_be_present() { continue }
+    givens = entry.givens()
+    name = if givens.is_empty() {
+      only(:constant(text_constant(key)))
+    } else {
+      Value { atoms: givens.map(given => :key(given)) }
+    }
+
+    passes.push(Pass {
+      item: side_of(side, name, entry),
+      key,
+      how_often: if entry.may_be_absent() { :at_most_once } else { :once },
+    })
+  }
+
+  if bundle.rest.may_be_present() {
+    name = only(:any_key(bundle.entries.keys()))
+    passes.push(Pass { item: side_of(side, name, bundle.rest.present()), how_often: :any_number })
+  }
+
+  passes
+}
+
+fn side_of(side: Side, key: Value, value: Value) -> Value {
+  match side {
+    :keys => key
+    :values => value
+    :items => only(:sequence([key, value]))
+  }
+}
+
+// Evaluates a comprehension, which has been reduced to loops.
+fn Tracer.evaluate_block(edit self, edit state: State, block: [Statement], result: Expr) -> Value
+    fails Raised {
+  ends = @run_block([copy state], block)
+  _ = join_exits(edit state, ends.map(end => (end, nothing())))
+  @evaluate(edit state, result)
+}
