@@ -114,13 +114,13 @@ fn Tracer.split(edit self, take state: State, test: Expr, tidied: Text? = none) 
         @note_candidates(state, other)
       }
 
-      is_lookup =
-        comparison == :within and other.atoms.any(atom => atom.dictionary_id() is not none)
+      looked_in = other.atoms.filter_map(atom => atom.dictionary_id())
+      is_lookup = comparison == :within and not looked_in.is_empty()
 
       // A loop compares every key with a name, which only matters to the key that has it.
       concerned = subject.atoms.filter(atom => match atom {
-        :key(given) if is_lookup => state.reachable([other])
-          .any(id => state.heap[id].bundle.get(given.alias).may_be_present())
+        :key(given) if is_lookup =>
+          looked_in.any(id => state.heap[id].bundle.get(given.alias).may_be_present())
         :key(_) => for_any(other, each => conditions.compare(comparison, atom, each)).may_pass
         else => true
       })

@@ -43,13 +43,12 @@ fn Tracer.call(edit self, edit state: State, call: Call, expr: Expr) -> Value fa
       :keyword(name) => {
         var one = Bundle()
         one.put(name, value.present().named(name))
-        @add_keywords(edit arguments, one, calling)
+        @add_keywords(state, edit arguments, one, calling)
       }
-      :keywords => @add_keywords(
-        edit arguments,
-        @contents(edit state, value, @site(argument.value), argument.value.source),
-        calling,
-      )
+      :keywords => {
+        spread = @contents(edit state, value, @site(argument.value), argument.value.source)
+        @add_keywords(state, edit arguments, spread, calling)
+      }
     }
   }
 
@@ -73,8 +72,13 @@ fn Tracer.add_positions(
   arguments.more = if is_callers { items } else { unknown(origin) }
 }
 
-fn Tracer.add_keywords(edit self, edit arguments: Arguments, added: Bundle, calling: Calling)
-    fails Raised {
+fn Tracer.add_keywords(
+  edit self,
+  state: State,
+  edit arguments: Arguments,
+  added: Bundle,
+  calling: Calling,
+) fails Raised {
   var is_twice = false
   var keywords = arguments.keywords.under(added)
   for key, value in arguments.keywords.entries {
@@ -93,7 +97,11 @@ fn Tracer.add_keywords(edit self, edit arguments: Arguments, added: Bundle, call
   }
 
   @note_names(keywords)
-  if is_twice { fail Raised {} }
+  if is_twice {
+    @may_raise(state)
+    fail Raised {}
+  }
+
   arguments.keywords = keywords
 }
 
@@ -164,6 +172,7 @@ fn Tracer.call_unknown(
   keywords = @allocate(edit state, arguments.keywords)
   @release(edit state, keywords, calling.site, calling.name)
   state.heap.swap_remove(@dictionaries_made)
+  @may_raise(state)
   only(:computed(calling.source))
 }
 
@@ -221,6 +230,9 @@ fn Tracer.enter(
     is_watched,
   }
 
+  // A function that shares no dictionary leaves this state as it is, wherever it raises.
+  if shared.is_empty() { @may_raise(state) }
+
   // The same call again, whether it's finished or still going on, can show nothing new.
   if @active.any(each => each.is_same_call(context)) { return only(:computed(function.name)) }
   if @finished.get(id) is some(calls)
@@ -229,7 +241,10 @@ fn Tracer.enter(
   }
 
   var inner = State { heap: Map.of(shared, each => (each, state.heap[each])) }
-  @bind(edit inner, id, arguments)
+  @bind(edit inner, id, arguments) catch e {
+    @may_raise(state)
+    fail e
+  }
 
   @active.push(context)
   outer = replace(edit @frame, Frame {
@@ -237,12 +252,16 @@ fn Tracer.enter(
     file: id.file,
     is_assistant: not shared.is_empty(),
     key: context.key,
+    raised: if shared.is_empty() or @frame.raised is none { none } else { List<State>() },
     is_watched,
   })
 
   ends = @run_block([inner], function.body)
-  var exits = replace(edit @frame, outer).exits
+  var frame = replace(edit @frame, outer)
   _ = @active.pop()
+  if frame.raised is some(raised) { @may_raise_from(state, raised) }
+
+  var exits = take frame.exits
 
   for end in take ends { exits.push((end, python_none())) }
   var after = State {}

@@ -135,10 +135,15 @@ fn Tracer.call_method(
         }
 
         if bundle.is_open() { @note_candidates(state, key) }
+        if method is "__getitem__" | "__delitem__" | "pop" and second is none {
+          @may_miss(state, id, key)
+        }
+
         result = apply_to_each_key(edit bundle, method, key, second)
       } else if changes_dictionary(method) {
         return @call_unknown_method(edit state, id, arguments, calling)
       } else {
+        @may_raise(state)
         result = @any_entry(edit state, id, calling)
         if method == "get" { result.include(second else python_none()) }
       }

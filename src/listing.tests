@@ -188,3 +188,8 @@ test "a list of the names that are allowed is found" {
   expect options_in("for k, v in kw.items():\n  if k in ('a', 'b'): draw(v)")
     == "a unset by f, b unset by f, others swallowed"
 }
+
+test "a default may be set by a handler" {
+  lines = "try: c = kw.pop('color')\nexcept KeyError: c = 'blue'\nreturn base(color=c, **kw)"
+  expect options_in(lines) == "color 'blue' by base, others refused"
+}

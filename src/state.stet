@@ -141,7 +141,7 @@ fn add_facts_of(edit facts: Facts, name: Str, key: Text?, value: Value) {
     if atom is :sequence(items) {
       for item in items { add_facts_of(edit facts, name, key, item) }
     } else if atom.dictionary_id() is none {
-      facts.add((name, key, atom))
+      facts.add((name, key, copy atom))
     } else {
       facts.add((name, key, :dictionary(0)))
     }

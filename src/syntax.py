@@ -6,7 +6,7 @@ import itertools
 import warnings
 
 from stet import (
-    Argument, Arm, BadSyntax, Binding, Call, Comparison, Constant, ConstantKind, Entry, Expr, Form, Function, Global,
+    Argument, Arm, Attempt, BadSyntax, Binding, Call, Comparison, Constant, ConstantKind, Entry, Expr, Form, Function, Global,
     Import, Loop, Module, Parameter, Passing, Star, Statement, Target,
 )
 
@@ -85,6 +85,11 @@ def imported(statement, alias):
 
 def module_path(statement):
     return statement.module.split(".") if statement.module else []
+
+
+def is_named(node, name):
+    """Whether this is `name` or `anything.name`."""
+    return isinstance(node, ast.Name) and node.id == name or isinstance(node, ast.Attribute) and node.attr == name
 
 
 def changed_by(node):
@@ -267,6 +272,12 @@ class Scope:
             case ast.Match(subject, cases):
                 yield self.unpacking(subject, [case.pattern for case in cases], Form.reading)
                 yield Statement.branch([Arm(self.case_test(case), self.block(case.body)) for case in cases], [])
+            case ast.Try() | ast.TryStar():
+                handlers = [self.unset(each.name, each) + self.block(each.body) for each in node.handlers]
+                blocks = self.block(node.body), handlers, self.block(node.orelse), self.block(node.finalbody)
+                yield Statement.attempt(Attempt(*blocks, all(is_named(each.type, "KeyError") for each in node.handlers)))
+            case ast.With([ast.withitem(ast.Call(callee, caught))], body) if is_named(callee, "suppress"):
+                yield Statement.attempt(Attempt(self.block(body), [[]], [], [], all(is_named(each, "KeyError") for each in caught)))
             case ast.With(items, body) | ast.AsyncWith(items, body):
                 for item in items:
                     yield self.unpacking(item.context_expr, [item.optional_vars] if item.optional_vars else [], Form.keeping)
@@ -292,6 +303,9 @@ class Scope:
         """Gives each name in the patterns an unknown part of the value."""
         names = filter(None, map(bound_name, own_nodes(patterns)))
         return Statement.assign([self.named(name) for name in names], self.made(value, form([self.expr(value)])))
+
+    def unset(self, name, node):
+        return [Statement.assign([self.named(name)], self.made(node, Form.reading([])))] if name else []
 
     def case_test(self, case):
         always_fits = isinstance(case.pattern, ast.MatchAs) and not case.pattern.pattern

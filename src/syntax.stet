@@ -46,11 +46,20 @@ pub type Statement =
   | branch(List<Arm>, List<Statement>)  // if, each elif, and else
   | for_each(Loop)
   | repeat(Arm, List<Statement>)  // while, and its else
+  | attempt(Attempt)              // try
   | stop                          // break
   | skip                          // continue
 
 pub data Loop { target: Target, over: Expr, body: List<Statement>, otherwise: List<Statement> }
 pub data Arm { test: Expr, body: List<Statement> }
+
+pub data Attempt {
+  body: List<Statement>,
+  handlers: List<List<Statement>>,
+  otherwise: List<Statement>,
+  cleanup: List<Statement>,
+  is_only_for_missing_keys: Bool,
+}
 
 pub type Target =
   | local(Text)

@@ -1,11 +1,11 @@
 // Walks through one call of a helper without running it, and records what becomes of the options.
-part expressions, calls, dictionaries, branches, loops
+part expressions, calls, dictionaries, branches, loops, exceptions
 
 import ./bundle { Bundle }
 import ./conditions { Outcome, for_any }
 import ./project { FunctionId, Meaning, Project }
 import ./state { Dictionary, Facts, State, settle }
-import ./syntax { Argument, Arm, Call, Constant, Entry, Expr, Loop, Statement, Target }
+import ./syntax { Argument, Arm, Attempt, Call, Constant, Entry, Expr, Loop, Statement, Target }
 import ./values { Atom, Given, Side, Value, nothing, only, text_constant }
 
 // `more` is what any further positional arguments may be, if their number isn't known.
@@ -55,6 +55,7 @@ type Frame {
   key: Text = "",  // the entries that the loops around this code are on
   exits: List<(State, Value)> = [],
   jumps: Jumps = Jumps {},
+  raised: List<State>? = none,  // none unless a handler is waiting
 }
 
 type Tracer {
@@ -124,7 +125,11 @@ fn Tracer.run_statement(edit self, take state: State, statement: Statement) -> L
       @frame.exits.push((state, value))
       return []
     }
-    :throw => fail Raised {}
+    :throw => {
+      @may_raise(state)
+      fail Raised {}
+    }
+    :attempt(attempt) => return @run_attempt(state, attempt)
     :branch(arms, otherwise) => return @run_branch(state, arms, otherwise)
     :for_each(each) => return @run_each(state, each)
     :repeat(arm, otherwise) => return @run_while(state, arm, otherwise)

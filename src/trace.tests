@@ -227,3 +227,26 @@ test "break, continue and else go where they do in Python" {
   ) == ""
   expect fate_in("color", "while True:\n  kw.clear()\n  if done(): break\nbase(**kw)") == ""
 }
+
+test "a handler for a missing key isn't reached if the option is there" {
+  expect fate_in("color", "try: c = kw.pop('color')\nexcept KeyError: c = 1\nc + base(**kw)")
+    == "f.color"
+  expect fate_in("color", "try: c = text.join(kw.pop('color'))\nexcept KeyError: pass\nbase(**kw)")
+    == "f.color"
+  expect fate_in("color", "with contextlib.suppress(KeyError): del kw['color']\nbase(**kw)") == ""
+
+  code = """
+    def take(options): return options.pop('color')
+    def f(**kw):
+      try: str(take(kw))
+      except KeyError: pass
+      base(**kw)
+    """
+  expect fate_of("color", code) == "f.color"
+}
+
+test "any other handler may be reached, and so may a finally" {
+  body = each("fetch()", "return page.title", "import markdown", "raise Stop", "base(size=1)")
+  expect fate_in("color", "try: {body}\nexcept Exception as e: base(**kw)") == "base.color"
+  expect fate_in("color", "try: {body}\nfinally: base(**kw)").starts_with("base.color")
+}
