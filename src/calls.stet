@@ -164,9 +164,10 @@ fn Tracer.call_unknown(
   edit state: State,
   arguments: Arguments,
   calling: Calling,
+  may_change: Bool = true,
 ) -> Value {
   for at, value in arguments.positional {
-    @release(edit state, value, calling.site.below("{at}"), calling.name)
+    @release(edit state, value, calling.site.below("{at}"), calling.name, may_change)
   }
 
   keywords = @allocate(edit state, arguments.keywords)
@@ -205,7 +206,31 @@ fn Tracer.call_function(
     })
   }
 
-  @enter(edit state, id, arguments, calling.site).labeled(calling.source)
+  @call_by_name(edit state, id, arguments, calling.site).labeled(calling.source)
+}
+
+// A decorator is unknown code. It sees the arguments first, and may pass on any others.
+fn Tracer.call_by_name(
+  edit self,
+  edit state: State,
+  id: FunctionId,
+  take arguments: Arguments,
+  site: Site,
+) -> Value fails Raised {
+  project = @project
+  wrapper = project.function(id).wrapped_by else return @enter(edit state, id, arguments, site)
+  result = @call_unknown(edit state, arguments, Calling {
+    site: site.below("@"),
+    name: wrapper,
+    source: wrapper,
+  })
+
+  arguments.keywords.alter(wrapper)
+  passed = Arguments { more: only(:altered(wrapper)), keywords: take arguments.keywords }
+  var path = copy state
+  returned = @enter(edit path, id, passed, site) catch _ { return result }
+  state = path
+  result.or_else(returned)
 }
 
 fn Tracer.enter(

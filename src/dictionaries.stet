@@ -72,7 +72,8 @@ fn Tracer.merge(
   result
 }
 
-// Returns none unless this is one of Python's own functions on dictionaries.
+// Returns none unless this is one of Python's own functions, and we know what it does to a
+// dictionary.
 fn Tracer.call_builtin(
   edit self,
   edit state: State,
@@ -80,6 +81,18 @@ fn Tracer.call_builtin(
   arguments: Arguments,
   calling: Calling,
 ) -> Value? fails Raised {
+  if name is "builtins.len" | "builtins.bool" | "builtins.isinstance" | "builtins.callable" {
+    for at, value in arguments.positional {
+      @note_test(state, value, calling.site.below("{at}"), none)
+    }
+
+    return only(:computed(calling.source))
+  }
+
+  if name is "builtins.print" | "builtins.str" | "builtins.repr" | "json.dumps" {
+    return @call_unknown(edit state, arguments, calling, may_change: false)
+  }
+
   if name is "builtins.list" | "builtins.tuple" | "builtins.sorted" | "builtins.reversed"
       | "builtins.set" {
     [Value { atoms: [:dictionary(id) | :view(id, _)] }] = arguments.positional else return none

@@ -193,3 +193,56 @@ test "a default may be set by a handler" {
   lines = "try: c = kw.pop('color')\nexcept KeyError: c = 'blue'\nreturn base(color=c, **kw)"
   expect options_in(lines) == "color 'blue' by base, others refused"
 }
+
+test "a partial or a lambda is a wrapper like any other" {
+  wrapper = each(
+    "f = functools.partial(base, color='blue')",
+    "f = lambda **kw: base(**\{'color': 'blue', **kw})",
+    "@functools.lru_cache(9)\ndef f(color='blue'): return base(color=color)",
+  )
+  expect options_of(wrapper) == "color 'blue' by base, others refused"
+}
+
+test "a decorator, or a second definition, is unknown code" {
+  expect options_of("@register('x')\ndef f(**kw): base(**kw)")
+    == "color 'red'|?@register by base, incomplete"
+  expect options_of("@themed\ndef g(request, **kw): base(**kw)\ndef f(**kw): g(1, 2, **kw)")
+    .ends_with("incomplete")
+
+  again =
+    each("f = themed(f)", "import helpers\nhelpers.f = other", "def g():\n  global f\n  f = 1")
+  expect options_of("def f(**kw): base(**kw)\n{again}")
+    == "color 'red'|?another definition of f by base, incomplete"
+}
+
+test "a nested function, a class and locals() are unknown code" {
+  hiding = each(
+    "def inner(): return base(**kw)\nreturn inner()",
+    "inner = lambda: base(**later)\nlater = kw\nreturn inner()",
+    "inner = lambda kw=kw: base(**kw)",
+    "class Inner: options = kw",
+    "return Widget(**kw)",
+    "return render(locals())",
+  )
+  expect options_in(hiding) == "incomplete"
+  expect options_in("order(key=lambda kw: kw[0])\nbase(**kw)")
+    == "color 'red' by base, others refused"
+}
+
+test "a local that a nested function sets has no known default" {
+  lines = "c = 'blue'\ndef pick():\n  nonlocal c\n  c = 'pink'\npick()\nkw.setdefault('color', c)\nbase(**kw)"
+  expect options_in(lines) == "color c by base, others refused"
+}
+
+test "Python's own functions don't change a bundle" {
+  expect options_in("if len(kw) > 9 or isinstance(kw.get('color'), int): warn()\nbase(**kw)")
+    == "color 'red' by base, others refused"
+  expect options_in("print(kw)\nbase(**kw)") == "color 'red' by base, incomplete"
+}
+
+test "a local list of names is followed unless it may change" {
+  removal = "for n in names: kw.pop(n, None)\nbase(**kw)"
+  expect options_in("names = ['color']\n{removal}") == "color swallowed, others refused"
+  expect options_in("names = ['color']\n{each("names.pop()", "names += more")}\n{removal}")
+    .ends_with("incomplete")
+}

@@ -53,6 +53,12 @@ pub fn Project.new(take files: List<File>) -> Project {
     }
   }
 
+  for meaning in changed {
+    :function(id) = meaning else continue
+    edit function = project.files[id.file].module.functions[id.index]
+    function.wrapped_by = "another definition of {function.name}"
+  }
+
   project.changed = changed
   project
 }
@@ -80,12 +86,7 @@ pub fn Project.member(self, place: Str, name: Str) -> Meaning {
 }
 
 fn Project.unless_changed(self, take meaning: Meaning) -> Meaning {
-  if not @changed.has(meaning) { return meaning }
-  match meaning {
-    :function(id) => :unknown(@function(id).name)
-    :value(_, name) => :unknown(name)
-    :module(_) | :unknown(_) => meaning
-  }
+  if meaning is :value(_, name) and @changed.has(meaning) { :unknown(name) } else { meaning }
 }
 
 fn Project.search(self, file: Size, expr: Expr, edit visited: Visited) -> Meaning? {

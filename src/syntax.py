@@ -1,6 +1,7 @@
 """Parses Python with ast, and reduces the tree to the forms in syntax.stet."""
 import ast
 import contextlib
+import copy
 import importlib.util
 import itertools
 import warnings
@@ -13,11 +14,13 @@ from stet import (
 LONGEST_SOURCE = 60
 DEEPEST = 56  # A tree of 64 levels can't be returned to Stet, and reducing a node may add a few.
 FUNCTIONS = (ast.FunctionDef, ast.AsyncFunctionDef)
+SCOPES = (*FUNCTIONS, ast.ClassDef, ast.Lambda)
 COMPARISONS = {
     ast.Is: Comparison.same, ast.IsNot: Comparison.same,
     ast.Eq: Comparison.equal, ast.NotEq: Comparison.equal,
     ast.In: Comparison.within, ast.NotIn: Comparison.within,
 }
+HARMLESS_DECORATORS = {"functools.cache", "functools.lru_cache", "lru_cache"}
 MUTATORS = {"add", "append", "clear", "discard", "extend", "insert", "pop", "popitem", "remove", "setdefault", "update"}
 
 # An odd escape in somebody's string isn't this program's business.
@@ -120,6 +123,46 @@ def exports(names):
             return [item.source.strip("'\"") for item in items]
 
 
+def free_names(scope):
+    """Returns the names that a nested function or class may take from the code around it."""
+    names = {each.id for each in ast.walk(scope) if isinstance(each, ast.Name)}
+    if isinstance(scope, ast.ClassDef):
+        return names
+    parts = list(ast.walk(scope.args))
+    parameters = {each.arg for each in parts if isinstance(each, ast.arg)}
+    return names - parameters | {each.id for each in parts if isinstance(each, ast.Name)}
+
+
+def only_searched(body):
+    """Returns the names that are only looped over or searched, so that a list in one never changes."""
+    searched, others = set(), set()
+    places = set()
+    for node in (each for statement in body for each in ast.walk(statement)):
+        match node:
+            case ast.For(iter=place) | ast.comprehension(iter=place) | ast.Compare(comparators=[place]):
+                places.add(place)
+            case ast.AugAssign(ast.Name(name)):
+                others.add(name)
+            case ast.Name(name, ast.Load()):
+                (searched if node in places else others).add(name)
+    return searched - others
+
+
+def as_definition(name, value):
+    """Returns the `def` that does the same as `name = value`, if that's a lambda or a partial."""
+    match value:
+        case ast.Lambda(parameters, result):
+            pass
+        case ast.Call(callee, [target, *fixed], presets) if is_named(callee, "partial"):
+            parameters = ast.arguments([], [], ast.arg("*"), [], [], ast.arg("**"), [])
+            keys = [each.arg and ast.Constant(each.arg) for each in presets]
+            merged = ast.Dict([*keys, None], [*(each.value for each in presets), ast.Name("**", ast.Load())])
+            result = ast.Call(target, [*fixed, ast.Starred(ast.Name("*", ast.Load()))], [ast.keyword(None, merged)])
+        case _:
+            return None
+    return ast.fix_missing_locations(ast.copy_location(ast.FunctionDef(name, parameters, [ast.Return(result)], []), value))
+
+
 class ModuleReader:
     def __init__(self, tree, text):
         self.tree = tree
@@ -146,14 +189,28 @@ class ModuleReader:
                 case ast.Import(aliases) | ast.ImportFrom(names=aliases):
                     bindings |= {each: Binding.value_(top.made(each, imported(node, each))) for each in aliases}
             if name := bound_name(node):
-                binding = bindings.get(node, Binding.unknown)
-                is_new = name not in names or is_same_import(names[name].binding, binding)
-                names[name] = Global(node.lineno, binding if is_new else Binding.unknown)
+                self.bind(names, name, Global(node.lineno, bindings.get(node, Binding.unknown)))
 
         for node in ast.walk(self.tree):
             if isinstance(node, ast.Global):
-                names |= {name: Global(node.lineno, Binding.unknown) for name in node.names}
+                for name in node.names:
+                    self.bind(names, name, Global(node.lineno, Binding.unknown))
         return Module(self.functions, names, stars, exports(names), self.changed)
+
+    def bind(self, names, name, new):
+        old = names.get(name)
+        names[name] = new
+        if not old or is_same_import(old.binding, new.binding):
+            return
+
+        # A function stays listed, but its callers may get the other definition.
+        for binding in new.binding, old.binding:
+            match binding:
+                case Binding.function(at):
+                    self.functions[at] = self.functions[at]._replace(wrapped_by=f"another definition of {name}")
+                    names[name] = Global(new.line, binding)
+                    return
+        names[name] = Global(new.line, Binding.unknown)
 
     @contextlib.contextmanager
     def inside(self, node):
@@ -175,9 +232,13 @@ class ModuleReader:
 class Scope:
     """Reduces the code of one function, or of a module's top level."""
 
-    def __init__(self, module, variables):
+    def __init__(self, module, variables, body=()):
         self.module = module
         self.variables = variables  # From each local's name in Python to its name in Stet.
+        nested = [each for each in own_nodes(list(body)) if isinstance(each, SCOPES)]
+        self.shared = {name for each in nested for name in free_names(each)}
+        self.rebound = {name for each in nested for node in ast.walk(each) if isinstance(node, ast.Nonlocal) for name in node.names}
+        self.unchanged_lists = only_searched(body)
 
     def function(self, node):
         """Adds a function that's defined in this scope to the module, and returns its position."""
@@ -193,11 +254,15 @@ class Scope:
         nodes = list(own_nodes(node.body))
         names = {*(each.name for each in parameters), extra_positions, catch_all, *map(bound_name, nodes)} - {None}
         names -= {name for each in nodes if isinstance(each, (ast.Global, ast.Nonlocal)) for name in each.names}
-        inner = Scope(self.module, {name: name for name in names})
+        inner = Scope(self.module, {name: name for name in names}, node.body)
         inner.note_changes(nodes)
         body = inner.block(node.body)
 
-        self.module.functions.append(Function(node.name, node.lineno, parameters, extra_positions, catch_all, body))
+        decorators = [each.func if isinstance(each, ast.Call) else each for each in node.decorator_list]
+        wrappers = [each for each in decorators if self.module.source(each) not in HARMLESS_DECORATORS]
+        wrapped_by = f"@{self.module.source(wrappers[0])}" if wrappers else None
+        function = Function(node.name, node.lineno, parameters, extra_positions, catch_all, body, wrapped_by)
+        self.module.functions.append(function)
         return len(self.module.functions) - 1
 
     def note_changes(self, nodes):
@@ -210,6 +275,8 @@ class Scope:
 
     def binding(self, name, value):
         """Returns what `name = value` means at the top level."""
+        if definition := as_definition(name, value):
+            return Binding.function(self.function(definition))
         match value:
             case ast.Call(ast.Name("object"), [], []):
                 return Binding.value_(self.made(value, Form.constant(Constant(name, ConstantKind.marker, True))))
@@ -240,6 +307,8 @@ class Scope:
                 yield self.branch(ast.If(test, *sides))
             case ast.Assign(targets, ast.BoolOp(ast.Or(), [ast.Name() as first, second])):
                 yield from self.statements(ast.copy_location(ast.Assign(targets, ast.IfExp(first, first, second)), node))
+            case ast.Assign([ast.Name(name)], value) if name in self.unchanged_lists:
+                yield Statement.assign([self.named(name)], self.unchanging(value))
             case ast.Assign(targets, value):
                 yield Statement.assign([self.target(each) for each in targets], self.expr(value))
             case ast.AnnAssign(target, _, value):
@@ -288,9 +357,11 @@ class Scope:
                         yield Statement.assign([self.named(bound_name(alias))], self.made(alias, imported(node, alias)))
             case ast.Pass() | ast.Global() | ast.Nonlocal():
                 pass
+            case ast.FunctionDef() | ast.AsyncFunctionDef() | ast.ClassDef():
+                definition = self.made(node, self.locals_among(node, free_names(node)))
+                yield Statement.assign([self.named(node.name)], definition._replace(source=node.name))
             case _:
-                names = filter(None, map(bound_name, own_nodes([node])))
-                yield Statement.assign([self.named(name) for name in names], self.made(node, self.mentions(node)))
+                raise BadSyntax(node.lineno, "this kind of statement is newer than this program")
 
     def branch(self, node):
         arms = [Arm(self.expr(node.test), self.block(node.body))]
@@ -313,7 +384,9 @@ class Scope:
         return self.made(case.pattern, Form.logic(tests + ([self.expr(case.guard)] if case.guard else []), False))
 
     def named(self, name):
-        return Target.local(self.variables[name]) if name in self.variables else Target.elsewhere
+        if name not in self.variables:
+            return Target.elsewhere
+        return (Target.shared if name in self.shared else Target.local)(self.variables[name])
 
     def target(self, node):
         match node:
@@ -340,6 +413,12 @@ class Scope:
                 return constant(value)
             case ast.UnaryOp(ast.USub(), ast.Constant(int() | float() as value)):
                 return constant(-value)
+            case ast.Name(name) if name in self.rebound:
+                return self.locals_among(node, {name})
+            case ast.Call(ast.Name("locals" | "vars"), []) | ast.Call(ast.Name("eval" | "exec")):
+                return self.locals_among(node, self.variables)
+            case ast.Lambda():
+                return self.locals_among(node, free_names(node))
             case ast.Name(name):
                 return Form.local(self.variables[name]) if name in self.variables else Form.outer(name)
             case ast.Attribute(value, name):
@@ -378,15 +457,15 @@ class Scope:
                 return self.form(value)
             case ast.BinOp() | ast.UnaryOp() | ast.JoinedStr() | ast.FormattedValue() | ast.Compare() | ast.Slice():
                 return Form.reading(self.operands(node))
-            case ast.List() | ast.Set() | ast.Tuple() | ast.Starred() | ast.Yield() | ast.YieldFrom():
+            case _:
                 return Form.keeping(self.operands(node))
-        return self.mentions(node)
 
     def comprehension(self, node, clauses, value, key=None):
         """Reduces a comprehension to loops, whose variables get names that nothing else has."""
         suffix = f"#{next(self.module.ids)}"
         names = filter(None, map(bound_name, own_nodes([clause.target for clause in clauses])))
-        inner = Scope(self.module, self.variables | {name: name + suffix for name in names})
+        inner = copy.copy(self)
+        inner.variables = self.variables | {name: name + suffix for name in names}
 
         def loops(at):
             if at == len(clauses):
@@ -423,7 +502,7 @@ class Scope:
         children = [each for each in ast.iter_child_nodes(node) if isinstance(each, ast.expr)]
         return [self.expr(each) for each in children + later[::-1]]
 
-    def mentions(self, node):
-        """Stands for code that isn't understood, and so may do anything with the locals that it names."""
-        names = (each for each in ast.walk(node) if isinstance(each, ast.Name) and each.id in self.variables)
-        return Form.keeping([self.expr(each) for each in names])
+    def locals_among(self, node, names):
+        """Stands for code that isn't followed, and so may do anything with the locals that it can see."""
+        seen = sorted(self.variables[name] for name in names if name in self.variables)
+        return Form.keeping([self.made(node, Form.local(name)) for name in seen])

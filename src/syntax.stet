@@ -17,7 +17,7 @@ pub data Module {
 
 pub data Global { line: Int, binding: Binding }
 
-// A name that's bound more than once is unknown. A function is a position in `Module.functions`.
+// A value that's bound more than once is unknown. A function is a position in `Module.functions`.
 pub type Binding = function(Size) | value(Expr) | unknown
 
 // `from module import *`
@@ -33,6 +33,7 @@ pub data Function {
   extra_positions: Text?,  // *args
   catch_all: Text?,        // **kwargs
   body: List<Statement>,
+  wrapped_by: Text?,  // a decorator, or other code that may come between it and its callers
 }
 
 pub data Parameter { name: Text, by_position: Bool, by_name: Bool, default: Expr? }
@@ -63,6 +64,7 @@ pub data Attempt {
 
 pub type Target =
   | local(Text)
+  | shared(Text)  // a local that a nested function can see
   | item(Expr, Expr)
   | several(List<Target>)
   | elsewhere  // an attribute or a global, where a value can't be followed

@@ -80,7 +80,10 @@ pub fn run(
   frame = Frame { function, file: function.file, is_watched: not watch.sites.is_empty() }
   var tracer = Tracer { project, watch, frame }, state = State {}
   site = Site { function, node: -1 }
-  result = tracer.enter(edit state, function, arguments, site) catch _ { return tracer.trace }
+  result = tracer.call_by_name(edit state, function, arguments, site) catch _ {
+    return tracer.trace
+  }
+
   tracer.release(edit state, result, site, "the caller of {project.function(function).name}")
   Trace { ..tracer.trace, returns: true }
 }
@@ -151,6 +154,10 @@ fn Tracer.assign(edit self, edit state: State, target: Target, value: Value, ori
     fails Raised {
   match target {
     :local(name) => state.variables[name] = value
+    :shared(name) => {
+      state.variables[name] = value
+      @release(edit state, value, @site(origin), "a nested function")
+    }
     :item(container, key) => _ = @subscript(edit state, "__setitem__", container, key, [value])
     :several(targets) => if value.atoms is [:sequence(items)] and items.size == targets.size {
       for at, inner in targets { @assign(edit state, inner, items[at], origin) }
