@@ -154,6 +154,10 @@ fn Tracer.call_method(
 
         result = apply_to_each_key(edit bundle, method, key, second)
       } else if changes_dictionary(method) {
+        if second is some(stored) {
+          @note(state, stored, calling.site.below("1"), :handed_to(calling.source))
+        }
+
         return @call_unknown_method(edit state, id, arguments, calling)
       } else {
         @may_raise(state)

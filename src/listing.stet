@@ -65,6 +65,7 @@ fn user_of(use: Use, stranger: Trace) -> User {
 data Credit {
   user: User,
   only_tests: Bool,
+  is_converted: Bool,
   default: List<Default> = [],
   real_values: List<Default> = [],
 }
@@ -76,11 +77,17 @@ fn credits_for(
   omitted: Trace,
   stranger: Trace,
 ) -> List<Credit> {
-  var credits = Map<(User, Bool), Credit>()
+  var credits = Map<(User, Bool, Bool), Credit>()
   for use in supplied.uses {
     user = user_of(use, stranger)
     only_tests = use.manner == :tested
-    edit credit = credits.get_or_insert((user, only_tests), Credit { user, only_tests })
+    is_converted = use.given.is_converted
+    edit credit = credits.get_or_insert((user, only_tests, is_converted), Credit {
+      user,
+      only_tests,
+      is_converted,
+    })
+
     seen = omitted.seen.get(use.site) else continue
     for atom in seen.atoms {
       default = as_default(project, atom) else continue
@@ -99,7 +106,16 @@ fn is_real_value(atom: Atom) -> Bool {
 }
 
 // Leaves out the users that an option only passes on its way to another.
-fn final_credits(credits: [Credit]) -> List<Credit> {
+fn final_credits(take credits: List<Credit>) -> List<Credit> {
+  // A wrapper that converts an option consumes it, unless it leaves the default to the next layer.
+  is_left = credits.any(credit => credit.is_converted)
+    and credits.all(credit => credit.is_converted or credit.only_tests or credit.default.is_empty())
+  credits.retain(credit => if is_left {
+    credit.is_converted or credit.only_tests
+  } else {
+    not credit.is_converted
+  })
+
   tests = credits.filter(credit => credit.only_tests)
   var uses = credits.filter(credit => not credit.only_tests)
   if uses.is_empty() { return tests }

@@ -246,3 +246,15 @@ test "a local list of names is followed unless it may change" {
   expect options_in("names = ['color']\n{each("names.pop()", "names += more")}\n{removal}")
     .ends_with("incomplete")
 }
+
+test "a wrapper that converts an option may leave its default to the helper beneath" {
+  expect options_in("if 'color' in kw: kw['color'] = kw['color'].lower()\nbase(**kw)")
+    == "color 'red' by base, others refused"
+  expect options_in("kw['color'] = 'dark' + kw.get('color', 'blue')\nbase(**kw)")
+    == "color 'blue' by f, others refused"
+}
+
+test "options that are converted or respelled can still reach unknown code" {
+  expect options_in("lib(**\{{each("k: str(v)", "k.lower(): v")} for k, v in kw.items()})")
+    == "incomplete"
+}

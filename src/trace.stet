@@ -63,6 +63,7 @@ type Tracer {
   watch: read Watch,
   frame: Frame,
   trace: Trace = Trace {},
+  history: List<Given> = [],  // each use so far, in order
   dictionaries_made: Int = 0,
   steps: Int = 0,
   active: List<Context> = [],
@@ -114,7 +115,12 @@ fn Tracer.run_statement(edit self, take state: State, statement: Statement) -> L
   match statement {
     :evaluate(expr) => _ = @evaluate(edit state, expr)
     :assign(targets, expr) => {
-      value = @evaluate(edit state, expr)
+      start = @history.size
+      var value = @evaluate(edit state, expr)
+      if targets is [:item(_, key)] and text_of(state, key) is some(name) {
+        value = converted(value, name, @history[start..])
+      }
+
       for target in targets { @assign(edit state, target, value, expr) }
     }
     :delete(container, key) => _ = @subscript(edit state, "__delitem__", container, key)
@@ -147,6 +153,13 @@ fn Tracer.run_statement(edit self, take state: State, statement: Statement) -> L
   }
 
   [state]
+}
+
+// After `kw["color"] = kw["color"].lower()`, the entry still stands for the option.
+fn converted(take value: Value, key: Str, used: [Given]) -> Value {
+  if value.atoms is not [:computed(_)] { return value }
+  given = used.first_where(each => each.alias == key) else return value
+  only(:given(Given { option: given.option, alias: key, is_converted: true }))
 }
 
 // `origin` is the expression that the value came from.
@@ -186,6 +199,7 @@ fn Tracer.note(
     // What takes a key's place isn't a default, so it gets a site that nothing arrives at.
     place = if atom is :key(_) { site.below("=") } else { site }
     @trace.uses.add(Use { given, user: user else @frame.function, site: place, manner })
+    if manner == :used { @history.push(given) }
   }
 
   if @frame.is_watched and @watch.sites.has(site) {

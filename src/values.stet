@@ -2,8 +2,15 @@
 import ./project { FunctionId }
 import ./syntax { Constant }
 
-// The value of an option that's being followed. `alias` is the name that it now goes by.
-pub data Given { option: Text, alias: Text, literal: Constant? = none, is_truthy: Bool? = none }
+// The value of an option that's being followed. `alias` is the name that it now goes by. It's
+// converted once a wrapper has put something that's made from it back under the same name.
+pub data Given {
+  option: Text,
+  alias: Text,
+  literal: Constant? = none,
+  is_truthy: Bool? = none,
+  is_converted: Bool = false,
+}
 
 pub type Atom =
   | absent  // there's no such entry
