@@ -88,6 +88,12 @@ fn entry_in(
 
 fn Tracer.split(edit self, take state: State, test: Expr, tidied: Text? = none) -> Split
     fails Raised {
+  split = @decide(state, test, tidied)
+  if not @is_on_page() { return split }
+  Split { passed: split.passed else split.failed, failed: split.failed else split.passed }
+}
+
+fn Tracer.decide(edit self, take state: State, test: Expr, tidied: Text?) -> Split fails Raised {
   match test.form {
     :negation(inner) => {
       Split { passed, failed } = @split(state, inner, tidied)
@@ -280,7 +286,7 @@ fn Tracer.first_to_stop(edit self, edit state: State, parts: [Expr], stops_at: B
     @note_test(state, value, @site(part), none)
     stopping = part_with_truth(state, value, stops_at)
     if not stopping.atoms.is_empty() { exits.push((state, stopping)) }
-    if part_with_truth(state, value, not stops_at).atoms.is_empty() { break }
+    if part_with_truth(state, value, not stops_at).atoms.is_empty() and not @is_on_page() { break }
   }
 
   join_exits(edit state, exits)

@@ -33,7 +33,7 @@ fn Tracer.call(edit self, edit state: State, call: Call, expr: Expr) -> Value fa
   has_bundle = call.arguments.any(argument => argument.passing == :keywords)
   calling = Calling { site: @site(expr), name: call.callee.source, source: expr.source, has_bundle }
 
-  var arguments = Arguments {}
+  var arguments = Arguments {}, repeated = List<Text>()
   for argument in call.arguments {
     value = @evaluate(edit state, argument.value)
     match argument.passing {
@@ -43,13 +43,20 @@ fn Tracer.call(edit self, edit state: State, call: Call, expr: Expr) -> Value fa
       :keyword(name) => {
         var one = Bundle()
         one.put(name, value.present().named(name))
-        @add_keywords(state, edit arguments, one, calling)
+        repeated += @add_keywords(edit arguments, one, calling)
       }
       :keywords => {
         spread = @contents(edit state, value, @site(argument.value), argument.value.source)
-        @add_keywords(state, edit arguments, spread, calling)
+        repeated += @add_keywords(edit arguments, spread, calling)
       }
     }
+  }
+
+  if @is_on_page() {
+    @note_page_call(callee, call, arguments, repeated)
+  } else if not repeated.is_empty() {
+    @may_raise(state)
+    fail Raised {}
   }
 
   @apply(edit state, callee, arguments, calling)
@@ -72,19 +79,19 @@ fn Tracer.add_positions(
   arguments.more = if is_callers { items } else { unknown(origin) }
 }
 
+// Returns the keywords that were there already.
 fn Tracer.add_keywords(
   edit self,
-  state: State,
   edit arguments: Arguments,
   added: Bundle,
   calling: Calling,
-) fails Raised {
-  var is_twice = false
+) -> List<Text> {
+  var repeated = List<Text>()
   var keywords = arguments.keywords.under(added)
   for key, value in arguments.keywords.entries {
     if value.may_be_absent() { continue }
     if not added.get(key).may_be_absent() {
-      is_twice = true
+      repeated.push(key)
       @note_clash(
         if added.get(key).givens().is_empty() { value } else { added.get(key) },
         :twice,
@@ -97,12 +104,8 @@ fn Tracer.add_keywords(
   }
 
   @note_names(keywords)
-  if is_twice {
-    @may_raise(state)
-    fail Raised {}
-  }
-
   arguments.keywords = keywords
+  repeated
 }
 
 fn Tracer.note_clash(edit self, value: Value, kind: ClashKind, callee: Str) {
@@ -151,7 +154,8 @@ fn Tracer.apply_one(
   calling: Calling,
 ) -> Value fails Raised {
   match callee {
-    :function(id) if @defining.is_empty() => @call_function(edit state, id, arguments, calling)
+    :function(id) if @defining.is_empty() and not @is_on_page() =>
+      @call_function(edit state, id, arguments, calling)
     :method(id, name) => @call_method(edit state, id, name, arguments, calling)
     :external(name) => @call_builtin(edit state, name, arguments, calling)
       else @call_unknown(edit state, arguments, calling)

@@ -1,11 +1,10 @@
-import ./fixtures { project_of }
+import ./fixtures { function_named, project_of }
 
 // Says what `it` stands for in a page that has this code, beside the other files.
 fn it_in(page: Str, others: [(Str, Str)] = []) -> Text {
   code = "{page}\ndef last(): return it"
   project = project_of([("pages/home.py", code[..])] + others)
-  [:leave(it)] = (project.files[0].module.functions.last() else panic("no function")).body
-    else panic("no return")
+  [:leave(it)] = project.function(function_named(project, "last")).body else panic("no return")
   match project.meaning(0, it) else panic("it's a global") {
     :function(id) => "{project.function(id).name} in {project.files[id.file].name}"
     :module(place) => "module {place}"

@@ -117,6 +117,13 @@ def is_same_import(first, second):
     return False
 
 
+def is_code(binding):
+    match binding:
+        case Binding.function() | Binding.value_(Expr(form=Form.imported())):
+            return True
+    return False
+
+
 def exports(names):
     match names.get("__all__"):
         case Global(binding=Binding.value_(Expr(form=Form.sequence(items)))):
@@ -169,6 +176,7 @@ class ModuleReader:
         self.lines = text.encode().split(b"\n")  # ast counts columns in bytes.
         self.ids = itertools.count()
         self.functions = []
+        self.positions = {}  # From each definition's node to its position in functions.
         self.changed = []
         self.depth = 0
 
@@ -195,6 +203,10 @@ class ModuleReader:
             if isinstance(node, ast.Global):
                 for name in node.names:
                     self.bind(names, name, Global(node.lineno, Binding.unknown))
+
+        # The top level is read as a function too, so that a page's own variables can be followed.
+        data = {name: name for name, each in names.items() if not is_code(each.binding)}
+        top.add_body("<module>", 1, Scope(self, data, self.tree.body).block(self.tree.body))
         return Module(self.functions, names, stars, exports(names), self.changed)
 
     def bind(self, names, name, new):
@@ -232,9 +244,11 @@ class ModuleReader:
 class Scope:
     """Reduces the code of one function, or of a module's top level."""
 
-    def __init__(self, module, variables, body=()):
+    def __init__(self, module, variables, body=(), enclosing=frozenset(), is_function=False):
         self.module = module
         self.variables = variables  # From each local's name in Python to its name in Stet.
+        self.enclosing = enclosing  # The locals of the functions around this one.
+        self.is_function = is_function
         nested = [each for each in own_nodes(list(body)) if isinstance(each, SCOPES)]
         self.shared = {name for each in nested for name in free_names(each)}
         self.rebound = {name for each in nested for node in ast.walk(each) if isinstance(node, ast.Nonlocal) for name in node.names}
@@ -242,6 +256,8 @@ class Scope:
 
     def function(self, node):
         """Adds a function that's defined in this scope to the module, and returns its position."""
+        if node in self.module.positions:
+            return self.module.positions[node]
         arguments = node.args
         positional = arguments.posonlyargs + arguments.args
         defaults = [None] * (len(positional) - len(arguments.defaults)) + arguments.defaults + arguments.kw_defaults
@@ -251,26 +267,36 @@ class Scope:
         ]
         extra_positions, catch_all = (each and each.arg for each in (arguments.vararg, arguments.kwarg))
 
-        nodes = list(own_nodes(node.body))
-        names = {*(each.name for each in parameters), extra_positions, catch_all, *map(bound_name, nodes)} - {None}
-        names -= {name for each in nodes if isinstance(each, (ast.Global, ast.Nonlocal)) for name in each.names}
-        inner = Scope(self.module, {name: name for name in names}, node.body)
-        inner.note_changes(nodes)
-        body = inner.block(node.body)
+        body = self.inner_block(node.body, {*(each.name for each in parameters), extra_positions, catch_all}, True)
 
         decorators = [each.func if isinstance(each, ast.Call) else each for each in node.decorator_list]
         wrappers = [each for each in decorators if self.module.source(each) not in HARMLESS_DECORATORS]
         wrapped_by = f"@{self.module.source(wrappers[0])}" if wrappers else None
         function = Function(node.name, node.lineno, parameters, extra_positions, catch_all, body, wrapped_by)
+        self.module.positions[node] = len(self.module.functions)
         self.module.functions.append(function)
-        return len(self.module.functions) - 1
+        return self.module.positions[node]
+
+    def add_body(self, name, line, body):
+        self.module.functions.append(Function(name, line, [], None, None, body, None))
+
+    def inner_block(self, body, parameters, is_function):
+        nodes = list(own_nodes(body))
+        names = {*parameters, *map(bound_name, nodes)} - {None}
+        names -= {name for each in nodes if isinstance(each, (ast.Global, ast.Nonlocal)) for name in each.names}
+
+        # A method can't see the names in its class, but a lambda can see a comprehension's.
+        visible = {name for name, known_as in self.variables.items() if self.is_function or name != known_as}
+        inner = Scope(self.module, {name: name for name in names}, body, self.enclosing | visible, is_function)
+        inner.note_changes(nodes)
+        return inner.block(body)
 
     def note_changes(self, nodes):
         for changed in filter(None, map(changed_by, nodes)):
             root = changed
             while isinstance(root, ast.Attribute):
                 root = root.value
-            if isinstance(root, ast.Name) and root.id not in self.variables:
+            if isinstance(root, ast.Name) and root.id not in self.variables and root.id not in self.enclosing:
                 self.module.changed.append(self.expr(changed))
 
     def binding(self, name, value):
@@ -358,6 +384,11 @@ class Scope:
             case ast.Pass() | ast.Global() | ast.Nonlocal():
                 pass
             case ast.FunctionDef() | ast.AsyncFunctionDef() | ast.ClassDef():
+                if isinstance(node, ast.ClassDef):
+                    self.add_body(node.name, node.lineno, self.inner_block(node.body, [], False))
+                else:
+                    self.function(node)
+                    yield from (Statement.evaluate(self.expr(each)) for each in node.args.defaults + node.args.kw_defaults if each)
                 definition = self.made(node, self.locals_among(node, free_names(node)))
                 yield Statement.assign([self.named(node.name)], definition._replace(source=node.name))
             case _:
@@ -418,9 +449,12 @@ class Scope:
             case ast.Call(ast.Name("locals" | "vars"), []) | ast.Call(ast.Name("eval" | "exec")):
                 return self.locals_among(node, self.variables)
             case ast.Lambda():
+                self.function(as_definition("<lambda>", node))
                 return self.locals_among(node, free_names(node))
+            case ast.Name(name) if name in self.variables:
+                return Form.local(self.variables[name])
             case ast.Name(name):
-                return Form.local(self.variables[name]) if name in self.variables else Form.outer(name)
+                return Form.reading([]) if name in self.enclosing else Form.outer(name)
             case ast.Attribute(value, name):
                 return Form.attribute(self.expr(value), name)
             case ast.Subscript(container, key):

@@ -8,7 +8,7 @@ pub port Parser {
 pub data BadSyntax { line: Int, message: Text }
 
 pub data Module {
-  functions: List<Function>,
+  functions: List<Function>,  // with the bodies of classes, lambdas and the module itself
   globals: Map<Text, Global>,
   stars: List<Star>,
   exports: List<Text>?,  // the names in `__all__`

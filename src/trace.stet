@@ -1,5 +1,5 @@
 // Walks through one call of a helper without running it, and records what becomes of the options.
-part expressions, calls, dictionaries, branches, loops, exceptions
+part expressions, calls, dictionaries, branches, loops, exceptions, survey
 
 import ./bundle { Bundle }
 import ./conditions { Outcome, for_any }
@@ -63,7 +63,8 @@ type Tracer {
   watch: read Watch,
   frame: Frame,
   trace: Trace = Trace {},
-  history: List<Given> = [],  // each use so far, in order
+  history: List<Given> = [],           // each use so far, in order
+  page_calls: List<PageCall>? = none,  // none unless it's a page that's being read
   dictionaries_made: Int = 0,
   steps: Int = 0,
   active: List<Context> = [],

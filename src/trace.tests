@@ -250,3 +250,61 @@ test "any other handler may be reached, and so may a finally" {
   expect fate_in("color", "try: {body}\nexcept Exception as e: base(**kw)") == "base.color"
   expect fate_in("color", "try: {body}\nfinally: base(**kw)").starts_with("base.color")
 }
+
+// Lists the keywords that each call of base is sure to have, or with a ?, may have.
+fn calls_on(page: Str) -> List<Text> {
+  project = project_of([("page.py", "from helpers import base\n{page}"), ("helpers.py", base)])
+  var found = List<Text>()
+  for index in 0..project.files[0].module.functions.size {
+    for call in calls_in(project, FunctionId { file: 0, index }) {
+      keys = call.arguments.keywords.entries.filter_map((key, value) => {
+        if not value.may_be_present() {
+          none
+        } else if value.may_be_absent() {
+          "{key}?"
+        } else {
+          "{key}"
+        }
+      })
+
+      found.push_unique((keys + call.repeated).join(" "))
+    }
+  }
+
+  found
+}
+
+test "a page's calls are found wherever they are" {
+  page = each(
+    "base(a=1)",
+    "print(f'\{[base(a=n) for n in range(3)]}')",
+    "def page(x=base(a=1)): pass",
+    "def page():\n  def part(): return base(a=1)",
+    "def page():\n  import helpers as h\n  yield h.base(a=1)",
+    "class Page:\n  def base(self): return base(a=1)",
+    "class Page: top = base(a=1)",
+    "show(lambda: base(a=1))",
+    "DEBUG = False\nif DEBUG: base(a=1)",
+    "False and base(a=1)",
+    "try: go()\nexcept KeyError: base(a=1)",
+  )
+  expect calls_on(page) == ["a"]
+}
+
+test "a name that hides a helper isn't mistaken for it" {
+  page = each(
+    "def page(base): base(a=1)",
+    "def page(base): return lambda: base(a=1)",
+    "[base(a=1) for base in things]",
+    "[lambda: base(a=1) for base in things]",
+    "page.base(a=1)",
+  )
+  expect calls_on(page) == []
+}
+
+test "a page's own dictionaries are followed" {
+  expect calls_on("look = \{'a': 1, 'b': 2}\ndel look['b']\nif x(): look['c'] = 3\nbase(**look)")
+    == ["a c?"]
+  expect calls_on("LOOK = \{'a': 1}\ndef page(): base(**LOOK)") == ["a"]
+  expect calls_on("base(a=1, **\{'a': 2})\nbase(b=1, b=2)") == ["a a", "b b"]
+}

@@ -1,0 +1,51 @@
+part of trace
+
+// A call that a page makes of a function in the project.
+pub data PageCall {
+  callee: FunctionId,
+  line: Int,
+  arguments: Arguments,
+  keyword_lines: Map<Text, Int>,
+  repeated: List<Text>,  // keywords that the call itself has twice
+}
+
+// Returns the calls in one function of a page, or in its top level. It follows none of them, and
+// looks in every branch, since one that's switched off today may be switched on tomorrow.
+pub fn calls_in(project: Project, function: FunctionId) -> List<PageCall> {
+  watch = Watch {}
+  var tracer = Tracer {
+    project,
+    watch,
+    frame: Frame { function, file: function.file },
+    page_calls: List<PageCall>(),
+  }
+
+  var state = State {}
+  arguments = Arguments { more: only(:anything), keywords: Bundle.open() }
+  _ = tracer.enter(edit state, function, arguments, Site { function, node: -1 }) catch _ {
+    nothing()
+  }
+
+  tracer.page_calls else panic("it's never set to none")
+}
+
+fn Tracer.is_on_page(self) -> Bool { @page_calls is not none and @defining.is_empty() }
+
+fn Tracer.note_page_call(
+  edit self,
+  callee: Value,
+  call: Call,
+  arguments: Arguments,
+  repeated: [Text],
+) {
+  var keyword_lines = Map<Text, Int>()
+  for argument in call.arguments {
+    if argument.passing is :keyword(name) { keyword_lines[name] = argument.line }
+  }
+
+  for atom in callee.atoms {
+    if atom is :function(id) and edit @page_calls is some(calls) {
+      calls.push(PageCall { callee: id, line: call.line, arguments, keyword_lines, repeated })
+    }
+  }
+}
