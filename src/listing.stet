@@ -24,6 +24,8 @@ pub type Default = required | unset | code(Text) | option(Text) | set_by(Text)
 
 pub fn Listing.is_incomplete(self) -> Bool { @other_users.any(user => user.unknown is not none) }
 
+pub fn Listing.mentions(self, name: Str) -> Bool { @names.any(each => each.name == name) }
+
 pub fn of(project: Project, helper: FunctionId) -> Listing {
   prober = Prober(project, helper)
   stranger = prober.supply(values.stranger)

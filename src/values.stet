@@ -144,6 +144,7 @@ pub fn Value.text(self) -> Text? {
 pub fn Atom.text(self) -> Text? {
   match self {
     :constant(Constant { kind: :text(text), .. }) => text
+    :given(given) => Atom.constant(try given.literal).text()
     :key(given) => given.alias
     else => none
   }

@@ -1,0 +1,107 @@
+import ./fixtures { project_of }
+
+const helpers = `
+  def base(text='', color='red', size=1): return f'{text} {color} {size}'
+  def plain(*args, **kw): return base(*args, **kw)
+  def danger(**kw): return plain(color='crimson', **kw)
+  def sink(title='', **kw): return str(title)
+  def remote(**kw):
+    kw.pop('legacy', None)
+    return requests.get(timeout=5, **kw)
+  def logged(**kw):
+    log(dict(kw))
+    return base(**kw)
+  def tag(**attrs): return [f'{k}={v}' for k, v in attrs.items()]
+  def british(**kw):
+    if 'colour' in kw: kw['color'] = kw.pop('colour')
+    return base(**kw)
+  def strict(**kw):
+    icon, width = kw.pop('icon', None), kw.pop('width', 16)
+    if kw: raise TypeError(kw)
+    if icon: return draw(icon, width)
+  def pick(kind='base', **kw): return {'base': base, 'danger': danger, 'strict': strict}[kind](**kw)
+  def optional(**kw): return base(**{k: v for k, v in kw.items() if v is not None})
+  def data(**kw):
+    extra = {k: kw.pop(k) for k in list(kw) if k.startswith('data_')}
+    return base(**kw) + tag(**extra)
+  `
+
+fn problems(page: Str) -> Text {
+  project = project_of([("page.py", "from helpers import *\n{page}"), ("helpers.py", helpers)])
+  top = FunctionId { file: 0, index: project.files[0].module.functions.size - 1 }
+  trace.calls_in(project, top)
+    .flat_map(call => {
+      var checker = Checker(project, listing.of(project, call.callee))
+      checker.check(call).map(
+        finding => "{finding.option} " + match finding.problem {
+          :misspelled(meant) => "misspelled {meant else "-"}"
+          :swallowed => "swallowed"
+          :swallowed_here => "swallowed here"
+          :twice_on_page => "twice on the page"
+          :twice_in(caller, callee, is_certain) => "{if is_certain { "twice" } else { "maybe twice" }} from {project.function(caller).name} to {callee}"
+          :twice_as(other) => "twice as {other}"
+          :refused => "refused"
+        }
+      )
+    })
+    .join(", ")
+}
+
+test "a call whose options all take effect isn't reported" {
+  page = each(
+    "plain('Hi', color='blue', size=n)",
+    "plain(*parts, **more, size=2)",
+    "british(colour='blue')",
+    "british(colour='blue', color=None)",
+    "strict(icon=name, width=3)",
+    "pick(color='blue')",
+    "pick('strict', icon='x')",
+    "optional(color=None, size=0)",
+    "tag(colr=1)",
+    "data(data_id=1, size=2)",
+    "look = \{}\nif x(): look['color'] = 1\nelse: look['colour'] = 2\nbritish(**look)",
+    "look = \{'colr': 1}\nmend(look)\nplain(**look)",
+  )
+  expect problems(page) == ""
+}
+
+test "a misspelled option is found through the layers" {
+  expect problems("plain(colr=1, size=2, szie=3, weight=4)")
+    == "colr misspelled color, szie misspelled size, weight misspelled -"
+  expect problems("strict(icno='x')") == "icno misspelled icon"
+  expect problems("data(dataid=1)") == "dataid misspelled -"
+  expect problems("sink(titel='x')") == "titel misspelled title"
+  expect problems("look = \{}\nif x(): look['colr'] = 1\nplain(**look)") == "colr misspelled color"
+}
+
+test "no spelling is condemned if options reach unknown code" {
+  expect problems(each("remote(timeuot=1)", "logged(colr=1)")) == ""
+}
+
+test "what's certain is still reported there" {
+  expect problems("remote(legacy=1, timeout=2, other=3)")
+    == "legacy swallowed, timeout twice from remote to requests.get"
+}
+
+test "an option that nothing reads is swallowed" {
+  expect problems("sink(weight=1)") == "weight swallowed"
+  expect problems("strict(width=3)") == "width swallowed here"
+}
+
+test "an option may be supplied twice by the page, a wrapper or an alias" {
+  expect problems("plain(size=1, **\{'size': 2})") == "size twice on the page"
+  expect problems("plain('Hi', text='Ho')") == "text twice from plain to base"
+  expect problems("danger(color=1)") == "color twice from danger to plain"
+  expect problems("pick(some_kind, color=1)") == "color maybe twice from danger to plain"
+  expect problems("british(color=1, colour=2)") == "color twice as colour"
+}
+
+test "an option of another branch is refused" {
+  expect problems("pick('base', icon='x')") == "icon refused"
+  expect problems("pick('strict', size=1, icon='x')") == "size refused"
+}
+
+test "one mistake doesn't hide another" {
+  expect problems("danger(szie=1, color=2)")
+    == "szie misspelled size, color twice from danger to plain"
+}
