@@ -53,7 +53,7 @@ fn Tracer.call(edit self, edit state: State, call: Call, expr: Expr) -> Value fa
   }
 
   if @is_on_page() {
-    @note_page_call(callee, call, arguments, repeated)
+    @note_page_call(callee, expr.id, call, arguments, repeated)
   } else if not repeated.is_empty() {
     @may_raise(state)
     fail Raised {}

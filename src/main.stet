@@ -1,21 +1,24 @@
-// hidden-options HELPERS
+// hidden-options HELPERS [PAGE...]
 //
-// Prints the options that each Python helper really accepts.
+// Prints the options that each Python helper really accepts, and then checks the pages' calls.
 import cli
 import io
 import system
 import ./listing
+import ./pages
 import ./project { FunctionId, Project }
 import ./report
 import ./sources { Sources }
 
-// Lists the options that each Python helper really accepts.
+// Lists the options that each Python helper really accepts, and checks the pages that call them.
 data Options {
-  helpers: cli.File,  // a Python file, or a folder of them
+  helpers: cli.File,      // a Python file, or a folder of them
+  pages: List<cli.File>,  // files or folders to check
 }
 
-Options is cli.Cli { helpers as "HELPERS" }
+Options is cli.Cli { helpers as "HELPERS", pages as "PAGE" }
 
+const findings_code: u8 = 1
 const trouble_code: u8 = 2
 
 fn complain(message: Str) -> u8 {
@@ -34,18 +37,27 @@ fn main() -> u8 {
   options = cli.read<Options>("hidden-options") catch e { return cli.report(e) }
   var sources = Sources()
   sources.add(options.helpers)
+  first_page = sources.files.size
+  for page in options.pages { sources.add(page) }
 
   var code: u8 = 0
   for problem in sources.problems { code = complain(problem) }
 
   project = Project(sources.files)
-  var output = ""
-  for file in 0..project.files.size {
-    for helper in helpers_in(project, file) {
-      output.add("{report.listing(project, listing.of(project, helper))}\n")
-    }
+  var helpers = List<FunctionId>()
+  for file in 0..first_page { helpers += helpers_in(project, file) }
+  lists = helpers.map(helper => listing.of(project, helper))
+  var sections = lists.map(list => report.listing(project, list))
+
+  if not options.pages.is_empty() {
+    review = pages.review(project, first_page, lists)
+    sections.push(report.review(project, review))
+    if not review.findings.is_empty() { code = max(code, findings_code) }
   }
 
-  io.write_stdout(output) catch e { return complain("the output is incomplete: {e.text()}") }
+  io.write_stdout(sections.join("\n")) catch e {
+    return complain("the output is incomplete: {e.text()}")
+  }
+
   code
 }

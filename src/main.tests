@@ -23,7 +23,6 @@ const lists = """
     text    ''       tag
     Any other name is refused.
 
-
   """
 
 fn with_site(scene: fn()) {
@@ -63,5 +62,75 @@ test "a wrong command line exits with 2" with scenarios {
     }
 
     expect run_command("").exit_code == 2
+  })
+}
+
+const findings = """
+  pages/home.py:7: misspelled: button has no option 'colur'. Did you mean 'colour'?
+  pages/home.py:8: swallowed: button accepts 'color', but nothing uses it.
+  pages/home.py:9: supplied twice: button already passes 'text' to tag.
+  Checked 5 calls on 1 page, and found 3 problems.
+
+  """
+
+test "the pages are checked after the lists" with scenarios {
+  with_site(() => {
+    expect run_command(each("kit pages", "kit pages/home.py", "kit .", "kit pages pages"))
+      == CommandResult { exit_code: 1, stdout: "{lists}\n{findings}" }
+  })
+}
+
+test "a page with no problems exits with 0" with scenarios {
+  with_site(() => {
+    scenarios.write_file(
+      "good.py",
+      "import kit.html\nkit.html.tag('p', color='red')\ndef own(a): pass\nown(a=1)",
+    )
+    expect run_command("kit good.py")
+      == CommandResult { stdout: "{lists}\nChecked 1 call on 1 page, and found 0 problems.\n" }
+  })
+}
+
+test "each problem is put on its option's line, once" with scenarios {
+  page = `
+    from kit.html import tag
+    def note(**kw):
+        if 'tint' in kw: kw['color'] = kw.pop('tint')
+        words = kw.pop('words', '')
+        if kw.pop('loud', False): return tag('b', words, **kw)
+        if kw.pop('old', False): raise ValueError
+        return tag('p', **kw)
+    for _ in (1, 2):
+        note(color='red',
+             tint='pink',
+             weight=1)
+    note(words='Hi')
+    note(loud=maybe, text='Hi')
+    note(old=True)
+    tag('p', 'Hi', text='Ho')
+    tag('p', text='Hi', text='Ho')
+    `
+  expected = """
+    p.py:9: supplied twice: 'color' and 'tint' set the same thing in note, and 'tint' wins.
+    p.py:11: misspelled: note has no option 'weight'.
+    p.py:12: swallowed: note doesn't use 'words' with these arguments.
+    p.py:13: supplied twice: note may already pass 'text' to tag.
+    p.py:14: refused: note raises an exception when it gets 'old' with these arguments.
+    p.py:15: supplied twice: tag already gets 'text' from another argument.
+    p.py:16: supplied twice: this call of tag has 'text' twice.
+    Checked 8 calls on 1 page, and found 7 problems.
+    """
+  with_site(() => {
+    scenarios.write_file("p.py", page)
+    expect run_command("kit p.py").stdout == "{lists}\n{expected}\n"
+  })
+}
+
+test "a page that can't be read doesn't stop the others from being checked" with scenarios {
+  with_site(() => {
+    scenarios.write_file("pages/broken.py", "button(")
+    result = run_command("kit pages")
+    expect result.exit_code == 2 and result.stdout.ends_with(findings)
+    expect result.stderr == "hidden-options: pages/broken.py:1: '(' was never closed\n"
   })
 }

@@ -2,6 +2,7 @@
 import printf
 import unicode
 import ./listing { Default, Listing, User }
+import ./pages { Located, Review }
 import ./probe { Fate }
 import ./project { FunctionId, Project }
 
@@ -76,5 +77,39 @@ fn others_text(project: Project, list: Listing) -> Text {
     :taken => "Other names may be used too, by {users.keys().join(", ")}."
     :swallowed => "Any other name is swallowed."
     :twice | :refused => "Any other name is refused."
+  }
+}
+
+pub fn review(project: Project, done: Review) -> Text {
+  var text = ""
+  for each in done.findings {
+    line = "{project.files[each.file].name}:{each.line}: {finding_text(project, each)}"
+    text.add("{printf.replace_control_chars(line)}\n")
+  }
+
+  calls = done.call_count.with_noun("call", "calls")
+  problems = done.findings.size.with_noun("problem", "problems")
+  text + "Checked {calls} on {done.page_count.with_noun("page", "pages")}, and found {problems}.\n"
+}
+
+fn finding_text(project: Project, found: Located) -> Text {
+  helper = project.function(found.helper).name
+  option = "'{found.finding.option}'"
+  match found.finding.problem {
+    :misspelled(none) => "misspelled: {helper} has no option {option}."
+    :misspelled(some(meant)) =>
+      "misspelled: {helper} has no option {option}. Did you mean '{meant}'?"
+    :swallowed => "swallowed: {helper} accepts {option}, but nothing uses it."
+    :swallowed_here => "swallowed: {helper} doesn't use {option} with these arguments."
+    :twice_on_page => "supplied twice: this call of {helper} has {option} twice."
+    :twice_in(_, callee, _) if callee == helper =>
+      "supplied twice: {helper} already gets {option} from another argument."
+    :twice_in(caller, callee, is_certain) => {
+      passes = if is_certain { "already passes" } else { "may already pass" }
+      "supplied twice: {project.function(caller).name} {passes} {option} to {callee}."
+    }
+    :twice_as(other) =>
+      "supplied twice: {option} and '{other}' set the same thing in {helper}, and '{other}' wins."
+    :refused => "refused: {helper} raises an exception when it gets {option} with these arguments."
   }
 }

@@ -3,6 +3,7 @@ part of trace
 // A call that a page makes of a function in the project.
 pub data PageCall {
   callee: FunctionId,
+  node: Int,
   line: Int,
   arguments: Arguments,
   keyword_lines: Map<Text, Int>,
@@ -34,6 +35,7 @@ fn Tracer.is_on_page(self) -> Bool { @page_calls is not none and @defining.is_em
 fn Tracer.note_page_call(
   edit self,
   callee: Value,
+  node: Int,
   call: Call,
   arguments: Arguments,
   repeated: [Text],
@@ -45,7 +47,7 @@ fn Tracer.note_page_call(
 
   for atom in callee.atoms {
     if atom is :function(id) and edit @page_calls is some(calls) {
-      calls.push(PageCall { callee: id, line: call.line, arguments, keyword_lines, repeated })
+      calls.push(PageCall { callee: id, node, line: call.line, arguments, keyword_lines, repeated })
     }
   }
 }
