@@ -18,10 +18,17 @@ fn Tracer.run_branch(
   arms: [Arm],
   otherwise: [Statement],
 ) -> List<State> {
-  tidied = @tidied_option(state, arms.flat_map(arm => arm.body) + otherwise)
+  tidied = @tidied_option(state, arms, otherwise)
   var ends = List<State>(), untaken: State? = state
   for arm in arms {
-    Split { passed, failed } = @split(untaken.take() else break, arm.test, tidied) catch _ { break }
+    before = untaken.take() else break
+    excused: Text? = if tidied is some(name) and @only_tidies(before, arm, otherwise, name) {
+      name
+    } else {
+      none
+    }
+
+    Split { passed, failed } = @split(before, arm.test, excused) catch _ { break }
     ends += @run_block(listed(passed), arm.body)
     untaken = failed
   }
@@ -30,20 +37,56 @@ fn Tracer.run_branch(
 }
 
 // In `if "size" in kw: del kw["size"]`, the test doesn't make size an option. This returns the
-// entry's name, if all that the statements do is to drop or move that one entry.
-fn Tracer.tidied_option(self, state: State, statements: [Statement]) -> Text? {
-  names = statements.map(statement => match statement {
+// entry's name, if all that the branches do is to drop, move or fill in that one entry.
+fn Tracer.tidied_option(self, state: State, arms: [Arm], otherwise: [Statement]) -> Text? {
+  var tidied: Text? = none
+  for at in 0..=arms.size {
+    for statement in if at < arms.size { arms[at].body[..] } else { otherwise } {
+      name = try (@moved_by(state, statement) else filled_by(state, statement))
+      if tidied is some(earlier) and earlier != name { return none }
+      tidied = name
+    }
+  }
+
+  tidied
+}
+
+// Filling an entry in is only tidying as long as it isn't done to the option's own value.
+fn Tracer.only_tidies(
+  edit self,
+  state: State,
+  arm: Arm,
+  otherwise: [Statement],
+  name: Str,
+) -> Bool {
+  fills_if_passed = arm.body.any(statement => @moved_by(state, statement) is none)
+  fills_if_failed = otherwise.any(statement => @moved_by(state, statement) is none)
+  if not fills_if_passed and not fills_if_failed { return true }
+
+  Split { passed, failed } = @split(state, arm.test, name) catch _ { return true }
+  not (fills_if_passed and passed is not none) and not (fills_if_failed and failed is not none)
+}
+
+fn Tracer.moved_by(self, state: State, statement: Statement) -> Text? {
+  match statement {
     :skip => "{try @frame.key.cut_last('/').1}"
     :delete(_, key) => text_of(state, key)
-    :evaluate(expr) => entry_read_by(state, expr)?.key
-    :assign([:item(_, _)], Expr { form: :local(name), .. }) =>
-      state.variables.get(name)?.givens().first()?.alias
-    :assign([:item(_, _)], expr) => entry_read_by(state, expr)?.key
+    :assign([:item(_, _) | :local(_)], Expr { form: :local(name), .. }) => option_in(state, name)
+    :evaluate(expr) | :assign([:item(_, _)], expr) => entry_read_by(state, expr)?.key
     else => none
-  })
+  }
+}
 
-  first = try names.first()
-  if names.all(name => name == first) { first } else { none }
+fn filled_by(state: State, statement: Statement) -> Text? {
+  match statement {
+    :assign([:item(_, key)], _) => text_of(state, key)
+    :assign([:local(name)], _) => option_in(state, name)
+    else => none
+  }
+}
+
+fn option_in(state: State, variable: Str) -> Text? {
+  state.variables.get(variable)?.givens().first()?.alias
 }
 
 fn text_of(state: State, expr: Expr) -> Text? {
@@ -135,11 +178,12 @@ fn Tracer.decide(edit self, take state: State, test: Expr, tidied: Text?) -> Spl
       @note_test(state, other, @site(right), tidied)
       if is_lookup { return @split_on_entry(state, other, subject, test, tidied) }
 
-      divide(state, left, subject, (value, passes) => Value {
-        atoms: value.atoms.filter(
-          atom => for_any(other, each => conditions.compare(comparison, atom, each)).allows(passes)
-        ),
-      })
+      divide(
+        state,
+        left,
+        subject,
+        (value, passes) => conditions.part_where(value, comparison, other, passes),
+      )
     }
     else => {
       subject = @evaluate(edit state, test)
@@ -283,7 +327,13 @@ fn Tracer.first_to_stop(edit self, edit state: State, parts: [Expr], stops_at: B
       break
     }
 
-    @note_test(state, value, @site(part), none)
+    // `size or "md"` gives the option's value, which isn't used yet.
+    if not stops_at
+        or not part_with_truth(state, value, false).atoms.is_empty()
+        or @frame.is_watched {
+      @note_test(state, value, @site(part), none)
+    }
+
     stopping = part_with_truth(state, value, stops_at)
     if not stopping.atoms.is_empty() { exits.push((state, stopping)) }
     if part_with_truth(state, value, not stops_at).atoms.is_empty() and not @is_on_page() { break }

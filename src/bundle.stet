@@ -8,7 +8,7 @@ pub type Bundle { pub readonly entries: Map<Text, Value>, pub readonly rest: Val
 pub fn Bundle.new(take rest: Value = only(:absent)) -> Bundle { Bundle { entries: Map(), rest } }
 
 // A bundle in which a caller may have put anything.
-pub fn Bundle.open() -> Bundle { Bundle(Value { atoms: [:absent, :anything] }) }
+pub fn Bundle.open() -> Bundle { Bundle(Value { atoms: [:absent, values.anything()] }) }
 
 pub fn Bundle.get(self, key: Str) -> Value {
   if @entries.get(key) is some(value) { value } else { @rest.named(key) }
@@ -84,4 +84,4 @@ pub fn Bundle.alter(edit self, by: Str) {
   self = @or_else(Bundle(Value { atoms: [:absent, :altered(by)] }))
 }
 
-pub fn Bundle.is_open(self) -> Bool { @rest.atoms.has(:anything) }
+pub fn Bundle.is_open(self) -> Bool { @rest.atoms.any(atom => atom is :anything(_)) }

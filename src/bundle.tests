@@ -49,11 +49,11 @@ test "a bundle with nothing uncertain in it acts as a plain map" (steps: List<St
 
 test "what's removed from an open bundle stays out through a merge" {
   var options = Bundle.open()
-  expect options.remove("a").atoms == [:absent, :supplied("a", none)]
+  expect options.remove("a").atoms == [:absent, :supplied("a", values.Known {})]
 
   merged = bundle_of([(:a, 1), (:b, 2)]).under(options)
   expect merged.get("a") == code("1")
-  expect merged.get("b").atoms == [:supplied("b", none), :computed("2")]
+  expect merged.get("b").atoms == [:supplied("b", values.Known {}), :computed("2")]
   expect merged.is_open()
 }
 

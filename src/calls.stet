@@ -75,8 +75,8 @@ fn Tracer.add_positions(
   }
 
   @release(edit state, items, @site(origin), origin.source)
-  is_callers = arguments.more is none and items.atoms is [:anything]
-  arguments.more = if is_callers { items } else { unknown(origin) }
+  is_callers = arguments.more is none and items.atoms.all(atom => atom is :anything(_))
+  arguments.more = if is_callers { only(values.anything()) } else { unknown(origin) }
 }
 
 // Returns the keywords that were there already.
@@ -172,6 +172,10 @@ fn Tracer.call_unknown(
 ) -> Value {
   for at, value in arguments.positional {
     @release(edit state, value, calling.site.below("{at}"), calling.name, may_change)
+  }
+
+  if calling.has_bundle {
+    @trace.spreads.add((calling.site.function, calling.site.node))
   }
 
   keywords = @allocate(edit state, arguments.keywords)

@@ -141,7 +141,7 @@ fn arguments_with(call: PageCall, options: [Text]) -> Arguments {
     if options.has(name) {
       atoms.push(:given(Given { option: name, alias: name, literal: literal_in(value) }))
     } else if value.may_be_present() and not is_written_on_page(value) {
-      atoms.push(:supplied(name, none))
+      atoms.push(:supplied(name, values.Known {}))
     }
 
     if atoms.is_empty() or value.may_be_absent() { atoms.push(:absent) }
@@ -151,10 +151,10 @@ fn arguments_with(call: PageCall, options: [Text]) -> Arguments {
   Arguments {
     positional: call.arguments.positional.map(
       value => only(
-        if literal_in(value) is some(constant) { :constant(constant) } else { :anything }
+        if literal_in(value) is some(constant) { :constant(constant) } else { values.anything() }
       )
     ),
-    more: call.arguments.more.map(_ => only(:anything)),
+    more: call.arguments.more.map(_ => only(values.anything())),
     keywords,
   }
 }

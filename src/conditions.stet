@@ -1,6 +1,6 @@
 // Decides Python's tests, as far as what's known of their operands allows.
 import ./syntax { Comparison, Constant }
-import ./values { Atom, Value }
+import ./values { Atom, Given, Known, Value }
 
 // Whether a test may pass, and whether it may fail.
 pub data Outcome { may_pass: Bool, may_fail: Bool }
@@ -38,21 +38,72 @@ fn constant_in(atom: Atom) -> Constant? {
 pub fn truth(atom: Atom) -> Outcome {
   if constant_in(atom) is some(constant) { return surely(constant.is_truthy) }
   match atom {
-    :given(given) if given.is_truthy is some(known) => surely(known)
-    :supplied(_, some(known)) => surely(known)
+    _ if known_of(atom).is_truthy is some(is_truthy) => surely(is_truthy)
     :sequence(items) => surely(not items.is_empty())
     :function(_) | :module(_) | :method(_, _) => surely(true)
     else => either
   }
 }
 
-// Remembers how an option's test came out, so that a second test of it agrees with the first.
-pub fn with_truth(atom: Atom, is_truthy: Bool) -> Atom {
+fn known_of(atom: Atom) -> Known {
+  if atom is :given(Given { known, .. }) | :supplied(_, known) | :anything(known) {
+    known
+  } else {
+    Known {}
+  }
+}
+
+fn knowing(atom: Atom, known: Known) -> Atom {
   match atom {
-    :given(given) => :given(values.Given { ..given, is_truthy })
-    :supplied(name, _) => :supplied(name, is_truthy)
+    :given(given) => :given(Given { ..given, known })
+    :supplied(name, _) => :supplied(name, known)
+    :anything(_) => :anything(known)
     else => atom
   }
+}
+
+pub fn with_truth(atom: Atom, is_truthy: Bool) -> Atom {
+  knowing(atom, Known { ..known_of(atom), is_truthy })
+}
+
+// Returns the part of `value` for which a comparison with `other` passes, or fails.
+pub fn part_where(value: Value, comparison: Comparison, other: Value, passes: Bool) -> Value {
+  is_about_none =
+    comparison is :same | :equal and other.atoms is [:constant(Constant { kind: :null, .. })]
+  var part = values.nothing()
+  for atom in value.atoms {
+    if not for_any(other, each => compare(comparison, atom, each)).allows(passes) { continue }
+    if atom is :any_key(spared) and names_in(comparison, other) is some(names) {
+      matching = names.filter(name => not spared.has(name))
+      part.include(Value {
+        atoms: if passes {
+          matching.map(name => Atom.constant(values.text_constant(name)))
+        } else {
+          [:any_key(spared + matching)]
+        },
+      })
+
+      continue
+    }
+
+    known = if passes {
+      Known { is_truthy: false, is_none: true }
+    } else {
+      Known { ..known_of(atom), is_none: false }
+    }
+
+    part.atoms.push_unique(if is_about_none { knowing(atom, known) } else { atom })
+  }
+
+  part
+}
+
+// Returns the names in `key == "a"` or `key in ("a", "b")`.
+fn names_in(comparison: Comparison, other: Value) -> List<Text>? {
+  if comparison == :equal { return [try other.text()] }
+  (:within, [:sequence(items)]) = (comparison, other.atoms[..]) else return none
+  names = items.filter_map(item => item.text())
+  if names.size == items.size { names } else { none }
 }
 
 pub fn compare(comparison: Comparison, left: Atom, right: Atom) -> Outcome {
@@ -78,8 +129,8 @@ pub fn compare(comparison: Comparison, left: Atom, right: Atom) -> Outcome {
         surely(false)
       }
     }
-    (some(constant), none) => if may_equal(right, constant) { either } else { surely(false) }
-    (none, some(constant)) => if may_equal(left, constant) { either } else { surely(false) }
+    (some(constant), none) => equals(right, constant)
+    (none, some(constant)) => equals(left, constant)
     (none, none) => either
   }
 }
@@ -102,10 +153,14 @@ fn has_end(whole: Atom, end: Atom, is_start: Bool) -> Outcome {
   surely(if is_start { text.starts_with(wanted) } else { text.ends_with(wanted) })
 }
 
-fn may_equal(atom: Atom, constant: Constant) -> Bool {
-  match atom {
+fn equals(atom: Atom, constant: Constant) -> Outcome {
+  if constant.kind == :null and known_of(atom).is_none is some(is_none) { return surely(is_none) }
+  may_pass = match atom {
     :dictionary(_) | :sequence(_) => false
-    :given(_) | :supplied(_, _) if constant.kind == :marker => false  // A sentinel is private.
+    // A sentinel is private.
+    :given(_) | :supplied(_, _) | :anything(_) if constant.kind == :marker => false
     else => truth(atom).allows(constant.is_truthy)
   }
+
+  Outcome { may_pass, may_fail: true }
 }

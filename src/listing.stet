@@ -47,17 +47,18 @@ pub fn of(project: Project, helper: FunctionId) -> Listing {
     helper,
     names,
     others: prober.fate(stranger),
-    other_users: Set.of(stranger.uses.map(use => user_of(use, stranger))).keys(),
+    other_users: Set.of(stranger.uses.map(use => user_of(use, stranger, stranger))).keys(),
     always_raises: prober.always_raises(),
   }
 }
 
-// Unknown code can only hide options if it may be handed a name that we don't know. A dictionary
-// of named values that goes to a template is an ordinary use of them.
-fn user_of(use: Use, stranger: Trace) -> User {
-  is_open = stranger.uses.any(
-    other => other.site.function == use.site.function and other.site.node == use.site.node
-  )
+// Unknown code is the user if it's called with a `**`, or may be handed a name that we don't know.
+// A dictionary of named values that goes to a template is an ordinary use of them.
+fn user_of(use: Use, supplied: Trace, stranger: Trace) -> User {
+  is_open = supplied.spreads.has((use.site.function, use.site.node))
+    or stranger.uses.any(
+      other => other.site.function == use.site.function and other.site.node == use.site.node
+    )
   unknown: Text? = if is_open and use.manner is :handed_to(receiver) { receiver } else { none }
   User { function: use.user, alias: use.given.alias, unknown }
 }
@@ -81,7 +82,7 @@ fn credits_for(
 ) -> List<Credit> {
   var credits = Map<(User, Bool, Bool), Credit>()
   for use in supplied.uses {
-    user = user_of(use, stranger)
+    user = user_of(use, supplied, stranger)
     only_tests = use.manner == :tested
     is_converted = use.given.is_converted
     edit credit = credits.get_or_insert((user, only_tests, is_converted), Credit {
@@ -149,7 +150,7 @@ fn as_default(project: Project, atom: Atom) -> Default? {
     :method(_, name) => :code("dict.{name}")
     :supplied(name, _) => :option(name)
     :altered(by) => :set_by(by)
-    :anything | :any_key(_) => none
+    :anything(_) | :any_key(_) => none
     :given(_) | :key(_) | :dictionary(_) | :view(_, _) | :sequence(_) =>
       panic("a snapshot without the option has none of these")
   }

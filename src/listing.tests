@@ -258,3 +258,20 @@ test "options that are converted or respelled can still reach unknown code" {
   expect options_in("lib(**\{{each("k: str(v)", "k.lower(): v")} for k, v in kw.items()})")
     == "incomplete"
 }
+
+test "a filter keeps the list complete, though unknown code is the user" {
+  expect options_in("lib(**\{k: v for k, v in kw.items() if k == 'a'})")
+    == "a unset by lib, others swallowed"
+}
+
+test "a value that has been tested for None isn't None afterward" {
+  lines = "if kw.get('tint') is None: kw['tint'] = 'blue'\nc = kw.pop('tint')\nif c is not None: kw['color'] = c"
+  expect options_in("{lines}\nbase(**kw)") == "color swallowed, tint 'blue' by base, others refused"
+}
+
+test "what a filter drops can't decide anything beneath it" {
+  beneath = "def g(mode='on', **kw):\n  if mode is not None: kw['color'] = mode\n  base(**kw)\n"
+  filter = each("k != 'mode'", "k in ('color', 'x')", "v is not None")
+  expect options_of("{beneath}def f(**kw): g(**\{k: v for k, v in kw.items() if {filter}})")
+    .starts_with("color swallowed")
+}

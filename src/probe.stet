@@ -16,7 +16,9 @@ pub fn Prober.new(project: Project, helper: FunctionId) -> Prober {
   Prober { project, helper, survey: trace.run(project, helper, any_call(Bundle.open())) }
 }
 
-fn any_call(take keywords: Bundle) -> Arguments { Arguments { more: only(:anything), keywords } }
+fn any_call(take keywords: Bundle) -> Arguments {
+  Arguments { more: only(values.anything()), keywords }
+}
 
 fn call_with(name: Str, take value: Value) -> Arguments {
   var keywords = Bundle.open()
@@ -34,7 +36,7 @@ pub fn Prober.supply(self, name: Str) -> Trace {
   trace.run(@project, @helper, call_with(name, only(:given(Given {
     option: name,
     alias: name,
-    is_truthy: true,
+    known: values.Known { is_truthy: true },
   }))))
 }
 

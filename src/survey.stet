@@ -22,7 +22,7 @@ pub fn calls_in(project: Project, function: FunctionId) -> List<PageCall> {
   }
 
   var state = State {}
-  arguments = Arguments { more: only(:anything), keywords: Bundle.open() }
+  arguments = Arguments { more: only(values.anything()), keywords: Bundle.open() }
   _ = tracer.enter(edit state, function, arguments, Site { function, node: -1 }) catch _ {
     nothing()
   }

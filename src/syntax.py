@@ -325,6 +325,8 @@ class Scope:
 
     def statements(self, node):
         match node:
+            case ast.Expr(ast.BoolOp() as test):
+                yield Statement.branch([Arm(self.expr(test), [])], [])
             case ast.Expr(value):
                 yield Statement.evaluate(self.expr(value))
             case ast.Assign(targets, ast.IfExp(test, first, second)):

@@ -34,8 +34,9 @@ pub data Trace {
   returns: Bool = false,  // whether any path ends without an exception
   uses: Set<Use> = Set(),
   clashes: Set<Clash> = Set(),
-  names: Set<Text> = Set(),        // those that the code looks for, or sets, in an open bundle
+  names: Set<Text> = Set(),  // those that the code looks for, or sets, in an open bundle
   calls: Map<Site, Bool> = Map(),  // each call that was followed, and whether it ever got an option
+  spreads: Set<(FunctionId, Int)> = Set(),  // the nodes that call unknown code with a `**`
   seen: Map<Site, Value> = Map(),  // what arrived at each site that was watched
 }
 

@@ -3,10 +3,15 @@ import ./fixtures { function_named, project_of }
 const base = "def base(text='', color='red'): return f'\{text} \{color}'"
 
 // Says what becomes of the one option in a call of f, which is defined in `code` along with base.
-fn fate_of(option: Str, code: Str) -> Text {
+fn fate_of(option: Str, code: Str, is_truthy: Bool? = none) -> Text {
   project = project_of([("helpers.py", "{base}\n{code}")])
   var keywords = Bundle()
-  keywords.put(option, only(:given(Given { option, alias: option })))
+  keywords.put(option, only(:given(Given {
+    option,
+    alias: option,
+    known: values.Known { is_truthy },
+  })))
+
   trace = run(project, function_named(project, "f"), Arguments { keywords })
 
   var lines = List<Text>()
@@ -71,8 +76,8 @@ test "layers that each call the next twice don't take exponential time" {
 }
 
 // The same, where `lines` are the body of `f(**kw)`.
-fn fate_in(option: Str, lines: Str) -> Text {
-  fate_of(option, "def f(**kw):\n  {lines.replace("\n", "\n  ")}")
+fn fate_in(option: Str, lines: Str, is_truthy: Bool? = none) -> Text {
+  fate_of(option, "def f(**kw):\n  {lines.replace("\n", "\n  ")}", is_truthy)
 }
 
 test "an option that's removed doesn't reach the helper beneath" {
@@ -307,4 +312,18 @@ test "a page's own dictionaries are followed" {
     == ["a c?"]
   expect calls_on("LOOK = \{'a': 1}\ndef page(): base(**LOOK)") == ["a"]
   expect calls_on("base(a=1, **\{'a': 2})\nbase(b=1, b=2)") == ["a a", "b b"]
+}
+
+test "a test that only fills in a default doesn't use the option" {
+  filling = each(
+    "if 'a' not in kw: kw['a'] = 1",
+    "if kw.get('a') is None: kw['a'] = 1",
+    "kw['a'] = kw.get('a') or 1",
+    "a = kw.pop('a', None)\nif not a: a = 1",
+  )
+  expect fate_in("a", filling, is_truthy: true) == ""
+
+  deciding =
+    each("if kw.pop('a'): kw['a'] = 1", "if 'a' not in kw: kw['b'] = 1", "kw['a'] or warn()")
+  expect fate_in("a", deciding, is_truthy: true) == "f.a"
 }

@@ -8,15 +8,18 @@ pub data Given {
   option: Text,
   alias: Text,
   literal: Constant? = none,
-  is_truthy: Bool? = none,
+  known: Known = Known {},
   is_converted: Bool = false,
 }
+
+// How earlier tests of an option came out, so that a later test agrees with them.
+pub data Known { is_truthy: Bool? = none, is_none: Bool? = none }
 
 pub type Atom =
   | absent  // there's no such entry
   | given(Given)
-  | supplied(Text, Bool?)  // what the caller gave for this other option, and its truth if known
-  | anything               // the same, before its name is known
+  | supplied(Text, Known)  // what the caller gave for this other option, which isn't being followed
+  | anything(Known)        // the same, before its name is known
   | key(Given)             // the name of an option that's being followed, as a loop sees it
   | any_key(List<Text>)    // the name of any entry but these
   | constant(Constant)
@@ -38,6 +41,8 @@ pub const stranger = "*"
 pub data Value { atoms: List<Atom> }
 
 pub fn only(take atom: Atom) -> Value { Value { atoms: [atom] } }
+
+pub fn anything() -> Atom { :anything(Known {}) }
 
 // The value of code that's never reached.
 pub fn nothing() -> Value { Value { atoms: [] } }
@@ -97,7 +102,7 @@ pub fn Value.named(self, name: Str) -> Value {
 fn named(atom: Atom, name: Str) -> Atom {
   match atom {
     :given(given) => :given(Given { ..given, alias: name })
-    :anything => :supplied(name, none)
+    :anything(known) => :supplied(name, known)
     else => atom
   }
 }
