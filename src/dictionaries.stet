@@ -122,57 +122,30 @@ fn Tracer.call_method(
   arguments: Arguments,
   calling: Calling,
 ) -> Value fails Raised {
-  var bundle = copy state.heap[id].bundle
   var result = python_none()
   match (method, arguments.positional[..]) {
     _ if arguments.more is not none =>
       return @call_unknown_method(edit state, id, arguments, calling)
-    ("copy", []) => return @allocate(edit state, bundle)
+    ("copy", []) => return @allocate(edit state, state.heap[id].bundle)
     (_, []) if Side.from_name(method) is some(side) => return only(:view(id, side))
-    ("clear", []) => bundle = Bundle()
-    ("update", []) => bundle = bundle.under(arguments.keywords)
-    ("update", [other]) => {
-      added = @contents(edit state, other, calling.site.below("0"), calling.source)
-      bundle = bundle.under(added).under(arguments.keywords)
-    }
-    ("get" | "pop" | "setdefault" | "__getitem__" | "__setitem__" | "__delitem__", [key, ..]) => {
-      @note(
-        state,
-        Value { atoms: key.atoms.filter(atom => atom is not :key(_)) },
-        calling.site.below("0"),
-      )
-      second = arguments.positional.get(1)
-      if key.atoms.all(atom => can_follow_key(state, bundle, method, atom, second)) {
-        if key.atoms.any(atom => atom is :any_key(_)) {
-          @note_candidates(state, only(:dictionary(id)))
-        }
-
-        if bundle.is_open() { @note_candidates(state, key) }
-        if method is "__getitem__" | "__delitem__" | "pop" and second is none {
-          @may_miss(state, id, key)
-        }
-
-        result = apply_to_each_key(edit bundle, method, key, second)
-      } else if changes_dictionary(method) {
-        if second is some(stored) {
-          @note(state, stored, calling.site.below("1"), :handed_to(calling.source))
-        }
-
-        return @call_unknown_method(edit state, id, arguments, calling)
-      } else {
-        @may_raise(state)
-        result = @any_entry(edit state, id, calling)
-        if method == "get" { result.include(second else python_none()) }
+    ("clear", []) => state.heap[id].bundle = Bundle()
+    ("update", [] | [_]) => {
+      for other in arguments.positional {
+        added = @contents(edit state, other, calling.site.below("0"), calling.source)
+        state.heap[id].bundle = state.heap[id].bundle.under(added)
       }
 
+      state.heap[id].bundle = state.heap[id].bundle.under(arguments.keywords)
+    }
+    ("get" | "pop" | "setdefault" | "__getitem__" | "__setitem__" | "__delitem__", [_, ..]) => {
+      result = @call_with_key(edit state, id, method, arguments, calling)
       if result.atoms.is_empty() { fail Raised {} }  // a KeyError
     }
     else => return @call_unknown_method(edit state, id, arguments, calling)
   }
 
   if changes_dictionary(method) {
-    @note_names(bundle)
-    state.heap[id].bundle = bundle
+    @note_names(state.heap[id].bundle)
     holder = state.heap[id].holder
     if holder is some(name) {
       @release(edit state, only(:dictionary(id)), calling.site, name)
@@ -180,6 +153,45 @@ fn Tracer.call_method(
   }
 
   result
+}
+
+fn Tracer.call_with_key(
+  edit self,
+  edit state: State,
+  id: Int,
+  method: Str,
+  arguments: Arguments,
+  calling: Calling,
+) -> Value {
+  key = arguments.positional[0]
+  second = arguments.positional.get(1)
+  @note(
+    state,
+    Value { atoms: key.atoms.filter(atom => atom is not :key(_)) },
+    calling.site.below("0"),
+  )
+
+  if key.atoms.all(atom => can_follow_key(state, state.heap[id].bundle, method, atom, second)) {
+    if key.atoms.any(atom => atom is :any_key(_)) { @note_candidates(state, only(:dictionary(id))) }
+    if state.heap[id].bundle.is_open() { @note_candidates(state, key) }
+    if method is "__getitem__" | "__delitem__" | "pop" and second is none {
+      @may_miss(state, id, key)
+    }
+
+    return apply_to_each_key(edit state.heap[id].bundle, method, key, second)
+  }
+
+  if changes_dictionary(method) {
+    if second is some(stored) {
+      @note(state, stored, calling.site.below("1"), :handed_to(calling.source))
+    }
+
+    return @call_unknown_method(edit state, id, arguments, calling)
+  }
+
+  @may_raise(state)
+  entry = @any_entry(state, id, calling)
+  if method == "get" { entry.or_else(second else python_none()) } else { entry }
 }
 
 // A key that isn't known can be followed as long as it can't move an option that is.
@@ -193,6 +205,8 @@ fn can_follow_key(state: State, bundle: Bundle, method: Str, key: Atom, second: 
 }
 
 fn apply_to_each_key(edit bundle: Bundle, method: Str, keys: Value, second: Value?) -> Value {
+  if keys.text() is some(name) { return apply_to_entry(edit bundle, method, name, second) }
+
   var joined: Bundle? = none, result = nothing()
   for key in keys.atoms {
     var changed = copy bundle
@@ -241,20 +255,20 @@ fn apply_to_entry(edit bundle: Bundle, method: Str, key: Str, second: Value?) ->
 }
 
 // Reads an entry whose key is only known when the code runs.
-fn Tracer.any_entry(edit self, edit state: State, id: Int, calling: Calling) -> Value {
-  bundle = copy state.heap[id].bundle
-  var value = copy bundle.rest
+fn Tracer.any_entry(edit self, state: State, id: Int, calling: Calling) -> Value {
+  bundle = state.heap[id].bundle
+  var atoms = Set.of(bundle.rest.atoms)
   for key, entry in bundle.entries {
     @note(state, entry, calling.site.below(key), :handed_to(calling.source))
-    value.include(entry)
+    atoms.extend(entry.atoms)
   }
 
-  // An empty table is filled by code that we haven't seen.
-  if value.may_be_present() {
-    value.present().spent(calling.source)
-  } else {
-    only(:computed(calling.source))
-  }
+  // Functions and dictionaries are still followed. For the rest, `SIZES[size]` says it best.
+  followed = atoms.keys()
+    .filter(atom => atom is :function(_) or not state.reachable([only(atom)]).is_empty())
+  is_all_followed =
+    not followed.is_empty() and atoms.all(atom => atom is :absent | :function(_) | :dictionary(_))
+  Value { atoms: if is_all_followed { followed } else { followed + [:computed(calling.source)] } }
 }
 
 fn Tracer.call_unknown_method(
