@@ -131,6 +131,7 @@ fn entry_in(
 
 fn Tracer.split(edit self, take state: State, test: Expr, tidied: Text? = none) -> Split
     fails Raised {
+  @work += state.weight()
   split = @decide(state, test, tidied)
   if not @is_on_page() { return split }
   Split { passed: split.passed else split.failed, failed: split.failed else split.passed }

@@ -1,7 +1,6 @@
 part of trace
 
 // A trace has to end, so past these limits a call is treated as unknown code.
-const max_steps = 200_000
 const max_layers = 500
 const max_recursion = 3
 
@@ -207,7 +206,7 @@ fn Tracer.call_function(
   }
 
   recursion = @active.count(context => context.function == id)
-  if @steps > max_steps or @active.size >= max_layers or recursion >= max_recursion {
+  if @active.size >= max_layers or recursion >= max_recursion {
     return @call_unknown(edit state, arguments, Calling {
       ..calling,
       name: "{calling.name} (too tangled to follow)",
@@ -273,6 +272,7 @@ fn Tracer.enter(
     return call.1 else fail Raised {}
   }
 
+  @work += arguments.keywords.entries.size
   var inner = State { heap: Map.of(shared, each => (each, state.heap[each])) }
   @bind(edit inner, id, arguments) catch e {
     @may_raise(state)

@@ -51,7 +51,7 @@ fn verdict(list: Listing, name: Str, is_refused: Bool) -> Problem? {
 }
 
 pub fn Checker.check(edit self, call: PageCall) -> List<Finding> {
-  claim if (old @list).is_incomplete() {
+  claim if succeeds and (old @list).is_incomplete() {
     every finding in result { finding.problem is not :misspelled(_) }
   }
 

@@ -63,8 +63,8 @@ fn Tracer.value_of(edit self, edit state: State, meaning: Meaning, source: Str) 
 
 // Evaluates a global's definition or a parameter's default, which happens before any call.
 fn Tracer.defined_value(edit self, edit state: State, file: Size, definition: Expr) -> Value {
-  @steps += 1
-  if @defining.has((file, definition.id)) or @steps > max_steps { return unknown(definition) }
+  @work += 1
+  if @defining.has((file, definition.id)) or @work > max_work { return unknown(definition) }
 
   @defining.push((file, definition.id))
   outer = replace(edit @frame, Frame { function: @frame.function, file })

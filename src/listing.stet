@@ -10,6 +10,7 @@ pub data Listing {
   others: Fate,       // what becomes of any other name
   other_users: List<User>,
   always_raises: Bool,
+  is_too_tangled: Bool = false,  // if so, nothing else is known
 }
 
 // An option that's taken has a row for each default, as its users may not agree on one.
@@ -22,11 +23,26 @@ pub data User { function: FunctionId, alias: Text, unknown: Text? }
 // One thing that may take effect when an option is left out.
 pub type Default = required | unset | code(Text) | option(Text) | set_by(Text)
 
-pub fn Listing.is_incomplete(self) -> Bool { @other_users.any(user => user.unknown is not none) }
+pub fn Listing.is_incomplete(self) -> Bool {
+  @is_too_tangled or @other_users.any(user => user.unknown is not none)
+}
 
 pub fn Listing.mentions(self, name: Str) -> Bool { @names.any(each => each.name == name) }
 
 pub fn of(project: Project, helper: FunctionId) -> Listing {
+  probed(project, helper) catch _ {
+    Listing {
+      helper,
+      names: [],
+      others: :taken,
+      other_users: [],
+      always_raises: false,
+      is_too_tangled: true,
+    }
+  }
+}
+
+fn probed(project: Project, helper: FunctionId) -> Listing {
   prober = Prober(project, helper)
   stranger = prober.supply(values.stranger)
   names = prober.names().map(name => {

@@ -275,3 +275,9 @@ test "what a filter drops can't decide anything beneath it" {
   expect options_of("{beneath}def f(**kw): g(**\{k: v for k, v in kw.items() if {filter}})")
     .starts_with("color swallowed")
 }
+
+test "a large table is data" {
+  code =
+    "N = ({"0, ".repeat(300)})\ndef f(size=1): return [use(size) for a in N for b in N for c in N]"
+  expect options_of(code) == "size 1 by f, others refused"
+}

@@ -14,11 +14,11 @@ fn Tracer.run_each(edit self, take state: State, each: Loop) -> List<State> fail
 
   var states: List<State> = [state]
   for pass in passes {
+    if @work > max_work { break }
     states = match pass.how_often {
       :once => @run_pass(states, each, pass)
       :at_most_once => settle(@run_pass(states, each, pass) + states)
-      :any_number =>
-        @until_settled(states, each.over, (tracer, before) => tracer.run_pass(before, each, pass))
+      :any_number => @until_settled(states, (tracer, before) => tracer.run_pass(before, each, pass))
     }
   }
 
@@ -32,6 +32,7 @@ fn Tracer.run_pass(edit self, states: [State], each: Loop, pass: Pass) -> List<S
 
   var started = List<State>()
   for state in states {
+    @work += state.weight()
     var path = copy state
     @assign(edit path, each.target, pass.item, each.over) catch _ { continue }
     started.push(path)
@@ -50,7 +51,7 @@ fn Tracer.run_body(edit self, take states: List<State>, body: [Statement]) -> Li
 fn Tracer.run_while(edit self, take state: State, arm: Arm, otherwise: [Statement]) -> List<State> {
   outer = replace(edit @frame.jumps, Jumps {})
   var finished = List<State>()
-  _ = @until_settled([state], arm.test, (tracer, before) => {
+  _ = @until_settled([state], (tracer, before) => {
     var going = List<State>()
     for path in before {
       Split { passed, failed } = tracer.split(path, arm.test) catch _ { continue }
@@ -69,7 +70,6 @@ fn Tracer.run_while(edit self, take state: State, arm: Arm, otherwise: [Statemen
 fn Tracer.until_settled(
   edit self,
   take states: List<State>,
-  cause: Expr,
   round: fn(edit Tracer, [State]) -> List<State>,
 ) -> List<State> {
   var facts = Facts()
@@ -79,19 +79,6 @@ fn Tracer.until_settled(
     states = settle(round(edit self, states) + states)
     for state in states { state.add_facts(edit facts) }
     if facts.size == known { return states }
-    if @steps > max_steps { break }
-  }
-
-  for edit state in states {
-    @release_variables(edit state, @site(cause), "a loop that's too tangled to follow")
-  }
-
-  states
-}
-
-fn Tracer.release_variables(edit self, edit state: State, site: Site, receiver: Str) {
-  for name, value in copy state.variables {
-    @release(edit state, value, site.below(name), receiver)
   }
 }
 

@@ -134,3 +134,21 @@ test "a page that can't be read doesn't stop the others from being checked" with
     expect result.stderr == "hidden-options: pages/broken.py:1: '(' was never closed\n"
   })
 }
+
+test "code with too many paths is said to be, and nothing is guessed about it" with scenarios {
+  set_time_limit(120s)
+  loops = "[use(a, b, c, d) for a in N for b in N for c in N for d in N]"
+  numbers = "N = ({"0, ".repeat(200)})"
+  with_site(() => {
+    scenarios.write_file("h.py", "{numbers}\ndef f(size=1): return {loops}")
+    scenarios.write_file("p.py", "from h import *\nf(szie=2)\ndef page(): return {loops}")
+    expect run_command("h.py p.py").stdout.lines() == [
+      "f (h.py:2) INCOMPLETE",
+      "  Its code is too tangled to follow.",
+      "",
+      "p.py:2: not checked: the code is too tangled to follow.",
+      "p.py:3: not checked: the code is too tangled to follow.",
+      "Checked 0 calls on 1 page, and found 0 problems.",
+    ]
+  })
+}

@@ -2,30 +2,47 @@
 import ./check { Checker, Finding }
 import ./listing { Listing }
 import ./project { FunctionId, Project }
-import ./trace
+import ./trace { TooTangled }
 
 pub data Located { file: Size, line: Int, helper: FunctionId, finding: Finding }
-pub data Review { page_count: Size, call_count: Size, findings: List<Located> }
+
+// `skipped` has the file and line of each function or call that's too tangled to follow.
+pub data Review {
+  page_count: Size,
+  call_count: Size,
+  findings: List<Located>,
+  skipped: List<(Size, Int)>,
+}
 
 // The project's files from `first_page` on are the pages. `lists` are those that are already made.
 pub fn review(project: Project, first_page: Size, lists: [Listing]) -> Review {
-  var checkers = Map<FunctionId, Checker>(), calls = Set<(Int, Int)>(), findings = Set<Located>()
-  made = Map.of(lists, list => (list.helper, copy list))
+  var made = Map.of(lists, list => (list.helper, copy list)), checkers = Map<FunctionId, Checker>()
+  var checked = Set<(Int, Int)>(), findings = Set<Located>(), skipped = Set<(Size, Int)>()
 
   for file in first_page..project.files.size {
-    for index in 0..project.files[file].module.functions.size {
-      for call in trace.calls_in(project, FunctionId { file, index }) {
+    for index, function in project.files[file].module.functions {
+      calls = trace.calls_in(project, FunctionId { file, index }) catch _ {
+        skipped.add((file, function.line))
+        continue
+      }
+
+      for call in calls {
         // A page's own function is a helper too, if it takes any option.
         helper = call.callee
         if helper.file >= first_page and project.function(helper).catch_all is none { continue }
 
-        calls.add((file, call.node))
-        if not checkers.has(helper) {
-          list = made.get(helper) else listing.of(project, helper)
-          checkers[helper] = Checker(project, list)
+        list = made.get_or_insert_by(helper, () => listing.of(project, helper))
+        found = {
+          if list.is_too_tangled { fail TooTangled {} }
+          if not checkers.has(helper) { checkers[helper] = Checker(project, list) }
+          checkers[helper].check(call)
+        } catch _ {
+          skipped.add((file, call.line))
+          continue
         }
 
-        for finding in checkers[helper].check(call) {
+        checked.add((file, call.node))
+        for finding in found {
           line = call.keyword_lines.get(finding.option) else call.line
           findings.add(Located { file, line, helper, finding })
         }
@@ -35,7 +52,8 @@ pub fn review(project: Project, first_page: Size, lists: [Listing]) -> Review {
 
   Review {
     page_count: project.files.size - first_page,
-    call_count: calls.size,
+    call_count: checked.size,
     findings: findings.keys().sorted_by(each => (each.file, each.line)),
+    skipped: skipped.keys().sorted(),
   }
 }

@@ -11,6 +11,10 @@ pub fn listing(project: Project, list: Listing) -> Text {
   mark = if list.is_incomplete() { " INCOMPLETE" } else { "" }
   var lines: List<Text> = ["{helper.name} ({place_of(project, list.helper)}){mark}"]
 
+  if list.is_too_tangled {
+    return printable(lines + ["  Its code is too tangled to follow."])
+  }
+
   var rows: List<List<Text>> = [["OPTION", "DEFAULT", "USED BY"]]
   for option in list.names {
     for row in option.rows {
@@ -30,6 +34,10 @@ pub fn listing(project: Project, list: Listing) -> Text {
 
   lines.push("  {others_text(project, list)}")
   if list.always_raises { lines.push("  Every call ends in an exception.") }
+  printable(lines)
+}
+
+fn printable(lines: [Text]) -> Text {
   lines.map(line => "{printf.replace_control_chars(line)}\n").join("")
 }
 
@@ -81,15 +89,17 @@ fn others_text(project: Project, list: Listing) -> Text {
 }
 
 pub fn review(project: Project, done: Review) -> Text {
-  var text = ""
-  for each in done.findings {
-    line = "{project.files[each.file].name}:{each.line}: {finding_text(project, each)}"
-    text.add("{printf.replace_control_chars(line)}\n")
+  var lines = done.findings.map(
+    each => "{project.files[each.file].name}:{each.line}: {finding_text(project, each)}"
+  )
+  for (file, line) in done.skipped {
+    lines.push("{project.files[file].name}:{line}: not checked: the code is too tangled to follow.")
   }
 
   calls = done.call_count.with_noun("call", "calls")
   problems = done.findings.size.with_noun("problem", "problems")
-  text + "Checked {calls} on {done.page_count.with_noun("page", "pages")}, and found {problems}.\n"
+  printable(lines)
+    + "Checked {calls} on {done.page_count.with_noun("page", "pages")}, and found {problems}.\n"
 }
 
 fn finding_text(project: Project, found: Located) -> Text {

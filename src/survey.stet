@@ -23,8 +23,17 @@ pub fn calls_in(project: Project, function: FunctionId) -> List<PageCall> {
 
   var state = State {}
   arguments = Arguments { more: only(values.anything()), keywords: Bundle.open() }
-  _ = tracer.enter(edit state, function, arguments, Site { function, node: -1 }) catch _ {
-    nothing()
+
+  // Only a function that no call can fit, such as `def f(*, a, a)`, refuses these.
+  tracer.bind(edit state, function, arguments) catch _ { return [] }
+
+  // A page may be of any length, so each statement has its own allowance.
+  var states: List<State> = [state]
+  body = project.function(function).body
+  for at in 0..body.size {
+    tracer.work = 0
+    states = tracer.run_block(states, body[at..at + 1])
+    if tracer.work > max_work { fail TooTangled {} }
   }
 
   tracer.page_calls else panic("it's never set to none")

@@ -13,6 +13,7 @@ from stet import (
 
 LONGEST_SOURCE = 60
 DEEPEST = 56  # A tree of 64 levels can't be returned to Stet, and reducing a node may add a few.
+LARGEST_TABLE = 256  # A larger dictionary or tuple is data, and isn't followed entry by entry.
 FUNCTIONS = (ast.FunctionDef, ast.AsyncFunctionDef)
 SCOPES = (*FUNCTIONS, ast.ClassDef, ast.Lambda)
 COMPARISONS = {
@@ -471,6 +472,8 @@ class Scope:
             case ast.Call(callee, positional, keywords):
                 arguments = [self.argument(each) for each in positional + keywords]
                 return Form.call(Call(node.lineno, self.expr(callee), arguments))
+            case ast.Dict(values=items) | ast.Tuple(items) if len(items) > LARGEST_TABLE:
+                return Form.keeping([each for each in self.operands(node) if not isinstance(each.form, Form.constant)])
             case ast.Dict(keys, values):
                 return Form.dictionary([Entry(key and self.expr(key), self.expr(value)) for key, value in zip(keys, values)])
             case ast.BinOp(left, ast.BitOr(), right):

@@ -47,6 +47,10 @@ pub data Watch { omitted: Text? = none, sites: Set<Site> = Set(), bystanders: Se
 // Every path through the code that was being traced raises an exception.
 type Raised {}
 
+// A few nested loops can have billions of paths, so a trace gives up after a second or so of work.
+pub data TooTangled {}
+const max_work = 1_000_000
+
 type Frame {
   function: FunctionId,
   file: Size,
@@ -67,7 +71,7 @@ type Tracer {
   history: List<Given> = [],           // each use so far, in order
   page_calls: List<PageCall>? = none,  // none unless it's a page that's being read
   dictionaries_made: Int = 0,
-  steps: Int = 0,
+  work: Int = 0,
   active: List<Context> = [],
   finished: Map<FunctionId, List<(Context, Value?)>> = Map(),
   // the definitions of globals and defaults that are being evaluated
@@ -83,12 +87,14 @@ pub fn run(
   frame = Frame { function, file: function.file, is_watched: not watch.sites.is_empty() }
   var tracer = Tracer { project, watch, frame }, state = State {}
   site = Site { function, node: -1 }
-  result = tracer.call_by_name(edit state, function, arguments, site) catch _ {
-    return tracer.trace
-  }
+  {
+    result = tracer.call_by_name(edit state, function, arguments, site)
+    tracer.release(edit state, result, site, "the caller of {project.function(function).name}")
+    tracer.trace.returns = true
+  } catch _ {}
 
-  tracer.release(edit state, result, site, "the caller of {project.function(function).name}")
-  Trace { ..tracer.trace, returns: true }
+  if tracer.work > max_work { fail TooTangled {} }
+  tracer.trace
 }
 
 fn Tracer.site(self, expr: Expr) -> Site {
@@ -102,7 +108,8 @@ fn Tracer.run_block(edit self, take states: List<State>, block: [Statement]) -> 
   for statement in block {
     var next = List<State>()
     for state in take states {
-      @steps += 1
+      @work += 1
+      if @work > max_work { return [] }
       next += (@run_statement(state, statement) catch _ { [] })
     }
 
