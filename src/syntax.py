@@ -2,6 +2,7 @@
 import ast
 import contextlib
 import copy
+import functools
 import importlib.util
 import itertools
 import warnings
@@ -175,6 +176,7 @@ class ModuleReader:
     def __init__(self, tree, text):
         self.tree = tree
         self.lines = text.encode().split(b"\n")  # ast counts columns in bytes.
+        self.keywords = {word for word in ("global", "nonlocal") if word in text}
         self.ids = itertools.count()
         self.functions = []
         self.positions = {}  # From each definition's node to its position in functions.
@@ -200,15 +202,19 @@ class ModuleReader:
             if name := bound_name(node):
                 self.bind(names, name, Global(node.lineno, bindings.get(node, Binding.unknown)))
 
-        for node in ast.walk(self.tree):
-            if isinstance(node, ast.Global):
-                for name in node.names:
-                    self.bind(names, name, Global(node.lineno, Binding.unknown))
+        for name in self.declared(ast.Global, self.tree):
+            self.bind(names, name, Global(len(self.lines), Binding.unknown))
 
         # The top level is read as a function too, so that a page's own variables can be followed.
         data = {name: name for name, each in names.items() if not is_code(each.binding)}
         top.add_body("<module>", 1, Scope(self, data, self.tree.body).block(self.tree.body))
         return Module(self.functions, names, stars, exports(names), self.changed)
+
+    def declared(self, kind, scope):
+        """Returns the names in the `global` or the `nonlocal` statements anywhere inside a node."""
+        if kind.__name__.lower() not in self.keywords:
+            return []
+        return [name for node in ast.walk(scope) if isinstance(node, kind) for name in node.names]
 
     def bind(self, names, name, new):
         old = names.get(name)
@@ -234,11 +240,12 @@ class ModuleReader:
         self.depth -= 1
 
     def source(self, node):
-        lines = self.lines[node.lineno - 1:min(node.end_lineno, node.lineno + LONGEST_SOURCE)]
-        if node.end_lineno < node.lineno + LONGEST_SOURCE:
-            lines[-1] = lines[-1][:node.end_col_offset]
-        lines[0] = lines[0][node.col_offset:]
-        text = b" ".join(line.strip() for line in lines).decode()
+        pieces, start, room = [], node.col_offset, 8 * LONGEST_SOURCE
+        for number in range(node.lineno, min(node.end_lineno, node.lineno + LONGEST_SOURCE) + 1):
+            end = min(node.end_col_offset, start + room) if number == node.end_lineno else start + room
+            pieces.append(self.lines[number - 1][start:end].strip())
+            start = 0
+        text = b" ".join(pieces).decode(errors="ignore")  # The last character may have been cut in two.
         return text if len(text) <= LONGEST_SOURCE else text[:LONGEST_SOURCE - 3] + "..."
 
 
@@ -250,10 +257,16 @@ class Scope:
         self.variables = variables  # From each local's name in Python to its name in Stet.
         self.enclosing = enclosing  # The locals of the functions around this one.
         self.is_function = is_function
-        nested = [each for each in own_nodes(list(body)) if isinstance(each, SCOPES)]
+        self.body = list(body)
+
+        # Walking the tree is slow, so it's only done where it could find something.
+        nested = [each for each in own_nodes(self.body) if isinstance(each, SCOPES)] if variables else []
         self.shared = {name for each in nested for name in free_names(each)}
-        self.rebound = {name for each in nested for node in ast.walk(each) if isinstance(node, ast.Nonlocal) for name in node.names}
-        self.unchanged_lists = only_searched(body)
+        self.rebound = {name for each in nested for name in module.declared(ast.Nonlocal, each)}
+
+    @functools.cached_property
+    def unchanged_lists(self):
+        return only_searched(self.body)
 
     def function(self, node):
         """Adds a function that's defined in this scope to the module, and returns its position."""
@@ -336,7 +349,7 @@ class Scope:
                 yield self.branch(ast.If(test, *sides))
             case ast.Assign(targets, ast.BoolOp(ast.Or(), [ast.Name() as first, second])):
                 yield from self.statements(ast.copy_location(ast.Assign(targets, ast.IfExp(first, first, second)), node))
-            case ast.Assign([ast.Name(name)], value) if name in self.unchanged_lists:
+            case ast.Assign([ast.Name(name)], ast.List() | ast.Set() as value) if name in self.unchanged_lists:
                 yield Statement.assign([self.named(name)], self.unchanging(value))
             case ast.Assign(targets, value):
                 yield Statement.assign([self.target(each) for each in targets], self.expr(value))
