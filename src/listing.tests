@@ -281,3 +281,18 @@ test "a large table is data" {
     "N = ({"0, ".repeat(300)})\ndef f(size=1): return [use(size) for a in N for b in N for c in N]"
   expect options_of(code) == "size 1 by f, others refused"
 }
+
+test "an option may be used in an error, but leftovers that an error names are refused" {
+  expect options_of("def f(why='no'):\n  if late(): raise Stop(why)")
+    == "why 'no' by f, others refused"
+  expect options_in("if late(): raise Stop(**kw)") == "incomplete"
+
+  refusal = each(
+    "if kw: raise TypeError(', '.join(kw))",
+    "for k in kw: raise TypeError(k)",
+    "assert not kw, kw",
+  )
+  expect options_in(
+    "c = kw.pop('color', 'blue')\nif c not in ('blue', 'red'): raise ValueError(c)\n{refusal}\nbase(color=c)"
+  ) == "color 'blue' by base, others refused"
+}

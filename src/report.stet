@@ -71,7 +71,7 @@ table unusable_label(fate: Fate) -> Str? {
   :taken     => none
   :swallowed => "Swallowed, with no effect"
   :twice     => "Already supplied by a wrapper"
-  :refused   => "Refused further down"
+  :refused   => "Refused"
 }
 
 fn others_text(project: Project, list: Listing) -> Text {

@@ -367,7 +367,7 @@ class Scope:
             case ast.Return(value):
                 yield Statement.leave(self.expr(value) if value else self.made(node, constant(None)))
             case ast.Raise():
-                yield Statement.throw
+                yield Statement.throw(self.operands(node))
             case ast.If():
                 yield self.branch(node)
             case ast.For(target, over, body, otherwise) | ast.AsyncFor(target, over, body, otherwise):
@@ -378,8 +378,9 @@ class Scope:
                 yield Statement.stop
             case ast.Continue():
                 yield Statement.skip
-            case ast.Assert(test):
-                yield Statement.branch([Arm(self.expr(test), [])], [Statement.throw])
+            case ast.Assert(test, message):
+                failure = Statement.throw([self.made(node, Form.reading([self.expr(message)] if message else []))])
+                yield Statement.branch([Arm(self.expr(test), [])], [failure])
             case ast.Match(subject, cases):
                 yield self.unpacking(subject, [case.pattern for case in cases], Form.reading)
                 yield Statement.branch([Arm(self.case_test(case), self.block(case.body)) for case in cases], [])

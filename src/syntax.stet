@@ -43,7 +43,7 @@ pub type Statement =
   | assign(List<Target>, Expr)
   | delete(Expr, Expr)  // del container[key]
   | leave(Expr)         // return
-  | throw
+  | throw(List<Expr>)
   | branch(List<Arm>, List<Statement>)  // if, each elif, and else
   | for_each(Loop)
   | repeat(Arm, List<Statement>)  // while, and its else

@@ -57,7 +57,8 @@ type Frame {
   // A function that's handed a dictionary works for its caller, so what it returns isn't used yet.
   is_assistant: Bool = false,
   is_watched: Bool = false,
-  key: Text = "",  // the entries that the loops around this code are on
+  key: Text = "",            // the entries that the loops around this code are on
+  is_raising: Bool = false,  // whether it's an exception that's being evaluated
   exits: List<(State, Value)> = [],
   jumps: Jumps = Jumps {},
   raised: List<State>? = none,  // none unless a handler is waiting
@@ -143,7 +144,13 @@ fn Tracer.run_statement(edit self, take state: State, statement: Statement) -> L
       @frame.exits.push((state, value))
       return []
     }
-    :throw => {
+    :throw(parts) => {
+      @frame.is_raising = true
+      for part in parts {
+        _ = @evaluate(edit state, part) catch _ { break }
+      }
+
+      @frame.is_raising = false
       @may_raise(state)
       fail Raised {}
     }
@@ -205,9 +212,15 @@ fn Tracer.note(
   for atom in value.atoms {
     :given(given) | :key(given) = atom else continue
 
+    // Naming leftovers in an error doesn't make them options, but an option may be the message.
+    is_leftover = atom is :key(_)
+      or (manner is :handed_to(_) and not @trace.spreads.has((site.function, site.node)))
+    if @frame.is_raising and is_leftover { continue }
+    how = if @frame.is_raising and manner == :used { Manner.tested } else { manner }
+
     // What takes a key's place isn't a default, so it gets a site that nothing arrives at.
     place = if atom is :key(_) { site.below("=") } else { site }
-    @trace.uses.add(Use { given, user: user else @frame.function, site: place, manner })
+    @trace.uses.add(Use { given, user: user else @frame.function, site: place, manner: how })
     if manner == :used { @history.push(given) }
   }
 
