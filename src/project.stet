@@ -51,6 +51,12 @@ pub fn Project.new(take files: List<File>) -> Project {
     for expr in file.module.changed {
       if project.meaning(index, expr) is some(meaning) { changed.add(meaning) }
     }
+
+    // After `apply_theme(DEFAULTS)`, what's written in DEFAULTS may not be what takes effect.
+    for expr in file.module.lent {
+      some(:value(home, name)) = project.meaning(index, expr) else continue
+      if project.definition(home, name).form is not :constant(_) { changed.add(:value(home, name)) }
+    }
   }
 
   for meaning in changed {

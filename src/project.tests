@@ -63,10 +63,14 @@ test "a global that may have changed is unknown" {
     "it = 1\ndef f():\n  global it\n  it = 2",
     "it = \{}\nit['a']['b'] = 1",
     "it = \{}\ndef f(): it.update(a=1)",
+    "it = \{}\napply_theme(it)",
     "class it: pass",
   )
   expect it_in(page) == "unknown it"
   expect it_in("it = \{}\ndef f(it): it.update(a=1)") == "it = \{}"
+
+  expect it_in("it = \{}\nlook.update(it)\nshow(**it)\nx = merged(it)") == "it = \{}"
+  expect it_in("it = 1\nshow(it)") == "it = 1"
 
   other = ("pages/other.py", "import b\nb.SIZE = 'lg'")
   expect it_in("from b import SIZE as it", [("b.py", buttons)]) == "SIZE = 'md'"

@@ -181,6 +181,7 @@ class ModuleReader:
         self.functions = []
         self.positions = {}  # From each definition's node to its position in functions.
         self.changed = []
+        self.lent = []
         self.depth = 0
 
     def read(self):
@@ -208,7 +209,7 @@ class ModuleReader:
         # The top level is read as a function too, so that a page's own variables can be followed.
         data = {name: name for name, each in names.items() if not is_code(each.binding)}
         top.add_body("<module>", 1, Scope(self, data, self.tree.body).block(self.tree.body))
-        return Module(self.functions, names, stars, exports(names), self.changed)
+        return Module(self.functions, names, stars, exports(names), self.changed, self.lent)
 
     def declared(self, kind, scope):
         """Returns the names in the `global` or the `nonlocal` statements anywhere inside a node."""
@@ -306,12 +307,17 @@ class Scope:
         return inner.block(body)
 
     def note_changes(self, nodes):
-        for changed in filter(None, map(changed_by, nodes)):
-            root = changed
-            while isinstance(root, ast.Attribute):
-                root = root.value
-            if isinstance(root, ast.Name) and root.id not in self.variables and root.id not in self.enclosing:
+        for node in nodes:
+            if self.is_global(changed := changed_by(node)):
                 self.module.changed.append(self.expr(changed))
+            elif isinstance(node, ast.Expr) and isinstance(node.value, ast.Call) and not changed_by(node.value):
+                arguments = node.value.args + [each.value for each in node.value.keywords if each.arg]
+                self.module.lent += [self.expr(each) for each in arguments if self.is_global(each)]
+
+    def is_global(self, node):
+        while isinstance(node, ast.Attribute):
+            node = node.value
+        return isinstance(node, ast.Name) and node.id not in self.variables and node.id not in self.enclosing
 
     def binding(self, name, value):
         """Returns what `name = value` means at the top level."""
