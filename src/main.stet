@@ -36,21 +36,19 @@ fn helpers_in(project: Project, file: Size) -> List<FunctionId> {
 fn main() -> u8 {
   options = cli.read<Options>("hidden-options") catch e { return cli.report(e) }
   var sources = Sources()
-  sources.add(options.helpers)
-  first_page = sources.files.size
-  for page in options.pages { sources.add(page) }
+  helper_files = sources.add(options.helpers)
+  page_files = Set.of(options.pages.flat_map(page => sources.add(page))).keys()
 
   var code: u8 = 0
   for problem in sources.problems { code = complain(problem) }
 
   project = Project(sources.files)
-  var helpers = List<FunctionId>()
-  for file in 0..first_page { helpers += helpers_in(project, file) }
+  helpers = helper_files.flat_map(file => helpers_in(project, file))
   lists = helpers.map(helper => listing.of(project, helper))
   var sections = lists.map(list => report.listing(project, list))
 
   if not options.pages.is_empty() {
-    review = pages.review(project, first_page, lists)
+    review = pages.review(project, page_files, Set.of(helper_files), lists)
     sections.push(report.review(project, review))
     if not review.findings.is_empty() { code = max(code, findings_code) }
   }

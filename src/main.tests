@@ -75,8 +75,16 @@ const findings = """
 
 test "the pages are checked after the lists" with scenarios {
   with_site(() => {
-    expect run_command(each("kit pages", "kit pages/home.py", "kit .", "kit pages pages"))
+    expect run_command(each("kit pages", "kit pages/home.py", "kit pages pages"))
       == CommandResult { exit_code: 1, stdout: "{lists}\n{findings}" }
+  })
+}
+
+test "a file may hold helpers and be a page" with scenarios {
+  with_site(() => {
+    expect run_command(". pages").stdout.ends_with(findings)
+    expect run_command("kit .").stdout
+      == "{lists}\n{findings.replace("5 calls on 1 page", "6 calls on 4 pages")}"
   })
 }
 

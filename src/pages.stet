@@ -14,12 +14,17 @@ pub data Review {
   skipped: List<(Size, Int)>,
 }
 
-// The project's files from `first_page` on are the pages. `lists` are those that are already made.
-pub fn review(project: Project, first_page: Size, lists: [Listing]) -> Review {
+// A file may be among both the pages and the helpers. `lists` are those that are already made.
+pub fn review(
+  project: Project,
+  pages: [Size],
+  helper_files: Set<Size>,
+  lists: [Listing],
+) -> Review {
   var made = Map.of(lists, list => (list.helper, copy list)), checkers = Map<FunctionId, Checker>()
   var checked = Set<(Int, Int)>(), findings = Set<Located>(), skipped = Set<(Size, Int)>()
 
-  for file in first_page..project.files.size {
+  for file in pages {
     for index, function in project.files[file].module.functions {
       calls = trace.calls_in(project, FunctionId { file, index }) catch _ {
         skipped.add((file, function.line))
@@ -29,7 +34,9 @@ pub fn review(project: Project, first_page: Size, lists: [Listing]) -> Review {
       for call in calls {
         // A page's own function is a helper too, if it takes any option.
         helper = call.callee
-        if helper.file >= first_page and project.function(helper).catch_all is none { continue }
+        if not helper_files.has(helper.file) and project.function(helper).catch_all is none {
+          continue
+        }
 
         list = made.get_or_insert_by(helper, () => listing.of(project, helper))
         found = {
@@ -51,7 +58,7 @@ pub fn review(project: Project, first_page: Size, lists: [Listing]) -> Review {
   }
 
   Review {
-    page_count: project.files.size - first_page,
+    page_count: pages.size,
     call_count: checked.size,
     findings: findings.keys().sorted_by(each => (each.file, each.line)),
     skipped: skipped.keys().sorted(),

@@ -2,38 +2,43 @@
 import cli
 import io
 import ./project { File }
-import ./syntax { Parser }
+import ./syntax { BadSyntax, Parser }
 
 // A file that can't be read is a problem to report, and is then left as unknown code.
 pub type Sources {
   pub readonly files: List<File> = [],
   pub readonly problems: List<Text> = [],
-  paths: Set<Text> = Set(),
+  positions: Map<Text, Size?> = Map(),  // by real path, and none for a file with a problem
 }
 
 pub fn Sources.new() -> Sources { Sources {} }
 
-// Adds a file, or all the Python files below a folder, apart from any that were added before.
-pub fn Sources.add(edit self, operand: cli.File) {
-  @add_tree(operand.text(), operand.path()) catch e { @problems.push(e.unquoted()) }
+// Adds a file, or all the Python files below a folder, and returns their positions in `files`.
+pub fn Sources.add(edit self, operand: cli.File) -> List<Size> {
+  @add_tree(operand.text(), operand.path()) catch e {
+    @problems.push(e.unquoted())
+    []
+  }
 }
 
-fn Sources.add_tree(edit self, name: Str, path: Path) {
+fn Sources.add_tree(edit self, name: Str, path: Path) -> List<Size> {
   top = io.real_path(path)
-  if io.stat(path)?.kind != :folder { return @add_file(name, path, top) }
+  if io.stat(path)?.kind != :folder {
+    return if @add_file(name, path, top) is some(at) { [at] } else { [] }
+  }
 
   entries = io.walk(path, is_entered, (_, e) => @problems.push(e.unquoted()))
   found = entries.filter(
     entry => entry.name.ends_with(".py") and entry.stat.kind != :folder and is_entered(entry.name)
   )
   if found.is_empty() { @problems.push("{name}: there are no Python files here") }
-  for entry in found {
+  found.filter_map(entry => {
     @add_file(
       "{name.trim_suffix("/")}/{entry.name}".trim_prefix("./"),
       entry.path,
       "{top.trim_suffix("/")}/{entry.name}",
     )
-  }
+  })
 }
 
 // Hidden names and installed packages aren't the department's own code.
@@ -42,9 +47,20 @@ fn is_entered(below: Str) -> Bool {
   not name.starts_with(".") and name != "site-packages"
 }
 
-fn Sources.add_file(edit self, name: Str, path: Path, real_path: Str) {
-  if not @paths.add(real_path) { return }
-  source = io.read(path) catch e { return @problems.push(e.unquoted()) }
-  module = Parser.parse(source) catch e { return @problems.push("{name}:{e.line}: {e.message}") }
+fn Sources.add_file(edit self, name: Str, path: Path, real_path: Str) -> Size? {
+  if @positions.get(real_path) is some(earlier) { return earlier }
+  @positions[real_path] = none
+
+  module = Parser.parse(io.read(path)) catch e {
+    @problems.push(match e {
+      io.Error(error) => error.unquoted()
+      BadSyntax(error) => "{name}:{error.line}: {error.message}"
+    })
+
+    return none
+  }
+
+  @positions[real_path] = @files.size
   @files.push(File { name, path: real_path, module })
+  @files.size - 1
 }
