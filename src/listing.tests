@@ -296,3 +296,15 @@ test "an option may be used in an error, but leftovers that an error names are r
     "c = kw.pop('color', 'blue')\nif c not in ('blue', 'red'): raise ValueError(c)\n{refusal}\nbase(color=c)"
   ) == "color 'blue' by base, others refused"
 }
+
+test "a function may fill in defaults from a table" {
+  code = `
+    LOOK = {'color': 'blue'}
+    def fill(options, defaults):
+      for name in defaults: options.setdefault(name, defaults[name])
+    def f(**kw):
+      fill(kw, LOOK)
+      return base(**kw)
+    `
+  expect options_of(code) == "color 'blue' by base, others refused"
+}

@@ -312,6 +312,8 @@ class Scope:
                 self.module.changed.append(self.expr(changed))
             elif isinstance(node, ast.Expr) and isinstance(node.value, ast.Call) and not changed_by(node.value):
                 arguments = node.value.args + [each.value for each in node.value.keywords if each.arg]
+                if self.is_function:
+                    arguments = arguments[:1]  # In `fill(options, DEFAULTS)`, it's the first that changes.
                 self.module.lent += [self.expr(each) for each in arguments if self.is_global(each)]
 
     def is_global(self, node):
