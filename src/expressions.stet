@@ -92,7 +92,9 @@ fn Tracer.attribute(edit self, edit state: State, owner: Value, name: Str, expr:
     }
   }
 
-  @release(edit state, others, @site(expr).below("."), expr.source)
+  site = @site(expr).below(".")
+  @note(state, owner, site)
+  @release(edit state, others, site, expr.source)
   result
 }
 

@@ -1,6 +1,7 @@
 // Works out a helper's full list of options, each with its default and the function that uses it.
 import ./probe { Fate, Prober }
 import ./project { FunctionId, Project }
+import ./syntax { Constant }
 import ./trace { Trace, Use }
 import ./values { Atom }
 
@@ -157,7 +158,7 @@ fn final_credits(take credits: List<Credit>) -> List<Credit> {
 
 fn as_default(project: Project, atom: Atom) -> Default? {
   match atom {
-    :absent => :unset
+    :absent | :constant(Constant { kind: :marker, .. }) => :unset
     :constant(constant) => :code(constant.shown)
     :computed(source) => :code(source)
     :function(id) => :code(project.function(id).name)

@@ -308,3 +308,13 @@ test "a function may fill in defaults from a table" {
     `
   expect options_of(code) == "color 'blue' by base, others refused"
 }
+
+test "an option may be a dictionary that the wrapper adds to" {
+  lines = "style = kw.pop('style', \{})\nstyle['color'] = kw.pop('color', 'blue')\nuse(f'\{style}')"
+  expect options_in(lines) == "color 'blue' by f, style \{}|\{'color': ...} by f, others swallowed"
+}
+
+test "a sentinel isn't shown as a default" {
+  expect options_of("NO = object()\ndef f(icon=NO):\n  if icon is not NO: draw(icon)")
+    == "icon unset by f, others refused"
+}

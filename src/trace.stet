@@ -131,6 +131,10 @@ fn Tracer.run_statement(edit self, take state: State, statement: Statement) -> L
         value = converted(value, name, @history[start..])
       }
 
+      if targets is [:local(name)] and value.atoms.size > 1 {
+        return each_dictionary_apart(state, name, value)
+      }
+
       for target in targets { @assign(edit state, target, value, expr) }
     }
     :delete(container, key) => _ = @subscript(edit state, "__delitem__", container, key)
@@ -169,6 +173,26 @@ fn Tracer.run_statement(edit self, take state: State, statement: Statement) -> L
   }
 
   [state]
+}
+
+// After `style = kw.pop("style", {})`, a change to `style` is exact if each case has its own path.
+fn each_dictionary_apart(take state: State, variable: Str, value: Value) -> List<State> {
+  var paths = List<State>(), others = nothing()
+  for atom in value.atoms {
+    if atom is :dictionary(_) and paths.size < 2 {
+      state.variables[variable] = only(atom)
+      paths.push(state)
+    } else {
+      others.atoms.push(atom)
+    }
+  }
+
+  if not others.atoms.is_empty() {
+    state.variables[variable] = others
+    paths.push(state)
+  }
+
+  paths
 }
 
 // After `kw["color"] = kw["color"].lower()`, the entry still stands for the option.
