@@ -22,8 +22,15 @@ fn Context.is_same_call(self, other: Context) -> Bool {
     and @dictionaries == other.dictionaries
 }
 
+// Leaves out the entries that have been removed, which pile up on the way down.
 fn Arguments.values(self) -> List<Value> {
-  @positional + @keywords.entries.values() + [@keywords.rest]
+  present = @keywords.entries.filter_map((_, value) => if value.may_be_present() {
+    copy value
+  } else {
+    none
+  })
+
+  @positional + present + [@keywords.rest]
 }
 
 fn Tracer.call(edit self, edit state: State, call: Call, expr: Expr) -> Value fails Raised {
@@ -86,7 +93,12 @@ fn Tracer.add_keywords(
   calling: Calling,
 ) -> List<Text> {
   var repeated = List<Text>()
-  var keywords = arguments.keywords.under(added)
+  var keywords = if arguments.keywords == Bundle() {
+    added
+  } else {
+    arguments.keywords.under(added)
+  }
+
   for key, value in arguments.keywords.entries {
     if value.may_be_absent() { continue }
     if not added.get(key).may_be_absent() {
@@ -247,13 +259,13 @@ fn Tracer.enter(
   arguments: Arguments,
   site: Site,
 ) -> Value fails Raised {
-  @trace.calls[site] =
-    (@trace.calls.get(site) else false) or state.carries_option(arguments.values())
+  passed = arguments.values()
+  @trace.calls[site] = (@trace.calls.get(site) else false) or state.carries_option(passed)
   is_watched = @frame.is_watched and not @watch.bystanders.has(site)
 
   project = @project
   function = project.function(id)
-  shared = state.reachable(arguments.values()).keys()
+  shared = state.reachable(passed).keys()
   context = Context {
     function: id,
     arguments,

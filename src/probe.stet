@@ -13,7 +13,11 @@ pub type Fate =
 pub type Prober { project: read Project, helper: FunctionId, survey: Trace }
 
 pub fn Prober.new(project: Project, helper: FunctionId) -> Prober {
-  Prober { project, helper, survey: trace.run(project, helper, any_call(Bundle.open())) }
+  Prober {
+    project,
+    helper,
+    survey: trace.run(project, helper, any_call(Bundle.open()), Watch { wants_names: true }),
+  }
 }
 
 fn any_call(take keywords: Bundle) -> Arguments {

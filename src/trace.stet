@@ -42,7 +42,12 @@ pub data Trace {
 
 // To find an option's default, a call is traced without it, while watching the sites that used it.
 // `bystanders` are the calls that it didn't pass through, which may reach the same sites.
-pub data Watch { omitted: Text? = none, sites: Set<Site> = Set(), bystanders: Set<Site> = Set() }
+pub data Watch {
+  omitted: Text? = none,
+  sites: Set<Site> = Set(),
+  bystanders: Set<Site> = Set(),
+  wants_names: Bool = false,
+}
 
 // Every path through the code that was being traced raises an exception.
 type Raised {}
@@ -254,7 +259,7 @@ fn Tracer.note(
 }
 
 fn Tracer.note_names(edit self, bundle: Bundle) {
-  if bundle.is_open() { @trace.names.extend(bundle.entries.keys()) }
+  if @watch.wants_names and bundle.is_open() { @trace.names.extend(bundle.entries.keys()) }
 }
 
 // Hands a value, and all that's in it, to code that can't be followed.
