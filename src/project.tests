@@ -88,3 +88,8 @@ test "imports that form a cycle end" {
     ("a/c.py", ""),
   ]) == "it = 1"
 }
+
+test "only Python's own partial makes a function" {
+  expect it_in("from functools import partial as fix\nit = fix(draw)") == "it in pages/home.py"
+  expect it_in("from templates import partial\nit = partial(draw)") == "it = partial(draw)"
+}

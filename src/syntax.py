@@ -157,12 +157,12 @@ def only_searched(body):
     return searched - others
 
 
-def as_definition(name, value):
+def as_definition(name, value, partial_names=()):
     """Returns the `def` that does the same as `name = value`, if that's a lambda or a partial."""
     match value:
         case ast.Lambda(parameters, result):
             pass
-        case ast.Call(callee, [target, *fixed], presets) if is_named(callee, "partial"):
+        case ast.Call(callee, [target, *fixed], presets) if ast.unparse(callee) in partial_names:
             parameters = ast.arguments([], [], ast.arg("*"), [], [], ast.arg("**"), [])
             keys = [each.arg and ast.Constant(each.arg) for each in presets]
             merged = ast.Dict([*keys, None], [*(each.value for each in presets), ast.Name("**", ast.Load())])
@@ -180,6 +180,7 @@ class ModuleReader:
         self.ids = itertools.count()
         self.functions = []
         self.positions = {}  # From each definition's node to its position in functions.
+        self.partial_names = {"functools.partial"}
         self.changed = []
         self.lent = []
         self.depth = 0
@@ -188,6 +189,9 @@ class ModuleReader:
         top = Scope(self, {})
         nodes = list(own_nodes(self.tree.body))
         top.note_changes(nodes)
+        for node in nodes:
+            if isinstance(node, ast.ImportFrom) and node.module == "functools":
+                self.partial_names |= {bound_name(each) for each in node.names if each.name == "partial"}
 
         names, stars, bindings = {}, [], {}
         for node in nodes:
@@ -323,7 +327,7 @@ class Scope:
 
     def binding(self, name, value):
         """Returns what `name = value` means at the top level."""
-        if definition := as_definition(name, value):
+        if definition := as_definition(name, value, self.module.partial_names):
             return Binding.function(self.function(definition))
         match value:
             case ast.Call(ast.Name("object"), [], []):
