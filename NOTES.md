@@ -4,11 +4,37 @@
 - **What counts as options reaching unknown code?** We take it to mean that a name we haven't listed could get there, as
   in `requests.get(**options)`. Handing one named value to a library, as in `escape(title)`, is a use of that option. It
   can't hide another, so the list stays complete.
+- **Where does a rename end and consuming begin?** A value that's passed on unchanged, by keyword or in a call that has
+  a `**`, is followed, and credited to the function beneath "as" its name there. A wrapper that works with the value, or
+  passes it by position in any other call, consumes it.
+- **What if a call on a page is only wrong on some paths?** An option that may be supplied twice is reported, since the
+  page may crash. One that some path uses isn't called swallowed or refused.
 
 ## Rules that must always hold
 1. An option that a wrapper consumes is never credited to the helper beneath it.
 2. The default shown is the one that really takes effect.
 3. If options reach unknown code, the list is marked incomplete and no spelling is condemned.
-4. A list that isn't marked incomplete leaves out no option that works.
-5. A call in which every option takes effect is never reported.
+4. A list that says what becomes of "any other name" leaves out no option that works.
+5. A call whose options always take effect is never reported.
 6. My helpers and pages are only read. They are never run or changed.
+
+## Other rules
+- The helpers are the functions at the top level of a file whose names don't begin with `_`. That includes
+  `name = functools.partial(...)` and `name = lambda ...`. A page's own function is checked if it has a `**`.
+- Named parameters are options too, unless they're positional-only.
+- A function that only tests an option on its way down, to validate it or fill in a default, isn't named as its user.
+  Unknown code is only named as a user if nothing else uses the option.
+- A wrapper that converts an option only when it's given, and puts it back under the same name, hasn't consumed it.
+- An unknown name that's quietly dropped is called misspelled if it's within one slip in three letters of an option, and
+  otherwise swallowed. One that raises an exception is always called misspelled.
+- A helper that uses every name it gets, as one that writes HTML attributes does, has no misspellings.
+- An incomplete helper's calls are still reported for a name that its own code drops, refuses or supplies twice.
+- Passing None for an option that has no effect in that one call isn't reported.
+- Pages are checked in branches that are switched off, such as `if DEBUG:`.
+- A global is only trusted if it's bound once, and no file that's read changes it or passes it to a call that's made for
+  its effects (inside a function, as the first argument).
+- `import *` from a module that wasn't read is taken not to replace any name.
+- A folder's hidden entries and `site-packages` are skipped, and links to other folders aren't followed.
+- So that every run ends: a literal with more than 256 items is unknown data; a call more than 500 layers down, or a
+  fourth different call of one function within itself, is unknown code; code that takes over a million steps to trace is
+  reported as too tangled; and a file that nests more than 56 levels deep is reported as unreadable.

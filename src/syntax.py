@@ -8,8 +8,8 @@ import itertools
 import warnings
 
 from stet import (
-    Argument, Arm, Attempt, BadSyntax, Binding, Call, Comparison, Constant, ConstantKind, Entry, Expr, Form, Function, Global,
-    Import, Loop, Module, Parameter, Passing, Star, Statement, Target,
+    Argument, Arm, Attempt, BadSyntax, Binding, Call, Comparison, Constant, ConstantKind, Entry, Expr, Form, Function,
+    Global, Import, Loop, Module, Parameter, Passing, Star, Statement, Target,
 )
 
 LONGEST_SOURCE = 60
@@ -97,6 +97,10 @@ def is_named(node, name):
     return isinstance(node, ast.Name) and node.id == name or isinstance(node, ast.Attribute) and node.attr == name
 
 
+def are_key_errors(nodes):
+    return all(is_named(each, "KeyError") for each in nodes)
+
+
 def changed_by(node):
     """Returns the name, such as a or a.b, whose value this node replaces or changes in place."""
     match node:
@@ -169,7 +173,8 @@ def as_definition(name, value, partial_names=()):
             result = ast.Call(target, [*fixed, ast.Starred(ast.Name("*", ast.Load()))], [ast.keyword(None, merged)])
         case _:
             return None
-    return ast.fix_missing_locations(ast.copy_location(ast.FunctionDef(name, parameters, [ast.Return(result)], []), value))
+    definition = ast.FunctionDef(name, parameters, [ast.Return(result)], [])
+    return ast.fix_missing_locations(ast.copy_location(definition, value))
 
 
 class ModuleReader:
@@ -360,7 +365,8 @@ class Scope:
                 sides = ([ast.copy_location(ast.Assign(targets, side), node)] for side in (first, second))
                 yield self.branch(ast.If(test, *sides))
             case ast.Assign(targets, ast.BoolOp(ast.Or(), [ast.Name() as first, second])):
-                yield from self.statements(ast.copy_location(ast.Assign(targets, ast.IfExp(first, first, second)), node))
+                choice = ast.IfExp(first, first, second)
+                yield from self.statements(ast.copy_location(ast.Assign(targets, choice), node))
             case ast.Assign([ast.Name(name)], ast.List() | ast.Set() as value) if name in self.unchanged_lists:
                 yield Statement.assign([self.named(name)], self.unchanging(value))
             case ast.Assign(targets, value):
@@ -383,7 +389,8 @@ class Scope:
             case ast.If():
                 yield self.branch(node)
             case ast.For(target, over, body, otherwise) | ast.AsyncFor(target, over, body, otherwise):
-                yield Statement.for_each(Loop(self.target(target), self.unchanging(over), self.block(body), self.block(otherwise)))
+                loop = Loop(self.target(target), self.unchanging(over), self.block(body), self.block(otherwise))
+                yield Statement.for_each(loop)
             case ast.While(test, body, otherwise):
                 yield Statement.repeat(Arm(self.expr(test), self.block(body)), self.block(otherwise))
             case ast.Break():
@@ -399,12 +406,13 @@ class Scope:
             case ast.Try() | ast.TryStar():
                 handlers = [self.unset(each.name, each) + self.block(each.body) for each in node.handlers]
                 blocks = self.block(node.body), handlers, self.block(node.orelse), self.block(node.finalbody)
-                yield Statement.attempt(Attempt(*blocks, all(is_named(each.type, "KeyError") for each in node.handlers)))
+                yield Statement.attempt(Attempt(*blocks, are_key_errors(each.type for each in node.handlers)))
             case ast.With([ast.withitem(ast.Call(callee, caught))], body) if is_named(callee, "suppress"):
-                yield Statement.attempt(Attempt(self.block(body), [[]], [], [], all(is_named(each, "KeyError") for each in caught)))
+                yield Statement.attempt(Attempt(self.block(body), [[]], [], [], are_key_errors(caught)))
             case ast.With(items, body) | ast.AsyncWith(items, body):
                 for item in items:
-                    yield self.unpacking(item.context_expr, [item.optional_vars] if item.optional_vars else [], Form.keeping)
+                    targets = [item.optional_vars] if item.optional_vars else []
+                    yield self.unpacking(item.context_expr, targets, Form.keeping)
                 yield from self.block(body)
             case ast.Import() | ast.ImportFrom():
                 for alias in node.names:
@@ -417,7 +425,8 @@ class Scope:
                     self.add_body(node.name, node.lineno, self.inner_block(node.body, [], False))
                 else:
                     self.function(node)
-                    yield from (Statement.evaluate(self.expr(each)) for each in node.args.defaults + node.args.kw_defaults if each)
+                    for default in filter(None, node.args.defaults + node.args.kw_defaults):
+                        yield Statement.evaluate(self.expr(default))
                 definition = self.made(node, self.locals_among(node, free_names(node)))
                 yield Statement.assign([self.named(node.name)], definition._replace(source=node.name))
             case _:
@@ -491,7 +500,9 @@ class Scope:
             case ast.Call(ast.Attribute(whole, "startswith" | "endswith" as method), [end], []):
                 comparison = Comparison.starts_with if method == "startswith" else Comparison.ends_with
                 return Form.compare(comparison, self.expr(whole), self.expr(end))
-            case ast.DictComp(key, value, clauses) | ast.Call(ast.Name("dict"), [ast.GeneratorExp(ast.Tuple([key, value]), clauses)], []):
+            case ast.DictComp(key, value, clauses):
+                return self.comprehension(node, clauses, value, key)
+            case ast.Call(ast.Name("dict"), [ast.GeneratorExp(ast.Tuple([key, value]), clauses)], []):
                 return self.comprehension(node, clauses, value, key)
             case ast.ListComp(value, clauses) | ast.SetComp(value, clauses) | ast.GeneratorExp(value, clauses):
                 return self.comprehension(node, clauses, value)
@@ -501,7 +512,8 @@ class Scope:
             case ast.Dict(values=items) | ast.Tuple(items) if len(items) > LARGEST_TABLE:
                 return Form.keeping([each for each in self.operands(node) if not isinstance(each.form, Form.constant)])
             case ast.Dict(keys, values):
-                return Form.dictionary([Entry(key and self.expr(key), self.expr(value)) for key, value in zip(keys, values)])
+                entries = [Entry(key and self.expr(key), self.expr(value)) for key, value in zip(keys, values)]
+                return Form.dictionary(entries)
             case ast.BinOp(left, ast.BitOr(), right):
                 return Form.merge(self.expr(left), self.expr(right), False)
             case ast.Tuple(items) if not any(isinstance(each, ast.Starred) for each in items):
@@ -535,7 +547,8 @@ class Scope:
         def loops(at):
             if at == len(clauses):
                 if key:
-                    return [Statement.assign([Target.item(self.made(node, Form.local(suffix)), inner.expr(key))], inner.expr(value))]
+                    entry = Target.item(self.made(node, Form.local(suffix)), inner.expr(key))
+                    return [Statement.assign([entry], inner.expr(value))]
                 return [Statement.evaluate(self.made(node, Form.keeping([inner.expr(value)])))]
             clause = clauses[at]
             with self.module.inside(node):
