@@ -56,13 +56,7 @@ pub fn Value.include(edit self, other: Value) {
     @atoms.has(atom) == ((old @atoms).has(atom) or other.atoms.has(atom))
   }
 
-  for at, added in other.atoms {
-    invariant every atom: Atom {
-      @atoms.has(atom) == ((old @atoms).has(atom) or other.atoms[..at].has(atom))
-    }
-
-    @atoms.push_unique(added)
-  }
+  for added in other.atoms { @atoms.push_unique(added) }
 }
 
 pub fn Value.or_else(self, other: Value) -> Value {
