@@ -1,14 +1,7 @@
 # Notes
 
 ## Open questions about the spec
-- **What counts as options reaching unknown code?** We take it to mean that a name we haven't listed could get there, as
-  in `requests.get(**options)`. Handing one named value to a library, as in `escape(title)`, is a use of that option. It
-  can't hide another, so the list stays complete.
-- **Where does a rename end and consuming begin?** A value that's passed on unchanged, by keyword or in a call that has
-  a `**`, is followed, and credited to the function beneath "as" its name there. A wrapper that works with the value, or
-  passes it by position in any other call, consumes it.
-- **What if a call on a page is only wrong on some paths?** An option that may be supplied twice is reported, since the
-  page may crash. One that some path uses isn't called swallowed or refused.
+None.
 
 ## Rules that must always hold
 1. An option that a wrapper consumes is never credited to the helper beneath it.
@@ -19,6 +12,13 @@
 6. My helpers and pages are only read. They are never run or changed.
 
 ## Other rules
+- Options reach unknown code if a name that isn't listed could get there, as in `requests.get(**options)`. Handing one
+  named value to a library, as in `escape(title)`, is a use of that option, and the list stays complete.
+- A value that's passed on unchanged, by keyword or in a call that has a `**`, is followed, and credited to the function
+  beneath "as" its name there. A wrapper that works with the value, or passes it by position in any other call, consumes
+  it.
+- An option that's supplied twice on only some paths is reported, since the page may crash. One that some path uses
+  isn't called swallowed or refused.
 - The helpers are the functions at the top level of a file whose names don't begin with `_`. That includes
   `name = functools.partial(...)` and `name = lambda ...`. A page's own function is checked if it has a `**`.
 - Named parameters are options too, unless they're positional-only.
