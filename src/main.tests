@@ -160,3 +160,179 @@ test "code with too many paths is said to be, and nothing is guessed about it" w
     ]
   })
 }
+
+fn expect_result(kit: Str, command: Str, expected: CommandResult) {
+  with_site(() => {
+    scenarios.write_file("kit.py", kit)
+    expect run_command(command) == expected
+  })
+}
+
+test "a special case's default is shown beside the ordinary one" with scenarios {
+  kit = `
+    def img(src, width=None, alt=""):
+        out = f'<img src="{src}"'
+        if width is not None:
+            out += f' width="{width}"'
+        if alt:
+            out += f' alt="{alt}"'
+        return out + ">"
+
+    def photo(src, thumb=False, **options):
+        if thumb:
+            options.setdefault("width", 100)
+        return img(src, **options)
+    `
+  stdout = """
+    img (kit.py:1)
+      OPTION  DEFAULT     USED BY
+      alt     ''          img
+      src     (required)  img
+      width   None        img
+      Any other name is refused.
+
+    photo (kit.py:9)
+      OPTION  DEFAULT      USED BY
+      alt     ''           img
+      src     (required)   img
+      thumb   False        photo
+      width   100 or None  img
+      Any other name is refused.
+
+    """
+  expect_result(kit, "kit.py", CommandResult { stdout })
+}
+
+test "a second name for an option doesn't hide its default" with scenarios {
+  kit = `
+    def img(src, width=None, alt=""):
+        out = f'<img src="{src}"'
+        if width is not None:
+            out += f' width="{width}"'
+        if alt:
+            out += f' alt="{alt}"'
+        return out + ">"
+
+    def picture(src, **options):
+        if "label" in options:
+            options["alt"] = options.pop("label")
+        return img(src, **options)
+    `
+  stdout = """
+    img (kit.py:1)
+      OPTION  DEFAULT     USED BY
+      alt     ''          img
+      src     (required)  img
+      width   None        img
+      Any other name is refused.
+
+    picture (kit.py:9)
+      OPTION  DEFAULT                     USED BY
+      alt     '' or (the value of label)  img
+      label   '' or (the value of alt)    img as alt
+      src     (required)                  img
+      width   None                        img
+      Any other name is refused.
+
+    """
+  expect_result(kit, "kit.py", CommandResult { stdout })
+}
+
+test "an option that's only looked for may be unset" with scenarios {
+  kit = `
+    def box(text, **options):
+        out = ""
+        if "icon" in options:
+            out += f"<i>{options['icon']}</i>"
+        return out + text
+
+    def tip(text, warn=False, **options):
+        if warn:
+            options.setdefault("icon", "!")
+        return box(text, **options)
+    `
+  stdout = """
+    box (kit.py:1)
+      OPTION  DEFAULT     USED BY
+      icon    (unset)     box
+      text    (required)  box
+      Any other name is swallowed.
+
+    tip (kit.py:7)
+      OPTION  DEFAULT         USED BY
+      icon    '!' or (unset)  box
+      text    (required)      box
+      warn    False           tip
+      Any other name is swallowed.
+
+    """
+  expect_result(kit, "kit.py", CommandResult { stdout })
+}
+
+test "an empty default is shown unless a wrapper always fills it in" with scenarios {
+  kit = `
+    def caption(text, icon=None):
+        if icon is None:
+            return text
+        return f"<i>{icon}</i>{text}"
+
+    def hint(text, warn=False, **options):
+        if warn:
+            options.setdefault("icon", "!")
+        return caption(text, **options)
+
+    def warning(text, **options):
+        return hint(text, warn=True, **options)
+    `
+  stdout = """
+    caption (kit.py:1)
+      OPTION  DEFAULT     USED BY
+      icon    None        caption
+      text    (required)  caption
+      Any other name is refused.
+
+    hint (kit.py:6)
+      OPTION  DEFAULT      USED BY
+      icon    '!' or None  caption
+      text    (required)   caption
+      warn    False        hint
+      Any other name is refused.
+
+    warning (kit.py:11)
+      OPTION  DEFAULT     USED BY
+      icon    '!'         caption
+      text    (required)  caption
+      Already supplied by a wrapper: warn
+      Any other name is refused.
+
+    """
+  expect_result(kit, "kit.py", CommandResult { stdout })
+}
+
+test "an empty default that's always replaced isn't shown" with scenarios {
+  kit = `
+    def rule(width=None):
+        if width is None:
+            width = 600
+        return f'<hr width="{width}">'
+
+    def divider(short=False, **options):
+        if short:
+            options.setdefault("width", 100)
+        return rule(**options)
+    `
+  stdout = """
+    rule (kit.py:1)
+      OPTION  DEFAULT  USED BY
+      width   600      rule
+      Any other name is refused.
+
+    divider (kit.py:6)
+      OPTION  DEFAULT     USED BY
+      short   False       divider
+      width   600 or 100  rule
+      Any other name is refused.
+
+    """
+  expect_result(kit, "kit.py", CommandResult { stdout })
+}
