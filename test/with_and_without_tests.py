@@ -1,0 +1,151 @@
+#!/usr/bin/env python3
+"""Writes each helper twice, with and without a test of one option, and checks that the test changes no answer.
+
+The helpers are really run too, since the two answers could agree and both be wrong.
+"""
+import itertools
+import os
+import re
+import subprocess
+import sys
+
+PRELUDE = "UNSET = object()\ndef has(options, name): return name in options\n"
+
+
+def definition(name, parameters, body):
+    return f"def {name}({parameters}):\n" + "".join(f"    {line}\n" for line in body.splitlines())
+
+
+def report(code, calls=()):
+    """Returns the lines of each helper's list, split into columns, and each call's findings."""
+    with open("helpers.py", "w") as file:
+        file.write(code)
+    with open("page.py", "w") as file:
+        file.writelines(f"{line}\n" for line in ["from helpers import *", *calls])
+    run = subprocess.run([os.environ["PROGRAM"], "helpers.py", "page.py"], capture_output=True, text=True)
+    *sections, review = run.stdout.split("\n\n")
+    findings = [[] for _ in calls]
+    for line, finding in re.findall(r"^page\.py:(\d+): (.*)", review, re.M):
+        findings[int(line) - 2].append(finding)
+    assert (run.returncode, run.stderr) == (int(any(findings)), ""), (run.returncode, run.stderr)
+    lists = {text.split()[0]: [re.split("  +", line.strip()) for line in text.splitlines()[2:]] for text in sections}
+    return lists, findings
+
+
+class Python:
+    """Runs the helpers. Each shows what it uses by calling `use`, and `maybe(n)` may go either way."""
+
+    def __init__(self, code):
+        self.scope = {"use": lambda value: self.used.append(value), "maybe": lambda n: self.choices[n]}
+        exec(code, self.scope)
+
+    def pages(self, call):
+        """Returns the values that a call uses, for each way that the maybes can go."""
+        pages, compiled = [], compile(call, "page", "eval")
+        for self.choices in itertools.product([False, True], repeat=3):
+            self.used = []
+            eval(compiled, self.scope)
+            pages.append(["(unset)" if value is self.scope["UNSET"] else repr(value) for value in self.used])
+        return pages
+
+
+# A helper's parameters, its body with no test of width, and ways to write the same with one.
+USERS = [
+    ("width=None", "use(width)", [
+        "if width is not None: use(width)",
+        "if width: use(width)",
+        "if None != width: use(width)",
+        "if width not in (None, ''): use(width)",
+        "if width is None: return\nuse(width)",
+        "if not width: pass\nelse: use(width)",
+        "return use(width) if width else ''",
+        "return width and use(width)",
+        "width is None or use(width)",
+        "is_given = width is not None\nif is_given: use(width)",
+        "if width is not None:\n    if width != 0: use(width)",
+        "if width is None: note = 'none'\nuse(width)",
+        "for _ in [1, 2]:\n    if width is None: continue\n    use(width)",
+        "while width:\n    use(width)\n    break",
+        "return [use(v) for k, v in {'width': width}.items() if v is not None]",
+    ]),
+    ("width=''", "if maybe(0): use(width)", [
+        "if width and maybe(0): use(width)",
+        "if maybe(0) and width != '': use(width)",
+        "if not maybe(0): return\nif width: use(width)",
+    ]),
+    ("width=UNSET", "use(width)", ["if width is not UNSET: use(width)"]),
+    ("width='auto'", "use(width)", ["if width != 'auto': use(width)"]),
+    ("**kw", "use(kw.get('width'))", [
+        "if kw.get('width'): use(kw['width'])",
+        "if (width := kw.pop('width', None)) is not None: use(width)",
+    ]),
+    ("**kw", "use(kw.get('width', UNSET))", [
+        "if 'width' in kw: use(kw['width'])",
+        "if 'width' not in kw: return\nuse(kw.pop('width'))",
+        "is_given = 'width' in kw\nif is_given: use(kw['width'])",
+        "if has(kw, 'width'): use(kw['width'])",
+        "try: use(kw['width'])\nexcept KeyError: pass",
+        "for k in kw:\n    if k == 'width': use(kw[k])",
+    ]),
+    # Here the empty value is replaced, always or sometimes.
+    ("width=None", "if width is None: width = 600\nif maybe(0): use(width)", [
+        "if width is None: width = 600\nif not maybe(0): return\nif width: use(width)",
+    ]),
+    ("width=None", "if width is None and maybe(0): width = 600\nuse(width)", [
+        "if width is None and maybe(0): width = 600\nif width is not None: use(width)",
+        "if width is None:\n    if not maybe(0): return\n    width = 600\nuse(width)",
+    ]),
+]
+WRAPPERS = [
+    "return BENEATH(**kw)",
+    "kw.setdefault('width', N)\nreturn BENEATH(**kw)",
+    "if maybe(N): kw.setdefault('width', N)\nreturn BENEATH(**kw)",
+    "if maybe(N): return BENEATH(**{'width': N, **kw})\nreturn BENEATH(**kw)",
+    "if maybe(N): return BENEATH(**kw)\nreturn BENEATH(**{'width': N, **kw})",
+    "if kw.get('width') is None and maybe(N): kw['width'] = N\nreturn BENEATH(**kw)",
+    "if 'wideN' in kw: kw['width'] = kw.pop('wideN')\nreturn BENEATH(**kw)",
+    "if 'width' in kw: kw['width'] = int(kw['width'])\nreturn BENEATH(**kw)",
+    "width = kw.pop('width', None)\nif width is not None: kw['width'] = width\nreturn BENEATH(**kw)",
+    "width = kw.pop('width', None)\nif width: return BENEATH(width=width, **kw)\nreturn BENEATH(**kw)",
+]
+
+
+def wrapped(name, parameters, body):
+    """Returns the code of a helper under one and two layers of wrappers, by what each name adds to `name`."""
+    code = {"": definition(name, parameters, body)}
+    for depth in 1, 2:
+        for beneath in [suffix for suffix in code if suffix.count("_") == depth - 1]:
+            for at, wrapper in enumerate(WRAPPERS):
+                text = re.sub(r"N\b", str(depth), wrapper).replace("BENEATH", name + beneath)
+                code[f"{beneath}_{at}"] = definition(f"{name}{beneath}_{at}", "**kw", text)
+    return code
+
+
+def default_mistakes():
+    families, pairs = {}, []
+    for at, (parameters, plain, spellings) in enumerate(USERS):
+        families[f"plain{at}"] = wrapped(f"plain{at}", parameters, plain)
+        for number, body in enumerate(spellings):
+            families[f"tested{at}x{number}"] = wrapped(f"tested{at}x{number}", parameters, body)
+            pairs.append((f"plain{at}", f"tested{at}x{number}"))
+
+    code = PRELUDE + "".join(text for family in families.values() for text in family.values())
+    python, (lists, _) = Python(code), report(code)
+
+    def defaults(helper):
+        return [row[1] for row in lists[helper] if row[0] == "width"]
+
+    for plain, tested in pairs:
+        for suffix in families[plain]:
+            real = {value for page in python.pages(f"{plain}{suffix}()") for value in page}
+            shown = {each for row in defaults(tested + suffix) for each in row.split(" or ") if "the value of" not in each}
+            layers = "".join(text for other, text in families[tested].items() if suffix.startswith(other))
+            if shown != real:
+                yield f"width really defaults to {real}, not {shown}\n{layers}"
+            elif defaults(tested + suffix) != defaults(plain + suffix):
+                yield f"{defaults(tested + suffix)} is {defaults(plain + suffix)} with no test\n{layers}"
+
+
+mistakes = list(default_mistakes())
+print(*sorted(mistakes, key=len)[:8], f"{len(mistakes)} mistakes", sep="\n")
+sys.exit(1 if mistakes else 0)
