@@ -5,7 +5,8 @@ None.
 
 ## Rules that must always hold
 1. An option that a wrapper consumes is never credited to the helper beneath it.
-2. The default shown is the one that really takes effect.
+2. The default shown is the one that really takes effect. The one that takes effect in a call with only the required
+   options is always among those shown.
 3. If options reach unknown code, the list is marked incomplete and no spelling is condemned.
 4. A list that says what becomes of "any other name" leaves out no option that works.
 5. A call whose options always take effect is never reported.
@@ -24,7 +25,10 @@ None.
 - Named parameters are options too, unless they're positional-only.
 - A function that only tests an option on its way down, to validate it or fill in a default, isn't named as its user.
   Unknown code is only named as a user if nothing else uses the option.
-- A wrapper that converts an option only when it's given, and puts it back under the same name, hasn't consumed it.
+- A row shows every default that can take effect, in the same words and order whether or not the helper tests the option
+  before using it. An empty value isn't shown if it's always replaced before it's used, or always makes the call raise.
+- A wrapper that converts an option only when it's given, and puts it back under the same name, hasn't consumed it. A
+  default that it converts is shown as it's written.
 - An unknown name that's quietly dropped is called misspelled if it's within one slip in three letters of an option, and
   otherwise swallowed. One that raises an exception is always called misspelled.
 - A helper that uses every name it gets, as one that writes HTML attributes does, has no misspellings.

@@ -17,8 +17,11 @@ fn Tracer.run_branch(
   take state: State,
   arms: [Arm],
   otherwise: [Statement],
+  rest: [Statement],
 ) -> List<State> {
   tidied = @tidied_option(state, arms, otherwise)
+  skips_use = (otherwise.has(:skip) or arms.any(arm => arm.body.has(:skip)))
+    and rest.any(statement => @moved_by(state, statement) is none)
   var ends = List<State>(), untaken: State? = state
   for arm in arms {
     before = untaken.take() else break
@@ -28,6 +31,7 @@ fn Tracer.run_branch(
       none
     }
 
+    @frame.is_tidy = not skips_use
     Split { passed, failed } = @split(before, arm.test, excused) catch _ { break }
     ends += @run_block(listed(passed), arm.body)
     untaken = failed
@@ -175,33 +179,47 @@ fn Tracer.decide(edit self, take state: State, test: Expr, tidied: Text?) -> Spl
         else => true
       })
 
-      @note_test(state, Value { atoms: concerned }, @site(left), tidied)
-      @note_test(state, other, @site(right), tidied)
+      @note_test(edit state, Value { atoms: concerned }, @site(left), tidied)
+      @note_test(edit state, other, @site(right), tidied)
       if is_lookup { return @split_on_entry(state, other, subject, test, tidied) }
 
-      divide(
+      var split = divide(
         state,
         left,
         subject,
         (value, passes) => conditions.part_where(value, comparison, other, passes),
       )
+      @take_sides(
+        edit split,
+        @site(left),
+        (_, passes) => conditions.part_where(subject, comparison, other, passes),
+      )
+      @take_sides(edit split, @site(right), (_, _) => other)
+      split
     }
     else => {
       subject = @evaluate(edit state, test)
-      @note_test(state, subject, @site(test), tidied)
-      divide(copy state, test, subject, (value, passes) => part_with_truth(state, value, passes))
+      @note_test(edit state, subject, @site(test), tidied)
+      var split =
+        divide(copy state, test, subject, (value, passes) => part_with_truth(state, value, passes))
+      @take_sides(edit split, @site(test), (side, passes) => part_with_truth(side, subject, passes))
+      split
     }
   }
 }
 
-fn Tracer.note_test(edit self, state: State, value: Value, site: Site, tidied: Text?) {
+fn Tracer.note_test(edit self, edit state: State, value: Value, site: Site, tidied: Text?) {
   // A page that passes None on purpose means for it to be dropped.
   counted = value.atoms.filter(
     atom => not (atom is :given(given) | :key(given)
       and given.alias == tidied
       and conditions.truth(atom).may_pass)
   )
-  @note_items(state, Value { atoms: counted }, site, :tested, @frame.function)
+  @note_items(edit state, Value { atoms: counted }, site, :tested, @frame.function)
+  if counted.size < value.atoms.size and @is_on_route(site, value) and not is_at(state, site) {
+    @arrive(edit state, site)
+    if @frame.is_tidy { @trace.route.tidying.add(site) }
+  }
 }
 
 // Records the names that the keys of an open bundle are compared with.
@@ -231,15 +249,23 @@ fn Tracer.split_on_entry(
 
   if state.heap[id].bundle.is_open() { @trace.names.add(name) }
   entry = state.heap[id].bundle.get(name)
-  @note_test(state, entry, @site(test), tidied)
+  @note_test(edit state, entry, @site(test), tidied)
 
   var with_entry = copy state
   with_entry.heap[id].bundle.put(name, entry.present())
   state.heap[id].bundle.put(name, only(:absent))
-  Split {
+  var split = Split {
     passed: if entry.may_be_present() { with_entry } else { none },
     failed: if entry.may_be_absent() { state } else { none },
   }
+
+  @take_sides(edit split, @site(test), (_, passes) => if passes {
+    entry.present()
+  } else {
+    only(:absent)
+  })
+
+  split
 }
 
 fn part_with_truth(state: State, value: Value, is_truthy: Bool) -> Value {
@@ -300,6 +326,10 @@ fn Tracer.choose(edit self, edit state: State, test: Expr, sides: [Expr]) -> Val
     value = if sides.get(at) is some(expr) {
       @evaluate(edit path, expr) catch _ { continue }
     } else {
+      if path.last_steps != state.last_steps {
+        @trace.route.stored.extend(path.last_steps.map(step => step.site))
+      }
+
       python_bool(at == 0)
     }
 
@@ -332,12 +362,20 @@ fn Tracer.first_to_stop(edit self, edit state: State, parts: [Expr], stops_at: B
     if not stops_at
         or not part_with_truth(state, value, false).atoms.is_empty()
         or @frame.is_watched {
-      @note_test(state, value, @site(part), none)
+      @note_test(edit state, value, @site(part), none)
     }
 
     stopping = part_with_truth(state, value, stops_at)
-    if not stopping.atoms.is_empty() { exits.push((state, stopping)) }
-    if part_with_truth(state, value, not stops_at).atoms.is_empty() and not @is_on_page() { break }
+    going = part_with_truth(state, value, not stops_at)
+    is_tested = is_at(state, @site(part))
+    if not stopping.atoms.is_empty() {
+      var stopped = copy state
+      if is_tested { @take_side(edit stopped, @site(part), stopping) }
+      exits.push((stopped, stopping))
+    }
+
+    if going.atoms.is_empty() and not @is_on_page() { break }
+    if is_tested { @take_side(edit state, @site(part), going) }
   }
 
   join_exits(edit state, exits)

@@ -14,7 +14,10 @@ data Context {
   dictionaries: List<Bundle>,
   key: Text,
   is_watched: Bool,
+  last_steps: List<Step>,
 }
+
+data Ending { result: Value, last_steps: List<Step> }
 
 fn Context.is_same_call(self, other: Context) -> Bool {
   @function == other.function
@@ -35,7 +38,7 @@ fn Arguments.values(self) -> List<Value> {
 
 fn Tracer.call(edit self, edit state: State, call: Call, expr: Expr) -> Value fails Raised {
   callee = @evaluate(edit state, call.callee)
-  @note(state, callee, @site(call.callee))
+  @note(edit state, callee, @site(call.callee))
   has_bundle = call.arguments.any(argument => argument.passing == :keywords)
   calling = Calling { site: @site(expr), name: call.callee.source, source: expr.source, has_bundle }
 
@@ -206,7 +209,7 @@ fn Tracer.call_function(
   if not calling.has_bundle {
     // In `escape(title)`, it's the caller that uses the title. It isn't passing an option on.
     for at, edit value in arguments.positional {
-      @note(state, value, calling.site.below("{at}"))
+      @note(edit state, value, calling.site.below("{at}"))
       value = value.spent(calling.source)
     }
 
@@ -260,18 +263,24 @@ fn Tracer.enter(
   site: Site,
 ) -> Value fails Raised {
   passed = arguments.values()
-  @trace.calls[site] = (@trace.calls.get(site) else false) or state.carries_option(passed)
+  has_option = state.carries_option(passed)
+  if has_option or not is_astray(state) {
+    @trace.calls[site] = (@trace.calls.get(site) else false) or has_option
+  }
+
   is_watched = @frame.is_watched and not @watch.bystanders.has(site)
 
   project = @project
   function = project.function(id)
   shared = state.reachable(passed).keys()
+  is_on_route = is_watched or has_option
   context = Context {
     function: id,
     arguments,
     dictionaries: shared.map(each => state.heap[each].bundle),
     key: @frame.key,
     is_watched,
+    last_steps: if is_on_route { state.last_steps } else { [] },
   }
 
   // A function that shares no dictionary leaves this state as it is, wherever it raises.
@@ -281,11 +290,17 @@ fn Tracer.enter(
   if @active.any(each => each.is_same_call(context)) { return only(:computed(function.name)) }
   if @finished.get(id) is some(calls)
       and calls.first_where(call => call.0 == context) is some(call) {
-    return call.1 else fail Raised {}
+    ending = call.1 else fail Raised {}
+    if is_on_route { state.last_steps = ending.last_steps }
+    return ending.result
   }
 
   @work += arguments.keywords.entries.size
-  var inner = State { heap: Map.of(shared, each => (each, state.heap[each])) }
+  var inner = State {
+    heap: Map.of(shared, each => (each, state.heap[each])),
+    last_steps: context.last_steps,
+  }
+
   @bind(edit inner, id, arguments) catch e {
     @may_raise(state)
     fail e
@@ -302,6 +317,7 @@ fn Tracer.enter(
   })
 
   ends = @run_block([inner], function.body)
+  for end in ends { @note_return(end, route.end_of(id)) }
   var frame = replace(edit @frame, outer)
   _ = @active.pop()
   if frame.raised is some(raised) { @may_raise_from(state, raised) }
@@ -315,9 +331,19 @@ fn Tracer.enter(
     fail e
   }
 
+  // Only an assistant's tests can decide what its caller does next.
+  if shared.is_empty() and after.last_steps != context.last_steps {
+    @arrive(edit after, route.end_of(id))
+  }
+
+  if is_on_route { state.last_steps = after.last_steps }
+
   kept = after.reachable([result] + shared.map(each => only(:dictionary(each))))
   for each in kept { state.heap[each] = after.heap[each] }
-  if kept.is_empty() { @finished.get_or_insert(id, []).push((context, result)) }
+  if kept.is_empty() {
+    @finished.get_or_insert(id, []).push((context, Ending { result, last_steps: after.last_steps }))
+  }
+
   result
 }
 

@@ -8,7 +8,7 @@ fn Tracer.allocate(edit self, edit state: State, take bundle: Bundle) -> Value {
 
 // Returns what `**value` spreads.
 fn Tracer.contents(edit self, edit state: State, value: Value, site: Site, source: Str) -> Bundle {
-  @note(state, value, site)
+  @note(edit state, value, site)
   var contents: Bundle? = none
   for atom in value.atoms {
     bundle = if atom is :dictionary(id) | :view(id, :items) {
@@ -83,7 +83,7 @@ fn Tracer.call_builtin(
 ) -> Value? fails Raised {
   if name is "builtins.len" | "builtins.bool" | "builtins.isinstance" | "builtins.callable" {
     for at, value in arguments.positional {
-      @note_test(state, value, calling.site.below("{at}"), none)
+      @note_test(edit state, value, calling.site.below("{at}"), none)
     }
 
     return only(:computed(calling.source))
@@ -166,7 +166,7 @@ fn Tracer.call_with_key(
   key = arguments.positional[0]
   second = arguments.positional.get(1)
   @note(
-    state,
+    edit state,
     Value { atoms: key.atoms.filter(atom => atom is not :key(_)) },
     calling.site.below("0"),
   )
@@ -175,7 +175,7 @@ fn Tracer.call_with_key(
     if key.atoms.any(atom => atom is :any_key(_)) { @note_candidates(state, only(:dictionary(id))) }
     if state.heap[id].bundle.is_open() { @note_candidates(state, key) }
     if method is "__getitem__" | "__delitem__" | "pop" and second is none {
-      @may_miss(state, id, key)
+      @may_miss(edit state, id, key, calling.site)
     }
 
     return apply_to_each_key(edit state.heap[id].bundle, method, key, second)
@@ -183,14 +183,14 @@ fn Tracer.call_with_key(
 
   if changes_dictionary(method) {
     if second is some(stored) {
-      @note(state, stored, calling.site.below("1"), :handed_to(calling.source))
+      @note(edit state, stored, calling.site.below("1"), :handed_to(calling.source))
     }
 
     return @call_unknown_method(edit state, id, arguments, calling)
   }
 
   @may_raise(state)
-  entry = @any_entry(state, id, calling)
+  entry = @any_entry(edit state, id, calling)
   if method == "get" { entry.or_else(second else python_none()) } else { entry }
 }
 
@@ -255,11 +255,11 @@ fn apply_to_entry(edit bundle: Bundle, method: Str, key: Str, second: Value?) ->
 }
 
 // Reads an entry whose key is only known when the code runs.
-fn Tracer.any_entry(edit self, state: State, id: Int, calling: Calling) -> Value {
+fn Tracer.any_entry(edit self, edit state: State, id: Int, calling: Calling) -> Value {
   bundle = state.heap[id].bundle
   var atoms = Set.of(bundle.rest.atoms)
   for key, entry in bundle.entries {
-    @note(state, entry, calling.site.below(key), :handed_to(calling.source))
+    @note(edit state, entry, calling.site.below(key), :handed_to(calling.source))
     atoms.extend(entry.atoms)
   }
 

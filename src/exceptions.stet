@@ -39,12 +39,23 @@ fn Tracer.run_attempt(edit self, state: State, attempt: Attempt) -> List<State> 
 }
 
 // Records the KeyError that looking up this key may raise.
-fn Tracer.may_miss(edit self, state: State, id: Int, key: Value) {
-  if @frame.raised is none { return }
+fn Tracer.may_miss(edit self, edit state: State, id: Int, key: Value, lookup: Site) {
   name = key.text() else return @may_raise(state)
-  if not state.heap[id].bundle.get(name).may_be_absent() { return }
+  entry = state.heap[id].bundle.get(name)
+  site = lookup.below("[]")
+
+  // After `has_icon = "icon" in kw`, we can't see that the lookup is only made if it'll work.
+  is_guarded = state.last_steps.any(step => @trace.route.stored.has(step.site))
+  is_on_route = @is_on_route(site, entry)
+  if is_on_route { @arrive(edit state, site) }
+  if not entry.may_be_absent() or (@frame.raised is none and not is_guarded) { return }
 
   var missing = copy state
   missing.heap[id].bundle.put(name, only(:absent))
+  if is_on_route { @take_side(edit missing, site, only(:absent)) }
+  if is_guarded {
+    @trace.route.link(missing.last_steps, route.end_of(@frame.function))
+  }
+
   @may_raise(missing)
 }

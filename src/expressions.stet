@@ -93,7 +93,7 @@ fn Tracer.attribute(edit self, edit state: State, owner: Value, name: Str, expr:
   }
 
   site = @site(expr).below(".")
-  @note(state, owner, site)
+  @note(edit state, owner, site)
   @release(edit state, others, site, expr.source)
   result
 }

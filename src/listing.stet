@@ -1,9 +1,10 @@
 // Works out a helper's full list of options, each with its default and the function that uses it.
 import ./probe { Fate, Prober }
 import ./project { FunctionId, Project }
+import ./route
 import ./syntax { Constant }
-import ./trace { Trace, Use }
-import ./values { Atom }
+import ./trace { Site, Trace, Use }
+import ./values { Atom, Conversion, Value }
 
 pub data Listing {
   helper: FunctionId,
@@ -52,7 +53,8 @@ fn probed(project: Project, helper: FunctionId) -> Listing {
     if fate != :taken { return Name { name, fate, rows: [] } }
 
     omitted = prober.omit(name, supplied)
-    var credits = final_credits(credits_for(project, name, supplied, omitted, stranger))
+    var credits =
+      final_credits(after_conversions(credits_for(project, name, supplied, omitted, stranger)))
     if not omitted.returns and not prober.always_raises() {
       for edit credit in credits { credit.default = [:required] }
     }
@@ -80,15 +82,19 @@ fn user_of(use: Use, supplied: Trace, stranger: Trace) -> User {
   User { function: use.user, alias: use.given.alias, unknown }
 }
 
-// One user of an option, and what it gets in the option's place. `default` is empty if it gets
-// nothing, because that code isn't reached.
+// One user of an option, and what it has in the option's place. `default` is empty if that code
+// isn't reached, and no test explains why.
 data Credit {
   user: User,
   only_tests: Bool,
-  is_converted: Bool,
-  default: List<Default> = [],
-  real_values: List<Default> = [],
+  conversion: Conversion?,
+  arriving: List<Default>,  // the defaults that no test turns away
+  default: List<Default>,
+  real_values: List<Default>,
 }
+
+// Whether leaving the option out may keep this code from being reached.
+fn Credit.may_be_skipped(self) -> Bool { @arriving.is_empty() or @arriving.size < @default.size }
 
 fn credits_for(
   project: Project,
@@ -97,26 +103,71 @@ fn credits_for(
   omitted: Trace,
   stranger: Trace,
 ) -> List<Credit> {
-  var credits = Map<(User, Bool, Bool), Credit>()
+  var groups = Map<(User, Bool, Conversion?), List<Use>>()
   for use in supplied.uses {
     user = user_of(use, supplied, stranger)
-    only_tests = use.manner == :tested
-    is_converted = use.given.is_converted
-    edit credit = credits.get_or_insert((user, only_tests, is_converted), Credit {
+    groups.get_or_insert((user, use.manner == :tested, use.given.conversion), []).push(use)
+  }
+
+  groups.map(((user, only_tests, conversion), uses) => {
+    var seen = values.nothing(), default = Set<Default>()
+    has_value = uses.any(use => not use.is_of_key)
+    for use in uses {
+      if use.is_of_key and has_value { continue }
+      seen.include(omitted.seen_at(use.site))
+      default.extend(defaults_at(project, name, use.site, supplied, omitted))
+    }
+
+    Credit {
       user,
       only_tests,
-      is_converted,
-    })
+      conversion,
+      arriving: defaults_in(project, name, seen),
+      default: default.keys(),
+      real_values: defaults_in(project, name, Value { atoms: seen.atoms.filter(is_real_value) }),
+    }
+  })
+}
 
-    seen = omitted.seen.get(use.site) else continue
-    for atom in seen.atoms {
-      default = as_default(project, atom) else continue
-      if default != :option(name) { credit.default.push_unique(default) }
-      if is_real_value(atom) { credit.real_values.push(default) }
+// Returns what arrives at a use, and what the tests on the way to it turn away.
+fn defaults_at(
+  project: Project,
+  name: Str,
+  use: Site,
+  supplied: Trace,
+  omitted: Trace,
+) -> List<Default> {
+  var defaults = defaults_in(project, name, omitted.seen_at(use))
+  if omitted.route.tested.is_empty() { return defaults }
+
+  for gate in route.gates(use, supplied.route, omitted.route) {
+    turned_away = defaults_in(project, name, gate.turned_away)
+    for default in turned_away { defaults.push_unique(default) }
+
+    // A test that replaces nothing doesn't change the order either.
+    tested = defaults_in(project, name, omitted.seen_at(gate.site))
+    if not turned_away.is_empty() or tested.all(default => defaults.has(default)) {
+      put_in_order(edit defaults, tested)
     }
   }
 
-  credits.values()
+  defaults
+}
+
+// Those that `order` doesn't have stay where they are.
+fn put_in_order(edit defaults: List<Default>, order: [Default]) {
+  var ordered = order.filter(default => defaults.has(default)).reversed()
+  for edit default in defaults {
+    if order.has(default) {
+      default = ordered.pop() else panic("neither list has one twice")
+    }
+  }
+}
+
+fn defaults_in(project: Project, name: Str, value: Value) -> List<Default> {
+  Set.of(value.atoms.filter_map(atom => as_default(project, atom)))
+    .keys()
+    .filter(default => default != :option(name))
 }
 
 // None, "", 0 and sentinels are what a wrapper tests for, in order to fill in the real default.
@@ -125,23 +176,52 @@ fn is_real_value(atom: Atom) -> Bool {
   constant.kind != :marker and (constant.is_truthy or constant.shown == "False")
 }
 
-// Leaves out the users that an option only passes on its way to another.
-fn final_credits(take credits: List<Credit>) -> List<Credit> {
-  // A wrapper that converts an option consumes it, unless it leaves the default to the next layer.
-  is_left = credits.any(credit => credit.is_converted)
-    and credits.all(credit => credit.is_converted or credit.only_tests or credit.default.is_empty())
-  credits.retain(credit => if is_left {
-    credit.is_converted or credit.only_tests
-  } else {
-    not credit.is_converted
-  })
+// A wrapper that converts an option consumes it, unless it leaves the default to the next layer.
+fn after_conversions(take credits: List<Credit>) -> List<Credit> {
+  conversions = credits.filter_map(credit => credit.conversion)
+  is_left = not conversions.is_empty()
+    and credits.all(
+      credit => credit.conversion is not none or credit.only_tests or credit.may_be_skipped()
+    )
+  if not is_left { return credits.filter(credit => credit.conversion is none) }
 
+  var kept = List<Credit>(), originals = List<Default>()
+  for credit in take credits {
+    converts = credit.conversion is none
+      or conversions.any(
+        later => later != credit.conversion and later.function == credit.user.function
+      )
+    if converts and not credit.only_tests and credit.may_be_skipped() {
+      originals += credit.arriving
+    } else {
+      kept.push(credit)
+    }
+  }
+
+  // A default that's converted on the way is shown as it's written.
+  results = conversions.map(conversion => Default.code(conversion.source))
+  originals.retain(default => not results.has(default))
+  for edit credit in kept {
+    written = credit.default.flat_map(default => if results.has(default) {
+      copy originals
+    } else {
+      [default]
+    })
+
+    credit.default = Set.of(written).keys()
+  }
+
+  kept
+}
+
+// Leaves out the users that an option only passes on its way to another.
+fn final_credits(credits: [Credit]) -> List<Credit> {
   tests = credits.filter(credit => credit.only_tests)
   var uses = credits.filter(credit => not credit.only_tests)
   if uses.is_empty() { return tests }
   if uses.any(use => use.user.unknown is none) { uses.retain(use => use.user.unknown is none) }
 
-  // In `if icon: draw(icon)`, the default is what the test sees.
+  // If nothing on the way says more, the default is what the option's tests see.
   for edit use in uses {
     if use.default.is_empty() {
       use.default = Set.of(tests.flat_map(test => test.default)).keys()

@@ -318,3 +318,43 @@ test "a sentinel isn't shown as a default" {
   expect options_of("NO = object()\ndef f(icon=NO):\n  if icon is not NO: draw(icon)")
     == "icon unset by f, others refused"
 }
+
+test "each user has the default that its own test turns away" {
+  users = "def g(a=None):\n  if a: draw(a)\ndef h(a=''):\n  if a: draw(a)\n"
+  expect options_of("{users}def f(**kw): g(**kw); h(**kw)")
+    == "a None by g & '' by h, others refused"
+}
+
+test "an empty value isn't a default if it's replaced, or makes the call raise" {
+  helper = each(
+    "def g(a=None):\n  if a is None: raise Stop\n  draw(a)",
+    "def g(**kw): draw(kw['a'])",
+    "def g(**kw):\n  if 'a' in kw: note()\n  is_late = time() is None\n  draw(kw['a'])",
+    "def g(a=None):\n  if a is None: a = 1\n  if shown(): draw(a)",
+    "def fill(kw):\n  if 'a' not in kw: kw['a'] = 1; return\ndef g(**kw): fill(kw); draw(kw['a'])",
+  )
+  expect options_of("{helper}\ndef f(**kw):\n  if big(): kw.setdefault('a', 1)\n  g(**kw)")
+    .starts_with("a 1 by g, others")
+}
+
+test "a wrapper's empty default is shown if the helper beneath has none" {
+  tag = "def tag(**attrs): return [f'\{k}=\{v}' for k, v in attrs.items()]\n"
+  wrapper = "def f(id=None, **kw):\n  if id is not None: "
+  passing = each("kw.setdefault('id', id)", "return tag(id=id, **kw)")
+  expect options_of("{tag}{wrapper}{passing}\n  return tag(**kw)") == "id None by tag, others taken"
+  expect options_of("{tag}{wrapper}kw['id'] = id\n  return tag(**kw)")
+    == "id unset by tag, others taken"
+}
+
+test "a flag whose name is written out has the defaults that its test sees" {
+  flags = "def g(**kw): return [k for k, v in kw.items() if v]\n"
+  expect options_of(
+    "{flags}def f(big=False, **kw):\n  if late(): kw['big'] = True\n  g(**\{'big': big, **kw})"
+  ) == "big True|False by g, others taken"
+}
+
+test "a default that a wrapper converts is shown beside the one beneath" {
+  lines =
+    "if dark(): kw.setdefault('color', 'NAVY')\nif 'color' in kw: kw['color'] = kw['color'].lower()"
+  expect options_in("{lines}\nbase(**kw)") == "color 'NAVY'|'red' by base, others refused"
+}

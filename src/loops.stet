@@ -1,8 +1,8 @@
 part of trace
 
 // One time around a loop. `key` is the entry or the name that it's about, if there is one.
-data Pass { item: Value, key: Text? = none, how_often: HowOften }
-type HowOften = once | at_most_once | any_number
+data Pass { item: Value, key: Text? = none, entry: Value? = none, how_often: HowOften }
+type HowOften = not_at_all | once | at_most_once | any_number
 
 // The states that have left the innermost loop's body early.
 data Jumps { stopped: List<State> = [], skipped: List<State> = [] }
@@ -15,15 +15,53 @@ fn Tracer.run_each(edit self, take state: State, each: Loop) -> List<State> fail
   var states: List<State> = [state]
   for pass in passes {
     if @work > max_work { break }
+    missed = @look_for_entry(edit states, each, pass)
     states = match pass.how_often {
+      :not_at_all => missed else states
       :once => @run_pass(states, each, pass)
-      :at_most_once => settle(@run_pass(states, each, pass) + states)
+      :at_most_once => settle(@run_pass(states, each, pass) + (missed else states))
       :any_number => @until_settled(states, (tracer, before) => tracer.run_pass(before, each, pass))
     }
   }
 
   stopped = replace(edit @frame.jumps, outer).stopped
   @run_block(states, each.otherwise) + stopped
+}
+
+// A loop over a dictionary is a test of whether each entry is there. If this entry is on the
+// option's route, it returns the states that go on without it.
+fn Tracer.look_for_entry(
+  edit self,
+  edit states: List<State>,
+  each: Loop,
+  pass: Pass,
+) -> List<State>? {
+  site = @site(each.over).below(try pass.key)
+  entry = try pass.entry
+  if not @is_on_route(site, entry) { return none }
+
+  var missed = List<State>()
+  for edit state in states {
+    // Where a wrapper's test has kept a value from being passed on, that value is the default.
+    withheld = state.last_steps.filter_map(step => if @watch.tidying.has(step.site) {
+      none
+    } else {
+      step.tested
+    })
+
+    blank = if pass.how_often == :not_at_all and not withheld.is_empty() {
+      Value { atoms: withheld }
+    } else {
+      only(:absent)
+    }
+
+    @arrive(edit state, site)
+    var without = copy state
+    if entry.may_be_absent() { @take_side(edit without, site, blank) }
+    missed.push(without)
+  }
+
+  missed
 }
 
 fn Tracer.run_pass(edit self, states: [State], each: Loop, pass: Pass) -> List<State> {
@@ -83,7 +121,7 @@ fn Tracer.until_settled(
 }
 
 fn Tracer.passes_over(edit self, edit state: State, over: Value, expr: Expr) -> List<Pass> {
-  @note(state, over, @site(expr))
+  @note(edit state, over, @site(expr))
   var passes = List<Pass>()
   for atom in over.atoms {
     match atom {
@@ -107,7 +145,6 @@ fn Tracer.passes_over(edit self, edit state: State, over: Value, expr: Expr) -> 
 fn entry_passes(bundle: Bundle, side: Side) -> List<Pass> {
   var passes = List<Pass>()
   for key, entry in bundle.entries {
-    if not entry.may_be_present() { continue }
     givens = entry.givens()
     name = if givens.is_empty() {
       only(:constant(text_constant(key)))
@@ -118,7 +155,14 @@ fn entry_passes(bundle: Bundle, side: Side) -> List<Pass> {
     passes.push(Pass {
       item: side_of(side, name, entry),
       key,
-      how_often: if entry.may_be_absent() { :at_most_once } else { :once },
+      entry,
+      how_often: if not entry.may_be_present() {
+        :not_at_all
+      } else if entry.may_be_absent() {
+        :at_most_once
+      } else {
+        :once
+      },
     })
   }
 

@@ -37,23 +37,30 @@ pub fn Prober.always_raises(self) -> Bool { not @survey.returns }
 
 // The value is a true one, so that it isn't mistaken for the None that often means "left out".
 pub fn Prober.supply(self, name: Str) -> Trace {
-  trace.run(@project, @helper, call_with(name, only(:given(Given {
-    option: name,
-    alias: name,
-    known: values.Known { is_truthy: true },
-  }))))
+  trace.run(
+    @project,
+    @helper,
+    call_with(name, only(:given(Given {
+      option: name,
+      alias: name,
+      known: values.Known { is_truthy: true },
+    }))),
+    Watch { wants_route: true },
+  )
 }
 
 // Traces a call without the option, and watches the places that it reached when it was `supplied`.
 pub fn Prober.omit(self, name: Str, supplied: Trace) -> Trace {
   watch = Watch {
     omitted: name,
-    sites: Set.of(supplied.uses.map(use => use.site)),
+    sites: Set.of(supplied.uses.map(use => use.site) + supplied.route.before.keys()),
     bystanders: Set.of(supplied.calls.filter_map((site, carries) => if carries {
       none
     } else {
       site
     })),
+    tidying: supplied.route.tidying,
+    wants_route: true,
   }
 
   trace.run(@project, @helper, call_with(name, only(:absent)), watch)

@@ -1,12 +1,17 @@
 // The variables and dictionaries of one function, at one point on one path.
 import ./bundle { Bundle }
 import ./project { FunctionId }
+import ./route { Step }
 import ./values { Atom, Value, only }
 
 // `holder` is the unknown code that has been handed this dictionary, if any has.
 pub data Dictionary { bundle: Bundle, maker: FunctionId, holder: Text? = none }
 
-pub data State { variables: Map<Text, Value> = Map(), heap: Map<Int, Dictionary> = Map() }
+pub data State {
+  variables: Map<Text, Value> = Map(),
+  heap: Map<Int, Dictionary> = Map(),
+  last_steps: List<Step> = [],  // how far along the option's route this path may be
+}
 
 // Returns the state after two paths meet.
 pub fn State.or_else(take self, other: State) -> State {
@@ -17,6 +22,7 @@ pub fn State.or_else(take self, other: State) -> State {
     if ours.holder is none { ours.holder = theirs.holder }
   }
 
+  for step in other.last_steps { @last_steps.push_unique(step) }
   self
 }
 

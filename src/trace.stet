@@ -1,12 +1,13 @@
 // Walks through one call of a helper without running it, and records what becomes of the options.
-part expressions, calls, dictionaries, branches, loops, exceptions, survey
+part expressions, calls, dictionaries, branches, loops, exceptions, steps, survey
 
 import ./bundle { Bundle }
 import ./conditions { Outcome, for_any }
 import ./project { FunctionId, Meaning, Project }
+import ./route { Route, Step }
 import ./state { Dictionary, Facts, State, settle }
 import ./syntax { Argument, Arm, Attempt, Call, Constant, Entry, Expr, Loop, Statement, Target }
-import ./values { Atom, Given, Side, Value, nothing, only, text_constant }
+import ./values { Atom, Conversion, Given, Side, Value, nothing, only, text_constant }
 
 // `more` is what any further positional arguments may be, if their number isn't known.
 pub data Arguments {
@@ -23,8 +24,8 @@ pub type Manner =
   | tested           // it decides a condition
   | handed_to(Text)  // it's in a dictionary that this unknown code gets
 
-// `user` is the function that's credited with it.
-pub data Use { given: Given, user: FunctionId, site: Site, manner: Manner }
+// `user` is the function that's credited with it. A loop may use an option's key alone.
+pub data Use { given: Given, user: FunctionId, site: Site, manner: Manner, is_of_key: Bool }
 
 // A TypeError that Python would raise in binding the arguments of `callee`.
 pub data Clash { option: Text, kind: ClashKind, callee: Text, caller: FunctionId }
@@ -38,7 +39,10 @@ pub data Trace {
   calls: Map<Site, Bool> = Map(),  // each call that was followed, and whether it ever got an option
   spreads: Set<(FunctionId, Int)> = Set(),  // the nodes that call unknown code with a `**`
   seen: Map<Site, Value> = Map(),  // what arrived at each site that was watched
+  route: Route = Route {},
 }
+
+pub fn Trace.seen_at(self, site: Site) -> Value { @seen.get(site) else nothing() }
 
 // To find an option's default, a call is traced without it, while watching the sites that used it.
 // `bystanders` are the calls that it didn't pass through, which may reach the same sites.
@@ -46,7 +50,9 @@ pub data Watch {
   omitted: Text? = none,
   sites: Set<Site> = Set(),
   bystanders: Set<Site> = Set(),
+  tidying: Set<Site> = Set(),  // from the route that the option took
   wants_names: Bool = false,
+  wants_route: Bool = false,
 }
 
 // Every path through the code that was being traced raises an exception.
@@ -64,6 +70,7 @@ type Frame {
   is_watched: Bool = false,
   key: Text = "",            // the entries that the loops around this code are on
   is_raising: Bool = false,  // whether it's an exception that's being evaluated
+  is_tidy: Bool = false,     // whether the latest branch leaves nothing undone but a move
   exits: List<(State, Value)> = [],
   jumps: Jumps = Jumps {},
   raised: List<State>? = none,  // none unless a handler is waiting
@@ -79,7 +86,7 @@ type Tracer {
   dictionaries_made: Int = 0,
   work: Int = 0,
   active: List<Context> = [],
-  finished: Map<FunctionId, List<(Context, Value?)>> = Map(),
+  finished: Map<FunctionId, List<(Context, Ending?)>> = Map(),
   // the definitions of globals and defaults that are being evaluated
   defining: List<(Size, Int)> = [],
 }
@@ -111,12 +118,12 @@ fn Site.below(self, key: Str) -> Site { Site { ..self, key: "{@key}/{key}" } }
 
 // Returns the states in which the block runs to its end.
 fn Tracer.run_block(edit self, take states: List<State>, block: [Statement]) -> List<State> {
-  for statement in block {
+  for at, statement in block {
     var next = List<State>()
     for state in take states {
       @work += 1
       if @work > max_work { return [] }
-      next += (@run_statement(state, statement) catch _ { [] })
+      next += (@run_statement(state, statement, block[at + 1..]) catch _ { [] })
     }
 
     states = settle(next)
@@ -125,15 +132,20 @@ fn Tracer.run_block(edit self, take states: List<State>, block: [Statement]) -> 
   states
 }
 
-fn Tracer.run_statement(edit self, take state: State, statement: Statement) -> List<State>
-    fails Raised {
+// `rest` is what follows the statement in its block.
+fn Tracer.run_statement(
+  edit self,
+  take state: State,
+  statement: Statement,
+  rest: [Statement],
+) -> List<State> fails Raised {
   match statement {
     :evaluate(expr) => _ = @evaluate(edit state, expr)
     :assign(targets, expr) => {
       start = @history.size
       var value = @evaluate(edit state, expr)
       if targets is [:item(_, key)] and text_of(state, key) is some(name) {
-        value = converted(value, name, @history[start..])
+        value = converted(value, name, @history[start..], @frame.function)
       }
 
       if targets is [:local(name)] and value.atoms.size > 1 {
@@ -146,10 +158,11 @@ fn Tracer.run_statement(edit self, take state: State, statement: Statement) -> L
     :leave(expr) => {
       var value = @evaluate(edit state, expr)
       if not @frame.is_assistant {
-        @note(state, value, @site(expr))
+        @note(edit state, value, @site(expr))
         value = value.spent(expr.source)
       }
 
+      @note_return(state, @site(expr))
       @frame.exits.push((state, value))
       return []
     }
@@ -164,7 +177,7 @@ fn Tracer.run_statement(edit self, take state: State, statement: Statement) -> L
       fail Raised {}
     }
     :attempt(attempt) => return @run_attempt(state, attempt)
-    :branch(arms, otherwise) => return @run_branch(state, arms, otherwise)
+    :branch(arms, otherwise) => return @run_branch(state, arms, otherwise, rest)
     :for_each(each) => return @run_each(state, each)
     :repeat(arm, otherwise) => return @run_while(state, arm, otherwise)
     :stop => {
@@ -201,10 +214,10 @@ fn each_dictionary_apart(take state: State, variable: Str, value: Value) -> List
 }
 
 // After `kw["color"] = kw["color"].lower()`, the entry still stands for the option.
-fn converted(take value: Value, key: Str, used: [Given]) -> Value {
-  if value.atoms is not [:computed(_)] { return value }
+fn converted(take value: Value, key: Str, used: [Given], function: FunctionId) -> Value {
+  [:computed(source)] = value.atoms else return value
   given = used.first_where(each => each.alias == key) else return value
-  only(:given(Given { option: given.option, alias: key, is_converted: true }))
+  only(:given(Given { ..given, literal: none, conversion: Conversion { function, source } }))
 }
 
 // `origin` is the expression that the value came from.
@@ -232,7 +245,7 @@ fn Tracer.assign(edit self, edit state: State, target: Target, value: Value, ori
 // Records that the options in this value are used here. It doesn't look inside dictionaries.
 fn Tracer.note(
   edit self,
-  state: State,
+  edit state: State,
   value: Value,
   site: Site,
   manner: Manner = :used,
@@ -248,14 +261,25 @@ fn Tracer.note(
     how = if @frame.is_raising and manner == :used { Manner.tested } else { manner }
 
     // What takes a key's place isn't a default, so it gets a site that nothing arrives at.
-    place = if atom is :key(_) { site.below("=") } else { site }
-    @trace.uses.add(Use { given, user: user else @frame.function, site: place, manner: how })
+    is_of_key = atom is :key(_)
+    place = if is_of_key { site.below("=") } else { site }
+    @trace.uses.add(Use {
+      given,
+      user: user else @frame.function,
+      site: place,
+      manner: how,
+      is_of_key,
+    })
+
+    if is_of_key and @watch.wants_route { @trace.route.link(state.last_steps, place) }
     if manner == :used { @history.push(given) }
   }
 
   if @frame.is_watched and @watch.sites.has(site) {
     @trace.seen.get_or_insert(site, nothing()).include(state.snapshot(value))
   }
+
+  if @is_on_route(site, value) { @arrive(edit state, site) }
 }
 
 fn Tracer.note_names(edit self, bundle: Bundle) {
@@ -271,11 +295,11 @@ fn Tracer.release(
   receiver: Str,
   may_change: Bool = true,
 ) {
-  @note_items(state, value, site, :used, @frame.function)
+  @note_items(edit state, value, site, :used, @frame.function)
   for id in state.reachable([value]) {
     dictionary = state.heap[id]
     for key, entry in dictionary.bundle.entries {
-      @note_items(state, entry, site.below(key), :handed_to(receiver), dictionary.maker)
+      @note_items(edit state, entry, site.below(key), :handed_to(receiver), dictionary.maker)
     }
 
     if may_change {
@@ -287,15 +311,17 @@ fn Tracer.release(
 
 fn Tracer.note_items(
   edit self,
-  state: State,
+  edit state: State,
   value: Value,
   site: Site,
   manner: Manner,
   user: FunctionId,
 ) {
-  @note(state, value, site, manner, user)
+  @note(edit state, value, site, manner, user)
   for atom in value.atoms {
     :sequence(items) = atom else continue
-    for at, item in items { @note_items(state, item, site.below("{at}"), manner, user) }
+    for at, item in items {
+      @note_items(edit state, item, site.below("{at}"), manner, user)
+    }
   }
 }

@@ -2,15 +2,17 @@
 import ./project { FunctionId }
 import ./syntax { Constant }
 
-// The value of an option that's being followed. `alias` is the name that it now goes by. It's
-// converted once a wrapper has put something that's made from it back under the same name.
+// The value of an option that's being followed. `alias` is the name that it now goes by.
 pub data Given {
   option: Text,
   alias: Text,
   literal: Constant? = none,
   known: Known = Known {},
-  is_converted: Bool = false,
+  conversion: Conversion? = none,
 }
+
+// The code with which a wrapper has made something from an option, to put back under the same name.
+pub data Conversion { function: FunctionId, source: Text }
 
 // How earlier tests of an option came out, so that a later test agrees with them.
 pub data Known { is_truthy: Bool? = none, is_none: Bool? = none }

@@ -36,7 +36,7 @@ class Python:
     """Runs the helpers. Each shows what it uses by calling `use`, and `maybe(n)` may go either way."""
 
     def __init__(self, code):
-        self.scope = {"use": lambda value: self.used.append(value), "maybe": lambda n: self.choices[n]}
+        self.scope = {"use": lambda value: self.used.append(value), "maybe": lambda n: self.choices[n], "same": lambda x: x}
         exec(code, self.scope)
 
     def pages(self, call):
@@ -104,9 +104,9 @@ WRAPPERS = [
     "if maybe(N): return BENEATH(**kw)\nreturn BENEATH(**{'width': N, **kw})",
     "if kw.get('width') is None and maybe(N): kw['width'] = N\nreturn BENEATH(**kw)",
     "if 'wideN' in kw: kw['width'] = kw.pop('wideN')\nreturn BENEATH(**kw)",
-    "if 'width' in kw: kw['width'] = int(kw['width'])\nreturn BENEATH(**kw)",
+    "if 'width' in kw: kw['width'] = same(kw['width'])\nreturn BENEATH(**kw)",
     "width = kw.pop('width', None)\nif width is not None: kw['width'] = width\nreturn BENEATH(**kw)",
-    "width = kw.pop('width', None)\nif width: return BENEATH(width=width, **kw)\nreturn BENEATH(**kw)",
+    "width = kw.pop('width', UNSET)\nif width is not UNSET: return BENEATH(width=width, **kw)\nreturn BENEATH(**kw)",
 ]
 
 
@@ -138,9 +138,13 @@ def default_mistakes():
     for plain, tested in pairs:
         for suffix in families[plain]:
             real = {value for page in python.pages(f"{plain}{suffix}()") for value in page}
+            # A page may also give None under the option's second name, which a helper may then replace.
+            aliases = [row[0] for row in lists[plain + suffix] if row[0].startswith("wide")]
+            blanks = [python.pages(f"{plain}{suffix}({alias}=None)") for alias in aliases]
+            possible = real | {value for pages in blanks for page in pages for value in page if value != "None"}
             shown = {each for row in defaults(tested + suffix) for each in row.split(" or ") if "the value of" not in each}
             layers = "".join(text for other, text in families[tested].items() if suffix.startswith(other))
-            if shown != real:
+            if not real <= shown <= possible:
                 yield f"width really defaults to {real}, not {shown}\n{layers}"
             elif defaults(tested + suffix) != defaults(plain + suffix):
                 yield f"{defaults(tested + suffix)} is {defaults(plain + suffix)} with no test\n{layers}"

@@ -1,0 +1,72 @@
+// The order in which a call passes the places that use or test one option.
+//
+// An option's default is what arrives at its use when it's left out. But in `if width: draw(width)`
+// the default is None, which never arrives. Comparing the routes with and without the option finds
+// the values that a test turns away like that.
+import ./project { FunctionId }
+import ./trace { Site }
+import ./values { Atom, Value, nothing, only }
+
+// `tested` is what a test found in the option's place, if the site is one and the option is
+// omitted.
+pub data Step { site: Site, tested: Atom? = none }
+
+// Where a path is once a test has sent it a way that the supplied option doesn't go. Only something
+// else in the option's place takes it there.
+pub const astray = Step { site: Site { function: FunctionId { file: 0, index: 0 }, node: -4 } }
+
+// The site that every way out of a function leads to.
+pub fn end_of(function: FunctionId) -> Site { Site { function, node: -3 } }
+
+pub data Route {
+  before: Map<Site, Set<Step>> = Map(),   // the steps that may come just before each site
+  returns: Map<Site, Set<Step>> = Map(),  // the same for each `return`
+  tested: Map<Site, Value> = Map(),       // what gets past each test without an exception
+  tidying: Set<Site> = Set(),             // the tests that only drop, move or fill in the option
+  stored: Set<Site> = Set(),              // those whose answer is kept, to be acted on later
+}
+
+pub fn Route.link(edit self, steps: [Step], site: Site) {
+  @before.get_or_insert(site, Set()).extend(steps)
+  for step in steps {
+    if step.tested is some(atom) {
+      @tested.get_or_insert(step.site, nothing()).atoms.push_unique(atom)
+    }
+  }
+}
+
+// A test on the way to a use, and the values that get that far and no further.
+pub data Gate { site: Site, turned_away: Value }
+
+// Returns the tests that come before `use` when the option is supplied, the nearest first.
+pub fn gates(use: Site, supplied: Route, omitted: Route) -> List<Gate> {
+  var gates = List<Gate>(), nearer = Set.of([use]), waiting = Deque<Site>()
+  var going_on = Set<Step>()  // the steps that lead to the use, or to a site that's nearer to it
+  waiting.push_back(use)
+  while waiting.pop_front() is some(later) {
+    if omitted.before.get(later) is some(steps) { going_on.add_all(steps) }
+    for Step { site, .. } in supplied.before.get(later) else continue {
+      if not nearer.add(site) { continue }
+      waiting.push_back(site)
+
+      tested = omitted.tested.get(site) else continue
+      can_return_past_use = not nearer.has(end_of(site.function))
+      atoms = tested.atoms.filter(atom => {
+        step = Step { site, tested: atom }
+        not going_on.has(step)
+          or (can_return_past_use and may_return_early(step, supplied, omitted))
+      })
+
+      // What's left out of a dictionary is unset for the code that gets the dictionary.
+      is_unset = supplied.tidying.has(site) and not atoms.is_empty()
+      gates.push(Gate { site, turned_away: if is_unset { only(:absent) } else { Value { atoms } } })
+    }
+  }
+
+  gates
+}
+
+// Whether this step may lead to a `return` that a call with the option never gets to.
+fn may_return_early(step: Step, supplied: Route, omitted: Route) -> Bool {
+  omitted.returns.any((site, steps) => steps.has(step) and not supplied.returns.has(site))
+}

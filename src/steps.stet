@@ -1,0 +1,40 @@
+part of trace
+
+// Whether this is one of the option's sites. `value` is what's there now.
+fn Tracer.is_on_route(self, site: Site, value: Value) -> Bool {
+  if not @watch.wants_route or @frame.is_raising { return false }
+  value.atoms.any(atom => atom is :given(_)) or (@frame.is_watched and @watch.sites.has(site))
+}
+
+fn Tracer.arrive(edit self, edit state: State, site: Site) {
+  @trace.route.link(state.last_steps, site)
+  state.last_steps = [Step { site }]
+}
+
+fn is_at(state: State, site: Site) -> Bool { state.last_steps is [step] and step == Step { site } }
+fn is_astray(state: State) -> Bool { state.last_steps is [step] and step == route.astray }
+
+// Records that a path leaves the test at `site` with this part of what was tested.
+fn Tracer.take_side(self, edit state: State, site: Site, part: Value) {
+  if @frame.is_watched {
+    state.last_steps = state.snapshot(part).atoms.map(atom => Step { site, tested: atom })
+  } else if part.givens().is_empty() {
+    state.last_steps = [route.astray]
+  }
+}
+
+// The same for both sides of a test, if it's on the route.
+fn Tracer.take_sides(self, edit split: Split, site: Site, part: fn(State, Bool) -> Value) {
+  if edit split.passed is some(state) and is_at(state, site) {
+    @take_side(edit state, site, part(state, true))
+  }
+
+  if edit split.failed is some(state) and is_at(state, site) {
+    @take_side(edit state, site, part(state, false))
+  }
+}
+
+fn Tracer.note_return(edit self, state: State, site: Site) {
+  if @frame.is_assistant or state.last_steps.is_empty() or is_astray(state) { return }
+  @trace.route.returns.get_or_insert(site, Set()).extend(state.last_steps)
+}
