@@ -164,6 +164,10 @@ test "code with too many paths is said to be, and nothing is guessed about it" w
 fn expect_result(kit: Str, command: Str, expected: CommandResult) {
   with_site(() => {
     scenarios.write_file("kit.py", kit)
+    scenarios.write_file(
+      "page.py",
+      "from kit import button\nbutton(\"Apply\", size=14)\nbutton(\"Visit\", color=\"green\")\n",
+    )
     expect run_command(command) == expected
   })
 }
@@ -335,4 +339,98 @@ test "an empty default that's always replaced isn't shown" with scenarios {
 
     """
   expect_result(kit, "kit.py", CommandResult { stdout })
+}
+
+test "a parameter that's only checked for and handed on may be swallowed" with scenarios {
+  kit = `
+    def tag(text, color="black", **options):
+        return f'<b style="color: {color}">{text}</b>'
+
+    def button(text, size=None, **options):
+        if size is not None:
+            options.setdefault("font_size", size)
+        return tag(text, **options)
+    `
+  stdout = """
+    tag (kit.py:1)
+      OPTION  DEFAULT     USED BY
+      color   'black'     tag
+      text    (required)  tag
+      Any other name is swallowed.
+
+    button (kit.py:4)
+      OPTION  DEFAULT     USED BY
+      color   'black'     tag
+      text    (required)  tag
+      Swallowed, with no effect: font_size, size
+      Any other name is swallowed.
+
+    page.py:2: swallowed: button accepts 'size', but nothing uses it.
+    Checked 2 calls on 1 page, and found 1 problem.
+
+    """
+  expect_result(kit, "kit.py page.py", CommandResult { exit_code: 1, stdout })
+}
+
+test "an entry that's only checked for and handed on may be swallowed" with scenarios {
+  kit = `
+    def tag(text, color="black", **options):
+        return f'<b style="color: {color}">{text}</b>'
+
+    def button(text, **options):
+        if "size" in options:
+            options.setdefault("font_size", options.pop("size"))
+        return tag(text, **options)
+    `
+  stdout = """
+    tag (kit.py:1)
+      OPTION  DEFAULT     USED BY
+      color   'black'     tag
+      text    (required)  tag
+      Any other name is swallowed.
+
+    button (kit.py:4)
+      OPTION  DEFAULT     USED BY
+      color   'black'     tag
+      text    (required)  tag
+      Swallowed, with no effect: font_size, size
+      Any other name is swallowed.
+
+    page.py:2: swallowed: button accepts 'size', but nothing uses it.
+    Checked 2 calls on 1 page, and found 1 problem.
+
+    """
+  expect_result(kit, "kit.py page.py", CommandResult { exit_code: 1, stdout })
+}
+
+test "an option whose check changes something else is in use" with scenarios {
+  kit = `
+    def tag(text, color="black", **options):
+        return f'<b style="color: {color}">{text}</b>'
+
+    def button(text, size=None, **options):
+        if size is not None:
+            options.setdefault("font_size", size)
+            options.setdefault("color", "navy")
+        return tag(text, **options)
+    `
+  stdout = """
+    tag (kit.py:1)
+      OPTION  DEFAULT     USED BY
+      color   'black'     tag
+      text    (required)  tag
+      Any other name is swallowed.
+
+    button (kit.py:4)
+      OPTION  DEFAULT            USED BY
+      color   'navy' or 'black'  tag
+      size    None               button
+      text    (required)         tag
+      Swallowed, with no effect: font_size
+      Any other name is swallowed.
+
+    Checked 2 calls on 1 page, and found 0 problems.
+
+    """
+  expect_result(kit, "kit.py page.py", CommandResult { stdout })
 }
