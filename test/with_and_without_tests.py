@@ -150,6 +150,127 @@ def default_mistakes():
                 yield f"{defaults(tested + suffix)} is {defaults(plain + suffix)} with no test\n{layers}"
 
 
-mistakes = list(default_mistakes())
+# A wrapper's parameters, its body with no check of size, and ways to write the same with one. A body that doesn't end
+# with a return goes on to `return BENEATH(**kw)`.
+HANDING_ON = [
+    ("size=None, **kw", "kw.setdefault('font', size)", [
+        "if size is not None: kw.setdefault('font', size)",
+        "if size: kw.setdefault('font', size)",
+        "size and kw.setdefault('font', size)",
+        "if size is not None and 'font' not in kw: kw['font'] = size",
+        "if size is not None:\n    if 'font' not in kw: kw['font'] = size",
+        "if size is None: pass\nelse: kw = {'font': size, **kw}",
+        "if size is not None: kw = dict(font=size) | kw",
+        "if size is not None: kw['font'] = kw.get('font', size)",
+        "if size is None: return BENEATH(**kw)\nkw.setdefault('font', size)",
+        "if size is not None: kw.setdefault('font', size)\nelse: kw.setdefault('font', 12)",
+        "if size is None: size = 12\nkw.setdefault('font', size)",
+        "kw.setdefault('font', size if size is not None else 12)",
+        "kw.setdefault('font', size or 12)",
+        "is_given = size is not None\nif is_given: kw.setdefault('font', size)",
+        "if isinstance(size, int): kw.setdefault('font', size)",
+        "if size is not None:\n    for k in ('font',): kw.setdefault(k, size)",
+        "for k, v in [('font', size)]:\n    if v is None: continue\n    kw.setdefault(k, v)",
+    ]),
+    ("size=None, **kw", "kw['font'] = size", [
+        "if size is not None: kw['font'] = size",
+        "if size is not None: kw.update(font=size)",
+        "if size is not None: kw.update({'font': size})",
+        "if size is not None: kw |= {'font': size}",
+        "if size is not None: kw = dict(kw, font=size)",
+        "if size is not None:\n    kw = kw.copy()\n    kw['font'] = size",
+        "if size is not None:\n    font = size\n    kw['font'] = font",
+        "if size is not None: kw['font'] = size\nelse: kw['font'] = 12",
+        "kw.update({'font': size} if size is not None else {})",
+        "more = {}\nif size is not None: more = {'font': size}\nkw.update(more)",
+    ]),
+    ("size=None, **kw", "return BENEATH(font=size, **kw)", [
+        "if size is not None: return BENEATH(font=size, **kw)",
+        "if size is None: return BENEATH(**kw)\nreturn BENEATH(font=size, **kw)",
+        "return BENEATH(font=size, **kw) if size is not None else BENEATH(**kw)",
+        "if size is None: out = BENEATH(font=12, **kw)\nelse: out = BENEATH(font=size, **kw)\nreturn out",
+        "if size is not None: return f'<p>{BENEATH(font=size, **kw)}'\nreturn f'<p>{BENEATH(**kw)}'",
+        "if True:\n    if size is not None: return BENEATH(font=size, **kw)",
+        "return BENEATH(**({'font': size} if size is not None else {}), **kw)",
+    ]),
+    ("**kw", "kw.setdefault('font', kw.pop('size', None))", [
+        "if 'size' in kw: kw.setdefault('font', kw.pop('size'))",
+        "if 'size' in kw:\n    size = kw.pop('size')\n    kw.setdefault('font', size)",
+        "if 'size' in kw:\n    kw.setdefault('font', kw['size'])\n    del kw['size']",
+        "if (size := kw.pop('size', None)) is not None: kw.setdefault('font', size)",
+        "for old, new in [('size', 'font')]:\n    if old in kw: kw.setdefault(new, kw.pop(old))",
+    ]),
+]
+
+# In each of these, giving size changes something else.
+CHANGING = [
+    "if size is not None:\n    kw.setdefault('font', size)\n    kw.setdefault('color', 'navy')",
+    "if size is not None:\n    kw.setdefault('font', size)\n    use('big')",
+    "if size is not None: kw.update(font=size, color='navy')",
+    "if size is not None: kw.setdefault('font', size)\nelse: kw['color'] = 'navy'",
+    "if size is not None: kw.setdefault('font', size)\nelif True: use('small')",
+    "kw['color'] = 'navy'\nif size is not None: kw = {'font': size}",
+    "kw['color'] = 'navy'\nif size is not None: kw['font'] = size\nelse: kw['font'] = kw.pop('color')",
+    "if size is not None: return BENEATH(font=size, color='navy', **kw)",
+    "if size is not None: return BENEATH(font=size, **kw)\nuse('small')",
+    "if size is not None:\n    kw['font'] = size\n    return",
+    "if size is not None: kw['font'] = size; n = 2 + 1\nelse: n = 2 - 1\nuse(n)",
+    "color = 'navy'\nif size is not None and False: color = size\nelif size is None: color = 'pink'\nuse(color)",
+    "is_given = size is not None\nif is_given: kw.setdefault('font', size)\nuse(is_given)",
+    "is_given = size is not None\nif is_given: kw.setdefault('font', size)\nif is_given: use('big')",
+    "size and use('big')",
+    "kw['color'] = 'navy' if size is not None else 'pink'",
+    "more = {'font': size} if size is not None else {'color': 'navy'}\nkw.update(more)",
+    "given = {'size': size}\nfor k in ('size',):\n    if given.get(k) is None: continue\n    use(k)",
+]
+BENEATH = {
+    "uses": ("font=10, color='black', plain=False", "use(color)\nuse(font)"),
+    "ignores": ("color='black', **kw", "use(color)"),
+    "removes": ("**kw", "if 'font' in kw: del kw['font']\nuses(**kw)"),
+    "overwrites": ("**kw", "kw['font'] = 20\nuses(**kw)"),
+    "may_remove": ("plain=False, **kw", "if plain: kw.pop('font', None)\nuses(**kw)"),
+}
+ARGUMENTS = ["size=14", "size=number", "size=14, font=9", "size=14, plain=True", "size=number, plain=True"]
+
+
+def swallowing_mistakes():
+    helpers, twins = {}, {}
+
+    def add(parameters, body, beneath):
+        name = f"wrapper{len(helpers)}"
+        if not body.splitlines()[-1].startswith("return"):
+            body += "\nreturn BENEATH(**kw)"
+        helpers[name] = definition(name, parameters, body.replace("BENEATH", beneath))
+        return name
+
+    for beneath in BENEATH:
+        for parameters, plain, spellings in HANDING_ON:
+            twin = add(parameters, plain, beneath)
+            twins |= {add(parameters, body, beneath): twin for body in spellings}
+        for body in CHANGING:
+            add("size=None, **kw", body, beneath)
+
+    code = PRELUDE + "number = int('14')\n" + "".join(definition(name, *each) for name, each in BENEATH.items())
+    code += "".join(helpers.values())
+    calls = [(name, arguments) for name in helpers for arguments in ARGUMENTS]
+    python, (lists, findings) = Python(code), report(code, [f"{name}({arguments})" for name, arguments in calls])
+    found = {call: [each.replace(call[0], "f") for each in own if "'size'" in each] for call, own in zip(calls, findings)}
+
+    def has_effect(name, arguments):
+        others = arguments.partition(", ")[2]
+        return python.pages(f"{name}({arguments})") != python.pages(f"{name}({others})")
+
+    for name, text in helpers.items():
+        is_swallowed = any(re.match(r"Swallowed.*\bsize\b", row[0]) for row in lists[name])
+        if is_swallowed == has_effect(name, "size=14"):
+            yield f"size is listed as {'swallowed' if is_swallowed else 'working'}\n{text}"
+        for arguments in ARGUMENTS:
+            if name in twins and found[name, arguments] != (expected := found[twins[name], arguments]):
+                yield f"({arguments}) gets {found[name, arguments]}, but {expected} with no check\n{text}"
+            if "font" not in arguments and bool(found[name, arguments]) == has_effect(name, arguments):
+                yield f"({arguments}) gets {found[name, arguments]}, which isn't what happens\n{text}"
+
+
+mistakes = [*default_mistakes(), *swallowing_mistakes()]
 print(*sorted(mistakes, key=len)[:8], f"{len(mistakes)} mistakes", sep="\n")
 sys.exit(1 if mistakes else 0)
