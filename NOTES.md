@@ -10,7 +10,8 @@ None.
 3. If options reach unknown code, the list is marked incomplete and no spelling is condemned.
 4. A list that says what becomes of "any other name" leaves out no option that works.
 5. A call whose options always take effect is never reported.
-6. My helpers and pages are only read. They are never run or changed.
+6. An option that's only checked for and handed on, to where nothing uses it, is reported as swallowed.
+7. My helpers and pages are only read. They are never run or changed.
 
 ## Other rules
 - Options reach unknown code if a name that isn't listed could get there, as in `requests.get(**options)`. Handing one
@@ -25,6 +26,9 @@ None.
 - Named parameters are options too, unless they're positional-only.
 - A function that only tests an option on its way down, to validate it or fill in a default, isn't named as its user.
   Unknown code is only named as a user if nothing else uses the option.
+- Checking an option only in order to hand it on isn't a use of it. If what's handed on is then ignored, removed or
+  overwritten, or loses to a value that's already there, the call is reported as it would be without the check. A check
+  that changes anything else is a use, and so is one that keeps a page's 0 or `''` from being handed on.
 - A row shows every default that can take effect, in the same words and order whether or not the helper tests the option
   before using it. An empty value isn't shown if it's always replaced before it's used, or always makes the call raise.
 - A wrapper that converts an option only when it's given, and puts it back under the same name, hasn't consumed it. A

@@ -17,80 +17,17 @@ fn Tracer.run_branch(
   take state: State,
   arms: [Arm],
   otherwise: [Statement],
-  rest: [Statement],
+  sequel: Sequel,
 ) -> List<State> {
-  tidied = @tidied_option(state, arms, otherwise)
-  skips_use = (otherwise.has(:skip) or arms.any(arm => arm.body.has(:skip)))
-    and rest.any(statement => @moved_by(state, statement) is none)
   var ends = List<State>(), untaken: State? = state
-  for arm in arms {
+  for at, arm in arms {
     before = untaken.take() else break
-    excused: Text? = if tidied is some(name) and @only_tidies(before, arm, otherwise, name) {
-      name
-    } else {
-      none
-    }
-
-    @frame.is_tidy = not skips_use
-    Split { passed, failed } = @split(before, arm.test, excused) catch _ { break }
-    ends += @run_block(listed(passed), arm.body)
+    Split { passed, failed } = @split_at(before, arm.test, :branch(arms[at..], otherwise, sequel))
+    ends += @run_block(listed(passed), arm.body, sequel)
     untaken = failed
   }
 
-  ends + @run_block(listed(untaken), otherwise)
-}
-
-// In `if "size" in kw: del kw["size"]`, the test doesn't make size an option. This returns the
-// entry's name, if all that the branches do is to drop, move or fill in that one entry.
-fn Tracer.tidied_option(self, state: State, arms: [Arm], otherwise: [Statement]) -> Text? {
-  var tidied: Text? = none
-  for at in 0..=arms.size {
-    for statement in if at < arms.size { arms[at].body[..] } else { otherwise } {
-      name = try (@moved_by(state, statement) else filled_by(state, statement))
-      if tidied is some(earlier) and earlier != name { return none }
-      tidied = name
-    }
-  }
-
-  tidied
-}
-
-// Filling an entry in is only tidying as long as it isn't done to the option's own value.
-fn Tracer.only_tidies(
-  edit self,
-  state: State,
-  arm: Arm,
-  otherwise: [Statement],
-  name: Str,
-) -> Bool {
-  fills_if_passed = arm.body.any(statement => @moved_by(state, statement) is none)
-  fills_if_failed = otherwise.any(statement => @moved_by(state, statement) is none)
-  if not fills_if_passed and not fills_if_failed { return true }
-
-  Split { passed, failed } = @split(state, arm.test, name) catch _ { return true }
-  not (fills_if_passed and passed is not none) and not (fills_if_failed and failed is not none)
-}
-
-fn Tracer.moved_by(self, state: State, statement: Statement) -> Text? {
-  match statement {
-    :skip => "{try @frame.key.cut_last('/').1}"
-    :delete(_, key) => text_of(state, key)
-    :assign([:item(_, _) | :local(_)], Expr { form: :local(name), .. }) => option_in(state, name)
-    :evaluate(expr) | :assign([:item(_, _)], expr) => entry_read_by(state, expr)?.key
-    else => none
-  }
-}
-
-fn filled_by(state: State, statement: Statement) -> Text? {
-  match statement {
-    :assign([:item(_, key)], _) => text_of(state, key)
-    :assign([:local(name)], _) => option_in(state, name)
-    else => none
-  }
-}
-
-fn option_in(state: State, variable: Str) -> Text? {
-  state.variables.get(variable)?.givens().first()?.alias
+  ends + @run_block(listed(untaken), otherwise, sequel)
 }
 
 fn text_of(state: State, expr: Expr) -> Text? {
@@ -102,7 +39,7 @@ fn text_of(state: State, expr: Expr) -> Text? {
 }
 
 // `default` is what the expression gives if the entry is absent.
-data EntryRead { dictionary: Int, key: Text, is_removed: Bool, default: Value }
+data EntryRead { variable: Text, dictionary: Int, key: Text, is_removed: Bool, default: Value }
 
 // Recognizes `d[key]`, `d.get(key)` and `d.pop(key)`, where d is a local.
 fn entry_read_by(state: State, expr: Expr) -> EntryRead? {
@@ -128,29 +65,33 @@ fn entry_in(
   is_removed: Bool,
   take default: Value,
 ) -> EntryRead? {
-  :local(name) = owner.form else return none
-  [:dictionary(dictionary)] = (try state.variables.get(name)).atoms else return none
-  EntryRead { dictionary, key: try text_of(state, key), is_removed, default }
+  :local(variable) = owner.form else return none
+  dictionary = try dictionary_in(state, owner)
+  EntryRead { variable, dictionary, key: try text_of(state, key), is_removed, default }
 }
 
-fn Tracer.split(edit self, take state: State, test: Expr, tidied: Text? = none) -> Split
-    fails Raised {
+fn dictionary_in(state: State, expr: Expr) -> Int? {
+  :local(name) = expr.form else return none
+  if (try state.variables.get(name)).atoms is [:dictionary(id)] { id } else { none }
+}
+
+fn Tracer.split(edit self, take state: State, test: Expr) -> Split fails Raised {
   @work += state.weight()
-  split = @decide(state, test, tidied)
+  split = @decide(state, test)
   if not @is_on_page() { return split }
   Split { passed: split.passed else split.failed, failed: split.failed else split.passed }
 }
 
-fn Tracer.decide(edit self, take state: State, test: Expr, tidied: Text?) -> Split fails Raised {
+fn Tracer.decide(edit self, take state: State, test: Expr) -> Split fails Raised {
   match test.form {
     :negation(inner) => {
-      Split { passed, failed } = @split(state, inner, tidied)
+      Split { passed, failed } = @split(state, inner)
       Split { passed: failed, failed: passed }
     }
     :logic(parts, stops_at) => {
       var going: State? = state, stopped: State? = none
       for part in parts {
-        Split { passed, failed } = @split(going.take() else break, part, tidied) catch _ { break }
+        Split { passed, failed } = @split(going.take() else break, part) catch _ { break }
         stopped = either_state(stopped, if stops_at { passed } else { failed })
         going = if stops_at { failed } else { passed }
       }
@@ -179,9 +120,16 @@ fn Tracer.decide(edit self, take state: State, test: Expr, tidied: Text?) -> Spl
         else => true
       })
 
-      @note_test(edit state, Value { atoms: concerned }, @site(left), tidied)
-      @note_test(edit state, other, @site(right), tidied)
-      if is_lookup { return @split_on_entry(state, other, subject, test, tidied) }
+      @note_test(edit state, Value { atoms: concerned }, @site(left))
+      @note_test(edit state, other, @site(right))
+      if is_lookup { return @split_on_entry(state, other, subject, test) }
+
+      is_about_blanks = other.atoms.all(atom => conditions.is_blank(atom))
+      @mark_by_value(
+        @site(left),
+        atom => not is_about_blanks
+          or for_any(other, each => conditions.compare(comparison, atom, each)).may_pass,
+      )
 
       var split = divide(
         state,
@@ -199,7 +147,8 @@ fn Tracer.decide(edit self, take state: State, test: Expr, tidied: Text?) -> Spl
     }
     else => {
       subject = @evaluate(edit state, test)
-      @note_test(edit state, subject, @site(test), tidied)
+      @note_test(edit state, subject, @site(test))
+      @mark_by_value(@site(test), atom => conditions.truth(atom).may_fail)
       var split =
         divide(copy state, test, subject, (value, passes) => part_with_truth(state, value, passes))
       @take_sides(edit split, @site(test), (side, passes) => part_with_truth(side, subject, passes))
@@ -208,18 +157,8 @@ fn Tracer.decide(edit self, take state: State, test: Expr, tidied: Text?) -> Spl
   }
 }
 
-fn Tracer.note_test(edit self, edit state: State, value: Value, site: Site, tidied: Text?) {
-  // A page that passes None on purpose means for it to be dropped.
-  counted = value.atoms.filter(
-    atom => not (atom is :given(given) | :key(given)
-      and given.alias == tidied
-      and conditions.truth(atom).may_pass)
-  )
-  @note_items(edit state, Value { atoms: counted }, site, :tested, @frame.function)
-  if counted.size < value.atoms.size and @is_on_route(site, value) and not is_at(state, site) {
-    @arrive(edit state, site)
-    if @frame.is_tidy { @trace.route.tidying.add(site) }
-  }
+fn Tracer.note_test(edit self, edit state: State, value: Value, site: Site) {
+  @note_items(edit state, value, site, :tested, @frame.function)
 }
 
 // Records the names that the keys of an open bundle are compared with.
@@ -240,7 +179,6 @@ fn Tracer.split_on_entry(
   container: Value,
   key: Value,
   test: Expr,
-  tidied: Text?,
 ) -> Split {
   ([:dictionary(id) | :view(id, :keys)], some(name)) = (container.atoms[..], key.text()) else {
     @release(edit state, container, @site(test), test.source, may_change: false)
@@ -249,7 +187,7 @@ fn Tracer.split_on_entry(
 
   if state.heap[id].bundle.is_open() { @trace.names.add(name) }
   entry = state.heap[id].bundle.get(name)
-  @note_test(edit state, entry, @site(test), tidied)
+  @note_test(edit state, entry, @site(test))
 
   var with_entry = copy state
   with_entry.heap[id].bundle.put(name, entry.present())
@@ -319,7 +257,12 @@ fn narrow(edit state: State, expr: Expr, part: fn(Value) -> Value) {
 
 // Evaluates `a if test else b`. With no `sides`, it gives the test's own True or False.
 fn Tracer.choose(edit self, edit state: State, test: Expr, sides: [Expr]) -> Value fails Raised {
-  Split { passed, failed } = @split(copy state, test)
+  Split { passed, failed } = if sides.is_empty() {
+    @split(copy state, test)
+  } else {
+    @split_at(copy state, test, :choice(sides))
+  }
+
   var exits = List<(State, Value)>()
   for at, side in take [passed, failed] {
     var path = side else continue
@@ -362,7 +305,7 @@ fn Tracer.first_to_stop(edit self, edit state: State, parts: [Expr], stops_at: B
     if not stops_at
         or not part_with_truth(state, value, false).atoms.is_empty()
         or @frame.is_watched {
-      @note_test(edit state, value, @site(part), none)
+      @note_test(edit state, value, @site(part))
     }
 
     stopping = part_with_truth(state, value, stops_at)

@@ -316,7 +316,7 @@ fn Tracer.enter(
     is_watched,
   })
 
-  ends = @run_block([inner], function.body)
+  ends = @run_block([inner], function.body, Sequel { ending: "return None" })
   for end in ends { @note_return(end, route.end_of(id)) }
   var frame = replace(edit @frame, outer)
   _ = @active.pop()

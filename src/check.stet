@@ -1,11 +1,12 @@
 // Checks one call on a page for options that are misspelled, swallowed or supplied twice.
 import ./bundle { Bundle }
+import ./conditions
 import ./listing { Listing }
 import ./probe { Prober }
 import ./project { FunctionId, Project }
 import ./spelling
 import ./syntax { Constant }
-import ./trace { Arguments, PageCall, Trace }
+import ./trace { Arguments, PageCall, Site, Trace }
 import ./values { Atom, Given, Value, only }
 
 pub data Finding { option: Text, problem: Problem }
@@ -197,5 +198,24 @@ fn Checker.idle_flaw(self, name: Str, call: PageCall, traced: Trace) -> Flaw? {
     }
   }
 
-  if uses.is_empty() { :unused_here } else { none }
+  if uses.all(use => @is_only_a_check(name, literal, use.site)) { :unused_here } else { none }
+}
+
+// A test that only hands an option on may still count in one call, since it may pick out the value
+// that the page wrote. This says whether it's no use of the option even so.
+fn Checker.is_only_a_check(self, name: Str, literal: Constant?, site: Site) -> Bool {
+  probe = @probes[name]
+  if probe.uses.any(use => use.site == site) { return false }
+  written = literal else return true
+
+  // After `if mode != "off": kw["mode"] = mode`, "off" has an effect if it keeps a default out.
+  written.is_truthy
+    and probe.route.tidying.has(site)
+    and @prober.omit(name, probe)
+      .seen_at(site).atoms
+      .all(
+        atom => atom is :absent | :supplied(_, _)
+          or atom == :constant(written)
+          or conditions.is_blank(atom)
+      )
 }

@@ -24,6 +24,17 @@ const helpers = `
   def data(**kw):
     extra = {k: kw.pop(k) for k in list(kw) if k.startswith('data_')}
     return base(**kw) + tag(**extra)
+  def scaled(scale=None, fixed=False, **kw):
+    if scale is not None: kw.setdefault('size', scale)
+    if fixed: kw['size'] = 2
+    return base(**kw)
+  def large(**kw): return scaled(size=9, **kw)
+  def tinted(tint='blue', **kw):
+    if tint and tint != 'off': kw['color'] = tint
+    return base(**kw)
+  def shaded(shade=None, **kw):
+    if shade in ('black', 'white'): kw['color'] = shade
+    return base(**kw)
   `
 
 fn problems(page: Str) -> Text {
@@ -58,6 +69,9 @@ test "a call whose options all take effect isn't reported" {
     "pick('strict', icon='x')",
     "optional(color=None, size=0)",
     "tag(colr=1)",
+    "scaled(scale=0)",
+    "tinted(tint='')",
+    "tinted(tint='off')",
     "data(data_id=1, size=2)",
     "look = \{}\nif x(): look['color'] = 1\nelse: look['colour'] = 2\nbritish(**look)",
     "look = \{'colr': 1}\nmend(look)\nplain(**look)",
@@ -86,6 +100,13 @@ test "what's certain is still reported there" {
 test "an option that nothing reads is swallowed" {
   expect problems("sink(weight=1)") == "weight swallowed"
   expect problems("strict(width=3)") == "width swallowed here"
+}
+
+test "a check doesn't save an option that's handed on and then lost" {
+  expect problems("scaled(scale={each("3", "0", "n")}, fixed=True)") == "scale swallowed here"
+  expect problems("scaled(scale=3, size=4)") == "scale twice as size"
+  expect problems("large(scale=3)") == "scale swallowed"
+  expect problems("shaded(shade='grey')") == "shade swallowed here"
 }
 
 test "an option may be supplied twice by the page, a wrapper or an alias" {

@@ -45,6 +45,15 @@ pub fn truth(atom: Atom) -> Outcome {
   }
 }
 
+// Whether this is what code has in place of an option that's left out, or a tuple of such values.
+pub fn is_blank(atom: Atom) -> Bool {
+  match atom {
+    :constant(constant) => constant.kind == :marker or not constant.is_truthy
+    :sequence(items) => items.all(item => item.atoms.all(is_blank))
+    else => false
+  }
+}
+
 fn known_of(atom: Atom) -> Known {
   if atom is :given(Given { known, .. }) | :supplied(_, known) | :anything(known) {
     known

@@ -83,7 +83,7 @@ fn Tracer.call_builtin(
 ) -> Value? fails Raised {
   if name is "builtins.len" | "builtins.bool" | "builtins.isinstance" | "builtins.callable" {
     for at, value in arguments.positional {
-      @note_test(edit state, value, calling.site.below("{at}"), none)
+      @note_test(edit state, value, calling.site.below("{at}"))
     }
 
     return only(:computed(calling.source))

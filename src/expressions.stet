@@ -7,7 +7,13 @@ fn Tracer.evaluate(edit self, edit state: State, expr: Expr) -> Value fails Rais
 
   match expr.form {
     :constant(constant) => only(:constant(constant))
-    :local(name) => if state.variables.get(name) is some(value) { value } else { unknown(expr) }
+    :local(name) => {
+      if @frame.answers.get(name) is some(tests) {
+        for test in copy tests { @record_test(test) }
+      }
+
+      if state.variables.get(name) is some(value) { value } else { unknown(expr) }
+    }
     :outer(_) | :imported(_) => panic("a global always has a meaning")
     :attribute(owner, name) => {
       value = @evaluate(edit state, owner)

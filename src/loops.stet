@@ -66,7 +66,11 @@ fn Tracer.look_for_entry(
 
 fn Tracer.run_pass(edit self, states: [State], each: Loop, pass: Pass) -> List<State> {
   outer_key = copy @frame.key
-  if pass.key is some(key) { @frame.key.add("/{key}") }
+  outer_entry = copy @frame.entry
+  if pass.key is some(key) {
+    @frame.key.add("/{key}")
+    @frame.entry = if pass.entry is none { none } else { key }
+  }
 
   var started = List<State>()
   for state in states {
@@ -78,11 +82,12 @@ fn Tracer.run_pass(edit self, states: [State], each: Loop, pass: Pass) -> List<S
 
   ends = @run_body(started, each.body)
   @frame.key = outer_key
+  @frame.entry = outer_entry
   ends
 }
 
 fn Tracer.run_body(edit self, take states: List<State>, body: [Statement]) -> List<State> {
-  ends = @run_block(states, body)
+  ends = @run_block(states, body, Sequel { ending: "continue" })
   settle(ends + replace(edit @frame.jumps.skipped, []))
 }
 

@@ -115,6 +115,23 @@ def changed_by(node):
     return changed
 
 
+def operators(node):
+    """Names what puts together the values that `Scope.operands` finds in a node."""
+    match node:
+        case ast.BinOp():
+            names = []
+            while isinstance(node, ast.BinOp):
+                names.append(type(node.op).__name__)
+                node = node.left
+            return " ".join(names)
+        case ast.AugAssign(op=operator):
+            return f"In place {type(operator).__name__}"
+        case ast.FormattedValue(conversion=conversion):
+            return f"Format {conversion}"
+        case ast.JoinedStr() | ast.List():
+            return type(node).__name__
+
+
 def is_same_import(first, second):
     """`import site.menus` and `import site.forms` both bind `site`, to the same thing."""
     match first, second:
@@ -356,8 +373,11 @@ class Scope:
 
     def statements(self, node):
         match node:
-            case ast.Expr(ast.BoolOp() as test):
-                yield Statement.branch([Arm(self.expr(test), [])], [])
+            case ast.Expr(ast.BoolOp(operator, [*tests, last]) as whole):
+                test = self.made(whole, Form.logic([self.expr(each) for each in tests], isinstance(operator, ast.Or)))
+                action = self.block([ast.copy_location(ast.Expr(last), last)])
+                passed, failed = ([], action) if isinstance(operator, ast.Or) else (action, [])
+                yield Statement.branch([Arm(test, passed)], failed)
             case ast.Expr(value):
                 yield Statement.evaluate(self.expr(value))
             case ast.Assign(targets, ast.IfExp(test, first, second)):
@@ -470,7 +490,7 @@ class Scope:
         return Target.elsewhere
 
     def made(self, node, form):
-        return Expr(next(self.module.ids), self.module.source(node), form)
+        return Expr(next(self.module.ids), self.module.source(node), form, operators(node))
 
     def expr(self, node):
         with self.module.inside(node):

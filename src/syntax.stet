@@ -71,7 +71,8 @@ pub type Target =
   | elsewhere  // an attribute or a global, where a value can't be followed
 
 // `id` is unique in its module, and `source` is the expression as it's written, cut short if long.
-pub data Expr { id: Int, source: Text, form: Form }
+// `operators` tells `a + b` from `a - b`. It's none unless it says all that the form leaves out.
+pub data Expr { id: Int, source: Text, form: Form, operators: Text? }
 
 pub type Form =
   | constant(Constant)

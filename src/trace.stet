@@ -1,5 +1,5 @@
 // Walks through one call of a helper without running it, and records what becomes of the options.
-part expressions, calls, dictionaries, branches, loops, exceptions, steps, survey
+part expressions, calls, dictionaries, branches, checks, outlines, loops, exceptions, steps, survey
 
 import ./bundle { Bundle }
 import ./conditions { Outcome, for_any }
@@ -68,9 +68,11 @@ type Frame {
   // A function that's handed a dictionary works for its caller, so what it returns isn't used yet.
   is_assistant: Bool = false,
   is_watched: Bool = false,
-  key: Text = "",            // the entries that the loops around this code are on
+  key: Text = "",  // the entries that the loops around this code are on
   is_raising: Bool = false,  // whether it's an exception that's being evaluated
-  is_tidy: Bool = false,     // whether the latest branch leaves nothing undone but a move
+  entry: Text? = none,  // the innermost of those, if its loop is over a dictionary
+  waiting: List<Test>? = none,  // none unless it's a test that's being evaluated
+  answers: Map<Text, List<Test>> = Map(),  // the tests whose answer each variable may hold
   exits: List<(State, Value)> = [],
   jumps: Jumps = Jumps {},
   raised: List<State>? = none,  // none unless a handler is waiting
@@ -117,13 +119,18 @@ fn Tracer.site(self, expr: Expr) -> Site {
 fn Site.below(self, key: Str) -> Site { Site { ..self, key: "{@key}/{key}" } }
 
 // Returns the states in which the block runs to its end.
-fn Tracer.run_block(edit self, take states: List<State>, block: [Statement]) -> List<State> {
+fn Tracer.run_block(
+  edit self,
+  take states: List<State>,
+  block: [Statement],
+  sequel: Sequel = Sequel {},
+) -> List<State> {
   for at, statement in block {
     var next = List<State>()
     for state in take states {
       @work += 1
       if @work > max_work { return [] }
-      next += (@run_statement(state, statement, block[at + 1..]) catch _ { [] })
+      next += (@run_statement(state, statement, block[at + 1..], sequel) catch _ { [] })
     }
 
     states = settle(next)
@@ -132,15 +139,18 @@ fn Tracer.run_block(edit self, take states: List<State>, block: [Statement]) -> 
   states
 }
 
-// `rest` is what follows the statement in its block.
+// `rest` is what follows the statement in its block, and `sequel` what follows the block.
 fn Tracer.run_statement(
   edit self,
   take state: State,
   statement: Statement,
   rest: [Statement],
+  sequel: Sequel,
 ) -> List<State> fails Raised {
   match statement {
     :evaluate(expr) => _ = @evaluate(edit state, expr)
+    :assign([:local(name)], expr) if is_question(expr) =>
+      state.variables[name] = @keep_answer(edit state, name, expr)
     :assign(targets, expr) => {
       start = @history.size
       var value = @evaluate(edit state, expr)
@@ -177,7 +187,7 @@ fn Tracer.run_statement(
       fail Raised {}
     }
     :attempt(attempt) => return @run_attempt(state, attempt)
-    :branch(arms, otherwise) => return @run_branch(state, arms, otherwise, rest)
+    :branch(arms, otherwise) => return @run_branch(state, arms, otherwise, sequel.behind(rest))
     :for_each(each) => return @run_each(state, each)
     :repeat(arm, otherwise) => return @run_while(state, arm, otherwise)
     :stop => {
@@ -263,14 +273,8 @@ fn Tracer.note(
     // What takes a key's place isn't a default, so it gets a site that nothing arrives at.
     is_of_key = atom is :key(_)
     place = if is_of_key { site.below("=") } else { site }
-    @trace.uses.add(Use {
-      given,
-      user: user else @frame.function,
-      site: place,
-      manner: how,
-      is_of_key,
-    })
-
+    use = Use { given, user: user else @frame.function, site: place, manner: how, is_of_key }
+    if manner == :tested { @record_test(Test { use }) } else { @trace.uses.add(use) }
     if is_of_key and @watch.wants_route { @trace.route.link(state.last_steps, place) }
     if manner == :used { @history.push(given) }
   }

@@ -327,3 +327,20 @@ test "a test that only fills in a default doesn't use the option" {
     each("if kw.pop('a'): kw['a'] = 1", "if 'a' not in kw: kw['b'] = 1", "kw['a'] or warn()")
   expect fate_in("a", deciding, is_truthy: true) == "f.a"
 }
+
+test "a check that only hands an option on doesn't use it, wherever it's written" {
+  handing = each(
+    "def f(**kw):\n  if 'a' in kw: kw.setdefault('b', kw.pop('a'))",
+    "def g(b=1, c=2, **kw): pass\ndef f(a=None, **kw): g(0, a, **kw) if a else g(0, **kw)",
+    "def g(kw):\n  if 'a' not in kw: return\n  kw.update(b=kw['a'])\ndef f(**kw): g(kw)",
+    "def g(kw):\n  if 'a' in kw: return kw['a']\n  return 1\ndef f(**kw): kw['b'] = g(kw)",
+    "def f(**kw):\n  rest = \{}\n  for k, v in kw.items():\n    if k != 'a': rest[k] = str(v)",
+  )
+  expect fate_of("a", handing, is_truthy: true) == ""
+}
+
+test "two sides that only differ beyond the source that's kept aren't the same" {
+  long = "'{"x".repeat(70)}' < n"
+  lines = "if 'a' in kw: kw['b'] = kw['a']; show({long} < 1)\nelse: show({long} < 2)"
+  expect fate_in("a", lines) == "f.a"
+}

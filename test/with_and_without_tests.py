@@ -219,6 +219,7 @@ CHANGING = [
     "is_given = size is not None\nif is_given: kw.setdefault('font', size)\nuse(is_given)",
     "is_given = size is not None\nif is_given: kw.setdefault('font', size)\nif is_given: use('big')",
     "size and use('big')",
+    "if not size: kw.update(color=size)",
     "kw['color'] = 'navy' if size is not None else 'pink'",
     "more = {'font': size} if size is not None else {'color': 'navy'}\nkw.update(more)",
     "given = {'size': size}\nfor k in ('size',):\n    if given.get(k) is None: continue\n    use(k)",
@@ -254,7 +255,10 @@ def swallowing_mistakes():
     code += "".join(helpers.values())
     calls = [(name, arguments) for name in helpers for arguments in ARGUMENTS]
     python, (lists, findings) = Python(code), report(code, [f"{name}({arguments})" for name, arguments in calls])
-    found = {call: [each.replace(call[0], "f") for each in own if "'size'" in each] for call, own in zip(calls, findings)}
+
+    # The first name in a finding is the option that it's about.
+    found = {call: [each.replace(call[0], "f") for each in own if re.search(r"'(\w+)'", each)[1] == "size"]
+             for call, own in zip(calls, findings)}
 
     def has_effect(name, arguments):
         others = arguments.partition(", ")[2]
