@@ -302,9 +302,9 @@ fn Tracer.first_to_stop(edit self, edit state: State, parts: [Expr], stops_at: B
     }
 
     // `size or "md"` gives the option's value, which isn't used yet.
-    if not stops_at
-        or not part_with_truth(state, value, false).atoms.is_empty()
-        or @frame.is_watched {
+    if stops_at and part_with_truth(state, value, false).atoms.is_empty() {
+      @pass_by(edit state, value, @site(part))
+    } else {
       @note_test(edit state, value, @site(part))
     }
 

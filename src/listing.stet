@@ -1,7 +1,7 @@
 // Works out a helper's full list of options, each with its default and the function that uses it.
 import ./probe { Fate, Prober }
 import ./project { FunctionId, Project }
-import ./route
+import ./route { Gate, Step }
 import ./syntax { Constant }
 import ./trace { Site, Trace, Use }
 import ./values { Atom, Conversion, Value }
@@ -110,12 +110,23 @@ fn credits_for(
   }
 
   groups.map(((user, only_tests, conversion), uses) => {
-    var seen = values.nothing(), default = Set<Default>()
     has_value = uses.any(use => not use.is_of_key)
-    for use in uses {
-      if use.is_of_key and has_value { continue }
+    counted = uses.filter(use => not (use.is_of_key and has_value))
+    replaced = replaced_before(counted.map(use => use.site), supplied, omitted)
+    only_in_tests = counted.all(use => use.is_in_test)
+
+    var seen = values.nothing(), default = Set<Default>()
+    for use in counted {
       seen.include(omitted.seen_at(use.site))
-      default.extend(defaults_at(project, name, use.site, supplied, omitted))
+
+      // In `if width is not None and width < 0: raise`, None is only spared a check.
+      gates = if omitted.route.tested.is_empty() or (use.is_in_test and not only_in_tests) {
+        List<Gate>()
+      } else {
+        route.gates(use.site, supplied.route, omitted.route, replaced)
+      }
+
+      default.extend(defaults_at(project, name, use.site, gates, omitted))
     }
 
     Credit {
@@ -129,18 +140,32 @@ fn credits_for(
   })
 }
 
+// Returns the tested values that have been replaced by the next step toward one of these uses.
+// After `if width is None: width = 600`, it doesn't matter that None never reaches a use in the
+// `else`.
+fn replaced_before(uses: [Site], supplied: Trace, omitted: Trace) -> Set<Step> {
+  var replaced = Set<Step>()
+  for site in supplied.route.leading_to(uses) {
+    seen = omitted.seen.get(site) else continue
+    for step in omitted.route.before.get(site) else continue {
+      atom = step.tested else continue
+      if not seen.atoms.has(atom) { replaced.add(step) }
+    }
+  }
+
+  replaced
+}
+
 // Returns what arrives at a use, and what the tests on the way to it turn away.
 fn defaults_at(
   project: Project,
   name: Str,
   use: Site,
-  supplied: Trace,
+  gates: [Gate],
   omitted: Trace,
 ) -> List<Default> {
   var defaults = defaults_in(project, name, omitted.seen_at(use))
-  if omitted.route.tested.is_empty() { return defaults }
-
-  for gate in route.gates(use, supplied.route, omitted.route) {
+  for gate in gates {
     turned_away = defaults_in(project, name, gate.turned_away)
     for default in turned_away { defaults.push_unique(default) }
 

@@ -358,3 +358,14 @@ test "a default that a wrapper converts is shown beside the one beneath" {
     "if dark(): kw.setdefault('color', 'NAVY')\nif 'color' in kw: kw['color'] = kw['color'].lower()"
   expect options_in("{lines}\nbase(**kw)") == "color 'NAVY'|'red' by base, others refused"
 }
+
+test "an empty value that's always replaced isn't shown for missing a check of the real ones" {
+  helper = each(
+    "def g(a=None):\n  if a is None: a = 600\n  elif a > 999: raise Stop\n  draw(a)",
+    "def g(a=None):\n  if a is None: a = 600\n  else: check(a)\n  draw(a)",
+    "def g(a=None):\n  if a is not None and a < 0: raise Stop\n  if a is None: a = 600\n  draw(a)",
+    "def g(**kw):\n  if kw.get('a') is None: kw['a'] = 600\n  else: check(kw['a'])\n  draw(kw['a'])",
+  )
+  expect options_of("{helper}\ndef f(**kw):\n  if big(): kw.setdefault('a', 1)\n  g(**kw)")
+    .starts_with("a 1|600 by g, others")
+}

@@ -35,11 +35,24 @@ pub fn Route.link(edit self, steps: [Step], site: Site) {
   }
 }
 
+// Returns these sites and all that may come before them.
+pub fn Route.leading_to(self, sites: [Site]) -> Set<Site> {
+  var found = Set.of(sites), waiting = copy sites
+  while waiting.pop() is some(later) {
+    for Step { site, .. } in @before.get(later) else continue {
+      if found.add(site) { waiting.push(site) }
+    }
+  }
+
+  found
+}
+
 // A test on the way to a use, and the values that get that far and no further.
 pub data Gate { site: Site, turned_away: Value }
 
-// Returns the tests that come before `use` when the option is supplied, the nearest first.
-pub fn gates(use: Site, supplied: Route, omitted: Route) -> List<Gate> {
+// Returns the tests that come before `use` when the option is supplied, the nearest first. A
+// value that's `replaced` isn't turned away.
+pub fn gates(use: Site, supplied: Route, omitted: Route, replaced: Set<Step>) -> List<Gate> {
   var gates = List<Gate>(), nearer = Set.of([use]), waiting = Deque<Site>()
   var going_on = Set<Step>()  // the steps that lead to the use, or to a site that's nearer to it
   waiting.push_back(use)
@@ -53,8 +66,11 @@ pub fn gates(use: Site, supplied: Route, omitted: Route) -> List<Gate> {
       can_return_past_use = not nearer.has(end_of(site.function))
       atoms = tested.atoms.filter(atom => {
         step = Step { site, tested: atom }
-        not going_on.has(step)
-          or (can_return_past_use and may_return_early(step, supplied, omitted))
+        if going_on.has(step) {
+          can_return_past_use and may_return_early(step, supplied, omitted)
+        } else {
+          not replaced.has(step)
+        }
       })
 
       // What's left out of a dictionary is unset for the code that gets the dictionary.
@@ -66,7 +82,12 @@ pub fn gates(use: Site, supplied: Route, omitted: Route) -> List<Gate> {
   gates
 }
 
-// Whether this step may lead to a `return` that a call with the option never gets to.
+// Whether this step may lead to a `return` in its function that a call with the option never gets
+// to.
 fn may_return_early(step: Step, supplied: Route, omitted: Route) -> Bool {
-  omitted.returns.any((site, steps) => steps.has(step) and not supplied.returns.has(site))
+  omitted.returns.any(
+    (site, steps) => site.function == step.site.function
+      and steps.has(step)
+      and not supplied.returns.has(site)
+  )
 }

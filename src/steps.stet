@@ -6,6 +6,15 @@ fn Tracer.is_on_route(self, site: Site, value: Value) -> Bool {
   value.atoms.any(atom => atom is :given(_)) or (@frame.is_watched and @watch.sites.has(site))
 }
 
+// Records what's at a site, if it's watched, and that the route goes through it.
+fn Tracer.pass_by(edit self, edit state: State, value: Value, site: Site) {
+  if @frame.is_watched and @watch.sites.has(site) {
+    @trace.seen.get_or_insert(site, nothing()).include(state.snapshot(value))
+  }
+
+  if @is_on_route(site, value) { @arrive(edit state, site) }
+}
+
 fn Tracer.arrive(edit self, edit state: State, site: Site) {
   @trace.route.link(state.last_steps, site)
   state.last_steps = [Step { site }]

@@ -24,8 +24,16 @@ pub type Manner =
   | tested           // it decides a condition
   | handed_to(Text)  // it's in a dictionary that this unknown code gets
 
-// `user` is the function that's credited with it. A loop may use an option's key alone.
-pub data Use { given: Given, user: FunctionId, site: Site, manner: Manner, is_of_key: Bool }
+// `user` is the function that's credited with it. A loop may use an option's key alone, and a
+// condition may work with its value, as `width > 0` does.
+pub data Use {
+  given: Given,
+  user: FunctionId,
+  site: Site,
+  manner: Manner,
+  is_of_key: Bool,
+  is_in_test: Bool,
+}
 
 // A TypeError that Python would raise in binding the arguments of `callee`.
 pub data Clash { option: Text, kind: ClashKind, callee: Text, caller: FunctionId }
@@ -273,17 +281,21 @@ fn Tracer.note(
     // What takes a key's place isn't a default, so it gets a site that nothing arrives at.
     is_of_key = atom is :key(_)
     place = if is_of_key { site.below("=") } else { site }
-    use = Use { given, user: user else @frame.function, site: place, manner: how, is_of_key }
+    use = Use {
+      given,
+      user: user else @frame.function,
+      site: place,
+      manner: how,
+      is_of_key,
+      is_in_test: @frame.waiting is not none,
+    }
+
     if manner == :tested { @record_test(Test { use }) } else { @trace.uses.add(use) }
     if is_of_key and @watch.wants_route { @trace.route.link(state.last_steps, place) }
     if manner == :used { @history.push(given) }
   }
 
-  if @frame.is_watched and @watch.sites.has(site) {
-    @trace.seen.get_or_insert(site, nothing()).include(state.snapshot(value))
-  }
-
-  if @is_on_route(site, value) { @arrive(edit state, site) }
+  @pass_by(edit state, value, site)
 }
 
 fn Tracer.note_names(edit self, bundle: Bundle) {

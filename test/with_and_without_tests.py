@@ -9,7 +9,7 @@ import re
 import subprocess
 import sys
 
-PRELUDE = "UNSET = object()\ndef has(options, name): return name in options\n"
+PRELUDE = "UNSET = object()\ndef has(options, name): return name in options\ndef usual(): return 600\n"
 
 
 def definition(name, parameters, body):
@@ -90,7 +90,9 @@ USERS = [
     # Here the empty value is replaced, always or sometimes.
     ("width=None", "if width is None: width = 600\nif maybe(0): use(width)", [
         "if width is None: width = 600\nif not maybe(0): return\nif width: use(width)",
+        "if width is None: width = usual()\nif maybe(0): use(width)",
     ]),
+    ("width=None", "use(width)\nuse(width or 600)", ["if width is not None: use(width)\nuse(width or 600)"]),
     ("width=None", "if width is None and maybe(0): width = 600\nuse(width)", [
         "if width is None and maybe(0): width = 600\nif width is not None: use(width)",
         "if width is None:\n    if not maybe(0): return\n    width = 600\nuse(width)",
