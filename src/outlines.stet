@@ -86,7 +86,11 @@ fn Outliner.block(edit self, block: [Statement], tail: Text?) -> Text? {
         if @unsure_block(each.body, "continue") != "continue" { return none }
         ""
       }
-      :assign([target], value) => try @assignment(target, value)
+      :assign(targets, value) if not targets.is_empty() => {
+        var lines = ""
+        for target in targets { lines.add(try @assignment(target, value)) }
+        lines
+      }
       :delete(owner, key) => {
         read = try entry_in(@state, owner, key, true, nothing())
         if not @removes(read) { return none }

@@ -77,8 +77,8 @@ type Frame {
   is_assistant: Bool = false,
   is_watched: Bool = false,
   key: Text = "",  // the entries that the loops around this code are on
-  is_raising: Bool = false,  // whether it's an exception that's being evaluated
   entry: Text? = none,  // the innermost of those, if its loop is over a dictionary
+  is_raising: Bool = false,  // whether it's an exception that's being evaluated
   waiting: List<Test>? = none,  // none unless it's a test that's being evaluated
   answers: Map<Text, List<Test>> = Map(),  // the tests whose answer each variable may hold
   exits: List<(State, Value)> = [],

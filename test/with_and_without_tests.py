@@ -176,6 +176,7 @@ HANDING_ON = [
     ]),
     ("size=None, **kw", "kw['font'] = size", [
         "if size is not None: kw['font'] = size",
+        "if size is not None: font = kw['font'] = size",
         "if size is not None: kw.update(font=size)",
         "if size is not None: kw.update({'font': size})",
         "if size is not None: kw |= {'font': size}",
