@@ -344,3 +344,9 @@ test "two sides that only differ beyond the source that's kept aren't the same" 
   lines = "if 'a' in kw: kw['b'] = kw['a']; show({long} < 1)\nelse: show({long} < 2)"
   expect fate_in("a", lines) == "f.a"
 }
+
+test "a loop that walks up a library's objects ends" {
+  set_time_limit(3s)
+  lines = "node = site.here\nwhile node.parent: node = node.parent\nbase(**kw)"
+  expect fate_in("color", lines) == "base.color"
+}
