@@ -128,7 +128,7 @@ fn State.written(self, value: Value, depth: Int) -> Text {
 }
 
 // That a variable, or its entry with some key, may hold an atom. A program has only so many facts,
-// since they leave out which dictionary it is.
+// since they leave out which dictionary it is, and which attribute of a library.
 pub type Facts = Set<(Text, Text?, Atom)>
 
 pub fn State.add_facts(self, edit facts: Facts) {
@@ -146,6 +146,8 @@ fn add_facts_of(edit facts: Facts, name: Str, key: Text?, value: Value) {
   for atom in value.atoms {
     if atom is :sequence(items) {
       for item in items { add_facts_of(edit facts, name, key, item) }
+    } else if atom is :external(dotted) {
+      facts.add((name, key, :external(dotted.cut('.').0)))
     } else if atom.dictionary_id() is none {
       facts.add((name, key, copy atom))
     } else {

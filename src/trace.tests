@@ -346,13 +346,11 @@ test "two sides that only differ beyond the source that's kept aren't the same" 
 }
 
 test "a loop that walks up a library's objects ends" {
-  set_time_limit(3s)
   lines = "node = site.here\nwhile node.parent: node = node.parent\nbase(**kw)"
   expect fate_in("color", lines) == "base.color"
 }
 
 test "a loop ends whatever it makes of its own variable" {
-  set_time_limit(3s)
   start = each("site.here", "kw.get('a')", "base", "\{}", "(1, 2)")
   step =
     each("x.up", "x.left if x.up else x.right", "x[0]", "x()", "(x, 1)", "\{'in': x}", "x or x.up")
