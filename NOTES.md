@@ -1,7 +1,11 @@
 # Notes
 
 ## Open questions about the spec
-None.
+- **`None` or `(unset)`, where the helper beneath has no default?** Say a wrapper only passes `id` on if it isn't None,
+  to a helper that writes out every entry or to unknown code. The row says `(unset)` if the wrapper does it by
+  `options["id"] = id`, and `None` if it does it any other way. Both mean that no value is passed. Should they be one?
+- **Is an option swallowed if its check also sets something that nothing uses?** We take it to be in use, since the
+  check does more than hand it on.
 
 ## Rules that must always hold
 1. An option that a wrapper consumes is never credited to the helper beneath it.
