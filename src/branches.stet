@@ -308,17 +308,24 @@ fn Tracer.first_to_stop(edit self, edit state: State, parts: [Expr], stops_at: B
       @note_test(edit state, value, @site(part))
     }
 
+    if @detour_from(state, @site(part)) is some((path, passes)) {
+      state = path
+      if passes != stops_at { continue }
+      exits.push((state, unknown(part)))
+      break
+    }
+
     stopping = part_with_truth(state, value, stops_at)
     going = part_with_truth(state, value, not stops_at)
     is_tested = is_at(state, @site(part))
     if not stopping.atoms.is_empty() {
       var stopped = copy state
-      if is_tested { @take_side(edit stopped, @site(part), stopping) }
+      if is_tested { @take_side(edit stopped, @site(part), stops_at, stopping) }
       exits.push((stopped, stopping))
     }
 
     if going.atoms.is_empty() and not @is_on_page() { break }
-    if is_tested { @take_side(edit state, @site(part), going) }
+    if is_tested { @take_side(edit state, @site(part), not stops_at, going) }
   }
 
   join_exits(edit state, exits)

@@ -47,11 +47,12 @@ fn Tracer.may_miss(edit self, edit state: State, id: Int, key: Value, lookup: Si
   // After `has_icon = "icon" in kw`, we can't see that the lookup is only made if it'll work.
   is_guarded = state.last_steps.any(step => @trace.route.stored.has(step.site))
   @pass_by(edit state, entry, site)
+  if @detour_from(state, site) is some((path, _)) { @may_raise(path) }
   if not entry.may_be_absent() or (@frame.raised is none and not is_guarded) { return }
 
   var missing = copy state
   missing.heap[id].bundle.put(name, only(:absent))
-  if is_at(state, site) { @take_side(edit missing, site, only(:absent)) }
+  if is_at(state, site) { @take_side(edit missing, site, false, only(:absent)) }
   if is_guarded {
     @trace.route.link(missing.last_steps, route.end_of(@frame.function))
   }

@@ -1,7 +1,7 @@
 // Works out a helper's full list of options, each with its default and the function that uses it.
 import ./probe { Fate, Prober }
 import ./project { FunctionId, Project }
-import ./route { Gate, Step }
+import ./route { Detour, Gate, Step }
 import ./syntax { Constant }
 import ./trace { Site, Trace, Use }
 import ./values { Atom, Conversion, Value }
@@ -53,8 +53,9 @@ fn probed(project: Project, helper: FunctionId) -> Listing {
     if fate != :taken { return Name { name, fate, rows: [] } }
 
     omitted = prober.omit(name, supplied)
-    var credits =
-      final_credits(after_conversions(credits_for(project, name, supplied, omitted, stranger)))
+    var credits = final_credits(
+      after_conversions(credits_for(project, prober, name, supplied, omitted, stranger))
+    )
     if not omitted.returns and not prober.always_raises() {
       for edit credit in credits { credit.default = [:required] }
     }
@@ -98,6 +99,7 @@ fn Credit.may_be_skipped(self) -> Bool { @arriving.is_empty() or @arriving.size 
 
 fn credits_for(
   project: Project,
+  prober: Prober,
   name: Str,
   supplied: Trace,
   omitted: Trace,
@@ -112,7 +114,7 @@ fn credits_for(
   groups.map(((user, only_tests, conversion), uses) => {
     has_value = uses.any(use => not use.is_of_key)
     counted = uses.filter(use => not (use.is_of_key and has_value))
-    replaced = replaced_before(counted.map(use => use.site), supplied, omitted)
+    changes = changes_before(counted.map(use => use.site), supplied, omitted)
     only_in_tests = counted.all(use => use.is_in_test)
 
     var seen = values.nothing(), default = Set<Default>()
@@ -123,7 +125,12 @@ fn credits_for(
       gates = if omitted.route.tested.is_empty() or (use.is_in_test and not only_in_tests) {
         List<Gate>()
       } else {
-        route.gates(use.site, supplied.route, omitted.route, replaced)
+        route.gates(
+          use.site,
+          supplied.route,
+          omitted.route,
+          step => is_replaced(prober, name, step, changes, omitted),
+        )
       }
 
       default.extend(defaults_at(project, name, use.site, gates, omitted))
@@ -140,20 +147,29 @@ fn credits_for(
   })
 }
 
-// Returns the tested values that have been replaced by the next step toward one of these uses.
-// After `if width is None: width = 600`, it doesn't matter that None never reaches a use in the
-// `else`.
-fn replaced_before(uses: [Site], supplied: Trace, omitted: Trace) -> Set<Step> {
-  var replaced = Set<Step>()
+// For each tested value, the sites that come next on the way to a use and have something else.
+type Changes = Map<Step, Set<Site>>
+
+fn changes_before(uses: [Site], supplied: Trace, omitted: Trace) -> Changes {
+  var changes = Changes()
   for site in supplied.route.leading_to(uses) {
     seen = omitted.seen.get(site) else continue
     for step in omitted.route.before.get(site) else continue {
       atom = step.tested else continue
-      if not seen.atoms.has(atom) { replaced.add(step) }
+      if not seen.atoms.has(atom) { changes.get_or_insert(step, Set()).add(site) }
     }
   }
 
-  replaced
+  changes
+}
+
+// After `if width is None: width = 600`, it doesn't matter that None never reaches a use in the
+// `else`. But the next site may only differ because it reads the option again, with a default of
+// its own. In that case, it would get a supplied option whichever way the test went.
+fn is_replaced(prober: Prober, name: Str, step: Step, changes: Changes, omitted: Trace) -> Bool {
+  sites = changes.get(step) else return false
+  detour = Detour { site: step.site, passes: omitted.route.passing.has(step) }
+  not prober.gets_round(name, detour, sites)
 }
 
 // Returns what arrives at a use, and what the tests on the way to it turn away.

@@ -369,3 +369,30 @@ test "an empty value that's always replaced isn't shown for missing a check of t
   expect options_of("{helper}\ndef f(**kw):\n  if big(): kw.setdefault('a', 1)\n  g(**kw)")
     .starts_with("a 1|600 by g, others")
 }
+
+test "a second read of an option doesn't hide the default that the first one's test turns away" {
+  first = each(
+    "x = kw.get('size', 0)\nif x: out += f'\{x}'",
+    "x = kw.get('size', 0)\nif x != 0:\n  if shown(): out += f'\{x}'\nelse: out += 'none'",
+    "x = kw.get('size', 0)\nout += x and f'\{x}'",
+    "if kw.get('size', 0):\n  x = kw['size']\n  out += f'\{x}'",
+  )
+  second = each(
+    "out += kw.pop('size', 'big')",
+    "x = kw.pop('size', 'big')\nif x: out += x",
+    "kw.setdefault('size', 'big')\nout += kw['size']",
+    "out += earlier",
+  )
+  expect options_in("out = ''\nearlier = kw.get('size') or 'big'\n{first}\n{second}\nreturn out")
+    == "size 0|'big' by f, others swallowed"
+}
+
+test "an empty value is still replaced if the test decides what the next use gets" {
+  filling = each(
+    "a = kw.get('a')\nif a is None: w = 600\nelse: check(a); w = a",
+    "w = 600\nif 'a' in kw: w = kw['a']; check(w)",
+    "try: w = kw['a']; check(w)\nexcept KeyError: w = 600",
+    "w = kw.get('a')\nif big():\n  if w is None: w = 600\n  else: check(w)\nelse: w = w or 600",
+  )
+  expect options_in("{filling}\ndraw(w)") == "a 600 by f, others swallowed"
+}

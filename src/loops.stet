@@ -18,7 +18,7 @@ fn Tracer.run_each(edit self, take state: State, each: Loop) -> List<State> fail
     missed = @look_for_entry(edit states, each, pass)
     states = match pass.how_often {
       :not_at_all => missed else states
-      :once => @run_pass(states, each, pass)
+      :once => @run_pass(states, each, pass) + (missed else [])
       :at_most_once => settle(@run_pass(states, each, pass) + (missed else states))
       :any_number => @until_settled(states, (tracer, before) => tracer.run_pass(before, each, pass))
     }
@@ -56,9 +56,13 @@ fn Tracer.look_for_entry(
     }
 
     @arrive(edit state, site)
-    var without = copy state
-    if entry.may_be_absent() { @take_side(edit without, site, blank) }
-    missed.push(without)
+    if @detour_from(state, site) is some((path, _)) {
+      missed.push(path)
+    } else if pass.how_often != :once {
+      var without = copy state
+      if entry.may_be_absent() { @take_side(edit without, site, false, blank) }
+      missed.push(without)
+    }
   }
 
   missed

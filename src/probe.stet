@@ -1,6 +1,7 @@
 // Tries one name on a helper, in a call that may have any other options beside it.
 import ./bundle { Bundle }
 import ./project { FunctionId, Project }
+import ./route { Detour }
 import ./trace { Arguments, Site, Trace, Watch }
 import ./values { Given, Value, only }
 
@@ -36,17 +37,20 @@ pub fn Prober.names(self) -> List<Text> { @survey.names.keys().sorted() }
 pub fn Prober.always_raises(self) -> Bool { not @survey.returns }
 
 // The value is a true one, so that it isn't mistaken for the None that often means "left out".
+fn call_supplying(name: Str) -> Arguments {
+  known = values.Known { is_truthy: true }
+  call_with(name, only(:given(Given { option: name, alias: name, known })))
+}
+
 pub fn Prober.supply(self, name: Str) -> Trace {
-  trace.run(
-    @project,
-    @helper,
-    call_with(name, only(:given(Given {
-      option: name,
-      alias: name,
-      known: values.Known { is_truthy: true },
-    }))),
-    Watch { wants_route: true },
-  )
+  trace.run(@project, @helper, call_supplying(name), Watch { wants_route: true })
+}
+
+// Whether a supplied option would still get to each of these sites if it took this detour.
+pub fn Prober.gets_round(self, name: Str, detour: Detour, sites: Set<Site>) -> Bool {
+  watch = Watch { sites, detour, wants_route: true }
+  traced = trace.run(@project, @helper, call_supplying(name), watch)
+  sites.all(site => traced.seen_at(site).givens().any(given => given.option == route.diverted))
 }
 
 // Traces a call without the option, and watches the places that it reached when it was `supplied`.

@@ -24,7 +24,14 @@ pub data Route {
   tested: Map<Site, Value> = Map(),       // what gets past each test without an exception
   tidying: Set<Site> = Set(),             // the tests that only drop, move or fill in the option
   stored: Set<Site> = Set(),              // those whose answer is kept, to be acted on later
+  passing: Set<Step> = Set(),             // the tested values for which their test passes
 }
+
+// Sends a supplied option down one side of a test, as if it were the value that goes that way.
+pub data Detour { site: Site, passes: Bool }
+
+// The name that an option has from a detour on, to tell it from what other paths carry.
+pub const diverted = "*diverted"
 
 pub fn Route.link(edit self, steps: [Step], site: Site) {
   @before.get_or_insert(site, Set()).extend(steps)
@@ -51,8 +58,13 @@ pub fn Route.leading_to(self, sites: [Site]) -> Set<Site> {
 pub data Gate { site: Site, turned_away: Value }
 
 // Returns the tests that come before `use` when the option is supplied, the nearest first. A
-// value that's `replaced` isn't turned away.
-pub fn gates(use: Site, supplied: Route, omitted: Route, replaced: Set<Step>) -> List<Gate> {
+// value that's replaced isn't turned away.
+pub fn gates<E>(
+  use: Site,
+  supplied: Route,
+  omitted: Route,
+  is_replaced: fn(Step) -> Bool fails E,
+) -> List<Gate> {
   var gates = List<Gate>(), nearer = Set.of([use]), waiting = Deque<Site>()
   var going_on = Set<Step>()  // the steps that lead to the use, or to a site that's nearer to it
   waiting.push_back(use)
@@ -69,7 +81,7 @@ pub fn gates(use: Site, supplied: Route, omitted: Route, replaced: Set<Step>) ->
         if going_on.has(step) {
           can_return_past_use and may_return_early(step, supplied, omitted)
         } else {
-          not replaced.has(step)
+          not is_replaced(step)
         }
       })
 

@@ -96,6 +96,19 @@ fn holds_option(value: Value) -> Bool {
   })
 }
 
+// Returns this state with another name for the option, in each variable and entry that holds it.
+pub fn State.with_option_named(self, option: Str) -> State {
+  var state = copy self
+  for name, value in @variables { state.variables[name] = value.with_option_named(option) }
+  for id, dictionary in @heap {
+    for key, entry in dictionary.bundle.entries {
+      state.heap[id].bundle.put(key, entry.with_option_named(option))
+    }
+  }
+
+  state
+}
+
 // Returns the value with its dictionaries and tuples written out, so that it needs no heap.
 pub fn State.snapshot(self, value: Value) -> Value {
   Value {

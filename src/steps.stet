@@ -24,23 +24,43 @@ fn is_at(state: State, site: Site) -> Bool { state.last_steps is [step] and step
 fn is_astray(state: State) -> Bool { state.last_steps is [step] and step == route.astray }
 
 // Records that a path leaves the test at `site` with this part of what was tested.
-fn Tracer.take_side(self, edit state: State, site: Site, part: Value) {
+fn Tracer.take_side(edit self, edit state: State, site: Site, passes: Bool, part: Value) {
   if @frame.is_watched {
     state.last_steps = state.snapshot(part).atoms.map(atom => Step { site, tested: atom })
+    if passes { @trace.route.passing.extend(state.last_steps) }
   } else if part.givens().is_empty() {
     state.last_steps = [route.astray]
   }
 }
 
 // The same for both sides of a test, if it's on the route.
-fn Tracer.take_sides(self, edit split: Split, site: Site, part: fn(State, Bool) -> Value) {
+fn Tracer.take_sides(edit self, edit split: Split, site: Site, part: fn(State, Bool) -> Value) {
+  if @watch.detour?.site == site
+      and either_state(split.passed, split.failed) is some(state)
+      and @detour_from(state, site) is some((path, passes)) {
+    split = if passes {
+      Split { passed: path, failed: none }
+    } else {
+      Split { passed: none, failed: path }
+    }
+
+    return
+  }
+
   if edit split.passed is some(state) and is_at(state, site) {
-    @take_side(edit state, site, part(state, true))
+    @take_side(edit state, site, true, part(state, true))
   }
 
   if edit split.failed is some(state) and is_at(state, site) {
-    @take_side(edit state, site, part(state, false))
+    @take_side(edit state, site, false, part(state, false))
   }
+}
+
+// Returns the path that takes the detour, and which side it takes, if it begins at this test.
+fn Tracer.detour_from(self, state: State, site: Site) -> (State, Bool)? {
+  detour = try @watch.detour
+  if detour.site != site or not is_at(state, site) { return none }
+  (state.with_option_named(route.diverted), detour.passes)
 }
 
 fn Tracer.note_return(edit self, state: State, site: Site) {

@@ -4,7 +4,7 @@ part expressions, calls, dictionaries, branches, checks, outlines, loops, except
 import ./bundle { Bundle }
 import ./conditions { Outcome, for_any }
 import ./project { FunctionId, Meaning, Project }
-import ./route { Route, Step }
+import ./route { Detour, Route, Step }
 import ./state { Dictionary, Facts, State, settle }
 import ./syntax { Argument, Arm, Attempt, Call, Constant, Entry, Expr, Loop, Statement, Target }
 import ./values { Atom, Conversion, Given, Side, Value, nothing, only, text_constant }
@@ -59,6 +59,7 @@ pub data Watch {
   sites: Set<Site> = Set(),
   bystanders: Set<Site> = Set(),
   tidying: Set<Site> = Set(),  // from the route that the option took
+  detour: Detour? = none,
   wants_names: Bool = false,
   wants_route: Bool = false,
 }

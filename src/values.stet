@@ -103,6 +103,16 @@ fn named(atom: Atom, name: Str) -> Atom {
   }
 }
 
+pub fn Value.with_option_named(self, option: Str) -> Value {
+  Value {
+    atoms: @atoms.map(atom => if atom is :given(given) {
+      :given(Given { ..given, option })
+    } else {
+      atom
+    }),
+  }
+}
+
 pub fn text_constant(text: Str) -> Constant {
   Constant { shown: "'{text}'", kind: :text(text), is_truthy: not text.is_empty() }
 }

@@ -87,6 +87,18 @@ USERS = [
         "try: use(kw['width'])\nexcept KeyError: pass",
         "for k in kw:\n    if k == 'width': use(kw[k])",
     ]),
+    # Here the option is read twice, with different defaults.
+    ("**kw", "use(kw.get('width', 0))\nuse(kw.pop('width', 'big'))", [
+        "x = kw.get('width', 0)\nif x: use(x)\nuse(kw.pop('width', 'big'))",
+        "y = kw.get('width', 'big')\nif kw.get('width', 0): use(kw['width'])\nuse(y)",
+        "x = kw.get('width', 0)\nif x != 0: use(x)\nx = kw.get('width', 'big')\nif x: use(x)",
+    ]),
+    ("**kw", "use(kw.get('width', UNSET))\nuse(kw.get('width', 'big'))", [
+        "if 'width' in kw: use(kw['width'])\nuse(kw.get('width', 'big'))",
+        "try: use(kw['width'])\nexcept KeyError: pass\nuse(kw.get('width', 'big'))",
+        "for k in kw:\n    if k == 'width': use(kw[k])\nuse(kw.get('width', 'big'))",
+    ]),
+    ("width=None", "other = width or 600\nuse(width)\nuse(other)", ["other = width or 600\nif width: use(width)\nuse(other)"]),
     # Here the empty value is replaced, always or sometimes.
     ("width=None", "if width is None: width = 600\nif maybe(0): use(width)", [
         "if width is None: width = 600\nif not maybe(0): return\nif width: use(width)",
