@@ -92,6 +92,7 @@ data Credit {
   arriving: List<Default>,  // the defaults that no test turns away
   default: List<Default>,
   real_values: List<Default>,
+  kept_values: List<Default>,  // the real values that its tests find, and don't replace
 }
 
 // Whether leaving the option out may keep this code from being reached.
@@ -136,8 +137,15 @@ fn credits_for(
       default.extend(defaults_at(project, name, use.site, gates, omitted))
     }
 
+    kept = if only_tests {
+      kept_by_tests(prober, name, counted, supplied, omitted)
+    } else {
+      values.nothing()
+    }
+
     Credit {
       user,
+      kept_values: defaults_in(project, name, kept),
       only_tests,
       conversion,
       arriving: defaults_in(project, name, seen),
@@ -170,6 +178,38 @@ fn is_replaced(prober: Prober, name: Str, step: Step, changes: Changes, omitted:
   sites = changes.get(step) else return false
   detour = Detour { site: step.site, passes: omitted.route.passing.has(step) }
   not prober.gets_round(name, detour, sites)
+}
+
+// Returns the real values that these tests find and nothing replaces, if their function also uses
+// the option. Such a test may have read the option for itself, with its own default.
+fn kept_by_tests(
+  prober: Prober,
+  name: Str,
+  tests: [Use],
+  supplied: Trace,
+  omitted: Trace,
+) -> Value {
+  var kept = values.nothing()
+  for test in tests {
+    uses = supplied.uses.filter_map(use => if use.user == test.user and use.manner != :tested {
+      use.site
+    } else {
+      none
+    })
+
+    if uses.is_empty() { continue }
+
+    for atom in (omitted.route.tested.get(test.site) else continue).atoms.filter(is_real_value) {
+      if uses.any(use => omitted.seen_at(use).atoms.has(atom)) { continue }
+      changes = changes_before(uses, supplied, omitted)
+      steps = changes.keys().filter(step => step.tested == atom)
+      if not steps.any(step => is_replaced(prober, name, step, changes, omitted)) {
+        kept.atoms.push_unique(atom)
+      }
+    }
+  }
+
+  kept
 }
 
 // Returns what arrives at a use, and what the tests on the way to it turn away.
@@ -266,6 +306,11 @@ fn final_credits(credits: [Credit]) -> List<Credit> {
   for edit use in uses {
     if use.default.is_empty() {
       use.default = Set.of(tests.flat_map(test => test.default)).keys()
+    }
+
+    for test in tests {
+      if test.user.function != use.user.function { continue }
+      for value in test.kept_values { use.default.push_unique(value) }
     }
   }
 

@@ -396,3 +396,16 @@ test "an empty value is still replaced if the test decides what the next use get
   )
   expect options_in("{filling}\ndraw(w)") == "a 600 by f, others swallowed"
 }
+
+test "a read that only decides a test shows its own default, unless the test replaces it" {
+  reads = ["if kw.get('size', 12): heading()", "draw(kw.get('size', 'big'))"]
+  expect options_in(each(reads.join("\n"), reads.reversed().join("\n")))
+    == "size 'big'|12 by f, others swallowed"
+
+  filling = each(
+    "if size == 'auto': size = 9; note()",
+    "if size not in ('auto', 9): raise Stop\nif size == 'auto': size = 9",
+  )
+  expect options_in("size = kw.get('size', 'auto')\n{filling}\ndraw(size)")
+    == "size 9 by f, others swallowed"
+}
