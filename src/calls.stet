@@ -167,6 +167,7 @@ fn Tracer.apply_one(
   arguments: Arguments,
   calling: Calling,
 ) -> Value fails Raised {
+  if callee is not :method(_, _) { @calls_made += 1 }
   match callee {
     :function(id) if @defining.is_empty() and not @is_on_page() =>
       @call_function(edit state, id, arguments, calling)

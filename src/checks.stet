@@ -70,7 +70,8 @@ fn Tracer.purpose(edit self, test: Test, whole: Expr, split: Split, fork: Fork) 
     return if taken.is_plain and other.is_plain { :tidies } else { :hands_on }
   }
 
-  // A loop that skips the option's own entry keeps it from the rest of the body, and that's all.
+  // A loop that skips the option's own entry keeps it from the rest of the body, which is judged
+  // as it runs.
   if is_on_own_entry and only_skips(fork) { :hands_on } else { :decides }
 }
 

@@ -12,9 +12,16 @@ fn Tracer.run_each(edit self, take state: State, each: Loop) -> List<State> fail
   passes = @passes_over(edit state, over, each.over)
   outer = replace(edit @frame.jumps, Jumps {})
 
+  outside = variables_outside(state, each)
+  outer_visits = @frame.visits.size
   var states: List<State> = [state]
   for pass in passes {
     if @work > max_work { break }
+    if (pass.key, pass.entry) is (some(key), some(entry)) {
+      site = @site(each.over).below(key).below("+")
+      @frame.visits += entry.givens().map(given => Visit { given, site, outside })
+    }
+
     missed = @look_for_entry(edit states, each, pass)
     states = match pass.how_often {
       :not_at_all => missed else states
@@ -22,6 +29,8 @@ fn Tracer.run_each(edit self, take state: State, each: Loop) -> List<State> fail
       :at_most_once => settle(@run_pass(states, each, pass) + (missed else states))
       :any_number => @until_settled(states, (tracer, before) => tracer.run_pass(before, each, pass))
     }
+
+    @frame.visits.truncate(outer_visits)
   }
 
   stopped = replace(edit @frame.jumps, outer).stopped

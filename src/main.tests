@@ -434,3 +434,26 @@ test "an option whose check changes something else is in use" with scenarios {
     """
   expect_result(kit, "kit.py page.py", CommandResult { stdout })
 }
+
+test "an option is in use if a loop acts on its name alone" with scenarios {
+  kit = `
+    def button(text, **kw):
+        out = ""
+        for k in kw:
+            if k != "size": continue
+            out += "<strong>"
+        return out + text
+    `
+  stdout = """
+    button (kit.py:1)
+      OPTION  DEFAULT     USED BY
+      size    (unset)     button
+      text    (required)  button
+      Any other name is swallowed.
+
+    page.py:3: swallowed: button accepts 'color', but nothing uses it.
+    Checked 2 calls on 1 page, and found 1 problem.
+
+    """
+  expect_result(kit, "kit.py page.py", CommandResult { exit_code: 1, stdout })
+}

@@ -1,5 +1,15 @@
 // Walks through one call of a helper without running it, and records what becomes of the options.
-part expressions, calls, dictionaries, branches, checks, outlines, loops, exceptions, steps, survey
+part expressions
+part calls
+part dictionaries
+part branches
+part checks
+part outlines
+part loops
+part exceptions
+part steps
+part survey
+part visits
 
 import ./bundle { Bundle }
 import ./conditions { Outcome, for_any }
@@ -79,6 +89,7 @@ type Frame {
   is_watched: Bool = false,
   key: Text = "",  // the entries that the loops around this code are on
   entry: Text? = none,  // the innermost of those, if its loop is over a dictionary
+  visits: List<Visit> = [],  // those of the entries that hold an option
   is_raising: Bool = false,  // whether it's an exception that's being evaluated
   waiting: List<Test>? = none,  // none unless it's a test that's being evaluated
   answers: Map<Text, List<Test>> = Map(),  // the tests whose answer each variable may hold
@@ -95,6 +106,7 @@ type Tracer {
   history: List<Given> = [],           // each use so far, in order
   page_calls: List<PageCall>? = none,  // none unless it's a page that's being read
   dictionaries_made: Int = 0,
+  calls_made: Int = 0,  // apart from those of a dictionary's methods
   work: Int = 0,
   active: List<Context> = [],
   finished: Map<FunctionId, List<(Context, Ending?)>> = Map(),
@@ -134,12 +146,12 @@ fn Tracer.run_block(
   block: [Statement],
   sequel: Sequel = Sequel {},
 ) -> List<State> {
-  for at, statement in block {
+  for at in 0..block.size {
     var next = List<State>()
     for state in take states {
       @work += 1
       if @work > max_work { return [] }
-      next += (@run_statement(state, statement, block[at + 1..], sequel) catch _ { [] })
+      next += (@run_first(state, block[at..], sequel) catch _ { [] })
     }
 
     states = settle(next)

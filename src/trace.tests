@@ -356,3 +356,45 @@ test "a loop ends whatever it makes of its own variable" {
     each("x.up", "x.left if x.up else x.right", "x[0]", "x()", "(x, 1)", "\{'in': x}", "x or x.up")
   expect fate_in("color", "x = {start}\nwhile more(): x = {step}\nbase(**kw)") == "base.color"
 }
+
+test "whatever a loop does on an option's turn is a use of the option" {
+  skipping = each(
+    "if k != 'a': continue",
+    "if k not in ('a', 'b'): continue",
+    "if k == 'b': continue",
+    "pass",
+  )
+  effect = each(
+    "out += '<strong>'",
+    "out = '<strong>'",
+    "look['weight'] = 700",
+    "look[k] = True",
+    "kw2.pop('color')",
+    "parts.append('<strong>')",
+    "_ = show()",
+    "page.is_bold = True",
+    "for n in (1, 2): out += '<strong>'",
+    "if late(): return 1",
+    "break",
+  )
+  start = "out, look, kw2 = '', \{}, \{'color': 1}\nfor k in kw:"
+  expect fate_in("a", "{start}\n  {skipping}\n  {effect}") == "f.a"
+  expect fate_in("c", "{start}\n  if k != 'a': continue\n  {effect}") == ""
+  expect fate_in("a", "return ['<strong>' for k in kw if k == 'a']") == "f.a"
+}
+
+test "a loop that only hands an option on, or drops it, doesn't use it" {
+  moving = each(
+    "rest[k] = v",
+    "rest[k] = v or 'none'",
+    "rest |= \{k: v}",
+    "rest = \{**rest, k: v}",
+    "rest.setdefault(k, kw.pop(k))",
+    "name = \{'a': 'b'}.get(k, k)\n  rest[name] = v",
+    "k, spare = 'b', 1\n  rest[k] = v",
+    "last = v",
+    "del kw[k]",
+  )
+  start = "rest, last, k = \{}, None, None\nfor k, v in list(kw.items()):"
+  expect fate_in("a", "{start}\n  if k != 'a': continue\n  {moving}", is_truthy: true) == ""
+}
