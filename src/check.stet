@@ -166,7 +166,7 @@ fn Checker.fatal_flaw(self, name: Str, call: PageCall, options: [Text], traced: 
     return :clash(clash.caller, clash.callee, not traced.returns)
   }
 
-  is_used = traced.uses.any(use => use.given.option == name)
+  is_used = traced.uses.any(use => use.given.option == name and use.manner != :counted)
   if not clashes.is_empty() {
     return if traced.returns and is_used { none } else { :untaken(true) }
   }

@@ -42,6 +42,8 @@ fn Tracer.split_at(edit self, take state: State, test: Expr, fork: Fork) -> Spli
 
 fn Tracer.purpose(edit self, test: Test, whole: Expr, split: Split, fork: Fork) -> Purpose {
   state = either_state(split.passed, split.failed) else return :decides
+  if test.use.manner == :counted and may_refuse(fork) { return :hands_on }
+
   given = test.use.given
   is_on_own_entry = given.alias == @frame.entry
   passes = split.failed is none
@@ -71,8 +73,20 @@ fn Tracer.purpose(edit self, test: Test, whole: Expr, split: Split, fork: Fork) 
   }
 
   // A loop that skips the option's own entry keeps it from the rest of the body, which is judged
-  // as it runs.
-  if is_on_own_entry and only_skips(fork) { :hands_on } else { :decides }
+  // as it runs. But a body that only runs for a blank value isn't run here, so then it's a use.
+  is_for_blanks = not has_both and not test.use.is_of_key and is_skipped(fork, passes)
+  if is_on_own_entry and only_skips(fork) and not is_for_blanks { :hands_on } else { :decides }
+}
+
+// Refusing leftovers doesn't make them options.
+fn may_refuse(fork: Fork) -> Bool {
+  fork is :branch(arms, otherwise, _)
+    and (arms[0].body.last() is some(:throw(_)) or otherwise.last() is some(:throw(_)))
+}
+
+fn is_skipped(fork: Fork, passes: Bool) -> Bool {
+  fork is :branch(arms, otherwise, _)
+    and (if passes { arms[0].body[..] } else { otherwise }) is [:skip]
 }
 
 // Returns the way that a condition leans if the value that's tested at `node` is blank or missing.

@@ -107,7 +107,9 @@ fn credits_for(
   stranger: Trace,
 ) -> List<Credit> {
   var groups = Map<(User, Bool, Conversion?), List<Use>>()
+  is_only_counted = supplied.uses.all(use => use.manner == :counted)
   for use in supplied.uses {
+    if use.manner == :counted and not is_only_counted { continue }
     user = user_of(use, supplied, stranger)
     groups.get_or_insert((user, use.manner == :tested, use.given.conversion), []).push(use)
   }
@@ -132,6 +134,10 @@ fn credits_for(
           omitted.route,
           step => is_replaced(prober, name, step, changes, omitted),
         )
+      }
+
+      if use.is_of_key {
+        default.extend(defaults_in(project, name, held_under_key(use.site, supplied, omitted)))
       }
 
       default.extend(defaults_at(project, name, use.site, gates, omitted))
@@ -191,11 +197,13 @@ fn kept_by_tests(
 ) -> Value {
   var kept = values.nothing()
   for test in tests {
-    uses = supplied.uses.filter_map(use => if use.user == test.user and use.manner != :tested {
-      use.site
-    } else {
-      none
-    })
+    uses = supplied.uses.filter_map(
+      use => if use.user == test.user and use.manner is not :tested | :counted {
+        use.site
+      } else {
+        none
+      }
+    )
 
     if uses.is_empty() { continue }
 
@@ -210,6 +218,16 @@ fn kept_by_tests(
   }
 
   kept
+}
+
+// Returns the values that put an option's key in front of a loop, if it acts on the key untested.
+fn held_under_key(use: Site, supplied: Trace, omitted: Trace) -> Value {
+  var held = values.nothing()
+  for step in supplied.route.before.get(use) else return held {
+    if omitted.route.held.get(step.site) is some(value) { held.include(value) }
+  }
+
+  held
 }
 
 // Returns what arrives at a use, and what the tests on the way to it turn away.

@@ -409,3 +409,33 @@ test "a read that only decides a test shows its own default, unless the test rep
   expect options_in("size = kw.get('size', 'auto')\n{filling}\ndraw(size)")
     == "size 9 by f, others swallowed"
 }
+
+test "a wrapper's default is shown for an option whose name alone is used" {
+  acting = each(
+    "for k in kw:\n    if k != 'a': continue\n    show()",
+    "for k in kw:\n    if k == 'a': show()",
+    "return [k for k in kw if k == 'a']",
+    "return any(k == 'a' for k in kw)",
+  )
+  code = "def g(**kw):\n  {acting}\ndef f(**kw):\n  "
+  expect options_of("{code}g(**kw)") == "a unset by g, others swallowed"
+  expect options_of("{code}kw.setdefault('a', 1)\n  g(**kw)") == "a 1 by g, others swallowed"
+  expect options_of("{code}if big(): kw.setdefault('a', 1)\n  g(**kw)")
+    == "a 1|unset by g, others swallowed"
+}
+
+test "a loop that acts on every name isn't named beside an option's real user" {
+  expect options_of(
+    "def g(dark=False, **kw):\n  if dark: show()\ndef f(**kw):\n  for k in kw: tick()\n  g(**kw)"
+  ) == "dark False by g, others taken"
+}
+
+test "searching the names for one to refuse doesn't use it" {
+  refusal = each("if any(k != 'a' for k in kw): raise Stop", "assert all(k == 'a' for k in kw)")
+  expect options_in("{refusal}\ndraw(kw.get('a'))") == "a None by f, others swallowed"
+}
+
+test "a loop may act on an option only when it's blank" {
+  expect options_in("for k, v in kw.items():\n  if k != 'a': continue\n  if v: continue\n  hide()")
+    == "a unset by f, others swallowed"
+}

@@ -65,6 +65,7 @@ fn Tracer.look_for_entry(
     }
 
     @arrive(edit state, site)
+    @trace.route.held.get_or_insert(site, nothing()).include(state.snapshot(entry.present()))
     if @detour_from(state, site) is some((path, _)) {
       missed.push(path)
     } else if pass.how_often != :once {

@@ -19,12 +19,13 @@ pub const astray = Step { site: Site { function: FunctionId { file: 0, index: 0 
 pub fn end_of(function: FunctionId) -> Site { Site { function, node: -3 } }
 
 pub data Route {
-  before: Map<Site, Set<Step>> = Map(),   // the steps that may come just before each site
+  before: Map<Site, Set<Step>> = Map(),  // the steps that may come just before each site
   returns: Map<Site, Set<Step>> = Map(),  // the same for each `return`
-  tested: Map<Site, Value> = Map(),       // what gets past each test without an exception
-  tidying: Set<Site> = Set(),             // the tests that only drop, move or fill in the option
-  stored: Set<Site> = Set(),              // those whose answer is kept, to be acted on later
-  passing: Set<Step> = Set(),             // the tested values for which their test passes
+  tested: Map<Site, Value> = Map(),  // what gets past each test without an exception
+  held: Map<Site, Value> = Map(),  // what each loop over a dictionary finds in the option's entry
+  tidying: Set<Site> = Set(),  // the tests that only drop, move or fill in the option
+  stored: Set<Site> = Set(),  // those whose answer is kept, to be acted on later
+  passing: Set<Step> = Set(),  // the tested values for which their test passes
 }
 
 // Sends a supplied option down one side of a test, as if it were the value that goes that way.

@@ -178,6 +178,13 @@ def only_searched(body):
     return searched - others
 
 
+def deciding(clauses, test, answer):
+    """Returns the clauses in `any(test for ...)`, or `all`, keeping just the items that settle the answer."""
+    *outer, last = clauses
+    wanted = test if answer else ast.copy_location(ast.UnaryOp(ast.Not(), test), test)
+    return [*outer, ast.comprehension(last.target, last.iter, [*last.ifs, wanted], last.is_async)]
+
+
 def as_definition(name, value, partial_names=()):
     """Returns the `def` that does the same as `name = value`, if that's a lambda or a partial."""
     match value:
@@ -524,6 +531,9 @@ class Scope:
                 return self.comprehension(node, clauses, value, key)
             case ast.Call(ast.Name("dict"), [ast.GeneratorExp(ast.Tuple([key, value]), clauses)], []):
                 return self.comprehension(node, clauses, value, key)
+            case ast.Call(ast.Name("any" | "all" as name), [ast.GeneratorExp(ast.Compare() as test, clauses)], []):
+                nothing = ast.copy_location(ast.Tuple([]), node)
+                return self.comprehension(node, deciding(clauses, test, name == "any"), nothing)
             case ast.ListComp(value, clauses) | ast.SetComp(value, clauses) | ast.GeneratorExp(value, clauses):
                 return self.comprehension(node, clauses, value)
             case ast.Call(callee, positional, keywords):

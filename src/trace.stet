@@ -32,6 +32,7 @@ pub data Site { function: FunctionId, node: Int, key: Text = "" }
 pub type Manner =
   | used
   | tested           // it decides a condition
+  | counted          // all that matters is that it's there, among a dictionary's entries
   | handed_to(Text)  // it's in a dictionary that this unknown code gets
 
 // `user` is the function that's credited with it. A loop may use an option's key alone, and a
@@ -303,7 +304,7 @@ fn Tracer.note(
       is_in_test: @frame.waiting is not none,
     }
 
-    if manner == :tested { @record_test(Test { use }) } else { @trace.uses.add(use) }
+    if manner is :tested | :counted { @record_test(Test { use }) } else { @trace.uses.add(use) }
     if is_of_key and @watch.wants_route { @trace.route.link(state.last_steps, place) }
     if manner == :used { @history.push(given) }
   }

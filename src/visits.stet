@@ -40,7 +40,7 @@ fn Tracer.run_first(edit self, take state: State, block: [Statement], sequel: Se
         and statement is :assign(targets, _)
         and targets.all(target => ends.all(end => is_idle_target(end, target, visit))))
     if not is_idle {
-      @note(edit state, only(:key(visit.given)), visit.site, :tested)
+      @note(edit state, only(:key(visit.given)), visit.site, :counted)
     }
   }
 
