@@ -124,6 +124,10 @@ fn Tracer.decide(edit self, take state: State, test: Expr) -> Split fails Raised
       @note_test(edit state, other, @site(right))
       if is_lookup { return @split_on_entry(state, other, subject, test) }
 
+      if comparison == :equal and other.atoms.any(atom => atom is :dictionary(_)) {
+        @note_size(edit state, subject, @site(left), true)
+      }
+
       is_about_blanks = other.atoms.all(atom => conditions.is_blank(atom))
       @mark_by_value(
         @site(left),
@@ -148,6 +152,7 @@ fn Tracer.decide(edit self, take state: State, test: Expr) -> Split fails Raised
     else => {
       subject = @evaluate(edit state, test)
       @note_test(edit state, subject, @site(test))
+      @note_size(edit state, subject, @site(test), false)
       @mark_by_value(@site(test), atom => conditions.truth(atom).may_fail)
       var split =
         divide(copy state, test, subject, (value, passes) => part_with_truth(state, value, passes))
@@ -306,6 +311,11 @@ fn Tracer.first_to_stop(edit self, edit state: State, parts: [Expr], stops_at: B
       @pass_by(edit state, value, @site(part))
     } else {
       @note_test(edit state, value, @site(part))
+    }
+
+    // `options or {}` is the same bundle either way.
+    if not stops_at or parts[at + 1].form is not :dictionary([]) {
+      @note_size(edit state, value, @site(part), false)
     }
 
     if @detour_from(state, @site(part)) is some((path, passes)) {

@@ -47,7 +47,7 @@ fn Tracer.purpose(edit self, test: Test, whole: Expr, split: Split, fork: Fork) 
   given = test.use.given
   is_on_own_entry = given.alias == @frame.entry
   passes = split.failed is none
-  var taken = Outliner(state, given.option), other = copy taken
+  var taken = Outliner(state, given.option, test.use.manner == :counted), other = copy taken
   outline = taken.side(fork, passes)
 
   // On a side that the option doesn't take, a default may go wherever the option goes on its own

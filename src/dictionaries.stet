@@ -84,6 +84,9 @@ fn Tracer.call_builtin(
   if name is "builtins.len" | "builtins.bool" | "builtins.isinstance" | "builtins.callable" {
     for at, value in arguments.positional {
       @note_test(edit state, value, calling.site.below("{at}"))
+      if name is "builtins.len" | "builtins.bool" {
+        @note_size(edit state, value, calling.site.below("{at}"), name == "builtins.len")
+      }
     }
 
     return only(:computed(calling.source))

@@ -439,3 +439,34 @@ test "a loop may act on an option only when it's blank" {
   expect options_in("for k, v in kw.items():\n  if k != 'a': continue\n  if v: continue\n  hide()")
     == "a unset by f, others swallowed"
 }
+
+test "asking whether a bundle is empty, or how large it is, uses every option in it" {
+  asking = each(
+    "return '<b>' if kw else ''",
+    "if not kw: return ''\nreturn '<b>'",
+    "if kw != \{}: show()",
+    "return kw and '<b>' or ''",
+    "return '<b>' * len(kw)",
+    "if len(kw) > 1: show()",
+  )
+  expect options_in(asking) == "others taken"
+
+  picking = "some = \{k: v for k, v in kw.items() if k == 'a'}\nif some: show()"
+  expect options_in(picking) == "a unset by f, others swallowed"
+  expect options_in("kw.setdefault('a', 1)\n{picking}") == "a 1 by f, others swallowed"
+}
+
+test "asking that only in order to hand the bundle on, or to refuse it, uses none" {
+  asking = each(
+    "if kw: return sink(**kw)\nreturn sink()",
+    "return sink(**(kw or \{}))",
+    "kw = kw or \{}",
+    "more = dict(kw) if kw else \{}",
+    "more = \{}\nif kw: more.update(kw)",
+    "more = \{}\nif len(kw) > 0:\n    for k, v in kw.items(): more[k] = v",
+    "if len(kw) > 9: raise Stop",
+  )
+  expect options_of("def sink(**kw): pass\ndef f(**kw):\n  {asking.replace("\n", "\n  ")}")
+    == "others swallowed"
+  expect options_in("kw['a'] = 1\nif kw: show()") == "a swallowed, others swallowed"
+}

@@ -10,6 +10,7 @@ type Outliner {
   own: Set<Text>,               // the places where the test finds the option
   places: Set<Text>,            // those where it's sure to be by now
   holders: Set<Text>,           // the variables that it may be in
+  bundles: Set<Text>,           // the variables whose dictionaries are left out
   fillable: Set<Text> = Set(),  // the places where another value may stand in for it
   fillable_key: Text? = none,   // and the key under which it may, in any dictionary
   is_sure: Bool = true,         // whether this code is sure to run
@@ -21,18 +22,21 @@ type Outliner {
   work: Int = 0,
 }
 
-fn Outliner.new(state: State, option: Str) -> Outliner {
-  var holders = Set<Text>(), own = Set<Text>()
+// With `is_about_bundles`, the dictionaries that hold the option are left out too, as if empty.
+fn Outliner.new(state: State, option: Str, is_about_bundles: Bool = false) -> Outliner {
+  var holders = Set<Text>(), own = Set<Text>(), bundles = Set<Text>()
   for name, value in state.variables {
     if has_given(value, option) { holders.add(name) }
     [:dictionary(id)] = value.atoms else continue
     for key, held in state.heap[id].bundle.entries {
-      if has_given(held, option) { own.add("{name}[{key}]") }
+      if not has_given(held, option) { continue }
+      own.add("{name}[{key}]")
+      if is_about_bundles { bundles.add(name) }
     }
   }
 
   own.add_all(holders)
-  Outliner { state, option, places: own, own, holders }
+  Outliner { state, option, places: own, own, holders, bundles }
 }
 
 fn has_given(value: Value, option: Str) -> Bool {
@@ -83,7 +87,9 @@ fn Outliner.block(edit self, block: [Statement], tail: Text?) -> Text? {
         return outline + try @branch(arms, otherwise, @block(block[at + 1..], tail))
       :branch(arms, otherwise) => try @branch(arms, otherwise, "")
       :for_each(each) if each.otherwise.is_empty() => {
-        if @unsure_block(each.body, "continue") != "continue" { return none }
+        // A loop over a bundle that's left out has no turns.
+        is_empty = not @bundles.is_empty() and @expression(each.over).contains("\{}")
+        if not is_empty and @unsure_block(each.body, "continue") != "continue" { return none }
         ""
       }
       :assign(targets, value) if not targets.is_empty() => {
@@ -241,6 +247,11 @@ fn Outliner.expression(edit self, expr: Expr) -> Text {
   @work += 1
   match expr.form {
     :constant(constant) => constant.shown
+    :local(name) if @bundles.has(name) => {
+      @moves = true
+      @is_plain = false
+      "\{}"
+    }
     :local(name) => name
     :attribute(owner, name) => "{@expression(owner)}.{name}"
     :dictionary(_) | :merge(_, _, _) => merged(@spread(expr, ""))

@@ -8,11 +8,14 @@ fn Tracer.is_on_route(self, site: Site, value: Value) -> Bool {
 
 // Records what's at a site, if it's watched, and that the route goes through it.
 fn Tracer.pass_by(edit self, edit state: State, value: Value, site: Site) {
+  @look_at(state, value, site)
+  if @is_on_route(site, value) { @arrive(edit state, site) }
+}
+
+fn Tracer.look_at(edit self, state: State, value: Value, site: Site) {
   if @frame.is_watched and @watch.sites.has(site) {
     @trace.seen.get_or_insert(site, nothing()).include(state.snapshot(value))
   }
-
-  if @is_on_route(site, value) { @arrive(edit state, site) }
 }
 
 fn Tracer.arrive(edit self, edit state: State, site: Site) {

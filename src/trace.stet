@@ -140,6 +140,9 @@ fn Tracer.site(self, expr: Expr) -> Site {
 
 fn Site.below(self, key: Str) -> Site { Site { ..self, key: "{@key}/{key}" } }
 
+// What takes a key's place isn't a default, so its use gets a site that no other key arrives at.
+fn key_site(site: Site) -> Site { site.below("=") }
+
 // Returns the states in which the block runs to its end.
 fn Tracer.run_block(
   edit self,
@@ -292,9 +295,8 @@ fn Tracer.note(
     if @frame.is_raising and is_leftover { continue }
     how = if @frame.is_raising and manner == :used { Manner.tested } else { manner }
 
-    // What takes a key's place isn't a default, so it gets a site that nothing arrives at.
     is_of_key = atom is :key(_)
-    place = if is_of_key { site.below("=") } else { site }
+    place = if is_of_key { key_site(site) } else { site }
     use = Use {
       given,
       user: user else @frame.function,

@@ -1,7 +1,8 @@
 part of trace
 
 // A loop over a bundle goes round once more for each option that's given. So all that it does on
-// that option's turn is a use of the option, apart from handing it on or dropping it.
+// that option's turn is a use of the option, apart from handing it on or dropping it. So is asking
+// how many entries the bundle has, or whether it has any.
 
 // A loop's turn for an option. `outside` has the variables whose values outlast the turn.
 data Visit { given: Given, site: Site, outside: Set<Text> }
@@ -64,4 +65,22 @@ fn is_idle_target(after: State, target: Target, visit: Visit) -> Bool {
   value.atoms.any(
     atom => atom is :given(given) | :key(given) and given.option == visit.given.option
   )
+}
+
+// Records a use of the options that make this value longer, or unless `is_exact`, non-empty.
+fn Tracer.note_size(edit self, edit state: State, value: Value, site: Site, is_exact: Bool) {
+  for atom in value.atoms {
+    :dictionary(id) | :view(id, _) = atom else continue
+    entries = state.heap[id].bundle.entries
+    is_never_empty =
+      entries.any((_, entry) => not entry.may_be_absent() and entry.givens().is_empty())
+    for key, entry in entries {
+      if is_exact or not is_never_empty {
+        keys = Value { atoms: entry.givens().map(given => :key(given)) }
+        @note(edit state, keys, site.below(key), :counted)
+      }
+
+      @look_at(state, entry, key_site(site.below(key)))
+    }
+  }
 }
