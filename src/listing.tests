@@ -470,3 +470,16 @@ test "asking that only in order to hand the bundle on, or to refuse it, uses non
     == "others swallowed"
   expect options_in("kw['a'] = 1\nif kw: show()") == "a swallowed, others swallowed"
 }
+
+test "an option that a flag renames isn't unset on either route" {
+  beneath = "def g(a=1, b=2): draw(a, b)\n"
+  expect options_of(
+    "{beneath}def f(**kw):\n  if late():\n    if 'a' in kw: kw['b'] = kw.pop('a')\n  g(**kw)"
+  ) == "a 2|<b> by g & 1 by g, b 2|<a> by g, others refused"
+}
+
+test "an option that a flag removes isn't unset if a handler fills it in" {
+  lines =
+    "if late():\n  if 'a' in kw: del kw['a']\ntry: x = kw.pop('a')\nexcept KeyError: x = 1\ndraw(x)"
+  expect options_in(lines) == "a 1 by f, others swallowed"
+}

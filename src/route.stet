@@ -43,12 +43,12 @@ pub fn Route.link(edit self, steps: [Step], site: Site) {
   }
 }
 
-// Returns these sites and all that may come before them.
-pub fn Route.leading_to(self, sites: [Site]) -> Set<Site> {
+// Returns these sites and all that may come before them, other than by way of `avoided`.
+pub fn Route.leading_to(self, sites: [Site], avoided: Site? = none) -> Set<Site> {
   var found = Set.of(sites), waiting = copy sites
   while waiting.pop() is some(later) {
     for Step { site, .. } in @before.get(later) else continue {
-      if found.add(site) { waiting.push(site) }
+      if site != avoided and found.add(site) { waiting.push(site) }
     }
   }
 
@@ -79,7 +79,7 @@ pub fn gates<E>(
       can_return_past_use = not nearer.has(end_of(site.function))
       atoms = tested.atoms.filter(atom => {
         step = Step { site, tested: atom }
-        if going_on.has(step) {
+        if going_on.has(step) or goes_on(step, use, supplied, omitted) {
           can_return_past_use and may_return_early(step, supplied, omitted)
         } else {
           not is_replaced(step)
@@ -93,6 +93,21 @@ pub fn gates<E>(
   }
 
   gates
+}
+
+// Whether this step leads to any site between its test and the use. It may first pass sites that
+// are only on the option's other routes, since a call without the option stops at every one of
+// them.
+fn goes_on(step: Step, use: Site, supplied: Route, omitted: Route) -> Bool {
+  var passed = supplied.leading_to([use]), waiting = supplied.leading_to([use], step.site).keys()
+  while waiting.pop() is some(later) {
+    for earlier in omitted.before.get(later) else continue {
+      if earlier == step { return true }
+      if passed.add(earlier.site) { waiting.push(earlier.site) }
+    }
+  }
+
+  false
 }
 
 // Whether this step may lead to a `return` in its function that a call with the option never gets

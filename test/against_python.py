@@ -3,6 +3,7 @@
 
 Each helper shows what it uses by calling `use(helper, place, value)`. Pass a seed to try other helpers.
 """
+import itertools
 import os
 import random
 import re
@@ -10,6 +11,7 @@ import subprocess
 import sys
 
 NAMES = ["color", "size", "title", "width", "icon"]
+FLAGS = ["dark", "loud", "tall"]  # Each layer of a mixed chain may have one.
 STRANGER = "zzzzzz"
 CHAINS = 400
 
@@ -48,8 +50,13 @@ CALLS = ["{beneath}(**kw)"] * 4 + [
 ]
 BOTTOMS = [("", ""), ("", ""), (", **kw", ""), (", **kw", "if kw: raise TypeError(kw)"), (", **kw", "library(**kw)")]
 
+# A flag's parameter and test. It guards one step, and shows that it's on by a use whose place is its name.
+FLAGGING = [("{flag}=False, ", "{flag}"), ("", "kw.pop('{flag}', False)"), ("", "kw.pop('{flag}', False) is not False")]
+
 
 class Maker:
+    """Makes chains of plain wrappers."""
+
     def __init__(self, seed):
         self.random = random.Random(seed)
         self.count = 0
@@ -74,6 +81,30 @@ class Maker:
             for step in self.random.choices(STEPS, k=self.random.randrange(3)):
                 lines += self.fill([step], name)
             yield name, definition(name, parameters, lines + self.fill([self.random.choice(CALLS)], name, beneath=beneath))
+
+
+class MixedMaker(Maker):
+    """Makes chains that also have flags."""
+
+    def chain(self, prefix):
+        name = f"{prefix}_0"
+        own = self.random.sample(NAMES, 3)
+        catch_all, ending = self.random.choice(BOTTOMS)
+        lines = [f"use('{name}', '{each}', {each})" for each in own] + [ending]
+        yield name, definition(name, ", ".join(f"{each}='{prefix}{each}'" for each in own) + catch_all, lines)
+
+        for layer, flag in enumerate(FLAGS, 1):
+            beneath, name = name, f"{prefix}_{layer}"
+            parameters, *lines = self.fill(self.random.choice(HEADS), name)
+            steps = [self.fill([step], name)[0] for step in self.random.choices(STEPS, k=self.random.randrange(3))]
+            if steps and self.random.randrange(2):
+                parameter, test = self.fill(self.random.choice(FLAGGING), name, flag=flag)
+                parameters = parameters.replace("**kw", f"{parameter}**kw")
+                at = self.random.randrange(len(steps))
+                body = f"use('{name}', '{flag}', 'on')\n    {steps[at]}".replace("\n", "\n    ")
+                steps[at] = f"if {test}:\n        {body}"
+            call = self.fill([self.random.choice(CALLS)], name, beneath=beneath)
+            yield name, definition(name, parameters, lines + steps + call)
 
 
 def definition(name, parameters, lines):
@@ -101,6 +132,11 @@ class Python:
             return None
         return self.uses
 
+    def attempt(self, *call):
+        """Returns each use of a value, up to any exception."""
+        self.call(*call)
+        return self.uses
+
 
 def read_report(text):
     """Returns each helper's rows as (option, defaults, users), the incomplete helpers, and each line's findings."""
@@ -119,31 +155,52 @@ def read_report(text):
     return rows, incomplete, findings
 
 
-def list_mistakes(python, helper, rows, is_incomplete):
-    reaches_library = any(use[2] == STRANGER for use in python.call(helper, [STRANGER]) or [])
-    if reaches_library != is_incomplete:
-        yield f"incomplete should be {reaches_library}"
+def settings_of(flags):
+    """Returns each way to set these flags, beginning with all of them off."""
+    return [dict.fromkeys(on, True) for count in range(len(flags) + 1) for on in itertools.combinations(flags, count)]
+
+
+def reaches_library(python, helper, name, flags):
+    calls = (python.call(helper, [name], each) or [] for each in settings_of(flags))
+    return any(user == "library" and value == name for uses in calls for user, _, value in uses)
+
+
+def list_mistakes(python, helper, rows, is_incomplete, flags):
+    settings = settings_of(flags)
+    if reaches_library(python, helper, STRANGER, flags) != is_incomplete:
+        yield f"incomplete should be {not is_incomplete}"
+
+    for flag in flags:
+        calls = [python.call(helper, [flag], {other: True for other in each if other != flag}) for each in settings]
+        users = {use[0] for uses in calls for use in uses or [] if use[1] == flag}
+        if users and [row[1:] for row in rows if row[0] == flag] != [({"False"}, users)]:
+            yield f"{flag} is really a flag of {users}"
 
     for name in NAMES:
-        # An option, or a default, may only take effect once another option is None or empty.
-        blanks = [{other: value} for other in NAMES if other != name for value in (None, "")]
-        calls = [python.call(helper, [name], blank) for blank in [{}, *blanks]]
-        places = [use[:2] for uses in calls for use in uses or [] if use[2] == name]
+        # An option, or a default, may only take effect once a flag is on, or another option is None or empty.
+        blanks = [each | {other: value} for each in settings for other in NAMES if other != name for value in (None, "")]
+        reached = [[use[:2] for use in python.call(helper, [name], each) or [] if use[2] == name] for each in settings + blanks]
+        places = [place for each in reached for place in each]
+        if flags and any(python.call(helper, [name], each) is not None for each in settings):
+            # If a flag decides whether the call raises, the list also has the uses that come before the exception.
+            places += [use[:2] for each in settings + blanks for use in python.attempt(helper, [name], each) if use[2] == name]
+        omitted = [python.call(helper, [], each) for each in settings + blanks]
         own_rows = [row for row in rows if row[0] == name]
 
         # Unknown code is only named if nothing else uses the option.
         users = {user for user, _ in places}
         users = users - {"library"} or users
-        if is_incomplete and users == {"library"} and not own_rows and values_at(python.call(helper, []), places) == {"(unset)"}:
+        if is_incomplete and users == {"library"} and not own_rows and values_at(omitted[0], places) == {"(unset)"}:
             continue  # It's one of the options that the list says it may lack.
         if {user for row in own_rows for user in row[2]} != users:
             yield f"{name} is really used by {users}, not {own_rows}"
 
         for user in users:
             own_places = [place for place in places if place[0] == user]
-            real = values_at(python.call(helper, []), own_places)
-            others = (python.call(helper, [], blank) for blank in blanks)
-            possible = real.union(*(values_at(uses, own_places) for uses in others if uses))
+            real = set()
+            for uses, own in zip(omitted[:len(settings)], reached):
+                real |= values_at(uses, [place for place in (own if flags else places) if place[0] == user])
+            possible = real.union(*(values_at(uses, own_places) for uses in omitted if uses))
             shown = {default for row in own_rows if user in row[2] for default in row[1]}
             if not real <= shown <= possible:
                 yield f"in {user}, {name} really defaults to {real}, not {shown}"
@@ -155,7 +212,7 @@ def values_at(uses, places):
     return {values.get(place, "(unset)") for place in places}
 
 
-def call_mistakes(python, helper, names, findings, is_incomplete):
+def call_mistakes(python, helper, names, findings, rows, is_incomplete, flags):
     uses = python.call(helper, names)
     blamed = {name for _, name in findings}
     if is_incomplete and any(kind == "misspelled" for kind, _ in findings):
@@ -163,20 +220,31 @@ def call_mistakes(python, helper, names, findings, is_incomplete):
     if uses is None:
         if not findings:
             yield f"{names} raises, and isn't reported"
-    elif blamed != (idle := set(names) - {use[2] for use in uses}):
+        return
+
+    idle = set(names) - {use[2] for use in uses} - {use[1] for use in uses if use[1] in FLAGS}
+    # Nothing is said of an unlisted name that unknown code may want, even where a flag keeps it from getting there.
+    idle -= {name for name in idle - {row[0] for row in rows} - set(flags) if reaches_library(python, helper, name, flags)}
+    if blamed != idle:
         yield f"{names}: {idle} have no effect, but it reports {findings}"
 
 
-def main(seed):
-    maker = Maker(seed)
+def flags_of(helper, chain):
+    return [flag for flag in FLAGS if any(flag in text for name, text in chain.items() if name <= helper)]
+
+
+def compare(maker):
+    """Prints the first few mistakes about this maker's helpers, and returns how many there are."""
     chains = [dict(maker.chain(f"h{number}")) for number in range(CHAINS)]
     code = "def take(options, name, default):\n    return options.pop(name, default)\n"
     code += "".join(text for chain in chains for text in chain.values())
     python = Python(code)
 
     # A wrapper that breaks by itself has no options to compare.
-    helpers = {name: chain for chain in chains for name in chain if python.call(name, []) is not None}
-    calls = [(name, maker.random.sample([*NAMES, STRANGER], count)) for name in helpers for count in (1, 2, 3)]
+    flags = {name: flags_of(name, chain) for chain in chains for name in chain}
+    helpers = {name: chain for chain in chains for name in chain
+               if all(python.call(name, [], each) is not None for each in settings_of(flags[name]))}
+    calls = [(name, maker.random.sample([*NAMES, STRANGER, *flags[name]], count)) for name in helpers for count in (1, 2, 3)]
     with open("helpers.py", "w") as file:
         file.write(code)
     with open("page.py", "w") as file:
@@ -188,14 +256,16 @@ def main(seed):
     rows, incomplete, findings = read_report(run.stdout)
     assert len(helpers) > CHAINS * 2 and incomplete and len(findings) > CHAINS
 
-    mistakes = [(name, each) for name in helpers for each in list_mistakes(python, name, rows[name], name in incomplete)]
+    mistakes = [(name, each) for name in helpers for each in list_mistakes(python, name, rows[name], name in incomplete, flags[name])]
     for line, (name, names) in enumerate(calls, 2):
-        mistakes += [(name, each) for each in call_mistakes(python, name, names, findings.get(line, []), name in incomplete)]
+        found = call_mistakes(python, name, names, findings.get(line, []), rows[name], name in incomplete, flags[name])
+        mistakes += [(name, each) for each in found]
 
     for name, mistake in sorted(mistakes, key=lambda each: each[0][-1])[:8]:
         print(f"{name}: {mistake}\n" + "".join(text for other, text in helpers[name].items() if other <= name))
     print(f"{len(mistakes)} mistakes about {len(helpers)} helpers and {len(calls)} calls")
-    return 1 if mistakes else 0
+    return len(mistakes)
 
 
-sys.exit(main(sys.argv[1] if sys.argv[1:] else "1"))
+seed = sys.argv[1] if sys.argv[1:] else "1"
+sys.exit(1 if compare(Maker(seed)) + compare(MixedMaker(seed)) else 0)
