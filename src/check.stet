@@ -176,7 +176,8 @@ fn Checker.fatal_flaw(self, name: Str, call: PageCall, options: [Text], traced: 
   // The helper raises an exception of its own, which may or may not be about this option.
   if @prober.fate(@probes[name]) == :refused { return :untaken(true) }
   without = arguments_with(call, options.filter(other => other != name))
-  if not is_used and trace.run(@project, call.callee, without).returns {
+  is_unwanted = not is_used or traced.leftovers.has(name)
+  if is_unwanted and trace.run(@project, call.callee, without).returns {
     :untaken(true)
   } else {
     none

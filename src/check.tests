@@ -19,6 +19,10 @@ const helpers = `
     icon, width = kw.pop('icon', None), kw.pop('width', 16)
     if kw: raise TypeError(kw)
     if icon: return draw(icon, width)
+  def picky(wide=False, **kw):
+    draw(kw.get('width'))
+    if wide: kw.pop('width', None)
+    if kw: raise TypeError(kw)
   def pick(kind='base', **kw): return {'base': base, 'danger': danger, 'strict': strict}[kind](**kw)
   def optional(**kw): return base(**{k: v for k, v in kw.items() if v is not None})
   def data(**kw):
@@ -125,4 +129,9 @@ test "an option of another branch is refused" {
 test "one mistake doesn't hide another" {
   expect problems("danger(szie=1, color=2)")
     == "szie misspelled size, color twice from danger to plain"
+}
+
+test "an option that's looked at is still refused if it's left over" {
+  expect problems("picky(width=1)") == "width refused"
+  expect problems("picky(width=1, wide=True)") == ""
 }

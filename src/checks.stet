@@ -22,7 +22,8 @@ data Test { use: Use, is_by_value: Bool = false }
 type Purpose =
   | decides
   | hands_on
-  | tidies  // it only drops, assigns or fills in the option
+  | refuses  // it raises an exception if the option is left over
+  | tidies   // it only drops, assigns or fills in the option
 
 // Splits on a test, and records it as a use of the options that it doesn't just hand on.
 fn Tracer.split_at(edit self, take state: State, test: Expr, fork: Fork) -> Split {
@@ -33,6 +34,7 @@ fn Tracer.split_at(edit self, take state: State, test: Expr, fork: Fork) -> Spli
     match @purpose(each, test, split, fork) {
       :decides => @trace.uses.add(each.use)
       :tidies => @trace.route.tidying.add(each.use.site)
+      :refuses => @trace.leftovers.add(each.use.given.option)
       :hands_on => {}
     }
   }
@@ -42,7 +44,7 @@ fn Tracer.split_at(edit self, take state: State, test: Expr, fork: Fork) -> Spli
 
 fn Tracer.purpose(edit self, test: Test, whole: Expr, split: Split, fork: Fork) -> Purpose {
   state = either_state(split.passed, split.failed) else return :decides
-  if test.use.manner == :counted and may_refuse(fork) { return :hands_on }
+  if test.use.manner == :counted and may_refuse(fork) { return :refuses }
 
   given = test.use.given
   is_on_own_entry = given.alias == @frame.entry

@@ -483,3 +483,16 @@ test "an option that a flag removes isn't unset if a handler fills it in" {
     "if late():\n  if 'a' in kw: del kw['a']\ntry: x = kw.pop('a')\nexcept KeyError: x = 1\ndraw(x)"
   expect options_in(lines) == "a 1 by f, others swallowed"
 }
+
+test "an option may be unset under a name that only one path gives a default" {
+  beneath = each("lib(**kw)", "for k, v in kw.items(): draw(v)")
+  code = """
+    def g(**kw):
+      if late(): kw = \{'b': 1, **kw}
+      {beneath}
+    def f(a=None, **kw):
+      if a is not None: kw['b'] = a
+      g(**kw)
+    """
+  expect options_of(code).starts_with("a 1|unset|<b> by")
+}

@@ -147,8 +147,13 @@ fn Tracer.passes_over(edit self, edit state: State, over: Value, expr: Expr) -> 
       :sequence(items) => for item in items {
         passes.push(Pass { item, key: item.text(), how_often: :once })
       }
-      :dictionary(id) => passes += entry_passes(state.heap[id].bundle, :keys)
-      :view(id, side) => passes += entry_passes(state.heap[id].bundle, side)
+      :dictionary(id) | :view(id, _) => {
+        bundle = state.heap[id].bundle
+        passes += entry_passes(bundle, if atom is :view(_, side) { side } else { :keys })
+        for key in @missing_keys(bundle, @site(expr)) {
+          passes.push(Pass { item: nothing(), key, entry: only(:absent), how_often: :not_at_all })
+        }
+      }
       else => passes.push(Pass { item: unknown(expr), how_often: :any_number })
     }
   }

@@ -57,6 +57,7 @@ pub fn Prober.gets_round(self, name: Str, detour: Detour, sites: Set<Site>) -> B
 pub fn Prober.omit(self, name: Str, supplied: Trace) -> Trace {
   watch = Watch {
     omitted: name,
+    aliases: Set.of(supplied.uses.map(use => use.given.alias)),
     sites: Set.of(supplied.uses.map(use => use.site) + supplied.route.before.keys()),
     bystanders: Set.of(supplied.calls.filter_map((site, carries) => if carries {
       none

@@ -54,6 +54,7 @@ pub data Trace {
   returns: Bool = false,  // whether any path ends without an exception
   uses: Set<Use> = Set(),
   clashes: Set<Clash> = Set(),
+  leftovers: Set<Text> = Set(),  // the options that are still in a bundle when it's checked for any
   names: Set<Text> = Set(),  // those that the code looks for, or sets, in an open bundle
   calls: Map<Site, Bool> = Map(),  // each call that was followed, and whether it ever got an option
   spreads: Set<(FunctionId, Int)> = Set(),  // the nodes that call unknown code with a `**`
@@ -67,6 +68,7 @@ pub fn Trace.seen_at(self, site: Site) -> Value { @seen.get(site) else nothing()
 // `bystanders` are the calls that it didn't pass through, which may reach the same sites.
 pub data Watch {
   omitted: Text? = none,
+  aliases: Set<Text> = Set(),  // the names that it had where it was used
   sites: Set<Site> = Set(),
   bystanders: Set<Site> = Set(),
   tidying: Set<Site> = Set(),  // from the route that the option took
@@ -332,6 +334,10 @@ fn Tracer.release(
     dictionary = state.heap[id]
     for key, entry in dictionary.bundle.entries {
       @note_items(edit state, entry, site.below(key), :handed_to(receiver), dictionary.maker)
+    }
+
+    for key in @missing_keys(dictionary.bundle, site) {
+      @look_at(state, only(:absent), site.below(key))
     }
 
     if may_change {
