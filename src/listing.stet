@@ -1,7 +1,7 @@
 // Works out a helper's full list of options, each with its default and the function that uses it.
 import ./probe { Fate, Prober }
 import ./project { FunctionId, Project }
-import ./route { Detour, Gate, Step }
+import ./route { Gate, Step }
 import ./syntax { Constant }
 import ./trace { Site, Trace, Use }
 import ./values { Atom, Conversion, Value }
@@ -132,7 +132,7 @@ fn credits_for(
           use.site,
           supplied.route,
           omitted.route,
-          step => is_replaced(prober, name, step, changes, omitted),
+          step => is_replaced(prober, name, step, changes, supplied, omitted),
         )
       }
 
@@ -162,7 +162,7 @@ fn credits_for(
 }
 
 // For each tested value, the sites that come next on the way to a use and have something else.
-type Changes = Map<Step, Set<Site>>
+type Changes = Map<Step, List<Site>>
 
 fn changes_before(uses: [Site], supplied: Trace, omitted: Trace) -> Changes {
   var changes = Changes()
@@ -170,7 +170,7 @@ fn changes_before(uses: [Site], supplied: Trace, omitted: Trace) -> Changes {
     seen = omitted.seen.get(site) else continue
     for step in omitted.route.before.get(site) else continue {
       atom = step.tested else continue
-      if not seen.atoms.has(atom) { changes.get_or_insert(step, Set()).add(site) }
+      if not seen.atoms.has(atom) { changes.get_or_insert(step, []).push(site) }
     }
   }
 
@@ -180,10 +180,16 @@ fn changes_before(uses: [Site], supplied: Trace, omitted: Trace) -> Changes {
 // After `if width is None: width = 600`, it doesn't matter that None never reaches a use in the
 // `else`. But the next site may only differ because it reads the option again, with a default of
 // its own. In that case, it would get a supplied option whichever way the test went.
-fn is_replaced(prober: Prober, name: Str, step: Step, changes: Changes, omitted: Trace) -> Bool {
-  sites = changes.get(step) else return false
-  detour = Detour { site: step.site, passes: omitted.route.passing.has(step) }
-  not prober.gets_round(name, detour, sites)
+fn is_replaced(
+  prober: Prober,
+  name: Str,
+  step: Step,
+  changes: Changes,
+  supplied: Trace,
+  omitted: Trace,
+) -> Bool {
+  changes.get(step) is some(sites)
+    and prober.decides(name, step, sites, supplied.route, omitted.route)
 }
 
 // Returns the real values that these tests find and nothing replaces, if their function also uses
@@ -211,7 +217,7 @@ fn kept_by_tests(
       if uses.any(use => omitted.seen_at(use).atoms.has(atom)) { continue }
       changes = changes_before(uses, supplied, omitted)
       steps = changes.keys().filter(step => step.tested == atom)
-      if not steps.any(step => is_replaced(prober, name, step, changes, omitted)) {
+      if not steps.any(step => is_replaced(prober, name, step, changes, supplied, omitted)) {
         kept.atoms.push_unique(atom)
       }
     }

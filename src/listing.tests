@@ -496,3 +496,20 @@ test "an option may be unset under a name that only one path gives a default" {
     """
   expect options_of(code).starts_with("a 1|unset|<b> by")
 }
+
+test "a wrapper's own read of an option isn't the default of a loop beneath it" {
+  tag = "def tag(**attrs): return [f'\{k}=\{v}' for k, v in attrs.items()]\n"
+  reading = each(
+    "x = kw.get('a', 0)\n  if x: draw(x)",
+    "if late():\n    x = kw.pop('a', 0)\n    if x: draw(x)",
+  )
+  filter = each("pass", "kw = \{k: v for k, v in kw.items() if k in ('a',)}")
+  expect options_of("{tag}def f(**kw):\n  {filter}\n  {reading}\n  return tag(**kw)")
+    .starts_with("a 0 by f & unset by tag, others")
+}
+
+test "an option that one path takes out keeps its default there" {
+  lines =
+    "if late():\n  x = kw.pop('a', None)\n  if x is not None: draw(x)\nif 'a' in kw: draw(kw['a'])"
+  expect options_in(lines) == "a None|unset by f, others swallowed"
+}

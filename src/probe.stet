@@ -1,7 +1,7 @@
 // Tries one name on a helper, in a call that may have any other options beside it.
 import ./bundle { Bundle }
 import ./project { FunctionId, Project }
-import ./route { Detour }
+import ./route { Detour, Route, Step }
 import ./trace { Arguments, Site, Trace, Watch }
 import ./values { Given, Value, only }
 
@@ -46,16 +46,31 @@ pub fn Prober.supply(self, name: Str) -> Trace {
   trace.run(@project, @helper, call_supplying(name), Watch { wants_route: true })
 }
 
-// Whether a supplied option would still get to each of these sites if it took this detour.
-pub fn Prober.gets_round(self, name: Str, detour: Detour, sites: Set<Site>) -> Bool {
-  watch = Watch { sites, detour, wants_route: true }
+// Whether the test at this step decides what gets to one of these sites. It does if the option goes
+// on from it to that site, but wouldn't if it took the same side as the step's value.
+pub fn Prober.decides(
+  self,
+  name: Str,
+  step: Step,
+  sites: [Site],
+  supplied: Route,
+  omitted: Route,
+) -> Bool {
+  later = Set.of(sites.filter(site => supplied.leading_to([site]).has(step.site)))
+  if later.is_empty() { return false }
+
+  detour = Detour { site: step.site, passes: omitted.passing.has(step) }
+  watch = Watch { sites: later, detour, wants_route: true }
   traced = trace.run(@project, @helper, call_supplying(name), watch)
-  sites.all(site => traced.seen_at(site).givens().any(given => given.option == route.diverted))
+  later.any(site => {
+    found = traced.seen_at(site).or_else(traced.route.held.get(site) else values.nothing())
+    not found.givens().any(given => given.option == route.diverted)
+  })
 }
 
 // Traces a call without the option, and watches the places that it reached when it was `supplied`.
 pub fn Prober.omit(self, name: Str, supplied: Trace) -> Trace {
-  watch = Watch {
+  var watch = Watch {
     omitted: name,
     aliases: Set.of(supplied.uses.map(use => use.given.alias)),
     sites: Set.of(supplied.uses.map(use => use.site) + supplied.route.before.keys()),
@@ -64,10 +79,18 @@ pub fn Prober.omit(self, name: Str, supplied: Trace) -> Trace {
     } else {
       site
     })),
-    tidying: supplied.route.tidying,
+    not_withholding: supplied.route.tidying,
     wants_route: true,
   }
 
+  omitted = trace.run(@project, @helper, call_with(name, only(:absent)), watch)
+
+  // A test that only reads the option on its way to a loop hasn't kept its value out of the bundle.
+  readers = omitted.route.withheld.filter(
+    (step, loops) => not @decides(name, step, loops, supplied.route, omitted.route)
+  )
+  if readers.is_empty() { return omitted }
+  watch.not_withholding.extend(readers.map((step, _) => step.site))
   trace.run(@project, @helper, call_with(name, only(:absent)), watch)
 }
 

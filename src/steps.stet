@@ -18,9 +18,9 @@ fn Tracer.look_at(edit self, state: State, value: Value, site: Site) {
   }
 }
 
-// Returns the names that the option has at this site, for which the caller's bundle has no entry.
+// Returns the names that the option has at this site, for which the bundle has no entry.
 fn Tracer.missing_keys(self, bundle: Bundle, site: Site) -> List<Text> {
-  if not @frame.is_watched or not bundle.is_open() { return [] }
+  if not @frame.is_watched { return [] }
   @watch.aliases.keys()
     .filter(key => not bundle.entries.has(key) and @watch.sites.has(site.below(key)))
 }

@@ -71,7 +71,7 @@ pub data Watch {
   aliases: Set<Text> = Set(),  // the names that it had where it was used
   sites: Set<Site> = Set(),
   bystanders: Set<Site> = Set(),
-  tidying: Set<Site> = Set(),  // from the route that the option took
+  not_withholding: Set<Site> = Set(),  // the tests whose value isn't a default for a later loop
   detour: Detour? = none,
   wants_names: Bool = false,
   wants_route: Bool = false,
@@ -330,14 +330,17 @@ fn Tracer.release(
   may_change: Bool = true,
 ) {
   @note_items(edit state, value, site, :used, @frame.function)
-  for id in state.reachable([value]) {
+  ids = state.reachable([value])
+  if ids.size == 1 {
+    for key in @missing_keys(state.heap[ids.keys()[0]].bundle, site) {
+      @look_at(state, only(:absent), site.below(key))
+    }
+  }
+
+  for id in ids {
     dictionary = state.heap[id]
     for key, entry in dictionary.bundle.entries {
       @note_items(edit state, entry, site.below(key), :handed_to(receiver), dictionary.maker)
-    }
-
-    for key in @missing_keys(dictionary.bundle, site) {
-      @look_at(state, only(:absent), site.below(key))
     }
 
     if may_change {

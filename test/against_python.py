@@ -1,7 +1,8 @@
 #!/usr/bin/env python3
 """Makes up layers of helpers and calls of them, really runs those, and compares the program's report with what happened.
 
-Each helper shows what it uses by calling `use(helper, place, value)`. Pass a seed to try other helpers.
+Each helper shows what it uses by calling `use(helper, place, value)`. A line that begins with `#: ` is only code in
+the real run, where it shows what a test turns away. Pass a seed to try other helpers.
 """
 import itertools
 import os
@@ -50,6 +51,28 @@ CALLS = ["{beneath}(**kw)"] * 4 + [
 ]
 BOTTOMS = [("", ""), ("", ""), (", **kw", ""), (", **kw", "if kw: raise TypeError(kw)"), (", **kw", "library(**kw)")]
 
+# Steps that test an option before they use it. The last only acts on its name.
+TESTED_STEPS = [
+    "x = kw.get('{a}', 0)\n    if x: use({here}, x)\n    #: else: use({here}, x)",
+    "x = kw.pop('{a}', None)\n    if x is not None: use({here}, x)\n    #: else: use({here}, x)",
+    "if kw.get('{a}', '') != '': use({here}, kw['{a}'])\n    #: else: use({here}, '')",
+    "x = kw.get('{a}', 0)\n    if x: use({here}, x)\n    #: else: use({here}, x)\n    use({here} + .5, kw.pop('{a}', {default}))",
+    "if '{a}' in kw: use({here}, kw['{a}'])",
+    "if '{a}' in kw: use({here}, kw.pop('{a}'))",
+    "for k, v in kw.items():\n        if k != '{a}': continue\n        use({here}, v)",
+    "for k in kw:\n        if k != '{a}': continue\n        mark()\n        #: use({here} * -1, kw[k])",
+]
+
+# The default of the bottom helper's own option, and its use.
+OWN_USES = [("'{prefix}{own}'", "use('{name}', '{own}', {own})")] * 2 + [
+    ("None", "if {own} is not None: use('{name}', '{own}', {own})\n    #: else: use('{name}', '{own}', {own})"),
+    ("''", "if {own}: use('{name}', '{own}', {own})\n    #: else: use('{name}', '{own}', {own})"),
+]
+MIXED_BOTTOMS = BOTTOMS + [(", **kw", "for k, v in kw.items(): use('{name}', k, v)")]
+
+# The second call has nothing to do with the page's options, so what it uses is forgotten.
+MIXED_CALLS = CALLS[:-1] + ["{beneath}(**kw)\n    #: n = len(uses())\n    {beneath}({a}={default})\n    #: del uses()[n:]"]
+
 # A flag's parameter and test. It guards one step, and shows that it's on by a use whose place is its name.
 FLAGGING = [("{flag}=False, ", "{flag}"), ("", "kw.pop('{flag}', False)"), ("", "kw.pop('{flag}', False) is not False")]
 
@@ -84,26 +107,27 @@ class Maker:
 
 
 class MixedMaker(Maker):
-    """Makes chains that also have flags."""
+    """Makes chains that also have flags and tests before use."""
 
     def chain(self, prefix):
         name = f"{prefix}_0"
         own = self.random.sample(NAMES, 3)
-        catch_all, ending = self.random.choice(BOTTOMS)
-        lines = [f"use('{name}', '{each}', {each})" for each in own] + [ending]
-        yield name, definition(name, ", ".join(f"{each}='{prefix}{each}'" for each in own) + catch_all, lines)
+        catch_all, ending = self.random.choice(MIXED_BOTTOMS)
+        uses = {each: [text.format(prefix=prefix, name=name, own=each) for text in self.random.choice(OWN_USES)] for each in own}
+        parameters = ", ".join(f"{each}={default}" for each, (default, _) in uses.items())
+        yield name, definition(name, parameters + catch_all, [use for _, use in uses.values()] + [ending.format(name=name)])
 
         for layer, flag in enumerate(FLAGS, 1):
             beneath, name = name, f"{prefix}_{layer}"
             parameters, *lines = self.fill(self.random.choice(HEADS), name)
-            steps = [self.fill([step], name)[0] for step in self.random.choices(STEPS, k=self.random.randrange(3))]
+            steps = [self.fill([step], name)[0] for step in self.random.choices(STEPS + TESTED_STEPS * 2, k=self.random.randrange(4))]
             if steps and self.random.randrange(2):
                 parameter, test = self.fill(self.random.choice(FLAGGING), name, flag=flag)
                 parameters = parameters.replace("**kw", f"{parameter}**kw")
                 at = self.random.randrange(len(steps))
                 body = f"use('{name}', '{flag}', 'on')\n    {steps[at]}".replace("\n", "\n    ")
                 steps[at] = f"if {test}:\n        {body}"
-            call = self.fill([self.random.choice(CALLS)], name, beneath=beneath)
+            call = self.fill([self.random.choice(MIXED_CALLS)], name, beneath=beneath)
             yield name, definition(name, parameters, lines + steps + call)
 
 
@@ -117,7 +141,8 @@ class Python:
     def __init__(self, code):
         self.uses, self.library_calls = [], 0
         self.scope = {"use": lambda *use: self.uses.append(use), "library": self.library}
-        exec(code, self.scope)
+        self.scope |= {"mark": lambda: None, "uses": lambda: self.uses}
+        exec(code.replace("#: ", ""), self.scope)
 
     def library(self, **options):
         self.library_calls += 1
@@ -139,7 +164,10 @@ class Python:
 
 
 def read_report(text):
-    """Returns each helper's rows as (option, defaults, users), the incomplete helpers, and each line's findings."""
+    """Returns each helper's rows as (option, defaults, users), the incomplete helpers, and each line's findings.
+
+    If other names may be used too, there's a row for the stranger.
+    """
     rows, incomplete, findings = {}, set(), {}
     for line in text.splitlines():
         if found := re.match(r"page\.py:(\d+): ([a-z ]+): .*?'(\w+)'", line):
@@ -149,6 +177,8 @@ def read_report(text):
             rows[helper] = []
             if line.endswith("INCOMPLETE"):
                 incomplete.add(helper)
+        elif line.startswith("  Other names may be used too"):
+            rows[helper].append((STRANGER, {"(unset)"}, set(re.findall(r"h\d+_\d", line))))
         elif found := re.fullmatch(r"  ([a-z]+)  +(.*?)  +(.*)", line):
             defaults = {each for each in found[2].split(" or ") if not each.startswith("(the value of")}
             rows[helper].append((found[1], defaults, set(re.findall(r"h\d+_\d|library", found[3]))))
@@ -176,7 +206,7 @@ def list_mistakes(python, helper, rows, is_incomplete, flags):
         if users and [row[1:] for row in rows if row[0] == flag] != [({"False"}, users)]:
             yield f"{flag} is really a flag of {users}"
 
-    for name in NAMES:
+    for name in [*NAMES, STRANGER]:
         # An option, or a default, may only take effect once a flag is on, or another option is None or empty.
         blanks = [each | {other: value} for each in settings for other in NAMES if other != name for value in (None, "")]
         reached = [[use[:2] for use in python.call(helper, [name], each) or [] if use[2] == name] for each in settings + blanks]
@@ -187,11 +217,16 @@ def list_mistakes(python, helper, rows, is_incomplete, flags):
         omitted = [python.call(helper, [], each) for each in settings + blanks]
         own_rows = [row for row in rows if row[0] == name]
 
+        # A loop that only acts on the name isn't named if anything else uses the option.
+        places = [place for place in places if not is_of_name(place)] or places
+
         # Unknown code is only named if nothing else uses the option.
         users = {user for user, _ in places}
         users = users - {"library"} or users
         if is_incomplete and users == {"library"} and not own_rows and values_at(omitted[0], places) == {"(unset)"}:
             continue  # It's one of the options that the list says it may lack.
+        if users and not own_rows:
+            own_rows = [row for row in rows if row[0] == STRANGER]
         if {user for row in own_rows for user in row[2]} != users:
             yield f"{name} is really used by {users}, not {own_rows}"
 
@@ -199,11 +234,15 @@ def list_mistakes(python, helper, rows, is_incomplete, flags):
             own_places = [place for place in places if place[0] == user]
             real = set()
             for uses, own in zip(omitted[:len(settings)], reached):
-                real |= values_at(uses, [place for place in (own if flags else places) if place[0] == user])
+                real |= values_at(uses, [place for place in (own if flags else places) if place in own_places])
             possible = real.union(*(values_at(uses, own_places) for uses in omitted if uses))
             shown = {default for row in own_rows if user in row[2] for default in row[1]}
             if not real <= shown <= possible:
                 yield f"in {user}, {name} really defaults to {real}, not {shown}"
+
+
+def is_of_name(place):
+    return isinstance(place[1], int) and place[1] < 0
 
 
 def values_at(uses, places):
