@@ -175,9 +175,11 @@ fn Checker.fatal_flaw(self, name: Str, call: PageCall, options: [Text], traced: 
 
   // The helper raises an exception of its own, which may or may not be about this option.
   if @prober.fate(@probes[name]) == :refused { return :untaken(true) }
-  without = arguments_with(call, options.filter(other => other != name))
-  is_unwanted = not is_used or traced.leftovers.has(name)
-  if is_unwanted and trace.run(@project, call.callee, without).returns {
+  is_left_over = traced.leftovers.has(name)
+  kept =
+    options.filter(other => other != name and not (is_left_over and traced.leftovers.has(other)))
+  without = arguments_with(call, kept)
+  if (is_left_over or not is_used) and trace.run(@project, call.callee, without).returns {
     :untaken(true)
   } else {
     none

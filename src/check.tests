@@ -21,7 +21,7 @@ const helpers = `
     if icon: return draw(icon, width)
   def picky(wide=False, **kw):
     draw(kw.get('width'))
-    if wide: kw.pop('width', None)
+    if wide: draw(kw.pop('width', None), kw.pop('height', None))
     if kw: raise TypeError(kw)
   def pick(kind='base', **kw): return {'base': base, 'danger': danger, 'strict': strict}[kind](**kw)
   def optional(**kw): return base(**{k: v for k, v in kw.items() if v is not None})
@@ -133,5 +133,6 @@ test "one mistake doesn't hide another" {
 
 test "an option that's looked at is still refused if it's left over" {
   expect problems("picky(width=1)") == "width refused"
+  expect problems("picky(width=1, height=2)") == "width refused, height refused"
   expect problems("picky(width=1, wide=True)") == ""
 }

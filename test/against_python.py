@@ -73,6 +73,14 @@ MIXED_BOTTOMS = BOTTOMS + [(", **kw", "for k, v in kw.items(): use('{name}', k, 
 # The second call has nothing to do with the page's options, so what it uses is forgotten.
 MIXED_CALLS = CALLS[:-1] + ["{beneath}(**kw)\n    #: n = len(uses())\n    {beneath}({a}={default})\n    #: del uses()[n:]"]
 
+# A wrapper's parameters and its call, where something is passed by position. It's the first parameter beneath that gets it.
+BY_POSITION = [("*args, **kw", "{beneath}(*args, **kw)")] * 3 + [
+    ("{a}={default}, **kw", "{beneath}({a}, **kw)"),
+    ("{a}={default}, *args, **kw", "use({here}, {a}); {beneath}(*args, **kw)"),
+    ("**kw", "{beneath}({default}, **kw)"),
+    ("**kw", "{beneath}(kw.pop('{a}', {default}), **kw)"),
+]
+
 # A flag's parameter and test. It guards one step, and shows that it's on by a use whose place is its name.
 FLAGGING = [("{flag}=False, ", "{flag}"), ("", "kw.pop('{flag}', False)"), ("", "kw.pop('{flag}', False) is not False")]
 
@@ -107,7 +115,7 @@ class Maker:
 
 
 class MixedMaker(Maker):
-    """Makes chains that also have flags and tests before use."""
+    """Makes chains that also have flags, tests before use and positional arguments."""
 
     def chain(self, prefix):
         name = f"{prefix}_0"
@@ -119,16 +127,21 @@ class MixedMaker(Maker):
 
         for layer, flag in enumerate(FLAGS, 1):
             beneath, name = name, f"{prefix}_{layer}"
-            parameters, *lines = self.fill(self.random.choice(HEADS), name)
+            if self.random.randrange(3):
+                parameters, *lines = self.fill(self.random.choice(HEADS), name)
+                [call] = self.fill([self.random.choice(MIXED_CALLS)], name, beneath=beneath)
+            else:
+                parameters, call = self.fill(self.random.choice(BY_POSITION), name, beneath=beneath)
+                lines = []
             steps = [self.fill([step], name)[0] for step in self.random.choices(STEPS + TESTED_STEPS * 2, k=self.random.randrange(4))]
             if steps and self.random.randrange(2):
                 parameter, test = self.fill(self.random.choice(FLAGGING), name, flag=flag)
-                parameters = parameters.replace("**kw", f"{parameter}**kw")
+                star = "*, " if parameter and "*args" not in parameters else ""
+                parameters = parameters.replace("**kw", f"{star}{parameter}**kw")
                 at = self.random.randrange(len(steps))
                 body = f"use('{name}', '{flag}', 'on')\n    {steps[at]}".replace("\n", "\n    ")
                 steps[at] = f"if {test}:\n        {body}"
-            call = self.fill([self.random.choice(MIXED_CALLS)], name, beneath=beneath)
-            yield name, definition(name, parameters, lines + steps + call)
+            yield name, definition(name, parameters, lines + steps + [call])
 
 
 def definition(name, parameters, lines):
@@ -148,11 +161,11 @@ class Python:
         self.library_calls += 1
         self.uses += [("library", (self.library_calls, name), value) for name, value in options.items()]
 
-    def call(self, helper, names, blank=()):
+    def call(self, helper, names, blank=(), positions=()):
         """Returns each use of a value, or None if the call raises. Each option's value is its name, unless `blank` has it."""
         self.uses, self.library_calls = [], 0
         try:
-            self.scope[helper](**{name: name for name in names}, **dict(blank))
+            self.scope[helper](*positions, **{name: name for name in names}, **dict(blank))
         except TypeError:
             return None
         return self.uses
@@ -211,8 +224,8 @@ def list_mistakes(python, helper, rows, is_incomplete, flags):
         blanks = [each | {other: value} for each in settings for other in NAMES if other != name for value in (None, "")]
         reached = [[use[:2] for use in python.call(helper, [name], each) or [] if use[2] == name] for each in settings + blanks]
         places = [place for each in reached for place in each]
-        if flags and any(python.call(helper, [name], each) is not None for each in settings):
-            # If a flag decides whether the call raises, the list also has the uses that come before the exception.
+        if flags and any(python.call(helper, [name], each) is not None for each in settings + blanks):
+            # If another option decides whether the call raises, the list also has the uses that come before the exception.
             places += [use[:2] for each in settings + blanks for use in python.attempt(helper, [name], each) if use[2] == name]
         omitted = [python.call(helper, [], each) for each in settings + blanks]
         own_rows = [row for row in rows if row[0] == name]
@@ -251,8 +264,8 @@ def values_at(uses, places):
     return {values.get(place, "(unset)") for place in places}
 
 
-def call_mistakes(python, helper, names, findings, rows, is_incomplete, flags):
-    uses = python.call(helper, names)
+def call_mistakes(python, helper, positions, names, findings, rows, is_incomplete, flags):
+    uses = python.call(helper, names, positions=positions)
     blamed = {name for _, name in findings}
     if is_incomplete and any(kind == "misspelled" for kind, _ in findings):
         yield f"{names}: a spelling is condemned"
@@ -283,12 +296,15 @@ def compare(maker):
     flags = {name: flags_of(name, chain) for chain in chains for name in chain}
     helpers = {name: chain for chain in chains for name in chain
                if all(python.call(name, [], each) is not None for each in settings_of(flags[name]))}
-    calls = [(name, maker.random.sample([*NAMES, STRANGER, *flags[name]], count)) for name in helpers for count in (1, 2, 3)]
+    calls = [(name, [], maker.random.sample([*NAMES, STRANGER, *flags[name]], count)) for name in helpers for count in (1, 2, 3)]
+    calls += [(name, ["first"], names) for name, _, names in calls[1::3]
+              if all(python.call(name, [], each, ["first"]) is not None for each in settings_of(flags[name]))]
     with open("helpers.py", "w") as file:
         file.write(code)
     with open("page.py", "w") as file:
         file.write("from helpers import *\n")
-        file.writelines(f"{name}({', '.join(f'{each}={each!r}' for each in names)})\n" for name, names in calls)
+        for name, positions, names in calls:
+            file.write(f"{name}({', '.join([*map(repr, positions), *(f'{each}={each!r}' for each in names)])})\n")
 
     run = subprocess.run([os.environ["PROGRAM"], "helpers.py", "page.py"], capture_output=True, text=True)
     assert (run.returncode, run.stderr) == (1, ""), (run.returncode, run.stderr)
@@ -296,9 +312,9 @@ def compare(maker):
     assert len(helpers) > CHAINS * 2 and incomplete and len(findings) > CHAINS
 
     mistakes = [(name, each) for name in helpers for each in list_mistakes(python, name, rows[name], name in incomplete, flags[name])]
-    for line, (name, names) in enumerate(calls, 2):
-        found = call_mistakes(python, name, names, findings.get(line, []), rows[name], name in incomplete, flags[name])
-        mistakes += [(name, each) for each in found]
+    for line, (name, positions, names) in enumerate(calls, 2):
+        found = call_mistakes(python, name, positions, names, findings.get(line, []), rows[name], name in incomplete, flags[name])
+        mistakes += [(name, f"{positions} {each}") for each in found]
 
     for name, mistake in sorted(mistakes, key=lambda each: each[0][-1])[:8]:
         print(f"{name}: {mistake}\n" + "".join(text for other, text in helpers[name].items() if other <= name))
