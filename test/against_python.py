@@ -10,6 +10,7 @@ import random
 import re
 import subprocess
 import sys
+import types
 
 NAMES = ["color", "size", "title", "width", "icon"]
 FLAGS = ["dark", "loud", "tall"]  # Each layer of a mixed chain may have one.
@@ -81,6 +82,14 @@ BY_POSITION = [("*args, **kw", "{beneath}(*args, **kw)")] * 3 + [
     ("**kw", "{beneath}(kw.pop('{a}', {default}), **kw)"),
 ]
 
+# How kit/helpers.py may name a helper in kit/lower.py, and the import that it needs.
+IMPORTS = [
+    ("{name}", "from lower import {name}"),
+    ("beneath_{name}", "from lower import {name} as beneath_{name}"),
+    ("lower.{name}", "import lower"),
+    ("low.{name}", "import lower as low"),
+]
+
 # A flag's parameter and test. It guards one step, and shows that it's on by a use whose place is its name.
 FLAGGING = [("{flag}=False, ", "{flag}"), ("", "kw.pop('{flag}', False)"), ("", "kw.pop('{flag}', False) is not False")]
 
@@ -91,6 +100,7 @@ class Maker:
     def __init__(self, seed):
         self.random = random.Random(seed)
         self.count = 0
+        self.lower, self.imports = set(), {"from lower import take"}  # The helpers in the second file, and their imports.
 
     def fill(self, templates, helper, **more):
         self.count += 1
@@ -115,7 +125,7 @@ class Maker:
 
 
 class MixedMaker(Maker):
-    """Makes chains that also have flags, tests before use and positional arguments."""
+    """Makes chains that also have flags, tests before use, positional arguments and layers in a second file."""
 
     def chain(self, prefix):
         name = f"{prefix}_0"
@@ -125,8 +135,14 @@ class MixedMaker(Maker):
         parameters = ", ".join(f"{each}={default}" for each, (default, _) in uses.items())
         yield name, definition(name, parameters + catch_all, [use for _, use in uses.values()] + [ending.format(name=name)])
 
+        lower_layers = self.random.randrange(4)
         for layer, flag in enumerate(FLAGS, 1):
             beneath, name = name, f"{prefix}_{layer}"
+            if layer <= lower_layers:
+                self.lower.add(beneath)
+            if layer == lower_layers:
+                beneath, line = (each.format(name=beneath) for each in self.random.choice(IMPORTS))
+                self.imports.add(line)
             if self.random.randrange(3):
                 parameters, *lines = self.fill(self.random.choice(HEADS), name)
                 [call] = self.fill([self.random.choice(MIXED_CALLS)], name, beneath=beneath)
@@ -151,11 +167,15 @@ def definition(name, parameters, lines):
 class Python:
     """Runs the helpers."""
 
-    def __init__(self, code):
-        self.uses, self.library_calls = [], 0
-        self.scope = {"use": lambda *use: self.uses.append(use), "library": self.library}
-        self.scope |= {"mark": lambda: None, "uses": lambda: self.uses}
-        exec(code.replace("#: ", ""), self.scope)
+    def __init__(self, files):
+        self.uses, self.library_calls, self.scope = [], 0, {}
+        for name, code in files.items():
+            sys.modules[name] = types.ModuleType(name)
+            scope = vars(sys.modules[name])
+            scope |= {"use": lambda *use: self.uses.append(use), "library": self.library}
+            scope |= {"mark": lambda: None, "uses": lambda: self.uses}
+            exec(code.replace("#: ", ""), scope)
+            self.scope |= scope
 
     def library(self, **options):
         self.library_calls += 1
@@ -179,17 +199,19 @@ class Python:
 def read_report(text):
     """Returns each helper's rows as (option, defaults, users), the incomplete helpers, and each line's findings.
 
-    If other names may be used too, there's a row for the stranger.
+    If other names may be used too, there's a row for the stranger. A name that can't be used has a row with no users.
     """
     rows, incomplete, findings = {}, set(), {}
     for line in text.splitlines():
         if found := re.match(r"page\.py:(\d+): ([a-z ]+): .*?'(\w+)'", line):
             findings.setdefault(int(found[1]), []).append((found[2], found[3]))
-        elif found := re.match(r"(\w+) \(helpers", line):
+        elif found := re.match(r"(\w+) \(kit/", line):
             helper = found[1]
             rows[helper] = []
             if line.endswith("INCOMPLETE"):
                 incomplete.add(helper)
+        elif found := re.fullmatch(r"  (Swallowed, with no effect|Already supplied by a wrapper|Refused): (.*)", line):
+            rows[helper] += [(name, set(), set()) for name in found[2].split(", ")]
         elif line.startswith("  Other names may be used too"):
             rows[helper].append((STRANGER, {"(unset)"}, set(re.findall(r"h\d+_\d", line))))
         elif found := re.fullmatch(r"  ([a-z]+)  +(.*?)  +(.*)", line):
@@ -288,9 +310,14 @@ def flags_of(helper, chain):
 def compare(maker):
     """Prints the first few mistakes about this maker's helpers, and returns how many there are."""
     chains = [dict(maker.chain(f"h{number}")) for number in range(CHAINS)]
-    code = "def take(options, name, default):\n    return options.pop(name, default)\n"
-    code += "".join(text for chain in chains for text in chain.values())
-    python = Python(code)
+    files = {
+        "lower": "def take(options, name, default):\n    return options.pop(name, default)\n",
+        "helpers": "".join(f"{line}\n" for line in sorted(maker.imports)),
+    }
+    for chain in chains:
+        for name, text in chain.items():
+            files["lower" if name in maker.lower else "helpers"] += text
+    python = Python(files)
 
     # A wrapper that breaks by itself has no options to compare.
     flags = {name: flags_of(name, chain) for chain in chains for name in chain}
@@ -299,14 +326,16 @@ def compare(maker):
     calls = [(name, [], maker.random.sample([*NAMES, STRANGER, *flags[name]], count)) for name in helpers for count in (1, 2, 3)]
     calls += [(name, ["first"], names) for name, _, names in calls[1::3]
               if all(python.call(name, [], each, ["first"]) is not None for each in settings_of(flags[name]))]
-    with open("helpers.py", "w") as file:
-        file.write(code)
+    os.makedirs("kit", exist_ok=True)
+    for name, code in files.items():
+        with open(f"kit/{name}.py", "w") as file:
+            file.write(code)
     with open("page.py", "w") as file:
-        file.write("from helpers import *\n")
+        file.write("from helpers import *; from lower import *\n")
         for name, positions, names in calls:
             file.write(f"{name}({', '.join([*map(repr, positions), *(f'{each}={each!r}' for each in names)])})\n")
 
-    run = subprocess.run([os.environ["PROGRAM"], "helpers.py", "page.py"], capture_output=True, text=True)
+    run = subprocess.run([os.environ["PROGRAM"], "kit", "page.py"], capture_output=True, text=True)
     assert (run.returncode, run.stderr) == (1, ""), (run.returncode, run.stderr)
     rows, incomplete, findings = read_report(run.stdout)
     assert len(helpers) > CHAINS * 2 and incomplete and len(findings) > CHAINS
