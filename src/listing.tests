@@ -513,3 +513,9 @@ test "an option that one path takes out keeps its default there" {
     "if late():\n  x = kw.pop('a', None)\n  if x is not None: draw(x)\nif 'a' in kw: draw(kw['a'])"
   expect options_in(lines) == "a None|unset by f, others swallowed"
 }
+
+test "a value that's kept from unknown code is shown once" {
+  code =
+    "def f(a=None):\n  if a is None: more = \{}\n  else: more = dict(b=a); note()\n  lib(**more)"
+  expect options_of(code) == "a None by lib, others refused"
+}

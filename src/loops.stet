@@ -51,18 +51,7 @@ fn Tracer.look_for_entry(
 
   var missed = List<State>()
   for edit state in states {
-    // Where a wrapper's test has kept a value from being passed on, that value is the default.
-    var withheld = nothing()
-    for step in state.last_steps {
-      atom = step.tested else continue
-      if pass.how_often != :not_at_all or @watch.not_withholding.has(step.site) { continue }
-      withheld.atoms.push(atom)
-      if atom != :absent and not @trace.route.held.has(step.site) {
-        @trace.route.withheld.get_or_insert(step, []).push_unique(site)
-      }
-    }
-
-    blank = if withheld.atoms.is_empty() { only(:absent) } else { withheld }
+    blank = if pass.how_often == :not_at_all { @left_out(state, site) } else { only(:absent) }
     @arrive(edit state, site)
     @trace.route.held.get_or_insert(site, nothing()).include(state.snapshot(entry.present()))
     if @detour_from(state, site) is some((path, _)) {

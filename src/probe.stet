@@ -85,9 +85,9 @@ pub fn Prober.omit(self, name: Str, supplied: Trace) -> Trace {
 
   omitted = trace.run(@project, @helper, call_with(name, only(:absent)), watch)
 
-  // A test that only reads the option on its way to a loop hasn't kept its value out of the bundle.
+  // A test that only reads the option on its way down hasn't kept its value out of the bundle.
   readers = omitted.route.withheld.filter(
-    (step, loops) => not @decides(name, step, loops, supplied.route, omitted.route)
+    (step, sites) => not @decides(name, step, sites, supplied.route, omitted.route)
   )
   if readers.is_empty() { return omitted }
   watch.not_withholding.extend(readers.map((step, _) => step.site))

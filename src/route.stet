@@ -23,7 +23,7 @@ pub data Route {
   returns: Map<Site, Set<Step>> = Map(),  // the same for each `return`
   tested: Map<Site, Value> = Map(),  // what gets past each test without an exception
   held: Map<Site, Value> = Map(),  // what each loop over a dictionary finds in the option's entry
-  withheld: Map<Step, List<Site>> = Map(),  // the loops that each tested value may be kept from
+  withheld: Map<Step, List<Site>> = Map(),  // the sites that each tested value may be kept from
   tidying: Set<Site> = Set(),  // the tests that only drop, move or fill in the option
   stored: Set<Site> = Set(),  // those whose answer is kept, to be acted on later
   passing: Set<Step> = Set(),  // the tested values for which their test passes

@@ -25,6 +25,22 @@ fn Tracer.missing_keys(self, bundle: Bundle, site: Site) -> List<Text> {
     .filter(key => not bundle.entries.has(key) and @watch.sites.has(site.below(key)))
 }
 
+// Returns the default at a site that gets a bundle without the option. Where a wrapper's test has
+// kept a value from being passed on, it's that value.
+fn Tracer.left_out(edit self, state: State, site: Site) -> Value {
+  var withheld = nothing()
+  for step in state.last_steps {
+    atom = step.tested else continue
+    if @watch.not_withholding.has(step.site) { continue }
+    withheld.atoms.push(atom)
+    if atom != :absent and not @trace.route.held.has(step.site) {
+      @trace.route.withheld.get_or_insert(step, []).push_unique(site)
+    }
+  }
+
+  if withheld.atoms.is_empty() { only(:absent) } else { withheld }
+}
+
 fn Tracer.arrive(edit self, edit state: State, site: Site) {
   @trace.route.link(state.last_steps, site)
   state.last_steps = [Step { site }]

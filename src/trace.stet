@@ -71,7 +71,7 @@ pub data Watch {
   aliases: Set<Text> = Set(),  // the names that it had where it was used
   sites: Set<Site> = Set(),
   bystanders: Set<Site> = Set(),
-  not_withholding: Set<Site> = Set(),  // the tests whose value isn't a default for a later loop
+  not_withholding: Set<Site> = Set(),  // the tests whose value isn't a default further on
   detour: Detour? = none,
   wants_names: Bool = false,
   wants_route: Bool = false,
@@ -333,7 +333,7 @@ fn Tracer.release(
   ids = state.reachable([value])
   if ids.size == 1 {
     for key in @missing_keys(state.heap[ids.keys()[0]].bundle, site) {
-      @look_at(state, only(:absent), site.below(key))
+      @look_at(state, @left_out(state, site.below(key)), site.below(key))
     }
   }
 
