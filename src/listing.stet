@@ -31,7 +31,23 @@ pub fn Listing.is_incomplete(self) -> Bool {
 
 pub fn Listing.mentions(self, name: Str) -> Bool { @names.any(each => each.name == name) }
 
+// Whether a traced option is in a bundle that unknown code gets.
+pub spec fn reaches_unknown_code(traced: Trace) -> Bool {
+  any use in traced.uses { use.manner is :handed_to(_) }
+}
+
 pub fn of(project: Project, helper: FunctionId) -> Listing {
+  claim result.helper == helper
+
+  // A list is incomplete just if a name that the code doesn't mention is traced to unknown code, or
+  // the trace gives up.
+  claim if Prober(project, helper) returns prober
+      and prober.supply(values.stranger) returns traced {
+    result.is_incomplete() == (result.is_too_tangled or reaches_unknown_code(traced))
+  } else {
+    result.is_incomplete()
+  }
+
   probed(project, helper) catch _ {
     Listing {
       helper,
@@ -47,29 +63,36 @@ pub fn of(project: Project, helper: FunctionId) -> Listing {
 fn probed(project: Project, helper: FunctionId) -> Listing {
   prober = Prober(project, helper)
   stranger = prober.supply(values.stranger)
-  names = prober.names().map(name => {
-    supplied = prober.supply(name)
-    fate = prober.fate(supplied)
-    if fate != :taken { return Name { name, fate, rows: [] } }
-
-    omitted = prober.omit(name, supplied)
-    var credits = final_credits(
-      after_conversions(credits_for(project, prober, name, supplied, omitted, stranger))
-    )
-    if not omitted.returns and not prober.always_raises() {
-      for edit credit in credits { credit.default = [:required] }
-    }
-
-    Name { name, fate, rows: rows_of(credits) }
-  })
-
+  names = prober.names().map(name => name_of(project, prober, name, stranger))
   Listing {
     helper,
     names,
     others: prober.fate(stranger),
-    other_users: Set.of(stranger.uses.map(use => user_of(use, stranger, stranger))).keys(),
+    other_users: users_of_others(stranger),
     always_raises: prober.always_raises(),
   }
+}
+
+fn name_of(project: Project, prober: Prober, name: Str, stranger: Trace) -> Name {
+  supplied = prober.supply(name)
+  fate = prober.fate(supplied)
+  if fate != :taken { return Name { name, fate, rows: [] } }
+
+  omitted = prober.omit(name, supplied)
+  var credits = final_credits(
+    after_conversions(credits_for(project, prober, name, supplied, omitted, stranger))
+  )
+  if not omitted.returns and not prober.always_raises() {
+    for edit credit in credits { credit.default = [:required] }
+  }
+
+  Name { name, fate, rows: rows_of(credits) }
+}
+
+fn users_of_others(stranger: Trace) -> List<User> {
+  claim result.any(user => user.unknown is not none) == reaches_unknown_code(stranger)
+
+  Set.of(stranger.uses.map(use => user_of(use, stranger, stranger))).keys()
 }
 
 // Unknown code is the user if it's called with a `**`, or may be handed a name that we don't know.

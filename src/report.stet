@@ -7,14 +7,27 @@ import ./probe { Fate }
 import ./project { FunctionId, Project }
 
 pub fn listing(project: Project, list: Listing) -> Text {
-  helper = project.function(list.helper)
-  mark = if list.is_incomplete() { " INCOMPLETE" } else { "" }
-  var lines: List<Text> = ["{helper.name} ({place_of(project, list.helper)}){mark}"]
-
-  if list.is_too_tangled {
-    return printable(lines + ["  Its code is too tangled to follow."])
+  // The first line ends with the mark if the list is incomplete, and otherwise has none.
+  claim if list.is_incomplete() {
+    result.starts_with("{title(project, list.helper)} INCOMPLETE\n")
+  } else {
+    result.starts_with("{title(project, list.helper)}\n")
   }
 
+  mark = if list.is_incomplete() { " INCOMPLETE" } else { "" }
+  "{title(project, list.helper)}{mark}\n" + details(project, list)
+}
+
+fn title(project: Project, helper: FunctionId) -> Text {
+  claim not result.has('\n')
+
+  printf.replace_control_chars("{project.function(helper).name} ({place_of(project, helper)})")
+}
+
+fn details(project: Project, list: Listing) -> Text {
+  if list.is_too_tangled { return "  Its code is too tangled to follow.\n" }
+
+  var lines = List<Text>()
   var rows: List<List<Text>> = [["OPTION", "DEFAULT", "USED BY"]]
   for option in list.names {
     for row in option.rows {
@@ -75,6 +88,9 @@ table unusable_label(fate: Fate) -> Str? {
 }
 
 fn others_text(project: Project, list: Listing) -> Text {
+  // An incomplete list never says what becomes of any other name.
+  claim list.is_incomplete() == result.starts_with("There may be more options")
+
   if list.is_incomplete() {
     unknown = Set.of(list.other_users.filter_map(user => user.unknown)).keys()
     return "There may be more options, as they reach unknown code: {unknown.join(", ")}"
