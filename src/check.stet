@@ -24,11 +24,13 @@ pub type Problem =
 pub type Checker {
   project: read Project,
   prober: Prober,
-  list: Listing,
+  pub readonly list: Listing,
   probes: Map<Text, Trace> = Map(),
 }
 
 pub fn Checker.new(project: Project, take list: Listing) -> Checker {
+  claim if succeeds { result.list == old list }
+
   Checker { project, prober: Prober(project, list.helper), list }
 }
 
@@ -52,6 +54,7 @@ fn verdict(list: Listing, name: Str, is_refused: Bool) -> Problem? {
 }
 
 pub fn Checker.check(edit self, call: PageCall) -> List<Finding> {
+  claim @list == old @list
   claim if succeeds and (old @list).is_incomplete() {
     every finding in result { finding.problem is not :misspelled(_) }
   }

@@ -10,6 +10,10 @@ import ./project { FunctionId, Project }
 import ./report
 import ./sources { Sources }
 
+// Helpers and pages are only read. They're never changed, or given to another program to run.
+claim never uses files except [files.read]
+claim never uses programs
+
 // Lists the options that each Python helper really accepts, and checks the pages that call them.
 data Options {
   helpers: cli.File,      // a Python file, or a folder of them
@@ -44,8 +48,8 @@ fn main() -> u8 {
 
   project = Project(sources.files)
   helpers = helper_files.flat_map(file => helpers_in(project, file))
-  lists = helpers.map(helper => listing.of(project, helper))
-  var sections = lists.map(list => report.listing(project, list))
+  lists = Map.of(helpers, helper => (helper, listing.of(project, helper)))
+  var sections = lists.map((_, list) => report.listing(project, list))
 
   if not options.pages.is_empty() {
     review = pages.review(project, page_files, Set.of(helper_files), lists)

@@ -14,34 +14,61 @@ pub data Review {
   skipped: List<(Size, Int)>,
 }
 
+// Whether this finding spares the spelling, if the helper's list is incomplete.
+pub spec fn is_fair(lists: Map<FunctionId, Listing>, helper: FunctionId, finding: Finding) -> Bool {
+  finding.problem is not :misspelled(_) or lists.get(helper)?.is_incomplete() != true
+}
+
+// Whether each of these helpers is checked against its list.
+spec fn are_for(checkers: Map<FunctionId, Checker>, lists: Map<FunctionId, Listing>) -> Bool {
+  every helper, checker in checkers {
+    if lists.get(helper) is some(list) { checker.list == list }
+  }
+}
+
 // A file may be among both the pages and the helpers. `lists` are those that are already made.
 pub fn review(
   project: Project,
   pages: [Size],
   helper_files: Set<Size>,
-  lists: [Listing],
+  lists: Map<FunctionId, Listing>,
 ) -> Review {
-  var made = Map.of(lists, list => (list.helper, copy list)), checkers = Map<FunctionId, Checker>()
+  claim every found in result.findings { is_fair(lists, found.helper, found.finding) }
+
+  var own_lists = Map<FunctionId, Listing>(), checkers = Map<FunctionId, Checker>()
   var checked = Set<(Int, Int)>(), findings = Set<Located>(), skipped = Set<(Size, Int)>()
 
   for file in pages {
+    invariant are_for(checkers, lists)
+    invariant every found in findings { is_fair(lists, found.helper, found.finding) }
+
     for index, function in project.files[file].module.functions {
+      invariant are_for(checkers, lists)
+      invariant every found in findings { is_fair(lists, found.helper, found.finding) }
+
       calls = trace.calls_in(project, FunctionId { file, index }) catch _ {
         skipped.add((file, function.line))
         continue
       }
 
       for call in calls {
+        invariant are_for(checkers, lists)
+        invariant every found in findings { is_fair(lists, found.helper, found.finding) }
+
         // A page's own function is a helper too, if it takes any option.
         helper = call.callee
         if not helper_files.has(helper.file) and project.function(helper).catch_all is none {
           continue
         }
 
-        list = made.get_or_insert_by(helper, () => listing.of(project, helper))
         found = {
-          if list.is_too_tangled { fail TooTangled {} }
-          if not checkers.has(helper) { checkers[helper] = Checker(project, list) }
+          if not checkers.has(helper) {
+            list = lists.get(helper)
+              else own_lists.get_or_insert_by(helper, () => listing.of(project, helper))
+            if list.is_too_tangled { fail TooTangled {} }
+            checkers[helper] = Checker(project, list)
+          }
+
           checkers[helper].check(call)
         } catch _ {
           skipped.add((file, call.line))
@@ -49,10 +76,14 @@ pub fn review(
         }
 
         checked.add((file, call.node))
-        for finding in found {
-          line = call.keyword_lines.get(finding.option) else call.line
-          findings.add(Located { file, line, helper, finding })
-        }
+        findings.extend(found.map(finding => {
+          Located {
+            file,
+            line: call.keyword_lines.get(finding.option) else call.line,
+            helper,
+            finding,
+          }
+        }))
       }
     }
   }

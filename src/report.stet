@@ -119,6 +119,9 @@ pub fn review(project: Project, done: Review) -> Text {
 }
 
 fn finding_text(project: Project, found: Located) -> Text {
+  claim result.starts_with("misspelled") == (found.finding.problem is :misspelled(_))
+  claim result.starts_with("swallowed") == (found.finding.problem is :swallowed | :swallowed_here)
+
   helper = project.function(found.helper).name
   option = "'{found.finding.option}'"
   match found.finding.problem {
