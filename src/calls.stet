@@ -185,6 +185,11 @@ fn Tracer.call_unknown(
   calling: Calling,
   may_change: Bool = true,
 ) -> Value {
+  // Every option that unknown code is called with is recorded as reaching it.
+  claim if not old @frame.is_raising {
+    is_handed_over(@trace.uses, arguments.keywords, calling.name)
+  }
+
   for at, value in arguments.positional {
     @release(edit state, value, calling.site.below("{at}"), calling.name, may_change)
   }
@@ -354,11 +359,25 @@ fn python_none() -> Value {
 
 // Gives each parameter its value, as Python does.
 fn Tracer.bind(edit self, edit state: State, id: FunctionId, arguments: Arguments) fails Raised {
+  // An option that a named parameter takes isn't in the bundle that the function can pass on.
+  claim if succeeds and (old @project).function(id).catch_all is some(name) {
+    state.variables[name].atoms is [:dictionary(rest)]
+      and every parameter in (old @project).function(id).parameters {
+        if parameter.by_name {
+          not state.heap[rest].bundle.get(parameter.name).may_be_present()
+        }
+      }
+  }
+
   project = @project
   function = project.function(id)
   var keywords = arguments.keywords, positional = arguments.positional[..], is_refused = false
 
-  for parameter in function.parameters {
+  for at, parameter in function.parameters {
+    invariant every done in function.parameters[..at] {
+      if done.by_name { not keywords.get(done.name).may_be_present() }
+    }
+
     var value = if parameter.by_name { keywords.remove(parameter.name) } else { only(:absent) }
     if parameter.by_position and positional is [first, ..] {
       if not value.may_be_absent() {

@@ -242,6 +242,22 @@ fn apply_to_others(edit bundle: Bundle, method: Str, spared: [Text], second: Val
 
 // Returns what the method does, which is nothing if it raises a KeyError.
 fn apply_to_entry(edit bundle: Bundle, method: Str, key: Str, second: Value?) -> Value {
+  // What's popped or deleted is gone, and what's only read stays.
+  claim if method is "pop" | "__delitem__" { not bundle.get(key).may_be_present() }
+  claim if method is "get" | "__getitem__" { identical(bundle, old bundle) }
+  claim every other: Text { other == key or bundle.get(other) == (old bundle).get(other) }
+
+  // The default that's given here takes effect only if the entry may be absent, and then it does.
+  claim if method is "get" | "pop" | "setdefault" and not (old bundle).get(key).may_be_absent() {
+    result == (old bundle).get(key)
+  }
+
+  claim if method is "get" | "pop"
+      and (old bundle).get(key).may_be_absent()
+      and second is some(default) {
+    every atom in default.atoms { result.atoms.has(atom) }
+  }
+
   match method {
     "get" => bundle.get(key).or_default(second else python_none())
     "pop" | "__delitem__" => bundle.remove(key).or_default(second else nothing())

@@ -66,12 +66,17 @@ fn keys_with_options(bundle: Bundle) -> List<Str> {
 
 // Returns the dictionaries that these values lead to.
 pub fn State.reachable(self, values: [Value]) -> Set<Int> {
+  claim if values is [Value { atoms: [:dictionary(id)] }] { result.has(id) }
+
   var ids = Set<Int>()
   for value in values { @reach(value, edit ids) }
   ids
 }
 
 fn State.reach(self, value: Value, edit ids: Set<Int>) {
+  claim every id in old ids { ids.has(id) }
+  claim if value.atoms is [:dictionary(id)] { ids.has(id) }
+
   for atom in value.atoms {
     if atom is :sequence(items) {
       for item in items { @reach(item, edit ids) }

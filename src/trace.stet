@@ -279,6 +279,20 @@ fn Tracer.assign(edit self, edit state: State, target: Target, value: Value, ori
   }
 }
 
+// Whether the trace has this option as used in this way.
+spec fn has_use(uses: Set<Use>, given: Given, manner: Manner) -> Bool {
+  any use in uses { use.given == given and use.manner == manner }
+}
+
+// Whether the trace has every option in this bundle's entries as handed to this code.
+spec fn is_handed_over(uses: Set<Use>, bundle: Bundle, receiver: Str) -> Bool {
+  every _, entry in bundle.entries {
+    every atom in entry.atoms {
+      if atom is :given(given) { has_use(uses, given, :handed_to(receiver)) }
+    }
+  }
+}
+
 // Records that the options in this value are used here. It doesn't look inside dictionaries.
 fn Tracer.note(
   edit self,
@@ -288,6 +302,14 @@ fn Tracer.note(
   manner: Manner = :used,
   user: FunctionId? = none,
 ) {
+  claim @frame.is_raising == old @frame.is_raising and identical(state.heap, old state.heap)
+  claim every use in old @trace.uses { @trace.uses.has(use) }
+  claim if not @frame.is_raising and manner is :used | :handed_to(_) {
+    every atom in value.atoms {
+      if atom is :given(given) { has_use(@trace.uses, given, manner) }
+    }
+  }
+
   for atom in value.atoms {
     :given(given) | :key(given) = atom else continue
 
@@ -329,6 +351,13 @@ fn Tracer.release(
   receiver: Str,
   may_change: Bool = true,
 ) {
+  claim @frame.is_raising == old @frame.is_raising
+  claim if not @frame.is_raising
+      and value.atoms is [:dictionary(id)]
+      and (old state.heap).get(id) is some(held) {
+    is_handed_over(@trace.uses, held.bundle, receiver)
+  }
+
   @note_items(edit state, value, site, :used, @frame.function)
   ids = state.reachable([value])
   if ids.size == 1 {
@@ -338,15 +367,40 @@ fn Tracer.release(
   }
 
   for id in ids {
-    dictionary = state.heap[id]
-    for key, entry in dictionary.bundle.entries {
-      @note_items(edit state, entry, site.below(key), :handed_to(receiver), dictionary.maker)
+    invariant @frame.is_raising == old @frame.is_raising
+    invariant if not @frame.is_raising
+        and value.atoms is [:dictionary(top)]
+        and (old state.heap).get(top) is some(held) {
+      if _rest.has(top) {
+        state.heap.get(top) is some(now) and identical(now, held)
+      } else {
+        is_handed_over(@trace.uses, held.bundle, receiver)
+      }
     }
 
+    dictionary = copy state.heap[id]
+    @hand_over(edit state, dictionary.bundle, site, receiver, dictionary.maker)
     if may_change {
       state.heap[id].bundle.alter(receiver)
       state.heap[id].holder = receiver
     }
+  }
+}
+
+fn Tracer.hand_over(
+  edit self,
+  edit state: State,
+  bundle: Bundle,
+  site: Site,
+  receiver: Str,
+  user: FunctionId,
+) {
+  claim @frame.is_raising == old @frame.is_raising and identical(state.heap, old state.heap)
+  claim every use in old @trace.uses { @trace.uses.has(use) }
+  claim if not @frame.is_raising { is_handed_over(@trace.uses, bundle, receiver) }
+
+  for key, entry in bundle.entries {
+    @note_items(edit state, entry, site.below(key), :handed_to(receiver), user)
   }
 }
 
@@ -358,6 +412,14 @@ fn Tracer.note_items(
   manner: Manner,
   user: FunctionId,
 ) {
+  claim @frame.is_raising == old @frame.is_raising and identical(state.heap, old state.heap)
+  claim every use in old @trace.uses { @trace.uses.has(use) }
+  claim if not @frame.is_raising and manner is :used | :handed_to(_) {
+    every atom in value.atoms {
+      if atom is :given(given) { has_use(@trace.uses, given, manner) }
+    }
+  }
+
   @note(edit state, value, site, manner, user)
   for atom in value.atoms {
     :sequence(items) = atom else continue
