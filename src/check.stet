@@ -27,6 +27,10 @@ pub type Checker {
   pub readonly list: Listing,
   probes: Map<Text, Trace> = Map(),
 }
+  // A probe that's kept is the one that a new trace would give.
+  claim every name, kept in @probes {
+    @prober.supply(name) returns probe and identical(kept, probe)
+  }
 
 pub fn Checker.new(project: Project, take list: Listing) -> Checker {
   claim if succeeds { result.list == old list }
@@ -43,6 +47,8 @@ fn verdict(list: Listing, name: Str, is_refused: Bool) -> Problem? {
   // other.
   claim (result is none) == (list.is_incomplete() and not list.mentions(name))
 
+  claim if list.mentions(name) and not is_refused { result == :swallowed }
+
   if list.mentions(name) {
     return if is_refused { :refused } else { :swallowed }
   }
@@ -53,30 +59,89 @@ fn verdict(list: Listing, name: Str, is_refused: Bool) -> Problem? {
   if is_refused or meant is not none { :misspelled(meant) } else { :swallowed }
 }
 
+// Whether the call as written is traced to its end with each option used, and each of them is also
+// used in a call that has any others.
+pub spec fn Checker.works(self, call: PageCall) -> Bool {
+  call.repeated.is_empty()
+    and @uses_all(call, written_names(call))
+    and every name in written_names(call) {
+      @prober.supply(name) returns probe and probe.returns and not probe.uses.is_empty()
+    }
+}
+
+spec fn Checker.uses_all(self, call: PageCall, names: [Text]) -> Bool {
+  trace.run(@project, call.callee, arguments_with(call, names)) returns traced
+    and traced.returns
+    and traced.clashes.is_empty()
+    and every name in names { is_used_in(traced, name) }
+}
+
+spec fn is_used_in(traced: Trace, name: Str) -> Bool {
+  any use in traced.uses { use.given.option == name and use.manner != :tested }
+}
+
+// Whether a call with this name, and any others, is traced to its end and never uses it.
+pub spec fn Checker.drops(self, name: Str) -> Bool {
+  @prober.supply(name) returns probe
+    and probe.returns
+    and probe.uses.is_empty()
+    and probe.clashes.is_empty()
+}
+
 pub fn Checker.check(edit self, call: PageCall) -> List<Finding> {
   claim @list == old @list
   claim if succeeds and (old @list).is_incomplete() {
     every finding in result { finding.problem is not :misspelled(_) }
   }
 
-  var findings = List<Finding>()
-  for (option, flaw) in @flaws(call) {
-    problem = match flaw {
-      :untaken(is_refused) => verdict(@list, option, is_refused) else continue
-      :unused_here => if @list.mentions(option) {
-        :swallowed_here
-      } else {
-        verdict(@list, option, false) else continue
+  // A call isn't reported if it's traced to its end with every option used.
+  claim if succeeds and (old self).works(call) { result.is_empty() }
+
+  // A name of the helper's is reported if it's traced to the end of any call, and never used.
+  claim if succeeds {
+    every name in written_names(call) {
+      if @list.mentions(name) and (old self).drops(name) {
+        result.has(Finding { option: name, problem: :swallowed })
       }
-      :repeated => :twice_on_page
-      :clash(caller, callee, is_certain) => :twice_in(caller, callee, is_certain)
-      :outdone(other) => :twice_as(other)
+    }
+  }
+
+  for name in written_names(call) {
+    if not @probes.has(name) { @probes[name] = @prober.supply(name) }
+  }
+
+  flaws = @flaws(call)
+  var findings = List<Finding>()
+  for at, (option, flaw) in flaws {
+    invariant every (name, earlier) in flaws[..at] {
+      if earlier == :untaken(false) and @list.mentions(name) {
+        findings.has(Finding { option: name, problem: :swallowed })
+      }
     }
 
-    findings.push(Finding { option, problem })
+    if problem_of(@list, option, flaw) is some(problem) {
+      findings.push(Finding { option, problem })
+    }
   }
 
   findings
+}
+
+fn problem_of(list: Listing, option: Str, flaw: Flaw) -> Problem? {
+  claim if list.is_incomplete() { result is not some(:misspelled(_)) }
+  claim if flaw == :untaken(false) and list.mentions(option) { result == :swallowed }
+
+  match flaw {
+    :untaken(is_refused) => verdict(list, option, is_refused)
+    :unused_here => if list.mentions(option) {
+      :swallowed_here
+    } else {
+      verdict(list, option, false)
+    }
+    :repeated => :twice_on_page
+    :clash(caller, callee, is_certain) => :twice_in(caller, callee, is_certain)
+    :outdone(other) => :twice_as(other)
+  }
 }
 
 // What tracing shows to be wrong with an option, before its spelling is judged.
@@ -87,25 +152,41 @@ type Flaw =
   | clash(FunctionId, Text, Bool)
   | outdone(Text)
 
-fn Checker.flaws(edit self, call: PageCall) -> List<(Text, Flaw)> {
-  var flaws = call.repeated.map(name => (copy name, Flaw.repeated)), options = List<Text>()
-  for name, value in call.arguments.keywords.entries {
-    if not is_written_on_page(value) { continue }
-    if not @probes.has(name) { @probes[name] = @prober.supply(name) }
+// A name that the helper knows may fare better beside the call's other arguments.
+fn Checker.is_hopeless(self, name: Str) -> Bool {
+  fate = @prober.fate(@probes[name])
+  fate == :swallowed or (fate == :refused and not @list.mentions(name))
+}
 
-    // A name that the helper knows may fare better beside the call's other arguments.
-    fate = @prober.fate(@probes[name])
-    if fate == :swallowed or (fate == :refused and not @list.mentions(name)) {
-      flaws.push((name, :untaken(fate == :refused)))
-    } else {
-      options.push(name)
+fn Checker.flaws(self, call: PageCall) -> List<(Text, Flaw)> {
+  proved require every name in written_names(call) { @probes.has(name) }
+  claim if succeeds and @works(call) { result.is_empty() }
+  claim if succeeds {
+    every name in written_names(call) {
+      if @drops(name) { result.has((name, :untaken(false))) }
     }
   }
+
+  names = written_names(call)
+  repeated = call.repeated.map(name => (copy name, Flaw.repeated))
+  hopeless = names
+    .filter(name => @is_hopeless(name))
+    .map(name => (copy name, Flaw.untaken(@prober.fate(@probes[name]) == :refused)))
+  repeated + hopeless + @flaws_together(call, names.filter(name => not @is_hopeless(name)))
+}
+
+// Traces the call with these of its options.
+fn Checker.flaws_together(self, call: PageCall, take options: List<Text>) -> List<(Text, Flaw)> {
+  claim if succeeds and @uses_all(call, old options) { result.is_empty() }
+
+  var flaws = List<(Text, Flaw)>()
 
   // An option that ends the call hides what becomes of the others, so it's taken out for another
   // try.
   var is_as_written = true
   loop {
+    invariant if @uses_all(call, old options) { flaws.is_empty() and options == old options }
+
     traced = trace.run(@project, call.callee, arguments_with(call, options))
     fatal = options.filter_map(name => (copy name, try @fatal_flaw(name, call, options, traced)))
     if fatal.is_empty() {
@@ -122,6 +203,14 @@ fn Checker.flaws(edit self, call: PageCall) -> List<(Text, Flaw)> {
     flaws += fatal
     is_as_written = false
   }
+}
+
+pub fn written_names(call: PageCall) -> List<Text> {
+  call.arguments.keywords.entries.filter_map((name, value) => if is_written_on_page(value) {
+    copy name
+  } else {
+    none
+  })
 }
 
 // Leaves out the entries that only a caller of the page's own function, or unknown code, may have
@@ -164,6 +253,8 @@ fn arguments_with(call: PageCall, options: [Text]) -> Arguments {
 }
 
 fn Checker.fatal_flaw(self, name: Str, call: PageCall, options: [Text], traced: Trace) -> Flaw? {
+  claim if succeeds and traced.returns and traced.clashes.is_empty() { result is none }
+
   clashes = traced.clashes.keys().filter(clash => clash.option == name)
   if clashes.first_where(clash => clash.kind == :twice) is some(clash) {
     return :clash(clash.caller, clash.callee, not traced.returns)
@@ -191,6 +282,8 @@ fn Checker.fatal_flaw(self, name: Str, call: PageCall, options: [Text], traced: 
 
 // Looks for an option that has no effect in a call that works.
 fn Checker.idle_flaw(self, name: Str, call: PageCall, traced: Trace) -> Flaw? {
+  claim if succeeds and is_used_in(traced, name) { result is none }
+
   written = call.arguments.keywords
   literal = literal_in(written.get(name))
   uses = traced.uses.keys().filter(use => use.given.option == name)

@@ -96,6 +96,12 @@ pub fn Prober.omit(self, name: Str, supplied: Trace) -> Trace {
 
 // `supplied` is the trace of a call with one option.
 pub fn Prober.fate(self, supplied: Trace) -> Fate {
+  // In a call that can end normally, an option is taken just if something uses it.
+  claim if supplied.returns { (result == :taken) == not supplied.uses.is_empty() }
+  claim if supplied.returns and supplied.uses.is_empty() and supplied.clashes.is_empty() {
+    result == :swallowed
+  }
+
   // An option isn't to blame for an exception that every call ends in.
   survives = supplied.returns or (@always_raises() and supplied.clashes.is_empty())
   if survives and not supplied.uses.is_empty() { return :taken }
