@@ -73,7 +73,24 @@ fn probed(project: Project, helper: FunctionId) -> Listing {
   }
 }
 
+// Whether the option was traced to a use by this function, under this name.
+pub spec fn is_user_in(supplied: Trace, user: User) -> Bool {
+  any use in supplied.uses { use.user == user.function and use.given.alias == user.alias }
+}
+
 fn name_of(project: Project, prober: Prober, name: Str, stranger: Trace) -> Name {
+  claim if succeeds {
+    result.name == name and result.rows.is_empty() == (result.fate != :taken)
+  }
+
+  claim if succeeds {
+    prober.supply(name) returns supplied
+      and result.fate == prober.fate(supplied)
+      and every row in result.rows {
+        every user in row.users { is_user_in(supplied, user) }
+      }
+  }
+
   supplied = prober.supply(name)
   fate = prober.fate(supplied)
   if fate != :taken { return Name { name, fate, rows: [] } }
@@ -121,6 +138,10 @@ data Credit {
 // Whether leaving the option out may keep this code from being reached.
 fn Credit.may_be_skipped(self) -> Bool { @arriving.is_empty() or @arriving.size < @default.size }
 
+spec fn has_user(credits: [Credit], user: User) -> Bool {
+  any credit in credits { credit.user == user }
+}
+
 fn credits_for(
   project: Project,
   prober: Prober,
@@ -129,59 +150,90 @@ fn credits_for(
   omitted: Trace,
   stranger: Trace,
 ) -> List<Credit> {
-  var groups = Map<(User, Bool, Conversion?), List<Use>>()
-  is_only_counted = supplied.uses.all(use => use.manner == :counted)
-  for use in supplied.uses {
-    if use.manner == :counted and not is_only_counted { continue }
-    user = user_of(use, supplied, stranger)
-    groups.get_or_insert((user, use.manner == :tested, use.given.conversion), []).push(use)
+  claim if succeeds { result.is_empty() == supplied.uses.is_empty() }
+  claim if succeeds {
+    every credit in result { is_user_in(supplied, credit.user) }
   }
 
-  groups.map(((user, only_tests, conversion), uses) => {
-    has_value = uses.any(use => not use.is_of_key)
-    counted = uses.filter(use => not (use.is_of_key and has_value))
-    changes = changes_before(counted.map(use => use.site), supplied, omitted)
-    only_in_tests = counted.all(use => use.is_in_test)
-
-    var seen = values.nothing(), default = Set<Default>()
-    for use in counted {
-      seen.include(omitted.seen_at(use.site))
-
-      // In `if width is not None and width < 0: raise`, None is only spared a check.
-      gates = if omitted.route.tested.is_empty() or (use.is_in_test and not only_in_tests) {
-        List<Gate>()
-      } else {
-        route.gates(
-          use.site,
-          supplied.route,
-          omitted.route,
-          step => is_replaced(prober, name, step, changes, supplied, omitted),
-        )
-      }
-
-      if use.is_of_key {
-        default.extend(defaults_in(project, name, held_under_key(use.site, supplied, omitted)))
-      }
-
-      default.extend(defaults_at(project, name, use.site, gates, omitted))
-    }
-
-    kept = if only_tests {
-      kept_by_tests(prober, name, counted, supplied, omitted)
-    } else {
-      values.nothing()
-    }
-
-    Credit {
-      user,
-      kept_values: defaults_in(project, name, kept),
-      only_tests,
-      conversion,
-      arriving: defaults_in(project, name, seen),
-      default: default.keys(),
-      real_values: defaults_in(project, name, Value { atoms: seen.atoms.filter(is_real_value) }),
-    }
+  is_only_counted = supplied.uses.all(use => use.manner == :counted)
+  uses = supplied.uses.keys().filter(use => use.manner != :counted or is_only_counted)
+  cast = uses.map(use => (role_of(use, supplied, stranger), copy use))
+  Set.of(cast.map(each => each.0)).keys().map(role => {
+    own = cast.filter(each => each.0 == role).map(each => each.1)
+    credit_for(project, prober, name, role, own, supplied, omitted)
   })
+}
+
+// The uses that have the same role share a credit.
+data Role { user: User, only_tests: Bool, conversion: Conversion? }
+
+fn role_of(use: Use, supplied: Trace, stranger: Trace) -> Role {
+  Role {
+    user: user_of(use, supplied, stranger),
+    only_tests: use.manner == :tested,
+    conversion: use.given.conversion,
+  }
+}
+
+fn credit_for(
+  project: Project,
+  prober: Prober,
+  name: Str,
+  role: Role,
+  uses: [Use],
+  supplied: Trace,
+  omitted: Trace,
+) -> Credit {
+  claim if succeeds {
+    result.user == role.user
+      and result.only_tests == role.only_tests
+      and result.conversion == role.conversion
+  }
+
+  Role { user, only_tests, conversion } = role
+  has_value = uses.any(use => not use.is_of_key)
+  counted = uses.filter(use => not (use.is_of_key and has_value))
+  changes = changes_before(counted.map(use => use.site), supplied, omitted)
+  only_in_tests = counted.all(use => use.is_in_test)
+
+  var seen = values.nothing(), default = Set<Default>()
+  for use in counted {
+    seen.include(omitted.seen_at(use.site))
+
+    // In `if width is not None and width < 0: raise`, None is only spared a check.
+    gates = if omitted.route.tested.is_empty() or (use.is_in_test and not only_in_tests) {
+      List<Gate>()
+    } else {
+      route.gates(
+        use.site,
+        supplied.route,
+        omitted.route,
+        step => is_replaced(prober, name, step, changes, supplied, omitted),
+      )
+    }
+
+    if use.is_of_key {
+      default.extend(defaults_in(project, name, held_under_key(use.site, supplied, omitted)))
+    }
+
+    default.extend(defaults_at(project, name, use.site, gates, omitted))
+  }
+
+  kept = if only_tests {
+    kept_by_tests(prober, name, counted, supplied, omitted)
+  } else {
+    values.nothing()
+  }
+
+  Credit {
+    user,
+    kept_values: defaults_in(project, name, kept),
+    only_tests,
+    conversion,
+    arriving: defaults_in(project, name, seen),
+    default: default.keys(),
+    real_values: defaults_in(project, name, Value { atoms: seen.atoms.filter(is_real_value) }),
+  }
 }
 
 // For each tested value, the sites that come next on the way to a use and have something else.
@@ -305,7 +357,10 @@ fn is_real_value(atom: Atom) -> Bool {
 }
 
 // A wrapper that converts an option consumes it, unless it leaves the default to the next layer.
-fn after_conversions(take credits: List<Credit>) -> List<Credit> {
+fn after_conversions(credits: [Credit]) -> List<Credit> {
+  claim result.is_empty() == credits.is_empty()
+  claim every credit in result { has_user(credits, credit.user) }
+
   conversions = credits.filter_map(credit => credit.conversion)
   is_left = not conversions.is_empty()
     and credits.all(
@@ -314,7 +369,7 @@ fn after_conversions(take credits: List<Credit>) -> List<Credit> {
   if not is_left { return credits.filter(credit => credit.conversion is none) }
 
   var kept = List<Credit>(), originals = List<Default>()
-  for credit in take credits {
+  for credit in credits {
     converts = credit.conversion is none
       or conversions.any(
         later => later != credit.conversion and later.function == credit.user.function
@@ -325,6 +380,9 @@ fn after_conversions(take credits: List<Credit>) -> List<Credit> {
       kept.push(credit)
     }
   }
+
+  // A function that converts an option twice and then uses it is its only user.
+  if kept.is_empty() { return credits }
 
   // A default that's converted on the way is shown as it's written.
   results = conversions.map(conversion => Default.code(conversion.source))
@@ -344,6 +402,9 @@ fn after_conversions(take credits: List<Credit>) -> List<Credit> {
 
 // Leaves out the users that an option only passes on its way to another.
 fn final_credits(credits: [Credit]) -> List<Credit> {
+  claim result.is_empty() == credits.is_empty()
+  claim every credit in result { has_user(credits, credit.user) }
+
   tests = credits.filter(credit => credit.only_tests)
   var uses = credits.filter(credit => not credit.only_tests)
   if uses.is_empty() { return tests }
@@ -387,6 +448,11 @@ fn as_default(project: Project, atom: Atom) -> Default? {
 }
 
 fn rows_of(credits: [Credit]) -> List<Row> {
+  claim result.is_empty() == credits.is_empty()
+  claim every row in result {
+    every user in row.users { has_user(credits, user) }
+  }
+
   var users = Map<List<Default>, List<User>>()
   for credit in credits {
     default: List<Default> = if credit.default.is_empty() {

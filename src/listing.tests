@@ -519,3 +519,8 @@ test "a value that's kept from unknown code is shown once" {
     "def f(a=None):\n  if a is None: more = \{}\n  else: more = dict(b=a); note()\n  lib(**more)"
   expect options_of(code) == "a None by lib, others refused"
 }
+
+test "an option that one function converts twice and then uses is listed" {
+  lines = "try:\n  kw['a'] = kw['a'].strip()\n  kw['a'] = kw['a'].lower()\n  draw(kw['a'])\nexcept KeyError: pass"
+  expect options_in(lines) == "a unset by f, others swallowed"
+}

@@ -96,6 +96,8 @@ pub fn Prober.omit(self, name: Str, supplied: Trace) -> Trace {
 
 // `supplied` is the trace of a call with one option.
 pub fn Prober.fate(self, supplied: Trace) -> Fate {
+  claim if result == :taken { not supplied.uses.is_empty() }
+
   // In a call that can end normally, an option is taken just if something uses it.
   claim if supplied.returns { (result == :taken) == not supplied.uses.is_empty() }
   claim if supplied.returns and supplied.uses.is_empty() and supplied.clashes.is_empty() {
