@@ -39,6 +39,11 @@ pub spec fn reaches_unknown_code(traced: Trace) -> Bool {
 pub fn of(project: Project, helper: FunctionId) -> Listing {
   claim result.helper == helper
 
+  // Each name that the code is found to mention is listed, with what its own traces say.
+  claim if not result.is_too_tangled {
+    Prober(project, helper) returns prober and is_listed_right(project, prober, result)
+  }
+
   // A list is incomplete just if a name that the code doesn't mention is traced to unknown code, or
   // the trace gives up.
   claim if Prober(project, helper) returns prober
@@ -60,7 +65,18 @@ pub fn of(project: Project, helper: FunctionId) -> Listing {
   }
 }
 
+pub spec fn is_listed_right(project: Project, prober: Prober, list: Listing) -> Bool {
+  list.names.map(each => each.name) == prober.names()
+    and (every each in list.names { is_right(project, prober, each) })
+    and prober.supply(values.stranger) returns stranger
+    and list.others == prober.fate(stranger)
+}
+
 fn probed(project: Project, helper: FunctionId) -> Listing {
+  claim if succeeds {
+    Prober(project, helper) returns prober and is_listed_right(project, prober, result)
+  }
+
   prober = Prober(project, helper)
   stranger = prober.supply(values.stranger)
   names = prober.names().map(name => name_of(project, prober, name, stranger))
@@ -78,32 +94,118 @@ pub spec fn is_user_in(supplied: Trace, user: User) -> Bool {
   any use in supplied.uses { use.user == user.function and use.given.alias == user.alias }
 }
 
-fn name_of(project: Project, prober: Prober, name: Str, stranger: Trace) -> Name {
-  claim if succeeds {
-    result.name == name and result.rows.is_empty() == (result.fate != :taken)
+// Whether these defaults include everything that this value may be.
+pub spec fn shows(project: Project, name: Str, defaults: [Default], value: Value) -> Bool {
+  every atom in value.atoms {
+    if as_default(project, atom) is some(default) {
+      default == :option(name) or defaults.has(default)
+    }
   }
+}
 
-  claim if succeeds {
-    prober.supply(name) returns supplied
-      and result.fate == prober.fate(supplied)
-      and every row in result.rows {
-        every user in row.users { is_user_in(supplied, user) }
+// Whether this use works with the option's value, in code that was read.
+pub spec fn is_real(use: Use) -> Bool { use.manner == :used and not use.is_of_key }
+
+pub spec fn is_by(use: Use, user: User) -> Bool {
+  user.function == use.user and user.alias == use.given.alias and user.unknown is none
+}
+
+// Whether these rows agree with the traces of a call with the option and one without it. Each user
+// that they name gets the option. And unless a wrapper converts it, each function that works with
+// its value is named, beside all that gets there in its place, or beside "required".
+pub spec fn are_right(
+  project: Project,
+  name: Str,
+  rows: [Row],
+  supplied: Trace,
+  omitted: Trace,
+  is_required: Bool,
+) -> Bool {
+  (every row in rows {
+    every user in row.users { is_user_in(supplied, user) }
+  })
+    and (is_converted(supplied) or every use in supplied.uses {
+      if is_real(use) {
+        any row in rows {
+          (any user in row.users { is_by(use, user) })
+            and if is_required {
+              row.default == [:required]
+            } else {
+              shows(project, name, row.default, omitted.seen_at(use.site))
+            }
+        }
       }
-  }
+    })
+}
+
+spec fn is_converted(supplied: Trace) -> Bool {
+  any use in supplied.uses { use.given.conversion is not none }
+}
+
+// Whether this is what the traces say of a name. It's required if only a call without it must
+// raise.
+pub spec fn is_right(project: Project, prober: Prober, each: Name) -> Bool {
+  opaque
+  prober.supply(each.name) returns supplied
+    and each.fate == prober.fate(supplied)
+    and if each.fate == :taken {
+      not each.rows.is_empty()
+        and prober.omit(each.name, supplied) returns omitted
+        and are_right(
+          project,
+          each.name,
+          each.rows,
+          supplied,
+          omitted,
+          not omitted.returns and not prober.always_raises(),
+        )
+    } else {
+      each.rows.is_empty()
+    }
+}
+
+fn name_of(project: Project, prober: Prober, name: Str, stranger: Trace) -> Name {
+  claim if succeeds { result.name == name and is_right(project, prober, result) }
 
   supplied = prober.supply(name)
   fate = prober.fate(supplied)
   if fate != :taken { return Name { name, fate, rows: [] } }
 
-  omitted = prober.omit(name, supplied)
-  var credits = final_credits(
+  Name {
+    name,
+    fate,
+    rows: rows_for(project, prober, name, supplied, prober.omit(name, supplied), stranger),
+  }
+}
+
+fn rows_for(
+  project: Project,
+  prober: Prober,
+  name: Str,
+  supplied: Trace,
+  omitted: Trace,
+  stranger: Trace,
+) -> List<Row> {
+  claim if succeeds { result.is_empty() == supplied.uses.is_empty() }
+  claim if succeeds {
+    are_right(
+      project,
+      name,
+      result,
+      supplied,
+      omitted,
+      not omitted.returns and not prober.always_raises(),
+    )
+  }
+
+  credits = final_credits(
     after_conversions(credits_for(project, prober, name, supplied, omitted, stranger))
   )
   if not omitted.returns and not prober.always_raises() {
-    for edit credit in credits { credit.default = [:required] }
+    return rows_of(credits.map(credit => Credit { ..credit, default: [:required] }))
   }
 
-  Name { name, fate, rows: rows_of(credits) }
+  rows_of(credits)
 }
 
 fn users_of_others(stranger: Trace) -> List<User> {
@@ -142,6 +244,10 @@ spec fn has_user(credits: [Credit], user: User) -> Bool {
   any credit in credits { credit.user == user }
 }
 
+spec fn includes(more: [Default], fewer: [Default]) -> Bool {
+  every default in fewer { more.has(default) }
+}
+
 fn credits_for(
   project: Project,
   prober: Prober,
@@ -151,17 +257,59 @@ fn credits_for(
   stranger: Trace,
 ) -> List<Credit> {
   claim if succeeds { result.is_empty() == supplied.uses.is_empty() }
+  claim if succeeds and not is_converted(supplied) {
+    every credit in result { credit.conversion is none }
+  }
+
+  claim if succeeds {
+    every use in supplied.uses {
+      if is_real(use) {
+        any credit in result {
+          is_by(use, credit.user)
+            and not credit.only_tests
+            and shows(project, name, credit.default, omitted.seen_at(use.site))
+        }
+      }
+    }
+  }
+
   claim if succeeds {
     every credit in result { is_user_in(supplied, credit.user) }
   }
 
+  groups = uses_by_role(supplied, stranger)
+  groups.map(((role, uses)) => credit_for(project, prober, name, role, uses, supplied, omitted))
+}
+
+// An option's being counted among a bundle's entries is left out, if it has any other use.
+fn uses_by_role(supplied: Trace, stranger: Trace) -> List<(Role, List<Use>)> {
+  claim result.is_empty() == supplied.uses.is_empty()
+  claim every (role, _) in result {
+    is_user_in(supplied, role.user) and (role.conversion is none or is_converted(supplied))
+  }
+
+  claim every use in supplied.uses {
+    if is_real(use) {
+      any (role, own) in result {
+        is_by(use, role.user) and not role.only_tests and own.has(use)
+      }
+    }
+  }
+
   is_only_counted = supplied.uses.all(use => use.manner == :counted)
-  uses = supplied.uses.keys().filter(use => use.manner != :counted or is_only_counted)
-  cast = uses.map(use => (role_of(use, supplied, stranger), copy use))
-  Set.of(cast.map(each => each.0)).keys().map(role => {
-    own = cast.filter(each => each.0 == role).map(each => each.1)
-    credit_for(project, prober, name, role, own, supplied, omitted)
-  })
+  var groups = Map<Role, List<Use>>()
+  for use in supplied.uses {
+    invariant every done in supplied.uses {
+      if not _rest.has(done) and (done.manner != :counted or is_only_counted) {
+        groups.get(role_of(done, supplied, stranger)) is some(own) and own.has(done)
+      }
+    }
+
+    if use.manner == :counted and not is_only_counted { continue }
+    groups.get_or_insert(role_of(use, supplied, stranger), []).push(use)
+  }
+
+  groups.map((role, own) => (copy role, copy own))
 }
 
 // The uses that have the same role share a credit.
@@ -190,14 +338,24 @@ fn credit_for(
       and result.conversion == role.conversion
   }
 
+  claim if succeeds {
+    every use in uses {
+      use.is_of_key or shows(project, name, result.default, omitted.seen_at(use.site))
+    }
+  }
+
   Role { user, only_tests, conversion } = role
   has_value = uses.any(use => not use.is_of_key)
   counted = uses.filter(use => not (use.is_of_key and has_value))
   changes = changes_before(counted.map(use => use.site), supplied, omitted)
   only_in_tests = counted.all(use => use.is_in_test)
 
-  var seen = values.nothing(), default = Set<Default>()
-  for use in counted {
+  var seen = values.nothing(), default = List<Default>()
+  for at, use in counted {
+    invariant every done in counted[..at] {
+      shows(project, name, default, omitted.seen_at(done.site))
+    }
+
     seen.include(omitted.seen_at(use.site))
 
     // In `if width is not None and width < 0: raise`, None is only spared a check.
@@ -213,10 +371,10 @@ fn credit_for(
     }
 
     if use.is_of_key {
-      default.extend(defaults_in(project, name, held_under_key(use.site, supplied, omitted)))
+      default += defaults_in(project, name, held_under_key(use.site, supplied, omitted))
     }
 
-    default.extend(defaults_at(project, name, use.site, gates, omitted))
+    default += defaults_at(project, name, use.site, gates, omitted)
   }
 
   kept = if only_tests {
@@ -231,7 +389,7 @@ fn credit_for(
     only_tests,
     conversion,
     arriving: defaults_in(project, name, seen),
-    default: default.keys(),
+    default: distinct(default),
     real_values: defaults_in(project, name, Value { atoms: seen.atoms.filter(is_real_value) }),
   }
 }
@@ -319,6 +477,8 @@ fn defaults_at(
   gates: [Gate],
   omitted: Trace,
 ) -> List<Default> {
+  claim shows(project, name, result, omitted.seen_at(use))
+
   var defaults = defaults_in(project, name, omitted.seen_at(use))
   for gate in gates {
     turned_away = defaults_in(project, name, gate.turned_away)
@@ -327,7 +487,7 @@ fn defaults_at(
     // A test that replaces nothing doesn't change the order either.
     tested = defaults_in(project, name, omitted.seen_at(gate.site))
     if not turned_away.is_empty() or tested.all(default => defaults.has(default)) {
-      put_in_order(edit defaults, tested)
+      defaults = in_order(defaults, tested)
     }
   }
 
@@ -335,16 +495,26 @@ fn defaults_at(
 }
 
 // Those that `order` doesn't have stay where they are.
-fn put_in_order(edit defaults: List<Default>, order: [Default]) {
-  var ordered = order.filter(default => defaults.has(default)).reversed()
-  for edit default in defaults {
-    if order.has(default) {
-      default = ordered.pop() else panic("neither list has one twice")
-    }
-  }
+fn in_order(defaults: [Default], order: [Default]) -> List<Default> {
+  claim every default: Default { result.has(default) == defaults.has(default) }
+
+  ordered = order.filter(default => defaults.has(default))
+  moving = defaults.filter(default => order.has(default))
+  defaults.sorted_by(default => {
+    displaced = if ordered.find(default) is some(at) { moving[at] } else { default }
+    defaults.find(displaced) else panic("it's one of the defaults")
+  })
+}
+
+fn distinct(defaults: [Default]) -> List<Default> {
+  claim includes(result, defaults) and includes(defaults, result)
+
+  Set.of(defaults).keys()
 }
 
 fn defaults_in(project: Project, name: Str, value: Value) -> List<Default> {
+  claim shows(project, name, result, value)
+
   Set.of(value.atoms.filter_map(atom => as_default(project, atom)))
     .keys()
     .filter(default => default != :option(name))
@@ -358,6 +528,7 @@ fn is_real_value(atom: Atom) -> Bool {
 
 // A wrapper that converts an option consumes it, unless it leaves the default to the next layer.
 fn after_conversions(credits: [Credit]) -> List<Credit> {
+  claim if every credit in credits { credit.conversion is none } { result == credits }
   claim result.is_empty() == credits.is_empty()
   claim every credit in result { has_user(credits, credit.user) }
 
@@ -394,7 +565,7 @@ fn after_conversions(credits: [Credit]) -> List<Credit> {
       [default]
     })
 
-    credit.default = Set.of(written).keys()
+    credit.default = distinct(written)
   }
 
   kept
@@ -402,32 +573,44 @@ fn after_conversions(credits: [Credit]) -> List<Credit> {
 
 // Leaves out the users that an option only passes on its way to another.
 fn final_credits(credits: [Credit]) -> List<Credit> {
+  claim every credit in credits {
+    if not credit.only_tests and credit.user.unknown is none {
+      any kept in result {
+        kept.user == credit.user and includes(kept.default, credit.default)
+      }
+    }
+  }
+
   claim result.is_empty() == credits.is_empty()
   claim every credit in result { has_user(credits, credit.user) }
 
   tests = credits.filter(credit => credit.only_tests)
-  var uses = credits.filter(credit => not credit.only_tests)
-  if uses.is_empty() { return tests }
-  if uses.any(use => use.user.unknown is none) { uses.retain(use => use.user.unknown is none) }
+  users = credits.filter(credit => not credit.only_tests)
+  if users.is_empty() { return tests }
 
-  // If nothing on the way says more, the default is what the option's tests see.
-  for edit use in uses {
-    if use.default.is_empty() {
-      use.default = Set.of(tests.flat_map(test => test.default)).keys()
-    }
-
-    for test in tests {
-      if test.user.function != use.user.function { continue }
-      for value in test.kept_values { use.default.push_unique(value) }
-    }
-  }
-
+  has_known_user = users.any(credit => credit.user.unknown is none)
+  named = users.filter(credit => credit.user.unknown is none or not has_known_user)
+  uses = named.map(credit => with_tests(credit, tests))
   uses + tests.filter(test => {
     uses.all(
       use => use.user.function != test.user.function
         and test.real_values.any(value => not use.default.has(value))
     )
   })
+}
+
+fn with_tests(credit: Credit, tests: [Credit]) -> Credit {
+  claim result.user == credit.user and includes(result.default, credit.default)
+
+  // If nothing on the way says more, the default is what the option's tests see.
+  found = if credit.default.is_empty() {
+    tests.flat_map(test => test.default)
+  } else {
+    credit.default
+  }
+
+  own_tests = tests.filter(test => test.user.function == credit.user.function)
+  Credit { ..credit, default: distinct(found + own_tests.flat_map(test => test.kept_values)) }
 }
 
 fn as_default(project: Project, atom: Atom) -> Default? {
@@ -448,6 +631,14 @@ fn as_default(project: Project, atom: Atom) -> Default? {
 }
 
 fn rows_of(credits: [Credit]) -> List<Row> {
+  claim every credit in credits {
+    any row in result {
+      row.users.has(credit.user)
+        and includes(row.default, credit.default)
+        and (credit.default != [:required] or row.default == [:required])
+    }
+  }
+
   claim result.is_empty() == credits.is_empty()
   claim every row in result {
     every user in row.users { has_user(credits, user) }
