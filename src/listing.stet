@@ -103,6 +103,30 @@ pub spec fn shows(project: Project, name: Str, defaults: [Default], value: Value
   }
 }
 
+// Whether a call without the option was traced to have this default in its place, somewhere on its
+// route.
+pub spec fn was_found(project: Project, omitted: Trace, default: Default) -> Bool {
+  opaque
+  default is :unset | :required
+    or (any _, value in omitted.seen { may_be(project, value, default) })
+    or (any _, value in omitted.route.tested { may_be(project, value, default) })
+    or (any _, value in omitted.route.held { may_be(project, value, default) })
+}
+
+spec fn may_be(project: Project, value: Value, default: Default) -> Bool {
+  any atom in value.atoms { as_default(project, atom) == default }
+}
+
+spec fn were_seen(omitted: Trace, value: Value) -> Bool {
+  every atom in value.atoms {
+    any _, seen in omitted.seen { seen.atoms.has(atom) }
+  }
+}
+
+spec fn were_found(project: Project, omitted: Trace, defaults: [Default]) -> Bool {
+  every default in defaults { was_found(project, omitted, default) }
+}
+
 // Whether this use works with the option's value, in code that was read.
 pub spec fn is_real(use: Use) -> Bool { use.manner == :used and not use.is_of_key }
 
@@ -110,10 +134,23 @@ pub spec fn is_by(use: Use, user: User) -> Bool {
   user.function == use.user and user.alias == use.given.alias and user.unknown is none
 }
 
-// Whether these rows agree with the traces of a call with the option and one without it. Each user
-// that they name gets the option. And unless a wrapper converts it, each function that works with
-// its value is named, beside all that gets there in its place, or beside "required".
-pub spec fn are_right(
+// Whether each user that these rows name was traced to get the option.
+pub spec fn has_true_users(rows: [Row], supplied: Trace) -> Bool {
+  opaque
+  every row in rows {
+    every user in row.users { is_user_in(supplied, user) }
+  }
+}
+
+// Whether each default that they show was traced to take the option's place.
+pub spec fn has_true_defaults(project: Project, rows: [Row], omitted: Trace) -> Bool {
+  opaque
+  every row in rows { were_found(project, omitted, row.default) }
+}
+
+// Whether they name each function that works with the option's value, beside all that gets there in
+// its place, or beside "required". Nothing is said of an option that a wrapper converts.
+pub spec fn has_every_use(
   project: Project,
   name: Str,
   rows: [Row],
@@ -121,21 +158,19 @@ pub spec fn are_right(
   omitted: Trace,
   is_required: Bool,
 ) -> Bool {
-  (every row in rows {
-    every user in row.users { is_user_in(supplied, user) }
-  })
-    and (is_converted(supplied) or every use in supplied.uses {
-      if is_real(use) {
-        any row in rows {
-          (any user in row.users { is_by(use, user) })
-            and if is_required {
-              row.default == [:required]
-            } else {
-              shows(project, name, row.default, omitted.seen_at(use.site))
-            }
-        }
+  opaque
+  is_converted(supplied) or every use in supplied.uses {
+    if is_real(use) {
+      any row in rows {
+        (any user in row.users { is_by(use, user) })
+          and if is_required {
+            row.default == [:required]
+          } else {
+            shows(project, name, row.default, omitted.seen_at(use.site))
+          }
       }
-    })
+    }
+  }
 }
 
 spec fn is_converted(supplied: Trace) -> Bool {
@@ -151,7 +186,9 @@ pub spec fn is_right(project: Project, prober: Prober, each: Name) -> Bool {
     and if each.fate == :taken {
       not each.rows.is_empty()
         and prober.omit(each.name, supplied) returns omitted
-        and are_right(
+        and has_true_users(each.rows, supplied)
+        and has_true_defaults(project, each.rows, omitted)
+        and has_every_use(
           project,
           each.name,
           each.rows,
@@ -187,8 +224,10 @@ fn rows_for(
   stranger: Trace,
 ) -> List<Row> {
   claim if succeeds { result.is_empty() == supplied.uses.is_empty() }
+  claim if succeeds { has_true_users(result, supplied) }
+  claim if succeeds { has_true_defaults(project, result, omitted) }
   claim if succeeds {
-    are_right(
+    has_every_use(
       project,
       name,
       result,
@@ -198,9 +237,18 @@ fn rows_for(
     )
   }
 
-  credits = final_credits(
-    after_conversions(credits_for(project, prober, name, supplied, omitted, stranger))
-  )
+  all = credits_for(project, prober, name, supplied, omitted, stranger)
+  credits = final_credits(after_conversions(all))
+  prove was_found(project, omitted, :unset) and was_found(project, omitted, :required)
+  prove every credit in credits { were_found(project, omitted, credit.default) }
+  prove is_converted(supplied) or every use in supplied.uses {
+    if is_real(use) {
+      any credit in credits {
+        is_by(use, credit.user) and shows(project, name, credit.default, omitted.seen_at(use.site))
+      }
+    }
+  }
+
   if not omitted.returns and not prober.always_raises() {
     return rows_of(credits.map(credit => Credit { ..credit, default: [:required] }))
   }
@@ -244,6 +292,21 @@ spec fn has_user(credits: [Credit], user: User) -> Bool {
   any credit in credits { credit.user == user }
 }
 
+// Whether one of these credits has this default, in any of the lists that may be shown.
+spec fn has_default(credits: [Credit], default: Default) -> Bool {
+  any credit in credits { credit.offers(default) }
+}
+
+spec fn Credit.offers(self, default: Default) -> Bool {
+  @default.has(default) or @arriving.has(default) or @kept_values.has(default)
+}
+
+spec fn Credit.was_found(self, project: Project, omitted: Trace) -> Bool {
+  were_found(project, omitted, @default)
+    and were_found(project, omitted, @arriving)
+    and were_found(project, omitted, @kept_values)
+}
+
 spec fn includes(more: [Default], fewer: [Default]) -> Bool {
   every default in fewer { more.has(default) }
 }
@@ -257,6 +320,10 @@ fn credits_for(
   stranger: Trace,
 ) -> List<Credit> {
   claim if succeeds { result.is_empty() == supplied.uses.is_empty() }
+  claim if succeeds {
+    every credit in result { credit.was_found(project, omitted) }
+  }
+
   claim if succeeds and not is_converted(supplied) {
     every credit in result { credit.conversion is none }
   }
@@ -332,6 +399,7 @@ fn credit_for(
   supplied: Trace,
   omitted: Trace,
 ) -> Credit {
+  claim if succeeds { result.was_found(project, omitted) }
   claim if succeeds {
     result.user == role.user
       and result.only_tests == role.only_tests
@@ -352,6 +420,7 @@ fn credit_for(
 
   var seen = values.nothing(), default = List<Default>()
   for at, use in counted {
+    invariant were_found(project, omitted, default) and were_seen(omitted, seen)
     invariant every done in counted[..at] {
       shows(project, name, default, omitted.seen_at(done.site))
     }
@@ -434,6 +503,8 @@ fn kept_by_tests(
   supplied: Trace,
   omitted: Trace,
 ) -> Value {
+  claim if succeeds { omitted.route.has_tested(result) }
+
   var kept = values.nothing()
   for test in tests {
     uses = supplied.uses.filter_map(
@@ -461,6 +532,10 @@ fn kept_by_tests(
 
 // Returns the values that put an option's key in front of a loop, if it acts on the key untested.
 fn held_under_key(use: Site, supplied: Trace, omitted: Trace) -> Value {
+  claim every atom in result.atoms {
+    any _, value in omitted.route.held { value.atoms.has(atom) }
+  }
+
   var held = values.nothing()
   for step in supplied.route.before.get(use) else return held {
     if omitted.route.held.get(step.site) is some(value) { held.include(value) }
@@ -477,12 +552,19 @@ fn defaults_at(
   gates: [Gate],
   omitted: Trace,
 ) -> List<Default> {
+  proved require every gate in gates { omitted.route.has_tested(gate.turned_away) }
   claim shows(project, name, result, omitted.seen_at(use))
+  claim were_found(project, omitted, result)
 
   var defaults = defaults_in(project, name, omitted.seen_at(use))
+  prove were_found(project, omitted, defaults)
   for gate in gates {
+    invariant were_found(project, omitted, defaults)
+    invariant shows(project, name, defaults, omitted.seen_at(use))
+
     turned_away = defaults_in(project, name, gate.turned_away)
-    for default in turned_away { defaults.push_unique(default) }
+    prove were_found(project, omitted, turned_away)
+    defaults = distinct(defaults + turned_away)
 
     // A test that replaces nothing doesn't change the order either.
     tested = defaults_in(project, name, omitted.seen_at(gate.site))
@@ -514,6 +596,7 @@ fn distinct(defaults: [Default]) -> List<Default> {
 
 fn defaults_in(project: Project, name: Str, value: Value) -> List<Default> {
   claim shows(project, name, result, value)
+  claim every default in result { may_be(project, value, default) }
 
   Set.of(value.atoms.filter_map(atom => as_default(project, atom)))
     .keys()
@@ -529,6 +612,12 @@ fn is_real_value(atom: Atom) -> Bool {
 // A wrapper that converts an option consumes it, unless it leaves the default to the next layer.
 fn after_conversions(credits: [Credit]) -> List<Credit> {
   claim if every credit in credits { credit.conversion is none } { result == credits }
+  claim every credit in result {
+    every default: Default {
+      if credit.offers(default) { has_default(credits, default) }
+    }
+  }
+
   claim result.is_empty() == credits.is_empty()
   claim every credit in result { has_user(credits, credit.user) }
 
@@ -541,6 +630,9 @@ fn after_conversions(credits: [Credit]) -> List<Credit> {
 
   var kept = List<Credit>(), originals = List<Default>()
   for credit in credits {
+    invariant every each in kept { credits.has(each) }
+    invariant every default in originals { has_default(credits, default) }
+
     converts = credit.conversion is none
       or conversions.any(
         later => later != credit.conversion and later.function == credit.user.function
@@ -558,21 +650,30 @@ fn after_conversions(credits: [Credit]) -> List<Credit> {
   // A default that's converted on the way is shown as it's written.
   results = conversions.map(conversion => Default.code(conversion.source))
   originals.retain(default => not results.has(default))
-  for edit credit in kept {
-    written = credit.default.flat_map(default => if results.has(default) {
-      copy originals
-    } else {
-      [default]
-    })
+  kept.map(credit => as_written(credit, results, originals))
+}
 
-    credit.default = distinct(written)
+fn as_written(credit: Credit, results: [Default], originals: [Default]) -> Credit {
+  claim result.user == credit.user
+  claim every default: Default {
+    if result.offers(default) { credit.offers(default) or originals.has(default) }
   }
 
-  kept
+  written = credit.default.flat_map(default => if results.has(default) {
+    copy originals
+  } else {
+    [default]
+  })
+
+  Credit { ..credit, default: distinct(written) }
 }
 
 // Leaves out the users that an option only passes on its way to another.
 fn final_credits(credits: [Credit]) -> List<Credit> {
+  claim every credit in result {
+    every default in credit.default { has_default(credits, default) }
+  }
+
   claim every credit in credits {
     if not credit.only_tests and credit.user.unknown is none {
       any kept in result {
@@ -601,6 +702,7 @@ fn final_credits(credits: [Credit]) -> List<Credit> {
 
 fn with_tests(credit: Credit, tests: [Credit]) -> Credit {
   claim result.user == credit.user and includes(result.default, credit.default)
+  claim every default in result.default { credit.offers(default) or has_default(tests, default) }
 
   // If nothing on the way says more, the default is what the option's tests see.
   found = if credit.default.is_empty() {
@@ -631,6 +733,12 @@ fn as_default(project: Project, atom: Atom) -> Default? {
 }
 
 fn rows_of(credits: [Credit]) -> List<Row> {
+  claim every row in result {
+    every default in row.default {
+      default == :unset or any credit in credits { credit.default.has(default) }
+    }
+  }
+
   claim every credit in credits {
     any row in result {
       row.users.has(credit.user)

@@ -56,6 +56,13 @@ pub fn Route.leading_to(self, sites: [Site], avoided: Site? = none) -> Set<Site>
   found
 }
 
+// Whether all that this value may be, apart from absent, has got past some test.
+pub spec fn Route.has_tested(self, value: Value) -> Bool {
+  every atom in value.atoms {
+    atom == :absent or any _, tested in @tested { tested.atoms.has(atom) }
+  }
+}
+
 // A test on the way to a use, and the values that get that far and no further.
 pub data Gate { site: Site, turned_away: Value }
 
@@ -67,12 +74,20 @@ pub fn gates<E>(
   omitted: Route,
   is_replaced: fn(Step) -> Bool fails E,
 ) -> List<Gate> {
+  claim if succeeds {
+    every gate in result { omitted.has_tested(gate.turned_away) }
+  }
+
   var gates = List<Gate>(), nearer = Set.of([use]), waiting = Deque<Site>()
   var going_on = Set<Step>()  // the steps that lead to the use, or to a site that's nearer to it
   waiting.push_back(use)
   while waiting.pop_front() is some(later) {
+    invariant every gate in gates { omitted.has_tested(gate.turned_away) }
+
     if omitted.before.get(later) is some(steps) { going_on.add_all(steps) }
     for Step { site, .. } in supplied.before.get(later) else continue {
+      invariant every gate in gates { omitted.has_tested(gate.turned_away) }
+
       if not nearer.add(site) { continue }
       waiting.push_back(site)
 
