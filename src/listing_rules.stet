@@ -1,0 +1,121 @@
+part of listing
+
+// What it means for a list to agree with the traces of its helper. Only claims use these.
+
+// Whether a traced option is in a bundle that unknown code gets.
+pub spec fn reaches_unknown_code(traced: Trace) -> Bool {
+  any use in traced.uses { use.manner is :handed_to(_) }
+}
+
+pub spec fn is_listed_right(project: Project, prober: Prober, list: Listing) -> Bool {
+  list.names.map(each => each.name) == prober.names()
+    and (every each in list.names { is_right(project, prober, each) })
+    and prober.supply(values.stranger) returns stranger
+    and list.others == prober.fate(stranger)
+}
+
+// Whether the option was traced to a use by this function, under this name.
+pub spec fn is_user_in(supplied: Trace, user: User) -> Bool {
+  any use in supplied.uses { use.user == user.function and use.given.alias == user.alias }
+}
+
+// Whether these defaults include everything that this value may be.
+pub spec fn shows(project: Project, name: Str, defaults: [Default], value: Value) -> Bool {
+  every atom in value.atoms {
+    if as_default(project, atom) is some(default) {
+      default == :option(name) or defaults.has(default)
+    }
+  }
+}
+
+// Whether a call without the option was traced to have this default in its place, somewhere on its
+// route.
+pub spec fn was_found(project: Project, omitted: Trace, default: Default) -> Bool {
+  opaque
+  default is :unset | :required
+    or (any _, value in omitted.seen { may_be(project, value, default) })
+    or (any _, value in omitted.route.tested { may_be(project, value, default) })
+    or (any _, value in omitted.route.held { may_be(project, value, default) })
+}
+
+spec fn may_be(project: Project, value: Value, default: Default) -> Bool {
+  any atom in value.atoms { as_default(project, atom) == default }
+}
+
+spec fn were_found(project: Project, omitted: Trace, defaults: [Default]) -> Bool {
+  every default in defaults { was_found(project, omitted, default) }
+}
+
+// Whether this use works with the option's value, in code that was read.
+pub spec fn is_real(use: Use) -> Bool { use.manner == :used and not use.is_of_key }
+
+pub spec fn is_by(use: Use, user: User) -> Bool {
+  user.function == use.user and user.alias == use.given.alias and user.unknown is none
+}
+
+// Whether each user that these rows name was traced to get the option.
+pub spec fn has_true_users(rows: [Row], supplied: Trace) -> Bool {
+  opaque
+  every row in rows {
+    every user in row.users { is_user_in(supplied, user) }
+  }
+}
+
+// Whether each default that they show was traced to take the option's place.
+pub spec fn has_true_defaults(project: Project, rows: [Row], omitted: Trace) -> Bool {
+  opaque
+  every row in rows { were_found(project, omitted, row.default) }
+}
+
+// Whether they name each function that works with the option's value, beside all that gets there in
+// its place, or beside "required". Nothing is said of an option that a wrapper converts.
+pub spec fn has_every_use(
+  project: Project,
+  name: Str,
+  rows: [Row],
+  supplied: Trace,
+  omitted: Trace,
+  is_required: Bool,
+) -> Bool {
+  opaque
+  is_converted(supplied) or every use in supplied.uses {
+    if is_real(use) {
+      any row in rows {
+        (any user in row.users { is_by(use, user) })
+          and if is_required {
+            row.default == [:required]
+          } else {
+            shows(project, name, row.default, omitted.seen_at(use.site))
+          }
+      }
+    }
+  }
+}
+
+spec fn is_converted(supplied: Trace) -> Bool {
+  any use in supplied.uses { use.given.conversion is not none }
+}
+
+// Whether this is what the traces say of a name. It's required if only a call without it must
+// raise.
+pub spec fn is_right(project: Project, prober: Prober, each: Name) -> Bool {
+  opaque
+  prober.supply(each.name) returns supplied
+    and each.fate == prober.fate(supplied)
+    and if each.fate == :taken {
+      not each.rows.is_empty()
+        and prober.omit(each.name, supplied) returns omitted
+        and has_true_users(each.rows, supplied)
+        and has_true_defaults(project, each.rows, omitted)
+        and has_every_use(
+          project,
+          each.name,
+          each.rows,
+          supplied,
+          omitted,
+          not omitted.returns and not prober.always_raises(),
+        )
+    } else {
+      each.rows.is_empty()
+    }
+}
