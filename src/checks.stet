@@ -66,6 +66,7 @@ fn Tracer.purpose(edit self, test: Test, whole: Expr, split: Split, fork: Fork) 
     and side_for_blank(whole, test.use.site.node) == not passes
   is_same = outline is not none and other.side(fork, not passes) == outline
   @work += taken.work + other.work
+  if other.fills { @trace.route.filling.add(test.use.site) }
   if test.is_by_value and not taken.hands_on and not (has_both and other.hands_on) {
     return :decides
   }

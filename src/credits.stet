@@ -208,7 +208,8 @@ fn is_replaced(
   omitted: Trace,
 ) -> Bool {
   changes.get(step) is some(sites)
-    and prober.decides(name, step, sites, supplied.route, omitted.route)
+    and (supplied.route.filling.has(step.site)
+      or prober.decides(name, step, sites, supplied.route, omitted.route))
 }
 
 // Returns the real values that these tests find and nothing replaces, if their function also uses

@@ -390,6 +390,7 @@ test "a second read of an option doesn't hide the default that the first one's t
 test "an empty value is still replaced if the test decides what the next use gets" {
   filling = each(
     "a = kw.get('a')\nif a is None: w = 600\nelse: check(a); w = a",
+    "if 'a' in kw: check(kw['a'])\nelse: kw.setdefault('a', 600)\nw = kw['a']",
     "w = 600\nif 'a' in kw: w = kw['a']; check(w)",
     "try: w = kw['a']; check(w)\nexcept KeyError: w = 600",
     "w = kw.get('a')\nif big():\n  if w is None: w = 600\n  else: check(w)\nelse: w = w or 600",

@@ -16,6 +16,7 @@ type Outliner {
   is_sure: Bool = true,         // whether this code is sure to run
   is_blank: Bool = false,       // whether it only runs without the option, or with a blank one
   hands_on: Bool = false,
+  fills: Bool = false,    // whether something else goes where the test found the option
   moves: Bool = false,    // whether anything has been left out
   is_plain: Bool = true,  // whether there have only been assignments and removals
   changes: Int = 0,       // counts the calls that change a dictionary
@@ -63,6 +64,7 @@ fn Outliner.side(edit self, fork: Fork, passes: Bool) -> Text? {
       var tail: Text? = sequel.ending
       if has_jump(arms, otherwise) and (is_elif or body.last() is not some(:leave(_) | :skip)) {
         for block in reverse sequel.blocks { tail = @block(block, tail) }
+        @fills = false  // That code isn't the test's own doing.
       }
 
       if is_elif { @branch(arms[1..], otherwise, tail) } else { @block(body, tail) }
@@ -232,6 +234,7 @@ fn Outliner.put(edit self, place: Str, value: Expr) -> Bool {
     before = @changes
     _ = @expression(value)
     if @changes > before and not @own.has(place) { return false }
+    if @own.has(place) { @fills = true }
   }
 
   @moves = true

@@ -86,8 +86,10 @@ pub fn Prober.omit(self, name: Str, supplied: Trace) -> Trace {
   omitted = trace.run(@project, @helper, call_with(name, only(:absent)), watch)
 
   // A test that only reads the option on its way down hasn't kept its value out of the bundle.
+  // One that isn't a use is there to hand it on, so it needs no trace.
   readers = omitted.route.withheld.filter(
-    (step, sites) => not @decides(name, step, sites, supplied.route, omitted.route)
+    (step, sites) => supplied.uses.any(use => use.site == step.site)
+      and not @decides(name, step, sites, supplied.route, omitted.route)
   )
   if readers.is_empty() { return omitted }
   watch.not_withholding.extend(readers.map((step, _) => step.site))

@@ -25,6 +25,7 @@ pub data Route {
   held: Map<Site, Value> = Map(),  // what each loop over a dictionary finds in the option's entry
   withheld: Map<Step, List<Site>> = Map(),  // the sites that each tested value may be kept from
   tidying: Set<Site> = Set(),  // the tests that only drop, move or fill in the option
+  filling: Set<Site> = Set(),  // those that put something in its place if it's left out
   stored: Set<Site> = Set(),  // those whose answer is kept, to be acted on later
   passing: Set<Step> = Set(),  // the tested values for which their test passes
 }
