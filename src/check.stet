@@ -206,6 +206,11 @@ fn Checker.flaws_together(self, call: PageCall, take options: List<Text>) -> Lis
 }
 
 pub fn written_names(call: PageCall) -> List<Text> {
+  // Every keyword that the call is sure to have is checked.
+  claim every name, value in call.arguments.keywords.entries {
+    value.may_be_absent() or result.has(name)
+  }
+
   call.arguments.keywords.entries.filter_map((name, value) => if is_written_on_page(value) {
     copy name
   } else {

@@ -434,6 +434,14 @@ fn with_tests(credit: Credit, tests: [Credit]) -> Credit {
 }
 
 fn as_default(project: Project, atom: Atom) -> Default? {
+  // A constant or a computed value is shown as it's written, and nothing as unset.
+  claim if atom is :constant(constant) and constant.kind != :marker {
+    result == :code(constant.shown)
+  }
+
+  claim if atom is :computed(source) { result == :code(source) }
+  claim if atom == :absent { result == :unset }
+
   match atom {
     :absent | :constant(Constant { kind: :marker, .. }) => :unset
     :constant(constant) => :code(constant.shown)
