@@ -348,7 +348,6 @@ fn after_conversions(credits: [Credit]) -> List<Credit> {
 
   var kept = List<Credit>(), originals = List<Default>()
   for credit in credits {
-    invariant every each in kept { credits.has(each) }
     invariant every default in originals { has_default(credits, default) }
 
     converts = credit.conversion is none

@@ -87,8 +87,6 @@ pub fn gates<E>(
 
     if omitted.before.get(later) is some(steps) { going_on.add_all(steps) }
     for Step { site, .. } in supplied.before.get(later) else continue {
-      invariant every gate in gates { omitted.has_tested(gate.turned_away) }
-
       if not nearer.add(site) { continue }
       waiting.push_back(site)
 

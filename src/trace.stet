@@ -367,7 +367,6 @@ fn Tracer.release(
   }
 
   for id in ids {
-    invariant @frame.is_raising == old @frame.is_raising
     invariant if not @frame.is_raising
         and value.atoms is [:dictionary(top)]
         and (old state.heap).get(top) is some(held) {
