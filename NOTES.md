@@ -6,6 +6,9 @@
   `options["id"] = id`, and `None` if it does it any other way. Both mean that no value is passed. Should they be one?
 - **Is an option swallowed if its check also sets something that nothing uses?** We take it to be in use, since the
   check does more than hand it on.
+- **Is an option in use if all it does is set off a warning?** In `if kw: warn("unknown options")`, we can't tell the
+  warning from a change to the page, so rule 5 wins: every name counts as used, and none is called misspelled. If the
+  test raises an exception, the names are still refused.
 
 ## Rules that must always hold
 1. An option that a wrapper consumes is never credited to the helper beneath it.
@@ -35,12 +38,18 @@
   that changes anything else is a use, and so is one that keeps a page's 0 or `''` from being handed on.
 - A row shows every default that can take effect, in the same words and order whether or not the helper tests the option
   before using it. An empty value isn't shown if it's always replaced before it's used, or always makes the call raise.
+- If one function reads an option twice, its row has both defaults. A read that only decides a test adds its default
+  too, unless that's None, 0, `''` or a sentinel, or is replaced.
+- An option is used if a loop over its bundle does anything on its turn but hand it on or drop it. It's also used if the
+  code asks whether the bundle is empty, or how large it is, other than to hand it on or refuse it. Such a function is
+  only named as the user if nothing else uses the option.
 - A wrapper that converts an option only when it's given, and puts it back under the same name, hasn't consumed it. A
   default that it converts is shown as it's written.
 - An unknown name that's quietly dropped is called misspelled if it's within one slip in three letters of an option, and
   otherwise swallowed. One that raises an exception is always called misspelled.
 - A helper that uses every name it gets, as one that writes HTML attributes does, has no misspellings.
-- An incomplete helper's calls are still reported for a name that its own code drops, refuses or supplies twice.
+- An incomplete helper's calls are still reported for a name that its own code drops, refuses or supplies twice. But
+  nothing is said of an unlisted name that's only dropped in some calls, and may reach unknown code in others.
 - Passing None for an option that has no effect in that one call isn't reported.
 - Pages are checked in branches that are switched off, such as `if DEBUG:`.
 - A global is only trusted if it's bound once, and no file that's read changes it or passes it to a call that's made for
