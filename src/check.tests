@@ -39,6 +39,7 @@ const helpers = `
   def shaded(shade=None, **kw):
     if shade in ('black', 'white'): kw['color'] = shade
     return base(**kw)
+  def retitle(page=None, title=''): page.title = title
   `
 
 fn problems(page: Str) -> Text {
@@ -135,4 +136,12 @@ test "an option that's looked at is still refused if it's left over" {
   expect problems("picky(width=1)") == "width refused"
   expect problems("picky(width=1, height=2)") == "width refused, height refused"
   expect problems("picky(width=1, wide=True)") == ""
+}
+
+test "an option isn't swallowed if it's the object that a helper changes" {
+  expect problems("retitle(page=home, title='News')") == ""
+}
+
+test "a call in a decorator is checked" {
+  expect problems("@plain(colr=1)\ndef page(): pass") == "colr misspelled color"
 }
