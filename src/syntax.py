@@ -163,6 +163,24 @@ def free_names(scope):
     return names - parameters | {each.id for each in parts if isinstance(each, ast.Name)}
 
 
+def evaluated_by(definition):
+    """Returns what's worked out when a function or a class is defined, apart from its body and its types."""
+    if isinstance(definition, ast.ClassDef):
+        return definition.decorator_list + definition.bases + [each.value for each in definition.keywords]
+    defaults = [each for each in definition.args.defaults + definition.args.kw_defaults if each]
+    return getattr(definition, "decorator_list", []) + defaults
+
+
+def looked_up_by(pattern):
+    """Yields the values and the classes that a pattern names."""
+    for node in ast.walk(pattern):
+        match node:
+            case ast.MatchValue(value) | ast.MatchClass(value):
+                yield value
+            case ast.MatchMapping(keys):
+                yield from keys
+
+
 def only_searched(body):
     """Returns the names that are only looped over or searched, so that a list in one never changes."""
     searched, others = set(), set()
@@ -407,8 +425,13 @@ class Scope:
                 yield Statement.assign([self.target(target)], self.made(node, form))
             case ast.Delete(targets):
                 for each in targets:
-                    if isinstance(each, ast.Subscript):
-                        yield Statement.delete(self.expr(each.value), self.expr(each.slice))
+                    match each:
+                        case ast.Subscript(container, key):
+                            yield Statement.delete(self.expr(container), self.expr(key))
+                        case ast.Attribute():
+                            yield Statement.evaluate(self.expr(each))
+                        case ast.Tuple(parts) | ast.List(parts):
+                            yield from self.block([ast.copy_location(ast.Delete(parts), each)])
             case ast.Return(value):
                 yield Statement.leave(self.expr(value) if value else self.made(node, constant(None)))
             case ast.Raise():
@@ -428,18 +451,20 @@ class Scope:
                 failure = Statement.throw([self.made(node, Form.reading([self.expr(message)] if message else []))])
                 yield Statement.branch([Arm(self.expr(test), [])], [failure])
             case ast.Match(subject, cases):
-                yield self.unpacking(subject, [case.pattern for case in cases], Form.reading)
+                names = filter(None, map(bound_name, own_nodes([case.pattern for case in cases])))
+                yield Statement.assign([self.named(name) for name in names], self.opaque(subject, [subject]))
                 yield Statement.branch([Arm(self.case_test(case), self.block(case.body)) for case in cases], [])
             case ast.Try() | ast.TryStar():
-                handlers = [self.unset(each.name, each) + self.block(each.body) for each in node.handlers]
+                handlers = [[self.catching(each), *self.block(each.body)] for each in node.handlers]
                 blocks = self.block(node.body), handlers, self.block(node.orelse), self.block(node.finalbody)
                 yield Statement.attempt(Attempt(*blocks, are_key_errors(each.type for each in node.handlers)))
-            case ast.With([ast.withitem(ast.Call(callee, caught))], body) if is_named(callee, "suppress"):
+            case ast.With([ast.withitem(ast.Call(callee, caught, []), None)], body) if is_named(callee, "suppress"):
+                yield Statement.evaluate(self.opaque(callee, [callee, *caught]))
                 yield Statement.attempt(Attempt(self.block(body), [[]], [], [], are_key_errors(caught)))
             case ast.With(items, body) | ast.AsyncWith(items, body):
                 for item in items:
-                    targets = [item.optional_vars] if item.optional_vars else []
-                    yield self.unpacking(item.context_expr, targets, Form.keeping)
+                    targets = [self.target(item.optional_vars)] if item.optional_vars else []
+                    yield Statement.assign(targets, self.opaque(item.context_expr, [item.context_expr], Form.keeping))
                 yield from self.block(body)
             case ast.Import() | ast.ImportFrom():
                 for alias in node.names:
@@ -452,9 +477,7 @@ class Scope:
                     self.add_body(node.name, node.lineno, self.inner_block(node.body, [], False))
                 else:
                     self.function(node)
-                    for default in filter(None, node.args.defaults + node.args.kw_defaults):
-                        yield Statement.evaluate(self.expr(default))
-                definition = self.made(node, self.locals_among(node, free_names(node)))
+                definition = self.made(node, self.locals_among(node, free_names(node), evaluated_by(node)))
                 yield Statement.assign([self.named(node.name)], definition._replace(source=node.name))
             case _:
                 raise BadSyntax(node.lineno, "this kind of statement is newer than this program")
@@ -466,18 +489,18 @@ class Scope:
             arms.append(Arm(self.expr(node.test), self.block(node.body)))
         return Statement.branch(arms, self.block(node.orelse))
 
-    def unpacking(self, value, patterns, form):
-        """Gives each name in the patterns an unknown part of the value."""
-        names = filter(None, map(bound_name, own_nodes(patterns)))
-        return Statement.assign([self.named(name) for name in names], self.made(value, form([self.expr(value)])))
+    def opaque(self, node, parts, form=Form.reading):
+        """Stands for a value that the node works out from these parts."""
+        return self.made(node, form([self.expr(each) for each in parts]))
 
-    def unset(self, name, node):
-        return [Statement.assign([self.named(name)], self.made(node, Form.reading([])))] if name else []
+    def catching(self, handler):
+        targets = [self.named(handler.name)] if handler.name else []
+        return Statement.assign(targets, self.opaque(handler, [handler.type] if handler.type else []))
 
     def case_test(self, case):
         always_fits = isinstance(case.pattern, ast.MatchAs) and not case.pattern.pattern
-        tests = [self.made(case.pattern, constant(True) if always_fits else Form.reading([]))]
-        return self.made(case.pattern, Form.logic(tests + ([self.expr(case.guard)] if case.guard else []), False))
+        fits = self.made(case.pattern, constant(True)) if always_fits else self.opaque(case.pattern, looked_up_by(case.pattern))
+        return self.made(case.pattern, Form.logic([fits, *([self.expr(case.guard)] if case.guard else [])], False))
 
     def named(self, name):
         if name not in self.variables:
@@ -494,7 +517,7 @@ class Scope:
                 return Target.several([self.target(each) for each in parts])
             case ast.Starred(inner):
                 return Target.several([self.target(inner)])
-        return Target.elsewhere
+        return Target.attribute(self.expr(node))
 
     def made(self, node, form):
         return Expr(next(self.module.ids), self.module.source(node), form, operators(node))
@@ -511,11 +534,11 @@ class Scope:
                 return constant(-value)
             case ast.Name(name) if name in self.rebound:
                 return self.locals_among(node, {name})
-            case ast.Call(ast.Name("locals" | "vars"), []) | ast.Call(ast.Name("eval" | "exec")):
-                return self.locals_among(node, self.variables)
+            case ast.Call(ast.Name("locals" | "vars"), [] as code) | ast.Call(ast.Name("eval" | "exec"), code):
+                return self.locals_among(node, self.variables, code)
             case ast.Lambda():
                 self.function(as_definition("<lambda>", node))
-                return self.locals_among(node, free_names(node))
+                return self.locals_among(node, free_names(node), evaluated_by(node))
             case ast.Name(name) if name in self.variables:
                 return Form.local(self.variables[name])
             case ast.Name(name):
@@ -610,7 +633,7 @@ class Scope:
         children = [each for each in ast.iter_child_nodes(node) if isinstance(each, ast.expr)]
         return [self.expr(each) for each in children + later[::-1]]
 
-    def locals_among(self, node, names):
-        """Stands for code that isn't followed, and so may do anything with the locals that it can see."""
+    def locals_among(self, node, names, given=()):
+        """Stands for code that isn't followed, and so may do anything with the locals that it can see, or is given."""
         seen = sorted(self.variables[name] for name in names if name in self.variables)
-        return Form.keeping([self.made(node, Form.local(name)) for name in seen])
+        return Form.keeping([self.expr(each) for each in given] + [self.made(node, Form.local(name)) for name in seen])

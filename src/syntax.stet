@@ -68,7 +68,8 @@ pub type Target =
   | shared(Text)  // a local that a nested function can see
   | item(Expr, Expr)
   | several(List<Target>)
-  | elsewhere  // an attribute or a global, where a value can't be followed
+  | attribute(Expr)  // all of `owner.name`, where a value can't be followed
+  | elsewhere        // the same for a global
 
 // `id` is unique in its module, and `source` is the expression as it's written, cut short if long.
 // `operators` tells `a + b` from `a - b`. It's none unless it says all that the form leaves out.

@@ -275,7 +275,10 @@ fn Tracer.assign(edit self, edit state: State, target: Target, value: Value, ori
         @assign(edit state, inner, only(:computed(origin.source)), origin)
       }
     }
-    :elsewhere => @release(edit state, value, @site(origin), "an attribute or a global")
+    :attribute(_) | :elsewhere => {
+      if target is :attribute(place) { _ = @evaluate(edit state, place) }
+      @release(edit state, value, @site(origin), "an attribute or a global")
+    }
   }
 }
 
