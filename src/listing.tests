@@ -525,3 +525,10 @@ test "an option that one function converts twice and then uses is listed" {
   lines = "try:\n  kw['a'] = kw['a'].strip()\n  kw['a'] = kw['a'].lower()\n  draw(kw['a'])\nexcept KeyError: pass"
   expect options_in(lines) == "a unset by f, others swallowed"
 }
+
+test "an option that's part of a table's key, or is named in an exception, isn't swallowed" {
+  expect options_of("LOOKS = \{}\ndef f(kind=1, size=2): return LOOKS[kind, size]")
+    == "kind 1 by f, size 2 by f, others refused"
+  expect options_of("def f(status=404):\n  if gone(): raise HttpError(status=status)")
+    == "status 404 by f, others refused"
+}
