@@ -532,3 +532,35 @@ test "an option that's part of a table's key, or is named in an exception, isn't
   expect options_of("def f(status=404):\n  if gone(): raise HttpError(status=status)")
     == "status 404 by f, others refused"
 }
+
+test "an option is used by whatever works with it, however it's wrapped up" {
+  wrapped =
+    each("a", "(a, 2)", "(1, (a, 2))", "[a]", "\{'k': a}", "dict(k=a)", "(\{'k': a},)", "a or 2")
+  work = each(
+    "return X",
+    "lib(X)",
+    "lib(k=X)",
+    "return lib[X]",
+    "return LOOKS[X]",
+    "return LOOKS.get(X)",
+    "return LOOKS.get(pick(), X)",
+    "return \{'p': X, 'q': 2}[pick()]",
+    "return \{'p': X}.get(pick())",
+    "return X in LOOKS",
+    "return X == pick()",
+    "return pick() != X",
+    "return pick() in (X, 2)",
+    "return X < pick()",
+    "return sorted(LOOKS, key=X)",
+    "return sorted(LOOKS.items(), reverse=X)",
+    "return str(X)",
+    "if gone(): raise X",
+    "if gone(): raise Gone(X)",
+    "if gone(): raise Gone(k=X)",
+    "if gone(): raise Gone(text.format(k=X))",
+    "if gone(): raise Gone from X",
+    "assert here(), X",
+  )
+  options = options_of("LOOKS = \{'p': 1}\ndef f(a=1):\n  {work.replace("X", "({wrapped})")}")
+  expect options.contains("1 by f")
+}
