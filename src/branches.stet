@@ -122,6 +122,14 @@ fn Tracer.decide(edit self, take state: State, test: Expr) -> Split fails Raised
 
       @note_test(edit state, Value { atoms: concerned }, @site(left))
       @note_test(edit state, other, @site(right))
+      if comparison != :same and not is_bare(left) and not is_bare(right) {
+        compared = if is_lookup { subject } else { subject.or_else(other) }
+        for id in state.reachable([compared]) {
+          bundle = copy state.heap[id].bundle
+          @hand_over(edit state, bundle, @site(test).below("=="), test.source, @frame.function)
+        }
+      }
+
       if is_lookup { return @split_on_entry(state, other, subject, test) }
 
       if comparison == :equal and other.atoms.any(atom => atom is :dictionary(_)) {
@@ -161,6 +169,9 @@ fn Tracer.decide(edit self, take state: State, test: Expr) -> Split fails Raised
     }
   }
 }
+
+// Whether a dictionary can be compared with this and not have its entries looked at.
+fn is_bare(expr: Expr) -> Bool { expr.form is :constant(_) | :dictionary([]) }
 
 fn Tracer.note_test(edit self, edit state: State, value: Value, site: Site) {
   @note_items(edit state, value, site, :tested, @frame.function)

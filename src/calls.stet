@@ -44,7 +44,12 @@ fn Tracer.call(edit self, edit state: State, call: Call, expr: Expr) -> Value fa
 
   var arguments = Arguments {}, repeated = List<Text>()
   for argument in call.arguments {
-    value = @evaluate(edit state, argument.value)
+    value = if argument.passing is :keyword(_) {
+      @evaluate_named(edit state, argument.value)
+    } else {
+      @evaluate(edit state, argument.value)
+    }
+
     match argument.passing {
       :position =>
         @add_positions(edit state, edit arguments, only(:sequence([value])), argument.value)

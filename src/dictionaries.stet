@@ -31,8 +31,12 @@ fn Tracer.display(edit self, edit state: State, entries: [Entry], whole: Expr) -
   id = @dictionaries_made
   for entry in entries {
     var positional = List<Value>()
-    if entry.key is some(key) { positional.push(@evaluate(edit state, key)) }
-    positional.push(@evaluate(edit state, entry.value))
+    if entry.key is some(key) {
+      positional.push(@evaluate(edit state, key))
+      positional.push(@evaluate_named(edit state, entry.value))
+    } else {
+      positional.push(@evaluate(edit state, entry.value))
+    }
 
     method = if entry.key is none { "update" } else { "__setitem__" }
     source = if entry.key is none { entry.value.source } else { whole.source }
@@ -100,6 +104,10 @@ fn Tracer.call_builtin(
       | "builtins.set" {
     [Value { atoms: [:dictionary(id) | :view(id, _)] }] = arguments.positional else return none
     side = if arguments.positional[0].atoms is [:view(_, viewed)] { viewed } else { Side.keys }
+    if arguments.keywords != Bundle() {
+      _ = @call_unknown(edit state, Arguments { keywords: arguments.keywords }, calling)
+    }
+
     _ = @allocate(edit state, state.heap[id].bundle)
     return only(:view(@dictionaries_made, side))
   }
@@ -168,10 +176,12 @@ fn Tracer.call_with_key(
 ) -> Value {
   key = arguments.positional[0]
   second = arguments.positional.get(1)
-  @note(
+  @release(
     edit state,
     Value { atoms: key.atoms.filter(atom => atom is not :key(_)) },
     calling.site.below("0"),
+    calling.source,
+    may_change: false,
   )
 
   if key.atoms.all(atom => can_follow_key(state, state.heap[id].bundle, method, atom, second)) {
@@ -276,11 +286,9 @@ fn apply_to_entry(edit bundle: Bundle, method: Str, key: Str, second: Value?) ->
 // Reads an entry whose key is only known when the code runs.
 fn Tracer.any_entry(edit self, edit state: State, id: Int, calling: Calling) -> Value {
   bundle = state.heap[id].bundle
+  @hand_over(edit state, bundle, calling.site, calling.source, @frame.function)
   var atoms = Set.of(bundle.rest.atoms)
-  for key, entry in bundle.entries {
-    @note(edit state, entry, calling.site.below(key), :handed_to(calling.source))
-    atoms.extend(entry.atoms)
-  }
+  for _, entry in bundle.entries { atoms.extend(entry.atoms) }
 
   // Functions and dictionaries are still followed. For the rest, `SIZES[size]` says it best.
   followed = atoms.keys()

@@ -38,6 +38,17 @@ fn Tracer.evaluate(edit self, edit state: State, expr: Expr) -> Value fails Rais
   }
 }
 
+// Evaluates a value that the code singles out. If it goes into an exception, that's a use, unlike
+// that of a bundle's leftovers.
+fn Tracer.evaluate_named(edit self, edit state: State, expr: Expr) -> Value fails Raised {
+  value = @evaluate(edit state, expr)
+  if @frame.is_raising {
+    @note_items(edit state, value, @site(expr), :used, @frame.function)
+  }
+
+  value
+}
+
 fn unknown(expr: Expr) -> Value { only(:computed(expr.source)) }
 
 fn Tracer.opaque(
@@ -117,5 +128,6 @@ fn Tracer.subscript(
   callee = @attribute(edit state, owner, method, container)
   arguments = Arguments { positional: [@evaluate(edit state, key)] + stored }
   source = "{container.source}[{key.source}]"
-  @apply(edit state, callee, arguments, Calling { site: @site(key), name: source, source })
+  site = @site(key).below("[]")  // The key may be a call, with sites of its own.
+  @apply(edit state, callee, arguments, Calling { site, name: source, source })
 }

@@ -206,7 +206,7 @@ fn Tracer.run_statement(
     :throw(parts) => {
       @frame.is_raising = true
       for part in parts {
-        _ = @evaluate(edit state, part) catch _ { break }
+        _ = @evaluate_named(edit state, part) catch _ { break }
       }
 
       @frame.is_raising = false
