@@ -564,3 +564,12 @@ test "an option is used by whatever works with it, however it's wrapped up" {
   options = options_of("LOOKS = \{'p': 1}\ndef f(a=1):\n  {work.replace("X", "({wrapped})")}")
   expect options.contains("1 by f")
 }
+
+test "a wrapper that escapes every value still has the options beneath it" {
+  expect options_in("return base(**\{k: escape(v) for k, v in kw.items()})")
+    == "color 'red' by base, others refused"
+}
+
+test "a list is incomplete if its options reach unknown code as pairs" {
+  expect options_in("return requests.get(**dict([(k, v) for k, v in kw.items()]))") == "incomplete"
+}
