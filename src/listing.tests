@@ -573,3 +573,31 @@ test "a wrapper that escapes every value still has the options beneath it" {
 test "a list is incomplete if its options reach unknown code as pairs" {
   expect options_in("return requests.get(**dict([(k, v) for k, v in kw.items()]))") == "incomplete"
 }
+
+// Each way to make `made` from `kw` with the same keys, and any kind of value.
+fn rebuilding() -> Text {
+  value = each("v", "escape(v)", "v or ''", "v.strip() if v else ''", "f'\{v}px'", "(v, 1)", "True")
+  each(
+    "made = \{k: V for k, v in kw.items()}",
+    "made = \{k: V for k, v in kw.items() if v is not None}",
+    "made = dict((k, V) for k, v in kw.items())",
+    "made = dict([(k, V) for k, v in kw.items()])",
+    "made = collections.OrderedDict((k, V) for k, v in sorted(kw.items()))",
+    "made = \{}\nfor k, v in kw.items(): made[k] = V",
+    "made = \{}\nfor k, v in kw.items(): made |= \{k: V}",
+    "made = \{}\nfor k, v in kw.items(): made.setdefault(k, V)",
+    "made = \{}\nmade.update((k, V) for k, v in kw.items())",
+    "made = kw\nfor k, v in kw.items(): kw[k] = V",
+    "pairs = []\nfor k, v in kw.items(): pairs.append((k, V))\nmade = dict(pairs)",
+  ).replace("V", value)
+}
+
+test "however a bundle is rebuilt, its list has the options beneath it or is incomplete" {
+  options = options_in("{rebuilding()}\nreturn base(**made)")
+  expect options.ends_with("incomplete")
+    or (options.starts_with("color ") and options.contains(" by ") and options.ends_with("refused"))
+}
+
+test "however a bundle is rebuilt, its list is incomplete if it then reaches unknown code" {
+  expect options_in("{rebuilding()}\nreturn lib(**made)").ends_with("incomplete")
+}
