@@ -84,4 +84,5 @@ pub fn Bundle.alter(edit self, by: Str) {
   self = @or_else(Bundle(Value { atoms: [:absent, :altered(by)] }))
 }
 
-pub fn Bundle.is_open(self) -> Bool { @rest.atoms.any(atom => atom is :anything(_)) }
+// Whether a caller may have chosen its other keys, whatever has become of their values.
+pub fn Bundle.is_open(self) -> Bool { @rest.atoms.any(atom => atom is not :absent | :altered(_)) }

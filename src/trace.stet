@@ -17,7 +17,7 @@ import ./project { FunctionId, Meaning, Project }
 import ./route { Detour, Route, Step }
 import ./state { Dictionary, Facts, State, settle }
 import ./syntax { Argument, Arm, Attempt, Call, Constant, Entry, Expr, Loop, Statement, Target }
-import ./values { Atom, Conversion, Given, Side, Value, nothing, only, text_constant }
+import ./values { Atom, Conversion, Given, Side, Value, nothing, only, stranger, text_constant }
 
 // `more` is what any further positional arguments may be, if their number isn't known.
 pub data Arguments {
@@ -362,6 +362,10 @@ fn Tracer.release(
   }
 
   @note_items(edit state, value, site, :used, @frame.function)
+  if may_change {
+    @note(edit state, keys_of_pairs(value), site, :handed_to(receiver))
+  }
+
   ids = state.reachable([value])
   if ids.size == 1 {
     for key in @missing_keys(state.heap[ids.keys()[0]].bundle, site) {
@@ -389,6 +393,17 @@ fn Tracer.release(
   }
 }
 
+// Code that keeps a (key, value) pair may make a bundle of it again.
+fn keys_of_pairs(value: Value) -> Value {
+  var keys = nothing()
+  for atom in value.atoms {
+    :sequence([first, _]) = atom else continue
+    keys.atoms += first.atoms.filter(each => each is :key(_))
+  }
+
+  keys
+}
+
 fn Tracer.hand_over(
   edit self,
   edit state: State,
@@ -403,6 +418,12 @@ fn Tracer.hand_over(
 
   for key, entry in bundle.entries {
     @note_items(edit state, entry, site.below(key), :handed_to(receiver), user)
+  }
+
+  // Only a caller can have given this name, so it gets there even if its value has been replaced.
+  if bundle.entries.get(stranger) is some(entry) and entry.may_be_present() {
+    name = only(:key(Given { option: stranger, alias: stranger }))
+    @note(edit state, name, site.below(stranger), :handed_to(receiver), user)
   }
 }
 

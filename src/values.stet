@@ -38,7 +38,7 @@ pub type Atom =
 pub type Side = keys | values | items
 
 // The option that stands for every name that the code doesn't mention.
-pub const stranger = "*"
+pub const stranger = "*stranger"
 
 pub data Value { atoms: List<Atom> }
 
