@@ -39,6 +39,10 @@ const helpers = `
   def shaded(shade=None, **kw):
     if shade in ('black', 'white'): kw['color'] = shade
     return base(**kw)
+  def primary(is_on=False, **kw):
+    preset = {}
+    if is_on: preset['color'] = 'blue'
+    return base(**preset, **kw)
   def retitle(page=None, title=''): page.title = title
   `
 
@@ -144,4 +148,8 @@ test "an option isn't swallowed if it's the object that a helper changes" {
 
 test "a call in a decorator is checked" {
   expect problems("@plain(colr=1)\ndef page(): pass") == "colr misspelled color"
+}
+
+test "an option is supplied twice if a wrapper only sometimes presets it" {
+  expect problems("primary(is_on=x(), color=1)") == "color maybe twice from primary to base"
 }
