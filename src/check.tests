@@ -43,6 +43,8 @@ const helpers = `
     preset = {}
     if is_on: preset['color'] = 'blue'
     return base(**preset, **kw)
+  def last(**kw): return base(**kw, color='crimson')
+  def titled(**kw): return base('Hi', **kw)
   def retitle(page=None, title=''): page.title = title
   `
 
@@ -152,4 +154,33 @@ test "a call in a decorator is checked" {
 
 test "an option is supplied twice if a wrapper only sometimes presets it" {
   expect problems("primary(is_on=x(), color=1)") == "color maybe twice from primary to base"
+}
+
+test "an entry that a page only sometimes sets is reported as it is when it's always set" {
+  (name, call) = each(
+    ("color", "danger(**look)"),
+    ("color", "last(**look)"),
+    ("color", "primary(True, **look)"),
+    ("color", "plain(color=2, **look)"),
+    ("color", "plain(**look, color=2)"),
+    ("text", "titled(**look)"),
+    ("text", "base('Hi', **look)"),
+    ("icon", "pick('base', **look)"),
+    ("colr", "plain(**look)"),
+    ("weight", "sink(**look)"),
+  )
+  always_set = problems("look = \{}\nlook['{name}'] = 1\n{call}")
+  expect always_set.starts_with(name)
+  expect problems("look = \{}\nif x(): look['{name}'] = 1\n{call}").replace("maybe ", "")
+    == always_set
+}
+
+test "an entry that's only set where the other is missing isn't supplied twice" {
+  page = each(
+    "look = \{}\nif x(): look['color'] = 1\nif 'color' not in look: plain(color=2, **look)",
+    "a, b = \{}, \{}\nif x(): a['color'] = 1\nelse: b['color'] = 2\nplain(**a, **b)",
+    "look = \{}\nmend(look)\nplain(color=1, **look)",
+    "primary(color=1)",
+  )
+  expect problems(page) == ""
 }

@@ -580,6 +580,7 @@ fn rebuilding() -> Text {
   each(
     "made = \{k: V for k, v in kw.items()}",
     "made = \{k: V for k, v in kw.items() if v is not None}",
+    "made = \{k: V for k, v in kw.items() if not k.startswith('_')}",
     "made = dict((k, V) for k, v in kw.items())",
     "made = dict([(k, V) for k, v in kw.items()])",
     "made = collections.OrderedDict((k, V) for k, v in sorted(kw.items()))",
