@@ -93,7 +93,7 @@ fn Tracer.add_positions(
   arguments.more = if is_callers { only(values.anything()) } else { unknown(origin) }
 }
 
-// Returns the keywords that were there already.
+// Returns the keywords that were there already. On a page, it's enough that they may have been.
 fn Tracer.add_keywords(
   edit self,
   edit arguments: Arguments,
@@ -107,24 +107,27 @@ fn Tracer.add_keywords(
     arguments.keywords.under(added)
   }
 
-  for key, value in arguments.keywords.entries {
-    if value.may_be_absent() { continue }
-    if not added.get(key).may_be_absent() {
-      repeated.push(key)
-      @note_clash(
-        if added.get(key).givens().is_empty() { value } else { added.get(key) },
-        :twice,
-        calling.name,
-      )
+  for key, earlier in arguments.keywords.entries {
+    if added.entries.get(key) is some(later) and may_collide(earlier, later) {
+      is_certain = not earlier.may_be_absent() and not later.may_be_absent()
+      if is_certain or @is_on_page() { repeated.push(key) }
+      @note_clash(if later.givens().is_empty() { earlier } else { later }, :twice, calling.name)
     }
 
     // Unlike in a merge, the call only goes ahead if the later one is absent.
-    keywords.put(key, value)
+    if not earlier.may_be_absent() { keywords.put(key, earlier) }
   }
 
   @note_names(keywords)
   arguments.keywords = keywords
   repeated
+}
+
+// If neither is sure to be there, they may come from paths that exclude each other.
+fn may_collide(first: Value, second: Value) -> Bool {
+  first.is_written()
+    and second.is_written()
+    and not (first.may_be_absent() and second.may_be_absent())
 }
 
 fn Tracer.note_clash(edit self, value: Value, kind: ClashKind, callee: Str) {
@@ -385,11 +388,8 @@ fn Tracer.bind(edit self, edit state: State, id: FunctionId, arguments: Argument
 
     var value = if parameter.by_name { keywords.remove(parameter.name) } else { only(:absent) }
     if parameter.by_position and positional is [first, ..] {
-      if not value.may_be_absent() {
-        @note_clash(value, :twice, function.name)
-        is_refused = true
-      }
-
+      @note_clash(value, :twice, function.name)
+      if not value.may_be_absent() { is_refused = true }
       value = first
       positional = positional[1..]
     } else if parameter.by_position
@@ -422,9 +422,8 @@ fn Tracer.bind(edit self, edit state: State, id: FunctionId, arguments: Argument
     state.heap[@dictionaries_made].maker = id
   } else {
     for _, value in keywords.entries {
-      if value.may_be_absent() { continue }
       @note_clash(value, :unexpected, function.name)
-      is_refused = true
+      if not value.may_be_absent() { is_refused = true }
     }
   }
 

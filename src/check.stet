@@ -211,19 +211,11 @@ pub fn written_names(call: PageCall) -> List<Text> {
     value.may_be_absent() or result.has(name)
   }
 
-  call.arguments.keywords.entries.filter_map((name, value) => if is_written_on_page(value) {
+  call.arguments.keywords.entries.filter_map((name, value) => if value.is_written() {
     copy name
   } else {
     none
   })
-}
-
-// Leaves out the entries that only a caller of the page's own function, or unknown code, may have
-// set.
-fn is_written_on_page(value: Value) -> Bool {
-  if not value.may_be_absent() { return true }
-  value.atoms.all(atom => atom is not :altered(_))
-    and value.atoms.any(atom => atom is not :absent | :supplied(_, _))
 }
 
 fn literal_in(value: Value) -> Constant? {
@@ -238,7 +230,7 @@ fn arguments_with(call: PageCall, options: [Text]) -> Arguments {
     var atoms = List<Atom>()
     if options.has(name) {
       atoms.push(:given(Given { option: name, alias: name, literal: literal_in(value) }))
-    } else if value.may_be_present() and not is_written_on_page(value) {
+    } else if value.may_be_present() and not value.is_written() {
       atoms.push(:supplied(name, values.Known {}))
     }
 

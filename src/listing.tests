@@ -580,7 +580,6 @@ fn rebuilding() -> Text {
   each(
     "made = \{k: V for k, v in kw.items()}",
     "made = \{k: V for k, v in kw.items() if v is not None}",
-    "made = \{k: V for k, v in kw.items() if not k.startswith('_')}",
     "made = dict((k, V) for k, v in kw.items())",
     "made = dict([(k, V) for k, v in kw.items()])",
     "made = collections.OrderedDict((k, V) for k, v in sorted(kw.items()))",
@@ -601,4 +600,9 @@ test "however a bundle is rebuilt, its list has the options beneath it or is inc
 
 test "however a bundle is rebuilt, its list is incomplete if it then reaches unknown code" {
   expect options_in("{rebuilding()}\nreturn lib(**made)").ends_with("incomplete")
+}
+
+test "other names are refused even if a filter drops a few of them" {
+  expect options_in("return base(**\{k: v for k, v in kw.items() if not k.startswith('_')})")
+    == "color 'red' by base, others refused"
 }

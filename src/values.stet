@@ -52,6 +52,14 @@ pub fn nothing() -> Value { Value { atoms: [] } }
 pub fn Value.may_be_absent(self) -> Bool { @atoms.has(:absent) }
 pub fn Value.may_be_present(self) -> Bool { @atoms.any(atom => atom != :absent) }
 
+// Whether an entry is sure to be there, or the code that was read may have set it. That leaves out
+// those that only some caller, or unknown code, may have set.
+pub fn Value.is_written(self) -> Bool {
+  if not @may_be_absent() { return true }
+  @atoms.all(atom => atom is not :altered(_))
+    and @atoms.any(atom => atom is not :absent | :supplied(_, _))
+}
+
 // Widens this value, so that it may also be whatever `other` may be.
 pub fn Value.include(edit self, other: Value) {
   claim every atom: Atom {
