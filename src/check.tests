@@ -184,3 +184,8 @@ test "an entry that's only set where the other is missing isn't supplied twice" 
   )
   expect problems(page) == ""
 }
+
+test "a helper that replaces one from a star import doesn't swallow its options" {
+  expect problems("import functools\nplain = functools.partial(plain, color=1)\nplain(size=2)")
+    == ""
+}
