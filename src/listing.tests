@@ -606,3 +606,32 @@ test "other names are refused even if a filter drops a few of them" {
   expect options_in("return base(**\{k: v for k, v in kw.items() if not k.startswith('_')})")
     == "color 'red' by base, others refused"
 }
+
+test "a helper that wraps the one it replaces is incomplete, wherever the old one came from" {
+  old = each(
+    "from lower import f",
+    "from lower import *",
+    "from library import *",
+    "def f(a=1): pass",
+    "",
+  )
+  new = each(
+    "was = f\ndef f(**kw): return was(**kw)",
+    "was: object = f\nf = lambda **kw: was(**kw)",
+    "WAS = \{'f': f}\ndef f(**kw): return WAS['f'](**kw)",
+    "def g(was=f, /, **kw): return was(**kw)\ndef f(**kw): return g(**kw)",
+    "f = functools.partial(f, size=2)",
+    "f = functools.partial(\n  f)",
+  )
+  project = project_of([
+    ("helpers.py", "import functools\n{old}\n{new}"),
+    ("lower.py", "def f(color=1, size=1): return str(color, size)"),
+  ])
+  expect of(project, function_named(project, "f")).is_incomplete()
+}
+
+test "a helper that's only named before it's defined, in code that runs later, is followed" {
+  earlier = each("def g(): return f()", "g = lambda: f()", "g = [f for f in things]")
+  expect options_of("{earlier}\ndef f(**kw): return base(**kw)")
+    == "color 'red' by base, others refused"
+}
