@@ -171,6 +171,19 @@ def evaluated_by(definition):
     return getattr(definition, "decorator_list", []) + defaults
 
 
+def read_at_once(statement):
+    """Returns the names that a simple statement or a definition reads as it's run."""
+    match statement:
+        case ast.FunctionDef() | ast.AsyncFunctionDef() | ast.ClassDef():
+            nodes = list(own_nodes(evaluated_by(statement)))
+        case ast.Assign(value=value) | ast.AnnAssign(value=value) | ast.Expr(value) if value:
+            nodes = list(own_nodes([value]))
+        case _:
+            return set()
+    own = own_nodes([each.target for each in nodes if isinstance(each, ast.comprehension)])
+    return {each.id for each in nodes if isinstance(each, ast.Name)} - set(map(bound_name, own))
+
+
 def looked_up_by(pattern):
     """Yields the values and the classes that a pattern names."""
     for node in ast.walk(pattern):
@@ -240,8 +253,10 @@ class ModuleReader:
             if isinstance(node, ast.ImportFrom) and node.module == "functools":
                 self.partial_names |= {bound_name(each) for each in node.names if each.name == "partial"}
 
-        names, stars, bindings = {}, [], {}
+        names, stars, bindings, read = {}, [], {}, set()
         for node in nodes:
+            if isinstance(node, ast.stmt):
+                read |= read_at_once(node)
             match node:
                 case ast.FunctionDef() | ast.AsyncFunctionDef():
                     bindings[node] = Binding.function(top.function(node))
@@ -252,6 +267,8 @@ class ModuleReader:
                 case ast.Import(aliases) | ast.ImportFrom(names=aliases):
                     bindings |= {each: Binding.value_(top.made(each, imported(node, each))) for each in aliases}
             if name := bound_name(node):
+                if name in read:  # It already meant something, as a builtin or from `import *`.
+                    names.setdefault(name, Global(node.lineno, Binding.unknown))
                 self.bind(names, name, Global(node.lineno, bindings.get(node, Binding.unknown)))
 
         for name in self.declared(ast.Global, self.tree):
