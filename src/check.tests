@@ -45,6 +45,10 @@ const helpers = `
     return base(**preset, **kw)
   def last(**kw): return base(**kw, color='crimson')
   def titled(**kw): return base('Hi', **kw)
+  SITE = {'page': {}}
+  def configure(**kw):
+    settings = SITE['page']
+    settings.update(kw)
   def retitle(page=None, title=''): page.title = title
   `
 
@@ -188,4 +192,14 @@ test "an entry that's only set where the other is missing isn't supplied twice" 
 test "a helper that replaces one from a star import doesn't swallow its options" {
   expect problems("import functools\nplain = functools.partial(plain, color=1)\nplain(size=2)")
     == ""
+}
+
+test "an option that's stored in the site's settings isn't swallowed" {
+  expect problems("configure(color=1)") == ""
+}
+
+test "a page's flag that one of its functions sets isn't taken to be off" {
+  expect problems(
+    "on = False\ndef setup():\n  global on\n  on = True\nsetup()\npicky(wide=on, width=1)"
+  ) == ""
 }

@@ -635,3 +635,14 @@ test "a helper that's only named before it's defined, in code that runs later, i
   expect options_of("{earlier}\ndef f(**kw): return base(**kw)")
     == "color 'red' by base, others refused"
 }
+
+test "a default isn't shown as it's written if a function changes its table under another name" {
+  code = """
+    LOOK = \{'color': 'pink'}
+    def dark():
+      look = LOOK
+      look['color'] = 'black'
+    def f(**kw): return base(**\{**LOOK, **kw})
+    """
+  expect options_of(code) == "color 'red'|?**LOOK by base, others refused"
+}
