@@ -93,3 +93,50 @@ test "only Python's own partial makes a function" {
   expect it_in("from functools import partial as fix\nit = fix(draw)") == "it in pages/home.py"
   expect it_in("from templates import partial\nit = partial(draw)") == "it = partial(draw)"
 }
+
+test "a global is unknown whichever name it's changed by, and however it's changed" {
+  naming = each(
+    "t = it",
+    "t: dict = it['a']",
+    "t = it.get('a')",
+    "t = other.get('a', it)",
+    "t = t or it",
+    "t = other if x() else it",
+    "s = it; t = s['a']",
+    "t, _ = it, 1",
+    "if x(): t = it\nelse: t = \{}",
+    "if (t := it): pass",
+    "for t in (other, it): pass",
+    "for _, t in it.items(): pass",
+    "from home import it as t",
+    "import home; t = home.it",
+  )
+  change = each(
+    "t['b'] = 1",
+    "del t['a']['b']",
+    "t.update(b=1)",
+    "t.get('a').clear()",
+    "t |= \{'b': 1}",
+    "t.difference_update(\{'b'})",
+    "t.__setitem__('b', 1)",
+    "def inner(): t['b'] = 1",
+  )
+  lines = "{naming}\n{change}"
+  code = if each(true, false) { lines } else { "def f(t=None):\n  {lines.replace("\n", "\n  ")}" }
+  expect it_in("it = \{'a': \{}}\n{code}") == "unknown it"
+}
+
+test "a global that's a parameter's default changes with it" {
+  expect it_in("it = \{}\ndef f(t=it): t['b'] = 1") == "unknown it"
+}
+
+test "a global is still trusted if only a copy of it changes" {
+  copying =
+    each("t = dict(it)", "t = it.copy()", "t = \{**it}", "t = it | \{}", "t = it; t = dict(t)")
+  expect it_in("it = \{}\ndef f():\n  {copying}\n  t['b'] = 1") == "it = \{}"
+}
+
+test "a star brings every public name once __all__ has been added to" {
+  adding = each("__all__.append('it')", "__all__.extend(more)", "__all__ += ['it']")
+  expect it_in("from b import *", [("b.py", "__all__ = ['a']\nit = 1\n{adding}"[..])]) == "it = 1"
+}

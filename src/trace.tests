@@ -398,3 +398,17 @@ test "a loop that only hands an option on, or drops it, doesn't use it" {
   start = "rest, last, k = \{}, None, None\nfor k, v in list(kw.items()):"
   expect fate_in("a", "{start}\n  if k != 'a': continue\n  {moving}", is_truthy: true) == ""
 }
+
+test "an option that's stored in any part of a global, by any route, can't be followed" {
+  reaching = each("SITE['page']", "dict(SITE)['page']", "section(SITE)", "[*SITE.values()][0]")
+  storing = each("t.update(kw)", "t['b'] = kw['a']", "t |= kw", "store(kw, t)")
+  code = """
+    SITE = \{'page': \{}}
+    def section(site): return site['page']
+    def store(options, into): into.update(options)
+    def f(**kw):
+      t = {reaching}
+      {storing}
+    """
+  expect fate_of("a", code) != ""
+}
