@@ -64,6 +64,10 @@ fn Tracer.merge(
     return unknown(whole)
   }
 
+  if is_in_place and beneath.atoms.any(atom => atom is :computed(_) | :external(_)) {
+    @release(edit state, above, @site(whole), whole.source, may_change: false)
+  }
+
   result = if is_in_place and beneath.atoms is [:dictionary(_)] {
     beneath
   } else {

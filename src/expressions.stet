@@ -73,7 +73,11 @@ fn Tracer.value_of(edit self, edit state: State, meaning: Meaning, source: Str) 
     :unknown(name) => only(:external(name))
     :value(file, name) => {
       project = @project
-      @defined_value(edit state, file, project.definition(file, name)).labeled(source)
+      value = @defined_value(edit state, file, project.definition(file, name)).labeled(source)
+
+      // Any code may read what's stored in it.
+      for id in state.reachable([value]) { state.heap[id].holder = "an attribute or a global" }
+      value
     }
   }
 }

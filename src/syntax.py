@@ -23,7 +23,10 @@ COMPARISONS = {
     ast.In: Comparison.within, ast.NotIn: Comparison.within,
 }
 HARMLESS_DECORATORS = {"functools.cache", "functools.lru_cache", "lru_cache"}
-MUTATORS = {"add", "append", "clear", "discard", "extend", "insert", "pop", "popitem", "remove", "setdefault", "update"}
+MUTATORS = {
+    "add", "append", "clear", "discard", "extend", "insert", "pop", "popitem", "remove", "reverse", "setdefault", "sort",
+    "update", "difference_update", "intersection_update", "symmetric_difference_update", "__setitem__", "__delitem__",
+}
 
 # An odd escape in somebody's string isn't this program's business.
 warnings.simplefilter("ignore")
@@ -108,6 +111,8 @@ def changed_by(node):
             changed = node
         case ast.Call(ast.Attribute(changed, method)) if method in MUTATORS:
             pass
+        case ast.AugAssign(changed, ast.BitOr()):
+            pass
         case _:
             return None
     while isinstance(changed, ast.Subscript):
@@ -147,9 +152,9 @@ def is_code(binding):
     return False
 
 
-def exports(names):
+def exports(names, changed):
     match names.get("__all__"):
-        case Global(binding=Binding.value_(Expr(form=Form.sequence(items)))):
+        case Global(binding=Binding.value_(Expr(form=Form.sequence(items)))) if all(each.source != "__all__" for each in changed):
             return [item.source.strip("'\"") for item in items]
 
 
@@ -248,7 +253,7 @@ class ModuleReader:
     def read(self):
         top = Scope(self, {})
         nodes = list(own_nodes(self.tree.body))
-        top.note_changes(nodes)
+        top.note_changes(nodes, self.tree.body)
         for node in nodes:
             if isinstance(node, ast.ImportFrom) and node.module == "functools":
                 self.partial_names |= {bound_name(each) for each in node.names if each.name == "partial"}
@@ -277,7 +282,7 @@ class ModuleReader:
         # The top level is read as a function too, so that a page's own variables can be followed.
         data = {name: name for name, each in names.items() if not is_code(each.binding)}
         top.add_body("<module>", 1, Scope(self, data, self.tree.body).block(self.tree.body))
-        return Module(self.functions, names, stars, exports(names), self.changed, self.lent)
+        return Module(self.functions, names, stars, exports(names, self.changed), self.changed, self.lent)
 
     def declared(self, kind, scope):
         """Returns the names in the `global` or the `nonlocal` statements anywhere inside a node."""
@@ -327,11 +332,13 @@ class Scope:
         self.enclosing = enclosing  # The locals of the functions around this one.
         self.is_function = is_function
         self.body = list(body)
+        self.imports = {}  # What each name that's bound by an import stands for.
+        self.aliases = {}  # For each name, the globals that it may be, or be a part of.
 
         # Walking the tree is slow, so it's only done where it could find something.
         nested = [each for each in own_nodes(self.body) if isinstance(each, SCOPES)] if variables else []
         self.shared = {name for each in nested for name in free_names(each)}
-        self.rebound = {name for each in nested for name in module.declared(ast.Nonlocal, each)}
+        self.rebound = {name for each in nested for name in module.declared(ast.Nonlocal if is_function else ast.Global, each)}
 
     @functools.cached_property
     def unchanged_lists(self):
@@ -350,7 +357,8 @@ class Scope:
         ]
         extra_positions, catch_all = (each and each.arg for each in (arguments.vararg, arguments.kwarg))
 
-        body = self.inner_block(node.body, {*(each.name for each in parameters), extra_positions, catch_all}, True)
+        aliases = {each.name: self.globals_in(default) for each, default in zip(parameters, defaults)}
+        body = self.inner_block(node.body, aliases | {extra_positions: {}, catch_all: {}}, True)
 
         decorators = [each.func if isinstance(each, ast.Call) else each for each in node.decorator_list]
         wrappers = [each for each in decorators if self.module.source(each) not in HARMLESS_DECORATORS]
@@ -364,6 +372,7 @@ class Scope:
         self.module.functions.append(Function(name, line, [], None, None, body, None))
 
     def inner_block(self, body, parameters, is_function):
+        """`parameters` has the globals that each one's default may be."""
         nodes = list(own_nodes(body))
         names = {*parameters, *map(bound_name, nodes)} - {None}
         names -= {name for each in nodes if isinstance(each, (ast.Global, ast.Nonlocal)) for name in each.names}
@@ -371,23 +380,64 @@ class Scope:
         # A method can't see the names in its class, but a lambda can see a comprehension's.
         visible = {name for name, known_as in self.variables.items() if self.is_function or name != known_as}
         inner = Scope(self.module, {name: name for name in names}, body, self.enclosing | visible, is_function)
-        inner.note_changes(nodes)
+        inner.imports = {name: each for name, each in self.imports.items() if name not in names}
+        inner.aliases = {name: each for name, each in self.aliases.items() if name not in names} | parameters
+        inner.note_changes(nodes, body)
         return inner.block(body)
 
-    def note_changes(self, nodes):
+    def note_changes(self, nodes, body):
+        sure_to_run = set(body)
         for node in nodes:
-            if self.is_global(changed := changed_by(node)):
-                self.module.changed.append(self.expr(changed))
-            elif isinstance(node, ast.Expr) and isinstance(node.value, ast.Call) and not changed_by(node.value):
-                arguments = node.value.args + [each.value for each in node.value.keywords if each.arg]
-                if self.is_function:
-                    arguments = arguments[:1]  # In `fill(options, DEFAULTS)`, it's the first that changes.
-                self.module.lent += [self.expr(each) for each in arguments if self.is_global(each)]
+            if changed := changed_by(node):
+                self.module.changed += filter(None, [self.global_named(changed)])
+                self.module.lent += self.globals_in(changed).values()
+            match node:
+                case ast.Expr(ast.Call(_, positional, keywords) as call) if not changed_by(call):
+                    arguments = positional + [each.value for each in keywords if each.arg]
+                    if self.is_function:
+                        arguments = arguments[:1]  # In `fill(options, DEFAULTS)`, it's the first that changes.
+                    self.module.lent += filter(None, map(self.global_named, arguments))
+                case ast.Import(names) | ast.ImportFrom(names=names):
+                    self.imports |= {bound_name(each): self.made(each, imported(node, each)) for each in names}
+                case ast.Assign(targets, value):
+                    self.note_aliases(targets, value, node in sure_to_run)
+                case (ast.AnnAssign(target, _, value) | ast.NamedExpr(target, value)
+                      | ast.For(target, value) | ast.comprehension(target, value)):
+                    self.note_aliases([target], value, False)
 
-    def is_global(self, node):
-        while isinstance(node, ast.Attribute):
-            node = node.value
-        return isinstance(node, ast.Name) and node.id not in self.variables and node.id not in self.enclosing
+    def note_aliases(self, targets, value, is_sure):
+        found = self.globals_in(value)
+        for name in filter(None, map(bound_name, own_nodes(targets))):
+            self.aliases[name] = found if is_sure else self.aliases.get(name, {}) | found
+
+    def global_named(self, node):
+        """Returns the expression for a name from outside any function, such as a or a.b, if the node is one."""
+        match node:
+            case ast.Name(name) if name in self.imports or name in self.variables or name in self.enclosing:
+                return self.imports.get(name)
+            case ast.Name():
+                return self.expr(node)
+            case ast.Attribute(value, name):
+                with self.module.inside(node):
+                    return (owner := self.global_named(value)) and self.made(node, Form.attribute(owner, name))
+
+    def globals_in(self, node):
+        """Returns the globals that this value may be, or be a part of, by their expressions' ids."""
+        found = {named.id: named} if (named := self.global_named(node)) else {}
+        match node:
+            case ast.Name(name):
+                return found | self.aliases.get(name, {})
+            case ast.Subscript(value) | ast.NamedExpr(_, value):
+                parts = [value]
+            case ast.Call(ast.Attribute(value, "get" | "setdefault" | "values" | "items"), arguments):
+                parts = [value, *arguments[1:]]
+            case ast.IfExp(_, first, second):
+                parts = [first, second]
+            case ast.BoolOp(_, parts) | ast.Tuple(parts) | ast.List(parts):
+                pass
+            case _:
+                return found
+        return {key: each for part in parts for key, each in self.globals_in(part).items()}
 
     def binding(self, name, value):
         """Returns what `name = value` means at the top level."""
@@ -491,7 +541,7 @@ class Scope:
                 pass
             case ast.FunctionDef() | ast.AsyncFunctionDef() | ast.ClassDef():
                 if isinstance(node, ast.ClassDef):
-                    self.add_body(node.name, node.lineno, self.inner_block(node.body, [], False))
+                    self.add_body(node.name, node.lineno, self.inner_block(node.body, {}, False))
                 else:
                     self.function(node)
                 definition = self.made(node, self.locals_among(node, free_names(node), evaluated_by(node)))

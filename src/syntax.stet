@@ -13,7 +13,7 @@ pub data Module {
   stars: List<Star>,
   exports: List<Text>?,  // the names in `__all__`
   changed: List<Expr>,   // names from outside a function that some code changes in place
-  lent: List<Expr>,      // those that are passed to a call that's only made for its effects
+  lent: List<Expr>,      // those changed by another name, or passed to a call made for its effects
 }
 
 pub data Global { line: Int, binding: Binding }
