@@ -412,3 +412,28 @@ test "an option that's stored in any part of a global, by any route, can't be fo
     """
   expect fate_of("a", code) != ""
 }
+
+test "a change to part of a deep copy isn't seen in the original, but one to a shallow copy's is" {
+  (wrapped, part) = each(
+    ("\{'in': kw}", "['in']"),
+    ("\{'in': \{'in': kw}}", "['in']['in']"),
+    ("\{'in': kw, 'too': kw}", "['too']"),
+  )
+  lines = "import copy\ncopy.COPY({wrapped}){part}.pop('color')\nbase(**kw)"
+  expect fate_in("color", lines.replace("COPY", "deepcopy")) == "base.color"
+  expect fate_in("color", lines.replace("COPY", "copy")) == ""
+}
+
+test "a deep copy of a global, or of a dictionary that holds itself, is followed" {
+  code = """
+    import copy
+    SITE = \{'page': \{}}
+    def f(**kw):
+      site = copy.deepcopy(SITE)
+      site['all'] = site
+      page = copy.deepcopy(site)['all']['page']
+      page.update(kw)
+      base(**page)
+    """
+  expect fate_of("color", code) == "base.color"
+}
