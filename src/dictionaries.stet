@@ -118,10 +118,45 @@ fn Tracer.call_builtin(
 
   is_copy = name is "copy.copy" | "copy.deepcopy"
     and arguments.positional is [Value { atoms: [:dictionary(_)] }]
+  if is_copy and name == "copy.deepcopy" {
+    var copies = Map<Int, Value>()
+    return @deep_copy(edit state, arguments.positional[0], edit copies)
+  }
+
   if not is_copy and name is not "builtins.dict" | "collections.OrderedDict" { return none }
 
   result = @allocate(edit state, Bundle())
   _ = @call_method(edit state, @dictionaries_made, "update", arguments, calling)
+  result
+}
+
+// `copies` has those of the dictionaries that have been copied so far.
+fn Tracer.deep_copy(
+  edit self,
+  edit state: State,
+  value: Value,
+  edit copies: Map<Int, Value>,
+) -> Value {
+  var result = nothing()
+  for atom in value.atoms {
+    :dictionary(id) = atom else {
+      result.atoms.push(atom)
+      continue
+    }
+
+    if not copies.has(id) {
+      original = copy state.heap[id].bundle
+      copies[id] = @allocate(edit state, original)
+      made = @dictionaries_made
+      for key, entry in original.entries {
+        inner = @deep_copy(edit state, entry, edit copies)
+        state.heap[made].bundle.put(key, inner)
+      }
+    }
+
+    result.include(copies[id])
+  }
+
   result
 }
 
