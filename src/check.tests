@@ -203,3 +203,16 @@ test "a page's flag that one of its functions sets isn't taken to be off" {
     "on = False\ndef setup():\n  global on\n  on = True\nsetup()\npicky(wide=on, width=1)"
   ) == ""
 }
+
+test "a page that picks the helper for each row of a table isn't reported" {
+  page = """
+    for kind, look in (('text', \{'color': 1}), ('icon', \{'icon': 2})):
+      if kind == 'text': plain(**look)
+      else: strict(**look)
+    """
+  expect problems(page) == ""
+}
+
+test "a call in a loop over an empty list is checked" {
+  expect problems("news = []\nfor item in news: plain(colr=item)") == "colr misspelled color"
+}
