@@ -437,3 +437,28 @@ test "a deep copy of a global, or of a dictionary that holds itself, is followed
     """
   expect fate_of("color", code) == "base.color"
 }
+
+test "each row of a page's table only gets to the calls that it really can" {
+  choosing = each(
+    "if kind == 'a': A\nelse: B",
+    "if kind != 'a': B\nelif kind == 'a': A",
+    "if 'a' in look: A\nelse: B",
+    "if kind == 'a':\n  A\n  continue\nB",
+    "A if kind == 'a' else B",
+    "kind == 'a' and A\nkind == 'a' or B",
+    "show(kind == 'a' and A, kind == 'b' and B)",
+    "if OFF and kind == 'a': A\nif kind == 'b' and OFF: B",
+    "if OFF:\n  if kind == 'a': A\n  else: B",
+    "if kind == 'a': look['x'] = 1\nelse: look['y'] = 1\nbase(**look)",
+  )
+  body = choosing.replace("A", "base(**look, x=1)").replace("B", "base(**look, y=1)")
+  page = "OFF = False\nfor kind, look in (('a', \{'a': 1}), ('b', \{'b': 1})):\n  {body.replace("\n", "\n  ")}"
+  expect calls_on(page).sorted() == ["a x", "b y"]
+}
+
+test "a page's calls are found however they're switched off" {
+  switch =
+    each("if OFF:", "if not OFF: pass\nelse:", "while OFF:", "for _ in EMPTY:", "for _ in ():")
+  inner = each("", "if OFF: ", "OFF and ", "for _ in []: ")
+  expect calls_on("OFF = False\nEMPTY = []\n{switch}\n  {inner}base(a=1)") == ["a"]
+}
