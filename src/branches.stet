@@ -78,8 +78,13 @@ fn dictionary_in(state: State, expr: Expr) -> Int? {
 fn Tracer.split(edit self, take state: State, test: Expr) -> Split fails Raised {
   @work += state.weight()
   split = @decide(state, test)
-  if not @is_on_page() { return split }
-  Split { passed: split.passed else split.failed, failed: split.failed else split.passed }
+  if not @is_on_page() or test.form is :negation(_) | :logic(_, _) { return split }
+  may_pass = @goes(test, true, split.passed is not none)
+  may_fail = @goes(test, false, split.failed is not none)
+  Split {
+    passed: if may_pass { split.passed else split.failed } else { none },
+    failed: if may_fail { split.failed else split.passed } else { none },
+  }
 }
 
 fn Tracer.decide(edit self, take state: State, test: Expr) -> Split fails Raised {
@@ -345,7 +350,7 @@ fn Tracer.first_to_stop(edit self, edit state: State, parts: [Expr], stops_at: B
       exits.push((stopped, stopping))
     }
 
-    if going.atoms.is_empty() and not @is_on_page() { break }
+    if not @goes(part, not stops_at, not going.atoms.is_empty()) { break }
     if is_tested { @take_side(edit state, @site(part), not stops_at, going) }
   }
 

@@ -146,6 +146,10 @@ fn Tracer.passes_over(edit self, edit state: State, over: Value, expr: Expr) -> 
     }
   }
 
+  if @goes(expr, true, not passes.is_empty()) and passes.is_empty() {
+    passes.push(Pass { item: unknown(expr), how_often: :at_most_once })
+  }
+
   for edit pass in passes {
     if over.atoms.size > 1 and pass.how_often == :once { pass.how_often = :at_most_once }
   }

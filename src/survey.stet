@@ -10,22 +10,44 @@ pub data PageCall {
   repeated: List<Text>,  // keywords that the call itself has twice
 }
 
+// One side of a test, or the body of a loop.
+data Way { node: Int, passes: Bool }
+
+// One reading of a page's function, which goes each `forced` way even where Python wouldn't.
+data Survey {
+  forced: Set<Way>,
+  calls: List<PageCall> = [],
+  taken: Set<Way> = Set(),
+  missed: Set<Way> = Set(),
+}
+
 // Returns the calls in one function of a page, or in its top level. It follows none of them, and
-// looks in every branch, since one that's switched off today may be switched on tomorrow.
+// looks in every branch, since one that's switched off today may be switched on tomorrow. But a
+// branch that's taken on some turns of a loop only gets the values of those turns.
 pub fn calls_in(project: Project, function: FunctionId) -> List<PageCall> {
+  var forced = Set<Way>()
+  loop {
+    survey = survey_of(project, function, forced)
+    switched_off = survey.missed.difference(survey.taken)
+    if switched_off.is_empty() { return survey.calls }
+    forced.add_all(switched_off)
+  }
+}
+
+fn survey_of(project: Project, function: FunctionId, forced: Set<Way>) -> Survey {
   watch = Watch {}
   var tracer = Tracer {
     project,
     watch,
     frame: Frame { function, file: function.file },
-    page_calls: List<PageCall>(),
+    survey: Survey { forced },
   }
 
   var state = State {}
   arguments = Arguments { more: only(values.anything()), keywords: Bundle.open() }
 
   // Only a function that no call can fit, such as `def f(*, a, a)`, refuses these.
-  tracer.bind(edit state, function, arguments) catch _ { return [] }
+  tracer.bind(edit state, function, arguments) catch _ { return Survey { forced } }
 
   // A page may be of any length, so each statement has its own allowance.
   var states: List<State> = [state]
@@ -36,10 +58,20 @@ pub fn calls_in(project: Project, function: FunctionId) -> List<PageCall> {
     if tracer.work > max_work { fail TooTangled {} }
   }
 
-  tracer.page_calls else panic("it's never set to none")
+  tracer.survey else panic("it's never set to none")
 }
 
-fn Tracer.is_on_page(self) -> Bool { @page_calls is not none and @defining.is_empty() }
+fn Tracer.is_on_page(self) -> Bool { @survey is not none and @defining.is_empty() }
+
+// Returns whether to go this way from `test`, and on a page, records the answer.
+fn Tracer.goes(edit self, test: Expr, passes: Bool, is_possible: Bool) -> Bool {
+  if not @is_on_page() { return is_possible }
+  edit survey = @survey else panic("a page has a survey")
+  way = Way { node: test.id, passes }
+  is_taken = is_possible or survey.forced.has(way)
+  if is_taken { survey.taken.add(way) } else { survey.missed.add(way) }
+  is_taken
+}
 
 fn Tracer.note_page_call(
   edit self,
@@ -55,8 +87,15 @@ fn Tracer.note_page_call(
   }
 
   for atom in callee.atoms {
-    if atom is :function(id) and edit @page_calls is some(calls) {
-      calls.push(PageCall { callee: id, node, line: call.line, arguments, keyword_lines, repeated })
+    if atom is :function(id) and edit @survey is some(survey) {
+      survey.calls.push(PageCall {
+        callee: id,
+        node,
+        line: call.line,
+        arguments,
+        keyword_lines,
+        repeated,
+      })
     }
   }
 }

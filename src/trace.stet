@@ -106,8 +106,8 @@ type Tracer {
   watch: read Watch,
   frame: Frame,
   trace: Trace = Trace {},
-  history: List<Given> = [],           // each use so far, in order
-  page_calls: List<PageCall>? = none,  // none unless it's a page that's being read
+  history: List<Given> = [],  // each use so far, in order
+  survey: Survey? = none,     // none unless it's a page that's being read
   dictionaries_made: Int = 0,
   calls_made: Int = 0,  // apart from those of a dictionary's methods
   work: Int = 0,
