@@ -462,3 +462,23 @@ test "a page's calls are found however they're switched off" {
   inner = each("", "if OFF: ", "OFF and ", "for _ in []: ")
   expect calls_on("OFF = False\nEMPTY = []\n{switch}\n  {inner}base(a=1)") == ["a"]
 }
+
+test "an option that a finally takes out doesn't reach the helper beneath" {
+  code = """
+    def take(options):
+      try: return options['color']
+      finally: del options['color']
+    def f(**kw): return take(kw) + base(**kw)
+    """
+  expect fate_of("color", code) == "f.color"
+}
+
+test "an option that a try takes out doesn't reach the helper beneath, whatever it catches" {
+  expect fate_in("color", "try: c = kw.pop('color')\nexcept Exception: c = 1\nc + base(**kw)")
+    == "f.color"
+}
+
+test "an option that only a handler uses is used" {
+  expect fate_in("a", "try:\n  x = kw.pop('a')\n  n = 1 / total\nexcept ZeroDivisionError: str(x)")
+    == "f.a"
+}
