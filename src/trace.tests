@@ -482,3 +482,49 @@ test "an option that only a handler uses is used" {
   expect fate_in("a", "try:\n  x = kw.pop('a')\n  n = 1 / total\nexcept ZeroDivisionError: str(x)")
     == "f.a"
 }
+
+test "what a finally does holds however its try is left" {
+  leaving = each(
+    "try: pass",
+    "try: return",
+    "try: break",
+    "try: continue",
+    "try: raise Stop",
+    "try: fetch()",
+    "try: fetch()\n    except Stop: return",
+    "try: raise Stop\n    except Stop: raise Other",
+    "try: pass\n    except KeyError: pass\n    else: raise Other",
+  )
+  code = """
+    def take(options):
+      for _ in (1,):
+        {leaving}
+        finally: str(options.pop('color'))
+    def f(**kw):
+      try: take(kw)
+      except KeyError: pass
+      base(**kw)
+    """
+  expect fate_of("color", code) == "take.color"
+}
+
+test "a handler gets the options as they are when something fails" {
+  catching = each("except:", "except Exception:", "except (KeyError, AttributeError):")
+  failing = each(
+    "fetch()",
+    "n = 1 / total",
+    "n = page.title",
+    "import markdown",
+    "n = len(page)",
+    "n = FORM % page",
+  )
+  taking = each("x = kw.pop('color')", "x = kw.pop('color', 1)")
+  expect fate_in("color", "try:\n  {taking}\n  {failing}\n{catching} str(x)\nbase(**kw)")
+    == "f.color"
+  expect fate_in("color", "try:\n  {failing}\n  {taking}\n{catching} base(**kw)") == "base.color"
+}
+
+test "filling in a template may raise a KeyError" {
+  expect fate_in("color", "try: return FORM % page\nexcept KeyError: return base(**kw)")
+    == "base.color"
+}
