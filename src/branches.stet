@@ -163,7 +163,7 @@ fn Tracer.decide(edit self, take state: State, test: Expr) -> Split fails Raised
       split
     }
     else => {
-      subject = @evaluate(edit state, test)
+      subject = @evaluate_whole(edit state, test)
       @note_test(edit state, subject, @site(test))
       @note_size(edit state, subject, @site(test), false)
       @mark_by_value(@site(test), atom => conditions.truth(atom).may_fail)

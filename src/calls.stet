@@ -327,6 +327,7 @@ fn Tracer.enter(
     is_assistant: not shared.is_empty(),
     key: context.key,
     raised: if shared.is_empty() or @frame.raised is none { none } else { List<State>() },
+    catches_any: @frame.catches_any,
     is_watched,
   })
 

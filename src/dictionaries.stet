@@ -97,6 +97,7 @@ fn Tracer.call_builtin(
       }
     }
 
+    if name == "builtins.len" { @may_fail(state) }
     return only(:computed(calling.source))
   }
 

@@ -14,32 +14,64 @@ fn Tracer.may_raise_from(edit self, state: State, callee_states: [State]) {
   }
 }
 
-// Any handler may catch any exception, as the kinds aren't told apart.
+// The same for code that may raise anything but a KeyError, as a sum or an import may.
+fn Tracer.may_fail(edit self, state: State) {
+  if @frame.catches_any { @may_raise(state) }
+}
+
+// Evaluates all that a statement works out or tests, which may fail even if it only looks up a
+// name.
+fn Tracer.evaluate_whole(edit self, edit state: State, expr: Expr) -> Value fails Raised {
+  value = @evaluate(edit state, expr)
+  if expr.form is :attribute(_, _) | :imported(_) | :outer(_) { @may_fail(state) }
+  value
+}
+
+// Every way out of a `try` goes through its `finally`.
 fn Tracer.run_attempt(edit self, state: State, attempt: Attempt) -> List<State> {
-  (exits, stopped, skipped) =
-    (@frame.exits.size, @frame.jumps.stopped.size, @frame.jumps.skipped.size)
+  if attempt.cleanup.is_empty() { return @run_with_handlers(state, attempt) }
+
+  exits = replace(edit @frame.exits, [])
+  jumps = replace(edit @frame.jumps, Jumps {})
   outer = replace(edit @frame.raised, List<State>())
+  ends = @run_with_handlers(state, attempt)
+  raised = replace(edit @frame.raised, outer) else panic("the body leaves it as a list")
+  Jumps { stopped, skipped } = replace(edit @frame.jumps, jumps)
+
+  for (path, value) in replace(edit @frame.exits, exits) {
+    for end in @run_block([path], attempt.cleanup) { @frame.exits.push((end, value)) }
+  }
+
+  for end in @run_block(raised, attempt.cleanup) { @may_raise(end) }
+  for end in @run_block(settle(stopped), attempt.cleanup) { @frame.jumps.stopped.push(end) }
+  for end in @run_block(settle(skipped), attempt.cleanup) { @frame.jumps.skipped.push(end) }
+  @run_block(settle(ends), attempt.cleanup)
+}
+
+// Any handler may catch any exception, as the kinds aren't told apart.
+fn Tracer.run_with_handlers(edit self, state: State, attempt: Attempt) -> List<State> {
+  (lookups, catches_any) = (@lookups_made, @frame.catches_any)
+  outer = replace(edit @frame.raised, List<State>())
+  if not attempt.is_only_for_missing_keys { @frame.catches_any = true }
   finished = @run_block([state], attempt.body)
+  @frame.catches_any = catches_any
   var raised = replace(edit @frame.raised, outer) else panic("the body leaves it as a list")
 
-  // Only calls and lookups are known to raise, but a handler is there for a reason.
-  if raised.is_empty() and not attempt.is_only_for_missing_keys { raised.push(state) }
+  // If nothing in the body is ever known to raise, its handler is still there for a reason.
+  if raised.is_empty() and @lookups_made == lookups and not attempt.is_only_for_missing_keys {
+    raised.push(state)
+  }
+
   for each in raised { @may_raise(each) }
 
   var ends = @run_block(finished, attempt.otherwise)
   for handler in attempt.handlers { ends += @run_block(raised, handler) }
-  if attempt.cleanup.is_empty() { return ends }
-
-  leaving = raised
-    + @frame.exits[exits..].map(exit => exit.0)
-    + @frame.jumps.stopped[stopped..]
-    + @frame.jumps.skipped[skipped..]
-  _ = @run_block(settle(leaving), attempt.cleanup)
-  @run_block(settle(ends), attempt.cleanup)
+  ends
 }
 
 // Records the KeyError that looking up this key may raise.
 fn Tracer.may_miss(edit self, edit state: State, id: Int, key: Value, lookup: Site) {
+  @lookups_made += 1
   name = key.text() else return @may_raise(state)
   entry = state.heap[id].bundle.get(name)
   site = lookup.below("[]")

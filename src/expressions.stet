@@ -63,6 +63,13 @@ fn Tracer.opaque(
     @release(edit state, value, @site(part), whole.source, may_change)
   }
 
+  // `FORM % values` looks up keys.
+  if whole.operators is some(names) and names.contains("Mod") {
+    @may_raise(state)
+  } else if not parts.is_empty() {
+    @may_fail(state)
+  }
+
   unknown(whole)
 }
 

@@ -99,6 +99,7 @@ type Frame {
   exits: List<(State, Value)> = [],
   jumps: Jumps = Jumps {},
   raised: List<State>? = none,  // none unless a handler is waiting
+  catches_any: Bool = false,    // whether one is waiting for more than a KeyError
 }
 
 type Tracer {
@@ -109,7 +110,8 @@ type Tracer {
   history: List<Given> = [],  // each use so far, in order
   survey: Survey? = none,     // none unless it's a page that's being read
   dictionaries_made: Int = 0,
-  calls_made: Int = 0,  // apart from those of a dictionary's methods
+  calls_made: Int = 0,    // apart from those of a dictionary's methods
+  lookups_made: Int = 0,  // those that raise a KeyError if the key is missing
   work: Int = 0,
   active: List<Context> = [],
   finished: Map<FunctionId, List<(Context, Ending?)>> = Map(),
@@ -175,12 +177,12 @@ fn Tracer.run_statement(
   sequel: Sequel,
 ) -> List<State> fails Raised {
   match statement {
-    :evaluate(expr) => _ = @evaluate(edit state, expr)
+    :evaluate(expr) => _ = @evaluate_whole(edit state, expr)
     :assign([:local(name)], expr) if is_question(expr) =>
       state.variables[name] = @keep_answer(edit state, name, expr)
     :assign(targets, expr) => {
       start = @history.size
-      var value = @evaluate(edit state, expr)
+      var value = @evaluate_whole(edit state, expr)
       if targets is [:item(_, key)] and text_of(state, key) is some(name) {
         value = converted(value, name, @history[start..], @frame.function)
       }
@@ -193,7 +195,7 @@ fn Tracer.run_statement(
     }
     :delete(container, key) => _ = @subscript(edit state, "__delitem__", container, key)
     :leave(expr) => {
-      var value = @evaluate(edit state, expr)
+      var value = @evaluate_whole(edit state, expr)
       if not @frame.is_assistant {
         @note(edit state, value, @site(expr))
         value = value.spent(expr.source)
