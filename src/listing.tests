@@ -646,3 +646,14 @@ test "a default isn't shown as it's written if a function changes its table unde
     """
   expect options_of(code) == "color 'red'|?**LOOK by base, others refused"
 }
+
+test "a list that a helper empties is still an option" {
+  expect options_of("def f(items=()):\n  while items: show(items.pop())")
+    == "items () by f, others refused"
+}
+
+test "an option that's only read for a public sentinel is listed" {
+  expect options_of(
+    "AUTO = object()\ndef f(width=1, **kw):\n  if width is AUTO: fit(kw.pop('pad', 2))"
+  ) == "pad 2 by f, width 1 by f, others swallowed"
+}
