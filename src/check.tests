@@ -49,6 +49,8 @@ const helpers = `
   def configure(**kw):
     settings = SITE['page']
     settings.update(kw)
+  AUTO = object()
+  def fitted(width=1, pad=2): return str(pad if width is AUTO else width)
   def retitle(page=None, title=''): page.title = title
   `
 
@@ -84,6 +86,8 @@ test "a call whose options all take effect isn't reported" {
     "pick('strict', icon='x')",
     "optional(color=None, size=0)",
     "tag(colr=1)",
+    "fitted(width=AUTO, pad=1)",
+    "fitted(width=AUTO if x() else 3, pad=1)",
     "scaled(scale=0)",
     "tinted(tint='')",
     "tinted(tint='off')",

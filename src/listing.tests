@@ -657,3 +657,28 @@ test "an option that's only read for a public sentinel is listed" {
     "AUTO = object()\ndef f(width=1, **kw):\n  if width is AUTO: fit(kw.pop('pad', 2))"
   ) == "pad 2 by f, width 1 by f, others swallowed"
 }
+
+test "an option that's been tested may come out differently once it's been changed in place" {
+  change = each(
+    "items.pop()",
+    "items.clear()",
+    "items.popleft()",
+    "del items[0]",
+    "items[:] = []",
+    "heappop(items)",
+  )
+  again = each(
+    "while items: CHANGE\n  str(note)",
+    "if items:\n    CHANGE\n    if not items: str(note)",
+    "if not items:\n    CHANGE\n    if items: str(note)",
+  )
+  options = options_of("def f(items=None, note=1):\n  {again.replace("CHANGE", change)}")
+  expect options.starts_with("items None by f, note 1 by f,")
+}
+
+test "an option that's only read for one value of another is listed, whatever kind of value that is" {
+  value = each("None", "0", "'auto'", "True", "()", "object()", "lib.AUTO", "make()")
+  check = each("width is AUTO", "width == AUTO", "width in (AUTO, 2)", "kw.get('size') is AUTO")
+  options = options_of("AUTO = {value}\ndef f(width=1, **kw):\n  if {check}: fit(kw.pop('pad', 2))")
+  expect options.starts_with("pad 2 by f,")
+}
