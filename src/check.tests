@@ -51,6 +51,9 @@ const helpers = `
     settings.update(kw)
   AUTO = object()
   def fitted(width=1, pad=2): return str(pad if width is AUTO else width)
+  def themed(color='red', theme='blue'):
+    if color == 'auto': color = theme
+    return base(color=color)
   def retitle(page=None, title=''): page.title = title
   `
 
@@ -219,4 +222,8 @@ test "a page that picks the helper for each row of a table isn't reported" {
 
 test "a call in a loop over an empty list is checked" {
   expect problems("news = []\nfor item in news: plain(colr=item)") == "colr misspelled color"
+}
+
+test "an option whose value calls for another option isn't supplied twice" {
+  expect problems("themed(color='auto', theme=1)") == ""
 }
