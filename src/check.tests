@@ -57,8 +57,8 @@ const helpers = `
   def retitle(page=None, title=''): page.title = title
   `
 
-fn problems(page: Str) -> Text {
-  project = project_of([("page.py", "from helpers import *\n{page}"), ("helpers.py", helpers)])
+fn problems(page: Str, code: Str = helpers) -> Text {
+  project = project_of([("page.py", "from helpers import *\n{page}"), ("helpers.py", code)])
   top = FunctionId { file: 0, index: project.files[0].module.functions.size - 1 }
   trace.calls_in(project, top)
     .flat_map(call => {
@@ -226,4 +226,17 @@ test "a call in a loop over an empty list is checked" {
 
 test "an option whose value calls for another option isn't supplied twice" {
   expect problems("themed(color='auto', theme=1)") == ""
+}
+
+test "of two options with one use, one isn't the loser if it's what chooses the other" {
+  choosing = each(
+    "if a == 'auto': a = b",
+    "if a in ('auto', 'inherit'): a = b",
+    "if a.startswith('au'): a = b",
+    "if len(a) > 3: a = b\n  elif a == 'auto': a = b",
+    "a = b if a == 'auto' else a",
+    "a = a if a != 'auto' else b",
+  )
+  code = "def f(a=1, b=2):\n  {choosing}\n  return str(a)"
+  expect problems("f(a={each("'auto'", "x")}, b=3)", code) == ""
 }
