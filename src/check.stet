@@ -285,6 +285,7 @@ fn Checker.idle_flaw(self, name: Str, call: PageCall, traced: Trace) -> Flaw? {
   literal = literal_in(written.get(name))
   uses = traced.uses.keys().filter(use => use.given.option == name)
   if uses.any(use => use.manner != :tested) or literal?.kind == :null { return none }
+  if not uses.all(use => @is_only_a_check(name, literal, use.site)) { return none }
 
   if not written.get(name).may_be_absent() and literal?.is_truthy != false {
     for use in traced.uses {
@@ -294,7 +295,7 @@ fn Checker.idle_flaw(self, name: Str, call: PageCall, traced: Trace) -> Flaw? {
     }
   }
 
-  if uses.all(use => @is_only_a_check(name, literal, use.site)) { :unused_here } else { none }
+  :unused_here
 }
 
 // A test that only hands an option on may still count in one call, since it may pick out the value
