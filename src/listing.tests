@@ -682,3 +682,16 @@ test "an option that's only read for one value of another is listed, whatever ki
   options = options_of("AUTO = {value}\ndef f(width=1, **kw):\n  if {check}: fit(kw.pop('pad', 2))")
   expect options.starts_with("pad 2 by f,")
 }
+
+test "an option's second name doesn't hide the default that a call without it has" {
+  code = """
+    def g(**kw):
+      color = kw.pop('color', None)
+      if color is not None: return base(color=color, **kw)
+      return base(**kw)
+    def f(**kw):
+      if 'colour' in kw: kw['color'] = kw.pop('colour')
+      return g(**kw)
+    """
+  expect options_of(code).starts_with("color 'red'|<colour> by base,")
+}
