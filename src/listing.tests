@@ -695,3 +695,22 @@ test "an option's second name doesn't hide the default that a call without it ha
     """
   expect options_of(code).starts_with("color 'red'|<colour> by base,")
 }
+
+test "the ordinary default is shown whatever else may happen to the option on another path" {
+  losing = each(
+    "if 'colour' in kw: kw['color'] = kw.pop('colour')",
+    "if late(): kw['color'] = None",
+    "if late(): kw.pop('color', None)",
+    "if late(): kw = \{}",
+  )
+  choosing = each(
+    "c = kw.pop('color', None)\n  if c is not None: return base(color=c, **kw)\n  return OTHER(**kw)",
+    "c = kw.pop('color', '')\n  return base(color=c, **kw) if c else OTHER(**kw)",
+    "if kw.get('color'): return base(**kw)\n  kw.pop('color', None)\n  return OTHER(**kw)",
+    "if 'color' in kw: return base(**kw)\n  return OTHER(**kw)",
+  ).replace("OTHER", each("base", "plain"))
+  between = each("", "return g(**kw)\ndef g(**kw):\n  ")
+  code = "def plain(**kw): return base(**kw)\ndef f(**kw):\n  {losing}\n  {between}{choosing}"
+  options = options_of(code)
+  expect options.starts_with("color 'red'")
+}
