@@ -278,7 +278,7 @@ fn Tracer.enter(
 ) -> Value fails Raised {
   passed = arguments.values()
   has_option = state.carries_option(passed)
-  if has_option or not is_astray(state) {
+  if has_option or not (is_astray(state) or @has_lost_option(state)) {
     @trace.calls[site] = (@trace.calls.get(site) else false) or has_option
   }
 

@@ -711,6 +711,6 @@ test "the ordinary default is shown whatever else may happen to the option on an
   ).replace("OTHER", each("base", "plain"))
   between = each("", "return g(**kw)\ndef g(**kw):\n  ")
   code = "def plain(**kw): return base(**kw)\ndef f(**kw):\n  {losing}\n  {between}{choosing}"
-  options = options_of(code)
-  expect options.starts_with("color 'red'")
+  (defaults, _) = options_of(code).cut_text(" by ")
+  expect defaults.starts_with("color ") and defaults.contains("'red'")
 }

@@ -49,6 +49,14 @@ fn Tracer.arrive(edit self, edit state: State, site: Site) {
 fn is_at(state: State, site: Site) -> Bool { state.last_steps is [step] and step == Step { site } }
 fn is_astray(state: State) -> Bool { state.last_steps is [step] and step == route.astray }
 
+// Whether this path has dropped or overwritten the option before anything looked at it. Its calls
+// may be the very ones that are made when the option is left out.
+fn Tracer.has_lost_option(self, state: State) -> Bool {
+  @watch.wants_route
+    and state.last_steps.is_empty()
+    and not state.carries_option(state.variables.values())
+}
+
 // Records that a path leaves the test at `site` with this part of what was tested.
 fn Tracer.take_side(edit self, edit state: State, site: Site, passes: Bool, part: Value) {
   if @frame.is_watched {
