@@ -261,6 +261,23 @@ fn divide(take state: State, expr: Expr, value: Value, part: fn(Value, Bool) -> 
   Split { passed, failed: state }
 }
 
+// Forgets how earlier tests of these variables came out, as they may be changed in place.
+fn forget_truth(edit state: State, expr: Expr) {
+  match expr.form {
+    :local(name) => if edit state.variables.get(name) is some(value) {
+      value = conditions.changed_in_place(value)
+    }
+    :logic(parts, _) => for part in parts { forget_truth(edit state, part) }
+    else => {}
+  }
+}
+
+// Whether a method with this name may change the size of a list, a set or the like.
+fn resizes(method: Str) -> Bool {
+  method is "add" | "append" | "appendleft" | "clear" | "discard" | "extend" | "insert" | "pop"
+    | "popitem" | "popleft" | "remove" | "setdefault" | "update" | "__delitem__" | "__setitem__"
+}
+
 fn narrow(edit state: State, expr: Expr, part: fn(Value) -> Value) {
   if expr.form is :local(name) | :naming(:local(name), _)
       and edit state.variables.get(name) is some(value) {

@@ -230,6 +230,13 @@ fn arguments_with(call: PageCall, options: [Text]) -> Arguments {
     var atoms = List<Atom>()
     if options.has(name) {
       atoms.push(:given(Given { option: name, alias: name, literal: literal_in(value) }))
+
+      // A value that isn't known is taken not to be a sentinel, so each of those is added.
+      for atom in value.atoms {
+        :constant(constant) = atom else continue
+        if constant.kind != :marker { continue }
+        atoms.push_unique(:given(Given { option: name, alias: name, literal: constant }))
+      }
     } else if value.may_be_present() and not value.is_written() {
       atoms.push(:supplied(name, values.Known {}))
     }

@@ -75,6 +75,18 @@ pub fn with_truth(atom: Atom, is_truthy: Bool) -> Atom {
   knowing(atom, Known { ..known_of(atom), is_truthy })
 }
 
+// Returns this value after a change in place, which may have emptied it or added to it.
+pub fn changed_in_place(value: Value) -> Value {
+  var changed = values.nothing()
+  for atom in value.atoms {
+    known = known_of(atom)
+    is_none = if known.is_truthy == true { false } else { known.is_none }
+    changed.atoms.push_unique(if is_none == true { atom } else { knowing(atom, Known { is_none }) })
+  }
+
+  changed
+}
+
 // Returns the part of `value` for which a comparison with `other` passes, or fails.
 pub fn part_where(value: Value, comparison: Comparison, other: Value, passes: Bool) -> Value {
   is_about_none =
@@ -166,8 +178,8 @@ fn equals(atom: Atom, constant: Constant) -> Outcome {
   if constant.kind == :null and known_of(atom).is_none is some(is_none) { return surely(is_none) }
   may_pass = match atom {
     :dictionary(_) | :sequence(_) => false
-    // A sentinel is private.
-    :given(_) | :supplied(_, _) | :anything(_) if constant.kind == :marker => false
+    // Passing a sentinel is like leaving the option out, so one that's being followed isn't one.
+    :given(_) if constant.kind == :marker => false
     else => truth(atom).allows(constant.is_truthy)
   }
 

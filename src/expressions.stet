@@ -17,6 +17,7 @@ fn Tracer.evaluate(edit self, edit state: State, expr: Expr) -> Value fails Rais
     :outer(_) | :imported(_) => panic("a global always has a meaning")
     :attribute(owner, name) => {
       value = @evaluate(edit state, owner)
+      if resizes(name) { forget_truth(edit state, owner) }
       @attribute(edit state, value, name, expr)
     }
     :item(container, key) => @subscript(edit state, "__getitem__", container, key)
@@ -136,6 +137,7 @@ fn Tracer.subscript(
   stored: [Value] = [],
 ) -> Value fails Raised {
   owner = @evaluate(edit state, container)
+  if resizes(method) { forget_truth(edit state, container) }
   callee = @attribute(edit state, owner, method, container)
   arguments = Arguments { positional: [@evaluate(edit state, key)] + stored }
   source = "{container.source}[{key.source}]"

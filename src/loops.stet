@@ -104,7 +104,10 @@ fn Tracer.run_while(edit self, take state: State, arm: Arm, otherwise: [Statemen
       finished += listed(failed)
     }
 
-    tracer.run_body(going, arm.body)
+    // The body is there to change what's tested, even if that can't be seen.
+    var ends = tracer.run_body(going, arm.body)
+    for edit end in ends { forget_truth(edit end, arm.test) }
+    ends
   })
 
   stopped = replace(edit @frame.jumps, outer).stopped
