@@ -714,3 +714,12 @@ test "the ordinary default is shown whatever else may happen to the option on an
   (defaults, _) = options_of(code).cut_text(" by ")
   expect defaults.starts_with("color ") and defaults.contains("'red'")
 }
+
+test "leftovers are refused if the helper counts them in order to raise" {
+  expect options_in("if len(kw) > 0: raise TypeError(kw)") == "others refused"
+}
+
+test "an option is listed if a loop looks for it with the name on the left" {
+  expect options_in("for k, v in kw.items():\n  if 'a' == k: str(v)")
+    == "a unset by f, others swallowed"
+}
