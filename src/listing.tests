@@ -723,3 +723,40 @@ test "an option is listed if a loop looks for it with the name on the left" {
   expect options_in("for k, v in kw.items():\n  if 'a' == k: str(v)")
     == "a unset by f, others swallowed"
 }
+
+test "each way to ask whether a bundle is empty gives the same list" {
+  asking = each(
+    "len(kw)",
+    "bool(kw)",
+    "len(kw) > 0",
+    "len(kw) >= 1",
+    "0 < len(kw)",
+    "len(kw) != 0",
+    "not len(kw) == 0",
+    "not len(kw) < 1",
+    "kw != \{}",
+    "not \{} == kw",
+  )
+  lines = "str(kw.pop('a', 1))\n" + each(
+    "if ASK: raise TypeError(kw)",
+    "assert not (ASK)",
+    "if ASK: warn()",
+    "if ASK: return base(**kw)\nreturn base()",
+  )
+  expect options_in(lines.replace("ASK", asking)) == options_in(lines.replace("ASK", "kw"))
+}
+
+test "a comparison gives the same list whichever way round it's written" {
+  (lines, left, right) = each(
+    ("c = kw.pop('c', None)\nif TEST: c = 'blue'\nbase(color=c)", "c", "None"),
+    ("if TEST: kw['color'] = 'blue'\nbase(**kw)", "kw.get('color')", "None"),
+    ("c = kw.pop('c', AUTO)\nif TEST: c = 'blue'\nbase(color=c)", "c", "AUTO"),
+    ("for k, v in kw.items():\n  if TEST: str(v)", "k", "'a'"),
+    ("for k, v in kw.items():\n  if TEST: str(v)", "k", "AUTO"),
+    ("base(**\{k: v for k, v in kw.items() if TEST})", "k", "'color'"),
+  )
+  operator = each("==", "!=", "is", "is not")
+  code = "AUTO = 'auto'\ndef f(**kw):\n  {lines.replace("\n", "\n  ")}"
+  expect options_of(code.replace("TEST", "{right} {operator} {left}"))
+    == options_of(code.replace("TEST", "{left} {operator} {right}"))
+}
