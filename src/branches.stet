@@ -93,6 +93,15 @@ fn Tracer.decide(edit self, take state: State, test: Expr) -> Split fails Raised
       Split { passed, failed } = @split(state, inner)
       Split { passed: failed, failed: passed }
     }
+    :call(Call { callee, arguments: [Argument { passing: :position, value, .. }], .. })
+      if dictionary_in(state, value) is not none
+        and @project.meaning(@frame.file, callee)
+          is some(:unknown("builtins.len" | "builtins.bool")) => @split(state, value)
+    :compare(:equal, value, Expr { form: :dictionary([]), .. })
+        if dictionary_in(state, value) is not none => {
+      Split { passed, failed } = @split(state, value)
+      Split { passed: failed, failed: passed }
+    }
     :logic(parts, stops_at) => {
       var going: State? = state, stopped: State? = none
       for part in parts {

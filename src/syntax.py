@@ -22,6 +22,8 @@ COMPARISONS = {
     ast.Eq: Comparison.equal, ast.NotEq: Comparison.equal,
     ast.In: Comparison.within, ast.NotIn: Comparison.within,
 }
+# Whether `len(x) <operator> bound` asks if x is empty, or if it isn't.
+SIZE_TESTS = {(ast.Eq, 0): True, (ast.Lt, 1): True, (ast.NotEq, 0): False, (ast.Gt, 0): False, (ast.GtE, 1): False}
 HARMLESS_DECORATORS = {"functools.cache", "functools.lru_cache", "lru_cache"}
 MUTATORS = {
     "add", "append", "clear", "discard", "extend", "insert", "pop", "popitem", "remove", "reverse", "setdefault", "sort",
@@ -212,6 +214,21 @@ def only_searched(body):
             case ast.Name(name, ast.Load()):
                 (searched if node in places else others).add(name)
     return searched - others
+
+
+def emptiness(comparison):
+    """Returns `not len(x)` or `not not len(x)`, if that's all that a comparison asks."""
+    match comparison:
+        case ast.Compare(ast.Call(ast.Name("len"), [ast.Name()]) as size, [operator], [ast.Constant(int(bound))]):
+            is_empty = SIZE_TESTS.get((type(operator), bound))
+        case ast.Compare(ast.Constant(0), [ast.Lt()], [ast.Call(ast.Name("len"), [ast.Name()]) as size]):
+            is_empty = False
+        case _:
+            return None
+    if is_empty is None:
+        return None
+    empty = ast.copy_location(ast.UnaryOp(ast.Not(), size), comparison)
+    return empty if is_empty else ast.copy_location(ast.UnaryOp(ast.Not(), empty), comparison)
 
 
 def deciding(clauses, test, answer):
@@ -638,7 +655,11 @@ class Scope:
                 return Form.merge(self.expr(left), self.expr(right), False)
             case ast.Tuple(items) if not any(isinstance(each, ast.Starred) for each in items):
                 return Form.sequence([self.expr(each) for each in items])
+            case ast.Compare() if test := emptiness(node):
+                return self.form(test)
             case ast.Compare(left, [operator], [right]) if type(operator) in COMPARISONS:
+                if not isinstance(operator, (ast.In, ast.NotIn)) and self.is_fixed(left) and not self.is_fixed(right):
+                    left, right = right, left  # It's the left side that a test narrows.
                 form = Form.compare(COMPARISONS[type(operator)], self.expr(left), self.unchanging(right))
                 is_negated = isinstance(operator, (ast.IsNot, ast.NotEq, ast.NotIn))
                 return Form.negation(self.made(node, form)) if is_negated else form
@@ -656,6 +677,15 @@ class Scope:
                 return Form.reading(self.operands(node))
             case _:
                 return Form.keeping(self.operands(node))
+
+    def is_fixed(self, node):
+        """Whether this is a literal or a global, which is what an option is compared with."""
+        match node:
+            case ast.Constant() | ast.Dict([]):
+                return True
+            case ast.Attribute(value):
+                return self.is_fixed(value)
+        return isinstance(node, ast.Name) and node.id not in self.variables
 
     def comprehension(self, node, clauses, value, key=None):
         """Reduces a comprehension to loops, whose variables get names that nothing else has."""
