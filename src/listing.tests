@@ -760,3 +760,10 @@ test "a comparison gives the same list whichever way round it's written" {
   expect options_of(code.replace("TEST", "{right} {operator} {left}"))
     == options_of(code.replace("TEST", "{left} {operator} {right}"))
 }
+
+test "a default that's a global list or set isn't shown as a tuple" {
+  written =
+    each("['a']", "['a', 'b']", "[]", "\{'a'}", "('a',)", "()", "frozenset(\{'a'})", "set(['a'])")
+  options = options_of("USUAL = {written}\ndef f(classes=USUAL): str(classes)")
+  expect options == "classes {written} by f, others refused"
+}
