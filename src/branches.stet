@@ -195,7 +195,7 @@ fn Tracer.note_test(edit self, edit state: State, value: Value, site: Site) {
 fn Tracer.note_candidates(edit self, state: State, names: Value) {
   for atom in names.atoms {
     match atom {
-      :sequence(items) => for item in items { @note_candidates(state, item) }
+      :sequence(items, _) => for item in items { @note_candidates(state, item) }
       :dictionary(id) | :view(id, _) => @trace.names.extend(state.heap[id].bundle.entries.keys())
       else => if atom.text() is some(name) { @trace.names.add(name) }
     }

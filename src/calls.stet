@@ -51,8 +51,7 @@ fn Tracer.call(edit self, edit state: State, call: Call, expr: Expr) -> Value fa
     }
 
     match argument.passing {
-      :position =>
-        @add_positions(edit state, edit arguments, only(:sequence([value])), argument.value)
+      :position => @add_positions(edit state, edit arguments, tuple([value]), argument.value)
       :positions => @add_positions(edit state, edit arguments, value, argument.value)
       :keyword(name) => {
         var one = Bundle()
@@ -87,7 +86,7 @@ fn Tracer.add_positions(
   items: Value,
   origin: Expr,
 ) {
-  if arguments.more is none and items.atoms is [:sequence(known)] {
+  if arguments.more is none and items.atoms is [:sequence(known, _)] {
     arguments.positional += known
     return
   }
@@ -413,9 +412,9 @@ fn Tracer.bind(edit self, edit state: State, id: FunctionId, arguments: Argument
 
   @note_names(keywords)
   if function.extra_positions is some(name) {
-    state.variables[name] = only(:sequence(positional))
+    state.variables[name] = tuple(positional)
     if arguments.more is some(more) {
-      @release(edit state, only(:sequence(positional)), Site { function: id, node: -2 }, "*{name}")
+      @release(edit state, tuple(positional), Site { function: id, node: -2 }, "*{name}")
       state.variables[name] = more
     }
   } else if not positional.is_empty() {

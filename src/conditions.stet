@@ -39,7 +39,7 @@ pub fn truth(atom: Atom) -> Outcome {
   if constant_in(atom) is some(constant) { return surely(constant.is_truthy) }
   match atom {
     _ if known_of(atom).is_truthy is some(is_truthy) => surely(is_truthy)
-    :sequence(items) => surely(not items.is_empty())
+    :sequence(items, _) => surely(not items.is_empty())
     :function(_) | :module(_) | :method(_, _) => surely(true)
     else => either
   }
@@ -49,7 +49,7 @@ pub fn truth(atom: Atom) -> Outcome {
 pub fn is_blank(atom: Atom) -> Bool {
   match atom {
     :constant(constant) => constant.kind == :marker or not constant.is_truthy
-    :sequence(items) => items.all(item => item.atoms.all(is_blank))
+    :sequence(items, _) => items.all(item => item.atoms.all(is_blank))
     else => false
   }
 }
@@ -122,14 +122,14 @@ pub fn part_where(value: Value, comparison: Comparison, other: Value, passes: Bo
 // Returns the names in `key == "a"` or `key in ("a", "b")`.
 fn names_in(comparison: Comparison, other: Value) -> List<Text>? {
   if comparison == :equal { return [try other.text()] }
-  (:within, [:sequence(items)]) = (comparison, other.atoms[..]) else return none
+  (:within, [:sequence(items, _)]) = (comparison, other.atoms[..]) else return none
   names = items.filter_map(item => item.text())
   if names.size == items.size { names } else { none }
 }
 
 pub fn compare(comparison: Comparison, left: Atom, right: Atom) -> Outcome {
   if comparison == :within {
-    :sequence(items) = right else return either
+    :sequence(items, _) = right else return either
     return any_item(items, item => compare(:equal, left, item))
   }
 
@@ -165,7 +165,7 @@ fn any_item(items: [Value], test: fn(Atom) -> Outcome) -> Outcome {
 }
 
 fn has_end(whole: Atom, end: Atom, is_start: Bool) -> Outcome {
-  if end is :sequence(items) {
+  if end is :sequence(items, _) {
     return any_item(items, item => has_end(whole, item, is_start))
   }
 
@@ -177,7 +177,7 @@ fn has_end(whole: Atom, end: Atom, is_start: Bool) -> Outcome {
 fn equals(atom: Atom, constant: Constant) -> Outcome {
   if constant.kind == :null and known_of(atom).is_none is some(is_none) { return surely(is_none) }
   may_pass = match atom {
-    :dictionary(_) | :sequence(_) => false
+    :dictionary(_) | :sequence(_, _) => false
     // Passing a sentinel is like leaving the option out, so one that's being followed isn't one.
     :given(_) if constant.kind == :marker => false
     else => truth(atom).allows(constant.is_truthy)

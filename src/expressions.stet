@@ -22,7 +22,12 @@ fn Tracer.evaluate(edit self, edit state: State, expr: Expr) -> Value fails Rais
     }
     :item(container, key) => @subscript(edit state, "__getitem__", container, key)
     :call(call) => @call(edit state, call, expr)
-    :sequence(items) => only(:sequence(items.map(item => @evaluate(edit state, item))))
+    :sequence(items, is_tuple) => only(
+      :sequence(
+        items.map(item => @evaluate(edit state, item)),
+        if is_tuple { none } else { expr.source },
+      )
+    )
     :dictionary(entries) => @display(edit state, entries, expr)
     :merge(left, right, is_in_place) => @merge(edit state, left, right, is_in_place, expr)
     :compare(_, _, _) | :negation(_) => @choose(edit state, expr, [])

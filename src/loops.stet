@@ -135,7 +135,7 @@ fn Tracer.passes_over(edit self, edit state: State, over: Value, expr: Expr) -> 
   var passes = List<Pass>()
   for atom in over.atoms {
     match atom {
-      :sequence(items) => for item in items {
+      :sequence(items, _) => for item in items {
         passes.push(Pass { item, key: item.text(), how_often: :once })
       }
       :dictionary(id) | :view(id, _) => {
@@ -197,7 +197,7 @@ fn side_of(side: Side, key: Value, value: Value) -> Value {
   match side {
     :keys => key
     :values => value
-    :items => only(:sequence([key, value]))
+    :items => tuple([key, value])
   }
 }
 

@@ -269,7 +269,7 @@ fn Outliner.expression(edit self, expr: Expr) -> Text {
       callee = @expression(call.callee)
       "{callee}({@arguments(call.arguments, "{callee}(", false).join(", ")})"
     }
-    :sequence(parts) => "({parts.map(part => @expression(part)).join(", ")},)"
+    :sequence(parts, _) => "({parts.map(part => @expression(part)).join(", ")},)"
     :reading(parts) | :keeping(parts) if expr.operators is some(operators) =>
       "{operators}({parts.map(part => @expression(part)).join(", ")})"
 

@@ -78,7 +78,7 @@ fn State.reach(self, value: Value, edit ids: Set<Int>) {
   claim if value.atoms is [:dictionary(id)] { ids.has(id) }
 
   for atom in value.atoms {
-    if atom is :sequence(items) {
+    if atom is :sequence(items, _) {
       for item in items { @reach(item, edit ids) }
     } else if atom.dictionary_id() is some(id) and ids.add(id) {
       for _, entry in @heap[id].bundle.entries { @reach(entry, edit ids) }
@@ -96,7 +96,7 @@ pub fn State.carries_option(self, values: [Value]) -> Bool {
 fn holds_option(value: Value) -> Bool {
   value.atoms.any(atom => match atom {
     :given(_) | :key(_) => true
-    :sequence(items) => items.any(holds_option)
+    :sequence(items, _) => items.any(holds_option)
     else => false
   })
 }
@@ -117,7 +117,7 @@ pub fn State.with_option_named(self, option: Str) -> State {
 // Returns the value with its dictionaries and tuples written out, so that it needs no heap.
 pub fn State.snapshot(self, value: Value) -> Value {
   Value {
-    atoms: value.atoms.map(atom => if atom is :dictionary(_) | :view(_, _) | :sequence(_) {
+    atoms: value.atoms.map(atom => if atom is :dictionary(_) | :view(_, _) | :sequence(_, _) {
       :computed(@written(only(atom), 3))
     } else {
       atom
@@ -128,9 +128,10 @@ pub fn State.snapshot(self, value: Value) -> Value {
 fn State.written(self, value: Value, depth: Int) -> Text {
   match value.atoms {
     [:constant(constant)] => constant.shown
-    [:computed(text)] | [:supplied(text, _)] => text
-    [:sequence([item])] if depth > 0 => "({@written(item, depth - 1)},)"
-    [:sequence(items)] if depth > 0 => "({items.map(item => @written(item, depth - 1)).join(", ")})"
+    [:computed(text)] | [:supplied(text, _)] | [:sequence(_, some(text))] => text
+    [:sequence([item], _)] if depth > 0 => "({@written(item, depth - 1)},)"
+    [:sequence(items, _)] if depth > 0 =>
+      "({items.map(item => @written(item, depth - 1)).join(", ")})"
     [:dictionary(id)] if depth > 0 => {
       bundle = @heap[id].bundle
       var parts = List<Text>()
@@ -162,7 +163,7 @@ pub fn State.add_facts(self, edit facts: Facts) {
 
 fn add_facts_of(edit facts: Facts, name: Str, key: Text?, value: Value) {
   for atom in value.atoms {
-    if atom is :sequence(items) {
+    if atom is :sequence(items, _) {
       for item in items { add_facts_of(edit facts, name, key, item) }
     } else if atom is :external(dotted) {
       facts.add((name, key, :external(dotted.cut('.').0)))

@@ -156,7 +156,7 @@ def is_code(binding):
 
 def exports(names, changed):
     match names.get("__all__"):
-        case Global(binding=Binding.value_(Expr(form=Form.sequence(items)))) if all(each.source != "__all__" for each in changed):
+        case Global(binding=Binding.value_(Expr(form=Form.sequence(items, _)))) if all(each.source != "__all__" for each in changed):
             return [item.source.strip("'\"") for item in items]
 
 
@@ -464,14 +464,18 @@ class Scope:
             case ast.Call(ast.Name("object"), [], []):
                 return Binding.value_(self.made(value, Form.constant(Constant(name, ConstantKind.marker, True))))
             case ast.Call(ast.Name("frozenset" | "set" | "tuple"), [ast.List() | ast.Set() | ast.Tuple() as items], []):
-                return Binding.value_(self.unchanging(items))
+                return Binding.value_(self.unchanging(ast.copy_location(ast.List(items.elts), value)))
         return Binding.value_(self.unchanging(value))
 
     def unchanging(self, node):
         """Like expr, for a value that nothing changes, so that a list or a set is as good as a tuple."""
-        if isinstance(node, (ast.List, ast.Set)):
-            node = ast.copy_location(ast.Tuple(node.elts), node)
-        return self.expr(node)
+        if not isinstance(node, (ast.List, ast.Set)):
+            return self.expr(node)
+        as_tuple = self.expr(ast.copy_location(ast.Tuple(node.elts), node))
+        match as_tuple.form:
+            case Form.sequence(items, _):
+                return as_tuple._replace(form=Form.sequence(items, False))
+        return as_tuple
 
     def block(self, nodes):
         statements = []
@@ -654,7 +658,7 @@ class Scope:
             case ast.BinOp(left, ast.BitOr(), right):
                 return Form.merge(self.expr(left), self.expr(right), False)
             case ast.Tuple(items) if not any(isinstance(each, ast.Starred) for each in items):
-                return Form.sequence([self.expr(each) for each in items])
+                return Form.sequence([self.expr(each) for each in items], True)
             case ast.Compare() if test := emptiness(node):
                 return self.form(test)
             case ast.Compare(left, [operator], [right]) if type(operator) in COMPARISONS:

@@ -84,8 +84,8 @@ pub type Form =
   | item(Expr, Expr)
   | call(Call)
   | dictionary(List<Entry>)
-  | merge(Expr, Expr, Bool)  // a | b, which is in place if it's true
-  | sequence(List<Expr>)     // a tuple, or a list or a set that's never changed
+  | merge(Expr, Expr, Bool)     // a | b, which is in place if it's true
+  | sequence(List<Expr>, Bool)  // a tuple if it's true, or else a list or set that never changes
   | compare(Comparison, Expr, Expr)
   | negation(Expr)
   | logic(List<Expr>, Bool)       // `or` stops at true, and `and` at false

@@ -17,7 +17,9 @@ import ./project { FunctionId, Meaning, Project }
 import ./route { Detour, Route, Step }
 import ./state { Dictionary, Facts, State, settle }
 import ./syntax { Argument, Arm, Attempt, Call, Constant, Entry, Expr, Loop, Statement, Target }
-import ./values { Atom, Conversion, Given, Side, Value, nothing, only, stranger, text_constant }
+import ./values {
+  Atom, Conversion, Given, Side, Value, nothing, only, stranger, text_constant, tuple,
+}
 
 // `more` is what any further positional arguments may be, if their number isn't known.
 pub data Arguments {
@@ -269,7 +271,7 @@ fn Tracer.assign(edit self, edit state: State, target: Target, value: Value, ori
       @release(edit state, value, @site(origin), "a nested function")
     }
     :item(container, key) => _ = @subscript(edit state, "__setitem__", container, key, [value])
-    :several(targets) => if value.atoms is [:sequence(items)] and items.size == targets.size {
+    :several(targets) => if value.atoms is [:sequence(items, _)] and items.size == targets.size {
       for at, inner in targets { @assign(edit state, inner, items[at], origin) }
     } else {
       @release(edit state, value, @site(origin), origin.source)
@@ -399,7 +401,7 @@ fn Tracer.release(
 fn keys_of_pairs(value: Value) -> Value {
   var keys = nothing()
   for atom in value.atoms {
-    :sequence([first, _]) = atom else continue
+    :sequence([first, _], _) = atom else continue
     keys.atoms += first.atoms.filter(each => each is :key(_))
   }
 
@@ -447,7 +449,7 @@ fn Tracer.note_items(
 
   @note(edit state, value, site, manner, user)
   for atom in value.atoms {
-    :sequence(items) = atom else continue
+    :sequence(items, _) = atom else continue
     for at, item in items {
       @note_items(edit state, item, site.below("{at}"), manner, user)
     }

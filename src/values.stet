@@ -25,11 +25,11 @@ pub type Atom =
   | key(Given)             // the name of an option that's being followed, as a loop sees it
   | any_key(List<Text>)    // the name of any entry but these
   | constant(Constant)
-  | computed(Text)  // the result of this code
-  | altered(Text)   // whatever this unknown code put there
-  | sequence(List<Value>)
-  | dictionary(Int)    // a Bundle in the tracer's heap
-  | method(Int, Text)  // a method of such a dictionary
+  | computed(Text)                // the result of this code
+  | altered(Text)                 // whatever this unknown code put there
+  | sequence(List<Value>, Text?)  // its items, and how it's written unless it's a tuple
+  | dictionary(Int)               // a Bundle in the tracer's heap
+  | method(Int, Text)             // a method of such a dictionary
   | view(Int, Side)
   | function(FunctionId)
   | module(Text)
@@ -43,6 +43,8 @@ pub const stranger = "*stranger"
 pub data Value { atoms: List<Atom> }
 
 pub fn only(take atom: Atom) -> Value { Value { atoms: [atom] } }
+
+pub fn tuple(take items: List<Value>) -> Value { only(:sequence(items, none)) }
 
 pub fn anything() -> Atom { :anything(Known {}) }
 
