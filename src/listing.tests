@@ -767,3 +767,14 @@ test "a default that's a global list or set isn't shown as a tuple" {
   options = options_of("USUAL = {written}\ndef f(classes=USUAL): str(classes)")
   expect options == "classes {written} by f, others refused"
 }
+
+test "passing an option to a function doesn't hide the default that a later test fills in" {
+  passing = each("check(color)", "ok = check(color)", "KNOWN.get(color)")
+  code = """
+    def f(color=None):
+      {passing}
+      if not color: return base(color='blue')
+      return base(color=color)
+    """
+  expect options_of(code).contains("'blue' by base")
+}
