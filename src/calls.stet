@@ -72,10 +72,6 @@ fn Tracer.call(edit self, edit state: State, call: Call, expr: Expr) -> Value fa
     fail Raised {}
   }
 
-  for argument in call.arguments {
-    if argument.passing == :position { forget_truth(edit state, argument.value) }
-  }
-
   @apply(edit state, callee, arguments, calling)
 }
 

@@ -179,7 +179,10 @@ fn Tracer.run_statement(
   sequel: Sequel,
 ) -> List<State> fails Raised {
   match statement {
-    :evaluate(expr) => _ = @evaluate_whole(edit state, expr)
+    :evaluate(expr) => {
+      _ = @evaluate_whole(edit state, expr)
+      if expr.form is :call(Call { arguments: [first, ..], .. }) { @lend(edit state, first) }
+    }
     :assign([:local(name)], expr) if is_question(expr) =>
       state.variables[name] = @keep_answer(edit state, name, expr)
     :assign(targets, expr) => {
@@ -232,6 +235,16 @@ fn Tracer.run_statement(
   }
 
   [state]
+}
+
+// A call that's made for its effects may change its first argument. But the option whose route is
+// wanted stays true, so that the route is still told from that of a call without it.
+fn Tracer.lend(self, edit state: State, argument: Argument) {
+  (:position, :local(name)) = (argument.passing, argument.value.form) else return
+  value = state.variables.get(name) else return
+  if not @watch.wants_route or value.givens().is_empty() {
+    forget_truth(edit state, argument.value)
+  }
 }
 
 // After `style = kw.pop("style", {})`, a change to `style` is exact if each case has its own path.
