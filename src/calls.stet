@@ -185,6 +185,11 @@ fn Tracer.apply_one(
   }
 }
 
+spec fn first_bundle(state: State, arguments: Arguments) -> Bundle? {
+  [Value { atoms: [:dictionary(id)] }, ..] = arguments.positional else return none
+  (try state.heap.get(id)).bundle
+}
+
 fn Tracer.call_unknown(
   edit self,
   edit state: State,
@@ -192,12 +197,24 @@ fn Tracer.call_unknown(
   calling: Calling,
   may_change: Bool = true,
 ) -> Value {
-  // Every option that unknown code is called with is recorded as reaching it.
+  // Every option that unknown code is given by keyword is recorded as reaching it.
   claim if not old @frame.is_raising {
     is_handed_over(@trace.uses, arguments.keywords, calling.name)
   }
 
+  // So is every option in a bundle that's its first argument, as in `render(options)`.
+  claim if not old @frame.is_raising and first_bundle(old state, arguments) is some(bundle) {
+    is_handed_over(@trace.uses, bundle, calling.name)
+  }
+
   for at, value in arguments.positional {
+    invariant @frame.is_raising == old @frame.is_raising
+    invariant if at == 0 {
+      identical(state.heap, old state.heap)
+    } else if not @frame.is_raising and first_bundle(old state, arguments) is some(bundle) {
+      is_handed_over(@trace.uses, bundle, calling.name)
+    }
+
     @release(edit state, value, calling.site.below("{at}"), calling.name, may_change)
   }
 

@@ -117,7 +117,8 @@ fn rows_for(
 
   all = credits_for(project, prober, name, supplied, omitted, stranger)
   credits = final_credits(after_conversions(all))
-  prove was_found(project, omitted, :unset) and was_found(project, omitted, :required)
+  prove was_found(project, omitted, :unset)
+  prove omitted.returns or was_found(project, omitted, :required)
   prove every credit in credits { were_found(project, omitted, credit.default) }
   prove is_converted(supplied) or every use in supplied.uses {
     if is_real(use) {

@@ -29,10 +29,11 @@ pub spec fn shows(project: Project, name: Str, defaults: [Default], value: Value
 }
 
 // Whether a call without the option was traced to have this default in its place, somewhere on its
-// route.
+// route. An option is only required if that call can't end normally.
 pub spec fn was_found(project: Project, omitted: Trace, default: Default) -> Bool {
   opaque
-  default is :unset | :required
+  default == :unset
+    or (default == :required and not omitted.returns)
     or (any _, value in omitted.seen { may_be(project, value, default) })
     or (any _, value in omitted.route.tested { may_be(project, value, default) })
     or (any _, value in omitted.route.held { may_be(project, value, default) })

@@ -372,6 +372,7 @@ fn Tracer.release(
   may_change: Bool = true,
 ) {
   claim @frame.is_raising == old @frame.is_raising
+  claim every use in old @trace.uses { @trace.uses.has(use) }
   claim if not @frame.is_raising
       and value.atoms is [:dictionary(id)]
       and (old state.heap).get(id) is some(held) {
