@@ -9,6 +9,27 @@
 - **Is an option in use if all it does is set off a warning?** In `if kw: warn("unknown options")`, we can't tell the
   warning from a change to the page, so rule 5 wins: every name counts as used, and none is called misspelled. If the
   test raises an exception, the names are still refused.
+- **Should a default from a path that's never taken be hunted down?** Rule 2 says no such default is shown, but where
+  two tests depend on each other, about one drawn helper in 150,000 has an extra `(unset)`. Keeping every path apart
+  would remove it, and make more helpers too tangled to follow.
+- **Is an option that only works in some calls listed by what works, or by what raises?** One that a flag makes the call
+  refuse has a row, with the uses that come before the exception. One that only works when it's false, as in
+  `if not kw.get("visible", True): return ""` before `base(**kw)`, is listed as refused, though `visible=False` isn't
+  reported. We could list both as "only in some calls".
+- **Should an incomplete helper's call be reported for an unlisted name that this one call drops?** We say nothing, as
+  rule 3 has it. We could call it swallowed without judging its spelling.
+- **Should a check be seen through where its two sides call different wrappers?** It counts as a use, so rule 6 misses
+  an option that both then drop. Comparing the wrappers too would risk rule 5.
+- **Does `setattr(widget, key, value)` in a loop over a bundle reach unknown code?** We take it as a use of every name,
+  like writing out attributes, so nothing is condemned but the list isn't marked. Marking it would also mark
+  `write(key, value)`.
+- **How far should a global be distrusted?** After `paint("black", THEME)` in a function, or `x = paint(THEME)`, the
+  defaults in THEME are still shown as they're written, and `import *` from a module that wasn't read is taken to
+  replace nothing. Distrusting those too would hide most tables of defaults, and leave such pages unchecked.
+- **Who is the user of a value that's returned as it is?** If it's in a tuple, or its function was also handed a
+  dictionary, it's followed back to the caller, which is named. Otherwise it's the function that returns it.
+- **Should a run that couldn't check a call exit with 0?** It does, after saying "not checked" if the code is too
+  tangled, and with no word if the helper's import wasn't found. It could exit with 2.
 
 ## Rules that must always hold
 1. An option that a wrapper consumes is never credited to the helper beneath it.
@@ -26,7 +47,8 @@
 - A value that's passed on unchanged, by keyword or in a call that has a `**`, is followed, and credited to the function
   beneath "as" its name there. A wrapper that works with the value, or passes it by position in any other call, consumes
   it.
-- An option that's supplied twice on only some paths is reported, since the page may crash. One that some path uses
+- An option that's supplied twice on only some paths is reported, since the page may crash, unless neither of the two is
+  sure to be there. One that some path uses
   isn't called swallowed or refused.
 - The helpers are the functions at the top level of a file whose names don't begin with `_`. That includes
   `name = functools.partial(...)` and `name = lambda ...`. A page's own function is checked if it has a `**`.
@@ -51,9 +73,14 @@
 - An incomplete helper's calls are still reported for a name that its own code drops, refuses or supplies twice. But
   nothing is said of an unlisted name that's only dropped in some calls, and may reach unknown code in others.
 - Passing None for an option that has no effect in that one call isn't reported.
-- Pages are checked in branches that are switched off, such as `if DEBUG:`.
-- A global is only trusted if it's bound once, and no file that's read changes it or passes it to a call that's made for
-  its effects (inside a function, as the first argument).
+- Pages are checked in branches that are switched off, such as `if DEBUG:`, and in loops over an empty list. A branch
+  that's taken on some turns of a loop is only checked with the values of those turns.
+- A global is only trusted if it's bound once, isn't read before that, and no file that's read changes it, by any name
+  that it's assigned to, or passes it to a call that's made for its effects (inside a function, as the first argument).
+  A bundle that's stored in a global, or kept as a list of pairs, has reached unknown code.
+- An option that's written into a `raise` is used. One that's only in a dictionary made earlier is taken for a leftover.
+- A generator is traced as if it ran at once, where it's written.
+- A page's `functools.partial` is only checked if it's given a name at the top level.
 - `import *` from a module that wasn't read is taken not to replace any name.
 - A folder's hidden entries and `site-packages` are skipped, and links to other folders aren't followed.
 - So that every run ends: a literal with more than 256 items is unknown data; a call more than 500 layers down, or a
