@@ -457,3 +457,107 @@ test "an option is in use if a loop acts on its name alone" with scenarios {
     """
   expect_result(kit, "kit.py page.py", CommandResult { exit_code: 1, stdout })
 }
+
+// Runs the command among just these files.
+fn expect_run(files: [(Str, Str)], command: Str, expected: CommandResult) {
+  scenarios.run(main, autostart: false, () => {
+    for (name, code) in files { scenarios.write_file(name, code) }
+    expect run_command(command) == expected
+  })
+}
+
+test "a page whose helpers come from a module that wasn't read is said to be unchecked"
+    with scenarios {
+  kit = `
+    def tag(text, color="black", **rest):
+        return f"<b {color}>{text}</b>"
+    `
+  a = `
+    from sitekit import tag
+
+    tag("a", colr="red")
+    tag("b")
+    `
+  b = `
+    import sitekit.html
+
+    print("start")
+    sitekit.html.tag("a", colr="red")
+    `
+  c = `
+    from sitekit import *
+
+    def body():
+        return tag("a", colr="red")
+    `
+  d = `
+    from kit import tag
+
+    tag("a", colr="red")
+    `
+  stdout = """
+    tag (kit.py:1)
+      OPTION  DEFAULT     USED BY
+      color   'black'     tag
+      text    (required)  tag
+      Any other name is swallowed.
+
+    pages/d.py:3: misspelled: tag has no option 'colr'. Did you mean 'color'?
+    pages/a.py:3: not checked: tag comes from a module that wasn't read.
+    pages/b.py:4: not checked: tag comes from a module that wasn't read.
+    pages/c.py:4: not checked: tag comes from a module that wasn't read.
+    Checked 1 call on 4 pages, and found 1 problem.
+
+    """
+  expect_run(
+    [("kit.py", kit), ("pages/a.py", a), ("pages/b.py", b), ("pages/c.py", c), ("pages/d.py", d)],
+    "kit.py pages",
+    CommandResult { exit_code: 2, stdout },
+  )
+}
+
+test "nothing is said of a page that has a checked call, or calls no helper's name" with scenarios {
+  kit = `
+    def tag(text, color="black", **rest):
+        return f"<b {color}>{text}</b>"
+    `
+  a = `
+    import kit
+    import markup
+
+    kit.tag("a", color="red")
+    markup.tag("a", colr="red")
+    `
+  b = `
+    import textwrap
+
+    print(textwrap.fill("a", width=40))
+    `
+  c = `
+    def label(photo):
+        return photo.tag("a", colr="red")
+    `
+  d = `
+    from markup import *
+
+    def tag(text):
+        return text
+
+    tag("a")
+    `
+  stdout = """
+    tag (kit.py:1)
+      OPTION  DEFAULT     USED BY
+      color   'black'     tag
+      text    (required)  tag
+      Any other name is swallowed.
+
+    Checked 1 call on 4 pages, and found 0 problems.
+
+    """
+  expect_run(
+    [("kit.py", kit), ("pages/a.py", a), ("pages/b.py", b), ("pages/c.py", c), ("pages/d.py", d)],
+    "kit.py pages",
+    CommandResult { stdout },
+  )
+}
