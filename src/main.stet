@@ -38,6 +38,9 @@ fn helpers_in(project: Project, file: Size) -> List<FunctionId> {
 }
 
 fn main() -> u8 {
+  // A run that says something wasn't checked never exits with 0 or 1.
+  claim every report.review(_, done) returned _ { done.skipped.is_empty() or result == 2 }
+
   options = cli.read<Options>("hidden-options") catch e { return cli.report(e) }
   var sources = Sources()
   helper_files = sources.add(options.helpers)

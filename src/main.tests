@@ -561,3 +561,104 @@ test "nothing is said of a page that has a checked call, or calls no helper's na
     CommandResult { stdout },
   )
 }
+
+const tag = "def tag(text, color='black', **rest): return f'\{text} \{color}'"
+
+test "a call that's checked if its module is read is said to be unchecked if it isn't"
+    with scenarios {
+  (importing, callee) = each(
+    ("from sitekit import tag", "tag"),
+    ("from sitekit.html import tag as t", "t"),
+    ("from .sitekit import tag", "tag"),
+    ("from sitekit import html", "html.tag"),
+    ("import sitekit.html", "sitekit.html.tag"),
+    ("import sitekit.html as h; t = h.tag", "t"),
+    ("from sitekit import *", "tag"),
+    ("from sitekit import *", "html.tag"),
+    ("from named import tag", "tag"),
+    ("from starred import tag", "tag"),
+    ("from starred import *", "tag"),
+    ("import starred", "starred.tag"),
+  )
+  page = each(
+    "IMPORT\n\nCALL\nCALL",
+    "IMPORT\ndef page():\n  return CALL",
+    "\nIMPORT\nif False: CALL\ndef page(): CALL",
+    "IMPORT\nclass Page:\n  def body(self): return lambda: CALL",
+    "def page():\n  IMPORT\n  return [CALL for _ in rows]",
+  )
+    .replace("IMPORT", importing)
+    .replace("CALL", "{callee}('a', colr=1)")
+  if page.starts_with("def") and importing.ends_with("*") { return }  // That isn't Python.
+
+  scenarios.run(main, autostart: false, () => {
+    scenarios.write_file("kit.py", tag)
+    scenarios.write_file("sitekit/html.py", tag)
+    scenarios.write_file("sitekit/__init__.py", "from . import html\nfrom .html import tag")
+    scenarios.write_file("named.py", "from sitekit import tag")
+    scenarios.write_file("starred.py", "from sitekit import *")
+    scenarios.write_file("page.py", page)
+    pages = "page.py named.py starred.py"
+    expect run_command("sitekit {pages}").stdout.contains("\n\npage.py:3: misspelled: ")
+
+    // Even one of a package's files may be read without the others.
+    scenarios.write_file("sitekit/other.py", tag)
+    result = run_command("{each("kit.py", "sitekit/other.py")} {pages}")
+    expect result.exit_code == 2
+    expect result.stdout.lines().last_items(3) == [
+      "",
+      "page.py:3: not checked: tag comes from a module that wasn't read.",
+      "Checked 0 calls on 3 pages, and found 0 problems.",
+    ]
+  })
+}
+
+// Returns what's said of this page, apart from the last line, where `tag` is the only helper.
+fn said_of(page: Str, command: Str = "kit.py page.py") -> Text {
+  var said = ""
+  scenarios.run(main, autostart: false, () => {
+    scenarios.write_file("kit.py", tag)
+    scenarios.write_file("page.py", page)
+    result = run_command(command)
+    said = result.stdout.lines().filter(line => line.starts_with("page.py:")).join("\n")
+    expect result.exit_code
+      == if said.contains("not checked") { 2 } else if said.is_empty() { 0 } else { 1 }
+  })
+
+  said
+}
+
+test "a helper's name that may come from either of two places is said to be unchecked"
+    with scenarios {
+  page =
+    "try: from sitekit import tag\nexcept ImportError: {each("tag = None", "from old import tag")}"
+  expect said_of("{page}\n{each("", "def page(): ")}tag('a')")
+    == "page.py:3: not checked: tag comes from a module that wasn't read."
+}
+
+test "a helper's name isn't mentioned unless it's called, from an unread module, on a page"
+    with scenarios {
+  page = each(
+    "tag('a')",
+    "from kit import *\nhtml.tag('a')",
+    "from sitekit import tag\nshow(tag)",
+    "from sitekit import label as tag\ntag('a')",
+    "from sitekit import Photo\nPhoto().tag('a')",
+    "from sitekit import tag\ndef page(tag): tag('a')",
+    "from sitekit import *\nclass tag: pass\ndef page(): tag('a')",
+    "from sitekit import *\nphoto = load()\ndef page(): photo.tag('a')",
+    "from sitekit import *\nfrom kit import *\ntag('a')",
+  )
+  expect said_of(page) == ""
+  expect said_of("from sitekit import tag\ntag('a')", ". page.py") == ""
+}
+
+test "an unread module is sorted among the other reasons not to check" with scenarios {
+  set_time_limit(120s)
+  tangled = "def page(): return [use(a, b, c, d) for a in N for b in N for c in N for d in N]"
+  page = "from sitekit import tag\ntag('a')\n{tangled}\nN = ({"0, ".repeat(200)})"
+  expect said_of(page).lines() == [
+    "page.py:2: not checked: tag comes from a module that wasn't read.",
+    "page.py:3: not checked: the code is too tangled to follow.",
+  ]
+}
