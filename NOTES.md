@@ -28,8 +28,6 @@
   replace nothing. Distrusting those too would hide most tables of defaults, and leave such pages unchecked.
 - **Who is the user of a value that's returned as it is?** If it's in a tuple, or its function was also handed a
   dictionary, it's followed back to the caller, which is named. Otherwise it's the function that returns it.
-- **Should a run that couldn't check a call exit with 0?** It does, after saying "not checked" if the code is too
-  tangled, and with no word if the helper's import wasn't found. It could exit with 2.
 
 ## Rules that must always hold
 1. An option that a wrapper consumes is never credited to the helper beneath it.
@@ -40,6 +38,7 @@
 5. A call whose options always take effect is never reported.
 6. An option that's only checked for and handed on, to where nothing uses it, is reported as swallowed.
 7. My helpers and pages are only read. They are never run or changed.
+8. A run that says something wasn't checked never exits with 0 or 1.
 
 ## Other rules
 - Options reach unknown code if a name that isn't listed could get there, as in `requests.get(**options)`. Handing one
@@ -81,7 +80,10 @@
 - An option that's written into a `raise` is used. One that's only in a dictionary made earlier is taken for a leftover.
 - A generator is traced as if it ran at once, where it's written.
 - A page's `functools.partial` is only checked if it's given a name at the top level.
-- `import *` from a module that wasn't read is taken not to replace any name.
+- `import *` from a module that wasn't read is taken not to replace any name. But a name that nothing else binds may
+  come from it, so a page that calls a helper's name like that may be "not checked".
+- A "not checked" line gives a helper's own name, even if the page imports it under another. A module counts as not read
+  if two that were read have its name and neither is nearer, and so does a name that's missing from a package.
 - A folder's hidden entries and `site-packages` are skipped, and links to other folders aren't followed.
 - So that every run ends: a literal with more than 256 items is unknown data; a call more than 500 layers down, or a
   fourth different call of one function within itself, is unknown code; code that takes over a million steps to trace is

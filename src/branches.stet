@@ -96,7 +96,7 @@ fn Tracer.decide(edit self, take state: State, test: Expr) -> Split fails Raised
     :call(Call { callee, arguments: [Argument { passing: :position, value, .. }], .. })
       if dictionary_in(state, value) is not none
         and @project.meaning(@frame.file, callee)
-          is some(:unknown("builtins.len" | "builtins.bool")) => @split(state, value)
+          is some(:unknown("builtins.len" | "builtins.bool", _)) => @split(state, value)
     :compare(:equal, value, Expr { form: :dictionary([]), .. })
         if dictionary_in(state, value) is not none => {
       Split { passed, failed } = @split(state, value)

@@ -39,6 +39,7 @@ fn Arguments.values(self) -> List<Value> {
 fn Tracer.call(edit self, edit state: State, call: Call, expr: Expr) -> Value fails Raised {
   callee = @evaluate(edit state, call.callee)
   @note(edit state, callee, @site(call.callee))
+  if @is_on_page() { @note_unread_call(callee, call.line) }
   has_bundle = call.arguments.any(argument => argument.passing == :keywords)
   calling = Calling { site: @site(expr), name: call.callee.source, source: expr.source, has_bundle }
 
@@ -179,7 +180,7 @@ fn Tracer.apply_one(
     :function(id) if @defining.is_empty() and not @is_on_page() =>
       @call_function(edit state, id, arguments, calling)
     :method(id, name) => @call_method(edit state, id, name, arguments, calling)
-    :external(name) => @call_builtin(edit state, name, arguments, calling)
+    :external(name, _) => @call_builtin(edit state, name, arguments, calling)
       else @call_unknown(edit state, arguments, calling)
     else => @call_unknown(edit state, arguments, calling)
   }

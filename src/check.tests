@@ -60,7 +60,7 @@ const helpers = `
 fn problems(page: Str, code: Str = helpers) -> Text {
   project = project_of([("page.py", "from helpers import *\n{page}"), ("helpers.py", code)])
   top = FunctionId { file: 0, index: project.files[0].module.functions.size - 1 }
-  trace.calls_in(project, top)
+  trace.calls_in(project, top).known
     .flat_map(call => {
       var checker = Checker(project, listing.of(project, call.callee))
       checker.check(call).map(

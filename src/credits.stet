@@ -447,7 +447,7 @@ fn as_default(project: Project, atom: Atom) -> Default? {
     :computed(source) => :code(source)
     :function(id) => :code(project.function(id).name)
     :module(place) => :code(place.cut_last('/').1 else place)
-    :external(name) => :code(name.trim_prefix("builtins."))
+    :external(name, _) => :code(name.trim_prefix("builtins."))
     :method(_, name) => :code("dict.{name}")
     :supplied(name, _) => :option(name)
     :altered(by) => :set_by(by)

@@ -83,7 +83,7 @@ fn Tracer.value_of(edit self, edit state: State, meaning: Meaning, source: Str) 
   match meaning {
     :function(id) => only(:function(id))
     :module(place) => only(:module(place))
-    :unknown(name) => only(:external(name))
+    :unknown(name, is_unread) => only(:external(name, is_unread))
     :value(file, name) => {
       project = @project
       value = @defined_value(edit state, file, project.definition(file, name)).labeled(source)
@@ -118,7 +118,7 @@ fn Tracer.attribute(edit self, edit state: State, owner: Value, name: Str, expr:
       :module(place) =>
         result.include(@value_of(edit state, @project.member(place, name), expr.source))
       :dictionary(id) if can_follow => result.include(only(:method(id, name)))
-      :external(outer) => result.include(only(:external("{outer}.{name}")))
+      :external(outer, is_unread) => result.include(only(:external("{outer}.{name}", is_unread)))
       else => {
         others.atoms.push(atom)
         result.include(unknown(expr))

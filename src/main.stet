@@ -58,6 +58,7 @@ fn main() -> u8 {
     review = pages.review(project, page_files, Set.of(helper_files), lists)
     sections.push(report.review(project, review))
     if not review.findings.is_empty() { code = max(code, findings_code) }
+    if not review.skipped.is_empty() { code = trouble_code }
   }
 
   io.write_stdout(sections.join("\n")) catch e {

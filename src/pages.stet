@@ -2,16 +2,19 @@
 import ./check { Checker, Finding }
 import ./listing { Listing }
 import ./project { FunctionId, Project }
-import ./trace { TooTangled }
+import ./trace { TooTangled, UnreadCall }
 
 pub data Located { file: Size, line: Int, helper: FunctionId, finding: Finding }
 
-// `skipped` has the file and line of each function or call that's too tangled to follow.
+// A function or a call that's too tangled to follow, or a page whose helper wasn't read.
+pub data Skipped { file: Size, line: Int, reason: Reason }
+pub type Reason = too_tangled | unread(helper: Text)
+
 pub data Review {
   page_count: Size,
   call_count: Size,
   findings: List<Located>,
-  skipped: List<(Size, Int)>,
+  skipped: List<Skipped>,
 }
 
 // Whether this finding spares the spelling, if the helper's list is incomplete.
@@ -36,22 +39,26 @@ pub fn review(
   claim every found in result.findings { is_fair(lists, found.helper, found.finding) }
 
   var own_lists = Map<FunctionId, Listing>(), checkers = Map<FunctionId, Checker>()
-  var checked = Set<(Int, Int)>(), findings = Set<Located>(), skipped = Set<(Size, Int)>()
+  var checked = Set<(Int, Int)>(), findings = Set<Located>(), skipped = Set<Skipped>()
+  listed = Set.of(lists.map((helper, _) => project.function(helper).name))
 
   for file in pages {
     invariant are_for(checkers, lists)
     invariant every found in findings { is_fair(lists, found.helper, found.finding) }
 
+    checked_before = checked.size
+    var unread = List<UnreadCall>()
     for index, function in project.files[file].module.functions {
       invariant are_for(checkers, lists)
       invariant every found in findings { is_fair(lists, found.helper, found.finding) }
 
       calls = trace.calls_in(project, FunctionId { file, index }) catch _ {
-        skipped.add((file, function.line))
+        skipped.add(Skipped { file, line: function.line, reason: :too_tangled })
         continue
       }
 
-      for call in calls {
+      unread += calls.unread.filter(call => listed.has(call.name))
+      for call in calls.known {
         invariant are_for(checkers, lists)
         invariant every found in findings { is_fair(lists, found.helper, found.finding) }
 
@@ -71,7 +78,7 @@ pub fn review(
 
           checkers[helper].check(call)
         } catch _ {
-          skipped.add((file, call.line))
+          skipped.add(Skipped { file, line: call.line, reason: :too_tangled })
           continue
         }
 
@@ -86,12 +93,18 @@ pub fn review(
         }))
       }
     }
+
+    if checked.size == checked_before
+        and not helper_files.has(file)
+        and unread.min_by(call => call.line) is some(first) {
+      skipped.add(Skipped { file, line: first.line, reason: :unread(first.name) })
+    }
   }
 
   Review {
     page_count: pages.size,
     call_count: checked.size,
     findings: findings.keys().sorted_by(each => (each.file, each.line)),
-    skipped: skipped.keys().sorted(),
+    skipped: skipped.keys().sorted_by(each => (each.file, each.line)),
   }
 }

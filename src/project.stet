@@ -6,11 +6,12 @@ pub data File { name: Text, path: Text, module: Module }
 
 pub data FunctionId { file: Size, index: Size }
 
+// `is_unread` says that it may be a module that wasn't read, or come from one.
 pub type Meaning =
   | function(FunctionId)
-  | module(Text)                   // its place, which is its path without .py or /__init__.py
-  | value(file: Size, name: Text)  // a global that's set once and never changed
-  | unknown(Text)                  // anything else, by its dotted name
+  | module(Text)                    // its place, which is its path without .py or /__init__.py
+  | value(file: Size, name: Text)   // a global that's set once and never changed
+  | unknown(Text, is_unread: Bool)  // anything else, by its dotted name
 
 pub type Project {
   pub readonly files: List<File>,
@@ -21,8 +22,11 @@ pub type Project {
   changed: Set<Meaning> = Set(),
 }
 
-// The globals that one search has been through, so that it ends if imports form a cycle.
-type Visited = Set<(Size, Text)>
+// What one search has been through.
+type Visited {
+  globals: Set<(Size, Text)> = Set(),  // so that it ends if imports form a cycle
+  starred: Set<Text> = Set(),  // the names that an `import *` from an unread module may bring
+}
 
 fn folder_of(path: Str) -> Str { path.cut_last('/').0 }
 
@@ -81,23 +85,24 @@ pub fn Project.definition(self, file: Size, name: Str) -> read Expr {
 
 // Returns none unless `expr` is a global, an import or an attribute of one.
 pub fn Project.meaning(self, file: Size, expr: Expr) -> Meaning? {
-  var visited = Visited()
+  var visited = Visited {}
   @unless_changed(try @search(file, expr, edit visited))
 }
 
 // Returns what `module.name` stands for.
 pub fn Project.member(self, place: Str, name: Str) -> Meaning {
-  var visited = Visited()
+  var visited = Visited {}
   @unless_changed(@search_member(:module(place), name, edit visited))
 }
 
 fn Project.unless_changed(self, take meaning: Meaning) -> Meaning {
-  if meaning is :value(_, name) and @changed.has(meaning) { :unknown(name) } else { meaning }
+  if meaning is :value(_, name) and @changed.has(meaning) { :unknown(name, false) } else { meaning }
 }
 
 fn Project.search(self, file: Size, expr: Expr, edit visited: Visited) -> Meaning? {
   match expr.form {
-    :outer(name) => @search_global(file, name, edit visited) else :unknown("builtins.{name}")
+    :outer(name) => @search_global(file, name, edit visited)
+      else :unknown("builtins.{name}", visited.starred.has(name))
     :imported(what) => @search_import(file, what, edit visited)
     :attribute(owner, name) => {
       meaning = try @search(file, owner, edit visited)
@@ -109,14 +114,17 @@ fn Project.search(self, file: Size, expr: Expr, edit visited: Visited) -> Meanin
 }
 
 fn Project.search_global(self, file: Size, name: Str, edit visited: Visited) -> Meaning? {
-  if not visited.add((file, name)) { return none }
+  if not visited.globals.add((file, name)) { return none }
   module = @files[file].module
   own: read Global? = module.globals.get(name)
 
   for star in reverse module.stars {
     if own is some(global) and global.line > star.line { break }
-    :module(place) = @module_named(file, star.module.level, star.module.path) else continue
-    other = @modules.get(place) else continue
+    other = @file_named(file, star.module) else {
+      visited.starred.add(name)
+      continue
+    }
+
     if not offers(@files[other].module, name) { continue }
     if @search_global(other, name, edit visited) is some(meaning) { return meaning }
   }
@@ -124,8 +132,16 @@ fn Project.search_global(self, file: Size, name: Str, edit visited: Visited) -> 
   match (try own).binding {
     :function(index) => :function(FunctionId { file, index })
     :value(expr) => @search(file, expr, edit visited) else :value(file, name)
-    :unknown => :unknown(name)
+    :unknown(imports) => :unknown(
+      name,
+      imports.any(what => @search_import(file, what, edit visited) is :unknown(_, true)),
+    )
   }
+}
+
+fn Project.file_named(self, importer: Size, module: Import) -> Size? {
+  :module(place) = @module_named(importer, module.level, module.path) else return none
+  @modules.get(place)
 }
 
 // Whether `import *` would take this name, if the module has it.
@@ -136,8 +152,9 @@ fn offers(module: Module, name: Str) -> Bool {
 fn Project.search_member(self, owner: Meaning, name: Str, edit visited: Visited) -> Meaning {
   place = match owner {
     :module(place) => place
-    :function(id) => return :unknown("{@function(id).name}.{name}")
-    :value(_, outer) | :unknown(outer) => return :unknown("{outer}.{name}")
+    :function(id) => return :unknown("{@function(id).name}.{name}", false)
+    :value(_, outer) => return :unknown("{outer}.{name}", false)
+    :unknown(outer, is_unread) => return :unknown("{outer}.{name}", is_unread)
   }
 
   if @modules.get(place) is some(file)
@@ -145,12 +162,13 @@ fn Project.search_member(self, owner: Meaning, name: Str, edit visited: Visited)
     return meaning
   }
 
-  @submodule(place, name)
+  // A folder may have more modules than were read.
+  @submodule(place, name) else :unknown(name, @folders.has(place) or visited.starred.has(name))
 }
 
-fn Project.submodule(self, place: Str, name: Str) -> Meaning {
+fn Project.submodule(self, place: Str, name: Str) -> Meaning? {
   below = "{place}/{name}"
-  if @modules.has(below) or @folders.has(below) { :module(below) } else { :unknown(name) }
+  if @modules.has(below) or @folders.has(below) { :module(below) } else { none }
 }
 
 // Only the last name in an import can be a global. The others are modules.
@@ -171,8 +189,8 @@ fn Project.module_named(self, importer: Size, level: Size, path: [Text]) -> Mean
   }
 
   for name in if level > 0 { path } else { path[1..] } {
-    :module(place) = meaning else return :unknown(path.join("."))
-    meaning = @submodule(place, name)
+    :module(place) = meaning else return :unknown(path.join("."), true)
+    meaning = @submodule(place, name) else :unknown(name, true)
   }
 
   meaning
@@ -180,8 +198,8 @@ fn Project.module_named(self, importer: Size, level: Size, path: [Text]) -> Mean
 
 // Prefers the module that's nearest above the importer. Otherwise there has to be just one.
 fn Project.top_level_module(self, importer: Size, name: Str) -> Meaning {
-  places = @top_level.get(name) else return :unknown(name)
+  places = @top_level.get(name) else return :unknown(name, true)
   above = places.filter(place => @files[importer].path.starts_with("{folder_of(place)}/"))
   if above.max_by(place => place.size) is some(nearest) { return :module(nearest) }
-  if places is [only] { :module(only) } else { :unknown(name) }
+  if places is [only] { :module(only) } else { :unknown(name, true) }
 }

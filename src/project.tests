@@ -9,7 +9,7 @@ fn it_in(page: Str, others: [(Str, Str)] = []) -> Text {
     :function(id) => "{project.function(id).name} in {project.files[id.file].name}"
     :module(place) => "module {place}"
     :value(file, name) => "{name} = {project.definition(file, name).source}"
-    :unknown(name) => "unknown {name}"
+    :unknown(name, _) => "unknown {name}"
   }
 }
 

@@ -108,8 +108,13 @@ pub fn review(project: Project, done: Review) -> Text {
   var lines = done.findings.map(
     each => "{project.files[each.file].name}:{each.line}: {finding_text(project, each)}"
   )
-  for (file, line) in done.skipped {
-    lines.push("{project.files[file].name}:{line}: not checked: the code is too tangled to follow.")
+  for each in done.skipped {
+    reason = match each.reason {
+      :too_tangled => "the code is too tangled to follow"
+      :unread(helper) => "{helper} comes from a module that wasn't read"
+    }
+
+    lines.push("{project.files[each.file].name}:{each.line}: not checked: {reason}.")
   }
 
   calls = done.call_count.with_noun("call", "calls")

@@ -165,8 +165,8 @@ fn add_facts_of(edit facts: Facts, name: Str, key: Text?, value: Value) {
   for atom in value.atoms {
     if atom is :sequence(items, _) {
       for item in items { add_facts_of(edit facts, name, key, item) }
-    } else if atom is :external(dotted) {
-      facts.add((name, key, :external(dotted.cut('.').0)))
+    } else if atom is :external(dotted, is_unread) {
+      facts.add((name, key, :external(dotted.cut('.').0, is_unread)))
     } else if atom.dictionary_id() is none {
       facts.add((name, key, copy atom))
     } else {

@@ -10,13 +10,18 @@ pub data PageCall {
   repeated: List<Text>,  // keywords that the call itself has twice
 }
 
+// A call of something from a module that wasn't read. `name` is what it's called there.
+pub data UnreadCall { line: Int, name: Text }
+
+pub data Calls { known: List<PageCall> = [], unread: List<UnreadCall> = [] }
+
 // One side of a test, or the body of a loop.
 data Way { node: Int, passes: Bool }
 
 // One reading of a page's function, which goes each `forced` way even where Python wouldn't.
 data Survey {
   forced: Set<Way>,
-  calls: List<PageCall> = [],
+  calls: Calls = Calls {},
   taken: Set<Way> = Set(),
   missed: Set<Way> = Set(),
 }
@@ -24,7 +29,7 @@ data Survey {
 // Returns the calls in one function of a page, or in its top level. It follows none of them, and
 // looks in every branch, since one that's switched off today may be switched on tomorrow. But a
 // branch that's taken on some turns of a loop only gets the values of those turns.
-pub fn calls_in(project: Project, function: FunctionId) -> List<PageCall> {
+pub fn calls_in(project: Project, function: FunctionId) -> Calls {
   var forced = Set<Way>()
   loop {
     survey = survey_of(project, function, forced)
@@ -73,6 +78,14 @@ fn Tracer.goes(edit self, test: Expr, passes: Bool, is_possible: Bool) -> Bool {
   is_taken
 }
 
+fn Tracer.note_unread_call(edit self, callee: Value, line: Int) {
+  for atom in callee.atoms {
+    if atom is :external(dotted, true) and edit @survey is some(survey) {
+      survey.calls.unread.push(UnreadCall { line, name: dotted.cut_last('.').1 else dotted })
+    }
+  }
+}
+
 fn Tracer.note_page_call(
   edit self,
   callee: Value,
@@ -88,7 +101,7 @@ fn Tracer.note_page_call(
 
   for atom in callee.atoms {
     if atom is :function(id) and edit @survey is some(survey) {
-      survey.calls.push(PageCall {
+      survey.calls.known.push(PageCall {
         callee: id,
         node,
         line: call.line,

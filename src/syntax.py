@@ -147,6 +147,15 @@ def is_same_import(first, second):
     return False
 
 
+def imports_in(binding):
+    match binding:
+        case Binding.value_(Expr(form=Form.imported(what))):
+            return [what]
+        case Binding.unknown(imports):
+            return imports
+    return []
+
+
 def is_code(binding):
     match binding:
         case Binding.function() | Binding.value_(Expr(form=Form.imported())):
@@ -290,11 +299,11 @@ class ModuleReader:
                     bindings |= {each: Binding.value_(top.made(each, imported(node, each))) for each in aliases}
             if name := bound_name(node):
                 if name in read:  # It already meant something, as a builtin or from `import *`.
-                    names.setdefault(name, Global(node.lineno, Binding.unknown))
-                self.bind(names, name, Global(node.lineno, bindings.get(node, Binding.unknown)))
+                    names.setdefault(name, Global(node.lineno, Binding.unknown([])))
+                self.bind(names, name, Global(node.lineno, bindings.get(node, Binding.unknown([]))))
 
         for name in self.declared(ast.Global, self.tree):
-            self.bind(names, name, Global(len(self.lines), Binding.unknown))
+            self.bind(names, name, Global(len(self.lines), Binding.unknown([])))
 
         # The top level is read as a function too, so that a page's own variables can be followed.
         data = {name: name for name, each in names.items() if not is_code(each.binding)}
@@ -320,7 +329,7 @@ class ModuleReader:
                     self.functions[at] = self.functions[at]._replace(wrapped_by=f"another definition of {name}")
                     names[name] = Global(new.line, binding)
                     return
-        names[name] = Global(new.line, Binding.unknown)
+        names[name] = Global(new.line, Binding.unknown(imports_in(old.binding) + imports_in(new.binding)))
 
     @contextlib.contextmanager
     def inside(self, node):

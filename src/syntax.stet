@@ -18,8 +18,9 @@ pub data Module {
 
 pub data Global { line: Int, binding: Binding }
 
-// A value that's bound more than once is unknown. A function is a position in `Module.functions`.
-pub type Binding = function(Size) | value(Expr) | unknown
+// A value that's bound more than once is unknown, and has the imports that it may be. A function is
+// a position in `Module.functions`.
+pub type Binding = function(Size) | value(Expr) | unknown(List<Import>)
 
 // `from module import *`
 pub data Star { line: Int, module: Import }

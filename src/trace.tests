@@ -261,7 +261,7 @@ fn calls_on(page: Str) -> List<Text> {
   project = project_of([("page.py", "from helpers import base\n{page}"), ("helpers.py", base)])
   var found = List<Text>()
   for index in 0..project.files[0].module.functions.size {
-    for call in calls_in(project, FunctionId { file: 0, index }) {
+    for call in calls_in(project, FunctionId { file: 0, index }).known {
       keys = call.arguments.keywords.entries.filter_map((key, value) => {
         if not value.may_be_present() {
           none

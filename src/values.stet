@@ -33,7 +33,7 @@ pub type Atom =
   | view(Int, Side)
   | function(FunctionId)
   | module(Text)
-  | external(Text)  // a name from outside the project, such as builtins.dict
+  | external(Text, is_unread: Bool)  // a name from outside the project, such as builtins.dict
 
 pub type Side = keys | values | items
 
