@@ -662,3 +662,75 @@ test "an unread module is sorted among the other reasons not to check" with scen
     "page.py:3: not checked: the code is too tangled to follow.",
   ]
 }
+
+test "a table that a function is handed and changes has no known defaults" with scenarios {
+  kit = `
+    THEME = {"color": "black"}
+    SIZES = {"size": 1}
+    EDGES = {"edge": "thin"}
+    LOOKS = {"look": "plain"}
+
+    def _paint(color, table):
+        table["color"] = color
+
+    def _grow(table):
+        table["size"] = 5
+        return "grown"
+
+    def _store(value, into):
+        into.update(edge=value)
+
+    def _thicken(value, table):
+        _store(value, into=table)
+
+    def _describe(prefix, table):
+        return prefix + table["look"]
+
+    def _dark():
+        _paint("navy", THEME)
+        _thicken("thick", table=EDGES)
+        return _describe("now ", LOOKS)
+
+    STATE = _grow(SIZES)
+    NAME = _dark()
+
+    def tag(**kw):
+        options = {**THEME, **kw}
+        return f"<b {options['color']}>"
+
+    def heading(**kw):
+        options = {**SIZES, **kw}
+        return f"<h{options['size']}>"
+
+    def box(**kw):
+        options = {**EDGES, **kw}
+        return f"<div {options['edge']}>"
+
+    def card(**kw):
+        options = {**LOOKS, **kw}
+        return f"<div {options['look']}>"
+    `
+  stdout = """
+    tag (kit.py:30)
+      OPTION  DEFAULT                  USED BY
+      color   (whatever **THEME sets)  tag
+      Any other name is swallowed.
+
+    heading (kit.py:34)
+      OPTION  DEFAULT                  USED BY
+      size    (whatever **SIZES sets)  heading
+      Any other name is swallowed.
+
+    box (kit.py:38)
+      OPTION  DEFAULT                  USED BY
+      edge    (whatever **EDGES sets)  box
+      Any other name is swallowed.
+
+    card (kit.py:42)
+      OPTION  DEFAULT  USED BY
+      look    'plain'  card
+      Any other name is swallowed.
+
+    """
+  expect_run([("kit.py", kit)], "kit.py", CommandResult { stdout })
+}
