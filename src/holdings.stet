@@ -1,0 +1,126 @@
+// The global tables that a Python value may be or contain, and the code that may lead to them. Most
+// values have none.
+import ./project { FunctionId, Meaning }
+
+// A table stands for the global itself, and for each dictionary, list or set that's written in it.
+pub type Thing = table(Meaning) | function(FunctionId) | module(Text)
+
+// `any` is a key that isn't known, and `anywhere` is any number of those, even none.
+pub type Key = name(Text) | position(Int) | any | anywhere
+
+// `path` has the keys that lead from the value to the thing.
+data Holding { path: List<Key>, thing: Thing }
+
+pub type Holdings { all: Set<Holding> = Set() }
+
+// A loop can wrap a value up without end, so past these limits it's less exact where a thing is.
+const max_keys = 4
+const max_position = 32
+
+pub fn Holdings.new() -> Holdings { Holdings {} }
+
+pub fn just(take thing: Thing) -> Holdings {
+  Holdings { all: Set.of([Holding { path: [], thing }]) }
+}
+
+pub fn Holdings.is_empty(self) -> Bool { @all.is_empty() }
+
+pub fn Holdings.include(edit self, other: Holdings) { @all.add_all(other.all) }
+
+pub fn Holdings.or_else(take self, other: Holdings) -> Holdings {
+  @include(other)
+  self
+}
+
+// Returns what the value itself may be.
+pub fn Holdings.things(self) -> List<Thing> {
+  @all.filter_map(each => if each.path is [] | [:anywhere] { copy each.thing } else { none })
+}
+
+// Returns the tables that it may be or contain.
+pub fn Holdings.tables(self) -> List<Meaning> {
+  @all.filter_map(each => if each.thing is :table(global) { copy global } else { none })
+}
+
+// Returns a new container that has this value under `key`.
+pub fn Holdings.under(self, key: Key) -> Holdings {
+  Holdings { all: Set.of(@all.map(each => wrapped(key, each))) }
+}
+
+fn wrapped(key: Key, inner: Holding) -> Holding {
+  var path: List<Key> = [if key is :position(at) and at > max_position { Key.any } else { key }]
+  path.extend(inner.path)
+  if path.size > max_keys {
+    path.truncate(max_keys - 1)
+    path.push(:anywhere)
+  }
+
+  Holding { path, thing: inner.thing }
+}
+
+fn unwrapped(outer: Holding) -> (Key, Holding)? {
+  key = try outer.path.first()
+  if key == :anywhere { return (:any, outer) }
+  (key, Holding { path: outer.path[1..], thing: outer.thing })
+}
+
+// Returns `self[key]`.
+pub fn Holdings.part(self, key: Key) -> Holdings {
+  parts = @all.filter_map(each => {
+    (own, inner) = try unwrapped(each)
+    if own == key or own == :any or key == :any { inner } else { none }
+  })
+
+  Holdings { all: Set.of(parts) }
+}
+
+// Returns a new container with the same entries, under the keys that `moved` gives, if any.
+pub fn Holdings.rekeyed(self, moved: fn(Key) -> Key?) -> Holdings {
+  entries = @all.filter_map(each => {
+    (key, inner) = try unwrapped(each)
+    wrapped(try moved(key), inner)
+  })
+
+  Holdings { all: Set.of(entries) }
+}
+
+pub fn Holdings.shallow_copy(self) -> Holdings { @rekeyed(key => key) }
+
+// Returns a copy that shares no table with this value, and is a part of `owner` if there is one.
+pub fn Holdings.deep_copy(self, owner: Meaning?) -> Holdings {
+  copied = @all.filter_map(each => if each.thing is :table(_) {
+    Holding { path: each.path, thing: :table(try owner) }
+  } else {
+    copy each
+  })
+
+  Holdings { all: Set.of(copied) }
+}
+
+// Does `self[key] = value`.
+pub fn Holdings.put(edit self, key: Key, value: Holdings) {
+  if key != :any { @all.retain(each => each.path.first() != key) }
+  @include(value.under(key))
+}
+
+const theme = Thing.table(:value(0, "THEME"))
+
+test "a table is found by the keys that it was put under, however many there are" (
+  keys: List<Key>,
+) {
+  path = keys.filter(key => key != :anywhere)
+  var value = just(theme)
+  for key in reverse path { value = value.under(key).shallow_copy() }
+  expect value.deep_copy(none).is_empty()
+  for key in path { value = value.part(key) }
+  expect value.things() == [theme]
+}
+
+test "a container isn't the table that it holds, and loses it when the entry is replaced" {
+  var value = just(theme).under(:name("a"))
+  expect value.things().is_empty() and value.part(:name("b")).is_empty()
+  value.put(:any, Holdings())
+  expect value.part(:any).things() == [theme]
+  value.put(:name("a"), Holdings())
+  expect value.is_empty() and just(theme).shallow_copy().is_empty()
+}
