@@ -23,9 +23,6 @@
 - **Does `setattr(widget, key, value)` in a loop over a bundle reach unknown code?** We take it as a use of every name,
   like writing out attributes, so nothing is condemned but the list isn't marked. Marking it would also mark
   `write(key, value)`.
-- **How far should a global be distrusted?** After `paint("black", THEME)` in a function, or `x = paint(THEME)`, the
-  defaults in THEME are still shown as they're written, and `import *` from a module that wasn't read is taken to
-  replace nothing. Distrusting those too would hide most tables of defaults, and leave such pages unchecked.
 - **Who is the user of a value that's returned as it is?** If it's in a tuple, or its function was also handed a
   dictionary, it's followed back to the caller, which is named. Otherwise it's the function that returns it.
 
@@ -74,8 +71,9 @@
 - Passing None for an option that has no effect in that one call isn't reported.
 - Pages are checked in branches that are switched off, such as `if DEBUG:`, and in loops over an empty list. A branch
   that's taken on some turns of a loop is only checked with the values of those turns.
-- A global is only trusted if it's bound once, isn't read before that, and no file that's read changes it, by any name
-  that it's assigned to, or passes it to a call that's made for its effects (inside a function, as the first argument).
+- A global is only trusted if it's bound once, isn't read before that, and no file that's read can change it, by any
+  name or in any function that it's handed to, or passes it to a call that's made for its effects (inside a function, as
+  the first argument). A change counts even if its function is never called, or its branch is never taken.
   A bundle that's stored in a global, or kept as a list of pairs, has reached unknown code.
 - An option that's written into a `raise` is used. One that's only in a dictionary made earlier is taken for a leftover.
 - A generator is traced as if it ran at once, where it's written.
@@ -87,4 +85,5 @@
 - A folder's hidden entries and `site-packages` are skipped, and links to other folders aren't followed.
 - So that every run ends: a literal with more than 256 items is unknown data; a call more than 500 layers down, or a
   fourth different call of one function within itself, is unknown code; code that takes over a million steps to trace is
-  reported as too tangled; and a file that nests more than 56 levels deep is reported as unreadable.
+  reported as too tangled; a table that's handed more than 500 layers down, or to a function that has had 4,096
+  different sets of tables, is taken to change; and a file that nests more than 56 levels deep is reported as unreadable.

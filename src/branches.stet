@@ -282,7 +282,7 @@ fn forget_truth(edit state: State, expr: Expr) {
 }
 
 // Whether a method with this name may change the size of a list, a set or the like.
-fn resizes(method: Str) -> Bool {
+pub fn resizes(method: Str) -> Bool {
   method is "add" | "append" | "appendleft" | "clear" | "discard" | "extend" | "insert" | "pop"
     | "popitem" | "popleft" | "remove" | "setdefault" | "update" | "__delitem__" | "__setitem__"
 }

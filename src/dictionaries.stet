@@ -64,7 +64,8 @@ fn Tracer.merge(
     return unknown(whole)
   }
 
-  if is_in_place and beneath.atoms.any(atom => atom is :computed(_) | :external(_, _)) {
+  if is_in_place
+      and beneath.atoms.any(atom => atom is :computed(_) | :altered(_) | :external(_, _)) {
     @release(edit state, above, @site(whole), whole.source, may_change: false)
   }
 

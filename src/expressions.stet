@@ -40,7 +40,7 @@ fn Tracer.evaluate(edit self, edit state: State, expr: Expr) -> Value fails Rais
     }
     :block(statements, result) => @evaluate_block(edit state, statements, result)
     :reading(parts) => @opaque(edit state, parts, expr, false)
-    :keeping(parts) => @opaque(edit state, parts, expr, true)
+    :keeping(parts) | :nested(_, parts) => @opaque(edit state, parts, expr, true)
   }
 }
 

@@ -9,9 +9,9 @@ pub type Thing = table(Meaning) | function(FunctionId) | module(Text)
 pub type Key = name(Text) | position(Int) | any | anywhere
 
 // `path` has the keys that lead from the value to the thing.
-data Holding { path: List<Key>, thing: Thing }
+pub data Holding { path: List<Key>, thing: Thing }
 
-pub type Holdings { all: Set<Holding> = Set() }
+pub type Holdings { pub readonly all: Set<Holding> = Set() }
 
 // A loop can wrap a value up without end, so past these limits it's less exact where a thing is.
 const max_keys = 4

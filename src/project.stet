@@ -1,4 +1,5 @@
 // The files that were read, and what each name in them stands for.
+import ./changes
 import ./syntax { Expr, Function, Global, Import, Module }
 
 // `name` is for messages. `path` is absolute, and decides how the file can be imported.
@@ -50,7 +51,7 @@ pub fn Project.new(take files: List<File>) -> Project {
     if not packages.has(folder) { project.top_level.get_or_insert(name, []).push_unique(place) }
   }
 
-  var changed = Set<Meaning>()
+  var changed = changes.changed_tables(project)
   for index, file in project.files {
     for expr in file.module.changed {
       if project.meaning(index, expr) is some(meaning) { changed.add(meaning) }

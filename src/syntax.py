@@ -272,6 +272,7 @@ class ModuleReader:
         self.functions = []
         self.positions = {}  # From each definition's node to its position in functions.
         self.partial_names = {"functools.partial"}
+        self.methods = []
         self.changed = []
         self.lent = []
         self.depth = 0
@@ -308,7 +309,7 @@ class ModuleReader:
         # The top level is read as a function too, so that a page's own variables can be followed.
         data = {name: name for name, each in names.items() if not is_code(each.binding)}
         top.add_body("<module>", 1, Scope(self, data, self.tree.body).block(self.tree.body))
-        return Module(self.functions, names, stars, exports(names, self.changed), self.changed, self.lent)
+        return Module(self.functions, names, stars, exports(names, self.changed), self.methods, self.changed, self.lent)
 
     def declared(self, kind, scope):
         """Returns the names in the `global` or the `nonlocal` statements anywhere inside a node."""
@@ -570,14 +571,21 @@ class Scope:
             case ast.Pass() | ast.Global() | ast.Nonlocal():
                 pass
             case ast.FunctionDef() | ast.AsyncFunctionDef() | ast.ClassDef():
-                if isinstance(node, ast.ClassDef):
-                    self.add_body(node.name, node.lineno, self.inner_block(node.body, {}, False))
-                else:
-                    self.function(node)
-                definition = self.made(node, self.locals_among(node, free_names(node), evaluated_by(node)))
-                yield Statement.assign([self.named(node.name)], definition._replace(source=node.name))
+                form = self.class_form(node) if isinstance(node, ast.ClassDef) else self.nested(node, node)
+                yield Statement.assign([self.named(node.name)], self.made(node, form)._replace(source=node.name))
             case _:
                 raise BadSyntax(node.lineno, "this kind of statement is newer than this program")
+
+    def class_form(self, node):
+        self.add_body(node.name, node.lineno, self.inner_block(node.body, {}, False))
+        for each in node.body:
+            if isinstance(each, FUNCTIONS):
+                self.module.methods.append((node.name if each.name == "__init__" else each.name, self.module.positions[each]))
+        return self.locals_among(node, free_names(node), evaluated_by(node))
+
+    def nested(self, node, definition):
+        form = functools.partial(Form.nested, self.function(definition))
+        return self.locals_among(node, free_names(node), evaluated_by(node), form)
 
     def branch(self, node):
         arms = [Arm(self.expr(node.test), self.block(node.body))]
@@ -634,12 +642,11 @@ class Scope:
             case ast.Call(ast.Name("locals" | "vars"), [] as code) | ast.Call(ast.Name("eval" | "exec"), code):
                 return self.locals_among(node, self.variables, code)
             case ast.Lambda():
-                self.function(as_definition("<lambda>", node))
-                return self.locals_among(node, free_names(node), evaluated_by(node))
+                return self.nested(node, as_definition("<lambda>", node))
             case ast.Name(name) if name in self.variables:
                 return Form.local(self.variables[name])
             case ast.Name(name):
-                return Form.reading([]) if name in self.enclosing else Form.outer(name)
+                return Form.local(name) if name in self.enclosing else Form.outer(name)
             case ast.Attribute(value, name):
                 return Form.attribute(self.expr(value), name)
             case ast.Subscript(container, key):
@@ -743,7 +750,7 @@ class Scope:
         children = [each for each in ast.iter_child_nodes(node) if isinstance(each, ast.expr)]
         return [self.expr(each) for each in children + later[::-1]]
 
-    def locals_among(self, node, names, given=()):
+    def locals_among(self, node, names, given=(), form=Form.keeping):
         """Stands for code that isn't followed, and so may do anything with the locals that it can see, or is given."""
         seen = sorted(self.variables[name] for name in names if name in self.variables)
-        return Form.keeping([self.expr(each) for each in given] + [self.made(node, Form.local(name)) for name in seen])
+        return form([self.expr(each) for each in given] + [self.made(node, Form.local(name)) for name in seen])

@@ -12,8 +12,10 @@ pub data Module {
   globals: Map<Text, Global>,
   stars: List<Star>,
   exports: List<Text>?,  // the names in `__all__`
-  changed: List<Expr>,   // names from outside a function that some code changes in place
-  lent: List<Expr>,      // those changed by another name, or passed to a call made for its effects
+  // each by the name that calls it, which for `__init__` is its class's
+  methods: List<(Text, Size)>,
+  changed: List<Expr>,  // names from outside a function that some code changes in place
+  lent: List<Expr>,     // those changed by another name, or passed to a call made for its effects
 }
 
 pub data Global { line: Int, binding: Binding }
@@ -78,7 +80,7 @@ pub data Expr { id: Int, source: Text, form: Form, operators: Text? }
 
 pub type Form =
   | constant(Constant)
-  | local(Text)
+  | local(Text)  // of this function, or of one around it
   | outer(Text)  // a global or a builtin
   | imported(Import)
   | attribute(Expr, Text)
@@ -93,6 +95,7 @@ pub type Form =
   | choice(Expr, List<Expr>)      // a test, and the values for when it passes and fails
   | naming(Target, Expr)          // :=
   | block(List<Statement>, Expr)  // a comprehension, as loops and their result
+  | nested(Size, List<Expr>)      // a `def` or a lambda, and the values that it may hold on to
   | reading(List<Expr>)           // anything else that works out a new value from these
   | keeping(List<Expr>)           // anything else that may hold on to them
 

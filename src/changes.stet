@@ -1,0 +1,472 @@
+// Finds the global tables that the functions in the project can change. It walks through each of
+// them, and again for each call that hands it a table. Every test is taken to go either way.
+import ./holdings { Holding, Holdings, Key, just }
+import ./project { FunctionId, Meaning, Project }
+import ./syntax { Argument, Arm, Call, Expr, Statement, Target }
+import ./trace
+
+// The walk has to end, so a call past these limits is taken to change every table that it gets.
+const max_layers = 500
+const max_walks = 4096  // of one function
+
+type Variables = Map<Text, Holdings>
+type Start = List<(Text, Holding)>  // the variables with which a call begins
+
+// A call's arguments, as the tuple and the dictionary that `*` and `**` would collect.
+data Passed { positions: Holdings = Holdings(), keywords: Holdings = Holdings() }
+
+type Frame {
+  file: Size,
+  variables: Variables = Map(),
+  assigned: Variables = Map(),  // all that they've been since the innermost loop or `try` began
+  result: Holdings = Holdings(),
+  produced: Holdings = Holdings(),  // by a `yield`, or by the turns of a comprehension
+  defining: Meaning? = none,        // the global whose definition this is
+  is_top_level: Bool = false,
+}
+
+type Walker {
+  project: read Project,
+  frame: Frame = Frame { file: 0 },
+  layers: Int = 0,
+  changed: Set<Meaning> = Set(),
+  globals: Map<Meaning, Holdings> = Map(),
+  methods: Map<Text, List<FunctionId>> = Map(),
+  captured: Map<FunctionId, Variables> = Map(),  // what each nested function can see around it
+  results: Map<FunctionId, Map<Start, Holdings>> = Map(),
+}
+
+pub fn changed_tables(project: Project) -> Set<Meaning> {
+  var walker = Walker { project }
+  for file, each in project.files {
+    for (name, index) in each.module.methods {
+      walker.methods.get_or_insert(name, []).push(FunctionId { file, index })
+    }
+  }
+
+  for file, each in project.files {
+    for index in 0..each.module.functions.size {
+      _ = walker.enter(FunctionId { file, index }, Passed {})
+    }
+  }
+
+  walker.changed
+}
+
+fn include(edit variables: Variables, others: Variables) {
+  for name, value in others { variables.get_or_insert(name, Holdings()).include(value) }
+}
+
+// Moves a tuple's items along by `count` places, which is none if it isn't known.
+fn shifted(items: Holdings, count: Int?) -> Holdings {
+  items.rekeyed(key => {
+    (:position(at), some(by)) = (key, count) else return Key.any
+    if at + by < 0 { none } else { Key.position(at + by) }
+  })
+}
+
+fn key_of(expr: Expr) -> Key {
+  :constant(constant) = expr.form else return :any
+  if constant.kind is :text(name) { return :name(name) }
+  if constant.shown.to_int() is some(at) and at >= 0 { :position(at) } else { :any }
+}
+
+fn Walker.enter(edit self, id: FunctionId, passed: Passed) -> Holdings {
+  project = @project
+  function = project.function(id)
+  outer = replace(edit @frame, Frame {
+    file: id.file,
+    variables: @captured.get(id) else Map(),
+    is_top_level: id.index == project.files[id.file].module.functions.size - 1,
+  })
+
+  var left = copy passed
+  for parameter in function.parameters {
+    var value = if parameter.default is some(default) { @evaluate(default) } else { Holdings() }
+    if parameter.by_position {
+      value.include(left.positions.part(:position(0)))
+      left.positions = shifted(left.positions, -1)
+    }
+
+    if parameter.by_name {
+      value.include(left.keywords.part(:name(parameter.name)))
+      left.keywords.put(:name(parameter.name), Holdings())
+    }
+
+    @set(parameter.name, value)
+  }
+
+  if function.extra_positions is some(name) { @set(name, left.positions) }
+  if function.catch_all is some(name) { @set(name, left.keywords) }
+  result = @walk_once(id)
+  @frame = outer
+  result
+}
+
+// The same call again, whether it's finished or still going on, can show nothing new.
+fn Walker.walk_once(edit self, id: FunctionId) -> Holdings {
+  var start = Start()
+  for name, value in @frame.variables { start += value.all.map(each => (copy name, copy each)) }
+
+  edit results = @results.get_or_insert(id, Map())
+  if results.get(start) is some(result) { return result }
+  if @layers >= max_layers or results.size >= max_walks {
+    for _, value in @frame.variables { @changed.extend(value.tables()) }
+    return Holdings()
+  }
+
+  results[start] = Holdings()
+  project = @project
+  @layers += 1
+  @run(project.function(id).body)
+  @layers -= 1
+  result = @frame.result.or_else(@frame.produced)
+  @results[id][start] = result
+  result
+}
+
+fn Walker.set(edit self, name: Str, value: Holdings) {
+  if value.is_empty() {
+    @frame.variables.swap_remove(name)
+  } else {
+    @frame.variables[name] = value
+    @frame.assigned.get_or_insert(name, Holdings()).include(value)
+  }
+}
+
+fn Walker.run(edit self, block: [Statement]) {
+  for statement in block {
+    match statement {
+      :evaluate(expr) => {
+        value = @evaluate(expr)
+        if expr.form is :keeping(_) { @frame.produced.include(value) }
+      }
+      :assign(targets, expr) => {
+        value = @evaluate(expr)
+        for target in targets { @assign(target, value) }
+      }
+      :delete(container, key) => @assign(:item(container, key), Holdings())
+      :leave(expr) => {
+        value = @evaluate(expr)
+        @frame.result.include(value)
+      }
+      :throw(parts) => _ = @any_of(parts)
+      :branch(arms, otherwise) => @run_branch(arms, otherwise)
+      :for_each(each) => {
+        item = @evaluate(each.over).part(:any)
+        @run_loop(walker => {
+          walker.assign(each.target, item)
+          walker.run(each.body)
+        })
+
+        @run_beside(@frame.variables, each.otherwise)
+      }
+      :repeat(arm, otherwise) => {
+        @run_loop(walker => walker.run_branch([arm], []))
+        @run_beside(@frame.variables, otherwise)
+      }
+      :attempt(attempt) => {
+        during = @variables_during(walker => {
+          failing = walker.variables_during(inner => inner.run(attempt.body))
+          walker.run(attempt.otherwise)
+          for handler in attempt.handlers { walker.run_beside(failing, handler) }
+        })
+
+        if not attempt.cleanup.is_empty() { @frame.variables = during }
+        @run(attempt.cleanup)
+      }
+      :stop | :skip => {}
+    }
+
+    // This path doesn't get to the code that follows.
+    if statement is :leave(_) | :throw(_) | :stop | :skip { @frame.variables.clear() }
+  }
+}
+
+// Runs a block on a path of its own, which then joins this one.
+fn Walker.run_beside(edit self, take start: Variables, block: [Statement]) {
+  others = replace(edit @frame.variables, start)
+  @run(block)
+  include(edit @frame.variables, others)
+}
+
+fn Walker.run_branch(edit self, arms: [Arm], otherwise: [Statement]) {
+  for arm in arms { _ = @evaluate(arm.test) }
+  start = copy @frame.variables
+  @run(otherwise)
+  for arm in arms { @run_beside(start, arm.body) }
+}
+
+// Goes round until no variable can take a new value. The loop may be left at any point.
+fn Walker.run_loop(edit self, turn: fn(edit Walker)) {
+  loop {
+    before = copy @frame.variables
+    @frame.variables = @variables_during(turn)
+    if @frame.variables == before { return }
+  }
+}
+
+// Runs some code, and returns all that the variables may be at any point in it.
+fn Walker.variables_during(edit self, code: fn(edit Walker)) -> Variables {
+  outer = replace(edit @frame.assigned, copy @frame.variables)
+  code(edit self)
+  during = replace(edit @frame.assigned, outer)
+  include(edit @frame.assigned, during)
+  during
+}
+
+fn Walker.assign(edit self, target: Target, value: Holdings) {
+  match target {
+    :local(name) | :shared(name) => @set(name, value)
+    :item(container, key) => {
+      _ = @evaluate(key)
+      var owner = @evaluate(container)
+      @note_change(owner)
+      owner.put(key_of(key), value)
+      if container.form is :local(name) { @set(name, owner) }
+    }
+    :several(targets) => {
+      is_exact = targets.all(inner => inner is not :several(_))  // `*rest` looks like a tuple.
+      for at, inner in targets {
+        @assign(inner, value.part(if is_exact { :position(at) } else { :any }))
+      }
+    }
+    :attribute(place) => _ = @evaluate(place)
+    :elsewhere => {}
+  }
+}
+
+fn Walker.note_change(edit self, value: Holdings) {
+  for thing in value.things() {
+    if thing is :table(global) { @changed.add(global) }
+  }
+}
+
+fn Walker.any_of(edit self, parts: [Expr]) -> Holdings {
+  var value = Holdings()
+  for part in parts { value.include(@evaluate(part)) }
+  value
+}
+
+// A container that's made in a global's definition is that table, or a part of it.
+fn Walker.made(self, take entries: Holdings) -> Holdings {
+  if @frame.defining is some(global) { entries.or_else(just(:table(global))) } else { entries }
+}
+
+fn Walker.value_of(edit self, meaning: Meaning) -> Holdings {
+  match meaning {
+    :function(id) => just(:function(id))
+    :module(place) => just(:module(place))
+    :unknown(_, _) => Holdings()
+    :value(file, name) => {
+      if @globals.get(meaning) is some(value) { return value }
+      @globals[meaning] = Holdings()  // Its definition may lead back to it.
+      project = @project
+      outer = replace(edit @frame, Frame { file, defining: meaning })
+      value = @evaluate(project.definition(file, name))
+      @frame = outer
+      @globals[meaning] = value
+      value
+    }
+  }
+}
+
+fn Walker.evaluate(edit self, expr: Expr) -> Holdings {
+  if @project.meaning(@frame.file, expr) is some(meaning) { return @value_of(meaning) }
+
+  match expr.form {
+    :constant(_) => Holdings()
+    :outer(_) | :imported(_) => panic("a global always has a meaning")
+    :local(name) => {
+      value = copy @frame.variables.get(name) else Holdings()
+      if not @frame.is_top_level { return value }
+      value.or_else(@evaluate(Expr { ..expr, form: :outer(name) }))
+    }
+    :attribute(owner, name) => {
+      value = @evaluate(owner)
+      @attribute(value, name)
+    }
+    :item(container, key) => {
+      _ = @evaluate(key)
+      @evaluate(container).part(key_of(key))
+    }
+    :call(call) => @call(call)
+    :dictionary(entries) => {
+      var value = Holdings()
+      for entry in entries {
+        inner = @evaluate(entry.value)
+        if entry.key is some(key) {
+          _ = @evaluate(key)
+          value.put(key_of(key), inner)
+        } else {
+          value.include(inner.shallow_copy())
+        }
+      }
+
+      @made(value)
+    }
+    :merge(left, right, is_in_place) => {
+      value = @evaluate(left).or_else(@evaluate(right).shallow_copy())
+      if not is_in_place { return @made(value.shallow_copy()) }
+      @note_change(value)
+      value
+    }
+    :sequence(items, is_tuple) => {
+      var value = Holdings()
+      for at, item in items { value.include(@evaluate(item).under(:position(at))) }
+      if is_tuple { value } else { @made(value) }
+    }
+    :keeping([left, right]) if expr.operators?.starts_with("In place") == true => {
+      value = @evaluate(left).or_else(shifted(@evaluate(right), none))
+      @note_change(value)
+      value
+    }
+    :keeping(parts) => @made(@any_of(parts).under(:any))
+    :nested(index, parts) => {
+      id = FunctionId { file: @frame.file, index }
+      for part in parts {
+        value = @evaluate(part)
+        :local(name) = part.form else continue
+        @captured.get_or_insert(id, Map()).get_or_insert(name, Holdings()).include(value)
+      }
+
+      _ = @enter(id, Passed {})
+      just(:function(id))
+    }
+    :logic(parts, _) => @any_of(parts)
+    :choice(test, sides) => {
+      _ = @evaluate(test)
+      @any_of(sides)
+    }
+    :naming(target, inner) => {
+      value = @evaluate(inner)
+      @assign(target, value)
+      value
+    }
+    :block(statements, result) => {
+      outer = replace(edit @frame.produced, Holdings())
+      @run(statements)
+      @made(replace(edit @frame.produced, outer)).or_else(@evaluate(result))
+    }
+    :compare(_, left, right) => @only_read([left, right])
+    :negation(inner) => @only_read([inner])
+    :reading(parts) => @only_read(parts)
+  }
+}
+
+fn Walker.only_read(edit self, parts: [Expr]) -> Holdings {
+  _ = @any_of(parts)
+  Holdings()
+}
+
+fn Walker.attribute(edit self, owner: Holdings, name: Str) -> Holdings {
+  if is_mutator(name) { @note_change(owner) }
+  var value = Holdings()
+  for thing in owner.things() {
+    if thing is :module(place) { value.include(@value_of(@project.member(place, name))) }
+  }
+
+  value
+}
+
+fn is_mutator(method: Str) -> Bool {
+  trace.resizes(method)
+    or method is "sort" | "reverse" | "difference_update" | "intersection_update"
+      | "symmetric_difference_update"
+}
+
+fn Walker.call(edit self, call: Call) -> Holdings {
+  var owner = Holdings()
+  callee = if call.callee.form is :attribute(left, method) {
+    owner = @evaluate(left)
+    @attribute(owner, method)
+  } else {
+    @evaluate(call.callee)
+  }
+
+  passed = @passed(call.arguments)
+  if not callee.is_empty() { return @apply(callee, passed) }
+
+  // Which class an object has isn't known, so it may be any method of this name.
+  :attribute(_, name) | :outer(name) | :local(name) = call.callee.form else return Holdings()
+  var result = @call_builtin(call, name, owner, passed)
+  if passed.positions.or_else(passed.keywords).tables().is_empty() { return result }
+  after_self = Passed { ..passed, positions: shifted(passed.positions, 1) }
+  for id in copy @methods.get(name) else [] {
+    is_static = @project.function(id).wrapped_by == "@staticmethod"
+    result.include(@enter(id, if is_static { passed } else { after_self }))
+  }
+
+  result
+}
+
+fn Walker.apply(edit self, callee: Holdings, passed: Passed) -> Holdings {
+  var result = Holdings()
+  for thing in callee.things() {
+    if thing is :function(id) { result.include(@enter(id, passed)) }
+  }
+
+  result
+}
+
+fn Walker.passed(edit self, arguments: [Argument]) -> Passed {
+  var passed = Passed {}, count: Int? = 0
+  for argument in arguments {
+    value = @evaluate(argument.value)
+    match argument.passing {
+      :position => passed.positions.include(shifted(value.under(:position(0)), count))
+      :positions => passed.positions.include(shifted(value, count))
+      :keyword(name) => passed.keywords.put(:name(name), value)
+      :keywords => passed.keywords.include(value.shallow_copy())
+    }
+
+    count = if argument.passing == :position and count is some(before) { before + 1 } else { none }
+  }
+
+  passed
+}
+
+// Follows Python's own functions, and the methods of its containers. Any other call is unknown
+// code, which is taken to change nothing and to return no table.
+fn Walker.call_builtin(
+  edit self,
+  call: Call,
+  name: Str,
+  owner: Holdings,
+  passed: Passed,
+) -> Holdings {
+  (first, second) = (passed.positions.part(:position(0)), passed.positions.part(:position(1)))
+  key = if call.arguments is [argument, ..] { key_of(argument.value) } else { Key.any }
+
+  if is_mutator(name) and call.callee.form is :attribute(left, _) {
+    if left.form is :outer("dict" | "list" | "set") { @note_change(first) }
+    added = match name {
+      "update" => first.shallow_copy().or_else(passed.keywords)
+      "setdefault" => second.under(key)
+      "extend" => shifted(first, none)
+      "add" | "append" | "insert" => shifted(passed.positions, none)
+      else => Holdings()
+    }
+
+    if left.form is :local(variable) { @set(variable, owner.or_else(added)) }
+  }
+
+  match name {
+    "get" | "pop" | "setdefault" => owner.part(key).or_else(second)
+    "values" => shifted(owner, none)
+    "items" | "enumerate" => owner.or_else(first).part(:any).under(:position(1)).under(:any)
+    "zip" => passed.positions.part(:any).part(:any).under(:any).under(:any)
+    "copy" | "dict" | "OrderedDict" => {
+      var entries = owner.or_else(first).shallow_copy()
+      for argument in call.arguments {
+        if argument.passing is :keyword(replaced) { entries.put(:name(replaced), Holdings()) }
+      }
+
+      @made(entries.or_else(passed.keywords))
+    }
+    "deepcopy" => first.deep_copy(@frame.defining)
+    "list" | "tuple" | "sorted" | "reversed" => @made(shifted(first, none))
+    "partial" => @apply(first, Passed { ..passed, positions: shifted(passed.positions, -1) })
+    else => Holdings()
+  }
+}
