@@ -73,7 +73,8 @@
   that's taken on some turns of a loop is only checked with the values of those turns.
 - A global is only trusted if it's bound once, isn't read before that, and no file that's read can change it, by any
   name or in any function that it's handed to, or passes it to a call that's made for its effects (inside a function, as
-  the first argument). A change counts even if its function is never called, or its branch is never taken.
+  the first argument). A change counts even if its function is never called, or its branch is never taken, and a key
+  that isn't written out may be any key.
   A bundle that's stored in a global, or kept as a list of pairs, has reached unknown code.
 - An option that's written into a `raise` is used. One that's only in a dictionary made earlier is taken for a leftover.
 - A generator is traced as if it ran at once, where it's written.
@@ -85,5 +86,5 @@
 - A folder's hidden entries and `site-packages` are skipped, and links to other folders aren't followed.
 - So that every run ends: a literal with more than 256 items is unknown data; a call more than 500 layers down, or a
   fourth different call of one function within itself, is unknown code; code that takes over a million steps to trace is
-  reported as too tangled; a table that's handed more than 500 layers down, or to a function that has had 4,096
-  different sets of tables, is taken to change; and a file that nests more than 56 levels deep is reported as unreadable.
+  reported as too tangled; a table that's handed more than 500 layers down, or to one function in more than 64
+  different ways, is taken to change; and a file that nests more than 56 levels deep is reported as unreadable.

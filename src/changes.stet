@@ -7,7 +7,7 @@ import ./trace
 
 // The walk has to end, so a call past these limits is taken to change every table that it gets.
 const max_layers = 500
-const max_walks = 4096  // of one function
+const max_walks = 64  // of one function, with one table
 
 type Variables = Map<Text, Holdings>
 type Start = List<(Text, Holding)>  // the variables with which a call begins
@@ -32,8 +32,10 @@ type Walker {
   changed: Set<Meaning> = Set(),
   globals: Map<Meaning, Holdings> = Map(),
   methods: Map<Text, List<FunctionId>> = Map(),
+  // the tables that have been put in each global, or in each `.attribute`
+  stored: Variables = Map(),
   captured: Map<FunctionId, Variables> = Map(),  // what each nested function can see around it
-  results: Map<FunctionId, Map<Start, Holdings>> = Map(),
+  results: Map<(FunctionId, Meaning?), Map<Start, Holdings>> = Map(),
 }
 
 pub fn changed_tables(project: Project) -> Set<Meaning> {
@@ -44,13 +46,19 @@ pub fn changed_tables(project: Project) -> Set<Meaning> {
     }
   }
 
-  for file, each in project.files {
-    for index in 0..each.module.functions.size {
-      _ = walker.enter(FunctionId { file, index }, Passed {})
+  // One function may store a table where an earlier one looked for it.
+  loop {
+    stored = copy walker.stored
+    for file, each in project.files {
+      for index in 0..each.module.functions.size {
+        _ = walker.enter(FunctionId { file, index }, Passed {})
+      }
     }
-  }
 
-  walker.changed
+    if walker.stored == stored { return walker.changed }
+    walker.results.clear()
+    walker.globals.clear()
+  }
 }
 
 fn include(edit variables: Variables, others: Variables) {
@@ -74,12 +82,7 @@ fn key_of(expr: Expr) -> Key {
 fn Walker.enter(edit self, id: FunctionId, passed: Passed) -> Holdings {
   project = @project
   function = project.function(id)
-  outer = replace(edit @frame, Frame {
-    file: id.file,
-    variables: @captured.get(id) else Map(),
-    is_top_level: id.index == project.files[id.file].module.functions.size - 1,
-  })
-
+  outer = replace(edit @frame, Frame { file: id.file, variables: @captured.get(id) else Map() })
   var left = copy passed
   for parameter in function.parameters {
     var value = if parameter.default is some(default) { @evaluate(default) } else { Holdings() }
@@ -98,30 +101,42 @@ fn Walker.enter(edit self, id: FunctionId, passed: Passed) -> Holdings {
 
   if function.extra_positions is some(name) { @set(name, left.positions) }
   if function.catch_all is some(name) { @set(name, left.keywords) }
-  result = @walk_once(id)
-  @frame = outer
+
+  // Each table is followed by itself, as there are far more sets of them than tables.
+  given = replace(edit @frame, outer).variables
+  tables = Set.of(given.values().flat_map(value => value.tables()))
+  var result = if tables.is_empty() { @walk(id, given, none) } else { Holdings() }
+  for global in tables { result.include(@walk(id, given, global)) }
   result
 }
 
-// The same call again, whether it's finished or still going on, can show nothing new.
-fn Walker.walk_once(edit self, id: FunctionId) -> Holdings {
-  var start = Start()
-  for name, value in @frame.variables { start += value.all.map(each => (copy name, copy each)) }
+// Walks through a function, with no table in its variables but the one that's `followed`.
+fn Walker.walk(edit self, id: FunctionId, given: Variables, followed: Meaning?) -> Holdings {
+  var start = Start(), variables = Variables()
+  for name, value in given {
+    own = value.without_tables_but(followed)
+    start += own.all.map(each => (copy name, copy each))
+    if not own.is_empty() { variables[name] = own }
+  }
 
-  edit results = @results.get_or_insert(id, Map())
+  // The same call again, whether it's finished or still going on, can show nothing new.
+  edit results = @results.get_or_insert((id, followed), Map())
   if results.get(start) is some(result) { return result }
   if @layers >= max_layers or results.size >= max_walks {
-    for _, value in @frame.variables { @changed.extend(value.tables()) }
+    if followed is some(global) { @changed.add(global) }
     return Holdings()
   }
 
   results[start] = Holdings()
   project = @project
+  is_top_level = id.index == project.files[id.file].module.functions.size - 1
+  outer = replace(edit @frame, Frame { file: id.file, variables, is_top_level })
   @layers += 1
   @run(project.function(id).body)
   @layers -= 1
-  result = @frame.result.or_else(@frame.produced)
-  @results[id][start] = result
+  frame = replace(edit @frame, outer)
+  result = frame.result.or_else(frame.produced)
+  @results[(id, followed)][start] = result
   result
 }
 
@@ -217,13 +232,17 @@ fn Walker.variables_during(edit self, code: fn(edit Walker)) -> Variables {
 
 fn Walker.assign(edit self, target: Target, value: Holdings) {
   match target {
-    :local(name) | :shared(name) => @set(name, value)
+    :local(name) | :shared(name) => {
+      @set(name, value)
+      if @is_rebound_global(name) { @store(name, value) }
+    }
     :item(container, key) => {
       _ = @evaluate(key)
       var owner = @evaluate(container)
       @note_change(owner)
       owner.put(key_of(key), value)
       if container.form is :local(name) { @set(name, owner) }
+      @store_in(container, value.under(key_of(key)))
     }
     :several(targets) => {
       is_exact = targets.all(inner => inner is not :several(_))  // `*rest` looks like a tuple.
@@ -231,14 +250,42 @@ fn Walker.assign(edit self, target: Target, value: Holdings) {
         @assign(inner, value.part(if is_exact { :position(at) } else { :any }))
       }
     }
-    :attribute(place) => _ = @evaluate(place)
-    :elsewhere => {}
+    :attribute(place) => {
+      _ = @evaluate(place)
+      @store_in(place, value)
+    }
+    :elsewhere(name) => @store(name, value)
   }
 }
 
+fn Walker.is_rebound_global(self, name: Str) -> Bool {
+  @frame.is_top_level
+    and @project.files[@frame.file].module.globals.get(name)?.binding is some(:unknown(_))
+}
+
+// Records what's been put in a place that other functions can see.
+fn Walker.store_in(edit self, place: Expr, added: Holdings) {
+  match place.form {
+    :outer(name) => @store(name, added)
+    :local(name) if @frame.is_top_level => @store(name, added)
+    :attribute(_, name) => @store(@attribute_key(name), added)
+    else => {}
+  }
+}
+
+// Objects aren't told apart, so in each file, all attributes with one name are the same place.
+fn Walker.attribute_key(self, name: Str) -> Text { "{@frame.file}.{name}" }
+
+fn Walker.store(edit self, name: Str, added: Holdings) {
+  if not added.tables().is_empty() { @stored.get_or_insert(name, Holdings()).include(added) }
+}
+
+fn Walker.stored_in(self, name: Str) -> Holdings { @stored.get(name) else Holdings() }
+
+// A comprehension that fills a table in as it defines it hasn't changed it.
 fn Walker.note_change(edit self, value: Holdings) {
   for thing in value.things() {
-    if thing is :table(global) { @changed.add(global) }
+    if thing is :table(global) and global != @frame.defining { @changed.add(global) }
   }
 }
 
@@ -257,13 +304,13 @@ fn Walker.value_of(edit self, meaning: Meaning) -> Holdings {
   match meaning {
     :function(id) => just(:function(id))
     :module(place) => just(:module(place))
-    :unknown(_, _) => Holdings()
+    :unknown(name, _) => @stored_in(name)
     :value(file, name) => {
       if @globals.get(meaning) is some(value) { return value }
       @globals[meaning] = Holdings()  // Its definition may lead back to it.
       project = @project
       outer = replace(edit @frame, Frame { file, defining: meaning })
-      value = @evaluate(project.definition(file, name))
+      value = @evaluate(project.definition(file, name)).or_else(@stored_in(name))
       @frame = outer
       @globals[meaning] = value
       value
@@ -279,7 +326,7 @@ fn Walker.evaluate(edit self, expr: Expr) -> Holdings {
     :outer(_) | :imported(_) => panic("a global always has a meaning")
     :local(name) => {
       value = copy @frame.variables.get(name) else Holdings()
-      if not @frame.is_top_level { return value }
+      if not @frame.is_top_level or @is_rebound_global(name) { return value }
       value.or_else(@evaluate(Expr { ..expr, form: :outer(name) }))
     }
     :attribute(owner, name) => {
@@ -361,7 +408,7 @@ fn Walker.only_read(edit self, parts: [Expr]) -> Holdings {
 
 fn Walker.attribute(edit self, owner: Holdings, name: Str) -> Holdings {
   if is_mutator(name) { @note_change(owner) }
-  var value = Holdings()
+  var value = @stored_in(@attribute_key(name))
   for thing in owner.things() {
     if thing is :module(place) { value.include(@value_of(@project.member(place, name))) }
   }
@@ -385,19 +432,17 @@ fn Walker.call(edit self, call: Call) -> Holdings {
   }
 
   passed = @passed(call.arguments)
-  if not callee.is_empty() { return @apply(callee, passed) }
+  if callee.things().any(thing => thing is :function(_)) { return @apply(callee, passed) }
 
-  // Which class an object has isn't known, so it may be any method of this name.
   :attribute(_, name) | :outer(name) | :local(name) = call.callee.form else return Holdings()
-  var result = @call_builtin(call, name, owner, passed)
-  if passed.positions.or_else(passed.keywords).tables().is_empty() { return result }
-  after_self = Passed { ..passed, positions: shifted(passed.positions, 1) }
-  for id in copy @methods.get(name) else [] {
-    is_static = @project.function(id).wrapped_by == "@staticmethod"
-    result.include(@enter(id, if is_static { passed } else { after_self }))
-  }
+  result = @call_builtin(call, name, owner, passed)
 
-  result
+  // Which class an object has isn't known, so a method is only followed if no other has its name.
+  some([id]) = @methods.get(name) else return result
+  if passed.positions.or_else(passed.keywords).tables().is_empty() { return result }
+  is_static = @project.function(id).wrapped_by == "@staticmethod"
+  positions = shifted(passed.positions, if is_static { 0 } else { 1 })
+  result.or_else(@enter(id, Passed { ..passed, positions }))
 }
 
 fn Walker.apply(edit self, callee: Holdings, passed: Passed) -> Holdings {
@@ -449,6 +494,7 @@ fn Walker.call_builtin(
     }
 
     if left.form is :local(variable) { @set(variable, owner.or_else(added)) }
+    @store_in(left, added)
   }
 
   match name {

@@ -42,6 +42,12 @@ pub fn Holdings.tables(self) -> List<Meaning> {
   @all.filter_map(each => if each.thing is :table(global) { copy global } else { none })
 }
 
+pub fn Holdings.without_tables_but(self, kept: Meaning?) -> Holdings {
+  Holdings {
+    all: @all.filter(each => if each.thing is :table(global) { global == kept } else { true }),
+  }
+}
+
 // Returns a new container that has this value under `key`.
 pub fn Holdings.under(self, key: Key) -> Holdings {
   Holdings { all: Set.of(@all.map(each => wrapped(key, each))) }

@@ -140,3 +140,36 @@ test "a star brings every public name once __all__ has been added to" {
   adding = each("__all__.append('it')", "__all__.extend(more)", "__all__ += ['it']")
   expect it_in("from b import *", [("b.py", "__all__ = ['a']\nit = 1\n{adding}"[..])]) == "it = 1"
 }
+
+test "following a table ends however it's wrapped up, and still finds a change" {
+  wrapping = each(
+    "def f(t):\n  while x(): t = \{'a': t, 'b': t, 'c': (t, t)}\n  return t['a']['c'][0]",
+    "def f(t): return f((t, 1))[0] or f((1, t))[1] if x() else t",
+    "def f(*a): return f(1, *a) or f(*a, 1) or a[-1]",
+    "def f(t):\n  while x(): t = g(1, *t)\n  return t\ndef g(*a): return a",
+  )
+  expect it_in("it = \{}\n{wrapping}\nx = f(it).clear()") == "unknown it"
+}
+
+test "a table that's handed down too far to follow is taken to change" {
+  layers = each(400, 3000)
+  var code = "it = \{}\nx = f0(it)\ndef f{layers}(t): pass\n"
+  for n in 0..layers { code.add("def f{n}(t): return f{n + 1}(t)\n") }
+  expect it_in(code) == if layers == 400 { "it = \{}" } else { "unknown it" }
+}
+
+test "a table that's only handed to unknown code is trusted, unless it's named in a call made for its effects" {
+  handing = each(
+    "x = library.paint(it)",
+    "def f(): library.paint('navy', it)",
+    "def g(n, t): print(t)\ndef f(): g(1, it)",
+    "class A:\n  def paint(self, t): t.clear()\nclass B:\n  def paint(self, t): pass\nx = B().paint(it)",
+  )
+  expect it_in("it = \{}\n{handing}") == "it = \{}"
+}
+
+test "a table that a comprehension makes is trusted until a function changes it" {
+  made = "it = \{name: None for name in NAMES}"
+  expect it_in(made) == made
+  expect it_in("{made}\ndef f(t): t.clear()\nx = f(it)") == "unknown it"
+}

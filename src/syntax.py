@@ -609,7 +609,7 @@ class Scope:
 
     def named(self, name):
         if name not in self.variables:
-            return Target.elsewhere
+            return Target.elsewhere(name)
         return (Target.shared if name in self.shared else Target.local)(self.variables[name])
 
     def target(self, node):

@@ -72,7 +72,7 @@ pub type Target =
   | item(Expr, Expr)
   | several(List<Target>)
   | attribute(Expr)  // all of `owner.name`, where a value can't be followed
-  | elsewhere        // the same for a global
+  | elsewhere(Text)  // the same for a global
 
 // `id` is unique in its module, and `source` is the expression as it's written, cut short if long.
 // `operators` tells `a + b` from `a - b`. It's none unless it says all that the form leaves out.

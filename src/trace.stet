@@ -292,7 +292,7 @@ fn Tracer.assign(edit self, edit state: State, target: Target, value: Value, ori
         @assign(edit state, inner, only(:computed(origin.source)), origin)
       }
     }
-    :attribute(_) | :elsewhere => {
+    :attribute(_) | :elsewhere(_) => {
       if target is :attribute(place) { _ = @evaluate(edit state, place) }
       @release(edit state, value, @site(origin), "an attribute or a global")
     }

@@ -47,6 +47,7 @@ HANDINGS = [
     "x = forward(F, 1, t)", "x = forward(F, n=1, t=t)", "x = again(3, F, t)", "f = F; f(1, t)", "{'a': F}['a'](1, t)",
     "functools.partial(F, 1, t)()", "(lambda: F(1, t))()", "def inner(n, u): F(n, u)\ninner(1, t)",
     "import FILE as other; other.NAME(1, t)", "from FILE import NAME as other; other(1, t)",
+    "global ID; ID = t; F(1, ID)", "KEPT.ID = t; F(1, KEPT.ID)", "KEPT.ID = []; KEPT.ID.append(t); F(1, KEPT.ID[0])",
     "class ID:\n    def __init__(self, n, u): F(n, u)\nID(1, t)",
     "class C:\n    def ID(self, n, u): F(n, u)\nC().ID(1, t)",
     "class C:\n    @staticmethod\n    def ID(n, u): F(n, u)\nC.ID(1, t)",
@@ -57,10 +58,12 @@ STARTS = [
     "ID = F(1, T)", "if F(1, t=T) or True: pass", "ID = [F(1, t) for t in [T]]", "def ID(): F(1, T)\nID()",
     "def ID(t=T): F(1, t)\nID()", "def ID(): return T\nx = F(1, ID())", "ID = {'in': T}\nx = F(1, ID['in'])",
     "ID = functools.partial(F, 1)\nx = ID(T)", "ID = lambda t: F(1, t)\nx = ID(T)",
+    "ID = None\nID = T\nx = (lambda: F(1, ID))()", "ID = {}\ndef ID_use(): F(1, ID['in'])\nID['in'] = T\nID_use()",
     "def ID():\n    import kit\n    F(1, kit.T)\nID()",
 ]
 
-SHARED = """import copy, functools
+SHARED = """import copy, functools, types
+KEPT = types.SimpleNamespace()
 def same(t): return t
 def only(t): yield t
 def forward(f, *args, **kw): return f(*args, **kw)
@@ -69,7 +72,7 @@ def again(n, f, t): return again(n - 1, f, t) if n else f(n, t)
 
 
 def filled(template, **words):
-    return re.sub(r"\b(F|T|ID|FILE|NAME)\b", lambda found: words[found[0]], template)
+    return re.sub(r"\b(FILE|NAME|ID|F\b|T\b)", lambda found: words[found[0]], template)
 
 
 def definition(name, body):
