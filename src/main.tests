@@ -734,3 +734,65 @@ test "a table that a function is handed and changes has no known defaults" with 
     """
   expect_run([("kit.py", kit)], "kit.py", CommandResult { stdout })
 }
+
+test "a near miss is misspelled if its bundle is only tested for emptiness" with scenarios {
+  kit = `
+    import warnings
+
+    def box(text, color="black", **kw):
+        if kw:
+            warnings.warn("unknown options")
+        return f"<div {color}>{text}</div>"
+
+    def _sink(text, color="black", **rest):
+        return f"<b {color}>{text}</b>"
+
+    def note(text, **kw):
+        if not kw:
+            return text
+        return _sink(text, **kw)
+
+    def span(text, color="black", **kw):
+        extra = ""
+        if kw:
+            extra = " ".join(f"{k}={v}" for k, v in kw.items())
+        return f"<span {color} {extra}>{text}</span>"
+    `
+  page = `
+    from kit import box, note, span
+
+    box("a", colr="red")
+    box("a", wobble=1)
+    note("a", colr="red")
+    note("a", color="red")
+    span("a", colr="red")
+    `
+  stdout = """
+    box (kit.py:3)
+      OPTION  DEFAULT     USED BY
+      color   'black'     box
+      text    (required)  box
+      Other names may be used too, by box.
+
+    note (kit.py:11)
+      OPTION  DEFAULT     USED BY
+      color   'black'     _sink
+      text    (required)  note, _sink
+      Other names may be used too, by note.
+
+    span (kit.py:16)
+      OPTION  DEFAULT     USED BY
+      color   'black'     span
+      text    (required)  span
+      Other names may be used too, by span.
+
+    page.py:3: misspelled: box has no option 'colr'. Did you mean 'color'?
+    page.py:5: misspelled: note has no option 'colr'. Did you mean 'color'?
+    Checked 5 calls on 1 page, and found 2 problems.
+
+    """
+  expect_run([("kit.py", kit), ("page.py", page)], "kit.py page.py", CommandResult {
+    exit_code: 1,
+    stdout,
+  })
+}
