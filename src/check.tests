@@ -240,3 +240,53 @@ test "of two options with one use, one isn't the loser if it's what chooses the 
   code = "def f(a=1, b=2):\n  {choosing}\n  return str(a)"
   expect problems("f(a={each("'auto'", "x")}, b=3)", code) == ""
 }
+
+// Returns a helper that does this with the bundle that's left once it has taken `color`.
+fn box_that(lines: Str) -> Text {
+  "def box(color=1, **kw):\n  out = str(color)\n  {lines.replace("\n", "\n  ")}\n  return out"
+}
+
+fn counting() -> Str {
+  each(
+    "if kw: warn('unknown options')",
+    "if not kw: return out",
+    "if kw != \{}: warn()",
+    "if len(kw) > 1: warn()",
+    "out += kw and '<i>' or ''",
+    "out += '<i>' * len(kw)",
+    "warn(sum(1 for _ in kw))",
+    "for _ in kw: warn()",
+    "rest = \{k: v for k, v in kw.items() if v is not None}\nif rest: warn()",
+    "has_more = bool(kw)\nif has_more: warn()",
+  )
+}
+
+test "counting a bundle hides no near miss, and condemns no other name" {
+  code = box_that(counting()) + "\ndef outer(**kw): return box(**kw)"
+  call =
+    "{each("box", "outer")}(color=2, {each("colr", "cloor", "wobble")}={each("x", "'red'", "0")})"
+  uncounted = problems(call, code.replace("**kw):\n  out", "**kw):\n  kw.clear()\n  out"))
+  expect problems(call, code) == if uncounted.contains("misspelled") { uncounted } else { "" }
+  expect uncounted.contains("misspelled") != call.contains("wobble")
+}
+
+test "a near miss isn't reported if anything more than counting happens to it" {
+  more = each(
+    "for k, v in kw.items(): out += f'\{k}=\{v}'",
+    "for k in kw: out += k",
+    "for v in kw.values(): out += v",
+    "if late(): out += ' '.join(kw)",
+    "for k in kw:\n  if k.startswith('col'): out += '<b>'",
+    "for k in \{k: True for k in kw}: out += k",
+    "flags = \{}\nfor k in kw: flags.setdefault(k, 1)\nfor k in flags: out += k",
+    "library(**kw)",
+    "out += kw.get('colr', '')",
+    "if \{k: v for k, v in kw.items() if k == 'colr'}: out += '<b>'",
+  )
+  expect problems("box(colr=2)", box_that("{counting()}\n{more}")) == ""
+}
+
+test "a near miss still counts for the options beside it" {
+  code = "def box(color=1, **kw): return str(color) if kw else ''"
+  expect problems("box(color=2, colr=3)", code) == "colr misspelled color"
+}
