@@ -6,9 +6,6 @@
   `options["id"] = id`, and `None` if it does it any other way. Both mean that no value is passed. Should they be one?
 - **Is an option swallowed if its check also sets something that nothing uses?** We take it to be in use, since the
   check does more than hand it on.
-- **Is an option in use if all it does is set off a warning?** In `if kw: warn("unknown options")`, we can't tell the
-  warning from a change to the page, so rule 5 wins: every name counts as used, and none is called misspelled. If the
-  test raises an exception, the names are still refused.
 - **Should a default from a path that's never taken be hunted down?** Rule 2 says no such default is shown, but where
   two tests depend on each other, about one drawn helper in 150,000 has an extra `(unset)`. Keeping every path apart
   would remove it, and make more helpers too tangled to follow.
@@ -32,7 +29,8 @@
    options is always among those shown.
 3. If options reach unknown code, the list is marked incomplete and no spelling is condemned.
 4. A list that says what becomes of "any other name" leaves out no option that works.
-5. A call whose options always take effect is never reported.
+5. A call whose options always take effect is never reported, except for a near miss. That's an unlisted name within one
+   slip in three letters of an option, when all that happens to it is that its bundle is counted or tested for emptiness.
 6. An option that's only checked for and handed on, to where nothing uses it, is reported as swallowed.
 7. My helpers and pages are only read. They are never run or changed.
 8. A run that says something wasn't checked never exits with 0 or 1.
@@ -60,7 +58,8 @@
   too, unless that's None, 0, `''` or a sentinel, or is replaced.
 - An option is used if a loop over its bundle does anything on its turn but hand it on or drop it. It's also used if the
   code asks whether the bundle is empty, or how large it is, other than to hand it on or refuse it. Such a function is
-  only named as the user if nothing else uses the option.
+  only named as the user if nothing else uses the option. A loop that works with neither the name nor the value only
+  counts the bundle, so it doesn't hide a near miss.
 - A wrapper that converts an option only when it's given, and puts it back under the same name, hasn't consumed it. A
   default that it converts is shown as it's written.
 - An unknown name that's quietly dropped is called misspelled if it's within one slip in three letters of an option, and

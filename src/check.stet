@@ -54,18 +54,43 @@ fn verdict(list: Listing, name: Str, is_refused: Bool) -> Problem? {
   }
 
   if list.is_incomplete() { return none }
-  meant =
-    spelling.nearest(name, list.names.filter(each => each.fate == :taken).map(each => each.name))
+  meant = nearest_option(list, name)
   if is_refused or meant is not none { :misspelled(meant) } else { :swallowed }
 }
 
+fn nearest_option(list: Listing, name: Str) -> Text? {
+  spelling.nearest(name, list.names.filter(each => each.fate == :taken).map(each => each.name))
+}
+
+// Whether this is a slip for an option, and only has an effect by making its bundle larger. `probe`
+// is the trace of a call with this name, and any others.
+fn is_near_miss(list: Listing, name: Str, probe: Trace) -> Bool {
+  // A name that's listed, that unknown code may want, or that's put to any other use, never is.
+  claim if result { not list.mentions(name) and not list.is_incomplete() }
+  claim if result {
+    every use in probe.uses { use.manner == :counted }
+  }
+
+  claim if result { nearest_option(list, name) is not none }
+
+  not probe.uses.is_empty()
+    and probe.uses.all(use => use.manner == :counted)
+    and not probe.copied_keys.has(name)
+    and not list.mentions(name)
+    and not list.is_incomplete()
+    and nearest_option(list, name) is not none
+}
+
 // Whether the call as written is traced to its end with each option used, and each of them is also
-// used in a call that has any others.
+// used in a call that has any others, and isn't a near miss.
 pub spec fn Checker.works(self, call: PageCall) -> Bool {
   call.repeated.is_empty()
     and @uses_all(call, written_names(call))
     and every name in written_names(call) {
-      @prober.supply(name) returns probe and probe.returns and not probe.uses.is_empty()
+      @prober.supply(name) returns probe
+        and probe.returns
+        and not probe.uses.is_empty()
+        and not is_near_miss(@list, name, probe)
     }
 }
 
@@ -169,10 +194,14 @@ fn Checker.flaws(self, call: PageCall) -> List<(Text, Flaw)> {
 
   names = written_names(call)
   repeated = call.repeated.map(name => (copy name, Flaw.repeated))
-  hopeless = names
-    .filter(name => @is_hopeless(name))
+  near_misses = names.filter(name => is_near_miss(@list, name, @probes[name]))
+  untaken = names
+    .filter(name => @is_hopeless(name) or near_misses.has(name))
     .map(name => (copy name, Flaw.untaken(@prober.fate(@probes[name]) == :refused)))
-  repeated + hopeless + @flaws_together(call, names.filter(name => not @is_hopeless(name)))
+
+  // A near miss stays in the call, since the count may decide what becomes of the others.
+  together = @flaws_together(call, names.filter(name => not @is_hopeless(name)))
+  repeated + untaken + together.filter(each => not near_misses.has(each.0))
 }
 
 // Traces the call with these of its options.

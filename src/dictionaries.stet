@@ -232,6 +232,7 @@ fn Tracer.call_with_key(
       @may_miss(edit state, id, key, calling.site)
     }
 
+    if method is "__setitem__" | "setdefault" { @note_copied_keys(key, second else nothing()) }
     return apply_to_each_key(edit state.heap[id].bundle, method, key, second)
   }
 
@@ -246,6 +247,15 @@ fn Tracer.call_with_key(
   @may_raise(state)
   entry = @any_entry(edit state, id, calling)
   if method == "get" { entry.or_else(second else python_none()) } else { entry }
+}
+
+// After `flags[name] = True`, what becomes of the name isn't followed any further.
+fn Tracer.note_copied_keys(edit self, key: Value, stored: Value) {
+  for atom in key.atoms {
+    if atom is :key(given) and not has_given(stored, given.option) {
+      @trace.copied_keys.add(given.option)
+    }
+  }
 }
 
 // A key that isn't known can be followed as long as it can't move an option that is.

@@ -57,6 +57,7 @@ pub data Trace {
   uses: Set<Use> = Set(),
   clashes: Set<Clash> = Set(),
   leftovers: Set<Text> = Set(),  // the options that are still in a bundle when it's checked for any
+  copied_keys: Set<Text> = Set(),  // those whose name is put in a dictionary without their value
   names: Set<Text> = Set(),  // those that the code looks for, or sets, in an open bundle
   calls: Map<Site, Bool> = Map(),  // each call that was followed, and whether it ever got an option
   spreads: Set<(FunctionId, Int)> = Set(),  // the nodes that call unknown code with a `**`
