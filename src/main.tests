@@ -796,3 +796,37 @@ test "a near miss is misspelled if its bundle is only tested for emptiness" with
     stdout,
   })
 }
+
+test "an option is in use if it's in a dictionary that's raised later" with scenarios {
+  kit = `
+    def need(text, **kw):
+        details = {"hint": kw.pop("hint", "none")}
+        if kw:
+            raise TypeError(kw)
+        if not text:
+            raise ValueError(details)
+        return text
+    `
+  page = `
+    from kit import need
+
+    def show(title):
+        need(title, hint="Give a title")
+        need(title, hnit="Give a title")
+    `
+  stdout = """
+    need (kit.py:1)
+      OPTION  DEFAULT     USED BY
+      hint    'none'      need
+      text    (required)  need
+      Any other name is refused.
+
+    page.py:5: misspelled: need has no option 'hnit'. Did you mean 'hint'?
+    Checked 2 calls on 1 page, and found 1 problem.
+
+    """
+  expect_run([("kit.py", kit), ("page.py", page)], "kit.py page.py", CommandResult {
+    exit_code: 1,
+    stdout,
+  })
+}
