@@ -778,3 +778,62 @@ test "passing an option to a function doesn't hide the default that a later test
     """
   expect options_of(code).contains("'blue' by base")
 }
+
+test "a dictionary that's raised gives the same list wherever it's made" {
+  making = each(
+    "details = \{'hint': hint}",
+    "details = \{'tip': hint, 'code': 1}",
+    "details = dict(tip=hint)",
+    "details = \{'more': \{'hint': (hint, 1)}}",
+    "details = \{}; details['hint'] = hint",
+    "details = \{}; details.update(hint=hint)",
+    "details = \{}; details.setdefault('hint', hint)",
+    "details = \{**\{'hint': hint}, **kw}",
+    "details = \{k: v for k, v in \{'hint': hint}.items()}",
+  )
+  raising = each(
+    "if gone(): raise Gone(X)",
+    "if gone(): raise Gone(details=X)",
+    "if gone(): raise Gone(f'\{X}')",
+    "if gone(): raise Gone(json.dumps(dict(X)))",
+    "if gone(): raise Gone(X[pick()])",
+    "if X and gone(): raise Gone(X)",
+    "assert here(), X",
+    "if gone(): stop(X)",
+  )
+  start = "def stop(details): raise Gone(details)\ndef f(**kw):\n  hint = kw.pop('hint', 'none')"
+  start_and_end = "{start}\n  {each("pass", "if kw: raise TypeError(kw)")}\n  "
+  written_inside = options_of(start_and_end + "if gone(): raise Gone(\{'hint': hint})")
+  expect written_inside.starts_with("hint 'none' by f, others ")
+  expect options_of("{start_and_end}{making}\n  {raising.replace("X", "details")}")
+    == written_inside
+}
+
+test "an option that's raised has its own name and default, however it's singled out" {
+  lines = each(
+    "details = \{'tip': kw.get('hint')}\nif gone(): raise Gone(details)",
+    "details = \{}\nif gone(): details['tip'] = kw.get('hint')\nif details: raise Gone(details)",
+    "details = \{k: kw.get(k) for k in ('hint',)}\nif gone(): raise Gone(details)",
+  )
+  expect options_in(lines) == "hint None by f, others swallowed"
+
+  project = project_of([("helpers.py", "def f(**kw):\n  {lines.replace("\n", "\n  ")}"[..])])
+  expect of(project, function_named(project, "f")).names[0].rows[0].users.map(user => user.alias)
+    == ["hint"]
+
+  picking = "details = \{k: v for k, v in kw.items() if {each("k == 'hint'", "k in ('hint',)")}}"
+  expect options_in("{picking}\nif gone(): raise Gone(details)")
+    == "hint unset by f, others swallowed"
+  expect options_of("def stop(**kw): raise Gone(kw)\ndef f(hint=1):\n  if gone(): stop(hint=hint)")
+    == "hint 1 by stop, others refused"
+}
+
+test "leftovers aren't options, however they get into an error" {
+  rest = each("kw", "dict(kw)", "\{'unknown': kw}", "\{k: v for k, v in kw.items() if k != 'a'}")
+  start = "kw.pop('a', None)\nrest = {rest}"
+  expect options_in("{start}\nif kw: raise TypeError(rest)") == "a swallowed, others refused"
+  expect options_in("{start}\nif gone(): raise Gone(rest)") == "a swallowed, others swallowed"
+
+  strict = "def g(**kw):\n  if kw{each("", " and strict()")}: raise TypeError(kw)\n"
+  expect not options_of("{strict}def f(**kw):\n  if 'a' in kw: g(b=kw['a'])").contains("by g")
+}
