@@ -75,7 +75,9 @@
   the first argument). A change counts even if its function is never called, or its branch is never taken, and a key
   that isn't written out may be any key.
   A bundle that's stored in a global, or kept as a list of pairs, has reached unknown code.
-- An option that's written into a `raise` is used. One that's only in a dictionary made earlier is taken for a leftover.
+- An option that goes into a `raise` is used, even in a dictionary made earlier, if the code has put it in a dictionary
+  by name, given it a default there or picked it out by name. Any other entry of a bundle that's raised is a leftover,
+  and so is one in a `**` parameter that's refused for not being empty.
 - A generator is traced as if it ran at once, where it's written.
 - A page's `functools.partial` is only checked if it's given a name at the top level.
 - `import *` from a module that wasn't read is taken not to replace any name. But a name that nothing else binds may

@@ -134,6 +134,10 @@ fn Tracer.decide(edit self, take state: State, test: Expr) -> Split fails Raised
         else => true
       })
 
+      for atom in concerned {
+        if comparison is :equal | :within and atom is :key(given) { @singled_out.add(given.option) }
+      }
+
       @note_test(edit state, Value { atoms: concerned }, @site(left))
       @note_test(edit state, other, @site(right))
       if comparison != :same and not is_bare(left) and not is_bare(right) {

@@ -55,6 +55,7 @@ fn Tracer.call(edit self, edit state: State, call: Call, expr: Expr) -> Value fa
       :position => @add_positions(edit state, edit arguments, tuple([value]), argument.value)
       :positions => @add_positions(edit state, edit arguments, value, argument.value)
       :keyword(name) => {
+        @single_out(value, name)
         var one = Bundle()
         one.put(name, value.present().named(name))
         repeated += @add_keywords(edit arguments, one, calling)
@@ -438,6 +439,7 @@ fn Tracer.bind(edit self, edit state: State, id: FunctionId, arguments: Argument
   if function.catch_all is some(name) {
     state.variables[name] = @allocate(edit state, keywords)
     state.heap[@dictionaries_made].maker = id
+    state.heap[@dictionaries_made].is_catch_all = true
   } else {
     for _, value in keywords.entries {
       @note_clash(value, :unexpected, function.name)

@@ -184,6 +184,10 @@ fn Tracer.call_method(
     ("update", [] | [_]) => {
       for other in arguments.positional {
         added = @contents(edit state, other, calling.site.below("0"), calling.source)
+        for key, entry in added.entries {
+          if state.heap[id].bundle.get(key).is_written() { @single_out(entry, key) }
+        }
+
         state.heap[id].bundle = state.heap[id].bundle.under(added)
       }
 
@@ -232,7 +236,14 @@ fn Tracer.call_with_key(
       @may_miss(edit state, id, key, calling.site)
     }
 
-    if method is "__setitem__" | "setdefault" { @note_copied_keys(key, second else nothing()) }
+    if method is "__setitem__" | "setdefault" {
+      @note_copied_keys(key, second else nothing())
+      if key.atoms is [:constant(Constant { kind: :text(name), .. })] {
+        if method == "setdefault" { @single_out(state.heap[id].bundle.get(name), name) }
+        @single_out(second else nothing(), name)
+      }
+    }
+
     return apply_to_each_key(edit state.heap[id].bundle, method, key, second)
   }
 
@@ -338,6 +349,10 @@ fn apply_to_entry(edit bundle: Bundle, method: Str, key: Str, second: Value?) ->
 fn Tracer.any_entry(edit self, edit state: State, id: Int, calling: Calling) -> Value {
   bundle = state.heap[id].bundle
   @hand_over(edit state, bundle, calling.site, calling.source, @frame.function)
+  if @frame.is_raising {
+    @note_raised(edit state, only(:dictionary(id)), calling.site)
+  }
+
   var atoms = Set.of(bundle.rest.atoms)
   for _, entry in bundle.entries { atoms.extend(entry.atoms) }
 

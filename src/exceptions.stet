@@ -91,3 +91,57 @@ fn Tracer.may_miss(edit self, edit state: State, id: Int, key: Value, lookup: Si
 
   @may_raise(missing)
 }
+
+// Records that the code gives these options the key `name`, so that they aren't just left over.
+fn Tracer.single_out(edit self, value: Value, name: Str) {
+  for atom in value.atoms {
+    if atom is :given(given) {
+      @singled_out.add(given.option)
+      @earlier_names[(@frame.function, Given { ..given, alias: name })] = given.alias
+    } else if atom is :sequence(items, _) {
+      for item in items { @single_out(item, name) }
+    }
+  }
+}
+
+// Records a use of each option that has been singled out, in the dictionaries that go into an
+// exception with this value. It's credited just as if they were written there.
+fn Tracer.note_raised(edit self, edit state: State, value: Value, site: Site) {
+  if @trace.spreads.has((site.function, site.node)) { return }  // They're handed over instead.
+
+  var waiting = List<(Value, Site, Int?)>(), visited = Set<Int>()
+  waiting.push((value, site.below("!"), none))
+  while waiting.pop() is some((part, place, owner)) {
+    if owner is some(id) {
+      dictionary = copy state.heap[id]
+      @note(edit state, @without_leftovers(part, dictionary), place, :used, dictionary.maker)
+    }
+
+    for atom in part.atoms {
+      if atom is :sequence(items, _) {
+        for at, item in items { waiting.push((item, place.below("{at}"), owner)) }
+      } else if atom.dictionary_id() is some(id) and visited.add(id) {
+        for key, entry in state.heap[id].bundle.entries {
+          waiting.push((entry, place.below(key), id))
+        }
+      }
+    }
+  }
+}
+
+fn Tracer.without_leftovers(self, entry: Value, dictionary: Dictionary) -> Value {
+  Value {
+    atoms: entry.atoms.filter_map(atom => match atom {
+      :given(given) => {
+        // A wrapper may pass an option by name that's a leftover to the function beneath.
+        is_refused = dictionary.is_catch_all and @trace.leftovers.has(given.option)
+        if is_refused or not @singled_out.has(given.option) { return none }
+        alias = @earlier_names.get((dictionary.maker, given)) else given.alias
+        Atom.given(Given { ..given, alias })
+      }
+      // An entry that the code only sometimes adds would be missing with the option too.
+      :absent if not dictionary.bundle.is_open() => none
+      else => copy atom
+    }),
+  }
+}

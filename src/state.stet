@@ -5,7 +5,12 @@ import ./route { Step }
 import ./values { Atom, Value, only }
 
 // `holder` is the unknown code that has been handed this dictionary, if any has.
-pub data Dictionary { bundle: Bundle, maker: FunctionId, holder: Text? = none }
+pub data Dictionary {
+  bundle: Bundle,
+  maker: FunctionId,
+  holder: Text? = none,
+  is_catch_all: Bool = false,
+}
 
 pub data State {
   variables: Map<Text, Value> = Map(),

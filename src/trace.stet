@@ -111,7 +111,9 @@ type Tracer {
   frame: Frame,
   trace: Trace = Trace {},
   history: List<Given> = [],  // each use so far, in order
-  survey: Survey? = none,     // none unless it's a page that's being read
+  singled_out: Set<Text> = Set(),  // the options that the code has put in a dictionary by name
+  earlier_names: Map<(FunctionId, Given), Text> = Map(),  // and what they were called till then
+  survey: Survey? = none,  // none unless it's a page that's being read
   dictionaries_made: Int = 0,
   calls_made: Int = 0,    // apart from those of a dictionary's methods
   lookups_made: Int = 0,  // those that raise a KeyError if the key is missing
@@ -381,6 +383,7 @@ fn Tracer.release(
   }
 
   @note_items(edit state, value, site, :used, @frame.function)
+  if @frame.is_raising { @note_raised(edit state, value, site) }
   if may_change {
     @note(edit state, keys_of_pairs(value), site, :handed_to(receiver))
   }
