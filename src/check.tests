@@ -290,3 +290,12 @@ test "a near miss still counts for the options beside it" {
   code = "def box(color=1, **kw): return str(color) if kw else ''"
   expect problems("box(color=2, colr=3)", code) == "colr misspelled color"
 }
+
+test "a page's call in a generator isn't judged by a dictionary that changes before it runs" {
+  making = "look = \{'color': 1, 'pad': 2}\nparts = (plain(**look) for _ in (1,))"
+  change = each("del look['pad']", "look.pop('pad')", "look = \{}")
+  expect problems("{making}\n{change}\nshow(''.join(parts))") == ""
+  expect problems("{making}\nshow(''.join(parts))\n{change}") == "pad misspelled -"
+  expect problems("{making.replace("**look", "**look, szie=1")}\n{change}")
+    == "szie misspelled size"
+}

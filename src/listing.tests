@@ -837,3 +837,121 @@ test "leftovers aren't options, however they get into an error" {
   strict = "def g(**kw):\n  if kw{each("", " and strict()")}: raise TypeError(kw)\n"
   expect not options_of("{strict}def f(**kw):\n  if 'a' in kw: g(b=kw['a'])").contains("by g")
 }
+
+const generators = """
+  def rows(style):
+    for _ in things(): yield base(**style)
+  def once(style): yield base(**style)
+  def chained(style): yield from rows(style)
+  def later(style): return (base(**style) for _ in things())
+  def fill(style): style.setdefault('color', 'navy')
+
+  """
+
+// Each way to make `parts`, a generator that passes `style` to base.
+fn generating() -> Str {
+  each(
+    "parts = (base(**style) for _ in things())",
+    "parts = (base(**style) for _ in (1, 2))",
+    "same = style; parts = (base(**same) for a in things() for b in a)",
+    "parts = (base(**each) for each in (style,))",
+    "parts = rows(style)",
+    "parts = once(style=style)",
+    "parts = chained(style)",
+    "parts = later(style)",
+    "parts = (part.strip() for part in rows(style))",
+    "parts = map(str, rows(style))",
+  )
+}
+
+// Each way to start `style` and then change it.
+fn changing() -> (Str, Str) {
+  each(
+    ("style = \{}", "style.update(kw)"),
+    ("style = \{}", "style |= kw"),
+    ("style = \{}", "style['color'] = kw.get('tint', 'navy')"),
+    ("style = \{'size': 1}", "del style['size']"),
+    ("style = kw", "kw.setdefault('color', 'navy')"),
+    ("style = kw", "fill(kw)"),
+    ("style = kw", "draw(kw.pop('color', 'navy'))"),
+    ("style = kw", "if late(): draw(kw.pop('size', 1))"),
+    ("style = \{}", "library.fill(style)"),
+  )
+}
+
+fn options_with_generators(lines: [Str]) -> Text {
+  options_of("{generators}def f(**kw):\n  {lines.join("\n").replace("\n", "\n  ")}")
+}
+
+test "a list is incomplete if a dictionary changes before its generator is used up" {
+  (start, change) = changing()
+  order = each(
+    "CHANGE\nreturn ''.join(parts)",
+    "first = next(parts)\nCHANGE\nreturn ''.join(parts)",
+    "for part in parts:\n  CHANGE",
+    "for part in parts: break\nCHANGE\nreturn parts",
+    "if now(): return ''.join(parts)\nCHANGE\nreturn parts",
+  )
+  options = options_with_generators([start, generating(), order.replace("CHANGE", change)])
+  expect options.ends_with("incomplete")
+
+  // Nothing is shown, or condemned, on the strength of what the generator would have seen at once.
+  expect not options.contains("by base") and not options.contains("refused")
+}
+
+test "any other generator has the list of a call that's made at once" {
+  (start, change) = changing()
+  making = generating()
+  using = each(
+    "out = ''.join(parts)",
+    "out = sorted(parts)",
+    "out = [*parts]",
+    "show(*parts)",
+    "for part in parts: show(part)",
+    "yield from parts",
+  )
+  lines = each(
+    "CHANGE\nMAKE\nUSE",
+    "MAKE\nUSE\nCHANGE",
+    "if now():\n  MAKE\n  return parts\nCHANGE",
+  )
+    .replace("CHANGE", change)
+    .replace("USE", using)
+
+  // What a generator is wrapped in may keep it, so such a list is incomplete.
+  if lines.starts_with("MAKE") and making.contains("map(") { return }
+  at_once = if making.contains("(1, 2)") or making.contains("(style,)") or making.contains("once") {
+    "parts = [base(**style)]"
+  } else {
+    "parts = [base(**style) for _ in things()]"
+  }
+
+  expect options_with_generators([start, lines.replace("MAKE", making)])
+    == options_with_generators([start, lines.replace("MAKE", at_once)])
+}
+
+test "a generator keeps its list if only something that it doesn't read changes" {
+  between = each(
+    "base(**kw)",
+    "other = dict(kw); other.clear()",
+    "n = n + 1",
+    "texts = None",
+    "more.clear()",
+  )
+  making = "parts = (base(**kw) + str(n) for _ in more.get('texts', texts))"
+  start = "n = 0; more = \{}; texts = things()"
+  expect options_with_generators([start, making, between, "return ''.join(parts)"])
+    == "color 'red' by base, others refused"
+}
+
+test "a list is incomplete if a generator's variable is set again, or it changes a dictionary late" {
+  lines = each(
+    "style = \{}\nparts = (base(**style) for _ in things())\nstyle = \{'color': color}",
+    "c = None\nparts = (base(color=c) for _ in things())\nc = color",
+    "parts = (base(color=color) for _ in things())\nif not color: color = 'navy'",
+    "style = \{'color': color}\nparts = (style.pop('color') for _ in (1,))\nbase(**style)",
+  )
+  options =
+    options_of("def f(color=None):\n  {lines.replace("\n", "\n  ")}\n  return ''.join(parts)")
+  expect options.ends_with("incomplete") and not options.contains("swallowed")
+}
