@@ -78,7 +78,11 @@
 - An option that goes into a `raise` is used, even in a dictionary made earlier, if the code has put it in a dictionary
   by name, given it a default there or picked it out by name. Any other entry of a bundle that's raised is a leftover,
   and so is one in a `**` parameter that's refused for not being empty.
-- A generator is traced as if it ran at once, where it's written.
+- A generator is traced as if it ran at once, where it's made, unless it's late as README.md describes. Handing its
+  dictionary to unknown code counts as a change. It's only known to be used up by a loop that ends, by unpacking, or by a
+  call such as `join`, `list` or `sorted`. Setting one of its variables again only counts if the variable may hold an
+  option, a test of one or a dictionary. An `async def` with no `yield` is always traced where it's called.
+- In a late generator on a page, a call is only checked for the keywords that are written in it.
 - A page's `functools.partial` is only checked if it's given a name at the top level.
 - `import *` from a module that wasn't read is taken not to replace any name. But a name that nothing else binds may
   come from it, so a page that calls a helper's name like that may be "not checked".

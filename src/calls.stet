@@ -74,6 +74,12 @@ fn Tracer.call(edit self, edit state: State, call: Call, expr: Expr) -> Value fa
     fail Raised {}
   }
 
+  if arguments.positional is [first, ..]
+      and callee.atoms.all(atom => atom is not :function(_))
+      and uses_up_first(call) {
+    use_up(edit state, first)
+  }
+
   @apply(edit state, callee, arguments, calling)
 }
 
@@ -90,6 +96,7 @@ fn Tracer.add_positions(
   }
 
   @release(edit state, items, @site(origin), origin.source)
+  use_up(edit state, items)
   is_callers = arguments.more is none and items.atoms.all(atom => atom is :anything(_))
   arguments.more = if is_callers { only(values.anything()) } else { unknown(origin) }
 }
@@ -245,8 +252,9 @@ fn Tracer.call_function(
       value = value.spent(calling.source)
     }
 
-    is_plain =
-      arguments.keywords.entries.is_empty() and state.reachable(arguments.positional).is_empty()
+    is_plain = arguments.keywords.entries.is_empty()
+      and state.reachable(arguments.positional).is_empty()
+      and not arguments.positional.any(is_generator)
     if is_plain and not arguments.positional.is_empty() {
       return @call_unknown(edit state, arguments, calling)
     }
@@ -258,6 +266,10 @@ fn Tracer.call_function(
       ..calling,
       name: "{calling.name} (too tangled to follow)",
     })
+  }
+
+  if @project.function(id).is_generator {
+    return @call_generator(edit state, id, arguments, calling)
   }
 
   @call_by_name(edit state, id, arguments, calling.site).labeled(calling.source)
@@ -330,6 +342,7 @@ fn Tracer.enter(
   @work += arguments.keywords.entries.size
   var inner = State {
     heap: Map.of(shared, each => (each, state.heap[each])),
+    holds: shared_holds(state.holds),
     last_steps: context.last_steps,
   }
 
@@ -371,6 +384,7 @@ fn Tracer.enter(
 
   if is_on_route { state.last_steps = after.last_steps }
 
+  state.holds = shared_holds(after.holds).union(state.holds.filter(hold => hold.on is :variable(_)))
   kept = after.reachable([result] + shared.map(each => only(:dictionary(each))))
   for each in kept { state.heap[each] = after.heap[each] }
   if kept.is_empty() {

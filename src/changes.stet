@@ -155,6 +155,7 @@ fn Walker.run(edit self, block: [Statement]) {
       :evaluate(expr) => {
         value = @evaluate(expr)
         if expr.form is :keeping(_) { @frame.produced.include(value) }
+        if expr.form is :draining(_) { @frame.produced.include(value.under(:any)) }
       }
       :assign(targets, expr) => {
         value = @evaluate(expr)
@@ -390,15 +391,19 @@ fn Walker.evaluate(edit self, expr: Expr) -> Holdings {
       @assign(target, value)
       value
     }
-    :block(statements, result) => {
-      outer = replace(edit @frame.produced, Holdings())
-      @run(statements)
-      @made(replace(edit @frame.produced, outer)).or_else(@evaluate(result))
-    }
+    :block(statements, result) => @produced_by(statements).or_else(@evaluate(result))
+    :generator(each, _) => @produced_by([:for_each(each)])
+    :draining(items) => @evaluate(items).part(:any)
     :compare(_, left, right) => @only_read([left, right])
     :negation(inner) => @only_read([inner])
     :reading(parts) => @only_read(parts)
   }
+}
+
+fn Walker.produced_by(edit self, loops: [Statement]) -> Holdings {
+  outer = replace(edit @frame.produced, Holdings())
+  @run(loops)
+  @made(replace(edit @frame.produced, outer))
 }
 
 fn Walker.only_read(edit self, parts: [Expr]) -> Holdings {

@@ -95,7 +95,7 @@ pub spec fn Checker.works(self, call: PageCall) -> Bool {
 }
 
 spec fn Checker.uses_all(self, call: PageCall, names: [Text]) -> Bool {
-  trace.run(@project, call.callee, arguments_with(call, names)) returns traced
+  trace.run(@project, call.callee, arguments_with(call, names), @prober.watch()) returns traced
     and traced.returns
     and traced.clashes.is_empty()
     and every name in names { is_used_in(traced, name) }
@@ -216,7 +216,7 @@ fn Checker.flaws_together(self, call: PageCall, take options: List<Text>) -> Lis
   loop {
     invariant if @uses_all(call, old options) { flaws.is_empty() and options == old options }
 
-    traced = trace.run(@project, call.callee, arguments_with(call, options))
+    traced = trace.run(@project, call.callee, arguments_with(call, options), @prober.watch())
     fatal = options.filter_map(name => (copy name, try @fatal_flaw(name, call, options, traced)))
     if fatal.is_empty() {
       if not traced.returns { return flaws }
@@ -306,7 +306,8 @@ fn Checker.fatal_flaw(self, name: Str, call: PageCall, options: [Text], traced: 
   kept =
     options.filter(other => other != name and not (is_left_over and traced.leftovers.has(other)))
   without = arguments_with(call, kept)
-  if (is_left_over or not is_used) and trace.run(@project, call.callee, without).returns {
+  if (is_left_over or not is_used)
+      and trace.run(@project, call.callee, without, @prober.watch()).returns {
     :untaken(true)
   } else {
     none

@@ -121,6 +121,12 @@ fn Tracer.keep_answer(edit self, edit state: State, variable: Str, test: Expr) -
   answer
 }
 
+fn Tracer.read_answer(edit self, variable: Str) {
+  if @frame.answers.get(variable) is some(tests) {
+    for test in copy tests { @record_test(test) }
+  }
+}
+
 fn is_question(expr: Expr) -> Bool {
   expr.form is :compare(_, _, _) | :negation(_)
     or (expr.form is :logic(parts, _) and parts.all(is_question))

@@ -452,7 +452,7 @@ fn as_default(project: Project, atom: Atom) -> Default? {
     :supplied(name, _) => :option(name)
     :altered(by) => :set_by(by)
     :anything(_) | :any_key(_) => none
-    :given(_) | :key(_) | :dictionary(_) | :view(_, _) | :sequence(_, _) =>
+    :given(_) | :key(_) | :dictionary(_) | :view(_, _) | :sequence(_, _) | :generator(_) =>
       panic("a snapshot without the option has none of these")
   }
 }

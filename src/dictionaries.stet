@@ -102,6 +102,12 @@ fn Tracer.call_builtin(
     return only(:computed(calling.source))
   }
 
+  if name is "builtins.enumerate" | "builtins.map" | "builtins.filter"
+      and arguments.positional.first_where(is_generator) is some(generator) {
+    _ = @call_unknown(edit state, arguments, calling)
+    return generator
+  }
+
   if name is "builtins.print" | "builtins.str" | "builtins.repr" | "json.dumps" {
     return @call_unknown(edit state, arguments, calling, may_change: false)
   }
@@ -202,9 +208,10 @@ fn Tracer.call_method(
 
   if changes_dictionary(method) {
     @note_names(state.heap[id].bundle)
+    @note_change(state, id)
     holder = state.heap[id].holder
     if holder is some(name) {
-      @release(edit state, only(:dictionary(id)), calling.site, name)
+      @release(edit state, only(:dictionary(id)), calling.site.below("."), name)
     }
   }
 

@@ -8,11 +8,10 @@ fn Tracer.evaluate(edit self, edit state: State, expr: Expr) -> Value fails Rais
   match expr.form {
     :constant(constant) => only(:constant(constant))
     :local(name) => {
-      if @frame.answers.get(name) is some(tests) {
-        for test in copy tests { @record_test(test) }
-      }
-
-      if state.variables.get(name) is some(value) { value } else { unknown(expr) }
+      @read_answer(name)
+      value = state.variables.get(name) else return unknown(expr)
+      @note_read(state, value)
+      value
     }
     :outer(_) | :imported(_) => panic("a global always has a meaning")
     :attribute(owner, name) => {
@@ -39,7 +38,9 @@ fn Tracer.evaluate(edit self, edit state: State, expr: Expr) -> Value fails Rais
       value
     }
     :block(statements, result) => @evaluate_block(edit state, statements, result)
+    :generator(each, variables) => @evaluate_generator(edit state, each, variables, expr)
     :reading(parts) => @opaque(edit state, parts, expr, false)
+    :draining(items) => @opaque(edit state, [items], expr, true)
     :keeping(parts) | :nested(_, parts) => @opaque(edit state, parts, expr, true)
   }
 }
@@ -67,6 +68,7 @@ fn Tracer.opaque(
   for part in parts {
     value = @evaluate(edit state, part)
     @release(edit state, value, @site(part), whole.source, may_change)
+    if whole.form is :draining(_) { use_up(edit state, value) }
   }
 
   // `FORM % values` looks up keys.

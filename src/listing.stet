@@ -41,11 +41,14 @@ pub fn of(project: Project, helper: FunctionId) -> Listing {
     Prober(project, helper) returns prober and is_listed_right(project, prober, result)
   }
 
-  // A list is incomplete just if a name that the code doesn't mention is traced to unknown code, or
-  // the trace gives up.
+  // A list is incomplete just if a name that the code doesn't mention is traced to unknown code, a
+  // generator is found to be late, or the trace gives up.
   claim if Prober(project, helper) returns prober
       and prober.supply(values.stranger) returns traced {
-    result.is_incomplete() == (result.is_too_tangled or reaches_unknown_code(traced))
+    result.is_incomplete()
+      == (result.is_too_tangled
+        or reaches_unknown_code(traced)
+        or not prober.late_generators.is_empty())
   } else {
     result.is_incomplete()
   }
@@ -74,7 +77,7 @@ fn probed(project: Project, helper: FunctionId) -> Listing {
     helper,
     names,
     others: prober.fate(stranger),
-    other_users: users_of_others(stranger),
+    other_users: users_of_others(stranger) + prober.late_generators.keys().map(late_user),
     always_raises: prober.always_raises(),
   }
 }
@@ -133,6 +136,10 @@ fn rows_for(
   }
 
   rows_of(credits)
+}
+
+fn late_user(generator: Site) -> User {
+  User { function: generator.function, alias: values.stranger, unknown: trace.late_generator }
 }
 
 fn users_of_others(stranger: Trace) -> List<User> {

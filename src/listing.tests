@@ -844,6 +844,7 @@ const generators = """
   def once(style): yield base(**style)
   def chained(style): yield from rows(style)
   def later(style): return (base(**style) for _ in things())
+  def joined(parts): return ''.join(parts)
   def fill(style): style.setdefault('color', 'navy')
 
   """
@@ -900,12 +901,15 @@ test "a list is incomplete if a dictionary changes before its generator is used 
 }
 
 test "any other generator has the list of a call that's made at once" {
+  set_time_limit(120s)
   (start, change) = changing()
   making = generating()
   using = each(
     "out = ''.join(parts)",
     "out = sorted(parts)",
     "out = [*parts]",
+    "out = joined(parts)",
+    "a, b = parts",
     "show(*parts)",
     "for part in parts: show(part)",
     "yield from parts",
@@ -918,8 +922,6 @@ test "any other generator has the list of a call that's made at once" {
     .replace("CHANGE", change)
     .replace("USE", using)
 
-  // What a generator is wrapped in may keep it, so such a list is incomplete.
-  if lines.starts_with("MAKE") and making.contains("map(") { return }
   at_once = if making.contains("(1, 2)") or making.contains("(style,)") or making.contains("once") {
     "parts = [base(**style)]"
   } else {
@@ -928,6 +930,16 @@ test "any other generator has the list of a call that's made at once" {
 
   expect options_with_generators([start, lines.replace("MAKE", making)])
     == options_with_generators([start, lines.replace("MAKE", at_once)])
+}
+
+test "a bundle that a late generator has isn't the default of an option that's taken out of it" {
+  lines = "parts = (base(**kw) for _ in things())\nreturn kw.pop('end', 1) + ''.join(parts)"
+  expect options_in(lines) == "end 1|?a generator by f, incomplete"
+}
+
+test "a generator that's only made on one path is used up there" {
+  lines = "parts = ()\nif now(): parts = (base(**kw) for _ in things())\nshow(*parts)\nkw.clear()"
+  expect options_in(lines) == "color 'red' by base, others refused"
 }
 
 test "a generator keeps its list if only something that it doesn't read changes" {
@@ -947,6 +959,8 @@ test "a generator keeps its list if only something that it doesn't read changes"
 test "a list is incomplete if a generator's variable is set again, or it changes a dictionary late" {
   lines = each(
     "style = \{}\nparts = (base(**style) for _ in things())\nstyle = \{'color': color}",
+    "big = 0\nparts = (big and draw() for _ in things())\nbig = color is not None",
+    "big = color is not None\nd = \{}\nparts = (big and draw(**d) for _ in things())\nd.clear()",
     "c = None\nparts = (base(color=c) for _ in things())\nc = color",
     "parts = (base(color=color) for _ in things())\nif not color: color = 'navy'",
     "style = \{'color': color}\nparts = (style.pop('color') for _ in (1,))\nbase(**style)",

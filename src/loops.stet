@@ -9,6 +9,10 @@ data Jumps { stopped: List<State> = [], skipped: List<State> = [] }
 
 fn Tracer.run_each(edit self, take state: State, each: Loop) -> List<State> fails Raised {
   over = @evaluate(edit state, each.over)
+  @run_over(state, each, over)
+}
+
+fn Tracer.run_over(edit self, take state: State, each: Loop, over: Value) -> List<State> {
   passes = @passes_over(edit state, over, each.over)
   outer = replace(edit @frame.jumps, Jumps {})
 
@@ -33,6 +37,7 @@ fn Tracer.run_each(edit self, take state: State, each: Loop) -> List<State> fail
     @frame.visits.truncate(outer_visits)
   }
 
+  for edit end in states { use_up(edit end, over) }
   stopped = replace(edit @frame.jumps, outer).stopped
   @run_block(states, each.otherwise) + stopped
 }

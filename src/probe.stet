@@ -11,15 +11,31 @@ pub type Fate =
   | twice  // a wrapper passes that argument itself
   | refused
 
-pub type Prober { project: read Project, helper: FunctionId, survey: Trace }
+pub type Prober {
+  project: read Project,
+  helper: FunctionId,
+  survey: Trace,
+  pub readonly late_generators: Set<Site>,  // Every trace of the helper has to agree on these.
+}
 
 pub fn Prober.new(project: Project, helper: FunctionId) -> Prober {
-  Prober {
-    project,
-    helper,
-    survey: trace.run(project, helper, any_call(Bundle.open()), Watch { wants_names: true }),
+  call = any_call(Bundle.open())
+  var survey = trace.run(project, helper, call, Watch { wants_names: true })
+  late_generators = if survey.makes_generator {
+    trace.run(project, helper, call, Watch { wants_late_generators: true }).late_generators
+  } else {
+    Set<Site>()
   }
+
+  if not late_generators.is_empty() {
+    survey = trace.run(project, helper, call, Watch { late_generators, wants_names: true })
+  }
+
+  Prober { project, helper, survey, late_generators }
 }
+
+// What any trace of the helper starts from.
+pub fn Prober.watch(self) -> Watch { Watch { late_generators: @late_generators } }
 
 fn any_call(take keywords: Bundle) -> Arguments {
   Arguments { more: only(values.anything()), keywords }
@@ -43,7 +59,7 @@ fn call_supplying(name: Str) -> Arguments {
 }
 
 pub fn Prober.supply(self, name: Str) -> Trace {
-  trace.run(@project, @helper, call_supplying(name), Watch { wants_route: true })
+  trace.run(@project, @helper, call_supplying(name), Watch { ..@watch(), wants_route: true })
 }
 
 // Whether the test at this step decides what gets to one of these sites. It does if the option goes
@@ -60,7 +76,7 @@ pub fn Prober.decides(
   if later.is_empty() { return false }
 
   detour = Detour { site: step.site, passes: omitted.passing.has(step) }
-  watch = Watch { sites: later, detour, wants_route: true }
+  watch = Watch { ..@watch(), sites: later, detour, wants_route: true }
   traced = trace.run(@project, @helper, call_supplying(name), watch)
   later.any(site => {
     found = traced.seen_at(site).or_else(traced.route.held.get(site) else values.nothing())
@@ -71,6 +87,7 @@ pub fn Prober.decides(
 // Traces a call without the option, and watches the places that it reached when it was `supplied`.
 pub fn Prober.omit(self, name: Str, supplied: Trace) -> Trace {
   var watch = Watch {
+    ..@watch(),
     omitted: name,
     aliases: Set.of(supplied.uses.map(use => use.given.alias)),
     sites: Set.of(supplied.uses.map(use => use.site) + supplied.route.before.keys()),

@@ -2,6 +2,7 @@
 import ./bundle { Bundle }
 import ./project { FunctionId }
 import ./route { Step }
+import ./trace { Hold }
 import ./values { Atom, Value, only }
 
 // `holder` is the unknown code that has been handed this dictionary, if any has.
@@ -15,6 +16,7 @@ pub data Dictionary {
 pub data State {
   variables: Map<Text, Value> = Map(),
   heap: Map<Int, Dictionary> = Map(),
+  holds: Set<Hold> = Set(),     // those of the generators that aren't used up yet
   last_steps: List<Step> = [],  // how far along the option's route this path may be
 }
 
@@ -27,6 +29,7 @@ pub fn State.or_else(take self, other: State) -> State {
     if ours.holder is none { ours.holder = theirs.holder }
   }
 
+  @holds.add_all(other.holds)
   for step in other.last_steps { @last_steps.push_unique(step) }
   self
 }
@@ -172,6 +175,8 @@ fn add_facts_of(edit facts: Facts, name: Str, key: Text?, value: Value) {
       for item in items { add_facts_of(edit facts, name, key, item) }
     } else if atom is :external(dotted, is_unread) {
       facts.add((name, key, :external(dotted.cut('.').0, is_unread)))
+    } else if atom is :generator(_) {
+      facts.add((name, key, :generator(0)))
     } else if atom.dictionary_id() is none {
       facts.add((name, key, copy atom))
     } else {

@@ -24,23 +24,27 @@ data Survey {
   calls: Calls = Calls {},
   taken: Set<Way> = Set(),
   missed: Set<Way> = Set(),
+  late_generators: Set<Site> = Set(),
 }
 
 // Returns the calls in one function of a page, or in its top level. It follows none of them, and
 // looks in every branch, since one that's switched off today may be switched on tomorrow. But a
 // branch that's taken on some turns of a loop only gets the values of those turns.
 pub fn calls_in(project: Project, function: FunctionId) -> Calls {
-  var forced = Set<Way>()
+  var forced = Set<Way>(), watch = Watch { wants_late_generators: true }
   loop {
-    survey = survey_of(project, function, forced)
+    survey = survey_of(project, function, forced, watch)
     switched_off = survey.missed.difference(survey.taken)
-    if switched_off.is_empty() { return survey.calls }
+    if switched_off.is_empty() and watch.late_generators.has_all(survey.late_generators) {
+      return survey.calls
+    }
+
     forced.add_all(switched_off)
+    watch.late_generators.add_all(survey.late_generators)
   }
 }
 
-fn survey_of(project: Project, function: FunctionId, forced: Set<Way>) -> Survey {
-  watch = Watch {}
+fn survey_of(project: Project, function: FunctionId, forced: Set<Way>, watch: Watch) -> Survey {
   var tracer = Tracer {
     project,
     watch,
@@ -63,7 +67,8 @@ fn survey_of(project: Project, function: FunctionId, forced: Set<Way>) -> Survey
     if tracer.work > max_work { fail TooTangled {} }
   }
 
-  tracer.survey else panic("it's never set to none")
+  survey = tracer.survey else panic("it's never set to none")
+  Survey { ..survey, late_generators: tracer.trace.late_generators }
 }
 
 fn Tracer.is_on_page(self) -> Bool { @survey is not none and @defining.is_empty() }

@@ -17,6 +17,7 @@ DEEPEST = 56  # A tree of 64 levels can't be returned to Stet, and reducing a no
 LARGEST_TABLE = 256  # A larger dictionary or tuple is data, and isn't followed entry by entry.
 FUNCTIONS = (ast.FunctionDef, ast.AsyncFunctionDef)
 SCOPES = (*FUNCTIONS, ast.ClassDef, ast.Lambda)
+YIELDS = (ast.Yield, ast.YieldFrom)
 COMPARISONS = {
     ast.Is: Comparison.same, ast.IsNot: Comparison.same,
     ast.Eq: Comparison.equal, ast.NotEq: Comparison.equal,
@@ -267,7 +268,7 @@ class ModuleReader:
     def __init__(self, tree, text):
         self.tree = tree
         self.lines = text.encode().split(b"\n")  # ast counts columns in bytes.
-        self.keywords = {word for word in ("global", "nonlocal") if word in text}
+        self.keywords = {word for word in ("global", "nonlocal", "yield") if word in text}
         self.ids = itertools.count()
         self.functions = []
         self.positions = {}  # From each definition's node to its position in functions.
@@ -390,13 +391,14 @@ class Scope:
         decorators = [each.func if isinstance(each, ast.Call) else each for each in node.decorator_list]
         wrappers = [each for each in decorators if self.module.source(each) not in HARMLESS_DECORATORS]
         wrapped_by = f"@{self.module.source(wrappers[0])}" if wrappers else None
-        function = Function(node.name, node.lineno, parameters, extra_positions, catch_all, body, wrapped_by)
+        is_generator = "yield" in self.module.keywords and any(isinstance(each, YIELDS) for each in own_nodes(node.body))
+        function = Function(node.name, node.lineno, parameters, extra_positions, catch_all, body, is_generator, wrapped_by)
         self.module.positions[node] = len(self.module.functions)
         self.module.functions.append(function)
         return self.module.positions[node]
 
     def add_body(self, name, line, body):
-        self.module.functions.append(Function(name, line, [], None, None, body, None))
+        self.module.functions.append(Function(name, line, [], None, None, body, False, None))
 
     def inner_block(self, body, parameters, is_function):
         """`parameters` has the globals that each one's default may be."""
@@ -661,8 +663,12 @@ class Scope:
             case ast.Call(ast.Name("any" | "all" as name), [ast.GeneratorExp(ast.Compare() as test, clauses)], []):
                 nothing = ast.copy_location(ast.Tuple([]), node)
                 return self.comprehension(node, deciding(clauses, test, name == "any"), nothing)
-            case ast.ListComp(value, clauses) | ast.SetComp(value, clauses) | ast.GeneratorExp(value, clauses):
+            case ast.ListComp(value, clauses) | ast.SetComp(value, clauses):
                 return self.comprehension(node, clauses, value)
+            case ast.GeneratorExp():
+                return self.generator(node)
+            case ast.Starred(items) | ast.YieldFrom(items):
+                return Form.draining(self.expr(items))
             case ast.Call(callee, positional, keywords):
                 arguments = [self.argument(each) for each in positional + keywords]
                 return Form.call(Call(node.lineno, self.expr(callee), arguments))
@@ -730,6 +736,14 @@ class Scope:
             return Form.block(loops(0), self.made(node, Form.reading([])))
         start = Statement.assign([Target.local(suffix)], self.made(node, Form.dictionary([])))
         return Form.block([start, *loops(0)], self.made(node, Form.local(suffix)))
+
+    def generator(self, node):
+        first, *later = node.generators
+        names = {each.id for part in [node.elt, *first.ifs, *later] for each in ast.walk(part) if isinstance(each, ast.Name)}
+        names -= set(map(bound_name, own_nodes([clause.target for clause in node.generators])))
+        match self.comprehension(node, node.generators, node.elt):
+            case Form.block([Statement.for_each(loop)], _):
+                return Form.generator(loop, sorted(self.variables[name] for name in names if name in self.variables))
 
     def argument(self, node):
         match node:

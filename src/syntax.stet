@@ -37,6 +37,7 @@ pub data Function {
   extra_positions: Text?,  // *args
   catch_all: Text?,        // **kwargs
   body: List<Statement>,
+  is_generator: Bool,
   wrapped_by: Text?,  // a decorator, or other code that may come between it and its callers
 }
 
@@ -95,9 +96,12 @@ pub type Form =
   | choice(Expr, List<Expr>)      // a test, and the values for when it passes and fails
   | naming(Target, Expr)          // :=
   | block(List<Statement>, Expr)  // a comprehension, as loops and their result
-  | nested(Size, List<Expr>)      // a `def` or a lambda, and the values that it may hold on to
-  | reading(List<Expr>)           // anything else that works out a new value from these
-  | keeping(List<Expr>)           // anything else that may hold on to them
+  // a generator expression, and the variables that it reads as it runs
+  | generator(Loop, List<Text>)
+  | draining(Expr)            // `*items` in a list or the like, or `yield from items`
+  | nested(Size, List<Expr>)  // a `def` or a lambda, and the values that it may hold on to
+  | reading(List<Expr>)       // anything else that works out a new value from these
+  | keeping(List<Expr>)       // anything else that may hold on to them
 
 pub type Comparison = same | equal | within | starts_with | ends_with
 

@@ -7,6 +7,7 @@ part checks
 part outlines
 part loops
 part exceptions
+part generators
 part steps
 part survey
 part visits
@@ -63,6 +64,8 @@ pub data Trace {
   spreads: Set<(FunctionId, Int)> = Set(),  // the nodes that call unknown code with a `**`
   seen: Map<Site, Value> = Map(),  // what arrived at each site that was watched
   route: Route = Route {},
+  makes_generator: Bool = false,
+  late_generators: Set<Site> = Set(),  // where each is made, if they're wanted
 }
 
 pub fn Trace.seen_at(self, site: Site) -> Value { @seen.get(site) else nothing() }
@@ -76,6 +79,8 @@ pub data Watch {
   bystanders: Set<Site> = Set(),
   not_withholding: Set<Site> = Set(),  // the tests whose value isn't a default further on
   detour: Detour? = none,
+  late_generators: Set<Site> = Set(),  // those to take for unknown code
+  wants_late_generators: Bool = false,
   wants_names: Bool = false,
   wants_route: Bool = false,
 }
@@ -115,8 +120,10 @@ type Tracer {
   earlier_names: Map<(FunctionId, Given), Text> = Map(),  // and what they were called till then
   survey: Survey? = none,  // none unless it's a page that's being read
   dictionaries_made: Int = 0,
-  calls_made: Int = 0,    // apart from those of a dictionary's methods
-  lookups_made: Int = 0,  // those that raise a KeyError if the key is missing
+  generators_made: Int = 0,
+  changed_dictionaries: List<Int> = [],  // in order, while late generators are being looked for
+  calls_made: Int = 0,                   // apart from those of a dictionary's methods
+  lookups_made: Int = 0,                 // those that raise a KeyError if the key is missing
   work: Int = 0,
   active: List<Context> = [],
   finished: Map<FunctionId, List<(Context, Ending?)>> = Map(),
@@ -186,8 +193,10 @@ fn Tracer.run_statement(
       _ = @evaluate_whole(edit state, expr)
       if expr.form is :call(Call { arguments: [first, ..], .. }) { @lend(edit state, first) }
     }
-    :assign([:local(name)], expr) if is_question(expr) =>
-      state.variables[name] = @keep_answer(edit state, name, expr)
+    :assign([:local(name)], expr) if is_question(expr) => {
+      answer = @keep_answer(edit state, name, expr)
+      @assign(edit state, :local(name), answer, expr)
+    }
     :assign(targets, expr) => {
       start = @history.size
       var value = @evaluate_whole(edit state, expr)
@@ -196,6 +205,7 @@ fn Tracer.run_statement(
       }
 
       if targets is [:local(name)] and value.atoms.size > 1 {
+        @note_rebinding(edit state, name, value, expr)
         return each_dictionary_apart(state, name, value)
       }
 
@@ -280,6 +290,7 @@ fn converted(take value: Value, key: Str, used: [Given], function: FunctionId) -
 // `origin` is the expression that the value came from.
 fn Tracer.assign(edit self, edit state: State, target: Target, value: Value, origin: Expr)
     fails Raised {
+  if target is :local(name) | :shared(name) { @note_rebinding(edit state, name, value, origin) }
   match target {
     :local(name) => state.variables[name] = value
     :shared(name) => {
@@ -291,6 +302,7 @@ fn Tracer.assign(edit self, edit state: State, target: Target, value: Value, ori
       for at, inner in targets { @assign(edit state, inner, items[at], origin) }
     } else {
       @release(edit state, value, @site(origin), origin.source)
+      use_up(edit state, value)
       for inner in targets {
         @assign(edit state, inner, only(:computed(origin.source)), origin)
       }
@@ -411,6 +423,7 @@ fn Tracer.release(
     if may_change {
       state.heap[id].bundle.alter(receiver)
       state.heap[id].holder = receiver
+      @note_late(state, :read_dictionary(id))
     }
   }
 }

@@ -31,6 +31,7 @@ pub type Atom =
   | dictionary(Int)               // a Bundle in the tracer's heap
   | method(Int, Text)             // a method of such a dictionary
   | view(Int, Side)
+  | generator(Int)  // by its number, and only while late ones are being looked for
   | function(FunctionId)
   | module(Text)
   | external(Text, is_unread: Bool)  // a name from outside the project, such as builtins.dict
