@@ -875,3 +875,40 @@ test "an option isn't swallowed if it reaches a generator that was made earlier"
     stdout,
   })
 }
+
+test "the options that a partial fixes are checked inside a page's function" with scenarios {
+  kit = `
+    def tag(text, color="black", boxed=False, **kw):
+        if boxed:
+            return f"<div {color} {kw.get('edge', 'thin')}>{text}</div>"
+        return f"<b {color}>{text}</b>"
+    `
+  page = `
+    from functools import partial
+    from kit import tag
+
+    def body(names, show):
+        red = partial(tag, colr="red")
+        show(map(red, names))
+        show(map(partial(tag, colour="blue"), names))
+        show(partial(tag, edge="thick"))
+    `
+  stdout = """
+    tag (kit.py:1)
+      OPTION  DEFAULT     USED BY
+      boxed   False       tag
+      color   'black'     tag
+      edge    'thin'      tag
+      text    (required)  tag
+      Any other name is swallowed.
+
+    page.py:5: misspelled: tag has no option 'colr'. Did you mean 'color'?
+    page.py:7: misspelled: tag has no option 'colour'. Did you mean 'color'?
+    Checked 3 calls on 1 page, and found 2 problems.
+
+    """
+  expect_run([("kit.py", kit), ("page.py", page)], "kit.py page.py", CommandResult {
+    exit_code: 1,
+    stdout,
+  })
+}
