@@ -912,3 +912,56 @@ test "the options that a partial fixes are checked inside a page's function" wit
     stdout,
   })
 }
+
+test "a partial is checked and counted wherever it's written, as it is at the top level"
+    with scenarios {
+  set_time_limit(120s)
+  kit = `
+    def tag(text, color='black', boxed=False, **kw):
+      return f"{text} {color} {boxed and kw.get('edge')}"
+    def danger(text, **kw): return tag(text, color='red', **kw)
+    `
+  (fixing, problems) = each(
+    ("tag, colr=1", 1),
+    ("tag,\n  weight=1,\n  **\{'colour': 1}", 2),
+    ("tag, 'a', text='b'", 1),
+    ("danger, color=1", 1),
+    ("tag, color=1", 0),
+    ("tag, edge=1", 0),
+    ("tag, 'a', boxed=False, edge=1", 0),
+  )
+  place = each(
+    "def page(): red = X",
+    "def page(): return map(X, names)",
+    "def page(red=X): pass",
+    "class Page: red = X",
+    "show(X)",
+    "red = other = X",
+    "STYLES = \{'red': X}",
+    "red = lambda: X",
+    "red = partial(show, X)",
+    "def page(): return [X for _ in (1, 2)]",
+    "def page(): red = X; red('a', szie=1)",
+  )
+  spelling = each("partial", "functools.partial", "tools.partial", "fix")
+  imports = "from functools import partial, partial as fix; import functools, functools as tools; from kit import *"
+  scenarios.run(main, autostart: false, () => {
+    scenarios.write_file("kit.py", kit)
+    scenarios.write_file("page.py", "{imports}\nred = partial({fixing})")
+    at_top = run_command("kit.py page.py")
+    expect at_top.stdout.contains("Checked 1 call on 1 page, and found {problems} problem")
+
+    scenarios.write_file("page.py", "{imports}\n{place.replace("X", "{spelling}({fixing})")}")
+    expect run_command("kit.py page.py") == at_top
+  })
+}
+
+test "only Python's own partial is checked, however it's imported" with scenarios {
+  making = "def page(): return partial(tag, colr=1)"
+  expect said_of("from kit import tag; from templates import {each("partial", "*")}\n{making}")
+    == ""
+  expect said_of("from kit import tag; from functools import *\n{making}")
+    .starts_with("page.py:2: misspelled")
+  expect said_of("from sitekit import tag; from functools import partial\n{making}")
+    == "page.py:2: not checked: tag comes from a module that wasn't read."
+}
