@@ -83,7 +83,8 @@
   call such as `join`, `list` or `sorted`. Setting one of its variables again only counts if the variable may hold an
   option, a test of one or a dictionary. An `async def` with no `yield` is always traced where it's called.
 - In a late generator on a page, a call is only checked for the keywords that are written in it.
-- A page's `functools.partial` is only checked if it's given a name at the top level.
+- What's wrong with a page's `functools.partial` is reported on its first line. One of a helper from a module that wasn't
+  read counts as a call of that name.
 - `import *` from a module that wasn't read is taken not to replace any name. But a name that nothing else binds may
   come from it, so a page that calls a helper's name like that may be "not checked".
 - A "not checked" line gives a helper's own name, even if the page imports it under another. A module counts as not read

@@ -69,6 +69,7 @@ fn Tracer.call(edit self, edit state: State, call: Call, expr: Expr) -> Value fa
 
   if @is_on_page() {
     @note_page_call(callee, expr.id, call, arguments, repeated)
+    if @may_be_partial(callee) { @note_partial(expr.id, call, arguments, repeated) }
   } else if not repeated.is_empty() {
     @may_raise(state)
     fail Raised {}

@@ -117,3 +117,26 @@ fn Tracer.note_page_call(
     }
   }
 }
+
+fn Tracer.may_be_partial(self, callee: Value) -> Bool {
+  callee.atoms.any(atom => match atom {
+    :external("functools.partial", _) => true
+    :external("builtins.partial", _) =>
+      @project.files[@frame.file].module.stars.any(star => star.module.path is ["functools"])
+    else => false
+  })
+}
+
+// A partial is a call of its first argument, to which a later call may add any arguments. That may
+// also replace the options that it fixes. They're reported on its first line, as at the top level.
+fn Tracer.note_partial(edit self, node: Int, call: Call, fixed: Arguments, repeated: [Text]) {
+  [function, ..] = fixed.positional else return
+  arguments = Arguments {
+    positional: fixed.positional[1..],
+    more: only(values.anything()),
+    keywords: fixed.keywords.under(Bundle.open()),
+  }
+
+  @note_unread_call(function, call.line)
+  @note_page_call(function, node, Call { ..call, arguments: [] }, arguments, repeated)
+}

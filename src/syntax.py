@@ -258,6 +258,7 @@ def as_definition(name, value, partial_names=()):
             keys = [each.arg and ast.Constant(each.arg) for each in presets]
             merged = ast.Dict([*keys, None], [*(each.value for each in presets), ast.Name("**", ast.Load())])
             result = ast.Call(target, [*fixed, ast.Starred(ast.Name("*", ast.Load()))], [ast.keyword(None, merged)])
+            result.partial = value
         case _:
             return None
     definition = ast.FunctionDef(name, parameters, [ast.Return(result)], [])
@@ -273,6 +274,7 @@ class ModuleReader:
         self.functions = []
         self.positions = {}  # From each definition's node to its position in functions.
         self.partial_names = {"functools.partial"}
+        self.partial_ids = {}  # From the node of each call that may be a partial to its id.
         self.methods = []
         self.changed = []
         self.lent = []
@@ -311,6 +313,13 @@ class ModuleReader:
         data = {name: name for name, each in names.items() if not is_code(each.binding)}
         top.add_body("<module>", 1, Scope(self, data, self.tree.body).block(self.tree.body))
         return Module(self.functions, names, stars, exports(names, self.changed), self.methods, self.changed, self.lent)
+
+    def id_for(self, node):
+        """A partial is one call, though one in a top-level definition is read both as that and in its place."""
+        match getattr(node, "partial", node):
+            case ast.Call(callee) as call if is_named(callee, "partial") or getattr(callee, "id", "") in self.partial_names:
+                return self.partial_ids.setdefault(call, next(self.ids))
+        return next(self.ids)
 
     def declared(self, kind, scope):
         """Returns the names in the `global` or the `nonlocal` statements anywhere inside a node."""
@@ -627,7 +636,7 @@ class Scope:
         return Target.attribute(self.expr(node))
 
     def made(self, node, form):
-        return Expr(next(self.module.ids), self.module.source(node), form, operators(node))
+        return Expr(self.module.id_for(node), self.module.source(node), form, operators(node))
 
     def expr(self, node):
         with self.module.inside(node):

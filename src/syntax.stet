@@ -75,8 +75,9 @@ pub type Target =
   | attribute(Expr)  // all of `owner.name`, where a value can't be followed
   | elsewhere(Text)  // the same for a global
 
-// `id` is unique in its module, and `source` is the expression as it's written, cut short if long.
-// `operators` tells `a + b` from `a - b`. It's none unless it says all that the form leaves out.
+// `id` is unique in its module, unless a partial is read twice. `source` is the expression as it's
+// written, cut short if long. `operators` tells `a + b` from `a - b`. It's none unless it says all
+// that the form leaves out.
 pub data Expr { id: Int, source: Text, form: Form, operators: Text? }
 
 pub type Form =
