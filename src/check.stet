@@ -113,6 +113,12 @@ pub spec fn Checker.drops(self, name: Str) -> Bool {
     and probe.clashes.is_empty()
 }
 
+// Whether a call with this name, and any others, is traced to its end and shows it to be a near
+// miss.
+pub spec fn Checker.misses(self, name: Str) -> Bool {
+  @prober.supply(name) returns probe and probe.returns and is_near_miss(@list, name, probe)
+}
+
 pub fn Checker.check(edit self, call: PageCall) -> List<Finding> {
   claim @list == old @list
   claim if succeeds and (old @list).is_incomplete() {
@@ -131,6 +137,15 @@ pub fn Checker.check(edit self, call: PageCall) -> List<Finding> {
     }
   }
 
+  // A near miss is reported as misspelled.
+  claim if succeeds {
+    every name in written_names(call) {
+      if (old self).misses(name) {
+        result.has(Finding { option: name, problem: :misspelled(nearest_option(@list, name)) })
+      }
+    }
+  }
+
   for name in written_names(call) {
     if not @probes.has(name) { @probes[name] = @prober.supply(name) }
   }
@@ -141,6 +156,12 @@ pub fn Checker.check(edit self, call: PageCall) -> List<Finding> {
     invariant every (name, earlier) in flaws[..at] {
       if earlier == :untaken(false) and @list.mentions(name) {
         findings.has(Finding { option: name, problem: :swallowed })
+      }
+    }
+
+    invariant every (name, earlier) in flaws[..at] {
+      if earlier == :untaken(false) and verdict(@list, name, false) is some(problem) {
+        findings.has(Finding { option: name, problem })
       }
     }
 
@@ -188,7 +209,7 @@ fn Checker.flaws(self, call: PageCall) -> List<(Text, Flaw)> {
   claim if succeeds and @works(call) { result.is_empty() }
   claim if succeeds {
     every name in written_names(call) {
-      if @drops(name) { result.has((name, :untaken(false))) }
+      if @drops(name) or @misses(name) { result.has((name, :untaken(false))) }
     }
   }
 
