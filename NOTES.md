@@ -1,28 +1,5 @@
 # Notes
 
-## Open questions about the spec
-- **`None` or `(unset)`, where the helper beneath has no default?** Say a wrapper only passes `id` on if it isn't None,
-  to a helper that writes out every entry or to unknown code. The row says `(unset)` if the wrapper does it by
-  `options["id"] = id`, and `None` if it does it any other way. Both mean that no value is passed. Should they be one?
-- **Is an option swallowed if its check also sets something that nothing uses?** We take it to be in use, since the
-  check does more than hand it on.
-- **Should a default from a path that's never taken be hunted down?** Rule 2 says no such default is shown, but where
-  two tests depend on each other, about one drawn helper in 150,000 has an extra `(unset)`. Keeping every path apart
-  would remove it, and make more helpers too tangled to follow.
-- **Is an option that only works in some calls listed by what works, or by what raises?** One that a flag makes the call
-  refuse has a row, with the uses that come before the exception. One that only works when it's false, as in
-  `if not kw.get("visible", True): return ""` before `base(**kw)`, is listed as refused, though `visible=False` isn't
-  reported. We could list both as "only in some calls".
-- **Should an incomplete helper's call be reported for an unlisted name that this one call drops?** We say nothing, as
-  rule 3 has it. We could call it swallowed without judging its spelling.
-- **Should a check be seen through where its two sides call different wrappers?** It counts as a use, so rule 6 misses
-  an option that both then drop. Comparing the wrappers too would risk rule 5.
-- **Does `setattr(widget, key, value)` in a loop over a bundle reach unknown code?** We take it as a use of every name,
-  like writing out attributes, so nothing is condemned but the list isn't marked. Marking it would also mark
-  `write(key, value)`.
-- **Who is the user of a value that's returned as it is?** If it's in a tuple, or its function was also handed a
-  dictionary, it's followed back to the caller, which is named. Otherwise it's the function that returns it.
-
 ## Rules that must always hold
 1. An option that a wrapper consumes is never credited to the helper beneath it.
 2. The default shown is the one that really takes effect. The one that takes effect in a call with only the required
@@ -41,6 +18,8 @@
 - A value that's passed on unchanged, by keyword or in a call that has a `**`, is followed, and credited to the function
   beneath "as" its name there. A wrapper that works with the value, or passes it by position in any other call, consumes
   it.
+- A value that's returned as it is, is used by the function that returns it. But if it's in a tuple, or that function
+  was also handed a dictionary, it's followed back to the caller, which is named.
 - An option that's supplied twice on only some paths is reported, since the page may crash, unless neither of the two is
   sure to be there. One that some path uses
   isn't called swallowed or refused.
@@ -51,9 +30,17 @@
   Unknown code is only named as a user if nothing else uses the option.
 - Checking an option only in order to hand it on isn't a use of it. If what's handed on is then ignored, removed or
   overwritten, or loses to a value that's already there, the call is reported as it would be without the check. A check
-  that changes anything else is a use, and so is one that keeps a page's 0 or `''` from being handed on.
+  that changes anything else is a use, and so is one that keeps a page's 0 or `''` from being handed on. That
+  holds even if nothing uses what else it sets, or if its two sides call different wrappers that both drop the option.
+- An option that a flag makes the call refuse has a row, with the uses that come before the exception. One that only
+  works when it's false, as in `if not kw.get("visible", True): return ""` before `base(**kw)`, is listed as refused,
+  though `visible=False` isn't reported.
 - A row shows every default that can take effect, in the same words and order whether or not the helper tests the option
   before using it. An empty value isn't shown if it's always replaced before it's used, or always makes the call raise.
+- Say a wrapper only passes `id` on if it isn't None, to a helper that writes out every entry or to unknown code. Its
+  default is `(unset)` if the wrapper does that by `options["id"] = id`, and otherwise `None`. Neither passes a value.
+- Not every path is kept apart. So where two tests depend on each other, a row may have an extra default, such as
+  `(unset)`, from a path that's never taken. That's a limit of rule 2.
 - If one function reads an option twice, its row has both defaults. A read that only decides a test adds its default
   too, unless that's None, 0, `''` or a sentinel, or is replaced.
 - An option is used if a loop over its bundle does anything on its turn but hand it on or drop it. It's also used if the
@@ -64,7 +51,8 @@
   default that it converts is shown as it's written.
 - An unknown name that's quietly dropped is called misspelled if it's within one slip in three letters of an option, and
   otherwise swallowed. One that raises an exception is always called misspelled.
-- A helper that uses every name it gets, as one that writes HTML attributes does, has no misspellings.
+- A helper that uses every name it gets, as one that writes HTML attributes does, has no misspellings. Nor has one that
+  calls `setattr(widget, key, value)` or `write(key, value)` in a loop over its bundle, and its list isn't incomplete.
 - An incomplete helper's calls are still reported for a name that its own code drops, refuses or supplies twice. But
   nothing is said of an unlisted name that's only dropped in some calls, and may reach unknown code in others.
 - Passing None for an option that has no effect in that one call isn't reported.
@@ -85,6 +73,7 @@
 - In a late generator on a page, a call is only checked for the keywords that are written in it.
 - What's wrong with a page's `functools.partial` is reported on its first line. One of a helper from a module that wasn't
   read counts as a call of that name.
+- A page's call isn't seen if its helper was imported inside a function around the one that makes the call.
 - `import *` from a module that wasn't read is taken not to replace any name. But a name that nothing else binds may
   come from it, so a page that calls a helper's name like that may be "not checked".
 - A "not checked" line gives a helper's own name, even if the page imports it under another. A module counts as not read
