@@ -1,16 +1,23 @@
 # Notes
 
+## Open questions
+- Should a page's `Table.__init__(self, bordr=1)` be checked, as its `super().__init__(bordr=1)` is? The ticket only
+  names `super()` and listed methods, so it isn't. Nor is making a private class, or a page's own class that has no
+  listed base, though calls of such functions are.
+
 ## Rules that must always hold
 1. An option that a wrapper consumes is never credited to the helper beneath it.
-2. The default shown is the one that really takes effect. The one that takes effect in a call with only the required
-   options is always among those shown.
-3. If options reach unknown code, the list is marked incomplete and no spelling is condemned.
+2. The default shown is the one that really takes effect, for that class if there is one. The one that takes effect in
+   a call with only the required options is always among those shown.
+3. If options reach unknown code, which includes a base or a method that can't be followed, the list is marked
+   incomplete and no spelling is condemned.
 4. A list that says what becomes of "any other name" leaves out no option that works.
 5. A call whose options always take effect is never reported, except for a near miss. That's an unlisted name within one
    slip in three letters of an option, when all that happens to it is that its bundle is counted or tested for emptiness.
 6. An option that's only checked for and handed on, to where nothing uses it, is reported as swallowed.
 7. My helpers and pages are only read. They are never run or changed.
 8. A run that says something wasn't checked never exits with 0 or 1.
+9. An option is only credited to a method that would really run for that class.
 
 ## Other rules
 - Options reach unknown code if a name that isn't listed could get there, as in `requests.get(**options)`. Handing one
@@ -23,9 +30,18 @@
 - An option that's supplied twice on only some paths is reported, since the page may crash, unless neither of the two is
   sure to be there. One that some path uses
   isn't called swallowed or refused.
-- The helpers are the functions at the top level of a file whose names don't begin with `_`. That includes
+- The helpers are the functions and classes at the top level of a file whose names don't begin with `_`. That includes
   `name = functools.partial(...)` and `name = lambda ...`. A page's own function is checked if it has a `**`.
-- Named parameters are options too, unless they're positional-only.
+- A listed class's methods are helpers too, its own or inherited, if they take `**` and don't begin with `_`. That
+  includes a lambda or another function that its body gives a name, as in `draw = render`.
+- Named parameters are options too, unless they're positional-only, or a method's `self` or `cls`. If a real option has
+  that name too, it's listed as already supplied.
+- A class with a decorator, a metaclass, `__new__` or `__getattribute__` has no rows, and nor do its methods, or a
+  method that can be replaced, since their code may never run. The same goes for a class that's defined twice, or whose
+  bases can't be put in order. A method with a decorator has rows, as such a function does.
+- A value or a method that a class's body sets twice, or under a condition, counts as one that can be set again.
+- A page's `super()` call counts as one call, if it's of `__init__` or a listed method. It's checked for an object of
+  exactly the class that it's written in, and reported against the nearest checked base that has that method.
 - A function that only tests an option on its way down, to validate it or fill in a default, isn't named as its user.
   Unknown code is only named as a user if nothing else uses the option.
 - Checking an option only in order to hand it on isn't a use of it. If what's handed on is then ignored, removed or
