@@ -304,6 +304,7 @@ fn Walker.made(self, take entries: Holdings) -> Holdings {
 fn Walker.value_of(edit self, meaning: Meaning) -> Holdings {
   match meaning {
     :function(id) => just(:function(id))
+    :class(_) => Holdings()
     :module(place) => just(:module(place))
     :unknown(name, _) => @stored_in(name)
     :value(file, name) => {
@@ -369,7 +370,7 @@ fn Walker.evaluate(edit self, expr: Expr) -> Holdings {
       @note_change(value)
       value
     }
-    :keeping(parts) => @made(@any_of(parts).under(:any))
+    :keeping(parts) | :class(_, parts) => @made(@any_of(parts).under(:any))
     :nested(index, parts) => {
       id = FunctionId { file: @frame.file, index }
       for part in parts {
@@ -445,7 +446,7 @@ fn Walker.call(edit self, call: Call) -> Holdings {
   // Which class an object has isn't known, so a method is only followed if no other has its name.
   some([id]) = @methods.get(name) else return result
   if passed.positions.or_else(passed.keywords).tables().is_empty() { return result }
-  is_static = @project.function(id).wrapped_by == "@staticmethod"
+  is_static = @project.function(id).role?.receives == :nothing
   positions = shifted(passed.positions, if is_static { 0 } else { 1 })
   result.or_else(@enter(id, Passed { ..passed, positions }))
 }

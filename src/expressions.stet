@@ -41,7 +41,7 @@ fn Tracer.evaluate(edit self, edit state: State, expr: Expr) -> Value fails Rais
     :generator(each, variables) => @evaluate_generator(edit state, each, variables, expr)
     :reading(parts) => @opaque(edit state, parts, expr, false)
     :draining(items) => @opaque(edit state, [items], expr, true)
-    :keeping(parts) | :nested(_, parts) => @opaque(edit state, parts, expr, true)
+    :keeping(parts) | :nested(_, parts) | :class(_, parts) => @opaque(edit state, parts, expr, true)
   }
 }
 
@@ -84,6 +84,7 @@ fn Tracer.opaque(
 fn Tracer.value_of(edit self, edit state: State, meaning: Meaning, source: Str) -> Value {
   match meaning {
     :function(id) => only(:function(id))
+    :class(id) => only(:external(@project.class(id).name, false))
     :module(place) => only(:module(place))
     :unknown(name, is_unread) => only(:external(name, is_unread))
     :value(file, name) => {

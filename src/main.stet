@@ -6,7 +6,7 @@ import io
 import system
 import ./listing
 import ./pages
-import ./project { FunctionId, Project }
+import ./project { FunctionId, Project, is_member }
 import ./report
 import ./sources { Sources }
 
@@ -33,7 +33,7 @@ fn complain(message: Str) -> u8 {
 fn helpers_in(project: Project, file: Size) -> List<FunctionId> {
   project.files[file].module.globals.filter_map((name, global) => {
     :function(index) = global.binding else return none
-    if name.starts_with("_") { none } else { FunctionId { file, index } }
+    if name.starts_with("_") or is_member(name) { none } else { FunctionId { file, index } }
   })
 }
 

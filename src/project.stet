@@ -1,6 +1,8 @@
 // The files that were read, and what each name in them stands for.
+part classes
+
 import ./changes
-import ./syntax { Expr, Function, Global, Import, Module }
+import ./syntax { Class, Expr, Function, Global, Import, Module }
 
 // `name` is for messages. `path` is absolute, and decides how the file can be imported.
 pub data File { name: Text, path: Text, module: Module }
@@ -10,6 +12,7 @@ pub data FunctionId { file: Size, index: Size }
 // `is_unread` says that it may be a module that wasn't read, or come from one.
 pub type Meaning =
   | function(FunctionId)
+  | class(ClassId)
   | module(Text)                    // its place, which is its path without .py or /__init__.py
   | value(file: Size, name: Text)   // a global that's set once and never changed
   | unknown(Text, is_unread: Bool)  // anything else, by its dotted name
@@ -21,6 +24,7 @@ pub type Project {
   folders: Set<Text> = Set(),
   top_level: Map<Text, List<Text>> = Map(),  // the places that `import name` could mean
   changed: Set<Meaning> = Set(),
+  orders: Map<ClassId, List<Ancestor>> = Map(),  // in which each class and its bases are searched
 }
 
 // What one search has been through.
@@ -50,6 +54,8 @@ pub fn Project.new(take files: List<File>) -> Project {
     (folder, some(name)) = place.cut_last('/') else continue
     if not packages.has(folder) { project.top_level.get_or_insert(name, []).push_unique(place) }
   }
+
+  for class in project.classes() { project.add_order(class) }
 
   var changed = changes.changed_tables(project)
   for index, file in project.files {
@@ -107,7 +113,7 @@ fn Project.search(self, file: Size, expr: Expr, edit visited: Visited) -> Meanin
     :imported(what) => @search_import(file, what, edit visited)
     :attribute(owner, name) => {
       meaning = try @search(file, owner, edit visited)
-      if meaning is :value(_, _) { return none }
+      if meaning is :value(_, _) | :class(_) { return none }
       @search_member(meaning, name, edit visited)
     }
     else => none
@@ -132,6 +138,7 @@ fn Project.search_global(self, file: Size, name: Str, edit visited: Visited) -> 
 
   match (try own).binding {
     :function(index) => :function(FunctionId { file, index })
+    :class(index) => :class(ClassId { file, index })
     :value(expr) => @search(file, expr, edit visited) else :value(file, name)
     :unknown(imports) => :unknown(
       name,
@@ -147,6 +154,7 @@ fn Project.file_named(self, importer: Size, module: Import) -> Size? {
 
 // Whether `import *` would take this name, if the module has it.
 fn offers(module: Module, name: Str) -> Bool {
+  if is_member(name) { return false }
   if module.exports is some(names) { names.has(name) } else { not name.starts_with("_") }
 }
 
@@ -154,6 +162,7 @@ fn Project.search_member(self, owner: Meaning, name: Str, edit visited: Visited)
   place = match owner {
     :module(place) => place
     :function(id) => return :unknown("{@function(id).name}.{name}", false)
+    :class(id) => return :unknown("{@class(id).name}.{name}", false)
     :value(_, outer) => return :unknown("{outer}.{name}", false)
     :unknown(outer, is_unread) => return :unknown("{outer}.{name}", is_unread)
   }

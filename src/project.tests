@@ -7,6 +7,7 @@ fn it_in(page: Str, others: [(Str, Str)] = []) -> Text {
   [:leave(it)] = project.function(function_named(project, "last")).body else panic("no return")
   match project.meaning(0, it) else panic("it's a global") {
     :function(id) => "{project.function(id).name} in {project.files[id.file].name}"
+    :class(id) => "class {project.class(id).name}"
     :module(place) => "module {place}"
     :value(file, name) => "{name} = {project.definition(file, name).source}"
     :unknown(name, _) => "unknown {name}"
@@ -64,9 +65,9 @@ test "a global that may have changed is unknown" {
     "it = \{}\nit['a']['b'] = 1",
     "it = \{}\ndef f(): it.update(a=1)",
     "it = \{}\napply_theme(it)",
-    "class it: pass",
   )
   expect it_in(page) == "unknown it"
+  expect it_in("class it: pass") == "class it"
   expect it_in("it = \{}\ndef f(it): it.update(a=1)") == "it = \{}"
 
   expect it_in("it = \{}\nlook.update(it)\nshow(**it)\nx = merged(it)") == "it = \{}"
@@ -172,4 +173,38 @@ test "a table that a comprehension makes is trusted until a function changes it"
   made = "it = \{name: None for name in NAMES}"
   expect it_in(made) == made
   expect it_in("{made}\ndef f(t): t.clear()\nx = f(it)") == "unknown it"
+}
+
+// Names the classes that are searched for a member of `It`, in order.
+fn order_in(code: Str) -> Text {
+  project = project_of([("kit.py", code)])
+  :class(index) = project.files[0].module.globals["It"].binding else panic("not a class")
+  class = ClassId { file: 0, index }
+  project.wrapper_of(class) else project.order(class).map(each => each.name).join(" ")
+}
+
+test "bases are searched in Python's order" {
+  diamond = "class O(object): pass\nclass A(O): pass\nclass B(O): pass\n"
+  expect order_in("{diamond}class It(A, B): pass") == "It A B O"
+  expect order_in("{diamond}class It(B, A, O, object): pass") == "It B A O"
+  expect order_in("{diamond}class M: pass\nclass It(A, M): pass") == "It A O M"
+  expect order_in("{diamond}class M:\n  class N(B): pass\nclass It(M.N): pass") == "It N B O"
+  expect order_in("{diamond}class It(O, A): pass") == "the bases of It"
+}
+
+test "a base that wasn't read has its place in the order, however it's spelled" {
+  code = "import forms\nfrom forms import Field\nclass A(X): pass\nclass B(Y): pass\nclass It(A, B): pass"
+  expect order_in(code.replace("X", "forms.Field").replace("Y", "Field")) == "It A B forms.Field"
+  expect order_in(code.replace("X", "make()").replace("Y", "make()")) == "It A make() B make()"
+}
+
+test "a class inherits whatever may make its base something else" {
+  (base, wrapper) = each(
+    ("@register('a')\nclass A: pass", "@register"),
+    ("class A(metaclass=Meta): pass", "metaclass=Meta"),
+    ("class A:\n  def __new__(cls): pass", "A.__new__"),
+    ("class A: pass\nclass A(A): pass", "another definition of A"),
+    ("class A(It): pass", "another definition of It"),
+  )
+  expect order_in("{base}\nclass It(A): pass") == wrapper
 }

@@ -1,5 +1,6 @@
 """Parses Python with ast, and reduces the tree to the forms in syntax.stet."""
 import ast
+import collections
 import contextlib
 import copy
 import functools
@@ -8,8 +9,8 @@ import itertools
 import warnings
 
 from stet import (
-    Argument, Arm, Attempt, BadSyntax, Binding, Call, Comparison, Constant, ConstantKind, Entry, Expr, Form, Function,
-    Global, Import, Loop, Module, Parameter, Passing, Star, Statement, Target,
+    Argument, Arm, Attempt, BadSyntax, Binding, Call, Class, Comparison, Constant, ConstantKind, Entry, Expr, Form,
+    Function, Global, Import, Loop, Module, Parameter, Passing, Receives, Role, Star, Statement, Target,
 )
 
 LONGEST_SOURCE = 60
@@ -26,6 +27,8 @@ COMPARISONS = {
 # Whether `len(x) <operator> bound` asks if x is empty, or if it isn't.
 SIZE_TESTS = {(ast.Eq, 0): True, (ast.Lt, 1): True, (ast.NotEq, 0): False, (ast.Gt, 0): False, (ast.GtE, 1): False}
 HARMLESS_DECORATORS = {"functools.cache", "functools.lru_cache", "lru_cache"}
+METHOD_DECORATORS = {"classmethod": Receives.class_, "staticmethod": Receives.nothing}
+CLASS_METHODS = {"__init_subclass__", "__class_getitem__"}  # These need no decorator.
 MUTATORS = {
     "add", "append", "clear", "discard", "extend", "insert", "pop", "popitem", "remove", "reverse", "setdefault", "sort",
     "update", "difference_update", "intersection_update", "symmetric_difference_update", "__setitem__", "__delitem__",
@@ -159,7 +162,7 @@ def imports_in(binding):
 
 def is_code(binding):
     match binding:
-        case Binding.function() | Binding.value_(Expr(form=Form.imported())):
+        case Binding.function() | Binding.class_() | Binding.value_(Expr(form=Form.imported())):
             return True
     return False
 
@@ -272,7 +275,11 @@ class ModuleReader:
         self.keywords = {word for word in ("global", "nonlocal", "yield") if word in text}
         self.ids = itertools.count()
         self.functions = []
-        self.positions = {}  # From each definition's node to its position in functions.
+        self.classes = []
+        self.members = {}  # The members of the classes, as globals.
+        self.class_name = ""  # That of the innermost class around the code that's being read.
+        self.namesakes = collections.Counter()  # How many classes have had each name.
+        self.positions = {}  # From each definition's node to its position in functions or classes.
         self.partial_names = {"functools.partial"}
         self.partial_ids = {}  # From the node of each call that may be a partial to its id.
         self.methods = []
@@ -292,11 +299,8 @@ class ModuleReader:
         for node in nodes:
             if isinstance(node, ast.stmt):
                 read |= read_at_once(node)
+            bindings |= top.bindings(node)
             match node:
-                case ast.FunctionDef() | ast.AsyncFunctionDef():
-                    bindings[node] = Binding.function(top.function(node))
-                case ast.Assign([ast.Name() as target], value) | ast.AnnAssign(ast.Name() as target, _, value) if value:
-                    bindings[target] = top.binding(target.id, value)
                 case ast.ImportFrom(names=[ast.alias("*")]):
                     stars.append(Star(node.lineno, Import(node.level, module_path(node))))
                 case ast.Import(aliases) | ast.ImportFrom(names=aliases):
@@ -312,7 +316,15 @@ class ModuleReader:
         # The top level is read as a function too, so that a page's own variables can be followed.
         data = {name: name for name, each in names.items() if not is_code(each.binding)}
         top.add_body("<module>", 1, Scope(self, data, self.tree.body).block(self.tree.body))
-        return Module(self.functions, names, stars, exports(names, self.changed), self.methods, self.changed, self.lent)
+        return Module(
+            self.functions, self.classes, names | self.members, stars, exports(names, self.changed), self.methods,
+            self.changed, self.lent,
+        )
+
+    def mangled(self, name):
+        """Inside a class, Python renames `__name`, so that no other class can override it."""
+        owner = self.class_name.lstrip("_")
+        return f"_{owner}{name}" if owner and name.startswith("__") and not name.endswith("__") else name
 
     def id_for(self, node):
         """A partial is one call, though one in a top-level definition is read both as that and in its place."""
@@ -333,13 +345,17 @@ class ModuleReader:
         if not old or is_same_import(old.binding, new.binding):
             return
 
-        # A function stays listed, but its callers may get the other definition.
+        # A function or a class stays listed, but its callers may get the other definition.
         for binding in new.binding, old.binding:
             match binding:
                 case Binding.function(at):
                     self.functions[at] = self.functions[at]._replace(wrapped_by=f"another definition of {name}")
-                    names[name] = Global(new.line, binding)
-                    return
+                case Binding.class_(at):
+                    self.classes[at] = self.classes[at]._replace(wrapped_by=f"another definition of {name}")
+                case _:
+                    continue
+            names[name] = Global(new.line, binding)
+            return
         names[name] = Global(new.line, Binding.unknown(imports_in(old.binding) + imports_in(new.binding)))
 
     @contextlib.contextmanager
@@ -371,6 +387,7 @@ class Scope:
         self.body = list(body)
         self.imports = {}  # What each name that's bound by an import stands for.
         self.aliases = {}  # For each name, the globals that it may be, or be a part of.
+        self.receiver = None  # In a method, the position of its class and the name of its `self` or `cls`.
 
         # Walking the tree is slow, so it's only done where it could find something.
         nested = [each for each in own_nodes(self.body) if isinstance(each, SCOPES)] if variables else []
@@ -395,29 +412,63 @@ class Scope:
         extra_positions, catch_all = (each and each.arg for each in (arguments.vararg, arguments.kwarg))
 
         aliases = {each.name: self.globals_in(default) for each, default in zip(parameters, defaults)}
-        body = self.inner_block(node.body, aliases | {extra_positions: {}, catch_all: {}}, True)
+        name, role, decorators = self.heading(node)
+        receiver = (role.class_, positional[0].arg) if role and role.receives != Receives.nothing and positional else None
+        body = self.inner_block(node.body, aliases | {extra_positions: {}, catch_all: {}}, True, receiver)
 
-        decorators = [each.func if isinstance(each, ast.Call) else each for each in node.decorator_list]
-        wrappers = [each for each in decorators if self.module.source(each) not in HARMLESS_DECORATORS]
-        wrapped_by = f"@{self.module.source(wrappers[0])}" if wrappers else None
+        wrapped_by = next((f"@{each}" for each in decorators if each not in HARMLESS_DECORATORS), None)
         is_generator = "yield" in self.module.keywords and any(isinstance(each, YIELDS) for each in own_nodes(node.body))
-        function = Function(node.name, node.lineno, parameters, extra_positions, catch_all, body, is_generator, wrapped_by)
+        function = Function(name, node.lineno, parameters, extra_positions, catch_all, body, is_generator, wrapped_by, role)
         self.module.positions[node] = len(self.module.functions)
         self.module.functions.append(function)
         return self.module.positions[node]
 
-    def add_body(self, name, line, body):
-        self.module.functions.append(Function(name, line, [], None, None, body, False, None))
+    def heading(self, node):
+        """Returns a function's name, its role and the decorators that its role doesn't account for."""
+        return node.name, None, self.decorators(node)
 
-    def inner_block(self, body, parameters, is_function):
+    def decorators(self, node):
+        return [self.module.source(each.func if isinstance(each, ast.Call) else each) for each in node.decorator_list]
+
+    def class_(self, node):
+        """Adds a class that's defined in this scope to the module, and returns its position."""
+        module = self.module
+        if node in module.positions:
+            return module.positions[node]
+        position = module.positions[node] = len(module.classes)
+        module.classes.append(None)  # Its place is kept while those inside it are read.
+
+        outer_name, module.class_name = module.class_name, node.name
+        members = MemberScope(self, node, position).read()
+        self.add_body(node.name, node.lineno, self.inner_block(node.body, {}, False))
+        body = len(module.functions) - 1
+        module.class_name = outer_name
+        for each in node.body:
+            if isinstance(each, FUNCTIONS):
+                module.methods.append((node.name if each.name == "__init__" else each.name, module.positions[each]))
+
+        bases = [self.global_named(each) or self.expr(each) for each in node.bases]
+        wrappers = [f"@{each}" for each in self.decorators(node)]
+        wrappers += [module.source(each) for each in node.keywords if each.arg in ("metaclass", None)]
+        wrappers += [f"{node.name}.{each}" for each in ("__new__", "__getattribute__") if each in members]
+        module.classes[position] = Class(node.name, body, bases, members, wrappers[0] if wrappers else None)
+        return position
+
+    def add_body(self, name, line, body):
+        self.module.functions.append(Function(name, line, [], None, None, body, False, None, None))
+
+    def visible(self):
+        """A method can't see the names in its class, but a lambda can see a comprehension's."""
+        return self.enclosing | {name for name, known_as in self.variables.items() if self.is_function or name != known_as}
+
+    def inner_block(self, body, parameters, is_function, receiver=None):
         """`parameters` has the globals that each one's default may be."""
         nodes = list(own_nodes(body))
         names = {*parameters, *map(bound_name, nodes)} - {None}
         names -= {name for each in nodes if isinstance(each, (ast.Global, ast.Nonlocal)) for name in each.names}
 
-        # A method can't see the names in its class, but a lambda can see a comprehension's.
-        visible = {name for name, known_as in self.variables.items() if self.is_function or name != known_as}
-        inner = Scope(self.module, {name: name for name in names}, body, self.enclosing | visible, is_function)
+        inner = Scope(self.module, {name: name for name in names}, body, self.visible(), is_function)
+        inner.receiver = receiver
         inner.imports = {name: each for name, each in self.imports.items() if name not in names}
         inner.aliases = {name: each for name, each in self.aliases.items() if name not in names} | parameters
         inner.note_changes(nodes, body)
@@ -477,9 +528,22 @@ class Scope:
                 return found
         return {key: each for part in parts for key, each in self.globals_in(part).items()}
 
+    def bindings(self, node):
+        """Returns what a statement at the top level or in a class defines, by the node that has its name."""
+        match node:
+            case ast.FunctionDef() | ast.AsyncFunctionDef():
+                return {node: Binding.function(self.function(node))}
+            case ast.ClassDef():
+                return {node: Binding.class_(self.class_(node))}
+            case ast.Assign([ast.Name() as target], value) | ast.AnnAssign(ast.Name() as target, _, value) if value:
+                return {target: self.binding(target.id, value)}
+        return {}
+
+    def definition(self, name, value):
+        return as_definition(name, value, self.module.partial_names)
+
     def binding(self, name, value):
-        """Returns what `name = value` means at the top level."""
-        if definition := as_definition(name, value, self.module.partial_names):
+        if definition := self.definition(name, value):
             return Binding.function(self.function(definition))
         match value:
             case ast.Call(ast.Name("object"), [], []):
@@ -582,20 +646,16 @@ class Scope:
             case ast.Pass() | ast.Global() | ast.Nonlocal():
                 pass
             case ast.FunctionDef() | ast.AsyncFunctionDef() | ast.ClassDef():
-                form = self.class_form(node) if isinstance(node, ast.ClassDef) else self.nested(node, node)
-                yield Statement.assign([self.named(node.name)], self.made(node, form)._replace(source=node.name))
+                value = self.made(node, self.nested(node, node))
+                yield Statement.assign([self.named(node.name)], value._replace(source=node.name))
             case _:
                 raise BadSyntax(node.lineno, "this kind of statement is newer than this program")
 
-    def class_form(self, node):
-        self.add_body(node.name, node.lineno, self.inner_block(node.body, {}, False))
-        for each in node.body:
-            if isinstance(each, FUNCTIONS):
-                self.module.methods.append((node.name if each.name == "__init__" else each.name, self.module.positions[each]))
-        return self.locals_among(node, free_names(node), evaluated_by(node))
-
     def nested(self, node, definition):
-        form = functools.partial(Form.nested, self.function(definition))
+        if isinstance(definition, ast.ClassDef):
+            form = functools.partial(Form.class_, self.class_(definition))
+        else:
+            form = functools.partial(Form.nested, self.function(definition))
         return self.locals_among(node, free_names(node), evaluated_by(node), form)
 
     def branch(self, node):
@@ -653,13 +713,18 @@ class Scope:
             case ast.Call(ast.Name("locals" | "vars"), [] as code) | ast.Call(ast.Name("eval" | "exec"), code):
                 return self.locals_among(node, self.variables, code)
             case ast.Lambda():
-                return self.nested(node, as_definition("<lambda>", node))
+                return self.nested(node, getattr(node, "definition", None) or self.definition("<lambda>", node))
+            case ast.Call(ast.Name("super") as callee, [], []) if self.receiver:
+                position, name = self.receiver
+                values = self.made(node, Form.class_(position, [])), self.expr(ast.copy_location(ast.Name(name), node))
+                arguments = [Argument(node.lineno, Passing.position, each) for each in values]
+                return Form.call(Call(node.lineno, self.expr(callee), arguments))
             case ast.Name(name) if name in self.variables:
                 return Form.local(self.variables[name])
             case ast.Name(name):
                 return Form.local(name) if name in self.enclosing else Form.outer(name)
             case ast.Attribute(value, name):
-                return Form.attribute(self.expr(value), name)
+                return Form.attribute(self.expr(value), self.module.mangled(name))
             case ast.Subscript(container, key):
                 return Form.item(self.expr(container), self.expr(key))
             case ast.Call(ast.Attribute(whole, "startswith" | "endswith" as method), [end], []):
@@ -777,3 +842,52 @@ class Scope:
         """Stands for code that isn't followed, and so may do anything with the locals that it can see, or is given."""
         seen = sorted(self.variables[name] for name in names if name in self.variables)
         return form([self.expr(each) for each in given] + [self.made(node, Form.local(name)) for name in seen])
+
+
+class MemberScope(Scope):
+    """Reduces the definitions in a class's body to globals, such as `Note.color`."""
+
+    def __init__(self, outer, node, position):
+        super().__init__(outer.module, {}, enclosing=outer.visible())
+        self.imports, self.aliases = outer.imports, outer.aliases
+        self.node, self.position = node, position
+        self.members = {}  # From each name that's been bound so far to its name as a global.
+
+    def read(self):
+        prefix = self.node.name + "'" * self.module.namesakes[self.node.name]
+        self.module.namesakes[self.node.name] += 1
+        bindings = {}
+        for statement in self.node.body:
+            if isinstance(statement, ast.AnnAssign) and not statement.value:
+                continue
+            for node in own_nodes([statement]):
+                bindings |= self.bindings(node)
+                if name := bound_name(node):
+                    key = self.members[self.module.mangled(name)] = f"{prefix}.{name}"
+                    if not isinstance(statement, (*SCOPES, ast.Assign, ast.AnnAssign)):  # It may not be run.
+                        self.module.members.setdefault(key, Global(node.lineno, Binding.unknown([])))
+                    self.module.bind(self.module.members, key, Global(node.lineno, bindings.get(node, Binding.unknown([]))))
+        return self.members
+
+    def heading(self, node):
+        if node.name == "<lambda>":
+            return super().heading(node)
+        decorators = self.decorators(node)
+        usual = Receives.class_ if node.name in CLASS_METHODS else Receives.object
+        receives = next((METHOD_DECORATORS[each] for each in decorators if each in METHOD_DECORATORS), usual)
+        others = [each for each in decorators if each not in METHOD_DECORATORS]
+        return f"{self.node.name}.{node.name}", Role(self.position, receives), others
+
+    def definition(self, name, value):
+        """The class's body is read as a function too, where a lambda has to be the same one."""
+        value.definition = as_definition(name, value)
+        return value.definition
+
+    def form(self, node):
+        match node:
+            case ast.Name(name) if name not in self.variables:
+                if key := self.members.get(self.module.mangled(name)):
+                    return Form.outer(key)
+                if name in self.enclosing:  # That function's variables are gone when a member is looked up.
+                    return Form.reading([])
+        return super().form(node)

@@ -9,7 +9,8 @@ pub data BadSyntax { line: Int, message: Text }
 
 pub data Module {
   functions: List<Function>,  // with the bodies of classes, lambdas and the module itself
-  globals: Map<Text, Global>,
+  classes: List<Class>,
+  globals: Map<Text, Global>,  // with the members of classes, whose names here have a dot
   stars: List<Star>,
   exports: List<Text>?,  // the names in `__all__`
   // each by the name that calls it, which for `__init__` is its class's
@@ -21,8 +22,8 @@ pub data Module {
 pub data Global { line: Int, binding: Binding }
 
 // A value that's bound more than once is unknown, and has the imports that it may be. A function is
-// a position in `Module.functions`.
-pub type Binding = function(Size) | value(Expr) | unknown(List<Import>)
+// a position in `Module.functions`, and a class is one in `Module.classes`.
+pub type Binding = function(Size) | class(Size) | value(Expr) | unknown(List<Import>)
 
 // `from module import *`
 pub data Star { line: Int, module: Import }
@@ -30,8 +31,20 @@ pub data Star { line: Int, module: Import }
 // `level` counts the leading dots of a relative import.
 pub data Import { level: Size, path: List<Text> }
 
-pub data Function {
+pub data Class {
   name: Text,
+  body: Size,  // the function that stands for it, which has its line
+  bases: List<Expr>,
+  members: Map<Text, Text>,  // the name that each has among the globals
+  wrapped_by: Text?,         // a decorator, or other code that may make it something else
+}
+
+// The class that a method is written in, and what Python passes it first.
+pub data Role { class: Size, receives: Receives }
+pub type Receives = object | class | nothing
+
+pub data Function {
+  name: Text,  // such as `Widget.render`, if it's a method
   line: Int,
   parameters: List<Parameter>,
   extra_positions: Text?,  // *args
@@ -39,6 +52,7 @@ pub data Function {
   body: List<Statement>,
   is_generator: Bool,
   wrapped_by: Text?,  // a decorator, or other code that may come between it and its callers
+  role: Role?,        // none unless it's a method
 }
 
 pub data Parameter { name: Text, by_position: Bool, by_name: Bool, default: Expr? }
@@ -101,6 +115,7 @@ pub type Form =
   | generator(Loop, List<Text>)
   | draining(Expr)            // `*items` in a list or the like, or `yield from items`
   | nested(Size, List<Expr>)  // a `def` or a lambda, and the values that it may hold on to
+  | class(Size, List<Expr>)   // the same for a class, which `super()` also has as an argument
   | reading(List<Expr>)       // anything else that works out a new value from these
   | keeping(List<Expr>)       // anything else that may hold on to them
 

@@ -1,0 +1,99 @@
+part of project
+
+// The classes that were read, and how Python searches them for a member.
+
+pub data ClassId { file: Size, index: Size }
+
+// A class or one of its bases. One that wasn't read is named as it's written.
+pub data Ancestor { meaning: Meaning, name: Text }
+
+pub fn Project.class(self, id: ClassId) -> read Class { @files[id.file].module.classes[id.index] }
+
+pub fn Project.classes(self) -> List<ClassId> {
+  var all = List<ClassId>()
+  for file, each in @files {
+    for index in 0..each.module.classes.size { all.push(ClassId { file, index }) }
+  }
+
+  all
+}
+
+// Whether a global with this name stands for a member of a class.
+pub fn is_member(global: Str) -> Bool { global.has('.') }
+
+// Returns a class and its bases, apart from `object`, in the order that Python searches them.
+pub fn Project.order(self, class: ClassId) -> [Ancestor] { @orders[class] }
+
+pub fn classes_among(ancestors: [Ancestor]) -> List<ClassId> {
+  ancestors.filter_map(each => if each.meaning is :class(id) { id } else { none })
+}
+
+// Returns the code that may make this class, or a base of it, something other than what's written.
+pub fn Project.wrapper_of(self, class: ClassId) -> Text? {
+  for each in @order(class) {
+    if each.meaning is :class(id) and @class(id).wrapped_by is some(wrapper) { return wrapper }
+  }
+
+  none
+}
+
+fn Project.add_order(edit self, id: ClassId) {
+  if @orders.has(id) { return }
+  @orders[id] = []  // Its bases may lead back to it.
+
+  var bases = List<Ancestor>(), orders = List<List<Ancestor>>()
+  for expr in copy @class(id).bases {
+    meaning = @as_written(id.file, expr) else :unknown("{id.file}#{expr.id}", false)
+    if meaning is :unknown("builtins.object", _) { continue }
+
+    var order: List<Ancestor> = [Ancestor { meaning, name: expr.source }]
+    if meaning is :class(base) {
+      @add_order(base)
+      order = @orders[base]
+    }
+
+    bases += order.first_items(1)
+    orders.push(order)
+  }
+
+  above = if bases.size == orders.size { merged(orders + [bases]) } else { none }
+  edit class = @files[id.file].module.classes[id.index]
+  if above is none {
+    class.wrapped_by = class.wrapped_by else "the bases of {class.name}"
+  }
+
+  @orders[id] = [Ancestor { meaning: :class(id), name: class.name }] + (above else [])
+}
+
+// Returns the order that keeps to each of these, by Python's C3 rule, or none if they disagree.
+fn merged(orders: [List<Ancestor>]) -> List<Ancestor>? {
+  if orders is [only, _] { return only }
+
+  var result = List<Ancestor>(), left = orders.filter(order => not order.is_empty())
+  while not left.is_empty() {
+    next = try left
+      .map(order => copy order[0])
+      .first_where(
+        head => left.all(order => order[1..].all(later => later.meaning != head.meaning))
+      )
+    for edit order in left { order.retain(each => each.meaning != next.meaning) }
+    left.retain(order => not order.is_empty())
+    result.push(next)
+  }
+
+  result
+}
+
+// Like `meaning`, but `Outer.name` is what the body of that class gives the name.
+fn Project.as_written(self, file: Size, expr: Expr) -> Meaning? {
+  if @meaning(file, expr) is some(meaning) { return meaning }
+  :attribute(owner, name) = expr.form else return none
+  :class(outer) = try @as_written(file, owner) else return none
+  @own_member(outer, name)
+}
+
+// Returns what the body of this class gives the name.
+pub fn Project.own_member(self, class: ClassId, name: Str) -> Meaning? {
+  var visited = Visited {}
+  @search_global(class.file, try @class(class).members.get(name), edit visited)
+}
