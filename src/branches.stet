@@ -200,7 +200,7 @@ fn Tracer.note_candidates(edit self, state: State, names: Value) {
   for atom in names.atoms {
     match atom {
       :sequence(items, _) => for item in items { @note_candidates(state, item) }
-      :dictionary(id) | :view(id, _) => @trace.names.extend(state.heap[id].bundle.entries.keys())
+      :dictionary(id) | :view(id, _) => @note_keys(state.heap[id].bundle)
       else => if atom.text() is some(name) { @trace.names.add(name) }
     }
   }

@@ -37,11 +37,16 @@ fn Arguments.values(self) -> List<Value> {
 }
 
 fn Tracer.call(edit self, edit state: State, call: Call, expr: Expr) -> Value fails Raised {
-  callee = @evaluate(edit state, call.callee)
+  callee = @evaluate(edit state, call.callee, is_called: true)
   @note(edit state, callee, @site(call.callee))
   if @is_on_page() { @note_unread_call(callee, call.line) }
   has_bundle = call.arguments.any(argument => argument.passing == :keywords)
-  calling = Calling { site: @site(expr), name: call.callee.source, source: expr.source, has_bundle }
+  calling = Calling {
+    site: @site(expr),
+    name: @name_of(callee, call.callee),
+    source: expr.source,
+    has_bundle,
+  }
 
   var arguments = Arguments {}, repeated = List<Text>()
   for argument in call.arguments {
@@ -75,14 +80,14 @@ fn Tracer.call(edit self, edit state: State, call: Call, expr: Expr) -> Value fa
     fail Raised {}
   }
 
-  if arguments.positional is [first, ..]
-      and callee.atoms.all(atom => atom is not :function(_))
-      and uses_up_first(call) {
+  if arguments.positional is [first, ..] and not callee.atoms.any(is_code) and uses_up_first(call) {
     use_up(edit state, first)
   }
 
   @apply(edit state, callee, arguments, calling)
 }
+
+fn is_code(atom: Atom) -> Bool { atom is :function(_) | :class(_) | :member(_) }
 
 fn Tracer.add_positions(
   edit self,
@@ -186,14 +191,25 @@ fn Tracer.apply_one(
 ) -> Value fails Raised {
   if callee is not :method(_, _) { @calls_made += 1 }
   match callee {
-    :function(id) if @defining.is_empty() and not @is_on_page() =>
-      @call_function(edit state, id, arguments, calling)
+    :function(id) if @follows_calls() => @call_function(edit state, id, arguments, calling)
+    :class(id) => @make(edit state, id, arguments, calling)
+    :object(class, _) =>
+      @apply_one(edit state, :member(on_object(class, "__call__")), arguments, calling)
+    :member(lookup) if @follows_calls() => @call_member(edit state, lookup, arguments, calling)
+    :external("builtins.object.__init__", _)
+      if @follows_calls() and not arguments.positional.is_empty() => @call_empty_initializer(
+        state,
+        Arguments { ..arguments, positional: arguments.positional[1..] },
+      )
+    :external(name, _) if @about_class(name, arguments) is some(atom) => only(atom)
     :method(id, name) => @call_method(edit state, id, name, arguments, calling)
     :external(name, _) => @call_builtin(edit state, name, arguments, calling)
       else @call_unknown(edit state, arguments, calling)
     else => @call_unknown(edit state, arguments, calling)
   }
 }
+
+fn Tracer.follows_calls(self) -> Bool { @defining.is_empty() and not @is_on_page() }
 
 spec fn first_bundle(state: State, arguments: Arguments) -> Bundle? {
   [Value { atoms: [:dictionary(id)] }, ..] = arguments.positional else return none
@@ -256,7 +272,7 @@ fn Tracer.call_function(
     is_plain = arguments.keywords.entries.is_empty()
       and state.reachable(arguments.positional).is_empty()
       and not arguments.positional.any(is_generator)
-    if is_plain and not arguments.positional.is_empty() {
+    if is_plain and arguments.positional.size > receiver_count(@project.function(id)) {
       return @call_unknown(edit state, arguments, calling)
     }
   }
@@ -293,7 +309,12 @@ fn Tracer.call_by_name(
   })
 
   arguments.keywords.alter(wrapper)
-  passed = Arguments { more: only(:altered(wrapper)), keywords: take arguments.keywords }
+  passed = Arguments {
+    positional: arguments.positional.first_items(receiver_count(project.function(id))),
+    more: only(:altered(wrapper)),
+    keywords: take arguments.keywords,
+  }
+
   var path = copy state
   returned = @enter(edit path, id, passed, site) catch _ { return result }
   state = path
@@ -399,6 +420,19 @@ fn python_none() -> Value {
   only(:constant(Constant { shown: "None", kind: :null, is_truthy: false }))
 }
 
+// `rest` is what the parameters have left of the keywords.
+fn Tracer.note_parameters(edit self, function: Function, rest: Bundle) {
+  for at, parameter in function.parameters {
+    if at == 0 and (receiver_count(function) == 1 or @receivers.has(parameter.name)) {
+      @receivers.add(parameter.name)
+    } else if parameter.by_name and @watch.wants_names and rest.is_open() {
+      @trace.names.add(parameter.name)
+    }
+  }
+
+  @note_names(rest)
+}
+
 // Gives each parameter its value, as Python does.
 fn Tracer.bind(edit self, edit state: State, id: FunctionId, arguments: Arguments) fails Raised {
   // An option that a named parameter takes isn't in the bundle that the function can pass on.
@@ -440,7 +474,7 @@ fn Tracer.bind(edit self, edit state: State, id: FunctionId, arguments: Argument
     state.variables[parameter.name] = value.present().named(parameter.name)
   }
 
-  @note_names(keywords)
+  @note_parameters(function, keywords)
   if function.extra_positions is some(name) {
     state.variables[name] = tuple(positional)
     if arguments.more is some(more) {

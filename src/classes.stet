@@ -95,5 +95,65 @@ fn Project.as_written(self, file: Size, expr: Expr) -> Meaning? {
 // Returns what the body of this class gives the name.
 pub fn Project.own_member(self, class: ClassId, name: Str) -> Meaning? {
   var visited = Visited {}
-  @search_global(class.file, try @class(class).members.get(name), edit visited)
+  meaning = try @search_global(class.file, try @class(class).members.get(name), edit visited)
+
+  // `render = Block.render` makes that function a method here too.
+  if meaning is :value(file, global)
+      and @definition(file, global).form is :attribute(owner, method)
+      and @meaning(file, owner) is some(:class(other))
+      and @class(other).members.get(method) is some(member)
+      and @search_global(other.file, member, edit visited) is some(:function(id))
+      and @function(id).role?.receives == :object {
+    return :function(id)
+  }
+
+  meaning
+}
+
+// Reading `name` from a class, or from an `object` of the class given. With `super()`, the search
+// begins `after` the class whose code it is.
+pub data Lookup { class: ClassId, name: Text, object: ClassId? = none, after: ClassId? = none }
+
+// Reading a member from an object of exactly this class.
+pub fn on_object(class: ClassId, name: Str) -> Lookup { Lookup { class, name, object: class } }
+
+pub const initializer = "__init__"
+
+pub type Member =
+  | written(Meaning)
+  | unknown(Text)  // this code decides what it is
+  | missing
+
+// Returns the classes that a lookup goes through, in order.
+pub fn Project.searched(self, lookup: Lookup) -> [Ancestor] {
+  order = @order(lookup.class)
+  after = lookup.after else return order
+  at = order.find_where(each => each.meaning == :class(after)) else panic("it's in the order")
+  order[at + 1..]
+}
+
+pub fn Project.inherits(self, class: ClassId, base: ClassId) -> Bool {
+  @order(class).any(each => each.meaning == :class(base))
+}
+
+// Returns what a lookup finds when the code runs.
+pub fn Project.find(self, lookup: Lookup) -> Member {
+  if @wrapper_of(lookup.class) is some(wrapper) { return :unknown(wrapper) }
+
+  for each in @searched(lookup) {
+    :class(id) = each.meaning else return :unknown(each.name)
+    if @own_member(id, lookup.name) is some(meaning) { return :written(meaning) }
+  }
+
+  :missing
+}
+
+// Returns the method that's written for a lookup, even if unknown code may take its place.
+pub fn Project.written_method(self, lookup: Lookup) -> FunctionId? {
+  for class in classes_among(@searched(lookup)) {
+    meaning = @own_member(class, lookup.name) else continue
+    return if meaning is :function(id) { id } else { none }
+  }
+
+  none
 }

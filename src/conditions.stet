@@ -40,7 +40,7 @@ pub fn truth(atom: Atom) -> Outcome {
   match atom {
     _ if known_of(atom).is_truthy is some(is_truthy) => surely(is_truthy)
     :sequence(items, _) => surely(not items.is_empty())
-    :function(_) | :module(_) | :method(_, _) => surely(true)
+    :function(_) | :class(_) | :module(_) | :method(_, _) => surely(true)
     else => either
   }
 }

@@ -444,7 +444,10 @@ fn as_default(project: Project, atom: Atom) -> Default? {
   match atom {
     :absent | :constant(Constant { kind: :marker, .. }) => :unset
     :constant(constant) => :code(constant.shown)
-    :computed(source) => :code(source)
+    :computed(source) | :object(_, source) => :code(source)
+    :class(id) => :code(project.class(id).name)
+    :parent(_) => :code("super()")
+    :member(lookup) => :code("{project.class(lookup.class).name}.{lookup.name}")
     :function(id) => :code(project.function(id).name)
     :module(place) => :code(place.cut_last('/').1 else place)
     :external(name, _) => :code(name.trim_prefix("builtins."))

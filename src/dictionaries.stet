@@ -65,7 +65,9 @@ fn Tracer.merge(
   }
 
   if is_in_place
-      and beneath.atoms.any(atom => atom is :computed(_) | :altered(_) | :external(_, _)) {
+      and beneath.atoms.any(
+        atom => atom is :computed(_) | :object(_, _) | :altered(_) | :external(_, _)
+      ) {
     @release(edit state, above, @site(whole), whole.source, may_change: false)
   }
 
@@ -364,10 +366,10 @@ fn Tracer.any_entry(edit self, edit state: State, id: Int, calling: Calling) -> 
   for _, entry in bundle.entries { atoms.extend(entry.atoms) }
 
   // Functions and dictionaries are still followed. For the rest, `SIZES[size]` says it best.
-  followed = atoms.keys()
-    .filter(atom => atom is :function(_) or not state.reachable([only(atom)]).is_empty())
+  followed =
+    atoms.keys().filter(atom => is_code(atom) or not state.reachable([only(atom)]).is_empty())
   is_all_followed =
-    not followed.is_empty() and atoms.all(atom => atom is :absent | :function(_) | :dictionary(_))
+    not followed.is_empty() and atoms.all(atom => is_code(atom) or atom is :absent | :dictionary(_))
   Value { atoms: if is_all_followed { followed } else { followed + [:computed(calling.source)] } }
 }
 

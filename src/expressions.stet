@@ -1,6 +1,7 @@
 part of trace
 
-fn Tracer.evaluate(edit self, edit state: State, expr: Expr) -> Value fails Raised {
+fn Tracer.evaluate(edit self, edit state: State, expr: Expr, is_called: Bool = false) -> Value
+    fails Raised {
   if @project.meaning(@frame.file, expr) is some(meaning) {
     return @value_of(edit state, meaning, expr.source)
   }
@@ -17,7 +18,7 @@ fn Tracer.evaluate(edit self, edit state: State, expr: Expr) -> Value fails Rais
     :attribute(owner, name) => {
       value = @evaluate(edit state, owner)
       if resizes(name) { forget_truth(edit state, owner) }
-      @attribute(edit state, value, name, expr)
+      @attribute(edit state, value, name, expr, is_called)
     }
     :item(container, key) => @subscript(edit state, "__getitem__", container, key)
     :call(call) => @call(edit state, call, expr)
@@ -41,7 +42,11 @@ fn Tracer.evaluate(edit self, edit state: State, expr: Expr) -> Value fails Rais
     :generator(each, variables) => @evaluate_generator(edit state, each, variables, expr)
     :reading(parts) => @opaque(edit state, parts, expr, false)
     :draining(items) => @opaque(edit state, [items], expr, true)
-    :keeping(parts) | :nested(_, parts) | :class(_, parts) => @opaque(edit state, parts, expr, true)
+    :keeping(parts) | :nested(_, parts) => @opaque(edit state, parts, expr, true)
+    :class(index, parts) => {
+      _ = @opaque(edit state, parts, expr, true)
+      only(:class(ClassId { file: @frame.file, index }))
+    }
   }
 }
 
@@ -84,7 +89,7 @@ fn Tracer.opaque(
 fn Tracer.value_of(edit self, edit state: State, meaning: Meaning, source: Str) -> Value {
   match meaning {
     :function(id) => only(:function(id))
-    :class(id) => only(:external(@project.class(id).name, false))
+    :class(id) => only(:class(id))
     :module(place) => only(:module(place))
     :unknown(name, is_unread) => only(:external(name, is_unread))
     :value(file, name) => {
@@ -111,13 +116,21 @@ fn Tracer.defined_value(edit self, edit state: State, file: Size, definition: Ex
   value
 }
 
-fn Tracer.attribute(edit self, edit state: State, owner: Value, name: Str, expr: Expr) -> Value {
+fn Tracer.attribute(
+  edit self,
+  edit state: State,
+  owner: Value,
+  name: Str,
+  expr: Expr,
+  is_called: Bool = false,
+) -> Value {
   // A change to one of several dictionaries can't be pinned on any of them.
   can_follow =
     not changes_dictionary(name) or owner.atoms.count(atom => atom is :dictionary(_)) == 1
   var result = nothing(), others = nothing()
   for atom in owner.atoms {
     match atom {
+      _ if lookup_on(atom, name) is some(lookup) => result.include(@member(lookup, expr, is_called))
       :module(place) =>
         result.include(@value_of(edit state, @project.member(place, name), expr.source))
       :dictionary(id) if can_follow => result.include(only(:method(id, name)))

@@ -969,3 +969,137 @@ test "a list is incomplete if a generator's variable is set again, or it changes
     options_of("def f(color=None):\n  {lines.replace("\n", "\n  ")}\n  return ''.join(parts)")
   expect options.ends_with("incomplete") and not options.contains("swallowed")
 }
+
+const widget = `
+  class Widget:
+    def __init__(self, color='black'): self.color = color
+    def draw(self, **kw): return self._body(**kw)
+    def _body(self, size=1): return str(size)
+    @classmethod
+    def make(cls, **kw): return cls(**kw)
+    @staticmethod
+    def plain(**kw): return base(**kw)
+  `
+
+// Lists the options of `f(**kw)`, which has these lines, beside Widget and these other classes.
+fn options_beside(classes: Str, lines: Str) -> Text {
+  options_of("{widget}\n{classes}\ndef f(**kw):\n  {lines.replace("\n", "\n  ")}")
+}
+
+test "options are followed into a class however it's made" {
+  making = each(
+    "Widget(**kw)",
+    "Widget.make(**kw)",
+    "Widget().make(**kw)",
+    "type(Widget('a'))(**kw)",
+    "Widget().__class__(**kw)",
+    "kind = Widget; kind(**kw)",
+    "\{'a': Widget}[name()](**kw)",
+    "class Local(Widget): pass\nLocal(**kw)",
+  )
+  expect options_beside("", making) == "color 'black' by Widget.__init__, others refused"
+}
+
+test "options are followed to a base however it's called" {
+  call = each(
+    "super().__init__(**kw)",
+    "super(Sub, this).__init__(**kw)",
+    "above = super(); above.__init__(**kw)",
+    "Widget.__init__(this, **kw)",
+  )
+  sub = "class Sub(Widget):\n  def __init__(this, **kw): kw.setdefault('color', 'navy'); {call}"
+  expect options_beside(sub, each("Sub(**kw)", "Sub.make(**kw)"))
+    == "color 'navy' by Widget.__init__, others refused"
+}
+
+test "only the override that would run gets the options" {
+  sub = "class Sub(Widget):\n  def _body(self, shade=2): return str(shade)\nONE = Sub()"
+  call = each(
+    "Sub().draw(",
+    "ONE.draw(",
+    "m = Sub().draw; m(",
+    "Widget.draw(Sub(), ",
+    "Sub.make().draw(",
+  )
+  expect options_beside(sub, "{call}**kw)") == "shade 2 by Sub._body, others refused"
+  expect options_beside(sub, "Widget._body(Sub(), **kw)")
+    == "size 1 by Widget._body, others refused"
+  expect options_beside(sub, "{each("Sub", "Sub()")}.plain(**kw)")
+    == "color 'red' by base, others refused"
+}
+
+test "a method is followed however the class's body gives it its name" {
+  code = "class Other:\n  def go(self, **kw): base(**kw)\ndef later(self, **kw): base(**kw)"
+  member = each(
+    "_body = Other.go",
+    "_body = later",
+    "early = later\n  _body = early",
+    "def _body(self, **kw): self(**kw)\n  __call__ = later",
+    "_body = lambda self, **kw: base(**kw)",
+  )
+  expect options_beside("{code}\nclass Sub(Widget):\n  {member}", "Sub().draw(**kw)")
+    == "color 'red' by base, others refused"
+}
+
+test "a method whose name Python mangles isn't overridden" {
+  code = `
+    class A:
+      def go(self, **kw): self.__go(**kw)
+      def __go(self, a=1): str(a)
+    class B(A):
+      def __go(self, b=2): str(b)
+    `
+  expect options_beside(code, "B().go(**kw)") == "a 1 by A.__go, others refused"
+}
+
+test "object's own __init__ refuses every option" {
+  body = each(
+    "pass",
+    "def __init__(self, **kw): super().__init__(**kw)",
+    "def __init__(self, **kw): object.__init__(self, **kw)",
+  )
+  expect options_beside("class A:\n  {body}", "A(**kw)") == "others refused"
+}
+
+test "cls is only listed if it's also the name of a real option" {
+  sub = "class Sub(Widget):\n  def __init__(self, cls='btn'): self.cls = cls"
+  expect options_beside(sub, "Sub(**kw)") == "cls 'btn' by Sub.__init__, others refused"
+  expect options_beside(sub, "Sub.make(**kw)") == "cls twice, others refused"
+  expect options_beside("class A:\n  def __init__(self, **kw): [str(kw[k]) for k in kw]", "A(**kw)")
+    == "others taken"
+}
+
+test "a base that wasn't read is unknown code once the search gets to it" {
+  call = "kw.setdefault('color', 1); A(**kw)"
+  code = each(
+    "class A(lib.Field, Widget): pass",
+    "class A(lib.Field):\n  def __init__(self, **kw): super().__init__(**kw)",
+    "class A(lib.Field):\n  def __init__(self, **kw): lib.Field.__init__(self, **kw)",
+  )
+  expect options_beside(code, call) == "color 1 by lib.Field, incomplete"
+  expect options_beside("class A(Widget, lib.Field): pass", call)
+    == "color 1 by Widget.__init__, others refused"
+}
+
+test "a class that may be something else is unknown code, and so are its heirs" {
+  code = each(
+    "@wrap\nclass A(Widget): pass",
+    "class A(Widget, metaclass=M): pass",
+    "class A(Widget):\n  def __new__(cls, **kw): pass",
+  )
+  call = each("B(**kw)", "B().draw(**kw)", "B.plain(**kw)")
+  expect options_beside("{code}\nclass B(A): pass", call) == "incomplete"
+}
+
+test "a decorated method is followed as a decorated function is" {
+  expect options_beside(
+    "class A(Widget):\n  @wrap\n  def draw(self, **kw): self._body(**kw)",
+    "A().draw(**kw)",
+  ) == "size 1|?@wrap by Widget._body, incomplete"
+}
+
+test "an object or a class that's a default is shown as it's written" {
+  value = each("Widget('a')", "ONE", "Widget", "Widget.make")
+  expect options_beside("ONE = Widget()", "kw.setdefault('color', {value}); base(**kw)")
+    == "color {value} by base, others refused"
+}

@@ -136,7 +136,8 @@ pub fn State.snapshot(self, value: Value) -> Value {
 fn State.written(self, value: Value, depth: Int) -> Text {
   match value.atoms {
     [:constant(constant)] => constant.shown
-    [:computed(text)] | [:supplied(text, _)] | [:sequence(_, some(text))] => text
+    [:computed(text)] | [:object(_, text)] | [:supplied(text, _)] | [:sequence(_, some(text))] =>
+      text
     [:sequence([item], _)] if depth > 0 => "({@written(item, depth - 1)},)"
     [:sequence(items, _)] if depth > 0 =>
       "({items.map(item => @written(item, depth - 1)).join(", ")})"

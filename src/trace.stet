@@ -1,6 +1,7 @@
 // Walks through one call of a helper without running it, and records what becomes of the options.
 part expressions
 part calls
+part objects
 part dictionaries
 part branches
 part checks
@@ -14,10 +15,12 @@ part visits
 
 import ./bundle { Bundle }
 import ./conditions { Outcome, for_any }
-import ./project { FunctionId, Meaning, Project }
+import ./project { ClassId, FunctionId, Lookup, Meaning, Project, initializer, on_object }
 import ./route { Detour, Route, Step }
 import ./state { Dictionary, Facts, State, settle }
-import ./syntax { Argument, Arm, Attempt, Call, Constant, Entry, Expr, Loop, Statement, Target }
+import ./syntax {
+  Argument, Arm, Attempt, Call, Constant, Entry, Expr, Function, Loop, Statement, Target,
+}
 import ./values {
   Atom, Conversion, Given, Side, Value, nothing, only, stranger, text_constant, tuple,
 }
@@ -118,6 +121,7 @@ type Tracer {
   history: List<Given> = [],  // each use so far, in order
   singled_out: Set<Text> = Set(),  // the options that the code has put in a dictionary by name
   earlier_names: Map<(FunctionId, Given), Text> = Map(),  // and what they were called till then
+  receivers: Set<Text> = Set(),  // the names that methods have had for their `self` or `cls`
   survey: Survey? = none,  // none unless it's a page that's being read
   dictionaries_made: Int = 0,
   generators_made: Int = 0,
@@ -282,7 +286,7 @@ fn each_dictionary_apart(take state: State, variable: Str, value: Value) -> List
 
 // After `kw["color"] = kw["color"].lower()`, the entry still stands for the option.
 fn converted(take value: Value, key: Str, used: [Given], function: FunctionId) -> Value {
-  [:computed(source)] = value.atoms else return value
+  [:computed(source) | :object(_, source)] = value.atoms else return value
   given = used.first_where(each => each.alias == key) else return value
   only(:given(Given { ..given, literal: none, conversion: Conversion { function, source } }))
 }
@@ -374,7 +378,14 @@ fn Tracer.note(
 }
 
 fn Tracer.note_names(edit self, bundle: Bundle) {
-  if @watch.wants_names and bundle.is_open() { @trace.names.extend(bundle.entries.keys()) }
+  if @watch.wants_names and bundle.is_open() { @note_keys(bundle) }
+}
+
+// A method's `self` leaves an entry behind, as any parameter does, but it's no option.
+fn Tracer.note_keys(edit self, bundle: Bundle) {
+  for key, entry in bundle.entries {
+    if entry.may_be_present() or not @receivers.has(key) { @trace.names.add(key) }
+  }
 }
 
 // Hands a value, and all that's in it, to code that can't be followed.

@@ -1,5 +1,5 @@
 // What the tracer knows about a Python value: the set of things that it may be.
-import ./project { FunctionId }
+import ./project { ClassId, FunctionId, Lookup }
 import ./syntax { Constant }
 
 // The value of an option that's being followed. `alias` is the name that it now goes by.
@@ -33,6 +33,10 @@ pub type Atom =
   | view(Int, Side)
   | generator(Int)  // by its number, and only while late ones are being looked for
   | function(FunctionId)
+  | class(ClassId)
+  | object(ClassId, Text)  // one of exactly this class, and the code that it's the result of
+  | parent(Lookup)         // the result of `super()`, which has no name to look up yet
+  | member(Lookup)         // a method, or any other member that's about to be called
   | module(Text)
   | external(Text, is_unread: Bool)  // a name from outside the project, such as builtins.dict
 
@@ -151,7 +155,11 @@ pub fn Atom.dictionary_id(self) -> Int? {
 pub fn Value.labeled(self, source: Str) -> Value {
   var value = nothing()
   for atom in @atoms {
-    value.atoms.push_unique(if atom is :computed(_) { :computed(source) } else { atom })
+    value.atoms.push_unique(match atom {
+      :computed(_) => :computed(source)
+      :object(class, _) => :object(class, source)
+      else => atom
+    })
   }
 
   value

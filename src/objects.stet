@@ -1,0 +1,132 @@
+part of trace
+
+// Follows options into classes. All that's known of an object is its class.
+
+// Returns the search that reading `name` makes, if this is a class, an object or a `super()`.
+fn lookup_on(owner: Atom, name: Str) -> Lookup? {
+  match owner {
+    :class(class) => Lookup { class, name }
+    :object(class, _) => on_object(class, name)
+    :parent(start) => Lookup { ..start, name }
+    else => none
+  }
+}
+
+fn Tracer.member(self, lookup: Lookup, expr: Expr, is_called: Bool) -> Value {
+  if lookup.name == "__class__" and lookup.object is some(class) { return only(:class(class)) }
+
+  // A decorator may have made a property of it, unless it takes options. `x[key]` isn't followed.
+  is_method = not lookup.name.ends_with("item__")
+    and @project.written_method(lookup) is some(id)
+    and (@project.function(id).wrapped_by is none or @project.function(id).catch_all is not none)
+  if is_called or is_method { only(:member(lookup)) } else { unknown(expr) }
+}
+
+// Returns the result of `type(x)` or `super(Class, x)`, if the class of x is known.
+fn Tracer.about_class(self, builtin: Str, arguments: Arguments) -> Atom? {
+  match (builtin, arguments.positional[..]) {
+    ("builtins.type", [Value { atoms: [:object(class, _)] }]) => :class(class)
+    ("builtins.super", [Value { atoms: [:class(after)] }, Value { atoms: [receiver] }]) => {
+      start = try lookup_on(receiver, "")
+      if @project.inherits(start.class, after) { :parent(Lookup { ..start, after }) } else { none }
+    }
+    else => none
+  }
+}
+
+// Names what a call runs: a method by the class it's written in, and anything else as it's written.
+fn Tracer.name_of(self, callee: Value, expr: Expr) -> Text {
+  lookup = match callee.atoms {
+    [:class(class)] => on_object(class, initializer)
+    [:member(lookup)] => lookup
+    else => return @base_called_by(expr) else expr.source
+  }
+
+  match @project.find(lookup) {
+    :written(:function(id)) => @project.function(id).name
+    :unknown(code) => code
+    else => expr.source
+  }
+}
+
+// Returns the `forms.Field` in `forms.Field.__init__`, if it's a base of this method's class.
+fn Tracer.base_called_by(self, callee: Expr) -> Text? {
+  :attribute(owner, _) = callee.form else return none
+  (try @project.order(try @own_class()).first_where(each => each.name == owner.source)).name
+}
+
+// Returns the class that the function being traced is written in.
+fn Tracer.own_class(self) -> ClassId? {
+  ClassId { file: @frame.function.file, index: (try @project.function(@frame.function).role).class }
+}
+
+fn Tracer.make(
+  edit self,
+  edit state: State,
+  class: ClassId,
+  arguments: Arguments,
+  calling: Calling,
+) -> Value fails Raised {
+  _ = @apply_one(edit state, :member(on_object(class, initializer)), arguments, calling)
+  is_certain = @project.wrapper_of(class) is none
+  only(if is_certain { :object(class, calling.source) } else { :computed(calling.source) })
+}
+
+fn Tracer.call_member(
+  edit self,
+  edit state: State,
+  lookup: Lookup,
+  take arguments: Arguments,
+  calling: Calling,
+) -> Value fails Raised {
+  project = @project
+  match project.find(lookup) {
+    :written(:function(id)) => {
+      function = project.function(id)
+      if receiver_of(function, lookup) is some(receiver) {
+        arguments.positional.insert(0, only(receiver))
+        if function.parameters is [first, ..] { @receivers.add(first.name) }
+      }
+
+      @call_function(edit state, id, arguments, calling)
+    }
+    :unknown(code) => @call_unknown(edit state, arguments, Calling { ..calling, name: code })
+    :missing if lookup.name == initializer => {
+      if lookup.object is none and not arguments.positional.is_empty() {
+        _ = arguments.positional.remove(0)
+      }
+
+      @call_empty_initializer(state, arguments)
+    }
+    else => @call_unknown(edit state, arguments, calling)
+  }
+}
+
+// Returns what Python passes to a method before the call's own arguments.
+fn receiver_of(function: Function, lookup: Lookup) -> Atom? {
+  match function.role?.receives else :object {
+    :object => :object(try lookup.object, "self")
+    :class => :class(lookup.class)
+    :nothing => none
+  }
+}
+
+// How many of a function's parameters are a `self` or a `cls`.
+fn receiver_count(function: Function) -> Size {
+  if function.role?.receives is some(:object | :class) { 1 } else { 0 }
+}
+
+// Calls the `__init__` of `object`, which refuses any argument.
+fn Tracer.call_empty_initializer(edit self, state: State, arguments: Arguments) -> Value
+    fails Raised {
+  @note_names(arguments.keywords)
+  for _, value in arguments.keywords.entries { @note_clash(value, :unexpected, "object.__init__") }
+
+  @may_raise(state)
+  if not arguments.positional.is_empty()
+      or arguments.keywords.entries.any((_, value) => not value.may_be_absent()) {
+    fail Raised {}
+  }
+
+  python_none()
+}
