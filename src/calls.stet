@@ -191,16 +191,13 @@ fn Tracer.apply_one(
 ) -> Value fails Raised {
   if callee is not :method(_, _) { @calls_made += 1 }
   match callee {
-    :function(id) if @follows_calls() => @call_function(edit state, id, arguments, calling)
+    :function(id) if @follows_calls() => @call_function(edit state, id, copy arguments, calling)
     :class(id) => @make(edit state, id, arguments, calling)
     :object(class, _) =>
       @apply_one(edit state, :member(on_object(class, "__call__")), arguments, calling)
-    :member(lookup) if @follows_calls() => @call_member(edit state, lookup, arguments, calling)
-    :external("builtins.object.__init__", _)
-      if @follows_calls() and not arguments.positional.is_empty() => @call_empty_initializer(
-        state,
-        Arguments { ..arguments, positional: arguments.positional[1..] },
-      )
+    :member(lookup) if @follows_calls() => @call_member(edit state, lookup, copy arguments, calling)
+    :external("builtins.object.__init__", _) if @follows_calls() =>
+      @call_empty_initializer(state, arguments, false)
     :external(name, _) if @about_class(name, arguments) is some(atom) => only(atom)
     :method(id, name) => @call_method(edit state, id, name, arguments, calling)
     :external(name, _) => @call_builtin(edit state, name, arguments, calling)

@@ -1,6 +1,7 @@
 // Works out a helper's full list of options, each with its default and the function that uses it.
 part credits, listing_rules
 
+import ./helpers { Helper }
 import ./probe { Fate, Prober }
 import ./project { FunctionId, Project }
 import ./route { Gate, Step }
@@ -9,7 +10,7 @@ import ./trace { Site, Trace, Use }
 import ./values { Atom, Conversion, Value }
 
 pub data Listing {
-  helper: FunctionId,
+  helper: Helper,
   names: List<Name>,  // every name that the code mentions
   others: Fate,       // what becomes of any other name
   other_users: List<User>,
@@ -33,7 +34,7 @@ pub fn Listing.is_incomplete(self) -> Bool {
 
 pub fn Listing.mentions(self, name: Str) -> Bool { @names.any(each => each.name == name) }
 
-pub fn of(project: Project, helper: FunctionId) -> Listing {
+pub fn of(project: Project, helper: Helper) -> Listing {
   claim result.helper == helper
 
   // Each name that the code is found to mention is listed, with what its own traces say.
@@ -65,7 +66,7 @@ pub fn of(project: Project, helper: FunctionId) -> Listing {
   }
 }
 
-fn probed(project: Project, helper: FunctionId) -> Listing {
+fn probed(project: Project, helper: Helper) -> Listing {
   claim if succeeds {
     Prober(project, helper) returns prober and is_listed_right(project, prober, result)
   }

@@ -18,7 +18,7 @@ fn summary(project: Project, row: Row) -> Text {
 // Lists the options of f, which is defined in `code` along with base.
 fn options_of(code: Str) -> Text {
   project = project_of([("helpers.py", "{base}\n{code}")])
-  listing = of(project, function_named(project, "f"))
+  listing = of(project, :function(function_named(project, "f")))
   names = listing.names.map(each => {
     rows = each.rows.map(row => summary(project, row))
     "{each.name} {if each.fate == :taken { rows.join(" & ") } else { each.fate.name }}"
@@ -627,7 +627,7 @@ test "a helper that wraps the one it replaces is incomplete, wherever the old on
     ("helpers.py", "import functools\n{old}\n{new}"),
     ("lower.py", "def f(color=1, size=1): return str(color, size)"),
   ])
-  expect of(project, function_named(project, "f")).is_incomplete()
+  expect of(project, :function(function_named(project, "f"))).is_incomplete()
 }
 
 test "a helper that's only named before it's defined, in code that runs later, is followed" {
@@ -818,7 +818,8 @@ test "an option that's raised has its own name and default, however it's singled
   expect options_in(lines) == "hint None by f, others swallowed"
 
   project = project_of([("helpers.py", "def f(**kw):\n  {lines.replace("\n", "\n  ")}"[..])])
-  expect of(project, function_named(project, "f")).names[0].rows[0].users.map(user => user.alias)
+  expect of(project, :function(function_named(project, "f"))).names[0].rows[0].users
+      .map(user => user.alias)
     == ["hint"]
 
   picking = "details = \{k: v for k, v in kw.items() if {each("k == 'hint'", "k in ('hint',)")}}"

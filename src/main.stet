@@ -4,9 +4,10 @@
 import cli
 import io
 import system
+import ./helpers
 import ./listing
 import ./pages
-import ./project { FunctionId, Project, is_member }
+import ./project { Project }
 import ./report
 import ./sources { Sources }
 
@@ -29,14 +30,6 @@ fn complain(message: Str) -> u8 {
   io.report(trouble_code, "hidden-options: {system.unquoted_line(message)}")
 }
 
-// The public functions at the top level of a file, in the order that they're written.
-fn helpers_in(project: Project, file: Size) -> List<FunctionId> {
-  project.files[file].module.globals.filter_map((name, global) => {
-    :function(index) = global.binding else return none
-    if name.starts_with("_") or is_member(name) { none } else { FunctionId { file, index } }
-  })
-}
-
 fn main() -> u8 {
   // A run that says something wasn't checked never exits with 0 or 1.
   claim every report.review(_, done) returned _ { done.skipped.is_empty() or result == 2 }
@@ -50,8 +43,8 @@ fn main() -> u8 {
   for problem in sources.problems { code = complain(problem) }
 
   project = Project(sources.files)
-  helpers = helper_files.flat_map(file => helpers_in(project, file))
-  lists = Map.of(helpers, helper => (helper, listing.of(project, helper)))
+  listed = helper_files.flat_map(file => helpers.in_file(project, file))
+  lists = Map.of(listed, helper => (helper, listing.of(project, helper)))
   var sections = lists.map((_, list) => report.listing(project, list))
 
   if not options.pages.is_empty() {

@@ -965,3 +965,100 @@ test "only Python's own partial is checked, however it's imported" with scenario
   expect said_of("from sitekit import tag; from functools import partial\n{making}")
     == "page.py:2: not checked: tag comes from a module that wasn't read."
 }
+
+test "one super() leads to different places for different classes" with scenarios {
+  kit = `
+    class _Base:
+        def __init__(self, color="black"):
+            self.color = color
+
+    class _Dark(_Base):
+        def __init__(self, **kw):
+            kw.setdefault("color", "navy")
+            super().__init__(**kw)
+
+    class _Framed(_Base):
+        def __init__(self, color="grey", width=1, **kw):
+            self.frame = f"{width}px {color}"
+            super().__init__(**kw)
+
+    class Panel(_Dark, _Framed):
+        pass
+
+    class Tile(_Framed, _Dark):
+        pass
+
+    class Plain(_Dark):
+        pass
+    `
+  stdout = """
+    Panel (kit.py:15)
+      OPTION  DEFAULT  USED BY
+      color   'navy'   _Framed.__init__
+      width   1        _Framed.__init__
+      Any other name is refused.
+
+    Tile (kit.py:18)
+      OPTION  DEFAULT  USED BY
+      color   'grey'   _Framed.__init__
+      width   1        _Framed.__init__
+      Any other name is refused.
+
+    Plain (kit.py:21)
+      OPTION  DEFAULT  USED BY
+      color   'navy'   _Base.__init__
+      Any other name is refused.
+
+    """
+  expect_run([("kit.py", kit)], "kit.py", CommandResult { stdout })
+}
+
+test "a class's list is in its place among the functions, and its methods follow it"
+    with scenarios {
+  kit = `
+    def first(): pass
+    class _Base:
+      def show(self, **kw): return self._body(**kw)
+      def hide(self, **kw): pass
+      def _body(self, size=1): return str(size)
+    @library.wrap
+    class Wrapped(_Base): hide = None
+    class Card(_Base):
+      def hide(self): pass
+      @classmethod
+      def blank(cls, **kw): return cls(**kw)
+    def last(): pass
+    `
+  stdout = """
+    first (kit.py:1)
+      It has no named options.
+      Any other name is refused.
+
+    Wrapped (kit.py:7) INCOMPLETE
+      It has no named options.
+      There may be more options, as they reach unknown code: @library.wrap
+
+    Wrapped.show (kit.py:3) INCOMPLETE
+      It has no named options.
+      There may be more options, as they reach unknown code: @library.wrap
+
+    Card (kit.py:8)
+      It has no named options.
+      Any other name is refused.
+
+    Card.blank (kit.py:11)
+      It has no named options.
+      Any other name is refused.
+
+    Card.show (kit.py:3)
+      OPTION  DEFAULT  USED BY
+      size    1        _Base._body
+      Any other name is refused.
+
+    last (kit.py:12)
+      It has no named options.
+      Any other name is refused.
+
+    """
+  expect_run([("kit.py", kit)], "kit.py", CommandResult { stdout })
+}

@@ -91,13 +91,8 @@ fn Tracer.call_member(
       @call_function(edit state, id, arguments, calling)
     }
     :unknown(code) => @call_unknown(edit state, arguments, Calling { ..calling, name: code })
-    :missing if lookup.name == initializer => {
-      if lookup.object is none and not arguments.positional.is_empty() {
-        _ = arguments.positional.remove(0)
-      }
-
-      @call_empty_initializer(state, arguments)
-    }
+    :missing if lookup.name == initializer =>
+      @call_empty_initializer(state, arguments, lookup.object is not none)
     else => @call_unknown(edit state, arguments, calling)
   }
 }
@@ -116,14 +111,18 @@ fn receiver_count(function: Function) -> Size {
   if function.role?.receives is some(:object | :class) { 1 } else { 0 }
 }
 
-// Calls the `__init__` of `object`, which refuses any argument.
-fn Tracer.call_empty_initializer(edit self, state: State, arguments: Arguments) -> Value
-    fails Raised {
+// Calls the `__init__` of `object`, which refuses any argument but its `self`.
+fn Tracer.call_empty_initializer(
+  edit self,
+  state: State,
+  arguments: Arguments,
+  is_bound: Bool,
+) -> Value fails Raised {
   @note_names(arguments.keywords)
   for _, value in arguments.keywords.entries { @note_clash(value, :unexpected, "object.__init__") }
 
   @may_raise(state)
-  if not arguments.positional.is_empty()
+  if arguments.positional.size > (if is_bound { 0 } else { 1 })
       or arguments.keywords.entries.any((_, value) => not value.may_be_absent()) {
     fail Raised {}
   }

@@ -1,10 +1,11 @@
 // Checks every call of a helper on the pages.
 import ./check { Checker, Finding }
+import ./helpers { Helper }
 import ./listing { Listing }
 import ./project { FunctionId, Project }
 import ./trace { TooTangled, UnreadCall }
 
-pub data Located { file: Size, line: Int, helper: FunctionId, finding: Finding }
+pub data Located { file: Size, line: Int, helper: Helper, finding: Finding }
 
 // A function or a call that's too tangled to follow, or a page whose helper wasn't read.
 pub data Skipped { file: Size, line: Int, reason: Reason }
@@ -18,12 +19,12 @@ pub data Review {
 }
 
 // Whether this finding spares the spelling, if the helper's list is incomplete.
-pub spec fn is_fair(lists: Map<FunctionId, Listing>, helper: FunctionId, finding: Finding) -> Bool {
+pub spec fn is_fair(lists: Map<Helper, Listing>, helper: Helper, finding: Finding) -> Bool {
   finding.problem is not :misspelled(_) or lists.get(helper)?.is_incomplete() != true
 }
 
 // Whether each of these helpers is checked against its list.
-spec fn are_for(checkers: Map<FunctionId, Checker>, lists: Map<FunctionId, Listing>) -> Bool {
+spec fn are_for(checkers: Map<Helper, Checker>, lists: Map<Helper, Listing>) -> Bool {
   every helper, checker in checkers {
     if lists.get(helper) is some(list) { checker.list == list }
   }
@@ -34,13 +35,13 @@ pub fn review(
   project: Project,
   pages: [Size],
   helper_files: Set<Size>,
-  lists: Map<FunctionId, Listing>,
+  lists: Map<Helper, Listing>,
 ) -> Review {
   claim every found in result.findings { is_fair(lists, found.helper, found.finding) }
 
-  var own_lists = Map<FunctionId, Listing>(), checkers = Map<FunctionId, Checker>()
+  var own_lists = Map<Helper, Listing>(), checkers = Map<Helper, Checker>()
   var checked = Set<(Int, Int)>(), findings = Set<Located>(), skipped = Set<Skipped>()
-  listed = Set.of(lists.map((helper, _) => project.function(helper).name))
+  listed = Set.of(lists.map((helper, _) => helper.name(project)))
 
   for file in pages {
     invariant are_for(checkers, lists)
@@ -64,7 +65,9 @@ pub fn review(
 
         // A page's own function is a helper too, if it takes any option.
         helper = call.callee
-        if not helper_files.has(helper.file) and project.function(helper).catch_all is none {
+        if helper is :function(id)
+            and not helper_files.has(id.file)
+            and project.function(id).catch_all is none {
           continue
         }
 

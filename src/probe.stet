@@ -1,6 +1,7 @@
 // Tries one name on a helper, in a call that may have any other options beside it.
 import ./bundle { Bundle }
-import ./project { FunctionId, Project }
+import ./helpers { Helper }
+import ./project { Project }
 import ./route { Detour, Route, Step }
 import ./trace { Arguments, Site, Trace, Watch }
 import ./values { Given, Value, only }
@@ -13,12 +14,14 @@ pub type Fate =
 
 pub type Prober {
   project: read Project,
-  helper: FunctionId,
+  helper: Helper,
   survey: Trace,
   pub readonly late_generators: Set<Site>,  // Every trace of the helper has to agree on these.
 }
 
-pub fn Prober.new(project: Project, helper: FunctionId) -> Prober {
+pub fn Prober.new(project: Project, helper: Helper) -> Prober {
+  from project
+
   call = any_call(Bundle.open())
   var survey = trace.run(project, helper, call, Watch { wants_names: true })
   late_generators = if survey.makes_generator {

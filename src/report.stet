@@ -1,6 +1,7 @@
 // Puts the results into words.
 import printf
 import unicode
+import ./helpers { Helper }
 import ./listing { Default, Listing, User }
 import ./pages { Located, Review }
 import ./probe { Fate }
@@ -18,10 +19,12 @@ pub fn listing(project: Project, list: Listing) -> Text {
   "{title(project, list.helper)}{mark}\n" + details(project, list)
 }
 
-fn title(project: Project, helper: FunctionId) -> Text {
+fn title(project: Project, helper: Helper) -> Text {
   claim not result.has('\n')
 
-  printf.replace_control_chars("{project.function(helper).name} ({place_of(project, helper)})")
+  printf.replace_control_chars(
+    "{helper.name(project)} ({place_of(project, helper.place(project))})"
+  )
 }
 
 fn details(project: Project, list: Listing) -> Text {
@@ -59,12 +62,12 @@ fn place_of(project: Project, id: FunctionId) -> Text {
 }
 
 // Names a function, and says where it is if that isn't the helper's own file.
-fn function_text(project: Project, helper: FunctionId, id: FunctionId) -> Text {
+fn function_text(project: Project, helper: Helper, id: FunctionId) -> Text {
   name = project.function(id).name
-  if id.file == helper.file { name } else { "{name} ({place_of(project, id)})" }
+  if id.file == helper.place(project).file { name } else { "{name} ({place_of(project, id)})" }
 }
 
-fn user_text(project: Project, helper: FunctionId, user: User, option: Str) -> Text {
+fn user_text(project: Project, helper: Helper, user: User, option: Str) -> Text {
   function = function_text(project, helper, user.function)
   alias = if user.alias == option { "" } else { " as {user.alias}" }
   if user.unknown is some(code) { "unknown code ({code}){alias}" } else { "{function}{alias}" }
@@ -127,7 +130,7 @@ fn finding_text(project: Project, found: Located) -> Text {
   claim result.starts_with("misspelled") == (found.finding.problem is :misspelled(_))
   claim result.starts_with("swallowed") == (found.finding.problem is :swallowed | :swallowed_here)
 
-  helper = project.function(found.helper).name
+  helper = found.helper.name(project)
   option = "'{found.finding.option}'"
   match found.finding.problem {
     :misspelled(none) => "misspelled: {helper} has no option {option}."

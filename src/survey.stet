@@ -2,7 +2,7 @@ part of trace
 
 // A call that a page makes of a function in the project.
 pub data PageCall {
-  callee: FunctionId,
+  callee: Helper,
   node: Int,
   line: Int,
   arguments: Arguments,
@@ -107,7 +107,7 @@ fn Tracer.note_page_call(
   for atom in callee.atoms {
     if atom is :function(id) and edit @survey is some(survey) {
       survey.calls.known.push(PageCall {
-        callee: id,
+        callee: :function(id),
         node,
         line: call.line,
         arguments,

@@ -15,6 +15,7 @@ part visits
 
 import ./bundle { Bundle }
 import ./conditions { Outcome, for_any }
+import ./helpers { Helper }
 import ./project { ClassId, FunctionId, Lookup, Meaning, Project, initializer, on_object }
 import ./route { Detour, Route, Step }
 import ./state { Dictionary, Facts, State, settle }
@@ -137,16 +138,24 @@ type Tracer {
 
 pub fn run(
   project: Project,
-  function: FunctionId,
+  helper: Helper,
   arguments: Arguments,
   watch: Watch = Watch {},
 ) -> Trace {
+  function = helper.place(project)
   frame = Frame { function, file: function.file, is_watched: not watch.sites.is_empty() }
   var tracer = Tracer { project, watch, frame }, state = State {}
   site = Site { function, node: -1 }
+  name = helper.name(project)
+  calling = Calling { site, name, source: name, has_bundle: true }
   {
-    result = tracer.call_by_name(edit state, function, arguments, site)
-    tracer.release(edit state, result, site, "the caller of {project.function(function).name}")
+    result = match helper {
+      :function(id) => tracer.call_by_name(edit state, id, arguments, site)
+      :class(class) => tracer.make(edit state, class, arguments, calling)
+      :method(lookup) => tracer.call_member(edit state, lookup, arguments, calling)
+    }
+
+    tracer.release(edit state, result, site, "the caller of {name}")
     tracer.trace.returns = true
   } catch _ {}
 

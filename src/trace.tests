@@ -12,7 +12,7 @@ fn fate_of(option: Str, code: Str, is_truthy: Bool? = none) -> Text {
     known: values.Known { is_truthy },
   })))
 
-  trace = run(project, function_named(project, "f"), Arguments { keywords })
+  trace = run(project, :function(function_named(project, "f")), Arguments { keywords })
 
   var lines = List<Text>()
   for use in trace.uses {
