@@ -127,9 +127,11 @@ fn Tracer.attribute(
   // A change to one of several dictionaries can't be pinned on any of them.
   can_follow =
     not changes_dictionary(name) or owner.atoms.count(atom => atom is :dictionary(_)) == 1
+  is_certain = @is_certain(owner, expr)
   var result = nothing(), others = nothing()
   for atom in owner.atoms {
     match atom {
+      :object(_, _) if not is_certain => result.include(unknown(expr))
       _ if lookup_on(atom, name) is some(lookup) => result.include(@member(lookup, expr, is_called))
       :module(place) =>
         result.include(@value_of(edit state, @project.member(place, name), expr.source))

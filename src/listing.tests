@@ -1104,3 +1104,32 @@ test "an object or a class that's a default is shown as it's written" {
   expect options_beside("ONE = Widget()", "kw.setdefault('color', {value}); base(**kw)")
     == "color {value} by base, others refused"
 }
+
+test "a method is unknown code unless its object can only have one class" {
+  sub = "class Sub(Widget): pass\nEITHER = Widget()\ndef swap():\n  global EITHER\n  EITHER = Sub()"
+  lines = each(
+    "w = Widget() if x() else Sub()\nw.draw(**kw)",
+    "w = x() or Widget()\nw.draw(**kw)",
+    "w = Widget()\nwhile x():\n  w.draw(**kw)\n  w = Sub()",
+    "for w in (Widget(), Sub()): w.draw(**kw)",
+    "for w in (x(), Sub()): w.draw(**kw)",
+    "if x(): w = Widget(); o = kw\nelse: w = Sub(); o = dict(kw)\nw.draw(**o)",
+    "w = Widget() if kw else Sub()\nw.draw(**kw)",
+    "w = Widget()\ndef swap():\n  nonlocal w\n  w = Sub()\nw.draw(**kw)",
+    "w = Widget()\ng = (w.draw(**kw) for _ in x())\nw = Sub()\nlist(g)",
+    "with Widget() as w: w.draw(**kw)",
+    "EITHER.draw(**kw)",
+  )
+  expect options_beside(sub, lines) == "incomplete"
+}
+
+test "an object's class stays certain as it's handed about" {
+  others = "def fresh(): return Widget()\ndef show(w, /, **kw): w.draw(**kw)"
+  lines = each(
+    "w = Widget() if x() else Widget('a')\nw.draw(**kw)",
+    "w = x()\nw = Widget()\nprint(w)\nw.draw(**kw)",
+    "fresh().draw(**kw)",
+    "show(Widget(), **kw)",
+  )
+  expect options_beside(others, lines) == "size 1 by Widget._body, others refused"
+}

@@ -12,6 +12,27 @@ fn lookup_on(owner: Atom, name: Str) -> Lookup? {
   }
 }
 
+// Returns the class that this value is sure to be an object of.
+fn class_of(value: Value) -> ClassId? {
+  :object(class, _) = try value.atoms.first() else return none
+  if value.atoms.all(atom => atom is :object(other, _) and other == class) { class } else { none }
+}
+
+// Whether the owner of this attribute has had one known class, on every path and every turn of a
+// loop. If not, that's recorded, so that the next trace doesn't follow the first of them either.
+fn Tracer.is_certain(edit self, owner: Value, attribute: Expr) -> Bool {
+  class = class_of(owner)
+  if not @defining.is_empty() or owner.atoms is [:dictionary(_)] { return class is not none }
+
+  site = Site { function: @frame.function, node: attribute.id }
+  if @frame.owners.get_or_insert(attribute.id, class) != class
+      or (class is none and owner.atoms.any(atom => atom is :object(_, _))) {
+    @trace.uncertain.add(site)
+  }
+
+  class is not none and not @trace.uncertain.has(site) and not @watch.uncertain.has(site)
+}
+
 fn Tracer.member(self, lookup: Lookup, expr: Expr, is_called: Bool) -> Value {
   if lookup.name == "__class__" and lookup.object is some(class) { return only(:class(class)) }
 

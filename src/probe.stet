@@ -16,7 +16,9 @@ pub type Prober {
   project: read Project,
   helper: Helper,
   survey: Trace,
-  pub readonly late_generators: Set<Site>,  // Every trace of the helper has to agree on these.
+  // Every trace of the helper has to agree on these.
+  pub readonly late_generators: Set<Site>,
+  uncertain: Set<Site>,
 }
 
 pub fn Prober.new(project: Project, helper: Helper) -> Prober {
@@ -30,15 +32,20 @@ pub fn Prober.new(project: Project, helper: Helper) -> Prober {
     Set<Site>()
   }
 
-  if not late_generators.is_empty() {
-    survey = trace.run(project, helper, call, Watch { late_generators, wants_names: true })
+  var watch = Watch { late_generators, wants_names: true }
+  if not late_generators.is_empty() { survey = trace.run(project, helper, call, watch) }
+  while not watch.uncertain.has_all(survey.uncertain) {
+    watch.uncertain.add_all(survey.uncertain)
+    survey = trace.run(project, helper, call, watch)
   }
 
-  Prober { project, helper, survey, late_generators }
+  Prober { project, helper, survey, late_generators, uncertain: watch.uncertain }
 }
 
 // What any trace of the helper starts from.
-pub fn Prober.watch(self) -> Watch { Watch { late_generators: @late_generators } }
+pub fn Prober.watch(self) -> Watch {
+  Watch { late_generators: @late_generators, uncertain: @uncertain }
+}
 
 fn any_call(take keywords: Bundle) -> Arguments {
   Arguments { more: only(values.anything()), keywords }

@@ -25,6 +25,7 @@ data Survey {
   taken: Set<Way> = Set(),
   missed: Set<Way> = Set(),
   late_generators: Set<Site> = Set(),
+  uncertain: Set<Site> = Set(),
 }
 
 // Returns the calls in one function of a page, or in its top level. It follows none of them, and
@@ -35,12 +36,15 @@ pub fn calls_in(project: Project, function: FunctionId) -> Calls {
   loop {
     survey = survey_of(project, function, forced, watch)
     switched_off = survey.missed.difference(survey.taken)
-    if switched_off.is_empty() and watch.late_generators.has_all(survey.late_generators) {
+    if switched_off.is_empty()
+        and watch.late_generators.has_all(survey.late_generators)
+        and watch.uncertain.has_all(survey.uncertain) {
       return survey.calls
     }
 
     forced.add_all(switched_off)
     watch.late_generators.add_all(survey.late_generators)
+    watch.uncertain.add_all(survey.uncertain)
   }
 }
 
@@ -68,7 +72,11 @@ fn survey_of(project: Project, function: FunctionId, forced: Set<Way>, watch: Wa
   }
 
   survey = tracer.survey else panic("it's never set to none")
-  Survey { ..survey, late_generators: tracer.trace.late_generators }
+  Survey {
+    ..survey,
+    late_generators: tracer.trace.late_generators,
+    uncertain: tracer.trace.uncertain,
+  }
 }
 
 fn Tracer.is_on_page(self) -> Bool { @survey is not none and @defining.is_empty() }

@@ -70,6 +70,7 @@ pub data Trace {
   route: Route = Route {},
   makes_generator: Bool = false,
   late_generators: Set<Site> = Set(),  // where each is made, if they're wanted
+  uncertain: Set<Site> = Set(),  // the attributes of an object that may also be something else
 }
 
 pub fn Trace.seen_at(self, site: Site) -> Value { @seen.get(site) else nothing() }
@@ -84,6 +85,7 @@ pub data Watch {
   not_withholding: Set<Site> = Set(),  // the tests whose value isn't a default further on
   detour: Detour? = none,
   late_generators: Set<Site> = Set(),  // those to take for unknown code
+  uncertain: Set<Site> = Set(),  // the attributes not to follow, whichever object this call has
   wants_late_generators: Bool = false,
   wants_names: Bool = false,
   wants_route: Bool = false,
@@ -108,6 +110,7 @@ type Frame {
   is_raising: Bool = false,  // whether it's an exception that's being evaluated
   waiting: List<Test>? = none,  // none unless it's a test that's being evaluated
   answers: Map<Text, List<Test>> = Map(),  // the tests whose answer each variable may hold
+  owners: Map<Int, ClassId?> = Map(),  // the class of the first object to have each attribute read
   exits: List<(State, Value)> = [],
   jumps: Jumps = Jumps {},
   raised: List<State>? = none,  // none unless a handler is waiting
