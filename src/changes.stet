@@ -1,7 +1,10 @@
-// Finds the global tables that the functions in the project can change. It walks through each of
-// them, and again for each call that hands it a table. Every test is taken to go either way.
+// Finds the tables and the attributes that the functions in the project can change. It walks
+// through each of them, and again for each call that hands it a table. Every test is taken to go
+// either way.
+part owners
+
 import ./holdings { Holding, Holdings, Key, just }
-import ./project { FunctionId, Meaning, Project }
+import ./project { Attribute, ClassId, FunctionId, Meaning, Owner, Project }
 import ./syntax { Argument, Arm, Call, Expr, Statement, Target }
 import ./trace
 
@@ -15,8 +18,15 @@ type Start = List<(Text, Holding)>  // the variables with which a call begins
 // A call's arguments, as the tuple and the dictionary that `*` and `**` would collect.
 data Passed { positions: Holdings = Holdings(), keywords: Holdings = Holdings() }
 
+pub data Changes {
+  tables: Set<Meaning> = Set(),
+  rebound: Set<Meaning> = Set(),  // the globals that are set again as a module's attribute
+  settings: Map<Attribute, Set<Owner?>> = Map(),
+}
+
 type Frame {
   file: Size,
+  function: FunctionId? = none,
   variables: Variables = Map(),
   assigned: Variables = Map(),  // all that they've been since the innermost loop or `try` began
   result: Holdings = Holdings(),
@@ -29,7 +39,7 @@ type Walker {
   project: read Project,
   frame: Frame = Frame { file: 0 },
   layers: Int = 0,
-  changed: Set<Meaning> = Set(),
+  changes: Changes = Changes {},
   globals: Map<Meaning, Holdings> = Map(),
   methods: Map<Text, List<FunctionId>> = Map(),
   // the tables that have been put in each global, or in each `.attribute`
@@ -38,7 +48,7 @@ type Walker {
   results: Map<(FunctionId, Meaning?), Map<Start, Holdings>> = Map(),
 }
 
-pub fn changed_tables(project: Project) -> Set<Meaning> {
+pub fn of(project: Project) -> Changes {
   var walker = Walker { project }
   for file, each in project.files {
     for (name, index) in each.module.methods {
@@ -55,7 +65,7 @@ pub fn changed_tables(project: Project) -> Set<Meaning> {
       }
     }
 
-    if walker.stored == stored { return walker.changed }
+    if walker.stored == stored { return walker.changes }
     walker.results.clear()
     walker.globals.clear()
   }
@@ -123,14 +133,14 @@ fn Walker.walk(edit self, id: FunctionId, given: Variables, followed: Meaning?) 
   edit results = @results.get_or_insert((id, followed), Map())
   if results.get(start) is some(result) { return result }
   if @layers >= max_layers or results.size >= max_walks {
-    if followed is some(global) { @changed.add(global) }
+    if followed is some(global) { @changes.tables.add(global) }
     return Holdings()
   }
 
   results[start] = Holdings()
   project = @project
   is_top_level = id.index == project.files[id.file].module.functions.size - 1
-  outer = replace(edit @frame, Frame { file: id.file, variables, is_top_level })
+  outer = replace(edit @frame, Frame { file: id.file, function: id, variables, is_top_level })
   @layers += 1
   @run(project.function(id).body)
   @layers -= 1
@@ -154,6 +164,7 @@ fn Walker.run(edit self, block: [Statement]) {
     match statement {
       :evaluate(expr) => {
         value = @evaluate(expr)
+        if expr.operators == "Delete" { @assign(:attribute(expr), Holdings()) }
         if expr.form is :keeping(_) { @frame.produced.include(value) }
         if expr.form is :draining(_) { @frame.produced.include(value.under(:any)) }
       }
@@ -253,6 +264,7 @@ fn Walker.assign(edit self, target: Target, value: Holdings) {
     }
     :attribute(place) => {
       _ = @evaluate(place)
+      if place.form is :attribute(owner, name) { @set_attribute(owner, name) }
       @store_in(place, value)
     }
     :elsewhere(name) => @store(name, value)
@@ -286,7 +298,8 @@ fn Walker.stored_in(self, name: Str) -> Holdings { @stored.get(name) else Holdin
 // A comprehension that fills a table in as it defines it hasn't changed it.
 fn Walker.note_change(edit self, value: Holdings) {
   for thing in value.things() {
-    if thing is :table(global) and global != @frame.defining { @changed.add(global) }
+    if thing is :attributes(owner) { @note_set(owner, :chosen) }
+    if thing is :table(global) and global != @frame.defining { @changes.tables.add(global) }
   }
 }
 
@@ -304,7 +317,7 @@ fn Walker.made(self, take entries: Holdings) -> Holdings {
 fn Walker.value_of(edit self, meaning: Meaning) -> Holdings {
   match meaning {
     :function(id) => just(:function(id))
-    :class(_) => Holdings()
+    :class(id) => just(:class(id))
     :module(place) => just(:module(place))
     :unknown(name, _) => @stored_in(name)
     :value(file, name) => {
@@ -333,7 +346,7 @@ fn Walker.evaluate(edit self, expr: Expr) -> Holdings {
     }
     :attribute(owner, name) => {
       value = @evaluate(owner)
-      @attribute(value, name)
+      if name == "__dict__" { just(:attributes(@owner_of(owner))) } else { @attribute(value, name) }
     }
     :item(container, key) => {
       _ = @evaluate(key)
@@ -370,7 +383,11 @@ fn Walker.evaluate(edit self, expr: Expr) -> Holdings {
       @note_change(value)
       value
     }
-    :keeping(parts) | :class(_, parts) => @made(@any_of(parts).under(:any))
+    :keeping(parts) => @made(@any_of(parts).under(:any))
+    :class(index, parts) => {
+      _ = @any_of(parts)
+      just(:class(ClassId { file: @frame.file, index }))
+    }
     :nested(index, parts) => {
       id = FunctionId { file: @frame.file, index }
       for part in parts {
@@ -489,6 +506,7 @@ fn Walker.call_builtin(
   (first, second) = (passed.positions.part(:position(0)), passed.positions.part(:position(1)))
   key = if call.arguments is [argument, ..] { key_of(argument.value) } else { Key.any }
 
+  if name is "setattr" | "delattr" | "__setattr__" | "__delattr__" { @call_setattr(call, name) }
   if is_mutator(name) and call.callee.form is :attribute(left, _) {
     if left.form is :outer("dict" | "list" | "set") { @note_change(first) }
     added = match name {
@@ -518,6 +536,7 @@ fn Walker.call_builtin(
     }
     "deepcopy" => first.deep_copy(@frame.defining)
     "list" | "tuple" | "sorted" | "reversed" => @made(shifted(first, none))
+    "vars" if call.arguments is [object] => just(:attributes(@owner_of(object.value)))
     "partial" => @apply(first, Passed { ..passed, positions: shifted(passed.positions, -1) })
     else => Holdings()
   }

@@ -122,6 +122,7 @@ pub const initializer = "__init__"
 pub type Member =
   | written(Meaning)
   | unknown(Text)  // this code decides what it is
+  | changeable     // a value that the files can set again
   | missing
 
 // Returns the classes that a lookup goes through, in order.
@@ -142,10 +143,22 @@ pub fn Project.find(self, lookup: Lookup) -> Member {
 
   for each in @searched(lookup) {
     :class(id) = each.meaning else return :unknown(each.name)
-    if @own_member(id, lookup.name) is some(meaning) { return :written(meaning) }
+    if @own_member(id, lookup.name) is some(meaning) { return @unless_replaced(lookup, meaning) }
   }
 
-  :missing
+  if @may_be_set(lookup, true) { :changeable } else { :missing }
+}
+
+fn Project.unless_replaced(self, lookup: Lookup, take meaning: Meaning) -> Member {
+  if meaning is :function(id) {
+    function = @function(id)
+    other = "another definition of {function.name}"
+    if function.wrapped_by == other or @may_be_set(lookup, true) { return :unknown(other) }
+  } else if @changed.has(meaning) or meaning is :unknown(_, _) or @may_be_set(lookup, false) {
+    return :changeable
+  }
+
+  :written(meaning)
 }
 
 // Returns the method that's written for a lookup, even if unknown code may take its place.

@@ -1,9 +1,14 @@
 // The global tables that a Python value may be or contain, and the code that may lead to them. Most
 // values have none.
-import ./project { FunctionId, Meaning }
+import ./project { ClassId, FunctionId, Meaning, Owner }
 
 // A table stands for the global itself, and for each dictionary, list or set that's written in it.
-pub type Thing = table(Meaning) | function(FunctionId) | module(Text)
+pub type Thing =
+  | table(Meaning)
+  | function(FunctionId)
+  | class(ClassId)
+  | module(Text)
+  | attributes(Owner?)  // a `__dict__`
 
 // `any` is a key that isn't known, and `anywhere` is any number of those, even none.
 pub type Key = name(Text) | position(Int) | any | anywhere

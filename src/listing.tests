@@ -1133,3 +1133,69 @@ test "an object's class stays certain as it's handed about" {
   )
   expect options_beside(others, lines) == "size 1 by Widget._body, others refused"
 }
+
+const heir = "class Sub(Widget): pass\nclass Other:\n  def _body(self): pass"
+
+test "a method that the files can replace is unknown code" {
+  replacing = each(
+    "Widget._body = x",
+    "def g(): Sub._body = x",
+    "del Widget._body",
+    "Sub.draw = x",
+    "def g(w): w._body = x",
+    "def g(): w = Sub(); w._body = x",
+    "def g():\n  w = Other()\n  w = x()\n  w._body = x",
+    "setattr(Sub, '_body', x)",
+    "def g(name): setattr(Widget, name, x)",
+    "def g(w, **kw):\n  for k, v in kw.items(): setattr(w, k, v)\ng(x, _body=x)",
+    "def g(w): w.__dict__['_body'] = x",
+    "def g(w): vars(w).update(_body=x)",
+    "def g(w): object.__setattr__(w, '_body', x)",
+    "def g(w): w.__class__ = Other",
+    "Sub.__bases__ = (Other,)",
+    "Widget.__new__ = x",
+    "import helpers\nhelpers.Sub = Other",
+  )
+  expect options_beside("{heir}\n{replacing}", "Sub().draw(**kw)") == "incomplete"
+}
+
+test "a method that its own class can replace is unknown code" {
+  body = each(
+    "def go(self): self._body = x",
+    "def go(self): return lambda: setattr(self, '_body', x)",
+    "def go(self): type(self)._body = x",
+    "@classmethod\n  def go(cls): cls._body = x",
+    "def _body(self, a=1): str(a)\n  _body = wrap(_body)",
+    "if x:\n    def _body(self, a=1): str(a)",
+    "@property\n  def _body(self): return x",
+  )
+  expect options_beside("class Sub(Widget):\n  {body}", "Sub().draw(**kw)") == "incomplete"
+}
+
+test "__init__ is unknown code just if it can be replaced on that class" {
+  patch = "{heir}\ndef patch(c): c.__init__ = x"
+  replacing = each("C.__init__ = x", "y = patch(C)", "ALL = [C]\nfor c in ALL: patch(c)")
+  expect options_beside("{patch}\n{replacing.replace("C", each("Widget", "Sub"))}", "Sub(**kw)")
+    == "incomplete"
+  expect options_beside("{patch}\n{replacing.replace("C", each("Sub", "Other"))}", "Widget(**kw)")
+    == "color 'black' by Widget.__init__, others refused"
+}
+
+test "a method is still followed if only something else can be replaced" {
+  replacing = each(
+    "Other._body = x",
+    "Sub._body = x",
+    "Widget.other = x",
+    "o = Other()\no._body = x",
+    "def g(): w = Sub(); w._body = x",
+    "class Third(Widget):\n  def go(self): self._body = x",
+    "def g(w, **kw):\n  for k, v in kw.items(): setattr(w, k, v)",
+    "def g(w): return w.__dict__['_body']",
+    "import helpers\nhelpers._body = x",
+    "register(Widget); Widget.update(1); print(ONE); ONE.add(1); ONE.size = 2",
+  )
+  expect options_beside(
+    "{heir}\nONE = Widget()\n{replacing}",
+    "{each("Widget()", "ONE")}.draw(**kw)",
+  ) == "size 1 by Widget._body, others refused"
+}

@@ -1,5 +1,5 @@
 // The files that were read, and what each name in them stands for.
-part classes
+part classes, settings
 
 import ./changes
 import ./syntax { Class, Expr, Function, Global, Import, Module }
@@ -24,7 +24,9 @@ pub type Project {
   folders: Set<Text> = Set(),
   top_level: Map<Text, List<Text>> = Map(),  // the places that `import name` could mean
   changed: Set<Meaning> = Set(),
-  orders: Map<ClassId, List<Ancestor>> = Map(),  // in which each class and its bases are searched
+  settings: Map<Attribute, Set<Owner?>> = Map(),  // whose attributes the files can set
+  words: Set<Text> = Set(),                       // those of every module
+  orders: Map<ClassId, List<Ancestor>> = Map(),   // in which each class and its bases are searched
 }
 
 // What one search has been through.
@@ -40,6 +42,7 @@ pub fn Project.new(take files: List<File>) -> Project {
   var project = Project { files, places }
   for index, file in project.files {
     project.modules[project.places[index]] = index
+    project.words.extend(file.module.words)
     var folder = folder_of(file.path)
     while not folder.is_empty() {
       project.folders.add(folder)
@@ -57,7 +60,9 @@ pub fn Project.new(take files: List<File>) -> Project {
 
   for class in project.classes() { project.add_order(class) }
 
-  var changed = changes.changed_tables(project)
+  found = changes.of(project)
+  project.settings = found.settings
+  var changed = found.tables
   for index, file in project.files {
     for expr in file.module.changed {
       if project.meaning(index, expr) is some(meaning) { changed.add(meaning) }
@@ -74,6 +79,16 @@ pub fn Project.new(take files: List<File>) -> Project {
     :function(id) = meaning else continue
     edit function = project.files[id.file].module.functions[id.index]
     function.wrapped_by = "another definition of {function.name}"
+  }
+
+  // An object keeps its class whatever is done to it.
+  changed.retain(meaning => project.class_made_for(meaning) is none or found.rebound.has(meaning))
+
+  for id in project.classes() {
+    if found.rebound.has(:class(id)) or project.may_be_set(on_object(id, "__new__"), true) {
+      edit class = project.files[id.file].module.classes[id.index]
+      class.wrapped_by = "another definition of {class.name}"
+    }
   }
 
   project.changed = changed

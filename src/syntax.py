@@ -10,7 +10,7 @@ import warnings
 
 from stet import (
     Argument, Arm, Attempt, BadSyntax, Binding, Call, Class, Comparison, Constant, ConstantKind, Entry, Expr, Form,
-    Function, Global, Import, Loop, Module, Parameter, Passing, Receives, Role, Star, Statement, Target,
+    Function, Global, Import, Loop, Module, Origin, Parameter, Passing, Receives, Role, Star, Statement, Target,
 )
 
 LONGEST_SOURCE = 60
@@ -139,6 +139,8 @@ def operators(node):
             return f"In place {type(operator).__name__}"
         case ast.FormattedValue(conversion=conversion):
             return f"Format {conversion}"
+        case ast.Attribute(ctx=ast.Del()):
+            return "Delete"
         case ast.JoinedStr() | ast.List():
             return type(node).__name__
 
@@ -283,6 +285,7 @@ class ModuleReader:
         self.partial_names = {"functools.partial"}
         self.partial_ids = {}  # From the node of each call that may be a partial to its id.
         self.methods = []
+        self.words = set()
         self.changed = []
         self.lent = []
         self.depth = 0
@@ -318,7 +321,7 @@ class ModuleReader:
         top.add_body("<module>", 1, Scope(self, data, self.tree.body).block(self.tree.body))
         return Module(
             self.functions, self.classes, names | self.members, stars, exports(names, self.changed), self.methods,
-            self.changed, self.lent,
+            sorted(self.words), self.changed, self.lent,
         )
 
     def mangled(self, name):
@@ -387,7 +390,8 @@ class Scope:
         self.body = list(body)
         self.imports = {}  # What each name that's bound by an import stands for.
         self.aliases = {}  # For each name, the globals that it may be, or be a part of.
-        self.receiver = None  # In a method, the position of its class and the name of its `self` or `cls`.
+        self.receiver = None  # In a method, its role and the name of its `self` or `cls`.
+        self.origins = {}
 
         # Walking the tree is slow, so it's only done where it could find something.
         nested = [each for each in own_nodes(self.body) if isinstance(each, SCOPES)] if variables else []
@@ -413,12 +417,15 @@ class Scope:
 
         aliases = {each.name: self.globals_in(default) for each, default in zip(parameters, defaults)}
         name, role, decorators = self.heading(node)
-        receiver = (role.class_, positional[0].arg) if role and role.receives != Receives.nothing and positional else None
-        body = self.inner_block(node.body, aliases | {extra_positions: {}, catch_all: {}}, True, receiver)
+        receiver = (role, positional[0].arg) if role and role.receives != Receives.nothing and positional else None
+        inner = self.inner_scope(node.body, aliases | {extra_positions: {}, catch_all: {}}, True, receiver)
+        body = inner.block(node.body)
 
         wrapped_by = next((f"@{each}" for each in decorators if each not in HARMLESS_DECORATORS), None)
         is_generator = "yield" in self.module.keywords and any(isinstance(each, YIELDS) for each in own_nodes(node.body))
-        function = Function(name, node.lineno, parameters, extra_positions, catch_all, body, is_generator, wrapped_by, role)
+        function = Function(
+            name, node.lineno, parameters, extra_positions, catch_all, body, is_generator, wrapped_by, role, inner.origins,
+        )
         self.module.positions[node] = len(self.module.functions)
         self.module.functions.append(function)
         return self.module.positions[node]
@@ -440,14 +447,14 @@ class Scope:
 
         outer_name, module.class_name = module.class_name, node.name
         members = MemberScope(self, node, position).read()
-        self.add_body(node.name, node.lineno, self.inner_block(node.body, {}, False))
+        self.add_body(node.name, node.lineno, self.inner_scope(node.body, {}, False).block(node.body))
         body = len(module.functions) - 1
         module.class_name = outer_name
         for each in node.body:
             if isinstance(each, FUNCTIONS):
                 module.methods.append((node.name if each.name == "__init__" else each.name, module.positions[each]))
 
-        bases = [self.global_named(each) or self.expr(each) for each in node.bases]
+        bases = [self.code_named(each) or self.expr(each) for each in node.bases]
         wrappers = [f"@{each}" for each in self.decorators(node)]
         wrappers += [module.source(each) for each in node.keywords if each.arg in ("metaclass", None)]
         wrappers += [f"{node.name}.{each}" for each in ("__new__", "__getattribute__") if each in members]
@@ -455,13 +462,13 @@ class Scope:
         return position
 
     def add_body(self, name, line, body):
-        self.module.functions.append(Function(name, line, [], None, None, body, False, None, None))
+        self.module.functions.append(Function(name, line, [], None, None, body, False, None, None, {}))
 
     def visible(self):
         """A method can't see the names in its class, but a lambda can see a comprehension's."""
         return self.enclosing | {name for name, known_as in self.variables.items() if self.is_function or name != known_as}
 
-    def inner_block(self, body, parameters, is_function, receiver=None):
+    def inner_scope(self, body, parameters, is_function, receiver=None):
         """`parameters` has the globals that each one's default may be."""
         nodes = list(own_nodes(body))
         names = {*parameters, *map(bound_name, nodes)} - {None}
@@ -472,7 +479,30 @@ class Scope:
         inner.imports = {name: each for name, each in self.imports.items() if name not in names}
         inner.aliases = {name: each for name, each in self.aliases.items() if name not in names} | parameters
         inner.note_changes(nodes, body)
-        return inner.block(body)
+        inner.origins = {
+            name: each for name, each in self.origins.items() if name not in names and self.variables.get(name, name) == name
+        }
+        inner.note_origins(nodes, parameters)
+        return inner
+
+    def note_origins(self, nodes, parameters):
+        found = {self.receiver[1]: Origin.receiver(self.receiver[0])} if self.receiver else {}
+        for node in nodes:
+            match node:
+                case ast.Assign([ast.Name(name)], ast.Call(callee)) | ast.AnnAssign(ast.Name(name), _, ast.Call(callee)):
+                    if name in self.variables and (code := self.code_named(callee)):
+                        found[name] = Origin.call_of(code)
+        if found:
+            counts = collections.Counter([*parameters, *self.rebound, *map(bound_name, nodes)])
+            self.origins |= {name: each for name, each in found.items() if counts[name] == 1}
+
+    def code_named(self, node):
+        """Like global_named, but a global goes by its own name, as an import may be only one of its bindings."""
+        root = node
+        while isinstance(root, ast.Attribute):
+            root = root.value
+        if isinstance(root, ast.Name):
+            return self.global_named(node) if root.id in self.variables or root.id in self.enclosing else self.expr(node)
 
     def note_changes(self, nodes, body):
         sure_to_run = set(body)
@@ -705,6 +735,8 @@ class Scope:
     def form(self, node):
         match node:
             case ast.Constant(value):
+                if isinstance(value, str) and value.isidentifier():
+                    self.module.words.add(value)
                 return constant(value)
             case ast.UnaryOp(ast.USub(), ast.Constant(int() | float() as value)):
                 return constant(-value)
@@ -715,8 +747,8 @@ class Scope:
             case ast.Lambda():
                 return self.nested(node, getattr(node, "definition", None) or self.definition("<lambda>", node))
             case ast.Call(ast.Name("super") as callee, [], []) if self.receiver:
-                position, name = self.receiver
-                values = self.made(node, Form.class_(position, [])), self.expr(ast.copy_location(ast.Name(name), node))
+                role, name = self.receiver
+                values = self.made(node, Form.class_(role.class_, [])), self.expr(ast.copy_location(ast.Name(name), node))
                 arguments = [Argument(node.lineno, Passing.position, each) for each in values]
                 return Form.call(Call(node.lineno, self.expr(callee), arguments))
             case ast.Name(name) if name in self.variables:
@@ -821,8 +853,11 @@ class Scope:
 
     def argument(self, node):
         match node:
+            case ast.keyword(None, value):
+                passing = Passing.keywords
             case ast.keyword(name, value):
-                passing = Passing.keyword(name) if name else Passing.keywords
+                passing = Passing.keyword(name)
+                self.module.words.add(name)
             case ast.Starred(value):
                 passing = Passing.positions
             case value:

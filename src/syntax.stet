@@ -15,6 +15,7 @@ pub data Module {
   exports: List<Text>?,  // the names in `__all__`
   // each by the name that calls it, which for `__init__` is its class's
   methods: List<(Text, Size)>,
+  words: List<Text>,    // its keywords, and its strings that could be names
   changed: List<Expr>,  // names from outside a function that some code changes in place
   lent: List<Expr>,     // those changed by another name, or passed to a call made for its effects
 }
@@ -43,6 +44,9 @@ pub data Class {
 pub data Role { class: Size, receives: Receives }
 pub type Receives = object | class | nothing
 
+// Where the value of a local that's only bound once comes from.
+pub type Origin = receiver(Role) | call_of(Expr)
+
 pub data Function {
   name: Text,  // such as `Widget.render`, if it's a method
   line: Int,
@@ -53,6 +57,7 @@ pub data Function {
   is_generator: Bool,
   wrapped_by: Text?,  // a decorator, or other code that may come between it and its callers
   role: Role?,        // none unless it's a method
+  origins: Map<Text, Origin>,
 }
 
 pub data Parameter { name: Text, by_position: Bool, by_name: Bool, default: Expr? }
