@@ -4,7 +4,9 @@
 part owners
 
 import ./holdings { Holding, Holdings, Key, just }
-import ./project { Attribute, ClassId, FunctionId, Meaning, Owner, Project }
+import ./project {
+  Attribute, ClassId, FunctionId, Lookup, Meaning, Owner, Project, classes_among, initializer,
+}
 import ./syntax { Argument, Arm, Call, Expr, Statement, Target }
 import ./trace
 
@@ -42,7 +44,10 @@ type Walker {
   changes: Changes = Changes {},
   globals: Map<Meaning, Holdings> = Map(),
   methods: Map<Text, List<FunctionId>> = Map(),
-  // the tables that have been put in each global, or in each `.attribute`
+  heirs: Map<ClassId, List<ClassId>> = Map(),  // each class, and all that inherit from it
+  bodies: Map<FunctionId, ClassId> = Map(),
+  class_values: Map<Text, List<Meaning>> = Map(),  // the members with each name, apart from methods
+  // the tables that have been put in each global or `.attribute`, or returned by each `method()`
   stored: Variables = Map(),
   captured: Map<FunctionId, Variables> = Map(),  // what each nested function can see around it
   results: Map<(FunctionId, Meaning?), Map<Start, Holdings>> = Map(),
@@ -56,6 +61,8 @@ pub fn of(project: Project) -> Changes {
     }
   }
 
+  for class in project.classes() { walker.add_class(class) }
+
   // One function may store a table where an earlier one looked for it.
   loop {
     stored = copy walker.stored
@@ -65,6 +72,7 @@ pub fn of(project: Project) -> Changes {
       }
     }
 
+    walker.store_results()
     if walker.stored == stored { return walker.changes }
     walker.results.clear()
     walker.globals.clear()
@@ -165,6 +173,7 @@ fn Walker.run(edit self, block: [Statement]) {
       :evaluate(expr) => {
         value = @evaluate(expr)
         if expr.operators == "Delete" { @assign(:attribute(expr), Holdings()) }
+        if expr.form is :call(call) { @lend_members(call) }
         if expr.form is :keeping(_) { @frame.produced.include(value) }
         if expr.form is :draining(_) { @frame.produced.include(value.under(:any)) }
       }
@@ -281,7 +290,10 @@ fn Walker.store_in(edit self, place: Expr, added: Holdings) {
   match place.form {
     :outer(name) => @store(name, added)
     :local(name) if @frame.is_top_level => @store(name, added)
-    :attribute(_, name) => @store(@attribute_key(name), added)
+    :attribute(_, name) => {
+      @store(@attribute_key(name), added)
+      @store(".{name}", added.of_classes())  // A class's heirs may be in other files.
+    }
     else => {}
   }
 }
@@ -341,12 +353,14 @@ fn Walker.evaluate(edit self, expr: Expr) -> Holdings {
     :outer(_) | :imported(_) => panic("a global always has a meaning")
     :local(name) => {
       value = copy @frame.variables.get(name) else Holdings()
-      if not @frame.is_top_level or @is_rebound_global(name) { return value }
+      if not @frame.is_top_level { return value.or_else(@members_read_by(expr)) }
+      if @is_rebound_global(name) { return value }
       value.or_else(@evaluate(Expr { ..expr, form: :outer(name) }))
     }
     :attribute(owner, name) => {
       value = @evaluate(owner)
-      if name == "__dict__" { just(:attributes(@owner_of(owner))) } else { @attribute(value, name) }
+      if name == "__dict__" { return just(:attributes(@owner_of(owner))) }
+      @attribute(value, name).or_else(@members_read_by(expr))
     }
     :item(container, key) => {
       _ = @evaluate(key)
@@ -431,7 +445,7 @@ fn Walker.only_read(edit self, parts: [Expr]) -> Holdings {
 
 fn Walker.attribute(edit self, owner: Holdings, name: Str) -> Holdings {
   if is_mutator(name) { @note_change(owner) }
-  var value = @stored_in(@attribute_key(name))
+  var value = @stored_in(@attribute_key(name)).or_else(@stored_in(".{name}"))
   for thing in owner.things() {
     if thing is :module(place) { value.include(@value_of(@project.member(place, name))) }
   }
@@ -457,15 +471,42 @@ fn Walker.call(edit self, call: Call) -> Holdings {
   passed = @passed(call.arguments)
   if callee.things().any(thing => thing is :function(_)) { return @apply(callee, passed) }
 
-  :attribute(_, name) | :outer(name) | :local(name) = call.callee.form else return Holdings()
+  known = @call_on_class(call.callee, callee, passed)
+  :attribute(_, name) | :outer(name) | :local(name) =
+    call.callee.form else return known else Holdings()
   result = @call_builtin(call, name, owner, passed)
+  result.or_else(known else @call_by_name(name, passed))
+}
 
-  // Which class an object has isn't known, so a method is only followed if no other has its name.
-  some([id]) = @methods.get(name) else return result
-  if passed.positions.or_else(passed.keywords).tables().is_empty() { return result }
-  is_static = @project.function(id).role?.receives == :nothing
-  positions = shifted(passed.positions, if is_static { 0 } else { 1 })
-  result.or_else(@enter(id, Passed { ..passed, positions }))
+// Where an object's class isn't known, a global table is only followed into a method if no other
+// has its name. A class's table is followed into each of them.
+fn Walker.call_by_name(edit self, name: Str, take passed: Passed) -> Holdings {
+  var result = @stored_in("{name}()")
+  if @methods.get(name)?.size != 1 {
+    passed = Passed {
+      positions: passed.positions.of_classes(),
+      keywords: passed.keywords.of_classes(),
+    }
+  }
+
+  if not passed.may_change() { return result }
+  for id in copy @methods.get(name) else [] {
+    is_static = @project.function(id).role?.receives == :nothing
+    result.include(@enter_method(id, passed, not is_static))
+  }
+
+  result
+}
+
+fn Passed.may_change(self) -> Bool {
+  @positions.or_else(@keywords).all.any(each => each.thing is not :function(_) | :module(_))
+}
+
+fn Walker.enter_method(edit self, id: FunctionId, passed: Passed, is_bound: Bool) -> Holdings {
+  @enter(id, Passed {
+    positions: shifted(passed.positions, if is_bound { 1 } else { 0 }),
+    keywords: copy passed.keywords,
+  })
 }
 
 fn Walker.apply(edit self, callee: Holdings, passed: Passed) -> Holdings {
@@ -536,6 +577,8 @@ fn Walker.call_builtin(
     }
     "deepcopy" => first.deep_copy(@frame.defining)
     "list" | "tuple" | "sorted" | "reversed" => @made(shifted(first, none))
+    "getattr" if call.arguments is [object, attribute, ..] =>
+      @call_getattr(object.value, attribute.value)
     "vars" if call.arguments is [object] => just(:attributes(@owner_of(object.value)))
     "partial" => @apply(first, Passed { ..passed, positions: shifted(passed.positions, -1) })
     else => Holdings()

@@ -143,7 +143,10 @@ pub fn Project.find(self, lookup: Lookup) -> Member {
 
   for each in @searched(lookup) {
     :class(id) = each.meaning else return :unknown(each.name)
-    if @own_member(id, lookup.name) is some(meaning) { return @unless_replaced(lookup, meaning) }
+    meaning = @own_member(id, lookup.name) else continue
+    is_bound_again =
+      meaning is :unknown(global, _) and @class(id).members.get(lookup.name) == global
+    return if is_bound_again { :changeable } else { @unless_replaced(lookup, meaning) }
   }
 
   if @may_be_set(lookup, true) { :changeable } else { :missing }
@@ -154,19 +157,24 @@ fn Project.unless_replaced(self, lookup: Lookup, take meaning: Meaning) -> Membe
     function = @function(id)
     other = "another definition of {function.name}"
     if function.wrapped_by == other or @may_be_set(lookup, true) { return :unknown(other) }
-  } else if @changed.has(meaning) or meaning is :unknown(_, _) or @may_be_set(lookup, false) {
+  } else if @changed.has(meaning) or @may_be_set(lookup, false) {
     return :changeable
   }
 
   :written(meaning)
 }
 
-// Returns the method that's written for a lookup, even if unknown code may take its place.
-pub fn Project.written_method(self, lookup: Lookup) -> FunctionId? {
-  for class in classes_among(@searched(lookup)) {
-    meaning = @own_member(class, lookup.name) else continue
-    return if meaning is :function(id) { id } else { none }
+// Returns what's written for a lookup, even if something else may take its place.
+pub fn Project.written(self, lookup: Lookup) -> Meaning? {
+  for each in @searched(lookup) {
+    if each.meaning is :class(id) and @own_member(id, lookup.name) is some(meaning) {
+      return meaning
+    }
   }
 
   none
+}
+
+pub fn Project.written_method(self, lookup: Lookup) -> FunctionId? {
+  if @written(lookup) is some(:function(id)) { id } else { none }
 }

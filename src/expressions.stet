@@ -132,7 +132,8 @@ fn Tracer.attribute(
   for atom in owner.atoms {
     match atom {
       :object(_, _) if not is_certain => result.include(unknown(expr))
-      _ if lookup_on(atom, name) is some(lookup) => result.include(@member(lookup, expr, is_called))
+      _ if lookup_on(atom, name) is some(lookup) =>
+        result.include(@member(edit state, lookup, expr, is_called))
       :module(place) =>
         result.include(@value_of(edit state, @project.member(place, name), expr.source))
       :dictionary(id) if can_follow => result.include(only(:method(id, name)))

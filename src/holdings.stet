@@ -1,6 +1,6 @@
 // The global tables that a Python value may be or contain, and the code that may lead to them. Most
 // values have none.
-import ./project { ClassId, FunctionId, Meaning, Owner }
+import ./project { ClassId, FunctionId, Meaning, Owner, is_member }
 
 // A table stands for the global itself, and for each dictionary, list or set that's written in it.
 pub type Thing =
@@ -51,6 +51,11 @@ pub fn Holdings.without_tables_but(self, kept: Meaning?) -> Holdings {
   Holdings {
     all: @all.filter(each => if each.thing is :table(global) { global == kept } else { true }),
   }
+}
+
+// Returns just the tables that are written in a class's body.
+pub fn Holdings.of_classes(self) -> Holdings {
+  Holdings { all: @all.filter(each => each.thing is :table(:value(_, name)) and is_member(name)) }
 }
 
 // Returns a new container that has this value under `key`.

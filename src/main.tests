@@ -1062,3 +1062,68 @@ test "a class's list is in its place among the functions, and its methods follow
     """
   expect_run([("kit.py", kit)], "kit.py", CommandResult { stdout })
 }
+
+test "a value in a class's body comes from the nearest class, unless it can be set again"
+    with scenarios {
+  kit = `
+    def _tag(text="", color="black", size=12):
+        return f"<font color={color} size={size}>{text}</font>"
+
+    class Note:
+        color = "grey"
+        extras = {"size": 10}
+
+        def show(self, **kw):
+            kw.setdefault("color", self.color)
+            return _tag(**{**self.extras, **kw})
+
+    class Alert(Note):
+        color = "red"
+
+    class Banner:
+        ink = "green"
+
+        def dim(self):
+            self.ink = "silver"
+
+        def show(self, **kw):
+            kw.setdefault("color", self.ink)
+            return _tag(**kw)
+    `
+  stdout = """
+    Note (kit.py:4)
+      It has no named options.
+      Any other name is refused.
+
+    Note.show (kit.py:8)
+      OPTION  DEFAULT  USED BY
+      color   'grey'   _tag
+      size    10       _tag
+      text    ''       _tag
+      Any other name is refused.
+
+    Alert (kit.py:12)
+      It has no named options.
+      Any other name is refused.
+
+    Alert.show (kit.py:8)
+      OPTION  DEFAULT  USED BY
+      color   'red'    _tag
+      size    10       _tag
+      text    ''       _tag
+      Any other name is refused.
+
+    Banner (kit.py:15)
+      It has no named options.
+      Any other name is refused.
+
+    Banner.show (kit.py:21)
+      OPTION  DEFAULT   USED BY
+      color   self.ink  _tag
+      size    12        _tag
+      text    ''        _tag
+      Any other name is refused.
+
+    """
+  expect_run([("kit.py", kit)], "kit.py", CommandResult { stdout })
+}

@@ -33,14 +33,51 @@ fn Tracer.is_certain(edit self, owner: Value, attribute: Expr) -> Bool {
   class is not none and not @trace.uncertain.has(site) and not @watch.uncertain.has(site)
 }
 
-fn Tracer.member(self, lookup: Lookup, expr: Expr, is_called: Bool) -> Value {
+fn Tracer.member(
+  edit self,
+  edit state: State,
+  lookup: Lookup,
+  expr: Expr,
+  is_called: Bool,
+) -> Value {
   if lookup.name == "__class__" and lookup.object is some(class) { return only(:class(class)) }
+
+  match @project.find(lookup) {
+    :written(meaning) if meaning is not :function(_) =>
+      return @class_value(edit state, lookup, meaning, expr)
+    :changeable if not is_called => return only(:external(expr.source, false))
+    else => {}
+  }
 
   // A decorator may have made a property of it, unless it takes options. `x[key]` isn't followed.
   is_method = not lookup.name.ends_with("item__")
     and @project.written_method(lookup) is some(id)
     and (@project.function(id).wrapped_by is none or @project.function(id).catch_all is not none)
   if is_called or is_method { only(:member(lookup)) } else { unknown(expr) }
+}
+
+fn Tracer.class_value(
+  edit self,
+  edit state: State,
+  lookup: Lookup,
+  meaning: Meaning,
+  expr: Expr,
+) -> Value {
+  // A base that wasn't read may make something else of `Color.RED`, as Enum does.
+  is_inside = lookup.object is not none
+    or (@own_class() is some(own) and @project.inherits(lookup.class, own))
+  if not is_inside and @project.order(lookup.class).any(each => each.meaning is not :class(_)) {
+    return only(:external(expr.source, false))
+  }
+
+  value = @value_of(edit state, meaning, expr.source)
+  if value.atoms.any(atom => @may_be_descriptor(atom)) { unknown(expr) } else { value }
+}
+
+// Whether reading this from a class may give something else, as a function gives a bound method.
+fn Tracer.may_be_descriptor(self, atom: Atom) -> Bool {
+  atom is :function(_) | :member(_)
+    or (atom is :object(class, _) and @project.find(on_object(class, "__get__")) != :missing)
 }
 
 // Returns the result of `type(x)` or `super(Class, x)`, if the class of x is known.

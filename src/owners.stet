@@ -2,6 +2,17 @@ part of changes
 
 // Works out whose attributes the code reads and sets, from how each owner is written.
 
+fn Walker.add_class(edit self, class: ClassId) {
+  project = @project
+  @bodies[FunctionId { file: class.file, index: project.class(class).body }] = class
+  for base in classes_among(project.order(class)) { @heirs.get_or_insert(base, []).push(class) }
+  for name, _ in project.class(class).members {
+    if project.own_member(class, name) is some(meaning) and meaning is not :function(_) {
+      @class_values.get_or_insert(name, []).push(meaning)
+    }
+  }
+}
+
 // Returns none if it may be any object.
 fn Walker.owner_of(self, expr: Expr) -> Owner? {
   if @global_named(expr) is some(meaning) {
@@ -36,6 +47,113 @@ fn Walker.global_named(self, expr: Expr) -> Meaning? {
     @project.meaning(@frame.file, Expr { ..expr, form: :outer(name) })
   } else {
     @project.meaning(@frame.file, expr)
+  }
+}
+
+// Returns each member that this owner may find under a name.
+fn Walker.members_of(self, owner: Owner, name: Str, after: ClassId? = none) -> List<Meaning> {
+  classes: List<ClassId> = if owner.is_exact { [owner.class] } else { @heirs[owner.class] }
+  found = classes.filter_map(class => {
+    if after is some(start) and not @project.inherits(class, start) { return none }
+    @project.written(Lookup { class, name, after })
+  })
+
+  Set.of(found).keys()
+}
+
+// Returns the class in `super(Class, self)`.
+fn Walker.class_before(self, expr: Expr) -> ClassId? {
+  :call(Call { callee, arguments: [first, _], .. }) = expr.form else return none
+  if callee.form != :outer("super") { return none }
+  if first.value.form is :class(index, _) {
+    ClassId { file: @frame.file, index }
+  } else {
+    @owner_of(first.value)?.class
+  }
+}
+
+// Returns the values of classes that an attribute may be, or a variable in a class's body.
+fn Walker.members_read_by(edit self, expr: Expr) -> Holdings {
+  match expr.form {
+    :attribute(owner, name) => @values_of(owner, name)
+    :local(name)
+      if @frame.function is some(id)
+        and @bodies.get(id) is some(class)
+        and @project.own_member(class, name) is some(meaning) => @value_of(meaning)
+    else => Holdings()
+  }
+}
+
+fn Walker.values_of(edit self, owner: Expr, name: Str) -> Holdings {
+  var value = Holdings()
+  if not @class_values.has(name) { return value }
+
+  members = if @owner_of(owner) is some(known) {
+    @members_of(known, name, @class_before(owner))
+  } else {
+    copy @class_values[name]
+  }
+
+  for member in members {
+    if member is not :function(_) { value.include(@value_of(member)) }
+  }
+
+  value
+}
+
+fn Walker.call_getattr(edit self, owner: Expr, attribute: Expr) -> Holdings {
+  if key_of(attribute) is :name(name) { @values_of(owner, name) } else { Holdings() }
+}
+
+// Follows a call that makes an object, or that of a method whose owner is known. Otherwise it
+// returns none. `value` is what the callee may be.
+fn Walker.call_on_class(edit self, callee: Expr, value: Holdings, passed: Passed) -> Holdings? {
+  var methods = List<(Meaning, Bool)>()  // and whether each is called on an object
+  var made =
+    value.things().filter_map(thing => if thing is :class(class) { object_of(class) } else { none })
+  if @owner_of(callee) is some(class) and not class.is_object { made.push(class) }
+  for owner in made {
+    methods += @members_of(owner, initializer).map(each => (copy each, true))
+  }
+
+  if callee.form is :attribute(left, name) and @owner_of(left) is some(owner) {
+    methods += @members_of(owner, name, @class_before(left))
+      .map(each => (copy each, owner.is_object))
+  }
+
+  if methods.is_empty() { return none }
+  var result = Holdings()
+  for (method, is_on_object) in methods {
+    :function(id) = method else continue
+    receives = @project.function(id).role?.receives else :object
+    result.include(
+      @enter_method(id, passed, receives == :class or (receives == :object and is_on_object))
+    )
+  }
+
+  result
+}
+
+// Any code may get a class's table from a method or a property that returns it.
+fn Walker.store_results(edit self) {
+  for name, ids in copy @methods {
+    for id in ids {
+      result = @enter(id, Passed {}).of_classes()
+      @store("{name}()", result)
+      if @project.function(id).wrapped_by is not none { @store(".{name}", result) }
+    }
+  }
+}
+
+// A call that's made for its effects may change a class's table, just as it may a global one.
+fn Walker.lend_members(edit self, call: Call) {
+  if call.callee.form is :attribute(_, method) and is_mutator(method) { return }
+  is_in_function = not @frame.is_top_level and @frame.function is some(id) and not @bodies.has(id)
+  for argument in if is_in_function { call.arguments.first_items(1) } else { call.arguments[..] } {
+    if argument.passing is :position | :keyword(_) {
+      lent = @members_read_by(argument.value)
+      @note_change(lent)
+    }
   }
 }
 
