@@ -1,5 +1,7 @@
 // The things that have a list of options.
-import ./project { ClassId, FunctionId, Lookup, Project, classes_among, is_member, on_object }
+import ./project {
+  ClassId, FunctionId, Lookup, Project, classes_among, initializer, is_member, on_object,
+}
 
 // A class's options are those for making one.
 pub type Helper = function(FunctionId) | class(ClassId) | method(Lookup)
@@ -55,6 +57,15 @@ pub fn Helper.place(self, project: Project) -> FunctionId {
     :function(id) => id
     :class(id) => body_of(project, id)
     :method(lookup) => project.written_method(lookup) else body_of(project, lookup.class)
+  }
+}
+
+// Returns the function that gets its arguments.
+pub fn Helper.entry(self, project: Project) -> FunctionId? {
+  match self {
+    :function(id) => id
+    :class(id) => project.written_method(on_object(id, initializer))
+    :method(lookup) => project.written_method(lookup)
   }
 }
 

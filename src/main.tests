@@ -1127,3 +1127,430 @@ test "a value in a class's body comes from the nearest class, unless it can be s
     """
   expect_run([("kit.py", kit)], "kit.py", CommandResult { stdout })
 }
+
+test "options are followed through super(), and making a class is checked" with scenarios {
+  kit = `
+    class Widget:
+        def __init__(self, id=None, color="black", size=12):
+            self.id = id
+            self.color = color
+            self.size = size
+
+    class Button(Widget):
+        def __init__(self, label, **kw):
+            self.label = label
+            self.padding = 4 * kw.pop("size", 1)
+            kw.setdefault("color", "blue")
+            super().__init__(id="button", **kw)
+
+    def submit(**kw):
+        return Button("Send", **kw)
+    `
+  page = `
+    from kit import Button, submit
+    Button("Go", size=2, color="red")
+    Button("Go", colr="red")
+    Button("Go", id="go")
+    submit(sise=2)
+    `
+  stdout = """
+    Widget (kit.py:1)
+      OPTION  DEFAULT  USED BY
+      color   'black'  Widget.__init__
+      id      None     Widget.__init__
+      size    12       Widget.__init__
+      Any other name is refused.
+
+    Button (kit.py:7)
+      OPTION  DEFAULT     USED BY
+      color   'blue'      Widget.__init__
+      label   (required)  Button.__init__
+      size    1           Button.__init__
+      Already supplied by a wrapper: id
+      Any other name is refused.
+
+    submit (kit.py:14)
+      OPTION  DEFAULT  USED BY
+      color   'blue'   Widget.__init__
+      size    1        Button.__init__
+      Already supplied by a wrapper: id, label
+      Any other name is refused.
+
+    page.py:3: misspelled: Button has no option 'colr'. Did you mean 'color'?
+    page.py:4: supplied twice: Button.__init__ already passes 'id' to Widget.__init__.
+    page.py:5: misspelled: submit has no option 'sise'. Did you mean 'size'?
+    Checked 4 calls on 1 page, and found 3 problems.
+
+    """
+  expect_run([("kit.py", kit), ("page.py", page)], "kit.py page.py", CommandResult {
+    exit_code: 1,
+    stdout,
+  })
+}
+
+test "an inherited method has a list for each class, and its calls are checked" with scenarios {
+  base = `
+    class Block:
+        def render(self, **kw):
+            margin = kw.pop("margin", 0)
+            return f"<div style='margin:{margin}'>{self._body(**kw)}</div>"
+
+        def _body(self, text="", align="left"):
+            return f"<p align={align}>{text}</p>"
+
+        def close(self):
+            return "<hr>"
+    `
+  cards = `
+    from .base import Block
+
+    class Card(Block):
+        def _body(self, text="", shade="grey"):
+            return f"<p class={shade}>{text}</p>"
+
+        def preview(self, **kw):
+            kw.setdefault("shade", "white")
+            return self.render(margin=2, **kw)
+    `
+  page = `
+    from kit.base import Block
+    from kit.cards import Card
+    Block().render(align="right")
+    card = Card()
+    card.render(shade="blue", margin=1)
+    card.render(align="right")
+    card.preview(margin=1)
+    card.close()
+    `
+  stdout = """
+    Block (kit/base.py:1)
+      It has no named options.
+      Any other name is refused.
+
+    Block.render (kit/base.py:2)
+      OPTION  DEFAULT  USED BY
+      align   'left'   Block._body
+      margin  0        Block.render
+      text    ''       Block._body
+      Any other name is refused.
+
+    Card (kit/cards.py:3)
+      It has no named options.
+      Any other name is refused.
+
+    Card.preview (kit/cards.py:7)
+      OPTION  DEFAULT  USED BY
+      shade   'white'  Card._body
+      text    ''       Card._body
+      Already supplied by a wrapper: margin
+      Any other name is refused.
+
+    Card.render (kit/base.py:2)
+      OPTION  DEFAULT  USED BY
+      margin  0        Block.render
+      shade   'grey'   Card._body (kit/cards.py:4)
+      text    ''       Card._body (kit/cards.py:4)
+      Any other name is refused.
+
+    page.py:6: misspelled: Card.render has no option 'align'.
+    page.py:7: supplied twice: Card.preview already passes 'margin' to Block.render.
+    Checked 6 calls on 1 page, and found 2 problems.
+
+    """
+  expect_run(
+    [("kit/base.py", base), ("kit/cards.py", cards), ("page.py", page)],
+    "kit page.py",
+    CommandResult { exit_code: 1, stdout },
+  )
+}
+
+test "a class method makes the class that it's called on" with scenarios {
+  kit = `
+    class Link:
+        def __init__(self, url, target="_self"):
+            self.url = url
+            self.target = target
+
+        @classmethod
+        def home(cls, **kw):
+            return cls("/", **kw)
+
+    class Popup(Link):
+        def __init__(self, url, **kw):
+            kw["target"] = kw.pop("window", "_blank")
+            Link.__init__(self, url, **kw)
+
+    class Anchor(Link):
+        def __init__(self, url, **kw):
+            self.url = "#" + url
+    `
+  page = `
+    import kit
+    kit.Popup.home(window="help")
+    kit.Link.home(window="help")
+    kit.Popup("/map", target="map")
+    kit.Anchor("top", target="map")
+    `
+  stdout = """
+    Link (kit.py:1)
+      OPTION  DEFAULT     USED BY
+      target  '_self'     Link.__init__
+      url     (required)  Link.__init__
+      Any other name is refused.
+
+    Link.home (kit.py:7)
+      OPTION  DEFAULT  USED BY
+      target  '_self'  Link.__init__
+      Already supplied by a wrapper: url
+      Any other name is refused.
+
+    Popup (kit.py:10)
+      OPTION  DEFAULT     USED BY
+      url     (required)  Link.__init__
+      window  '_blank'    Link.__init__ as target
+      Swallowed, with no effect: target
+      Any other name is refused.
+
+    Popup.home (kit.py:7)
+      OPTION  DEFAULT   USED BY
+      window  '_blank'  Link.__init__ as target
+      Swallowed, with no effect: target
+      Already supplied by a wrapper: url
+      Any other name is refused.
+
+    Anchor (kit.py:15)
+      OPTION  DEFAULT     USED BY
+      url     (required)  Anchor.__init__
+      Any other name is swallowed.
+
+    Anchor.home (kit.py:7)
+      It has no named options.
+      Already supplied by a wrapper: url
+      Any other name is swallowed.
+
+    page.py:3: misspelled: Link.home has no option 'window'.
+    page.py:4: swallowed: Popup accepts 'target', but nothing uses it.
+    page.py:5: swallowed: Anchor accepts 'target', but nothing uses it.
+    Checked 4 calls on 1 page, and found 3 problems.
+
+    """
+  expect_run([("kit.py", kit), ("page.py", page)], "kit.py page.py", CommandResult {
+    exit_code: 1,
+    stdout,
+  })
+}
+
+test "an unread base, a stored bundle and an uncertain object are unknown code" with scenarios {
+  kit = `
+    import forms
+
+    class Email(forms.Field):
+        def __init__(self, label, **kw):
+            self.label = label
+            kw.setdefault("required", True)
+            super().__init__(**kw)
+
+    class Input:
+        def __init__(self, name, **attrs):
+            self.name = name
+            self.attrs = attrs
+
+        def render(self, color="black", **kw):
+            return f"<input name={self.name} color={color}>"
+
+    def draw(widget, **kw):
+        return widget.render(**kw)
+    `
+  page = `
+    from kit import Email, Input, draw
+    Email("Address", requird=False)
+    Input("q", nmae="r")
+
+    def show(widget):
+        return widget.render(colr="red")
+    `
+  stdout = """
+    Email (kit.py:3) INCOMPLETE
+      OPTION    DEFAULT     USED BY
+      label     (required)  Email.__init__
+      required  True        unknown code (forms.Field)
+      There may be more options, as they reach unknown code: forms.Field
+
+    Input (kit.py:9) INCOMPLETE
+      OPTION  DEFAULT     USED BY
+      name    (required)  Input.__init__
+      There may be more options, as they reach unknown code: an attribute or a global
+
+    Input.render (kit.py:14)
+      OPTION  DEFAULT  USED BY
+      color   'black'  Input.render
+      Any other name is swallowed.
+
+    draw (kit.py:17) INCOMPLETE
+      OPTION  DEFAULT     USED BY
+      widget  (required)  draw
+      There may be more options, as they reach unknown code: widget.render
+
+    Checked 2 calls on 1 page, and found 0 problems.
+
+    """
+  expect_run([("kit.py", kit), ("page.py", page)], "kit.py page.py", CommandResult { stdout })
+}
+
+test "a page's own subclass is checked, and so are its super() calls" with scenarios {
+  kit = `
+    class Table:
+        def __init__(self, border=0):
+            self.border = border
+
+        def row(self, cells, **kw):
+            return "".join(self._cell(cell, **kw) for cell in cells)
+
+        def _cell(self, text, align="left"):
+            return f"<td align={align}>{text.strip()}</td>"
+    `
+  home = `
+    from kit import Table
+
+    class Prices(Table):
+        def _cell(self, text, currency="$"):
+            return f"<td>{currency}{text}</td>"
+
+    class Ruled(Table):
+        def __init__(self):
+            super().__init__(bordr=1)
+
+    def page():
+        prices = Prices(border=1)
+        good = prices.row(["3"], currency="EUR")
+        return good + prices.row(["4"], curency="EUR")
+    `
+  news = `
+    from sitekit import Table
+    Table(bordr=1)
+    `
+  stdout = """
+    Table (kit.py:1)
+      OPTION  DEFAULT  USED BY
+      border  0        Table.__init__
+      Any other name is refused.
+
+    Table.row (kit.py:5)
+      OPTION  DEFAULT     USED BY
+      align   'left'      Table._cell
+      cells   (required)  Table.row
+      Already supplied by a wrapper: text
+      Any other name is refused.
+
+    home.py:9: misspelled: Table has no option 'bordr'. Did you mean 'border'?
+    home.py:14: misspelled: Prices.row has no option 'curency'. Did you mean 'currency'?
+    news.py:2: not checked: Table comes from a module that wasn't read.
+    Checked 4 calls on 2 pages, and found 2 problems.
+
+    """
+  expect_run(
+    [("kit.py", kit), ("home.py", home), ("news.py", news)],
+    "kit.py home.py news.py",
+    CommandResult { exit_code: 2, stdout },
+  )
+}
+
+const tables = `
+  class Table:
+    def __init__(self, border=0): self.border = border
+    def row(self, **kw): return self._cell(**kw)
+    def _cell(self, align='left'): return str(align)
+    def close(self, rule=True): return str(rule)
+    @classmethod
+    def plain(cls, **kw): return cls(border=0, **kw)
+  class Grid(Table):
+    def _cell(self, span=1): return str(span)
+  class _Hidden(Table): pass
+  `
+
+// Returns the findings for a page that uses those classes, without their places, and its count of
+// calls.
+fn review_of(page: Str) -> Text {
+  var lines = List<Text>()
+  scenarios.run(main, autostart: false, () => {
+    scenarios.write_file("kit.py", tables)
+    scenarios.write_file("page.py", "from kit import Table, Grid, _Hidden\n{page}")
+    for line in run_command("kit.py page.py").stdout.lines() {
+      if line.starts_with("page.py") { lines.push(line.cut(' ').1 else "") }
+      if line.starts_with("Checked") { lines.push(line.words().get(1) else "") }
+    }
+  })
+
+  lines.join(" ")
+}
+
+test "a listed method is checked wherever its object's class is certain" with scenarios {
+  page = each(
+    "Grid().row(spn=1)",
+    "g = Grid()\nshow(g)\ng.title = 1\ng.add(2)\ndef page(): g.row(spn=1)",
+    "def page():\n  g = Grid()\n  return [g.row(spn=n) for n in x()]",
+    "row = Grid().row\nrow(spn=1)",
+    "Grid.row(Grid(), spn=1)",
+    "import functools\ndef page(): return functools.partial(Grid().row, spn=1)",
+    "class Page: top = lambda self: Grid().row(spn=1)",
+    "class Page: parts = \{'top': lambda: Grid().row(spn=1)}",
+  )
+  expect review_of(page) == "misspelled: Grid.row has no option 'spn'. Did you mean 'span'? 2"
+  expect review_of(page.replace("spn", "span")) == "2"
+}
+
+test "other calls of methods are neither checked nor counted" with scenarios {
+  (page, count) = each(
+    ("Table().close(rul=1); Table()._cell(algn=1); Table().other(algn=1)", "3"),
+    ("t = Table()\nif False: t = Grid()\nt.row(span=1)", "2"),
+    ("for t in (Table(), Grid()): t.row(span=1)", "2"),
+    ("t = Table()\ndef page(): t.row(span=1)\nt = Grid()", "2"),
+    ("def page(t=Table()): t.row(span=1)", "1"),
+    ("class Own(Table):\n  def go(self): self.row(span=1); Table.__init__(self, bordr=1)", "0"),
+    ("class Own:\n  def __init__(self, **kw): super().__init__(a=1)\nOwn(a=1)", "0"),
+    ("_Hidden(bordr=1).row(algn=1)", "0"),
+  )
+  expect review_of(page) == count
+}
+
+test "a method that's called on its class is judged by the object that it's given" with scenarios {
+  expect review_of("Table.row(Grid(), span=1)") == "2"
+  expect review_of("def page(t): Table.row(t, span=1)") == "1"
+  expect review_of("Table.row(Table(), span=1)") == "misspelled: Table.row has no option 'span'. 2"
+}
+
+test "a super() call is reported against its base, and traced with the subclass's overrides"
+    with scenarios {
+  own =
+    "class Mix: pass\nclass Own(Mix, Grid):\n  def _cell(self, unit=1): str(unit)\n  def go(self): "
+  parent = each("super()", "super(Own, self)")
+  expect review_of("{own}{parent}.row(unit=1); {parent}.close(rul=1)") == "1"
+  expect review_of("{own}{parent}.row(span=1)") == "misspelled: Grid.row has no option 'span'. 1"
+  expect review_of("{own}{parent}.__init__(1, border=1)")
+    == "supplied twice: Grid already gets 'border' from another argument. 1"
+}
+
+test "a subclass is checked inside a page's function too" with scenarios {
+  expect review_of("def page():\n  from kit import Grid\n  class Own(Grid): pass\n  Own(shade=1)")
+    == "misspelled: Own has no option 'shade'. 1"
+}
+
+test "an option that's supplied twice names each method by the class it's written in"
+    with scenarios {
+  expect review_of("Grid.plain(border=1)")
+    == "supplied twice: Table.plain already passes 'border' to Table.__init__. 1"
+  expect review_of("Grid(1, border=1)")
+    == "supplied twice: Grid already gets 'border' from another argument. 1"
+}
+
+test "a page isn't checked if its class comes from a module that wasn't read" with scenarios {
+  page = each(
+    "site.Table(bordr=1)",
+    "site.Table.plain(bordr=1)",
+    "class Own(site.Table): pass\nOwn(bordr=1)",
+    "class Own(site.Table):\n  def __init__(self): super().__init__(bordr=1)",
+  )
+  expect review_of("import site\n{page}")
+    == "not checked: Table comes from a module that wasn't read. 0"
+  expect review_of("import site\nsite.row(algn=1); site.Sheet.plain(); site.Table.close()") == "0"
+}

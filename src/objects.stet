@@ -84,6 +84,10 @@ fn Tracer.may_be_descriptor(self, atom: Atom) -> Bool {
 fn Tracer.about_class(self, builtin: Str, arguments: Arguments) -> Atom? {
   match (builtin, arguments.positional[..]) {
     ("builtins.type", [Value { atoms: [:object(class, _)] }]) => :class(class)
+    // A page's method is checked for the class that it's written in.
+    ("builtins.super", [Value { atoms: [:class(class)] }, _])
+      if @is_on_page() and @own_class() == class =>
+        :parent(Lookup { ..on_object(class, ""), after: class })
     ("builtins.super", [Value { atoms: [:class(after)] }, Value { atoms: [receiver] }]) => {
       start = try lookup_on(receiver, "")
       if @project.inherits(start.class, after) { :parent(Lookup { ..start, after }) } else { none }

@@ -2,10 +2,11 @@
 import ./check { Checker, Finding }
 import ./helpers { Helper }
 import ./listing { Listing }
-import ./project { FunctionId, Project }
+import ./project { ClassId, FunctionId, Lookup, Project, classes_among, initializer, on_object }
 import ./trace { TooTangled, UnreadCall }
 
-pub data Located { file: Size, line: Int, helper: Helper, finding: Finding }
+// `name` is what the finding calls its helper.
+pub data Located { file: Size, line: Int, helper: Helper, name: Text, finding: Finding }
 
 // A function or a call that's too tangled to follow, or a page whose helper wasn't read.
 pub data Skipped { file: Size, line: Int, reason: Reason }
@@ -41,6 +42,7 @@ pub fn review(
 
   var own_lists = Map<Helper, Listing>(), checkers = Map<Helper, Checker>()
   var checked = Set<(Int, Int)>(), findings = Set<Located>(), skipped = Set<Skipped>()
+  scope = Scope { project, pages: Set.of(pages), helper_files, listed: Set.of(lists.keys()) }
   listed = Set.of(lists.map((helper, _) => helper.name(project)))
 
   for file in pages {
@@ -63,14 +65,8 @@ pub fn review(
         invariant are_for(checkers, lists)
         invariant every found in findings { is_fair(lists, found.helper, found.finding) }
 
-        // A page's own function is a helper too, if it takes any option.
         helper = call.callee
-        if helper is :function(id)
-            and not helper_files.has(id.file)
-            and project.function(id).catch_all is none {
-          continue
-        }
-
+        name = scope.checked_as(helper) else continue
         found = {
           if not checkers.has(helper) {
             list = lists.get(helper)
@@ -91,6 +87,7 @@ pub fn review(
             file,
             line: call.keyword_lines.get(finding.option) else call.line,
             helper,
+            name,
             finding,
           }
         }))
@@ -100,7 +97,7 @@ pub fn review(
     if checked.size == checked_before
         and not helper_files.has(file)
         and unread.min_by(call => call.line) is some(first) {
-      skipped.add(Skipped { file, line: first.line, reason: :unread(first.name) })
+      skipped.add(Skipped { file, line: first.line, reason: :unread(first.name.cut('.').0) })
     }
   }
 
@@ -110,4 +107,41 @@ pub fn review(
     findings: findings.keys().sorted_by(each => (each.file, each.line)),
     skipped: skipped.keys().sorted_by(each => (each.file, each.line)),
   }
+}
+
+// What decides which calls are checked.
+type Scope { project: read Project, pages: Set<Size>, helper_files: Set<Size>, listed: Set<Helper> }
+
+// Returns the name that findings use, or none if calls of this aren't checked.
+fn Scope.checked_as(self, callee: Helper) -> Text? {
+  is_checked = match callee {
+    // A page's own function is a helper too, if it takes any option.
+    :function(id) => @helper_files.has(id.file) or @project.function(id).catch_all is not none
+    :class(id) => @checks(id)
+    :method(lookup) if lookup.after is not none => return @base_name(lookup)
+    :method(lookup) => @checks(lookup.class) and helpers.takes_options(@project, lookup)
+  }
+
+  if is_checked { callee.name(@project) } else { none }
+}
+
+// Whether this is a listed class, or a page's own subclass of one.
+fn Scope.checks(self, class: ClassId) -> Bool {
+  @listed.has(:class(class))
+    or (@pages.has(class.file)
+      and classes_among(@project.order(class)).any(base => @listed.has(:class(base))))
+}
+
+// Names a call through `super()` by the nearest checked base that has the method which it runs, or
+// failing that, one with its name.
+fn Scope.base_name(self, lookup: Lookup) -> Text? {
+  bases = classes_among(@project.searched(lookup))
+    .map(base => if lookup.name == initializer {
+      Helper.class(base)
+    } else {
+      Helper.method(on_object(base, lookup.name))
+    })
+    .filter(base => @checked_as(base) is not none)
+  run = @project.written_method(lookup)
+  (bases.first_where(base => base.entry(@project) == run) else try bases.first()).name(@project)
 }

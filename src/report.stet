@@ -130,7 +130,8 @@ fn finding_text(project: Project, found: Located) -> Text {
   claim result.starts_with("misspelled") == (found.finding.problem is :misspelled(_))
   claim result.starts_with("swallowed") == (found.finding.problem is :swallowed | :swallowed_here)
 
-  helper = found.helper.name(project)
+  helper = found.name
+  entry = found.helper.entry(project).map(id => copy project.function(id).name)
   option = "'{found.finding.option}'"
   match found.finding.problem {
     :misspelled(none) => "misspelled: {helper} has no option {option}."
@@ -139,7 +140,7 @@ fn finding_text(project: Project, found: Located) -> Text {
     :swallowed => "swallowed: {helper} accepts {option}, but nothing uses it."
     :swallowed_here => "swallowed: {helper} doesn't use {option} with these arguments."
     :twice_on_page => "supplied twice: this call of {helper} has {option} twice."
-    :twice_in(_, callee, _) if callee == helper =>
+    :twice_in(_, callee, _) if callee == entry =>
       "supplied twice: {helper} already gets {option} from another argument."
     :twice_in(caller, callee, is_certain) => {
       passes = if is_certain { "already passes" } else { "may already pass" }

@@ -1,6 +1,6 @@
 part of trace
 
-// A call that a page makes of a function in the project.
+// A call that a page makes of a function, a class or a method in the project.
 pub data PageCall {
   callee: Helper,
   node: Int,
@@ -10,7 +10,8 @@ pub data PageCall {
   repeated: List<Text>,  // keywords that the call itself has twice
 }
 
-// A call of something from a module that wasn't read. `name` is what it's called there.
+// A call of something from a module that wasn't read. `name` is what it's called there, such
+// as `button` or `Link.home`.
 pub data UnreadCall { line: Int, name: Text }
 
 pub data Calls { known: List<PageCall> = [], unread: List<UnreadCall> = [] }
@@ -92,12 +93,32 @@ fn Tracer.goes(edit self, test: Expr, passes: Bool, is_possible: Bool) -> Bool {
 }
 
 fn Tracer.note_unread_call(edit self, callee: Value, line: Int) {
-  for atom in callee.atoms {
-    if atom is :external(dotted, true) and edit @survey is some(survey) {
-      survey.calls.unread.push(UnreadCall { line, name: dotted.cut_last('.').1 else dotted })
-    }
+  names = callee.atoms.flat_map(atom => @unread_names(atom))
+  if edit @survey is some(survey) {
+    survey.calls.unread += names.map(name => UnreadCall { line, name })
   }
 }
+
+// Returns the names that this may have in a module that wasn't read.
+fn Tracer.unread_names(self, callee: Atom) -> List<Text> {
+  (class, suffix) = match callee {
+    :external(dotted, true) => {
+      (owner, some(name)) = dotted.cut_last('.') else return [dotted]
+      return [name, "{last_name(owner)}.{name}"]
+    }
+    :class(class) => (class, "")
+    :member(lookup) =>
+      (lookup.class, if lookup.name == initializer { "" } else { ".{lookup.name}" })
+    else => return []
+  }
+
+  @project.order(class).filter_map(base => {
+    :unknown(dotted, true) = base.meaning else return none
+    "{last_name(dotted)}{suffix}"
+  })
+}
+
+fn last_name(dotted: Str) -> Str { dotted.cut_last('.').1 else dotted }
 
 fn Tracer.note_page_call(
   edit self,
@@ -113,17 +134,41 @@ fn Tracer.note_page_call(
   }
 
   for atom in callee.atoms {
-    if atom is :function(id) and edit @survey is some(survey) {
+    if not is_code(atom) { continue }
+    var passed = copy arguments
+    helper = @helper_called(atom, edit passed)
+    if edit @survey is some(survey) {
       survey.calls.known.push(PageCall {
-        callee: :function(id),
+        callee: helper,
         node,
         line: call.line,
-        arguments,
+        arguments: passed,
         keyword_lines,
         repeated,
       })
     }
   }
+}
+
+// If the first argument is a method's object, and its class is certain, it's taken off.
+fn Tracer.helper_called(self, callee: Atom, edit arguments: Arguments) -> Helper {
+  var lookup = match callee {
+    :function(id) => return :function(id)
+    :class(id) => return :class(id)
+    :member(lookup) => copy lookup
+    else => panic("it's code")
+  }
+
+  if lookup.object is none and @project.written_method(lookup) is some(id) {
+    if @project.function(id).role?.receives is some(:class | :nothing) {
+      lookup.object = lookup.class  // It's the same call as one on an object.
+    } else if arguments.positional is [first, ..] and class_of(first) is some(class) {
+      lookup.object = class
+      _ = arguments.positional.remove(0)
+    }
+  }
+
+  :method(lookup)
 }
 
 fn Tracer.may_be_partial(self, callee: Value) -> Bool {
