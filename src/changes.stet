@@ -479,18 +479,20 @@ fn Walker.call(edit self, call: Call) -> Holdings {
 }
 
 // Where an object's class isn't known, a global table is only followed into a method if no other
-// has its name. A class's table is followed into each of them.
+// has its name. A class's table is followed into each of them, unless a dictionary has one too.
 fn Walker.call_by_name(edit self, name: Str, take passed: Passed) -> Holdings {
-  var result = @stored_in("{name}()")
-  if @methods.get(name)?.size != 1 {
+  count = @methods.get(name)?.size else return Holdings()
+  if count > 1 {
+    if is_mutator(name) or not trace.changes_dictionary(name) { return Holdings() }
     passed = Passed {
       positions: passed.positions.of_classes(),
       keywords: passed.keywords.of_classes(),
     }
   }
 
+  var result = @stored_in("{name}()")
   if not passed.may_change() { return result }
-  for id in copy @methods.get(name) else [] {
+  for id in copy @methods[name] {
     is_static = @project.function(id).role?.receives == :nothing
     result.include(@enter_method(id, passed, not is_static))
   }

@@ -170,7 +170,7 @@ fn Tracer.deep_copy(
   result
 }
 
-fn changes_dictionary(method: Str) -> Bool {
+pub fn changes_dictionary(method: Str) -> Bool {
   method is not "get" | "__getitem__" | "copy" | "keys" | "values" | "items"
 }
 

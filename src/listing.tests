@@ -1270,6 +1270,7 @@ test "a class's table is trusted if only a copy of it changes, or another class'
   change = each(
     "  def go(self): t = dict(self.extras); t.clear()",
     "  def go(self, t): t.update(self.extras)",
+    "  def update(self, t): t.update(self.extras)\nclass Third:\n  def update(self, t): t.clear()",
     "  def go(self): return self.fill(1, self.extras)",
     "class Third(Note):\n  extras = \{}\n  def go(self): self.extras.clear()",
   )
