@@ -1303,3 +1303,10 @@ test "a class that's a value of another is followed" {
   code = "class A:\n  kind = None\n  def go(self, **kw): self.kind(**kw)\nclass B(A): kind = Widget\nclass C(B): kind: type"
   expect options_beside(code, "C().go(**kw)") == "color 'black' by Widget.__init__, others refused"
 }
+
+test "self isn't listed once unknown code has had the bundle" {
+  expect options_beside(
+    "class A:\n  def __init__(self, **kw): self.all = kw; kw.pop('a', 1)",
+    "A(**kw)",
+  ) == "a unset by an attribute or a global, incomplete"
+}

@@ -396,7 +396,7 @@ fn Tracer.note_names(edit self, bundle: Bundle) {
 // A method's `self` leaves an entry behind, as any parameter does, but it's no option.
 fn Tracer.note_keys(edit self, bundle: Bundle) {
   for key, entry in bundle.entries {
-    if entry.may_be_present() or not @receivers.has(key) { @trace.names.add(key) }
+    if entry.is_written() or not @receivers.has(key) { @trace.names.add(key) }
   }
 }
 
