@@ -45,6 +45,7 @@ type Walker {
   globals: Map<Meaning, Holdings> = Map(),
   methods: Map<Text, List<FunctionId>> = Map(),
   heirs: Map<ClassId, List<ClassId>> = Map(),  // each class, and all that inherit from it
+  lenders: Set<ClassId> = Set(),  // those whose methods are used on objects of an unrelated class
   bodies: Map<FunctionId, ClassId> = Map(),
   class_values: Map<Text, List<Meaning>> = Map(),  // the members with each name, apart from methods
   // the tables that have been put in each global or `.attribute`, or returned by each `method()`
@@ -65,7 +66,7 @@ pub fn of(project: Project) -> Changes {
 
   // One function may store a table where an earlier one looked for it.
   loop {
-    stored = copy walker.stored
+    (stored, lenders) = (copy walker.stored, walker.lenders.size)
     for file, each in project.files {
       for index in 0..each.module.functions.size {
         _ = walker.enter(FunctionId { file, index }, Passed {})
@@ -73,7 +74,7 @@ pub fn of(project: Project) -> Changes {
     }
 
     walker.store_results()
-    if walker.stored == stored { return walker.changes }
+    if walker.stored == stored and walker.lenders.size == lenders { return walker.changes }
     walker.results.clear()
     walker.globals.clear()
   }
@@ -471,7 +472,7 @@ fn Walker.call(edit self, call: Call) -> Holdings {
   passed = @passed(call.arguments)
   if callee.things().any(thing => thing is :function(_)) { return @apply(callee, passed) }
 
-  known = @call_on_class(call.callee, callee, passed)
+  known = @call_on_class(call, callee, passed)
   :attribute(_, name) | :outer(name) | :local(name) =
     call.callee.form else return known else Holdings()
   result = @call_builtin(call, name, owner, passed)

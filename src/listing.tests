@@ -1310,3 +1310,11 @@ test "self isn't listed once unknown code has had the bundle" {
     "A(**kw)",
   ) == "a unset by an attribute or a global, incomplete"
 }
+
+test "a class's value can be set by a method that it borrows from another" {
+  borrowing = each("def go(self): Other.dim(self)", "dim = Other.dim")
+  expect color_of(
+    "Alert().by_value",
+    "\n  {borrowing}\nclass Other:\n  def dim(self): self.ink = 1",
+  ) == "self.ink"
+}

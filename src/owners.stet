@@ -7,10 +7,18 @@ fn Walker.add_class(edit self, class: ClassId) {
   @bodies[FunctionId { file: class.file, index: project.class(class).body }] = class
   for base in classes_among(project.order(class)) { @heirs.get_or_insert(base, []).push(class) }
   for name, _ in project.class(class).members {
-    if project.own_member(class, name) is some(meaning) and meaning is not :function(_) {
-      @class_values.get_or_insert(name, []).push(meaning)
+    match project.own_member(class, name) else continue {
+      :function(id) => @note_receiver(id, class)
+      value => @class_values.get_or_insert(name, []).push(value)
     }
   }
+}
+
+// Records that a method may get an object of this class for its `self`.
+fn Walker.note_receiver(edit self, method: FunctionId, class: ClassId) {
+  role = @project.function(method).role else return
+  home = ClassId { file: method.file, index: role.class }
+  if not @project.inherits(class, home) { @lenders.add(home) }
 }
 
 // Returns none if it may be any object.
@@ -22,10 +30,10 @@ fn Walker.owner_of(self, expr: Expr) -> Owner? {
 
   match expr.form {
     :local(name) => match try @project.function(try @frame.function).origins.get(name) {
-      :receiver(role) => Owner {
-        class: ClassId { file: @frame.file, index: role.class },
-        is_object: role.receives == :object,
-        is_exact: false,
+      :receiver(role) => {
+        class = ClassId { file: @frame.file, index: role.class }
+        if @lenders.has(class) { return none }
+        Owner { class, is_object: role.receives == :object, is_exact: false }
       }
       :call_of(callee) => object_of(try @project.class_made_by(@frame.file, callee))
     }
@@ -107,7 +115,8 @@ fn Walker.call_getattr(edit self, owner: Expr, attribute: Expr) -> Holdings {
 
 // Follows a call that makes an object, or that of a method whose owner is known. Otherwise it
 // returns none. `value` is what the callee may be.
-fn Walker.call_on_class(edit self, callee: Expr, value: Holdings, passed: Passed) -> Holdings? {
+fn Walker.call_on_class(edit self, call: Call, value: Holdings, passed: Passed) -> Holdings? {
+  callee = call.callee
   var methods = List<(Meaning, Bool)>()  // and whether each is called on an object
   var made =
     value.things().filter_map(thing => if thing is :class(class) { object_of(class) } else { none })
@@ -126,6 +135,13 @@ fn Walker.call_on_class(edit self, callee: Expr, value: Holdings, passed: Passed
   for (method, is_on_object) in methods {
     :function(id) = method else continue
     receives = @project.function(id).role?.receives else :object
+    if receives == :object
+        and not is_on_object
+        and call.arguments is [first, ..]
+        and @owner_of(first.value) is some(object) {
+      @note_receiver(id, object.class)
+    }
+
     result.include(
       @enter_method(id, passed, receives == :class or (receives == :object and is_on_object))
     )
