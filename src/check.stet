@@ -221,7 +221,15 @@ fn Checker.flaws(self, call: PageCall) -> List<(Text, Flaw)> {
     .map(name => (copy name, Flaw.untaken(@prober.fate(@probes[name]) == :refused)))
 
   // A near miss stays in the call, since the count may decide what becomes of the others.
-  together = @flaws_together(call, names.filter(name => not @is_hopeless(name)))
+  hopeful = names.filter(name => not @is_hopeless(name))
+  prove if @works(call) {
+    every name in names { not @is_hopeless(name) }
+  }
+
+  prove if @works(call) { near_misses.is_empty() }
+  prove if @works(call) { untaken.is_empty() and hopeful == names }
+  prove if @works(call) { @uses_all(call, hopeful) }
+  together = @flaws_together(call, hopeful)
   repeated + untaken + together.filter(each => not near_misses.has(each.0))
 }
 

@@ -137,11 +137,45 @@ pub fn Project.inherits(self, class: ClassId, base: ClassId) -> Bool {
   @order(class).any(each => each.meaning == :class(base))
 }
 
+// Whether the search gets to the class at this position: each before it was read, and lacks the
+// name.
+pub spec fn Project.gets_to(self, lookup: Lookup, at: Int) -> Bool {
+  0 <= at <= @searched(lookup).size and every earlier in 0..at {
+    @searched(lookup)[earlier].meaning is :class(id) and @own_member(id, lookup.name) is none
+  }
+}
+
 // Returns what a lookup finds when the code runs.
 pub fn Project.find(self, lookup: Lookup) -> Member {
+  // No override is passed over, and nor is a base that wasn't read.
+  claim if result is :written(found) {
+    any at in 0..@searched(lookup).size {
+      @gets_to(lookup, at)
+        and @searched(lookup)[at].meaning is :class(id)
+        and @own_member(id, lookup.name) == found
+    }
+  }
+
+  claim if result == :missing { @gets_to(lookup, @searched(lookup).size) }
+
+  // Nothing is taken as written if the class or a base may be something else, or it may have
+  // changed.
+  claim if result is :written(_) | :missing {
+    every each in @order(lookup.class) {
+      if each.meaning is :class(id) { @class(id).wrapped_by is none }
+    }
+  }
+
+  claim if result is :written(:function(_)) { not @may_be_set(lookup, true) }
+  claim if result is :written(found) and found is not :function(_) {
+    not @changed.has(found) and not @may_be_set(lookup, false)
+  }
+
   if @wrapper_of(lookup.class) is some(wrapper) { return :unknown(wrapper) }
 
-  for each in @searched(lookup) {
+  for at, each in @searched(lookup) {
+    invariant @gets_to(lookup, at)
+
     :class(id) = each.meaning else return :unknown(each.name)
     meaning = @own_member(id, lookup.name) else continue
     is_bound_again =

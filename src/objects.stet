@@ -141,6 +141,12 @@ fn Tracer.call_member(
   take arguments: Arguments,
   calling: Calling,
 ) -> Value fails Raised {
+  // Every option that's given by keyword to a method that can't be followed is recorded as reaching
+  // it.
+  claim if not old @frame.is_raising and (old @project).find(lookup) is :unknown(code) {
+    succeeds and is_handed_over(@trace.uses, (old arguments).keywords, code)
+  }
+
   project = @project
   match project.find(lookup) {
     :written(:function(id)) => {
