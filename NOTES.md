@@ -40,6 +40,8 @@
   method that can be replaced, since their code may never run. The same goes for a class that's defined twice, or whose
   bases can't be put in order. A method with a decorator has rows, as such a function does.
 - A value or a method that a class's body sets twice, or under a condition, counts as one that can be set again.
+- A class's value that's read by the class's name, as in `Theme.INK`, is shown as it is through `cls`. But if the class
+  has a base that wasn't read, as an `Enum` has, code outside it shows the name.
 - A page's `super()` call counts as one call, if it's of `__init__` or a listed method. It's checked for an object of
   exactly the class that it's written in, and reported against the nearest checked base that has that method.
 - A function that only tests an option on its way down, to validate it or fill in a default, isn't named as its user.
@@ -98,4 +100,5 @@
 - So that every run ends: a literal with more than 256 items is unknown data; a call more than 500 layers down, or a
   fourth different call of one function within itself, is unknown code; code that takes over a million steps to trace is
   reported as too tangled; a table that's handed more than 500 layers down, or to one function in more than 64
-  different ways, is taken to change; and a file that nests more than 56 levels deep is reported as unreadable.
+  different ways, is taken to change, while a class is followed no further; and a file that nests more than 56 levels
+  deep is reported as unreadable.
