@@ -360,8 +360,13 @@ fn Walker.evaluate(edit self, expr: Expr) -> Holdings {
     }
     :attribute(owner, name) => {
       value = @evaluate(owner)
-      if name == "__dict__" { return just(:attributes(@owner_of(owner))) }
-      @attribute(value, name).or_else(@members_read_by(expr))
+      own = if name == "__dict__" {
+        just(:attributes(@owner_of(owner)))
+      } else {
+        @members_read_by(expr)
+      }
+
+      @attribute(value, name).or_else(own)
     }
     :item(container, key) => {
       _ = @evaluate(key)

@@ -208,3 +208,8 @@ test "a class inherits whatever may make its base something else" {
   )
   expect order_in("{base}\nclass It(A): pass") == wrapper
 }
+
+test "a table is followed through a __dict__" {
+  expect it_in("it = \{}\ndef f(o): o.__dict__['t'] = it\ndef g(o): o.__dict__['t'].clear()")
+    == "unknown it"
+}
