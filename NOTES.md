@@ -13,7 +13,8 @@
    incomplete and no spelling is condemned.
 4. A list that says what becomes of "any other name" leaves out no option that works.
 5. A call whose options always take effect is never reported, except for a near miss. That's an unlisted name within one
-   slip in three letters of an option, when all that happens to it is that its bundle is counted or tested for emptiness.
+   slip in three letters of an option, when all that happens to it is that its bundle is counted or tested for
+   emptiness.
 6. An option that's only checked for and handed on, to where nothing uses it, is reported as swallowed.
 7. My helpers and pages are only read. They are never run or changed.
 8. A run that says something wasn't checked never exits with 0 or 1.
@@ -85,12 +86,12 @@
   by name, given it a default there or picked it out by name. Any other entry of a bundle that's raised is a leftover,
   and so is one in a `**` parameter that's refused for not being empty.
 - A generator is traced as if it ran at once, where it's made, unless it's late as README.md describes. Handing its
-  dictionary to unknown code counts as a change. It's only known to be used up by a loop that ends, by unpacking, or by a
-  call such as `join`, `list` or `sorted`. Setting one of its variables again only counts if the variable may hold an
+  dictionary to unknown code counts as a change. It's only known to be used up by a loop that ends, by unpacking, or by
+  a call such as `join`, `list` or `sorted`. Setting one of its variables again only counts if the variable may hold an
   option, a test of one or a dictionary. An `async def` with no `yield` is always traced where it's called.
 - In a late generator on a page, a call is only checked for the keywords that are written in it.
-- What's wrong with a page's `functools.partial` is reported on its first line. One of a helper from a module that wasn't
-  read counts as a call of that name.
+- What's wrong with a page's `functools.partial` is reported on its first line. One of a helper from a module that
+  wasn't read counts as a call of that name.
 - A page's call isn't seen if its helper was imported inside a function around the one that makes the call.
 - `import *` from a module that wasn't read is taken not to replace any name. But a name that nothing else binds may
   come from it, so a page that calls a helper's name like that may be "not checked".
