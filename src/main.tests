@@ -1554,3 +1554,72 @@ test "a page isn't checked if its class comes from a module that wasn't read" wi
     == "not checked: Table comes from a module that wasn't read. 0"
   expect review_of("import site\nsite.row(algn=1); site.Sheet.plain(); site.Table.close()") == "0"
 }
+
+test "options that are stored side by side keep their own defaults" with scenarios {
+  kit = `
+    class Image:
+        def __init__(self, src, width=640, height=480):
+            self.src = src
+            self.width, self.height = width, height
+
+    class Thumb(Image):
+        def __init__(self, src, **options):
+            options.setdefault("width", 100)
+            super().__init__(src, **options)
+    `
+  stdout = """
+    Image (kit.py:1)
+      OPTION  DEFAULT     USED BY
+      height  480         Image.__init__
+      src     (required)  Image.__init__
+      width   640         Image.__init__
+      Any other name is refused.
+
+    Thumb (kit.py:6)
+      OPTION  DEFAULT     USED BY
+      height  480         Image.__init__
+      src     (required)  Image.__init__
+      width   100         Image.__init__
+      Any other name is refused.
+
+    """
+  expect_run([("kit.py", kit)], "kit.py", CommandResult { stdout })
+}
+
+test "options that are looped over keep their own defaults" with scenarios {
+  kit = `
+    def frame(header="Top", footer="End"):
+        out = ""
+        for part in (header, footer):
+            out += f"<p>{part}</p>"
+        return out
+
+    def button(css="btn", extra=""):
+        return " ".join(name for name in ["ui", css, extra] if name)
+
+    def img(width=640, height=480):
+        pairs = (("width", width), ("height", height))
+        return " ".join(f'{key}="{value}"' for key, value in pairs)
+    `
+  stdout = """
+    frame (kit.py:1)
+      OPTION  DEFAULT  USED BY
+      footer  'End'    frame
+      header  'Top'    frame
+      Any other name is refused.
+
+    button (kit.py:7)
+      OPTION  DEFAULT  USED BY
+      css     'btn'    button
+      extra   ''       button
+      Any other name is refused.
+
+    img (kit.py:10)
+      OPTION  DEFAULT  USED BY
+      height  480      img
+      width   640      img
+      Any other name is refused.
+
+    """
+  expect_run([("kit.py", kit)], "kit.py", CommandResult { stdout })
+}
