@@ -1318,3 +1318,72 @@ test "a class's value can be set by a method that it borrows from another" {
     "\n  {borrowing}\nclass Other:\n  def dim(self): self.ink = 1",
   ) == "self.ink"
 }
+
+// Each way for `f` to get the options a and b with these defaults, and then run these lines.
+fn with_two_options(a: Str, b: Str, lines: Str) -> Text {
+  each(
+    "def f(a=<a>, b=<b>):",
+    "def f(**kw):\n  a, b = kw.pop('a', <a>), kw.get('b', <b>)",
+    "def f(**kw): return g(**\{'a': <a>, **kw})\ndef g(a=0, b=<b>):",
+  )
+      .replace("<a>", a)
+      .replace("<b>", b)
+    + "\n  {lines.replace("\n", "\n  ")}"
+}
+
+// Returns the DEFAULT column for one option of f.
+fn defaults_of(option: Str, code: Str) -> Text {
+  rows = options_of(code).cut_text("{option} ").1 else panic("it isn't listed")
+  rows.cut_text(" by ").0
+}
+
+test "an option that's stored or looped over beside another has just its own default" {
+  set_time_limit(120s)
+  (a, b) = each(("1", "2"), ("'top'", "'end'"), ("None", "'end'"), ("(1, 2)", "''"))
+  lines = each(
+    "o.x, o.y = a, b",
+    "o.x, (o.y, o.z) = a, (3, b)",
+    "o['x'], o['y'] = a, b",
+    "o.x, *rest = a, b",
+    "pair = a, b\no.x, o.y = pair",
+    "global x, y\nx, y = a, b",
+    "x, y = a, b\nreturn lambda: x + y",
+    "(o.p, o.q), (o.r, o.s) = a, b",
+    "for v in (a, b): show(v)",
+    "for v in ['ui', a, 3, b]: show(v)",
+    "for v in \{a, b}: o.all += v",
+    "for v in (a, b):\n  if v is not None: show(v)",
+    "for v in (a, b):\n  if not v: continue\n  o.last = v",
+    "parts = [a, b]\nfor v in parts: show(v)",
+    "parts = (a, b) if wide() else (b, a)\nfor v in parts: show(v)",
+    "parts = (a, b) if a else (b,)\nfor v in parts: show(v)\nshow(a)",
+    "return ' '.join(v for v in ('ui', a, b) if v)",
+    "return [show(v) for v in [a, b]]",
+    "for k, v in (('x', a), ('y', b)): setattr(o, k, v)",
+    "pairs = [('x', a), ('y', b)]\nreturn [f'\{k}=\{v}' for k, v in pairs if v]",
+    "for row in ((a, 1), (2, b)):\n  for v in row: show(v)",
+    "for v in (a, b): base(color=v)",
+    "for d in (\{'color': a}, \{'color': b}): base(**d)",
+    "show_all(a, b, **\{})",
+  )
+  code = "def show_all(*parts):\n  for v in parts: show(v)\n" + with_two_options(a, b, lines)
+  expect (defaults_of("a", code), defaults_of("b", code)) == (a, b)
+}
+
+test "options that are read by name in a loop have just their own defaults" {
+  lines = each(
+    "for k, d in (('a', 1), ('b', 'end')): show(kw.get(k, d))",
+    "for row in [('a', 1), ('b', 'end')]:\n  k, d = row\n  setattr(o, k, kw.pop(k, d))",
+    "for k, d in (('a', 1), ('b', 'end')): show(kw[k] if k in kw else d)",
+    "for row in (dict(k='a', d=1), dict(k='b', d='end')): show(kw.get(row['k'], row['d']))",
+    "pick(kw, 1, 'a'); pick(kw, 'end', 'b')",
+  )
+  code = "def pick(kw, d, *names):\n  for k in names: show(kw.get(k, d))\n"
+    + "def f(**kw):\n  {lines.replace("\n", "\n  ")}"
+  expect (defaults_of("a", code), defaults_of("b", code)) == ("1", "'end'")
+}
+
+test "a loop that looks in a bundle and then in a table finds the default there" {
+  lines = "for d in (kw, \{'a': 1}):\n  if 'a' in d: return show(d['a'])"
+  expect options_in(lines) == "a 1|unset by f, others swallowed"
+}
