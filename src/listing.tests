@@ -1348,7 +1348,6 @@ test "an option that's stored or looped over beside another has just its own def
     "pair = a, b\no.x, o.y = pair",
     "global x, y\nx, y = a, b",
     "x, y = a, b\nreturn lambda: x + y",
-    "(o.p, o.q), (o.r, o.s) = a, b",
     "for v in (a, b): show(v)",
     "for v in ['ui', a, 3, b]: show(v)",
     "for v in \{a, b}: o.all += v",

@@ -1,6 +1,7 @@
 part of trace
 
-// One time around a loop. `key` is the entry or the name that it's about, if there is one.
+// One time around a loop. `key` is the entry, the name or the item that it's about, if there is
+// one.
 data Pass { item: Value, key: Text? = none, entry: Value? = none, how_often: HowOften }
 type HowOften = not_at_all | once | at_most_once | any_number
 
@@ -74,9 +75,11 @@ fn Tracer.look_for_entry(
 fn Tracer.run_pass(edit self, states: [State], each: Loop, pass: Pass) -> List<State> {
   outer_key = copy @frame.key
   outer_entry = copy @frame.entry
-  if pass.key is some(key) {
-    @frame.key.add("/{key}")
-    @frame.entry = if pass.entry is none { none } else { key }
+  if pass.key is some(key) { @frame.key.add("/{key}") }
+  if pass.entry is not none {
+    @frame.entry = pass.key
+  } else if pass.item.text() is not none {
+    @frame.entry = none
   }
 
   var started = List<State>()
@@ -138,10 +141,12 @@ fn Tracer.until_settled(
 fn Tracer.passes_over(edit self, edit state: State, over: Value, expr: Expr) -> List<Pass> {
   @note(edit state, over, @site(expr))
   var passes = List<Pass>()
-  for atom in over.atoms {
+  for at, atom in over.atoms {
     match atom {
-      :sequence(items, _) => for item in items {
-        passes.push(Pass { item, key: item.text(), how_often: :once })
+      :sequence(items, _) => {
+        alike =
+          over.atoms[..at].count(each => each is :sequence(others, _) and others.size == items.size)
+        passes += @item_passes(state, items, @site(expr), "{alike}.{items.size}")
       }
       :dictionary(id) | :view(id, _) => {
         bundle = state.heap[id].bundle
@@ -163,6 +168,44 @@ fn Tracer.passes_over(edit self, edit state: State, over: Value, expr: Expr) -> 
   }
 
   passes
+}
+
+// A turn that's about an option, or a name, gets a key, so that it has sites of its own. The
+// option's turn goes by its position, which is the same when its default is there. `which` tells
+// this tuple from the others that the loop may be over.
+fn Tracer.item_passes(
+  edit self,
+  state: State,
+  items: [Value],
+  site: Site,
+  which: Str,
+) -> List<Pass> {
+  // In `for table in (options, DEFAULTS)`, a later turn has the defaults for an earlier one.
+  has_bundle = items.any(item => item.atoms is [:dictionary(id)] and state.heap[id].is_bundle())
+  var passes = List<Pass>()
+  for at, item in items {
+    position = "#{which}.{at}"
+    key: Text? = if has_bundle {
+      item.text()
+    } else if @holds_option(state, item, site.below(position)) {
+      position
+    } else {
+      item.text() else name_in(state, item).map(name => position + name)
+    }
+
+    passes.push(Pass { item, key, how_often: :once })
+  }
+
+  passes
+}
+
+// Returns the first string in a row such as `("width", 640)`.
+fn name_in(state: State, row: Value) -> Text? {
+  match row.atoms {
+    [:sequence(items, _)] => items.filter_map(item => item.text()).first()
+    [:dictionary(id)] => state.heap[id].bundle.entries.filter_map((_, item) => item.text()).first()
+    else => none
+  }
 }
 
 // A value still says if its entry may be absent, so that the option's default can say so too.

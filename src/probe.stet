@@ -86,7 +86,7 @@ pub fn Prober.decides(
   if later.is_empty() { return false }
 
   detour = Detour { site: step.site, passes: omitted.passing.has(step) }
-  watch = Watch { ..@watch(), sites: later, detour, wants_route: true }
+  watch = Watch { ..@watch(), sites: later, holders: supplied.holders, detour, wants_route: true }
   traced = trace.run(@project, @helper, call_supplying(name), watch)
   later.any(site => {
     found = traced.seen_at(site).or_else(traced.route.held.get(site) else values.nothing())
@@ -106,6 +106,7 @@ pub fn Prober.omit(self, name: Str, supplied: Trace) -> Trace {
     } else {
       site
     })),
+    holders: supplied.route.holders,
     not_withholding: supplied.route.tidying,
     wants_route: true,
   }

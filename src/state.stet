@@ -13,6 +13,9 @@ pub data Dictionary {
   is_catch_all: Bool = false,
 }
 
+// Whether it has a caller's options.
+pub fn Dictionary.is_bundle(self) -> Bool { @is_catch_all or @bundle.is_open() }
+
 pub data State {
   variables: Map<Text, Value> = Map(),
   heap: Map<Int, Dictionary> = Map(),

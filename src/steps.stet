@@ -18,6 +18,13 @@ fn Tracer.look_at(edit self, state: State, value: Value, site: Site) {
   }
 }
 
+// Whether the option is in what's at this site, or would be if it were supplied.
+fn Tracer.holds_option(edit self, state: State, value: Value, site: Site) -> Bool {
+  if not state.carries_option([value]) { return @watch.holders.has(site) }
+  @trace.route.holders.add(site)
+  true
+}
+
 // Returns the names that the option has at this site, for which the bundle has no entry.
 fn Tracer.missing_keys(self, bundle: Bundle, site: Site) -> List<Text> {
   if not @frame.is_watched { return [] }

@@ -82,6 +82,7 @@ pub data Watch {
   aliases: Set<Text> = Set(),  // the names that it had where it was used
   sites: Set<Site> = Set(),
   bystanders: Set<Site> = Set(),
+  holders: Set<Site> = Set(),          // those of its route
   not_withholding: Set<Site> = Set(),  // the tests whose value isn't a default further on
   detour: Detour? = none,
   late_generators: Set<Site> = Set(),  // those to take for unknown code
@@ -303,29 +304,37 @@ fn converted(take value: Value, key: Str, used: [Given], function: FunctionId) -
   only(:given(Given { ..given, literal: none, conversion: Conversion { function, source } }))
 }
 
-// `origin` is the expression that the value came from.
-fn Tracer.assign(edit self, edit state: State, target: Target, value: Value, origin: Expr)
-    fails Raised {
-  if target is :local(name) | :shared(name) { @note_rebinding(edit state, name, value, origin) }
+// `origin` is the expression that the value came from, and `part` says which part of that it is.
+fn Tracer.assign(
+  edit self,
+  edit state: State,
+  target: Target,
+  value: Value,
+  origin: Expr,
+  part: Str = "",
+) fails Raised {
+  if target is :local(name) | :shared(name) {
+    @note_rebinding(edit state, name, value, origin)
+    state.variables[name] = value
+  }
+
+  site = @site(origin).below(part)
   match target {
-    :local(name) => state.variables[name] = value
-    :shared(name) => {
-      state.variables[name] = value
-      @release(edit state, value, @site(origin), "a nested function")
-    }
+    :local(_) => {}
+    :shared(_) => @release(edit state, value, site, "a nested function")
     :item(container, key) => _ = @subscript(edit state, "__setitem__", container, key, [value])
     :several(targets) => if value.atoms is [:sequence(items, _)] and items.size == targets.size {
-      for at, inner in targets { @assign(edit state, inner, items[at], origin) }
+      for at, inner in targets { @assign(edit state, inner, items[at], origin, "{part},{at}") }
     } else {
-      @release(edit state, value, @site(origin), origin.source)
+      @release(edit state, value, site, origin.source)
       use_up(edit state, value)
-      for inner in targets {
-        @assign(edit state, inner, only(:computed(origin.source)), origin)
+      for at, inner in targets {
+        @assign(edit state, inner, only(:computed(origin.source)), origin, "{part},{at}")
       }
     }
     :attribute(_) | :elsewhere(_) => {
       if target is :attribute(place) { _ = @evaluate(edit state, place) }
-      @release(edit state, value, @site(origin), "an attribute or a global")
+      @release(edit state, value, site, "an attribute or a global")
     }
   }
 }
