@@ -1623,3 +1623,126 @@ test "options that are looped over keep their own defaults" with scenarios {
     """
   expect_run([("kit.py", kit)], "kit.py", CommandResult { stdout })
 }
+
+test "a fallback that's stored on an object is the default" with scenarios {
+  kit = `
+    class Badge:
+        def __init__(self, text, color=None, size=None):
+            self.text = text
+            self.color = color or "grey"
+            self.size = 12 if size is None else size
+
+    class Alert(Badge):
+        def __init__(self, text, **options):
+            options.setdefault("color", "red")
+            super().__init__(text, **options)
+    `
+  stdout = """
+    Badge (kit.py:1)
+      OPTION  DEFAULT     USED BY
+      color   'grey'      Badge.__init__
+      size    12          Badge.__init__
+      text    (required)  Badge.__init__
+      Any other name is refused.
+
+    Alert (kit.py:7)
+      OPTION  DEFAULT     USED BY
+      color   'red'       Badge.__init__
+      size    12          Badge.__init__
+      text    (required)  Badge.__init__
+      Any other name is refused.
+
+    """
+  expect_run([("kit.py", kit)], "kit.py", CommandResult { stdout })
+}
+
+test "a stored fallback is found however it's written" with scenarios {
+  kit = `
+    class Panel:
+        def __init__(self, border=None, gap=None, title=None, width=None):
+            if border is None:
+                self.border = 1
+            else:
+                self.border = border
+            self.gap = 8
+            if gap is not None:
+                self.gap = gap
+            self.title = title
+            if not self.title:
+                self.title = "Untitled"
+            if width is not None:
+                self.width = width
+    `
+  stdout = """
+    Panel (kit.py:1)
+      OPTION  DEFAULT     USED BY
+      border  1           Panel.__init__
+      gap     8           Panel.__init__
+      title   'Untitled'  Panel.__init__
+      width   None        Panel.__init__
+      Any other name is refused.
+
+    """
+  expect_run([("kit.py", kit)], "kit.py", CommandResult { stdout })
+}
+
+test "a stored fallback may come from the class's body" with scenarios {
+  kit = `
+    class Link:
+        INK = "blue"
+        target = "_self"
+
+        def __init__(self, color=None, target=None):
+            self.color = color or self.INK
+            self.target = target or self.target
+
+    class Visited(Link):
+        INK = "purple"
+    `
+  stdout = """
+    Link (kit.py:1)
+      OPTION  DEFAULT      USED BY
+      color   'blue'       Link.__init__
+      target  self.target  Link.__init__
+      Any other name is refused.
+
+    Visited (kit.py:9)
+      OPTION  DEFAULT      USED BY
+      color   'purple'     Link.__init__
+      target  self.target  Link.__init__
+      Any other name is refused.
+
+    """
+  expect_run([("kit.py", kit)], "kit.py", CommandResult { stdout })
+}
+
+test "a fallback may be stored in an entry, or on another object" with scenarios {
+  kit = `
+    import dom
+
+    class Box:
+        def __init__(self, margin=None):
+            self.style = {}
+            self.style["margin"] = margin or 8
+
+    def note(color=None, title=None):
+        node = dom.Element("p")
+        node.color = color or "grey"
+        node["title"] = title or "Note"
+        return node
+    `
+  stdout = """
+    Box (kit.py:3)
+      OPTION  DEFAULT  USED BY
+      margin  8        Box.__init__
+      Any other name is refused.
+
+    note (kit.py:8)
+      OPTION  DEFAULT  USED BY
+      color   'grey'   note
+      title   'Note'   note
+      Any other name is refused.
+
+    """
+  expect_run([("kit.py", kit)], "kit.py", CommandResult { stdout })
+}
