@@ -1386,3 +1386,65 @@ test "a loop that looks in a bundle and then in a table finds the default there"
   lines = "for d in (kw, \{'a': 1}):\n  if 'a' in d: return show(d['a'])"
   expect options_in(lines) == "a 1|unset by f, others swallowed"
 }
+
+// Returns the DEFAULT column for the option a, which defaults to `default` in a function with these
+// lines.
+fn default_after(default: Str, lines: Str) -> Text {
+  defaults_of("a", "def f(o, b=2, a={default}):\n  {lines.replace("\n", "\n  ")}")
+}
+
+test "what's stored in another place isn't a fallback" {
+  lines = each(
+    "o.x = 1\nif a: o.y = a",
+    "o.x = 1\no = other()\nif a: o.x = a",
+    "o.x = a\no = other()\nif not o.x: o.x = 1",
+    "o.part.x = 1\no.part = other()\nif a: o.part.x = a",
+    "o.rows[b].x = 1\nb += 1\nif a: o.rows[b].x = a",
+    "new().x = 1\nif a: new().x = a",
+    "o.x = 1\ndel o.x\nif a: o.x = a",
+    "for v in (a, b):\n  cell = new()\n  cell.x = v\n  if cell.x == 3: cell.x = 1",
+    "for k, v in \{'x': a, 'y': b}.items(): o.cells[k].x = 1 if v == 3 else v",
+  )
+  expect default_after("None", lines) == "None"
+}
+
+test "a fallback is found for each object that gets the option" {
+  lines = each(
+    "for cell in o: cell.x = a or 1",
+    "for v in (a, b):\n  cell = new()\n  cell.x = v or 1",
+    "cell = new()\ncell.x = a or 1\ncell = new()\ncell.x = b or 3",
+    "if a:\n  cell = new()\n  cell.x = a\nelse:\n  cell = old()\n  cell.x = 1",
+    "o.find('p').x = a or 1",
+  )
+  expect default_after("None", lines) == "1"
+}
+
+test "an option that's stored for a while is used, and has the default that's there meanwhile" {
+  lines = each(
+    "o.x = a or 1\no.draw()\no.x = None",
+    "before = o.x\no.x = a or 1\ntry: o.draw()\nfinally: o.x = before",
+    "o.x = a\nif not o.x: o.x = 1\no.x = o.x * 2",
+    "o.x = a or 1\no.x += 2",
+    "o.x = a or 1\no.draw()\ndel o.x",
+  )
+  expect default_after("None", lines) == "1"
+}
+
+test "an option that's only sometimes given a fallback keeps its empty value too" {
+  expect default_after("None", "if a is not None: o.x = a\nelif wide(): o.x = 1") == "1|None"
+  expect default_after("None", "if wide(): o.x = a or 1") == "1"
+}
+
+test "a stored value that a call may change doesn't make an option required, or refuse it" {
+  lines = each(
+    "o.x = a or 0\no.load()\nif not o.x: raise Missing()",
+    "o.x = a or 0\nwhile o.x: o.step()",
+    "o.x = a or 0\nwhile o.x == 0: o.step()",
+  )
+  expect default_after("None", lines) == "0"
+  expect default_after("None", "o.x = a or 0\nif not o.x: raise Missing()") == "required"
+}
+
+test "a place isn't seen through for an option that isn't stored there" {
+  expect default_after("None", "o.y = b or 1\no.x = a or o.y") == "o.y"
+}
