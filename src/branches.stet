@@ -161,7 +161,7 @@ fn Tracer.decide(edit self, take state: State, test: Expr) -> Split fails Raised
           or for_any(other, each => conditions.compare(comparison, atom, each)).may_pass,
       )
 
-      var split = divide(
+      var split = @divide(
         state,
         left,
         subject,
@@ -181,7 +181,7 @@ fn Tracer.decide(edit self, take state: State, test: Expr) -> Split fails Raised
       @note_size(edit state, subject, @site(test), false)
       @mark_by_value(@site(test), atom => conditions.truth(atom).may_fail)
       var split =
-        divide(copy state, test, subject, (value, passes) => part_with_truth(state, value, passes))
+        @divide(copy state, test, subject, (value, passes) => part_with_truth(state, value, passes))
       @take_sides(edit split, @site(test), (side, passes) => part_with_truth(side, subject, passes))
       split
     }
@@ -263,19 +263,31 @@ fn part_with_truth(state: State, value: Value, is_truthy: Bool) -> Value {
 }
 
 // `part` returns the part of a value for which the test passes, or fails. On each side, the
-// variable or entry that `expr` read is narrowed to that part.
-fn divide(take state: State, expr: Expr, value: Value, part: fn(Value, Bool) -> Value) -> Split {
+// variable, entry or place that `expr` read is narrowed to that part.
+fn Tracer.divide(
+  self,
+  take state: State,
+  expr: Expr,
+  value: Value,
+  part: fn(Value, Bool) -> Value,
+) -> Split {
   if part(value, false).atoms.is_empty() { return Split { passed: state, failed: none } }
   if part(value, true).atoms.is_empty() { return Split { passed: none, failed: state } }
 
   var passed = copy state
-  narrow(edit passed, expr, whole => part(whole, true))
-  narrow(edit state, expr, whole => part(whole, false))
+  @narrow(edit passed, expr, whole => part(whole, true))
+  @narrow(edit state, expr, whole => part(whole, false))
   Split { passed, failed: state }
 }
 
 // Forgets how earlier tests of these variables came out, as they may be changed in place.
 fn forget_truth(edit state: State, expr: Expr) {
+  if expr.recall is some(recall) {
+    for place in state.places.keys().filter(each => each.node == recall.place.id) {
+      state.places[place] = conditions.changed_in_place(state.places[place])
+    }
+  }
+
   match expr.form {
     :local(name) => if edit state.variables.get(name) is some(value) {
       value = conditions.changed_in_place(value)
@@ -291,8 +303,12 @@ pub fn resizes(method: Str) -> Bool {
     | "popitem" | "popleft" | "remove" | "setdefault" | "update" | "__delitem__" | "__setitem__"
 }
 
-fn narrow(edit state: State, expr: Expr, part: fn(Value) -> Value) {
-  if expr.form is :local(name) | :naming(:local(name), _)
+fn Tracer.narrow(self, edit state: State, expr: Expr, part: fn(Value) -> Value) {
+  if @place_read_by(state, expr) is some(place) {
+    var value = part(state.places[place].present())
+    if state.places[place].may_be_absent() { value.atoms.push(:absent) }
+    state.places[place] = value
+  } else if expr.form is :local(name) | :naming(:local(name), _)
       and edit state.variables.get(name) is some(value) {
     value = part(value)
   } else if entry_read_by(state, expr) is some(read) and not read.is_removed {

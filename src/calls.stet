@@ -381,8 +381,12 @@ fn Tracer.enter(
     is_watched,
   })
 
-  ends = @run_block([inner], function.body, Sequel { ending: "return None" })
-  for end in ends { @note_return(end, route.end_of(id)) }
+  var ends = @run_block([inner], function.body, Sequel { ending: "return None" })
+  for edit end in ends {
+    @use_places(edit end)
+    @note_return(end, route.end_of(id))
+  }
+
   var frame = replace(edit @frame, outer)
   _ = @active.pop()
   if frame.raised is some(raised) { @may_raise_from(state, raised) }

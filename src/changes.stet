@@ -278,6 +278,7 @@ fn Walker.assign(edit self, target: Target, value: Holdings) {
       @store_in(place, value)
     }
     :elsewhere(name) => @store(name, value)
+    :stored(inner, _) => @assign(inner, value)
   }
 }
 

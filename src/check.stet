@@ -357,7 +357,7 @@ fn Checker.idle_flaw(self, name: Str, call: PageCall, traced: Trace) -> Flaw? {
     for use in traced.uses {
       other = use.given.option
       if use.manner == :tested or written.get(other).may_be_absent() { continue }
-      if @probes[name].uses.any(own => own.site == use.site) { return :outdone(other) }
+      if @probes[name].reaches(use.site) { return :outdone(other) }
     }
   }
 

@@ -2,6 +2,15 @@ part of trace
 
 fn Tracer.evaluate(edit self, edit state: State, expr: Expr, is_called: Bool = false) -> Value
     fails Raised {
+  value = @evaluate_afresh(edit state, expr, is_called)
+  place = @place_read_by(state, expr) else return value
+  if expr.recall?.may_have_changed == true { @trace.trusts_places = true }
+  state.places[place].or_default(value)
+}
+
+// Evaluates an expression as if the function hadn't stored anything there.
+fn Tracer.evaluate_afresh(edit self, edit state: State, expr: Expr, is_called: Bool) -> Value
+    fails Raised {
   if @project.meaning(@frame.file, expr) is some(meaning) {
     return @value_of(edit state, meaning, expr.source)
   }
@@ -145,7 +154,7 @@ fn Tracer.attribute(
     }
   }
 
-  site = @site(expr).below(".")
+  site = @site(expr).below(".{name}")  // In `a.b[0]`, one node is the site for both `a` and `a.b`.
   @note(edit state, owner, site)
   @release(edit state, others, site, expr.source)
   result

@@ -1433,6 +1433,7 @@ test "an option that's stored for a while is used, and has the default that's th
 test "an option that's only sometimes given a fallback keeps its empty value too" {
   expect default_after("None", "if a is not None: o.x = a\nelif wide(): o.x = 1") == "1|None"
   expect default_after("None", "if wide(): o.x = a or 1") == "1"
+  expect default_after("None", "if a is None and wide(): o.y = b or 3\no.x = a or 1") == "1"
 }
 
 test "a stored value that a call may change doesn't make an option required, or refuse it" {
@@ -1443,6 +1444,16 @@ test "a stored value that a call may change doesn't make an option required, or 
   )
   expect default_after("None", lines) == "0"
   expect default_after("None", "o.x = a or 0\nif not o.x: raise Missing()") == "required"
+}
+
+test "a stored option has the same default wherever it's read back" {
+  reading = each("o.x[0]", "o.x.parts[0]", "o.x.strip()", "len(o.x)", "[show(v) for v in o.x]")
+  expect default_after("None", "o.x = a or 'top'\n{reading}") == "'top'"
+}
+
+test "a stored option may be emptied in place" {
+  expect options_of("def f(o, a=None):\n  o.x = a or []\n  o.x.pop()\n  if not o.x: base(color=a)")
+    .starts_with("a [] by f & None by base")
 }
 
 test "a place isn't seen through for an option that isn't stored there" {

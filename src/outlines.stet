@@ -132,7 +132,7 @@ fn Outliner.unsure_block(edit self, block: [Statement], tail: Text?) -> Text? {
 }
 
 fn Outliner.assignment(edit self, target: Target, value: Expr) -> Text? {
-  match target {
+  match target.plain() {
     :local(name) => {
       is_option = @is_option(value)
       is_left_out = @put(name, value)

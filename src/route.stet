@@ -28,7 +28,8 @@ pub data Route {
   filling: Set<Site> = Set(),  // those that put something in its place if it's left out
   stored: Set<Site> = Set(),  // those whose answer is kept, to be acted on later
   passing: Set<Step> = Set(),  // the tested values for which their test passes
-  holders: Set<Site> = Set(),  // the turns of loops over tuples that have had the option
+  // the places, and turns of loops over tuples, that have had the option
+  holders: Set<Site> = Set(),
 }
 
 // Sends a supplied option down one side of a test, as if it were the value that goes that way.

@@ -2,7 +2,7 @@
 import ./bundle { Bundle }
 import ./project { FunctionId }
 import ./route { Step }
-import ./trace { Hold }
+import ./trace { Hold, Site }
 import ./values { Atom, Value, only }
 
 // `holder` is the unknown code that has been handed this dictionary, if any has.
@@ -19,8 +19,9 @@ pub fn Dictionary.is_bundle(self) -> Bool { @is_catch_all or @bundle.is_open() }
 pub data State {
   variables: Map<Text, Value> = Map(),
   heap: Map<Int, Dictionary> = Map(),
-  holds: Set<Hold> = Set(),     // those of the generators that aren't used up yet
-  last_steps: List<Step> = [],  // how far along the option's route this path may be
+  places: Map<Site, Value> = Map(),  // what the function has stored, which is absent if it hasn't
+  holds: Set<Hold> = Set(),          // those of the generators that aren't used up yet
+  last_steps: List<Step> = [],       // how far along the option's route this path may be
 }
 
 // Returns the state after two paths meet.
@@ -32,6 +33,11 @@ pub fn State.or_else(take self, other: State) -> State {
     if ours.holder is none { ours.holder = theirs.holder }
   }
 
+  for place in @places.keys() {
+    if not other.places.has(place) { @places[place].include(only(:absent)) }
+  }
+
+  for place, value in other.places { @places.get_or_insert(place, only(:absent)).include(value) }
   @holds.add_all(other.holds)
   for step in other.last_steps { @last_steps.push_unique(step) }
   self
@@ -116,6 +122,7 @@ fn holds_option(value: Value) -> Bool {
 pub fn State.with_option_named(self, option: Str) -> State {
   var state = copy self
   for name, value in @variables { state.variables[name] = value.with_option_named(option) }
+  for place, value in @places { state.places[place] = value.with_option_named(option) }
   for id, dictionary in @heap {
     for key, entry in dictionary.bundle.entries {
       state.heap[id].bundle.put(key, entry.with_option_named(option))
@@ -163,6 +170,7 @@ fn State.written(self, value: Value, depth: Int) -> Text {
 pub type Facts = Set<(Text, Text?, Atom)>
 
 pub fn State.add_facts(self, edit facts: Facts) {
+  for place, value in @places { add_facts_of(edit facts, "{place.node}", place.key, value) }
   for name, value in @variables {
     add_facts_of(edit facts, name, none, value)
     for id in @reachable([value]) {
@@ -191,7 +199,7 @@ fn add_facts_of(edit facts: Facts, name: Str, key: Text?, value: Value) {
 
 // Roughly what it costs to copy this state.
 pub fn State.weight(self) -> Int {
-  var weight = @variables.size
+  var weight = @variables.size + @places.size
   for _, dictionary in @heap { weight += 1 + dictionary.bundle.entries.size }
   weight
 }

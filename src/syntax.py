@@ -10,7 +10,8 @@ import warnings
 
 from stet import (
     Argument, Arm, Attempt, BadSyntax, Binding, Call, Class, Comparison, Constant, ConstantKind, Entry, Expr, Form,
-    Function, Global, Import, Loop, Module, Origin, Parameter, Passing, Receives, Role, Star, Statement, Target,
+    Function, Global, Import, Loop, Module, Origin, Parameter, Passing, Place, Recall, Receives, Role, Star, Statement,
+    Target,
 )
 
 LONGEST_SOURCE = 60
@@ -270,6 +271,126 @@ def as_definition(name, value, partial_names=()):
     return ast.fix_missing_locations(ast.copy_location(definition, value))
 
 
+def arms(node):
+    """Yields an `if` and each of its `elif`s."""
+    yield node
+    while len(node.orelse) == 1 and isinstance(node.orelse[0], ast.If):
+        node = node.orelse[0]
+        yield node
+
+
+def as_choice(value):
+    """Returns the conditional expression that an assigned value is, or comes to."""
+    match value:
+        case ast.IfExp():
+            return value
+        case ast.BoolOp(ast.Or(), [ast.Name() as first, second]):
+            return ast.IfExp(first, first, second)
+
+
+def spelling(node):
+    """Returns what's the same wherever one place is written. The result of a call is a new one each time."""
+    match node:
+        case ast.Name(name):
+            return name
+        case ast.Attribute(owner, name):
+            return spelling(owner), name
+        case ast.Subscript(owner, ast.Constant(key)):
+            return spelling(owner), (key,)
+        case ast.Subscript(owner, key):
+            return spelling(owner), (spelling(key), None)
+    return node if any(isinstance(each, ast.Call) for each in ast.walk(node)) else ast.dump(node)
+
+
+class PlaceFinder:
+    """Finds the attributes, entries and globals that one function stores in more than once, and where it reads them."""
+
+    def __init__(self, ids, variables):
+        self.ids, self.variables = ids, variables
+        # For each spelling, this goes up to an odd number at its first store, and again when it comes to mean another
+        # place, as `node.color` does when `node` is set.
+        self.ages = collections.Counter()
+        self.dependents = collections.defaultdict(set)
+        self.turning = frozenset()  # The variables that are set in the loops around this code.
+        self.fresh = set()  # The spellings with no call since their first store.
+        self.places = {}  # By spelling and age.
+        self.stores = collections.defaultdict(list)
+        self.reads = {}
+
+    def find(self, body):
+        """Returns the place that each target is, and the one that each expression reads."""
+        self.block(body)
+        revised = {place for place, targets in self.stores.items() if len(targets) > 1}
+        stores = {target: place for place in revised for target in self.stores[place]}
+        return stores, {node: each for node, each in self.reads.items() if each.place in revised}
+
+    def block(self, nodes):
+        for node in nodes:
+            match node:
+                case ast.If():
+                    self.branch(list(arms(node)))
+                case ast.For() | ast.AsyncFor() | ast.While():
+                    self.loop(node)
+                case ast.Assign(targets, value):
+                    self.block([value, *targets * (2 if as_choice(value) else 1)])
+                case ast.AnnAssign(target, _, value) | ast.AugAssign(target, _, value):
+                    self.block([value, target] if value else [])
+                case ast.stmt() | ast.excepthandler() | ast.match_case() if not isinstance(node, SCOPES):
+                    self.block(ast.iter_child_nodes(node))
+                case _:
+                    for part in own_nodes([node]):
+                        self.visit(part)
+
+    def branch(self, ifs):
+        after = collections.Counter()
+        for tests, body in [*(([each.test], each.body) for each in ifs), ([], ifs[-1].orelse)]:
+            self.block(tests)
+            before = self.ages.copy()
+            self.block(body)
+            if not (body and isinstance(body[-1], (ast.Return, ast.Raise))):
+                after |= self.ages
+            self.ages = before
+        self.ages |= after
+
+    def loop(self, node):
+        outer = self.turning
+        self.turning = outer.union(map(bound_name, own_nodes([node])))
+        self.fresh.clear()
+        self.block(ast.iter_child_nodes(node))
+        self.turning = outer
+
+    def visit(self, node):
+        if isinstance(node, ast.Call):
+            self.fresh.clear()
+        if not isinstance(node, (ast.Name, ast.Attribute, ast.Subscript)):
+            return
+        name = spelling(node)
+        if self.ages[name] % 2:
+            self.reads[node] = Recall(self.places[name, self.ages[name]], name not in self.fresh)
+        if isinstance(node.ctx, ast.Load):
+            return
+        for other in self.dependents[name]:
+            self.end(other)
+        if isinstance(node.ctx, ast.Del):
+            self.end(name)
+        elif name not in self.variables:
+            self.store(node, name)
+
+    def end(self, name):
+        self.ages[name] += self.ages[name] % 2
+
+    def store(self, target, name):
+        if not self.ages[name] % 2:
+            self.ages[name] += 1
+            self.fresh.add(name)
+        if (name, self.ages[name]) not in self.places:
+            parts = {spelling(each) for each in ast.walk(target) if hasattr(each, "ctx")} - {name}
+            self.places[name, self.ages[name]] = Place(next(self.ids), not parts.isdisjoint(self.turning))
+            for part in parts:
+                self.dependents[part].add(name)
+        self.stores[self.places[name, self.ages[name]]].append(target)
+
+
 class ModuleReader:
     def __init__(self, tree, text):
         self.tree = tree
@@ -392,6 +513,7 @@ class Scope:
         self.aliases = {}  # For each name, the globals that it may be, or be a part of.
         self.receiver = None  # In a method, its role and the name of its `self` or `cls`.
         self.origins = {}
+        self.stores, self.recalls = {}, {}  # What a PlaceFinder has found.
 
         # Walking the tree is slow, so it's only done where it could find something.
         nested = [each for each in own_nodes(self.body) if isinstance(each, SCOPES)] if variables else []
@@ -483,6 +605,8 @@ class Scope:
             name: each for name, each in self.origins.items() if name not in names and self.variables.get(name, name) == name
         }
         inner.note_origins(nodes, parameters)
+        if is_function and any(isinstance(getattr(each, "ctx", None), ast.Store) and bound_name(each) not in names for each in nodes):
+            inner.stores, inner.recalls = PlaceFinder(self.module.ids, names).find(body)
         return inner
 
     def note_origins(self, nodes, parameters):
@@ -608,13 +732,10 @@ class Scope:
                 yield Statement.branch([Arm(test, passed)], failed)
             case ast.Expr(value):
                 yield Statement.evaluate(self.expr(value))
-            case ast.Assign(targets, ast.IfExp(test, first, second)):
+            case ast.Assign(targets, value) if choice := as_choice(value):
                 # As a statement, the two sides can be kept apart if they're different dictionaries.
-                sides = ([ast.copy_location(ast.Assign(targets, side), node)] for side in (first, second))
-                yield self.branch(ast.If(test, *sides))
-            case ast.Assign(targets, ast.BoolOp(ast.Or(), [ast.Name() as first, second])):
-                choice = ast.IfExp(first, first, second)
-                yield from self.statements(ast.copy_location(ast.Assign(targets, choice), node))
+                sides = ([ast.copy_location(ast.Assign(targets, side), node)] for side in (choice.body, choice.orelse))
+                yield self.branch(ast.If(choice.test, *sides))
             case ast.Assign([ast.Name(name)], ast.List() | ast.Set() as value) if name in self.unchanged_lists:
                 yield Statement.assign([self.named(name)], self.unchanging(value))
             case ast.Assign(targets, value):
@@ -689,11 +810,8 @@ class Scope:
         return self.locals_among(node, free_names(node), evaluated_by(node), form)
 
     def branch(self, node):
-        arms = [Arm(self.expr(node.test), self.block(node.body))]
-        while len(node.orelse) == 1 and isinstance(node.orelse[0], ast.If):
-            node = node.orelse[0]
-            arms.append(Arm(self.expr(node.test), self.block(node.body)))
-        return Statement.branch(arms, self.block(node.orelse))
+        ifs = list(arms(node))
+        return Statement.branch([Arm(self.expr(each.test), self.block(each.body)) for each in ifs], self.block(ifs[-1].orelse))
 
     def opaque(self, node, parts, form=Form.reading):
         """Stands for a value that the node works out from these parts."""
@@ -714,6 +832,10 @@ class Scope:
         return (Target.shared if name in self.shared else Target.local)(self.variables[name])
 
     def target(self, node):
+        plain = self.plain_target(node)
+        return Target.stored(plain, self.stores[node]) if node in self.stores else plain
+
+    def plain_target(self, node):
         match node:
             case ast.Name(name):
                 return self.named(name)
@@ -726,7 +848,7 @@ class Scope:
         return Target.attribute(self.expr(node))
 
     def made(self, node, form):
-        return Expr(self.module.id_for(node), self.module.source(node), form, operators(node))
+        return Expr(self.module.id_for(node), self.module.source(node), form, operators(node), self.recalls.get(node))
 
     def expr(self, node):
         with self.module.inside(node):
@@ -822,9 +944,11 @@ class Scope:
     def comprehension(self, node, clauses, value, key=None):
         """Reduces a comprehension to loops, whose variables get names that nothing else has."""
         suffix = f"#{next(self.module.ids)}"
-        names = filter(None, map(bound_name, own_nodes([clause.target for clause in clauses])))
+        names = set(filter(None, map(bound_name, own_nodes([clause.target for clause in clauses]))))
         inner = copy.copy(self)
         inner.variables = self.variables | {name: name + suffix for name in names}
+        if not names.isdisjoint(self.variables):  # `node.color` may be another place in here.
+            inner.recalls = {}
 
         def loops(at):
             if at == len(clauses):

@@ -93,11 +93,23 @@ pub type Target =
   | several(List<Target>)
   | attribute(Expr)  // all of `owner.name`, where a value can't be followed
   | elsewhere(Text)  // the same for a global
+  | stored(Target, Place)
+
+pub fn Target.plain(self) -> read Target {
+  if self is :stored(inner, _) { inner } else { self }
+}
+
+// An attribute, an entry or a global that one function stores in more than once. Its `id` is no
+// expression's. If it depends on a variable that a loop sets, each turn has a place of its own.
+pub data Place { id: Int, is_per_turn: Bool }
+
+// A read of such a place. It may have changed if a call comes between its first store and here.
+pub data Recall { place: Place, may_have_changed: Bool }
 
 // `id` is unique in its module, unless a partial is read twice. `source` is the expression as it's
 // written, cut short if long. `operators` tells `a + b` from `a - b`. It's none unless it says all
 // that the form leaves out.
-pub data Expr { id: Int, source: Text, form: Form, operators: Text? }
+pub data Expr { id: Int, source: Text, form: Form, operators: Text?, recall: Recall? }
 
 pub type Form =
   | constant(Constant)

@@ -2,6 +2,7 @@
 part expressions
 part calls
 part objects
+part places
 part dictionaries
 part branches
 part checks
@@ -20,7 +21,7 @@ import ./project { ClassId, FunctionId, Lookup, Meaning, Project, initializer, o
 import ./route { Detour, Route, Step }
 import ./state { Dictionary, Facts, State, settle }
 import ./syntax {
-  Argument, Arm, Attempt, Call, Constant, Entry, Expr, Function, Loop, Statement, Target,
+  Argument, Arm, Attempt, Call, Constant, Entry, Expr, Function, Loop, Place, Statement, Target,
 }
 import ./values {
   Atom, Conversion, Given, Side, Value, nothing, only, stranger, text_constant, tuple,
@@ -71,9 +72,16 @@ pub data Trace {
   makes_generator: Bool = false,
   late_generators: Set<Site> = Set(),  // where each is made, if they're wanted
   uncertain: Set<Site> = Set(),  // the attributes of an object that may also be something else
+  stages: Map<Site, Stage> = Map(),  // where the option is put in a place, and where it leaves it
+  trusts_places: Bool = false,  // whether a place was read after a call that may have changed it
 }
 
 pub fn Trace.seen_at(self, site: Site) -> Value { @seen.get(site) else nothing() }
+
+// Whether the option is used or stored at this site.
+pub fn Trace.reaches(self, site: Site) -> Bool {
+  @stages.has(site) or @uses.any(use => use.site == site)
+}
 
 // To find an option's default, a call is traced without it, while watching the sites that used it.
 // `bystanders` are the calls that it didn't pass through, which may reach the same sites.
@@ -87,6 +95,7 @@ pub data Watch {
   detour: Detour? = none,
   late_generators: Set<Site> = Set(),  // those to take for unknown code
   uncertain: Set<Site> = Set(),  // the attributes not to follow, whichever object this call has
+  doubts_places: Bool = false,
   wants_late_generators: Bool = false,
   wants_names: Bool = false,
   wants_route: Bool = false,
@@ -146,6 +155,18 @@ pub fn run(
   arguments: Arguments,
   watch: Watch = Watch {},
 ) -> Trace {
+  var trace = run_once(project, helper, arguments, watch)
+
+  // In `while self.busy: self.step()`, it's the call that lets the function end.
+  if not trace.returns and trace.trusts_places {
+    trace = run_once(project, helper, arguments, Watch { ..watch, doubts_places: true })
+  }
+
+  trace.keep_last_stages()
+  trace
+}
+
+fn run_once(project: Project, helper: Helper, arguments: Arguments, watch: Watch) -> Trace {
   function = helper.place(project)
   frame = Frame { function, file: function.file, is_watched: not watch.sites.is_empty() }
   var tracer = Tracer { project, watch, frame }, state = State {}
@@ -217,7 +238,9 @@ fn Tracer.run_statement(
     :assign(targets, expr) => {
       start = @history.size
       var value = @evaluate_whole(edit state, expr)
-      if targets is [:item(_, key)] and text_of(state, key) is some(name) {
+      if targets is [target]
+          and target.plain() is :item(_, key)
+          and text_of(state, key) is some(name) {
         value = converted(value, name, @history[start..], @frame.function)
       }
 
@@ -230,6 +253,7 @@ fn Tracer.run_statement(
     }
     :delete(container, key) => _ = @subscript(edit state, "__delitem__", container, key)
     :leave(expr) => {
+      @use_places(edit state)
       var value = @evaluate_whole(edit state, expr)
       if not @frame.is_assistant {
         @note(edit state, value, @site(expr))
@@ -332,10 +356,12 @@ fn Tracer.assign(
         @assign(edit state, inner, only(:computed(origin.source)), origin, "{part},{at}")
       }
     }
-    :attribute(_) | :elsewhere(_) => {
-      if target is :attribute(place) { _ = @evaluate(edit state, place) }
-      @release(edit state, value, site, "an attribute or a global")
+    :attribute(whole) => {
+      _ = @evaluate(edit state, whole)
+      @release(edit state, value, @site(whole), "an attribute or a global")
     }
+    :elsewhere(_) => @release(edit state, value, site, "an attribute or a global")
+    :stored(inner, place) => @store(edit state, inner, place, value, origin, part)
   }
 }
 

@@ -15,6 +15,7 @@ fn binds(target: Target, name: Str) -> Bool {
   match target {
     :local(own) | :shared(own) => own == name
     :several(targets) => targets.any(inner => binds(inner, name))
+    :stored(inner, _) => binds(inner, name)
     :item(_, _) | :attribute(_) | :elsewhere(_) => false
   }
 }
@@ -59,6 +60,7 @@ fn is_idle_target(after: State, target: Target, visit: Visit) -> Bool {
       after.heap[read.dictionary].bundle.get(read.key)
     }
     :several(targets) => return targets.all(inner => is_idle_target(after, inner, visit))
+    :stored(inner, _) => return is_idle_target(after, inner, visit)
     :shared(_) | :attribute(_) | :elsewhere(_) => return false
   }
 

@@ -1,0 +1,110 @@
+part of trace
+
+// Storing an option uses it. But if a function stores in one place more than once, the default is
+// what it leaves there. So while an option's route is traced, such a place is kept like a variable,
+// and is used as the function ends. A page's call is judged without that, since any code may read
+// or change the place in between.
+
+// A use of an option in a place. Only those at the last stage that it gets to are kept.
+pub data Stage { place: Site, when: When }
+pub type When = stored | overwritten | left
+
+// Returns the site at which a place is used when its function ends.
+fn Tracer.site_of(self, place: Place) -> Site {
+  call = @active.last() else panic("only a function has places")
+  key = if place.is_per_turn { @frame.key[..] } else { call.key[..] }
+  Site { function: @frame.function, node: place.id, key }
+}
+
+fn Tracer.store(
+  edit self,
+  edit state: State,
+  target: Target,
+  place: Place,
+  value: Value,
+  origin: Expr,
+  part: Str,
+) fails Raised {
+  // Storing a dictionary hands it to unknown code, so it's written out first.
+  kept = if @watch.wants_route { stored_as(state, target, value) } else { none }
+  @assign(edit state, target, value, origin, part)
+  if kept is some(new) {
+    node = if target is :attribute(own) | :item(_, own) { own.id } else { origin.id }
+    @keep(edit state, @site_of(place), new, node)
+  }
+}
+
+// Returns none if the target is in a dictionary that's followed, or in a bundle.
+fn stored_as(state: State, target: Target, value: Value) -> Value? {
+  kept = if state.reachable([value]).is_empty() { value.present() } else { state.snapshot(value) }
+  :item(owner, key) = target else return kept
+  dictionary = state.heap[dictionary_in(state, owner) else return kept]
+  if dictionary.holder is none or dictionary.is_bundle() { return none }
+  kept.named(try text_of(state, key))
+}
+
+// Records what's now in a place. `node` is where any option in it has been used, by being stored.
+fn Tracer.keep(edit self, edit state: State, place: Site, value: Value, node: Int) {
+  givens = value.givens()
+  stores = @trace.uses.filter(
+    use => use.site.function == place.function and use.site.node == node and givens.has(use.given)
+  )
+  for use in stores {
+    _ = @trace.stages.get_or_insert(use.site, Stage { place, when: :stored })
+  }
+
+  // The route goes on from the step before, so that it's plain which test replaced the value.
+  if givens.is_empty() and state.places.get(place) is some(earlier) {
+    steps = copy state.last_steps
+    @use_place(edit state, earlier, place.below("{node}{@frame.key}"), place, :overwritten)
+    state.last_steps = steps
+  }
+
+  // An option that's gone into a dictionary is followed there, and so is its key.
+  if stores.is_empty() and value.atoms.any(atom => atom is :given(_) | :key(_)) {
+    state.places.swap_remove(place)
+  } else {
+    state.places[place] = value
+    if not givens.is_empty() { @trace.route.holders.add(place) }
+  }
+}
+
+fn Tracer.use_place(
+  edit self,
+  edit state: State,
+  value: Value,
+  site: Site,
+  place: Site,
+  when: When,
+) {
+  if not @is_on_route(site, value) { return }
+
+  // A path that has stored nothing is like one that returns before it gets to a use.
+  if value.may_be_absent() { @note_return(state, site) }
+  if not value.may_be_present() { return }
+  if not value.givens().is_empty() { @trace.stages[site] = Stage { place, when } }
+  @note(edit state, value.present(), site)
+}
+
+// Comes at each way out of a function.
+fn Tracer.use_places(edit self, edit state: State) {
+  for place, value in copy state.places { @use_place(edit state, value, place, place, :left) }
+}
+
+// Returns the place that this reads, if it's one where the option is stored.
+fn Tracer.place_read_by(self, state: State, expr: Expr) -> Site? {
+  recall = try expr.recall
+  if state.places.is_empty() or (recall.may_have_changed and @watch.doubts_places) { return none }
+  place = @site_of(recall.place)
+  value = try state.places.get(place)
+  if @watch.holders.has(place) or not value.givens().is_empty() { place } else { none }
+}
+
+fn Trace.keep_last_stages(edit self) {
+  stages = copy @stages
+  if stages.is_empty() { return }
+  @uses.retain(use => {
+    own = stages.get(use.site) else return true
+    not stages.any((_, other) => other.place == own.place and Int(other.when) > Int(own.when))
+  })
+}
