@@ -1459,3 +1459,32 @@ test "a stored option may be emptied in place" {
 test "a place isn't seen through for an option that isn't stored there" {
   expect default_after("None", "o.y = b or 1\no.x = a or o.y") == "o.y"
 }
+
+test "an entry's fallback may be in the dictionary that the function stored" {
+  making = each("\{'y': 3, 'x': 1}", "dict(x=1)", "\{**LOOK, 'y': b}", "dict(LOOK)", "LOOK.copy()")
+  setting = each("if a is not None: o.style['x'] = a", "o.style['x'] = a or o.style['x']")
+  code = "LOOK = \{'x': 1}\ndef f(o, a=None, b=2):\n  o.style = {making}\n  {setting}"
+  expect defaults_of("a", code) == "1"
+}
+
+test "an entry that's stored with its dictionary may be replaced if it's empty" {
+  test_of = each("not o.style['x']", "not o.style.get('x')", "o.style.get('x') is None")
+  start = each("o.style = \{'x': a}", "o.style['x'] = a")
+  expect default_after("None", "{start}\nif {test_of}: o.style['x'] = 1") == "1"
+}
+
+test "an entry's fallback is found in a dictionary that unknown code already has" {
+  lines = each("style['x'] = a or 1", "if a is None: style['x'] = 1\nelse: style['x'] = a")
+  expect default_after("None", "style = o.style = \{}\n{lines}") == "1"
+}
+
+test "an entry with no fallback in the function stays unset" {
+  start =
+    each("pass", "o.style = \{}", "o.style = \{'y': 1}", "o.style = dict(y=1)", "o.style = load()")
+  expect default_after("None", "{start}\nif a is not None: o.style['x'] = a") == "unset"
+}
+
+test "a bundle that's stored and then filled in still reaches unknown code" {
+  expect options_of("def f(o, **kw):\n  o.all = dict(kw)\n  if 'a' not in kw: o.all['a'] = 1")
+    == "a unset by an attribute or a global, o required by f, incomplete"
+}

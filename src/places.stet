@@ -20,27 +20,36 @@ fn Tracer.store(
   edit self,
   edit state: State,
   target: Target,
-  place: Place,
+  fillings: [Filling],
   value: Value,
   origin: Expr,
   part: Str,
 ) fails Raised {
-  // Storing a dictionary hands it to unknown code, so it's written out first.
-  kept = if @watch.wants_route { stored_as(state, target, value) } else { none }
+  if not @watch.wants_route { return @assign(edit state, target, value, origin, part) }
+
+  // Storing a dictionary hands it to unknown code, so it's looked at first.
+  kept = fillings.filter_map(each => (each.place, try stored_as(state, target, each.key, value)))
   @assign(edit state, target, value, origin, part)
-  if kept is some(new) {
-    node = if target is :attribute(own) | :item(_, own) { own.id } else { origin.id }
-    @keep(edit state, @site_of(place), new, node)
-  }
+  node = if target is :attribute(own) | :item(_, own) { own.id } else { origin.id }
+  for (place, new) in kept { @keep(edit state, @site_of(place), new, node) }
 }
 
 // Returns none if the target is in a dictionary that's followed, or in a bundle.
-fn stored_as(state: State, target: Target, value: Value) -> Value? {
-  kept = if state.reachable([value]).is_empty() { value.present() } else { state.snapshot(value) }
+fn stored_as(state: State, target: Target, entry: Text?, value: Value) -> Value? {
+  var kept = if entry is some(key) { entry_of(state, value, key) } else { value.present() }
+  if not state.reachable([kept]).is_empty() { kept = state.snapshot(kept) }
   :item(owner, key) = target else return kept
   dictionary = state.heap[dictionary_in(state, owner) else return kept]
   if dictionary.holder is none or dictionary.is_bundle() { return none }
   kept.named(try text_of(state, key))
+}
+
+fn entry_of(state: State, value: Value, key: Str) -> Value {
+  if value.atoms is [:dictionary(id)] and not state.heap[id].is_bundle() {
+    state.heap[id].bundle.get(key)
+  } else {
+    only(:absent)
+  }
 }
 
 // Records what's now in a place. `node` is where any option in it has been used, by being stored.

@@ -10,8 +10,8 @@ import warnings
 
 from stet import (
     Argument, Arm, Attempt, BadSyntax, Binding, Call, Class, Comparison, Constant, ConstantKind, Entry, Expr, Form,
-    Function, Global, Import, Loop, Module, Origin, Parameter, Passing, Place, Recall, Receives, Role, Star, Statement,
-    Target,
+    Filling, Function, Global, Import, Loop, Module, Origin, Parameter, Passing, Place, Recall, Receives, Role, Star,
+    Statement, Target,
 )
 
 LONGEST_SOURCE = 60
@@ -302,6 +302,16 @@ def spelling(node):
     return node if any(isinstance(each, ast.Call) for each in ast.walk(node)) else ast.dump(node)
 
 
+def may_make_entry(node, key):
+    """Whether this makes a dictionary that may have the key."""
+    match node:
+        case ast.Dict(keys):
+            return any(each is None or getattr(each, "value", None) == key for each in keys)
+        case ast.Call(ast.Name("dict"), others, keywords):
+            return bool(others) or any(each.arg in (None, key) for each in keywords)
+    return isinstance(node, ast.Call) and (is_named(node.func, "copy") or is_named(node.func, "deepcopy"))
+
+
 class PlaceFinder:
     """Finds the attributes, entries and globals that one function stores in more than once, and where it reads them."""
 
@@ -316,13 +326,19 @@ class PlaceFinder:
         self.places = {}  # By spelling and age.
         self.stores = collections.defaultdict(list)
         self.reads = {}
+        self.values = {}  # What's assigned to each target.
+        self.starts = {}  # For an entry, its key and the targets that its dictionary is stored in.
 
     def find(self, body):
-        """Returns the place that each target is, and the one that each expression reads."""
+        """Returns the places that each target fills, and the one that each expression reads."""
         self.block(body)
-        revised = {place for place, targets in self.stores.items() if len(targets) > 1}
-        stores = {target: place for place in revised for target in self.stores[place]}
-        return stores, {node: each for node, each in self.reads.items() if each.place in revised}
+        revised = {place: own for place, own in self.stores.items() if len(own) + (place in self.starts) > 1}
+        filled = {}
+        for place, own in revised.items():
+            key, owners = self.starts.get(place, (None, []))
+            for target in dict.fromkeys(own + owners):
+                filled.setdefault(target, []).append(Filling(place, key if target in owners else None))
+        return filled, {node: each for node, each in self.reads.items() if each.place in revised}
 
     def block(self, nodes):
         for node in nodes:
@@ -332,8 +348,10 @@ class PlaceFinder:
                 case ast.For() | ast.AsyncFor() | ast.While():
                     self.loop(node)
                 case ast.Assign(targets, value):
+                    self.values |= dict.fromkeys(targets, value)
                     self.block([value, *targets * (2 if as_choice(value) else 1)])
                 case ast.AnnAssign(target, _, value) | ast.AugAssign(target, _, value):
+                    self.values[target] = value
                     self.block([value, target] if value else [])
                 case ast.stmt() | ast.excepthandler() | ast.match_case() if not isinstance(node, SCOPES):
                     self.block(ast.iter_child_nodes(node))
@@ -362,33 +380,52 @@ class PlaceFinder:
     def visit(self, node):
         if isinstance(node, ast.Call):
             self.fresh.clear()
-        if not isinstance(node, (ast.Name, ast.Attribute, ast.Subscript)):
-            return
-        name = spelling(node)
-        if self.ages[name] % 2:
-            self.reads[node] = Recall(self.places[name, self.ages[name]], name not in self.fresh)
-        if isinstance(node.ctx, ast.Load):
+        match node:
+            case ast.Call(ast.Attribute(owner, "get"), [key, *_]):
+                written = ast.Subscript(owner, key, ast.Load())
+            case ast.Name() | ast.Attribute() | ast.Subscript():
+                written = node
+            case _:
+                return
+        name = spelling(written)
+        if place := self.place_of(name) or self.entry_of_stored(written, name):
+            self.reads[node] = Recall(place, name not in self.fresh)
+        if isinstance(written.ctx, ast.Load):
             return
         for other in self.dependents[name]:
             self.end(other)
         if isinstance(node.ctx, ast.Del):
             self.end(name)
         elif name not in self.variables:
-            self.store(node, name)
+            self.stores[place or self.begin(node, name)].append(node)
 
-    def end(self, name):
-        self.ages[name] += self.ages[name] % 2
+    def place_of(self, name):
+        return self.places.get((name, self.ages[name]))
 
-    def store(self, target, name):
-        if not self.ages[name] % 2:
-            self.ages[name] += 1
-            self.fresh.add(name)
-        if (name, self.ages[name]) not in self.places:
-            parts = {spelling(each) for each in ast.walk(target) if hasattr(each, "ctx")} - {name}
+    def entry_of_stored(self, node, name):
+        """After `self.style = {"margin": 8}`, that entry has had its first store."""
+        match node:
+            case ast.Subscript(owner, ast.Constant(str(key))):
+                owners = self.stores.get(self.place_of(spelling(owner)), [])
+                parts = own_nodes([self.values[each] for each in owners if each in self.values])
+                if any(may_make_entry(each, key) for each in parts):
+                    place = self.begin(node, name)
+                    self.starts[place] = valid_text(key), list(owners)
+                    self.fresh.remove(name)
+                    return place
+
+    def begin(self, node, name):
+        self.ages[name] += 1
+        self.fresh.add(name)
+        if not self.place_of(name):  # Another arm of an `if` may have begun it.
+            parts = {spelling(each) for each in ast.walk(node) if hasattr(each, "ctx")} - {name}
             self.places[name, self.ages[name]] = Place(next(self.ids), not parts.isdisjoint(self.turning))
             for part in parts:
                 self.dependents[part].add(name)
-        self.stores[self.places[name, self.ages[name]]].append(target)
+        return self.place_of(name)
+
+    def end(self, name):
+        self.ages[name] += self.ages[name] % 2
 
 
 class ModuleReader:

@@ -93,7 +93,7 @@ pub type Target =
   | several(List<Target>)
   | attribute(Expr)  // all of `owner.name`, where a value can't be followed
   | elsewhere(Text)  // the same for a global
-  | stored(Target, Place)
+  | stored(Target, List<Filling>)
 
 pub fn Target.plain(self) -> read Target {
   if self is :stored(inner, _) { inner } else { self }
@@ -102,6 +102,9 @@ pub fn Target.plain(self) -> read Target {
 // An attribute, an entry or a global that one function stores in more than once. Its `id` is no
 // expression's. If it depends on a variable that a loop sets, each turn has a place of its own.
 pub data Place { id: Int, is_per_turn: Bool }
+
+// What a store puts in a place is the whole value, or else its entry with this key.
+pub data Filling { place: Place, key: Text? }
 
 // A read of such a place. It may have changed if a call comes between its first store and here.
 pub data Recall { place: Place, may_have_changed: Bool }

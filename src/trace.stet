@@ -21,7 +21,8 @@ import ./project { ClassId, FunctionId, Lookup, Meaning, Project, initializer, o
 import ./route { Detour, Route, Step }
 import ./state { Dictionary, Facts, State, settle }
 import ./syntax {
-  Argument, Arm, Attempt, Call, Constant, Entry, Expr, Function, Loop, Place, Statement, Target,
+  Argument, Arm, Attempt, Call, Constant, Entry, Expr, Filling, Function, Loop, Place, Statement,
+  Target,
 }
 import ./values {
   Atom, Conversion, Given, Side, Value, nothing, only, stranger, text_constant, tuple,
@@ -361,7 +362,7 @@ fn Tracer.assign(
       @release(edit state, value, @site(whole), "an attribute or a global")
     }
     :elsewhere(_) => @release(edit state, value, site, "an attribute or a global")
-    :stored(inner, place) => @store(edit state, inner, place, value, origin, part)
+    :stored(inner, fillings) => @store(edit state, inner, fillings, value, origin, part)
   }
 }
 
