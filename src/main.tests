@@ -1746,3 +1746,36 @@ test "a fallback may be stored in an entry, or on another object" with scenarios
     """
   expect_run([("kit.py", kit)], "kit.py", CommandResult { stdout })
 }
+
+test "an option that's unpacked keeps its default" with scenarios {
+  kit = `
+    def video(size=(640, 360)):
+        width, height = size
+        return f'<video width="{width}" height="{height}">'
+
+    def chart(size=(300, 200)):
+        return "<svg width={} height={}>".format(*size)
+
+    class Map:
+        def __init__(self, center=None):
+            self.lat, self.lon = center or (51, 0)
+    `
+  stdout = """
+    video (kit.py:1)
+      OPTION  DEFAULT     USED BY
+      size    (640, 360)  video
+      Any other name is refused.
+
+    chart (kit.py:5)
+      OPTION  DEFAULT     USED BY
+      size    (300, 200)  chart
+      Any other name is refused.
+
+    Map (kit.py:8)
+      OPTION  DEFAULT  USED BY
+      center  (51, 0)  Map.__init__
+      Any other name is refused.
+
+    """
+  expect_run([("kit.py", kit)], "kit.py", CommandResult { stdout })
+}
