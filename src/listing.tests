@@ -1488,3 +1488,48 @@ test "a bundle that's stored and then filled in still reaches unknown code" {
   expect options_of("def f(o, **kw):\n  o.all = dict(kw)\n  if 'a' not in kw: o.all['a'] = 1")
     == "a unset by an attribute or a global, o required by f, incomplete"
 }
+
+test "an option that's unpacked has the default that it has when it's indexed" {
+  (a, b) = each(("(1, 2)", "(3, 4)"), ("((1, 2), 'x')", "[3, 4]"), ("[1, 2]", "('x', 'y')"))
+  lines = each(
+    "x, y = a\nshow(x, y, b[0])",
+    "[x, y] = a\n[p, q] = b",
+    "o.x, o.y = a\no['x'], o['y'] = b",
+    "(o.p, o.q), (o.r, o.s) = a, b",
+    "x, *rest = a\n*rest, y = b",
+    "o.all = x, y = a\nx, y = b",
+    "x, y = a\nif turned(): x, y = y, x\nshow(b[0])",
+    "x, y = a\nshow(x)\nif b: x, y = b",
+    "x, y = a\nif wide(): x, y = b",
+    "x, y = a\nreturn lambda: x + b[0]",
+    "global x, y\nx, y = a\nshow(b[0])",
+    "show(*a)\nshow(0, *b)",
+    "show(*a, *b)",
+    "show(*a, b)",
+    "take(*a, **\{})\ntake(*b)",
+    "return [*a, *b]",
+    "for x, y in (a, b): show(x, y)",
+    "return [show(*v) for v in [a, b]]",
+  )
+  code = "def take(x, y): show(x, y)\n" + with_two_options(a, b, lines)
+  expect (defaults_of("a", code), defaults_of("b", code)) == (a, b)
+}
+
+test "a fallback that's unpacked in an option's place is its default" {
+  parts = each("x, y", "o.x, o.y", "[o['x'], *rest]")
+  lines = each(
+    "PARTS = a or (1, 2)",
+    "PARTS = (1, 2) if a is None else a",
+    "a = a or (1, 2)\nPARTS = a",
+    "if a is None: PARTS = 1, 2\nelse: PARTS = a",
+    "PARTS = 1, 2\nif a: PARTS = a",
+    "PARTS = a or (1, 2)\nshow(PARTS)\nPARTS = 3, 4",
+    "for o in things(): PARTS = a or (1, 2)",
+    "show(*(a or (1, 2)))",
+  )
+  expect default_after("None", lines.replace("PARTS", parts)) == "(1, 2)"
+}
+
+test "an option that's unpacked has no other default for each item that it's made of" {
+  expect default_after("(pair(), pair())", "for x, y in a: show(x)") == "(pair(), pair())"
+}
