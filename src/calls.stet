@@ -58,7 +58,11 @@ fn Tracer.call(edit self, edit state: State, call: Call, expr: Expr) -> Value fa
 
     match argument.passing {
       :position => @add_positions(edit state, edit arguments, tuple([value]), argument.value)
-      :positions => @add_positions(edit state, edit arguments, value, argument.value)
+      :positions => {
+        // It may be the default of an option that's unpacked here.
+        if value.atoms is [:sequence(_, _)] { @pass_by(edit state, value, @site(argument.value)) }
+        @add_positions(edit state, edit arguments, value, argument.value)
+      }
       :keyword(name) => {
         @single_out(value, name)
         var one = Bundle()

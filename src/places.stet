@@ -25,7 +25,12 @@ fn Tracer.store(
   origin: Expr,
   part: Str,
 ) fails Raised {
-  if not @watch.wants_route { return @assign(edit state, target, value, origin, part) }
+  // An option that's unpacked before anything has tested it can have no fallback.
+  is_taken_as_is =
+    target is :several(_) and state.last_steps.is_empty() and not value.givens().is_empty()
+  if not @watch.wants_route or is_taken_as_is {
+    return @assign(edit state, target, value, origin, part)
+  }
 
   // Storing a dictionary hands it to unknown code, so it's looked at first.
   kept = fillings.filter_map(each => (each.place, try stored_as(state, target, each.key, value)))

@@ -299,6 +299,10 @@ def spelling(node):
             return spelling(owner), (key,)
         case ast.Subscript(owner, key):
             return spelling(owner), (spelling(key), None)
+        case ast.Starred(inner):
+            return spelling(inner)
+        case ast.Tuple(parts) | ast.List(parts):
+            return None, *map(spelling, parts)
     return node if any(isinstance(each, ast.Call) for each in ast.walk(node)) else ast.dump(node)
 
 
@@ -313,7 +317,7 @@ def may_make_entry(node, key):
 
 
 class PlaceFinder:
-    """Finds the attributes, entries and globals that one function stores in more than once, and where it reads them."""
+    """Finds the places that one function stores in more than once, and where it reads them."""
 
     def __init__(self, ids, variables):
         self.ids, self.variables = ids, variables
@@ -321,6 +325,7 @@ class PlaceFinder:
         # place, as `node.color` does when `node` is set.
         self.ages = collections.Counter()
         self.dependents = collections.defaultdict(set)
+        self.wholes = collections.defaultdict(set)  # The lists of targets that each spelling is in.
         self.turning = frozenset()  # The variables that are set in the loops around this code.
         self.fresh = set()  # The spellings with no call since their first store.
         self.places = {}  # By spelling and age.
@@ -349,7 +354,11 @@ class PlaceFinder:
                     self.loop(node)
                 case ast.Assign(targets, value):
                     self.values |= dict.fromkeys(targets, value)
-                    self.block([value, *targets * (2 if as_choice(value) else 1)])
+                    self.block([value])
+                    for target in targets * (2 if as_choice(value) else 1):
+                        self.block([target])
+                        if isinstance(target, (ast.Tuple, ast.List)):
+                            self.unpack(target)
                 case ast.AnnAssign(target, _, value) | ast.AugAssign(target, _, value):
                     self.values[target] = value
                     self.block([value, target] if value else [])
@@ -391,13 +400,19 @@ class PlaceFinder:
         if place := self.place_of(name) or self.entry_of_stored(written, name):
             self.reads[node] = Recall(place, name not in self.fresh)
         if isinstance(written.ctx, ast.Load):
+            self.end(self.wholes.get(name, ()))  # Once a part has been read, what's unpacked next is no fallback.
             return
-        for other in self.dependents[name]:
-            self.end(other)
+        self.end(self.dependents[name] - self.wholes[name])
         if isinstance(node.ctx, ast.Del):
-            self.end(name)
+            self.end([name])
         elif name not in self.variables:
             self.stores[place or self.begin(node, name)].append(node)
+
+    def unpack(self, target):
+        name = spelling(target)
+        self.stores[self.place_of(name) or self.begin(target, name)].append(target)
+        for part in target.elts:
+            self.wholes[spelling(part)].add(name)
 
     def place_of(self, name):
         return self.places.get((name, self.ages[name]))
@@ -424,8 +439,9 @@ class PlaceFinder:
                 self.dependents[part].add(name)
         return self.place_of(name)
 
-    def end(self, name):
-        self.ages[name] += self.ages[name] % 2
+    def end(self, names):
+        for name in names:
+            self.ages[name] += self.ages[name] % 2
 
 
 class ModuleReader:

@@ -99,8 +99,9 @@ pub fn Target.plain(self) -> read Target {
   if self is :stored(inner, _) { inner } else { self }
 }
 
-// An attribute, an entry or a global that one function stores in more than once. Its `id` is no
-// expression's. If it depends on a variable that a loop sets, each turn has a place of its own.
+// An attribute, an entry, a global or a list of targets that one function stores in more than once.
+// Its `id` is no expression's. If it depends on a variable that a loop sets, each turn has a place
+// of its own.
 pub data Place { id: Int, is_per_turn: Bool }
 
 // What a store puts in a place is the whole value, or else its entry with this key.

@@ -349,6 +349,7 @@ fn Tracer.assign(
     :shared(_) => @release(edit state, value, site, "a nested function")
     :item(container, key) => _ = @subscript(edit state, "__setitem__", container, key, [value])
     :several(targets) => if value.atoms is [:sequence(items, _)] and items.size == targets.size {
+      @pass_by(edit state, value, site)  // It may be the default of an option that's unpacked here.
       for at, inner in targets { @assign(edit state, inner, items[at], origin, "{part},{at}") }
     } else {
       @release(edit state, value, site, origin.source)
