@@ -1387,6 +1387,11 @@ test "a loop that looks in a bundle and then in a table finds the default there"
   expect options_in(lines) == "a 1|unset by f, others swallowed"
 }
 
+test "options keep their own defaults in a loop that's also over their bundle" {
+  code = "def f(a=1, b='end', **kw):\n  for v in (a, b, kw): show(v)"
+  expect (defaults_of("a", code), defaults_of("b", code)) == ("1", "'end'")
+}
+
 // Returns the DEFAULT column for the option a, which defaults to `default` in a function with these
 // lines.
 fn default_after(default: Str, lines: Str) -> Text {

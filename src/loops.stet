@@ -185,8 +185,8 @@ fn Tracer.item_passes(
   var passes = List<Pass>()
   for at, item in items {
     position = "#{which}.{at}"
-    key: Text? = if has_bundle {
-      item.text()
+    key: Text? = if has_bundle and item.atoms.any(atom => atom is :dictionary(_)) {
+      none
     } else if @holds_option(state, item, site.below(position)) {
       position
     } else {
