@@ -1506,7 +1506,7 @@ test "other calls of methods are neither checked nor counted" with scenarios {
     ("for t in (Table(), Grid()): t.row(span=1)", "2"),
     ("t = Table()\ndef page(): t.row(span=1)\nt = Grid()", "2"),
     ("def page(t=Table()): t.row(span=1)", "1"),
-    ("class Own(Table):\n  def go(self): self.row(span=1); Table.__init__(self, bordr=1)", "0"),
+    ("class Own(Table):\n  def go(self): self.row(span=1)", "0"),
     ("class Own:\n  def __init__(self, **kw): super().__init__(a=1)\nOwn(a=1)", "0"),
     ("_Hidden(bordr=1).row(algn=1)", "0"),
   )
@@ -1778,4 +1778,80 @@ test "an option that's unpacked keeps its default" with scenarios {
 
     """
   expect_run([("kit.py", kit)], "kit.py", CommandResult { stdout })
+}
+
+test "a page's call of its base's __init__ by name is checked" with scenarios {
+  kit = `
+    class Table:
+        def __init__(self, border=1):
+            self.border = border
+    `
+  page = `
+    from kit import Table
+
+    class Results(Table):
+        def __init__(self):
+            Table.__init__(self, bordr=2)
+
+    class Prices(Table):
+        def __init__(self):
+            Table.__init__(self, border=0)
+    `
+  stdout = """
+    Table (kit.py:1)
+      OPTION  DEFAULT  USED BY
+      border  1        Table.__init__
+      Any other name is refused.
+
+    page.py:5: misspelled: Table has no option 'bordr'. Did you mean 'border'?
+    Checked 2 calls on 1 page, and found 1 problem.
+
+    """
+  expect_run([("kit.py", kit), ("page.py", page)], "kit.py page.py", CommandResult {
+    exit_code: 1,
+    stdout,
+  })
+}
+
+test "a base's __init__ that's called by name is judged as its super() call is" with scenarios {
+  class = each(
+    "class Own(Table):",
+    "class Own(Grid):",
+    "class Mid(Table): pass\nclass Own(Mid):",
+    "class Bare: pass\nclass Own(Bare, Table):",
+    "import site\nclass Own(site.Table):",
+  )
+  base = (class.cut_last('(').1 else "").trim_suffix("):").trim_prefix("Bare, ")
+  arguments = each("border=1", "bordr=1", "1, border=1", "*more, **kw", "**\{'self': 1}")
+  page = "{class}\n  def {each("__init__", "reset")}(this, *more, **kw): "
+  expect review_of("{page}{base}.__init__(this, {arguments})")
+    == review_of("{page}super().__init__({arguments})")
+}
+
+test "a base's __init__ is reported against the class that's named, and goes on by the page's order"
+    with scenarios {
+  own = "class Own(Grid):\n  def __init__(self): "
+  expect review_of("{own}Table.__init__(self, shade=1)")
+    == "misspelled: Table has no option 'shade'. 1"
+
+  first = "class First(Table):\n  def __init__(self, **kw): super().__init__(**kw)\n"
+  second = "class Second(Table):\n  def __init__(self, shade=0): str(shade)\n"
+  both = "class Own(First, Second):\n  def __init__(self): First.__init__(self, "
+  expect review_of("{first}{second}{both}shade=1)") == "2"
+  expect review_of("{first}{second}{both}color=1)") == "misspelled: First has no option 'color'. 2"
+}
+
+test "other calls of an __init__ by name are neither checked nor counted" with scenarios {
+  page = each(
+    "def page(t): Table.__init__(t, bordr=1)",
+    "class Own(Table):\n  def go(self, other): Table.__init__(other, bordr=1)",
+    "class Own(Table):\n  def go(self): self = other(); Table.__init__(self, bordr=1)",
+    "class Own(Table):\n  def go(self): Grid.__init__(self, bordr=1); Own.__init__(self, bordr=1)",
+    "class Own(Table):\n  @staticmethod\n  def go(self): Table.__init__(self, bordr=1)",
+    "class Own:\n  def __init__(self): Table.__init__(self, bordr=1)",
+    "class Own(_Hidden):\n  def __init__(self): _Hidden.__init__(self, bordr=1)",
+    "class Bare: pass\nclass Own(Bare, Table):\n  def __init__(self): Bare.__init__(self, bordr=1)",
+    "import site\nclass Own:\n  def __init__(self): site.Table.__init__(self, bordr=1)",
+  )
+  expect review_of(page) == "0"
 }

@@ -3,7 +3,7 @@ import ./check { Checker, Finding }
 import ./helpers { Helper }
 import ./listing { Listing }
 import ./project { ClassId, FunctionId, Lookup, Project, classes_among, initializer, on_object }
-import ./trace { TooTangled, UnreadCall }
+import ./trace { PageCall, TooTangled, UnreadCall }
 
 // `name` is what the finding calls its helper.
 pub data Located { file: Size, line: Int, helper: Helper, name: Text, finding: Finding }
@@ -66,7 +66,7 @@ pub fn review(
         invariant every found in findings { is_fair(lists, found.helper, found.finding) }
 
         helper = call.callee
-        name = scope.checked_as(helper) else continue
+        name = scope.name_for(call) else continue
         found = {
           if not checkers.has(helper) {
             list = lists.get(helper)
@@ -112,7 +112,16 @@ pub fn review(
 // What decides which calls are checked.
 type Scope { project: read Project, pages: Set<Size>, helper_files: Set<Size>, listed: Set<Helper> }
 
-// Returns the name that findings use, or none if calls of this aren't checked.
+// Returns the name that findings use, or none if this call isn't checked.
+fn Scope.name_for(self, call: PageCall) -> Text? {
+  if call.initializes_base and call.callee is :method(lookup) {
+    @checked_as(:class(lookup.class))
+  } else {
+    @checked_as(call.callee)
+  }
+}
+
+// The same for any call of this.
 fn Scope.checked_as(self, callee: Helper) -> Text? {
   is_checked = match callee {
     // A page's own function is a helper too, if it takes any option.

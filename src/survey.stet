@@ -7,7 +7,8 @@ pub data PageCall {
   line: Int,
   arguments: Arguments,
   keyword_lines: Map<Text, Int>,
-  repeated: List<Text>,  // keywords that the call itself has twice
+  repeated: List<Text>,            // keywords that the call itself has twice
+  initializes_base: Bool = false,  // as `Table.__init__(self)` does, in a subclass of Table
 }
 
 // A call of something from a module that wasn't read. `name` is what it's called there, such
@@ -104,6 +105,12 @@ fn Tracer.unread_names(self, callee: Atom) -> List<Text> {
   (class, suffix) = match callee {
     :external(dotted, true) => {
       (owner, some(name)) = dotted.cut_last('.') else return [dotted]
+      if name == initializer
+          and @own_class() is some(own)
+          and @project.order(own).any(base => base.meaning == :unknown(owner, true)) {
+        return [last_name(owner)]
+      }
+
       return [name, "{last_name(owner)}.{name}"]
     }
     :class(class) => (class, "")
@@ -136,7 +143,13 @@ fn Tracer.note_page_call(
   for atom in callee.atoms {
     if not is_code(atom) { continue }
     var passed = copy arguments
-    helper = @helper_called(atom, edit passed)
+    base = @base_initializer(atom, edit passed)
+    helper = if base is some(lookup) {
+      Helper.method(lookup)
+    } else {
+      @helper_called(atom, edit passed)
+    }
+
     if edit @survey is some(survey) {
       survey.calls.known.push(PageCall {
         callee: helper,
@@ -145,9 +158,31 @@ fn Tracer.note_page_call(
         arguments: passed,
         keyword_lines,
         repeated,
+        initializes_base: base is not none,
       })
     }
   }
+}
+
+// Returns the class of the method being read, if the first of these arguments is its `self`.
+fn Tracer.class_of_self(self, arguments: Arguments) -> ClassId? {
+  first = try arguments.positional.first()
+  :supplied(name, _) = try first.atoms.first() else return none
+  :receiver(role) = try @project.function(@frame.function).origins.get(name) else return none
+  is_self = role.receives == :object
+    and first.atoms.all(atom => atom is :supplied(other, _) and other == name)
+  if is_self { ClassId { file: @frame.file, index: role.class } } else { none }
+}
+
+// Recognizes `Base.__init__(self, ...)`, and takes the `self` off. Like a `super()` call, it's
+// checked for the class that it's written in.
+fn Tracer.base_initializer(self, callee: Atom, edit arguments: Arguments) -> Lookup? {
+  :member(lookup) = callee else return none
+  if lookup != (Lookup { class: lookup.class, name: initializer }) { return none }
+  own = try @class_of_self(arguments)
+  if own == lookup.class or not @project.inherits(own, lookup.class) { return none }
+  _ = arguments.positional.remove(0)
+  Lookup { ..lookup, object: own }
 }
 
 // If the first argument is a method's object, and its class is certain, it's taken off.
