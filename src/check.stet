@@ -368,7 +368,7 @@ fn Checker.idle_flaw(self, name: Str, call: PageCall, traced: Trace) -> Flaw? {
 // that the page wrote. This says whether it's no use of the option even so.
 fn Checker.is_only_a_check(self, name: Str, literal: Constant?, site: Site) -> Bool {
   probe = @probes[name]
-  if probe.uses.any(use => use.site == site) { return false }
+  if @prober.may_use(name, probe, site) { return false }
   written = literal else return true
 
   // After `if mode != "off": kw["mode"] = mode`, "off" has an effect if it keeps a default out.

@@ -1855,3 +1855,16 @@ test "other calls of an __init__ by name are neither checked nor counted" with s
   )
   expect review_of(page) == "0"
 }
+
+test "an option that's tested isn't reported because of what a stored value was before a call"
+    with scenarios {
+  own = `
+    def box(node, big=False, size=None, **kw):
+      node.size = 12
+      if big: node.size = size
+      node.reset()
+      if not node.size:
+        if size: show('sized')
+    `
+  expect review_of("{own}\nbox(node, size=n)") == "1"
+}

@@ -72,6 +72,15 @@ pub fn Prober.supply(self, name: Str) -> Trace {
   trace.run(@project, @helper, call_supplying(name), Watch { ..@watch(), wants_route: true })
 }
 
+// Whether a call with this name may use it at this site, whatever its calls do to what it has
+// stored.
+pub fn Prober.may_use(self, name: Str, supplied: Trace, site: Site) -> Bool {
+  doubting = Watch { ..@watch(), doubts_places: true, wants_route: true }
+  supplied.reaches(site)
+    or (supplied.trusts_places
+      and trace.run(@project, @helper, call_supplying(name), doubting).reaches(site))
+}
+
 // Whether the test at this step decides what gets to one of these sites. It does if the option goes
 // on from it to that site, but wouldn't if it took the same side as the step's value.
 pub fn Prober.decides(
