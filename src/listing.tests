@@ -1538,3 +1538,9 @@ test "a fallback that's unpacked in an option's place is its default" {
 test "an option that's unpacked has no other default for each item that it's made of" {
   expect default_after("(pair(), pair())", "for x, y in a: show(x)") == "(pair(), pair())"
 }
+
+test "a function isn't too tangled because of the places that it keeps" {
+  set_time_limit(120s)
+  lines = List.filled_by(1500, at => "o.x{at} = 1 if wide() else 2").join("\n")
+  expect default_after("None", "{lines}\no.y = a or 1") == "1"
+}

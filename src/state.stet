@@ -199,7 +199,7 @@ fn add_facts_of(edit facts: Facts, name: Str, key: Text?, value: Value) {
 
 // Roughly what it costs to copy this state.
 pub fn State.weight(self) -> Int {
-  var weight = @variables.size + @places.size
+  var weight = @variables.size
   for _, dictionary in @heap { weight += 1 + dictionary.bundle.entries.size }
   weight
 }
