@@ -1,9 +1,10 @@
 # Notes
 
 ## Open questions
-- Should a page's `Table.__init__(self, bordr=1)` be checked, as its `super().__init__(bordr=1)` is? The ticket only
-  names `super()` and listed methods, so it isn't. Nor is making a private class, or a page's own class that has no
-  listed base, though calls of such functions are.
+- After `self.height = height or width`, should the row for `width` mention `height`? It's `640 or (the value of
+  height)`, as it is when that's worked out in a variable, which is what the ticket asks for. `640` might be clearer.
+- After `self.size = int(size) if size else 12`, the default is `None`, again as with a variable, since the option
+  itself is never stored. Should both say `12`?
 
 ## Rules that must always hold
 1. An option that a wrapper consumes is never credited to the helper beneath it.
@@ -19,6 +20,7 @@
 7. My helpers and pages are only read. They are never run or changed.
 8. A run that says something wasn't checked never exits with 0 or 1.
 9. An option is only credited to a method that would really run for that class.
+10. An option isn't given another's default just because the two are stored or looped over together.
 
 ## Other rules
 - Options reach unknown code if a name that isn't listed could get there, as in `requests.get(**options)`. Handing one
@@ -45,6 +47,19 @@
   has a base that wasn't read, as an `Enum` has, code outside it shows the name.
 - A page's `super()` call counts as one call, if it's of `__init__` or a listed method. It's checked for an object of
   exactly the class that it's written in, and reported against the nearest checked base that has that method.
+- So is a page's `Table.__init__(self, ...)`, if it's given the method's own `self` and names a checked base of its
+  class. It's reported against the class that it names.
+- Making a private class, or a page's own class that has no listed base, isn't checked. Nor is calling the `__init__` of
+  one by name.
+- An option that's stored is used, even if it's always overwritten later, since other code may read it meanwhile. Its
+  default is then what was there before that.
+- If an option is stored with a fallback, and then read back and passed on by that function, the function beneath is a
+  user too. The row of another option that falls back on it shows the attribute, as `self.color`.
+- A stored value never makes an option required or refused if a call comes between its store and its test.
+- Options that are assigned side by side, or looped over in a tuple or a list, have the rows that they'd have if that
+  were written out one by one.
+- An option that's unpacked, by an assignment or by `*`, is used whole. If it's tested first, what's unpacked into the
+  same targets in its place is its fallback, unless one of them is read in between.
 - A function that only tests an option on its way down, to validate it or fill in a default, isn't named as its user.
   Unknown code is only named as a user if nothing else uses the option.
 - Checking an option only in order to hand it on isn't a use of it. If what's handed on is then ignored, removed or
