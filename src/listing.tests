@@ -1444,6 +1444,7 @@ test "an option that's only sometimes given a fallback keeps its empty value too
 test "a stored value that a call may change doesn't make an option required, or refuse it" {
   lines = each(
     "o.x = a or 0\no.load()\nif not o.x: raise Missing()",
+    "if not a:\n  o.x = 0\n  o.load()\nelse: o.x = a\nif not o.x: raise Missing()",
     "o.x = a or 0\nwhile o.x: o.step()",
     "o.x = a or 0\nwhile o.x == 0: o.step()",
   )

@@ -297,13 +297,13 @@ def spelling(node):
             return spelling(owner), name
         case ast.Subscript(owner, ast.Constant(key)):
             return spelling(owner), (key,)
-        case ast.Subscript(owner, key):
-            return spelling(owner), (spelling(key), None)
+        case ast.Subscript(owner, key) if not any(isinstance(each, ast.Call) for each in ast.walk(key)):
+            return spelling(owner), (ast.dump(key), None)
         case ast.Starred(inner):
             return spelling(inner)
         case ast.Tuple(parts) | ast.List(parts):
             return None, *map(spelling, parts)
-    return node if any(isinstance(each, ast.Call) for each in ast.walk(node)) else ast.dump(node)
+    return node
 
 
 def may_make_entry(node, key):
@@ -426,13 +426,13 @@ class PlaceFinder:
                 if any(may_make_entry(each, key) for each in parts):
                     place = self.begin(node, name)
                     self.starts[place] = valid_text(key), list(owners)
-                    self.fresh.remove(name)
+                    self.fresh.discard(name)
                     return place
 
     def begin(self, node, name):
         self.ages[name] += 1
-        self.fresh.add(name)
         if not self.place_of(name):  # Another arm of an `if` may have begun it.
+            self.fresh.add(name)
             parts = {spelling(each) for each in ast.walk(node) if hasattr(each, "ctx")} - {name}
             self.places[name, self.ages[name]] = Place(next(self.ids), not parts.isdisjoint(self.turning))
             for part in parts:
@@ -658,7 +658,8 @@ class Scope:
             name: each for name, each in self.origins.items() if name not in names and self.variables.get(name, name) == name
         }
         inner.note_origins(nodes, parameters)
-        if is_function and any(isinstance(getattr(each, "ctx", None), ast.Store) and bound_name(each) not in names for each in nodes):
+        targets = (each for each in nodes if isinstance(getattr(each, "ctx", None), ast.Store))
+        if is_function and any(bound_name(each) not in names for each in targets):
             inner.stores, inner.recalls = PlaceFinder(self.module.ids, names).find(body)
         return inner
 

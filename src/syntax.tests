@@ -29,6 +29,7 @@ test "an expression's source is put on one line, and cut short" {
 test "a long sum is flat" {
   expect body_of("1{" + 1".repeat(900)}") is [:evaluate(Expr { form: :reading(parts), .. })]
     and parts.size == 901
+  expect body_of("o.text = (a{" + a".repeat(1500)}).strip()").size == 1
 }
 
 test "a file may name its encoding, and a string may hold half a surrogate pair" {
