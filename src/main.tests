@@ -1868,3 +1868,94 @@ test "an option that's tested isn't reported because of what a stored value was 
     `
   expect review_of("{own}\nbox(node, size=n)") == "1"
 }
+
+test "an option that's added to under a condition keeps its default" with scenarios {
+  kit = `
+    def button(label, css="btn", active=False):
+        if active:
+            css += " active"
+        return f'<a class="{css}">{label}</a>'
+
+    def big_button(label, **options):
+        options.setdefault("css", "big")
+        return button(label, **options)
+    `
+  stdout = """
+    button (kit.py:1)
+      OPTION  DEFAULT     USED BY
+      active  False       button
+      css     'btn'       button
+      label   (required)  button
+      Any other name is refused.
+
+    big_button (kit.py:6)
+      OPTION  DEFAULT     USED BY
+      active  False       button
+      css     'big'       button
+      label   (required)  button
+      Any other name is refused.
+
+    """
+  expect_run([("kit.py", kit)], "kit.py", CommandResult { stdout })
+}
+
+test "a value that's worked out from an option isn't its default, but a replacement is"
+    with scenarios {
+  kit = `
+    from html import escape
+
+    def note(title="", raw=False, tags="news", width=80):
+        if not raw:
+            title = escape(title)
+        if isinstance(tags, str):
+            tags = [tags]
+        width = f"{width}px" if isinstance(width, int) else width
+        return f'<p style="width: {width}">{title} {", ".join(tags)}</p>'
+
+    def rule(width=80, full=False):
+        if full:
+            width = "100%"
+        return f'<hr width="{width}">'
+    `
+  stdout = """
+    note (kit.py:3)
+      OPTION  DEFAULT  USED BY
+      raw     False    note
+      tags    'news'   note
+      title   ''       note
+      width   80       note
+      Any other name is refused.
+
+    rule (kit.py:11)
+      OPTION  DEFAULT       USED BY
+      full    False         rule
+      width   '100%' or 80  rule
+      Any other name is refused.
+
+    """
+  expect_run([("kit.py", kit)], "kit.py", CommandResult { stdout })
+}
+
+test "a stored option that's changed under a condition keeps its default" with scenarios {
+  kit = `
+    class Card:
+        def __init__(self, css="card", wide=False, color=None, faded=False):
+            self.css = css
+            if wide:
+                self.css += " wide"
+            self.color = color or "grey"
+            if faded:
+                self.color = "light" + self.color
+    `
+  stdout = """
+    Card (kit.py:1)
+      OPTION  DEFAULT  USED BY
+      color   'grey'   Card.__init__
+      css     'card'   Card.__init__
+      faded   False    Card.__init__
+      wide    False    Card.__init__
+      Any other name is refused.
+
+    """
+  expect_run([("kit.py", kit)], "kit.py", CommandResult { stdout })
+}
