@@ -1,0 +1,116 @@
+#!/usr/bin/env python3
+"""Writes helpers that work with their options in everyday ways, and checks that each list has just the defaults that
+the helper has.
+"""
+import itertools
+import os
+import re
+import subprocess
+import sys
+
+PRELUDE = """
+import math
+NAMED = {'btn': 'button', 'big': 'large'}
+class _Box:
+    def __init__(self, inner=None): self.inner = inner
+KINDS = {'btn': _Box}
+def _tag(ink="black"): return use(ink)
+def _shout(text=""): return f"{text}!"
+def _same(text=""): return text
+"""
+# Each way to get the option `size`, with the default D.
+SOURCES = [
+    "def NAME(o, size=D):",
+    "def NAME(o, **kw):\n    size = kw.pop('size', D)",
+    "def NAME(o, **kw): return _NAME(o, **{'size': D, **kw})\ndef _NAME(o, size=1):",
+]
+
+
+def definition(source, default, body):
+    return re.sub(r"\bD\b", default, source) + "".join(f"\n    {line}" for line in body.splitlines()) + "\n"
+
+
+def listed(helpers):
+    """Returns the rows of each helper, as the option, its defaults and its users."""
+    with open("helpers.py", "w") as file:
+        file.write(PRELUDE + "".join(text.replace("NAME(", f"f{at}(") for at, text in enumerate(helpers)))
+    run = subprocess.run([os.environ["PROGRAM"], "helpers.py"], capture_output=True, text=True)
+    assert (run.returncode, run.stderr) == (0, ""), (run.returncode, run.stderr)
+    lists = [re.findall(r"^  ([a-z_]+)  +(.*?)  +(.*)", section, re.M) for section in run.stdout.split("\n\n")]
+    assert len(lists) == len(helpers)
+    return [[(option, default.split(" or "), users) for option, default, users in rows] for rows in lists]
+
+
+def defaults(rows, option="size"):
+    return [default for name, default, _ in rows if name == option]
+
+
+# A default, and code that works out a new value from the one in P.
+CHANGES = [
+    ("'btn'", "P += ' active'"),
+    ("'btn'", "P = P.strip().lower()"),
+    ("'btn'", "P = f'{P}px'"),
+    ("'btn'", "P = P[:2]"),
+    ("'btn'", "P = lib.escape(P)"),
+    ("'btn'", "P = lib.escape(text=P)"),
+    ("'btn'", "P = _shout(P)"),
+    ("'btn'", "P = _shout(text=P)"),
+    ("'btn'", "P = _Box(inner=P)"),
+    ("'btn'", "P = [P]"),
+    ("'btn'", "P = (P, 'active')"),
+    ("'btn'", "P = {'class': P}"),
+    ("'btn'", "P = NAMED[P]"),
+    ("'btn'", "P = NAMED.get(P, P)"),
+    ("'btn'", "P = KINDS[P]"),
+    ("'btn'", "P = P == 'yes'"),
+    ("'btn'", "P = [each.strip() for each in P]"),
+    ("'btn'", "P = ' '.join(each for each in (P, 'active') if each)"),
+    ("'btn'", "short = P.strip(); P = short + '!'"),
+    ("'btn'", "same = _same(text=P); P = same + '!'"),
+    ("'btn'", "first, rest = P.split(); P = first"),
+    ("'btn'", "parts = ['active']; parts.append(P); P = ' '.join(parts)"),
+    ("'btn'", "attrs = {'class': P}; P = lib.render(attrs)"),
+    ("'btn'", "for each in P.split(): P = each"),
+    ("''", "P += 'plain'"),
+    ("80", "P = max(P, 10) * 2"),
+    ("80", "P |= 1"),
+    ("True", "P = not P"),
+    ("True", "P = P and not maybe()"),
+    ("math.pi", "P = P.real"),
+    ("()", "P = (P,)"),
+    ("()", "P += ('active',)"),
+    ("(1, 2)", "x, y = P; P = y, x"),
+    ("{'a': 1}", "P = {**P, 'b': 2}"),
+    ("{'a': 1}", "P = P['a']"),
+    ("{}", "P |= {'b': 2}"),
+    ("{}", "more = dict(P); more['b'] = 2; P = more"),
+]
+CONDITIONS = ["if maybe():", "if not isinstance(P, int):", "if not P:", "for _ in things():", "while maybe():"]
+# Where the option is kept, and the code before and after it's changed there.
+PLACES = [
+    ("size", "", "use(size)"),
+    ("size", "", "_tag(ink=size)"),
+    ("kept", "kept = size", "if kept: o.html = f'{kept}'"),
+    ("o.size", "o.size = size", ""),
+    ('o.style["size"]', 'o.style["size"] = size', ""),
+    ('passed["ink"]', "passed = {'ink': size}", "_tag(**passed)"),
+]
+
+
+def change_mistakes():
+    """A change leaves the default as it's written, and hides no replacement."""
+    cases, sources = [], itertools.cycle(SOURCES)
+    for (default, change), condition, (place, start, end) in itertools.product(CHANGES, CONDITIONS, PLACES):
+        for replacing, expected in ("", {default}), ("if maybe(): P = usual()", {default, "usual()"}):
+            body = re.sub(r"\bP\b", place, f"{start}\n{condition}\n    {change}\n{replacing}\n{end}")
+            cases.append((definition(next(sources), default, body), default, expected))
+
+    for (text, default, expected), rows in zip(cases, listed([text for text, _, _ in cases])):
+        shown = defaults(rows)
+        if set(itertools.chain(*shown)) != expected or not all(default in row for row in shown):
+            yield f"size defaults to {expected}, not {shown}\n{text}"
+
+
+mistakes = [*change_mistakes()]
+print(*sorted(mistakes, key=len)[:8], f"{len(mistakes)} mistakes", sep="\n")
+sys.exit(1 if mistakes else 0)
