@@ -9,7 +9,7 @@
 ## Rules that must always hold
 1. An option that a wrapper consumes is never credited to the helper beneath it.
 2. The default shown is the one that really takes effect, for that class if there is one. The one that takes effect in
-   a call with only the required options is always among those shown.
+   a call with only the required options is always among those shown, as it's written.
 3. If options reach unknown code, which includes a base or a method that can't be followed, the list is marked
    incomplete and no spelling is condemned.
 4. A list that says what becomes of "any other name" leaves out no option that works.
@@ -21,6 +21,7 @@
 8. A run that says something wasn't checked never exits with 0 or 1.
 9. An option is only credited to a method that would really run for that class.
 10. An option isn't given another's default just because the two are stored or looped over together.
+11. A value that's worked out from an option is never shown as a default of that option.
 
 ## Other rules
 - Options reach unknown code if a name that isn't listed could get there, as in `requests.get(**options)`. Handing one
@@ -60,6 +61,8 @@
   were written out one by one.
 - An option that's unpacked, by an assignment or by `*`, is used whole. If it's tested first, what's unpacked into the
   same targets in its place is its fallback, unless one of them is read in between.
+- What a table has under an option's value is worked out from that option, and so is a tuple or a dictionary that holds
+  it. A dictionary that's a default is shown as it's written, whatever the helper then adds to it.
 - A function that only tests an option on its way down, to validate it or fill in a default, isn't named as its user.
   Unknown code is only named as a user if nothing else uses the option.
 - Checking an option only in order to hand it on isn't a use of it. If what's handed on is then ignored, removed or

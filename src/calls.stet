@@ -37,8 +37,9 @@ fn Arguments.values(self) -> List<Value> {
 }
 
 fn Tracer.call(edit self, edit state: State, call: Call, expr: Expr) -> Value fails Raised {
-  callee = @evaluate(edit state, call.callee, is_called: true)
-  @note(edit state, callee, @site(call.callee))
+  marked = @evaluate(edit state, call.callee, is_called: true)
+  @note(edit state, marked, @site(call.callee))
+  callee = marked.plain()
   if @is_on_page() { @note_unread_call(callee, call.line) }
   has_bundle = call.arguments.any(argument => argument.passing == :keywords)
   calling = Calling {
@@ -91,7 +92,7 @@ fn Tracer.call(edit self, edit state: State, call: Call, expr: Expr) -> Value fa
   @apply(edit state, callee, arguments, calling)
 }
 
-fn is_code(atom: Atom) -> Bool { atom is :function(_) | :class(_) | :member(_) }
+fn is_code(atom: Atom) -> Bool { atom.plain() is :function(_) | :class(_) | :member(_) }
 
 fn Tracer.add_positions(
   edit self,

@@ -374,7 +374,7 @@ fn Checker.is_only_a_check(self, name: Str, literal: Constant?, site: Site) -> B
   // After `if mode != "off": kw["mode"] = mode`, "off" has an effect if it keeps a default out.
   written.is_truthy
     and probe.route.tidying.has(site)
-    and @prober.omit(name, probe)
+    and @prober.omit(name, probe, as_written: false)
       .seen_at(site).atoms
       .all(
         atom => atom is :absent | :supplied(_, _)

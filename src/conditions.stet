@@ -26,7 +26,7 @@ pub fn for_any(value: Value, test: fn(Atom) -> Outcome) -> Outcome {
 }
 
 fn constant_in(atom: Atom) -> Constant? {
-  match atom {
+  match atom.plain() {
     :constant(constant) => constant
     :given(given) => given.literal
     :key(given) => values.text_constant(given.alias)
@@ -37,7 +37,7 @@ fn constant_in(atom: Atom) -> Constant? {
 // A dictionary's truth depends on the heap, so it's left to the caller.
 pub fn truth(atom: Atom) -> Outcome {
   if constant_in(atom) is some(constant) { return surely(constant.is_truthy) }
-  match atom {
+  match atom.plain() {
     _ if known_of(atom).is_truthy is some(is_truthy) => surely(is_truthy)
     :sequence(items, _) => surely(not items.is_empty())
     :function(_) | :class(_) | :module(_) | :method(_, _) => surely(true)
@@ -47,7 +47,7 @@ pub fn truth(atom: Atom) -> Outcome {
 
 // Whether this is what code has in place of an option that's left out, or a tuple of such values.
 pub fn is_blank(atom: Atom) -> Bool {
-  match atom {
+  match atom.plain() {
     :constant(constant) => constant.kind == :marker or not constant.is_truthy
     :sequence(items, _) => items.all(item => item.atoms.all(is_blank))
     else => false
@@ -72,7 +72,20 @@ fn knowing(atom: Atom, known: Known) -> Atom {
 }
 
 pub fn with_truth(atom: Atom, is_truthy: Bool) -> Atom {
-  knowing(atom, Known { ..known_of(atom), is_truthy })
+  tested = past_test(atom, default => truth(default).allows(is_truthy))
+  knowing(tested, Known { ..known_of(atom), is_truthy })
+}
+
+// What's made from a blank default no longer stands for it, past a test that's there to catch it.
+fn past_test(atom: Atom, gets_past: fn(Atom) -> Bool) -> Atom {
+  :worked_out(inner, basis) = atom else return atom
+  :worked_out(inner, Value {
+    atoms: basis.atoms.map(each => if is_blank(each) and not gets_past(each) {
+      values.anything()
+    } else {
+      each
+    }),
+  })
 }
 
 // Returns this value after a change in place, which may have emptied it or added to it.
@@ -113,7 +126,11 @@ pub fn part_where(value: Value, comparison: Comparison, other: Value, passes: Bo
       Known { ..known_of(atom), is_none: false }
     }
 
-    part.atoms.push_unique(if is_about_none { knowing(atom, known) } else { atom })
+    tested = past_test(
+      atom,
+      default => for_any(other, each => compare(comparison, default, each)).allows(passes),
+    )
+    part.atoms.push_unique(if is_about_none { knowing(tested, known) } else { tested })
   }
 
   part

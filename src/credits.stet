@@ -346,43 +346,16 @@ fn after_conversions(credits: [Credit]) -> List<Credit> {
     )
   if not is_left { return credits.filter(credit => credit.conversion is none) }
 
-  var kept = List<Credit>(), originals = List<Default>()
-  for credit in credits {
-    invariant every default in originals { has_default(credits, default) }
-
+  kept = credits.filter(credit => {
     converts = credit.conversion is none
       or conversions.any(
         later => later != credit.conversion and later.function == credit.user.function
       )
-    if converts and not credit.only_tests and credit.may_be_skipped() {
-      originals += credit.arriving
-    } else {
-      kept.push(credit)
-    }
-  }
-
-  // A function that converts an option twice and then uses it is its only user.
-  if kept.is_empty() { return credits }
-
-  // A default that's converted on the way is shown as it's written.
-  results = conversions.map(conversion => Default.code(conversion.source))
-  originals.retain(default => not results.has(default))
-  kept.map(credit => as_written(credit, results, originals))
-}
-
-fn as_written(credit: Credit, results: [Default], originals: [Default]) -> Credit {
-  claim result.user == credit.user
-  claim every default: Default {
-    if result.offers(default) { credit.offers(default) or originals.has(default) }
-  }
-
-  written = credit.default.flat_map(default => if results.has(default) {
-    copy originals
-  } else {
-    [default]
+    not converts or credit.only_tests or not credit.may_be_skipped()
   })
 
-  Credit { ..credit, default: distinct(written) }
+  // A function that converts an option twice and then uses it is its only user.
+  if kept.is_empty() { credits } else { kept }
 }
 
 // Leaves out the users that an option only passes on its way to another.
@@ -455,8 +428,13 @@ fn as_default(project: Project, atom: Atom) -> Default? {
     :supplied(name, _) => :option(name)
     :altered(by) => :set_by(by)
     :anything(_) | :any_key(_) => none
-    :given(_) | :key(_) | :dictionary(_) | :view(_, _) | :sequence(_, _) | :generator(_) =>
-      panic("a snapshot without the option has none of these")
+    :given(_)
+      | :key(_)
+      | :dictionary(_)
+      | :view(_, _)
+      | :sequence(_, _)
+      | :generator(_)
+      | :worked_out(_, _) => panic("what's written in place of the option has none of these")
   }
 }
 

@@ -66,12 +66,14 @@ fn Tracer.merge(
 
   if is_in_place
       and beneath.atoms.any(
-        atom => atom is :computed(_) | :object(_, _) | :altered(_) | :external(_, _)
+        atom => atom.plain() is :computed(_) | :object(_, _) | :altered(_) | :external(_, _)
       ) {
     @release(edit state, above, @site(whole), whole.source, may_change: false)
   }
 
   result = if is_in_place and beneath.atoms is [:dictionary(_)] {
+    // It may be the default of an option that's merged here.
+    @pass_by(edit state, beneath, @site(left))
     beneath
   } else {
     @allocate(edit state, @contents(edit state, beneath, @site(left), left.source))

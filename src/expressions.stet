@@ -2,10 +2,18 @@ part of trace
 
 fn Tracer.evaluate(edit self, edit state: State, expr: Expr, is_called: Bool = false) -> Value
     fails Raised {
-  value = @evaluate_afresh(edit state, expr, is_called)
-  place = @place_read_by(state, expr) else return value
-  if expr.recall?.may_have_changed == true { @trace.trusts_places = true }
-  state.places[place].or_default(value)
+  start = @frame.inputs.size
+  var value = @evaluate_afresh(edit state, expr, is_called)
+  if @place_read_by(state, expr) is some(place) {
+    if expr.recall?.may_have_changed == true { @trace.trusts_places = true }
+    value = state.places[place].or_default(value)
+  }
+
+  if @watch.wants_route and value.atoms.any(atom => atom is :given(_)) {
+    @trace.route.readers.add(@site(expr))
+  }
+
+  if @watch.readers.is_empty() { value } else { @mark_result(edit state, value, expr, start) }
 }
 
 // Evaluates an expression as if the function hadn't stored anything there.
@@ -34,7 +42,7 @@ fn Tracer.evaluate_afresh(edit self, edit state: State, expr: Expr, is_called: B
     :sequence(items, is_tuple) => only(
       :sequence(
         items.map(item => @evaluate(edit state, item)),
-        if is_tuple { none } else { expr.source },
+        if is_tuple { :items } else { :code(expr.source) },
       )
     )
     :dictionary(entries) => @display(edit state, entries, expr)
@@ -136,10 +144,10 @@ fn Tracer.attribute(
   // A change to one of several dictionaries can't be pinned on any of them.
   can_follow =
     not changes_dictionary(name) or owner.atoms.count(atom => atom is :dictionary(_)) == 1
-  is_certain = @is_certain(owner, expr)
+  is_certain = @is_certain(owner.plain(), expr)
   var result = nothing(), others = nothing()
   for atom in owner.atoms {
-    match atom {
+    match atom.plain() {
       :object(_, _) if not is_certain => result.include(unknown(expr))
       _ if lookup_on(atom, name) is some(lookup) =>
         result.include(@member(edit state, lookup, expr, is_called))

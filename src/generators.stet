@@ -164,7 +164,7 @@ fn Tracer.note_rebinding(edit self, edit state: State, name: Str, value: Value, 
 }
 
 fn may_be_options(value: Value) -> Bool {
-  value.atoms.any(atom => match atom {
+  value.atoms.any(atom => match atom.plain() {
     :given(_) | :supplied(_, _) | :object(_, _) | :class(_) => true
     :sequence(items, _) => items.any(may_be_options)
     else => atom.dictionary_id() is not none

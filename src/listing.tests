@@ -311,7 +311,7 @@ test "a function may fill in defaults from a table" {
 
 test "an option may be a dictionary that the wrapper adds to" {
   lines = "style = kw.pop('style', \{})\nstyle['color'] = kw.pop('color', 'blue')\nuse(f'\{style}')"
-  expect options_in(lines) == "color 'blue' by f, style \{}|\{'color': ...} by f, others swallowed"
+  expect options_in(lines) == "color 'blue' by f, style \{} by f, others swallowed"
 }
 
 test "a sentinel isn't shown as a default" {

@@ -59,7 +59,7 @@ fn Tracer.look_for_entry(
   for edit state in states {
     blank = if pass.how_often == :not_at_all { @left_out(state, site) } else { only(:absent) }
     @arrive(edit state, site)
-    @trace.route.held.get_or_insert(site, nothing()).include(state.snapshot(entry.present()))
+    @trace.route.held.get_or_insert(site, nothing()).include(state.as_written(entry.present()))
     if @detour_from(state, site) is some((path, _)) {
       missed.push(path)
     } else if pass.how_often != :once {
@@ -163,7 +163,9 @@ fn Tracer.passes_over(edit self, edit state: State, over: Value, expr: Expr) -> 
     passes.push(Pass { item: unknown(expr), how_often: :at_most_once })
   }
 
+  basis = @basis_of_items(state, over, expr)
   for edit pass in passes {
+    if not basis.atoms.is_empty() { pass.item = state.mark(pass.item, basis) }
     if over.atoms.size > 1 and pass.how_often == :once { pass.how_often = :at_most_once }
   }
 

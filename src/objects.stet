@@ -4,7 +4,7 @@ part of trace
 
 // Returns the search that reading `name` makes, if this is a class, an object or a `super()`.
 fn lookup_on(owner: Atom, name: Str) -> Lookup? {
-  match owner {
+  match owner.plain() {
     :class(class) => Lookup { class, name }
     :object(class, _) => on_object(class, name)
     :parent(start) => Lookup { ..start, name }
@@ -83,7 +83,7 @@ fn Tracer.may_be_descriptor(self, atom: Atom) -> Bool {
 // Returns the result of `type(x)` or `super(Class, x)`, if the class of x is known.
 fn Tracer.about_class(self, builtin: Str, arguments: Arguments) -> Atom? {
   match (builtin, arguments.positional[..]) {
-    ("builtins.type", [Value { atoms: [:object(class, _)] }]) => :class(class)
+    ("builtins.type", [Value { atoms: [one] }]) if one.plain() is :object(class, _) => :class(class)
     // A page's method is checked for the class that it's written in.
     ("builtins.super", [Value { atoms: [:class(class)] }, _])
       if @is_on_page() and @own_class() == class =>

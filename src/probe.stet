@@ -104,7 +104,8 @@ pub fn Prober.decides(
 }
 
 // Traces a call without the option, and watches the places that it reached when it was `supplied`.
-pub fn Prober.omit(self, name: Str, supplied: Trace) -> Trace {
+// What's worked out from a default is reported as that default, unless `as_written` is false.
+pub fn Prober.omit(self, name: Str, supplied: Trace, as_written: Bool = true) -> Trace {
   var watch = Watch {
     ..@watch(),
     omitted: name,
@@ -116,6 +117,7 @@ pub fn Prober.omit(self, name: Str, supplied: Trace) -> Trace {
       site
     })),
     holders: supplied.route.holders,
+    readers: if as_written { supplied.route.readers } else { Set() },
     not_withholding: supplied.route.tidying,
     wants_route: true,
   }

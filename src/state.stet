@@ -3,7 +3,7 @@ import ./bundle { Bundle }
 import ./project { FunctionId }
 import ./route { Step }
 import ./trace { Hold, Site }
-import ./values { Atom, Value, only }
+import ./values { Atom, Value, nothing, only }
 
 // `holder` is the unknown code that has been handed this dictionary, if any has.
 pub data Dictionary {
@@ -11,6 +11,7 @@ pub data Dictionary {
   maker: FunctionId,
   holder: Text? = none,
   is_catch_all: Bool = false,
+  basis: Value? = none,  // the default that it was, or was worked out from
 }
 
 // Whether it has a caller's options.
@@ -31,6 +32,7 @@ pub fn State.or_else(take self, other: State) -> State {
     edit ours = @heap.get_or_insert(id, theirs)
     if ours.bundle != theirs.bundle { ours.bundle = ours.bundle.or_else(theirs.bundle) }
     if ours.holder is none { ours.holder = theirs.holder }
+    if theirs.basis is some(basis) { ours.basis = (ours.basis else nothing()).or_else(basis) }
   }
 
   for place in @places.keys() {
@@ -136,17 +138,79 @@ pub fn State.with_option_named(self, option: Str) -> State {
 pub fn State.snapshot(self, value: Value) -> Value {
   Value {
     atoms: value.atoms.map(atom => if atom is :dictionary(_) | :view(_, _) | :sequence(_, _) {
-      :computed(@written(only(atom), 3))
+      text = Atom.computed(@written(only(atom), 3))
+      if @basis(atom) is some(basis) { :worked_out(text, basis) } else { text }
     } else {
       atom
     }),
   }
 }
 
+// Returns the defaults that this value stands for.
+pub fn State.as_written(self, value: Value) -> Value {
+  var written = nothing()
+  for atom in @snapshot(value).atoms {
+    if atom is :worked_out(_, basis) {
+      written.include(basis)
+    } else {
+      written.atoms.push_unique(atom)
+    }
+  }
+
+  written
+}
+
+fn State.basis(self, atom: Atom) -> Value? {
+  if atom is :worked_out(_, basis) | :sequence(_, :basis(basis)) { return basis }
+  @heap[try atom.dictionary_id()].basis
+}
+
+// Returns the defaults that this value may be worked out from. A bundle has its other options too.
+pub fn State.basis_of(self, value: Value) -> Value {
+  var all = nothing()
+  for atom in value.atoms {
+    if atom.dictionary_id() is some(id) and @heap[id].is_bundle() { continue }
+    if @basis(atom) is some(basis) { all.include(basis) }
+  }
+
+  all
+}
+
+// Returns this value, marked as worked out from `basis`. What a caller gave never is.
+pub fn State.mark(edit self, value: Value, basis: Value) -> Value {
+  if basis.atoms.is_empty() { return value }
+
+  var marked = nothing()
+  for atom in value.atoms {
+    if atom is :dictionary(id) and @heap[id].basis is none { @heap[id].basis = basis }
+    marked.atoms.push_unique(match atom.plain() {
+      :sequence(items, _) => :sequence(items, :basis(basis))
+      :constant(_)
+        | :computed(_)
+        | :object(_, _)
+        | :class(_)
+        | :function(_)
+        | :member(_)
+        | :external(_, _) => :worked_out(atom.plain(), basis)
+      else => atom
+    })
+  }
+
+  marked
+}
+
+// Has each dictionary in this value shown as it is now, however it's changed from here on.
+pub fn State.keep_as_written(edit self, value: Value) {
+  for atom in value.atoms {
+    :dictionary(id) = atom else continue
+    if @heap[id].basis is none { @heap[id].basis = @snapshot(only(atom)) }
+  }
+}
+
 fn State.written(self, value: Value, depth: Int) -> Text {
-  match value.atoms {
+  match value.plain().atoms {
     [:constant(constant)] => constant.shown
-    [:computed(text)] | [:object(_, text)] | [:supplied(text, _)] | [:sequence(_, some(text))] =>
+    [:computed(text)] | [:object(_, text)] | [:supplied(text, _)] | [:sequence(_, :code(text))] =>
       text
     [:sequence([item], _)] if depth > 0 => "({@written(item, depth - 1)},)"
     [:sequence(items, _)] if depth > 0 =>
@@ -182,7 +246,8 @@ pub fn State.add_facts(self, edit facts: Facts) {
 }
 
 fn add_facts_of(edit facts: Facts, name: Str, key: Text?, value: Value) {
-  for atom in value.atoms {
+  for marked in value.atoms {
+    atom = marked.plain()
     if atom is :sequence(items, _) {
       for item in items { add_facts_of(edit facts, name, key, item) }
     } else if atom is :external(dotted, is_unread) {

@@ -14,7 +14,7 @@ fn Tracer.pass_by(edit self, edit state: State, value: Value, site: Site) {
 
 fn Tracer.look_at(edit self, state: State, value: Value, site: Site) {
   if @frame.is_watched and @watch.sites.has(site) {
-    @trace.seen.get_or_insert(site, nothing()).include(state.snapshot(value))
+    @trace.seen.get_or_insert(site, nothing()).include(state.as_written(value))
   }
 }
 
@@ -67,7 +67,7 @@ fn Tracer.has_lost_option(self, state: State) -> Bool {
 // Records that a path leaves the test at `site` with this part of what was tested.
 fn Tracer.take_side(edit self, edit state: State, site: Site, passes: Bool, part: Value) {
   if @frame.is_watched {
-    state.last_steps = state.snapshot(part).atoms.map(atom => Step { site, tested: atom })
+    state.last_steps = state.as_written(part).atoms.map(atom => Step { site, tested: atom })
     if passes { @trace.route.passing.extend(state.last_steps) }
   } else if part.givens().is_empty() {
     state.last_steps = [route.astray]

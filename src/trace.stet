@@ -13,6 +13,7 @@ part generators
 part steps
 part survey
 part visits
+part workings
 
 import ./bundle { Bundle }
 import ./conditions { Outcome, for_any }
@@ -92,6 +93,7 @@ pub data Watch {
   sites: Set<Site> = Set(),
   bystanders: Set<Site> = Set(),
   holders: Set<Site> = Set(),          // those of its route
+  readers: Set<Site> = Set(),          // the same, if what's worked out from it is to be marked
   not_withholding: Set<Site> = Set(),  // the tests whose value isn't a default further on
   detour: Detour? = none,
   late_generators: Set<Site> = Set(),  // those to take for unknown code
@@ -122,6 +124,8 @@ type Frame {
   waiting: List<Test>? = none,  // none unless it's a test that's being evaluated
   answers: Map<Text, List<Test>> = Map(),  // the tests whose answer each variable may hold
   owners: Map<Int, ClassId?> = Map(),  // the class of the first object to have each attribute read
+  inputs: List<Input> = [],
+  readings: Map<Text, Value> = Map(),  // what has been in the option's place, by how it was read
   exits: List<(State, Value)> = [],
   jumps: Jumps = Jumps {},
   raised: List<State>? = none,  // none unless a handler is waiting
@@ -231,6 +235,7 @@ fn Tracer.run_statement(
     :evaluate(expr) => {
       _ = @evaluate_whole(edit state, expr)
       if expr.form is :call(Call { arguments: [first, ..], .. }) { @lend(edit state, first) }
+      @mark_filled(edit state, expr)
     }
     :assign([:local(name)], expr) if is_question(expr) => {
       answer = @keep_answer(edit state, name, expr)
@@ -350,13 +355,16 @@ fn Tracer.assign(
     :item(container, key) => _ = @subscript(edit state, "__setitem__", container, key, [value])
     :several(targets) => if value.atoms is [:sequence(items, _)] and items.size == targets.size {
       @pass_by(edit state, value, site)  // It may be the default of an option that's unpacked here.
-      for at, inner in targets { @assign(edit state, inner, items[at], origin, "{part},{at}") }
+      basis = @basis_of_items(state, value, origin)
+      for at, inner in targets {
+        item = state.mark(items[at], basis)
+        @assign(edit state, inner, item, origin, "{part},{at}")
+      }
     } else {
+      item = state.mark(unknown(origin), @basis_of_items(state, value, origin))
       @release(edit state, value, site, origin.source)
       use_up(edit state, value)
-      for at, inner in targets {
-        @assign(edit state, inner, only(:computed(origin.source)), origin, "{part},{at}")
-      }
+      for at, inner in targets { @assign(edit state, inner, item, origin, "{part},{at}") }
     }
     :attribute(whole) => {
       _ = @evaluate(edit state, whole)

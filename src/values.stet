@@ -25,11 +25,12 @@ pub type Atom =
   | key(Given)             // the name of an option that's being followed, as a loop sees it
   | any_key(List<Text>)    // the name of any entry but these
   | constant(Constant)
-  | computed(Text)                // the result of this code
-  | altered(Text)                 // whatever this unknown code put there
-  | sequence(List<Value>, Text?)  // its items, and how it's written unless it's a tuple
-  | dictionary(Int)               // a Bundle in the tracer's heap
-  | method(Int, Text)             // a method of such a dictionary
+  | computed(Text)                  // the result of this code
+  | altered(Text)                   // whatever this unknown code put there
+  | sequence(List<Value>, Wording)  // its items
+  | worked_out(Atom, basis: Value)  // a value that's made from an option, which had this default
+  | dictionary(Int)                 // a Bundle in the tracer's heap
+  | method(Int, Text)               // a method of such a dictionary
   | view(Int, Side)
   | generator(Int)  // by its number, and only while late ones are being looked for
   | function(FunctionId)
@@ -40,6 +41,9 @@ pub type Atom =
   | module(Text)
   | external(Text, is_unread: Bool)  // a name from outside the project, such as builtins.dict
 
+// How a sequence is shown as a default. A dictionary has a basis of its own in the heap.
+pub type Wording = items | code(Text) | basis(Value)
+
 pub type Side = keys | values | items
 
 // The option that stands for every name that the code doesn't mention.
@@ -49,7 +53,7 @@ pub data Value { atoms: List<Atom> }
 
 pub fn only(take atom: Atom) -> Value { Value { atoms: [atom] } }
 
-pub fn tuple(take items: List<Value>) -> Value { only(:sequence(items, none)) }
+pub fn tuple(take items: List<Value>) -> Value { only(:sequence(items, :items)) }
 
 pub fn anything() -> Atom { :anything(Known {}) }
 
@@ -146,6 +150,13 @@ pub fn Value.spent(self, source: Str) -> Value {
   }
 }
 
+// Returns the real value, whatever it was worked out from.
+pub fn Atom.plain(self) -> read Atom {
+  if self is :worked_out(inner, _) { inner } else { self }
+}
+
+pub fn Value.plain(self) -> Value { Value { atoms: @atoms.map(atom => copy atom.plain()) } }
+
 // Returns the dictionary that this refers to, if any.
 pub fn Atom.dictionary_id(self) -> Int? {
   if self is :dictionary(id) | :method(id, _) | :view(id, _) { id } else { none }
@@ -172,7 +183,7 @@ pub fn Value.text(self) -> Text? {
 }
 
 pub fn Atom.text(self) -> Text? {
-  match self {
+  match @plain() {
     :constant(Constant { kind: :text(text), .. }) => text
     :given(given) => Atom.constant(try given.literal).text()
     :key(given) => given.alias
