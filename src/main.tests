@@ -1959,3 +1959,63 @@ test "a stored option that's changed under a condition keeps its default" with s
     """
   expect_run([("kit.py", kit)], "kit.py", CommandResult { stdout })
 }
+
+test "an option doesn't default to one that falls back on it" with scenarios {
+  kit = `
+    def avatar(src, width=64, height=None):
+        height = height or width
+        return f'<img src="{src}" width="{width}" height="{height}">'
+
+    class Frame:
+        def __init__(self, width=640, height=None):
+            self.width = width
+            self.height = width if height is None else height
+    `
+  stdout = """
+    avatar (kit.py:1)
+      OPTION  DEFAULT                     USED BY
+      height  64 or (the value of width)  avatar
+      src     (required)                  avatar
+      width   64                          avatar
+      Any other name is refused.
+
+    Frame (kit.py:5)
+      OPTION  DEFAULT                      USED BY
+      height  640 or (the value of width)  Frame.__init__
+      width   640                          Frame.__init__
+      Any other name is refused.
+
+    """
+  expect_run([("kit.py", kit)], "kit.py", CommandResult { stdout })
+}
+
+test "only two names for one thing are shown as each other's default" with scenarios {
+  kit = `
+    def spacer(**options):
+        margin = options.get("margin", 8)
+        top = options.get("top", margin)
+        bottom = options.get("bottom", margin)
+        return f'<div style="margin: {top}px 0 {bottom}px"></div>'
+
+    def swatch(color="black", colour=None):
+        if colour is not None:
+            color = colour
+        return f'<span style="background: {color}"></span>'
+    `
+  stdout = """
+    spacer (kit.py:1)
+      OPTION  DEFAULT                     USED BY
+      bottom  8 or (the value of margin)  spacer
+      margin  8                           spacer
+      top     8 or (the value of margin)  spacer
+      Any other name is swallowed.
+
+    swatch (kit.py:7)
+      OPTION  DEFAULT                           USED BY
+      color   'black' or (the value of colour)  swatch
+      colour  'black' or (the value of color)   swatch
+      Any other name is refused.
+
+    """
+  expect_run([("kit.py", kit)], "kit.py", CommandResult { stdout })
+}
