@@ -1,12 +1,13 @@
 #!/usr/bin/env python3
 """Writes helpers that work with their options in everyday ways, and checks that each list has just the defaults that
-the helper has.
+the helper has. Those with a fallback are really run, to see what takes effect.
 """
 import itertools
 import os
 import re
 import subprocess
 import sys
+import types
 
 PRELUDE = """
 import math
@@ -18,11 +19,11 @@ def _tag(ink="black"): return use(ink)
 def _shout(text=""): return f"{text}!"
 def _same(text=""): return text
 """
-# Each way to get the option `size`, with the default D.
+# Each way to get the option `size`, with the default D, and the option `tall`.
 SOURCES = [
-    "def NAME(o, size=D):",
-    "def NAME(o, **kw):\n    size = kw.pop('size', D)",
-    "def NAME(o, **kw): return _NAME(o, **{'size': D, **kw})\ndef _NAME(o, size=1):",
+    "def NAME(o, size=D, tall=None):",
+    "def NAME(o, **kw):\n    size, tall = kw.pop('size', D), kw.get('tall')",
+    "def NAME(o, **kw): return _NAME(o, **{'size': D, **kw})\ndef _NAME(o, size=1, tall=None):",
 ]
 
 
@@ -111,6 +112,55 @@ def change_mistakes():
             yield f"size defaults to {expected}, not {shown}\n{text}"
 
 
-mistakes = [*change_mistakes()]
+def really_used(text, **options):
+    """Returns what a call passes to `use`, and what it stores."""
+    used = []
+    thing = types.SimpleNamespace(style={})
+    scope = {"use": used.append, "maybe": lambda: False, "usual": lambda: 600}
+    exec(PRELUDE + text, scope)
+    scope["NAME"](thing, **options)
+    return used + list(vars(thing).pop("style").values()) + list(vars(thing).values())
+
+
+# Each way to leave one of two options in P. Here `size` is the fallback, and `tall` wins.
+FALLING_BACK = [
+    "P = tall or size",
+    "P = size if tall is None else tall",
+    "if tall is None: P = size\nelse: P = tall",
+    "P = size\nif tall is not None: P = tall",
+    "P = tall or size\nif maybe(): P *= 2",
+    "given = {'tall': tall} if tall else {}\nP = given.get('tall', size)",
+    "given = {'tall': tall} if tall else {}\nif 'tall' not in given: given['tall'] = size\nP = given['tall']",
+]
+RESULTS = [("tall", "use(tall)"), ("o.tall", ""), ('o.style["tall"]', "")]
+# What else becomes of `size`, before and after.
+OWN_USES = [
+    ("", ""),
+    ("use(size)", ""),
+    ("", "use(size)"),
+    ("", "o.size = size"),
+    ("", "if size == 64: use('usual')"),
+    ("", "size = size or tall\nuse(size)"),
+]
+
+
+def rival_mistakes():
+    """An option's row only mentions one that wins over it if nothing is left of the first when both are given."""
+    helpers = []
+    for source, form, (place, end), (before, after) in itertools.product(SOURCES, FALLING_BACK, RESULTS, OWN_USES):
+        if place != "tall" or not form.startswith("P = size\n"):
+            body = re.sub(r"\bP\b", place, f"{before}\n{form}\n{end}\n{after}")
+            helpers.append(definition(source, "64", body))
+
+    for text, rows in zip(helpers, listed(helpers)):
+        shown = defaults(rows)
+        is_second_name = really_used(text, tall=100, size=64) == really_used(text, tall=100, size=7)
+        if is_second_name == (shown == [["64"]]) or not all("64" in row for row in shown):
+            yield f"size is {'' if is_second_name else 'not '}another name for tall, but defaults to {shown}\n{text}"
+        if not any("(the value of size)" in row for row in defaults(rows, "tall")):
+            yield f"tall falls back on size, but defaults to {defaults(rows, 'tall')}\n{text}"
+
+
+mistakes = [*change_mistakes(), *rival_mistakes()]
 print(*sorted(mistakes, key=len)[:8], f"{len(mistakes)} mistakes", sep="\n")
 sys.exit(1 if mistakes else 0)
