@@ -1,8 +1,9 @@
 # Notes
 
 ## Open questions
-- After `self.height = height or width`, should the row for `width` mention `height`? It's `640 or (the value of
-  height)`, as it is when that's worked out in a variable, which is what the ticket asks for. `640` might be clearer.
+- After `img(width=width, height=height or width)`, `width` has two rows, and the one for `img as height` still says
+  `64 or (the value of height)`, as `height` wins in the one use that it stands for. Should a use in another row rule
+  that out too?
 - After `self.size = int(size) if size else 12`, the default is `None`, again as with a variable, since the option
   itself is never stored. Should both say `12`?
 
@@ -63,6 +64,8 @@
   same targets in its place is its fallback, unless one of them is read in between.
 - What a table has under an option's value is worked out from that option, and so is a tuple or a dictionary that holds
   it. A dictionary that's a default is shown as it's written, whatever the helper then adds to it.
+- An option doesn't win over another if it's that one's value which asks for it, as in `if height <= 0: height = width`.
+  A function's test of an option is one of the uses that its row stands for, unless the test only finds a blank default.
 - A function that only tests an option on its way down, to validate it or fill in a default, isn't named as its user.
   Unknown code is only named as a user if nothing else uses the option.
 - Checking an option only in order to hand it on isn't a use of it. If what's handed on is then ignored, removed or

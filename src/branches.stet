@@ -19,6 +19,7 @@ fn Tracer.run_branch(
   otherwise: [Statement],
   sequel: Sequel,
 ) -> List<State> {
+  outer = @frame.is_choosing_by_option
   var ends = List<State>(), untaken: State? = state
   for at, arm in arms {
     before = untaken.take() else break
@@ -27,7 +28,9 @@ fn Tracer.run_branch(
     untaken = failed
   }
 
-  ends + @run_block(listed(untaken), otherwise, sequel)
+  ends += @run_block(listed(untaken), otherwise, sequel)
+  @frame.is_choosing_by_option = outer
+  ends
 }
 
 fn text_of(state: State, expr: Expr) -> Text? {
@@ -324,6 +327,7 @@ fn Tracer.narrow(self, edit state: State, expr: Expr, part: fn(Value) -> Value) 
 
 // Evaluates `a if test else b`. With no `sides`, it gives the test's own True or False.
 fn Tracer.choose(edit self, edit state: State, test: Expr, sides: [Expr]) -> Value fails Raised {
+  outer = @frame.is_choosing_by_option
   Split { passed, failed } = if sides.is_empty() {
     @split(copy state, test)
   } else {
@@ -334,7 +338,9 @@ fn Tracer.choose(edit self, edit state: State, test: Expr, sides: [Expr]) -> Val
   for at, side in take [passed, failed] {
     var path = side else continue
     value = if sides.get(at) is some(expr) {
-      @evaluate(edit path, expr) catch _ { continue }
+      chosen = @evaluate(edit path, expr) catch _ { continue }
+      @note_stand_ins(chosen)
+      chosen
     } else {
       if path.last_steps != state.last_steps {
         @trace.route.stored.extend(path.last_steps.map(step => step.site))
@@ -346,7 +352,16 @@ fn Tracer.choose(edit self, edit state: State, test: Expr, sides: [Expr]) -> Val
     exits.push((path, value))
   }
 
+  @frame.is_choosing_by_option = outer
   join_exits(edit state, exits)
+}
+
+// After `if height == "auto": height = width`, a width is only there if the height asks for it.
+fn Tracer.note_stand_ins(edit self, value: Value) {
+  if not @frame.is_choosing_by_option or not value.givens().is_empty() { return }
+  for atom in value.atoms {
+    if atom is :supplied(name, _) { @trace.stand_ins.add(name) }
+  }
 }
 
 fn python_bool(is_truthy: Bool) -> Value {

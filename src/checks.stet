@@ -28,7 +28,10 @@ type Purpose =
 // Splits on a test, and records it as a use of the options that it doesn't just hand on.
 fn Tracer.split_at(edit self, take state: State, test: Expr, fork: Fork) -> Split {
   outer = replace(edit @frame.waiting, List<Test>())
+  inputs = @frame.inputs.size
   split = @split(state, test) catch _ { Split { passed: none, failed: none } }
+  @frame.is_choosing_by_option =
+    @frame.inputs.size > inputs and split.passed is not none and split.failed is not none
   tests = replace(edit @frame.waiting, outer) else panic("a split leaves it as a list")
   for each in tests {
     match @purpose(each, test, split, fork) {

@@ -19,6 +19,7 @@ data Credit {
   user: User,
   only_tests: Bool,
   conversion: Conversion?,
+  sites: List<Site>,        // the uses that it stands for
   arriving: List<Default>,  // the defaults that no test turns away
   default: List<Default>,
   real_values: List<Default>,
@@ -174,6 +175,7 @@ fn credit_for(
     kept_values: defaults_in(project, name, kept),
     only_tests,
     conversion,
+    sites: counted.map(use => use.site),
     arriving: defaults_in(project, name, seen),
     default: distinct(default),
     real_values: defaults_in(project, name, Value { atoms: seen.atoms.filter(is_real_value) }),
@@ -402,7 +404,14 @@ fn with_tests(credit: Credit, tests: [Credit]) -> Credit {
   }
 
   own_tests = tests.filter(test => test.user.function == credit.user.function)
-  Credit { ..credit, default: distinct(found + own_tests.flat_map(test => test.kept_values)) }
+
+  // A flag's test is a use of its own, unlike one that only asks whether there's a value.
+  flags = own_tests.filter(test => not test.real_values.is_empty())
+  Credit {
+    ..credit,
+    sites: credit.sites + flags.flat_map(test => test.sites),
+    default: distinct(found + own_tests.flat_map(test => test.kept_values)),
+  }
 }
 
 fn as_default(project: Project, atom: Atom) -> Default? {
@@ -460,16 +469,15 @@ fn rows_of(credits: [Credit]) -> List<Row> {
 
   var users = Map<List<Default>, List<User>>()
   for credit in credits {
-    default: List<Default> = if credit.default.is_empty() {
-      [:unset]
-    } else {
-      credit.default.sorted_by(rank)
-    }
-
-    users.get_or_insert(default, []).push_unique(credit.user)
+    users.get_or_insert(credit.row(), []).push_unique(credit.user)
   }
 
   users.map((default, sharing) => Row { default, users: sharing })
+}
+
+// Returns the default as it's shown. Credits that agree on it share a row.
+fn Credit.row(self) -> List<Default> {
+  if @default.is_empty() { [:unset] } else { @default.sorted_by(rank) }
 }
 
 table rank(default: Default) -> Int {

@@ -1545,3 +1545,33 @@ test "a function isn't too tangled because of the places that it keeps" {
   lines = List.filled_by(1500, at => "o.x{at} = 1 if wide() else 2").join("\n")
   expect default_after("None", "{lines}\no.y = a or 1") == "1"
 }
+
+test "an option that wins is only another's default in a row where it takes every use" {
+  lines = "kw.setdefault('a', 1)\nkw.setdefault('b', kw['a'])\ng(**kw)"
+  expect options_of("def g(a=0, b=0): draw(a, b)\ndef f(**kw):\n  {lines.replace("\n", "\n  ")}")
+    == "a 1 by g & 1|<b> by g, b 1|<a> by g, others refused"
+
+  two_users = "def g(c=0): draw(c)\ndef f(a=1, b=None):\n  b = b or a\n  draw(a, b)\n  g(c=b)"
+  expect options_of(two_users).starts_with("a 1 by f+g, b 1|<a> by f+g")
+}
+
+test "an option that's a true fallback in one use is shown, though it wins in another" {
+  expect default_after("None", "draw(a, a or b or 1, b or a)").contains("<b>")
+}
+
+test "a second name keeps its row beside a check that it was given, but not beside a flag's test" {
+  expect defaults_of("a", "def f(a=None, b=None):\n  if a is not None: warn()\n  draw(b or a)")
+    == "None|<b>"
+  expect defaults_of("a", "def f(a=True, b=None):\n  if a: frame()\n  draw(b or a)") == "True"
+}
+
+test "an option that's asked for by a special value of another is that one's default" {
+  lines = each(
+    "o.x = b if a == 0 else a",
+    "if a <= 0: a = b\ndraw(a)",
+    "is_auto = a == 0\nif is_auto: a = b\nelse: check(a)\ndraw(a)",
+    "draw(a if a > 0 else b)",
+  )
+  code = "def f(o, b=2, a=0):\n  draw(b)\n  {lines.replace("\n", "\n  ")}"
+  expect defaults_of("a", code).ends_with("|<b>") and not defaults_of("b", code).contains("<a>")
+}

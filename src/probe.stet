@@ -103,12 +103,10 @@ pub fn Prober.decides(
   })
 }
 
-// Traces a call without the option, and watches the places that it reached when it was `supplied`.
-// What's worked out from a default is reported as that default, unless `as_written` is false.
-pub fn Prober.omit(self, name: Str, supplied: Trace, as_written: Bool = true) -> Trace {
-  var watch = Watch {
+// Watches the places that an option reached when it was `supplied`.
+fn Prober.watch_over(self, supplied: Trace) -> Watch {
+  Watch {
     ..@watch(),
-    omitted: name,
     aliases: Set.of(supplied.uses.map(use => use.given.alias)),
     sites: Set.of(supplied.uses.map(use => use.site) + supplied.route.before.keys()),
     bystanders: Set.of(supplied.calls.filter_map((site, carries) => if carries {
@@ -117,11 +115,22 @@ pub fn Prober.omit(self, name: Str, supplied: Trace, as_written: Bool = true) ->
       site
     })),
     holders: supplied.route.holders,
-    readers: if as_written { supplied.route.readers } else { Set() },
+    readers: supplied.route.readers,
     not_withholding: supplied.route.tidying,
     wants_route: true,
   }
+}
 
+// Traces a call with the option again, to see what else may be in its place even so.
+pub fn Prober.contest(self, name: Str, supplied: Trace) -> Trace {
+  trace.run(@project, @helper, call_supplying(name), @watch_over(supplied))
+}
+
+// Traces a call without the option, to see what's in its place.
+// What's worked out from a default is reported as that default, unless `as_written` is false.
+pub fn Prober.omit(self, name: Str, supplied: Trace, as_written: Bool = true) -> Trace {
+  var watch = Watch { ..@watch_over(supplied), omitted: name }
+  if not as_written { watch.readers = Set() }
   omitted = trace.run(@project, @helper, call_with(name, only(:absent)), watch)
 
   // A test that only reads the option on its way down hasn't kept its value out of the bundle.

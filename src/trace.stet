@@ -75,6 +75,7 @@ pub data Trace {
   late_generators: Set<Site> = Set(),  // where each is made, if they're wanted
   uncertain: Set<Site> = Set(),  // the attributes of an object that may also be something else
   stages: Map<Site, Stage> = Map(),  // where the option is put in a place, and where it leaves it
+  stand_ins: Set<Text> = Set(),  // the other options that are picked by a test of this one
   trusts_places: Bool = false,  // whether a place was read after a call that may have changed it
 }
 
@@ -125,7 +126,8 @@ type Frame {
   answers: Map<Text, List<Test>> = Map(),  // the tests whose answer each variable may hold
   owners: Map<Int, ClassId?> = Map(),  // the class of the first object to have each attribute read
   inputs: List<Input> = [],
-  readings: Map<Text, Value> = Map(),  // what has been in the option's place, by how it was read
+  is_choosing_by_option: Bool = false,  // whether the innermost condition is an open one about it
+  readings: Map<Text, Value> = Map(),   // what has been in the option's place, by how it was read
   exits: List<(State, Value)> = [],
   jumps: Jumps = Jumps {},
   raised: List<State>? = none,  // none unless a handler is waiting
@@ -244,6 +246,7 @@ fn Tracer.run_statement(
     :assign(targets, expr) => {
       start = @history.size
       var value = @evaluate_whole(edit state, expr)
+      @note_stand_ins(value)
       if targets is [target]
           and target.plain() is :item(_, key)
           and text_of(state, key) is some(name) {

@@ -126,6 +126,8 @@ def really_used(text, **options):
 FALLING_BACK = [
     "P = tall or size",
     "P = size if tall is None else tall",
+    "P = size if tall in (None, 'auto') else tall",
+    "P = tall if tall is not None and tall > 0 else size",
     "if tall is None: P = size\nelse: P = tall",
     "P = size\nif tall is not None: P = tall",
     "P = tall or size\nif maybe(): P *= 2",
@@ -153,10 +155,12 @@ def rival_mistakes():
             helpers.append(definition(source, "64", body))
 
     for text, rows in zip(helpers, listed(helpers)):
-        shown = defaults(rows)
         is_second_name = really_used(text, tall=100, size=64) == really_used(text, tall=100, size=7)
-        if is_second_name == (shown == [["64"]]) or not all("64" in row for row in shown):
-            yield f"size is {'' if is_second_name else 'not '}another name for tall, but defaults to {shown}\n{text}"
+        for option, default, users in rows:
+            is_only_as_tall = users.endswith(" as tall") and len(defaults(rows)) > 1  # The other uses have their own row.
+            expected = ["64", "(the value of tall)"] if is_second_name or is_only_as_tall else ["64"]
+            if option == "size" and default != expected:
+                yield f"size defaults to {expected} for {users}, not {default}\n{text}"
         if not any("(the value of size)" in row for row in defaults(rows, "tall")):
             yield f"tall falls back on size, but defaults to {defaults(rows, 'tall')}\n{text}"
 
