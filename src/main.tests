@@ -2019,3 +2019,73 @@ test "only two names for one thing are shown as each other's default" with scena
     """
   expect_run([("kit.py", kit)], "kit.py", CommandResult { stdout })
 }
+
+test "a fallback is the default even if a given value is converted" with scenarios {
+  kit = `
+    from html import escape
+
+    def text(words, size=None, width=None):
+        size = int(size) if size else 12
+        shown = f"{width}px" if width else "auto"
+        return f'<p style="font-size: {size}pt; width: {shown}">{words}</p>'
+
+    class Panel:
+        def __init__(self, title=None, level=None):
+            self._title = escape(title) if title else "Untitled"
+            if level is None:
+                self.level = 2
+            else:
+                self.level = int(level)
+    `
+  stdout = """
+    text (kit.py:3)
+      OPTION  DEFAULT     USED BY
+      size    12          text
+      width   None        text
+      words   (required)  text
+      Any other name is refused.
+
+    Panel (kit.py:8)
+      OPTION  DEFAULT     USED BY
+      level   2           Panel.__init__
+      title   'Untitled'  Panel.__init__
+      Any other name is refused.
+
+    """
+  expect_run([("kit.py", kit)], "kit.py", CommandResult { stdout })
+}
+
+test "an entry's fallback is found beside a conversion, and its page is checked as before"
+    with scenarios {
+  kit = `
+    def grid(items, **options):
+        columns = int(options["columns"]) if "columns" in options else 3
+        css = options.get("css", "grid")
+        if options.get("tight", False):
+            css += " tight"
+        return f'<ul class="{css}" data-columns="{columns}">{items}</ul>'
+    `
+  page = `
+    from kit import grid
+
+    grid("a", columns="4", css="cards", tight=True)
+    grid("b", colums=2)
+    `
+  stdout = """
+    grid (kit.py:1)
+      OPTION   DEFAULT     USED BY
+      columns  3           grid
+      css      'grid'      grid
+      items    (required)  grid
+      tight    False       grid
+      Any other name is swallowed.
+
+    page.py:4: misspelled: grid has no option 'colums'. Did you mean 'columns'?
+    Checked 2 calls on 1 page, and found 1 problem.
+
+    """
+  expect_run([("kit.py", kit), ("page.py", page)], "kit.py page.py", CommandResult {
+    exit_code: 1,
+    stdout,
+  })
+}
