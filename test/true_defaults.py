@@ -126,6 +126,8 @@ def really_used(text, **options):
 FALLING_BACK = [
     "P = tall or size",
     "P = size if tall is None else tall",
+    "P = int(tall) if tall else size",
+    "if tall: tall += 0\nP = tall or size",
     "P = size if tall in (None, 'auto') else tall",
     "P = tall if tall is not None and tall > 0 else size",
     "if tall is None: P = size\nelse: P = tall",
@@ -158,13 +160,61 @@ def rival_mistakes():
         is_second_name = really_used(text, tall=100, size=64) == really_used(text, tall=100, size=7)
         for option, default, users in rows:
             is_only_as_tall = users.endswith(" as tall") and len(defaults(rows)) > 1  # The other uses have their own row.
-            expected = ["64", "(the value of tall)"] if is_second_name or is_only_as_tall else ["64"]
-            if option == "size" and default != expected:
+            winner = next((code for code in ("int(tall)", "tall += 0") if code in text), "(the value of tall)")
+            expected = {"64", winner} if is_second_name or is_only_as_tall else {"64"}
+            if option == "size" and sorted(default) != sorted(expected):
                 yield f"size defaults to {expected} for {users}, not {default}\n{text}"
         if not any("(the value of size)" in row for row in defaults(rows, "tall")):
             yield f"tall falls back on size, but defaults to {defaults(rows, 'tall')}\n{text}"
 
 
-mistakes = [*change_mistakes(), *rival_mistakes()]
+# A default, and code that leaves a fallback in P, or else the option as it's converted by C.
+CONVERTING = [
+    ("None", "P = C if size else 12"),
+    ("None", "P: int = 12 if size is None else C"),
+    ("None", "P, o.other = (C if size else 12), 1"),
+    ("None", "P = C if size else 20 if maybe() else 12"),
+    ("None", "P = C if size else usual()"),
+    ("None", "P = C if size else tall or 12"),
+    ("None", "P = C if size is not None else True"),
+    ("'auto'", "P = 12 if size == 'auto' else C"),
+    ("9", "P = C if size else 12"),
+    ("9", "P = C if maybe() else 12"),
+    ("None", "if size is None: P = 12\nelse: P = C"),
+    ("None", "if size: P = C\nelif maybe(): P = 20\nelse: P = 12"),
+    ("None", "if size is None: P = 12\nelif maybe(): P = C\nelse: P = size"),
+    ("None", "if size:\n    try: P = C\n    except ValueError: P = 20\nelse: P = 12"),
+    ("None", "if maybe(): size = size or 20\nP = C if size else 12"),
+    ("None", "P = C if size else None\nP = P or 12"),
+    ("None", "P = C if size else None\nP = lib.check(P) if P else 12"),
+    ("None", "P = C if size else 12\nif maybe(): P = P * 2"),
+    ("None", "if size: size = C\nP = size or 12"),
+]
+CONVERSIONS = ["int(size)", "size.strip()", "f'{size}px'", "bool(size)", "(size, size)", "_shout(text=size)", "NAMED[size]"]
+OWN_PLACES = [
+    ("size", "use(size)"),
+    ("size", "_tag(ink=size)"),
+    ("_size", "if _size: use(_size)"),
+    ("o._size", ""),
+    ('o.style["size"]', ""),
+]
+
+
+def conversion_mistakes():
+    """A conversion into a place with the option's own name changes none of its defaults."""
+    plain, converting, sources = [], [], itertools.cycle(SOURCES)
+    for (default, form), conversion, (place, end) in itertools.product(CONVERTING, CONVERSIONS, OWN_PLACES):
+        source, body = next(sources), re.sub(r"\bP\b", place, f"{form}\n{end}")
+        plain.append(definition(source, default, body.replace("C", "size").replace("lib.check", "")))
+        converting.append(definition(source, default, body.replace("C", conversion)))
+
+    for twin, text, twin_rows, rows in zip(plain, converting, listed(plain), listed(converting)):
+        shown, expected = (set(itertools.chain(*defaults(each))) for each in (rows, twin_rows))
+        real = {"usual()" if value == 600 else repr(value) for value in really_used(twin)}
+        if shown != expected or not real <= shown:
+            yield f"size defaults to {expected}, and really to {real}, not {shown}\n{text}"
+
+
+mistakes = [*change_mistakes(), *rival_mistakes(), *conversion_mistakes()]
 print(*sorted(mistakes, key=len)[:8], f"{len(mistakes)} mistakes", sep="\n")
 sys.exit(1 if mistakes else 0)
