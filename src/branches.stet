@@ -3,6 +3,13 @@ part of trace
 // The states in which a test passes and fails. Each is none if the test can't come out that way.
 data Split { passed: State?, failed: State? }
 
+// What matters about a test, to the code on its sides.
+data Condition {
+  is_open_on_option: Bool = false,  // whether it reads the option, and may go either way
+  has_other_side: Bool = false,     // whether there's an `else`, or a way that only a default goes
+  reads: Int = 0,                   // how often the option had been read by then
+}
+
 fn either_state(take first: State?, take second: State?) -> State? {
   one = first else return second
   if second is some(other) { one.or_else(other) } else { one }
@@ -19,17 +26,18 @@ fn Tracer.run_branch(
   otherwise: [Statement],
   sequel: Sequel,
 ) -> List<State> {
-  outer = @frame.is_choosing_by_option
+  outer = @frame.condition
   var ends = List<State>(), untaken: State? = state
   for at, arm in arms {
     before = untaken.take() else break
     Split { passed, failed } = @split_at(before, arm.test, :branch(arms[at..], otherwise, sequel))
+    if arms.size > 1 or not otherwise.is_empty() { @frame.condition.has_other_side = true }
     ends += @run_block(listed(passed), arm.body, sequel)
     untaken = failed
   }
 
   ends += @run_block(listed(untaken), otherwise, sequel)
-  @frame.is_choosing_by_option = outer
+  @frame.condition = outer
   ends
 }
 
@@ -327,7 +335,7 @@ fn Tracer.narrow(self, edit state: State, expr: Expr, part: fn(Value) -> Value) 
 
 // Evaluates `a if test else b`. With no `sides`, it gives the test's own True or False.
 fn Tracer.choose(edit self, edit state: State, test: Expr, sides: [Expr]) -> Value fails Raised {
-  outer = @frame.is_choosing_by_option
+  outer = @frame.condition
   Split { passed, failed } = if sides.is_empty() {
     @split(copy state, test)
   } else {
@@ -352,13 +360,13 @@ fn Tracer.choose(edit self, edit state: State, test: Expr, sides: [Expr]) -> Val
     exits.push((path, value))
   }
 
-  @frame.is_choosing_by_option = outer
+  @frame.condition = outer
   join_exits(edit state, exits)
 }
 
 // After `if height == "auto": height = width`, a width is only there if the height asks for it.
 fn Tracer.note_stand_ins(edit self, value: Value) {
-  if not @frame.is_choosing_by_option or not value.givens().is_empty() { return }
+  if not @frame.condition.is_open_on_option or not value.givens().is_empty() { return }
   for atom in value.atoms {
     if atom is :supplied(name, _) { @trace.stand_ins.add(name) }
   }

@@ -77,6 +77,7 @@ fn Tracer.call(edit self, edit state: State, call: Call, expr: Expr) -> Value fa
     }
   }
 
+  @note_set_by(state, call)
   if @is_on_page() {
     @note_page_call(callee, expr.id, call, arguments, repeated)
     if @may_be_partial(callee) { @note_partial(expr.id, call, arguments, repeated) }

@@ -30,9 +30,14 @@ fn Tracer.split_at(edit self, take state: State, test: Expr, fork: Fork) -> Spli
   outer = replace(edit @frame.waiting, List<Test>())
   inputs = @frame.inputs.size
   split = @split(state, test) catch _ { Split { passed: none, failed: none } }
-  @frame.is_choosing_by_option =
-    @frame.inputs.size > inputs and split.passed is not none and split.failed is not none
   tests = replace(edit @frame.waiting, outer) else panic("a split leaves it as a list")
+  is_open = split.passed is not none and split.failed is not none
+  @frame.condition = Condition {
+    is_open_on_option: is_open and @frame.inputs.size > inputs,
+    has_other_side: not is_open and not tests.is_empty(),
+    reads: @frame.reads,
+  }
+
   for each in tests {
     match @purpose(each, test, split, fork) {
       :decides => @trace.uses.add(each.use)
@@ -52,7 +57,14 @@ fn Tracer.purpose(edit self, test: Test, whole: Expr, split: Split, fork: Fork) 
   given = test.use.given
   is_on_own_entry = given.alias == @frame.entry
   passes = split.failed is none
-  var taken = Outliner(state, given.option, test.use.manner == :counted), other = copy taken
+  var taken = Outliner(state, given.option, test.use.manner == :counted)
+  taken.conversions = @watch.conversions.filter_map(site => if site.function == @frame.function {
+    site.node
+  } else {
+    none
+  })
+
+  var other = copy taken
   outline = taken.side(fork, passes)
 
   // On a side that the option doesn't take, a default may go wherever the option goes on its own

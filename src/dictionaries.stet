@@ -34,6 +34,7 @@ fn Tracer.display(edit self, edit state: State, entries: [Entry], whole: Expr) -
     if entry.key is some(key) {
       positional.push(@evaluate(edit state, key))
       positional.push(@evaluate_named(edit state, entry.value))
+      @note_entry(state, key, entry.value)
     } else {
       positional.push(@evaluate(edit state, entry.value))
     }

@@ -2,18 +2,24 @@ part of trace
 
 fn Tracer.evaluate(edit self, edit state: State, expr: Expr, is_called: Bool = false) -> Value
     fails Raised {
+  if not @watch.conversions.is_empty() and @watch.conversions.has(@site(expr)) {
+    return @evaluate_unconverted(edit state, expr)
+  }
+
   start = @frame.inputs.size
-  var value = @evaluate_afresh(edit state, expr, is_called)
-  if @place_read_by(state, expr) is some(place) {
-    if expr.recall?.may_have_changed == true { @trace.trusts_places = true }
-    value = state.places[place].or_default(value)
-  }
+  value = @evaluate_stored(edit state, expr, is_called)
+  @note_reader(value, expr)
+  if not @watch.wants_marks() { return value }
+  @mark_result(edit state, value, expr, start, @reads_option(value, expr))
+}
 
-  if @watch.wants_route and value.atoms.any(atom => atom is :given(_)) {
-    @trace.route.readers.add(@site(expr))
-  }
-
-  if @watch.readers.is_empty() { value } else { @mark_result(edit state, value, expr, start) }
+// Evaluates an expression, which may read what the function has stored.
+fn Tracer.evaluate_stored(edit self, edit state: State, expr: Expr, is_called: Bool) -> Value
+    fails Raised {
+  value = @evaluate_afresh(edit state, expr, is_called)
+  place = @place_read_by(state, expr) else return value
+  if expr.recall?.may_have_changed == true { @trace.trusts_places = true }
+  state.places[place].or_default(value)
 }
 
 // Evaluates an expression as if the function hadn't stored anything there.
@@ -52,6 +58,7 @@ fn Tracer.evaluate_afresh(edit self, edit state: State, expr: Expr, is_called: B
     :logic(parts, stops_at) => @first_to_stop(edit state, parts, stops_at)
     :naming(target, inner) => {
       value = @evaluate(edit state, inner)
+      @note_assigned(state, target, inner)
       @assign(edit state, target, value, inner)
       value
     }

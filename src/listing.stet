@@ -1,5 +1,5 @@
 // Works out a helper's full list of options, each with its default and the function that uses it.
-part credits, listing_rules, rivals
+part credits, fallbacks, listing_rules, rivals
 
 import ./helpers { Helper }
 import ./probe { Fate, Prober }
@@ -136,7 +136,8 @@ fn rows_for(
     return rows_of(credits.map(credit => Credit { ..credit, default: [:required] }))
   }
 
-  rows_of(without_rivals(project, prober, name, credits, supplied, omitted))
+  own = without_rivals(project, prober, name, credits, supplied, omitted)
+  rows_of(with_fallbacks(project, prober, name, own, supplied, stranger))
 }
 
 fn late_user(generator: Site) -> User {

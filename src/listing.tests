@@ -1575,3 +1575,54 @@ test "an option that's asked for by a special value of another is that one's def
   code = "def f(o, b=2, a=0):\n  draw(b)\n  {lines.replace("\n", "\n  ")}"
   expect defaults_of("a", code).ends_with("|<b>") and not defaults_of("b", code).contains("<a>")
 }
+
+test "a conversion counts wherever it's kept under the option's own name" {
+  lines = each(
+    "o.__a = int(a) if a else 1",
+    "global _a\n_a = int(a) if a else 1",
+    "draw(_a := int(a) if a else 1)",
+    "o.style = \{'a': int(a) if a else 1}",
+    "o.style['_a'] = int(a) if a else 1",
+    "lib(dict(a=int(a) if a else 1))",
+    "style = \{}\nstyle.update(a=int(a) if a else 1)\nlib(**style)",
+    "style = \{}\nstyle.setdefault('a', int(a) if a else 1)\nlib(style)",
+    "setattr(o, 'a', int(a) if a else 1)",
+    "if a:\n  n = int(a)\n  a = max(n, 0)\nelse: a = 1\ndraw(a)",
+    "if a: a = max(int(a) if wide() else float(a), 0)\nelse: a = 1\ndraw(a)",
+    "if a:\n  if wide(): a = int(a)\n  else: a = float(a)\nelse: a = 1\ndraw(a)",
+    "o.a = 1\nif a is not None: o.a = int(a)",
+  )
+  expect default_after("None", lines) == "1"
+}
+
+test "a result that goes anywhere else, or is converted with no condition, leaves the row alone" {
+  lines = each(
+    "shown = int(a) if a else 1\ndraw(shown)",
+    "shown = int(a) if a else 1\no.a = shown",
+    "o.a_ = int(a) if a else 1",
+    "o.style['x'] = int(a) if a else 1",
+    "return int(a) if a else 1",
+    "base(color=int(a) if a else 1)",
+    "draw(a=int(a) if a else 1)",
+    "a = str(a)\na = a or 1\ndraw(a)",
+    "a = str(a)\no.style = \{'a': a if a else 1}",
+    "a = 'big' if a else 'small'\ndraw(a)",
+  )
+  expect default_after("None", lines) == "None"
+}
+
+test "an option that's converted is still credited to the function that converts it" {
+  expect options_of("def f(a=None):\n  a = str(a) if a else 'blue'\n  base(color=a)")
+    == "a 'blue' by f, others refused"
+  expect options_of("def g(c): str(c)\ndef f(a=None):\n  a = g(c=a) if a else 1\n  draw(a)")
+    == "a 1 by g, others refused"
+}
+
+test "each function that converts an option has its own fallback, and a wrapper's default wins" {
+  users = "def g(a=None):\n  a = str(a) if a else 1\n  base(color=a)\n"
+    + "def h(a=None):\n  a = str(a) if a else 2\n  base(color=a)\n"
+  expect options_of("{users}def f(**kw): g(**kw); h(**kw)") == "a 1 by g & 2 by h, others refused"
+  expect options_of("{users}def f(size=None): g(a=size)") == "size 1 by g, others refused"
+  expect options_of("{users}def f(**kw): kw.setdefault('a', 3); g(**kw)")
+    == "a 3 by g, others refused"
+}

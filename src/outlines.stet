@@ -11,6 +11,7 @@ type Outliner {
   places: Set<Text>,            // those where it's sure to be by now
   holders: Set<Text>,           // the variables that it may be in
   bundles: Set<Text>,           // the variables whose dictionaries are left out
+  conversions: List<Int> = [],  // the expressions that are taken for the option
   fillable: Set<Text> = Set(),  // the places where another value may stand in for it
   fillable_key: Text? = none,   // and the key under which it may, in any dictionary
   is_sure: Bool = true,         // whether this code is sure to run
@@ -204,6 +205,7 @@ fn Outliner.place_of(edit self, owner: Expr, key: Expr) -> Text {
 fn Outliner.key(edit self, key: Expr) -> Text { text_of(@state, key) else "({@expression(key)})" }
 
 fn Outliner.is_option(self, expr: Expr) -> Bool {
+  if @conversions.has(expr.id) { return true }
   if expr.form is :local(name) { return @holders.has(name) }
   entry_read_by(@state, expr) is some(read) and has_given(@entry_at(read), @option)
 }

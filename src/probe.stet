@@ -19,6 +19,7 @@ pub type Prober {
   // Every trace of the helper has to agree on these.
   pub readonly late_generators: Set<Site>,
   uncertain: Set<Site>,
+  conversions: Set<Site> = Set(),  // those that its traces leave out
 }
 
 pub fn Prober.new(project: Project, helper: Helper) -> Prober {
@@ -44,7 +45,11 @@ pub fn Prober.new(project: Project, helper: Helper) -> Prober {
 
 // What any trace of the helper starts from.
 pub fn Prober.watch(self) -> Watch {
-  Watch { late_generators: @late_generators, uncertain: @uncertain }
+  Watch { late_generators: @late_generators, uncertain: @uncertain, conversions: @conversions }
+}
+
+pub fn Prober.leaving_out(take self, take conversions: Set<Site>) -> Prober {
+  Prober { ..self, conversions }
 }
 
 fn any_call(take keywords: Bundle) -> Arguments {

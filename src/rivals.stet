@@ -12,28 +12,39 @@ fn without_rivals(
   supplied: Trace,
   omitted: Trace,
 ) -> List<Credit> {
-  may_have_rivals = credits.any(credit => credit.default.any(default => default is :option(_)))
-  if not may_have_rivals { return credits }
+  if credits.all(credit => credit.default.all(each => option_in(omitted, each) is none)) {
+    return credits
+  }
 
   contested = prober.contest(name, supplied)
   credits.map(credit => {
-    row = credits.filter(other => other.row() == credit.row())
-    sites = row.flat_map(each => each.sites)
-    default = credit.default.filter(each => not is_rival(project, each, sites, omitted, contested))
+    sites = credits.filter(other => other.row() == credit.row()).flat_map(other => other.sites)
+    default =
+      credit.default.filter(each => not is_rival(project, prober, each, sites, omitted, contested))
     Credit { ..credit, default }
   })
+}
+
+// Returns the other option that this default is the value of, or is converted from.
+fn option_in(traced: Trace, default: Default) -> Text? {
+  match default {
+    :option(other) => other
+    :code(source) => traced.others_converted.get(source)
+    else => none
+  }
 }
 
 // `contested` is the trace of a call that has the option, and may have any others.
 fn is_rival(
   project: Project,
+  prober: Prober,
   default: Default,
   sites: [Site],
   omitted: Trace,
   contested: Trace,
 ) -> Bool {
-  :option(other) = default else return false
-  if contested.stand_ins.has(other) { return false }
+  other = option_in(contested, default) else return false
+  if contested.stand_ins.has(other) or not prober.names().has(other) { return false }
 
   taken = sites.filter(site => may_show(project, omitted.seen_at(site), default))
   taken.size < sites.size
@@ -42,5 +53,8 @@ fn is_rival(
 }
 
 fn may_show(project: Project, value: Value, default: Default) -> Bool {
-  value.atoms.any(atom => atom is :supplied(_, _) and as_default(project, atom) == default)
+  value.atoms.any(
+    atom => atom is :supplied(_, _) | :computed(_) | :object(_, _)
+      and as_default(project, atom) == default
+  )
 }

@@ -30,7 +30,8 @@ pub data Route {
   passing: Set<Step> = Set(),  // the tested values for which their test passes
   // the places, and turns of loops over tuples, that have had the option
   holders: Set<Site> = Set(),
-  readers: Set<Site> = Set(),  // the expressions that may give it as it is
+  conversions: Set<Site> = Set(),  // the expressions that may convert it on one side of a test
+  readers: Set<Site> = Set(),      // the expressions that may give it as it is
 }
 
 // Sends a supplied option down one side of a test, as if it were the value that goes that way.

@@ -14,6 +14,7 @@ part steps
 part survey
 part visits
 part workings
+part conversions
 
 import ./bundle { Bundle }
 import ./conditions { Outcome, for_any }
@@ -76,6 +77,7 @@ pub data Trace {
   uncertain: Set<Site> = Set(),  // the attributes of an object that may also be something else
   stages: Map<Site, Stage> = Map(),  // where the option is put in a place, and where it leaves it
   stand_ins: Set<Text> = Set(),  // the other options that are picked by a test of this one
+  others_converted: Map<Text, Text> = Map(),  // by its code, the other option that each converts
   trusts_places: Bool = false,  // whether a place was read after a call that may have changed it
 }
 
@@ -95,6 +97,7 @@ pub data Watch {
   bystanders: Set<Site> = Set(),
   holders: Set<Site> = Set(),          // those of its route
   readers: Set<Site> = Set(),          // the same, if what's worked out from it is to be marked
+  conversions: Set<Site> = Set(),      // those to leave out
   not_withholding: Set<Site> = Set(),  // the tests whose value isn't a default further on
   detour: Detour? = none,
   late_generators: Set<Site> = Set(),  // those to take for unknown code
@@ -126,7 +129,9 @@ type Frame {
   answers: Map<Text, List<Test>> = Map(),  // the tests whose answer each variable may hold
   owners: Map<Int, ClassId?> = Map(),  // the class of the first object to have each attribute read
   inputs: List<Input> = [],
-  is_choosing_by_option: Bool = false,  // whether the innermost condition is an open one about it
+  reads: Int = 0,                       // counts the reads of the option
+  option_names: Set<Text> = Set(),      // those that it had there
+  condition: Condition = Condition {},  // the innermost one around this code
   readings: Map<Text, Value> = Map(),   // what has been in the option's place, by how it was read
   exits: List<(State, Value)> = [],
   jumps: Jumps = Jumps {},
@@ -241,12 +246,14 @@ fn Tracer.run_statement(
     }
     :assign([:local(name)], expr) if is_question(expr) => {
       answer = @keep_answer(edit state, name, expr)
+      @note_assigned(state, :local(name), expr)
       @assign(edit state, :local(name), answer, expr)
     }
     :assign(targets, expr) => {
       start = @history.size
       var value = @evaluate_whole(edit state, expr)
       @note_stand_ins(value)
+      for target in targets { @note_assigned(state, target, expr) }
       if targets is [target]
           and target.plain() is :item(_, key)
           and text_of(state, key) is some(name) {
@@ -332,7 +339,7 @@ fn each_dictionary_apart(take state: State, variable: Str, value: Value) -> List
 
 // After `kw["color"] = kw["color"].lower()`, the entry still stands for the option.
 fn converted(take value: Value, key: Str, used: [Given], function: FunctionId) -> Value {
-  [:computed(source) | :object(_, source)] = value.atoms else return value
+  [:computed(source) | :object(_, source)] = value.plain().atoms else return value
   given = used.first_where(each => each.alias == key) else return value
   only(:given(Given { ..given, literal: none, conversion: Conversion { function, source } }))
 }

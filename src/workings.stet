@@ -8,6 +8,8 @@ part of trace
 // from it.
 data Input { node: Int, basis: Value }
 
+fn Watch.wants_marks(self) -> Bool { not @readers.is_empty() or not @conversions.is_empty() }
+
 // Returns an expression's value with its marks. The frame's inputs from `start` on are its parts.
 fn Tracer.mark_result(
   edit self,
@@ -15,9 +17,9 @@ fn Tracer.mark_result(
   value: Value,
   expr: Expr,
   start: Size,
+  is_option: Bool,
 ) -> Value {
   parts = @frame.inputs.split_off(start)
-  is_option = @reads_option(value, expr)
   var basis = nothing()
   for part in parts {
     if @depends_on(state, expr, part, is_option) { basis.include(part.basis) }
@@ -39,11 +41,17 @@ fn Tracer.mark_result(
 fn Tracer.reads_option(self, value: Value, expr: Expr) -> Bool {
   @is_reader(expr)
     or (@frame.readings.get(@spelling_of(expr)) is some(earlier)
-      and value.atoms.all(atom => earlier.atoms.has(atom)))
+      and value.atoms.all(atom => earlier.atoms.any(each => is_same_source(each, atom))))
+}
+
+// A test in between may have found out more about another option.
+fn is_same_source(first: Atom, second: Atom) -> Bool {
+  first == second or ((first, second) is (:supplied(one, _), :supplied(other, _)) and one == other)
 }
 
 fn Tracer.is_reader(self, expr: Expr) -> Bool {
-  @frame.is_watched and @watch.readers.has(@site(expr))
+  site = @site(expr)
+  @trace.route.readers.has(site) or (@frame.is_watched and @watch.readers.has(site))
 }
 
 fn Tracer.spelling_of(self, expr: Expr) -> Text { "{expr.source}{@frame.key}" }
@@ -72,6 +80,7 @@ fn lookup_in(expr: Expr) -> (read Expr, read Expr)? {
 // Returns the basis of the items in a value that's unpacked or looped over. Those of a tuple such
 // as `(size, 12)` speak for themselves.
 fn Tracer.basis_of_items(self, state: State, value: Value, expr: Expr) -> Value {
+  if not @watch.wants_marks() { return nothing() }
   if @is_reader(expr) { return state.as_written(value).present() }
   state.basis_of(Value { atoms: value.atoms.filter(atom => atom is :worked_out(_, _)) })
 }

@@ -172,7 +172,7 @@ def rival_mistakes():
 CONVERTING = [
     ("None", "P = C if size else 12"),
     ("None", "P: int = 12 if size is None else C"),
-    ("None", "P, o.other = (C if size else 12), 1"),
+    ("None", "P, other = (C if size else 12), 1"),
     ("None", "P = C if size else 20 if maybe() else 12"),
     ("None", "P = C if size else usual()"),
     ("None", "P = C if size else tall or 12"),
