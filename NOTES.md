@@ -4,6 +4,9 @@
 - After `img(width=width, height=height or width)`, `width` has two rows, and the one for `img as height` still says
   `64 or (the value of height)`, as `height` wins in the one use that it stands for. Should a use in another row rule
   that out too?
+- Should a conversion in an `if` with no `else` count? After `self.size = 12` and `if size: self.size = int(size)`, the
+  row says `None`, though a plain call gives 12. But `self.css = "card"` and `if css: self.css += css` looks the same, and
+  there `'card'` is no default.
 
 ## Rules that must always hold
 1. An option that a wrapper consumes is never credited to the helper beneath it.
@@ -64,9 +67,8 @@
   it. A dictionary that's a default is shown as it's written, whatever the helper then adds to it.
 - An option doesn't win over another if it's that one's value which asks for it, as in `if height <= 0: height = width`.
   A function's test of an option is one of the uses that its row stands for, unless the test only finds a blank default.
-- A conversion also counts in an `if` with no `else` that only asks whether the option was given, so the default is `12`
-  after `self.size = 12` and `if size: self.size = int(size)`. An option's own name includes the one that a wrapper has
-  passed it on under. What's converted from an option that wins over another is treated as that option's value is.
+- For a conversion, an option's own name includes the one that a wrapper has passed it on under. What's converted from
+  an option that wins over another is left out of that other's row, just as its value is.
 - A function that only tests an option on its way down, to validate it or fill in a default, isn't named as its user.
   Unknown code is only named as a user if nothing else uses the option.
 - Checking an option only in order to hand it on isn't a use of it. If what's handed on is then ignored, removed or

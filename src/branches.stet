@@ -6,7 +6,7 @@ data Split { passed: State?, failed: State? }
 // What matters about a test, to the code on its sides.
 data Condition {
   is_open_on_option: Bool = false,  // whether it reads the option, and may go either way
-  has_other_side: Bool = false,     // whether there's an `else`, or a way that only a default goes
+  has_other_side: Bool = false,     // whether there's an `else` or an `elif`
   reads: Int = 0,                   // how often the option had been read by then
 }
 
@@ -31,7 +31,7 @@ fn Tracer.run_branch(
   for at, arm in arms {
     before = untaken.take() else break
     Split { passed, failed } = @split_at(before, arm.test, :branch(arms[at..], otherwise, sequel))
-    if arms.size > 1 or not otherwise.is_empty() { @frame.condition.has_other_side = true }
+    @frame.condition.has_other_side = arms.size > 1 or not otherwise.is_empty()
     ends += @run_block(listed(passed), arm.body, sequel)
     untaken = failed
   }

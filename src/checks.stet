@@ -31,10 +31,10 @@ fn Tracer.split_at(edit self, take state: State, test: Expr, fork: Fork) -> Spli
   inputs = @frame.inputs.size
   split = @split(state, test) catch _ { Split { passed: none, failed: none } }
   tests = replace(edit @frame.waiting, outer) else panic("a split leaves it as a list")
-  is_open = split.passed is not none and split.failed is not none
   @frame.condition = Condition {
-    is_open_on_option: is_open and @frame.inputs.size > inputs,
-    has_other_side: not is_open and not tests.is_empty(),
+    is_open_on_option: split.passed is not none
+      and split.failed is not none
+      and @frame.inputs.size > inputs,
     reads: @frame.reads,
   }
 

@@ -1590,12 +1590,11 @@ test "a conversion counts wherever it's kept under the option's own name" {
     "if a:\n  n = int(a)\n  a = max(n, 0)\nelse: a = 1\ndraw(a)",
     "if a: a = max(int(a) if wide() else float(a), 0)\nelse: a = 1\ndraw(a)",
     "if a:\n  if wide(): a = int(a)\n  else: a = float(a)\nelse: a = 1\ndraw(a)",
-    "o.a = 1\nif a is not None: o.a = int(a)",
   )
   expect default_after("None", lines) == "1"
 }
 
-test "a result that goes anywhere else, or is converted with no condition, leaves the row alone" {
+test "a result that goes anywhere else, or has no other side, leaves the row alone" {
   lines = each(
     "shown = int(a) if a else 1\ndraw(shown)",
     "shown = int(a) if a else 1\no.a = shown",
@@ -1604,6 +1603,7 @@ test "a result that goes anywhere else, or is converted with no condition, leave
     "return int(a) if a else 1",
     "base(color=int(a) if a else 1)",
     "draw(a=int(a) if a else 1)",
+    "o.a = 'card'\nif a: o.a += ' ' + a",
     "a = str(a)\na = a or 1\ndraw(a)",
     "a = str(a)\no.style = \{'a': a if a else 1}",
     "a = 'big' if a else 'small'\ndraw(a)",

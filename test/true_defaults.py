@@ -127,7 +127,7 @@ FALLING_BACK = [
     "P = tall or size",
     "P = size if tall is None else tall",
     "P = int(tall) if tall else size",
-    "if tall: tall += 0\nP = tall or size",
+    "if tall: tall += 0\nelse: tall = None\nP = tall or size",
     "P = size if tall in (None, 'auto') else tall",
     "P = tall if tall is not None and tall > 0 else size",
     "if tall is None: P = size\nelse: P = tall",
@@ -188,7 +188,7 @@ CONVERTING = [
     ("None", "P = C if size else None\nP = P or 12"),
     ("None", "P = C if size else None\nP = lib.check(P) if P else 12"),
     ("None", "P = C if size else 12\nif maybe(): P = P * 2"),
-    ("None", "if size: size = C\nP = size or 12"),
+    ("None", "if size: size = C\nelse: size = 0\nP = size or 12"),
 ]
 CONVERSIONS = ["int(size)", "size.strip()", "f'{size}px'", "bool(size)", "(size, size)", "_shout(text=size)", "NAMED[size]"]
 OWN_PLACES = [
