@@ -232,7 +232,7 @@ fn Tracer.call_with_key(
   calling: Calling,
 ) -> Value {
   key = arguments.positional[0]
-  second = arguments.positional.get(1)
+  second = copy arguments.positional.get(1)
   @release(
     edit state,
     Value { atoms: key.atoms.filter(atom => atom is not :key(_)) },

@@ -107,10 +107,14 @@ fn rows_for(
 ) -> List<Row> {
   claim if succeeds { result.is_empty() == supplied.uses.is_empty() }
   claim if succeeds { has_true_users(result, supplied) }
-  claim if succeeds { has_true_defaults(project, result, omitted) }
+  claim if succeeds {
+    has_true_defaults(project, prober, name, result, supplied, omitted)
+  }
+
   claim if succeeds {
     has_every_use(
       project,
+      prober,
       name,
       result,
       supplied,
@@ -137,7 +141,18 @@ fn rows_for(
   }
 
   own = without_rivals(project, prober, name, credits, supplied, omitted)
-  rows_of(with_fallbacks(project, prober, name, own, supplied, stranger))
+  shown = with_fallbacks(project, prober, name, own, supplied, stranger)
+  prove is_converted(supplied) or every use in supplied.uses {
+    if is_real(use) {
+      any credit in own {
+        is_by(use, credit.user)
+          and shows_own(project, prober, name, supplied, credit.default, omitted.seen_at(use.site))
+      }
+    }
+  }
+
+  prove every credit in own { has_user(shown, credit.user) }
+  rows_of(shown)
 }
 
 fn late_user(generator: Site) -> User {

@@ -62,16 +62,82 @@ pub spec fn has_true_users(rows: [Row], supplied: Trace) -> Bool {
   }
 }
 
-// Whether each default that they show was traced to take the option's place.
-pub spec fn has_true_defaults(project: Project, rows: [Row], omitted: Trace) -> Bool {
+// Whether each default that they show was traced to take the option's place, in the code as it's
+// written or with some conversions left out.
+pub spec fn has_true_defaults(
+  project: Project,
+  prober: Prober,
+  name: Str,
+  rows: [Row],
+  supplied: Trace,
+  omitted: Trace,
+) -> Bool {
   opaque
-  every row in rows { were_found(project, omitted, row.default) }
+  every row in rows {
+    every default in row.default {
+      was_found(project, omitted, default) or is_fallback(project, prober, name, supplied, default)
+    }
+  }
+}
+
+spec fn is_fallback(
+  project: Project,
+  prober: Prober,
+  name: Str,
+  supplied: Trace,
+  default: Default,
+) -> Bool {
+  opaque
+  any site in supplied.route.conversions {
+    unconverted(prober, name, site.function, supplied) returns some(without)
+      and was_found(project, without.omitted, default)
+  }
+}
+
+// Whether this default is another option, or its conversion, that's traced to be in this option's
+// place even in a call that has this one.
+spec fn wins(
+  project: Project,
+  prober: Prober,
+  name: Str,
+  supplied: Trace,
+  default: Default,
+) -> Bool {
+  opaque
+  prober.contest(name, supplied) returns contested
+    and is_other_option_in(project, contested, default)
+}
+
+spec fn is_other_option_in(project: Project, traced: Trace, default: Default) -> Bool {
+  opaque
+  option_in(traced, default) is not none
+    and any _, value in traced.seen { may_be(project, value, default) }
+}
+
+// Whether these defaults include everything that this value may be, apart from an option that wins.
+spec fn shows_own(
+  project: Project,
+  prober: Prober,
+  name: Str,
+  supplied: Trace,
+  defaults: [Default],
+  value: Value,
+) -> Bool {
+  every atom in value.atoms {
+    if as_default(project, atom) is some(default) {
+      default == :option(name)
+        or defaults.has(default)
+        or wins(project, prober, name, supplied, default)
+    }
+  }
 }
 
 // Whether they name each function that works with the option's value, beside all that gets there in
-// its place, or beside "required". Nothing is said of an option that a wrapper converts.
+// its place, or beside "required". Nothing is said of an option that a wrapper converts in a
+// bundle, and only the users are of one that's converted beside a fallback.
 pub spec fn has_every_use(
   project: Project,
+  prober: Prober,
   name: Str,
   rows: [Row],
   supplied: Trace,
@@ -86,7 +152,8 @@ pub spec fn has_every_use(
           and if is_required {
             row.default == [:required]
           } else {
-            shows(project, name, row.default, omitted.seen_at(use.site))
+            not supplied.route.conversions.is_empty()
+              or shows_own(project, prober, name, supplied, row.default, omitted.seen_at(use.site))
           }
       }
     }
@@ -107,9 +174,10 @@ pub spec fn is_right(project: Project, prober: Prober, each: Name) -> Bool {
       not each.rows.is_empty()
         and prober.omit(each.name, supplied) returns omitted
         and has_true_users(each.rows, supplied)
-        and has_true_defaults(project, each.rows, omitted)
+        and has_true_defaults(project, prober, each.name, each.rows, supplied, omitted)
         and has_every_use(
           project,
+          prober,
           each.name,
           each.rows,
           supplied,

@@ -12,6 +12,19 @@ fn without_rivals(
   supplied: Trace,
   omitted: Trace,
 ) -> List<Credit> {
+  claim if succeeds { result.size == credits.size }
+
+  // Nothing is added, and only an option that's traced to win is taken out.
+  claim if succeeds {
+    every at in 0..credits.size {
+      result[at].user == credits[at].user
+        and includes(credits[at].default, result[at].default)
+        and every default in credits[at].default {
+          result[at].default.has(default) or wins(project, prober, name, supplied, default)
+        }
+    }
+  }
+
   if credits.all(credit => credit.default.all(each => option_in(omitted, each) is none)) {
     return credits
   }
@@ -21,6 +34,10 @@ fn without_rivals(
     sites = credits.filter(other => other.row() == credit.row()).flat_map(other => other.sites)
     default =
       credit.default.filter(each => not is_rival(project, prober, each, sites, omitted, contested))
+    prove every each in credit.default {
+      default.has(each) or wins(project, prober, name, supplied, each)
+    }
+
     Credit { ..credit, default }
   })
 }
@@ -43,6 +60,8 @@ fn is_rival(
   omitted: Trace,
   contested: Trace,
 ) -> Bool {
+  claim if result { is_other_option_in(project, contested, default) }
+
   other = option_in(contested, default) else return false
   if contested.stand_ins.has(other) or not prober.names().has(other) { return false }
 

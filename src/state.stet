@@ -148,6 +148,13 @@ pub fn State.snapshot(self, value: Value) -> Value {
 
 // Returns the defaults that this value stands for.
 pub fn State.as_written(self, value: Value) -> Value {
+  // A value that's marked only adds its basis, and one that isn't is never left out.
+  claim every default: Atom {
+    result.atoms.has(default) == any atom in @snapshot(value).atoms {
+      if atom is :worked_out(_, basis) { basis.atoms.has(default) } else { atom == default }
+    }
+  }
+
   var written = nothing()
   for atom in @snapshot(value).atoms {
     if atom is :worked_out(_, basis) {
