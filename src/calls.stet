@@ -377,6 +377,7 @@ fn Tracer.enter(
   }
 
   @active.push(context)
+  callers: List<Site> = if is_watched { @frame.callers + [site] } else { [] }
   outer = replace(edit @frame, Frame {
     function: id,
     file: id.file,
@@ -385,6 +386,7 @@ fn Tracer.enter(
     raised: if shared.is_empty() or @frame.raised is none { none } else { List<State>() },
     catches_any: @frame.catches_any,
     is_watched,
+    callers,
   })
 
   var ends = @run_block([inner], function.body, Sequel { ending: "return None" })

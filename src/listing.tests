@@ -1626,3 +1626,9 @@ test "each function that converts an option has its own fallback, and a wrapper'
   expect options_of("{users}def f(**kw): kw.setdefault('a', 3); g(**kw)")
     == "a 3 by g, others refused"
 }
+
+test "two calls of one function are two uses, though an option only wins in one" {
+  lines = "b = b or a\n  base(color=a)\n  base(color=b)"
+  expect defaults_of("a", "def f(a=1, b=None):\n  {lines}") == "1"
+  expect defaults_of("a", "def f(a=None, b=None):\n  a = a or b or 1\n  {lines}") == "1|<b>"
+}

@@ -65,9 +65,14 @@ fn is_rival(
   other = option_in(contested, default) else return false
   if contested.stand_ins.has(other) or not prober.names().has(other) { return false }
 
-  taken = sites.filter(site => may_show(project, omitted.seen_at(site), default))
-  taken.size < sites.size
-    and taken.all(site => may_show(project, contested.seen_at(site), default))
+  uses = contested.seen_by_call
+    .filter((use, value) => sites.has(use.0) and not value.givens().is_empty())
+    .keys()
+  taken = uses.filter(
+    use => omitted.seen_by_call.get(use) is some(value) and may_show(project, value, default)
+  )
+  taken.size < uses.size
+    and taken.all(use => may_show(project, contested.seen_by_call[use], default))
     and contested.seen.any((_, value) => may_show(project, value, default))
 }
 

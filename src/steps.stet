@@ -14,7 +14,9 @@ fn Tracer.pass_by(edit self, edit state: State, value: Value, site: Site) {
 
 fn Tracer.look_at(edit self, state: State, value: Value, site: Site) {
   if @frame.is_watched and @watch.sites.has(site) {
-    @trace.seen.get_or_insert(site, nothing()).include(state.as_written(value))
+    written = state.as_written(value)
+    @trace.seen.get_or_insert(site, nothing()).include(written)
+    @trace.seen_by_call.get_or_insert((site, @frame.callers), nothing()).include(written)
   }
 }
 

@@ -71,6 +71,7 @@ pub data Trace {
   calls: Map<Site, Bool> = Map(),  // each call that was followed, and whether it ever got an option
   spreads: Set<(FunctionId, Int)> = Set(),  // the nodes that call unknown code with a `**`
   seen: Map<Site, Value> = Map(),  // what arrived at each site that was watched
+  seen_by_call: Map<(Site, List<Site>), Value> = Map(),  // the same, by the calls that led there
   route: Route = Route {},
   makes_generator: Bool = false,
   late_generators: Set<Site> = Set(),  // where each is made, if they're wanted
@@ -121,6 +122,7 @@ type Frame {
   // A function that's handed a dictionary works for its caller, so what it returns isn't used yet.
   is_assistant: Bool = false,
   is_watched: Bool = false,
+  callers: List<Site> = [],  // the calls that led here, if it's watched
   key: Text = "",  // the entries that the loops around this code are on
   entry: Text? = none,  // the innermost of those, if its loop is over a dictionary
   visits: List<Visit> = [],  // those of the entries that hold an option
