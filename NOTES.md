@@ -65,6 +65,8 @@
   same targets in its place is its fallback, unless one of them is read in between.
 - What a table has under an option's value is worked out from that option, and so is a tuple or a dictionary that holds
   it. A dictionary that's a default is shown as it's written, whatever the helper then adds to it.
+- A value isn't seen to come from an option if that was put into something by `attrs["class"] = css`, or by another
+  function, and only the whole of that is worked with. That's a limit of rule 11.
 - An option doesn't win over another if it's that one's value which asks for it, as in `if height <= 0: height = width`.
   A function's test of an option is one of the uses that its row stands for, unless the test only finds a blank default.
 - For a conversion, an option's own name includes the one that a wrapper has passed it on under. What's converted from

@@ -1632,3 +1632,10 @@ test "two calls of one function are two uses, though an option only wins in one"
   expect defaults_of("a", "def f(a=1, b=None):\n  {lines}") == "1"
   expect defaults_of("a", "def f(a=None, b=None):\n  a = a or b or 1\n  {lines}") == "1|<b>"
 }
+
+test "what's worked out from an option that's read back from an attribute isn't its default" {
+  lines = "o.x = a\nif wide(): a = o.x + ' wide'\nbase(color=a)"
+  expect options_of("def f(o, a='card'):\n  {lines.replace("\n", "\n  ")}")
+    .starts_with("a 'card' by f+base,")
+  expect default_after("None", "o.x = b\ndraw(a or o.x + 1)") == "o.x + 1"
+}

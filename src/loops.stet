@@ -163,7 +163,7 @@ fn Tracer.passes_over(edit self, edit state: State, over: Value, expr: Expr) -> 
     passes.push(Pass { item: unknown(expr), how_often: :at_most_once })
   }
 
-  basis = @basis_of_items(state, over, expr)
+  basis = @basis_at(state, over, expr)
   for edit pass in passes {
     if not basis.atoms.is_empty() { pass.item = state.mark(pass.item, basis) }
     if over.atoms.size > 1 and pass.how_often == :once { pass.how_often = :at_most_once }

@@ -131,10 +131,11 @@ type Frame {
   answers: Map<Text, List<Test>> = Map(),  // the tests whose answer each variable may hold
   owners: Map<Int, ClassId?> = Map(),  // the class of the first object to have each attribute read
   inputs: List<Input> = [],
-  reads: Int = 0,                       // counts the reads of the option
-  option_names: Set<Text> = Set(),      // those that it had there
-  condition: Condition = Condition {},  // the innermost one around this code
-  readings: Map<Text, Value> = Map(),   // what has been in the option's place, by how it was read
+  reads: Int = 0,                        // counts the reads of the option
+  option_names: Set<Text> = Set(),       // those that it had there
+  condition: Condition = Condition {},   // the innermost one around this code
+  readings: Map<Text, Value> = Map(),    // what has been in the option's place, by how it was read
+  attributes: Map<Text, Value> = Map(),  // the basis of what was last stored in each
   exits: List<(State, Value)> = [],
   jumps: Jumps = Jumps {},
   raised: List<State>? = none,  // none unless a handler is waiting
@@ -367,19 +368,23 @@ fn Tracer.assign(
     :item(container, key) => _ = @subscript(edit state, "__setitem__", container, key, [value])
     :several(targets) => if value.atoms is [:sequence(items, _)] and items.size == targets.size {
       @pass_by(edit state, value, site)  // It may be the default of an option that's unpacked here.
-      basis = @basis_of_items(state, value, origin)
+      basis = @basis_at(state, value, origin)
       for at, inner in targets {
         item = state.mark(items[at], basis)
         @assign(edit state, inner, item, origin, "{part},{at}")
       }
     } else {
-      item = state.mark(unknown(origin), @basis_of_items(state, value, origin))
+      item = state.mark(unknown(origin), @basis_at(state, value, origin))
       @release(edit state, value, site, origin.source)
       use_up(edit state, value)
       for at, inner in targets { @assign(edit state, inner, item, origin, "{part},{at}") }
     }
     :attribute(whole) => {
       _ = @evaluate(edit state, whole)
+      if @watch.wants_marks() {
+        @frame.attributes[@spelling_of(whole)] = @basis_at(state, value, origin)
+      }
+
       @release(edit state, value, @site(whole), "an attribute or a global")
     }
     :elsewhere(_) => @release(edit state, value, site, "an attribute or a global")

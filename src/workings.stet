@@ -31,7 +31,11 @@ fn Tracer.mark_result(
     state.keep_as_written(result)
   }
 
-  own = if is_option { state.as_written(result).present() } else { state.basis_of(result) }
+  var own = if is_option { state.as_written(result).present() } else { state.basis_of(result) }
+  if expr.form is :attribute(_, _) and @frame.attributes.get(@spelling_of(expr)) is some(stored) {
+    own.include(stored)
+  }
+
   if not own.atoms.is_empty() { @frame.inputs.push(Input { node: expr.id, basis: own }) }
   result
 }
@@ -77,9 +81,9 @@ fn lookup_in(expr: Expr) -> (read Expr, read Expr)? {
   (owner, (try call.arguments.first()).value)
 }
 
-// Returns the basis of the items in a value that's unpacked or looped over. Those of a tuple such
-// as `(size, 12)` speak for themselves.
-fn Tracer.basis_of_items(self, state: State, value: Value, expr: Expr) -> Value {
+// Returns the basis of a value that's unpacked, looped over or stored. The items of a tuple
+// such as `(size, 12)` speak for themselves.
+fn Tracer.basis_at(self, state: State, value: Value, expr: Expr) -> Value {
   if not @watch.wants_marks() { return nothing() }
   if @is_reader(expr) { return state.as_written(value).present() }
   state.basis_of(Value { atoms: value.atoms.filter(atom => atom is :worked_out(_, _)) })
