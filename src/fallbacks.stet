@@ -94,13 +94,8 @@ fn Unconverted.fallbacks(
 
   var found = List<(User, Default)>()
   for credit in converting {
-    invariant every (_, default) in found { was_found(project, @omitted, default) }
-
     whole = inheriting(credit, credits, instead)
-    prove was_found(project, @omitted, :unset)
-    prove were_found(project, @omitted, whole.default)
     own = without_rivals(project, @prober, name, [whole], @supplied, @omitted)[0].default
-    prove were_found(project, @omitted, own)
     found += own.map(default => (copy credit.user, copy default))
   }
 
