@@ -1,12 +1,9 @@
 # Notes
 
 ## Open questions
-- After `img(width=width, height=height or width)`, `width` has two rows, and the one for `img as height` still says
-  `64 or (the value of height)`, as `height` wins in the one use that it stands for. Should a use in another row rule
-  that out too?
-- Should a conversion in an `if` with no `else` count? After `self.size = 12` and `if size: self.size = int(size)`, the
-  row says `None`, though a plain call gives 12. But `self.css = "card"` and `if css: self.css += css` looks the same, and
-  there `'card'` is no default.
+- Should a decorator that changes its `kwargs`, reads an entry of it or hands it on, as `log.debug("%s", kwargs)` does,
+  be followed as a wrapper is? It has the usual shape, but the helper's own list could then break rules 1 to 5. So for
+  now it's unknown code.
 
 ## Rules that must always hold
 1. An option that a wrapper consumes is never credited to the helper beneath it.
@@ -24,6 +21,8 @@
 9. An option is only credited to a method that would really run for that class.
 10. An option isn't given another's default just because the two are stored or looped over together.
 11. A value that's worked out from an option is never shown as a default of that option.
+12. Putting a decorator on a function changes no list and no finding, apart from line numbers, if it has the usual shape
+    and only passes the call on and the result back, as `@timed` does.
 
 ## Other rules
 - Options reach unknown code if a name that isn't listed could get there, as in `requests.get(**options)`. Handing one
@@ -45,6 +44,8 @@
 - A class with a decorator, a metaclass, `__new__` or `__getattribute__` has no rows, and nor do its methods, or a
   method that can be replaced, since their code may never run. The same goes for a class that's defined twice, or whose
   bases can't be put in order. A method with a decorator has rows, as such a function does.
+- A helper whose decorators all have the usual shape has the list that it has without them, and so do those above it.
+  If it has other decorators too, its list only names the first of those.
 - A value or a method that a class's body sets twice, or under a condition, counts as one that can be set again.
 - A class's value that's read by the class's name, as in `Theme.INK`, is shown as it is through `cls`. But if the class
   has a base that wasn't read, as an `Enum` has, code outside it shows the name.
@@ -67,8 +68,11 @@
   it. A dictionary that's a default is shown as it's written, whatever the helper then adds to it.
 - A value isn't seen to come from an option if that was put into something by `attrs["class"] = css`, or by another
   function, and only the whole of that is worked with. That's a limit of rule 11.
+- An option that wins over another is only shown as its default if it takes that one's place in all of its uses. That
+  includes those in other rows, and those by unknown code that no row names.
 - An option doesn't win over another if it's that one's value which asks for it, as in `if height <= 0: height = width`.
-  A function's test of an option is one of the uses that its row stands for, unless the test only finds a blank default.
+  A function's test of an option is one of its uses, unless the test only finds a blank default.
+- A conversion in an `if` with no `else` doesn't count, even if a fallback was stored in the same place before it.
 - For a conversion, an option's own name includes the one that a wrapper has passed it on under. What's converted from
   an option that wins over another is left out of that other's row, just as its value is.
 - A function that only tests an option on its way down, to validate it or fill in a default, isn't named as its user.
