@@ -69,7 +69,8 @@
 - A value isn't seen to come from an option if that was put into something by `attrs["class"] = css`, or by another
   function, and only the whole of that is worked with. That's a limit of rule 11.
 - An option that wins over another is only shown as its default if it takes that one's place in all of its uses. That
-  includes those in other rows, and those by unknown code that no row names.
+  includes those in other rows, and those by unknown code that no row names. But one that's only there because a flag
+  hasn't moved the other over it, as in `if is_old and width: size = width`, is shown if it takes every use in its row.
 - An option doesn't win over another if it's that one's value which asks for it, as in `if height <= 0: height = width`.
   A function's test of an option is one of its uses, unless the test only finds a blank default.
 - A conversion in an `if` with no `else` doesn't count, even if a fallback was stored in the same place before it.

@@ -92,10 +92,11 @@ fn Unconverted.fallbacks(
     converting = credits.filter(each => each.user.function == @converter)
   }
 
+  uses = uses_among(all, instead)
   var found = List<(User, Default)>()
   for credit in converting {
     whole = inheriting(credit, credits, instead)
-    own = without_rivals(project, @prober, name, [whole], @supplied, @omitted)[0].default
+    own = without_rivals(project, @prober, name, [whole], uses, @supplied, @omitted)[0].default
     found += own.map(default => (copy credit.user, copy default))
   }
 

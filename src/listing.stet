@@ -140,7 +140,7 @@ fn rows_for(
     return rows_of(credits.map(credit => Credit { ..credit, default: [:required] }))
   }
 
-  own = without_rivals(project, prober, name, credits, supplied, omitted)
+  own = without_rivals(project, prober, name, credits, uses_among(all, credits), supplied, omitted)
   shown = with_fallbacks(project, prober, name, own, supplied, stranger)
   prove is_converted(supplied) or every use in supplied.uses {
     if is_real(use) {

@@ -1546,13 +1546,41 @@ test "a function isn't too tangled because of the places that it keeps" {
   expect default_after("None", "{lines}\no.y = a or 1") == "1"
 }
 
-test "an option that wins is only another's default in a row where it takes every use" {
+test "an option that wins is only another's default if it takes every use, in any row" {
   lines = "kw.setdefault('a', 1)\nkw.setdefault('b', kw['a'])\ng(**kw)"
   expect options_of("def g(a=0, b=0): draw(a, b)\ndef f(**kw):\n  {lines.replace("\n", "\n  ")}")
-    == "a 1 by g & 1|<b> by g, b 1|<a> by g, others refused"
+    == "a 1 by g+g, b 1|<a> by g, others refused"
 
   two_users = "def g(c=0): draw(c)\ndef f(a=1, b=None):\n  b = b or a\n  draw(a, b)\n  g(c=b)"
   expect options_of(two_users).starts_with("a 1 by f+g, b 1|<a> by f+g")
+}
+
+test "a use by unknown code, or beside a conversion, also keeps an option that wins out of a row" {
+  expect defaults_of("a", "def f(a=1, b=None, **kw):\n  draw(b or a)\n  lib(a=a, **kw)") == "1"
+
+  converting = "def g(a, b):\n  a = int(a) if a else 1\n  draw(b or a)\ndef f(a=None, b=None):\n"
+  expect options_of("{converting}  g(a=a, b=b)").starts_with("a 1|<b> by g,")
+  expect options_of("{converting}  g(a=a, b=b)\n  draw(a)").starts_with("a 1 by g & None by f,")
+}
+
+test "an option that a flag lets another replace doesn't win over it" {
+  moving = each("if late() and a: b = a", "if late(): b = a or b")
+  expect options_of("def g(c): draw(c)\ndef f(a=None, b=2):\n  {moving}\n  draw(a)\n  g(c=b)")
+    .starts_with("a None by f & 2|<b> by g,")
+}
+
+test "an option wins in another row, whether or not the one that it wins over is tested" {
+  filling = each("pass", "a = a or 1")
+  chosen = each("b or a", "a if b is None else b", "b if b > 0 else a", "a if b == 'auto' else b")
+  lines = "{filling}\n  g(c=a)\n  h(c={chosen})"
+  list = options_of("def g(c): draw(c)\ndef h(c): draw(c)\ndef f(a=1, b=None):\n  {lines}")
+  expect list.starts_with("a 1 by g") and not list.contains("<b>")
+}
+
+test "an option that wins in one row is still shown in another, where it's a true fallback" {
+  users = "def g(c): draw(c)\ndef h(c): draw(c)\n"
+  expect options_of("{users}def f(a=None, b=None): g(c=a or b or 1); h(c=b or a or 2); draw(a)")
+    .starts_with("a 1|<b> by g & 2 by h & None by f,")
 }
 
 test "an option that's a true fallback in one use is shown, though it wins in another" {

@@ -2089,3 +2089,31 @@ test "an entry's fallback is found beside a conversion, and its page is checked 
     stdout,
   })
 }
+
+test "an option that wins in one row is no default if the other has a use in another row"
+    with scenarios {
+  kit = `
+    def img(src, width=64, height=None):
+        return f'<img src="{src}" width="{width}" height="{height}">'
+
+    def avatar(src, width=48, height=None):
+        return img(src=src, width=width, height=height or width)
+    `
+  stdout = """
+    img (kit.py:1)
+      OPTION  DEFAULT     USED BY
+      height  None        img
+      src     (required)  img
+      width   64          img
+      Any other name is refused.
+
+    avatar (kit.py:4)
+      OPTION  DEFAULT                     USED BY
+      height  48 or (the value of width)  img
+      src     (required)                  img
+      width   48                          img, img as height
+      Any other name is refused.
+
+    """
+  expect_run([("kit.py", kit)], "kit.py", CommandResult { stdout })
+}

@@ -159,9 +159,8 @@ def rival_mistakes():
     for text, rows in zip(helpers, listed(helpers)):
         is_second_name = really_used(text, tall=100, size=64) == really_used(text, tall=100, size=7)
         for option, default, users in rows:
-            is_only_as_tall = users.endswith(" as tall") and len(defaults(rows)) > 1  # The other uses have their own row.
             winner = next((code for code in ("int(tall)", "tall += 0") if code in text), "(the value of tall)")
-            expected = {"64", winner} if is_second_name or is_only_as_tall else {"64"}
+            expected = {"64", winner} if is_second_name else {"64"}
             if option == "size" and sorted(default) != sorted(expected):
                 yield f"size defaults to {expected} for {users}, not {default}\n{text}"
         if not any("(the value of size)" in row for row in defaults(rows, "tall")):
