@@ -1667,3 +1667,105 @@ test "what's worked out from an option that's read back from an attribute isn't 
     .starts_with("a 'card' by f+base,")
   expect default_after("None", "o.x = b\ndraw(a or o.x + 1)") == "o.x + 1"
 }
+
+// Defines the decorator d, whose inner function has these lines.
+fn decorator(lines: Str) -> Text {
+  "def d(fn):\n  def inner(*args, **kw):\n    {lines.replace("\n", "\n    ")}\n  return inner\n"
+}
+
+const relaying = "return fn(*args, **kw)"
+const decorated = "@d\ndef f(**kw): return base(**kw)"
+
+test "a decorator of the usual shape is seen through, however it's written" {
+  plain = decorator(relaying)
+  definition = each(
+    plain,
+    plain.replace("args", "rest").replace("kw", "named").replace("fn", "helper"),
+    plain.replace("(fn)", "(fn, /, label='')"),
+    plain.replace("  return inner", "  inner.calls = 0\n  if off(): return fn\n  return inner"),
+    "import functools as ft\n" + plain.replace("  def", "  @ft.wraps(fn)\n  def"),
+    "from functools import *\n" + plain.replace("  def", "  @wraps(fn)\n  def"),
+    plain.replace("  def", "  from functools import wraps\n  @wraps(fn)\n  def"),
+    plain.replace("d(fn)", "other(fn)") + "d = other\n",
+    "d = lambda fn: lambda *a, **k: fn(*a, **k)\n",
+    decorator("with lock:\n  log(fn.__name__)\n  {relaying}"),
+    decorator("try: {relaying}\nexcept OSError: {relaying}"),
+  )
+  expect options_of(definition + decorated) == "color 'red' by base, others refused"
+}
+
+test "a decorator that may not pass on just what it gets is unknown code" {
+  lines = each(
+    "kw.setdefault('color', 'blue')\n{relaying}",
+    "kw.pop('cached', None)\n{relaying}",
+    "kw = \{}\n{relaying}",
+    "args = ('blue',)\n{relaying}",
+    "use(kw.get('debug'))\n{relaying}",
+    "log(kw)\n{relaying}",
+    "log(**kw)\n{relaying}",
+    "log(locals())\n{relaying}",
+    "def later(): kw.clear()\nlater()\n{relaying}",
+    "nonlocal fn\nfn = themed(fn)\n{relaying}",
+    "if dark(): return fn(color='white')\n{relaying}",
+    "return [fn(*args, **kw) for kw in themes]",
+    "return fn('blue', *args, **kw)",
+    "return fn(*args, color='blue', **kw)",
+    "return fn(*args)",
+    "return other(*args, **kw)",
+    "return lambda: fn(*args, **kw)",
+    "return ''",
+  )
+  expect options_of(decorator(lines) + decorated) == "color 'red'|?@d by base, incomplete"
+}
+
+test "so is one that has another shape, or may be something else" {
+  plain = decorator(relaying)
+  definition = each(
+    plain.replace("inner(*args", "inner(self, *args").replace("fn(*", "fn(self, *"),
+    plain.replace("inner(*args", "inner(*args, cached=False"),
+    plain.replace("  def", "  fn = themed(fn)\n  def"),
+    plain.replace("  def", "  @themed\n  def"),
+    plain.replace("  def", "  @d\n  def"),
+    "from lib import {each("wraps", "*")}\n" + plain.replace("  def", "  @wraps(fn)\n  def"),
+    plain.replace("  return inner", "  inner = themed(inner)\n  return inner"),
+    plain.replace("  return inner", "  if dark(): return other\n  return inner"),
+    plain.replace("  return inner", "  if dark(): return inner"),
+    plain.replace("return inner", "return themed(inner)"),
+    plain.replace("return inner", "return fn"),
+    "async {plain}",
+    "@themed\n{plain}",
+    "{plain}d = themed(d)\n",
+    "{plain}import helpers\nhelpers.d = other\n",
+    "{plain}def swap():\n  global d\n  d = other\n",
+  )
+  expect options_of(definition + decorated) == "color 'red'|?@d by base, incomplete"
+  expect options_of(plain + decorated.replace("@d", "@d(1)")).ends_with("?@d by base, incomplete")
+}
+
+test "a decorator of the usual shape may have one itself, and so may its inner function" {
+  plain = decorator(relaying)
+  definition = each("@timed\n{plain}", plain.replace("  def", "  @timed\n  def"))
+  expect options_of(plain.replace("d(fn)", "timed(fn)") + definition + decorated)
+    == "color 'red' by base, others refused"
+}
+
+test "a list only names the other kind of decorator, or a second definition" {
+  plain = decorator(relaying)
+  both = each("@d\n@themed\n@other", "@themed\n@d")
+  expect options_of(plain + decorated.replace("@d", both))
+    == "color 'red'|?@themed by base, incomplete"
+  expect options_of("{plain}{decorated}\nf = themed(f)")
+    == "color 'red'|?another definition of f by base, incomplete"
+}
+
+test "a decorator isn't seen through on a class, or if it's a member or a variable" {
+  method = "def __init__(self, **kw): base(**kw)"
+  own = "  {decorator(relaying).replace("\n", "\n  ")}"
+  code = each(
+    "@d\nclass A:\n  {method}\ndef f(**kw): A(**kw)",
+    "class A:\n  d = themed\n  @d\n  {method}\ndef f(**kw): A(**kw)",
+    "class A:\n{own}@d\n  {method}\ndef f(**kw): A(**kw)",
+    "def f(d, /, **kw):\n  class A:\n    @d\n    {method}\n  A(**kw)",
+  )
+  expect options_of(decorator(relaying) + code).ends_with("incomplete")
+}

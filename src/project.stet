@@ -1,8 +1,8 @@
 // The files that were read, and what each name in them stands for.
-part classes, settings
+part classes, decorators, settings
 
 import ./changes
-import ./syntax { Class, Expr, Function, Global, Import, Module }
+import ./syntax { Class, Decorator, Expr, Function, Global, Import, Module }
 
 // `name` is for messages. `path` is absolute, and decides how the file can be imported.
 pub data File { name: Text, path: Text, module: Module }
@@ -59,6 +59,7 @@ pub fn Project.new(take files: List<File>) -> Project {
   }
 
   for class in project.classes() { project.add_order(class) }
+  project.note_decorators()
 
   found = changes.of(project)
   project.settings = found.settings

@@ -9,9 +9,9 @@ import itertools
 import warnings
 
 from stet import (
-    Argument, Arm, Attempt, BadSyntax, Binding, Call, Class, Comparison, Constant, ConstantKind, Entry, Expr, Form,
-    Filling, Function, Global, Import, Loop, Module, Origin, Parameter, Passing, Place, Recall, Receives, Role, Star,
-    Statement, Target,
+    Argument, Arm, Attempt, BadSyntax, Binding, Call, Class, Comparison, Constant, ConstantKind, Decorator, Entry, Expr,
+    Form, Filling, Function, Global, Import, Loop, Module, Origin, Parameter, Passing, Place, Recall, Receives, Relay, Role,
+    Star, Statement, Target,
 )
 
 LONGEST_SOURCE = 60
@@ -316,6 +316,50 @@ def may_make_entry(node, key):
     return isinstance(node, ast.Call) and (is_named(node.func, "copy") or is_named(node.func, "deepcopy"))
 
 
+def variable(node):
+    return node.id if isinstance(node, ast.Name) else None
+
+
+def are_bound_once(names, nodes):
+    counts = collections.Counter(each.arg if isinstance(each, ast.arg) else bound_name(each) for each in nodes)
+    return all(counts[name] == 1 for name in names)
+
+
+def inner_function(decorator, helper):
+    """Returns the one function that a decorator can return, apart from the helper that it was given."""
+    own = list(own_nodes(decorator.body))
+    results = [each.value for each in own if isinstance(each, ast.Return) and variable(each.value) != helper]
+    match results:
+        case [ast.Lambda() as result]:
+            return as_definition("<lambda>", result)
+        case [ast.Name(name), *_] if all(variable(each) == name for each in results):
+            return next((each for each in own if isinstance(each, FUNCTIONS) and each.name == name), None)
+
+
+def relaying_calls(decorator, helper, inner):
+    """Returns the inner function's calls of the helper, if each is sure to pass on just the arguments that it got."""
+    match inner.args:
+        case ast.arguments([], [], ast.arg(positions), [], _, ast.arg(keywords)):
+            relaying = f"{helper}(*{positions}, **{keywords})"
+        case _:
+            return []
+    nodes = [each for part in (decorator.args, *decorator.body) for each in ast.walk(part)]
+    calls = [each for each in nodes if isinstance(each, ast.Call) and variable(each.func) == helper]
+    mentions = [each for each in ast.walk(inner) if variable(each) in (positions, keywords, "locals", "vars", "eval", "exec")]
+    is_sure = (
+        are_bound_once({helper, inner.name} - {"<lambda>"}, nodes) and are_bound_once([positions, keywords], ast.walk(inner))
+        and set(calls) <= set(own_nodes(inner.body)) and all(ast.unparse(each) == relaying for each in calls)
+        and len(mentions) == 2 * len(calls)
+    )
+    return calls if is_sure else []
+
+
+def returns_as_they_are(inner, calls):
+    nodes = list(own_nodes(inner.body))
+    returned = [each.value for each in nodes if isinstance(each, ast.Return)]
+    return set(returned) == set(calls) and not any(isinstance(each, YIELDS) for each in nodes)
+
+
 class PlaceFinder:
     """Finds the places that one function stores in more than once, and where it reads them."""
 
@@ -596,10 +640,11 @@ class Scope:
         inner = self.inner_scope(node.body, aliases | {extra_positions: {}, catch_all: {}}, True, receiver)
         body = inner.block(node.body)
 
-        wrapped_by = next((f"@{each}" for each in decorators if each not in HARMLESS_DECORATORS), None)
+        decorators = [self.decorator(each) for each in decorators if self.name_of(each) not in HARMLESS_DECORATORS]
         is_generator = "yield" in self.module.keywords and any(isinstance(each, YIELDS) for each in own_nodes(node.body))
         function = Function(
-            name, node.lineno, parameters, extra_positions, catch_all, body, is_generator, wrapped_by, role, inner.origins,
+            name, node.lineno, parameters, extra_positions, catch_all, body, is_generator, decorators, None,
+            None if role or is_generator else self.relay(node), role, inner.origins,
         )
         self.module.positions[node] = len(self.module.functions)
         self.module.functions.append(function)
@@ -607,10 +652,23 @@ class Scope:
 
     def heading(self, node):
         """Returns a function's name, its role and the decorators that its role doesn't account for."""
-        return node.name, None, self.decorators(node)
+        return node.name, None, node.decorator_list
 
-    def decorators(self, node):
-        return [self.module.source(each.func if isinstance(each, ast.Call) else each) for each in node.decorator_list]
+    def name_of(self, decorator):
+        return self.module.source(getattr(decorator, "func", decorator))
+
+    def decorator(self, node):
+        return Decorator(f"@{self.name_of(node)}", self.code_named(getattr(node, "func", node)), isinstance(node, ast.Call))
+
+    def relay(self, node):
+        """Describes a function that has been read, if it's a decorator of the usual shape."""
+        match node, node.args.posonlyargs + node.args.args:
+            case ast.FunctionDef(body=[*_, ast.Return(ast.Name() | ast.Lambda())]), [ast.arg(helper), *_]:
+                inner = inner_function(node, helper)
+            case _:
+                return None
+        if inner and (calls := relaying_calls(node, helper, inner)) and returns_as_they_are(inner, calls):
+            return Relay(self.module.functions[self.module.positions[inner]].decorators if inner.decorator_list else [])
 
     def class_(self, node):
         """Adds a class that's defined in this scope to the module, and returns its position."""
@@ -630,14 +688,14 @@ class Scope:
                 module.methods.append((node.name if each.name == "__init__" else each.name, module.positions[each]))
 
         bases = [self.code_named(each) or self.expr(each) for each in node.bases]
-        wrappers = [f"@{each}" for each in self.decorators(node)]
+        wrappers = [f"@{self.name_of(each)}" for each in node.decorator_list]
         wrappers += [module.source(each) for each in node.keywords if each.arg in ("metaclass", None)]
         wrappers += [f"{node.name}.{each}" for each in ("__new__", "__getattribute__") if each in members]
         module.classes[position] = Class(node.name, body, bases, members, wrappers[0] if wrappers else None)
         return position
 
     def add_body(self, name, line, body):
-        self.module.functions.append(Function(name, line, [], None, None, body, False, None, None, {}))
+        self.module.functions.append(Function(name, line, [], None, None, body, False, [], None, None, None, {}))
 
     def visible(self):
         """A method can't see the names in its class, but a lambda can see a comprehension's."""
@@ -1085,10 +1143,10 @@ class MemberScope(Scope):
     def heading(self, node):
         if node.name == "<lambda>":
             return super().heading(node)
-        decorators = self.decorators(node)
+        names = {each: self.name_of(each) for each in node.decorator_list}
         usual = Receives.class_ if node.name in CLASS_METHODS else Receives.object
-        receives = next((METHOD_DECORATORS[each] for each in decorators if each in METHOD_DECORATORS), usual)
-        others = [each for each in decorators if each not in METHOD_DECORATORS]
+        receives = next((METHOD_DECORATORS[each] for each in names.values() if each in METHOD_DECORATORS), usual)
+        others = [each for each, name in names.items() if name not in METHOD_DECORATORS]
         return f"{self.node.name}.{node.name}", Role(self.position, receives), others
 
     def definition(self, name, value):

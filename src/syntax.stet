@@ -55,10 +55,19 @@ pub data Function {
   catch_all: Text?,        // **kwargs
   body: List<Statement>,
   is_generator: Bool,
-  wrapped_by: Text?,  // a decorator, or other code that may come between it and its callers
-  role: Role?,        // none unless it's a method
+  decorators: List<Decorator>,  // the outermost first, without those that are known to be harmless
+  // unknown code that may come between it and its callers, which may be one of those
+  wrapped_by: Text?,
+  relay: Relay?,  // none unless it's a decorator of the usual shape
+  role: Role?,    // none unless it's a method
   origins: Map<Text, Origin>,
 }
+
+// `code` is none unless it's a global, an import or an attribute of one.
+pub data Decorator { name: Text, code: Expr?, has_arguments: Bool }
+
+// A decorator's inner function, which takes `*args, **kwargs` and calls the helper with just those.
+pub data Relay { decorators: List<Decorator> }
 
 pub data Parameter { name: Text, by_position: Bool, by_name: Bool, default: Expr? }
 
