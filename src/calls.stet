@@ -295,7 +295,8 @@ fn Tracer.call_function(
   @call_by_name(edit state, id, arguments, calling.site).labeled(calling.source)
 }
 
-// A decorator is unknown code. It sees the arguments first, and may pass on any others.
+// A decorator that isn't of the usual shape is unknown code. It sees the arguments first, and may
+// pass on any others.
 fn Tracer.call_by_name(
   edit self,
   edit state: State,
@@ -304,7 +305,7 @@ fn Tracer.call_by_name(
   site: Site,
 ) -> Value fails Raised {
   project = @project
-  wrapper = project.function(id).wrapped_by else return @enter(edit state, id, arguments, site)
+  wrapper = project.function(id).wrapped_by else return @relay(edit state, id, arguments, site)
   result = @call_unknown(edit state, arguments, Calling {
     site: site.below("@"),
     name: wrapper,

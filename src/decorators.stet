@@ -5,7 +5,7 @@ part of project
 type Relays {
   project: read Project,
   replaced: Set<Meaning>,  // the globals that another file may set again
-  verdicts: Map<FunctionId, Bool> = Map(),
+  verdicts: Map<FunctionId, List<Liberty>?> = Map(),
 }
 
 fn Project.note_decorators(edit self) {
@@ -14,35 +14,50 @@ fn Project.note_decorators(edit self) {
     replaced.extend(each.module.changed.filter_map(expr => @meaning(file, expr)))
   }
 
-  var relays = Relays { project: self, replaced }, wrappers = Map<FunctionId, Text>()
+  var relays = Relays { project: self, replaced }
+  var wrappers = Map<FunctionId, Text>(), liberties = Map<FunctionId, Map<Liberty, Text>>()
   for file, each in @files {
     for index, function in each.module.functions {
-      other = function.decorators.first_where(one => not relays.has(file, one)) else continue
-      wrappers[FunctionId { file, index }] = function.wrapped_by else other.name
+      id = FunctionId { file, index }
+      for decorator in reverse function.decorators {
+        if relays.liberties_of(file, decorator) is some(taken) {
+          for liberty in taken { liberties.get_or_insert(id, Map())[liberty] = decorator.name }
+        } else {
+          wrappers[id] = function.wrapped_by else decorator.name
+        }
+      }
     }
   }
 
+  @liberties = liberties
   for id, wrapper in wrappers {
     @files[id.file].module.functions[id.index].wrapped_by = wrapper
   }
 }
 
-// Whether this is sure to be a decorator of the usual shape, that's used with no arguments.
-fn Relays.has(edit self, file: Size, decorator: Decorator) -> Bool {
+// Returns none unless this is sure to be a decorator of the usual shape, with no arguments.
+fn Relays.liberties_of(edit self, file: Size, decorator: Decorator) -> List<Liberty>? {
   project = @project
-  some(:function(id)) = project.meaning_of(file, decorator) else return false
+  some(:function(id)) = project.meaning_of(file, decorator) else return none
   function = project.function(id)
-  relay = function.relay else return false
+  relay = try function.relay
   if decorator.has_arguments or @replaced.has(:function(id)) or function.wrapped_by is not none {
-    return false
+    return none
   }
 
   if @verdicts.get(id) is some(verdict) { return verdict }
-  @verdicts[id] = false  // Its own decorators may lead back to it.
-  verdict = function.decorators.all(own => @has(id.file, own))
-    and relay.decorators.all(own => project.is_wraps(id.file, own) or @has(id.file, own))
-  @verdicts[id] = verdict
-  verdict
+  @verdicts[id] = none  // Its own decorators may lead back to it.
+  for own in function.decorators {
+    if (try @liberties_of(id.file, own)).has(:replaces_result) { return none }
+  }
+
+  var liberties = Set.of(relay.liberties)
+  for own in relay.decorators {
+    if not project.is_wraps(id.file, own) { liberties.extend(try @liberties_of(id.file, own)) }
+  }
+
+  @verdicts[id] = liberties.keys()
+  liberties.keys()
 }
 
 fn Project.meaning_of(self, file: Size, decorator: Decorator) -> Meaning? {

@@ -1769,3 +1769,71 @@ test "a decorator isn't seen through on a class, or if it's a member or a variab
   )
   expect options_of(decorator(relaying) + code).ends_with("incomplete")
 }
+
+// Decorators' lines that leave the result alone, read it, and replace it.
+const leaving_result: List<Text> = [
+  relaying,
+  "result = fn(*args, **kw)\nlog(len(result), result is None)\nif not result: log()\nreturn result",
+]
+
+const reading_result: List<Text> = [
+  "result = fn(*args, **kw)\nlog(result)\nreturn result",
+  "result = other = fn(*args, **kw)\nreturn fn(*args, **kw)",
+  "result = fn(*args, **kw)\nresult['color'] = 'white'\nreturn result",
+]
+
+const replacing_result: List<Text> = [
+  "return frame(fn(*args, **kw))",
+  "result = fn(*args, **kw)\nresult = frame(result)\nreturn result",
+  "try: {relaying}\nexcept OSError: return ''",
+  "yield fn(*args, **kw)",
+  "fn(*args, **kw)",
+]
+
+test "a decorator may work with the result, which changes no list if that's only text" {
+  code = "@d\ndef g(**kw): return base(**kw)\n@d\ndef f(**kw): return g(**kw) + '!'"
+  expect options_of(decorator(each(leaving_result + reading_result + replacing_result)) + code)
+    == "color 'red' by base, others refused"
+}
+
+test "a bundle that a helper returns has reached unknown code if its decorator may change it" {
+  code = "@d\ndef g(**kw): return \{'color': 'blue', **kw}\ndef f(**kw): return base(**g(**kw))"
+  expect options_of(decorator(each(leaving_result)) + code)
+    == "color 'blue' by base, others refused"
+  expect options_of(decorator(each(reading_result)) + code)
+    == "color 'blue'|'red'|?@d by base, incomplete"
+  expect options_of(decorator(each(replacing_result)) + code) == "color 'blue' by @d, incomplete"
+
+  waiting = decorator("return await fn(*args, **kw)").replace("  def", "  async def")
+  expect options_of(waiting + code) == "color 'blue' by base, others refused"
+}
+
+test "a helper that returns its own bundle has the same list, whatever its decorator does with that" {
+  code = "def f(**kw): return \{'color': 'blue', **kw}"
+  expect options_of(
+    "{decorator(each(leaving_result + reading_result + replacing_result))}@d\n{code}"
+  ) == options_of(code)
+}
+
+test "a result that a decorator replaces isn't taken for a default, an option or an object" {
+  (is_kept, lines) =
+    each((true, each(leaving_result + reading_result)), (false, each(replacing_result)))
+  start = "{decorator(lines)}class A:\n  def draw(self, **kw): base(**kw)\n@d\n"
+  expect options_of("{start}def g(): return 1\ndef f(a=None): draw(a or g())")
+    == "a {if is_kept { "1" } else { "g()" }} by f, others refused"
+  expect options_of("{start}def g(o): return o.pop('a', 1)\ndef f(**kw): base(color=g(kw))")
+    == "a 1 by {if is_kept { "base" } else { "f" }}, others swallowed"
+  expect options_of("{start}def g(): return A()\ndef f(**kw): g().draw(**kw)")
+    == if is_kept { "color 'red' by base, others refused" } else { "incomplete" }
+}
+
+test "what a decorator makes of a value that's worked out from an option isn't its default" {
+  code = "@d\ndef g(a): return {each("a + 1", "(a, 1)")}\n"
+    + "def f(**kw):\n  a = kw.setdefault('a', 1)\n  if wide(): a = g(**kw)\n  draw(a)"
+  expect options_of(decorator(replacing_result[0]) + code).starts_with("a 1 by ")
+}
+
+test "a decorator isn't seen through if its own decorator may replace what it returns" {
+  boxed = decorator(replacing_result[0]).replace("d(fn)", "boxed(fn)")
+  expect options_of("{boxed}@boxed\n{decorator(relaying)}{decorated}").ends_with("incomplete")
+}

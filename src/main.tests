@@ -2391,3 +2391,61 @@ test "a decorator with arguments, or from a library, is still unknown code" with
     CommandResult { stdout },
   )
 }
+
+test "a helper may have several decorators, and one may work with its result" with scenarios {
+  tools = `
+
+    def boxed(helper):
+        def inner(*rest, **named):
+            html = helper(*rest, **named)
+            return "<div>" + html + "</div>"
+        return inner
+    `
+  cards = `
+    from kit import tools
+
+    def _frame(body, width=300, border=None):
+        border = border or "thin"
+        return f'<div style="width: {width}px; border: {border}">{body}</div>'
+
+    @tools.boxed
+    @tools.timed
+    def card(title, **options):
+        options.setdefault("width", 240)
+        return _frame(title.upper(), **options)
+    `
+  page = `
+    from kit.cards import card
+
+    card("News", border="thick")
+    card("News", widht=500)
+    `
+  stdout = """
+    card (kit/cards.py:9)
+      OPTION  DEFAULT     USED BY
+      border  'thin'      _frame
+      title   (required)  card
+      width   240         _frame
+      Already supplied by a wrapper: body
+      Any other name is refused.
+
+    timed (kit/tools.py:6)
+      OPTION  DEFAULT     USED BY
+      fn      (required)  timed
+      Any other name is refused.
+
+    boxed (kit/tools.py:16)
+      OPTION  DEFAULT     USED BY
+      helper  (required)  boxed
+      Any other name is refused.
+
+    page.py:4: misspelled: card has no option 'widht'. Did you mean 'width'?
+    Checked 2 calls on 1 page, and found 1 problem.
+
+    """
+  expect_run(
+    [("kit/tools.py", "{timed}\n{tools}"), ("kit/cards.py", cards), ("page.py", page)],
+    "kit page.py",
+    CommandResult { exit_code: 1, stdout },
+  )
+}

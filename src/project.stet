@@ -2,7 +2,7 @@
 part classes, decorators, settings
 
 import ./changes
-import ./syntax { Class, Decorator, Expr, Function, Global, Import, Module }
+import ./syntax { Class, Decorator, Expr, Function, Global, Import, Liberty, Module }
 
 // `name` is for messages. `path` is absolute, and decides how the file can be imported.
 pub data File { name: Text, path: Text, module: Module }
@@ -27,6 +27,8 @@ pub type Project {
   settings: Map<Attribute, Set<Owner?>> = Map(),  // whose attributes the files can set
   words: Set<Text> = Set(),                       // those of every module
   orders: Map<ClassId, List<Ancestor>> = Map(),   // in which each class and its bases are searched
+  // what each function's decorators of the usual shape do, and the name of one that does it
+  pub readonly liberties: Map<FunctionId, Map<Liberty, Text>> = Map(),
 }
 
 // What one search has been through.

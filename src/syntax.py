@@ -10,8 +10,8 @@ import warnings
 
 from stet import (
     Argument, Arm, Attempt, BadSyntax, Binding, Call, Class, Comparison, Constant, ConstantKind, Decorator, Entry, Expr,
-    Form, Filling, Function, Global, Import, Loop, Module, Origin, Parameter, Passing, Place, Recall, Receives, Relay, Role,
-    Star, Statement, Target,
+    Form, Filling, Function, Global, Import, Liberty, Loop, Module, Origin, Parameter, Passing, Place, Recall, Receives,
+    Relay, Role, Star, Statement, Target,
 )
 
 LONGEST_SOURCE = 60
@@ -354,10 +354,37 @@ def relaying_calls(decorator, helper, inner):
     return calls if is_sure else []
 
 
-def returns_as_they_are(inner, calls):
-    nodes = list(own_nodes(inner.body))
-    returned = [each.value for each in nodes if isinstance(each, ast.Return)]
-    return set(returned) == set(calls) and not any(isinstance(each, YIELDS) for each in nodes)
+def glanced_at(node):
+    """Returns the values of which this node only asks the size, the truth, the type or the identity."""
+    match node:
+        case ast.Call(ast.Name("len" | "bool" | "type" | "isinstance"), [value, *_]) | ast.UnaryOp(ast.Not(), value):
+            return [value]
+        case ast.If(test) | ast.IfExp(test) | ast.While(test) | ast.Assert(test):
+            return test.values if isinstance(test, ast.BoolOp) else [test]
+        case ast.Compare(value, [ast.Is() | ast.IsNot()]):
+            return [value]
+    return []
+
+
+def liberties_with_result(inner, calls):
+    """Yields what an inner function does with the results of these calls, apart from returning them."""
+    nodes = list(ast.walk(inner))
+    results = {each for each in nodes if each in calls or isinstance(each, ast.Await) and each.value in calls}
+    kept = {}  # From each variable's node to the result that's assigned to it.
+    for node in nodes:
+        match node:
+            case ast.Assign([ast.Name() as target], value) | ast.AnnAssign(ast.Name() as target, _, value) if value in results:
+                kept[target] = value
+    names = {each.id for each in kept} - {bound_name(each) for each in nodes if each not in kept}
+    results |= {each for each in nodes if variable(each) in names and each not in kept}
+
+    own = list(own_nodes(inner.body))
+    returned = {each.value for each in own if isinstance(each, ast.Return)}
+    awaited = {each.value for each in own if isinstance(each, ast.Await) and each in results}
+    if not returned or returned - results or any(isinstance(each, YIELDS) for each in own):
+        yield Liberty.replaces_result
+    elif results.difference(returned, awaited, [kept[each] for each in kept if each.id in names], *map(glanced_at, nodes)):
+        yield Liberty.reads_result
 
 
 class PlaceFinder:
@@ -667,8 +694,9 @@ class Scope:
                 inner = inner_function(node, helper)
             case _:
                 return None
-        if inner and (calls := relaying_calls(node, helper, inner)) and returns_as_they_are(inner, calls):
-            return Relay(self.module.functions[self.module.positions[inner]].decorators if inner.decorator_list else [])
+        if inner and (calls := relaying_calls(node, helper, inner)):
+            decorators = self.module.functions[self.module.positions[inner]].decorators if inner.decorator_list else []
+            return Relay(decorators, list(liberties_with_result(inner, calls)))
 
     def class_(self, node):
         """Adds a class that's defined in this scope to the module, and returns its position."""

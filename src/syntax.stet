@@ -67,7 +67,10 @@ pub data Function {
 pub data Decorator { name: Text, code: Expr?, has_arguments: Bool }
 
 // A decorator's inner function, which takes `*args, **kwargs` and calls the helper with just those.
-pub data Relay { decorators: List<Decorator> }
+pub data Relay { decorators: List<Decorator>, liberties: List<Liberty> }
+
+// What else it does with the call. It may change a dictionary in anything that it reads.
+pub type Liberty = reads_result | replaces_result
 
 pub data Parameter { name: Text, by_position: Bool, by_name: Bool, default: Expr? }
 

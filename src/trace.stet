@@ -1,6 +1,7 @@
 // Walks through one call of a helper without running it, and records what becomes of the options.
 part expressions
 part calls
+part relays
 part objects
 part places
 part dictionaries
