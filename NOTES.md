@@ -46,9 +46,11 @@
   bases can't be put in order. A method with a decorator has rows, as such a function does.
 - A helper whose decorators all have the usual shape has the list that it has without them, and so do those above it.
   If it has other decorators too, its list only names the first of those.
-- Such a decorator may change a dictionary that the helper returns, unless it only asks its size, truth, type or
-  identity. So for the helpers above, that dictionary has reached unknown code. If the decorator may return anything
-  else, they know nothing of the result. That keeps rules 1 to 3 and 9.
+- Such a decorator may change a dictionary in its `args` or in the helper's result, unless it only asks for their size,
+  truth, type or identity. So for the helpers above, that dictionary has reached unknown code. If the decorator may
+  return anything else, they know nothing of the result. That keeps rules 1 to 3 and 9.
+- An option that such a decorator counts, or reads in its `args` or the result, isn't swallowed (rule 5). If nothing else
+  uses it, it's credited to the function that made the call.
 - An exception that such a decorator catches still counts, so an option that raises one is still refused or required.
 - A value or a method that a class's body sets twice, or under a condition, counts as one that can be set again.
 - A class's value that's read by the class's name, as in `Theme.INK`, is shown as it is through `cls`. But if the class

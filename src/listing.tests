@@ -1837,3 +1837,27 @@ test "a decorator isn't seen through if its own decorator may replace what it re
   boxed = decorator(replacing_result[0]).replace("d(fn)", "boxed(fn)")
   expect options_of("{boxed}@boxed\n{decorator(relaying)}{decorated}").ends_with("incomplete")
 }
+
+test "a decorator may look at its positional arguments, and count its options" {
+  looking = each("log(args)", "args[0].calls += 1", "log(len(args), len(kw))", "if kw: log()")
+  code = "@d\ndef g(a, **kw): return a + base(**kw)\ndef f(a=1, **kw): return g(a, **kw)"
+  expect options_of(decorator("{looking}\n{relaying}") + code)
+    == "a 1 by g, color 'red' by base, others refused"
+}
+
+test "an option that only a decorator reads or counts isn't swallowed" {
+  code = "@d\ndef g(a, **kw): pass\ndef f(a=1, **kw): g(a, **kw)"
+  expect options_of(decorator("log(len(args))\n{relaying}") + code)
+    == "a swallowed, others swallowed"
+  expect options_of(decorator("log(args)\n{relaying}") + code) == "a 1 by f, others swallowed"
+  expect options_of(decorator("log(len(kw))\n{relaying}") + code) == "a swallowed, others taken"
+}
+
+test "a bundle that's passed by position has reached unknown code if a decorator may change it" {
+  code = "@d\ndef g(options): base(**options)\ndef f(**kw): g(kw)"
+  expect options_of(decorator(relaying) + code) == "color 'red' by base, others refused"
+
+  lines = each("args[0]['color'] = 'white'", "for each in args: paint(each)")
+  expect options_of(decorator("{lines}\n{relaying}") + code)
+    == "color 'red'|?@d by base, incomplete"
+}

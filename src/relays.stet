@@ -11,9 +11,19 @@ fn Tracer.relay(
   arguments: Arguments,
   site: Site,
 ) -> Value fails Raised {
-  result = @enter(edit state, id, arguments, site)
   project = @project
-  liberties = project.liberties.get(id) else return result
+  liberties = project.liberties.get(id) else return @enter(edit state, id, arguments, site)
+  if liberties.has(:counts_keywords) {
+    keywords = @allocate(edit state, arguments.keywords)
+    @note_size(edit state, keywords, site.below("@**"), true)
+    state.heap.swap_remove(@dictionaries_made)
+  }
+
+  if liberties.get(:reads_positions) is some(decorator) {
+    @show_to(edit state, tuple(arguments.positional), site.below("@*"), decorator)
+  }
+
+  result = @enter(edit state, id, arguments, site)
 
   // What the listed helper itself returns goes to unknown code in any case.
   if @active.is_empty() { return result }

@@ -345,11 +345,12 @@ def relaying_calls(decorator, helper, inner):
             return []
     nodes = [each for part in (decorator.args, *decorator.body) for each in ast.walk(part)]
     calls = [each for each in nodes if isinstance(each, ast.Call) and variable(each.func) == helper]
-    mentions = [each for each in ast.walk(inner) if variable(each) in (positions, keywords, "locals", "vars", "eval", "exec")]
+    harmless = {each.keywords[0].value for each in calls if each.keywords}.union(*map(glanced_at, nodes))
+    others = [each for each in ast.walk(inner) if each not in harmless]
     is_sure = (
         are_bound_once({helper, inner.name} - {"<lambda>"}, nodes) and are_bound_once([positions, keywords], ast.walk(inner))
         and set(calls) <= set(own_nodes(inner.body)) and all(ast.unparse(each) == relaying for each in calls)
-        and len(mentions) == 2 * len(calls)
+        and not any(variable(each) in (keywords, "locals", "vars", "eval", "exec") for each in others)
     )
     return calls if is_sure else []
 
@@ -364,6 +365,16 @@ def glanced_at(node):
         case ast.Compare(value, [ast.Is() | ast.IsNot()]):
             return [value]
     return []
+
+
+def liberties_with_arguments(inner, calls):
+    """Yields what an inner function does with its arguments, apart from passing them to these calls."""
+    nodes = list(ast.walk(inner))
+    if sum(variable(each) == inner.args.kwarg.arg for each in nodes) > len(calls):
+        yield Liberty.counts_keywords
+    harmless = {each.args[0].value for each in calls}.union(*map(glanced_at, nodes))
+    if any(variable(each) == inner.args.vararg.arg and each not in harmless for each in nodes):
+        yield Liberty.reads_positions
 
 
 def liberties_with_result(inner, calls):
@@ -696,7 +707,7 @@ class Scope:
                 return None
         if inner and (calls := relaying_calls(node, helper, inner)):
             decorators = self.module.functions[self.module.positions[inner]].decorators if inner.decorator_list else []
-            return Relay(decorators, list(liberties_with_result(inner, calls)))
+            return Relay(decorators, [*liberties_with_arguments(inner, calls), *liberties_with_result(inner, calls)])
 
     def class_(self, node):
         """Adds a class that's defined in this scope to the module, and returns its position."""

@@ -70,7 +70,7 @@ pub data Decorator { name: Text, code: Expr?, has_arguments: Bool }
 pub data Relay { decorators: List<Decorator>, liberties: List<Liberty> }
 
 // What else it does with the call. It may change a dictionary in anything that it reads.
-pub type Liberty = reads_result | replaces_result
+pub type Liberty = counts_keywords | reads_positions | reads_result | replaces_result
 
 pub data Parameter { name: Text, by_position: Bool, by_name: Bool, default: Expr? }
 
