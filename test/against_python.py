@@ -12,6 +12,8 @@ import subprocess
 import sys
 import types
 
+from decorating import check_with_decorators
+
 NAMES = ["color", "size", "title", "width", "icon"]
 FLAGS = ["dark", "loud", "tall"]  # Each layer of a mixed chain may have one.
 STRANGER = "zzzzzz"
@@ -337,6 +339,7 @@ def compare(maker):
 
     run = subprocess.run([os.environ["PROGRAM"], "kit", "page.py"], capture_output=True, text=True)
     assert (run.returncode, run.stderr) == (1, ""), (run.returncode, run.stderr)
+    check_with_decorators(run)
     rows, incomplete, findings = read_report(run.stdout)
     assert len(helpers) > CHAINS * 2 and incomplete and len(findings) > CHAINS
 

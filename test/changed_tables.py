@@ -10,6 +10,8 @@ import subprocess
 import sys
 import types
 
+from decorating import check_with_decorators
+
 TABLES = 1500
 WRITTEN = "{'color': 'black', 'style': {'edge': 1}, 'classes': ['a']}"
 DEFINITIONS = [WRITTEN] * 3 + [f"dict({WRITTEN})", f"{{}} | {WRITTEN}", f"copy.deepcopy({WRITTEN})"]
@@ -107,6 +109,7 @@ for name, code in files.items():
 
 run = subprocess.run([os.environ["PROGRAM"], "site"], capture_output=True, text=True)
 assert (run.returncode, run.stderr) == (0, ""), (run.returncode, run.stderr)
+check_with_decorators(run)
 shown = dict(re.findall(r"^h(\d+) \(.*\n(?:  .*\n)*?  color +(.*?)  +h", run.stdout, re.MULTILINE))
 changed = [getattr(sys.modules["kit"], f"T{number}") != eval(WRITTEN) for number in range(TABLES)]
 assert TABLES / 4 < sum(changed) < TABLES * 3 / 4

@@ -8,6 +8,8 @@ import re
 import subprocess
 import sys
 
+from decorating import check_with_decorators
+
 FAMILIES = 400
 OPTIONS = ["color", "size", "margin", "title"]
 STRANGER, GIVEN = "colr", "given"
@@ -98,6 +100,7 @@ site.mkdir(exist_ok=True)
 (site / "page.py").write_text("\n".join(page))
 run = subprocess.run([os.environ["PROGRAM"], "kit.py", "page.py"], cwd=site, capture_output=True, text=True)
 assert (run.returncode, run.stderr) == (1, ""), (run.returncode, run.stderr)
+check_with_decorators(run, site)
 *sections, review = run.stdout.split("\n\n")
 lists = {section.split()[0]: section for section in sections}
 findings = {calls[int(line) - 2]: kind for line, kind in re.findall(r"^page.py:(\d+): ([a-z ]+):", review, re.MULTILINE)}

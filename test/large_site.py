@@ -4,6 +4,8 @@ import os
 import pathlib
 import subprocess
 
+from decorating import check_with_decorators
+
 FAMILIES, LAYERS, PAGES, CALLS, DEEP = 100, 10, 500, 40, 60
 site = pathlib.Path("site")
 
@@ -34,6 +36,7 @@ for n in range(PAGES):
 before = {path: path.read_bytes() for path in site.rglob("*") if path.is_file()}
 run = subprocess.run([os.environ["PROGRAM"], "kit", "pages"], cwd=site, capture_output=True, text=True)
 assert (run.returncode, run.stderr) == (1, ""), (run.returncode, run.stderr)
+check_with_decorators(run, site)
 assert before == {path: path.read_bytes() for path in site.rglob("*") if path.is_file()}, "the site was run or changed"
 
 *lists, findings = run.stdout.split("\n\n")

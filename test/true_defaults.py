@@ -9,6 +9,8 @@ import subprocess
 import sys
 import types
 
+from decorating import check_with_decorators
+
 PRELUDE = """
 import math
 NAMED = {'btn': 'button', 'big': 'large'}
@@ -37,6 +39,7 @@ def listed(helpers):
         file.write(PRELUDE + "".join(text.replace("NAME(", f"f{at}(") for at, text in enumerate(helpers)))
     run = subprocess.run([os.environ["PROGRAM"], "helpers.py"], capture_output=True, text=True)
     assert (run.returncode, run.stderr) == (0, ""), (run.returncode, run.stderr)
+    check_with_decorators(run)
     lists = [re.findall(r"^  ([a-z_]+)  +(.*?)  +(.*)", section, re.M) for section in run.stdout.split("\n\n")]
     assert len(lists) == len(helpers)
     return [[(option, default.split(" or "), users) for option, default, users in rows] for rows in lists]
