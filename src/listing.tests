@@ -1853,6 +1853,13 @@ test "an option that only a decorator reads or counts isn't swallowed" {
   expect options_of(decorator("log(len(kw))\n{relaying}") + code) == "a swallowed, others taken"
 }
 
+test "an option that a helper refuses isn't taken because its decorator counts it" {
+  code = "@d\ndef g(a=1): draw(a)\ndef f(**kw):\n  for _ in rows(): g(a=2, **kw)"
+  expect options_of(decorator("log(len(kw))\n{relaying}") + code) == "a twice, others refused"
+  expect options_of(decorator("log(len(kw))\n{relaying}") + code.replace("a=2, ", ""))
+    == "a 1 by g, others refused"
+}
+
 test "a bundle that's passed by position has reached unknown code if a decorator may change it" {
   code = "@d\ndef g(options): base(**options)\ndef f(**kw): g(kw)"
   expect options_of(decorator(relaying) + code) == "color 'red' by base, others refused"

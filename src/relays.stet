@@ -13,17 +13,18 @@ fn Tracer.relay(
 ) -> Value fails Raised {
   project = @project
   liberties = project.liberties.get(id) else return @enter(edit state, id, arguments, site)
-  if liberties.has(:counts_keywords) {
-    keywords = @allocate(edit state, arguments.keywords)
-    @note_size(edit state, keywords, site.below("@**"), true)
-    state.heap.swap_remove(@dictionaries_made)
-  }
-
   if liberties.get(:reads_positions) is some(decorator) {
     @show_to(edit state, tuple(arguments.positional), site.below("@*"), decorator)
   }
 
   result = @enter(edit state, id, arguments, site)
+
+  // An option that the function refuses isn't saved by being counted.
+  if liberties.has(:counts_keywords) {
+    keywords = @allocate(edit state, arguments.keywords)
+    @note_size(edit state, keywords, site.below("@**"), true)
+    state.heap.swap_remove(@dictionaries_made)
+  }
 
   // What the listed helper itself returns goes to unknown code in any case.
   if @active.is_empty() { return result }
