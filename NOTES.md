@@ -80,6 +80,8 @@
 - An option doesn't win over another if it's that one's value which asks for it, as in `if height <= 0: height = width`.
   A function's test of an option is one of its uses, unless the test only finds a blank default.
 - A conversion in an `if` with no `else` doesn't count, even if a fallback was stored in the same place before it.
+- If a converted option's fallback goes to a function that also gets the option as it's given, it's shown in the row of
+  the function that converts it.
 - For a conversion, an option's own name includes the one that a wrapper has passed it on under. What's converted from
   an option that wins over another is left out of that other's row, just as its value is.
 - A function that only tests an option on its way down, to validate it or fill in a default, isn't named as its user.

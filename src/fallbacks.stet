@@ -104,7 +104,8 @@ fn Unconverted.fallbacks(
 }
 
 // Returns the credit with the uses that take the place of its own, which are those of its user and
-// of any that only the unconverted option gets to.
+// of any that only the unconverted option gets to. It also gets what the conversion hides from the
+// other users' rows.
 fn inheriting(credit: Credit, credits: [Credit], instead: [Credit]) -> Credit {
   claim every default in result.default {
     default == :unset or any heir in instead { heir.default.has(default) }
@@ -114,9 +115,14 @@ fn inheriting(credit: Credit, credits: [Credit], instead: [Credit]) -> Credit {
     heir => heir.user == credit.user or credits.all(other => other.user != heir.user)
   )
   heirs = if own.is_empty() { instead } else { own[..] }
+  hidden = instead.flat_map(
+    heir => heir.default.filter(
+      default => not credits.any(other => other.user == heir.user and other.default.has(default))
+    )
+  )
   Credit {
     ..credit,
     sites: heirs.flat_map(heir => heir.sites),
-    default: heirs.flat_map(heir => heir.row()),
+    default: heirs.flat_map(heir => heir.row()) + hidden,
   }
 }

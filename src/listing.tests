@@ -1655,6 +1655,12 @@ test "each function that converts an option has its own fallback, and a wrapper'
     == "a 3 by g, others refused"
 }
 
+test "a fallback is shown though it only gets to a function that also has the option as it's given" {
+  lines = "g(a=a if a != 'auto' else 1)\n  a = 12 if a == 'auto' else int(a)\n  g(a=a)"
+  expect options_of("def g(a): draw(a)\ndef f(a='auto'):\n  {lines}")
+    == "a 1 by g & 'auto'|12 by f, others refused"
+}
+
 test "two calls of one function are two uses, though an option only wins in one" {
   lines = "b = b or a\n  base(color=a)\n  base(color=b)"
   expect defaults_of("a", "def f(a=1, b=None):\n  {lines}") == "1"
