@@ -13,8 +13,10 @@ fn with_fallbacks(
   name: Str,
   credits: [Credit],
   supplied: Trace,
+  omitted: ProofOnly<Trace>,
   stranger: Trace,
 ) -> List<Credit> {
+  proved require are_traced(project, credits, supplied, omitted)
   claim if supplied.route.conversions.is_empty() { result == credits }
   claim result.size == credits.size
 
@@ -25,22 +27,72 @@ fn with_fallbacks(
     }
   }
 
-  var found = List<(User, Default)>(), converters = Set<FunctionId>()
+  // A default is only replaced by all that the option has once a conversion is left out.
+  claim every at in 0..credits.size {
+    includes(result[at].default, credits[at].default)
+      or shows_unconverted(
+        project,
+        prober,
+        name,
+        supplied,
+        omitted,
+        credits[at].user,
+        result[at].default,
+      )
+  }
+
+  var found = List<(User, List<Default>)>(), converters = Set<FunctionId>()
   for site in supplied.route.conversions {
-    invariant every (_, default) in found { is_fallback(project, prober, name, supplied, default) }
+    invariant every (user, defaults) in found {
+      shows_unconverted(project, prober, name, supplied, omitted, user, defaults)
+        and every default in defaults { is_fallback(project, prober, name, supplied, default) }
+    }
+
     invariant found.is_empty() or not supplied.route.conversions.is_empty()
 
     // A list isn't too tangled just because these traces are.
     if not converters.add(site.function) { continue }
     without = (unconverted(prober, name, site.function, supplied) catch _ { none }) else continue
-    found += (without.fallbacks(project, name, credits, stranger) catch _ { continue })
+    found += (without.fallbacks(
+      project,
+      name,
+      credits,
+      proof_only(supplied),
+      omitted,
+      stranger,
+    ) catch _ {
+      continue
+    })
   }
 
   credits.map(credit => {
-    default = distinct(found.filter(each => each.0 == credit.user).map(each => each.1))
-    is_same = Set.of(default) == Set.of(credit.default)
-    if default.is_empty() or is_same { copy credit } else { Credit { ..credit, default } }
+    shown = credit.with_found(found)
+    prove every (user, defaults) in found {
+      if includes(shown.default, defaults) {
+        shows_unconverted(project, prober, name, supplied, omitted, user, shown.default)
+      }
+    } by {
+      more_shows_too(project, prober, name, supplied, omitted, user, defaults, shown.default)
+    }
+
+    shown
   })
+}
+
+// Swaps its default for all of those that were found for its user, if there are any.
+fn Credit.with_found(self, found: [(User, List<Default>)]) -> Credit {
+  claim if found.is_empty() { result == self }
+  claim result.user == @user
+  claim every default in result.default {
+    @default.has(default) or any (_, defaults) in found { defaults.has(default) }
+  }
+
+  claim includes(result.default, @default)
+    or any (user, defaults) in found { user == @user and includes(result.default, defaults) }
+
+  default = distinct(found.filter(each => each.0 == @user).flat_map(each => copy each.1))
+  is_same = Set.of(default) == Set.of(@default)
+  if default.is_empty() or is_same { self } else { Credit { ..self, default } }
 }
 
 // Returns none if that code converts nothing, or if a call can't then end without the option.
@@ -50,6 +102,18 @@ fn unconverted(
   converter: FunctionId,
   as_written: Trace,
 ) -> Unconverted? {
+  // They're the traces of calls with and without the option, and leave out all of those
+  // conversions.
+  claim if succeeds and result is some(without) {
+    without.prober.supply(name) returns supplied
+      and identical(without.supplied, supplied)
+      and without.prober.omit(name, supplied) returns omitted
+      and identical(without.omitted, omitted)
+      and every site in as_written.route.conversions {
+        without.prober.watch().conversions.has(site) == (site.function == converter)
+      }
+  }
+
   known = as_written.route.conversions
   var conversions = known.filter(site => site.function == converter)
   loop {
@@ -76,15 +140,28 @@ fn Unconverted.fallbacks(
   project: Project,
   name: Str,
   credits: [Credit],
+  supplied: ProofOnly<Trace>,
+  omitted: ProofOnly<Trace>,
   stranger: Trace,
-) -> List<(User, Default)> {
+) -> List<(User, List<Default>)> {
+  proved require are_traced(project, credits, supplied, omitted)
   claim if succeeds {
-    every (_, default) in result { was_found(project, @omitted, default) }
+    every (user, defaults) in result {
+      were_found(project, @omitted, defaults)
+        and @is_shown(project, name, supplied, omitted, user, defaults)
+    }
   }
 
   all = credits_for(project, @prober, name, @supplied, @omitted, stranger)
   instead = final_credits(after_conversions(all))
   prove every heir in instead { were_found(project, @omitted, heir.default) }
+  prove is_converted(@supplied) or every use in @supplied.uses {
+    if is_real(use) {
+      any heir in instead {
+        is_by(use, heir.user) and shows(project, name, heir.default, @omitted.seen_at(use.site))
+      }
+    }
+  }
 
   // It may be a function beneath that does the work, as in `Icon(name=icon)`.
   var converting = credits.filter(credit => credit.sites.any(site => not @supplied.reaches(site)))
@@ -93,11 +170,27 @@ fn Unconverted.fallbacks(
   }
 
   uses = uses_among(all, instead)
-  var found = List<(User, Default)>()
+  var found = List<(User, List<Default>)>()
   for credit in converting {
+    invariant every (user, defaults) in found {
+      were_found(project, @omitted, defaults)
+        and @is_shown(project, name, supplied, omitted, user, defaults)
+    }
+
     whole = inheriting(credit, credits, instead)
     own = without_rivals(project, @prober, name, [whole], uses, @supplied, @omitted)[0].default
-    found += own.map(default => (copy credit.user, copy default))
+    prove every heir in instead {
+      every default in heir.default {
+        own.has(default)
+          or wins(project, @prober, name, @supplied, default)
+          or (heir.user != credit.user
+            and is_user_in(supplied, heir.user)
+            and was_found(project, omitted, default))
+      }
+    }
+
+    prove @is_shown(project, name, supplied, omitted, credit.user, own)
+    found.push((credit.user, own))
   }
 
   found
@@ -111,18 +204,52 @@ fn inheriting(credit: Credit, credits: [Credit], instead: [Credit]) -> Credit {
     default == :unset or any heir in instead { heir.default.has(default) }
   }
 
+  // All that it leaves out is already another user's.
+  claim every heir in instead {
+    every default in heir.default {
+      result.default.has(default)
+        or (heir.user != credit.user
+          and any other in credits { other.user == heir.user and other.default.has(default) })
+    }
+  }
+
   own = instead.filter(
     heir => heir.user == credit.user or credits.all(other => other.user != heir.user)
   )
   heirs = if own.is_empty() { instead } else { own[..] }
+  inherited = heirs.flat_map(heir => heir.row())
+  prove every heir in instead {
+    heir.user != credit.user or includes(inherited, heir.default)
+  }
+
   hidden = instead.flat_map(
     heir => heir.default.filter(
       default => not credits.any(other => other.user == heir.user and other.default.has(default))
     )
   )
-  Credit {
-    ..credit,
-    sites: heirs.flat_map(heir => heir.sites),
-    default: heirs.flat_map(heir => heir.row()) + hidden,
+  Credit { ..credit, sites: heirs.flat_map(heir => heir.sites), default: inherited + hidden }
+}
+
+// Whether these credits have only users and defaults that these traces found.
+spec fn are_traced(project: Project, credits: [Credit], supplied: Trace, omitted: Trace) -> Bool {
+  every credit in credits {
+    is_user_in(supplied, credit.user) and were_found(project, omitted, credit.default)
+  }
+}
+
+// A row may have several credits' defaults, or those from several conversions.
+proof fn more_shows_too(
+  project: Project,
+  prober: Prober,
+  name: Str,
+  supplied: Trace,
+  omitted: Trace,
+  user: User,
+  fewer: [Default],
+  more: [Default],
+) {
+  claim if includes(more, fewer)
+      and shows_unconverted(project, prober, name, supplied, omitted, user, fewer) {
+    shows_unconverted(project, prober, name, supplied, omitted, user, more)
   }
 }

@@ -141,7 +141,7 @@ fn rows_for(
   }
 
   own = without_rivals(project, prober, name, credits, uses_among(all, credits), supplied, omitted)
-  shown = with_fallbacks(project, prober, name, own, supplied, stranger)
+  shown = with_fallbacks(project, prober, name, own, supplied, proof_only(omitted), stranger)
   prove is_converted(supplied) or every use in supplied.uses {
     if is_real(use) {
       any credit in own {
@@ -151,8 +151,9 @@ fn rows_for(
     }
   }
 
-  prove every credit in own { has_user(shown, credit.user) }
-  rows_of(shown)
+  rows = rows_of(shown)
+  proof rows_show_every_use(project, prober, name, shown, rows, supplied, omitted)
+  rows
 }
 
 fn late_user(generator: Site) -> User {

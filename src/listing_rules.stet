@@ -132,9 +132,57 @@ spec fn shows_own(
   }
 }
 
+// Whether a user's defaults have all that gets to the option's uses in a call without it, once some
+// function's conversions are left out.
+spec fn shows_unconverted(
+  project: Project,
+  prober: Prober,
+  name: Str,
+  supplied: Trace,
+  omitted: Trace,
+  user: User,
+  defaults: [Default],
+) -> Bool {
+  opaque
+  any site in supplied.route.conversions {
+    unconverted(prober, name, site.function, supplied) returns some(without)
+      and without.is_shown(project, name, supplied, omitted, user, defaults)
+  }
+}
+
+// `supplied` and `omitted` are the traces of the code as it's written. What they already have can
+// be left to the row of another function that they have as a user.
+spec fn Unconverted.is_shown(
+  self,
+  project: Project,
+  name: Str,
+  supplied: Trace,
+  omitted: Trace,
+  user: User,
+  defaults: [Default],
+) -> Bool {
+  opaque
+  is_converted(@supplied) or every use in @supplied.uses {
+    every atom in @omitted.seen_at(use.site).atoms {
+      if is_real(use) and as_default(project, atom) is some(default) {
+        default == :option(name)
+          or defaults.has(default)
+          or wins(project, @prober, name, @supplied, default)
+          or (is_by_other(supplied, use, user) and was_found(project, omitted, default))
+      }
+    }
+  }
+}
+
+spec fn is_by_other(supplied: Trace, use: Use, user: User) -> Bool {
+  not is_by(use, user) and any earlier in supplied.uses {
+    earlier.user == use.user and earlier.given.alias == use.given.alias
+  }
+}
+
 // Whether they name each function that works with the option's value, beside all that gets there in
-// its place, or beside "required". Nothing is said of an option that a wrapper converts in a
-// bundle, and only the users are of one that's converted beside a fallback.
+// its place, or would without a conversion, or beside "required". Nothing is said of an option that
+// a wrapper converts in a bundle.
 pub spec fn has_every_use(
   project: Project,
   prober: Prober,
@@ -148,15 +196,63 @@ pub spec fn has_every_use(
   is_converted(supplied) or every use in supplied.uses {
     if is_real(use) {
       any row in rows {
-        (any user in row.users { is_by(use, user) })
-          and if is_required {
-            row.default == [:required]
-          } else {
-            not supplied.route.conversions.is_empty()
-              or shows_own(project, prober, name, supplied, row.default, omitted.seen_at(use.site))
-          }
+        any user in row.users {
+          is_by(use, user)
+            and if is_required {
+              row.default == [:required]
+            } else {
+              shows_own(project, prober, name, supplied, row.default, omitted.seen_at(use.site))
+                or shows_unconverted(project, prober, name, supplied, omitted, user, row.default)
+            }
+        }
       }
     }
+  }
+}
+
+// What holds of the credits holds of the rows that they share.
+proof fn rows_show_every_use(
+  project: Project,
+  prober: Prober,
+  name: Str,
+  credits: [Credit],
+  rows: [Row],
+  supplied: Trace,
+  omitted: Trace,
+) {
+  require every credit in credits {
+    any row in rows {
+      row.users.has(credit.user) and includes(row.default, credit.default)
+    }
+  }
+
+  require is_converted(supplied) or every use in supplied.uses {
+    if is_real(use) {
+      any credit in credits {
+        is_by(use, credit.user)
+          and (shows_own(project, prober, name, supplied, credit.default, omitted.seen_at(use.site))
+            or shows_unconverted(
+              project, prober, name, supplied, omitted, credit.user, credit.default,
+            ))
+      }
+    }
+  }
+
+  claim has_every_use(project, prober, name, rows, supplied, omitted, false)
+
+  prove every credit in credits {
+    every row in rows {
+      if includes(row.default, credit.default)
+          and shows_unconverted(
+            project, prober, name, supplied, omitted, credit.user, credit.default,
+          ) {
+        shows_unconverted(project, prober, name, supplied, omitted, credit.user, row.default)
+      }
+    }
+  } by {
+    more_shows_too(
+      project, prober, name, supplied, omitted, credit.user, credit.default, row.default,
+    )
   }
 }
 
