@@ -249,10 +249,6 @@ proof fn rows_show_every_use(
         shows_unconverted(project, prober, name, supplied, omitted, credit.user, row.default)
       }
     }
-  } by {
-    more_shows_too(
-      project, prober, name, supplied, omitted, credit.user, credit.default, row.default,
-    )
   }
 }
 
