@@ -2449,3 +2449,137 @@ test "a helper may have several decorators, and one may work with its result" wi
     CommandResult { exit_code: 1, stdout },
   )
 }
+
+test "a starred value that may be set again is shown by its name" with scenarios {
+  defaults = `
+    COLOR = "blue"
+    SIZE = 12
+    EDGE = 1
+    `
+  ui = `
+    import os
+    from kit.defaults import *
+
+    EDGE = 2
+    if os.environ.get("XMAS"):
+        COLOR = "red"
+
+    def button(color=COLOR, size=SIZE, edge=EDGE):
+        return f"{color} {size} {edge}"
+    `
+  stdout = """
+    button (kit/ui.py:8)
+      OPTION  DEFAULT  USED BY
+      color   COLOR    button
+      edge    2        button
+      size    12       button
+      Any other name is refused.
+
+    """
+  expect_run([("kit/defaults.py", defaults), ("kit/ui.py", ui)], "kit", CommandResult { stdout })
+}
+
+test "a starred helper with a fallback is unknown code, and its calls aren't checked"
+    with scenarios {
+  newer = `
+    def button(colour="blue"):
+        return f"<b {colour}>"
+    `
+  older = `
+    def button(color="red"):
+        return f"<b {color}>"
+    `
+  ui = `
+    try:
+        from kit.new import *
+    except ImportError:
+        from kit.old import *
+
+    def big(**kw):
+        return button(**kw)
+    `
+  home = `
+    from kit.ui import *
+
+    big(colour="x")
+    button(colour="x")
+    button(colour="y")
+    `
+  stdout = """
+    button (kit/new.py:1)
+      OPTION  DEFAULT  USED BY
+      colour  'blue'   button
+      Any other name is refused.
+
+    button (kit/old.py:1)
+      OPTION  DEFAULT  USED BY
+      color   'red'    button
+      Any other name is refused.
+
+    big (kit/ui.py:6) INCOMPLETE
+      It has no named options.
+      There may be more options, as they reach unknown code: button
+
+    home.py:4: not checked: button may be more than one function.
+    Checked 1 call on 1 page, and found 0 problems.
+
+    """
+  expect_run(
+    [("kit/new.py", newer), ("kit/old.py", older), ("kit/ui.py", ui), ("home.py", home)],
+    "kit home.py",
+    CommandResult { exit_code: 2, stdout },
+  )
+}
+
+test "a page's import with a fallback is only checked if both are one function" with scenarios {
+  newer = `
+    def button(colour="blue"):
+        return f"<b {colour}>"
+    `
+  older = `
+    def button(color="red"):
+        return f"<b {color}>"
+    `
+  either = `
+    try:
+        from kit.new import button
+    except ImportError:
+        from kit.old import button
+
+    button(colour="x")
+    `
+  same = `
+    try:
+        from kit.new import *
+    except ImportError:
+        from new import *
+
+    button(color="x")
+    `
+  stdout = """
+    button (kit/new.py:1)
+      OPTION  DEFAULT  USED BY
+      colour  'blue'   button
+      Any other name is refused.
+
+    button (kit/old.py:1)
+      OPTION  DEFAULT  USED BY
+      color   'red'    button
+      Any other name is refused.
+
+    pages/either.py:6: not checked: button may be more than one function.
+    pages/same.py:6: misspelled: button has no option 'color'. Did you mean 'colour'?
+    Checked 1 call on 2 pages, and found 1 problem.
+
+    """
+  expect_run(
+    [
+      ("kit/new.py", newer),
+      ("kit/old.py", older),
+      ("pages/either.py", either),
+      ("pages/same.py", same),
+    ],
+    "kit pages",
+    CommandResult { exit_code: 2, stdout },
+  )
+}
