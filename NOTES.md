@@ -1,9 +1,7 @@
 # Notes
 
 ## Open questions
-- Should a decorator that changes its `kwargs`, reads an entry of it or hands it on, as `log.debug("%s", kwargs)` does,
-  be followed as a wrapper is? It has the usual shape, but the helper's own list could then break rules 1 to 5. So for
-  now it's unknown code.
+None.
 
 ## Rules that must always hold
 1. An option that a wrapper consumes is never credited to the helper beneath it.
@@ -23,6 +21,7 @@
 11. A value that's worked out from an option is never shown as a default of that option.
 12. Putting a decorator on a function changes no list and no finding, apart from line numbers, if it has the usual shape
     and only passes the call on and the result back, as `@timed` does.
+13. A definition that may never run never gets a correct call condemned.
 
 ## Other rules
 - Options reach unknown code if a name that isn't listed could get there, as in `requests.get(**options)`. Handing one
@@ -133,9 +132,19 @@
   wasn't read counts as a call of that name.
 - A page's call isn't seen if its helper was imported inside a function around the one that makes the call.
 - `import *` from a module that wasn't read is taken not to replace any name. But a name that nothing else binds may
-  come from it, so a page that calls a helper's name like that may be "not checked".
-- A "not checked" line gives a helper's own name, even if the page imports it under another. A module counts as not read
-  if two that were read have its name and neither is nearer, and so does a name that's missing from a package.
+  come from it, so a page that calls a helper's name like that may be "not checked". So may one that only binds it under
+  a condition.
+- A value or a function that's sure to be defined after `import *` replaces the star's. If it may not be, or the star
+  may not run or bring it, the lists are those of the same names imported one by one. So a value is shown by its name,
+  and a function is unknown code, unless it's the same one either way.
+- Any import in a `try` may fail. Only a `raise`, `exit()`, `quit()` or `sys.exit()` is known to end a module early.
+- Anything but a constant counts as another function, if a page's name may be left as that or as an import. If none of
+  them is a listed helper, its calls go unchecked without a "not checked" line, as do those of a subclass of such a name.
+- A "not checked" line gives a helper's own name, even if the page imports it under another, unless that name may be
+  either of two helpers whose own names differ. A module counts as not read if two that were read have its name and
+  neither is nearer, and so does a name that's missing from a package.
+- A name that may be more than one function has its line among the findings, in the pages' order. Other "not checked"
+  lines come after them.
 - A folder's hidden entries and `site-packages` are skipped, and links to other folders aren't followed.
 - So that every run ends: a literal with more than 256 items is unknown data; a call more than 500 layers down, or a
   fourth different call of one function within itself, is unknown code; code that takes over a million steps to trace is

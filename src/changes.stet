@@ -333,7 +333,7 @@ fn Walker.value_of(edit self, meaning: Meaning) -> Holdings {
     :function(id) => just(:function(id))
     :class(id) => just(:class(id))
     :module(place) => just(:module(place))
-    :unknown(name, _) => @stored_in(name)
+    :unknown(name, _) | :either(name, _) => @stored_in(name)
     :value(file, name) => {
       if @globals.get(meaning) is some(value) { return value }
       @globals[meaning] = Holdings()  // Its definition may lead back to it.

@@ -432,7 +432,7 @@ fn as_default(project: Project, atom: Atom) -> Default? {
     :member(lookup) => :code("{project.class(lookup.class).name}.{lookup.name}")
     :function(id) => :code(project.function(id).name)
     :module(place) => :code(place.cut_last('/').1 else place)
-    :external(name, _) => :code(name.trim_prefix("builtins."))
+    :external(name, _) | :either(name, _) => :code(name.trim_prefix("builtins."))
     :method(_, name) => :code("dict.{name}")
     :supplied(name, _) => :option(name)
     :altered(by) => :set_by(by)

@@ -25,7 +25,7 @@ fn Tracer.evaluate_stored(edit self, edit state: State, expr: Expr, is_called: B
 // Evaluates an expression as if the function hadn't stored anything there.
 fn Tracer.evaluate_afresh(edit self, edit state: State, expr: Expr, is_called: Bool) -> Value
     fails Raised {
-  if @project.meaning(@frame.file, expr) is some(meaning) {
+  if @project.meaning(@frame.file, expr, @is_on_page()) is some(meaning) {
     return @value_of(edit state, meaning, expr.source)
   }
 
@@ -35,7 +35,7 @@ fn Tracer.evaluate_afresh(edit self, edit state: State, expr: Expr, is_called: B
       @read_answer(name)
       value = state.variables.get(name) else return unknown(expr)
       @note_read(state, value)
-      value
+      if @survey?.imported.has(name) == true { one_of(name, value) } else { value }
     }
     :outer(_) | :imported(_) => panic("a global always has a meaning")
     :attribute(owner, name) => {
@@ -116,6 +116,9 @@ fn Tracer.value_of(edit self, edit state: State, meaning: Meaning, source: Str) 
     :class(id) => only(:class(id))
     :module(place) => only(:module(place))
     :unknown(name, is_unread) => only(:external(name, is_unread))
+    :either(name, meanings) => one_of(name, Value {
+      atoms: meanings.flat_map(each => @value_of(edit state, each, source).atoms),
+    })
     :value(file, name) => {
       project = @project
       value = @defined_value(edit state, file, project.definition(file, name)).labeled(source)
@@ -158,8 +161,13 @@ fn Tracer.attribute(
       :object(_, _) if not is_certain => result.include(unknown(expr))
       _ if lookup_on(atom, name) is some(lookup) =>
         result.include(@member(edit state, lookup, expr, is_called))
-      :module(place) =>
-        result.include(@value_of(edit state, @project.member(place, name), expr.source))
+      :module(place) => result.include(
+        @value_of(edit state, @project.member(place, name, @is_on_page()), expr.source)
+      )
+      :either(outer, choices) => {
+        each = @attribute(edit state, Value { atoms: choices }, name, expr, is_called)
+        result.include(one_of(if choices.any(is_code) { outer } else { name }, each))
+      }
       :dictionary(id) if can_follow => result.include(only(:method(id, name)))
       :external(outer, is_unread) => result.include(only(:external("{outer}.{name}", is_unread)))
       else => {

@@ -6,6 +6,7 @@ pub fn project_of(files: [(Str, Str)]) -> Project {
   Project.new(files.map(((name, code)) => File {
     name,
     path: "/web/{name}",
+    source: copy code.bytes,
     module: Parser.parse(code),
   }))
 }

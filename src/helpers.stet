@@ -69,6 +69,15 @@ pub fn Helper.entry(self, project: Project) -> FunctionId? {
   }
 }
 
+// Whether unknown code, such as another definition of its name, may come between it and its
+// callers.
+pub fn Helper.is_wrapped(self, project: Project) -> Bool {
+  match self {
+    :function(id) => project.function(id).wrapped_by is not none
+    :class(class) | :method(Lookup { class, .. }) => project.wrapper_of(class) is not none
+  }
+}
+
 fn body_of(project: Project, class: ClassId) -> FunctionId {
   FunctionId { file: class.file, index: project.class(class).body }
 }

@@ -2583,3 +2583,75 @@ test "a page's import with a fallback is only checked if both are one function" 
     CommandResult { exit_code: 2, stdout },
   )
 }
+
+// Returns what's said of this page, where `new` and `old` each have a `button` and a `Card`.
+fn said_beside_two_kits(page: Str) -> Text {
+  kit = `
+    def button(X=1): return f"{X}"
+    class Card:
+        @classmethod
+        def make(cls, X=1, **kw): return button(X=X, **kw)
+    `
+  var said = ""
+  scenarios.run(main, autostart: false, () => {
+    scenarios.write_file("kit/new.py", kit.replace("X", "colour"))
+    scenarios.write_file("kit/old.py", kit.replace("X", "color"))
+    scenarios.write_file("page.py", page)
+    stdout = run_command("kit page.py").stdout
+    said = stdout.lines()
+      .filter(line => line.starts_with("page.py:") or line.starts_with("Checked"))
+      .join("\n")
+  })
+
+  said
+}
+
+test "a name that may be more than one function isn't checked, however it's called" with scenarios {
+  (imports, call, name) = each(
+    ("from KIT import *", "button(colour=1)", "button"),
+    ("from KIT import *", "b = button; b(colour=1)", "button"),
+    ("from KIT import *", "functools.partial(button, colour=1)", "button"),
+    ("from KIT import *", "Card.make(colour=1); Card()", "Card"),
+    ("from KIT import button as b", "b(colour=1)", "button"),
+    ("from KIT import button; look = \{'colour': 1}", "button(**look)", "button"),
+    ("import KIT as ui", "ui.button(colour=1)", "button"),
+    ("import KIT as ui", "ui.Card.make(colour=1)", "Card"),
+  )
+  page = "import functools\ntry: {imports.replace("KIT", "new")}\n"
+    + "except ImportError: {imports.replace("KIT", each("old", "unread"))}\n"
+    + if call.contains("look") { call } else { each("", "def page(): ") + call }
+  expect said_beside_two_kits(page) == """
+    page.py:4: not checked: {name} may be more than one function.
+    Checked 0 calls on 1 page, and found 0 problems.
+    """
+}
+
+test "a call is checked where it's plain which import it follows" with scenarios {
+  names = each("*", "button")
+  page = "if x():\n  from new import {names}\n  button(colour=1)\n"
+    + "else:\n  from old import {names}\n  button(colour=1)"
+  expect said_beside_two_kits(page) == """
+    page.py:6: misspelled: button has no option 'colour'. Did you mean 'color'?
+    Checked 2 calls on 1 page, and found 1 problem.
+    """
+}
+
+test "a helper is checked if the page ends without it, or has None" with scenarios {
+  (imports, fallback, call) = each(
+    ("from new import *", "sys.exit('no kit')", "button"),
+    ("from new import *", "raise", "button"),
+    ("from new import *", "button = None", "button"),
+    ("import new as ui", "ui = None", "ui.button"),
+  )
+  page = "from math import *\ntry: {imports}\nexcept ImportError: {fallback}\n"
+    + "{each("", "def page(): ")}{call}(color=1)"
+  expect said_beside_two_kits(page) == """
+    page.py:4: misspelled: button has no option 'color'. Did you mean 'colour'?
+    Checked 1 call on 1 page, and found 1 problem.
+    """
+}
+
+test "a fallback for a library's function isn't mentioned" with scenarios {
+  page = "try: from lib import clean\nexcept ImportError:\n  def clean(**kw): pass\nclean(deep=1)"
+  expect said_beside_two_kits(page) == "Checked 1 call on 1 page, and found 0 problems."
+}

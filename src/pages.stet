@@ -8,9 +8,10 @@ import ./trace { PageCall, TooTangled, UnreadCall }
 // `name` is what the finding calls its helper.
 pub data Located { file: Size, line: Int, helper: Helper, name: Text, finding: Finding }
 
-// A function or a call that's too tangled to follow, or a page whose helper wasn't read.
+// A function or a call that's too tangled to follow, a page whose helper wasn't read, or a name
+// that may be more than one function.
 pub data Skipped { file: Size, line: Int, reason: Reason }
-pub type Reason = too_tangled | unread(helper: Text)
+pub type Reason = too_tangled | unread(helper: Text) | ambiguous(name: Text)
 
 pub data Review {
   page_count: Size,
@@ -50,7 +51,7 @@ pub fn review(
     invariant every found in findings { is_fair(lists, found.helper, found.finding) }
 
     checked_before = checked.size
-    var unread = List<UnreadCall>()
+    var unread = List<UnreadCall>(), first_lines = Map<Text, Int>()
     for index, function in project.files[file].module.functions {
       invariant are_for(checkers, lists)
       invariant every found in findings { is_fair(lists, found.helper, found.finding) }
@@ -61,11 +62,19 @@ pub fn review(
       }
 
       unread += calls.unread.filter(call => listed.has(call.name))
+      ambiguous = scope.ambiguous_names(calls.known)
       for call in calls.known {
         invariant are_for(checkers, lists)
         invariant every found in findings { is_fair(lists, found.helper, found.finding) }
 
+        if ambiguous.get(call.node) is some(name) {
+          first_lines[name] = min(call.line, first_lines.get(name) else call.line)
+          continue
+        }
+
+        // Any other that's one of several is only checked if its list allows for that.
         helper = call.callee
+        if call.one_of is not none and not helper.is_wrapped(project) { continue }
         name = scope.name_for(call) else continue
         found = {
           if not checkers.has(helper) {
@@ -94,6 +103,10 @@ pub fn review(
       }
     }
 
+    for name, line in first_lines {
+      skipped.add(Skipped { file, line, reason: :ambiguous(name) })
+    }
+
     if checked.size == checked_before
         and not helper_files.has(file)
         and unread.min_by(call => call.line) is some(first) {
@@ -111,6 +124,20 @@ pub fn review(
 
 // What decides which calls are checked.
 type Scope { project: read Project, pages: Set<Size>, helper_files: Set<Size>, listed: Set<Helper> }
+
+// Returns the name in each call that may be of a listed helper or of something else, by its node.
+// That's the helpers' own name, if they agree on one.
+fn Scope.ambiguous_names(self, calls: [PageCall]) -> Map<Int, Text> {
+  var names = Map<Int, Text>()
+  for call in calls {
+    name = call.one_of else continue
+    if not @listed.has(call.callee) { continue }
+    own = "{call.callee.name(@project).cut('.').0}"
+    names[call.node] = if names.get(call.node) is some(other) and other != own { name } else { own }
+  }
+
+  names
+}
 
 // Returns the name that findings use, or none if this call isn't checked.
 fn Scope.name_for(self, call: PageCall) -> Text? {

@@ -1,11 +1,13 @@
 // The files that were read, and what each name in them stands for.
-part classes, decorators, settings
+part classes, decorators, settings, stars
 
 import ./changes
-import ./syntax { Class, Decorator, Expr, Function, Global, Import, Liberty, Module }
+import ./syntax {
+  Binding, Class, Decorator, Expr, Function, Global, Import, Liberty, Module, Offer, Parser,
+}
 
 // `name` is for messages. `path` is absolute, and decides how the file can be imported.
-pub data File { name: Text, path: Text, module: Module }
+pub data File { name: Text, path: Text, source: List<u8>, module: Module }
 
 pub data FunctionId { file: Size, index: Size }
 
@@ -16,6 +18,7 @@ pub type Meaning =
   | module(Text)                    // its place, which is its path without .py or /__init__.py
   | value(file: Size, name: Text)   // a global that's set once and never changed
   | unknown(Text, is_unread: Bool)  // anything else, by its dotted name
+  | either(Text, List<Meaning>)     // what imports may leave this name as, which only a page asks
 
 pub type Project {
   pub readonly files: List<File>,
@@ -33,7 +36,9 @@ pub type Project {
 
 // What one search has been through.
 type Visited {
-  globals: Set<(Size, Text)> = Set(),  // so that it ends if imports form a cycle
+  is_for_page: Bool = false,
+  // what each was found to be, or none until then, so that it ends if imports form a cycle
+  globals: Map<(Size, Text), Meaning?> = Map(),
   starred: Set<Text> = Set(),  // the names that an `import *` from an unread module may bring
 }
 
@@ -60,6 +65,7 @@ pub fn Project.new(take files: List<File>) -> Project {
     if not packages.has(folder) { project.top_level.get_or_insert(name, []).push_unique(place) }
   }
 
+  project.spell_out_stars()
   for class in project.classes() { project.add_order(class) }
   project.note_decorators()
 
@@ -109,14 +115,14 @@ pub fn Project.definition(self, file: Size, name: Str) -> read Expr {
 }
 
 // Returns none unless `expr` is a global, an import or an attribute of one.
-pub fn Project.meaning(self, file: Size, expr: Expr) -> Meaning? {
-  var visited = Visited {}
+pub fn Project.meaning(self, file: Size, expr: Expr, is_for_page: Bool = false) -> Meaning? {
+  var visited = Visited { is_for_page }
   @unless_changed(try @search(file, expr, edit visited))
 }
 
 // Returns what `module.name` stands for.
-pub fn Project.member(self, place: Str, name: Str) -> Meaning {
-  var visited = Visited {}
+pub fn Project.member(self, place: Str, name: Str, is_for_page: Bool = false) -> Meaning {
+  var visited = Visited { is_for_page }
   @unless_changed(@search_member(:module(place), name, edit visited))
 }
 
@@ -131,7 +137,7 @@ fn Project.search(self, file: Size, expr: Expr, edit visited: Visited) -> Meanin
     :imported(what) => @search_import(file, what, edit visited)
     :attribute(owner, name) => {
       meaning = try @search(file, owner, edit visited)
-      if meaning is :value(_, _) | :class(_) { return none }
+      if meaning is :value(_, _) | :class(_) | :either(_, _) { return none }
       @search_member(meaning, name, edit visited)
     }
     else => none
@@ -139,7 +145,14 @@ fn Project.search(self, file: Size, expr: Expr, edit visited: Visited) -> Meanin
 }
 
 fn Project.search_global(self, file: Size, name: Str, edit visited: Visited) -> Meaning? {
-  if not visited.globals.add((file, name)) { return none }
+  if visited.globals.get((file, name)) is some(earlier) { return earlier }
+  visited.globals[(file, name)] = none
+  meaning = try @search_module(file, name, edit visited)
+  visited.globals[(file, name)] = meaning
+  meaning
+}
+
+fn Project.search_module(self, file: Size, name: Str, edit visited: Visited) -> Meaning? {
   module = @files[file].module
   own: read Global? = module.globals.get(name)
 
@@ -154,7 +167,38 @@ fn Project.search_global(self, file: Size, name: Str, edit visited: Visited) -> 
     if @search_global(other, name, edit visited) is some(meaning) { return meaning }
   }
 
-  match (try own).binding {
+  binding = (try own).binding
+  @search_choices(file, name, edit visited) else @search_binding(file, name, binding, edit visited)
+}
+
+// Returns none unless imports leave this name as the same thing either way, or else a page asks and
+// it may be code.
+fn Project.search_choices(self, file: Size, name: Str, edit visited: Visited) -> Meaning? {
+  var meanings = List<Meaning>()
+  for choice in try @files[file].module.choices.get(name) {
+    // A page can't be calling None.
+    if visited.is_for_page and choice is :value(Expr { form: :constant(_), .. }) { continue }
+    meaning = @search_binding(file, name, choice, edit visited)
+    meanings.push_unique(
+      if meaning == :value(file, name) { :unknown(name, false) } else { meaning }
+    )
+  }
+
+  if visited.is_for_page and meanings.any(each => each is not :value(_, _) | :unknown(_, _)) {
+    return :either(name, meanings)
+  }
+
+  if meanings is [only] and only is not :unknown(_, _) { only } else { none }
+}
+
+fn Project.search_binding(
+  self,
+  file: Size,
+  name: Str,
+  binding: Binding,
+  edit visited: Visited,
+) -> Meaning {
+  match binding {
     :function(index) => :function(FunctionId { file, index })
     :class(index) => :class(ClassId { file, index })
     :value(expr) => @search(file, expr, edit visited) else :value(file, name)
@@ -181,7 +225,7 @@ fn Project.search_member(self, owner: Meaning, name: Str, edit visited: Visited)
     :module(place) => place
     :function(id) => return :unknown("{@function(id).name}.{name}", false)
     :class(id) => return :unknown("{@class(id).name}.{name}", false)
-    :value(_, outer) => return :unknown("{outer}.{name}", false)
+    :value(_, outer) | :either(outer, _) => return :unknown("{outer}.{name}", false)
     :unknown(outer, is_unread) => return :unknown("{outer}.{name}", is_unread)
   }
 

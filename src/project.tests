@@ -11,6 +11,7 @@ fn it_in(page: Str, others: [(Str, Str)] = []) -> Text {
     :module(place) => "module {place}"
     :value(file, name) => "{name} = {project.definition(file, name).source}"
     :unknown(name, _) => "unknown {name}"
+    :either(_, _) => panic("only a page asks")
   }
 }
 

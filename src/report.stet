@@ -108,18 +108,22 @@ fn others_text(project: Project, list: Listing) -> Text {
 }
 
 pub fn review(project: Project, done: Review) -> Text {
-  var lines = done.findings.map(
-    each => "{project.files[each.file].name}:{each.line}: {finding_text(project, each)}"
-  )
+  var placed = done.findings.map(each => (each.file, each.line, finding_text(project, each)))
+  var last = List<(Size, Int, Text)>()
   for each in done.skipped {
     reason = match each.reason {
       :too_tangled => "the code is too tangled to follow"
       :unread(helper) => "{helper} comes from a module that wasn't read"
+      :ambiguous(name) => "{name} may be more than one function"
     }
 
-    lines.push("{project.files[each.file].name}:{each.line}: not checked: {reason}.")
+    edit group = if each.reason is :ambiguous(_) { placed } else { last }
+    group.push((each.file, each.line, "not checked: {reason}."))
   }
 
+  lines = (placed.sorted_by(each => (each.0, each.1)) + last).map(
+    ((file, line, text)) => "{project.files[file].name}:{line}: {text}"
+  )
   calls = done.call_count.with_noun("call", "calls")
   problems = done.findings.size.with_noun("problem", "problems")
   printable(lines)

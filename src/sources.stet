@@ -51,7 +51,10 @@ fn Sources.add_file(edit self, name: Str, path: Path, real_path: Str) -> Size? {
   if @positions.get(real_path) is some(earlier) { return earlier }
   @positions[real_path] = none
 
-  module = Parser.parse(io.read(path)) catch e {
+  file = {
+    source = io.read(path)
+    File { name, path: real_path, source, module: Parser.parse(source) }
+  } catch e {
     @problems.push(match e {
       io.Error(error) => error.unquoted()
       BadSyntax(error) => "{name}:{error.line}: {error.message}"
@@ -61,6 +64,6 @@ fn Sources.add_file(edit self, name: Str, path: Path, real_path: Str) -> Size? {
   }
 
   @positions[real_path] = @files.size
-  @files.push(File { name, path: real_path, module })
+  @files.push(file)
   @files.size - 1
 }

@@ -7,8 +7,9 @@ pub data PageCall {
   line: Int,
   arguments: Arguments,
   keyword_lines: Map<Text, Int>,
-  repeated: List<Text>,            // keywords that the call itself has twice
+  repeated: List<Text>,  // keywords that the call itself has twice
   initializes_base: Bool = false,  // as `Table.__init__(self)` does, in a subclass of Table
+  one_of: Text? = none,  // the name that's called, if imports may leave it as something else
 }
 
 // A call of something from a module that wasn't read. `name` is what it's called there, such
@@ -28,6 +29,7 @@ data Survey {
   missed: Set<Way> = Set(),
   late_generators: Set<Site> = Set(),
   uncertain: Set<Site> = Set(),
+  imported: Set<Text> = Set(),  // the variables that an import has bound
 }
 
 // Returns the calls in one function of a page, or in its top level. It follows none of them, and
@@ -134,6 +136,7 @@ fn Tracer.note_page_call(
   call: Call,
   arguments: Arguments,
   repeated: [Text],
+  one_of: Text? = none,
 ) {
   var keyword_lines = Map<Text, Int>()
   for argument in call.arguments {
@@ -141,6 +144,10 @@ fn Tracer.note_page_call(
   }
 
   for atom in callee.atoms {
+    if atom is :either(name, choices) {
+      @note_page_call(Value { atoms: choices }, node, call, arguments, repeated, name)
+    }
+
     if not is_code(atom) { continue }
     var passed = copy arguments
     base = @base_initializer(atom, edit passed)
@@ -157,8 +164,9 @@ fn Tracer.note_page_call(
         line: call.line,
         arguments: passed,
         keyword_lines,
-        repeated,
+        repeated: copy repeated,
         initializes_base: base is not none,
+        one_of,
       })
     }
   }

@@ -34,14 +34,20 @@ MUTATORS = {
     "add", "append", "clear", "discard", "extend", "insert", "pop", "popitem", "remove", "reverse", "setdefault", "sort",
     "update", "difference_update", "intersection_update", "symmetric_difference_update", "__setitem__", "__delitem__",
 }
+EXITS = {"exit", "quit", "sys.exit"}
+EARLIER = None  # Among a name's bindings, this is whatever it was before the code ran.
 
 # An odd escape in somebody's string isn't this program's business.
 warnings.simplefilter("ignore")
 
 
 def parse(source):
+    return parse_with_stars(source, [])
+
+
+def parse_with_stars(source, offers):
     try:
-        return ModuleReader(ast.parse(source), importlib.util.decode_source(source)).read()
+        return ModuleReader(ast.parse(source), importlib.util.decode_source(source)).read(offers)
     except SyntaxError as error:
         raise BadSyntax(error.lineno or 1, valid_text(error.msg))
     except ValueError as error:
@@ -100,6 +106,18 @@ def imported(statement, alias):
 
 def module_path(statement):
     return statement.module.split(".") if statement.module else []
+
+
+def is_star(node):
+    return isinstance(node, ast.ImportFrom) and node.names[0].name == "*"
+
+
+def replace_statements(tree, replacement):
+    """Swaps each statement for the list of them that `replacement` returns, the innermost first."""
+    for node in reversed(list(ast.walk(tree))):
+        for field in "body", "orelse", "finalbody":
+            if isinstance(block := getattr(node, field, None), list):
+                block[:] = [each for statement in block for each in replacement(statement)]
 
 
 def is_named(node, name):
@@ -398,6 +416,92 @@ def liberties_with_result(inner, calls):
         yield Liberty.reads_result
 
 
+class BindingFinder:
+    """Finds the nodes that may be the last to bind each name. What it finds is None for code that never ends normally."""
+
+    def __init__(self, offers):
+        self.offers = offers  # By each star's node.
+
+    def block(self, nodes):
+        return functools.reduce(self.then, map(self.statement, nodes), {})
+
+    def statement(self, node):
+        match node:
+            case ast.If():
+                ifs = list(arms(node))
+                sides = [*(self.block(each.body) for each in ifs), self.block(ifs[-1].orelse)]
+                return self.then(self.any_in([each.test for each in ifs]), self.either(sides))
+            case ast.Try() | ast.TryStar():
+                caught = [self.then(self.any_in([*node.body, each]), self.block(each.body)) for each in node.handlers]
+                return self.then(self.either([self.block(node.body + node.orelse), *caught]), self.block(node.finalbody))
+            case ast.With(items, body) if not any(is_named(each, "suppress") for each in own_nodes(items)):
+                return self.then(self.any_in(items), self.block(body))
+            case ast.With() | ast.For() | ast.While() | ast.Match():
+                return self.any_in([node])
+            case ast.Raise():
+                return None
+            case ast.Expr(ast.Call(ast.Name() | ast.Attribute(ast.Name()) as callee)) if ast.unparse(callee) in EXITS:
+                return None
+            case ast.Expr():
+                return {}
+            case ast.ImportFrom() if is_star(node):
+                return self.star(node)
+        return {name: {each} for each in own_nodes([node]) if (name := bound_name(each))}
+
+    def star(self, node):
+        """A star also binds its own node, which shows whether it's sure to run."""
+        sure, unsure, unread = self.offers.get(node, ([], [], []))
+        return {name: {node} for name in [node, *sure]} | {name: {node, EARLIER} for name in unsure + unread}
+
+    def any_in(self, nodes):
+        found = collections.defaultdict(lambda: {EARLIER})
+        for node in own_nodes(nodes):
+            for name in self.star(node) if is_star(node) else filter(None, [bound_name(node)]):
+                found[name].add(node)
+        return dict(found)
+
+    def either(self, sides):
+        sides = [each for each in sides if each is not None]
+        found = collections.defaultdict(list)
+        for name, nodes in (each for side in sides for each in side.items()):
+            found[name].append(nodes)
+        return {name: set().union(*own, [EARLIER] * (len(sides) - len(own))) for name, own in found.items()} if sides else None
+
+    def then(self, first, second):
+        if first is None or second is None:
+            return None
+        for name, nodes in second.items():
+            if EARLIER in nodes and name in first:
+                if EARLIER not in first[name]:  # A star from a module that wasn't read is taken not to replace a name.
+                    nodes = {each for each in nodes if each not in self.offers or name not in self.offers[each].unread}
+                nodes = nodes - {EARLIER} | first[name]
+            first[name] = nodes
+        return first
+
+
+def spell_out_stars(tree, offers):
+    """Has the stars import each name one by one that may be left as theirs. Returns those that may also be something else."""
+    offers = dict(zip(filter(is_star, own_nodes(tree.body)), offers))
+    last = BindingFinder(offers).block(tree.body) or {}
+    starred = {name for name, nodes in last.items() if not nodes.isdisjoint(offers)}
+
+    def with_imports(node):
+        if node not in offers:
+            return [node]
+
+        def importing(names):
+            aliases = [ast.copy_location(ast.alias(name), node) for name in names if name in starred]
+            return [ast.copy_location(ast.ImportFrom(node.module, aliases, node.level), node)] if aliases else []
+
+        sure, unsure, unread = offers[node]
+        maybe = importing(unsure + [name for name in unread if node in last.get(name, ())])
+        unknown = ast.copy_location(ast.Name("*", ast.Load()), node)
+        return [node, *importing(sure), *(ast.copy_location(ast.If(unknown, [each], []), node) for each in maybe)]
+
+    replace_statements(tree, with_imports)
+    return {name for name in starred if len(last[name] - {EARLIER}) > 1}
+
+
 class PlaceFinder:
     """Finds the places that one function stores in more than once, and where it reads them."""
 
@@ -546,7 +650,9 @@ class ModuleReader:
         self.lent = []
         self.depth = 0
 
-    def read(self):
+    def read(self, offers):
+        contested = spell_out_stars(self.tree, offers) if offers else set()
+        last = BindingFinder({}).block(self.tree.body) or {}
         top = Scope(self, {})
         nodes = list(own_nodes(self.tree.body))
         top.note_changes(nodes, self.tree.body)
@@ -555,29 +661,42 @@ class ModuleReader:
                 self.partial_names |= {bound_name(each) for each in node.names if each.name == "partial"}
 
         names, stars, bindings, read = {}, [], {}, set()
+        binders, read_early = collections.defaultdict(list), set()
         for node in nodes:
             if isinstance(node, ast.stmt):
                 read |= read_at_once(node)
             bindings |= top.bindings(node)
             match node:
                 case ast.ImportFrom(names=[ast.alias("*")]):
-                    stars.append(Star(node.lineno, Import(node.level, module_path(node))))
+                    stars.append(Star(node.lineno, Import(node.level, module_path(node)), last.get(node) == {node}))
                 case ast.Import(aliases) | ast.ImportFrom(names=aliases):
                     bindings |= {each: Binding.value_(top.made(each, imported(node, each))) for each in aliases}
             if name := bound_name(node):
                 if name in read:  # It already meant something, as a builtin or from `import *`.
                     names.setdefault(name, Global(node.lineno, Binding.unknown([])))
+                    read_early.add(name)
+                binders[name].append(node)
                 self.bind(names, name, Global(node.lineno, bindings.get(node, Binding.unknown([]))))
+
+        choices = {}
+        for name, own in binders.items():
+            left = [each for each in own if each in last.get(name, ())]
+            if len(left) > 1 and any(isinstance(each, ast.alias) for each in left):
+                choices[name] = [bindings.get(each, Binding.unknown([])) for each in (own if name in read_early else left)]
 
         for name in self.declared(ast.Global, self.tree):
             self.bind(names, name, Global(len(self.lines), Binding.unknown([])))
+            choices.pop(name, None)
+        for name in contested:  # No star has anything to add.
+            names[name] = names[name]._replace(line=len(self.lines) + 1)
+        unsure = [name for name in binders if EARLIER in last.get(name, ())]
 
         # The top level is read as a function too, so that a page's own variables can be followed.
         data = {name: name for name, each in names.items() if not is_code(each.binding)}
         top.add_body("<module>", 1, Scope(self, data, self.tree.body).block(self.tree.body))
         return Module(
-            self.functions, self.classes, names | self.members, stars, exports(names, self.changed), self.methods,
-            sorted(self.words), self.changed, self.lent,
+            self.functions, self.classes, names | self.members, unsure, choices, stars, exports(names, self.changed),
+            self.methods, sorted(self.words), self.changed, self.lent,
         )
 
     def mangled(self, name):
@@ -941,6 +1060,9 @@ class Scope:
                     targets = [self.target(item.optional_vars)] if item.optional_vars else []
                     yield Statement.assign(targets, self.opaque(item.context_expr, [item.context_expr], Form.keeping))
                 yield from self.block(body)
+            case ast.ImportFrom() if is_star(node):
+                with self.module.inside(node):  # Spelling it out may take one more level.
+                    pass
             case ast.Import() | ast.ImportFrom():
                 for alias in node.names:
                     if bound_name(alias) in self.variables:

@@ -3,7 +3,15 @@
 
 pub port Parser {
   parse(source: [u8]) readonly -> Module fails BadSyntax
+
+  // The same, with an offer for each of its stars. The module is read as if the names in those
+  // were imported one by one, unless it's sure to bind them again.
+  parse_with_stars(source: [u8], offers: [Offer]) readonly -> Module fails BadSyntax
 }
+
+// Of some names, those that a star brings, those that its module may not define, and those that it
+// may bring from a module that wasn't read.
+pub data Offer { sure: List<Text>, unsure: List<Text>, unread: List<Text> }
 
 pub data BadSyntax { line: Int, message: Text }
 
@@ -11,6 +19,9 @@ pub data Module {
   functions: List<Function>,  // with the bodies of classes, lambdas and the module itself
   classes: List<Class>,
   globals: Map<Text, Global>,  // with the members of classes, whose names here have a dot
+  unsure: List<Text>,          // the globals that it may get to its end without binding
+  // for a global that may be left as an import or as something else, all that it may be
+  choices: Map<Text, List<Binding>>,
   stars: List<Star>,
   exports: List<Text>?,  // the names in `__all__`
   // each by the name that calls it, which for `__init__` is its class's
@@ -26,8 +37,8 @@ pub data Global { line: Int, binding: Binding }
 // a position in `Module.functions`, and a class is one in `Module.classes`.
 pub type Binding = function(Size) | class(Size) | value(Expr) | unknown(List<Import>)
 
-// `from module import *`
-pub data Star { line: Int, module: Import }
+// `from module import *`, and whether it's sure to run.
+pub data Star { line: Int, module: Import, is_sure: Bool }
 
 // `level` counts the leading dots of a relative import.
 pub data Import { level: Size, path: List<Text> }

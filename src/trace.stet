@@ -13,6 +13,7 @@ part exceptions
 part generators
 part steps
 part survey
+part imports
 part visits
 part workings
 part conversions
@@ -229,6 +230,7 @@ fn Tracer.run_block(
     }
 
     states = settle(next)
+    if states.size > 1 { @join_imports(edit states) }
   }
 
   states
@@ -360,6 +362,7 @@ fn Tracer.assign(
   if target is :local(name) | :shared(name) {
     @note_rebinding(edit state, name, value, origin)
     state.variables[name] = value
+    if origin.form is :imported(_) and edit @survey is some(survey) { survey.imported.add(name) }
   }
 
   site = @site(origin).below(part)

@@ -39,6 +39,7 @@ pub type Atom =
   | parent(Lookup)         // the result of `super()`, which has no name to look up yet
   | member(Lookup)         // a method, or any other member that's about to be called
   | module(Text)
+  | either(Text, List<Atom>)         // on a page, a name that imports may leave as any of these
   | external(Text, is_unread: Bool)  // a name from outside the project, such as builtins.dict
 
 // How a sequence is shown as a default. A dictionary has a basis of its own in the heap.

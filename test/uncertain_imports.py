@@ -80,6 +80,10 @@ def outcomes(code):
     return found
 
 
+def one_by_one(code):
+    return code.replace("from empty import *", "pass").replace("*", "button, COLOR")
+
+
 HELPERS = "def big(**kw): return button(**kw)\ndef tinted(color=COLOR): return f'{color}'"
 UNCHECKED = "not checked: button may be more than one function."
 
@@ -99,8 +103,7 @@ for at, code in enumerate(cases):
     colors = outcomes(code)
     calls = "".join(f"button({option}=2)\n" for option in sorted(colors - {None})) + "button(wrong=2)"
     own_pages = dict(pages(at, code, calls))
-    one_by_one = re.sub(r"from empty import \*", "pass", code).replace("*", "button, COLOR")
-    files |= own_pages | {f"kit/ui{at}.py": f"{code}\n{HELPERS}", f"kit/twin{at}.py": f"{one_by_one}\n{HELPERS}"}
+    files |= own_pages | {f"kit/ui{at}.py": f"{code}\n{HELPERS}", f"kit/twin{at}.py": f"{one_by_one(code)}\n{HELPERS}"}
     files[f"pages/big{at}.py"] = f"from ui{at} import big\n" + calls.replace("button", "big")
     expected.append((code, colors, list(own_pages)))
 report = report_on(files)
@@ -111,7 +114,7 @@ def mistakes(at, code, colors, own_pages):
     [(shown, _)] = rows_in(lists[-1:], "color")
     if shown not in (["COLOR"], ["unread.COLOR"]) and not set(map(repr, colors)) <= set(shown):
         yield f"the default is shown as {shown}"
-    if len(colors) > 1 and "unread import *" not in code and lists != report[f"kit/twin{at}.py"]:
+    if len(colors) > 1 and outcomes(one_by_one(code)) == colors and lists != report[f"kit/twin{at}.py"]:
         yield "the lists aren't those of the same imports one by one"
 
     for page in [*own_pages, f"pages/big{at}.py"]:
