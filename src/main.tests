@@ -2655,3 +2655,58 @@ test "a fallback for a library's function isn't mentioned" with scenarios {
   page = "try: from lib import clean\nexcept ImportError:\n  def clean(**kw): pass\nclean(deep=1)"
   expect said_beside_two_kits(page) == "Checked 1 call on 1 page, and found 0 problems."
 }
+
+test "names that are put together are followed as if they were written out" with scenarios {
+  kit = `
+    def tag(text="", color="black"):
+        return f'<p style="color: {color}">{text}</p>'
+
+    BOX = ["margin"]
+    STYLE = BOX + ["color"]
+    SHOWN = {"color"} | set(BOX)
+
+    def panel(**kw):
+        style = {k: v for k, v in kw.items() if k in STYLE}
+        rest = {k: v for k, v in kw.items() if k not in STYLE}
+        return f"{style.get('margin', 0)} {style.get('color', 'grey')} {tag(**rest)}"
+
+    def rule(**kw):
+        kw.pop("margin", None)
+        return tag(**{k: v for k, v in kw.items() if k in SHOWN})
+    `
+  home = `
+    from kit import panel, rule
+
+    panel(text="Hello", color="red", margin=2)
+    rule(color="red")
+    rule(text="Hello")
+    `
+  stdout = """
+    tag (kit.py:1)
+      OPTION  DEFAULT  USED BY
+      color   'black'  tag
+      text    ''       tag
+      Any other name is refused.
+
+    panel (kit.py:8)
+      OPTION  DEFAULT  USED BY
+      color   'grey'   panel
+      margin  0        panel
+      text    ''       tag
+      Any other name is refused.
+
+    rule (kit.py:13)
+      OPTION  DEFAULT  USED BY
+      color   'black'  tag
+      Swallowed, with no effect: margin
+      Any other name is swallowed.
+
+    home.py:5: swallowed: rule accepts 'text', but nothing uses it.
+    Checked 3 calls on 1 page, and found 1 problem.
+
+    """
+  expect_run([("kit.py", kit), ("home.py", home)], "kit.py home.py", CommandResult {
+    exit_code: 1,
+    stdout,
+  })
+}
