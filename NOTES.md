@@ -67,6 +67,8 @@ None.
 - A stored value never makes an option required or refused if a call comes between its store and its test.
 - Options that are assigned side by side, or looped over in a tuple or a list, have the rows that they'd have if that
   were written out one by one.
+- A dictionary's keys can be a part of a list of names. A default that's a tuple of joined names, or a global list or set
+  of them, is shown written out.
 - An option that's unpacked, by an assignment or by `*`, is used whole. If it's tested first, what's unpacked into the
   same targets in its place is its fallback, unless one of them is read in between.
 - What a table has under an option's value is worked out from that option, and so is a tuple or a dictionary that holds

@@ -37,6 +37,7 @@ fn Arguments.values(self) -> List<Value> {
 }
 
 fn Tracer.call(edit self, edit state: State, call: Call, expr: Expr) -> Value fails Raised {
+  inputs = @frame.inputs.size
   marked = @evaluate(edit state, call.callee, is_called: true)
   @note(edit state, marked, @site(call.callee))
   callee = marked.plain()
@@ -77,6 +78,7 @@ fn Tracer.call(edit self, edit state: State, call: Call, expr: Expr) -> Value fa
     }
   }
 
+  if @joined_by_call(state, expr, callee, arguments, inputs) is some(names) { return names }
   @note_set_by(state, call)
   if @is_on_page() {
     @note_page_call(callee, expr.id, call, arguments, repeated)

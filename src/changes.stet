@@ -373,7 +373,7 @@ fn Walker.evaluate(edit self, expr: Expr) -> Holdings {
       _ = @evaluate(key)
       @evaluate(container).part(key_of(key))
     }
-    :call(call) => @call(call)
+    :call(call) => if expr.joining == :set { @made(@call(call)) } else { @call(call) }
     :dictionary(entries) => {
       var value = Holdings()
       for entry in entries {
@@ -435,7 +435,11 @@ fn Walker.evaluate(edit self, expr: Expr) -> Holdings {
     :draining(items) => @evaluate(items).part(:any)
     :compare(_, left, right) => @only_read([left, right])
     :negation(inner) => @only_read([inner])
-    :reading(parts) => @only_read(parts)
+    :reading(parts) => if expr.joining == :sum {
+      @made(@only_read(parts))
+    } else {
+      @only_read(parts)
+    }
   }
 }
 

@@ -57,8 +57,15 @@ fn Tracer.merge(
   is_in_place: Bool,
   whole: Expr,
 ) -> Value fails Raised {
+  inputs = @frame.inputs.size
   beneath = @evaluate(edit state, left)
   above = @evaluate(edit state, right)
+  if beneath.atoms is [:sequence(_, _) | :view(_, _)]
+      and @joined(whole, [piece_of(state, beneath), piece_of(state, above)], inputs)
+        is some(names) {
+    return names
+  }
+
   if state.reachable([beneath, above]).is_empty() {
     @release(edit state, beneath, @site(left), whole.source)
     @release(edit state, above, @site(right), whole.source)

@@ -94,11 +94,20 @@ fn Tracer.opaque(
   whole: Expr,
   may_change: Bool,
 ) -> Value fails Raised {
+  inputs = @frame.inputs.size
+  var pieces = List<Piece?>()
   for part in parts {
     value = @evaluate(edit state, part)
+    if whole.joining is not none {
+      is_item = whole.form is :keeping(_) and part.form is not :draining(_)
+      pieces.push(piece_of(state, if is_item { tuple([value]) } else { value }))
+    }
+
     @release(edit state, value, @site(part), whole.source, may_change)
     if whole.form is :draining(_) { use_up(edit state, value) }
   }
+
+  if @joined(whole, pieces, inputs) is some(names) { return names }
 
   // `FORM % values` looks up keys.
   if whole.operators is some(names) and names.contains("Mod") {

@@ -1874,3 +1874,33 @@ test "a bundle that's passed by position has reached unknown code if a decorator
   expect options_of(decorator("{lines}\n{relaying}") + code)
     == "color 'red'|?@d by base, incomplete"
 }
+
+test "names can be joined from a local, or from a table's keys" {
+  naming = each(
+    "own = ['color']; names = own + ['size']",
+    "names = [*SIZES, 'color']",
+    "names = list(SIZES) + ['color']",
+    "names = SIZES.keys() | \{'color'}",
+    "names = frozenset(SIZES) | \{'color'}",
+  )
+  rest = "base(**\{k: v for k, v in kw.items() if k not in names})"
+  expect options_of("SIZES = \{'size': 1}\ndef f(**kw):\n  {naming}\n  return {rest}")
+    == "color swallowed, size swallowed, others refused"
+}
+
+test "an option that's joined to some names is used, and keeps its default" {
+  joining = each("('a',) + extra", "('a', *extra)", "tuple(extra)", "\{'a'} | set(extra)")
+  expect options_of("def f(extra=('b',)):\n  for name in {joining}: draw(name)")
+    == "extra ('b',) by f, others refused"
+}
+
+test "joined names that are a default are shown written out" {
+  expect options_of("A = ['a'] + ['b']\nB = ('c', *A)\ndef f(a=A, b=B): draw(a, b)")
+    == "a ['a', 'b'] by f, b ('c', 'a', 'b') by f, others refused"
+}
+
+test "names that double again and again become data" {
+  var code = "N0 = ('color',)\n"
+  for n in 1..=12 { code.add("N{n} = N{n - 1} + N{n - 1}\n") }
+  expect options_of("{code}def f(names=N12): draw(names)") == "names N12 by f, others refused"
+}

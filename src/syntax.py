@@ -10,8 +10,8 @@ import warnings
 
 from stet import (
     Argument, Arm, Attempt, BadSyntax, Binding, Call, Class, Comparison, Constant, ConstantKind, Decorator, Entry, Expr,
-    Form, Filling, Function, Global, Import, Liberty, Loop, Module, Origin, Parameter, Passing, Place, Recall, Receives,
-    Relay, Role, Star, Statement, Target,
+    Form, Filling, Function, Global, Import, Joining, Liberty, Loop, Module, Origin, Parameter, Passing, Place, Recall,
+    Receives, Relay, Role, Star, Statement, Target,
 )
 
 LONGEST_SOURCE = 60
@@ -19,6 +19,7 @@ DEEPEST = 56  # A tree of 64 levels can't be returned to Stet, and reducing a no
 LARGEST_TABLE = 256  # A larger dictionary or tuple is data, and isn't followed entry by entry.
 FUNCTIONS = (ast.FunctionDef, ast.AsyncFunctionDef)
 SCOPES = (*FUNCTIONS, ast.ClassDef, ast.Lambda)
+JOINERS = (ast.BinOp, ast.Call, ast.List, ast.Set, ast.Starred, ast.Tuple)
 YIELDS = (ast.Yield, ast.YieldFrom)
 COMPARISONS = {
     ast.Is: Comparison.same, ast.IsNot: Comparison.same,
@@ -235,11 +236,51 @@ def looked_up_by(pattern):
                 yield from keys
 
 
-def only_searched(body):
-    """Returns the names that are only looped over or searched, so that a list in one never changes."""
+def terms(node):
+    """Flattens a + b + c, since a page can be a sum of hundreds of pieces."""
+    later = []
+    while isinstance(node, ast.BinOp) and isinstance(node.left, ast.BinOp):
+        later.append(node.right)
+        node = node.left
+    return [each for each in ast.iter_child_nodes(node) if isinstance(each, ast.expr)] + later[::-1]
+
+
+def joining(node, is_unchanging):
+    """Says what this makes, if its parts turn out to be names. A list or a set has to be one that never changes."""
+    match node:
+        case ast.BinOp(op=ast.Add()) if set(operators(node).split()) == {"Add"}:
+            if not any(isinstance(each, (ast.Constant, ast.JoinedStr)) for each in terms(node)):
+                return Joining.sum if is_unchanging else Joining.sum_of_tuples
+        case ast.Tuple(items) if len(items) <= LARGEST_TABLE and any(isinstance(each, ast.Starred) for each in items):
+            return Joining.tuple
+        case ast.Call(ast.Name("tuple" | "frozenset" as name), [] | [_], []):
+            return getattr(Joining, name)
+        case _ if not is_unchanging:
+            return None
+        case ast.List() | ast.Starred() | ast.Call(ast.Name("list"), [] | [_], []):
+            return Joining.list
+        case ast.Set() | ast.BinOp(op=ast.BitOr()) | ast.Call(ast.Name("set"), [] | [_], []):
+            return Joining.set
+
+
+def joined_by(node):
+    """Returns the parts whose items this node may copy into a new list, tuple or set."""
+    match node:
+        case ast.List(items) | ast.Tuple(items) | ast.Set(items):
+            return [part for each in items if isinstance(each, ast.Starred) for part in (each, each.value)]
+        case ast.BinOp(left, ast.Add() | ast.BitOr(), right):
+            return [left, right]
+        case ast.Call(ast.Name("list" | "tuple" | "set" | "frozenset"), [part], []):
+            return [part]
+    return []
+
+
+def only_searched(body, also=lambda node: []):
+    """Returns the names that are only looped over, searched or `also` read, so that a list in one never changes."""
     searched, others = set(), set()
     places = set()
     for node in (each for statement in body for each in ast.walk(statement)):
+        places.update(also(node))
         match node:
             case ast.For(iter=place) | ast.comprehension(iter=place) | ast.Compare(comparators=[place]):
                 places.add(place)
@@ -644,6 +685,7 @@ class ModuleReader:
         self.positions = {}  # From each definition's node to its position in functions or classes.
         self.partial_names = {"functools.partial"}
         self.partial_ids = {}  # From the node of each call that may be a partial to its id.
+        self.joined = set()  # The nodes that are only there to be joined.
         self.methods = []
         self.words = set()
         self.changed = []
@@ -777,6 +819,10 @@ class Scope:
     @functools.cached_property
     def unchanged_lists(self):
         return only_searched(self.body)
+
+    @functools.cached_property
+    def unchanged_parts(self):
+        return only_searched(self.body, joined_by)
 
     def function(self, node):
         """Adds a function that's defined in this scope to the module, and returns its position."""
@@ -979,12 +1025,12 @@ class Scope:
     def unchanging(self, node):
         """Like expr, for a value that nothing changes, so that a list or a set is as good as a tuple."""
         if not isinstance(node, (ast.List, ast.Set)):
-            return self.expr(node)
+            return self.expr(node, True)
         as_tuple = self.expr(ast.copy_location(ast.Tuple(node.elts), node))
         match as_tuple.form:
             case Form.sequence(items, _):
                 return as_tuple._replace(form=Form.sequence(items, False))
-        return as_tuple
+        return as_tuple._replace(joining=as_tuple.joining and joining(node, True))
 
     def block(self, nodes):
         statements = []
@@ -1008,6 +1054,8 @@ class Scope:
                 yield self.branch(ast.If(choice.test, *sides))
             case ast.Assign([ast.Name(name)], ast.List() | ast.Set() as value) if name in self.unchanged_lists:
                 yield Statement.assign([self.named(name)], self.unchanging(value))
+            case ast.Assign([ast.Name(name)], value) if name in self.variables and joining(value, True):
+                yield Statement.assign([self.named(name)], self.expr(value, name in self.unchanged_parts))
             case ast.Assign(targets, value):
                 yield Statement.assign([self.target(each) for each in targets], self.expr(value))
             case ast.AnnAssign(target, _, value):
@@ -1120,12 +1168,16 @@ class Scope:
                 return Target.several([self.target(inner)])
         return Target.attribute(self.expr(node))
 
-    def made(self, node, form):
-        return Expr(self.module.id_for(node), self.module.source(node), form, operators(node), self.recalls.get(node))
+    def made(self, node, form, joins=None):
+        return Expr(self.module.id_for(node), self.module.source(node), form, operators(node), self.recalls.get(node), joins)
 
-    def expr(self, node):
+    def expr(self, node, is_unchanging=False):
+        joins = None
+        if isinstance(node, JOINERS):
+            joins = joining(node, is_unchanging or node in self.module.joined)
+            self.module.joined.update(terms(node) if joins and isinstance(node, ast.BinOp) else (), joined_by(node))
         with self.module.inside(node):
-            return self.made(node, self.form(node))
+            return self.made(node, self.form(node), joins)
 
     def form(self, node):
         match node:
@@ -1262,13 +1314,7 @@ class Scope:
         return Argument(node.lineno, passing, self.expr(value))
 
     def operands(self, node):
-        """Flattens a + b + c, since a page can be a sum of hundreds of pieces."""
-        later = []
-        while isinstance(node, ast.BinOp) and isinstance(node.left, ast.BinOp):
-            later.append(node.right)
-            node = node.left
-        children = [each for each in ast.iter_child_nodes(node) if isinstance(each, ast.expr)]
-        return [self.expr(each) for each in children + later[::-1]]
+        return [self.expr(each) for each in terms(node)]
 
     def locals_among(self, node, names, given=(), form=Form.keeping):
         """Stands for code that isn't followed, and so may do anything with the locals that it can see, or is given."""

@@ -136,7 +136,18 @@ pub data Recall { place: Place, may_have_changed: Bool }
 // `id` is unique in its module, unless a partial is read twice. `source` is the expression as it's
 // written, cut short if long. `operators` tells `a + b` from `a - b`. It's none unless it says all
 // that the form leaves out.
-pub data Expr { id: Int, source: Text, form: Form, operators: Text?, recall: Recall? }
+pub data Expr {
+  id: Int,
+  source: Text,
+  form: Form,
+  operators: Text?,
+  recall: Recall?,
+  joining: Joining?,
+}
+
+// What an expression makes, if its parts turn out to be names or lists of them. Nothing changes it
+// afterwards, unless it's a global. A sum is a tuple if its parts are, and otherwise a list.
+pub type Joining = list | tuple | set | frozenset | sum | sum_of_tuples
 
 pub type Form =
   | constant(Constant)

@@ -5,6 +5,7 @@ part relays
 part objects
 part places
 part dictionaries
+part joins
 part branches
 part checks
 part outlines
@@ -29,7 +30,7 @@ import ./syntax {
   Target,
 }
 import ./values {
-  Atom, Conversion, Given, Side, Value, nothing, only, stranger, text_constant, tuple,
+  Atom, Conversion, Given, Side, Value, Wording, nothing, only, stranger, text_constant, tuple,
 }
 
 // `more` is what any further positional arguments may be, if their number isn't known.
