@@ -2710,3 +2710,68 @@ test "names that are put together are followed as if they were written out" with
     stdout,
   })
 }
+
+test "an option that a page gives by position and a wrapper gives by name is supplied twice"
+    with scenarios {
+  kit = `
+    import functools
+
+    def tag(text="", color="black"):
+        return f'<p style="color: {color}">{text}</p>'
+
+    def button(*args, **kw):
+        kw.setdefault("color", "blue")
+        return tag(*args, **kw)
+
+    def big(*args, **kw):
+        return button(*args, **kw)
+
+    warning = functools.partial(tag, color="red")
+    `
+  home = `
+    from kit import big, button, tag, warning
+
+    tag("Go", "red")
+    button("Go")
+    button("Go", color="red")
+    button("Go", "red")
+    big("Go", "red")
+    warning("Go", "orange")
+    warning("Go", color="orange")
+    `
+  stdout = """
+    tag (kit.py:3)
+      OPTION  DEFAULT  USED BY
+      color   'black'  tag
+      text    ''       tag
+      Any other name is refused.
+
+    button (kit.py:6)
+      OPTION  DEFAULT  USED BY
+      color   'blue'   tag
+      text    ''       tag
+      Any other name is refused.
+
+    big (kit.py:10)
+      OPTION  DEFAULT  USED BY
+      color   'blue'   tag
+      text    ''       tag
+      Any other name is refused.
+
+    warning (kit.py:13)
+      OPTION  DEFAULT  USED BY
+      color   'red'    tag
+      text    ''       tag
+      Any other name is refused.
+
+    home.py:6: supplied twice: button already passes 'color' to tag.
+    home.py:7: supplied twice: button already passes 'color' to tag.
+    home.py:8: supplied twice: warning already passes 'color' to tag.
+    Checked 7 calls on 1 page, and found 3 problems.
+
+    """
+  expect_run([("kit.py", kit), ("home.py", home)], "kit.py home.py", CommandResult {
+    exit_code: 1,
+    stdout,
+  })
+}
