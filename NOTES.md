@@ -34,6 +34,9 @@ None.
 - An option that's supplied twice on only some paths is reported, since the page may crash, unless neither of the two is
   sure to be there. One that some path uses
   isn't called swallowed or refused.
+- One that's given by position is reported under the name that it clashes with. If a wrapper looks at its `*args`, as in
+  `if len(args) < 2`, or the call only makes a partial, that's only if every path raises. Nothing is said of positions
+  that are sliced, or lead to code that's too tangled to follow.
 - The helpers are the functions and classes at the top level of a file whose names don't begin with `_`. That includes
   `name = functools.partial(...)` and `name = lambda ...`. A page's own function is checked if it has a `**`.
 - A listed class's methods are helpers too, its own or inherited, if they take `**` and don't begin with `_`. That

@@ -134,6 +134,7 @@ fn Tracer.add_keywords(
       is_certain = not earlier.may_be_absent() and not later.may_be_absent()
       if is_certain or @is_on_page() { repeated.push(key) }
       @note_clash(if later.givens().is_empty() { earlier } else { later }, :twice, calling.name)
+      @note_position_clash(key, earlier, later, calling.name)
     }
 
     // Unlike in a merge, the call only goes ahead if the later one is absent.
@@ -267,7 +268,7 @@ fn Tracer.call_function(
   take arguments: Arguments,
   calling: Calling,
 ) -> Value fails Raised {
-  if not calling.has_bundle {
+  if not calling.has_bundle and not arguments.positional.any(is_position) {
     // In `escape(title)`, it's the caller that uses the title. It isn't passing an option on.
     for at, edit value in arguments.positional {
       @note(edit state, value, calling.site.below("{at}"))
@@ -469,6 +470,10 @@ fn Tracer.bind(edit self, edit state: State, id: FunctionId, arguments: Argument
     var value = if parameter.by_name { keywords.remove(parameter.name) } else { only(:absent) }
     if parameter.by_position and positional is [first, ..] {
       @note_clash(value, :twice, function.name)
+      if value.is_written() {
+        @note_position_clash(parameter.name, first, value, function.name)
+      }
+
       if not value.may_be_absent() { is_refused = true }
       value = first
       positional = positional[1..]

@@ -7,7 +7,7 @@ import ./project { FunctionId, Project }
 import ./spelling
 import ./syntax { Constant }
 import ./trace { Arguments, PageCall, Site, Trace }
-import ./values { Atom, Given, Value, only }
+import ./values { Atom, Given, Value, by_position, only }
 
 pub data Finding { option: Text, problem: Problem }
 
@@ -26,6 +26,7 @@ pub type Checker {
   prober: Prober,
   pub readonly list: Listing,
   probes: Map<Text, Trace> = Map(),
+  may_clash: Map<Size, Bool> = Map(),  // whether any call with so many positions may have one twice
 }
   // A probe that's kept is the one that a new trace would give.
   claim every name, kept in @probes {
@@ -86,6 +87,7 @@ fn is_near_miss(list: Listing, name: Str, probe: Trace) -> Bool {
 pub spec fn Checker.works(self, call: PageCall) -> Bool {
   call.repeated.is_empty()
     and @uses_all(call, written_names(call))
+    and @takes_positions(call, written_names(call))
     and every name in written_names(call) {
       @prober.supply(name) returns probe
         and probe.returns
@@ -99,6 +101,15 @@ spec fn Checker.uses_all(self, call: PageCall, names: [Text]) -> Bool {
     and traced.returns
     and traced.clashes.is_empty()
     and every name in names { is_used_in(traced, name) }
+}
+
+// Whether no argument that it gives by position is traced to a clash.
+spec fn Checker.takes_positions(self, call: PageCall, names: [Text]) -> Bool {
+  if @trace_positions(arguments_with(call, names)) is some(traced) {
+    traced.position_clashes.is_empty()
+  } else {
+    true
+  }
 }
 
 spec fn is_used_in(traced: Trace, name: Str) -> Bool {
@@ -148,6 +159,13 @@ pub fn Checker.check(edit self, call: PageCall) -> List<Finding> {
 
   for name in written_names(call) {
     if not @probes.has(name) { @probes[name] = @prober.supply(name) }
+  }
+
+  count = call.arguments.positional.size
+  if count > 0 and not @may_clash.has(count) {
+    positional = List.filled(count, only(values.anything()))
+    traced = @trace_positions(Arguments { positional, keywords: Bundle.open() })
+    @may_clash[count] = traced?.position_clashes.is_empty() == false
   }
 
   flaws = @flaws(call)
@@ -230,7 +248,42 @@ fn Checker.flaws(self, call: PageCall) -> List<(Text, Flaw)> {
   prove if @works(call) { untaken.is_empty() and hopeful == names }
   prove if @works(call) { @uses_all(call, hopeful) }
   together = @flaws_together(call, hopeful)
-  repeated + untaken + together.filter(each => not near_misses.has(each.0))
+  repeated
+    + untaken
+    + together.filter(each => not near_misses.has(each.0))
+    + @position_flaws(call, hopeful)
+}
+
+// Follows the positions, and no `*rest`. It goes into calls that no other trace does, so it returns
+// none if those are too tangled, and the options are still checked.
+fn Checker.trace_positions(self, arguments: Arguments) -> Trace? {
+  positional = arguments.positional.map(value => only(:given(Given {
+    option: by_position,
+    alias: by_position,
+    literal: literal_in(value),
+  })))
+
+  followed = Arguments { positional, keywords: arguments.keywords }
+  trace.run(@project, @list.helper, followed, @prober.watch()) catch _ { none }
+}
+
+// Finds the options that the call gives by position, and a wrapper passes by name.
+fn Checker.position_flaws(self, call: PageCall, options: [Text]) -> List<(Text, Flaw)> {
+  claim if @takes_positions(call, options) { result.is_empty() }
+
+  if call.has_rest or @may_clash.get(call.arguments.positional.size) != true { return [] }
+  traced = @trace_positions(arguments_with(call, options)) else return []
+
+  // A clash may be avoided by a test such as `len(args) < 2`, or by a partial's later arguments.
+  may_avoid = traced.inspects_positions or call.arguments.more is not none
+  if may_avoid and (traced.returns or traced.clashes.any(each => each.option != by_position)) {
+    return []
+  }
+
+  firsts = traced.position_clashes.keys().group_by(clash => copy clash.option)
+  firsts.map(
+    (option, all) => (copy option, Flaw.clash(all[0].caller, all[0].callee, not traced.returns))
+  )
 }
 
 // Traces the call with these of its options.

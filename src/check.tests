@@ -299,3 +299,30 @@ test "a page's call in a generator isn't judged by a dictionary that changes bef
   expect problems("{making.replace("**look", "**look, szie=1")}\n{change}")
     == "szie misspelled size"
 }
+
+const by_positions = `
+  def base(text='', color='red'): return f'{text} {color}'
+  def blue(*args, colour='blue', **kw): return base(*args, color=colour, **kw)
+  def alert(*args, urgent=False, **kw):
+    if urgent: kw['color'] = 'red'
+    return base(*args, **kw)
+  def titled(text, **kw): return base(**{'text': 'Hi'}, text=text, **kw)
+  def broken(text): return base(text, 'red', color='blue')
+  `
+
+test "a position is reported once, and only if it's the page's own that clashes" {
+  (page, found) = each(
+    ("blue('a', 'b', colour='c')", "colour twice from blue to base"),
+    ("blue('a', 'b', colur='c')", "colur misspelled colour, color twice from blue to base"),
+    ("alert('a', 'b', urgent=True)", "color twice from alert to base"),
+    ("alert('a', 'b', urgent=x)", "color maybe twice from alert to base"),
+    ("alert('a', 'b')", ""),
+    ("base('a', 'b', **more)", ""),
+    ("titled('a')", "text twice from titled to base"),
+    ("broken('a')", ""),
+    ("import functools; show(functools.partial(blue, 'a', 'b'))", "color twice from blue to base"),
+    ("import functools; show(functools.partial(blue, 'a', 'b', *rest))", ""),
+    ("import functools; show(functools.partial(alert, 'a', 'b'))", ""),
+  )
+  expect problems(page, by_positions) == found
+}

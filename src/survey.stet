@@ -6,6 +6,7 @@ pub data PageCall {
   node: Int,
   line: Int,
   arguments: Arguments,
+  has_rest: Bool,  // whether it has a `*rest` of unknown length
   keyword_lines: Map<Text, Int>,
   repeated: List<Text>,  // keywords that the call itself has twice
   initializes_base: Bool = false,  // as `Table.__init__(self)` does, in a subclass of Table
@@ -143,6 +144,7 @@ fn Tracer.note_page_call(
     if argument.passing is :keyword(name) { keyword_lines[name] = argument.line }
   }
 
+  has_rest = arguments.more is not none and call.arguments.any(each => each.passing == :positions)
   for atom in callee.atoms {
     if atom is :either(name, choices) {
       @note_page_call(Value { atoms: choices }, node, call, arguments, repeated, name)
@@ -163,6 +165,7 @@ fn Tracer.note_page_call(
         node,
         line: call.line,
         arguments: passed,
+        has_rest,
         keyword_lines,
         repeated: copy repeated,
         initializes_base: base is not none,
@@ -234,5 +237,6 @@ fn Tracer.note_partial(edit self, node: Int, call: Call, fixed: Arguments, repea
   }
 
   @note_unread_call(function, call.line)
-  @note_page_call(function, node, Call { ..call, arguments: [] }, arguments, repeated)
+  unnamed = call.arguments.filter(each => each.passing is not :keyword(_))
+  @note_page_call(function, node, Call { ..call, arguments: unnamed }, arguments, repeated)
 }

@@ -1,6 +1,7 @@
 // Walks through one call of a helper without running it, and records what becomes of the options.
 part expressions
 part calls
+part positions
 part relays
 part objects
 part places
@@ -30,7 +31,8 @@ import ./syntax {
   Target,
 }
 import ./values {
-  Atom, Conversion, Given, Side, Value, Wording, nothing, only, stranger, text_constant, tuple,
+  Atom, Conversion, Given, Side, Value, Wording, by_position, nothing, only, stranger,
+  text_constant, tuple,
 }
 
 // `more` is what any further positional arguments may be, if their number isn't known.
@@ -68,6 +70,8 @@ pub data Trace {
   returns: Bool = false,  // whether any path ends without an exception
   uses: Set<Use> = Set(),
   clashes: Set<Clash> = Set(),
+  position_clashes: Set<Clash> = Set(),  // each by the name that the page's argument would have
+  inspects_positions: Bool = false,  // whether a tuple of those arguments is more than passed on
   leftovers: Set<Text> = Set(),  // the options that are still in a bundle when it's checked for any
   copied_keys: Set<Text> = Set(),  // those whose name is put in a dictionary without their value
   names: Set<Text> = Set(),  // those that the code looks for, or sets, in an open bundle
@@ -571,6 +575,7 @@ fn Tracer.note_items(
   @note(edit state, value, site, manner, user)
   for atom in value.atoms {
     :sequence(items, _) = atom else continue
+    if manner != :counted and items.any(is_position) { @trace.inspects_positions = true }
     for at, item in items {
       @note_items(edit state, item, site.below("{at}"), manner, user)
     }

@@ -50,6 +50,9 @@ pub type Side = keys | values | items
 // The option that stands for every name that the code doesn't mention.
 pub const stranger = "*stranger"
 
+// The option that stands for each argument that a page gives by position.
+pub const by_position = "*position"
+
 pub data Value { atoms: List<Atom> }
 
 pub fn only(take atom: Atom) -> Value { Value { atoms: [atom] } }
