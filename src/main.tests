@@ -2775,3 +2775,62 @@ test "an option that a page gives by position and a wrapper gives by name is sup
     stdout,
   })
 }
+
+test "a match is followed as an if is, in a helper and on a page" with scenarios {
+  kit = `
+    def tag(text="", color="black"):
+        return f'<p style="color: {color}">{text}</p>'
+
+    def link(href=""):
+        return f'<a href="{href}">'
+
+    def button(color=None):
+        match color:
+            case None | "":
+                return tag(color="red")
+            case _:
+                return tag(color=color)
+    `
+  home = `
+    from kit import link, tag
+
+    for kind, opts in [("text", {"color": "red"}), ("link", {"href": "/"})]:
+        match kind:
+            case "text":
+                tag(**opts)
+            case "link":
+                link(**opts)
+
+    for kind, opts in [("text", {"colr": "red"}), ("link", {"href": "/"})]:
+        match kind:
+            case "link":
+                link(**opts)
+            case _:
+                tag(**opts)
+    `
+  stdout = """
+    tag (kit.py:1)
+      OPTION  DEFAULT  USED BY
+      color   'black'  tag
+      text    ''       tag
+      Any other name is refused.
+
+    link (kit.py:4)
+      OPTION  DEFAULT  USED BY
+      href    ''       link
+      Any other name is refused.
+
+    button (kit.py:7)
+      OPTION  DEFAULT  USED BY
+      color   'red'    tag
+      Any other name is refused.
+
+    home.py:15: misspelled: tag has no option 'colr'. Did you mean 'color'?
+    Checked 4 calls on 1 page, and found 1 problem.
+
+    """
+  expect_run([("kit.py", kit), ("home.py", home)], "kit.py home.py", CommandResult {
+    exit_code: 1,
+    stdout,
+  })
+}
