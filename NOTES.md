@@ -101,6 +101,8 @@ None.
   before using it. An empty value isn't shown if it's always replaced before it's used, or always makes the call raise.
 - Say a wrapper only passes `id` on if it isn't None, to a helper that writes out every entry or to unknown code. Its
   default is `(unset)` if the wrapper does that by `options["id"] = id`, and otherwise `None`. Neither passes a value.
+- A `match` with no literal among its cases uses its subject, if it has a pattern that can't be decided. Otherwise such a
+  pattern only tests the subject, unless it captures something.
 - Not every path is kept apart. So where two tests depend on each other, a row may have an extra default, such as
   `(unset)`, from a path that's never taken. That's a limit of rule 2.
 - If one function reads an option twice, its row has both defaults. A read that only decides a test adds its default

@@ -89,7 +89,10 @@ fn dictionary_in(state: State, expr: Expr) -> Int? {
 fn Tracer.split(edit self, take state: State, test: Expr) -> Split fails Raised {
   @work += state.weight()
   split = @decide(state, test)
-  if not @is_on_page() or test.form is :negation(_) | :logic(_, _) { return split }
+
+  // A capture before a `case`'s guard is no test of the page's, so it has no other way to go.
+  is_capture = test.form is :block(_, Expr { form: :constant(_), .. })
+  if not @is_on_page() or is_capture or test.form is :negation(_) | :logic(_, _) { return split }
   may_pass = @goes(test, true, split.passed is not none)
   may_fail = @goes(test, false, split.failed is not none)
   Split {

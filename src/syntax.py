@@ -226,16 +226,6 @@ def read_at_once(statement):
     return {each.id for each in nodes if isinstance(each, ast.Name)} - set(map(bound_name, own))
 
 
-def looked_up_by(pattern):
-    """Yields the values and the classes that a pattern names."""
-    for node in ast.walk(pattern):
-        match node:
-            case ast.MatchValue(value) | ast.MatchClass(value):
-                yield value
-            case ast.MatchMapping(keys):
-                yield from keys
-
-
 def terms(node):
     """Flattens a + b + c, since a page can be a sum of hundreds of pieces."""
     later = []
@@ -336,6 +326,147 @@ def arms(node):
     while len(node.orelse) == 1 and isinstance(node.orelse[0], ast.If):
         node = node.orelse[0]
         yield node
+
+
+class Reading(ast.expr):
+    """A value that's worked out from its parts, in a way that isn't followed."""
+    _fields = ("parts",)
+
+
+class Binder(ast.expr):
+    """Runs some assignments in the middle of a test, and passes."""
+    _fields = ("body",)
+
+
+def is_literal(pattern):
+    return isinstance(pattern, ast.MatchSingleton) or isinstance(pattern, ast.MatchValue) and not isinstance(pattern.value, ast.Attribute)
+
+
+def is_plain(pattern):
+    """Whether this pattern is only made of literals, `|`, `_` and captures."""
+    parts = (each for each in ast.walk(pattern) if isinstance(each, ast.pattern))
+    return all(is_literal(each) or isinstance(each, (ast.MatchOr, ast.MatchAs)) for each in parts)
+
+
+def looked_up_by(pattern):
+    """Yields the values and the classes that a pattern names."""
+    for node in ast.walk(pattern):
+        match node:
+            case ast.MatchValue(value) | ast.MatchClass(value):
+                yield value
+            case ast.MatchMapping(keys):
+                yield from keys
+
+
+def can_repeat(node):
+    """Whether this only reads a variable, an attribute or an entry."""
+    match node:
+        case ast.Attribute(owner):
+            return can_repeat(owner)
+        case ast.Subscript(owner, key):
+            return can_repeat(owner) and can_repeat(key)
+        case ast.Call(ast.Attribute(owner, "get"), arguments, []):
+            return all(map(can_repeat, [owner, *arguments]))
+    return isinstance(node, (ast.Name, ast.Constant))
+
+
+def captured_by(pattern):
+    return sorted(set(map(bound_name, ast.walk(pattern))) - {None})
+
+
+def rewrite_matches(tree):
+    rewriters = {}
+    for scope in (each for each in ast.walk(tree) if isinstance(each, (ast.Module, ast.ClassDef, *FUNCTIONS))):
+        if matches := [each for each in own_nodes(scope.body) if isinstance(each, ast.Match)]:
+            cases = [(case, captured_by(case.pattern)) for each in matches for case in each.cases]
+            own = {each for case, names in cases for each in ast.walk(case) if variable(each) in names}
+            read_elsewhere = {variable(each) for each in ast.walk(scope) if each not in own}
+            rewriters |= {each: MatchRewriter(each, read_elsewhere) for each in matches}
+    if rewriters:
+        replace_statements(tree, lambda node: rewriters[node].statements() if node in rewriters else [node])
+
+
+class Substituter(ast.NodeTransformer):
+    def __init__(self, names, value):
+        self.names, self.value = names, value
+
+    def visit_Name(self, node):
+        return copy.deepcopy(self.value) if node.id in self.names else node
+
+
+class MatchRewriter:
+    """Writes a `match` with `if`, `elif` and `else`, so that nothing else has to know of it."""
+
+    def __init__(self, node, read_elsewhere):
+        self.cases, self.subject, self.start = node.cases, node.subject, []
+        self.read_elsewhere = read_elsewhere  # The names that are used outside the cases that capture them.
+        self.has_literal = any(is_literal(each) for case in node.cases for each in self.alternatives(case.pattern))
+        if not can_repeat(node.subject):
+            name = f"_match#{node.lineno}"
+            self.start = [self.assignment(name, node.subject)]
+            self.subject = ast.copy_location(ast.Name(name, ast.Load()), node.subject)
+
+    def statements(self):
+        later = []
+        for case in reversed(self.cases):
+            tests = self.tests(case.pattern) + (self.guard(case) if case.guard else [])
+            body = self.captures(case.pattern) + case.body
+            later = [ast.copy_location(ast.If(self.joined(ast.And(), tests), body, later), case.pattern)] if tests else body
+        return self.start + later
+
+    def alternatives(self, pattern):
+        match pattern:
+            case ast.MatchAs(inner) if inner:
+                return self.alternatives(inner)
+            case ast.MatchOr(parts):
+                return [each for part in parts for each in self.alternatives(part)]
+        return [pattern]
+
+    def tests(self, pattern):
+        """Returns the pattern's test, or nothing if it always fits."""
+        parts = self.alternatives(pattern)
+        if isinstance(parts[-1], ast.MatchAs):
+            return []
+        return [self.joined(ast.Or(), [ast.copy_location(self.test(each), self.subject) for each in parts])]
+
+    def test(self, pattern):
+        subject = copy.deepcopy(self.subject)
+        if isinstance(pattern, ast.MatchSingleton):
+            return ast.Compare(subject, [ast.Is()], [ast.copy_location(ast.Constant(pattern.value), pattern)])
+        if is_literal(pattern):
+            return ast.Compare(subject, [ast.Eq()], [pattern.value])
+
+        # Among literals, any other pattern is one more test. Without them, the statement works with its subject.
+        if self.has_literal:
+            return ast.Compare(subject, [ast.Eq()], [ast.copy_location(Reading(list(looked_up_by(pattern))), pattern)])
+        return Reading([subject, *looked_up_by(pattern)])
+
+    def captures(self, pattern):
+        def value():
+            subject = copy.deepcopy(self.subject)
+            return subject if is_plain(pattern) else ast.copy_location(Reading([subject]), subject)
+
+        return [self.assignment(name, value()) for name in captured_by(pattern)]
+
+    def guard(self, case):
+        """Returns the tests for a guard. It's about the subject where it can be, as that's what the later cases look at."""
+        captured = captured_by(case.pattern)
+        binds = any(isinstance(each, (ast.Lambda, ast.Store)) for each in ast.walk(case.guard))
+        is_about_subject = is_plain(case.pattern) and not binds
+        guard = Substituter(captured, self.subject).visit(case.guard) if captured and is_about_subject else case.guard
+
+        # A capture is made even if its guard fails.
+        if captured and not (is_about_subject and self.read_elsewhere.isdisjoint(captured)):
+            return [ast.copy_location(Binder(self.captures(case.pattern)), case.pattern), guard]
+        return [guard]
+
+    @staticmethod
+    def joined(operator, tests):
+        return tests[0] if len(tests) == 1 else ast.copy_location(ast.BoolOp(operator, tests), tests[0])
+
+    @staticmethod
+    def assignment(name, value):
+        return ast.copy_location(ast.Assign([ast.copy_location(ast.Name(name, ast.Store()), value)], value), value)
 
 
 def as_choice(value):
@@ -477,7 +608,7 @@ class BindingFinder:
                 return self.then(self.either([self.block(node.body + node.orelse), *caught]), self.block(node.finalbody))
             case ast.With(items, body) if not any(is_named(each, "suppress") for each in own_nodes(items)):
                 return self.then(self.any_in(items), self.block(body))
-            case ast.With() | ast.For() | ast.While() | ast.Match():
+            case ast.With() | ast.For() | ast.While():
                 return self.any_in([node])
             case ast.Raise():
                 return None
@@ -589,7 +720,7 @@ class PlaceFinder:
                 case ast.AnnAssign(target, _, value) | ast.AugAssign(target, _, value):
                     self.values[target] = value
                     self.block([value, target] if value else [])
-                case ast.stmt() | ast.excepthandler() | ast.match_case() if not isinstance(node, SCOPES):
+                case ast.stmt() | ast.excepthandler() if not isinstance(node, SCOPES):
                     self.block(ast.iter_child_nodes(node))
                 case _:
                     for part in own_nodes([node]):
@@ -675,7 +806,7 @@ class ModuleReader:
     def __init__(self, tree, text):
         self.tree = tree
         self.lines = text.encode().split(b"\n")  # ast counts columns in bytes.
-        self.keywords = {word for word in ("global", "nonlocal", "yield") if word in text}
+        self.keywords = {word for word in ("case", "global", "nonlocal", "yield") if word in text}
         self.ids = itertools.count()
         self.functions = []
         self.classes = []
@@ -693,6 +824,8 @@ class ModuleReader:
         self.depth = 0
 
     def read(self, offers):
+        if "case" in self.keywords:
+            rewrite_matches(self.tree)
         contested = spell_out_stars(self.tree, offers) if offers else set()
         last = BindingFinder({}).block(self.tree.body) or {}
         top = Scope(self, {})
@@ -1092,10 +1225,6 @@ class Scope:
             case ast.Assert(test, message):
                 failure = Statement.throw([self.made(node, Form.reading([self.expr(message)] if message else []))])
                 yield Statement.branch([Arm(self.expr(test), [])], [failure])
-            case ast.Match(subject, cases):
-                names = filter(None, map(bound_name, own_nodes([case.pattern for case in cases])))
-                yield Statement.assign([self.named(name) for name in names], self.opaque(subject, [subject]))
-                yield Statement.branch([Arm(self.case_test(case), self.block(case.body)) for case in cases], [])
             case ast.Try() | ast.TryStar():
                 handlers = [[self.catching(each), *self.block(each.body)] for each in node.handlers]
                 blocks = self.block(node.body), handlers, self.block(node.orelse), self.block(node.finalbody)
@@ -1141,11 +1270,6 @@ class Scope:
     def catching(self, handler):
         targets = [self.named(handler.name)] if handler.name else []
         return Statement.assign(targets, self.opaque(handler, [handler.type] if handler.type else []))
-
-    def case_test(self, case):
-        always_fits = isinstance(case.pattern, ast.MatchAs) and not case.pattern.pattern
-        fits = self.made(case.pattern, constant(True)) if always_fits else self.opaque(case.pattern, looked_up_by(case.pattern))
-        return self.made(case.pattern, Form.logic([fits, *([self.expr(case.guard)] if case.guard else [])], False))
 
     def named(self, name):
         if name not in self.variables:
@@ -1252,7 +1376,9 @@ class Scope:
                 return Form.naming(self.target(target), self.expr(value))
             case ast.Await(value):
                 return self.form(value)
-            case ast.BinOp() | ast.UnaryOp() | ast.JoinedStr() | ast.FormattedValue() | ast.Compare() | ast.Slice():
+            case Binder(body=body):
+                return Form.block(self.block(body), self.made(node, constant(True)))
+            case ast.BinOp() | ast.UnaryOp() | ast.JoinedStr() | ast.FormattedValue() | ast.Compare() | ast.Slice() | Reading():
                 return Form.reading(self.operands(node))
             case _:
                 return Form.keeping(self.operands(node))

@@ -165,7 +165,7 @@ pub type Form =
   | logic(List<Expr>, Bool)       // `or` stops at true, and `and` at false
   | choice(Expr, List<Expr>)      // a test, and the values for when it passes and fails
   | naming(Target, Expr)          // :=
-  | block(List<Statement>, Expr)  // a comprehension, as loops and their result
+  | block(List<Statement>, Expr)  // a comprehension, as loops and their result, or a capture
   // a generator expression, and the variables that it reads as it runs
   | generator(Loop, List<Text>)
   | draining(Expr)            // `*items` in a list or the like, or `yield from items`
