@@ -2834,3 +2834,60 @@ test "a match is followed as an if is, in a helper and on a page" with scenarios
     stdout,
   })
 }
+
+test "a fallback after strip, lower or int is the default if what they give is empty"
+    with scenarios {
+  kit = `
+    def tag(text="", color="black"):
+        return f'<p style="color: {color}">{text}</p>'
+
+    def button(color=""):
+        color = color.strip() or "red"
+        return tag(color=color)
+
+    def badge(**kw):
+        color = kw.pop("color", "").lower()
+        if not color:
+            color = "green"
+        return tag(color=color, **kw)
+
+    def note(color=""):
+        return tag(color=color.strip() or "grey")
+
+    def heading(size=0, font="serif"):
+        size = int(size) or 12
+        font = font.strip() or "sans"
+        return f"<h1 {size} {font}>"
+    `
+  stdout = """
+    tag (kit.py:1)
+      OPTION  DEFAULT  USED BY
+      color   'black'  tag
+      text    ''       tag
+      Any other name is refused.
+
+    button (kit.py:4)
+      OPTION  DEFAULT  USED BY
+      color   'red'    button
+      Any other name is refused.
+
+    badge (kit.py:8)
+      OPTION  DEFAULT  USED BY
+      color   'green'  badge
+      text    ''       tag
+      Any other name is refused.
+
+    note (kit.py:14)
+      OPTION  DEFAULT  USED BY
+      color   'grey'   note
+      Any other name is refused.
+
+    heading (kit.py:17)
+      OPTION  DEFAULT  USED BY
+      font    'serif'  heading
+      size    12       heading
+      Any other name is refused.
+
+    """
+  expect_run([("kit.py", kit)], "kit.py", CommandResult { stdout })
+}
