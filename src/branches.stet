@@ -102,6 +102,15 @@ fn Tracer.split(edit self, take state: State, test: Expr) -> Split fails Raised 
 }
 
 fn Tracer.decide(edit self, take state: State, test: Expr) -> Split fails Raised {
+  if not @trace.emptied.atoms.is_empty() and @measure_emptied(state, test) is some(passes) {
+    @trace.tests_emptied = true
+    return if passes {
+      Split { passed: state, failed: none }
+    } else {
+      Split { passed: none, failed: state }
+    }
+  }
+
   match test.form {
     :negation(inner) => {
       Split { passed, failed } = @split(state, inner)

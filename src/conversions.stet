@@ -22,8 +22,12 @@ fn Tracer.note_entry(edit self, state: State, key: Expr, expr: Expr) {
   if @watch.wants_route and text_of(state, key) is some(name) { @note_kept_as(name, expr) }
 }
 
-// The same for a call that sets entries or an attribute.
+// The same for a call that sets entries or an attribute. Any call may be given a trim by keyword.
 fn Tracer.note_set_by(edit self, state: State, call: Call) {
+  for argument in call.arguments {
+    if argument.passing is :keyword(name) { @note_trims_as(name, argument.value) }
+  }
+
   :outer(callee) | :attribute(_, callee) = call.callee.form else return
   if callee is "setdefault" | "setattr" and call.arguments is [.., key, last] {
     @note_entry(state, key.value, last.value)
@@ -35,6 +39,7 @@ fn Tracer.note_set_by(edit self, state: State, call: Call) {
 }
 
 fn Tracer.note_kept_as(edit self, name: Str, expr: Expr, is_chosen: Bool = false) {
+  @note_trims_as(name, expr)
   match expr.form {
     :constant(_) => {}
     :local(_) if is_chosen => {}
@@ -50,6 +55,7 @@ fn Tracer.note_kept_as(edit self, name: Str, expr: Expr, is_chosen: Bool = false
         }
       } else if is_on_side and not @is_reader(expr) {
         @trace.route.conversions.add(@site(expr))
+        @trace.route.one_sided.add(@site(expr))
       }
     }
   }
@@ -75,7 +81,20 @@ fn Tracer.note_reader(edit self, value: Value, expr: Expr) {
 // out not to read the option, it keeps its value.
 fn Tracer.evaluate_unconverted(edit self, edit state: State, expr: Expr) -> Value fails Raised {
   (start, uses) = (@frame.inputs.size, copy @trace.uses)
-  value = @evaluate_stored(edit state, expr, false)
+  value = if @trim_in(expr) is some(trim) {
+    operand = @evaluate(edit state, trim.operand)
+    if @is_reader(trim.operand) {
+      untrimmed = @evaluate_untrimmed(edit state, trim, operand)
+      @note_reader(untrimmed, expr)
+      return @mark_result(edit state, untrimmed, expr, start, true)
+    }
+
+    @release(edit state, operand, @site(expr), expr.source)
+    unknown(expr)
+  } else {
+    @evaluate_stored(edit state, expr, false)
+  }
+
   marked = @mark_result(edit state, value, expr, start, false)
   basis = Value { atoms: state.basis_of(marked).atoms.filter(atom => atom is not :anything(_)) }
   if basis.atoms.is_empty() { return marked }

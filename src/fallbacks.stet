@@ -53,7 +53,7 @@ fn with_fallbacks(
     // A list isn't too tangled just because these traces are.
     if not converters.add(site.function) { continue }
     without = (unconverted(prober, name, site.function, supplied) catch _ { none }) else continue
-    found += (without.fallbacks(
+    all = (without.fallbacks(
       project,
       name,
       credits,
@@ -63,6 +63,8 @@ fn with_fallbacks(
     ) catch _ {
       continue
     })
+
+    found += all.filter(each => without.has_fallback(project, name, supplied, each.1))
   }
 
   credits.map(credit => {
@@ -131,6 +133,21 @@ fn unconverted(
 
     conversions.add_all(further)
   }
+}
+
+// Trims alone only change a row if they may leave its default empty, for a later test to replace.
+fn Unconverted.has_fallback(
+  self,
+  project: Project,
+  name: Str,
+  as_written: Trace,
+  defaults: [Default],
+) -> Bool {
+  left_out = as_written.route.one_sided.intersection(@prober.watch().conversions)
+  if @supplied.route.readers.has_any(left_out) { return true }
+
+  emptied = defaults_in(project, name, @omitted.emptied)
+  @omitted.tests_emptied and defaults.any(default => default != :unset and not emptied.has(default))
 }
 
 // Returns each of the credits' users that converts the option, with the defaults of the uses that

@@ -1926,3 +1926,32 @@ test "a match may have any number of cases" {
   expect options_of("def f(color='c7'):\n  match color:\n{cases}")
     == "color 'c7' by f, others refused"
 }
+
+test "a default that's converted to nothing is measured as nothing" {
+  (body, default) = each(
+    ("size = int(size)\n  if size <= 0: size = 12", "12"),
+    ("size = float(size)\n  if size < 5: size = 12", "12"),
+    ("size = int(size)\n  size = size if size > 0 else 12", "12"),
+    ("size = int(size)\n  if size > 99: size = 99", "'0'"),
+    ("size = size.strip('0')\n  if len(size) == 0: size = 12", "12"),
+  )
+  expect options_of("def f(size='0'):\n  {body}\n  draw(size)")
+    == "size {default} by f, others refused"
+}
+
+test "a converted default that isn't known may or may not be empty" {
+  expect options_of("def f(color=usual()): return base(color=color.strip() or 'blue')")
+    == "color usual()|'blue' by f, others refused"
+}
+
+test "the fallback for a converted default may be in the helper beneath" {
+  expect options_of(
+    "def f(color=' ', **kw):\n  color = color.strip()\n  if color: kw['color'] = color\n  return base(**kw)"
+  ) == "color 'red' by f, others refused"
+}
+
+test "a converted default that isn't empty is shown as it's written, whatever follows" {
+  expect options_of(
+    "def f(color='AUTO'):\n  color = color.lower()\n  if x(color): color = 'blue'\n  return base(color=color)"
+  ) == "color 'AUTO' by f, others refused"
+}

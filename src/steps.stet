@@ -69,7 +69,9 @@ fn Tracer.has_lost_option(self, state: State) -> Bool {
 // Records that a path leaves the test at `site` with this part of what was tested.
 fn Tracer.take_side(edit self, edit state: State, site: Site, passes: Bool, part: Value) {
   if @frame.is_watched {
-    state.last_steps = state.as_written(part).atoms.map(atom => Step { site, tested: atom })
+    written = state.as_written(part).atoms
+    state.last_steps = written.map(atom => Step { site, tested: atom })
+    if written.any(atom => @trace.emptied.atoms.has(atom)) { @trace.tests_emptied = true }
     if passes { @trace.route.passing.extend(state.last_steps) }
   } else if part.givens().is_empty() {
     state.last_steps = [route.astray]

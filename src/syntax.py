@@ -155,6 +155,8 @@ def operators(node):
                 names.append(type(node.op).__name__)
                 node = node.left
             return " ".join(names)
+        case ast.Compare(ops=[ast.Lt() | ast.LtE() | ast.Gt() | ast.GtE() as operator]):
+            return type(operator).__name__
         case ast.AugAssign(op=operator):
             return f"In place {type(operator).__name__}"
         case ast.FormattedValue(conversion=conversion):

@@ -19,7 +19,9 @@ part imports
 part visits
 part workings
 part conversions
+part trims
 
+import unicode
 import ./bundle { Bundle }
 import ./conditions { Outcome, for_any }
 import ./helpers { Helper }
@@ -86,6 +88,8 @@ pub data Trace {
   stages: Map<Site, Stage> = Map(),  // where the option is put in a place, and where it leaves it
   stand_ins: Set<Text> = Set(),  // the other options that are picked by a test of this one
   others_converted: Map<Text, Text> = Map(),  // by its code, the other option that each converts
+  emptied: Value = nothing(),  // the defaults that may be empty after a trim that's left out
+  tests_emptied: Bool = false,  // whether one of those is then tested
   trusts_places: Bool = false,  // whether a place was read after a call that may have changed it
 }
 
