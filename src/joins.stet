@@ -21,7 +21,7 @@ fn Tracer.joined(self, whole: Expr, pieces: [Piece?], inputs: Size) -> Value? {
   has_tuple = pieces.any(piece => piece?.is_tuple == true)
   shown = names.map(name => name.shown).join(", ")
   wording: Wording = match joining {
-    :tuple => :items
+    :tuple => if pieces.is_empty() { :code(whole.source) } else { :items }
     :sum | :sum_of_tuples if has_tuple => :items
     :sum_of_tuples => return none
     :list | :sum => :code("[{shown}]")

@@ -1897,6 +1897,8 @@ test "an option that's joined to some names is used, and keeps its default" {
 test "joined names that are a default are shown written out" {
   expect options_of("A = ['a'] + ['b']\nB = ('c', *A)\ndef f(a=A, b=B): draw(a, b)")
     == "a ['a', 'b'] by f, b ('c', 'a', 'b') by f, others refused"
+  expect options_of("def f(a=tuple(), b=frozenset()): draw(a, b)")
+    == "a tuple() by f, b frozenset() by f, others refused"
 }
 
 test "names that double again and again become data" {
