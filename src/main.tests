@@ -2626,6 +2626,15 @@ test "a name that may be more than one function isn't checked, however it's call
     """
 }
 
+test "a page that always exits can still have a name that's more than one function" with scenarios {
+  page = "try: from new import *\nexcept ImportError: from old import *\n"
+    + each("button(colour=1)\nexit()", "def page(): button(colour=1)\nraise SystemExit(page())")
+  expect said_beside_two_kits(page) == """
+    page.py:3: not checked: button may be more than one function.
+    Checked 0 calls on 1 page, and found 0 problems.
+    """
+}
+
 test "a call is checked where it's plain which import it follows" with scenarios {
   names = each("*", "button")
   page = "if x():\n  from new import {names}\n  button(colour=1)\n"

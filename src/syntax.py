@@ -596,6 +596,14 @@ class BindingFinder:
     def __init__(self, offers):
         self.offers = offers  # By each star's node.
 
+    def module(self, tree):
+        """A script may always end by exiting, and its names still matter until then."""
+        return functools.reduce(self.then, map(self.top_statement, tree.body), {})
+
+    def top_statement(self, node):
+        found = self.statement(node)
+        return self.any_in([node]) if found is None else found
+
     def block(self, nodes):
         return functools.reduce(self.then, map(self.statement, nodes), {})
 
@@ -656,7 +664,7 @@ class BindingFinder:
 def spell_out_stars(tree, offers):
     """Has the stars import each name one by one that may be left as theirs. Returns those that may also be something else."""
     offers = dict(zip(filter(is_star, own_nodes(tree.body)), offers))
-    last = BindingFinder(offers).block(tree.body) or {}
+    last = BindingFinder(offers).module(tree)
     starred = {name for name, nodes in last.items() if not nodes.isdisjoint(offers)}
 
     def with_imports(node):
@@ -829,7 +837,7 @@ class ModuleReader:
         if "case" in self.keywords:
             rewrite_matches(self.tree)
         contested = spell_out_stars(self.tree, offers) if offers else set()
-        last = BindingFinder({}).block(self.tree.body) or {}
+        last = BindingFinder({}).module(self.tree)
         top = Scope(self, {})
         nodes = list(own_nodes(self.tree.body))
         top.note_changes(nodes, self.tree.body)
