@@ -84,8 +84,8 @@ None.
 - An option doesn't win over another if it's that one's value which asks for it, as in `if height <= 0: height = width`.
   A function's test of an option is one of its uses, unless the test only finds a blank default.
 - A conversion in an `if` with no `else` doesn't count, even if a fallback was stored in the same place before it. But
-  `strip`, `lower`, `upper`, `int` and `float` count anywhere, if they leave the default empty and a later test replaces it.
-  That test may be a measure such as `size <= 0`, and it or the fallback may be in a helper beneath.
+  `strip`, `lower`, `upper`, `int` and `float` count anywhere, if they leave the default empty and a later test replaces
+  it. That test may be a measure such as `size <= 0`, and it or the fallback may be in a helper beneath.
 - If a converted option's fallback goes to a function that also gets the option as it's given, it's shown in the row of
   the function that converts it.
 - For a conversion, an option's own name includes the one that a wrapper has passed it on under. What's converted from

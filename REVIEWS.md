@@ -1,5 +1,8 @@
 # Reviews
 
+Since these were written, bugs 1 and 4 of the first review have been fixed, apart from the fallback that's set by
+`nonlocal`. So have bugs 1, 3 and 4 of the second, and the first two pages in its bug 5 now get a "not checked" line.
+
 ## 2027-01-09, of commit 97cbc7c
 I wrote about 150 helpers and classes by hand, and compared their lists and findings with real calls. They covered merges,
 renames, prefixes, closures, fallbacks, decorators, dispatch tables and positional arguments. I also tried links, odd

@@ -341,7 +341,9 @@ class Binder(ast.expr):
 
 
 def is_literal(pattern):
-    return isinstance(pattern, ast.MatchSingleton) or isinstance(pattern, ast.MatchValue) and not isinstance(pattern.value, ast.Attribute)
+    if isinstance(pattern, ast.MatchValue):
+        return not isinstance(pattern.value, ast.Attribute)
+    return isinstance(pattern, ast.MatchSingleton)
 
 
 def is_plain(pattern):
