@@ -146,7 +146,8 @@ None.
 - A value or a function that's sure to be defined after `import *` replaces the star's. If it may not be, or the star
   may not run or bring it, the lists are those of the same names imported one by one. So a value is shown by its name,
   and a function is unknown code, unless it's the same one either way.
-- Any import in a `try` may fail. Only a `raise`, `exit()`, `quit()` or `sys.exit()` is known to end a module early.
+- Any import in a `try` may fail, and what its handlers assign counts as imported. Only a `raise`, `exit()`, `quit()` or
+  `sys.exit()` is known to end a module early.
 - Anything but a constant counts as another function, if a page's name may be left as that or as an import. If none of
   them is a listed helper, its calls go unchecked without a "not checked" line, as do those of a subclass of such a name.
 - A "not checked" line gives a helper's own name, even if the page imports it under another, unless that name may be

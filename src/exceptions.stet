@@ -29,6 +29,7 @@ fn Tracer.evaluate_whole(edit self, edit state: State, expr: Expr) -> Value fail
 
 // Every way out of a `try` goes through its `finally`.
 fn Tracer.run_attempt(edit self, state: State, attempt: Attempt) -> List<State> {
+  if edit @survey is some(survey) { survey.imported.extend(attempt.import_fallbacks) }
   if attempt.cleanup.is_empty() { return @run_with_handlers(state, attempt) }
 
   exits = replace(edit @frame.exits, [])

@@ -2614,6 +2614,7 @@ test "a name that may be more than one function isn't checked, however it's call
     ("from KIT import *", "Card.make(colour=1); Card()", "Card"),
     ("from KIT import button as b", "b(colour=1)", "button"),
     ("from KIT import button; look = \{'colour': 1}", "button(**look)", "button"),
+    ("import KIT; button = KIT.button", "button(colour=1)", "button"),
     ("import KIT as ui", "ui.button(colour=1)", "button"),
     ("import KIT as ui", "ui.Card.make(colour=1)", "Card"),
   )

@@ -30,7 +30,7 @@ data Survey {
   missed: Set<Way> = Set(),
   late_generators: Set<Site> = Set(),
   uncertain: Set<Site> = Set(),
-  imported: Set<Text> = Set(),  // the variables that an import has bound
+  imported: Set<Text> = Set(),  // the variables that an import, or its fallback, has bound
 }
 
 // Returns the calls in one function of a page, or in its top level. It follows none of them, and

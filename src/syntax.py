@@ -113,6 +113,13 @@ def is_star(node):
     return isinstance(node, ast.ImportFrom) and node.names[0].name == "*"
 
 
+def import_fallbacks(node):
+    """Returns the variables that are assigned in the handlers of a `try` around an import."""
+    if isinstance(node, (ast.Try, ast.TryStar)) and any(isinstance(each, ast.alias) for each in own_nodes(node.body)):
+        return [each for each in own_nodes(node.handlers) if variable(each) and bound_name(each)]
+    return []
+
+
 def replace_statements(tree, replacement):
     """Swaps each statement for the list of them that `replacement` returns, the innermost first."""
     for node in reversed(list(ast.walk(tree))):
@@ -865,10 +872,10 @@ class ModuleReader:
                 binders[name].append(node)
                 self.bind(names, name, Global(node.lineno, bindings.get(node, Binding.unknown([]))))
 
-        choices = {}
+        choices, fallbacks = {}, {each for node in nodes for each in import_fallbacks(node)}
         for name, own in binders.items():
             left = [each for each in own if each in last.get(name, ())]
-            if len(left) > 1 and any(isinstance(each, ast.alias) for each in left):
+            if len(left) > 1 and any(isinstance(each, ast.alias) or each in fallbacks for each in left):
                 choices[name] = [bindings.get(each, Binding.unknown([])) for each in (own if name in read_early else left)]
 
         for name in self.declared(ast.Global, self.tree):
@@ -1240,10 +1247,11 @@ class Scope:
             case ast.Try() | ast.TryStar():
                 handlers = [[self.catching(each), *self.block(each.body)] for each in node.handlers]
                 blocks = self.block(node.body), handlers, self.block(node.orelse), self.block(node.finalbody)
-                yield Statement.attempt(Attempt(*blocks, are_key_errors(each.type for each in node.handlers)))
+                fallbacks = [bound_name(each) for each in import_fallbacks(node)]
+                yield Statement.attempt(Attempt(*blocks, are_key_errors(each.type for each in node.handlers), fallbacks))
             case ast.With([ast.withitem(ast.Call(callee, caught, []), None)], body) if is_named(callee, "suppress"):
                 yield Statement.evaluate(self.opaque(callee, [callee, *caught]))
-                yield Statement.attempt(Attempt(self.block(body), [[]], [], [], are_key_errors(caught)))
+                yield Statement.attempt(Attempt(self.block(body), [[]], [], [], are_key_errors(caught), []))
             case ast.With(items, body) | ast.AsyncWith(items, body):
                 for item in items:
                     targets = [self.target(item.optional_vars)] if item.optional_vars else []

@@ -107,6 +107,7 @@ pub data Attempt {
   otherwise: List<Statement>,
   cleanup: List<Statement>,
   is_only_for_missing_keys: Bool,
+  import_fallbacks: List<Text>,  // the names that its handlers assign, if its body has an import
 }
 
 pub type Target =
