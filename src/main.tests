@@ -1,6 +1,30 @@
 // These tests run the real main on a simulated machine.
 import server/scenarios { CommandResult, run_command }
 
+// Runs the command among just these files.
+fn run_among(files: [(Str, Str)], command: Str) -> CommandResult {
+  var result = CommandResult {}
+  scenarios.run(main, autostart: false, () => {
+    for (name, code) in files { scenarios.write_file(name, code) }
+    result = run_command(command)
+  })
+
+  result
+}
+
+// The lines about a page, and the last line of the output.
+data Review { said: Text = "", total: Text }
+
+// Checks this page against the helpers in `kit`, and expects an exit code that fits what's said.
+fn review_of(page: Str, kit: [(Str, Str)], helpers: Str = "kit.py") -> Review {
+  result = run_among(kit + [("page.py", page)], "{helpers} page.py")
+  lines = result.stdout.lines()
+  said = lines.filter(line => line.starts_with("page.py:")).join("\n")
+  expect result.exit_code
+    == if said.contains("not checked") { 2 } else if said.is_empty() { 0 } else { 1 }
+  Review { said, total: lines.last() else "" }
+}
+
 const example: [(Str, [u8])] = embed "../example/"
 
 const lists = """
@@ -161,16 +185,8 @@ test "code with too many paths is said to be, and nothing is guessed about it" w
   })
 }
 
-fn expect_result(kit: Str, command: Str, expected: CommandResult) {
-  with_site(() => {
-    scenarios.write_file("kit.py", kit)
-    scenarios.write_file(
-      "page.py",
-      "from kit import button\nbutton(\"Apply\", size=14)\nbutton(\"Visit\", color=\"green\")\n",
-    )
-    expect run_command(command) == expected
-  })
-}
+const buttons_page =
+  "from kit import button\nbutton(\"Apply\", size=14)\nbutton(\"Visit\", color=\"green\")\n"
 
 test "a special case's default is shown beside the ordinary one" with scenarios {
   kit = `
@@ -204,7 +220,7 @@ test "a special case's default is shown beside the ordinary one" with scenarios 
       Any other name is refused.
 
     """
-  expect_result(kit, "kit.py", CommandResult { stdout })
+  expect run_among([("kit.py", kit)], "kit.py") == CommandResult { stdout }
 }
 
 test "a second name for an option doesn't hide its default" with scenarios {
@@ -239,7 +255,7 @@ test "a second name for an option doesn't hide its default" with scenarios {
       Any other name is refused.
 
     """
-  expect_result(kit, "kit.py", CommandResult { stdout })
+  expect run_among([("kit.py", kit)], "kit.py") == CommandResult { stdout }
 }
 
 test "an option that's only looked for may be unset" with scenarios {
@@ -270,7 +286,7 @@ test "an option that's only looked for may be unset" with scenarios {
       Any other name is swallowed.
 
     """
-  expect_result(kit, "kit.py", CommandResult { stdout })
+  expect run_among([("kit.py", kit)], "kit.py") == CommandResult { stdout }
 }
 
 test "an empty default is shown unless a wrapper always fills it in" with scenarios {
@@ -310,7 +326,7 @@ test "an empty default is shown unless a wrapper always fills it in" with scenar
       Any other name is refused.
 
     """
-  expect_result(kit, "kit.py", CommandResult { stdout })
+  expect run_among([("kit.py", kit)], "kit.py") == CommandResult { stdout }
 }
 
 test "an empty default that's always replaced isn't shown" with scenarios {
@@ -338,7 +354,7 @@ test "an empty default that's always replaced isn't shown" with scenarios {
       Any other name is refused.
 
     """
-  expect_result(kit, "kit.py", CommandResult { stdout })
+  expect run_among([("kit.py", kit)], "kit.py") == CommandResult { stdout }
 }
 
 test "a parameter that's only checked for and handed on may be swallowed" with scenarios {
@@ -369,7 +385,8 @@ test "a parameter that's only checked for and handed on may be swallowed" with s
     Checked 2 calls on 1 page, and found 1 problem.
 
     """
-  expect_result(kit, "kit.py page.py", CommandResult { exit_code: 1, stdout })
+  expect run_among([("kit.py", kit), ("page.py", buttons_page)], "kit.py page.py")
+    == CommandResult { exit_code: 1, stdout }
 }
 
 test "an entry that's only checked for and handed on may be swallowed" with scenarios {
@@ -400,7 +417,8 @@ test "an entry that's only checked for and handed on may be swallowed" with scen
     Checked 2 calls on 1 page, and found 1 problem.
 
     """
-  expect_result(kit, "kit.py page.py", CommandResult { exit_code: 1, stdout })
+  expect run_among([("kit.py", kit), ("page.py", buttons_page)], "kit.py page.py")
+    == CommandResult { exit_code: 1, stdout }
 }
 
 test "an option whose check changes something else is in use" with scenarios {
@@ -432,7 +450,8 @@ test "an option whose check changes something else is in use" with scenarios {
     Checked 2 calls on 1 page, and found 0 problems.
 
     """
-  expect_result(kit, "kit.py page.py", CommandResult { stdout })
+  expect run_among([("kit.py", kit), ("page.py", buttons_page)], "kit.py page.py")
+    == CommandResult { stdout }
 }
 
 test "an option is in use if a loop acts on its name alone" with scenarios {
@@ -455,15 +474,8 @@ test "an option is in use if a loop acts on its name alone" with scenarios {
     Checked 2 calls on 1 page, and found 1 problem.
 
     """
-  expect_result(kit, "kit.py page.py", CommandResult { exit_code: 1, stdout })
-}
-
-// Runs the command among just these files.
-fn expect_run(files: [(Str, Str)], command: Str, expected: CommandResult) {
-  scenarios.run(main, autostart: false, () => {
-    for (name, code) in files { scenarios.write_file(name, code) }
-    expect run_command(command) == expected
-  })
+  expect run_among([("kit.py", kit), ("page.py", buttons_page)], "kit.py page.py")
+    == CommandResult { exit_code: 1, stdout }
 }
 
 test "a page whose helpers come from a module that wasn't read is said to be unchecked"
@@ -509,11 +521,14 @@ test "a page whose helpers come from a module that wasn't read is said to be unc
     Checked 1 call on 4 pages, and found 1 problem.
 
     """
-  expect_run(
-    [("kit.py", kit), ("pages/a.py", a), ("pages/b.py", b), ("pages/c.py", c), ("pages/d.py", d)],
-    "kit.py pages",
-    CommandResult { exit_code: 2, stdout },
-  )
+  files = [
+    ("kit.py", kit),
+    ("pages/a.py", a),
+    ("pages/b.py", b),
+    ("pages/c.py", c),
+    ("pages/d.py", d),
+  ]
+  expect run_among(files, "kit.py pages") == CommandResult { exit_code: 2, stdout }
 }
 
 test "nothing is said of a page that has a checked call, or calls no helper's name" with scenarios {
@@ -555,14 +570,18 @@ test "nothing is said of a page that has a checked call, or calls no helper's na
     Checked 1 call on 4 pages, and found 0 problems.
 
     """
-  expect_run(
-    [("kit.py", kit), ("pages/a.py", a), ("pages/b.py", b), ("pages/c.py", c), ("pages/d.py", d)],
-    "kit.py pages",
-    CommandResult { stdout },
-  )
+  files = [
+    ("kit.py", kit),
+    ("pages/a.py", a),
+    ("pages/b.py", b),
+    ("pages/c.py", c),
+    ("pages/d.py", d),
+  ]
+  expect run_among(files, "kit.py pages") == CommandResult { stdout }
 }
 
 const tag = "def tag(text, color='black', **rest): return f'\{text} \{color}'"
+const tag_kit: List<(Str, Str)> = [("kit.py", tag)]
 
 test "a call that's checked if its module is read is said to be unchecked if it isn't"
     with scenarios {
@@ -613,26 +632,11 @@ test "a call that's checked if its module is read is said to be unchecked if it 
   })
 }
 
-// Returns what's said of this page, apart from the last line, where `tag` is the only helper.
-fn said_of(page: Str, command: Str = "kit.py page.py") -> Text {
-  var said = ""
-  scenarios.run(main, autostart: false, () => {
-    scenarios.write_file("kit.py", tag)
-    scenarios.write_file("page.py", page)
-    result = run_command(command)
-    said = result.stdout.lines().filter(line => line.starts_with("page.py:")).join("\n")
-    expect result.exit_code
-      == if said.contains("not checked") { 2 } else if said.is_empty() { 0 } else { 1 }
-  })
-
-  said
-}
-
 test "a helper's name that may come from either of two places is said to be unchecked"
     with scenarios {
   page =
     "try: from sitekit import tag\nexcept ImportError: {each("tag = None", "from old import tag")}"
-  expect said_of("{page}\n{each("", "def page(): ")}tag('a')")
+  expect review_of("{page}\n{each("", "def page(): ")}tag('a')", tag_kit).said
     == "page.py:3: not checked: tag comes from a module that wasn't read."
 }
 
@@ -649,15 +653,15 @@ test "a helper's name isn't mentioned unless it's called, from an unread module,
     "from sitekit import *\nphoto = load()\ndef page(): photo.tag('a')",
     "from sitekit import *\nfrom kit import *\ntag('a')",
   )
-  expect said_of(page) == ""
-  expect said_of("from sitekit import tag\ntag('a')", ". page.py") == ""
+  expect review_of(page, tag_kit).said == ""
+  expect review_of("from sitekit import tag\ntag('a')", tag_kit, ".").said == ""
 }
 
 test "an unread module is sorted among the other reasons not to check" with scenarios {
   set_time_limit(120s)
   tangled = "def page(): return [use(a, b, c, d) for a in N for b in N for c in N for d in N]"
   page = "from sitekit import tag\ntag('a')\n{tangled}\nN = ({"0, ".repeat(200)})"
-  expect said_of(page).lines() == [
+  expect review_of(page, tag_kit).said.lines() == [
     "page.py:2: not checked: tag comes from a module that wasn't read.",
     "page.py:3: not checked: the code is too tangled to follow.",
   ]
@@ -732,7 +736,7 @@ test "a table that a function is handed and changes has no known defaults" with 
       Any other name is swallowed.
 
     """
-  expect_run([("kit.py", kit)], "kit.py", CommandResult { stdout })
+  expect run_among([("kit.py", kit)], "kit.py") == CommandResult { stdout }
 }
 
 test "a near miss is misspelled if its bundle is only tested for emptiness" with scenarios {
@@ -791,10 +795,8 @@ test "a near miss is misspelled if its bundle is only tested for emptiness" with
     Checked 5 calls on 1 page, and found 2 problems.
 
     """
-  expect_run([("kit.py", kit), ("page.py", page)], "kit.py page.py", CommandResult {
-    exit_code: 1,
-    stdout,
-  })
+  expect run_among([("kit.py", kit), ("page.py", page)], "kit.py page.py")
+    == CommandResult { exit_code: 1, stdout }
 }
 
 test "an option is in use if it's in a dictionary that's raised later" with scenarios {
@@ -825,10 +827,8 @@ test "an option is in use if it's in a dictionary that's raised later" with scen
     Checked 2 calls on 1 page, and found 1 problem.
 
     """
-  expect_run([("kit.py", kit), ("page.py", page)], "kit.py page.py", CommandResult {
-    exit_code: 1,
-    stdout,
-  })
+  expect run_among([("kit.py", kit), ("page.py", page)], "kit.py page.py")
+    == CommandResult { exit_code: 1, stdout }
 }
 
 test "an option isn't swallowed if it reaches a generator that was made earlier" with scenarios {
@@ -870,10 +870,8 @@ test "an option isn't swallowed if it reaches a generator that was made earlier"
     Checked 3 calls on 1 page, and found 1 problem.
 
     """
-  expect_run([("kit.py", kit), ("page.py", page)], "kit.py page.py", CommandResult {
-    exit_code: 1,
-    stdout,
-  })
+  expect run_among([("kit.py", kit), ("page.py", page)], "kit.py page.py")
+    == CommandResult { exit_code: 1, stdout }
 }
 
 test "the options that a partial fixes are checked inside a page's function" with scenarios {
@@ -907,10 +905,8 @@ test "the options that a partial fixes are checked inside a page's function" wit
     Checked 3 calls on 1 page, and found 2 problems.
 
     """
-  expect_run([("kit.py", kit), ("page.py", page)], "kit.py page.py", CommandResult {
-    exit_code: 1,
-    stdout,
-  })
+  expect run_among([("kit.py", kit), ("page.py", page)], "kit.py page.py")
+    == CommandResult { exit_code: 1, stdout }
 }
 
 test "a partial is checked and counted wherever it's written, as it is at the top level"
@@ -958,11 +954,13 @@ test "a partial is checked and counted wherever it's written, as it is at the to
 
 test "only Python's own partial is checked, however it's imported" with scenarios {
   making = "def page(): return partial(tag, colr=1)"
-  expect said_of("from kit import tag; from templates import {each("partial", "*")}\n{making}")
-    == ""
-  expect said_of("from kit import tag; from functools import *\n{making}")
+  expect review_of(
+    "from kit import tag; from templates import {each("partial", "*")}\n{making}",
+    tag_kit,
+  ).said == ""
+  expect review_of("from kit import tag; from functools import *\n{making}", tag_kit).said
     .starts_with("page.py:2: misspelled")
-  expect said_of("from sitekit import tag; from functools import partial\n{making}")
+  expect review_of("from sitekit import tag; from functools import partial\n{making}", tag_kit).said
     == "page.py:2: not checked: tag comes from a module that wasn't read."
 }
 
@@ -1010,7 +1008,7 @@ test "one super() leads to different places for different classes" with scenario
       Any other name is refused.
 
     """
-  expect_run([("kit.py", kit)], "kit.py", CommandResult { stdout })
+  expect run_among([("kit.py", kit)], "kit.py") == CommandResult { stdout }
 }
 
 test "a class's list is in its place among the functions, and its methods follow it"
@@ -1060,7 +1058,7 @@ test "a class's list is in its place among the functions, and its methods follow
       Any other name is refused.
 
     """
-  expect_run([("kit.py", kit)], "kit.py", CommandResult { stdout })
+  expect run_among([("kit.py", kit)], "kit.py") == CommandResult { stdout }
 }
 
 test "a value in a class's body comes from the nearest class, unless it can be set again"
@@ -1125,7 +1123,7 @@ test "a value in a class's body comes from the nearest class, unless it can be s
       Any other name is refused.
 
     """
-  expect_run([("kit.py", kit)], "kit.py", CommandResult { stdout })
+  expect run_among([("kit.py", kit)], "kit.py") == CommandResult { stdout }
 }
 
 test "options are followed through super(), and making a class is checked" with scenarios {
@@ -1182,10 +1180,8 @@ test "options are followed through super(), and making a class is checked" with 
     Checked 4 calls on 1 page, and found 3 problems.
 
     """
-  expect_run([("kit.py", kit), ("page.py", page)], "kit.py page.py", CommandResult {
-    exit_code: 1,
-    stdout,
-  })
+  expect run_among([("kit.py", kit), ("page.py", page)], "kit.py page.py")
+    == CommandResult { exit_code: 1, stdout }
 }
 
 test "an inherited method has a list for each class, and its calls are checked" with scenarios {
@@ -1257,11 +1253,8 @@ test "an inherited method has a list for each class, and its calls are checked" 
     Checked 6 calls on 1 page, and found 2 problems.
 
     """
-  expect_run(
-    [("kit/base.py", base), ("kit/cards.py", cards), ("page.py", page)],
-    "kit page.py",
-    CommandResult { exit_code: 1, stdout },
-  )
+  files = [("kit/base.py", base), ("kit/cards.py", cards), ("page.py", page)]
+  expect run_among(files, "kit page.py") == CommandResult { exit_code: 1, stdout }
 }
 
 test "a class method makes the class that it's called on" with scenarios {
@@ -1334,10 +1327,8 @@ test "a class method makes the class that it's called on" with scenarios {
     Checked 4 calls on 1 page, and found 3 problems.
 
     """
-  expect_run([("kit.py", kit), ("page.py", page)], "kit.py page.py", CommandResult {
-    exit_code: 1,
-    stdout,
-  })
+  expect run_among([("kit.py", kit), ("page.py", page)], "kit.py page.py")
+    == CommandResult { exit_code: 1, stdout }
 }
 
 test "an unread base, a stored bundle and an uncertain object are unknown code" with scenarios {
@@ -1394,7 +1385,8 @@ test "an unread base, a stored bundle and an uncertain object are unknown code" 
     Checked 2 calls on 1 page, and found 0 problems.
 
     """
-  expect_run([("kit.py", kit), ("page.py", page)], "kit.py page.py", CommandResult { stdout })
+  expect run_among([("kit.py", kit), ("page.py", page)], "kit.py page.py")
+    == CommandResult { stdout }
 }
 
 test "a page's own subclass is checked, and so are its super() calls" with scenarios {
@@ -1448,11 +1440,8 @@ test "a page's own subclass is checked, and so are its super() calls" with scena
     Checked 4 calls on 2 pages, and found 2 problems.
 
     """
-  expect_run(
-    [("kit.py", kit), ("home.py", home), ("news.py", news)],
-    "kit.py home.py news.py",
-    CommandResult { exit_code: 2, stdout },
-  )
+  files = [("kit.py", kit), ("home.py", home), ("news.py", news)]
+  expect run_among(files, "kit.py home.py news.py") == CommandResult { exit_code: 2, stdout }
 }
 
 const tables = `
@@ -1470,18 +1459,10 @@ const tables = `
 
 // Returns the findings for a page that uses those classes, without their places, and its count of
 // calls.
-fn review_of(page: Str) -> Text {
-  var lines = List<Text>()
-  scenarios.run(main, autostart: false, () => {
-    scenarios.write_file("kit.py", tables)
-    scenarios.write_file("page.py", "from kit import Table, Grid, _Hidden\n{page}")
-    for line in run_command("kit.py page.py").stdout.lines() {
-      if line.starts_with("page.py") { lines.push(line.cut(' ').1 else "") }
-      if line.starts_with("Checked") { lines.push(line.words().get(1) else "") }
-    }
-  })
-
-  lines.join(" ")
+fn brief_on_tables(page: Str) -> Text {
+  review = review_of("from kit import Table, Grid, _Hidden\n{page}", [("kit.py", tables)])
+  unplaced = review.said.lines().map(line => "{line.cut(' ').1 else ""} ")
+  unplaced.join("") + (review.total.words().get(1) else "")
 }
 
 test "a listed method is checked wherever its object's class is certain" with scenarios {
@@ -1495,8 +1476,8 @@ test "a listed method is checked wherever its object's class is certain" with sc
     "class Page: top = lambda self: Grid().row(spn=1)",
     "class Page: parts = \{'top': lambda: Grid().row(spn=1)}",
   )
-  expect review_of(page) == "misspelled: Grid.row has no option 'spn'. Did you mean 'span'? 2"
-  expect review_of(page.replace("spn", "span")) == "2"
+  expect brief_on_tables(page) == "misspelled: Grid.row has no option 'spn'. Did you mean 'span'? 2"
+  expect brief_on_tables(page.replace("spn", "span")) == "2"
 }
 
 test "other calls of methods are neither checked nor counted" with scenarios {
@@ -1510,13 +1491,14 @@ test "other calls of methods are neither checked nor counted" with scenarios {
     ("class Own:\n  def __init__(self, **kw): super().__init__(a=1)\nOwn(a=1)", "0"),
     ("_Hidden(bordr=1).row(algn=1)", "0"),
   )
-  expect review_of(page) == count
+  expect brief_on_tables(page) == count
 }
 
 test "a method that's called on its class is judged by the object that it's given" with scenarios {
-  expect review_of("Table.row(Grid(), span=1)") == "2"
-  expect review_of("def page(t): Table.row(t, span=1)") == "1"
-  expect review_of("Table.row(Table(), span=1)") == "misspelled: Table.row has no option 'span'. 2"
+  expect brief_on_tables("Table.row(Grid(), span=1)") == "2"
+  expect brief_on_tables("def page(t): Table.row(t, span=1)") == "1"
+  expect brief_on_tables("Table.row(Table(), span=1)")
+    == "misspelled: Table.row has no option 'span'. 2"
 }
 
 test "a super() call is reported against its base, and traced with the subclass's overrides"
@@ -1524,22 +1506,24 @@ test "a super() call is reported against its base, and traced with the subclass'
   own =
     "class Mix: pass\nclass Own(Mix, Grid):\n  def _cell(self, unit=1): str(unit)\n  def go(self): "
   parent = each("super()", "super(Own, self)")
-  expect review_of("{own}{parent}.row(unit=1); {parent}.close(rul=1)") == "1"
-  expect review_of("{own}{parent}.row(span=1)") == "misspelled: Grid.row has no option 'span'. 1"
-  expect review_of("{own}{parent}.__init__(1, border=1)")
+  expect brief_on_tables("{own}{parent}.row(unit=1); {parent}.close(rul=1)") == "1"
+  expect brief_on_tables("{own}{parent}.row(span=1)")
+    == "misspelled: Grid.row has no option 'span'. 1"
+  expect brief_on_tables("{own}{parent}.__init__(1, border=1)")
     == "supplied twice: Grid already gets 'border' from another argument. 1"
 }
 
 test "a subclass is checked inside a page's function too" with scenarios {
-  expect review_of("def page():\n  from kit import Grid\n  class Own(Grid): pass\n  Own(shade=1)")
-    == "misspelled: Own has no option 'shade'. 1"
+  expect brief_on_tables(
+    "def page():\n  from kit import Grid\n  class Own(Grid): pass\n  Own(shade=1)"
+  ) == "misspelled: Own has no option 'shade'. 1"
 }
 
 test "an option that's supplied twice names each method by the class it's written in"
     with scenarios {
-  expect review_of("Grid.plain(border=1)")
+  expect brief_on_tables("Grid.plain(border=1)")
     == "supplied twice: Table.plain already passes 'border' to Table.__init__. 1"
-  expect review_of("Grid(1, border=1)")
+  expect brief_on_tables("Grid(1, border=1)")
     == "supplied twice: Grid already gets 'border' from another argument. 1"
 }
 
@@ -1550,9 +1534,10 @@ test "a page isn't checked if its class comes from a module that wasn't read" wi
     "class Own(site.Table): pass\nOwn(bordr=1)",
     "class Own(site.Table):\n  def __init__(self): super().__init__(bordr=1)",
   )
-  expect review_of("import site\n{page}")
+  expect brief_on_tables("import site\n{page}")
     == "not checked: Table comes from a module that wasn't read. 0"
-  expect review_of("import site\nsite.row(algn=1); site.Sheet.plain(); site.Table.close()") == "0"
+  expect brief_on_tables("import site\nsite.row(algn=1); site.Sheet.plain(); site.Table.close()")
+    == "0"
 }
 
 test "options that are stored side by side keep their own defaults" with scenarios {
@@ -1583,7 +1568,7 @@ test "options that are stored side by side keep their own defaults" with scenari
       Any other name is refused.
 
     """
-  expect_run([("kit.py", kit)], "kit.py", CommandResult { stdout })
+  expect run_among([("kit.py", kit)], "kit.py") == CommandResult { stdout }
 }
 
 test "options that are looped over keep their own defaults" with scenarios {
@@ -1621,7 +1606,7 @@ test "options that are looped over keep their own defaults" with scenarios {
       Any other name is refused.
 
     """
-  expect_run([("kit.py", kit)], "kit.py", CommandResult { stdout })
+  expect run_among([("kit.py", kit)], "kit.py") == CommandResult { stdout }
 }
 
 test "a fallback that's stored on an object is the default" with scenarios {
@@ -1653,7 +1638,7 @@ test "a fallback that's stored on an object is the default" with scenarios {
       Any other name is refused.
 
     """
-  expect_run([("kit.py", kit)], "kit.py", CommandResult { stdout })
+  expect run_among([("kit.py", kit)], "kit.py") == CommandResult { stdout }
 }
 
 test "a stored fallback is found however it's written" with scenarios {
@@ -1683,7 +1668,7 @@ test "a stored fallback is found however it's written" with scenarios {
       Any other name is refused.
 
     """
-  expect_run([("kit.py", kit)], "kit.py", CommandResult { stdout })
+  expect run_among([("kit.py", kit)], "kit.py") == CommandResult { stdout }
 }
 
 test "a stored fallback may come from the class's body" with scenarios {
@@ -1713,7 +1698,7 @@ test "a stored fallback may come from the class's body" with scenarios {
       Any other name is refused.
 
     """
-  expect_run([("kit.py", kit)], "kit.py", CommandResult { stdout })
+  expect run_among([("kit.py", kit)], "kit.py") == CommandResult { stdout }
 }
 
 test "a fallback may be stored in an entry, or on another object" with scenarios {
@@ -1744,7 +1729,7 @@ test "a fallback may be stored in an entry, or on another object" with scenarios
       Any other name is refused.
 
     """
-  expect_run([("kit.py", kit)], "kit.py", CommandResult { stdout })
+  expect run_among([("kit.py", kit)], "kit.py") == CommandResult { stdout }
 }
 
 test "an option that's unpacked keeps its default" with scenarios {
@@ -1777,7 +1762,7 @@ test "an option that's unpacked keeps its default" with scenarios {
       Any other name is refused.
 
     """
-  expect_run([("kit.py", kit)], "kit.py", CommandResult { stdout })
+  expect run_among([("kit.py", kit)], "kit.py") == CommandResult { stdout }
 }
 
 test "a page's call of its base's __init__ by name is checked" with scenarios {
@@ -1807,10 +1792,8 @@ test "a page's call of its base's __init__ by name is checked" with scenarios {
     Checked 2 calls on 1 page, and found 1 problem.
 
     """
-  expect_run([("kit.py", kit), ("page.py", page)], "kit.py page.py", CommandResult {
-    exit_code: 1,
-    stdout,
-  })
+  expect run_among([("kit.py", kit), ("page.py", page)], "kit.py page.py")
+    == CommandResult { exit_code: 1, stdout }
 }
 
 test "a base's __init__ that's called by name is judged as its super() call is" with scenarios {
@@ -1824,21 +1807,22 @@ test "a base's __init__ that's called by name is judged as its super() call is" 
   base = (class.cut_last('(').1 else "").trim_suffix("):").trim_prefix("Bare, ")
   arguments = each("border=1", "bordr=1", "1, border=1", "*more, **kw", "**\{'self': 1}")
   page = "{class}\n  def {each("__init__", "reset")}(this, *more, **kw): "
-  expect review_of("{page}{base}.__init__(this, {arguments})")
-    == review_of("{page}super().__init__({arguments})")
+  expect brief_on_tables("{page}{base}.__init__(this, {arguments})")
+    == brief_on_tables("{page}super().__init__({arguments})")
 }
 
 test "a base's __init__ is reported against the class that's named, and goes on by the page's order"
     with scenarios {
   own = "class Own(Grid):\n  def __init__(self): "
-  expect review_of("{own}Table.__init__(self, shade=1)")
+  expect brief_on_tables("{own}Table.__init__(self, shade=1)")
     == "misspelled: Table has no option 'shade'. 1"
 
   first = "class First(Table):\n  def __init__(self, **kw): super().__init__(**kw)\n"
   second = "class Second(Table):\n  def __init__(self, shade=0): str(shade)\n"
   both = "class Own(First, Second):\n  def __init__(self): First.__init__(self, "
-  expect review_of("{first}{second}{both}shade=1)") == "2"
-  expect review_of("{first}{second}{both}color=1)") == "misspelled: First has no option 'color'. 2"
+  expect brief_on_tables("{first}{second}{both}shade=1)") == "2"
+  expect brief_on_tables("{first}{second}{both}color=1)")
+    == "misspelled: First has no option 'color'. 2"
 }
 
 test "other calls of an __init__ by name are neither checked nor counted" with scenarios {
@@ -1853,7 +1837,7 @@ test "other calls of an __init__ by name are neither checked nor counted" with s
     "class Bare: pass\nclass Own(Bare, Table):\n  def __init__(self): Bare.__init__(self, bordr=1)",
     "import site\nclass Own:\n  def __init__(self): site.Table.__init__(self, bordr=1)",
   )
-  expect review_of(page) == "0"
+  expect brief_on_tables(page) == "0"
 }
 
 test "an option that's tested isn't reported because of what a stored value was before a call"
@@ -1866,7 +1850,7 @@ test "an option that's tested isn't reported because of what a stored value was 
       if not node.size:
         if size: show('sized')
     `
-  expect review_of("{own}\nbox(node, size=n)") == "1"
+  expect brief_on_tables("{own}\nbox(node, size=n)") == "1"
 }
 
 test "an option that's added to under a condition keeps its default" with scenarios {
@@ -1896,7 +1880,7 @@ test "an option that's added to under a condition keeps its default" with scenar
       Any other name is refused.
 
     """
-  expect_run([("kit.py", kit)], "kit.py", CommandResult { stdout })
+  expect run_among([("kit.py", kit)], "kit.py") == CommandResult { stdout }
 }
 
 test "a value that's worked out from an option isn't its default, but a replacement is"
@@ -1933,7 +1917,7 @@ test "a value that's worked out from an option isn't its default, but a replacem
       Any other name is refused.
 
     """
-  expect_run([("kit.py", kit)], "kit.py", CommandResult { stdout })
+  expect run_among([("kit.py", kit)], "kit.py") == CommandResult { stdout }
 }
 
 test "a stored option that's changed under a condition keeps its default" with scenarios {
@@ -1957,7 +1941,7 @@ test "a stored option that's changed under a condition keeps its default" with s
       Any other name is refused.
 
     """
-  expect_run([("kit.py", kit)], "kit.py", CommandResult { stdout })
+  expect run_among([("kit.py", kit)], "kit.py") == CommandResult { stdout }
 }
 
 test "an option doesn't default to one that falls back on it" with scenarios {
@@ -1986,7 +1970,7 @@ test "an option doesn't default to one that falls back on it" with scenarios {
       Any other name is refused.
 
     """
-  expect_run([("kit.py", kit)], "kit.py", CommandResult { stdout })
+  expect run_among([("kit.py", kit)], "kit.py") == CommandResult { stdout }
 }
 
 test "only two names for one thing are shown as each other's default" with scenarios {
@@ -2017,7 +2001,7 @@ test "only two names for one thing are shown as each other's default" with scena
       Any other name is refused.
 
     """
-  expect_run([("kit.py", kit)], "kit.py", CommandResult { stdout })
+  expect run_among([("kit.py", kit)], "kit.py") == CommandResult { stdout }
 }
 
 test "a fallback is the default even if a given value is converted" with scenarios {
@@ -2052,7 +2036,7 @@ test "a fallback is the default even if a given value is converted" with scenari
       Any other name is refused.
 
     """
-  expect_run([("kit.py", kit)], "kit.py", CommandResult { stdout })
+  expect run_among([("kit.py", kit)], "kit.py") == CommandResult { stdout }
 }
 
 test "an entry's fallback is found beside a conversion, and its page is checked as before"
@@ -2084,10 +2068,8 @@ test "an entry's fallback is found beside a conversion, and its page is checked 
     Checked 2 calls on 1 page, and found 1 problem.
 
     """
-  expect_run([("kit.py", kit), ("page.py", page)], "kit.py page.py", CommandResult {
-    exit_code: 1,
-    stdout,
-  })
+  expect run_among([("kit.py", kit), ("page.py", page)], "kit.py page.py")
+    == CommandResult { exit_code: 1, stdout }
 }
 
 test "an option that wins in one row is no default if the other has a use in another row"
@@ -2115,7 +2097,7 @@ test "an option that wins in one row is no default if the other has a use in ano
       Any other name is refused.
 
     """
-  expect_run([("kit.py", kit)], "kit.py", CommandResult { stdout })
+  expect run_among([("kit.py", kit)], "kit.py") == CommandResult { stdout }
 }
 
 const timed = `
@@ -2166,7 +2148,7 @@ test "a helper with one of our own decorators keeps its list, and so does the on
       Any other name is refused.
 
     """
-  expect_run([("kit.py", "{timed}\n{kit}")], "kit.py", CommandResult { stdout })
+  expect run_among([("kit.py", "{timed}\n{kit}")], "kit.py") == CommandResult { stdout }
 }
 
 test "pages are checked through a decorator from another file" with scenarios {
@@ -2218,11 +2200,8 @@ test "pages are checked through a decorator from another file" with scenarios {
     Checked 5 calls on 1 page, and found 4 problems.
 
     """
-  expect_run(
-    [("kit/tools.py", timed), ("kit/widgets.py", widgets), ("pages/home.py", home)],
-    "kit pages",
-    CommandResult { exit_code: 1, stdout },
-  )
+  files = [("kit/tools.py", timed), ("kit/widgets.py", widgets), ("pages/home.py", home)]
+  expect run_among(files, "kit pages") == CommandResult { exit_code: 1, stdout }
 }
 
 test "methods keep their lists under a decorator of the usual shape" with scenarios {
@@ -2295,10 +2274,8 @@ test "methods keep their lists under a decorator of the usual shape" with scenar
     Checked 6 calls on 1 page, and found 3 problems.
 
     """
-  expect_run([("kit.py", kit), ("page.py", page)], "kit.py page.py", CommandResult {
-    exit_code: 1,
-    stdout,
-  })
+  expect run_among([("kit.py", kit), ("page.py", page)], "kit.py page.py")
+    == CommandResult { exit_code: 1, stdout }
 }
 
 test "a decorated helper is still incomplete if its own options reach unknown code" with scenarios {
@@ -2329,11 +2306,8 @@ test "a decorated helper is still incomplete if its own options reach unknown co
     Checked 1 call on 1 page, and found 0 problems.
 
     """
-  expect_run(
-    [("kit.py", "import requests\n{timed}\n{kit}"), ("page.py", page)],
-    "kit.py page.py",
-    CommandResult { stdout },
-  )
+  files = [("kit.py", "import requests\n{timed}\n{kit}"), ("page.py", page)]
+  expect run_among(files, "kit.py page.py") == CommandResult { stdout }
 }
 
 test "a decorator with arguments, or from a library, is still unknown code" with scenarios {
@@ -2385,11 +2359,8 @@ test "a decorator with arguments, or from a library, is still unknown code" with
     Checked 2 calls on 1 page, and found 0 problems.
 
     """
-  expect_run(
-    [("kit.py", "import cachelib\n{timed}\n{kit}"), ("page.py", page)],
-    "kit.py page.py",
-    CommandResult { stdout },
-  )
+  files = [("kit.py", "import cachelib\n{timed}\n{kit}"), ("page.py", page)]
+  expect run_among(files, "kit.py page.py") == CommandResult { stdout }
 }
 
 test "a helper may have several decorators, and one may work with its result" with scenarios {
@@ -2443,11 +2414,8 @@ test "a helper may have several decorators, and one may work with its result" wi
     Checked 2 calls on 1 page, and found 1 problem.
 
     """
-  expect_run(
-    [("kit/tools.py", "{timed}\n{tools}"), ("kit/cards.py", cards), ("page.py", page)],
-    "kit page.py",
-    CommandResult { exit_code: 1, stdout },
-  )
+  files = [("kit/tools.py", "{timed}\n{tools}"), ("kit/cards.py", cards), ("page.py", page)]
+  expect run_among(files, "kit page.py") == CommandResult { exit_code: 1, stdout }
 }
 
 test "a starred value that may be set again is shown by its name" with scenarios {
@@ -2476,7 +2444,8 @@ test "a starred value that may be set again is shown by its name" with scenarios
       Any other name is refused.
 
     """
-  expect_run([("kit/defaults.py", defaults), ("kit/ui.py", ui)], "kit", CommandResult { stdout })
+  expect run_among([("kit/defaults.py", defaults), ("kit/ui.py", ui)], "kit")
+    == CommandResult { stdout }
 }
 
 test "a starred helper with a fallback is unknown code, and its calls aren't checked"
@@ -2524,11 +2493,8 @@ test "a starred helper with a fallback is unknown code, and its calls aren't che
     Checked 1 call on 1 page, and found 0 problems.
 
     """
-  expect_run(
-    [("kit/new.py", newer), ("kit/old.py", older), ("kit/ui.py", ui), ("home.py", home)],
-    "kit home.py",
-    CommandResult { exit_code: 2, stdout },
-  )
+  files = [("kit/new.py", newer), ("kit/old.py", older), ("kit/ui.py", ui), ("home.py", home)]
+  expect run_among(files, "kit home.py") == CommandResult { exit_code: 2, stdout }
 }
 
 test "a page's import with a fallback is only checked if both are one function" with scenarios {
@@ -2572,39 +2538,24 @@ test "a page's import with a fallback is only checked if both are one function" 
     Checked 1 call on 2 pages, and found 1 problem.
 
     """
-  expect_run(
-    [
-      ("kit/new.py", newer),
-      ("kit/old.py", older),
-      ("pages/either.py", either),
-      ("pages/same.py", same),
-    ],
-    "kit pages",
-    CommandResult { exit_code: 2, stdout },
-  )
+  files = [
+    ("kit/new.py", newer),
+    ("kit/old.py", older),
+    ("pages/either.py", either),
+    ("pages/same.py", same),
+  ]
+  expect run_among(files, "kit pages") == CommandResult { exit_code: 2, stdout }
 }
 
-// Returns what's said of this page, where `new` and `old` each have a `button` and a `Card`.
-fn said_beside_two_kits(page: Str) -> Text {
-  kit = `
-    def button(X=1): return f"{X}"
-    class Card:
-        @classmethod
-        def make(cls, X=1, **kw): return button(X=X, **kw)
-    `
-  var said = ""
-  scenarios.run(main, autostart: false, () => {
-    scenarios.write_file("kit/new.py", kit.replace("X", "colour"))
-    scenarios.write_file("kit/old.py", kit.replace("X", "color"))
-    scenarios.write_file("page.py", page)
-    stdout = run_command("kit page.py").stdout
-    said = stdout.lines()
-      .filter(line => line.starts_with("page.py:") or line.starts_with("Checked"))
-      .join("\n")
-  })
-
-  said
-}
+const version = `
+  def button(X=1): return f"{X}"
+  class Card:
+      @classmethod
+      def make(cls, X=1, **kw): return button(X=X, **kw)
+  `
+const new_kit = version.replace("X", "colour")
+const old_kit = version.replace("X", "color")
+const two_kits: List<(Str, Str)> = [("kit/new.py", new_kit), ("kit/old.py", old_kit)]
 
 test "a name that may be more than one function isn't checked, however it's called" with scenarios {
   (imports, call, name) = each(
@@ -2621,29 +2572,29 @@ test "a name that may be more than one function isn't checked, however it's call
   page = "import functools\ntry: {imports.replace("KIT", "new")}\n"
     + "except ImportError: {imports.replace("KIT", each("old", "unread"))}\n"
     + if call.contains("look") { call } else { each("", "def page(): ") + call }
-  expect said_beside_two_kits(page) == """
-    page.py:4: not checked: {name} may be more than one function.
-    Checked 0 calls on 1 page, and found 0 problems.
-    """
+  expect review_of(page, two_kits, "kit") == Review {
+    said: "page.py:4: not checked: {name} may be more than one function.",
+    total: "Checked 0 calls on 1 page, and found 0 problems.",
+  }
 }
 
 test "a page that always exits can still have a name that's more than one function" with scenarios {
   page = "try: from new import *\nexcept ImportError: from old import *\n"
     + each("button(colour=1)\nexit()", "def page(): button(colour=1)\nraise SystemExit(page())")
-  expect said_beside_two_kits(page) == """
-    page.py:3: not checked: button may be more than one function.
-    Checked 0 calls on 1 page, and found 0 problems.
-    """
+  expect review_of(page, two_kits, "kit") == Review {
+    said: "page.py:3: not checked: button may be more than one function.",
+    total: "Checked 0 calls on 1 page, and found 0 problems.",
+  }
 }
 
 test "a call is checked where it's plain which import it follows" with scenarios {
   names = each("*", "button")
   page = "if x():\n  from new import {names}\n  button(colour=1)\n"
     + "else:\n  from old import {names}\n  button(colour=1)"
-  expect said_beside_two_kits(page) == """
-    page.py:6: misspelled: button has no option 'colour'. Did you mean 'color'?
-    Checked 2 calls on 1 page, and found 1 problem.
-    """
+  expect review_of(page, two_kits, "kit") == Review {
+    said: "page.py:6: misspelled: button has no option 'colour'. Did you mean 'color'?",
+    total: "Checked 2 calls on 1 page, and found 1 problem.",
+  }
 }
 
 test "a helper is checked if the page ends without it, or has None" with scenarios {
@@ -2655,15 +2606,16 @@ test "a helper is checked if the page ends without it, or has None" with scenari
   )
   page = "from math import *\ntry: {imports}\nexcept ImportError: {fallback}\n"
     + "{each("", "def page(): ")}{call}(color=1)"
-  expect said_beside_two_kits(page) == """
-    page.py:4: misspelled: button has no option 'color'. Did you mean 'colour'?
-    Checked 1 call on 1 page, and found 1 problem.
-    """
+  expect review_of(page, two_kits, "kit") == Review {
+    said: "page.py:4: misspelled: button has no option 'color'. Did you mean 'colour'?",
+    total: "Checked 1 call on 1 page, and found 1 problem.",
+  }
 }
 
 test "a fallback for a library's function isn't mentioned" with scenarios {
   page = "try: from lib import clean\nexcept ImportError:\n  def clean(**kw): pass\nclean(deep=1)"
-  expect said_beside_two_kits(page) == "Checked 1 call on 1 page, and found 0 problems."
+  expect review_of(page, two_kits, "kit")
+    == Review { total: "Checked 1 call on 1 page, and found 0 problems." }
 }
 
 test "names that are put together are followed as if they were written out" with scenarios {
@@ -2715,10 +2667,8 @@ test "names that are put together are followed as if they were written out" with
     Checked 3 calls on 1 page, and found 1 problem.
 
     """
-  expect_run([("kit.py", kit), ("home.py", home)], "kit.py home.py", CommandResult {
-    exit_code: 1,
-    stdout,
-  })
+  expect run_among([("kit.py", kit), ("home.py", home)], "kit.py home.py")
+    == CommandResult { exit_code: 1, stdout }
 }
 
 test "an option that a page gives by position and a wrapper gives by name is supplied twice"
@@ -2780,10 +2730,8 @@ test "an option that a page gives by position and a wrapper gives by name is sup
     Checked 7 calls on 1 page, and found 3 problems.
 
     """
-  expect_run([("kit.py", kit), ("home.py", home)], "kit.py home.py", CommandResult {
-    exit_code: 1,
-    stdout,
-  })
+  expect run_among([("kit.py", kit), ("home.py", home)], "kit.py home.py")
+    == CommandResult { exit_code: 1, stdout }
 }
 
 test "a match is followed as an if is, in a helper and on a page" with scenarios {
@@ -2839,10 +2787,8 @@ test "a match is followed as an if is, in a helper and on a page" with scenarios
     Checked 4 calls on 1 page, and found 1 problem.
 
     """
-  expect_run([("kit.py", kit), ("home.py", home)], "kit.py home.py", CommandResult {
-    exit_code: 1,
-    stdout,
-  })
+  expect run_among([("kit.py", kit), ("home.py", home)], "kit.py home.py")
+    == CommandResult { exit_code: 1, stdout }
 }
 
 test "a fallback after strip, lower or int is the default if what they give is empty"
@@ -2899,5 +2845,5 @@ test "a fallback after strip, lower or int is the default if what they give is e
       Any other name is refused.
 
     """
-  expect_run([("kit.py", kit)], "kit.py", CommandResult { stdout })
+  expect run_among([("kit.py", kit)], "kit.py") == CommandResult { stdout }
 }
