@@ -2,7 +2,7 @@
 import server/scenarios { CommandResult, run_command }
 
 // Runs the command among just these files.
-fn run_among(files: [(Str, Str)], command: Str) -> CommandResult {
+pub fn run_among(files: [(Str, Str)], command: Str) -> CommandResult {
   var result = CommandResult {}
   scenarios.run(main, autostart: false, () => {
     for (name, code) in files { scenarios.write_file(name, code) }
@@ -13,10 +13,10 @@ fn run_among(files: [(Str, Str)], command: Str) -> CommandResult {
 }
 
 // The lines about a page, and the last line of the output.
-data Review { said: Text = "", total: Text }
+pub data Review { said: Text = "", total: Text }
 
 // Checks this page against the helpers in `kit`, and expects an exit code that fits what's said.
-fn review_of(page: Str, kit: [(Str, Str)], helpers: Str = "kit.py") -> Review {
+pub fn review_of(page: Str, kit: [(Str, Str)], helpers: Str = "kit.py") -> Review {
   result = run_among(kit + [("page.py", page)], "{helpers} page.py")
   lines = result.stdout.lines()
   said = lines.filter(line => line.starts_with("page.py:")).join("\n")
@@ -25,6 +25,8 @@ fn review_of(page: Str, kit: [(Str, Str)], helpers: Str = "kit.py") -> Review {
   Review { said, total: lines.last() else "" }
 }
 
+pub const tag = "def tag(text, color='black', **rest): return f'\{text} \{color}'"
+pub const tag_kit: List<(Str, Str)> = [("kit.py", tag)]
 const example: [(Str, [u8])] = embed "../example/"
 
 const lists = """
@@ -187,175 +189,6 @@ test "code with too many paths is said to be, and nothing is guessed about it" w
 
 const buttons_page =
   "from kit import button\nbutton(\"Apply\", size=14)\nbutton(\"Visit\", color=\"green\")\n"
-
-test "a special case's default is shown beside the ordinary one" with scenarios {
-  kit = `
-    def img(src, width=None, alt=""):
-        out = f'<img src="{src}"'
-        if width is not None:
-            out += f' width="{width}"'
-        if alt:
-            out += f' alt="{alt}"'
-        return out + ">"
-
-    def photo(src, thumb=False, **options):
-        if thumb:
-            options.setdefault("width", 100)
-        return img(src, **options)
-    `
-  stdout = """
-    img (kit.py:1)
-      OPTION  DEFAULT     USED BY
-      alt     ''          img
-      src     (required)  img
-      width   None        img
-      Any other name is refused.
-
-    photo (kit.py:9)
-      OPTION  DEFAULT      USED BY
-      alt     ''           img
-      src     (required)   img
-      thumb   False        photo
-      width   100 or None  img
-      Any other name is refused.
-
-    """
-  expect run_among([("kit.py", kit)], "kit.py") == CommandResult { stdout }
-}
-
-test "a second name for an option doesn't hide its default" with scenarios {
-  kit = `
-    def img(src, width=None, alt=""):
-        out = f'<img src="{src}"'
-        if width is not None:
-            out += f' width="{width}"'
-        if alt:
-            out += f' alt="{alt}"'
-        return out + ">"
-
-    def picture(src, **options):
-        if "label" in options:
-            options["alt"] = options.pop("label")
-        return img(src, **options)
-    `
-  stdout = """
-    img (kit.py:1)
-      OPTION  DEFAULT     USED BY
-      alt     ''          img
-      src     (required)  img
-      width   None        img
-      Any other name is refused.
-
-    picture (kit.py:9)
-      OPTION  DEFAULT                     USED BY
-      alt     '' or (the value of label)  img
-      label   '' or (the value of alt)    img as alt
-      src     (required)                  img
-      width   None                        img
-      Any other name is refused.
-
-    """
-  expect run_among([("kit.py", kit)], "kit.py") == CommandResult { stdout }
-}
-
-test "an option that's only looked for may be unset" with scenarios {
-  kit = `
-    def box(text, **options):
-        out = ""
-        if "icon" in options:
-            out += f"<i>{options['icon']}</i>"
-        return out + text
-
-    def tip(text, warn=False, **options):
-        if warn:
-            options.setdefault("icon", "!")
-        return box(text, **options)
-    `
-  stdout = """
-    box (kit.py:1)
-      OPTION  DEFAULT     USED BY
-      icon    (unset)     box
-      text    (required)  box
-      Any other name is swallowed.
-
-    tip (kit.py:7)
-      OPTION  DEFAULT         USED BY
-      icon    '!' or (unset)  box
-      text    (required)      box
-      warn    False           tip
-      Any other name is swallowed.
-
-    """
-  expect run_among([("kit.py", kit)], "kit.py") == CommandResult { stdout }
-}
-
-test "an empty default is shown unless a wrapper always fills it in" with scenarios {
-  kit = `
-    def caption(text, icon=None):
-        if icon is None:
-            return text
-        return f"<i>{icon}</i>{text}"
-
-    def hint(text, warn=False, **options):
-        if warn:
-            options.setdefault("icon", "!")
-        return caption(text, **options)
-
-    def warning(text, **options):
-        return hint(text, warn=True, **options)
-    `
-  stdout = """
-    caption (kit.py:1)
-      OPTION  DEFAULT     USED BY
-      icon    None        caption
-      text    (required)  caption
-      Any other name is refused.
-
-    hint (kit.py:6)
-      OPTION  DEFAULT      USED BY
-      icon    '!' or None  caption
-      text    (required)   caption
-      warn    False        hint
-      Any other name is refused.
-
-    warning (kit.py:11)
-      OPTION  DEFAULT     USED BY
-      icon    '!'         caption
-      text    (required)  caption
-      Already supplied by a wrapper: warn
-      Any other name is refused.
-
-    """
-  expect run_among([("kit.py", kit)], "kit.py") == CommandResult { stdout }
-}
-
-test "an empty default that's always replaced isn't shown" with scenarios {
-  kit = `
-    def rule(width=None):
-        if width is None:
-            width = 600
-        return f'<hr width="{width}">'
-
-    def divider(short=False, **options):
-        if short:
-            options.setdefault("width", 100)
-        return rule(**options)
-    `
-  stdout = """
-    rule (kit.py:1)
-      OPTION  DEFAULT  USED BY
-      width   600      rule
-      Any other name is refused.
-
-    divider (kit.py:6)
-      OPTION  DEFAULT     USED BY
-      short   False       divider
-      width   600 or 100  rule
-      Any other name is refused.
-
-    """
-  expect run_among([("kit.py", kit)], "kit.py") == CommandResult { stdout }
-}
 
 test "a parameter that's only checked for and handed on may be swallowed" with scenarios {
   kit = `
@@ -579,9 +412,6 @@ test "nothing is said of a page that has a checked call, or calls no helper's na
   ]
   expect run_among(files, "kit.py pages") == CommandResult { stdout }
 }
-
-const tag = "def tag(text, color='black', **rest): return f'\{text} \{color}'"
-const tag_kit: List<(Str, Str)> = [("kit.py", tag)]
 
 test "a call that's checked if its module is read is said to be unchecked if it isn't"
     with scenarios {
@@ -2553,6 +2383,7 @@ const version = `
       @classmethod
       def make(cls, X=1, **kw): return button(X=X, **kw)
   `
+
 const new_kit = version.replace("X", "colour")
 const old_kit = version.replace("X", "color")
 const two_kits: List<(Str, Str)> = [("kit/new.py", new_kit), ("kit/old.py", old_kit)]
