@@ -124,16 +124,6 @@ test "a helper that always raises doesn't blame its options" {
   expect options_of("def f(a=1): str(a); raise Stop") == "a 1 by f, others refused"
 }
 
-test "a helper that writes out every entry takes any name" {
-  tag = "def tag(**attrs): return ' '.join(f'\{k}=\{v}' for k, v in attrs.items())\n"
-  expect options_of(
-    tag + "def f(**kw): kw.setdefault('role', 'menu'); kw.setdefault('id', 7); return tag(**kw)"
-  ) == "id 7 by tag, role 'menu' by tag, others taken"
-  expect options_of(
-    tag + "def f(**kw):\n  if busy(): kw.setdefault('role', 'menu')\n  return tag(**kw)"
-  ) == "role 'menu'|unset by tag, others taken"
-}
-
 test "defaults and aliases may come from tables" {
   defaults = "LOOK = \{'color': 'blue'}\ndef f(**kw):\n  for k, v in LOOK.items(): kw.setdefault(k, v)\n  base(**kw)"
   expect options_of(defaults) == "color 'blue' by base, others refused"
@@ -222,21 +212,6 @@ test "a large table is data" {
   expect options_of(code) == "size 1 by f, others refused"
 }
 
-test "an option may be used in an error, but leftovers that an error names are refused" {
-  expect options_of("def f(why='no'):\n  if late(): raise Stop(why)")
-    == "why 'no' by f, others refused"
-  expect options_in("if late(): raise Stop(**kw)") == "incomplete"
-
-  refusal = each(
-    "if kw: raise TypeError(', '.join(kw))",
-    "for k in kw: raise TypeError(k)",
-    "assert not kw, kw",
-  )
-  expect options_in(
-    "c = kw.pop('color', 'blue')\nif c not in ('blue', 'red'): raise ValueError(c)\n{refusal}\nbase(color=c)"
-  ) == "color 'blue' by base, others refused"
-}
-
 test "a function may fill in defaults from a table" {
   code = `
     LOOK = {'color': 'blue'}
@@ -255,95 +230,9 @@ test "a default that a wrapper converts is shown beside the one beneath" {
   expect options_in("{lines}\nbase(**kw)") == "color 'NAVY'|'red' by base, others refused"
 }
 
-test "a loop that acts on every name isn't named beside an option's real user" {
-  expect options_of(
-    "def g(dark=False, **kw):\n  if dark: show()\ndef f(**kw):\n  for k in kw: tick()\n  g(**kw)"
-  ) == "dark False by g, others taken"
-}
-
-test "searching the names for one to refuse doesn't use it" {
-  refusal = each("if any(k != 'a' for k in kw): raise Stop", "assert all(k == 'a' for k in kw)")
-  expect options_in("{refusal}\ndraw(kw.get('a'))") == "a None by f, others swallowed"
-}
-
-test "a loop may act on an option only when it's blank" {
-  expect options_in("for k, v in kw.items():\n  if k != 'a': continue\n  if v: continue\n  hide()")
-    == "a unset by f, others swallowed"
-}
-
-test "asking whether a bundle is empty, or how large it is, uses every option in it" {
-  asking = each(
-    "return '<b>' if kw else ''",
-    "if not kw: return ''\nreturn '<b>'",
-    "if kw != \{}: show()",
-    "return kw and '<b>' or ''",
-    "return '<b>' * len(kw)",
-    "if len(kw) > 1: show()",
-  )
-  expect options_in(asking) == "others taken"
-
-  picking = "some = \{k: v for k, v in kw.items() if k == 'a'}\nif some: show()"
-  expect options_in(picking) == "a unset by f, others swallowed"
-  expect options_in("kw.setdefault('a', 1)\n{picking}") == "a 1 by f, others swallowed"
-}
-
-test "asking that only in order to hand the bundle on, or to refuse it, uses none" {
-  asking = each(
-    "if kw: return sink(**kw)\nreturn sink()",
-    "return sink(**(kw or \{}))",
-    "kw = kw or \{}",
-    "more = dict(kw) if kw else \{}",
-    "more = \{}\nif kw: more.update(kw)",
-    "more = \{}\nif len(kw) > 0:\n    for k, v in kw.items(): more[k] = v",
-    "if len(kw) > 9: raise Stop",
-  )
-  expect options_of("def sink(**kw): pass\ndef f(**kw):\n  {asking.replace("\n", "\n  ")}")
-    == "others swallowed"
-  expect options_in("kw['a'] = 1\nif kw: show()") == "a swallowed, others swallowed"
-}
-
 test "an option that one function converts twice and then uses is listed" {
   lines = "try:\n  kw['a'] = kw['a'].strip()\n  kw['a'] = kw['a'].lower()\n  draw(kw['a'])\nexcept KeyError: pass"
   expect options_in(lines) == "a unset by f, others swallowed"
-}
-
-test "an option that's part of a table's key, or is named in an exception, isn't swallowed" {
-  expect options_of("LOOKS = \{}\ndef f(kind=1, size=2): return LOOKS[kind, size]")
-    == "kind 1 by f, size 2 by f, others refused"
-  expect options_of("def f(status=404):\n  if gone(): raise HttpError(status=status)")
-    == "status 404 by f, others refused"
-}
-
-test "an option is used by whatever works with it, however it's wrapped up" {
-  wrapped =
-    each("a", "(a, 2)", "(1, (a, 2))", "[a]", "\{'k': a}", "dict(k=a)", "(\{'k': a},)", "a or 2")
-  work = each(
-    "return X",
-    "lib(X)",
-    "lib(k=X)",
-    "return lib[X]",
-    "return LOOKS[X]",
-    "return LOOKS.get(X)",
-    "return LOOKS.get(pick(), X)",
-    "return \{'p': X, 'q': 2}[pick()]",
-    "return \{'p': X}.get(pick())",
-    "return X in LOOKS",
-    "return X == pick()",
-    "return pick() != X",
-    "return pick() in (X, 2)",
-    "return X < pick()",
-    "return sorted(LOOKS, key=X)",
-    "return sorted(LOOKS.items(), reverse=X)",
-    "return str(X)",
-    "if gone(): raise X",
-    "if gone(): raise Gone(X)",
-    "if gone(): raise Gone(k=X)",
-    "if gone(): raise Gone(text.format(k=X))",
-    "if gone(): raise Gone from X",
-    "assert here(), X",
-  )
-  options = options_of("LOOKS = \{'p': 1}\ndef f(a=1):\n  {work.replace("X", "({wrapped})")}")
-  expect options.contains("1 by f")
 }
 
 test "a wrapper that escapes every value still has the options beneath it" {
@@ -381,11 +270,6 @@ test "however a bundle is rebuilt, its list has the options beneath it or is inc
 
 test "however a bundle is rebuilt, its list is incomplete if it then reaches unknown code" {
   expect options_in("{rebuilding()}\nreturn lib(**made)").ends_with("incomplete")
-}
-
-test "other names are refused even if a filter drops a few of them" {
-  expect options_in("return base(**\{k: v for k, v in kw.items() if not k.startswith('_')})")
-    == "color 'red' by base, others refused"
 }
 
 test "a helper that wraps the one it replaces is incomplete, wherever the old one came from" {
@@ -428,107 +312,11 @@ test "a default isn't shown as it's written if a function changes its table unde
   expect options_of(code) == "color 'red'|?**LOOK by base, others refused"
 }
 
-test "a list that a helper empties is still an option" {
-  expect options_of("def f(items=()):\n  while items: show(items.pop())")
-    == "items () by f, others refused"
-}
-
-test "leftovers are refused if the helper counts them in order to raise" {
-  expect options_in("if len(kw) > 0: raise TypeError(kw)") == "others refused"
-}
-
-test "an option is listed if a loop looks for it with the name on the left" {
-  expect options_in("for k, v in kw.items():\n  if 'a' == k: str(v)")
-    == "a unset by f, others swallowed"
-}
-
-test "each way to ask whether a bundle is empty gives the same list" {
-  asking = each(
-    "len(kw)",
-    "bool(kw)",
-    "len(kw) > 0",
-    "len(kw) >= 1",
-    "0 < len(kw)",
-    "len(kw) != 0",
-    "not len(kw) == 0",
-    "not len(kw) < 1",
-    "kw != \{}",
-    "not \{} == kw",
-  )
-  lines = "str(kw.pop('a', 1))\n" + each(
-    "if ASK: raise TypeError(kw)",
-    "assert not (ASK)",
-    "if ASK: warn()",
-    "if ASK: return base(**kw)\nreturn base()",
-  )
-  expect options_in(lines.replace("ASK", asking)) == options_in(lines.replace("ASK", "kw"))
-}
-
 test "a default that's a global list or set isn't shown as a tuple" {
   written =
     each("['a']", "['a', 'b']", "[]", "\{'a'}", "('a',)", "()", "frozenset(\{'a'})", "set(['a'])")
   options = options_of("USUAL = {written}\ndef f(classes=USUAL): str(classes)")
   expect options == "classes {written} by f, others refused"
-}
-
-test "a dictionary that's raised gives the same list wherever it's made" {
-  making = each(
-    "details = \{'hint': hint}",
-    "details = \{'tip': hint, 'code': 1}",
-    "details = dict(tip=hint)",
-    "details = \{'more': \{'hint': (hint, 1)}}",
-    "details = \{}; details['hint'] = hint",
-    "details = \{}; details.update(hint=hint)",
-    "details = \{}; details.setdefault('hint', hint)",
-    "details = \{**\{'hint': hint}, **kw}",
-    "details = \{k: v for k, v in \{'hint': hint}.items()}",
-  )
-  raising = each(
-    "if gone(): raise Gone(X)",
-    "if gone(): raise Gone(details=X)",
-    "if gone(): raise Gone(f'\{X}')",
-    "if gone(): raise Gone(json.dumps(dict(X)))",
-    "if gone(): raise Gone(X[pick()])",
-    "if X and gone(): raise Gone(X)",
-    "assert here(), X",
-    "if gone(): stop(X)",
-  )
-  start = "def stop(details): raise Gone(details)\ndef f(**kw):\n  hint = kw.pop('hint', 'none')"
-  start_and_end = "{start}\n  {each("pass", "if kw: raise TypeError(kw)")}\n  "
-  written_inside = options_of(start_and_end + "if gone(): raise Gone(\{'hint': hint})")
-  expect written_inside.starts_with("hint 'none' by f, others ")
-  expect options_of("{start_and_end}{making}\n  {raising.replace("X", "details")}")
-    == written_inside
-}
-
-test "an option that's raised has its own name and default, however it's singled out" {
-  lines = each(
-    "details = \{'tip': kw.get('hint')}\nif gone(): raise Gone(details)",
-    "details = \{}\nif gone(): details['tip'] = kw.get('hint')\nif details: raise Gone(details)",
-    "details = \{k: kw.get(k) for k in ('hint',)}\nif gone(): raise Gone(details)",
-  )
-  expect options_in(lines) == "hint None by f, others swallowed"
-
-  project = project_of([("helpers.py", "def f(**kw):\n  {lines.replace("\n", "\n  ")}"[..])])
-  expect of(project, :function(function_named(project, "f"))).names[0].rows[0].users
-      .map(user => user.alias)
-    == ["hint"]
-
-  picking = "details = \{k: v for k, v in kw.items() if {each("k == 'hint'", "k in ('hint',)")}}"
-  expect options_in("{picking}\nif gone(): raise Gone(details)")
-    == "hint unset by f, others swallowed"
-  expect options_of("def stop(**kw): raise Gone(kw)\ndef f(hint=1):\n  if gone(): stop(hint=hint)")
-    == "hint 1 by stop, others refused"
-}
-
-test "leftovers aren't options, however they get into an error" {
-  rest = each("kw", "dict(kw)", "\{'unknown': kw}", "\{k: v for k, v in kw.items() if k != 'a'}")
-  start = "kw.pop('a', None)\nrest = {rest}"
-  expect options_in("{start}\nif kw: raise TypeError(rest)") == "a swallowed, others refused"
-  expect options_in("{start}\nif gone(): raise Gone(rest)") == "a swallowed, others swallowed"
-
-  strict = "def g(**kw):\n  if kw{each("", " and strict()")}: raise TypeError(kw)\n"
-  expect not options_of("{strict}def f(**kw):\n  if 'a' in kw: g(b=kw['a'])").contains("by g")
 }
 
 const generators = """

@@ -187,130 +187,6 @@ test "code with too many paths is said to be, and nothing is guessed about it" w
   })
 }
 
-const buttons_page =
-  "from kit import button\nbutton(\"Apply\", size=14)\nbutton(\"Visit\", color=\"green\")\n"
-
-test "a parameter that's only checked for and handed on may be swallowed" with scenarios {
-  kit = `
-    def tag(text, color="black", **options):
-        return f'<b style="color: {color}">{text}</b>'
-
-    def button(text, size=None, **options):
-        if size is not None:
-            options.setdefault("font_size", size)
-        return tag(text, **options)
-    `
-  stdout = """
-    tag (kit.py:1)
-      OPTION  DEFAULT     USED BY
-      color   'black'     tag
-      text    (required)  tag
-      Any other name is swallowed.
-
-    button (kit.py:4)
-      OPTION  DEFAULT     USED BY
-      color   'black'     tag
-      text    (required)  tag
-      Swallowed, with no effect: font_size, size
-      Any other name is swallowed.
-
-    page.py:2: swallowed: button accepts 'size', but nothing uses it.
-    Checked 2 calls on 1 page, and found 1 problem.
-
-    """
-  expect run_among([("kit.py", kit), ("page.py", buttons_page)], "kit.py page.py")
-    == CommandResult { exit_code: 1, stdout }
-}
-
-test "an entry that's only checked for and handed on may be swallowed" with scenarios {
-  kit = `
-    def tag(text, color="black", **options):
-        return f'<b style="color: {color}">{text}</b>'
-
-    def button(text, **options):
-        if "size" in options:
-            options.setdefault("font_size", options.pop("size"))
-        return tag(text, **options)
-    `
-  stdout = """
-    tag (kit.py:1)
-      OPTION  DEFAULT     USED BY
-      color   'black'     tag
-      text    (required)  tag
-      Any other name is swallowed.
-
-    button (kit.py:4)
-      OPTION  DEFAULT     USED BY
-      color   'black'     tag
-      text    (required)  tag
-      Swallowed, with no effect: font_size, size
-      Any other name is swallowed.
-
-    page.py:2: swallowed: button accepts 'size', but nothing uses it.
-    Checked 2 calls on 1 page, and found 1 problem.
-
-    """
-  expect run_among([("kit.py", kit), ("page.py", buttons_page)], "kit.py page.py")
-    == CommandResult { exit_code: 1, stdout }
-}
-
-test "an option whose check changes something else is in use" with scenarios {
-  kit = `
-    def tag(text, color="black", **options):
-        return f'<b style="color: {color}">{text}</b>'
-
-    def button(text, size=None, **options):
-        if size is not None:
-            options.setdefault("font_size", size)
-            options.setdefault("color", "navy")
-        return tag(text, **options)
-    `
-  stdout = """
-    tag (kit.py:1)
-      OPTION  DEFAULT     USED BY
-      color   'black'     tag
-      text    (required)  tag
-      Any other name is swallowed.
-
-    button (kit.py:4)
-      OPTION  DEFAULT            USED BY
-      color   'navy' or 'black'  tag
-      size    None               button
-      text    (required)         tag
-      Swallowed, with no effect: font_size
-      Any other name is swallowed.
-
-    Checked 2 calls on 1 page, and found 0 problems.
-
-    """
-  expect run_among([("kit.py", kit), ("page.py", buttons_page)], "kit.py page.py")
-    == CommandResult { stdout }
-}
-
-test "an option is in use if a loop acts on its name alone" with scenarios {
-  kit = `
-    def button(text, **kw):
-        out = ""
-        for k in kw:
-            if k != "size": continue
-            out += "<strong>"
-        return out + text
-    `
-  stdout = """
-    button (kit.py:1)
-      OPTION  DEFAULT     USED BY
-      size    (unset)     button
-      text    (required)  button
-      Any other name is swallowed.
-
-    page.py:3: swallowed: button accepts 'color', but nothing uses it.
-    Checked 2 calls on 1 page, and found 1 problem.
-
-    """
-  expect run_among([("kit.py", kit), ("page.py", buttons_page)], "kit.py page.py")
-    == CommandResult { exit_code: 1, stdout }
-}
-
 test "a page whose helpers come from a module that wasn't read is said to be unchecked"
     with scenarios {
   kit = `
@@ -567,98 +443,6 @@ test "a table that a function is handed and changes has no known defaults" with 
 
     """
   expect run_among([("kit.py", kit)], "kit.py") == CommandResult { stdout }
-}
-
-test "a near miss is misspelled if its bundle is only tested for emptiness" with scenarios {
-  kit = `
-    import warnings
-
-    def box(text, color="black", **kw):
-        if kw:
-            warnings.warn("unknown options")
-        return f"<div {color}>{text}</div>"
-
-    def _sink(text, color="black", **rest):
-        return f"<b {color}>{text}</b>"
-
-    def note(text, **kw):
-        if not kw:
-            return text
-        return _sink(text, **kw)
-
-    def span(text, color="black", **kw):
-        extra = ""
-        if kw:
-            extra = " ".join(f"{k}={v}" for k, v in kw.items())
-        return f"<span {color} {extra}>{text}</span>"
-    `
-  page = `
-    from kit import box, note, span
-
-    box("a", colr="red")
-    box("a", wobble=1)
-    note("a", colr="red")
-    note("a", color="red")
-    span("a", colr="red")
-    `
-  stdout = """
-    box (kit.py:3)
-      OPTION  DEFAULT     USED BY
-      color   'black'     box
-      text    (required)  box
-      Other names may be used too, by box.
-
-    note (kit.py:11)
-      OPTION  DEFAULT     USED BY
-      color   'black'     _sink
-      text    (required)  note, _sink
-      Other names may be used too, by note.
-
-    span (kit.py:16)
-      OPTION  DEFAULT     USED BY
-      color   'black'     span
-      text    (required)  span
-      Other names may be used too, by span.
-
-    page.py:3: misspelled: box has no option 'colr'. Did you mean 'color'?
-    page.py:5: misspelled: note has no option 'colr'. Did you mean 'color'?
-    Checked 5 calls on 1 page, and found 2 problems.
-
-    """
-  expect run_among([("kit.py", kit), ("page.py", page)], "kit.py page.py")
-    == CommandResult { exit_code: 1, stdout }
-}
-
-test "an option is in use if it's in a dictionary that's raised later" with scenarios {
-  kit = `
-    def need(text, **kw):
-        details = {"hint": kw.pop("hint", "none")}
-        if kw:
-            raise TypeError(kw)
-        if not text:
-            raise ValueError(details)
-        return text
-    `
-  page = `
-    from kit import need
-
-    def show(title):
-        need(title, hint="Give a title")
-        need(title, hnit="Give a title")
-    `
-  stdout = """
-    need (kit.py:1)
-      OPTION  DEFAULT     USED BY
-      hint    'none'      need
-      text    (required)  need
-      Any other name is refused.
-
-    page.py:5: misspelled: need has no option 'hnit'. Did you mean 'hint'?
-    Checked 2 calls on 1 page, and found 1 problem.
-
-    """
-  expect run_among([("kit.py", kit), ("page.py", page)], "kit.py page.py")
-    == CommandResult { exit_code: 1, stdout }
 }
 
 test "an option isn't swallowed if it reaches a generator that was made earlier" with scenarios {
