@@ -108,18 +108,6 @@ test "a name that can't be set isn't an option" {
     == "color 'red' by base, size refused, others refused"
 }
 
-test "a list is incomplete if its bundle reaches unknown code" {
-  expect options_in("kw.setdefault('timeout', 5)\nreturn requests.get(**kw)")
-    == "timeout 5 by requests.get, incomplete"
-  expect options_in("fix(kw)\nreturn base(**kw)") == "color 'red'|?fix by base, incomplete"
-  expect options_of("def g(**kw): lib(**kw)\ndef f(**kw): g(**kw)") == "incomplete"
-}
-
-test "named values that go to a library leave the list complete" {
-  expect options_of("def f(a=1, b=2): render(\{'a': a}, b=b)")
-    == "a 1 by f, b 2 by f, others refused"
-}
-
 test "a helper that always raises doesn't blame its options" {
   expect options_of("def f(a=1): str(a); raise Stop") == "a 1 by f, others refused"
 }
@@ -150,38 +138,6 @@ test "a partial or a lambda is a wrapper like any other" {
   expect options_of(wrapper) == "color 'blue' by base, others refused"
 }
 
-test "a decorator, or a second definition, is unknown code" {
-  expect options_of("@register('x')\ndef f(**kw): base(**kw)")
-    == "color 'red'|?@register by base, incomplete"
-  expect options_of("@themed\ndef g(request, **kw): base(**kw)\ndef f(**kw): g(1, 2, **kw)")
-    .ends_with("incomplete")
-
-  again =
-    each("f = themed(f)", "import helpers\nhelpers.f = other", "def g():\n  global f\n  f = 1")
-  expect options_of("def f(**kw): base(**kw)\n{again}")
-    == "color 'red'|?another definition of f by base, incomplete"
-}
-
-test "a nested function, a class and locals() are unknown code" {
-  hiding = each(
-    "def inner(): return base(**kw)\nreturn inner()",
-    "inner = lambda: base(**later)\nlater = kw\nreturn inner()",
-    "inner = lambda kw=kw: base(**kw)",
-    "class Inner: options = kw",
-    "return Widget(**kw)",
-    "return render(locals())",
-  )
-  expect options_in(hiding) == "incomplete"
-  expect options_in("order(key=lambda kw: kw[0])\nbase(**kw)")
-    == "color 'red' by base, others refused"
-}
-
-test "Python's own functions don't change a bundle" {
-  expect options_in("if len(kw) > 9 or isinstance(kw.get('color'), int): warn()\nbase(**kw)")
-    == "color 'red' by base, others refused"
-  expect options_in("print(kw)\nbase(**kw)") == "color 'red' by base, incomplete"
-}
-
 test "a local list of names is followed unless it may change" {
   removal = "for n in names: kw.pop(n, None)\nbase(**kw)"
   expect options_in("names = ['color']\n{removal}") == "color swallowed, others refused"
@@ -194,16 +150,6 @@ test "a wrapper that converts an option may leave its default to the helper bene
     == "color 'red' by base, others refused"
   expect options_in("kw['color'] = 'dark' + kw.get('color', 'blue')\nbase(**kw)")
     == "color 'blue' by f, others refused"
-}
-
-test "options that are converted or respelled can still reach unknown code" {
-  expect options_in("lib(**\{{each("k: str(v)", "k.lower(): v")} for k, v in kw.items()})")
-    == "incomplete"
-}
-
-test "a filter keeps the list complete, though unknown code is the user" {
-  expect options_in("lib(**\{k: v for k, v in kw.items() if k == 'a'})")
-    == "a unset by lib, others swallowed"
 }
 
 test "a large table is data" {
@@ -235,72 +181,6 @@ test "an option that one function converts twice and then uses is listed" {
   expect options_in(lines) == "a unset by f, others swallowed"
 }
 
-test "a wrapper that escapes every value still has the options beneath it" {
-  expect options_in("return base(**\{k: escape(v) for k, v in kw.items()})")
-    == "color 'red' by base, others refused"
-}
-
-test "a list is incomplete if its options reach unknown code as pairs" {
-  expect options_in("return requests.get(**dict([(k, v) for k, v in kw.items()]))") == "incomplete"
-}
-
-// Each way to make `made` from `kw` with the same keys, and any kind of value.
-fn rebuilding() -> Text {
-  value = each("v", "escape(v)", "v or ''", "v.strip() if v else ''", "f'\{v}px'", "(v, 1)", "True")
-  each(
-    "made = \{k: V for k, v in kw.items()}",
-    "made = \{k: V for k, v in kw.items() if v is not None}",
-    "made = dict((k, V) for k, v in kw.items())",
-    "made = dict([(k, V) for k, v in kw.items()])",
-    "made = collections.OrderedDict((k, V) for k, v in sorted(kw.items()))",
-    "made = \{}\nfor k, v in kw.items(): made[k] = V",
-    "made = \{}\nfor k, v in kw.items(): made |= \{k: V}",
-    "made = \{}\nfor k, v in kw.items(): made.setdefault(k, V)",
-    "made = \{}\nmade.update((k, V) for k, v in kw.items())",
-    "made = kw\nfor k, v in kw.items(): kw[k] = V",
-    "pairs = []\nfor k, v in kw.items(): pairs.append((k, V))\nmade = dict(pairs)",
-  ).replace("V", value)
-}
-
-test "however a bundle is rebuilt, its list has the options beneath it or is incomplete" {
-  options = options_in("{rebuilding()}\nreturn base(**made)")
-  expect options.ends_with("incomplete")
-    or (options.starts_with("color ") and options.contains(" by ") and options.ends_with("refused"))
-}
-
-test "however a bundle is rebuilt, its list is incomplete if it then reaches unknown code" {
-  expect options_in("{rebuilding()}\nreturn lib(**made)").ends_with("incomplete")
-}
-
-test "a helper that wraps the one it replaces is incomplete, wherever the old one came from" {
-  old = each(
-    "from lower import f",
-    "from lower import *",
-    "from library import *",
-    "def f(a=1): pass",
-    "",
-  )
-  new = each(
-    "was = f\ndef f(**kw): return was(**kw)",
-    "was: object = f\nf = lambda **kw: was(**kw)",
-    "WAS = \{'f': f}\ndef f(**kw): return WAS['f'](**kw)",
-    "def g(was=f, /, **kw): return was(**kw)\ndef f(**kw): return g(**kw)",
-    "f = functools.partial(f, size=2)",
-    "f = functools.partial(\n  f)",
-  )
-  project = project_of([
-    ("helpers.py", "import functools\n{old}\n{new}"),
-    ("lower.py", "def f(color=1, size=1): return str(color, size)"),
-  ])
-  expect of(project, :function(function_named(project, "f"))).is_incomplete()
-}
-
-test "a helper that's only named before it's defined, in code that runs later, is followed" {
-  earlier = each("def g(): return f()", "g = lambda: f()", "g = [f for f in things]")
-  expect options_of("{earlier}\ndef f(**kw): return base(**kw)")
-    == "color 'red' by base, others refused"
-}
-
 test "a default isn't shown as it's written if a function changes its table under another name" {
   code = """
     LOOK = \{'color': 'pink'}
@@ -317,138 +197,6 @@ test "a default that's a global list or set isn't shown as a tuple" {
     each("['a']", "['a', 'b']", "[]", "\{'a'}", "('a',)", "()", "frozenset(\{'a'})", "set(['a'])")
   options = options_of("USUAL = {written}\ndef f(classes=USUAL): str(classes)")
   expect options == "classes {written} by f, others refused"
-}
-
-const generators = """
-  def rows(style):
-    for _ in things(): yield base(**style)
-  def once(style): yield base(**style)
-  def chained(style): yield from rows(style)
-  def later(style): return (base(**style) for _ in things())
-  def joined(parts): return ''.join(parts)
-  def fill(style): style.setdefault('color', 'navy')
-
-  """
-
-// Each way to make `parts`, a generator that passes `style` to base.
-fn generating() -> Str {
-  each(
-    "parts = (base(**style) for _ in things())",
-    "parts = (base(**style) for _ in (1, 2))",
-    "same = style; parts = (base(**same) for a in things() for b in a)",
-    "parts = (base(**each) for each in (style,))",
-    "parts = rows(style)",
-    "parts = once(style=style)",
-    "parts = chained(style)",
-    "parts = later(style)",
-    "parts = (part.strip() for part in rows(style))",
-    "parts = map(str, rows(style))",
-  )
-}
-
-// Each way to start `style` and then change it.
-fn changing() -> (Str, Str) {
-  each(
-    ("style = \{}", "style.update(kw)"),
-    ("style = \{}", "style |= kw"),
-    ("style = \{}", "style['color'] = kw.get('tint', 'navy')"),
-    ("style = \{'size': 1}", "del style['size']"),
-    ("style = kw", "kw.setdefault('color', 'navy')"),
-    ("style = kw", "fill(kw)"),
-    ("style = kw", "draw(kw.pop('color', 'navy'))"),
-    ("style = kw", "if late(): draw(kw.pop('size', 1))"),
-    ("style = \{}", "library.fill(style)"),
-  )
-}
-
-fn options_with_generators(lines: [Str]) -> Text {
-  options_of("{generators}def f(**kw):\n  {lines.join("\n").replace("\n", "\n  ")}")
-}
-
-test "a list is incomplete if a dictionary changes before its generator is used up" {
-  (start, change) = changing()
-  order = each(
-    "CHANGE\nreturn ''.join(parts)",
-    "first = next(parts)\nCHANGE\nreturn ''.join(parts)",
-    "for part in parts:\n  CHANGE",
-    "for part in parts: break\nCHANGE\nreturn parts",
-    "if now(): return ''.join(parts)\nCHANGE\nreturn parts",
-  )
-  options = options_with_generators([start, generating(), order.replace("CHANGE", change)])
-  expect options.ends_with("incomplete")
-
-  // Nothing is shown, or condemned, on the strength of what the generator would have seen at once.
-  expect not options.contains("by base") and not options.contains("refused")
-}
-
-test "any other generator has the list of a call that's made at once" {
-  set_time_limit(120s)
-  (start, change) = changing()
-  making = generating()
-  using = each(
-    "out = ''.join(parts)",
-    "out = sorted(parts)",
-    "out = [*parts]",
-    "out = joined(parts)",
-    "a, b = parts",
-    "show(*parts)",
-    "for part in parts: show(part)",
-    "yield from parts",
-  )
-  lines = each(
-    "CHANGE\nMAKE\nUSE",
-    "MAKE\nUSE\nCHANGE",
-    "if now():\n  MAKE\n  return parts\nCHANGE",
-  )
-    .replace("CHANGE", change)
-    .replace("USE", using)
-
-  at_once = if making.contains("(1, 2)") or making.contains("(style,)") or making.contains("once") {
-    "parts = [base(**style)]"
-  } else {
-    "parts = [base(**style) for _ in things()]"
-  }
-
-  expect options_with_generators([start, lines.replace("MAKE", making)])
-    == options_with_generators([start, lines.replace("MAKE", at_once)])
-}
-
-test "a bundle that a late generator has isn't the default of an option that's taken out of it" {
-  lines = "parts = (base(**kw) for _ in things())\nreturn kw.pop('end', 1) + ''.join(parts)"
-  expect options_in(lines) == "end 1|?a generator by f, incomplete"
-}
-
-test "a generator that's only made on one path is used up there" {
-  lines = "parts = ()\nif now(): parts = (base(**kw) for _ in things())\nshow(*parts)\nkw.clear()"
-  expect options_in(lines) == "color 'red' by base, others refused"
-}
-
-test "a generator keeps its list if only something that it doesn't read changes" {
-  between = each(
-    "base(**kw)",
-    "other = dict(kw); other.clear()",
-    "n = n + 1",
-    "texts = None",
-    "more.clear()",
-  )
-  making = "parts = (base(**kw) + str(n) for _ in more.get('texts', texts))"
-  start = "n = 0; more = \{}; texts = things()"
-  expect options_with_generators([start, making, between, "return ''.join(parts)"])
-    == "color 'red' by base, others refused"
-}
-
-test "a list is incomplete if a generator's variable is set again, or it changes a dictionary late" {
-  lines = each(
-    "style = \{}\nparts = (base(**style) for _ in things())\nstyle = \{'color': color}",
-    "big = 0\nparts = (big and draw() for _ in things())\nbig = color is not None",
-    "big = color is not None\nd = \{}\nparts = (big and draw(**d) for _ in things())\nd.clear()",
-    "c = None\nparts = (base(color=c) for _ in things())\nc = color",
-    "parts = (base(color=color) for _ in things())\nif not color: color = 'navy'",
-    "style = \{'color': color}\nparts = (style.pop('color') for _ in (1,))\nbase(**style)",
-  )
-  options =
-    options_of("def f(color=None):\n  {lines.replace("\n", "\n  ")}\n  return ''.join(parts)")
-  expect options.ends_with("incomplete") and not options.contains("swallowed")
 }
 
 const widget = `

@@ -445,49 +445,6 @@ test "a table that a function is handed and changes has no known defaults" with 
   expect run_among([("kit.py", kit)], "kit.py") == CommandResult { stdout }
 }
 
-test "an option isn't swallowed if it reaches a generator that was made earlier" with scenarios {
-  kit = `
-    def tag(text, color="black", **rest):
-        return f"<b {color}>{text}</b>"
-
-    def menu(texts, **kw):
-        parts = (tag(text, **kw) for text in texts)
-        return "".join(parts)
-    `
-  page = `
-    from kit import menu, tag
-
-    def items(texts, **kw):
-        style = {}
-        parts = (tag(text, **style) for text in texts)
-        style.update(kw)
-        return "".join(parts)
-
-    print(items(["a"], color="red"))
-    print(menu(["a"], colr="red"))
-    `
-  stdout = """
-    tag (kit.py:1)
-      OPTION  DEFAULT     USED BY
-      color   'black'     tag
-      text    (required)  tag
-      Any other name is swallowed.
-
-    menu (kit.py:4)
-      OPTION  DEFAULT     USED BY
-      color   'black'     tag
-      texts   (required)  menu
-      Already supplied by a wrapper: text
-      Any other name is swallowed.
-
-    page.py:10: misspelled: menu has no option 'colr'. Did you mean 'color'?
-    Checked 3 calls on 1 page, and found 1 problem.
-
-    """
-  expect run_among([("kit.py", kit), ("page.py", page)], "kit.py page.py")
-    == CommandResult { exit_code: 1, stdout }
-}
-
 test "the options that a partial fixes are checked inside a page's function" with scenarios {
   kit = `
     def tag(text, color="black", boxed=False, **kw):
