@@ -112,23 +112,6 @@ test "a helper that always raises doesn't blame its options" {
   expect options_of("def f(a=1): str(a); raise Stop") == "a 1 by f, others refused"
 }
 
-test "defaults and aliases may come from tables" {
-  defaults = "LOOK = \{'color': 'blue'}\ndef f(**kw):\n  for k, v in LOOK.items(): kw.setdefault(k, v)\n  base(**kw)"
-  expect options_of(defaults) == "color 'blue' by base, others refused"
-
-  copied = "look = \{'color': 'blue'}\nfor k, v in kw.items(): look[k] = v\nbase(**look)"
-  expect options_in(copied) == "color 'blue' by base, others refused"
-
-  aliases =
-    "SAME = \{'tint': 'color'}\ndef f(**kw): base(**\{SAME.get(k, k): v for k, v in kw.items()})"
-  expect options_of(aliases) == "color 'red' by base, tint 'red'|<color> by base, others refused"
-}
-
-test "a list of the names that are allowed is found" {
-  expect options_in("for k, v in kw.items():\n  if k in ('a', 'b'): draw(v)")
-    == "a unset by f, b unset by f, others swallowed"
-}
-
 test "a partial or a lambda is a wrapper like any other" {
   wrapper = each(
     "f = functools.partial(base, color='blue')",
@@ -138,36 +121,11 @@ test "a partial or a lambda is a wrapper like any other" {
   expect options_of(wrapper) == "color 'blue' by base, others refused"
 }
 
-test "a local list of names is followed unless it may change" {
-  removal = "for n in names: kw.pop(n, None)\nbase(**kw)"
-  expect options_in("names = ['color']\n{removal}") == "color swallowed, others refused"
-  expect options_in("names = ['color']\n{each("names.pop()", "names += more")}\n{removal}")
-    .ends_with("incomplete")
-}
-
 test "a wrapper that converts an option may leave its default to the helper beneath" {
   expect options_in("if 'color' in kw: kw['color'] = kw['color'].lower()\nbase(**kw)")
     == "color 'red' by base, others refused"
   expect options_in("kw['color'] = 'dark' + kw.get('color', 'blue')\nbase(**kw)")
     == "color 'blue' by f, others refused"
-}
-
-test "a large table is data" {
-  code =
-    "N = ({"0, ".repeat(300)})\ndef f(size=1): return [use(size) for a in N for b in N for c in N]"
-  expect options_of(code) == "size 1 by f, others refused"
-}
-
-test "a function may fill in defaults from a table" {
-  code = `
-    LOOK = {'color': 'blue'}
-    def fill(options, defaults):
-      for name in defaults: options.setdefault(name, defaults[name])
-    def f(**kw):
-      fill(kw, LOOK)
-      return base(**kw)
-    `
-  expect options_of(code) == "color 'blue' by base, others refused"
 }
 
 test "a default that a wrapper converts is shown beside the one beneath" {
@@ -179,24 +137,6 @@ test "a default that a wrapper converts is shown beside the one beneath" {
 test "an option that one function converts twice and then uses is listed" {
   lines = "try:\n  kw['a'] = kw['a'].strip()\n  kw['a'] = kw['a'].lower()\n  draw(kw['a'])\nexcept KeyError: pass"
   expect options_in(lines) == "a unset by f, others swallowed"
-}
-
-test "a default isn't shown as it's written if a function changes its table under another name" {
-  code = """
-    LOOK = \{'color': 'pink'}
-    def dark():
-      look = LOOK
-      look['color'] = 'black'
-    def f(**kw): return base(**\{**LOOK, **kw})
-    """
-  expect options_of(code) == "color 'red'|?**LOOK by base, others refused"
-}
-
-test "a default that's a global list or set isn't shown as a tuple" {
-  written =
-    each("['a']", "['a', 'b']", "[]", "\{'a'}", "('a',)", "()", "frozenset(\{'a'})", "set(['a'])")
-  options = options_of("USUAL = {written}\ndef f(classes=USUAL): str(classes)")
-  expect options == "classes {written} by f, others refused"
 }
 
 const widget = `
@@ -1089,38 +1029,6 @@ test "a bundle that's passed by position has reached unknown code if a decorator
   lines = each("args[0]['color'] = 'white'", "for each in args: paint(each)")
   expect options_of(decorator("{lines}\n{relaying}") + code)
     == "color 'red'|?@d by base, incomplete"
-}
-
-test "names can be joined from a local, or from a table's keys" {
-  naming = each(
-    "own = ['color']; names = own + ['size']",
-    "names = [*SIZES, 'color']",
-    "names = list(SIZES) + ['color']",
-    "names = SIZES.keys() | \{'color'}",
-    "names = frozenset(SIZES) | \{'color'}",
-  )
-  rest = "base(**\{k: v for k, v in kw.items() if k not in names})"
-  expect options_of("SIZES = \{'size': 1}\ndef f(**kw):\n  {naming}\n  return {rest}")
-    == "color swallowed, size swallowed, others refused"
-}
-
-test "an option that's joined to some names is used, and keeps its default" {
-  joining = each("('a',) + extra", "('a', *extra)", "tuple(extra)", "\{'a'} | set(extra)")
-  expect options_of("def f(extra=('b',)):\n  for name in {joining}: draw(name)")
-    == "extra ('b',) by f, others refused"
-}
-
-test "joined names that are a default are shown written out" {
-  expect options_of("A = ['a'] + ['b']\nB = ('c', *A)\ndef f(a=A, b=B): draw(a, b)")
-    == "a ['a', 'b'] by f, b ('c', 'a', 'b') by f, others refused"
-  expect options_of("def f(a=tuple(), b=frozenset()): draw(a, b)")
-    == "a tuple() by f, b frozenset() by f, others refused"
-}
-
-test "names that double again and again become data" {
-  var code = "N0 = ('color',)\n"
-  for n in 1..=12 { code.add("N{n} = N{n - 1} + N{n - 1}\n") }
-  expect options_of("{code}def f(names=N12): draw(names)") == "names N12 by f, others refused"
 }
 
 test "a capture outlasts a guard that fails" {

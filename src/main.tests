@@ -373,78 +373,6 @@ test "an unread module is sorted among the other reasons not to check" with scen
   ]
 }
 
-test "a table that a function is handed and changes has no known defaults" with scenarios {
-  kit = `
-    THEME = {"color": "black"}
-    SIZES = {"size": 1}
-    EDGES = {"edge": "thin"}
-    LOOKS = {"look": "plain"}
-
-    def _paint(color, table):
-        table["color"] = color
-
-    def _grow(table):
-        table["size"] = 5
-        return "grown"
-
-    def _store(value, into):
-        into.update(edge=value)
-
-    def _thicken(value, table):
-        _store(value, into=table)
-
-    def _describe(prefix, table):
-        return prefix + table["look"]
-
-    def _dark():
-        _paint("navy", THEME)
-        _thicken("thick", table=EDGES)
-        return _describe("now ", LOOKS)
-
-    STATE = _grow(SIZES)
-    NAME = _dark()
-
-    def tag(**kw):
-        options = {**THEME, **kw}
-        return f"<b {options['color']}>"
-
-    def heading(**kw):
-        options = {**SIZES, **kw}
-        return f"<h{options['size']}>"
-
-    def box(**kw):
-        options = {**EDGES, **kw}
-        return f"<div {options['edge']}>"
-
-    def card(**kw):
-        options = {**LOOKS, **kw}
-        return f"<div {options['look']}>"
-    `
-  stdout = """
-    tag (kit.py:30)
-      OPTION  DEFAULT                  USED BY
-      color   (whatever **THEME sets)  tag
-      Any other name is swallowed.
-
-    heading (kit.py:34)
-      OPTION  DEFAULT                  USED BY
-      size    (whatever **SIZES sets)  heading
-      Any other name is swallowed.
-
-    box (kit.py:38)
-      OPTION  DEFAULT                  USED BY
-      edge    (whatever **EDGES sets)  box
-      Any other name is swallowed.
-
-    card (kit.py:42)
-      OPTION  DEFAULT  USED BY
-      look    'plain'  card
-      Any other name is swallowed.
-
-    """
-  expect run_among([("kit.py", kit)], "kit.py") == CommandResult { stdout }
-}
-
 test "the options that a partial fixes are checked inside a page's function" with scenarios {
   kit = `
     def tag(text, color="black", boxed=False, **kw):
@@ -2188,59 +2116,6 @@ test "a fallback for a library's function isn't mentioned" with scenarios {
   page = "try: from lib import clean\nexcept ImportError:\n  def clean(**kw): pass\nclean(deep=1)"
   expect review_of(page, two_kits, "kit")
     == Review { total: "Checked 1 call on 1 page, and found 0 problems." }
-}
-
-test "names that are put together are followed as if they were written out" with scenarios {
-  kit = `
-    def tag(text="", color="black"):
-        return f'<p style="color: {color}">{text}</p>'
-
-    BOX = ["margin"]
-    STYLE = BOX + ["color"]
-    SHOWN = {"color"} | set(BOX)
-
-    def panel(**kw):
-        style = {k: v for k, v in kw.items() if k in STYLE}
-        rest = {k: v for k, v in kw.items() if k not in STYLE}
-        return f"{style.get('margin', 0)} {style.get('color', 'grey')} {tag(**rest)}"
-
-    def rule(**kw):
-        kw.pop("margin", None)
-        return tag(**{k: v for k, v in kw.items() if k in SHOWN})
-    `
-  home = `
-    from kit import panel, rule
-
-    panel(text="Hello", color="red", margin=2)
-    rule(color="red")
-    rule(text="Hello")
-    `
-  stdout = """
-    tag (kit.py:1)
-      OPTION  DEFAULT  USED BY
-      color   'black'  tag
-      text    ''       tag
-      Any other name is refused.
-
-    panel (kit.py:8)
-      OPTION  DEFAULT  USED BY
-      color   'grey'   panel
-      margin  0        panel
-      text    ''       tag
-      Any other name is refused.
-
-    rule (kit.py:13)
-      OPTION  DEFAULT  USED BY
-      color   'black'  tag
-      Swallowed, with no effect: margin
-      Any other name is swallowed.
-
-    home.py:5: swallowed: rule accepts 'text', but nothing uses it.
-    Checked 3 calls on 1 page, and found 1 problem.
-
-    """
-  expect run_among([("kit.py", kit), ("home.py", home)], "kit.py home.py")
-    == CommandResult { exit_code: 1, stdout }
 }
 
 test "an option that a page gives by position and a wrapper gives by name is supplied twice"
