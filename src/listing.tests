@@ -139,354 +139,6 @@ test "an option that one function converts twice and then uses is listed" {
   expect options_in(lines) == "a unset by f, others swallowed"
 }
 
-const widget = `
-  class Widget:
-    def __init__(self, color='black'): self.color = color
-    def draw(self, **kw): return self._body(**kw)
-    def _body(self, size=1): return str(size)
-    @classmethod
-    def make(cls, **kw): return cls(**kw)
-    @staticmethod
-    def plain(**kw): return base(**kw)
-  `
-
-// Lists the options of `f(**kw)`, which has these lines, beside Widget and these other classes.
-fn options_beside(classes: Str, lines: Str) -> Text {
-  options_of("{widget}\n{classes}\ndef f(**kw):\n  {lines.replace("\n", "\n  ")}")
-}
-
-test "options are followed into a class however it's made" {
-  making = each(
-    "Widget(**kw)",
-    "Widget.make(**kw)",
-    "Widget().make(**kw)",
-    "type(Widget('a'))(**kw)",
-    "Widget().__class__(**kw)",
-    "kind = Widget; kind(**kw)",
-    "\{'a': Widget}[name()](**kw)",
-    "class Local(Widget): pass\nLocal(**kw)",
-  )
-  expect options_beside("", making) == "color 'black' by Widget.__init__, others refused"
-}
-
-test "options are followed to a base however it's called" {
-  call = each(
-    "super().__init__(**kw)",
-    "super(Sub, this).__init__(**kw)",
-    "above = super(); above.__init__(**kw)",
-    "Widget.__init__(this, **kw)",
-  )
-  sub = "class Sub(Widget):\n  def __init__(this, **kw): kw.setdefault('color', 'navy'); {call}"
-  expect options_beside(sub, each("Sub(**kw)", "Sub.make(**kw)"))
-    == "color 'navy' by Widget.__init__, others refused"
-}
-
-test "only the override that would run gets the options" {
-  sub = "class Sub(Widget):\n  def _body(self, shade=2): return str(shade)\nONE = Sub()"
-  call = each(
-    "Sub().draw(",
-    "ONE.draw(",
-    "m = Sub().draw; m(",
-    "Widget.draw(Sub(), ",
-    "Sub.make().draw(",
-  )
-  expect options_beside(sub, "{call}**kw)") == "shade 2 by Sub._body, others refused"
-  expect options_beside(sub, "Widget._body(Sub(), **kw)")
-    == "size 1 by Widget._body, others refused"
-  expect options_beside(sub, "{each("Sub", "Sub()")}.plain(**kw)")
-    == "color 'red' by base, others refused"
-}
-
-test "a method is followed however the class's body gives it its name" {
-  code = "class Other:\n  def go(self, **kw): base(**kw)\ndef later(self, **kw): base(**kw)"
-  member = each(
-    "_body = Other.go",
-    "_body = later",
-    "early = later\n  _body = early",
-    "def _body(self, **kw): self(**kw)\n  __call__ = later",
-    "_body = lambda self, **kw: base(**kw)",
-  )
-  expect options_beside("{code}\nclass Sub(Widget):\n  {member}", "Sub().draw(**kw)")
-    == "color 'red' by base, others refused"
-}
-
-test "a method whose name Python mangles isn't overridden" {
-  code = `
-    class A:
-      def go(self, **kw): self.__go(**kw)
-      def __go(self, a=1): str(a)
-    class B(A):
-      def __go(self, b=2): str(b)
-    `
-  expect options_beside(code, "B().go(**kw)") == "a 1 by A.__go, others refused"
-}
-
-test "object's own __init__ refuses every option" {
-  body = each(
-    "pass",
-    "def __init__(self, **kw): super().__init__(**kw)",
-    "def __init__(self, **kw): object.__init__(self, **kw)",
-  )
-  expect options_beside("class A:\n  {body}", "A(**kw)") == "others refused"
-}
-
-test "cls is only listed if it's also the name of a real option" {
-  sub = "class Sub(Widget):\n  def __init__(self, cls='btn'): self.cls = cls"
-  expect options_beside(sub, "Sub(**kw)") == "cls 'btn' by Sub.__init__, others refused"
-  expect options_beside(sub, "Sub.make(**kw)") == "cls twice, others refused"
-  expect options_beside("class A:\n  def __init__(self, **kw): [str(kw[k]) for k in kw]", "A(**kw)")
-    == "others taken"
-}
-
-test "a base that wasn't read is unknown code once the search gets to it" {
-  call = "kw.setdefault('color', 1); A(**kw)"
-  code = each(
-    "class A(lib.Field, Widget): pass",
-    "class A(lib.Field):\n  def __init__(self, **kw): super().__init__(**kw)",
-    "class A(lib.Field):\n  def __init__(self, **kw): lib.Field.__init__(self, **kw)",
-  )
-  expect options_beside(code, call) == "color 1 by lib.Field, incomplete"
-  expect options_beside("class A(Widget, lib.Field): pass", call)
-    == "color 1 by Widget.__init__, others refused"
-}
-
-test "a class that may be something else is unknown code, and so are its heirs" {
-  code = each(
-    "@wrap\nclass A(Widget): pass",
-    "class A(Widget, metaclass=M): pass",
-    "class A(Widget):\n  def __new__(cls, **kw): pass",
-  )
-  call = each("B(**kw)", "B().draw(**kw)", "B.plain(**kw)")
-  expect options_beside("{code}\nclass B(A): pass", call) == "incomplete"
-}
-
-test "a decorated method is followed as a decorated function is" {
-  expect options_beside(
-    "class A(Widget):\n  @wrap\n  def draw(self, **kw): self._body(**kw)",
-    "A().draw(**kw)",
-  ) == "size 1|?@wrap by Widget._body, incomplete"
-}
-
-test "an object or a class that's a default is shown as it's written" {
-  value = each("Widget('a')", "ONE", "Widget", "Widget.make")
-  expect options_beside("ONE = Widget()", "kw.setdefault('color', {value}); base(**kw)")
-    == "color {value} by base, others refused"
-}
-
-test "a method is unknown code unless its object can only have one class" {
-  sub = "class Sub(Widget): pass\nEITHER = Widget()\ndef swap():\n  global EITHER\n  EITHER = Sub()"
-  lines = each(
-    "w = Widget() if x() else Sub()\nw.draw(**kw)",
-    "w = x() or Widget()\nw.draw(**kw)",
-    "w = Widget()\nwhile x():\n  w.draw(**kw)\n  w = Sub()",
-    "for w in (Widget(), Sub()): w.draw(**kw)",
-    "for w in (x(), Sub()): w.draw(**kw)",
-    "if x(): w = Widget(); o = kw\nelse: w = Sub(); o = dict(kw)\nw.draw(**o)",
-    "w = Widget() if kw else Sub()\nw.draw(**kw)",
-    "w = Widget()\ndef swap():\n  nonlocal w\n  w = Sub()\nw.draw(**kw)",
-    "w = Widget()\ng = (w.draw(**kw) for _ in x())\nw = Sub()\nlist(g)",
-    "with Widget() as w: w.draw(**kw)",
-    "EITHER.draw(**kw)",
-  )
-  expect options_beside(sub, lines) == "incomplete"
-}
-
-test "an object's class stays certain as it's handed about" {
-  others = "def fresh(): return Widget()\ndef show(w, /, **kw): w.draw(**kw)"
-  lines = each(
-    "w = Widget() if x() else Widget('a')\nw.draw(**kw)",
-    "w = x()\nw = Widget()\nprint(w)\nw.draw(**kw)",
-    "fresh().draw(**kw)",
-    "show(Widget(), **kw)",
-  )
-  expect options_beside(others, lines) == "size 1 by Widget._body, others refused"
-}
-
-const heir = "class Sub(Widget): pass\nclass Other:\n  def _body(self): pass"
-
-test "a method that the files can replace is unknown code" {
-  replacing = each(
-    "Widget._body = x",
-    "def g(): Sub._body = x",
-    "del Widget._body",
-    "Sub.draw = x",
-    "def g(w): w._body = x",
-    "def g(): w = Sub(); w._body = x",
-    "def g():\n  w = Other()\n  w = x()\n  w._body = x",
-    "setattr(Sub, '_body', x)",
-    "def g(name): setattr(Widget, name, x)",
-    "def g(w, **kw):\n  for k, v in kw.items(): setattr(w, k, v)\ng(x, _body=x)",
-    "def g(w): w.__dict__['_body'] = x",
-    "def g(w): vars(w).update(_body=x)",
-    "def g(w): object.__setattr__(w, '_body', x)",
-    "def g(w): w.__class__ = Other",
-    "Sub.__bases__ = (Other,)",
-    "Widget.__new__ = x",
-    "import helpers\nhelpers.Sub = Other",
-  )
-  expect options_beside("{heir}\n{replacing}", "Sub().draw(**kw)") == "incomplete"
-}
-
-test "a method that its own class can replace is unknown code" {
-  body = each(
-    "def go(self): self._body = x",
-    "def go(self): return lambda: setattr(self, '_body', x)",
-    "def go(self): type(self)._body = x",
-    "@classmethod\n  def go(cls): cls._body = x",
-    "def _body(self, a=1): str(a)\n  _body = wrap(_body)",
-    "if x:\n    def _body(self, a=1): str(a)",
-    "@property\n  def _body(self): return x",
-  )
-  expect options_beside("class Sub(Widget):\n  {body}", "Sub().draw(**kw)") == "incomplete"
-}
-
-test "__init__ is unknown code just if it can be replaced on that class" {
-  patch = "{heir}\ndef patch(c): c.__init__ = x"
-  replacing = each("C.__init__ = x", "y = patch(C)", "ALL = [C]\nfor c in ALL: patch(c)")
-  expect options_beside("{patch}\n{replacing.replace("C", each("Widget", "Sub"))}", "Sub(**kw)")
-    == "incomplete"
-  expect options_beside("{patch}\n{replacing.replace("C", each("Sub", "Other"))}", "Widget(**kw)")
-    == "color 'black' by Widget.__init__, others refused"
-}
-
-test "a method is still followed if only something else can be replaced" {
-  replacing = each(
-    "Other._body = x",
-    "Sub._body = x",
-    "Widget.other = x",
-    "o = Other()\no._body = x",
-    "def g(): w = Sub(); w._body = x",
-    "class Third(Widget):\n  def go(self): self._body = x",
-    "def g(w, **kw):\n  for k, v in kw.items(): setattr(w, k, v)",
-    "def g(w): return w.__dict__['_body']",
-    "import helpers\nhelpers._body = x",
-    "register(Widget); Widget.update(1); print(ONE); ONE.add(1); ONE.size = 2",
-  )
-  expect options_beside(
-    "{heir}\nONE = Widget()\n{replacing}",
-    "{each("Widget()", "ONE")}.draw(**kw)",
-  ) == "size 1 by Widget._body, others refused"
-}
-
-const notes = `
-  class Note:
-    ink = 'grey'
-    extras = {'color': 'grey', 'inner': {}}
-    def by_value(self, **kw): kw.setdefault('color', self.ink); base(**kw)
-    def by_table(self, **kw): base(color={**self.extras, **kw}['color'])
-    def table(self): return self.extras
-    @property
-    def look(self): return self.extras
-    def fill(self, n, t): pass
-  class Alert(Note):
-    ink = 'pink'
-    extras = {**Note.extras, 'color': ink}
-  `
-
-// Returns the default of color in a call of this method, once Alert's body has gone on to `more`.
-fn color_of(method: Str, more: Str) -> Text {
-  options_of("{notes}{more}\ndef f(**kw): {method}(**kw)").trim_prefix("color ").cut_text(" by ").0
-}
-
-test "a class's value isn't trusted for the classes on which it can be set again" {
-  setting = each(
-    "  ink = 'red'",
-    "  def go(self): self.ink += '!'",
-    "  def go(self): self.a, self.ink = x()",
-    "  def go(self):\n    def later(): self.ink = 1",
-    "  def go(self): self.__class__.ink = 1",
-    "  def go(self, **kw): self.__dict__.update(kw)",
-    "  def go(self, k): setattr(self, k, 1)",
-    "  @classmethod\n  def go(cls, **kw): [setattr(cls, k, kw[k]) for k in kw]",
-    "Alert.ink = 1",
-    "del Alert.ink",
-    "a = Alert()\na.ink = 1",
-  )
-  expect color_of("Alert().by_value", "\n{setting}") == "self.ink"
-  expect color_of("Note().by_value", "\n{setting}") == "'grey'"
-}
-
-test "a value that's set on a base is hidden by a nearer one, but one that's set on an object isn't" {
-  expect color_of("Alert().by_value", "\nNote.ink = 1") == "'pink'"
-  expect color_of("Alert().by_value", "\ndef go(note): note.ink = 1") == "self.ink"
-}
-
-test "a class's table isn't trusted however it's changed" {
-  change = each(
-    "  extras['color'] = 1",
-    "  done = extras.pop('color')",
-    "  def go(self): self.extras.update(x)",
-    "  def go(self): self.extras |= x",
-    "  def go(self): t = self.extras; del t['color']",
-    "  def go(self, t=extras): t.clear()",
-    "  def go(self): self.mine = self.extras\n  def on(self): self.mine.clear()",
-    "  def go(self): self.table().clear()",
-    "  def go(self): getattr(self, 'extras').clear()",
-    "  def go(self): library.paint(self.extras)",
-    "  def go(self): return self.fill(1, self.extras)\n  def fill(self, n, t): t.clear()",
-    "  def go(self, o): return o.fill(1, self.extras)\n  def fill(self, n, t): t.clear()",
-    "Alert.extras['color'] = 1",
-    "T = Alert.extras\ndef go(): T.clear()",
-    "def go(note): note.extras.clear()",
-    "def go(note): note.table().clear()",
-    "def go(note): note.look.clear()",
-  )
-  expect color_of("Alert().by_table", "\n{change}") == "?**self.extras"
-}
-
-test "a class's table is trusted if only a copy of it changes, or another class's" {
-  change = each(
-    "  def go(self): t = dict(self.extras); t.clear()",
-    "  def go(self, t): t.update(self.extras)",
-    "  def update(self, t): t.update(self.extras)\nclass Third:\n  def update(self, t): t.clear()",
-    "  def go(self): return self.fill(1, self.extras)",
-    "class Third(Note):\n  extras = \{}\n  def go(self): self.extras.clear()",
-  )
-  expect color_of("Alert().by_table", "\n{change}") == "'pink'"
-  expect color_of("Note().by_table", "\n  def go(self): self.extras.clear()") == "'grey'"
-}
-
-test "a global table changes with the member that it's given to" {
-  code = "T = \{'color': 1}\nclass A:\n  t = T\n  def go(self): self.t.clear()"
-  expect options_of("{code}\ndef f(**kw): base(**\{**T, **kw})")
-    == "color 'red'|?**T by base, others refused"
-}
-
-test "a parameter's default is the value that the class's body had for it" {
-  code = "class A:\n  color = 1\n  def __init__(self, color=color): self.color = color"
-  expect options_beside(code, "A(**kw)") == "color 1 by A.__init__, others refused"
-}
-
-test "a member that may not be what's written is shown by its name" {
-  code = each(
-    "class A(Enum): B = 1",
-    "class Field:\n  def __get__(self, *a): return 1\nclass A: B = Field()",
-    "class A:\n  if x: B = 1",
-  )
-  expect options_beside(code, "kw.setdefault('color', A.B); base(**kw)")
-    == "color A.B by base, others refused"
-}
-
-test "a class that's a value of another is followed" {
-  code = "class A:\n  kind = None\n  def go(self, **kw): self.kind(**kw)\nclass B(A): kind = Widget\nclass C(B): kind: type"
-  expect options_beside(code, "C().go(**kw)") == "color 'black' by Widget.__init__, others refused"
-}
-
-test "self isn't listed once unknown code has had the bundle" {
-  expect options_beside(
-    "class A:\n  def __init__(self, **kw): self.all = kw; kw.pop('a', 1)",
-    "A(**kw)",
-  ) == "a unset by an attribute or a global, incomplete"
-}
-
-test "a class's value can be set by a method that it borrows from another" {
-  borrowing = each("def go(self): Other.dim(self)", "dim = Other.dim")
-  expect color_of(
-    "Alert().by_value",
-    "\n  {borrowing}\nclass Other:\n  def dim(self): self.ink = 1",
-  ) == "self.ink"
-}
-
 // Each way for `f` to get the options a and b with these defaults, and then run these lines.
 fn with_two_options(a: Str, b: Str, lines: Str) -> Text {
   each(

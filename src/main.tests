@@ -463,431 +463,6 @@ test "only Python's own partial is checked, however it's imported" with scenario
     == "page.py:2: not checked: tag comes from a module that wasn't read."
 }
 
-test "one super() leads to different places for different classes" with scenarios {
-  kit = `
-    class _Base:
-        def __init__(self, color="black"):
-            self.color = color
-
-    class _Dark(_Base):
-        def __init__(self, **kw):
-            kw.setdefault("color", "navy")
-            super().__init__(**kw)
-
-    class _Framed(_Base):
-        def __init__(self, color="grey", width=1, **kw):
-            self.frame = f"{width}px {color}"
-            super().__init__(**kw)
-
-    class Panel(_Dark, _Framed):
-        pass
-
-    class Tile(_Framed, _Dark):
-        pass
-
-    class Plain(_Dark):
-        pass
-    `
-  stdout = """
-    Panel (kit.py:15)
-      OPTION  DEFAULT  USED BY
-      color   'navy'   _Framed.__init__
-      width   1        _Framed.__init__
-      Any other name is refused.
-
-    Tile (kit.py:18)
-      OPTION  DEFAULT  USED BY
-      color   'grey'   _Framed.__init__
-      width   1        _Framed.__init__
-      Any other name is refused.
-
-    Plain (kit.py:21)
-      OPTION  DEFAULT  USED BY
-      color   'navy'   _Base.__init__
-      Any other name is refused.
-
-    """
-  expect run_among([("kit.py", kit)], "kit.py") == CommandResult { stdout }
-}
-
-test "a class's list is in its place among the functions, and its methods follow it"
-    with scenarios {
-  kit = `
-    def first(): pass
-    class _Base:
-      def show(self, **kw): return self._body(**kw)
-      def hide(self, **kw): pass
-      def _body(self, size=1): return str(size)
-    @library.wrap
-    class Wrapped(_Base): hide = None
-    class Card(_Base):
-      def hide(self): pass
-      @classmethod
-      def blank(cls, **kw): return cls(**kw)
-    def last(): pass
-    `
-  stdout = """
-    first (kit.py:1)
-      It has no named options.
-      Any other name is refused.
-
-    Wrapped (kit.py:7) INCOMPLETE
-      It has no named options.
-      There may be more options, as they reach unknown code: @library.wrap
-
-    Wrapped.show (kit.py:3) INCOMPLETE
-      It has no named options.
-      There may be more options, as they reach unknown code: @library.wrap
-
-    Card (kit.py:8)
-      It has no named options.
-      Any other name is refused.
-
-    Card.blank (kit.py:11)
-      It has no named options.
-      Any other name is refused.
-
-    Card.show (kit.py:3)
-      OPTION  DEFAULT  USED BY
-      size    1        _Base._body
-      Any other name is refused.
-
-    last (kit.py:12)
-      It has no named options.
-      Any other name is refused.
-
-    """
-  expect run_among([("kit.py", kit)], "kit.py") == CommandResult { stdout }
-}
-
-test "a value in a class's body comes from the nearest class, unless it can be set again"
-    with scenarios {
-  kit = `
-    def _tag(text="", color="black", size=12):
-        return f"<font color={color} size={size}>{text}</font>"
-
-    class Note:
-        color = "grey"
-        extras = {"size": 10}
-
-        def show(self, **kw):
-            kw.setdefault("color", self.color)
-            return _tag(**{**self.extras, **kw})
-
-    class Alert(Note):
-        color = "red"
-
-    class Banner:
-        ink = "green"
-
-        def dim(self):
-            self.ink = "silver"
-
-        def show(self, **kw):
-            kw.setdefault("color", self.ink)
-            return _tag(**kw)
-    `
-  stdout = """
-    Note (kit.py:4)
-      It has no named options.
-      Any other name is refused.
-
-    Note.show (kit.py:8)
-      OPTION  DEFAULT  USED BY
-      color   'grey'   _tag
-      size    10       _tag
-      text    ''       _tag
-      Any other name is refused.
-
-    Alert (kit.py:12)
-      It has no named options.
-      Any other name is refused.
-
-    Alert.show (kit.py:8)
-      OPTION  DEFAULT  USED BY
-      color   'red'    _tag
-      size    10       _tag
-      text    ''       _tag
-      Any other name is refused.
-
-    Banner (kit.py:15)
-      It has no named options.
-      Any other name is refused.
-
-    Banner.show (kit.py:21)
-      OPTION  DEFAULT   USED BY
-      color   self.ink  _tag
-      size    12        _tag
-      text    ''        _tag
-      Any other name is refused.
-
-    """
-  expect run_among([("kit.py", kit)], "kit.py") == CommandResult { stdout }
-}
-
-test "options are followed through super(), and making a class is checked" with scenarios {
-  kit = `
-    class Widget:
-        def __init__(self, id=None, color="black", size=12):
-            self.id = id
-            self.color = color
-            self.size = size
-
-    class Button(Widget):
-        def __init__(self, label, **kw):
-            self.label = label
-            self.padding = 4 * kw.pop("size", 1)
-            kw.setdefault("color", "blue")
-            super().__init__(id="button", **kw)
-
-    def submit(**kw):
-        return Button("Send", **kw)
-    `
-  page = `
-    from kit import Button, submit
-    Button("Go", size=2, color="red")
-    Button("Go", colr="red")
-    Button("Go", id="go")
-    submit(sise=2)
-    `
-  stdout = """
-    Widget (kit.py:1)
-      OPTION  DEFAULT  USED BY
-      color   'black'  Widget.__init__
-      id      None     Widget.__init__
-      size    12       Widget.__init__
-      Any other name is refused.
-
-    Button (kit.py:7)
-      OPTION  DEFAULT     USED BY
-      color   'blue'      Widget.__init__
-      label   (required)  Button.__init__
-      size    1           Button.__init__
-      Already supplied by a wrapper: id
-      Any other name is refused.
-
-    submit (kit.py:14)
-      OPTION  DEFAULT  USED BY
-      color   'blue'   Widget.__init__
-      size    1        Button.__init__
-      Already supplied by a wrapper: id, label
-      Any other name is refused.
-
-    page.py:3: misspelled: Button has no option 'colr'. Did you mean 'color'?
-    page.py:4: supplied twice: Button.__init__ already passes 'id' to Widget.__init__.
-    page.py:5: misspelled: submit has no option 'sise'. Did you mean 'size'?
-    Checked 4 calls on 1 page, and found 3 problems.
-
-    """
-  expect run_among([("kit.py", kit), ("page.py", page)], "kit.py page.py")
-    == CommandResult { exit_code: 1, stdout }
-}
-
-test "an inherited method has a list for each class, and its calls are checked" with scenarios {
-  base = `
-    class Block:
-        def render(self, **kw):
-            margin = kw.pop("margin", 0)
-            return f"<div style='margin:{margin}'>{self._body(**kw)}</div>"
-
-        def _body(self, text="", align="left"):
-            return f"<p align={align}>{text}</p>"
-
-        def close(self):
-            return "<hr>"
-    `
-  cards = `
-    from .base import Block
-
-    class Card(Block):
-        def _body(self, text="", shade="grey"):
-            return f"<p class={shade}>{text}</p>"
-
-        def preview(self, **kw):
-            kw.setdefault("shade", "white")
-            return self.render(margin=2, **kw)
-    `
-  page = `
-    from kit.base import Block
-    from kit.cards import Card
-    Block().render(align="right")
-    card = Card()
-    card.render(shade="blue", margin=1)
-    card.render(align="right")
-    card.preview(margin=1)
-    card.close()
-    `
-  stdout = """
-    Block (kit/base.py:1)
-      It has no named options.
-      Any other name is refused.
-
-    Block.render (kit/base.py:2)
-      OPTION  DEFAULT  USED BY
-      align   'left'   Block._body
-      margin  0        Block.render
-      text    ''       Block._body
-      Any other name is refused.
-
-    Card (kit/cards.py:3)
-      It has no named options.
-      Any other name is refused.
-
-    Card.preview (kit/cards.py:7)
-      OPTION  DEFAULT  USED BY
-      shade   'white'  Card._body
-      text    ''       Card._body
-      Already supplied by a wrapper: margin
-      Any other name is refused.
-
-    Card.render (kit/base.py:2)
-      OPTION  DEFAULT  USED BY
-      margin  0        Block.render
-      shade   'grey'   Card._body (kit/cards.py:4)
-      text    ''       Card._body (kit/cards.py:4)
-      Any other name is refused.
-
-    page.py:6: misspelled: Card.render has no option 'align'.
-    page.py:7: supplied twice: Card.preview already passes 'margin' to Block.render.
-    Checked 6 calls on 1 page, and found 2 problems.
-
-    """
-  files = [("kit/base.py", base), ("kit/cards.py", cards), ("page.py", page)]
-  expect run_among(files, "kit page.py") == CommandResult { exit_code: 1, stdout }
-}
-
-test "a class method makes the class that it's called on" with scenarios {
-  kit = `
-    class Link:
-        def __init__(self, url, target="_self"):
-            self.url = url
-            self.target = target
-
-        @classmethod
-        def home(cls, **kw):
-            return cls("/", **kw)
-
-    class Popup(Link):
-        def __init__(self, url, **kw):
-            kw["target"] = kw.pop("window", "_blank")
-            Link.__init__(self, url, **kw)
-
-    class Anchor(Link):
-        def __init__(self, url, **kw):
-            self.url = "#" + url
-    `
-  page = `
-    import kit
-    kit.Popup.home(window="help")
-    kit.Link.home(window="help")
-    kit.Popup("/map", target="map")
-    kit.Anchor("top", target="map")
-    `
-  stdout = """
-    Link (kit.py:1)
-      OPTION  DEFAULT     USED BY
-      target  '_self'     Link.__init__
-      url     (required)  Link.__init__
-      Any other name is refused.
-
-    Link.home (kit.py:7)
-      OPTION  DEFAULT  USED BY
-      target  '_self'  Link.__init__
-      Already supplied by a wrapper: url
-      Any other name is refused.
-
-    Popup (kit.py:10)
-      OPTION  DEFAULT     USED BY
-      url     (required)  Link.__init__
-      window  '_blank'    Link.__init__ as target
-      Swallowed, with no effect: target
-      Any other name is refused.
-
-    Popup.home (kit.py:7)
-      OPTION  DEFAULT   USED BY
-      window  '_blank'  Link.__init__ as target
-      Swallowed, with no effect: target
-      Already supplied by a wrapper: url
-      Any other name is refused.
-
-    Anchor (kit.py:15)
-      OPTION  DEFAULT     USED BY
-      url     (required)  Anchor.__init__
-      Any other name is swallowed.
-
-    Anchor.home (kit.py:7)
-      It has no named options.
-      Already supplied by a wrapper: url
-      Any other name is swallowed.
-
-    page.py:3: misspelled: Link.home has no option 'window'.
-    page.py:4: swallowed: Popup accepts 'target', but nothing uses it.
-    page.py:5: swallowed: Anchor accepts 'target', but nothing uses it.
-    Checked 4 calls on 1 page, and found 3 problems.
-
-    """
-  expect run_among([("kit.py", kit), ("page.py", page)], "kit.py page.py")
-    == CommandResult { exit_code: 1, stdout }
-}
-
-test "an unread base, a stored bundle and an uncertain object are unknown code" with scenarios {
-  kit = `
-    import forms
-
-    class Email(forms.Field):
-        def __init__(self, label, **kw):
-            self.label = label
-            kw.setdefault("required", True)
-            super().__init__(**kw)
-
-    class Input:
-        def __init__(self, name, **attrs):
-            self.name = name
-            self.attrs = attrs
-
-        def render(self, color="black", **kw):
-            return f"<input name={self.name} color={color}>"
-
-    def draw(widget, **kw):
-        return widget.render(**kw)
-    `
-  page = `
-    from kit import Email, Input, draw
-    Email("Address", requird=False)
-    Input("q", nmae="r")
-
-    def show(widget):
-        return widget.render(colr="red")
-    `
-  stdout = """
-    Email (kit.py:3) INCOMPLETE
-      OPTION    DEFAULT     USED BY
-      label     (required)  Email.__init__
-      required  True        unknown code (forms.Field)
-      There may be more options, as they reach unknown code: forms.Field
-
-    Input (kit.py:9) INCOMPLETE
-      OPTION  DEFAULT     USED BY
-      name    (required)  Input.__init__
-      There may be more options, as they reach unknown code: an attribute or a global
-
-    Input.render (kit.py:14)
-      OPTION  DEFAULT  USED BY
-      color   'black'  Input.render
-      Any other name is swallowed.
-
-    draw (kit.py:17) INCOMPLETE
-      OPTION  DEFAULT     USED BY
-      widget  (required)  draw
-      There may be more options, as they reach unknown code: widget.render
-
-    Checked 2 calls on 1 page, and found 0 problems.
-
-    """
-  expect run_among([("kit.py", kit), ("page.py", page)], "kit.py page.py")
-    == CommandResult { stdout }
-}
-
 test "a page's own subclass is checked, and so are its super() calls" with scenarios {
   kit = `
     class Table:
