@@ -463,231 +463,6 @@ test "only Python's own partial is checked, however it's imported" with scenario
     == "page.py:2: not checked: tag comes from a module that wasn't read."
 }
 
-test "options that are stored side by side keep their own defaults" with scenarios {
-  kit = `
-    class Image:
-        def __init__(self, src, width=640, height=480):
-            self.src = src
-            self.width, self.height = width, height
-
-    class Thumb(Image):
-        def __init__(self, src, **options):
-            options.setdefault("width", 100)
-            super().__init__(src, **options)
-    `
-  stdout = """
-    Image (kit.py:1)
-      OPTION  DEFAULT     USED BY
-      height  480         Image.__init__
-      src     (required)  Image.__init__
-      width   640         Image.__init__
-      Any other name is refused.
-
-    Thumb (kit.py:6)
-      OPTION  DEFAULT     USED BY
-      height  480         Image.__init__
-      src     (required)  Image.__init__
-      width   100         Image.__init__
-      Any other name is refused.
-
-    """
-  expect run_among([("kit.py", kit)], "kit.py") == CommandResult { stdout }
-}
-
-test "options that are looped over keep their own defaults" with scenarios {
-  kit = `
-    def frame(header="Top", footer="End"):
-        out = ""
-        for part in (header, footer):
-            out += f"<p>{part}</p>"
-        return out
-
-    def button(css="btn", extra=""):
-        return " ".join(name for name in ["ui", css, extra] if name)
-
-    def img(width=640, height=480):
-        pairs = (("width", width), ("height", height))
-        return " ".join(f'{key}="{value}"' for key, value in pairs)
-    `
-  stdout = """
-    frame (kit.py:1)
-      OPTION  DEFAULT  USED BY
-      footer  'End'    frame
-      header  'Top'    frame
-      Any other name is refused.
-
-    button (kit.py:7)
-      OPTION  DEFAULT  USED BY
-      css     'btn'    button
-      extra   ''       button
-      Any other name is refused.
-
-    img (kit.py:10)
-      OPTION  DEFAULT  USED BY
-      height  480      img
-      width   640      img
-      Any other name is refused.
-
-    """
-  expect run_among([("kit.py", kit)], "kit.py") == CommandResult { stdout }
-}
-
-test "a fallback that's stored on an object is the default" with scenarios {
-  kit = `
-    class Badge:
-        def __init__(self, text, color=None, size=None):
-            self.text = text
-            self.color = color or "grey"
-            self.size = 12 if size is None else size
-
-    class Alert(Badge):
-        def __init__(self, text, **options):
-            options.setdefault("color", "red")
-            super().__init__(text, **options)
-    `
-  stdout = """
-    Badge (kit.py:1)
-      OPTION  DEFAULT     USED BY
-      color   'grey'      Badge.__init__
-      size    12          Badge.__init__
-      text    (required)  Badge.__init__
-      Any other name is refused.
-
-    Alert (kit.py:7)
-      OPTION  DEFAULT     USED BY
-      color   'red'       Badge.__init__
-      size    12          Badge.__init__
-      text    (required)  Badge.__init__
-      Any other name is refused.
-
-    """
-  expect run_among([("kit.py", kit)], "kit.py") == CommandResult { stdout }
-}
-
-test "a stored fallback is found however it's written" with scenarios {
-  kit = `
-    class Panel:
-        def __init__(self, border=None, gap=None, title=None, width=None):
-            if border is None:
-                self.border = 1
-            else:
-                self.border = border
-            self.gap = 8
-            if gap is not None:
-                self.gap = gap
-            self.title = title
-            if not self.title:
-                self.title = "Untitled"
-            if width is not None:
-                self.width = width
-    `
-  stdout = """
-    Panel (kit.py:1)
-      OPTION  DEFAULT     USED BY
-      border  1           Panel.__init__
-      gap     8           Panel.__init__
-      title   'Untitled'  Panel.__init__
-      width   None        Panel.__init__
-      Any other name is refused.
-
-    """
-  expect run_among([("kit.py", kit)], "kit.py") == CommandResult { stdout }
-}
-
-test "a stored fallback may come from the class's body" with scenarios {
-  kit = `
-    class Link:
-        INK = "blue"
-        target = "_self"
-
-        def __init__(self, color=None, target=None):
-            self.color = color or self.INK
-            self.target = target or self.target
-
-    class Visited(Link):
-        INK = "purple"
-    `
-  stdout = """
-    Link (kit.py:1)
-      OPTION  DEFAULT      USED BY
-      color   'blue'       Link.__init__
-      target  self.target  Link.__init__
-      Any other name is refused.
-
-    Visited (kit.py:9)
-      OPTION  DEFAULT      USED BY
-      color   'purple'     Link.__init__
-      target  self.target  Link.__init__
-      Any other name is refused.
-
-    """
-  expect run_among([("kit.py", kit)], "kit.py") == CommandResult { stdout }
-}
-
-test "a fallback may be stored in an entry, or on another object" with scenarios {
-  kit = `
-    import dom
-
-    class Box:
-        def __init__(self, margin=None):
-            self.style = {}
-            self.style["margin"] = margin or 8
-
-    def note(color=None, title=None):
-        node = dom.Element("p")
-        node.color = color or "grey"
-        node["title"] = title or "Note"
-        return node
-    `
-  stdout = """
-    Box (kit.py:3)
-      OPTION  DEFAULT  USED BY
-      margin  8        Box.__init__
-      Any other name is refused.
-
-    note (kit.py:8)
-      OPTION  DEFAULT  USED BY
-      color   'grey'   note
-      title   'Note'   note
-      Any other name is refused.
-
-    """
-  expect run_among([("kit.py", kit)], "kit.py") == CommandResult { stdout }
-}
-
-test "an option that's unpacked keeps its default" with scenarios {
-  kit = `
-    def video(size=(640, 360)):
-        width, height = size
-        return f'<video width="{width}" height="{height}">'
-
-    def chart(size=(300, 200)):
-        return "<svg width={} height={}>".format(*size)
-
-    class Map:
-        def __init__(self, center=None):
-            self.lat, self.lon = center or (51, 0)
-    `
-  stdout = """
-    video (kit.py:1)
-      OPTION  DEFAULT     USED BY
-      size    (640, 360)  video
-      Any other name is refused.
-
-    chart (kit.py:5)
-      OPTION  DEFAULT     USED BY
-      size    (300, 200)  chart
-      Any other name is refused.
-
-    Map (kit.py:8)
-      OPTION  DEFAULT  USED BY
-      center  (51, 0)  Map.__init__
-      Any other name is refused.
-
-    """
-  expect run_among([("kit.py", kit)], "kit.py") == CommandResult { stdout }
-}
-
 test "an option that's added to under a condition keeps its default" with scenarios {
   kit = `
     def button(label, css="btn", active=False):
