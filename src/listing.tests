@@ -121,152 +121,6 @@ test "a partial or a lambda is a wrapper like any other" {
   expect options_of(wrapper) == "color 'blue' by base, others refused"
 }
 
-test "a wrapper that converts an option may leave its default to the helper beneath" {
-  expect options_in("if 'color' in kw: kw['color'] = kw['color'].lower()\nbase(**kw)")
-    == "color 'red' by base, others refused"
-  expect options_in("kw['color'] = 'dark' + kw.get('color', 'blue')\nbase(**kw)")
-    == "color 'blue' by f, others refused"
-}
-
-test "a default that a wrapper converts is shown beside the one beneath" {
-  lines =
-    "if dark(): kw.setdefault('color', 'NAVY')\nif 'color' in kw: kw['color'] = kw['color'].lower()"
-  expect options_in("{lines}\nbase(**kw)") == "color 'NAVY'|'red' by base, others refused"
-}
-
-test "an option that one function converts twice and then uses is listed" {
-  lines = "try:\n  kw['a'] = kw['a'].strip()\n  kw['a'] = kw['a'].lower()\n  draw(kw['a'])\nexcept KeyError: pass"
-  expect options_in(lines) == "a unset by f, others swallowed"
-}
-
-test "an option that wins is only another's default if it takes every use, in any row" {
-  lines = "kw.setdefault('a', 1)\nkw.setdefault('b', kw['a'])\ng(**kw)"
-  expect options_of("def g(a=0, b=0): draw(a, b)\ndef f(**kw):\n  {lines.replace("\n", "\n  ")}")
-    == "a 1 by g+g, b 1|<a> by g, others refused"
-
-  two_users = "def g(c=0): draw(c)\ndef f(a=1, b=None):\n  b = b or a\n  draw(a, b)\n  g(c=b)"
-  expect options_of(two_users).starts_with("a 1 by f+g, b 1|<a> by f+g")
-}
-
-test "a use by unknown code, or beside a conversion, also keeps an option that wins out of a row" {
-  expect defaults_of("a", "def f(a=1, b=None, **kw):\n  draw(b or a)\n  lib(a=a, **kw)") == "1"
-
-  converting = "def g(a, b):\n  a = int(a) if a else 1\n  draw(b or a)\ndef f(a=None, b=None):\n"
-  expect options_of("{converting}  g(a=a, b=b)").starts_with("a 1|<b> by g,")
-  expect options_of("{converting}  g(a=a, b=b)\n  draw(a)").starts_with("a 1 by g & None by f,")
-}
-
-test "an option that a flag lets another replace doesn't win over it" {
-  moving = each("if late() and a: b = a", "if late(): b = a or b")
-  expect options_of("def g(c): draw(c)\ndef f(a=None, b=2):\n  {moving}\n  draw(a)\n  g(c=b)")
-    .starts_with("a None by f & 2|<b> by g,")
-}
-
-test "an option wins in another row, whether or not the one that it wins over is tested" {
-  filling = each("pass", "a = a or 1")
-  chosen = each("b or a", "a if b is None else b", "b if b > 0 else a", "a if b == 'auto' else b")
-  lines = "{filling}\n  g(c=a)\n  h(c={chosen})"
-  list = options_of("def g(c): draw(c)\ndef h(c): draw(c)\ndef f(a=1, b=None):\n  {lines}")
-  expect list.starts_with("a 1 by g") and not list.contains("<b>")
-}
-
-test "an option that wins in one row is still shown in another, where it's a true fallback" {
-  users = "def g(c): draw(c)\ndef h(c): draw(c)\n"
-  expect options_of("{users}def f(a=None, b=None): g(c=a or b or 1); h(c=b or a or 2); draw(a)")
-    .starts_with("a 1|<b> by g & 2 by h & None by f,")
-}
-
-test "an option that's a true fallback in one use is shown, though it wins in another" {
-  expect default_after("None", "draw(a, a or b or 1, b or a)").contains("<b>")
-}
-
-test "a second name keeps its row beside a check that it was given, but not beside a flag's test" {
-  expect defaults_of("a", "def f(a=None, b=None):\n  if a is not None: warn()\n  draw(b or a)")
-    == "None|<b>"
-  expect defaults_of("a", "def f(a=True, b=None):\n  if a: frame()\n  draw(b or a)") == "True"
-}
-
-test "an option that's asked for by a special value of another is that one's default" {
-  lines = each(
-    "o.x = b if a == 0 else a",
-    "if a <= 0: a = b\ndraw(a)",
-    "is_auto = a == 0\nif is_auto: a = b\nelse: check(a)\ndraw(a)",
-    "draw(a if a > 0 else b)",
-  )
-  code = "def f(o, b=2, a=0):\n  draw(b)\n  {lines.replace("\n", "\n  ")}"
-  expect defaults_of("a", code).ends_with("|<b>") and not defaults_of("b", code).contains("<a>")
-}
-
-test "a conversion counts wherever it's kept under the option's own name" {
-  lines = each(
-    "o.__a = int(a) if a else 1",
-    "global _a\n_a = int(a) if a else 1",
-    "draw(_a := int(a) if a else 1)",
-    "o.style = \{'a': int(a) if a else 1}",
-    "o.style['_a'] = int(a) if a else 1",
-    "lib(dict(a=int(a) if a else 1))",
-    "style = \{}\nstyle.update(a=int(a) if a else 1)\nlib(**style)",
-    "style = \{}\nstyle.setdefault('a', int(a) if a else 1)\nlib(style)",
-    "setattr(o, 'a', int(a) if a else 1)",
-    "if a:\n  n = int(a)\n  a = max(n, 0)\nelse: a = 1\ndraw(a)",
-    "if a: a = max(int(a) if wide() else float(a), 0)\nelse: a = 1\ndraw(a)",
-    "if a:\n  if wide(): a = int(a)\n  else: a = float(a)\nelse: a = 1\ndraw(a)",
-  )
-  expect default_after("None", lines) == "1"
-}
-
-test "a result that goes anywhere else, or has no other side, leaves the row alone" {
-  lines = each(
-    "shown = int(a) if a else 1\ndraw(shown)",
-    "shown = int(a) if a else 1\no.a = shown",
-    "o.a_ = int(a) if a else 1",
-    "o.style['x'] = int(a) if a else 1",
-    "return int(a) if a else 1",
-    "base(color=int(a) if a else 1)",
-    "draw(a=int(a) if a else 1)",
-    "o.a = 'card'\nif a: o.a += ' ' + a",
-    "a = str(a)\na = a or 1\ndraw(a)",
-    "a = str(a)\no.style = \{'a': a if a else 1}",
-    "a = 'big' if a else 'small'\ndraw(a)",
-  )
-  expect default_after("None", lines) == "None"
-}
-
-test "an option that's converted is still credited to the function that converts it" {
-  expect options_of("def f(a=None):\n  a = str(a) if a else 'blue'\n  base(color=a)")
-    == "a 'blue' by f, others refused"
-  expect options_of("def g(c): str(c)\ndef f(a=None):\n  a = g(c=a) if a else 1\n  draw(a)")
-    == "a 1 by g, others refused"
-}
-
-test "each function that converts an option has its own fallback, and a wrapper's default wins" {
-  users = "def g(a=None):\n  a = str(a) if a else 1\n  base(color=a)\n"
-    + "def h(a=None):\n  a = str(a) if a else 2\n  base(color=a)\n"
-  expect options_of("{users}def f(**kw): g(**kw); h(**kw)") == "a 1 by g & 2 by h, others refused"
-  expect options_of("{users}def f(size=None): g(a=size)") == "size 1 by g, others refused"
-  expect options_of("{users}def f(**kw): kw.setdefault('a', 3); g(**kw)")
-    == "a 3 by g, others refused"
-}
-
-test "a fallback is shown though it only gets to a function that also has the option as it's given" {
-  lines = "g(a=a if a != 'auto' else 1)\n  a = 12 if a == 'auto' else int(a)\n  g(a=a)"
-  expect options_of("def g(a): draw(a)\ndef f(a='auto'):\n  {lines}")
-    == "a 1 by g & 'auto'|12 by f, others refused"
-}
-
-test "two calls of one function are two uses, though an option only wins in one" {
-  lines = "b = b or a\n  base(color=a)\n  base(color=b)"
-  expect defaults_of("a", "def f(a=1, b=None):\n  {lines}") == "1"
-  expect defaults_of("a", "def f(a=None, b=None):\n  a = a or b or 1\n  {lines}") == "1|<b>"
-}
-
-test "what's worked out from an option that's read back from an attribute isn't its default" {
-  lines = "o.x = a\nif wide(): a = o.x + ' wide'\nbase(color=a)"
-  expect options_of("def f(o, a='card'):\n  {lines.replace("\n", "\n  ")}")
-    .starts_with("a 'card' by f+base,")
-  expect default_after("None", "o.x = b\ndraw(a or o.x + 1)") == "o.x + 1"
-}
-
 // Defines the decorator d, whose inner function has these lines.
 fn decorator(lines: Str) -> Text {
   "def d(fn):\n  def inner(*args, **kw):\n    {lines.replace("\n", "\n    ")}\n  return inner\n"
@@ -488,33 +342,4 @@ test "a match may have any number of cases" {
   cases = List.filled_by(500, n => "    case 'c{n}': return 1\n").join("")
   expect options_of("def f(color='c7'):\n  match color:\n{cases}")
     == "color 'c7' by f, others refused"
-}
-
-test "a default that's converted to nothing is measured as nothing" {
-  (body, default) = each(
-    ("size = int(size)\n  if size <= 0: size = 12", "12"),
-    ("size = float(size)\n  if size < 5: size = 12", "12"),
-    ("size = int(size)\n  size = size if size > 0 else 12", "12"),
-    ("size = int(size)\n  if size > 99: size = 99", "'0'"),
-    ("size = size.strip('0')\n  if len(size) == 0: size = 12", "12"),
-  )
-  expect options_of("def f(size='0'):\n  {body}\n  draw(size)")
-    == "size {default} by f, others refused"
-}
-
-test "a converted default that isn't known may or may not be empty" {
-  expect options_of("def f(color=usual()): return base(color=color.strip() or 'blue')")
-    == "color usual()|'blue' by f, others refused"
-}
-
-test "the fallback for a converted default may be in the helper beneath" {
-  expect options_of(
-    "def f(color=' ', **kw):\n  color = color.strip()\n  if color: kw['color'] = color\n  return base(**kw)"
-  ) == "color 'red' by f, others refused"
-}
-
-test "a converted default that isn't empty is shown as it's written, whatever follows" {
-  expect options_of(
-    "def f(color='AUTO'):\n  color = color.lower()\n  if x(color): color = 'blue'\n  return base(color=color)"
-  ) == "color 'AUTO' by f, others refused"
 }

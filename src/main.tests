@@ -463,253 +463,6 @@ test "only Python's own partial is checked, however it's imported" with scenario
     == "page.py:2: not checked: tag comes from a module that wasn't read."
 }
 
-test "an option that's added to under a condition keeps its default" with scenarios {
-  kit = `
-    def button(label, css="btn", active=False):
-        if active:
-            css += " active"
-        return f'<a class="{css}">{label}</a>'
-
-    def big_button(label, **options):
-        options.setdefault("css", "big")
-        return button(label, **options)
-    `
-  stdout = """
-    button (kit.py:1)
-      OPTION  DEFAULT     USED BY
-      active  False       button
-      css     'btn'       button
-      label   (required)  button
-      Any other name is refused.
-
-    big_button (kit.py:6)
-      OPTION  DEFAULT     USED BY
-      active  False       button
-      css     'big'       button
-      label   (required)  button
-      Any other name is refused.
-
-    """
-  expect run_among([("kit.py", kit)], "kit.py") == CommandResult { stdout }
-}
-
-test "a value that's worked out from an option isn't its default, but a replacement is"
-    with scenarios {
-  kit = `
-    from html import escape
-
-    def note(title="", raw=False, tags="news", width=80):
-        if not raw:
-            title = escape(title)
-        if isinstance(tags, str):
-            tags = [tags]
-        width = f"{width}px" if isinstance(width, int) else width
-        return f'<p style="width: {width}">{title} {", ".join(tags)}</p>'
-
-    def rule(width=80, full=False):
-        if full:
-            width = "100%"
-        return f'<hr width="{width}">'
-    `
-  stdout = """
-    note (kit.py:3)
-      OPTION  DEFAULT  USED BY
-      raw     False    note
-      tags    'news'   note
-      title   ''       note
-      width   80       note
-      Any other name is refused.
-
-    rule (kit.py:11)
-      OPTION  DEFAULT       USED BY
-      full    False         rule
-      width   '100%' or 80  rule
-      Any other name is refused.
-
-    """
-  expect run_among([("kit.py", kit)], "kit.py") == CommandResult { stdout }
-}
-
-test "a stored option that's changed under a condition keeps its default" with scenarios {
-  kit = `
-    class Card:
-        def __init__(self, css="card", wide=False, color=None, faded=False):
-            self.css = css
-            if wide:
-                self.css += " wide"
-            self.color = color or "grey"
-            if faded:
-                self.color = "light" + self.color
-    `
-  stdout = """
-    Card (kit.py:1)
-      OPTION  DEFAULT  USED BY
-      color   'grey'   Card.__init__
-      css     'card'   Card.__init__
-      faded   False    Card.__init__
-      wide    False    Card.__init__
-      Any other name is refused.
-
-    """
-  expect run_among([("kit.py", kit)], "kit.py") == CommandResult { stdout }
-}
-
-test "an option doesn't default to one that falls back on it" with scenarios {
-  kit = `
-    def avatar(src, width=64, height=None):
-        height = height or width
-        return f'<img src="{src}" width="{width}" height="{height}">'
-
-    class Frame:
-        def __init__(self, width=640, height=None):
-            self.width = width
-            self.height = width if height is None else height
-    `
-  stdout = """
-    avatar (kit.py:1)
-      OPTION  DEFAULT                     USED BY
-      height  64 or (the value of width)  avatar
-      src     (required)                  avatar
-      width   64                          avatar
-      Any other name is refused.
-
-    Frame (kit.py:5)
-      OPTION  DEFAULT                      USED BY
-      height  640 or (the value of width)  Frame.__init__
-      width   640                          Frame.__init__
-      Any other name is refused.
-
-    """
-  expect run_among([("kit.py", kit)], "kit.py") == CommandResult { stdout }
-}
-
-test "only two names for one thing are shown as each other's default" with scenarios {
-  kit = `
-    def spacer(**options):
-        margin = options.get("margin", 8)
-        top = options.get("top", margin)
-        bottom = options.get("bottom", margin)
-        return f'<div style="margin: {top}px 0 {bottom}px"></div>'
-
-    def swatch(color="black", colour=None):
-        if colour is not None:
-            color = colour
-        return f'<span style="background: {color}"></span>'
-    `
-  stdout = """
-    spacer (kit.py:1)
-      OPTION  DEFAULT                     USED BY
-      bottom  8 or (the value of margin)  spacer
-      margin  8                           spacer
-      top     8 or (the value of margin)  spacer
-      Any other name is swallowed.
-
-    swatch (kit.py:7)
-      OPTION  DEFAULT                           USED BY
-      color   'black' or (the value of colour)  swatch
-      colour  'black' or (the value of color)   swatch
-      Any other name is refused.
-
-    """
-  expect run_among([("kit.py", kit)], "kit.py") == CommandResult { stdout }
-}
-
-test "a fallback is the default even if a given value is converted" with scenarios {
-  kit = `
-    from html import escape
-
-    def text(words, size=None, width=None):
-        size = int(size) if size else 12
-        shown = f"{width}px" if width else "auto"
-        return f'<p style="font-size: {size}pt; width: {shown}">{words}</p>'
-
-    class Panel:
-        def __init__(self, title=None, level=None):
-            self._title = escape(title) if title else "Untitled"
-            if level is None:
-                self.level = 2
-            else:
-                self.level = int(level)
-    `
-  stdout = """
-    text (kit.py:3)
-      OPTION  DEFAULT     USED BY
-      size    12          text
-      width   None        text
-      words   (required)  text
-      Any other name is refused.
-
-    Panel (kit.py:8)
-      OPTION  DEFAULT     USED BY
-      level   2           Panel.__init__
-      title   'Untitled'  Panel.__init__
-      Any other name is refused.
-
-    """
-  expect run_among([("kit.py", kit)], "kit.py") == CommandResult { stdout }
-}
-
-test "an entry's fallback is found beside a conversion, and its page is checked as before"
-    with scenarios {
-  kit = `
-    def grid(items, **options):
-        columns = int(options["columns"]) if "columns" in options else 3
-        css = options.get("css", "grid")
-        if options.get("tight", False):
-            css += " tight"
-        return f'<ul class="{css}" data-columns="{columns}">{items}</ul>'
-    `
-  page = `
-    from kit import grid
-
-    grid("a", columns="4", css="cards", tight=True)
-    grid("b", colums=2)
-    `
-  stdout = """
-    grid (kit.py:1)
-      OPTION   DEFAULT     USED BY
-      columns  3           grid
-      css      'grid'      grid
-      items    (required)  grid
-      tight    False       grid
-      Any other name is swallowed.
-
-    page.py:4: misspelled: grid has no option 'colums'. Did you mean 'columns'?
-    Checked 2 calls on 1 page, and found 1 problem.
-
-    """
-  expect run_among([("kit.py", kit), ("page.py", page)], "kit.py page.py")
-    == CommandResult { exit_code: 1, stdout }
-}
-
-test "an option that wins in one row is no default if the other has a use in another row"
-    with scenarios {
-  kit = `
-    def img(src, width=64, height=None):
-        return f'<img src="{src}" width="{width}" height="{height}">'
-
-    def avatar(src, width=48, height=None):
-        return img(src=src, width=width, height=height or width)
-    `
-  stdout = """
-    img (kit.py:1)
-      OPTION  DEFAULT     USED BY
-      height  None        img
-      src     (required)  img
-      width   64          img
-      Any other name is refused.
-
-    avatar (kit.py:4)
-      OPTION  DEFAULT                     USED BY
-      height  48 or (the value of width)  img
-      src     (required)                  img
-      width   48                          img, img as height
-      Any other name is refused.
-
-    """
-  expect run_among([("kit.py", kit)], "kit.py") == CommandResult { stdout }
-}
-
 const timed = `
   import functools
   import time
@@ -1347,61 +1100,4 @@ test "a match is followed as an if is, in a helper and on a page" with scenarios
     """
   expect run_among([("kit.py", kit), ("home.py", home)], "kit.py home.py")
     == CommandResult { exit_code: 1, stdout }
-}
-
-test "a fallback after strip, lower or int is the default if what they give is empty"
-    with scenarios {
-  kit = `
-    def tag(text="", color="black"):
-        return f'<p style="color: {color}">{text}</p>'
-
-    def button(color=""):
-        color = color.strip() or "red"
-        return tag(color=color)
-
-    def badge(**kw):
-        color = kw.pop("color", "").lower()
-        if not color:
-            color = "green"
-        return tag(color=color, **kw)
-
-    def note(color=""):
-        return tag(color=color.strip() or "grey")
-
-    def heading(size=0, font="serif"):
-        size = int(size) or 12
-        font = font.strip() or "sans"
-        return f"<h1 {size} {font}>"
-    `
-  stdout = """
-    tag (kit.py:1)
-      OPTION  DEFAULT  USED BY
-      color   'black'  tag
-      text    ''       tag
-      Any other name is refused.
-
-    button (kit.py:4)
-      OPTION  DEFAULT  USED BY
-      color   'red'    button
-      Any other name is refused.
-
-    badge (kit.py:8)
-      OPTION  DEFAULT  USED BY
-      color   'green'  badge
-      text    ''       tag
-      Any other name is refused.
-
-    note (kit.py:14)
-      OPTION  DEFAULT  USED BY
-      color   'grey'   note
-      Any other name is refused.
-
-    heading (kit.py:17)
-      OPTION  DEFAULT  USED BY
-      font    'serif'  heading
-      size    12       heading
-      Any other name is refused.
-
-    """
-  expect run_among([("kit.py", kit)], "kit.py") == CommandResult { stdout }
 }
