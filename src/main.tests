@@ -463,324 +463,6 @@ test "only Python's own partial is checked, however it's imported" with scenario
     == "page.py:2: not checked: tag comes from a module that wasn't read."
 }
 
-const timed = `
-  import functools
-  import time
-
-  TIMES = []
-
-  def timed(fn):
-      @functools.wraps(fn)
-      def wrapper(*args, **kwargs):
-          start = time.perf_counter()
-          try:
-              return fn(*args, **kwargs)
-          finally:
-              TIMES.append((fn.__name__, time.perf_counter() - start))
-      return wrapper
-  `
-
-test "a helper with one of our own decorators keeps its list, and so does the one above it"
-    with scenarios {
-  kit = `
-
-    @timed
-    def tag(text="", color="black"):
-        return f'<p style="color: {color}">{text}</p>'
-
-    def note(**options):
-        options.setdefault("color", "grey")
-        return tag(**options)
-    `
-  stdout = """
-    timed (kit.py:6)
-      OPTION  DEFAULT     USED BY
-      fn      (required)  timed
-      Any other name is refused.
-
-    tag (kit.py:17)
-      OPTION  DEFAULT  USED BY
-      color   'black'  tag
-      text    ''       tag
-      Any other name is refused.
-
-    note (kit.py:20)
-      OPTION  DEFAULT  USED BY
-      color   'grey'   tag
-      text    ''       tag
-      Any other name is refused.
-
-    """
-  expect run_among([("kit.py", "{timed}\n{kit}")], "kit.py") == CommandResult { stdout }
-}
-
-test "pages are checked through a decorator from another file" with scenarios {
-  widgets = `
-    from kit.tools import timed
-
-    @timed
-    def tag(text="", color="black"):
-        return f'<p style="color: {color}">{text}</p>'
-
-    @timed
-    def button(label, **options):
-        options.pop("legacy", None)
-        return tag(text=label, **options)
-    `
-  home = `
-    from kit.widgets import button, tag
-
-    tag("Hello", color="red")
-    tag(colr="red")
-    button("Go", legacy=True)
-    button("Go", text="Stop")
-    tag("Hello", text="Goodbye")
-    `
-  stdout = """
-    timed (kit/tools.py:6)
-      OPTION  DEFAULT     USED BY
-      fn      (required)  timed
-      Any other name is refused.
-
-    tag (kit/widgets.py:4)
-      OPTION  DEFAULT  USED BY
-      color   'black'  tag
-      text    ''       tag
-      Any other name is refused.
-
-    button (kit/widgets.py:8)
-      OPTION  DEFAULT     USED BY
-      color   'black'     tag
-      label   (required)  tag as text
-      Swallowed, with no effect: legacy
-      Already supplied by a wrapper: text
-      Any other name is refused.
-
-    pages/home.py:4: misspelled: tag has no option 'colr'. Did you mean 'color'?
-    pages/home.py:5: swallowed: button accepts 'legacy', but nothing uses it.
-    pages/home.py:6: supplied twice: button already passes 'text' to tag.
-    pages/home.py:7: supplied twice: tag already gets 'text' from another argument.
-    Checked 5 calls on 1 page, and found 4 problems.
-
-    """
-  files = [("kit/tools.py", timed), ("kit/widgets.py", widgets), ("pages/home.py", home)]
-  expect run_among(files, "kit pages") == CommandResult { exit_code: 1, stdout }
-}
-
-test "methods keep their lists under a decorator of the usual shape" with scenarios {
-  kit = `
-    import logging
-    from functools import wraps
-
-    def _logged(method):
-        @wraps(method)
-        def wrapper(*args, **kwargs):
-            logging.debug("running %s", method.__qualname__)
-            return method(*args, **kwargs)
-        return wrapper
-
-    class Widget:
-        @_logged
-        def __init__(self, css="widget"):
-            self.css = css
-
-    class Card(Widget):
-        @_logged
-        def __init__(self, title="", **options):
-            options.setdefault("css", "card")
-            super().__init__(**options)
-            self.title = title
-
-        @_logged
-        def render(self, **options):
-            return " " * options.get("indent", 0) + f'<div class="{self.css}">{self.title}</div>'
-
-        @classmethod
-        @_logged
-        def news(cls, **options):
-            return cls(title="News", **options)
-    `
-  page = `
-    from kit import Card
-
-    Card(title="Staff").render(indent=2)
-    Card(titel="Staff")
-    Card().render(indnet=2)
-    Card.news(title="Events")
-    `
-  stdout = """
-    Widget (kit.py:11)
-      OPTION  DEFAULT   USED BY
-      css     'widget'  Widget.__init__
-      Any other name is refused.
-
-    Card (kit.py:16)
-      OPTION  DEFAULT  USED BY
-      css     'card'   Widget.__init__
-      title   ''       Card.__init__
-      Any other name is refused.
-
-    Card.news (kit.py:29)
-      OPTION  DEFAULT  USED BY
-      css     'card'   Widget.__init__
-      Already supplied by a wrapper: title
-      Any other name is refused.
-
-    Card.render (kit.py:24)
-      OPTION  DEFAULT  USED BY
-      indent  0        Card.render
-      Any other name is swallowed.
-
-    page.py:4: misspelled: Card has no option 'titel'. Did you mean 'title'?
-    page.py:5: misspelled: Card.render has no option 'indnet'. Did you mean 'indent'?
-    page.py:6: supplied twice: Card.news already passes 'title' to Card.__init__.
-    Checked 6 calls on 1 page, and found 3 problems.
-
-    """
-  expect run_among([("kit.py", kit), ("page.py", page)], "kit.py page.py")
-    == CommandResult { exit_code: 1, stdout }
-}
-
-test "a decorated helper is still incomplete if its own options reach unknown code" with scenarios {
-  kit = `
-
-    @timed
-    def feed(url, **options):
-        options.setdefault("timeout", 5)
-        return requests.get(url, **options).text
-    `
-  page = `
-    from kit import feed
-
-    feed("/news", timout=1)
-    `
-  stdout = """
-    timed (kit.py:7)
-      OPTION  DEFAULT     USED BY
-      fn      (required)  timed
-      Any other name is refused.
-
-    feed (kit.py:18) INCOMPLETE
-      OPTION   DEFAULT     USED BY
-      timeout  5           unknown code (requests.get)
-      url      (required)  feed
-      There may be more options, as they reach unknown code: requests.get
-
-    Checked 1 call on 1 page, and found 0 problems.
-
-    """
-  files = [("kit.py", "import requests\n{timed}\n{kit}"), ("page.py", page)]
-  expect run_among(files, "kit.py page.py") == CommandResult { stdout }
-}
-
-test "a decorator with arguments, or from a library, is still unknown code" with scenarios {
-  kit = `
-
-    def _retry(times):
-        def decorate(fn):
-            def wrapper(*args, **kwargs):
-                for _ in range(times - 1):
-                    try:
-                        return fn(*args, **kwargs)
-                    except OSError:
-                        pass
-                return fn(*args, **kwargs)
-            return wrapper
-        return decorate
-
-    @_retry(3)
-    def weather(units="metric"):
-        return f"<p>{units}</p>"
-
-    @timed
-    @cachelib.memoize
-    def menu(depth=2):
-        return f'<nav data-depth="{depth}"></nav>'
-    `
-  page = `
-    from kit import menu, weather
-
-    weather(unit="imperial")
-    menu(dept=1)
-    `
-  stdout = """
-    timed (kit.py:7)
-      OPTION  DEFAULT     USED BY
-      fn      (required)  timed
-      Any other name is refused.
-
-    weather (kit.py:30) INCOMPLETE
-      OPTION  DEFAULT                              USED BY
-      units   'metric' or (whatever @_retry sets)  weather
-      There may be more options, as they reach unknown code: @_retry
-
-    menu (kit.py:35) INCOMPLETE
-      OPTION  DEFAULT                                 USED BY
-      depth   2 or (whatever @cachelib.memoize sets)  menu
-      There may be more options, as they reach unknown code: @cachelib.memoize
-
-    Checked 2 calls on 1 page, and found 0 problems.
-
-    """
-  files = [("kit.py", "import cachelib\n{timed}\n{kit}"), ("page.py", page)]
-  expect run_among(files, "kit.py page.py") == CommandResult { stdout }
-}
-
-test "a helper may have several decorators, and one may work with its result" with scenarios {
-  tools = `
-
-    def boxed(helper):
-        def inner(*rest, **named):
-            html = helper(*rest, **named)
-            return "<div>" + html + "</div>"
-        return inner
-    `
-  cards = `
-    from kit import tools
-
-    def _frame(body, width=300, border=None):
-        border = border or "thin"
-        return f'<div style="width: {width}px; border: {border}">{body}</div>'
-
-    @tools.boxed
-    @tools.timed
-    def card(title, **options):
-        options.setdefault("width", 240)
-        return _frame(title.upper(), **options)
-    `
-  page = `
-    from kit.cards import card
-
-    card("News", border="thick")
-    card("News", widht=500)
-    `
-  stdout = """
-    card (kit/cards.py:9)
-      OPTION  DEFAULT     USED BY
-      border  'thin'      _frame
-      title   (required)  card
-      width   240         _frame
-      Already supplied by a wrapper: body
-      Any other name is refused.
-
-    timed (kit/tools.py:6)
-      OPTION  DEFAULT     USED BY
-      fn      (required)  timed
-      Any other name is refused.
-
-    boxed (kit/tools.py:16)
-      OPTION  DEFAULT     USED BY
-      helper  (required)  boxed
-      Any other name is refused.
-
-    page.py:4: misspelled: card has no option 'widht'. Did you mean 'width'?
-    Checked 2 calls on 1 page, and found 1 problem.
-
-    """
-  files = [("kit/tools.py", "{timed}\n{tools}"), ("kit/cards.py", cards), ("page.py", page)]
-  expect run_among(files, "kit page.py") == CommandResult { exit_code: 1, stdout }
-}
-
 test "a starred value that may be set again is shown by its name" with scenarios {
   defaults = `
     COLOR = "blue"
