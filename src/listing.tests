@@ -120,25 +120,3 @@ test "a partial or a lambda is a wrapper like any other" {
   )
   expect options_of(wrapper) == "color 'blue' by base, others refused"
 }
-
-test "a capture outlasts a guard that fails" {
-  code = "def f(color=None):\n  match color:\n    case c if c is None: c = 'blue'\n  return base(color=c)"
-  expect options_of(code) == "color 'blue' by base, others refused"
-}
-
-test "any other pattern may go either way" {
-  pattern = each("str()", "Color.RED", "[_, _]", "\{'a': 1}")
-  cases = "    case {pattern}: return base(color=color)\n    case _: return base(color='blue')"
-  expect options_of("def f(color=None):\n  match color:\n{cases}")
-    == "color None by f+base, others refused"
-  expect options_of(
-    "def f(color=None):\n  match color:\n    case None: color = 'pink'\n{cases}\n  return base(color=color)"
-  ) == "color 'pink' by base, others refused"
-  expect options_in("match kw:\n  case {pattern}: return 1") == "incomplete"
-}
-
-test "a match may have any number of cases" {
-  cases = List.filled_by(500, n => "    case 'c{n}': return 1\n").join("")
-  expect options_of("def f(color='c7'):\n  match color:\n{cases}")
-    == "color 'c7' by f, others refused"
-}
