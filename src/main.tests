@@ -186,3 +186,32 @@ test "code with too many paths is said to be, and nothing is guessed about it" w
     ]
   })
 }
+
+test "a page with bad syntax is an error, and the next page is still checked" with scenarios {
+  kit = `
+    def tag(text="", color="black"):
+        return f"{text}:{color}"
+    `
+  about = `
+    from kit import tag
+    tag("About"
+    `
+  home = `
+    from kit import tag
+    tag("Home", colr="red")
+    `
+  stdout = """
+    tag (kit.py:1)
+      OPTION  DEFAULT  USED BY
+      color   'black'  tag
+      text    ''       tag
+      Any other name is refused.
+
+    pages/home.py:2: misspelled: tag has no option 'colr'. Did you mean 'color'?
+    Checked 1 call on 1 page, and found 1 problem.
+
+    """
+  stderr = "hidden-options: pages/about.py:2: '(' was never closed\n"
+  files = [("kit.py", kit), ("pages/about.py", about), ("pages/home.py", home)]
+  expect run_among(files, "kit.py pages") == CommandResult { exit_code: 2, stdout, stderr }
+}

@@ -1,4 +1,4 @@
-// A page's partials, and the arguments that it gives by position.
+// A page's partials and positions, and the options that it supplies twice.
 import server/scenarios { CommandResult }
 import ../main { review_of, run_among, tag_kit }
 
@@ -150,4 +150,59 @@ test "an option that a page gives by position and a wrapper gives by name is sup
     """
   expect run_among([("kit.py", kit), ("home.py", home)], "kit.py home.py")
     == CommandResult { exit_code: 1, stdout }
+}
+
+test "an option may be supplied twice by the page, by a second name or by a preset" with scenarios {
+  kit = `
+    def tag(text="", color="black"):
+        return f"{text}:{color}"
+
+    def british(**kw):
+        if "colour" in kw:
+            kw["color"] = kw.pop("colour")
+        return tag(**kw)
+
+    def primary(active=False, **kw):
+        preset = {}
+        if active:
+            preset["color"] = "blue"
+        return tag(**preset, **kw)
+    `
+  page = `
+    from kit import british, primary, tag
+    LOOK = {"color": "red"}
+    tag(color="green", **LOOK)
+    british(color="red", colour="blue")
+    def menu(is_here):
+        return primary(active=is_here, color="red")
+    `
+  stdout = """
+    tag (kit.py:1)
+      OPTION  DEFAULT  USED BY
+      color   'black'  tag
+      text    ''       tag
+      Any other name is refused.
+
+    british (kit.py:4)
+      OPTION  DEFAULT                           USED BY
+      color   'black' or (the value of colour)  tag
+      colour  'black' or (the value of color)   tag as color
+      text    ''                                tag
+      Any other name is refused.
+
+    primary (kit.py:9)
+      OPTION  DEFAULT            USED BY
+      active  False              primary
+      color   'blue' or 'black'  tag
+      text    ''                 tag
+      Any other name is refused.
+
+    page.py:3: supplied twice: this call of tag has 'color' twice.
+    page.py:4: supplied twice: 'color' and 'colour' set the same thing in british, and 'colour' wins.
+    page.py:6: supplied twice: primary may already pass 'color' to tag.
+    Checked 3 calls on 1 page, and found 3 problems.
+
+    """
+  files = [("kit.py", kit), ("page.py", page)]
+  expect run_among(files, "kit.py page.py") == CommandResult { exit_code: 1, stdout }
 }

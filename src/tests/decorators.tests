@@ -521,3 +521,39 @@ test "a helper may have several decorators, and one may work with its result" wi
   files = [("kit/tools.py", "{timed}\n{tools}"), ("kit/cards.py", cards), ("page.py", page)]
   expect run_among(files, "kit page.py") == CommandResult { exit_code: 1, stdout }
 }
+
+test "wraps and partial may come from a star import of functools" with scenarios {
+  kit = `
+    from functools import *
+
+    def _logged(fn):
+        @wraps(fn)
+        def wrapper(*args, **kwargs):
+            return fn(*args, **kwargs)
+        return wrapper
+
+    @_logged
+    def tag(text="", color="black"):
+        return f"{text}:{color}"
+    `
+  page = `
+    from functools import *
+    from kit import tag
+
+    def menu(items):
+        return list(map(partial(tag, colr="red"), items))
+    `
+  stdout = """
+    tag (kit.py:10)
+      OPTION  DEFAULT  USED BY
+      color   'black'  tag
+      text    ''       tag
+      Any other name is refused.
+
+    page.py:5: misspelled: tag has no option 'colr'. Did you mean 'color'?
+    Checked 1 call on 1 page, and found 1 problem.
+
+    """
+  files = [("kit.py", kit), ("page.py", page)]
+  expect run_among(files, "kit.py page.py") == CommandResult { exit_code: 1, stdout }
+}

@@ -388,3 +388,47 @@ test "a fallback for a library's function isn't mentioned" with scenarios {
   expect review_of(page, two_kits, "kit")
     == Review { total: "Checked 1 call on 1 page, and found 0 problems." }
 }
+
+test "a star doesn't bring a listed helper that __all__ leaves out" with scenarios {
+  cards = `
+    __all__ = ["card"]
+
+    def card(**kw):
+        raise NotImplementedError
+
+    def link(url=""):
+        return f"{url}"
+    `
+  links = `
+    def link(href=""):
+        return f"{href}"
+    `
+  page = `
+    from links import *
+    from cards import *
+    link(href="/")
+    link(url="/")
+    `
+  stdout = """
+    card (kit/cards.py:3)
+      It has no named options.
+      Any other name is swallowed.
+      Every call ends in an exception.
+
+    link (kit/cards.py:6)
+      OPTION  DEFAULT  USED BY
+      url     ''       link
+      Any other name is refused.
+
+    link (kit/links.py:1)
+      OPTION  DEFAULT  USED BY
+      href    ''       link
+      Any other name is refused.
+
+    page.py:4: misspelled: link has no option 'url'.
+    Checked 2 calls on 1 page, and found 1 problem.
+
+    """
+  files = [("kit/cards.py", cards), ("kit/links.py", links), ("page.py", page)]
+  expect run_among(files, "kit page.py") == CommandResult { exit_code: 1, stdout }
+}

@@ -219,3 +219,61 @@ test "names that are put together are followed as if they were written out" with
   expect run_among([("kit.py", kit), ("home.py", home)], "kit.py home.py")
     == CommandResult { exit_code: 1, stdout }
 }
+
+test "a += changes a table and a del changes a class, and a number may be measured" with scenarios {
+  kit = `
+    THEME = {"color": "navy", "classes": ["box"]}
+
+    def _mark(theme):
+        classes = theme["classes"]
+        classes += ["dark"]
+
+    def darken():
+        return _mark(THEME)
+
+    def box(**kw):
+        return f"{ {**THEME, **kw}['color'] }"
+
+    class Note:
+        ink = "grey"
+
+        def __init__(self, **kw):
+            self.css = f"color: {kw.pop('color', self.ink)}"
+
+    def forget():
+        del Note.ink
+
+    def gap(size="0"):
+        size = int(size)
+        if size <= 0:
+            size = 12
+        return f"{size}px"
+    `
+  stdout = """
+    darken (kit.py:7)
+      It has no named options.
+      Any other name is refused.
+
+    box (kit.py:10)
+      OPTION  DEFAULT                  USED BY
+      color   (whatever **THEME sets)  box
+      Any other name is swallowed.
+
+    Note (kit.py:13)
+      OPTION  DEFAULT   USED BY
+      color   self.ink  Note.__init__
+      Any other name is swallowed.
+
+    forget (kit.py:19)
+      It has no named options.
+      Any other name is refused.
+
+    gap (kit.py:22)
+      OPTION  DEFAULT  USED BY
+      size    12       gap
+      Any other name is refused.
+
+    """
+  files = [("kit.py", kit)]
+  expect run_among(files, "kit.py") == CommandResult { stdout }
+}

@@ -1,6 +1,8 @@
 // Which lists are incomplete, because their options reach code that can't be followed.
+import server/scenarios { CommandResult }
 import ../fixtures { function_named, project_of }
 import ../listing { options_in, options_of }
+import ../main { run_among }
 
 // Each way to make `made` from `kw` with the same keys, and any kind of value.
 fn rebuilding() -> Text {
@@ -120,4 +122,54 @@ test "a helper that's only named before it's defined, in code that runs later, i
   earlier = each("def g(): return f()", "g = lambda: f()", "g = [f for f in things]")
   expect options_of("{earlier}\ndef f(**kw): return base(**kw)")
     == "color 'red' by base, others refused"
+}
+
+test "a function or a method that has another definition is unknown code" with scenarios {
+  kit = `
+    import os
+
+    def rule(width=1):
+        return f"<hr {width}>"
+
+    if os.environ.get("PLAIN"):
+        def rule():
+            return "<hr>"
+
+    class Card:
+        def show(self, **kw):
+            return self._body(**kw)
+
+        def _body(self, title=""):
+            return f"{title}"
+
+    def plain_cards():
+        Card._body = lambda self: ""
+    `
+  page = `
+    from kit import Card, rule
+    rule(widht=2)
+    Card().show(titel="Hi")
+    `
+  stdout = """
+    rule (kit.py:7) INCOMPLETE
+      It has no named options.
+      There may be more options, as they reach unknown code: another definition of rule
+
+    Card (kit.py:10)
+      It has no named options.
+      Any other name is refused.
+
+    Card.show (kit.py:11) INCOMPLETE
+      It has no named options.
+      There may be more options, as they reach unknown code: another definition of Card._body
+
+    plain_cards (kit.py:17)
+      It has no named options.
+      Any other name is refused.
+
+    Checked 3 calls on 1 page, and found 0 problems.
+
+    """
+  files = [("kit.py", kit), ("page.py", page)]
+  expect run_among(files, "kit.py page.py") == CommandResult { stdout }
 }

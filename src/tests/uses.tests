@@ -431,3 +431,47 @@ test "an option is in use if it's in a dictionary that's raised later" with scen
   expect run_among([("kit.py", kit), ("page.py", page)], "kit.py page.py")
     == CommandResult { exit_code: 1, stdout }
 }
+
+test "an option that a flag leaves unread is refused or swallowed in that call" with scenarios {
+  kit = `
+    def photo(wide=False, **kw):
+        out = "<img"
+        if wide:
+            out += f" width={kw.pop('width', 600)}"
+        if kw:
+            raise TypeError(kw)
+        return out + ">"
+
+    def badge(icon=None, size=16):
+        if icon:
+            return f"{icon}:{size}"
+        return ""
+    `
+  page = `
+    from kit import badge, photo
+    photo(wide=True, width=300)
+    photo(width=300)
+    badge(icon="star", size=20)
+    badge(size=20)
+    `
+  stdout = """
+    photo (kit.py:1)
+      OPTION  DEFAULT  USED BY
+      wide    False    photo
+      width   600      photo
+      Any other name is refused.
+
+    badge (kit.py:9)
+      OPTION  DEFAULT  USED BY
+      icon    None     badge
+      size    16       badge
+      Any other name is refused.
+
+    page.py:3: refused: photo raises an exception when it gets 'width' with these arguments.
+    page.py:5: swallowed: badge doesn't use 'size' with these arguments.
+    Checked 4 calls on 1 page, and found 2 problems.
+
+    """
+  files = [("kit.py", kit), ("page.py", page)]
+  expect run_among(files, "kit.py page.py") == CommandResult { exit_code: 1, stdout }
+}
