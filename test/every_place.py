@@ -4,11 +4,9 @@
 Wherever they are, the option is used, the bundle is followed, and the misspelling is reported.
 """
 import ast
-import os
 import re
-import subprocess
-import sys
-import textwrap
+
+from reports import Report, definition, finish
 
 # X is the expression. Each place works with its value, and is in an async function.
 PLACES = """
@@ -128,7 +126,7 @@ def fields_in_grammar():
 def definitions(prefix, parameters, expression):
     """Yields a function for each place that this expression can be in."""
     for number, place in enumerate(PLACES):
-        code = f"async def {prefix}{number}({parameters}):\n{textwrap.indent(place.replace('X', expression), '    ')}\n"
+        code = definition(f"async def {prefix}{number}({parameters}):", place.replace("X", expression).splitlines())
         try:
             ast.parse(code)
         except SyntaxError:
@@ -142,21 +140,13 @@ assert not (missing := set(fields_in_grammar()) - covered - LEFT_OUT), f"no plac
 with_option = list(definitions("option", "y, option=1", "option"))
 with_bundle = list(definitions("bundle", "y, **kw", "base(**kw)"))
 on_page = list(definitions("page", "y", "base(colr=1)"))
-with open("helpers.py", "w") as file:
-    file.write("def base(color='red'): return str(color)\n" + "".join(code for _, _, code in with_option + with_bundle))
-os.makedirs("pages", exist_ok=True)
-for name, _, code in on_page:
-    with open(f"pages/{name}.py", "w") as file:
-        file.write(f"from helpers import base\n{code}")
+files = {f"pages/{name}.py": f"from helpers import base\n{code}" for name, _, code in on_page}
+files["helpers.py"] = "def base(color='red'): return str(color)\n" + "".join(code for _, _, code in with_option + with_bundle)
+report = Report(files, "helpers.py", "pages", exit_codes=[1])
+lists, misspelled = report.by_name, {each.page for each in report.findings if each.kind == "misspelled"}
 
-run = subprocess.run([os.environ["PROGRAM"], "helpers.py", "pages"], capture_output=True, text=True)
-assert (run.returncode, run.stderr) == (1, ""), (run.returncode, run.stderr)
-lists = {section.split()[0]: section for section in run.stdout.split("\n\n")}
-
-mistakes = [f"the option has no row: {place!r}" for name, place, _ in with_option if "\n  option " not in lists[name]]
+mistakes = [f"the option has no row: {place!r}" for name, place, _ in with_option if not lists[name].rows_of("option")]
 mistakes += [f"the bundle is lost: {place!r}" for name, place, _ in with_bundle
-             if "\n  color " not in lists[name] and "INCOMPLETE" not in lists[name]]
-mistakes += [f"the misspelling isn't reported: {place!r}" for name, place, _ in on_page
-             if not re.search(rf"^pages/{name}\.py:\d+: misspelled", run.stdout, re.MULTILINE)]
-print(*mistakes, f"{len(mistakes)} mistakes in {len(PLACES)} places", sep="\n")
-sys.exit(1 if mistakes else 0)
+             if not lists[name].rows_of("color") and not lists[name].is_incomplete]
+mistakes += [f"the misspelling isn't reported: {place!r}" for name, place, _ in on_page if f"pages/{name}.py" not in misspelled]
+finish(mistakes, len(PLACES))

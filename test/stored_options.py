@@ -3,10 +3,9 @@
 value out in a variable and stores that at its end. The helpers are really run too, since both lists could be wrong.
 """
 import itertools
-import os
 import re
-import subprocess
-import sys
+
+from reports import Report, finish, with_default
 
 PRELUDE = """
 UNSET = object()
@@ -63,11 +62,6 @@ SOURCES = [
 ]
 
 
-def definition(name, source, default, body):
-    head = source.replace("NAME", name).replace("D", default)
-    return head + "".join(f"\n    {line}" for line in ["global shared", *body.splitlines()]) + "\n"
-
-
 def in_variable(form, place):
     stored_first = re.sub(r"\breturn$", f"{place} = v; return", form.replace("P", "v"), flags=re.M)
     return f"{stored_first}\n{place} = v"
@@ -77,22 +71,18 @@ helpers = {}
 for (default, form), place, source in itertools.product(FORMS, PLACES, SOURCES):
     name = f"f{len(helpers)}"
     texts = (name, form.replace("P", place)), (f"{name}twin", in_variable(form, place))
-    helpers[name] = place, *(definition(each, source, default, body) for each, body in texts)
+    helpers[name] = place, *(with_default(source.replace("NAME", each), default, f"global shared\n{body}") for each, body in texts)
 
 code = PRELUDE + "".join(text + twin for _, text, twin in helpers.values())
-with open("helpers.py", "w") as file:
-    file.write(code)
-with open("page.py", "w") as file:
-    file.write("from helpers import *\n" + "".join(f"{name}(o, 'a', size={size})\n" for name in helpers for size in ("5", "n")))
-run = subprocess.run([os.environ["PROGRAM"], "helpers.py", "page.py"], capture_output=True, text=True)
-*sections, review = run.stdout.split("\n\n")
-lists = {section.split()[0]: section for section in sections}
+page = "from helpers import *\n" + "".join(f"{name}(o, 'a', size={size})\n" for name in helpers for size in ("5", "n"))
+report = Report({"helpers.py": code, "page.py": page}, "helpers.py", "page.py", exit_codes=[0])
+assert report.total.startswith(f"Checked {2 * len(helpers):,} calls"), report.total
 scope = {"usual": lambda: "usual()"}
 exec(code, scope)
 
 
 def rows(name):
-    return [(default, users.replace("twin", "")) for default, users in re.findall(r"^  size  +(.*?)  +(.*)", lists[name], re.M)]
+    return [(row.defaults, row.users.replace("twin", "")) for row in report.by_name[name].rows_of("size")]
 
 
 def really_stored(name, place):
@@ -105,12 +95,8 @@ def really_stored(name, place):
 mistakes = []
 for name, (place, text, _) in helpers.items():
     real = really_stored(name, place)
-    if not any(real in default.split(" or ") for default, _ in rows(name)):
+    if not any(real in defaults for defaults, _ in rows(name)):
         mistakes.append(f"size really defaults to {real}, not {rows(name)}\n{text}")
     elif rows(name) != rows(f"{name}twin"):
         mistakes.append(f"{rows(name)} is {rows(f'{name}twin')} with a variable\n{text}")
-
-print(*sorted(mistakes, key=len)[:8], f"{len(mistakes)} mistakes about {len(helpers)} helpers", sep="\n")
-assert (run.returncode, run.stderr) == (0, ""), (run.stderr, review)
-assert review.startswith(f"Checked {2 * len(helpers):,} calls"), review
-sys.exit(1 if mistakes else 0)
+finish(mistakes, len(helpers))

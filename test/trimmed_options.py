@@ -62,8 +62,8 @@ report = report_on(files)
 
 mistakes = []
 for at, (code, has_fallback) in enumerate(cases):
-    rows, others = (rows_in(report[f"kit/{side}{at}.py"], "size") for side in "ab")
-    expected = [(["12"], users) for _, users in others] if has_fallback else others
+    rows, others = ([row for row in rows_in("\n".join(report[f"kit/{side}{at}.py"])) if row.option == "size"] for side in "ab")
+    expected = [row._replace(defaults=["12"]) for row in others] if has_fallback else others
     if rows != expected or not rows:
         mistakes.append(f"size should have {expected}, not {rows}\n{code.removeprefix(PRELUDE)}")
 finish(mistakes, len(cases))

@@ -111,7 +111,7 @@ report = report_on(files)
 
 def mistakes(at, code, colors, own_pages):
     versions, lists = colors - {None}, report[f"kit/ui{at}.py"]
-    [(shown, _)] = rows_in(lists[-1:], "color")
+    [shown] = [row.defaults for row in rows_in(lists[-1]) if row.option == "color"]
     if shown not in (["COLOR"], ["unread.COLOR"]) and not set(map(repr, colors)) <= set(shown):
         yield f"the default is shown as {shown}"
     if len(colors) > 1 and outcomes(one_by_one(code)) == colors and lists != report[f"kit/twin{at}.py"]:

@@ -4,32 +4,22 @@
 The helpers are really run too, since the two answers could agree and both be wrong.
 """
 import itertools
-import os
 import re
-import subprocess
-import sys
+
+from reports import Report, finish, function
 
 PRELUDE = "UNSET = object()\ndef has(options, name): return name in options\ndef usual(): return 600\n"
 
 
-def definition(name, parameters, body):
-    return f"def {name}({parameters}):\n" + "".join(f"    {line}\n" for line in body.splitlines())
-
-
 def report(code, calls=()):
-    """Returns the lines of each helper's list, split into columns, and each call's findings."""
-    with open("helpers.py", "w") as file:
-        file.write(code)
-    with open("page.py", "w") as file:
-        file.writelines(f"{line}\n" for line in ["from helpers import *", *calls])
-    run = subprocess.run([os.environ["PROGRAM"], "helpers.py", "page.py"], capture_output=True, text=True)
-    *sections, review = run.stdout.split("\n\n")
+    """Returns each helper's list, and each call's findings."""
+    page = "".join(f"{line}\n" for line in ["from helpers import *", *calls])
+    run = Report({"helpers.py": code, "page.py": page}, "helpers.py", "page.py", exit_codes=[0, 1])
+    assert run.exit_code == int(bool(run.findings))
     findings = [[] for _ in calls]
-    for line, finding in re.findall(r"^page\.py:(\d+): (.*)", review, re.M):
-        findings[int(line) - 2].append(finding)
-    assert (run.returncode, run.stderr) == (int(any(findings)), ""), (run.returncode, run.stderr)
-    lists = {text.split()[0]: [re.split("  +", line.strip()) for line in text.splitlines()[2:]] for text in sections}
-    return lists, findings
+    for each in run.findings:
+        findings[each.line - 2].append(each.text)
+    return run.by_name, findings
 
 
 class Python:
@@ -126,12 +116,12 @@ WRAPPERS = [
 
 def wrapped(name, parameters, body):
     """Returns the code of a helper under one and two layers of wrappers, by what each name adds to `name`."""
-    code = {"": definition(name, parameters, body)}
+    code = {"": function(name, parameters, body.splitlines())}
     for depth in 1, 2:
         for beneath in [suffix for suffix in code if suffix.count("_") == depth - 1]:
             for at, wrapper in enumerate(WRAPPERS):
                 text = re.sub(r"N\b", str(depth), wrapper).replace("BENEATH", name + beneath)
-                code[f"{beneath}_{at}"] = definition(f"{name}{beneath}_{at}", "**kw", text)
+                code[f"{beneath}_{at}"] = function(f"{name}{beneath}_{at}", "**kw", text.splitlines())
     return code
 
 
@@ -147,16 +137,16 @@ def default_mistakes():
     python, (lists, _) = Python(code), report(code)
 
     def defaults(helper):
-        return [row[1] for row in lists[helper] if row[0] == "width"]
+        return [row.defaults for row in lists[helper].rows_of("width")]
 
     for plain, tested in pairs:
         for suffix in families[plain]:
             real = {value for page in python.pages(f"{plain}{suffix}()") for value in page}
             # A page may also give None under the option's second name, which a helper may then replace.
-            aliases = [row[0] for row in lists[plain + suffix] if row[0].startswith("wide")]
+            aliases = [row.option for row in lists[plain + suffix].rows if row.option.startswith("wide")]
             blanks = [python.pages(f"{plain}{suffix}({alias}=None)") for alias in aliases]
             possible = real | {value for pages in blanks for page in pages for value in page if value != "None"}
-            shown = {each for row in defaults(tested + suffix) for each in row.split(" or ") if "the value of" not in each}
+            shown = {each for row in defaults(tested + suffix) for each in row if "the value of" not in each}
             layers = "".join(text for other, text in families[tested].items() if suffix.startswith(other))
             if not real <= shown <= possible:
                 yield f"width really defaults to {real}, not {shown}\n{layers}"
@@ -256,7 +246,7 @@ def swallowing_mistakes():
         name = f"wrapper{len(helpers)}"
         if not body.splitlines()[-1].startswith("return"):
             body += "\nreturn BENEATH(**kw)"
-        helpers[name] = definition(name, parameters, body.replace("BENEATH", beneath))
+        helpers[name] = function(name, parameters, body.replace("BENEATH", beneath).splitlines())
         return name
 
     for beneath in BENEATH:
@@ -266,7 +256,8 @@ def swallowing_mistakes():
         for body in CHANGING:
             add("size=None, **kw", body, beneath)
 
-    code = PRELUDE + "number = int('14')\n" + "".join(definition(name, *each) for name, each in BENEATH.items())
+    code = PRELUDE + "number = int('14')\n"
+    code += "".join(function(name, parameters, body.splitlines()) for name, (parameters, body) in BENEATH.items())
     code += "".join(helpers.values())
     calls = [(name, arguments) for name in helpers for arguments in ARGUMENTS]
     python, (lists, findings) = Python(code), report(code, [f"{name}({arguments})" for name, arguments in calls])
@@ -280,7 +271,7 @@ def swallowing_mistakes():
         return python.pages(f"{name}({arguments})") != python.pages(f"{name}({others})")
 
     for name, text in helpers.items():
-        is_swallowed = any(re.match(r"Swallowed.*\bsize\b", row[0]) for row in lists[name])
+        is_swallowed = "size" in lists[name].names_after("Swallowed, with no effect")
         if is_swallowed == has_effect(name, "size=14"):
             yield f"size is listed as {'swallowed' if is_swallowed else 'working'}\n{text}"
         for arguments in ARGUMENTS:
@@ -290,6 +281,4 @@ def swallowing_mistakes():
                 yield f"({arguments}) gets {found[name, arguments]}, which isn't what happens\n{text}"
 
 
-mistakes = [*default_mistakes(), *swallowing_mistakes()]
-print(*sorted(mistakes, key=len)[:8], f"{len(mistakes)} mistakes", sep="\n")
-sys.exit(1 if mistakes else 0)
+finish([*default_mistakes(), *swallowing_mistakes()])
