@@ -5,14 +5,13 @@ Each helper shows what it uses by calling `use(helper, place, value)`. A line th
 the real run, where it shows what a test turns away. Pass a seed to try other helpers.
 """
 import itertools
-import os
 import random
 import re
-import subprocess
 import sys
 import types
 
 from decorating import check_with_decorators
+from reports import Report, finish, function
 
 NAMES = ["color", "size", "title", "width", "icon"]
 FLAGS = ["dark", "loud", "tall"]  # Each layer of a mixed chain may have one.
@@ -116,14 +115,14 @@ class Maker:
         own = self.random.sample(NAMES, 3)
         catch_all, ending = self.random.choice(BOTTOMS)
         lines = [f"use('{name}', '{each}', {each})" for each in own] + [ending]
-        yield name, definition(name, ", ".join(f"{each}='{prefix}{each}'" for each in own) + catch_all, lines)
+        yield name, function(name, ", ".join(f"{each}='{prefix}{each}'" for each in own) + catch_all, lines)
 
         for layer in range(1, 4):
             beneath, name = name, f"{prefix}_{layer}"
             parameters, *lines = self.fill(self.random.choice(HEADS), name)
             for step in self.random.choices(STEPS, k=self.random.randrange(3)):
                 lines += self.fill([step], name)
-            yield name, definition(name, parameters, lines + self.fill([self.random.choice(CALLS)], name, beneath=beneath))
+            yield name, function(name, parameters, lines + self.fill([self.random.choice(CALLS)], name, beneath=beneath))
 
 
 class MixedMaker(Maker):
@@ -135,7 +134,7 @@ class MixedMaker(Maker):
         catch_all, ending = self.random.choice(MIXED_BOTTOMS)
         uses = {each: [text.format(prefix=prefix, name=name, own=each) for text in self.random.choice(OWN_USES)] for each in own}
         parameters = ", ".join(f"{each}={default}" for each, (default, _) in uses.items())
-        yield name, definition(name, parameters + catch_all, [use for _, use in uses.values()] + [ending.format(name=name)])
+        yield name, function(name, parameters + catch_all, [use for _, use in uses.values()] + [ending.format(name=name)])
 
         lower_layers = self.random.randrange(4)
         for layer, flag in enumerate(FLAGS, 1):
@@ -159,11 +158,7 @@ class MixedMaker(Maker):
                 at = self.random.randrange(len(steps))
                 body = f"use('{name}', '{flag}', 'on')\n    {steps[at]}".replace("\n", "\n    ")
                 steps[at] = f"if {test}:\n        {body}"
-            yield name, definition(name, parameters, lines + steps + [call])
-
-
-def definition(name, parameters, lines):
-    return f"def {name}({parameters}):\n" + "".join(f"    {line}\n" for line in lines if line)
+            yield name, function(name, parameters, lines + steps + [call])
 
 
 class Python:
@@ -198,28 +193,20 @@ class Python:
         return self.uses
 
 
-def read_report(text):
-    """Returns each helper's rows as (option, defaults, users), the incomplete helpers, and each line's findings.
+def rows_of(listing):
+    """Returns a helper's rows as (option, defaults, users), with sets for the last two.
 
     If other names may be used too, there's a row for the stranger. A name that can't be used has a row with no users.
     """
-    rows, incomplete, findings = {}, set(), {}
-    for line in text.splitlines():
-        if found := re.match(r"page\.py:(\d+): ([a-z ]+): .*?'(\w+)'", line):
-            findings.setdefault(int(found[1]), []).append((found[2], found[3]))
-        elif found := re.match(r"(\w+) \(kit/", line):
-            helper = found[1]
-            rows[helper] = []
-            if line.endswith("INCOMPLETE"):
-                incomplete.add(helper)
-        elif found := re.fullmatch(r"  (Swallowed, with no effect|Already supplied by a wrapper|Refused): (.*)", line):
-            rows[helper] += [(name, set(), set()) for name in found[2].split(", ")]
-        elif line.startswith("  Other names may be used too"):
-            rows[helper].append((STRANGER, {"(unset)"}, set(re.findall(r"h\d+_\d", line))))
-        elif found := re.fullmatch(r"  ([a-z]+)  +(.*?)  +(.*)", line):
-            defaults = {each for each in found[2].split(" or ") if not each.startswith("(the value of")}
-            rows[helper].append((found[1], defaults, set(re.findall(r"h\d+_\d|library", found[3]))))
-    return rows, incomplete, findings
+    rows = [
+        (option, {each for each in defaults if not each.startswith("(the value of")}, set(re.findall(r"h\d+_\d|library", users)))
+        for option, defaults, users in listing.rows
+    ]
+    for label in "Swallowed, with no effect", "Already supplied by a wrapper", "Refused":
+        rows += [(name, set(), set()) for name in listing.names_after(label)]
+    if users := listing.text.partition("Other names may be used too")[2]:
+        rows.append((STRANGER, {"(unset)"}, set(re.findall(r"h\d+_\d", users))))
+    return rows
 
 
 def settings_of(flags):
@@ -310,7 +297,7 @@ def flags_of(helper, chain):
 
 
 def compare(maker):
-    """Prints the first few mistakes about this maker's helpers, and returns how many there are."""
+    """Returns the mistakes about this maker's helpers."""
     chains = [dict(maker.chain(f"h{number}")) for number in range(CHAINS)]
     files = {
         "lower": "def take(options, name, default):\n    return options.pop(name, default)\n",
@@ -328,19 +315,16 @@ def compare(maker):
     calls = [(name, [], maker.random.sample([*NAMES, STRANGER, *flags[name]], count)) for name in helpers for count in (1, 2, 3)]
     calls += [(name, ["first"], names) for name, _, names in calls[1::3]
               if all(python.call(name, [], each, ["first"]) is not None for each in settings_of(flags[name]))]
-    os.makedirs("kit", exist_ok=True)
-    for name, code in files.items():
-        with open(f"kit/{name}.py", "w") as file:
-            file.write(code)
-    with open("page.py", "w") as file:
-        file.write("from helpers import *; from lower import *\n")
-        for name, positions, names in calls:
-            file.write(f"{name}({', '.join([*map(repr, positions), *(f'{each}={each!r}' for each in names)])})\n")
+    page = "from helpers import *; from lower import *\n"
+    for name, positions, names in calls:
+        page += f"{name}({', '.join([*map(repr, positions), *(f'{each}={each!r}' for each in names)])})\n"
 
-    run = subprocess.run([os.environ["PROGRAM"], "kit", "page.py"], capture_output=True, text=True)
-    assert (run.returncode, run.stderr) == (1, ""), (run.returncode, run.stderr)
-    check_with_decorators(run)
-    rows, incomplete, findings = read_report(run.stdout)
+    report = Report({f"kit/{name}.py": code for name, code in files.items()} | {"page.py": page}, "kit", "page.py", exit_codes=[1])
+    check_with_decorators(report)
+    rows = {each.name: rows_of(each) for each in report.lists}
+    incomplete, findings = {each.name for each in report.lists if each.is_incomplete}, {}
+    for each in report.findings:  # The first name in a finding is the option that it's about.
+        findings.setdefault(each.line, []).append((each.kind, re.search(r"'(\w+)'", each.text)[1]))
     assert len(helpers) > CHAINS * 2 and incomplete and len(findings) > CHAINS
 
     mistakes = [(name, each) for name in helpers for each in list_mistakes(python, name, rows[name], name in incomplete, flags[name])]
@@ -348,11 +332,10 @@ def compare(maker):
         found = call_mistakes(python, name, positions, names, findings.get(line, []), rows[name], name in incomplete, flags[name])
         mistakes += [(name, f"{positions} {each}") for each in found]
 
-    for name, mistake in sorted(mistakes, key=lambda each: each[0][-1])[:8]:
-        print(f"{name}: {mistake}\n" + "".join(text for other, text in helpers[name].items() if other <= name))
-    print(f"{len(mistakes)} mistakes about {len(helpers)} helpers and {len(calls)} calls")
-    return len(mistakes)
+    return [
+        f"{name}: {mistake}\n" + "".join(text for other, text in helpers[name].items() if other <= name) for name, mistake in mistakes
+    ]
 
 
 seed = sys.argv[1] if sys.argv[1:] else "1"
-sys.exit(1 if compare(Maker(seed)) + compare(MixedMaker(seed)) else 0)
+finish(compare(Maker(seed)) + compare(MixedMaker(seed)))

@@ -3,14 +3,13 @@
 
 A table that was changed has no known defaults, and any other is shown as it's written. Pass a seed to try others.
 """
-import os
 import random
 import re
-import subprocess
 import sys
 import types
 
 from decorating import check_with_decorators
+from reports import Report, finish, function
 
 TABLES = 1500
 WRITTEN = "{'color': 'black', 'style': {'edge': 1}, 'classes': ['a']}"
@@ -77,18 +76,14 @@ def filled(template, **words):
     return re.sub(r"\b(FILE|NAME|ID|F\b|T\b)", lambda found: words[found[0]], template)
 
 
-def definition(name, body):
-    return f"def {name}(n, t):\n" + "".join(f"    {line}\n" for line in body.splitlines())
-
-
 def chain(draw, number):
     """Yields each file and the code to add to it, for one table and the functions that get it."""
     file, name = "one", f"_f{number}_0"
-    yield file, definition(name, draw.choice(ENDINGS))
+    yield file, function(name, "n, t", draw.choice(ENDINGS).splitlines())
     for layer in range(1, draw.randint(1, 3)):
         body = filled(draw.choice(HANDINGS), F=f"{file}.{name}", FILE=file, NAME=name, ID=f"_c{number}_{layer}")
         file, name = "two" if file == "one" else "one", f"_f{number}_{layer}"
-        yield file, definition(name, body)
+        yield file, function(name, "n, t", body.splitlines())
     yield "kit", f"T{number} = {draw.choice(DEFINITIONS)}\n"
     yield "kit", filled(draw.choice(STARTS), F=f"{file}.{name}", T=f"T{number}", ID=f"_s{number}") + "\n"
     yield "kit", f"def h{number}(**kw): return str({{**T{number}, **kw}}['color'])\n"
@@ -100,23 +95,18 @@ files = {name: f"import one, two\n{SHARED}" for name in ("one", "two", "kit")}
 for name, code in (piece for pieces in chains for piece in pieces):
     files[name] += code
 
-os.makedirs("site", exist_ok=True)
 sys.modules |= {name: types.ModuleType(name) for name in files}
 for name, code in files.items():
-    with open(f"site/{name}.py", "w") as file:
-        file.write(code)
     exec(code, vars(sys.modules[name]))
 
-run = subprocess.run([os.environ["PROGRAM"], "site"], capture_output=True, text=True)
-assert (run.returncode, run.stderr) == (0, ""), (run.returncode, run.stderr)
-check_with_decorators(run)
-shown = dict(re.findall(r"^h(\d+) \(.*\n(?:  .*\n)*?  color +(.*?)  +h", run.stdout, re.MULTILINE))
+report = Report({f"site/{name}.py": code for name, code in files.items()}, "site", exit_codes=[0])
+check_with_decorators(report)
 changed = [getattr(sys.modules["kit"], f"T{number}") != eval(WRITTEN) for number in range(TABLES)]
 assert TABLES / 4 < sum(changed) < TABLES * 3 / 4
 
-mistakes = [number for number in range(TABLES)
-            if shown[str(number)] != (f"(whatever **T{number} sets)" if changed[number] else "'black'")]
-for number in mistakes[:5]:
-    print(f"T{number} is shown as {shown[str(number)]}:\n" + "".join(code for _, code in chains[number]))
-print(f"{len(mistakes)} mistakes about {TABLES} tables")
-sys.exit(1 if mistakes else 0)
+mistakes = []
+for number, pieces in enumerate(chains):
+    shown = [row.defaults for row in report.by_name[f"h{number}"].rows_of("color")]
+    if shown != [[f"(whatever **T{number} sets)" if changed[number] else "'black'"]]:
+        mistakes.append(f"T{number} is shown as {shown}:\n" + "".join(code for _, code in pieces))
+finish(mistakes, TABLES)

@@ -1,14 +1,11 @@
 #!/usr/bin/env python3
 """Makes up families of classes, really runs them, and compares that with the lists and the findings. It takes a seed."""
 import collections
-import os
-import pathlib
 import random
-import re
-import subprocess
 import sys
 
 from decorating import check_with_decorators
+from reports import Report, definition, finish
 
 FAMILIES = 400
 OPTIONS = ["color", "size", "margin", "title"]
@@ -50,8 +47,8 @@ def method(owner, name, bases):
     return [f"def {name}({parameters}, **kw):", *lines, f"{draw.choice(calls)}{fixed}**kw)"]
 
 
-def definition(name, bases):
-    lines = [f"class {name}({', '.join(bases)}):", "pass"]
+def drawn_class(name, bases):
+    lines = ["pass"]
     if not bases or draw.random() < 0.4:
         lines.append(f"ink = {draw.randint(1000, 1999)}")
     if not bases or draw.random() < 0.4:
@@ -59,7 +56,7 @@ def definition(name, bases):
     for each in "__init__", "show", "_body", "make":
         if draw.random() < (0.5 if bases else 0.9):
             lines += ["@classmethod"] * (each == "make") + ["\n        ".join(method(name, each, bases))]
-    return "\n    ".join(lines) + "\n"
+    return definition(f"class {name}({', '.join(bases)}):", lines)
 
 
 def really(call, **options):
@@ -79,7 +76,7 @@ helpers = {}  # From each heading to the real call, and how a page writes it.
 for family in range(FAMILIES):
     known = ["Field"] * (family % 4 == 0)
     for name in (f"C{family}_{at}" for at in range(7)):
-        code = definition(name, draw.sample(known, min(len(known), draw.choice([0, 1, 1, 2, 2, 3]))))
+        code = drawn_class(name, draw.sample(known, min(len(known), draw.choice([0, 1, 1, 2, 2, 3]))))
         try:
             exec(code, names)
         except TypeError:  # Its bases have no order.
@@ -94,23 +91,15 @@ for family in range(FAMILIES):
 
 calls = [(heading, option) for heading in helpers for option in [*OPTIONS, STRANGER]]
 page = ["from kit import *"] + [f"{helpers[heading][1]}({option}='{GIVEN}')" for heading, option in calls]
-site = pathlib.Path("site")
-site.mkdir(exist_ok=True)
-(site / "kit.py").write_text(kit)
-(site / "page.py").write_text("\n".join(page))
-run = subprocess.run([os.environ["PROGRAM"], "kit.py", "page.py"], cwd=site, capture_output=True, text=True)
-assert (run.returncode, run.stderr) == (1, ""), (run.returncode, run.stderr)
-check_with_decorators(run, site)
-*sections, review = run.stdout.split("\n\n")
-lists = {section.split()[0]: section for section in sections}
-findings = {calls[int(line) - 2]: kind for line, kind in re.findall(r"^page.py:(\d+): ([a-z ]+):", review, re.MULTILINE)}
+report = Report({"kit.py": kit, "page.py": "\n".join(page)}, "kit.py", "page.py", exit_codes=[1])
+check_with_decorators(report)
+lists, findings = report.by_name, {calls[each.line - 2]: each.kind for each in report.findings}
 
 
 def listed(heading, option):
     """Returns each user and default in an option's rows, apart from what unknown code uses or sets."""
-    rows = re.findall(rf"^  {option}  +(.*?)  +(.*)", lists[heading], re.MULTILINE)
     return {
-        (user.split()[0], default) for defaults, users in rows for user in users.split(", ") for default in defaults.split(" or ")
+        (user.split()[0], default) for row in lists[heading].rows_of(option) for user in row.users.split(", ") for default in row.defaults
         if not user.startswith("unknown") and not default.startswith(("(whatever", "(the value"))
     }
 
@@ -136,11 +125,10 @@ for heading, option in calls:
     counts[finding or ("incomplete" if is_incomplete else "used")] += 1
     if listed(heading, option) != expected:
         mistakes.append(f"{heading} lists {option} as {listed(heading, option)}, and not {expected}")
-    if ("INCOMPLETE" in lists[heading]) != is_incomplete or (is_incomplete and finding == "misspelled"):
+    if lists[heading].is_incomplete != is_incomplete or (is_incomplete and finding == "misspelled"):
         mistakes.append(f"{heading} is wrong about unknown code")
     if bool(finding) == bool(reached):
         mistakes.append(f"{heading}({option}=...) is reported as {finding}, and reaches {reached}")
 
-print(*mistakes[:10], f"{len(mistakes)} mistakes in {counts.total()} calls: {dict(counts)}", sep="\n")
-assert all(counts[kind] > 100 for kind in ("used", "incomplete", "misspelled", "swallowed", "supplied twice"))
-sys.exit(1 if mistakes else 0)
+assert all(counts[kind] > 100 for kind in ("used", "incomplete", "misspelled", "swallowed", "supplied twice")), counts
+finish(mistakes, counts.total())

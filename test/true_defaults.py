@@ -3,13 +3,11 @@
 the helper has. Those with a fallback are really run, to see what takes effect.
 """
 import itertools
-import os
 import re
-import subprocess
-import sys
 import types
 
 from decorating import check_with_decorators
+from reports import Report, finish, with_default
 
 PRELUDE = """
 import math
@@ -29,20 +27,13 @@ SOURCES = [
 ]
 
 
-def definition(source, default, body):
-    return re.sub(r"\bD\b", default, source) + "".join(f"\n    {line}" for line in body.splitlines()) + "\n"
-
-
 def listed(helpers):
-    """Returns the rows of each helper, as the option, its defaults and its users."""
-    with open("helpers.py", "w") as file:
-        file.write(PRELUDE + "".join(text.replace("NAME(", f"f{at}(") for at, text in enumerate(helpers)))
-    run = subprocess.run([os.environ["PROGRAM"], "helpers.py"], capture_output=True, text=True)
-    assert (run.returncode, run.stderr) == (0, ""), (run.returncode, run.stderr)
-    check_with_decorators(run)
-    lists = [re.findall(r"^  ([a-z_]+)  +(.*?)  +(.*)", section, re.M) for section in run.stdout.split("\n\n")]
-    assert len(lists) == len(helpers)
-    return [[(option, default.split(" or "), users) for option, default, users in rows] for rows in lists]
+    """Returns the rows of each helper."""
+    code = PRELUDE + "".join(text.replace("NAME(", f"f{at}(") for at, text in enumerate(helpers))
+    report = Report({"helpers.py": code}, "helpers.py", exit_codes=[0])
+    check_with_decorators(report)
+    assert len(report.lists) == len(helpers)
+    return [each.rows for each in report.lists]
 
 
 def defaults(rows, option="size"):
@@ -107,7 +98,7 @@ def change_mistakes():
     for (default, change), condition, (place, start, end) in itertools.product(CHANGES, CONDITIONS, PLACES):
         for replacing, expected in ("", {default}), ("if maybe(): P = usual()", {default, "usual()"}):
             body = re.sub(r"\bP\b", place, f"{start}\n{condition}\n    {change}\n{replacing}\n{end}")
-            cases.append((definition(next(sources), default, body), default, expected))
+            cases.append((with_default(next(sources), default, body), default, expected))
 
     for (text, default, expected), rows in zip(cases, listed([text for text, _, _ in cases])):
         shown = defaults(rows)
@@ -157,7 +148,7 @@ def rival_mistakes():
     for source, form, (place, end), (before, after) in itertools.product(SOURCES, FALLING_BACK, RESULTS, OWN_USES):
         if place != "tall" or not form.startswith("P = size\n"):
             body = re.sub(r"\bP\b", place, f"{before}\n{form}\n{end}\n{after}")
-            helpers.append(definition(source, "64", body))
+            helpers.append(with_default(source, "64", body))
 
     for text, rows in zip(helpers, listed(helpers)):
         is_second_name = really_used(text, tall=100, size=64) == really_used(text, tall=100, size=7)
@@ -207,8 +198,8 @@ def conversion_mistakes():
     plain, converting, sources = [], [], itertools.cycle(SOURCES)
     for (default, form), conversion, (place, end) in itertools.product(CONVERTING, CONVERSIONS, OWN_PLACES):
         source, body = next(sources), re.sub(r"\bP\b", place, f"{form}\n{end}")
-        plain.append(definition(source, default, body.replace("C", "size").replace("lib.check", "")))
-        converting.append(definition(source, default, body.replace("C", conversion)))
+        plain.append(with_default(source, default, body.replace("C", "size").replace("lib.check", "")))
+        converting.append(with_default(source, default, body.replace("C", conversion)))
 
     for twin, text, twin_rows, rows in zip(plain, converting, listed(plain), listed(converting)):
         shown, expected = (set(itertools.chain(*defaults(each))) for each in (rows, twin_rows))
@@ -217,6 +208,4 @@ def conversion_mistakes():
             yield f"size defaults to {expected}, and really to {real}, not {shown}\n{text}"
 
 
-mistakes = [*change_mistakes(), *rival_mistakes(), *conversion_mistakes()]
-print(*sorted(mistakes, key=len)[:8], f"{len(mistakes)} mistakes", sep="\n")
-sys.exit(1 if mistakes else 0)
+finish([*change_mistakes(), *rival_mistakes(), *conversion_mistakes()])
