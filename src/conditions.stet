@@ -159,8 +159,7 @@ pub fn compare(comparison: Comparison, left: Atom, right: Atom) -> Outcome {
       if first.kind is :text(_) { return surely(first.kind == second.kind) }
       if first.shown == second.shown { return surely(true) }
 
-      // 1, 1.0 and True are all equal. A zero that a conversion has made has no spelling of its
-      // own.
+      // 1, 1.0 and True are all equal. A zero that a trim has made has no spelling of its own.
       are_numbers = first.kind == :other and second.kind == :other
       if comparison == :equal and are_numbers and first.is_truthy == second.is_truthy {
         if left is :worked_out(_, _) and not first.is_truthy { surely(true) } else { either }

@@ -1,8 +1,14 @@
 part of trace
 
-// After `size = int(size) if size else 12`, the option is never where its fallback is, so no trace
-// of it leads there. But if the result is kept under the option's own name, it's a conversion. A
-// trace that's told to leave it out goes on with the option itself.
+// A conversion is an expression that makes something from an option, which is then kept under the
+// option's own name. The option is never where its fallback is, so no trace of it leads there. But
+// a trace that's told to leave the conversion out goes on with the option itself.
+//
+// There are two kinds, and one expression may be both:
+// - One that's one-sided is on one side of a test, as in `size = int(size) if size else 12`.
+// - A trim comes before the test, as in `color = color.strip() or "red"`. See trims.stet.
+//
+// A `Repacking` is something else. It needs no trace of its own, as the option is followed past it.
 
 // Looks for conversions in an expression that has just been evaluated for this target.
 fn Tracer.note_assigned(edit self, state: State, target: Target, expr: Expr) {

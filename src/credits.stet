@@ -18,7 +18,7 @@ fn user_of(use: Use, supplied: Trace, stranger: Trace) -> User {
 data Credit {
   user: User,
   only_tests: Bool,
-  conversion: Conversion?,
+  repacking: Repacking?,
   sites: List<Site>,        // the uses that it stands for
   arriving: List<Default>,  // the defaults that no test turns away
   default: List<Default>,
@@ -42,8 +42,8 @@ fn credits_for(
     every credit in result { credit.was_found(project, omitted) }
   }
 
-  claim if succeeds and not is_converted(supplied) {
-    every credit in result { credit.conversion is none }
+  claim if succeeds and not is_repacked(supplied) {
+    every credit in result { credit.repacking is none }
   }
 
   claim if succeeds {
@@ -70,7 +70,7 @@ fn credits_for(
 fn uses_by_role(supplied: Trace, stranger: Trace) -> List<(Role, List<Use>)> {
   claim result.is_empty() == supplied.uses.is_empty()
   claim every (role, _) in result {
-    is_user_in(supplied, role.user) and (role.conversion is none or is_converted(supplied))
+    is_user_in(supplied, role.user) and (role.repacking is none or is_repacked(supplied))
   }
 
   claim every use in supplied.uses {
@@ -98,13 +98,13 @@ fn uses_by_role(supplied: Trace, stranger: Trace) -> List<(Role, List<Use>)> {
 }
 
 // The uses that have the same role share a credit.
-data Role { user: User, only_tests: Bool, conversion: Conversion? }
+data Role { user: User, only_tests: Bool, repacking: Repacking? }
 
 fn role_of(use: Use, supplied: Trace, stranger: Trace) -> Role {
   Role {
     user: user_of(use, supplied, stranger),
     only_tests: use.manner == :tested,
-    conversion: use.given.conversion,
+    repacking: use.given.repacking,
   }
 }
 
@@ -121,7 +121,7 @@ fn credit_for(
   claim if succeeds {
     result.user == role.user
       and result.only_tests == role.only_tests
-      and result.conversion == role.conversion
+      and result.repacking == role.repacking
   }
 
   claim if succeeds {
@@ -130,7 +130,7 @@ fn credit_for(
     }
   }
 
-  Role { user, only_tests, conversion } = role
+  Role { user, only_tests, repacking } = role
   has_value = uses.any(use => not use.is_of_key)
   counted = uses.filter(use => not (use.is_of_key and has_value))
   changes = changes_before(counted.map(use => use.site), supplied, omitted)
@@ -174,7 +174,7 @@ fn credit_for(
     user,
     kept_values: defaults_in(project, name, kept),
     only_tests,
-    conversion,
+    repacking,
     sites: counted.map(use => use.site),
     arriving: defaults_in(project, name, seen),
     default: distinct(default),
@@ -329,9 +329,9 @@ fn is_real_value(atom: Atom) -> Bool {
   constant.kind != :marker and (constant.is_truthy or constant.shown == "False")
 }
 
-// A wrapper that converts an option consumes it, unless it leaves the default to the next layer.
-fn after_conversions(credits: [Credit]) -> List<Credit> {
-  claim if every credit in credits { credit.conversion is none } { result == credits }
+// A wrapper that repacks an option consumes it, unless it leaves the default to the next layer.
+fn after_repacking(credits: [Credit]) -> List<Credit> {
+  claim if every credit in credits { credit.repacking is none } { result == credits }
   claim every credit in result {
     every default: Default {
       if credit.offers(default) { has_default(credits, default) }
@@ -341,22 +341,22 @@ fn after_conversions(credits: [Credit]) -> List<Credit> {
   claim result.is_empty() == credits.is_empty()
   claim every credit in result { has_user(credits, credit.user) }
 
-  conversions = credits.filter_map(credit => credit.conversion)
-  is_left = not conversions.is_empty()
+  repackings = credits.filter_map(credit => credit.repacking)
+  is_left = not repackings.is_empty()
     and credits.all(
-      credit => credit.conversion is not none or credit.only_tests or credit.may_be_skipped()
+      credit => credit.repacking is not none or credit.only_tests or credit.may_be_skipped()
     )
-  if not is_left { return credits.filter(credit => credit.conversion is none) }
+  if not is_left { return credits.filter(credit => credit.repacking is none) }
 
   kept = credits.filter(credit => {
-    converts = credit.conversion is none
-      or conversions.any(
-        later => later != credit.conversion and later.function == credit.user.function
+    repacks = credit.repacking is none
+      or repackings.any(
+        later => later != credit.repacking and later.function == credit.user.function
       )
-    not converts or credit.only_tests or not credit.may_be_skipped()
+    not repacks or credit.only_tests or not credit.may_be_skipped()
   })
 
-  // A function that converts an option twice and then uses it is its only user.
+  // A function that repacks an option twice and then uses it is its only user.
   if kept.is_empty() { credits } else { kept }
 }
 

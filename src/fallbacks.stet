@@ -170,9 +170,9 @@ fn Unconverted.fallbacks(
   }
 
   all = credits_for(project, @prober, name, @supplied, @omitted, stranger)
-  instead = final_credits(after_conversions(all))
+  instead = final_credits(after_repacking(all))
   prove every heir in instead { were_found(project, @omitted, heir.default) }
-  prove is_converted(@supplied) or every use in @supplied.uses {
+  prove is_repacked(@supplied) or every use in @supplied.uses {
     if is_real(use) {
       any heir in instead {
         is_by(use, heir.user) and shows(project, name, heir.default, @omitted.seen_at(use.site))

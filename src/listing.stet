@@ -7,7 +7,7 @@ import ./project { FunctionId, Project }
 import ./route { Gate, Step }
 import ./syntax { Constant }
 import ./trace { Site, Trace, Use }
-import ./values { Atom, Conversion, Value }
+import ./values { Atom, Repacking, Value }
 
 pub data Listing {
   helper: Helper,
@@ -124,11 +124,11 @@ fn rows_for(
   }
 
   all = credits_for(project, prober, name, supplied, omitted, stranger)
-  credits = final_credits(after_conversions(all))
+  credits = final_credits(after_repacking(all))
   prove was_found(project, omitted, :unset)
   prove omitted.returns or was_found(project, omitted, :required)
   prove every credit in credits { were_found(project, omitted, credit.default) }
-  prove is_converted(supplied) or every use in supplied.uses {
+  prove is_repacked(supplied) or every use in supplied.uses {
     if is_real(use) {
       any credit in credits {
         is_by(use, credit.user) and shows(project, name, credit.default, omitted.seen_at(use.site))
@@ -142,7 +142,7 @@ fn rows_for(
 
   own = without_rivals(project, prober, name, credits, uses_among(all, credits), supplied, omitted)
   shown = with_fallbacks(project, prober, name, own, supplied, proof_only(omitted), stranger)
-  prove is_converted(supplied) or every use in supplied.uses {
+  prove is_repacked(supplied) or every use in supplied.uses {
     if is_real(use) {
       any credit in own {
         is_by(use, credit.user)

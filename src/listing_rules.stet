@@ -162,7 +162,7 @@ spec fn Unconverted.is_shown(
   defaults: [Default],
 ) -> Bool {
   opaque
-  is_converted(@supplied) or every use in @supplied.uses {
+  is_repacked(@supplied) or every use in @supplied.uses {
     every atom in @omitted.seen_at(use.site).atoms {
       if is_real(use) and as_default(project, atom) is some(default) {
         default == :option(name)
@@ -182,7 +182,7 @@ spec fn is_by_other(supplied: Trace, use: Use, user: User) -> Bool {
 
 // Whether they name each function that works with the option's value, beside all that gets there in
 // its place, or would without a conversion, or beside "required". Nothing is said of an option that
-// a wrapper converts in a bundle.
+// a wrapper repacks.
 pub spec fn has_every_use(
   project: Project,
   prober: Prober,
@@ -193,7 +193,7 @@ pub spec fn has_every_use(
   is_required: Bool,
 ) -> Bool {
   opaque
-  is_converted(supplied) or every use in supplied.uses {
+  is_repacked(supplied) or every use in supplied.uses {
     if is_real(use) {
       any row in rows {
         any user in row.users {
@@ -226,7 +226,7 @@ proof fn rows_show_every_use(
     }
   }
 
-  require is_converted(supplied) or every use in supplied.uses {
+  require is_repacked(supplied) or every use in supplied.uses {
     if is_real(use) {
       any credit in credits {
         is_by(use, credit.user)
@@ -252,8 +252,10 @@ proof fn rows_show_every_use(
   }
 }
 
-spec fn is_converted(supplied: Trace) -> Bool {
-  any use in supplied.uses { use.given.conversion is not none }
+// Whether any use gets the option after a wrapper has changed it and put it back in a dictionary.
+// The rows of such an option are only tested. This says nothing of conversions, which are covered.
+spec fn is_repacked(supplied: Trace) -> Bool {
+  any use in supplied.uses { use.given.repacking is not none }
 }
 
 // Whether this is what the traces say of a name. It's required if only a call without it must

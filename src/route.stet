@@ -30,8 +30,8 @@ pub data Route {
   passing: Set<Step> = Set(),  // the tested values for which their test passes
   // the places, and turns of loops over tuples, that have had the option
   holders: Set<Site> = Set(),
-  conversions: Set<Site> = Set(),  // the expressions that may trim it, or else are `one_sided`
-  one_sided: Set<Site> = Set(),    // those that may convert it on one side of a test
+  conversions: Set<Site> = Set(),  // of both kinds, as conversions.stet describes
+  one_sided: Set<Site> = Set(),    // those of the first kind, so that any other is a trim
   readers: Set<Site> = Set(),      // the expressions that may give it as it is
 }
 

@@ -33,8 +33,8 @@ import ./syntax {
   Target,
 }
 import ./values {
-  Atom, Conversion, Given, Side, Value, Wording, by_position, nothing, only, stranger,
-  text_constant, tuple,
+  Atom, Repacking, Given, Side, Value, Wording, by_position, nothing, only, stranger, text_constant,
+  tuple,
 }
 
 // `more` is what any further positional arguments may be, if their number isn't known.
@@ -272,7 +272,7 @@ fn Tracer.run_statement(
       if targets is [target]
           and target.plain() is :item(_, key)
           and text_of(state, key) is some(name) {
-        value = converted(value, name, @history[start..], @frame.function)
+        value = repacked(value, name, @history[start..], @frame.function)
       }
 
       if targets is [:local(name)] and value.atoms.size > 1 {
@@ -353,10 +353,10 @@ fn each_dictionary_apart(take state: State, variable: Str, value: Value) -> List
 }
 
 // After `kw["color"] = kw["color"].lower()`, the entry still stands for the option.
-fn converted(take value: Value, key: Str, used: [Given], function: FunctionId) -> Value {
+fn repacked(take value: Value, key: Str, used: [Given], function: FunctionId) -> Value {
   [:computed(source) | :object(_, source)] = value.plain().atoms else return value
   given = used.first_where(each => each.alias == key) else return value
-  only(:given(Given { ..given, literal: none, conversion: Conversion { function, source } }))
+  only(:given(Given { ..given, literal: none, repacking: Repacking { function, source } }))
 }
 
 // `origin` is the expression that the value came from, and `part` says which part of that it is.

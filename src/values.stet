@@ -8,11 +8,12 @@ pub data Given {
   alias: Text,
   literal: Constant? = none,
   known: Known = Known {},
-  conversion: Conversion? = none,
+  repacking: Repacking? = none,
 }
 
-// The code with which a wrapper has made something from an option, to put back under the same name.
-pub data Conversion { function: FunctionId, source: Text }
+// A wrapper repacks an option if it makes something from it, and puts that back in a dictionary
+// under the same name, as in `kw["color"] = kw["color"].lower()`. This is the code that does it.
+pub data Repacking { function: FunctionId, source: Text }
 
 // How earlier tests of an option came out, so that a later test agrees with them.
 pub data Known { is_truthy: Bool? = none, is_none: Bool? = none }
