@@ -371,7 +371,7 @@ fn Tracer.enter(
   @work += arguments.keywords.entries.size
   var inner = State {
     heap: Map.of(shared, each => (each, state.heap[each])),
-    holds: shared_holds(state.holds),
+    dependencies: shared_dependencies(state.dependencies),
     last_steps: context.last_steps,
   }
 
@@ -419,7 +419,8 @@ fn Tracer.enter(
 
   if is_on_route { state.last_steps = after.last_steps }
 
-  state.holds = shared_holds(after.holds).union(state.holds.filter(hold => hold.on is :variable(_)))
+  state.dependencies = shared_dependencies(after.dependencies)
+    .union(state.dependencies.filter(each => each.on is :variable(_)))
   kept = after.reachable([result] + shared.map(each => only(:dictionary(each))))
   for each in kept { state.heap[each] = after.heap[each] }
   if kept.is_empty() {

@@ -158,7 +158,7 @@ fn credit_for(
     }
 
     if use.is_of_key {
-      default += defaults_in(project, name, held_under_key(use.site, supplied, omitted))
+      default += defaults_in(project, name, found_under_key(use.site, supplied, omitted))
     }
 
     default += defaults_at(project, name, use.site, gates, omitted)
@@ -251,17 +251,17 @@ fn kept_by_tests(
 }
 
 // Returns the values that put an option's key in front of a loop, if it acts on the key untested.
-fn held_under_key(use: Site, supplied: Trace, omitted: Trace) -> Value {
+fn found_under_key(use: Site, supplied: Trace, omitted: Trace) -> Value {
   claim every atom in result.atoms {
-    any _, value in omitted.route.held { value.atoms.has(atom) }
+    any _, value in omitted.route.in_entry { value.atoms.has(atom) }
   }
 
-  var held = values.nothing()
-  for step in supplied.route.before.get(use) else return held {
-    if omitted.route.held.get(step.site) is some(value) { held.include(value) }
+  var found = values.nothing()
+  for step in supplied.route.before.get(use) else return found {
+    if omitted.route.in_entry.get(step.site) is some(value) { found.include(value) }
   }
 
-  held
+  found
 }
 
 // Returns what arrives at a use, and what the tests on the way to it turn away.

@@ -221,8 +221,7 @@ fn Tracer.call_method(
   if changes_dictionary(method) {
     @note_names(state.heap[id].bundle)
     @note_change(state, id)
-    holder = state.heap[id].holder
-    if holder is some(name) {
+    if state.heap[id].exposed_to is some(name) {
       @release(edit state, only(:dictionary(id)), calling.site.below("."), name)
     }
   }

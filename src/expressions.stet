@@ -133,7 +133,7 @@ fn Tracer.value_of(edit self, edit state: State, meaning: Meaning, source: Str) 
       value = @defined_value(edit state, file, project.definition(file, name)).labeled(source)
 
       // Any code may read what's stored in it.
-      for id in state.reachable([value]) { state.heap[id].holder = "an attribute or a global" }
+      for id in state.reachable([value]) { state.heap[id].exposed_to = "an attribute or a global" }
       value
     }
   }

@@ -7,8 +7,8 @@ part of trace
 pub const late_generator = "a generator"
 
 // Something that a generator depends on, until the one with this `number` is used up. None has 0.
-pub data Hold { number: Int, site: Site, on: Held }
-pub type Held = variable(Text) | read_dictionary(Int) | changed_dictionary(Int)
+pub data Dependency { number: Int, site: Site, on: Resource }
+pub type Resource = variable(Text) | read_dictionary(Int) | changed_dictionary(Int)
 
 // Evaluates a generator expression. Only its first iterable is worked out at once.
 fn Tracer.evaluate_generator(
@@ -28,7 +28,11 @@ fn Tracer.evaluate_generator(
 
     for name in variables {
       @read_answer(name)
-      state.holds.add(Hold { number: 0, site: site.without_key(), on: :variable(name) })
+      state.dependencies.add(Dependency {
+        number: 0,
+        site: site.without_key(),
+        on: :variable(name),
+      })
     }
 
     // On a page, its calls are still checked for what's written in them.
@@ -68,7 +72,7 @@ fn Site.without_key(self) -> Site { Site { ..self, key: "" } }
 
 fn Tracer.is_late(self, site: Site) -> Bool { @watch.late_generators.has(site.without_key()) }
 
-// Runs a generator's code. If late ones are being looked for, it then has its holds.
+// Runs a generator's code. If late ones are being looked for, it then has its dependencies.
 fn Tracer.make_generator(
   edit self,
   edit state: State,
@@ -81,9 +85,9 @@ fn Tracer.make_generator(
   if not @watch.wants_late_generators { return code(edit self, edit state) }
 
   dictionaries = state.reachable(inputs)
-  var held =
-    variables.map(name => Held.variable(name)) + dictionaries.map(id => Held.read_dictionary(id))
-  before = copy state.holds
+  var resources = variables.map(name => Resource.variable(name))
+    + dictionaries.map(id => Resource.read_dictionary(id))
+  before = copy state.dependencies
   start = @changed_dictionaries.size
 
   // It may only raise because it's run too early.
@@ -96,24 +100,24 @@ fn Tracer.make_generator(
   }
 
   for id in @changed_dictionaries[start..] {
-    if dictionaries.has(id) { held.push(:changed_dictionary(id)) }
+    if dictionaries.has(id) { resources.push(:changed_dictionary(id)) }
   }
 
-  taken_over = before.difference(state.holds)
+  taken_over = before.difference(state.dependencies)
 
-  // So that a loop's holds don't pile up, those from its earlier turns are kept for good.
+  // So that a loop's dependencies don't pile up, those from its earlier turns are kept for good.
   made_at = site.without_key()
-  state.holds = Set.of(state.holds.map(hold => Hold {
-    ..hold,
-    number: if hold.site == made_at { 0 } else { hold.number },
+  state.dependencies = Set.of(state.dependencies.map(each => Dependency {
+    ..each,
+    number: if each.site == made_at { 0 } else { each.number },
   }))
 
   @generators_made += 1
   number = @generators_made
-  state.holds.extend(held.map(on => Hold { number, site: made_at, on }))
+  state.dependencies.extend(resources.map(on => Dependency { number, site: made_at, on }))
 
   // Another generator that it uses up will really last as long as it does.
-  state.holds.extend(taken_over.map(hold => Hold { ..hold, number }))
+  state.dependencies.extend(taken_over.map(each => Dependency { ..each, number }))
   only(:generator(number))
 }
 
@@ -121,7 +125,7 @@ fn is_generator(value: Value) -> Bool { value.atoms.any(atom => atom is :generat
 
 // Records that this value has been run to its end, if it's a generator.
 fn use_up(edit state: State, value: Value) {
-  state.holds.retain(hold => not value.atoms.has(:generator(hold.number)))
+  state.dependencies.retain(each => not value.atoms.has(:generator(each.number)))
 }
 
 // Whether a call of unknown code leaves nothing of its first argument to run later.
@@ -133,9 +137,9 @@ fn uses_up_first(call: Call) -> Bool {
       and call.arguments[0].value.form is :generator(_, _) | :call(_))
 }
 
-fn Tracer.note_late(edit self, state: State, on: Held) {
-  for hold in state.holds {
-    if hold.on == on { @trace.late_generators.add(hold.site) }
+fn Tracer.note_late(edit self, state: State, on: Resource) {
+  for each in state.dependencies {
+    if each.on == on { @trace.late_generators.add(each.site) }
   }
 }
 
@@ -145,19 +149,19 @@ fn Tracer.note_change(edit self, state: State, id: Int) {
 }
 
 fn Tracer.note_read(edit self, state: State, value: Value) {
-  if state.holds.is_empty() { return }
+  if state.dependencies.is_empty() { return }
   for id in state.reachable([value]) { @note_late(state, :changed_dictionary(id)) }
 }
 
 // Comes before a variable is set. A generator that reads it will see the new value.
 fn Tracer.note_rebinding(edit self, edit state: State, name: Str, value: Value, origin: Expr) {
-  if not state.holds.any(hold => hold.on == :variable(name)) { return }
+  if not state.dependencies.any(each => each.on == :variable(name)) { return }
   earlier = state.variables.get(name) else nothing()
   matters = may_be_options(value) or may_be_options(earlier) or is_question(origin)
   if value == earlier or not matters { return }
 
   @note_late(state, :variable(name))
-  if state.holds.any(hold => hold.on == :variable(name) and @is_late(hold.site)) {
+  if state.dependencies.any(each => each.on == :variable(name) and @is_late(each.site)) {
     @read_answer(name)
     @release(edit state, value, @site(origin).below("="), late_generator)
   }
@@ -172,4 +176,6 @@ fn may_be_options(value: Value) -> Bool {
 }
 
 // A function's variables are its own, but its generators' dictionaries may be shared.
-fn shared_holds(holds: Set<Hold>) -> Set<Hold> { holds.filter(hold => hold.on is not :variable(_)) }
+fn shared_dependencies(dependencies: Set<Dependency>) -> Set<Dependency> {
+  dependencies.filter(each => each.on is not :variable(_))
+}

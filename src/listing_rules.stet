@@ -36,7 +36,7 @@ pub spec fn was_found(project: Project, omitted: Trace, default: Default) -> Boo
     or (default == :required and not omitted.returns)
     or (any _, value in omitted.seen { may_be(project, value, default) })
     or (any _, value in omitted.route.tested { may_be(project, value, default) })
-    or (any _, value in omitted.route.held { may_be(project, value, default) })
+    or (any _, value in omitted.route.in_entry { may_be(project, value, default) })
 }
 
 spec fn may_be(project: Project, value: Value, default: Default) -> Bool {

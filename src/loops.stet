@@ -59,7 +59,7 @@ fn Tracer.look_for_entry(
   for edit state in states {
     blank = if pass.how_often == :not_at_all { @left_out(state, site) } else { only(:absent) }
     @arrive(edit state, site)
-    @trace.route.held.get_or_insert(site, nothing()).include(state.as_written(entry.present()))
+    @trace.route.in_entry.get_or_insert(site, nothing()).include(state.as_written(entry.present()))
     if @detour_from(state, site) is some((path, _)) {
       missed.push(path)
     } else if pass.how_often != :once {
@@ -189,7 +189,7 @@ fn Tracer.item_passes(
     position = "#{which}.{at}"
     key: Text? = if has_bundle and item.atoms.any(atom => atom is :dictionary(_)) {
       none
-    } else if @holds_option(state, item, site.below(position)) {
+    } else if @is_carrier(state, item, site.below(position)) {
       position
     } else {
       item.text() else name_in(state, item).map(name => position + name)

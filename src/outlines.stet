@@ -9,7 +9,7 @@ type Outliner {
   option: Str,
   own: Set<Text>,               // the places where the test finds the option
   places: Set<Text>,            // those where it's sure to be by now
-  holders: Set<Text>,           // the variables that it may be in
+  variables: Set<Text>,         // the variables that it may be in
   bundles: Set<Text>,           // the variables whose dictionaries are left out
   conversions: List<Int> = [],  // the expressions that are taken for the option
   fillable: Set<Text> = Set(),  // the places where another value may stand in for it
@@ -26,9 +26,9 @@ type Outliner {
 
 // With `is_about_bundles`, the dictionaries that hold the option are left out too, as if empty.
 fn Outliner.new(state: State, option: Str, is_about_bundles: Bool = false) -> Outliner {
-  var holders = Set<Text>(), own = Set<Text>(), bundles = Set<Text>()
+  var variables = Set<Text>(), own = Set<Text>(), bundles = Set<Text>()
   for name, value in state.variables {
-    if has_given(value, option) { holders.add(name) }
+    if has_given(value, option) { variables.add(name) }
     [:dictionary(id)] = value.atoms else continue
     for key, held in state.heap[id].bundle.entries {
       if not has_given(held, option) { continue }
@@ -37,8 +37,8 @@ fn Outliner.new(state: State, option: Str, is_about_bundles: Bool = false) -> Ou
     }
   }
 
-  own.add_all(holders)
-  Outliner { state, option, places: own, own, holders, bundles }
+  own.add_all(variables)
+  Outliner { state, option, places: own, own, variables, bundles }
 }
 
 fn has_given(value: Value, option: Str) -> Bool {
@@ -137,7 +137,7 @@ fn Outliner.assignment(edit self, target: Target, value: Expr) -> Text? {
     :local(name) => {
       is_option = @is_option(value)
       is_left_out = @put(name, value)
-      if is_option { @holders.add(name) } else { @holders.swap_remove(name) }
+      if is_option { @variables.add(name) } else { @variables.swap_remove(name) }
       if is_left_out { return "" }
 
       outline = @expression(value)
@@ -206,7 +206,7 @@ fn Outliner.key(edit self, key: Expr) -> Text { text_of(@state, key) else "({@ex
 
 fn Outliner.is_option(self, expr: Expr) -> Bool {
   if @conversions.has(expr.id) { return true }
-  if expr.form is :local(name) { return @holders.has(name) }
+  if expr.form is :local(name) { return @variables.has(name) }
   entry_read_by(@state, expr) is some(read) and has_given(@entry_at(read), @option)
 }
 

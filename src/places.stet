@@ -45,7 +45,7 @@ fn stored_as(state: State, target: Target, entry: Text?, value: Value) -> Value?
   if not state.reachable([kept]).is_empty() { kept = state.snapshot(kept) }
   :item(owner, key) = target else return kept
   dictionary = state.heap[dictionary_in(state, owner) else return kept]
-  if dictionary.holder is none or dictionary.is_bundle() { return none }
+  if dictionary.exposed_to is none or dictionary.is_bundle() { return none }
   kept.named(try text_of(state, key))
 }
 
@@ -79,7 +79,7 @@ fn Tracer.keep(edit self, edit state: State, place: Site, value: Value, node: In
     state.places.swap_remove(place)
   } else {
     state.places[place] = value
-    if not givens.is_empty() { @trace.route.holders.add(place) }
+    if not givens.is_empty() { @trace.route.carriers.add(place) }
   }
 }
 
@@ -111,7 +111,7 @@ fn Tracer.place_read_by(self, state: State, expr: Expr) -> Site? {
   if state.places.is_empty() or (recall.may_have_changed and @watch.doubts_places) { return none }
   place = @site_of(recall.place)
   value = try state.places.get(place)
-  if @watch.holders.has(place) or not value.givens().is_empty() { place } else { none }
+  if @watch.carriers.has(place) or not value.givens().is_empty() { place } else { none }
 }
 
 fn Trace.keep_last_stages(edit self) {

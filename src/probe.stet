@@ -100,10 +100,10 @@ pub fn Prober.decides(
   if later.is_empty() { return false }
 
   detour = Detour { site: step.site, passes: omitted.passing.has(step) }
-  watch = Watch { ..@watch(), sites: later, holders: supplied.holders, detour, wants_route: true }
+  watch = Watch { ..@watch(), sites: later, carriers: supplied.carriers, detour, wants_route: true }
   traced = trace.run(@project, @helper, call_supplying(name), watch)
   later.any(site => {
-    found = traced.seen_at(site).or_else(traced.route.held.get(site) else values.nothing())
+    found = traced.seen_at(site).or_else(traced.route.in_entry.get(site) else values.nothing())
     not found.givens().any(given => given.option == route.diverted)
   })
 }
@@ -119,7 +119,7 @@ fn Prober.watch_over(self, supplied: Trace) -> Watch {
     } else {
       site
     })),
-    holders: supplied.route.holders,
+    carriers: supplied.route.carriers,
     readers: supplied.route.readers,
     not_withholding: supplied.route.tidying,
     wants_route: true,

@@ -19,17 +19,18 @@ pub const astray = Step { site: Site { function: FunctionId { file: 0, index: 0 
 pub fn end_of(function: FunctionId) -> Site { Site { function, node: -3 } }
 
 pub data Route {
-  before: Map<Site, Set<Step>> = Map(),  // the steps that may come just before each site
+  before: Map<Site, Set<Step>> = Map(),   // the steps that may come just before each site
   returns: Map<Site, Set<Step>> = Map(),  // the same for each `return`
-  tested: Map<Site, Value> = Map(),  // what gets past each test without an exception
-  held: Map<Site, Value> = Map(),  // what each loop over a dictionary finds in the option's entry
+  tested: Map<Site, Value> = Map(),       // what gets past each test without an exception
+  // what each loop over a dictionary finds in the option's entry
+  in_entry: Map<Site, Value> = Map(),
   withheld: Map<Step, List<Site>> = Map(),  // the sites that each tested value may be kept from
   tidying: Set<Site> = Set(),  // the tests that only drop, move or fill in the option
   filling: Set<Site> = Set(),  // those that put something in its place if it's left out
   stored: Set<Site> = Set(),  // those whose answer is kept, to be acted on later
   passing: Set<Step> = Set(),  // the tested values for which their test passes
   // the places, and turns of loops over tuples, that have had the option
-  holders: Set<Site> = Set(),
+  carriers: Set<Site> = Set(),
   conversions: Set<Site> = Set(),  // of both kinds, as conversions.stet describes
   one_sided: Set<Site> = Set(),    // those of the first kind, so that any other is a trim
   readers: Set<Site> = Set(),      // the expressions that may give it as it is

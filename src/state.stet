@@ -2,14 +2,14 @@
 import ./bundle { Bundle }
 import ./project { FunctionId }
 import ./route { Step }
-import ./trace { Hold, Site }
+import ./trace { Dependency, Site }
 import ./values { Atom, Value, nothing, only }
 
-// `holder` is the unknown code that has been handed this dictionary, if any has.
+// `exposed_to` is the unknown code that has been handed this dictionary, if any has.
 pub data Dictionary {
   bundle: Bundle,
   maker: FunctionId,
-  holder: Text? = none,
+  exposed_to: Text? = none,
   is_catch_all: Bool = false,
   basis: Value? = none,  // the default that it was, or was worked out from
 }
@@ -21,8 +21,8 @@ pub data State {
   variables: Map<Text, Value> = Map(),
   heap: Map<Int, Dictionary> = Map(),
   places: Map<Site, Value> = Map(),  // what the function has stored, which is absent if it hasn't
-  holds: Set<Hold> = Set(),          // those of the generators that aren't used up yet
-  last_steps: List<Step> = [],       // how far along the option's route this path may be
+  dependencies: Set<Dependency> = Set(),  // those of the generators that aren't used up yet
+  last_steps: List<Step> = [],  // how far along the option's route this path may be
 }
 
 // Returns the state after two paths meet.
@@ -31,7 +31,7 @@ pub fn State.or_else(take self, other: State) -> State {
   for id, theirs in other.heap {
     edit ours = @heap.get_or_insert(id, theirs)
     if ours.bundle != theirs.bundle { ours.bundle = ours.bundle.or_else(theirs.bundle) }
-    if ours.holder is none { ours.holder = theirs.holder }
+    if ours.exposed_to is none { ours.exposed_to = theirs.exposed_to }
     if theirs.basis is some(basis) { ours.basis = (ours.basis else nothing()).or_else(basis) }
   }
 
@@ -40,7 +40,7 @@ pub fn State.or_else(take self, other: State) -> State {
   }
 
   for place, value in other.places { @places.get_or_insert(place, only(:absent)).include(value) }
-  @holds.add_all(other.holds)
+  @dependencies.add_all(other.dependencies)
   for step in other.last_steps { @last_steps.push_unique(step) }
   self
 }

@@ -21,9 +21,9 @@ fn Tracer.look_at(edit self, state: State, value: Value, site: Site) {
 }
 
 // Whether the option is in what's at this site, or would be if it were supplied.
-fn Tracer.holds_option(edit self, state: State, value: Value, site: Site) -> Bool {
-  if not state.carries_option([value]) { return @watch.holders.has(site) }
-  @trace.route.holders.add(site)
+fn Tracer.is_carrier(edit self, state: State, value: Value, site: Site) -> Bool {
+  if not state.carries_option([value]) { return @watch.carriers.has(site) }
+  @trace.route.carriers.add(site)
   true
 }
 
@@ -42,7 +42,7 @@ fn Tracer.left_out(edit self, state: State, site: Site) -> Value {
     atom = step.tested else continue
     if @watch.not_withholding.has(step.site) { continue }
     withheld.atoms.push(atom)
-    if atom != :absent and not @trace.route.held.has(step.site) {
+    if atom != :absent and not @trace.route.in_entry.has(step.site) {
       @trace.route.withheld.get_or_insert(step, []).push_unique(site)
     }
   }

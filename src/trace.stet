@@ -107,7 +107,7 @@ pub data Watch {
   aliases: Set<Text> = Set(),  // the names that it had where it was used
   sites: Set<Site> = Set(),
   bystanders: Set<Site> = Set(),
-  holders: Set<Site> = Set(),          // those of its route
+  carriers: Set<Site> = Set(),         // those of its route
   readers: Set<Site> = Set(),          // the same, if what's worked out from it is to be marked
   conversions: Set<Site> = Set(),      // those to leave out
   not_withholding: Set<Site> = Set(),  // the tests whose value isn't a default further on
@@ -520,7 +520,7 @@ fn Tracer.release(
     @hand_over(edit state, dictionary.bundle, site, receiver, dictionary.maker)
     if may_change {
       state.heap[id].bundle.alter(receiver)
-      state.heap[id].holder = receiver
+      state.heap[id].exposed_to = receiver
       @note_late(state, :read_dictionary(id))
     }
   }
