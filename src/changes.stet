@@ -3,7 +3,7 @@
 // either way.
 part owners
 
-import ./holdings { Holding, Holdings, Key, just }
+import ./references { Reference, References, Key, just }
 import ./project {
   Attribute, ClassId, FunctionId, Lookup, Meaning, Owner, Project, classes_among, initializer,
 }
@@ -14,11 +14,11 @@ import ./trace
 const max_layers = 500
 const max_walks = 64  // of one function, with one table
 
-type Variables = Map<Text, Holdings>
-type Start = List<(Text, Holding)>  // the variables with which a call begins
+type Variables = Map<Text, References>
+type Start = List<(Text, Reference)>  // the variables with which a call begins
 
 // A call's arguments, as the tuple and the dictionary that `*` and `**` would collect.
-data Passed { positions: Holdings = Holdings(), keywords: Holdings = Holdings() }
+data Passed { positions: References = References(), keywords: References = References() }
 
 pub data Changes {
   tables: Set<Meaning> = Set(),
@@ -31,9 +31,9 @@ type Frame {
   function: FunctionId? = none,
   variables: Variables = Map(),
   assigned: Variables = Map(),  // all that they've been since the innermost loop or `try` began
-  result: Holdings = Holdings(),
-  produced: Holdings = Holdings(),  // by a `yield`, or by the turns of a comprehension
-  defining: Meaning? = none,        // the global whose definition this is
+  result: References = References(),
+  produced: References = References(),  // by a `yield`, or by the turns of a comprehension
+  defining: Meaning? = none,            // the global whose definition this is
   is_top_level: Bool = false,
 }
 
@@ -42,7 +42,7 @@ type Walker {
   frame: Frame = Frame { file: 0 },
   layers: Int = 0,
   changes: Changes = Changes {},
-  globals: Map<Meaning, Holdings> = Map(),
+  globals: Map<Meaning, References> = Map(),
   methods: Map<Text, List<FunctionId>> = Map(),
   heirs: Map<ClassId, List<ClassId>> = Map(),  // each class, and all that inherit from it
   lenders: Set<ClassId> = Set(),  // those whose methods are used on objects of an unrelated class
@@ -51,7 +51,7 @@ type Walker {
   // the tables that have been put in each global or `.attribute`, or returned by each `method()`
   stored: Variables = Map(),
   captured: Map<FunctionId, Variables> = Map(),  // what each nested function can see around it
-  results: Map<(FunctionId, Meaning?), Map<Start, Holdings>> = Map(),
+  results: Map<(FunctionId, Meaning?), Map<Start, References>> = Map(),
 }
 
 pub fn of(project: Project) -> Changes {
@@ -81,11 +81,11 @@ pub fn of(project: Project) -> Changes {
 }
 
 fn include(edit variables: Variables, others: Variables) {
-  for name, value in others { variables.get_or_insert(name, Holdings()).include(value) }
+  for name, value in others { variables.get_or_insert(name, References()).include(value) }
 }
 
 // Moves a tuple's items along by `count` places, which is none if it isn't known.
-fn shifted(items: Holdings, count: Int?) -> Holdings {
+fn shifted(items: References, count: Int?) -> References {
   items.rekeyed(key => {
     (:position(at), some(by)) = (key, count) else return Key.any
     if at + by < 0 { none } else { Key.position(at + by) }
@@ -98,13 +98,13 @@ fn key_of(expr: Expr) -> Key {
   if constant.shown.to_int() is some(at) and at >= 0 { :position(at) } else { :any }
 }
 
-fn Walker.enter(edit self, id: FunctionId, passed: Passed) -> Holdings {
+fn Walker.enter(edit self, id: FunctionId, passed: Passed) -> References {
   project = @project
   function = project.function(id)
   outer = replace(edit @frame, Frame { file: id.file, variables: @captured.get(id) else Map() })
   var left = copy passed
   for parameter in function.parameters {
-    var value = if parameter.default is some(default) { @evaluate(default) } else { Holdings() }
+    var value = if parameter.default is some(default) { @evaluate(default) } else { References() }
     if parameter.by_position {
       value.include(left.positions.part(:position(0)))
       left.positions = shifted(left.positions, -1)
@@ -112,7 +112,7 @@ fn Walker.enter(edit self, id: FunctionId, passed: Passed) -> Holdings {
 
     if parameter.by_name {
       value.include(left.keywords.part(:name(parameter.name)))
-      left.keywords.put(:name(parameter.name), Holdings())
+      left.keywords.put(:name(parameter.name), References())
     }
 
     @set(parameter.name, value)
@@ -124,13 +124,13 @@ fn Walker.enter(edit self, id: FunctionId, passed: Passed) -> Holdings {
   // Each table is followed by itself, as there are far more sets of them than tables.
   given = replace(edit @frame, outer).variables
   tables = Set.of(given.values().flat_map(value => value.tables()))
-  var result = if tables.is_empty() { @walk(id, given, none) } else { Holdings() }
+  var result = if tables.is_empty() { @walk(id, given, none) } else { References() }
   for global in tables { result.include(@walk(id, given, global)) }
   result
 }
 
 // Walks through a function, with no table in its variables but the one that's `followed`.
-fn Walker.walk(edit self, id: FunctionId, given: Variables, followed: Meaning?) -> Holdings {
+fn Walker.walk(edit self, id: FunctionId, given: Variables, followed: Meaning?) -> References {
   var start = Start(), variables = Variables()
   for name, value in given {
     own = value.without_tables_but(followed)
@@ -143,10 +143,10 @@ fn Walker.walk(edit self, id: FunctionId, given: Variables, followed: Meaning?) 
   if results.get(start) is some(result) { return result }
   if @layers >= max_layers or results.size >= max_walks {
     if followed is some(global) { @changes.tables.add(global) }
-    return Holdings()
+    return References()
   }
 
-  results[start] = Holdings()
+  results[start] = References()
   project = @project
   is_top_level = id.index == project.files[id.file].module.functions.size - 1
   outer = replace(edit @frame, Frame { file: id.file, function: id, variables, is_top_level })
@@ -159,12 +159,12 @@ fn Walker.walk(edit self, id: FunctionId, given: Variables, followed: Meaning?) 
   result
 }
 
-fn Walker.set(edit self, name: Str, value: Holdings) {
+fn Walker.set(edit self, name: Str, value: References) {
   if value.is_empty() {
     @frame.variables.swap_remove(name)
   } else {
     @frame.variables[name] = value
-    @frame.assigned.get_or_insert(name, Holdings()).include(value)
+    @frame.assigned.get_or_insert(name, References()).include(value)
   }
 }
 
@@ -173,7 +173,7 @@ fn Walker.run(edit self, block: [Statement]) {
     match statement {
       :evaluate(expr) => {
         value = @evaluate(expr)
-        if expr.operators == "Delete" { @assign(:attribute(expr), Holdings()) }
+        if expr.operators == "Delete" { @assign(:attribute(expr), References()) }
         if expr.form is :call(call) { @lend_members(call) }
         if expr.form is :keeping(_) { @frame.produced.include(value) }
         if expr.form is :draining(_) { @frame.produced.include(value.under(:any)) }
@@ -182,7 +182,7 @@ fn Walker.run(edit self, block: [Statement]) {
         value = @evaluate(expr)
         for target in targets { @assign(target, value) }
       }
-      :delete(container, key) => @assign(:item(container, key), Holdings())
+      :delete(container, key) => @assign(:item(container, key), References())
       :leave(expr) => {
         value = @evaluate(expr)
         @frame.result.include(value)
@@ -252,7 +252,7 @@ fn Walker.variables_during(edit self, code: fn(edit Walker)) -> Variables {
   during
 }
 
-fn Walker.assign(edit self, target: Target, value: Holdings) {
+fn Walker.assign(edit self, target: Target, value: References) {
   match target {
     :local(name) | :shared(name) => {
       @set(name, value)
@@ -288,7 +288,7 @@ fn Walker.is_rebound_global(self, name: Str) -> Bool {
 }
 
 // Records what's been put in a place that other functions can see.
-fn Walker.store_in(edit self, place: Expr, added: Holdings) {
+fn Walker.store_in(edit self, place: Expr, added: References) {
   match place.form {
     :outer(name) => @store(name, added)
     :local(name) if @frame.is_top_level => @store(name, added)
@@ -303,32 +303,32 @@ fn Walker.store_in(edit self, place: Expr, added: Holdings) {
 // Objects aren't told apart, so in each file, all attributes with one name are the same place.
 fn Walker.attribute_key(self, name: Str) -> Text { "{@frame.file}.{name}" }
 
-fn Walker.store(edit self, name: Str, added: Holdings) {
-  if not added.tables().is_empty() { @stored.get_or_insert(name, Holdings()).include(added) }
+fn Walker.store(edit self, name: Str, added: References) {
+  if not added.tables().is_empty() { @stored.get_or_insert(name, References()).include(added) }
 }
 
-fn Walker.stored_in(self, name: Str) -> Holdings { @stored.get(name) else Holdings() }
+fn Walker.stored_in(self, name: Str) -> References { @stored.get(name) else References() }
 
 // A comprehension that fills a table in as it defines it hasn't changed it.
-fn Walker.note_change(edit self, value: Holdings) {
+fn Walker.note_change(edit self, value: References) {
   for thing in value.things() {
     if thing is :attributes(owner) { @note_set(owner, :chosen) }
     if thing is :table(global) and global != @frame.defining { @changes.tables.add(global) }
   }
 }
 
-fn Walker.any_of(edit self, parts: [Expr]) -> Holdings {
-  var value = Holdings()
+fn Walker.any_of(edit self, parts: [Expr]) -> References {
+  var value = References()
   for part in parts { value.include(@evaluate(part)) }
   value
 }
 
 // A container that's made in a global's definition is that table, or a part of it.
-fn Walker.made(self, take entries: Holdings) -> Holdings {
+fn Walker.made(self, take entries: References) -> References {
   if @frame.defining is some(global) { entries.or_else(just(:table(global))) } else { entries }
 }
 
-fn Walker.value_of(edit self, meaning: Meaning) -> Holdings {
+fn Walker.value_of(edit self, meaning: Meaning) -> References {
   match meaning {
     :function(id) => just(:function(id))
     :class(id) => just(:class(id))
@@ -336,7 +336,7 @@ fn Walker.value_of(edit self, meaning: Meaning) -> Holdings {
     :unknown(name, _) | :either(name, _) => @stored_in(name)
     :value(file, name) => {
       if @globals.get(meaning) is some(value) { return value }
-      @globals[meaning] = Holdings()  // Its definition may lead back to it.
+      @globals[meaning] = References()  // Its definition may lead back to it.
       project = @project
       outer = replace(edit @frame, Frame { file, defining: meaning })
       value = @evaluate(project.definition(file, name)).or_else(@stored_in(name))
@@ -347,14 +347,14 @@ fn Walker.value_of(edit self, meaning: Meaning) -> Holdings {
   }
 }
 
-fn Walker.evaluate(edit self, expr: Expr) -> Holdings {
+fn Walker.evaluate(edit self, expr: Expr) -> References {
   if @project.meaning(@frame.file, expr) is some(meaning) { return @value_of(meaning) }
 
   match expr.form {
-    :constant(_) => Holdings()
+    :constant(_) => References()
     :outer(_) | :imported(_) => panic("a global always has a meaning")
     :local(name) => {
-      value = copy @frame.variables.get(name) else Holdings()
+      value = copy @frame.variables.get(name) else References()
       if not @frame.is_top_level { return value.or_else(@members_read_by(expr)) }
       if @is_rebound_global(name) { return value }
       value.or_else(@evaluate(Expr { ..expr, form: :outer(name) }))
@@ -375,7 +375,7 @@ fn Walker.evaluate(edit self, expr: Expr) -> Holdings {
     }
     :call(call) => if expr.joining == :set { @made(@call(call)) } else { @call(call) }
     :dictionary(entries) => {
-      var value = Holdings()
+      var value = References()
       for entry in entries {
         inner = @evaluate(entry.value)
         if entry.key is some(key) {
@@ -395,7 +395,7 @@ fn Walker.evaluate(edit self, expr: Expr) -> Holdings {
       value
     }
     :sequence(items, is_tuple) => {
-      var value = Holdings()
+      var value = References()
       for at, item in items { value.include(@evaluate(item).under(:position(at))) }
       if is_tuple { value } else { @made(value) }
     }
@@ -414,7 +414,7 @@ fn Walker.evaluate(edit self, expr: Expr) -> Holdings {
       for part in parts {
         value = @evaluate(part)
         :local(name) = part.form else continue
-        @captured.get_or_insert(id, Map()).get_or_insert(name, Holdings()).include(value)
+        @captured.get_or_insert(id, Map()).get_or_insert(name, References()).include(value)
       }
 
       _ = @enter(id, Passed {})
@@ -443,18 +443,18 @@ fn Walker.evaluate(edit self, expr: Expr) -> Holdings {
   }
 }
 
-fn Walker.produced_by(edit self, loops: [Statement]) -> Holdings {
-  outer = replace(edit @frame.produced, Holdings())
+fn Walker.produced_by(edit self, loops: [Statement]) -> References {
+  outer = replace(edit @frame.produced, References())
   @run(loops)
   @made(replace(edit @frame.produced, outer))
 }
 
-fn Walker.only_read(edit self, parts: [Expr]) -> Holdings {
+fn Walker.only_read(edit self, parts: [Expr]) -> References {
   _ = @any_of(parts)
-  Holdings()
+  References()
 }
 
-fn Walker.attribute(edit self, owner: Holdings, name: Str) -> Holdings {
+fn Walker.attribute(edit self, owner: References, name: Str) -> References {
   if is_mutator(name) { @note_change(owner) }
   var value = @stored_in(@attribute_key(name)).or_else(@stored_in(".{name}"))
   for thing in owner.things() {
@@ -470,8 +470,8 @@ fn is_mutator(method: Str) -> Bool {
       | "symmetric_difference_update"
 }
 
-fn Walker.call(edit self, call: Call) -> Holdings {
-  var owner = Holdings()
+fn Walker.call(edit self, call: Call) -> References {
+  var owner = References()
   callee = if call.callee.form is :attribute(left, method) {
     owner = @evaluate(left)
     @attribute(owner, method)
@@ -484,17 +484,17 @@ fn Walker.call(edit self, call: Call) -> Holdings {
 
   known = @call_on_class(call, callee, passed)
   :attribute(_, name) | :outer(name) | :local(name) =
-    call.callee.form else return known else Holdings()
+    call.callee.form else return known else References()
   result = @call_builtin(call, name, owner, passed)
   result.or_else(known else @call_by_name(name, passed))
 }
 
 // Where an object's class isn't known, a global table is only followed into a method if no other
 // has its name. A class's table is followed into each of them, unless a dictionary has one too.
-fn Walker.call_by_name(edit self, name: Str, take passed: Passed) -> Holdings {
-  count = @methods.get(name)?.size else return Holdings()
+fn Walker.call_by_name(edit self, name: Str, take passed: Passed) -> References {
+  count = @methods.get(name)?.size else return References()
   if count > 1 {
-    if is_mutator(name) or not trace.changes_dictionary(name) { return Holdings() }
+    if is_mutator(name) or not trace.changes_dictionary(name) { return References() }
     passed = Passed {
       positions: passed.positions.of_classes(),
       keywords: passed.keywords.of_classes(),
@@ -515,15 +515,15 @@ fn Passed.may_change(self) -> Bool {
   @positions.or_else(@keywords).all.any(each => each.thing is not :function(_) | :module(_))
 }
 
-fn Walker.enter_method(edit self, id: FunctionId, passed: Passed, is_bound: Bool) -> Holdings {
+fn Walker.enter_method(edit self, id: FunctionId, passed: Passed, is_bound: Bool) -> References {
   @enter(id, Passed {
     positions: shifted(passed.positions, if is_bound { 1 } else { 0 }),
     keywords: copy passed.keywords,
   })
 }
 
-fn Walker.apply(edit self, callee: Holdings, passed: Passed) -> Holdings {
-  var result = Holdings()
+fn Walker.apply(edit self, callee: References, passed: Passed) -> References {
+  var result = References()
   for thing in callee.things() {
     if thing is :function(id) { result.include(@enter(id, passed)) }
   }
@@ -554,9 +554,9 @@ fn Walker.call_builtin(
   edit self,
   call: Call,
   name: Str,
-  owner: Holdings,
+  owner: References,
   passed: Passed,
-) -> Holdings {
+) -> References {
   (first, second) = (passed.positions.part(:position(0)), passed.positions.part(:position(1)))
   key = if call.arguments is [argument, ..] { key_of(argument.value) } else { Key.any }
 
@@ -568,7 +568,7 @@ fn Walker.call_builtin(
       "setdefault" => second.under(key)
       "extend" => shifted(first, none)
       "add" | "append" | "insert" => shifted(passed.positions, none)
-      else => Holdings()
+      else => References()
     }
 
     if left.form is :local(variable) { @set(variable, owner.or_else(added)) }
@@ -583,7 +583,7 @@ fn Walker.call_builtin(
     "copy" | "dict" | "OrderedDict" => {
       var entries = owner.or_else(first).shallow_copy()
       for argument in call.arguments {
-        if argument.passing is :keyword(replaced) { entries.put(:name(replaced), Holdings()) }
+        if argument.passing is :keyword(replaced) { entries.put(:name(replaced), References()) }
       }
 
       @made(entries.or_else(passed.keywords))
@@ -594,6 +594,6 @@ fn Walker.call_builtin(
       @call_getattr(object.value, attribute.value)
     "vars" if call.arguments is [object] => just(:attributes(@owner_of(object.value)))
     "partial" => @apply(first, Passed { ..passed, positions: shifted(passed.positions, -1) })
-    else => Holdings()
+    else => References()
   }
 }

@@ -133,7 +133,7 @@ fn credit_for(
   Role { user, only_tests, repacking } = role
   has_value = uses.any(use => not use.is_of_key)
   counted = uses.filter(use => not (use.is_of_key and has_value))
-  changes = changes_before(counted.map(use => use.site), supplied, omitted)
+  replacements = replacements_before(counted.map(use => use.site), supplied, omitted)
   only_in_tests = counted.all(use => use.is_in_test)
 
   var seen = values.nothing(), default = List<Default>()
@@ -153,7 +153,7 @@ fn credit_for(
         use.site,
         supplied.route,
         omitted.route,
-        step => is_replaced(prober, name, step, changes, supplied, omitted),
+        step => is_replaced(prober, name, step, replacements, supplied, omitted),
       )
     }
 
@@ -183,19 +183,19 @@ fn credit_for(
 }
 
 // For each tested value, the sites that come next on the way to a use and have something else.
-type Changes = Map<Step, List<Site>>
+type Replacements = Map<Step, List<Site>>
 
-fn changes_before(uses: [Site], supplied: Trace, omitted: Trace) -> Changes {
-  var changes = Changes()
+fn replacements_before(uses: [Site], supplied: Trace, omitted: Trace) -> Replacements {
+  var replacements = Replacements()
   for site in supplied.route.leading_to(uses) {
     seen = omitted.seen.get(site) else continue
     for step in omitted.route.before.get(site) else continue {
       atom = step.tested else continue
-      if not seen.atoms.has(atom) { changes.get_or_insert(step, []).push(site) }
+      if not seen.atoms.has(atom) { replacements.get_or_insert(step, []).push(site) }
     }
   }
 
-  changes
+  replacements
 }
 
 // After `if width is None: width = 600`, it doesn't matter that None never reaches a use in the
@@ -205,11 +205,11 @@ fn is_replaced(
   prober: Prober,
   name: Str,
   step: Step,
-  changes: Changes,
+  replacements: Replacements,
   supplied: Trace,
   omitted: Trace,
 ) -> Bool {
-  changes.get(step) is some(sites)
+  replacements.get(step) is some(sites)
     and (supplied.route.filling.has(step.site)
       or prober.decides(name, step, sites, supplied.route, omitted.route))
 }
@@ -239,9 +239,9 @@ fn kept_by_tests(
 
     for atom in (omitted.route.tested.get(test.site) else continue).atoms.filter(is_real_value) {
       if uses.any(use => omitted.seen_at(use).atoms.has(atom)) { continue }
-      changes = changes_before(uses, supplied, omitted)
-      steps = changes.keys().filter(step => step.tested == atom)
-      if not steps.any(step => is_replaced(prober, name, step, changes, supplied, omitted)) {
+      replacements = replacements_before(uses, supplied, omitted)
+      steps = replacements.keys().filter(step => step.tested == atom)
+      if not steps.any(step => is_replaced(prober, name, step, replacements, supplied, omitted)) {
         kept.atoms.push_unique(atom)
       }
     }

@@ -17,10 +17,10 @@ type Outliner {
   is_sure: Bool = true,         // whether this code is sure to run
   is_blank: Bool = false,       // whether it only runs without the option, or with a blank one
   hands_on: Bool = false,
-  fills: Bool = false,    // whether something else goes where the test found the option
-  moves: Bool = false,    // whether anything has been left out
-  is_plain: Bool = true,  // whether there have only been assignments and removals
-  changes: Int = 0,       // counts the calls that change a dictionary
+  fills: Bool = false,      // whether something else goes where the test found the option
+  moves: Bool = false,      // whether anything has been left out
+  is_plain: Bool = true,    // whether there have only been assignments and removals
+  changing_calls: Int = 0,  // counts those that change a dictionary
   work: Int = 0,
 }
 
@@ -233,9 +233,9 @@ fn Outliner.put(edit self, place: Str, value: Expr) -> Bool {
     @hands_on = true
   } else {
     if not @fillable.has(place) { return false }
-    before = @changes
+    before = @changing_calls
     _ = @expression(value)
-    if @changes > before and not @own.has(place) { return false }
+    if @changing_calls > before and not @own.has(place) { return false }
     if @own.has(place) { @fills = true }
   }
 
@@ -265,7 +265,7 @@ fn Outliner.expression(edit self, expr: Expr) -> Text {
       if call.callee.form is :attribute(owner, method)
           and dictionary_in(@state, owner) is not none {
         if method == "copy" { return @expression(owner) }
-        if changes_dictionary(method) { @changes += 1 }
+        if changes_dictionary(method) { @changing_calls += 1 }
       }
 
       callee = @expression(call.callee)

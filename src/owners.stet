@@ -81,19 +81,19 @@ fn Walker.class_before(self, expr: Expr) -> ClassId? {
 }
 
 // Returns the values of classes that an attribute may be, or a variable in a class's body.
-fn Walker.members_read_by(edit self, expr: Expr) -> Holdings {
+fn Walker.members_read_by(edit self, expr: Expr) -> References {
   match expr.form {
     :attribute(owner, name) => @values_of(owner, name)
     :local(name)
       if @frame.function is some(id)
         and @bodies.get(id) is some(class)
         and @project.own_member(class, name) is some(meaning) => @value_of(meaning)
-    else => Holdings()
+    else => References()
   }
 }
 
-fn Walker.values_of(edit self, owner: Expr, name: Str) -> Holdings {
-  var value = Holdings()
+fn Walker.values_of(edit self, owner: Expr, name: Str) -> References {
+  var value = References()
   if not @class_values.has(name) { return value }
 
   members = if @owner_of(owner) is some(known) {
@@ -109,13 +109,13 @@ fn Walker.values_of(edit self, owner: Expr, name: Str) -> Holdings {
   value
 }
 
-fn Walker.call_getattr(edit self, owner: Expr, attribute: Expr) -> Holdings {
-  if key_of(attribute) is :name(name) { @values_of(owner, name) } else { Holdings() }
+fn Walker.call_getattr(edit self, owner: Expr, attribute: Expr) -> References {
+  if key_of(attribute) is :name(name) { @values_of(owner, name) } else { References() }
 }
 
 // Follows a call that makes an object, or that of a method whose owner is known. Otherwise it
 // returns none. `value` is what the callee may be.
-fn Walker.call_on_class(edit self, call: Call, value: Holdings, passed: Passed) -> Holdings? {
+fn Walker.call_on_class(edit self, call: Call, value: References, passed: Passed) -> References? {
   callee = call.callee
   var methods = List<(Meaning, Bool)>()  // and whether each is called on an object
   var made =
@@ -131,7 +131,7 @@ fn Walker.call_on_class(edit self, call: Call, value: Holdings, passed: Passed) 
   }
 
   if methods.is_empty() { return none }
-  var result = Holdings()
+  var result = References()
   for (method, is_on_object) in methods {
     :function(id) = method else continue
     receives = @project.function(id).role?.receives else :object

@@ -8,7 +8,7 @@ part places
 part dictionaries
 part joins
 part branches
-part checks
+part purposes
 part outlines
 part loops
 part exceptions

@@ -14,56 +14,56 @@ pub type Thing =
 pub type Key = name(Text) | position(Int) | any | anywhere
 
 // `path` has the keys that lead from the value to the thing.
-pub data Holding { path: List<Key>, thing: Thing }
+pub data Reference { path: List<Key>, thing: Thing }
 
-pub type Holdings { pub readonly all: Set<Holding> = Set() }
+pub type References { pub readonly all: Set<Reference> = Set() }
 
 // A loop can wrap a value up without end, so past these limits it's less exact where a thing is.
 const max_keys = 4
 const max_position = 32
 
-pub fn Holdings.new() -> Holdings { Holdings {} }
+pub fn References.new() -> References { References {} }
 
-pub fn just(take thing: Thing) -> Holdings {
-  Holdings { all: Set.of([Holding { path: [], thing }]) }
+pub fn just(take thing: Thing) -> References {
+  References { all: Set.of([Reference { path: [], thing }]) }
 }
 
-pub fn Holdings.is_empty(self) -> Bool { @all.is_empty() }
+pub fn References.is_empty(self) -> Bool { @all.is_empty() }
 
-pub fn Holdings.include(edit self, other: Holdings) { @all.add_all(other.all) }
+pub fn References.include(edit self, other: References) { @all.add_all(other.all) }
 
-pub fn Holdings.or_else(take self, other: Holdings) -> Holdings {
+pub fn References.or_else(take self, other: References) -> References {
   @include(other)
   self
 }
 
 // Returns what the value itself may be.
-pub fn Holdings.things(self) -> List<Thing> {
+pub fn References.things(self) -> List<Thing> {
   @all.filter_map(each => if each.path is [] | [:anywhere] { copy each.thing } else { none })
 }
 
 // Returns the tables that it may be or contain.
-pub fn Holdings.tables(self) -> List<Meaning> {
+pub fn References.tables(self) -> List<Meaning> {
   @all.filter_map(each => if each.thing is :table(global) { copy global } else { none })
 }
 
-pub fn Holdings.without_tables_but(self, kept: Meaning?) -> Holdings {
-  Holdings {
+pub fn References.without_tables_but(self, kept: Meaning?) -> References {
+  References {
     all: @all.filter(each => if each.thing is :table(global) { global == kept } else { true }),
   }
 }
 
 // Returns just the tables that are written in a class's body.
-pub fn Holdings.of_classes(self) -> Holdings {
-  Holdings { all: @all.filter(each => each.thing is :table(:value(_, name)) and is_member(name)) }
+pub fn References.of_classes(self) -> References {
+  References { all: @all.filter(each => each.thing is :table(:value(_, name)) and is_member(name)) }
 }
 
 // Returns a new container that has this value under `key`.
-pub fn Holdings.under(self, key: Key) -> Holdings {
-  Holdings { all: Set.of(@all.map(each => wrapped(key, each))) }
+pub fn References.under(self, key: Key) -> References {
+  References { all: Set.of(@all.map(each => wrapped(key, each))) }
 }
 
-fn wrapped(key: Key, inner: Holding) -> Holding {
+fn wrapped(key: Key, inner: Reference) -> Reference {
   var path: List<Key> = [if key is :position(at) and at > max_position { Key.any } else { key }]
   path.extend(inner.path)
   if path.size > max_keys {
@@ -71,50 +71,50 @@ fn wrapped(key: Key, inner: Holding) -> Holding {
     path.push(:anywhere)
   }
 
-  Holding { path, thing: inner.thing }
+  Reference { path, thing: inner.thing }
 }
 
-fn unwrapped(outer: Holding) -> (Key, Holding)? {
+fn unwrapped(outer: Reference) -> (Key, Reference)? {
   key = try outer.path.first()
   if key == :anywhere { return (:any, outer) }
-  (key, Holding { path: outer.path[1..], thing: outer.thing })
+  (key, Reference { path: outer.path[1..], thing: outer.thing })
 }
 
 // Returns `self[key]`.
-pub fn Holdings.part(self, key: Key) -> Holdings {
+pub fn References.part(self, key: Key) -> References {
   parts = @all.filter_map(each => {
     (own, inner) = try unwrapped(each)
     if own == key or own == :any or key == :any { inner } else { none }
   })
 
-  Holdings { all: Set.of(parts) }
+  References { all: Set.of(parts) }
 }
 
 // Returns a new container with the same entries, under the keys that `moved` gives, if any.
-pub fn Holdings.rekeyed(self, moved: fn(Key) -> Key?) -> Holdings {
+pub fn References.rekeyed(self, moved: fn(Key) -> Key?) -> References {
   entries = @all.filter_map(each => {
     (key, inner) = try unwrapped(each)
     wrapped(try moved(key), inner)
   })
 
-  Holdings { all: Set.of(entries) }
+  References { all: Set.of(entries) }
 }
 
-pub fn Holdings.shallow_copy(self) -> Holdings { @rekeyed(key => key) }
+pub fn References.shallow_copy(self) -> References { @rekeyed(key => key) }
 
 // Returns a copy that shares no table with this value, and is a part of `owner` if there is one.
-pub fn Holdings.deep_copy(self, owner: Meaning?) -> Holdings {
+pub fn References.deep_copy(self, owner: Meaning?) -> References {
   copied = @all.filter_map(each => if each.thing is :table(_) {
-    Holding { path: each.path, thing: :table(try owner) }
+    Reference { path: each.path, thing: :table(try owner) }
   } else {
     copy each
   })
 
-  Holdings { all: Set.of(copied) }
+  References { all: Set.of(copied) }
 }
 
 // Does `self[key] = value`.
-pub fn Holdings.put(edit self, key: Key, value: Holdings) {
+pub fn References.put(edit self, key: Key, value: References) {
   if key != :any { @all.retain(each => each.path.first() != key) }
   @include(value.under(key))
 }
@@ -135,8 +135,8 @@ test "a table is found by the keys that it was put under, however many there are
 test "a container isn't the table that it holds, and loses it when the entry is replaced" {
   var value = just(theme).under(:name("a"))
   expect value.things().is_empty() and value.part(:name("b")).is_empty()
-  value.put(:any, Holdings())
+  value.put(:any, References())
   expect value.part(:any).things() == [theme]
-  value.put(:name("a"), Holdings())
+  value.put(:name("a"), References())
   expect value.is_empty() and just(theme).shallow_copy().is_empty()
 }
