@@ -173,7 +173,7 @@ fn Walker.run(edit self, block: [Statement]) {
     match statement {
       :evaluate(expr) => {
         value = @evaluate(expr)
-        if expr.operators == "Delete" { @assign(:attribute(expr), References()) }
+        if expr.operation == :delete { @assign(:attribute(expr), References()) }
         if expr.form is :call(call) { @lend_members(call) }
         if expr.form is :keeping(_) { @frame.produced.include(value) }
         if expr.form is :draining(_) { @frame.produced.include(value.under(:any)) }
@@ -399,7 +399,7 @@ fn Walker.evaluate(edit self, expr: Expr) -> References {
       for at, item in items { value.include(@evaluate(item).under(:position(at))) }
       if is_tuple { value } else { @made(value) }
     }
-    :keeping([left, right]) if expr.operators?.starts_with("In place") == true => {
+    :keeping([left, right]) if expr.operation is some(:in_place(_)) => {
       value = @evaluate(left).or_else(shifted(@evaluate(right), none))
       @note_change(value)
       value

@@ -110,7 +110,7 @@ fn Tracer.opaque(
   if @joined(whole, pieces, inputs) is some(names) { return names }
 
   // `FORM % values` looks up keys.
-  if whole.operators is some(names) and names.contains("Mod") {
+  if whole.has_operator(:modulo) {
     @may_raise(state)
   } else if not parts.is_empty() {
     @may_fail(state)

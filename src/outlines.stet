@@ -272,8 +272,8 @@ fn Outliner.expression(edit self, expr: Expr) -> Text {
       "{callee}({@arguments(call.arguments, "{callee}(", false).join(", ")})"
     }
     :sequence(parts, _) => "({parts.map(part => @expression(part)).join(", ")},)"
-    :reading(parts) | :keeping(parts) if expr.operators is some(operators) =>
-      "{operators}({parts.map(part => @expression(part)).join(", ")})"
+    :reading(parts) | :keeping(parts) if expr.operation is some(operation) =>
+      "<{operation}>({parts.map(part => @expression(part)).join(", ")})"
 
     // Source that's been cut short can't be compared.
     else => if expr.source.ends_with("...") { "#{expr.id}" } else { expr.source }

@@ -10,8 +10,8 @@ import warnings
 
 from stet import (
     Argument, Arm, Attempt, BadSyntax, Binding, Call, Class, Comparison, Constant, ConstantKind, Decorator, Entry, Expr,
-    Form, Filling, Function, Global, Import, Joining, Liberty, Loop, Module, Origin, Parameter, Passing, Place, Recall,
-    Receives, Relay, Role, Star, Statement, Target,
+    Form, Filling, Function, Global, Import, Joining, Liberty, Loop, Module, Operation, Operator, Order, Origin,
+    Parameter, Passing, Place, Recall, Receives, Relay, Role, Star, Statement, Target,
 )
 
 LONGEST_SOURCE = 60
@@ -26,6 +26,13 @@ COMPARISONS = {
     ast.Eq: Comparison.equal, ast.NotEq: Comparison.equal,
     ast.In: Comparison.within, ast.NotIn: Comparison.within,
 }
+OPERATORS = {
+    ast.Add: Operator.add, ast.Sub: Operator.subtract, ast.Mult: Operator.multiply, ast.MatMult: Operator.multiply_matrices,
+    ast.Div: Operator.divide, ast.FloorDiv: Operator.floor_divide, ast.Mod: Operator.modulo, ast.Pow: Operator.power,
+    ast.LShift: Operator.shift_left, ast.RShift: Operator.shift_right,
+    ast.BitOr: Operator.bit_or, ast.BitXor: Operator.bit_xor, ast.BitAnd: Operator.bit_and,
+}
+ORDERS = {ast.Lt: Order.less, ast.LtE: Order.at_most, ast.Gt: Order.greater, ast.GtE: Order.at_least}
 # Whether `len(x) <operator> bound` asks if x is empty, or if it isn't.
 SIZE_TESTS = {(ast.Eq, 0): True, (ast.Lt, 1): True, (ast.NotEq, 0): False, (ast.Gt, 0): False, (ast.GtE, 1): False}
 HARMLESS_DECORATORS = {"functools.cache", "functools.lru_cache", "lru_cache"}
@@ -154,24 +161,31 @@ def changed_by(node):
 
 
 def operators(node):
-    """Names what puts together the values that `Scope.operands` finds in a node."""
+    """Returns the operators in a + b - c, the last first."""
+    found = []
+    while isinstance(node, ast.BinOp):
+        found.append(OPERATORS[type(node.op)])
+        node = node.left
+    return found
+
+
+def operation(node):
+    """Says what's done with the values that `terms` finds in a node."""
     match node:
         case ast.BinOp():
-            names = []
-            while isinstance(node, ast.BinOp):
-                names.append(type(node.op).__name__)
-                node = node.left
-            return " ".join(names)
-        case ast.Compare(ops=[ast.Lt() | ast.LtE() | ast.Gt() | ast.GtE() as operator]):
-            return type(operator).__name__
+            return Operation.binary(operators(node))
+        case ast.Compare(ops=[operator]) if type(operator) in ORDERS:
+            return Operation.order(ORDERS[type(operator)])
         case ast.AugAssign(op=operator):
-            return f"In place {type(operator).__name__}"
-        case ast.FormattedValue(conversion=conversion):
-            return f"Format {conversion}"
+            return Operation.in_place(OPERATORS[type(operator)])
+        case ast.FormattedValue(conversion=flag):
+            return Operation.field(flag)
         case ast.Attribute(ctx=ast.Del()):
-            return "Delete"
-        case ast.JoinedStr() | ast.List():
-            return type(node).__name__
+            return Operation.delete
+        case ast.JoinedStr():
+            return Operation.formatted_text
+        case ast.List():
+            return Operation.list
 
 
 def is_same_import(first, second):
@@ -247,7 +261,7 @@ def terms(node):
 def joining(node, is_unchanging):
     """Says what this makes, if its parts turn out to be names. A list or a set has to be one that never changes."""
     match node:
-        case ast.BinOp(op=ast.Add()) if set(operators(node).split()) == {"Add"}:
+        case ast.BinOp(op=ast.Add()) if set(operators(node)) == {Operator.add}:
             if not any(isinstance(each, (ast.Constant, ast.JoinedStr)) for each in terms(node)):
                 return Joining.sum if is_unchanging else Joining.sum_of_tuples
         case ast.Tuple(items) if len(items) <= LARGEST_TABLE and any(isinstance(each, ast.Starred) for each in items):
@@ -1313,7 +1327,7 @@ class Scope:
         return Target.attribute(self.expr(node))
 
     def made(self, node, form, joins=None):
-        return Expr(self.module.id_for(node), self.module.source(node), form, operators(node), self.recalls.get(node), joins)
+        return Expr(self.module.id_for(node), self.module.source(node), form, operation(node), self.recalls.get(node), joins)
 
     def expr(self, node, is_unchanging=False):
         joins = None

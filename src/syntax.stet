@@ -135,15 +135,50 @@ pub data Filling { place: Place, key: Text? }
 pub data Recall { place: Place, may_have_changed: Bool }
 
 // `id` is unique in its module, unless a partial is read twice. `source` is the expression as it's
-// written, cut short if long. `operators` tells `a + b` from `a - b`. It's none unless it says all
+// written, cut short if long. `operation` tells `a + b` from `a - b`. It's none unless it says all
 // that the form leaves out.
 pub data Expr {
   id: Int,
   source: Text,
   form: Form,
-  operators: Text?,
+  operation: Operation?,
   recall: Recall?,
   joining: Joining?,
+}
+
+// What's done with an expression's parts.
+pub type Operation =
+  | binary(List<Operator>)  // all of those in `a + b - c`, the last first
+  | in_place(Operator)      // a += b
+  | order(Order)            // a < b
+  | field(flag: Int)        // `{a!r}` in an f-string, with ast's number for its `!r`
+  | formatted_text          // the whole f-string
+  | list                    // [a, b]
+  | delete                  // del a.b
+
+pub type Operator =
+  | add
+  | subtract
+  | multiply
+  | multiply_matrices
+  | divide
+  | floor_divide
+  | modulo
+  | power
+  | shift_left
+  | shift_right
+  | bit_or
+  | bit_xor
+  | bit_and
+
+pub type Order = less | at_most | greater | at_least
+
+pub fn Expr.has_operator(self, wanted: Operator) -> Bool {
+  match @operation {
+    some(:binary(operators)) => operators.has(wanted)
+    some(:in_place(operator)) => operator == wanted
+    else => false
+  }
 }
 
 // What an expression makes, if its parts turn out to be names or lists of them. Nothing changes it

@@ -32,6 +32,17 @@ test "a long sum is flat" {
   expect body_of("o.text = (a{" + a".repeat(1500)}).strip()").size == 1
 }
 
+test "an expression says what's done with its parts" {
+  (code, operation) = each(
+    ("a % b + c", Operation.binary([:add, :modulo])),
+    ("a <= 0", Operation.order(:at_most)),
+    ("a -= 1", Operation.in_place(:subtract)),
+    ("[a]", Operation.list),
+    ("del a.b", Operation.delete),
+  )
+  expect body_of(code) is [:evaluate(expr) | :assign(_, expr)] and expr.operation == operation
+}
+
 test "a file may name its encoding, and a string may hold half a surrogate pair" {
   latin = concat(["# coding: latin-1\ndef f(a='", [0xe9], "', b='\\ud800'): pass"])
   parameters = Parser.parse(latin).functions[0].parameters

@@ -96,15 +96,15 @@ fn measure_in(test: Expr) -> (read Expr, Bool)? {
 
   :reading([subject, other]) = test.form else return none
   :constant(constant) = other.form else return none
+  :order(order) = try test.operation else return none
   bound = try constant.shown.to_float()
   (
     subject,
-    match (try test.operators)[..] {
-      "Lt" => 0.0 < bound
-      "LtE" => 0.0 <= bound
-      "Gt" => 0.0 > bound
-      "GtE" => 0.0 >= bound
-      else => return none
+    match order {
+      :less => 0.0 < bound
+      :at_most => 0.0 <= bound
+      :greater => 0.0 > bound
+      :at_least => 0.0 >= bound
     },
   )
 }
