@@ -308,7 +308,8 @@ fn Tracer.call_by_name(
   site: Site,
 ) -> Value fails Raised {
   project = @project
-  wrapper = project.function(id).wrapped_by else return @relay(edit state, id, arguments, site)
+  wrapper =
+    project.function(id).wrapped_by?.text() else return @relay(edit state, id, arguments, site)
   result = @call_unknown(edit state, arguments, Calling {
     site: site.below("@"),
     name: wrapper,

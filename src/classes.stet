@@ -29,7 +29,7 @@ pub fn classes_among(ancestors: [Ancestor]) -> List<ClassId> {
 }
 
 // Returns the code that may make this class, or a base of it, something other than what's written.
-pub fn Project.wrapper_of(self, class: ClassId) -> Text? {
+pub fn Project.wrapper_of(self, class: ClassId) -> Wrapper? {
   for each in @order(class) {
     if each.meaning is :class(id) and @class(id).wrapped_by is some(wrapper) { return wrapper }
   }
@@ -58,9 +58,7 @@ fn Project.add_order(edit self, id: ClassId) {
 
   above = if bases.size == orders.size { merged(orders + [bases]) } else { none }
   edit class = @files[id.file].module.classes[id.index]
-  if above is none {
-    class.wrapped_by = class.wrapped_by else "the bases of {class.name}"
-  }
+  if above is none { class.wrapped_by = class.wrapped_by else :bases(class.name) }
 
   @orders[id] = [Ancestor { meaning: :class(id), name: class.name }] + (above else [])
 }
@@ -171,7 +169,7 @@ pub fn Project.find(self, lookup: Lookup) -> Member {
     not @changed.has(found) and not @may_be_set(lookup, false)
   }
 
-  if @wrapper_of(lookup.class) is some(wrapper) { return :unknown(wrapper) }
+  if @wrapper_of(lookup.class) is some(wrapper) { return :unknown(wrapper.text()) }
 
   for at, each in @searched(lookup) {
     invariant @gets_to(lookup, at)
@@ -189,8 +187,8 @@ pub fn Project.find(self, lookup: Lookup) -> Member {
 fn Project.unless_replaced(self, lookup: Lookup, take meaning: Meaning) -> Member {
   if meaning is :function(id) {
     function = @function(id)
-    other = "another definition of {function.name}"
-    if function.wrapped_by == other or @may_be_set(lookup, true) { return :unknown(other) }
+    other = Wrapper.redefinition(function.name)
+    if function.wrapped_by == other or @may_be_set(lookup, true) { return :unknown(other.text()) }
   } else if @changed.has(meaning) or @may_be_set(lookup, false) {
     return :changeable
   }

@@ -15,7 +15,7 @@ fn Project.note_decorators(edit self) {
   }
 
   var relays = Relays { project: self, replaced }
-  var wrappers = Map<FunctionId, Text>(), liberties = Map<FunctionId, Map<Liberty, Text>>()
+  var wrappers = Map<FunctionId, Wrapper>(), liberties = Map<FunctionId, Map<Liberty, Text>>()
   for file, each in @files {
     for index, function in each.module.functions {
       id = FunctionId { file, index }
@@ -23,7 +23,7 @@ fn Project.note_decorators(edit self) {
         if relays.liberties_of(file, decorator) is some(taken) {
           for liberty in taken { liberties.get_or_insert(id, Map())[liberty] = decorator.name }
         } else {
-          wrappers[id] = function.wrapped_by else decorator.name
+          wrappers[id] = function.wrapped_by else :decorator(decorator.name)
         }
       }
     }

@@ -4,6 +4,7 @@ part classes, decorators, settings, stars
 import ./changes
 import ./syntax {
   Binding, Class, Decorator, Expr, Function, Global, Import, Liberty, Module, Offer, Parser,
+  Wrapper,
 }
 
 // `name` is for messages. `path` is absolute, and decides how the file can be imported.
@@ -87,7 +88,7 @@ pub fn Project.new(take files: List<File>) -> Project {
   for meaning in changed {
     :function(id) = meaning else continue
     edit function = project.files[id.file].module.functions[id.index]
-    function.wrapped_by = "another definition of {function.name}"
+    function.wrapped_by = :redefinition(function.name)
   }
 
   // An object keeps its class whatever is done to it.
@@ -96,7 +97,7 @@ pub fn Project.new(take files: List<File>) -> Project {
   for id in project.classes() {
     if found.rebound.has(:class(id)) or project.may_be_set(on_object(id, "__new__"), true) {
       edit class = project.files[id.file].module.classes[id.index]
-      class.wrapped_by = "another definition of {class.name}"
+      class.wrapped_by = :redefinition(class.name)
     }
   }
 

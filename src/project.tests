@@ -181,7 +181,7 @@ fn order_in(code: Str) -> Text {
   project = project_of([("kit.py", code)])
   :class(index) = project.files[0].module.globals["It"].binding else panic("not a class")
   class = ClassId { file: 0, index }
-  project.wrapper_of(class) else project.order(class).map(each => each.name).join(" ")
+  project.wrapper_of(class)?.text() else project.order(class).map(each => each.name).join(" ")
 }
 
 test "bases are searched in Python's order" {

@@ -11,7 +11,7 @@ import warnings
 from stet import (
     Argument, Arm, Attempt, BadSyntax, Binding, Call, Class, Comparison, Constant, ConstantKind, Decorator, Entry, Expr,
     Form, Filling, Function, Global, Import, Joining, Liberty, Loop, Module, Operation, Operator, Order, Origin,
-    Parameter, Passing, Place, Recall, Receives, Relay, Role, Star, Statement, Target,
+    Parameter, Passing, Place, Recall, Receives, Relay, Role, Star, Statement, Target, Wrapper,
 )
 
 LONGEST_SOURCE = 60
@@ -935,9 +935,9 @@ class ModuleReader:
         for binding in new.binding, old.binding:
             match binding:
                 case Binding.function(at):
-                    self.functions[at] = self.functions[at]._replace(wrapped_by=f"another definition of {name}")
+                    self.functions[at] = self.functions[at]._replace(wrapped_by=Wrapper.redefinition(name))
                 case Binding.class_(at):
-                    self.classes[at] = self.classes[at]._replace(wrapped_by=f"another definition of {name}")
+                    self.classes[at] = self.classes[at]._replace(wrapped_by=Wrapper.redefinition(name))
                 case _:
                     continue
             names[name] = Global(new.line, binding)
@@ -1058,9 +1058,9 @@ class Scope:
                 module.methods.append((node.name if each.name == "__init__" else each.name, module.positions[each]))
 
         bases = [self.code_named(each) or self.expr(each) for each in node.bases]
-        wrappers = [f"@{self.name_of(each)}" for each in node.decorator_list]
-        wrappers += [module.source(each) for each in node.keywords if each.arg in ("metaclass", None)]
-        wrappers += [f"{node.name}.{each}" for each in ("__new__", "__getattribute__") if each in members]
+        wrappers = [Wrapper.decorator(f"@{self.name_of(each)}") for each in node.decorator_list]
+        wrappers += [Wrapper.hook(module.source(each)) for each in node.keywords if each.arg in ("metaclass", None)]
+        wrappers += [Wrapper.hook(f"{node.name}.{each}") for each in ("__new__", "__getattribute__") if each in members]
         module.classes[position] = Class(node.name, body, bases, members, wrappers[0] if wrappers else None)
         return position
 

@@ -48,7 +48,23 @@ pub data Class {
   body: Size,  // the function that stands for it, which has its line
   bases: List<Expr>,
   members: Map<Text, Text>,  // the name that each has among the globals
-  wrapped_by: Text?,         // a decorator, or other code that may make it something else
+  wrapped_by: Wrapper?,      // what may make it something else
+}
+
+// Unknown code that a call of a function or a class may get to, in place of what's written.
+pub type Wrapper =
+  | decorator(Text)         // as it's written, with its @
+  | redefinition(of: Text)  // anything else that this global or member may be bound to
+  | hook(Text)              // a metaclass, a `__new__` or a `__getattribute__`
+  | bases(of: Text)         // those of this class, which can't be put in order
+
+// Returns what the report calls it.
+pub fn Wrapper.text(self) -> Text {
+  match self {
+    :decorator(code) | :hook(code) => code
+    :redefinition(name) => "another definition of {name}"
+    :bases(class) => "the bases of {class}"
+  }
 }
 
 // The class that a method is written in, and what Python passes it first.
@@ -67,10 +83,9 @@ pub data Function {
   body: List<Statement>,
   is_generator: Bool,
   decorators: List<Decorator>,  // the outermost first, without those that are known to be harmless
-  // unknown code that may come between it and its callers, which may be one of those
-  wrapped_by: Text?,
+  wrapped_by: Wrapper?,  // what may come between it and its callers, which may be one of those
   relay: Relay?,  // none unless it's a decorator of the usual shape
-  role: Role?,    // none unless it's a method
+  role: Role?,  // none unless it's a method
   origins: Map<Text, Origin>,
 }
 
