@@ -306,7 +306,7 @@ fn Tracer.divide(
 // Forgets how earlier tests of these variables came out, as they may be changed in place.
 fn forget_truth(edit state: State, expr: Expr) {
   if expr.recall is some(recall) {
-    for place in state.places.keys().filter(each => each.node == recall.place.id) {
+    for place in state.places.keys().filter(each => each.node == :code(recall.place.id)) {
       state.places[place] = conditions.changed_in_place(state.places[place])
     }
   }

@@ -497,7 +497,12 @@ fn Tracer.bind(edit self, edit state: State, id: FunctionId, arguments: Argument
   if function.extra_positions is some(name) {
     state.variables[name] = tuple(positional)
     if arguments.more is some(more) {
-      @release(edit state, tuple(positional), Site { function: id, node: -2 }, "*{name}")
+      @release(
+        edit state,
+        tuple(positional),
+        Site { function: id, node: :extra_positions },
+        "*{name}",
+      )
       state.variables[name] = more
     }
   } else if not positional.is_empty() {

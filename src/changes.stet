@@ -26,6 +26,14 @@ pub data Changes {
   settings: Map<Attribute, Set<Owner?>> = Map(),
 }
 
+// Somewhere that one function can leave a table for another. Objects aren't told apart, so each of
+// these goes by its name alone.
+type Store =
+  | global(Text)
+  | attribute(file: Size, Text)  // of any object, as that file sets and reads it
+  | shared_attribute(Text)       // the same for every file, which only has the tables of classes
+  | result(method: Text)         // the same for what any method with this name returns
+
 type Frame {
   file: Size,
   function: FunctionId? = none,
@@ -48,8 +56,7 @@ type Walker {
   lenders: Set<ClassId> = Set(),  // those whose methods are used on objects of an unrelated class
   bodies: Map<FunctionId, ClassId> = Map(),
   class_values: Map<Text, List<Meaning>> = Map(),  // the members with each name, apart from methods
-  // the tables that have been put in each global or `.attribute`, or returned by each `method()`
-  stored: Variables = Map(),
+  stored: Map<Store, References> = Map(),
   captured: Map<FunctionId, Variables> = Map(),  // what each nested function can see around it
   results: Map<(FunctionId, Meaning?), Map<Start, References>> = Map(),
 }
@@ -256,7 +263,7 @@ fn Walker.assign(edit self, target: Target, value: References) {
   match target {
     :local(name) | :shared(name) => {
       @set(name, value)
-      if @is_rebound_global(name) { @store(name, value) }
+      if @is_rebound_global(name) { @store(:global(name), value) }
     }
     :item(container, key) => {
       _ = @evaluate(key)
@@ -277,7 +284,7 @@ fn Walker.assign(edit self, target: Target, value: References) {
       if place.form is :attribute(owner, name) { @set_attribute(owner, name) }
       @store_in(place, value)
     }
-    :elsewhere(name) => @store(name, value)
+    :elsewhere(name) => @store(:global(name), value)
     :stored(inner, _) => @assign(inner, value)
   }
 }
@@ -290,24 +297,21 @@ fn Walker.is_rebound_global(self, name: Str) -> Bool {
 // Records what's been put in a place that other functions can see.
 fn Walker.store_in(edit self, place: Expr, added: References) {
   match place.form {
-    :outer(name) => @store(name, added)
-    :local(name) if @frame.is_top_level => @store(name, added)
+    :outer(name) => @store(:global(name), added)
+    :local(name) if @frame.is_top_level => @store(:global(name), added)
     :attribute(_, name) => {
-      @store(@attribute_key(name), added)
-      @store(".{name}", added.of_classes())  // A class's heirs may be in other files.
+      @store(:attribute(@frame.file, name), added)
+      @store(:shared_attribute(name), added.of_classes())  // A class's heirs may be in other files.
     }
     else => {}
   }
 }
 
-// Objects aren't told apart, so in each file, all attributes with one name are the same place.
-fn Walker.attribute_key(self, name: Str) -> Text { "{@frame.file}.{name}" }
-
-fn Walker.store(edit self, name: Str, added: References) {
-  if not added.tables().is_empty() { @stored.get_or_insert(name, References()).include(added) }
+fn Walker.store(edit self, take store: Store, added: References) {
+  if not added.tables().is_empty() { @stored.get_or_insert(store, References()).include(added) }
 }
 
-fn Walker.stored_in(self, name: Str) -> References { @stored.get(name) else References() }
+fn Walker.stored_in(self, store: Store) -> References { @stored.get(store) else References() }
 
 // A comprehension that fills a table in as it defines it hasn't changed it.
 fn Walker.note_change(edit self, value: References) {
@@ -333,13 +337,13 @@ fn Walker.value_of(edit self, meaning: Meaning) -> References {
     :function(id) => just(:function(id))
     :class(id) => just(:class(id))
     :module(place) => just(:module(place))
-    :unknown(name, _) | :either(name, _) => @stored_in(name)
+    :unknown(name, _) | :either(name, _) => @stored_in(:global(name))
     :value(file, name) => {
       if @globals.get(meaning) is some(value) { return value }
       @globals[meaning] = References()  // Its definition may lead back to it.
       project = @project
       outer = replace(edit @frame, Frame { file, defining: meaning })
-      value = @evaluate(project.definition(file, name)).or_else(@stored_in(name))
+      value = @evaluate(project.definition(file, name)).or_else(@stored_in(:global(name)))
       @frame = outer
       @globals[meaning] = value
       value
@@ -456,7 +460,8 @@ fn Walker.only_read(edit self, parts: [Expr]) -> References {
 
 fn Walker.attribute(edit self, owner: References, name: Str) -> References {
   if is_mutator(name) { @note_change(owner) }
-  var value = @stored_in(@attribute_key(name)).or_else(@stored_in(".{name}"))
+  var value = @stored_in(:attribute(@frame.file, name))
+  value.include(@stored_in(:shared_attribute(name)))
   for thing in owner.things() {
     if thing is :module(place) { value.include(@value_of(@project.member(place, name))) }
   }
@@ -501,7 +506,7 @@ fn Walker.call_by_name(edit self, name: Str, take passed: Passed) -> References 
     }
   }
 
-  var result = @stored_in("{name}()")
+  var result = @stored_in(:result(name))
   if not passed.may_change() { return result }
   for id in copy @methods[name] {
     is_static = @project.function(id).role?.receives == :nothing

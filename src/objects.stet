@@ -24,7 +24,7 @@ fn Tracer.is_certain(edit self, owner: Value, attribute: Expr) -> Bool {
   class = class_of(owner)
   if not @defining.is_empty() or owner.atoms is [:dictionary(_)] { return class is not none }
 
-  site = Site { function: @frame.function, node: attribute.id }
+  site = Site { function: @frame.function, node: :code(attribute.id) }
   if @frame.owners.get_or_insert(attribute.id, class) != class
       or (class is none and owner.atoms.any(atom => atom is :object(_, _))) {
     @trace.uncertain.add(site)

@@ -155,8 +155,8 @@ fn Walker.store_results(edit self) {
   for name, ids in copy @methods {
     for id in ids {
       result = @enter(id, Passed {}).of_classes()
-      @store("{name}()", result)
-      if @project.function(id).wrapped_by is not none { @store(".{name}", result) }
+      @store(:result(name), result)
+      if @project.function(id).wrapped_by is not none { @store(:shared_attribute(name), result) }
     }
   }
 }

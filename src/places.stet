@@ -13,7 +13,7 @@ pub type When = stored | overwritten | left
 fn Tracer.site_of(self, place: Place) -> Site {
   call = @active.last() else panic("only a function has places")
   key = if place.is_per_turn { @frame.key[..] } else { call.key[..] }
-  Site { function: @frame.function, node: place.id, key }
+  Site { function: @frame.function, node: :code(place.id), key }
 }
 
 fn Tracer.store(
@@ -61,7 +61,9 @@ fn entry_of(state: State, value: Value, key: Str) -> Value {
 fn Tracer.keep(edit self, edit state: State, place: Site, value: Value, node: Int) {
   givens = value.givens()
   stores = @trace.uses.filter(
-    use => use.site.function == place.function and use.site.node == node and givens.has(use.given)
+    use => use.site.function == place.function
+      and use.site.node == :code(node)
+      and givens.has(use.given)
   )
   for use in stores {
     _ = @trace.stages.get_or_insert(use.site, Stage { place, when: :stored })

@@ -58,11 +58,9 @@ fn Tracer.purpose(edit self, test: Test, whole: Expr, split: Split, fork: Fork) 
   is_on_own_entry = given.alias == @frame.entry
   passes = split.failed is none
   var taken = Outliner(state, given.option, test.use.manner == :counted)
-  taken.conversions = @watch.conversions.filter_map(site => if site.function == @frame.function {
-    site.node
-  } else {
-    none
-  })
+  taken.conversions = @watch.conversions.filter_map(
+    site => if site.function == @frame.function and site.node is :code(id) { id } else { none }
+  )
 
   var other = copy taken
   outline = taken.side(fork, passes)
@@ -108,12 +106,12 @@ fn is_skipped(fork: Fork, passes: Bool) -> Bool {
 }
 
 // Returns the way that a condition leans if the value that's tested at `node` is blank or missing.
-fn side_for_blank(condition: Expr, node: Int) -> Bool? {
+fn side_for_blank(condition: Expr, node: Node) -> Bool? {
   match condition.form {
-    _ if condition.id == node => false
+    _ if node == :code(condition.id) => false
     :negation(inner) => not try side_for_blank(inner, node)
     :logic(parts, _) => parts.filter_map(part => side_for_blank(part, node)).first()
-    :compare(_, left, _) if left.id == node => true
+    :compare(_, left, _) if node == :code(left.id) => true
     else => none
   }
 }

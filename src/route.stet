@@ -13,10 +13,10 @@ pub data Step { site: Site, tested: Atom? = none }
 
 // Where a path is once a test has sent it a way that the supplied option doesn't go. Only something
 // else in the option's place takes it there.
-pub const astray = Step { site: Site { function: FunctionId { file: 0, index: 0 }, node: -4 } }
+pub const astray = Step { site: Site { function: FunctionId { file: 0, index: 0 }, node: :astray } }
 
 // The site that every way out of a function leads to.
-pub fn end_of(function: FunctionId) -> Site { Site { function, node: -3 } }
+pub fn end_of(function: FunctionId) -> Site { Site { function, node: :end } }
 
 pub data Route {
   before: Map<Site, Set<Step>> = Map(),   // the steps that may come just before each site

@@ -45,7 +45,14 @@ pub data Arguments {
 }
 
 // A place where a value is looked at. `key` tells apart the entries that pass through one node.
-pub data Site { function: FunctionId, node: Int, key: Text = "" }
+pub data Site { function: FunctionId, node: Node, key: Text = "" }
+
+pub type Node =
+  | code(Int)        // an expression or a `Place`, by its id
+  | first_call       // that of the helper itself, which no code has
+  | extra_positions  // where a function's `*args` is collected
+  | end              // where every way out of a function leads
+  | astray           // on no route at all, as `route.astray` describes
 
 pub type Manner =
   | used
@@ -78,7 +85,7 @@ pub data Trace {
   copied_keys: Set<Text> = Set(),  // those whose name is put in a dictionary without their value
   names: Set<Text> = Set(),  // those that the code looks for, or sets, in an open bundle
   calls: Map<Site, Bool> = Map(),  // each call that was followed, and whether it ever got an option
-  spreads: Set<(FunctionId, Int)> = Set(),  // the nodes that call unknown code with a `**`
+  spreads: Set<(FunctionId, Node)> = Set(),  // the nodes that call unknown code with a `**`
   seen: Map<Site, Value> = Map(),  // what arrived at each site that was watched
   seen_by_call: Map<(Site, List<Site>), Value> = Map(),  // the same, by the calls that led there
   route: Route = Route {},
@@ -196,7 +203,7 @@ fn run_once(project: Project, helper: Helper, arguments: Arguments, watch: Watch
   function = helper.place(project)
   frame = Frame { function, file: function.file, is_watched: not watch.sites.is_empty() }
   var tracer = Tracer { project, watch, frame }, state = State {}
-  site = Site { function, node: -1 }
+  site = Site { function, node: :first_call }
   name = helper.name(project)
   calling = Calling { site, name, source: name, has_bundle: true }
   {
@@ -215,7 +222,7 @@ fn run_once(project: Project, helper: Helper, arguments: Arguments, watch: Watch
 }
 
 fn Tracer.site(self, expr: Expr) -> Site {
-  Site { function: @frame.function, node: expr.id, key: @frame.key }
+  Site { function: @frame.function, node: :code(expr.id), key: @frame.key }
 }
 
 fn Site.below(self, key: Str) -> Site { Site { ..self, key: "{@key}/{key}" } }
