@@ -320,12 +320,6 @@ fn forget_truth(edit state: State, expr: Expr) {
   }
 }
 
-// Whether a method with this name may change the size of a list, a set or the like.
-pub fn resizes(method: Str) -> Bool {
-  method is "add" | "append" | "appendleft" | "clear" | "discard" | "extend" | "insert" | "pop"
-    | "popitem" | "popleft" | "remove" | "setdefault" | "update" | "__delitem__" | "__setitem__"
-}
-
 fn Tracer.narrow(self, edit state: State, expr: Expr, part: fn(Value) -> Value) {
   if @place_read_by(state, expr) is some(place) {
     var value = part(state.places[place].present())

@@ -4,6 +4,7 @@
 part owners
 
 import ./references { Reference, References, Key, just }
+import ./mutators { is_mutator }
 import ./project {
   Attribute, ClassId, FunctionId, Lookup, Meaning, Owner, Project, classes_among, initializer,
 }
@@ -467,12 +468,6 @@ fn Walker.attribute(edit self, owner: References, name: Str) -> References {
   }
 
   value
-}
-
-fn is_mutator(method: Str) -> Bool {
-  trace.resizes(method)
-    or method is "sort" | "reverse" | "difference_update" | "intersection_update"
-      | "symmetric_difference_update"
 }
 
 fn Walker.call(edit self, call: Call) -> References {

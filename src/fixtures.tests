@@ -1,5 +1,5 @@
 import ./project { File, FunctionId, Project }
-import ./syntax { Parser }
+import ./syntax
 
 // Each file is a name, such as "site/helpers.py", and its code.
 pub fn project_of(files: [(Str, Str)]) -> Project {
@@ -7,7 +7,7 @@ pub fn project_of(files: [(Str, Str)]) -> Project {
     name,
     path: "/web/{name}",
     source: copy code.bytes,
-    module: Parser.parse(code),
+    module: syntax.parse(code),
   }))
 }
 

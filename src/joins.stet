@@ -2,8 +2,6 @@ part of trace
 
 // Names that are put together, as in `BOX + ["color"]`, are followed as if they were written out.
 
-const max_names = 256  // More than that are data, even if they're written out.
-
 // The names in one part.
 data Piece { names: List<Constant>, is_tuple: Bool }
 
@@ -16,7 +14,7 @@ fn Tracer.joined(self, whole: Expr, pieces: [Piece?], inputs: Size) -> Value? {
   var names = List<Constant>()
   for piece in pieces { names += (try piece).names }
   if joining is :set | :frozenset { names = Set.of(names).keys() }
-  if names.size > max_names { return none }
+  if names.size > syntax.max_items { return none }
 
   has_tuple = pieces.any(piece => piece?.is_tuple == true)
   shown = names.map(name => name.shown).join(", ")

@@ -3,8 +3,7 @@ part classes, decorators, settings, stars
 
 import ./changes
 import ./syntax {
-  Binding, Class, Decorator, Expr, Function, Global, Import, Liberty, Module, Offer, Parser,
-  Wrapper,
+  Binding, Class, Decorator, Expr, Function, Global, Import, Liberty, Module, Offer, Wrapper,
 }
 
 // `name` is for messages. `path` is absolute, and decides how the file can be imported.

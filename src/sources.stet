@@ -2,7 +2,7 @@
 import cli
 import io
 import ./project { File }
-import ./syntax { BadSyntax, Parser }
+import ./syntax { BadSyntax }
 
 // A file that can't be read is a problem to report, and is then left as unknown code.
 pub type Sources {
@@ -53,7 +53,7 @@ fn Sources.add_file(edit self, name: Str, path: Path, real_path: Str) -> Size? {
 
   file = {
     source = io.read(path)
-    File { name, path: real_path, source, module: Parser.parse(source) }
+    File { name, path: real_path, source, module: syntax.parse(source) }
   } catch e {
     @problems.push(match e {
       io.Error(error) => error.unquoted()

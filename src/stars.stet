@@ -46,7 +46,7 @@ fn Project.spell_out(edit self, file: Size, starred: Starred) {
   names = @contested_names(file, starred)
   if names.is_empty() { return }
   offers = @sources(file).map(source => offer_of(starred[source], names))
-  @files[file].module = Parser.parse_with_stars(@files[file].source, offers) catch _ {
+  @files[file].module = syntax.parse(@files[file].source, offers) catch _ {
     panic("it has been parsed once, with room for the imports that are added")
   }
 }

@@ -16,7 +16,6 @@ from stet import (
 
 LONGEST_SOURCE = 60
 DEEPEST = 56  # A tree of 64 levels can't be returned to Stet, and reducing a node may add a few.
-LARGEST_TABLE = 256  # A larger dictionary or tuple is data, and isn't followed entry by entry.
 FUNCTIONS = (ast.FunctionDef, ast.AsyncFunctionDef)
 SCOPES = (*FUNCTIONS, ast.ClassDef, ast.Lambda)
 JOINERS = (ast.BinOp, ast.Call, ast.List, ast.Set, ast.Starred, ast.Tuple)
@@ -38,10 +37,6 @@ SIZE_TESTS = {(ast.Eq, 0): True, (ast.Lt, 1): True, (ast.NotEq, 0): False, (ast.
 HARMLESS_DECORATORS = {"functools.cache", "functools.lru_cache", "lru_cache"}
 METHOD_DECORATORS = {"classmethod": Receives.class_, "staticmethod": Receives.nothing}
 CLASS_METHODS = {"__init_subclass__", "__class_getitem__"}  # These need no decorator.
-MUTATORS = {
-    "add", "append", "clear", "discard", "extend", "insert", "pop", "popitem", "remove", "reverse", "setdefault", "sort",
-    "update", "difference_update", "intersection_update", "symmetric_difference_update", "__setitem__", "__delitem__",
-}
 EXITS = {"exit", "quit", "sys.exit"}
 EARLIER = None  # Among a name's bindings, this is whatever it was before the code ran.
 
@@ -49,13 +44,9 @@ EARLIER = None  # Among a name's bindings, this is whatever it was before the co
 warnings.simplefilter("ignore")
 
 
-def parse(source):
-    return parse_with_stars(source, [])
-
-
-def parse_with_stars(source, offers):
+def parse(source, offers, conventions):
     try:
-        return ModuleReader(ast.parse(source), importlib.util.decode_source(source)).read(offers)
+        return ModuleReader(ast.parse(source), importlib.util.decode_source(source), conventions).read(offers)
     except SyntaxError as error:
         raise BadSyntax(error.lineno or 1, valid_text(error.msg))
     except ValueError as error:
@@ -144,12 +135,12 @@ def are_key_errors(nodes):
     return all(is_named(each, "KeyError") for each in nodes)
 
 
-def changed_by(node):
+def changed_by(node, mutators):
     """Returns the name, such as a or a.b, whose value this node replaces or changes in place."""
     match node:
         case ast.Attribute(ctx=ast.Store() | ast.Del()) | ast.Subscript(ctx=ast.Store() | ast.Del()):
             changed = node
-        case ast.Call(ast.Attribute(changed, method)) if method in MUTATORS:
+        case ast.Call(ast.Attribute(changed, method)) if method in mutators:
             pass
         case ast.AugAssign(changed, ast.BitOr()):
             pass
@@ -258,13 +249,13 @@ def terms(node):
     return [each for each in ast.iter_child_nodes(node) if isinstance(each, ast.expr)] + later[::-1]
 
 
-def joining(node, is_unchanging):
+def joining(node, is_unchanging, max_items):
     """Says what this makes, if its parts turn out to be names. A list or a set has to be one that never changes."""
     match node:
         case ast.BinOp(op=ast.Add()) if set(operators(node)) == {Operator.add}:
             if not any(isinstance(each, (ast.Constant, ast.JoinedStr)) for each in terms(node)):
                 return Joining.sum if is_unchanging else Joining.sum_of_tuples
-        case ast.Tuple(items) if len(items) <= LARGEST_TABLE and any(isinstance(each, ast.Starred) for each in items):
+        case ast.Tuple(items) if len(items) <= max_items and any(isinstance(each, ast.Starred) for each in items):
             return Joining.tuple
         case ast.Call(ast.Name("tuple" | "frozenset" as name), [] | [_], []):
             return getattr(Joining, name)
@@ -836,8 +827,9 @@ class PlaceFinder:
 
 
 class ModuleReader:
-    def __init__(self, tree, text):
+    def __init__(self, tree, text, conventions):
         self.tree = tree
+        self.max_items, self.mutators = conventions.max_items, set(conventions.mutators)
         self.lines = text.encode().split(b"\n")  # ast counts columns in bytes.
         self.keywords = {word for word in ("case", "global", "nonlocal", "yield") if word in text}
         self.ids = itertools.count()
@@ -1113,11 +1105,11 @@ class Scope:
     def note_changes(self, nodes, body):
         sure_to_run = set(body)
         for node in nodes:
-            if changed := changed_by(node):
+            if changed := changed_by(node, self.module.mutators):
                 self.module.changed += filter(None, [self.global_named(changed)])
                 self.module.lent += self.globals_in(changed).values()
             match node:
-                case ast.Expr(ast.Call(_, positional, keywords) as call) if not changed_by(call):
+                case ast.Expr(ast.Call(_, positional, keywords) as call) if not changed_by(call, self.module.mutators):
                     arguments = positional + [each.value for each in keywords if each.arg]
                     if self.is_function:
                         arguments = arguments[:1]  # In `fill(options, DEFAULTS)`, it's the first that changes.
@@ -1196,7 +1188,7 @@ class Scope:
         match as_tuple.form:
             case Form.sequence(items, _):
                 return as_tuple._replace(form=Form.sequence(items, False))
-        return as_tuple._replace(joining=as_tuple.joining and joining(node, True))
+        return as_tuple._replace(joining=as_tuple.joining and joining(node, True, self.module.max_items))
 
     def block(self, nodes):
         statements = []
@@ -1220,7 +1212,7 @@ class Scope:
                 yield self.branch(ast.If(choice.test, *sides))
             case ast.Assign([ast.Name(name)], ast.List() | ast.Set() as value) if name in self.unchanged_lists:
                 yield Statement.assign([self.named(name)], self.unchanging(value))
-            case ast.Assign([ast.Name(name)], value) if name in self.variables and joining(value, True):
+            case ast.Assign([ast.Name(name)], value) if name in self.variables and joining(value, True, self.module.max_items):
                 yield Statement.assign([self.named(name)], self.expr(value, name in self.unchanged_parts))
             case ast.Assign(targets, value):
                 yield Statement.assign([self.target(each) for each in targets], self.expr(value))
@@ -1332,7 +1324,7 @@ class Scope:
     def expr(self, node, is_unchanging=False):
         joins = None
         if isinstance(node, JOINERS):
-            joins = joining(node, is_unchanging or node in self.module.joined)
+            joins = joining(node, is_unchanging or node in self.module.joined, self.module.max_items)
             self.module.joined.update(terms(node) if joins and isinstance(node, ast.BinOp) else (), joined_by(node))
         with self.module.inside(node):
             return self.made(node, self.form(node), joins)
@@ -1383,7 +1375,7 @@ class Scope:
             case ast.Call(callee, positional, keywords):
                 arguments = [self.argument(each) for each in positional + keywords]
                 return Form.call(Call(node.lineno, self.expr(callee), arguments))
-            case ast.Dict(values=items) | ast.Tuple(items) if len(items) > LARGEST_TABLE:
+            case ast.Dict(values=items) | ast.Tuple(items) if len(items) > self.module.max_items:
                 return Form.keeping([each for each in self.operands(node) if not isinstance(each.form, Form.constant)])
             case ast.Dict(keys, values):
                 entries = [Entry(key and self.expr(key), self.expr(value)) for key, value in zip(keys, values)]

@@ -1,13 +1,22 @@
 // The part of Python's syntax that matters for following options. syntax.py answers the port: it
 // parses a file with Python's ast, and reduces everything to these few forms. It runs none of it.
+import ./mutators
+
+// A larger dictionary, tuple or list of names is data, and isn't followed item by item.
+pub const max_items = 256
+
+// What syntax.py and the Stet code have to agree on.
+pub data Conventions { max_items: Size, mutators: List<Text> }
+
+const agreed = Conventions { max_items, mutators: mutators.for_parser }
 
 pub port Parser {
-  parse(source: [u8]) readonly -> Module fails BadSyntax
-
-  // The same, with an offer for each of its stars. The module is read as if the names in those
-  // were imported one by one, unless it's sure to bind them again.
-  parse_with_stars(source: [u8], offers: [Offer]) readonly -> Module fails BadSyntax
+  parse(source: [u8], offers: [Offer], conventions: Conventions) readonly -> Module fails BadSyntax
 }
+
+// If there are `offers`, there's one for each star. The module is then read as if the names in
+// those were imported one by one, unless it's sure to bind them again.
+pub fn parse(source: [u8], offers: [Offer] = []) -> Module { Parser.parse(source, offers, agreed) }
 
 // Of some names, those that a star brings, those that its module may not define, and those that it
 // may bring from a module that wasn't read.

@@ -1,10 +1,10 @@
 // Returns the body of `def f(**kw)`, which has this one statement.
 fn body_of(statement: Str) -> List<Statement> {
-  Parser.parse("def f(**kw):\n    {statement}\n").functions[0].body
+  parse("def f(**kw):\n    {statement}\n").functions[0].body
 }
 
 test "every kind of parameter is read" {
-  function = Parser.parse("\ndef f(a, /, b=1, *rest, c, d='x', **kw): pass").functions[0]
+  function = parse("\ndef f(a, /, b=1, *rest, c, d='x', **kw): pass").functions[0]
   expect function.name == "f" and function.line == 2
   expect function.extra_positions == "rest" and function.catch_all == "kw"
   expect function.parameters.map(each => (each.by_position, each.by_name))
@@ -45,18 +45,18 @@ test "an expression says what's done with its parts" {
 
 test "a file may name its encoding, and a string may hold half a surrogate pair" {
   latin = concat(["# coding: latin-1\ndef f(a='", [0xe9], "', b='\\ud800'): pass"])
-  parameters = Parser.parse(latin).functions[0].parameters
+  parameters = parse(latin).functions[0].parameters
   expect parameters.map(each => each.default?.source else "") == ["'é'", "'\\ud800'"]
 }
 
 test "what isn't Python is refused" {
-  expect Parser.parse("x = 1\ndef f(:\n") fails BadSyntax { line: 2, .. }
-  expect Parser.parse([0xff, 0xfe]) fails BadSyntax { .. }
-  expect Parser.parse([0]) fails BadSyntax { .. }
-  expect Parser.parse("def f(): a{".b".repeat(each(2000, 100_000))}") fails BadSyntax { .. }
+  expect parse("x = 1\ndef f(:\n") fails BadSyntax { line: 2, .. }
+  expect parse([0xff, 0xfe]) fails BadSyntax { .. }
+  expect parse([0]) fails BadSyntax { .. }
+  expect parse("def f(): a{".b".repeat(each(2000, 100_000))}") fails BadSyntax { .. }
 }
 
 test "deep code is read or refused, and never crashes" {
-  _ = Parser.parse("def f(): a{".b()".repeat(27)}")
-  expect Parser.parse("def f(): a{".b()".repeat(each(28, 60, 100, 240))}") fails BadSyntax { .. }
+  _ = parse("def f(): a{".b()".repeat(27)}")
+  expect parse("def f(): a{".b()".repeat(each(28, 60, 100, 240))}") fails BadSyntax { .. }
 }

@@ -25,6 +25,7 @@ import unicode
 import ./bundle { Bundle }
 import ./conditions { Outcome, for_any }
 import ./helpers { Helper }
+import ./mutators { resizes }
 import ./project { ClassId, FunctionId, Lookup, Meaning, Project, initializer, on_object }
 import ./route { Detour, Route, Step }
 import ./state { Dictionary, Facts, State, settle }
