@@ -65,10 +65,6 @@ fn Project.meaning_of(self, file: Size, decorator: Decorator) -> Meaning? {
 }
 
 fn Project.is_wraps(self, file: Size, decorator: Decorator) -> Bool {
-  match @meaning_of(file, decorator) {
-    some(:unknown("functools.wraps", _)) => true
-    some(:unknown("builtins.wraps", _)) =>
-      @files[file].module.stars.any(star => star.module.path is ["functools"])
-    else => false
-  }
+  @meaning_of(file, decorator) is some(:unknown(dotted, _))
+    and @is_from_functools(file, dotted, "wraps")
 }

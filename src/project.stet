@@ -126,6 +126,16 @@ pub fn Project.member(self, place: Str, name: Str, is_for_page: Bool = false) ->
   @unless_changed(@search_member(:module(place), name, edit visited))
 }
 
+// Whether an unknown meaning, by its `dotted` name, is the function of functools with this `name`.
+// After `from functools import *`, it looks like a builtin, since that module isn't read.
+pub fn Project.is_from_functools(self, file: Size, dotted: Str, name: Str) -> Bool {
+  match dotted.strip_suffix(name) {
+    some("functools.") => true
+    some("builtins.") => @files[file].module.stars.any(star => star.module.path is ["functools"])
+    else => false
+  }
+}
+
 fn Project.unless_changed(self, take meaning: Meaning) -> Meaning {
   if meaning is :value(_, name) and @changed.has(meaning) { :unknown(name, false) } else { meaning }
 }

@@ -218,12 +218,10 @@ fn Tracer.helper_called(self, callee: Atom, edit arguments: Arguments) -> Helper
 }
 
 fn Tracer.may_be_partial(self, callee: Value) -> Bool {
-  callee.atoms.any(atom => match atom {
-    :external("functools.partial", _) => true
-    :external("builtins.partial", _) =>
-      @project.files[@frame.file].module.stars.any(star => star.module.path is ["functools"])
-    else => false
-  })
+  callee.atoms.any(
+    atom => atom is :external(dotted, _)
+      and @project.is_from_functools(@frame.file, dotted, "partial")
+  )
 }
 
 // A partial is a call of its first argument, to which a later call may add any arguments. That may
