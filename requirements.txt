@@ -1,1 +1,2 @@
 # List every package with its version, as pip freeze does, those that your own packages need included.
+# files: src/reducer

@@ -10,16 +10,19 @@ import warnings
 
 from stet import (
     Argument, Arm, Attempt, BadSyntax, Binding, Call, Class, Comparison, Constant, ConstantKind, Decorator, Entry, Expr,
-    Form, Filling, Function, Global, Import, Joining, Liberty, Loop, Module, Operation, Operator, Order, Origin,
+    Filling, Form, Function, Global, Import, Joining, Liberty, Loop, Module, Operation, Operator, Order, Origin,
     Parameter, Passing, Place, Recall, Receives, Relay, Role, Star, Statement, Target, Wrapper,
+)
+
+from reducer.matches import Binder, Reading, rewrite_matches
+from reducer.nodes import (
+    FUNCTIONS, SCOPES, YIELDS, are_key_errors, arms, bound_name, evaluated_by, free_names, is_named, own_nodes,
+    replace_statements, terms, variable,
 )
 
 LONGEST_SOURCE = 60
 DEEPEST = 56  # A tree of 64 levels can't be returned to Stet, and reducing a node may add a few.
-FUNCTIONS = (ast.FunctionDef, ast.AsyncFunctionDef)
-SCOPES = (*FUNCTIONS, ast.ClassDef, ast.Lambda)
 JOINERS = (ast.BinOp, ast.Call, ast.List, ast.Set, ast.Starred, ast.Tuple)
-YIELDS = (ast.Yield, ast.YieldFrom)
 COMPARISONS = {
     ast.Is: Comparison.same, ast.IsNot: Comparison.same,
     ast.Eq: Comparison.equal, ast.NotEq: Comparison.equal,
@@ -68,33 +71,6 @@ def constant(value):
     return Form.constant(Constant(repr(value), kind, bool(value)))
 
 
-def own_nodes(body):
-    """Yields the nodes of one scope in order, without entering the scopes inside it."""
-    pending = body[::-1]
-    while pending:
-        node = pending.pop()
-        yield node
-        if isinstance(node, (*FUNCTIONS, ast.ClassDef)):
-            pending += node.decorator_list
-        elif isinstance(node, ast.comprehension):
-            pending += [node.iter, *node.ifs]
-        elif not isinstance(node, ast.Lambda):
-            pending += list(ast.iter_child_nodes(node))[::-1]
-
-
-def bound_name(node):
-    """Returns the name that this node binds, if any."""
-    match node:
-        case ast.Name(name, ast.Store() | ast.Del()) | ast.MatchMapping(rest=name):
-            return name
-        case ast.FunctionDef() | ast.AsyncFunctionDef() | ast.ClassDef() | ast.ExceptHandler():
-            return node.name
-        case ast.MatchAs() | ast.MatchStar():
-            return node.name
-        case ast.alias(name, alias) if name != "*":
-            return alias or name.partition(".")[0]
-
-
 def imported(statement, alias):
     """Returns what one name in an import statement is bound to."""
     if isinstance(statement, ast.Import):
@@ -116,23 +92,6 @@ def import_fallbacks(node):
     if isinstance(node, (ast.Try, ast.TryStar)) and any(isinstance(each, ast.alias) for each in own_nodes(node.body)):
         return [each for each in own_nodes(node.handlers) if variable(each) and bound_name(each)]
     return []
-
-
-def replace_statements(tree, replacement):
-    """Swaps each statement for the list of them that `replacement` returns, the innermost first."""
-    for node in reversed(list(ast.walk(tree))):
-        for field in "body", "orelse", "finalbody":
-            if isinstance(block := getattr(node, field, None), list):
-                block[:] = [each for statement in block for each in replacement(statement)]
-
-
-def is_named(node, name):
-    """Whether this is `name` or `anything.name`."""
-    return isinstance(node, ast.Name) and node.id == name or isinstance(node, ast.Attribute) and node.attr == name
-
-
-def are_key_errors(nodes):
-    return all(is_named(each, "KeyError") for each in nodes)
 
 
 def changed_by(node, mutators):
@@ -209,24 +168,6 @@ def exports(names, changed):
             return [item.source.strip("'\"") for item in items]
 
 
-def free_names(scope):
-    """Returns the names that a nested function or class may take from the code around it."""
-    names = {each.id for each in ast.walk(scope) if isinstance(each, ast.Name)}
-    if isinstance(scope, ast.ClassDef):
-        return names
-    parts = list(ast.walk(scope.args))
-    parameters = {each.arg for each in parts if isinstance(each, ast.arg)}
-    return names - parameters | {each.id for each in parts if isinstance(each, ast.Name)}
-
-
-def evaluated_by(definition):
-    """Returns what's worked out when a function or a class is defined, apart from its body and its types."""
-    if isinstance(definition, ast.ClassDef):
-        return definition.decorator_list + definition.bases + [each.value for each in definition.keywords]
-    defaults = [each for each in definition.args.defaults + definition.args.kw_defaults if each]
-    return getattr(definition, "decorator_list", []) + defaults
-
-
 def read_at_once(statement):
     """Returns the names that a simple statement or a definition reads as it's run."""
     match statement:
@@ -238,15 +179,6 @@ def read_at_once(statement):
             return set()
     own = own_nodes([each.target for each in nodes if isinstance(each, ast.comprehension)])
     return {each.id for each in nodes if isinstance(each, ast.Name)} - set(map(bound_name, own))
-
-
-def terms(node):
-    """Flattens a + b + c, since a page can be a sum of hundreds of pieces."""
-    later = []
-    while isinstance(node, ast.BinOp) and isinstance(node.left, ast.BinOp):
-        later.append(node.right)
-        node = node.left
-    return [each for each in ast.iter_child_nodes(node) if isinstance(each, ast.expr)] + later[::-1]
 
 
 def joining(node, is_unchanging, max_items):
@@ -334,157 +266,6 @@ def as_definition(name, value, partial_names=()):
     return ast.fix_missing_locations(ast.copy_location(definition, value))
 
 
-def arms(node):
-    """Yields an `if` and each of its `elif`s."""
-    yield node
-    while len(node.orelse) == 1 and isinstance(node.orelse[0], ast.If):
-        node = node.orelse[0]
-        yield node
-
-
-class Reading(ast.expr):
-    """A value that's worked out from its parts, in a way that isn't followed."""
-    _fields = ("parts",)
-
-
-class Binder(ast.expr):
-    """Runs some assignments in the middle of a test, and passes."""
-    _fields = ("body",)
-
-
-def is_literal(pattern):
-    if isinstance(pattern, ast.MatchValue):
-        return not isinstance(pattern.value, ast.Attribute)
-    return isinstance(pattern, ast.MatchSingleton)
-
-
-def is_plain(pattern):
-    """Whether this pattern is only made of literals, `|`, `_` and captures."""
-    parts = (each for each in ast.walk(pattern) if isinstance(each, ast.pattern))
-    return all(is_literal(each) or isinstance(each, (ast.MatchOr, ast.MatchAs)) for each in parts)
-
-
-def looked_up_by(pattern):
-    """Yields the values and the classes that a pattern names."""
-    for node in ast.walk(pattern):
-        match node:
-            case ast.MatchValue(value) | ast.MatchClass(value):
-                yield value
-            case ast.MatchMapping(keys):
-                yield from keys
-
-
-def can_repeat(node):
-    """Whether this only reads a variable, an attribute or an entry."""
-    match node:
-        case ast.Attribute(owner):
-            return can_repeat(owner)
-        case ast.Subscript(owner, key):
-            return can_repeat(owner) and can_repeat(key)
-        case ast.Call(ast.Attribute(owner, "get"), arguments, []):
-            return all(map(can_repeat, [owner, *arguments]))
-    return isinstance(node, (ast.Name, ast.Constant))
-
-
-def captured_by(pattern):
-    return sorted(set(map(bound_name, ast.walk(pattern))) - {None})
-
-
-def rewrite_matches(tree):
-    rewriters = {}
-    for scope in (each for each in ast.walk(tree) if isinstance(each, (ast.Module, ast.ClassDef, *FUNCTIONS))):
-        if matches := [each for each in own_nodes(scope.body) if isinstance(each, ast.Match)]:
-            cases = [(case, captured_by(case.pattern)) for each in matches for case in each.cases]
-            own = {each for case, names in cases for each in ast.walk(case) if variable(each) in names}
-            read_elsewhere = {variable(each) for each in ast.walk(scope) if each not in own}
-            rewriters |= {each: MatchRewriter(each, read_elsewhere) for each in matches}
-    if rewriters:
-        replace_statements(tree, lambda node: rewriters[node].statements() if node in rewriters else [node])
-
-
-class Substituter(ast.NodeTransformer):
-    def __init__(self, names, value):
-        self.names, self.value = names, value
-
-    def visit_Name(self, node):
-        return copy.deepcopy(self.value) if node.id in self.names else node
-
-
-class MatchRewriter:
-    """Writes a `match` with `if`, `elif` and `else`, so that nothing else has to know of it."""
-
-    def __init__(self, node, read_elsewhere):
-        self.cases, self.subject, self.start = node.cases, node.subject, []
-        self.read_elsewhere = read_elsewhere  # The names that are used outside the cases that capture them.
-        self.has_literal = any(is_literal(each) for case in node.cases for each in self.alternatives(case.pattern))
-        if not can_repeat(node.subject):
-            name = f"_match#{node.lineno}"
-            self.start = [self.assignment(name, node.subject)]
-            self.subject = ast.copy_location(ast.Name(name, ast.Load()), node.subject)
-
-    def statements(self):
-        later = []
-        for case in reversed(self.cases):
-            tests = self.tests(case.pattern) + (self.guard(case) if case.guard else [])
-            body = self.captures(case.pattern) + case.body
-            later = [ast.copy_location(ast.If(self.joined(ast.And(), tests), body, later), case.pattern)] if tests else body
-        return self.start + later
-
-    def alternatives(self, pattern):
-        match pattern:
-            case ast.MatchAs(inner) if inner:
-                return self.alternatives(inner)
-            case ast.MatchOr(parts):
-                return [each for part in parts for each in self.alternatives(part)]
-        return [pattern]
-
-    def tests(self, pattern):
-        """Returns the pattern's test, or nothing if it always fits."""
-        parts = self.alternatives(pattern)
-        if isinstance(parts[-1], ast.MatchAs):
-            return []
-        return [self.joined(ast.Or(), [ast.copy_location(self.test(each), self.subject) for each in parts])]
-
-    def test(self, pattern):
-        subject = copy.deepcopy(self.subject)
-        if isinstance(pattern, ast.MatchSingleton):
-            return ast.Compare(subject, [ast.Is()], [ast.copy_location(ast.Constant(pattern.value), pattern)])
-        if is_literal(pattern):
-            return ast.Compare(subject, [ast.Eq()], [pattern.value])
-
-        # Among literals, any other pattern is one more test. Without them, the statement works with its subject.
-        if self.has_literal:
-            return ast.Compare(subject, [ast.Eq()], [ast.copy_location(Reading(list(looked_up_by(pattern))), pattern)])
-        return Reading([subject, *looked_up_by(pattern)])
-
-    def captures(self, pattern):
-        def value():
-            subject = copy.deepcopy(self.subject)
-            return subject if is_plain(pattern) else ast.copy_location(Reading([subject]), subject)
-
-        return [self.assignment(name, value()) for name in captured_by(pattern)]
-
-    def guard(self, case):
-        """Returns the tests for a guard. It's about the subject where it can be, as that's what the later cases look at."""
-        captured = captured_by(case.pattern)
-        binds = any(isinstance(each, (ast.Lambda, ast.Store)) for each in ast.walk(case.guard))
-        is_about_subject = is_plain(case.pattern) and not binds
-        guard = Substituter(captured, self.subject).visit(case.guard) if captured and is_about_subject else case.guard
-
-        # A capture is made even if its guard fails.
-        if captured and not (is_about_subject and self.read_elsewhere.isdisjoint(captured)):
-            return [ast.copy_location(Binder(self.captures(case.pattern)), case.pattern), guard]
-        return [guard]
-
-    @staticmethod
-    def joined(operator, tests):
-        return tests[0] if len(tests) == 1 else ast.copy_location(ast.BoolOp(operator, tests), tests[0])
-
-    @staticmethod
-    def assignment(name, value):
-        return ast.copy_location(ast.Assign([ast.copy_location(ast.Name(name, ast.Store()), value)], value), value)
-
-
 def as_choice(value):
     """Returns the conditional expression that an assigned value is, or comes to."""
     match value:
@@ -520,10 +301,6 @@ def may_make_entry(node, key):
         case ast.Call(ast.Name("dict"), others, keywords):
             return bool(others) or any(each.arg in (None, key) for each in keywords)
     return isinstance(node, ast.Call) and (is_named(node.func, "copy") or is_named(node.func, "deepcopy"))
-
-
-def variable(node):
-    return node.id if isinstance(node, ast.Name) else None
 
 
 def are_bound_once(names, nodes):
