@@ -10,33 +10,22 @@ import warnings
 
 from stet import (
     Argument, Arm, Attempt, BadSyntax, Binding, Call, Class, Comparison, Constant, ConstantKind, Decorator, Entry, Expr,
-    Filling, Form, Function, Global, Import, Joining, Liberty, Loop, Module, Operation, Operator, Order, Origin,
-    Parameter, Passing, Place, Recall, Receives, Relay, Role, Star, Statement, Target, Wrapper,
+    Form, Function, Global, Import, Liberty, Loop, Module, Origin, Parameter, Passing, Receives, Relay, Role, Star,
+    Statement, Target, Wrapper,
 )
 
+from reducer.forms import COMPARISONS, constant, operation, valid_text
+from reducer.joins import JOINERS, joined_by, joining, only_searched
 from reducer.matches import Binder, Reading, rewrite_matches
 from reducer.nodes import (
     FUNCTIONS, SCOPES, YIELDS, are_key_errors, arms, bound_name, evaluated_by, free_names, is_named, own_nodes,
     replace_statements, terms, variable,
 )
+from reducer.places import PlaceFinder
+from reducer.shortcuts import as_choice, deciding, emptiness
 
 LONGEST_SOURCE = 60
 DEEPEST = 56  # A tree of 64 levels can't be returned to Stet, and reducing a node may add a few.
-JOINERS = (ast.BinOp, ast.Call, ast.List, ast.Set, ast.Starred, ast.Tuple)
-COMPARISONS = {
-    ast.Is: Comparison.same, ast.IsNot: Comparison.same,
-    ast.Eq: Comparison.equal, ast.NotEq: Comparison.equal,
-    ast.In: Comparison.within, ast.NotIn: Comparison.within,
-}
-OPERATORS = {
-    ast.Add: Operator.add, ast.Sub: Operator.subtract, ast.Mult: Operator.multiply, ast.MatMult: Operator.multiply_matrices,
-    ast.Div: Operator.divide, ast.FloorDiv: Operator.floor_divide, ast.Mod: Operator.modulo, ast.Pow: Operator.power,
-    ast.LShift: Operator.shift_left, ast.RShift: Operator.shift_right,
-    ast.BitOr: Operator.bit_or, ast.BitXor: Operator.bit_xor, ast.BitAnd: Operator.bit_and,
-}
-ORDERS = {ast.Lt: Order.less, ast.LtE: Order.at_most, ast.Gt: Order.greater, ast.GtE: Order.at_least}
-# Whether `len(x) <operator> bound` asks if x is empty, or if it isn't.
-SIZE_TESTS = {(ast.Eq, 0): True, (ast.Lt, 1): True, (ast.NotEq, 0): False, (ast.Gt, 0): False, (ast.GtE, 1): False}
 HARMLESS_DECORATORS = {"functools.cache", "functools.lru_cache", "lru_cache"}
 METHOD_DECORATORS = {"classmethod": Receives.class_, "staticmethod": Receives.nothing}
 CLASS_METHODS = {"__init_subclass__", "__class_getitem__"}  # These need no decorator.
@@ -56,19 +45,6 @@ def parse(source, offers, conventions):
         raise BadSyntax(1, valid_text(str(error)))
     except (RecursionError, MemoryError):
         raise BadSyntax(1, "the code is nested too deeply")
-
-
-def valid_text(text):
-    """A Python string may hold half of a surrogate pair, which Stet's text can't."""
-    return text.encode("utf-8", "backslashreplace").decode()
-
-
-def constant(value):
-    if isinstance(value, str):
-        kind = ConstantKind.text(valid_text(value))
-    else:
-        kind = ConstantKind.null if value is None else ConstantKind.other
-    return Form.constant(Constant(repr(value), kind, bool(value)))
 
 
 def imported(statement, alias):
@@ -108,34 +84,6 @@ def changed_by(node, mutators):
     while isinstance(changed, ast.Subscript):
         changed = changed.value
     return changed
-
-
-def operators(node):
-    """Returns the operators in a + b - c, the last first."""
-    found = []
-    while isinstance(node, ast.BinOp):
-        found.append(OPERATORS[type(node.op)])
-        node = node.left
-    return found
-
-
-def operation(node):
-    """Says what's done with the values that `terms` finds in a node."""
-    match node:
-        case ast.BinOp():
-            return Operation.binary(operators(node))
-        case ast.Compare(ops=[operator]) if type(operator) in ORDERS:
-            return Operation.order(ORDERS[type(operator)])
-        case ast.AugAssign(op=operator):
-            return Operation.in_place(OPERATORS[type(operator)])
-        case ast.FormattedValue(conversion=flag):
-            return Operation.field(flag)
-        case ast.Attribute(ctx=ast.Del()):
-            return Operation.delete
-        case ast.JoinedStr():
-            return Operation.formatted_text
-        case ast.List():
-            return Operation.list
 
 
 def is_same_import(first, second):
@@ -181,74 +129,6 @@ def read_at_once(statement):
     return {each.id for each in nodes if isinstance(each, ast.Name)} - set(map(bound_name, own))
 
 
-def joining(node, is_unchanging, max_items):
-    """Says what this makes, if its parts turn out to be names. A list or a set has to be one that never changes."""
-    match node:
-        case ast.BinOp(op=ast.Add()) if set(operators(node)) == {Operator.add}:
-            if not any(isinstance(each, (ast.Constant, ast.JoinedStr)) for each in terms(node)):
-                return Joining.sum if is_unchanging else Joining.sum_of_tuples
-        case ast.Tuple(items) if len(items) <= max_items and any(isinstance(each, ast.Starred) for each in items):
-            return Joining.tuple
-        case ast.Call(ast.Name("tuple" | "frozenset" as name), [] | [_], []):
-            return getattr(Joining, name)
-        case _ if not is_unchanging:
-            return None
-        case ast.List() | ast.Starred() | ast.Call(ast.Name("list"), [] | [_], []):
-            return Joining.list
-        case ast.Set() | ast.BinOp(op=ast.BitOr()) | ast.Call(ast.Name("set"), [] | [_], []):
-            return Joining.set
-
-
-def joined_by(node):
-    """Returns the parts whose items this node may copy into a new list, tuple or set."""
-    match node:
-        case ast.List(items) | ast.Tuple(items) | ast.Set(items):
-            return [part for each in items if isinstance(each, ast.Starred) for part in (each, each.value)]
-        case ast.BinOp(left, ast.Add() | ast.BitOr(), right):
-            return [left, right]
-        case ast.Call(ast.Name("list" | "tuple" | "set" | "frozenset"), [part], []):
-            return [part]
-    return []
-
-
-def only_searched(body, also=lambda node: []):
-    """Returns the names that are only looped over, searched or `also` read, so that a list in one never changes."""
-    searched, others = set(), set()
-    places = set()
-    for node in (each for statement in body for each in ast.walk(statement)):
-        places.update(also(node))
-        match node:
-            case ast.For(iter=place) | ast.comprehension(iter=place) | ast.Compare(comparators=[place]):
-                places.add(place)
-            case ast.AugAssign(ast.Name(name)):
-                others.add(name)
-            case ast.Name(name, ast.Load()):
-                (searched if node in places else others).add(name)
-    return searched - others
-
-
-def emptiness(comparison):
-    """Returns `not len(x)` or `not not len(x)`, if that's all that a comparison asks."""
-    match comparison:
-        case ast.Compare(ast.Call(ast.Name("len"), [ast.Name()]) as size, [operator], [ast.Constant(int(bound))]):
-            is_empty = SIZE_TESTS.get((type(operator), bound))
-        case ast.Compare(ast.Constant(0), [ast.Lt()], [ast.Call(ast.Name("len"), [ast.Name()]) as size]):
-            is_empty = False
-        case _:
-            return None
-    if is_empty is None:
-        return None
-    empty = ast.copy_location(ast.UnaryOp(ast.Not(), size), comparison)
-    return empty if is_empty else ast.copy_location(ast.UnaryOp(ast.Not(), empty), comparison)
-
-
-def deciding(clauses, test, answer):
-    """Returns the clauses in `any(test for ...)`, or `all`, keeping just the items that settle the answer."""
-    *outer, last = clauses
-    wanted = test if answer else ast.copy_location(ast.UnaryOp(ast.Not(), test), test)
-    return [*outer, ast.comprehension(last.target, last.iter, [*last.ifs, wanted], last.is_async)]
-
-
 def as_definition(name, value, partial_names=()):
     """Returns the `def` that does the same as `name = value`, if that's a lambda or a partial."""
     match value:
@@ -264,43 +144,6 @@ def as_definition(name, value, partial_names=()):
             return None
     definition = ast.FunctionDef(name, parameters, [ast.Return(result)], [])
     return ast.fix_missing_locations(ast.copy_location(definition, value))
-
-
-def as_choice(value):
-    """Returns the conditional expression that an assigned value is, or comes to."""
-    match value:
-        case ast.IfExp():
-            return value
-        case ast.BoolOp(ast.Or(), [ast.Name() as first, second]):
-            return ast.IfExp(first, first, second)
-
-
-def spelling(node):
-    """Returns what's the same wherever one place is written. The result of a call is a new one each time."""
-    match node:
-        case ast.Name(name):
-            return name
-        case ast.Attribute(owner, name):
-            return spelling(owner), name
-        case ast.Subscript(owner, ast.Constant(key)):
-            return spelling(owner), (key,)
-        case ast.Subscript(owner, key) if not any(isinstance(each, ast.Call) for each in ast.walk(key)):
-            return spelling(owner), (ast.dump(key), None)
-        case ast.Starred(inner):
-            return spelling(inner)
-        case ast.Tuple(parts) | ast.List(parts):
-            return None, *map(spelling, parts)
-    return node
-
-
-def may_make_entry(node, key):
-    """Whether this makes a dictionary that may have the key."""
-    match node:
-        case ast.Dict(keys):
-            return any(each is None or getattr(each, "value", None) == key for each in keys)
-        case ast.Call(ast.Name("dict"), others, keywords):
-            return bool(others) or any(each.arg in (None, key) for each in keywords)
-    return isinstance(node, ast.Call) and (is_named(node.func, "copy") or is_named(node.func, "deepcopy"))
 
 
 def are_bound_once(names, nodes):
@@ -473,134 +316,6 @@ def spell_out_stars(tree, offers):
 
     replace_statements(tree, with_imports)
     return {name for name in starred if len(last[name] - {EARLIER}) > 1}
-
-
-class PlaceFinder:
-    """Finds the places that one function stores in more than once, and where it reads them."""
-
-    def __init__(self, ids, variables):
-        self.ids, self.variables = ids, variables
-        # For each spelling, this goes up to an odd number at its first store, and again when it comes to mean another
-        # place, as `node.color` does when `node` is set.
-        self.ages = collections.Counter()
-        self.dependents = collections.defaultdict(set)
-        self.wholes = collections.defaultdict(set)  # The lists of targets that each spelling is in.
-        self.turning = frozenset()  # The variables that are set in the loops around this code.
-        self.fresh = set()  # The spellings with no call since their first store.
-        self.places = {}  # By spelling and age.
-        self.stores = collections.defaultdict(list)
-        self.reads = {}
-        self.values = {}  # What's assigned to each target.
-        self.starts = {}  # For an entry, its key and the targets that its dictionary is stored in.
-
-    def find(self, body):
-        """Returns the places that each target fills, and the one that each expression reads."""
-        self.block(body)
-        revised = {place: own for place, own in self.stores.items() if len(own) + (place in self.starts) > 1}
-        filled = {}
-        for place, own in revised.items():
-            key, owners = self.starts.get(place, (None, []))
-            for target in dict.fromkeys(own + owners):
-                filled.setdefault(target, []).append(Filling(place, key if target in owners else None))
-        return filled, {node: each for node, each in self.reads.items() if each.place in revised}
-
-    def block(self, nodes):
-        for node in nodes:
-            match node:
-                case ast.If():
-                    self.branch(list(arms(node)))
-                case ast.For() | ast.AsyncFor() | ast.While():
-                    self.loop(node)
-                case ast.Assign(targets, value):
-                    self.values |= dict.fromkeys(targets, value)
-                    self.block([value])
-                    for target in targets * (2 if as_choice(value) else 1):
-                        self.block([target])
-                        if isinstance(target, (ast.Tuple, ast.List)):
-                            self.unpack(target)
-                case ast.AnnAssign(target, _, value) | ast.AugAssign(target, _, value):
-                    self.values[target] = value
-                    self.block([value, target] if value else [])
-                case ast.stmt() | ast.excepthandler() if not isinstance(node, SCOPES):
-                    self.block(ast.iter_child_nodes(node))
-                case _:
-                    for part in own_nodes([node]):
-                        self.visit(part)
-
-    def branch(self, ifs):
-        after = collections.Counter()
-        for tests, body in [*(([each.test], each.body) for each in ifs), ([], ifs[-1].orelse)]:
-            self.block(tests)
-            before = self.ages.copy()
-            self.block(body)
-            if not (body and isinstance(body[-1], (ast.Return, ast.Raise))):
-                after |= self.ages
-            self.ages = before
-        self.ages |= after
-
-    def loop(self, node):
-        outer = self.turning
-        self.turning = outer.union(map(bound_name, own_nodes([node])))
-        self.fresh.clear()
-        self.block(ast.iter_child_nodes(node))
-        self.turning = outer
-
-    def visit(self, node):
-        if isinstance(node, ast.Call):
-            self.fresh.clear()
-        match node:
-            case ast.Call(ast.Attribute(owner, "get"), [key, *_]):
-                written = ast.Subscript(owner, key, ast.Load())
-            case ast.Name() | ast.Attribute() | ast.Subscript():
-                written = node
-            case _:
-                return
-        name = spelling(written)
-        if place := self.place_of(name) or self.entry_of_stored(written, name):
-            self.reads[node] = Recall(place, name not in self.fresh)
-        if isinstance(written.ctx, ast.Load):
-            self.end(self.wholes.get(name, ()))  # Once a part has been read, what's unpacked next is no fallback.
-            return
-        self.end(self.dependents[name] - self.wholes[name])
-        if isinstance(node.ctx, ast.Del):
-            self.end([name])
-        elif name not in self.variables:
-            self.stores[place or self.begin(node, name)].append(node)
-
-    def unpack(self, target):
-        name = spelling(target)
-        self.stores[self.place_of(name) or self.begin(target, name)].append(target)
-        for part in target.elts:
-            self.wholes[spelling(part)].add(name)
-
-    def place_of(self, name):
-        return self.places.get((name, self.ages[name]))
-
-    def entry_of_stored(self, node, name):
-        """After `self.style = {"margin": 8}`, that entry has had its first store."""
-        match node:
-            case ast.Subscript(owner, ast.Constant(str(key))):
-                owners = self.stores.get(self.place_of(spelling(owner)), [])
-                parts = own_nodes([self.values[each] for each in owners if each in self.values])
-                if any(may_make_entry(each, key) for each in parts):
-                    place = self.begin(node, name)
-                    self.starts[place] = valid_text(key), list(owners)
-                    self.fresh.discard(name)
-                    return place
-
-    def begin(self, node, name):
-        self.ages[name] += 1
-        if not self.place_of(name):  # Another arm of an `if` may have begun it.
-            self.fresh.add(name)
-            parts = {spelling(each) for each in ast.walk(node) if hasattr(each, "ctx")} - {name}
-            self.places[name, self.ages[name]] = Place(next(self.ids), not parts.isdisjoint(self.turning))
-            for part in parts:
-                self.dependents[part].add(name)
-        return self.place_of(name)
-
-    def end(self, names):
-        for name in names:
-            self.ages[name] += self.ages[name] % 2
 
 
 class ModuleReader:
