@@ -14,6 +14,7 @@ from stet import (
     Statement, Target, Wrapper,
 )
 
+from reducer.definitions import Definitions, lambda_as_def
 from reducer.forms import COMPARISONS, constant, operation, valid_text
 from reducer.joins import JOINERS, joined_by, joining, only_searched
 from reducer.matches import Binder, Reading, rewrite_matches
@@ -129,23 +130,6 @@ def read_at_once(statement):
     return {each.id for each in nodes if isinstance(each, ast.Name)} - set(map(bound_name, own))
 
 
-def as_definition(name, value, partial_names=()):
-    """Returns the `def` that does the same as `name = value`, if that's a lambda or a partial."""
-    match value:
-        case ast.Lambda(parameters, result):
-            pass
-        case ast.Call(callee, [target, *fixed], presets) if ast.unparse(callee) in partial_names:
-            parameters = ast.arguments([], [], ast.arg("*"), [], [], ast.arg("**"), [])
-            keys = [each.arg and ast.Constant(each.arg) for each in presets]
-            merged = ast.Dict([*keys, None], [*(each.value for each in presets), ast.Name("**", ast.Load())])
-            result = ast.Call(target, [*fixed, ast.Starred(ast.Name("*", ast.Load()))], [ast.keyword(None, merged)])
-            result.partial = value
-        case _:
-            return None
-    definition = ast.FunctionDef(name, parameters, [ast.Return(result)], [])
-    return ast.fix_missing_locations(ast.copy_location(definition, value))
-
-
 def are_bound_once(names, nodes):
     counts = collections.Counter(each.arg if isinstance(each, ast.arg) else bound_name(each) for each in nodes)
     return all(counts[name] == 1 for name in names)
@@ -157,7 +141,7 @@ def inner_function(decorator, helper):
     results = [each.value for each in own if isinstance(each, ast.Return) and variable(each.value) != helper]
     match results:
         case [ast.Lambda() as result]:
-            return as_definition("<lambda>", result)
+            return lambda_as_def("<lambda>", result)
         case [ast.Name(name), *_] if all(variable(each) == name for each in results):
             return next((each for each in own if isinstance(each, FUNCTIONS) and each.name == name), None)
 
@@ -331,8 +315,7 @@ class ModuleReader:
         self.class_name = ""  # That of the innermost class around the code that's being read.
         self.namesakes = collections.Counter()  # How many classes have had each name.
         self.positions = {}  # From each definition's node to its position in functions or classes.
-        self.partial_names = {"functools.partial"}
-        self.partial_ids = {}  # From the node of each call that may be a partial to its id.
+        self.definitions = Definitions(self.ids)
         self.joined = set()  # The nodes that are only there to be joined.
         self.methods = []
         self.words = set()
@@ -348,9 +331,7 @@ class ModuleReader:
         top = Scope(self, {})
         nodes = list(own_nodes(self.tree.body))
         top.note_changes(nodes, self.tree.body)
-        for node in nodes:
-            if isinstance(node, ast.ImportFrom) and node.module == "functools":
-                self.partial_names |= {bound_name(each) for each in node.names if each.name == "partial"}
+        self.definitions.note_imports(nodes)
 
         names, stars, bindings, read = {}, [], {}, set()
         binders, read_early = collections.defaultdict(list), set()
@@ -395,13 +376,6 @@ class ModuleReader:
         """Inside a class, Python renames `__name`, so that no other class can override it."""
         owner = self.class_name.lstrip("_")
         return f"_{owner}{name}" if owner and name.startswith("__") and not name.endswith("__") else name
-
-    def id_for(self, node):
-        """A partial is one call, though one in a top-level definition is read both as that and in its place."""
-        match getattr(node, "partial", node):
-            case ast.Call(callee) as call if is_named(callee, "partial") or getattr(callee, "id", "") in self.partial_names:
-                return self.partial_ids.setdefault(call, next(self.ids))
-        return next(self.ids)
 
     def declared(self, kind, scope):
         """Returns the names in the `global` or the `nonlocal` statements anywhere inside a node."""
@@ -660,7 +634,7 @@ class Scope:
         return {}
 
     def definition(self, name, value):
-        return as_definition(name, value, self.module.partial_names)
+        return self.module.definitions.for_global(name, value)
 
     def binding(self, name, value):
         if definition := self.definition(name, value):
@@ -811,7 +785,8 @@ class Scope:
         return Target.attribute(self.expr(node))
 
     def made(self, node, form, joins=None):
-        return Expr(self.module.id_for(node), self.module.source(node), form, operation(node), self.recalls.get(node), joins)
+        module = self.module
+        return Expr(module.definitions.id_for(node), module.source(node), form, operation(node), self.recalls.get(node), joins)
 
     def expr(self, node, is_unchanging=False):
         joins = None
@@ -834,7 +809,7 @@ class Scope:
             case ast.Call(ast.Name("locals" | "vars"), [] as code) | ast.Call(ast.Name("eval" | "exec"), code):
                 return self.locals_among(node, self.variables, code)
             case ast.Lambda():
-                return self.nested(node, getattr(node, "definition", None) or self.definition("<lambda>", node))
+                return self.nested(node, self.module.definitions.methods.get(node) or self.definition("<lambda>", node))
             case ast.Call(ast.Name("super") as callee, [], []) if self.receiver:
                 role, name = self.receiver
                 values = self.made(node, Form.class_(role.class_, [])), self.expr(ast.copy_location(ast.Name(name), node))
@@ -1001,9 +976,7 @@ class MemberScope(Scope):
         return f"{self.node.name}.{node.name}", Role(self.position, receives), others
 
     def definition(self, name, value):
-        """The class's body is read as a function too, where a lambda has to be the same one."""
-        value.definition = as_definition(name, value)
-        return value.definition
+        return self.module.definitions.for_member(name, value)
 
     def form(self, node):
         match node:
