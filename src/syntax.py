@@ -9,12 +9,13 @@ import itertools
 import warnings
 
 from stet import (
-    Argument, Arm, Attempt, BadSyntax, Binding, Call, Class, Comparison, Constant, ConstantKind, Decorator, Entry, Expr,
-    Form, Function, Global, Import, Liberty, Loop, Module, Origin, Parameter, Passing, Receives, Relay, Role, Star,
-    Statement, Target, Wrapper,
+    Argument, Arm, Attempt, BadSyntax, Binding, Call, Class, Comparison, Constant, ConstantKind, Entry, Expr, Form,
+    Function, Global, Import, Loop, Module, Origin, Parameter, Passing, Receives, Role, Star, Statement, Target,
+    Wrapper,
 )
 
-from reducer.definitions import Definitions, lambda_as_def
+from reducer.decorators import class_wrapper, describe_decorators, method_decorators
+from reducer.definitions import Definitions
 from reducer.forms import COMPARISONS, constant, operation, valid_text
 from reducer.joins import JOINERS, joined_by, joining, only_searched
 from reducer.matches import Binder, Reading, rewrite_matches
@@ -23,13 +24,11 @@ from reducer.nodes import (
     replace_statements, terms, variable,
 )
 from reducer.places import PlaceFinder
+from reducer.relays import relay_of
 from reducer.shortcuts import as_choice, deciding, emptiness
 
 LONGEST_SOURCE = 60
 DEEPEST = 56  # A tree of 64 levels can't be returned to Stet, and reducing a node may add a few.
-HARMLESS_DECORATORS = {"functools.cache", "functools.lru_cache", "lru_cache"}
-METHOD_DECORATORS = {"classmethod": Receives.class_, "staticmethod": Receives.nothing}
-CLASS_METHODS = {"__init_subclass__", "__class_getitem__"}  # These need no decorator.
 EXITS = {"exit", "quit", "sys.exit"}
 EARLIER = None  # Among a name's bindings, this is whatever it was before the code ran.
 
@@ -128,84 +127,6 @@ def read_at_once(statement):
             return set()
     own = own_nodes([each.target for each in nodes if isinstance(each, ast.comprehension)])
     return {each.id for each in nodes if isinstance(each, ast.Name)} - set(map(bound_name, own))
-
-
-def are_bound_once(names, nodes):
-    counts = collections.Counter(each.arg if isinstance(each, ast.arg) else bound_name(each) for each in nodes)
-    return all(counts[name] == 1 for name in names)
-
-
-def inner_function(decorator, helper):
-    """Returns the one function that a decorator can return, apart from the helper that it was given."""
-    own = list(own_nodes(decorator.body))
-    results = [each.value for each in own if isinstance(each, ast.Return) and variable(each.value) != helper]
-    match results:
-        case [ast.Lambda() as result]:
-            return lambda_as_def("<lambda>", result)
-        case [ast.Name(name), *_] if all(variable(each) == name for each in results):
-            return next((each for each in own if isinstance(each, FUNCTIONS) and each.name == name), None)
-
-
-def relaying_calls(decorator, helper, inner):
-    """Returns the inner function's calls of the helper, if each is sure to pass on just the arguments that it got."""
-    match inner.args:
-        case ast.arguments([], [], ast.arg(positions), [], _, ast.arg(keywords)):
-            relaying = f"{helper}(*{positions}, **{keywords})"
-        case _:
-            return []
-    nodes = [each for part in (decorator.args, *decorator.body) for each in ast.walk(part)]
-    calls = [each for each in nodes if isinstance(each, ast.Call) and variable(each.func) == helper]
-    harmless = {each.keywords[0].value for each in calls if each.keywords}.union(*map(glanced_at, nodes))
-    others = [each for each in ast.walk(inner) if each not in harmless]
-    is_sure = (
-        are_bound_once({helper, inner.name} - {"<lambda>"}, nodes) and are_bound_once([positions, keywords], ast.walk(inner))
-        and set(calls) <= set(own_nodes(inner.body)) and all(ast.unparse(each) == relaying for each in calls)
-        and not any(variable(each) in (keywords, "locals", "vars", "eval", "exec") for each in others)
-    )
-    return calls if is_sure else []
-
-
-def glanced_at(node):
-    """Returns the values of which this node only asks the size, the truth, the type or the identity."""
-    match node:
-        case ast.Call(ast.Name("len" | "bool" | "type" | "isinstance"), [value, *_]) | ast.UnaryOp(ast.Not(), value):
-            return [value]
-        case ast.If(test) | ast.IfExp(test) | ast.While(test) | ast.Assert(test):
-            return test.values if isinstance(test, ast.BoolOp) else [test]
-        case ast.Compare(value, [ast.Is() | ast.IsNot()]):
-            return [value]
-    return []
-
-
-def liberties_with_arguments(inner, calls):
-    """Yields what an inner function does with its arguments, apart from passing them to these calls."""
-    nodes = list(ast.walk(inner))
-    if sum(variable(each) == inner.args.kwarg.arg for each in nodes) > len(calls):
-        yield Liberty.counts_keywords
-    harmless = {each.args[0].value for each in calls}.union(*map(glanced_at, nodes))
-    if any(variable(each) == inner.args.vararg.arg and each not in harmless for each in nodes):
-        yield Liberty.reads_positions
-
-
-def liberties_with_result(inner, calls):
-    """Yields what an inner function does with the results of these calls, apart from returning them."""
-    nodes = list(ast.walk(inner))
-    results = {each for each in nodes if each in calls or isinstance(each, ast.Await) and each.value in calls}
-    kept = {}  # From each variable's node to the result that's assigned to it.
-    for node in nodes:
-        match node:
-            case ast.Assign([ast.Name() as target], value) | ast.AnnAssign(ast.Name() as target, _, value) if value in results:
-                kept[target] = value
-    names = {each.id for each in kept} - {bound_name(each) for each in nodes if each not in kept}
-    results |= {each for each in nodes if variable(each) in names and each not in kept}
-
-    own = list(own_nodes(inner.body))
-    returned = {each.value for each in own if isinstance(each, ast.Return)}
-    awaited = {each.value for each in own if isinstance(each, ast.Await) and each in results}
-    if not returned or returned - results or any(isinstance(each, YIELDS) for each in own):
-        yield Liberty.replaces_result
-    elif results.difference(returned, awaited, [kept[each] for each in kept if each.id in names], *map(glanced_at, nodes)):
-        yield Liberty.reads_result
 
 
 class BindingFinder:
@@ -467,11 +388,11 @@ class Scope:
         inner = self.inner_scope(node.body, aliases | {extra_positions: {}, catch_all: {}}, True, receiver)
         body = inner.block(node.body)
 
-        decorators = [self.decorator(each) for each in decorators if self.name_of(each) not in HARMLESS_DECORATORS]
+        decorators = describe_decorators(self, decorators)
         is_generator = "yield" in self.module.keywords and any(isinstance(each, YIELDS) for each in own_nodes(node.body))
         function = Function(
             name, node.lineno, parameters, extra_positions, catch_all, body, is_generator, decorators, None,
-            None if role or is_generator else self.relay(node), role, inner.origins,
+            None if role or is_generator else relay_of(self.module, node), role, inner.origins,
         )
         self.module.positions[node] = len(self.module.functions)
         self.module.functions.append(function)
@@ -480,23 +401,6 @@ class Scope:
     def heading(self, node):
         """Returns a function's name, its role and the decorators that its role doesn't account for."""
         return node.name, None, node.decorator_list
-
-    def name_of(self, decorator):
-        return self.module.source(getattr(decorator, "func", decorator))
-
-    def decorator(self, node):
-        return Decorator(f"@{self.name_of(node)}", self.code_named(getattr(node, "func", node)), isinstance(node, ast.Call))
-
-    def relay(self, node):
-        """Describes a function that has been read, if it's a decorator of the usual shape."""
-        match node, node.args.posonlyargs + node.args.args:
-            case ast.FunctionDef(body=[*_, ast.Return(ast.Name() | ast.Lambda())]), [ast.arg(helper), *_]:
-                inner = inner_function(node, helper)
-            case _:
-                return None
-        if inner and (calls := relaying_calls(node, helper, inner)):
-            decorators = self.module.functions[self.module.positions[inner]].decorators if inner.decorator_list else []
-            return Relay(decorators, [*liberties_with_arguments(inner, calls), *liberties_with_result(inner, calls)])
 
     def class_(self, node):
         """Adds a class that's defined in this scope to the module, and returns its position."""
@@ -516,10 +420,7 @@ class Scope:
                 module.methods.append((node.name if each.name == "__init__" else each.name, module.positions[each]))
 
         bases = [self.code_named(each) or self.expr(each) for each in node.bases]
-        wrappers = [Wrapper.decorator(f"@{self.name_of(each)}") for each in node.decorator_list]
-        wrappers += [Wrapper.hook(module.source(each)) for each in node.keywords if each.arg in ("metaclass", None)]
-        wrappers += [Wrapper.hook(f"{node.name}.{each}") for each in ("__new__", "__getattribute__") if each in members]
-        module.classes[position] = Class(node.name, body, bases, members, wrappers[0] if wrappers else None)
+        module.classes[position] = Class(node.name, body, bases, members, class_wrapper(module, node, members))
         return position
 
     def add_body(self, name, line, body):
@@ -969,10 +870,7 @@ class MemberScope(Scope):
     def heading(self, node):
         if node.name == "<lambda>":
             return super().heading(node)
-        names = {each: self.name_of(each) for each in node.decorator_list}
-        usual = Receives.class_ if node.name in CLASS_METHODS else Receives.object
-        receives = next((METHOD_DECORATORS[each] for each in names.values() if each in METHOD_DECORATORS), usual)
-        others = [each for each, name in names.items() if name not in METHOD_DECORATORS]
+        receives, others = method_decorators(self.module, node)
         return f"{self.node.name}.{node.name}", Role(self.position, receives), others
 
     def definition(self, name, value):
