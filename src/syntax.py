@@ -10,18 +10,19 @@ import warnings
 
 from stet import (
     Argument, Arm, Attempt, BadSyntax, Binding, Call, Class, Comparison, Constant, ConstantKind, Entry, Expr, Form,
-    Function, Global, Import, Loop, Module, Origin, Parameter, Passing, Receives, Role, Star, Statement, Target,
-    Wrapper,
+    Function, Global, Import, Loop, Module, Parameter, Passing, Receives, Role, Star, Statement, Target, Wrapper,
 )
 
+from reducer.aliases import Aliases, find_origins
 from reducer.decorators import class_wrapper, describe_decorators, method_decorators
 from reducer.definitions import Definitions
 from reducer.forms import COMPARISONS, constant, operation, valid_text
+from reducer.imports import import_fallbacks, imported, is_star, module_path
 from reducer.joins import JOINERS, joined_by, joining, only_searched
 from reducer.matches import Binder, Reading, rewrite_matches
 from reducer.nodes import (
     FUNCTIONS, SCOPES, YIELDS, are_key_errors, arms, bound_name, evaluated_by, free_names, is_named, own_nodes,
-    replace_statements, terms, variable,
+    replace_statements, terms,
 )
 from reducer.places import PlaceFinder
 from reducer.relays import relay_of
@@ -45,45 +46,6 @@ def parse(source, offers, conventions):
         raise BadSyntax(1, valid_text(str(error)))
     except (RecursionError, MemoryError):
         raise BadSyntax(1, "the code is nested too deeply")
-
-
-def imported(statement, alias):
-    """Returns what one name in an import statement is bound to."""
-    if isinstance(statement, ast.Import):
-        path = alias.name.split(".")
-        return Form.imported(Import(0, path if alias.asname else path[:1]))
-    return Form.imported(Import(statement.level, [*module_path(statement), alias.name]))
-
-
-def module_path(statement):
-    return statement.module.split(".") if statement.module else []
-
-
-def is_star(node):
-    return isinstance(node, ast.ImportFrom) and node.names[0].name == "*"
-
-
-def import_fallbacks(node):
-    """Returns the variables that are assigned in the handlers of a `try` around an import."""
-    if isinstance(node, (ast.Try, ast.TryStar)) and any(isinstance(each, ast.alias) for each in own_nodes(node.body)):
-        return [each for each in own_nodes(node.handlers) if variable(each) and bound_name(each)]
-    return []
-
-
-def changed_by(node, mutators):
-    """Returns the name, such as a or a.b, whose value this node replaces or changes in place."""
-    match node:
-        case ast.Attribute(ctx=ast.Store() | ast.Del()) | ast.Subscript(ctx=ast.Store() | ast.Del()):
-            changed = node
-        case ast.Call(ast.Attribute(changed, method)) if method in mutators:
-            pass
-        case ast.AugAssign(changed, ast.BitOr()):
-            pass
-        case _:
-            return None
-    while isinstance(changed, ast.Subscript):
-        changed = changed.value
-    return changed
 
 
 def is_same_import(first, second):
@@ -251,7 +213,7 @@ class ModuleReader:
         last = BindingFinder({}).module(self.tree)
         top = Scope(self, {})
         nodes = list(own_nodes(self.tree.body))
-        top.note_changes(nodes, self.tree.body)
+        top.aliases.note_changes(nodes, self.tree.body)
         self.definitions.note_imports(nodes)
 
         names, stars, bindings, read = {}, [], {}, set()
@@ -350,8 +312,7 @@ class Scope:
         self.enclosing = enclosing  # The locals of the functions around this one.
         self.is_function = is_function
         self.body = list(body)
-        self.imports = {}  # What each name that's bound by an import stands for.
-        self.aliases = {}  # For each name, the globals that it may be, or be a part of.
+        self.aliases = Aliases(self, {}, {})
         self.receiver = None  # In a method, its role and the name of its `self` or `cls`.
         self.origins = {}
         self.stores, self.recalls = {}, {}  # What a PlaceFinder has found.
@@ -382,7 +343,7 @@ class Scope:
         ]
         extra_positions, catch_all = (each and each.arg for each in (arguments.vararg, arguments.kwarg))
 
-        aliases = {each.name: self.globals_in(default) for each, default in zip(parameters, defaults)}
+        aliases = {each.name: self.aliases.globals_in(default) for each, default in zip(parameters, defaults)}
         name, role, decorators = self.heading(node)
         receiver = (role, positional[0].arg) if role and role.receives != Receives.nothing and positional else None
         inner = self.inner_scope(node.body, aliases | {extra_positions: {}, catch_all: {}}, True, receiver)
@@ -419,12 +380,16 @@ class Scope:
             if isinstance(each, FUNCTIONS):
                 module.methods.append((node.name if each.name == "__init__" else each.name, module.positions[each]))
 
-        bases = [self.code_named(each) or self.expr(each) for each in node.bases]
+        bases = [self.aliases.code_named(each) or self.expr(each) for each in node.bases]
         module.classes[position] = Class(node.name, body, bases, members, class_wrapper(module, node, members))
         return position
 
     def add_body(self, name, line, body):
         self.module.functions.append(Function(name, line, [], None, None, body, False, [], None, None, None, {}))
+
+    def is_local(self, name):
+        """Whether this is a variable of this scope, or of a function around it."""
+        return name in self.variables or name in self.enclosing
 
     def visible(self):
         """A method can't see the names in its class, but a lambda can see a comprehension's."""
@@ -438,90 +403,13 @@ class Scope:
 
         inner = Scope(self.module, {name: name for name in names}, body, self.visible(), is_function)
         inner.receiver = receiver
-        inner.imports = {name: each for name, each in self.imports.items() if name not in names}
-        inner.aliases = {name: each for name, each in self.aliases.items() if name not in names} | parameters
-        inner.note_changes(nodes, body)
-        inner.origins = {
-            name: each for name, each in self.origins.items() if name not in names and self.variables.get(name, name) == name
-        }
-        inner.note_origins(nodes, parameters)
+        inner.aliases = self.aliases.for_inner(inner, parameters)
+        inner.aliases.note_changes(nodes, body)
+        inner.origins = find_origins(self, inner, nodes, parameters)
         targets = (each for each in nodes if isinstance(getattr(each, "ctx", None), ast.Store))
         if is_function and any(bound_name(each) not in names for each in targets):
             inner.stores, inner.recalls = PlaceFinder(self.module.ids, names).find(body)
         return inner
-
-    def note_origins(self, nodes, parameters):
-        found = {self.receiver[1]: Origin.receiver(self.receiver[0])} if self.receiver else {}
-        for node in nodes:
-            match node:
-                case ast.Assign([ast.Name(name)], ast.Call(callee)) | ast.AnnAssign(ast.Name(name), _, ast.Call(callee)):
-                    if name in self.variables and (code := self.code_named(callee)):
-                        found[name] = Origin.call_of(code)
-        if found:
-            counts = collections.Counter([*parameters, *self.rebound, *map(bound_name, nodes)])
-            self.origins |= {name: each for name, each in found.items() if counts[name] == 1}
-
-    def code_named(self, node):
-        """Like global_named, but a global goes by its own name, as an import may be only one of its bindings."""
-        root = node
-        while isinstance(root, ast.Attribute):
-            root = root.value
-        if isinstance(root, ast.Name):
-            return self.global_named(node) if root.id in self.variables or root.id in self.enclosing else self.expr(node)
-
-    def note_changes(self, nodes, body):
-        sure_to_run = set(body)
-        for node in nodes:
-            if changed := changed_by(node, self.module.mutators):
-                self.module.changed += filter(None, [self.global_named(changed)])
-                self.module.lent += self.globals_in(changed).values()
-            match node:
-                case ast.Expr(ast.Call(_, positional, keywords) as call) if not changed_by(call, self.module.mutators):
-                    arguments = positional + [each.value for each in keywords if each.arg]
-                    if self.is_function:
-                        arguments = arguments[:1]  # In `fill(options, DEFAULTS)`, it's the first that changes.
-                    self.module.lent += filter(None, map(self.global_named, arguments))
-                case ast.Import(names) | ast.ImportFrom(names=names):
-                    self.imports |= {bound_name(each): self.made(each, imported(node, each)) for each in names}
-                case ast.Assign(targets, value):
-                    self.note_aliases(targets, value, node in sure_to_run)
-                case (ast.AnnAssign(target, _, value) | ast.NamedExpr(target, value)
-                      | ast.For(target, value) | ast.comprehension(target, value)):
-                    self.note_aliases([target], value, False)
-
-    def note_aliases(self, targets, value, is_sure):
-        found = self.globals_in(value)
-        for name in filter(None, map(bound_name, own_nodes(targets))):
-            self.aliases[name] = found if is_sure else self.aliases.get(name, {}) | found
-
-    def global_named(self, node):
-        """Returns the expression for a name from outside any function, such as a or a.b, if the node is one."""
-        match node:
-            case ast.Name(name) if name in self.imports or name in self.variables or name in self.enclosing:
-                return self.imports.get(name)
-            case ast.Name():
-                return self.expr(node)
-            case ast.Attribute(value, name):
-                with self.module.inside(node):
-                    return (owner := self.global_named(value)) and self.made(node, Form.attribute(owner, name))
-
-    def globals_in(self, node):
-        """Returns the globals that this value may be, or be a part of, by their expressions' ids."""
-        found = {named.id: named} if (named := self.global_named(node)) else {}
-        match node:
-            case ast.Name(name):
-                return found | self.aliases.get(name, {})
-            case ast.Subscript(value) | ast.NamedExpr(_, value):
-                parts = [value]
-            case ast.Call(ast.Attribute(value, "get" | "setdefault" | "values" | "items"), arguments):
-                parts = [value, *arguments[1:]]
-            case ast.IfExp(_, first, second):
-                parts = [first, second]
-            case ast.BoolOp(_, parts) | ast.Tuple(parts) | ast.List(parts):
-                pass
-            case _:
-                return found
-        return {key: each for part in parts for key, each in self.globals_in(part).items()}
 
     def bindings(self, node):
         """Returns what a statement at the top level or in a class defines, by the node that has its name."""
@@ -791,6 +679,7 @@ class Scope:
         suffix = f"#{next(self.module.ids)}"
         names = set(filter(None, map(bound_name, own_nodes([clause.target for clause in clauses]))))
         inner = copy.copy(self)
+        inner.aliases = self.aliases.shared_with(inner)
         inner.variables = self.variables | {name: name + suffix for name in names}
         if not names.isdisjoint(self.variables):  # `node.color` may be another place in here.
             inner.recalls = {}
@@ -847,7 +736,7 @@ class MemberScope(Scope):
 
     def __init__(self, outer, node, position):
         super().__init__(outer.module, {}, enclosing=outer.visible())
-        self.imports, self.aliases = outer.imports, outer.aliases
+        self.aliases = outer.aliases.shared_with(self)
         self.node, self.position = node, position
         self.members = {}  # From each name that's been bound so far to its name as a global.
 

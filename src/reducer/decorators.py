@@ -19,7 +19,7 @@ def name_of(module, decorator):
 def describe_decorators(scope, nodes):
     """Leaves out those that are known to be harmless."""
     return [
-        Decorator(f"@{name}", scope.code_named(without_arguments(each)), isinstance(each, ast.Call))
+        Decorator(f"@{name}", scope.aliases.code_named(without_arguments(each)), isinstance(each, ast.Call))
         for each in nodes if (name := name_of(scope.module, each)) not in HARMLESS_DECORATORS
     ]
 
