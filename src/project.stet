@@ -166,8 +166,7 @@ fn Project.search_module(self, file: Size, name: Str, edit visited: Visited) -> 
   module = @files[file].module
   own: read Global? = module.globals.get(name)
 
-  for star in reverse module.stars {
-    if own is some(global) and global.line > star.line { break }
+  for star in reverse module.stars.last_items(own?.later_stars else module.stars.size) {
     other = @file_named(file, star.module) else {
       visited.starred.add(name)
       continue

@@ -10,28 +10,27 @@ import warnings
 
 from stet import (
     Argument, Arm, Attempt, BadSyntax, Binding, Call, Class, Comparison, Constant, ConstantKind, Entry, Expr, Form,
-    Function, Global, Import, Loop, Module, Parameter, Passing, Receives, Role, Star, Statement, Target, Wrapper,
+    Function, Global, Loop, Module, Parameter, Passing, Receives, Role, Statement, Target, Wrapper,
 )
 
 from reducer.aliases import Aliases, find_origins
 from reducer.decorators import class_wrapper, describe_decorators, method_decorators
 from reducer.definitions import Definitions
 from reducer.forms import COMPARISONS, constant, operation, valid_text
-from reducer.imports import import_fallbacks, imported, is_star, module_path
+from reducer.imports import import_fallbacks, imported, is_star
 from reducer.joins import JOINERS, joined_by, joining, only_searched
 from reducer.matches import Binder, Reading, rewrite_matches
 from reducer.nodes import (
-    FUNCTIONS, SCOPES, YIELDS, are_key_errors, arms, bound_name, evaluated_by, free_names, is_named, own_nodes,
-    replace_statements, terms,
+    FUNCTIONS, SCOPES, YIELDS, are_key_errors, arms, bound_name, evaluated_by, free_names, is_named, own_nodes, terms,
 )
 from reducer.places import PlaceFinder
 from reducer.relays import relay_of
 from reducer.shortcuts import as_choice, deciding, emptiness
+from reducer.stars import spell_out_stars
+from reducer.top_level import TopLevel
 
 LONGEST_SOURCE = 60
 DEEPEST = 56  # A tree of 64 levels can't be returned to Stet, and reducing a node may add a few.
-EXITS = {"exit", "quit", "sys.exit"}
-EARLIER = None  # Among a name's bindings, this is whatever it was before the code ran.
 
 # An odd escape in somebody's string isn't this program's business.
 warnings.simplefilter("ignore")
@@ -65,126 +64,6 @@ def imports_in(binding):
     return []
 
 
-def is_code(binding):
-    match binding:
-        case Binding.function() | Binding.class_() | Binding.value_(Expr(form=Form.imported())):
-            return True
-    return False
-
-
-def exports(names, changed):
-    match names.get("__all__"):
-        case Global(binding=Binding.value_(Expr(form=Form.sequence(items, _)))) if all(each.source != "__all__" for each in changed):
-            return [item.source.strip("'\"") for item in items]
-
-
-def read_at_once(statement):
-    """Returns the names that a simple statement or a definition reads as it's run."""
-    match statement:
-        case ast.FunctionDef() | ast.AsyncFunctionDef() | ast.ClassDef():
-            nodes = list(own_nodes(evaluated_by(statement)))
-        case ast.Assign(value=value) | ast.AnnAssign(value=value) | ast.Expr(value) if value:
-            nodes = list(own_nodes([value]))
-        case _:
-            return set()
-    own = own_nodes([each.target for each in nodes if isinstance(each, ast.comprehension)])
-    return {each.id for each in nodes if isinstance(each, ast.Name)} - set(map(bound_name, own))
-
-
-class BindingFinder:
-    """Finds the nodes that may be the last to bind each name. What it finds is None for code that never ends normally."""
-
-    def __init__(self, offers):
-        self.offers = offers  # By each star's node.
-
-    def module(self, tree):
-        """A script may always end by exiting, and its names still matter until then."""
-        return functools.reduce(self.then, map(self.top_statement, tree.body), {})
-
-    def top_statement(self, node):
-        found = self.statement(node)
-        return self.any_in([node]) if found is None else found
-
-    def block(self, nodes):
-        return functools.reduce(self.then, map(self.statement, nodes), {})
-
-    def statement(self, node):
-        match node:
-            case ast.If():
-                ifs = list(arms(node))
-                sides = [*(self.block(each.body) for each in ifs), self.block(ifs[-1].orelse)]
-                return self.then(self.any_in([each.test for each in ifs]), self.either(sides))
-            case ast.Try() | ast.TryStar():
-                caught = [self.then(self.any_in([*node.body, each]), self.block(each.body)) for each in node.handlers]
-                return self.then(self.either([self.block(node.body + node.orelse), *caught]), self.block(node.finalbody))
-            case ast.With(items, body) if not any(is_named(each, "suppress") for each in own_nodes(items)):
-                return self.then(self.any_in(items), self.block(body))
-            case ast.With() | ast.For() | ast.While():
-                return self.any_in([node])
-            case ast.Raise():
-                return None
-            case ast.Expr(ast.Call(ast.Name() | ast.Attribute(ast.Name()) as callee)) if ast.unparse(callee) in EXITS:
-                return None
-            case ast.Expr():
-                return {}
-            case ast.ImportFrom() if is_star(node):
-                return self.star(node)
-        return {name: {each} for each in own_nodes([node]) if (name := bound_name(each))}
-
-    def star(self, node):
-        """A star also binds its own node, which shows whether it's sure to run."""
-        sure, unsure, unread = self.offers.get(node, ([], [], []))
-        return {name: {node} for name in [node, *sure]} | {name: {node, EARLIER} for name in unsure + unread}
-
-    def any_in(self, nodes):
-        found = collections.defaultdict(lambda: {EARLIER})
-        for node in own_nodes(nodes):
-            for name in self.star(node) if is_star(node) else filter(None, [bound_name(node)]):
-                found[name].add(node)
-        return dict(found)
-
-    def either(self, sides):
-        sides = [each for each in sides if each is not None]
-        found = collections.defaultdict(list)
-        for name, nodes in (each for side in sides for each in side.items()):
-            found[name].append(nodes)
-        return {name: set().union(*own, [EARLIER] * (len(sides) - len(own))) for name, own in found.items()} if sides else None
-
-    def then(self, first, second):
-        if first is None or second is None:
-            return None
-        for name, nodes in second.items():
-            if EARLIER in nodes and name in first:
-                if EARLIER not in first[name]:  # A star from a module that wasn't read is taken not to replace a name.
-                    nodes = {each for each in nodes if each not in self.offers or name not in self.offers[each].unread}
-                nodes = nodes - {EARLIER} | first[name]
-            first[name] = nodes
-        return first
-
-
-def spell_out_stars(tree, offers):
-    """Has the stars import each name one by one that may be left as theirs. Returns those that may also be something else."""
-    offers = dict(zip(filter(is_star, own_nodes(tree.body)), offers))
-    last = BindingFinder(offers).module(tree)
-    starred = {name for name, nodes in last.items() if not nodes.isdisjoint(offers)}
-
-    def with_imports(node):
-        if node not in offers:
-            return [node]
-
-        def importing(names):
-            aliases = [ast.copy_location(ast.alias(name), node) for name in names if name in starred]
-            return [ast.copy_location(ast.ImportFrom(node.module, aliases, node.level), node)] if aliases else []
-
-        sure, unsure, unread = offers[node]
-        maybe = importing(unsure + [name for name in unread if node in last.get(name, ())])
-        unknown = ast.copy_location(ast.Name("*", ast.Load()), node)
-        return [node, *importing(sure), *(ast.copy_location(ast.If(unknown, [each], []), node) for each in maybe)]
-
-    replace_statements(tree, with_imports)
-    return {name for name in starred if len(last[name] - {EARLIER}) > 1}
-
-
 class ModuleReader:
     def __init__(self, tree, text, conventions):
         self.tree = tree
@@ -194,7 +73,7 @@ class ModuleReader:
         self.ids = itertools.count()
         self.functions = []
         self.classes = []
-        self.members = {}  # The members of the classes, as globals.
+        self.members = {}  # The bindings of the classes' members, by their names as globals.
         self.class_name = ""  # That of the innermost class around the code that's being read.
         self.namesakes = collections.Counter()  # How many classes have had each name.
         self.positions = {}  # From each definition's node to its position in functions or classes.
@@ -209,49 +88,16 @@ class ModuleReader:
     def read(self, offers):
         if "case" in self.keywords:
             rewrite_matches(self.tree)
-        contested = spell_out_stars(self.tree, offers) if offers else set()
-        last = BindingFinder({}).module(self.tree)
-        top = Scope(self, {})
-        nodes = list(own_nodes(self.tree.body))
-        top.aliases.note_changes(nodes, self.tree.body)
-        self.definitions.note_imports(nodes)
-
-        names, stars, bindings, read = {}, [], {}, set()
-        binders, read_early = collections.defaultdict(list), set()
-        for node in nodes:
-            if isinstance(node, ast.stmt):
-                read |= read_at_once(node)
-            bindings |= top.bindings(node)
-            match node:
-                case ast.ImportFrom(names=[ast.alias("*")]):
-                    stars.append(Star(node.lineno, Import(node.level, module_path(node)), last.get(node) == {node}))
-                case ast.Import(aliases) | ast.ImportFrom(names=aliases):
-                    bindings |= {each: Binding.value_(top.made(each, imported(node, each))) for each in aliases}
-            if name := bound_name(node):
-                if name in read:  # It already meant something, as a builtin or from `import *`.
-                    names.setdefault(name, Global(node.lineno, Binding.unknown([])))
-                    read_early.add(name)
-                binders[name].append(node)
-                self.bind(names, name, Global(node.lineno, bindings.get(node, Binding.unknown([]))))
-
-        choices, fallbacks = {}, {each for node in nodes for each in import_fallbacks(node)}
-        for name, own in binders.items():
-            left = [each for each in own if each in last.get(name, ())]
-            if len(left) > 1 and any(isinstance(each, ast.alias) or each in fallbacks for each in left):
-                choices[name] = [bindings.get(each, Binding.unknown([])) for each in (own if name in read_early else left)]
-
-        for name in self.declared(ast.Global, self.tree):
-            self.bind(names, name, Global(len(self.lines), Binding.unknown([])))
-            choices.pop(name, None)
-        for name in contested:  # No star has anything to add.
-            names[name] = names[name]._replace(line=len(self.lines) + 1)
-        unsure = [name for name in binders if EARLIER in last.get(name, ())]
+        scope = Scope(self, {})
+        top = TopLevel(self, scope, spell_out_stars(self.tree, offers) if offers else set())
+        top.read()
 
         # The top level is read as a function too, so that a page's own variables can be followed.
-        data = {name: name for name, each in names.items() if not is_code(each.binding)}
-        top.add_body("<module>", 1, Scope(self, data, self.tree.body).block(self.tree.body))
+        variables = {name: name for name in top.variables()}
+        scope.add_body("<module>", 1, Scope(self, variables, self.tree.body).block(self.tree.body))
+        members = {name: Global(binding, 0) for name, binding in self.members.items()}  # No star brings one.
         return Module(
-            self.functions, self.classes, names | self.members, unsure, choices, stars, exports(names, self.changed),
+            self.functions, self.classes, top.globals() | members, top.unsure(), top.choices(), top.stars(), top.exports(),
             self.methods, sorted(self.words), self.changed, self.lent,
         )
 
@@ -267,13 +113,14 @@ class ModuleReader:
         return [name for node in ast.walk(scope) if isinstance(node, kind) for name in node.names]
 
     def bind(self, names, name, new):
+        """Adds a binding to the globals or the members, where the name may already have one."""
         old = names.get(name)
         names[name] = new
-        if not old or is_same_import(old.binding, new.binding):
+        if old is None or is_same_import(old, new):
             return
 
         # A function or a class stays listed, but its callers may get the other definition.
-        for binding in new.binding, old.binding:
+        for binding in new, old:
             match binding:
                 case Binding.function(at):
                     self.functions[at] = self.functions[at]._replace(wrapped_by=Wrapper.redefinition(name))
@@ -281,9 +128,9 @@ class ModuleReader:
                     self.classes[at] = self.classes[at]._replace(wrapped_by=Wrapper.redefinition(name))
                 case _:
                     continue
-            names[name] = Global(new.line, binding)
+            names[name] = binding
             return
-        names[name] = Global(new.line, Binding.unknown(imports_in(old.binding) + imports_in(new.binding)))
+        names[name] = Binding.unknown(imports_in(old) + imports_in(new))
 
     @contextlib.contextmanager
     def inside(self, node):
@@ -752,8 +599,8 @@ class MemberScope(Scope):
                 if name := bound_name(node):
                     key = self.members[self.module.mangled(name)] = f"{prefix}.{name}"
                     if not isinstance(statement, (*SCOPES, ast.Assign, ast.AnnAssign)):  # It may not be run.
-                        self.module.members.setdefault(key, Global(node.lineno, Binding.unknown([])))
-                    self.module.bind(self.module.members, key, Global(node.lineno, bindings.get(node, Binding.unknown([]))))
+                        self.module.members.setdefault(key, Binding.unknown([]))
+                    self.module.bind(self.module.members, key, bindings.get(node, Binding.unknown([])))
         return self.members
 
     def heading(self, node):

@@ -40,14 +40,15 @@ pub data Module {
   lent: List<Expr>,     // those changed by another name, or passed to a call made for its effects
 }
 
-pub data Global { line: Int, binding: Binding }
+// `later_stars` counts the module's stars that may replace it, which are always its last ones.
+pub data Global { binding: Binding, later_stars: Size }
 
 // A value that's bound more than once is unknown, and has the imports that it may be. A function is
 // a position in `Module.functions`, and a class is one in `Module.classes`.
 pub type Binding = function(Size) | class(Size) | value(Expr) | unknown(List<Import>)
 
 // `from module import *`, and whether it's sure to run.
-pub data Star { line: Int, module: Import, is_sure: Bool }
+pub data Star { module: Import, is_sure: Bool }
 
 // `level` counts the leading dots of a relative import.
 pub data Import { level: Size, path: List<Text> }
