@@ -3,6 +3,15 @@ part of trace
 // The states in which a test passes and fails. Each is none if the test can't come out that way.
 data Split { passed: State?, failed: State? }
 
+fn one_way(take state: State, passes: Bool) -> Split {
+  if passes { Split { passed: state, failed: none } } else { Split { passed: none, failed: state } }
+}
+
+fn Split.negated(take self) -> Split {
+  Split { passed, failed } = take self
+  Split { passed: failed, failed: passed }
+}
+
 // What matters about a test, to the code on its sides.
 data Condition {
   is_open_on_option: Bool = false,  // whether it reads the option, and may go either way
@@ -102,112 +111,125 @@ fn Tracer.split(edit self, take state: State, test: Expr) -> Split fails Raised 
 }
 
 fn Tracer.decide(edit self, take state: State, test: Expr) -> Split fails Raised {
-  if not @trace.emptied.atoms.is_empty() and @measure_emptied(state, test) is some(passes) {
-    @trace.tests_emptied = true
-    return if passes {
-      Split { passed: state, failed: none }
-    } else {
-      Split { passed: none, failed: state }
-    }
-  }
-
   match test.form {
-    :negation(inner) => {
-      Split { passed, failed } = @split(state, inner)
-      Split { passed: failed, failed: passed }
-    }
+    :negation(inner) => @split(state, inner).negated()
+    // These only ask whether a dictionary is empty.
     :call(Call { callee, arguments: [Argument { passing: :position, value, .. }], .. })
       if dictionary_in(state, value) is not none
         and @project.meaning(@frame.file, callee)
           is some(:unknown("builtins.len" | "builtins.bool", _)) => @split(state, value)
     :compare(:equal, value, Expr { form: :dictionary([]), .. })
-        if dictionary_in(state, value) is not none => {
-      Split { passed, failed } = @split(state, value)
-      Split { passed: failed, failed: passed }
+      if dictionary_in(state, value) is not none => @split(state, value).negated()
+    :logic(parts, stops_at) => @split_on_logic(state, parts, stops_at)
+    :compare(comparison, left, right) => @split_on_comparison(state, test, comparison, left, right)
+    _ if @measure_emptied(state, test) is some(passes) => one_way(state, passes)
+    else => @split_on_truth(state, test)
+  }
+}
+
+// Splits on `a or b`, or `a and b`.
+fn Tracer.split_on_logic(edit self, take state: State, parts: [Expr], stops_at: Bool) -> Split {
+  var going: State? = state, stopped: State? = none
+  for part in parts {
+    Split { passed, failed } = @split(going.take() else break, part) catch _ { break }
+    stopped = either_state(stopped, if stops_at { passed } else { failed })
+    going = if stops_at { failed } else { passed }
+  }
+
+  if stops_at {
+    Split { passed: stopped, failed: going }
+  } else {
+    Split { passed: going, failed: stopped }
+  }
+}
+
+fn Tracer.split_on_truth(edit self, take state: State, test: Expr) -> Split fails Raised {
+  subject = @evaluate_whole(edit state, test)
+  @note_test(edit state, subject, @site(test))
+  @note_size(edit state, subject, @site(test), false)
+  @mark_by_value(@site(test), atom => conditions.truth(atom).may_fail)
+  var split =
+    @divide(copy state, test, subject, (value, passes) => part_with_truth(state, value, passes))
+  @take_sides(edit split, @site(test), (side, passes) => part_with_truth(side, subject, passes))
+  split
+}
+
+fn Tracer.split_on_comparison(
+  edit self,
+  take state: State,
+  test: Expr,
+  comparison: Comparison,
+  left: Expr,
+  right: Expr,
+) -> Split fails Raised {
+  subject = @evaluate(edit state, left)
+  other = @evaluate(edit state, right)
+  is_lookup = comparison == :within and other.atoms.any(atom => atom.dictionary_id() is not none)
+  concerned = concerned_part(state, subject, comparison, other, is_lookup)
+  if comparison is :equal | :within { @note_keys_compared(state, concerned, other) }
+  @note_test(edit state, concerned, @site(left))
+  @note_test(edit state, other, @site(right))
+  if comparison != :same and not is_bare(left) and not is_bare(right) {
+    compared = if is_lookup { subject } else { subject.or_else(other) }
+    for id in state.reachable([compared]) {
+      bundle = copy state.heap[id].bundle
+      @hand_over(edit state, bundle, @site(test).below("=="), test.source, @frame.function)
     }
-    :logic(parts, stops_at) => {
-      var going: State? = state, stopped: State? = none
-      for part in parts {
-        Split { passed, failed } = @split(going.take() else break, part) catch _ { break }
-        stopped = either_state(stopped, if stops_at { passed } else { failed })
-        going = if stops_at { failed } else { passed }
-      }
+  }
 
-      if stops_at {
-        Split { passed: stopped, failed: going }
-      } else {
-        Split { passed: going, failed: stopped }
-      }
-    }
-    :compare(comparison, left, right) => {
-      subject = @evaluate(edit state, left)
-      other = @evaluate(edit state, right)
-      if comparison is :equal | :within and subject.atoms.any(atom => atom is :any_key(_)) {
-        @note_candidates(state, other)
-      }
+  if is_lookup { return @split_on_entry(state, other, subject, test) }
 
-      looked_in = other.atoms.filter_map(atom => atom.dictionary_id())
-      is_lookup = comparison == :within and not looked_in.is_empty()
+  if comparison == :equal and other.atoms.any(atom => atom is :dictionary(_)) {
+    @note_size(edit state, subject, @site(left), true)
+  }
 
-      // A loop compares every key with a name, which only matters to the key that has it.
-      concerned = subject.atoms.filter(atom => match atom {
-        :key(given) if is_lookup =>
-          looked_in.any(id => state.heap[id].bundle.get(given.alias).may_be_present())
-        :key(_) => for_any(other, each => conditions.compare(comparison, atom, each)).may_pass
-        else => true
-      })
+  is_about_blanks = other.atoms.all(atom => conditions.is_blank(atom))
+  @mark_by_value(
+    @site(left),
+    atom => not is_about_blanks
+      or for_any(other, each => conditions.compare(comparison, atom, each)).may_pass,
+  )
 
-      for atom in concerned {
-        if comparison is :equal | :within and atom is :key(given) { @singled_out.add(given.option) }
-      }
+  var split = @divide(
+    state,
+    left,
+    subject,
+    (value, passes) => conditions.part_where(value, comparison, other, passes),
+  )
+  @take_sides(
+    edit split,
+    @site(left),
+    (_, passes) => conditions.part_where(subject, comparison, other, passes),
+  )
+  @take_sides(edit split, @site(right), (_, _) => other)
+  split
+}
 
-      @note_test(edit state, Value { atoms: concerned }, @site(left))
-      @note_test(edit state, other, @site(right))
-      if comparison != :same and not is_bare(left) and not is_bare(right) {
-        compared = if is_lookup { subject } else { subject.or_else(other) }
-        for id in state.reachable([compared]) {
-          bundle = copy state.heap[id].bundle
-          @hand_over(edit state, bundle, @site(test).below("=="), test.source, @frame.function)
-        }
-      }
-
-      if is_lookup { return @split_on_entry(state, other, subject, test) }
-
-      if comparison == :equal and other.atoms.any(atom => atom is :dictionary(_)) {
-        @note_size(edit state, subject, @site(left), true)
-      }
-
-      is_about_blanks = other.atoms.all(atom => conditions.is_blank(atom))
-      @mark_by_value(
-        @site(left),
-        atom => not is_about_blanks
-          or for_any(other, each => conditions.compare(comparison, atom, each)).may_pass,
+// A loop compares every key with a name, which only matters to the key that has it.
+fn concerned_part(
+  state: State,
+  subject: Value,
+  comparison: Comparison,
+  other: Value,
+  is_lookup: Bool,
+) -> Value {
+  Value {
+    atoms: subject.atoms.filter(atom => match atom {
+      :key(given) if is_lookup => other.atoms.any(
+        each => each.dictionary_id() is some(id)
+          and state.heap[id].bundle.get(given.alias).may_be_present()
       )
+      :key(_) => for_any(other, each => conditions.compare(comparison, atom, each)).may_pass
+      else => true
+    }),
+  }
+}
 
-      var split = @divide(
-        state,
-        left,
-        subject,
-        (value, passes) => conditions.part_where(value, comparison, other, passes),
-      )
-      @take_sides(
-        edit split,
-        @site(left),
-        (_, passes) => conditions.part_where(subject, comparison, other, passes),
-      )
-      @take_sides(edit split, @site(right), (_, _) => other)
-      split
-    }
-    else => {
-      subject = @evaluate_whole(edit state, test)
-      @note_test(edit state, subject, @site(test))
-      @note_size(edit state, subject, @site(test), false)
-      @mark_by_value(@site(test), atom => conditions.truth(atom).may_fail)
-      var split =
-        @divide(copy state, test, subject, (value, passes) => part_with_truth(state, value, passes))
-      @take_sides(edit split, @site(test), (side, passes) => part_with_truth(side, subject, passes))
-      split
-    }
+// Records that the code looks for these names among a bundle's keys.
+fn Tracer.note_keys_compared(edit self, state: State, keys: Value, names: Value) {
+  if keys.atoms.any(atom => atom is :any_key(_)) { @note_candidates(state, names) }
+  for atom in keys.atoms {
+    if atom is :key(given) { @singled_out.add(given.option) }
   }
 }
 
@@ -294,8 +316,8 @@ fn Tracer.divide(
   value: Value,
   part: fn(Value, Bool) -> Value,
 ) -> Split {
-  if part(value, false).atoms.is_empty() { return Split { passed: state, failed: none } }
-  if part(value, true).atoms.is_empty() { return Split { passed: none, failed: state } }
+  if part(value, false).atoms.is_empty() { return one_way(state, true) }
+  if part(value, true).atoms.is_empty() { return one_way(state, false) }
 
   var passed = copy state
   @narrow(edit passed, expr, whole => part(whole, true))

@@ -83,12 +83,7 @@ fn Tracer.take_sides(edit self, edit split: Split, site: Site, part: fn(State, B
   if @watch.detour?.site == site
       and either_state(split.passed, split.failed) is some(state)
       and @detour_from(state, site) is some((path, passes)) {
-    split = if passes {
-      Split { passed: path, failed: none }
-    } else {
-      Split { passed: none, failed: path }
-    }
-
+    split = one_way(path, passes)
     return
   }
 

@@ -30,8 +30,8 @@ import ./project { ClassId, FunctionId, Lookup, Meaning, Project, initializer, o
 import ./route { Detour, Route, Step }
 import ./state { Dictionary, Facts, State, settle }
 import ./syntax {
-  Argument, Arm, Attempt, Call, Constant, Entry, Expr, Filling, Function, Loop, Place, Statement,
-  Target,
+  Argument, Arm, Attempt, Call, Comparison, Constant, Entry, Expr, Filling, Function, Loop, Place,
+  Statement, Target,
 }
 import ./values {
   Atom, Repacking, Given, Side, Value, Wording, by_position, nothing, only, stranger, text_constant,

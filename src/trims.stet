@@ -77,15 +77,16 @@ fn Tracer.evaluate_untrimmed(edit self, edit state: State, trim: Trim, operand: 
 }
 
 // Decides `size <= 0` or `len(color)`, if a trim has left that variable or attribute empty.
-fn Tracer.measure_emptied(edit self, take state: State, test: Expr) -> Bool? fails Raised {
+fn Tracer.measure_emptied(edit self, state: State, test: Expr) -> Bool? fails Raised {
+  if @trace.emptied.atoms.is_empty() { return none }
   (subject, passes) = try measure_in(test)
   if subject.form is not :local(_) | :attribute(_, _) { return none }
-  [:worked_out(:constant(made), basis)] = @evaluate(edit state, subject).atoms else return none
-  if made.is_truthy or not basis.atoms.all(atom => @trace.emptied.atoms.has(atom)) {
-    none
-  } else {
-    passes
-  }
+
+  var trial = copy state
+  [:worked_out(:constant(made), basis)] = @evaluate(edit trial, subject).atoms else return none
+  if made.is_truthy or not basis.atoms.all(atom => @trace.emptied.atoms.has(atom)) { return none }
+  @trace.tests_emptied = true
+  passes
 }
 
 // Returns what a test measures, and whether it passes if that's empty or zero.
