@@ -7,24 +7,6 @@ const max_recursion = 3
 // One call in the code. `name` is how the callee is written, and `source` is the whole call.
 data Calling { site: Site, name: Text, source: Text, has_bundle: Bool = false }
 
-// All that a call's outcome depends on.
-data Context {
-  function: FunctionId,
-  arguments: Arguments,
-  dictionaries: List<Bundle>,
-  key: Text,
-  is_watched: Bool,
-  last_steps: List<Step>,
-}
-
-data Ending { result: Value, last_steps: List<Step> }
-
-fn Context.is_same_call(self, other: Context) -> Bool {
-  @function == other.function
-    and @arguments == other.arguments
-    and @dictionaries == other.dictionaries
-}
-
 // Leaves out the entries that have been removed, which pile up on the way down.
 fn Arguments.values(self) -> List<Value> {
   present = @keywords.entries.filter_map((_, value) => if value.may_be_present() {
@@ -327,108 +309,6 @@ fn Tracer.call_by_name(
   returned = @enter(edit path, id, passed, site) catch _ { return result }
   state = path
   result.or_else(returned)
-}
-
-fn Tracer.enter(
-  edit self,
-  edit state: State,
-  id: FunctionId,
-  arguments: Arguments,
-  site: Site,
-) -> Value fails Raised {
-  passed = arguments.values()
-  has_option = state.carries_option(passed)
-  if has_option or not (is_astray(state) or @has_lost_option(state)) {
-    @trace.calls[site] = (@trace.calls.get(site) else false) or has_option
-  }
-
-  is_watched = @frame.is_watched and not @watch.bystanders.has(site)
-
-  project = @project
-  function = project.function(id)
-  shared = state.reachable(passed).keys()
-  is_on_route = is_watched or has_option
-  context = Context {
-    function: id,
-    arguments,
-    dictionaries: shared.map(each => state.heap[each].bundle),
-    key: @frame.key,
-    is_watched,
-    last_steps: if is_on_route { state.last_steps } else { [] },
-  }
-
-  // A function that shares no dictionary leaves this state as it is, wherever it raises.
-  if shared.is_empty() { @may_raise(state) }
-
-  // The same call again, whether it's finished or still going on, can show nothing new.
-  if @active.any(each => each.is_same_call(context)) { return only(:computed(function.name)) }
-  if @finished.get(id) is some(calls)
-      and calls.first_where(call => call.0 == context) is some(call) {
-    ending = call.1 else fail Raised {}
-    if is_on_route { state.last_steps = ending.last_steps }
-    return ending.result
-  }
-
-  @work += arguments.keywords.entries.size
-  var inner = State {
-    heap: Map.of(shared, each => (each, state.heap[each])),
-    dependencies: shared_dependencies(state.dependencies),
-    last_steps: context.last_steps,
-  }
-
-  @bind(edit inner, id, arguments) catch e {
-    @may_raise(state)
-    fail e
-  }
-
-  @active.push(context)
-  callers: List<Site> = if is_watched { @frame.callers + [site] } else { [] }
-  outer = replace(edit @frame, Frame {
-    function: id,
-    file: id.file,
-    is_assistant: not shared.is_empty(),
-    key: context.key,
-    raised: if shared.is_empty() or @frame.raised is none { none } else { List<State>() },
-    catches_any: @frame.catches_any,
-    is_watched,
-    callers,
-  })
-
-  var ends = @run_block([inner], function.body, Sequel { ending: "return None" })
-  for edit end in ends {
-    @use_places(edit end)
-    @note_return(end, route.end_of(id))
-  }
-
-  var frame = replace(edit @frame, outer)
-  _ = @active.pop()
-  if frame.raised is some(raised) { @may_raise_from(state, raised) }
-
-  var exits = take frame.exits
-
-  for end in take ends { exits.push((end, python_none())) }
-  var after = State {}
-  result = join_exits(edit after, exits) catch e {
-    if shared.is_empty() { @finished.get_or_insert(id, []).push((context, none)) }
-    fail e
-  }
-
-  // Only an assistant's tests can decide what its caller does next.
-  if shared.is_empty() and after.last_steps != context.last_steps {
-    @arrive(edit after, route.end_of(id))
-  }
-
-  if is_on_route { state.last_steps = after.last_steps }
-
-  state.dependencies = shared_dependencies(after.dependencies)
-    .union(state.dependencies.filter(each => each.on is :variable(_)))
-  kept = after.reachable([result] + shared.map(each => only(:dictionary(each))))
-  for each in kept { state.heap[each] = after.heap[each] }
-  if kept.is_empty() {
-    @finished.get_or_insert(id, []).push((context, Ending { result, last_steps: after.last_steps }))
-  }
-
-  result
 }
 
 fn python_none() -> Value {

@@ -66,6 +66,14 @@ fn Tracer.has_lost_option(self, state: State) -> Bool {
     and not state.carries_option(state.variables.values())
 }
 
+// Records a call, and whether it gets the option. One on a path that the option has left is no
+// guide.
+fn Tracer.note_call(edit self, state: State, site: Site, has_option: Bool) {
+  if has_option or not (is_astray(state) or @has_lost_option(state)) {
+    @trace.calls[site] = (@trace.calls.get(site) else false) or has_option
+  }
+}
+
 // Records that a path leaves the test at `site` with this part of what was tested.
 fn Tracer.take_side(edit self, edit state: State, site: Site, passes: Bool, part: Value) {
   if @frame.is_watched {

@@ -1,6 +1,7 @@
 // Walks through one call of a helper without running it, and records what becomes of the options.
 part expressions
 part calls
+part frames
 part positions
 part relays
 part objects
