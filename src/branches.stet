@@ -35,18 +35,18 @@ fn Tracer.run_branch(
   otherwise: [Statement],
   sequel: Sequel,
 ) -> List<State> {
-  outer = @frame.condition
+  outer = @frame.testing.condition
   var ends = List<State>(), untaken: State? = state
   for at, arm in arms {
     before = untaken.take() else break
     Split { passed, failed } = @split_at(before, arm.test, :branch(arms[at..], otherwise, sequel))
-    @frame.condition.has_other_side = arms.size > 1 or not otherwise.is_empty()
+    @frame.testing.condition.has_other_side = arms.size > 1 or not otherwise.is_empty()
     ends += @run_block(listed(passed), arm.body, sequel)
     untaken = failed
   }
 
   ends += @run_block(listed(untaken), otherwise, sequel)
-  @frame.condition = outer
+  @frame.testing.condition = outer
   ends
 }
 
@@ -363,7 +363,7 @@ fn Tracer.narrow(self, edit state: State, expr: Expr, part: fn(Value) -> Value) 
 
 // Evaluates `a if test else b`. With no `sides`, it gives the test's own True or False.
 fn Tracer.choose(edit self, edit state: State, test: Expr, sides: [Expr]) -> Value fails Raised {
-  outer = @frame.condition
+  outer = @frame.testing.condition
   Split { passed, failed } = if sides.is_empty() {
     @split(copy state, test)
   } else {
@@ -388,13 +388,13 @@ fn Tracer.choose(edit self, edit state: State, test: Expr, sides: [Expr]) -> Val
     exits.push((path, value))
   }
 
-  @frame.condition = outer
+  @frame.testing.condition = outer
   join_exits(edit state, exits)
 }
 
 // After `if height == "auto": height = width`, a width is only there if the height asks for it.
 fn Tracer.note_stand_ins(edit self, value: Value) {
-  if not @frame.condition.is_open_on_option or not value.givens().is_empty() { return }
+  if not @frame.testing.condition.is_open_on_option or not value.givens().is_empty() { return }
   for atom in value.atoms {
     if atom is :supplied(name, _) { @trace.stand_ins.add(name) }
   }

@@ -19,7 +19,7 @@ fn Arguments.values(self) -> List<Value> {
 }
 
 fn Tracer.call(edit self, edit state: State, call: Call, expr: Expr) -> Value fails Raised {
-  inputs = @frame.inputs.size
+  inputs = @frame.workings.inputs.size
   marked = @evaluate(edit state, call.callee, is_called: true)
   @note(edit state, marked, @site(call.callee))
   callee = marked.plain()
@@ -212,20 +212,22 @@ fn Tracer.call_unknown(
   may_change: Bool = true,
 ) -> Value {
   // Every option that unknown code is given by keyword is recorded as reaching it.
-  claim if not old @frame.is_raising {
+  claim if not old @frame.exceptions.is_raising {
     is_handed_over(@trace.uses, arguments.keywords, calling.name)
   }
 
   // So is every option in a bundle that's its first argument, as in `render(options)`.
-  claim if not old @frame.is_raising and first_bundle(old state, arguments) is some(bundle) {
+  claim if not old @frame.exceptions.is_raising
+      and first_bundle(old state, arguments) is some(bundle) {
     is_handed_over(@trace.uses, bundle, calling.name)
   }
 
   for at, value in arguments.positional {
-    invariant @frame.is_raising == old @frame.is_raising
+    invariant @frame.exceptions.is_raising == old @frame.exceptions.is_raising
     invariant if at == 0 {
       identical(state.heap, old state.heap)
-    } else if not @frame.is_raising and first_bundle(old state, arguments) is some(bundle) {
+    } else if not @frame.exceptions.is_raising
+        and first_bundle(old state, arguments) is some(bundle) {
       is_handed_over(@trace.uses, bundle, calling.name)
     }
 

@@ -53,9 +53,10 @@ fn Tracer.note_kept_as(edit self, name: Str, expr: Expr, is_chosen: Bool = false
     :logic(parts, true) => for part in parts { @note_kept_as(name, part, is_chosen) }
     else => {
       option = without_underscores(name)
-      is_on_side =
-        is_chosen or (@frame.condition.has_other_side and @frame.reads > @frame.condition.reads)
-      if not @frame.option_names.has(option) {
+      is_on_side = is_chosen
+        or (@frame.testing.condition.has_other_side
+          and @frame.workings.reads > @frame.testing.condition.reads)
+      if not @frame.workings.option_names.has(option) {
         if @frame.is_watched and expr.source.contains(option) {
           @trace.others_converted[expr.source] = option
         }
@@ -75,8 +76,8 @@ fn Tracer.note_reader(edit self, value: Value, expr: Expr) {
   for atom in value.atoms {
     :given(given) = atom else continue
     @trace.route.readers.add(@site(expr))
-    @frame.reads += 1
-    @frame.option_names.extend([
+    @frame.workings.reads += 1
+    @frame.workings.option_names.extend([
       without_underscores(given.option),
       without_underscores(given.alias),
     ])
@@ -86,7 +87,7 @@ fn Tracer.note_reader(edit self, value: Value, expr: Expr) {
 // Returns what a conversion was worked out from, and takes back the uses that it made. If it turns
 // out not to read the option, it keeps its value.
 fn Tracer.evaluate_unconverted(edit self, edit state: State, expr: Expr) -> Value fails Raised {
-  (start, uses) = (@frame.inputs.size, copy @trace.uses)
+  (start, uses) = (@frame.workings.inputs.size, copy @trace.uses)
   value = if @trim_in(expr) is some(trim) {
     operand = @evaluate(edit state, trim.operand)
     if @is_reader(trim.operand) {

@@ -57,7 +57,7 @@ fn Tracer.merge(
   is_in_place: Bool,
   whole: Expr,
 ) -> Value fails Raised {
-  inputs = @frame.inputs.size
+  inputs = @frame.workings.inputs.size
   beneath = @evaluate(edit state, left)
   above = @evaluate(edit state, right)
   if beneath.atoms is [:sequence(_, _) | :view(_, _)]
@@ -367,7 +367,7 @@ fn apply_to_entry(edit bundle: Bundle, method: Str, key: Str, second: Value?) ->
 fn Tracer.any_entry(edit self, edit state: State, id: Int, calling: Calling) -> Value {
   bundle = state.heap[id].bundle
   @hand_over(edit state, bundle, calling.site, calling.source, @frame.function)
-  if @frame.is_raising {
+  if @frame.exceptions.is_raising {
     @note_raised(edit state, only(:dictionary(id)), calling.site)
   }
 

@@ -1,8 +1,17 @@
 part of trace
 
+// What a function is raising, and who's there to catch it.
+data Exceptions {
+  is_raising: Bool = false,     // whether it's an exception that's being evaluated
+  raised: List<State>? = none,  // none unless a handler is waiting
+  catches_any: Bool = false,    // whether one is waiting for more than a KeyError
+}
+
 // Records that an exception may be raised in this state, if there's a handler to tell.
 fn Tracer.may_raise(edit self, state: State) {
-  if edit @frame.raised is some(states) { states = settle(replace(edit states, []) + [state]) }
+  if edit @frame.exceptions.raised is some(states) {
+    states = settle(replace(edit states, []) + [state])
+  }
 }
 
 // The same, for states of a function that was handed some of this state's dictionaries.
@@ -16,7 +25,7 @@ fn Tracer.may_raise_from(edit self, state: State, callee_states: [State]) {
 
 // The same for code that may raise anything but a KeyError, as a sum or an import may.
 fn Tracer.may_fail(edit self, state: State) {
-  if @frame.catches_any { @may_raise(state) }
+  if @frame.exceptions.catches_any { @may_raise(state) }
 }
 
 // Evaluates all that a statement works out or tests, which may fail even if it only looks up a
@@ -34,9 +43,9 @@ fn Tracer.run_attempt(edit self, state: State, attempt: Attempt) -> List<State> 
 
   exits = replace(edit @frame.exits, [])
   jumps = replace(edit @frame.jumps, Jumps {})
-  outer = replace(edit @frame.raised, List<State>())
+  outer = replace(edit @frame.exceptions.raised, List<State>())
   ends = @run_with_handlers(state, attempt)
-  raised = replace(edit @frame.raised, outer) else panic("the body leaves it as a list")
+  raised = replace(edit @frame.exceptions.raised, outer) else panic("the body leaves it as a list")
   Jumps { stopped, skipped } = replace(edit @frame.jumps, jumps)
 
   for (path, value) in replace(edit @frame.exits, exits) {
@@ -51,12 +60,13 @@ fn Tracer.run_attempt(edit self, state: State, attempt: Attempt) -> List<State> 
 
 // Any handler may catch any exception, as the kinds aren't told apart.
 fn Tracer.run_with_handlers(edit self, state: State, attempt: Attempt) -> List<State> {
-  (lookups, catches_any) = (@lookups_made, @frame.catches_any)
-  outer = replace(edit @frame.raised, List<State>())
-  if not attempt.is_only_for_missing_keys { @frame.catches_any = true }
+  (lookups, catches_any) = (@lookups_made, @frame.exceptions.catches_any)
+  outer = replace(edit @frame.exceptions.raised, List<State>())
+  if not attempt.is_only_for_missing_keys { @frame.exceptions.catches_any = true }
   finished = @run_block([state], attempt.body)
-  @frame.catches_any = catches_any
-  var raised = replace(edit @frame.raised, outer) else panic("the body leaves it as a list")
+  @frame.exceptions.catches_any = catches_any
+  var raised =
+    replace(edit @frame.exceptions.raised, outer) else panic("the body leaves it as a list")
 
   // If nothing in the body is ever known to raise, its handler is still there for a reason.
   if raised.is_empty() and @lookups_made == lookups and not attempt.is_only_for_missing_keys {
@@ -81,7 +91,7 @@ fn Tracer.may_miss(edit self, edit state: State, id: Int, key: Value, lookup: Si
   is_guarded = state.last_steps.any(step => @trace.route.stored.has(step.site))
   @pass_by(edit state, entry, site)
   if @detour_from(state, site) is some((path, _)) { @may_raise(path) }
-  if not entry.may_be_absent() or (@frame.raised is none and not is_guarded) { return }
+  if not entry.may_be_absent() or (@frame.exceptions.raised is none and not is_guarded) { return }
 
   var missing = copy state
   missing.heap[id].bundle.put(name, only(:absent))

@@ -6,7 +6,7 @@ fn Tracer.evaluate(edit self, edit state: State, expr: Expr, is_called: Bool = f
     return @evaluate_unconverted(edit state, expr)
   }
 
-  start = @frame.inputs.size
+  start = @frame.workings.inputs.size
   value = @evaluate_stored(edit state, expr, is_called)
   @note_reader(value, expr)
   if not @watch.wants_marks() { return value }
@@ -78,7 +78,7 @@ fn Tracer.evaluate_afresh(edit self, edit state: State, expr: Expr, is_called: B
 // that of a bundle's leftovers.
 fn Tracer.evaluate_named(edit self, edit state: State, expr: Expr) -> Value fails Raised {
   value = @evaluate(edit state, expr)
-  if @frame.is_raising {
+  if @frame.exceptions.is_raising {
     @note_items(edit state, value, @site(expr), :used, @frame.function)
   }
 
@@ -94,7 +94,7 @@ fn Tracer.opaque(
   whole: Expr,
   may_change: Bool,
 ) -> Value fails Raised {
-  inputs = @frame.inputs.size
+  inputs = @frame.workings.inputs.size
   var pieces = List<Piece?>()
   for part in parts {
     value = @evaluate(edit state, part)

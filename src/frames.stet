@@ -3,6 +3,25 @@ part of trace
 // Goes into a function that's called, and comes back. Only the dictionaries that it can reach from
 // its arguments go with it, and those are said to be shared.
 
+// What's known of the function that's being traced, on all of its paths.
+type Frame {
+  function: FunctionId,
+  file: Size,
+  // A function that's handed a dictionary works for its caller, so what it returns isn't used yet.
+  is_assistant: Bool = false,
+  is_watched: Bool = false,
+  callers: List<Site> = [],  // the calls that led here, if it's watched
+  // Each of these is one part's own record, and is declared there.
+  turn: Turn = Turn {},
+  testing: Testing = Testing {},
+  workings: Workings = Workings {},
+  exceptions: Exceptions = Exceptions {},
+  owners: Map<Int, ClassId?> = Map(),  // the class of the first object to have each attribute read
+  // The paths that have left early, by `return`, or by `break` or `continue`.
+  exits: List<(State, Value)> = [],
+  jumps: Jumps = Jumps {},
+}
+
 // All that a call's outcome depends on.
 data Context {
   function: FunctionId,
@@ -39,7 +58,7 @@ fn Tracer.enter(
     function: id,
     arguments,
     dictionaries: shared.map(each => state.heap[each].bundle),
-    key: @frame.key,
+    key: @frame.turn.key,
     is_watched,
     last_steps: if is_on_route { state.last_steps } else { [] },
   }
@@ -119,9 +138,15 @@ fn Tracer.run_function(
     is_assistant,
     is_watched: context.is_watched,
     callers,
-    key: context.key,
-    raised: if is_assistant and @frame.raised is not none { List<State>() } else { none },
-    catches_any: @frame.catches_any,
+    turn: Turn { key: context.key },
+    exceptions: Exceptions {
+      raised: if is_assistant and @frame.exceptions.raised is not none {
+        List<State>()
+      } else {
+        none
+      },
+      catches_any: @frame.exceptions.catches_any,
+    },
   })
 
   var ends = @run_block([start], project.function(id).body, Sequel { ending: "return None" })
@@ -132,7 +157,7 @@ fn Tracer.run_function(
 
   var frame = replace(edit @frame, outer)
   _ = @active.pop()
-  if frame.raised is some(raised) { @may_raise_from(caller, raised) }
+  if frame.exceptions.raised is some(raised) { @may_raise_from(caller, raised) }
 
   var exits = take frame.exits
   for end in take ends { exits.push((end, python_none())) }

@@ -9,7 +9,7 @@ data Piece { names: List<Constant>, is_tuple: Bool }
 // one has read the option since, its default is there, and a given one wouldn't be known.
 fn Tracer.joined(self, whole: Expr, pieces: [Piece?], inputs: Size) -> Value? {
   joining = try whole.joining
-  if @frame.inputs.size > inputs { return none }
+  if @frame.workings.inputs.size > inputs { return none }
 
   var names = List<Constant>()
   for piece in pieces { names += (try piece).names }

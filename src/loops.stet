@@ -5,6 +5,13 @@ part of trace
 data Pass { item: Value, key: Text? = none, entry: Value? = none, how_often: HowOften }
 type HowOften = not_at_all | once | at_most_once | any_number
 
+// Where the loops around some code have got to.
+data Turn {
+  key: Text = "",            // the entries that they're on
+  entry: Text? = none,       // the innermost of those, if its loop is over a dictionary
+  visits: List<Visit> = [],  // those of the entries that hold an option
+}
+
 // The states that have left the innermost loop's body early.
 data Jumps { stopped: List<State> = [], skipped: List<State> = [] }
 
@@ -18,13 +25,13 @@ fn Tracer.run_over(edit self, take state: State, each: Loop, over: Value) -> Lis
   outer = replace(edit @frame.jumps, Jumps {})
 
   outside = variables_outside(state, each)
-  outer_visits = @frame.visits.size
+  outer_visits = @frame.turn.visits.size
   var states: List<State> = [state]
   for pass in passes {
     if @work > max_work { break }
     if (pass.key, pass.entry) is (some(key), some(entry)) {
       site = @site(each.over).below(key).below("+")
-      @frame.visits += entry.givens().map(given => Visit { given, site, outside })
+      @frame.turn.visits += entry.givens().map(given => Visit { given, site, outside })
     }
 
     missed = @look_for_entry(edit states, each, pass)
@@ -35,7 +42,7 @@ fn Tracer.run_over(edit self, take state: State, each: Loop, over: Value) -> Lis
       :any_number => @until_settled(states, (tracer, before) => tracer.run_pass(before, each, pass))
     }
 
-    @frame.visits.truncate(outer_visits)
+    @frame.turn.visits.truncate(outer_visits)
   }
 
   for edit end in states { use_up(edit end, over) }
@@ -73,13 +80,13 @@ fn Tracer.look_for_entry(
 }
 
 fn Tracer.run_pass(edit self, states: [State], each: Loop, pass: Pass) -> List<State> {
-  outer_key = copy @frame.key
-  outer_entry = copy @frame.entry
-  if pass.key is some(key) { @frame.key.add("/{key}") }
+  outer_key = copy @frame.turn.key
+  outer_entry = copy @frame.turn.entry
+  if pass.key is some(key) { @frame.turn.key.add("/{key}") }
   if pass.entry is not none {
-    @frame.entry = pass.key
+    @frame.turn.entry = pass.key
   } else if pass.item.text() is not none {
-    @frame.entry = none
+    @frame.turn.entry = none
   }
 
   var started = List<State>()
@@ -91,8 +98,8 @@ fn Tracer.run_pass(edit self, states: [State], each: Loop, pass: Pass) -> List<S
   }
 
   ends = @run_body(started, each.body)
-  @frame.key = outer_key
-  @frame.entry = outer_entry
+  @frame.turn.key = outer_key
+  @frame.turn.entry = outer_entry
   ends
 }
 

@@ -143,7 +143,7 @@ fn Tracer.call_member(
 ) -> Value fails Raised {
   // Every option that's given by keyword to a method that can't be followed is recorded as reaching
   // it.
-  claim if not old @frame.is_raising and (old @project).find(lookup) is :unknown(code) {
+  claim if not old @frame.exceptions.is_raising and (old @project).find(lookup) is :unknown(code) {
     succeeds and is_handed_over(@trace.uses, (old arguments).keywords, code)
   }
 

@@ -12,7 +12,7 @@ pub type When = stored | overwritten | left
 // Returns the site at which a place is used when its function ends.
 fn Tracer.site_of(self, place: Place) -> Site {
   call = @active.last() else panic("only a function has places")
-  key = if place.is_per_turn { @frame.key[..] } else { call.key[..] }
+  key = if place.is_per_turn { @frame.turn.key[..] } else { call.key[..] }
   Site { function: @frame.function, node: :code(place.id), key }
 }
 
@@ -72,7 +72,7 @@ fn Tracer.keep(edit self, edit state: State, place: Site, value: Value, node: In
   // The route goes on from the step before, so that it's plain which test replaced the value.
   if givens.is_empty() and state.places.get(place) is some(earlier) {
     steps = copy state.last_steps
-    @use_place(edit state, earlier, place.below("{node}{@frame.key}"), place, :overwritten)
+    @use_place(edit state, earlier, place.below("{node}{@frame.turn.key}"), place, :overwritten)
     state.last_steps = steps
   }
 

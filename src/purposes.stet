@@ -19,6 +19,13 @@ type Fork = branch([Arm], [Statement], read Sequel) | choice([Expr])
 // `if size` does with 0, and doesn't just ask whether there's something there.
 data Test { use: Use, is_by_value: Bool = false }
 
+// A function's tests.
+data Testing {
+  waiting: List<Test>? = none,             // none unless it's a test that's being evaluated
+  answers: Map<Text, List<Test>> = Map(),  // the tests whose answer each variable may hold
+  condition: Condition = Condition {},     // the innermost one around this code
+}
+
 type Purpose =
   | decides
   | hands_on
@@ -27,15 +34,15 @@ type Purpose =
 
 // Splits on a test, and records it as a use of the options that it doesn't just hand on.
 fn Tracer.split_at(edit self, take state: State, test: Expr, fork: Fork) -> Split {
-  outer = replace(edit @frame.waiting, List<Test>())
-  inputs = @frame.inputs.size
+  outer = replace(edit @frame.testing.waiting, List<Test>())
+  inputs = @frame.workings.inputs.size
   split = @split(state, test) catch _ { Split { passed: none, failed: none } }
-  tests = replace(edit @frame.waiting, outer) else panic("a split leaves it as a list")
-  @frame.condition = Condition {
+  tests = replace(edit @frame.testing.waiting, outer) else panic("a split leaves it as a list")
+  @frame.testing.condition = Condition {
     is_open_on_option: split.passed is not none
       and split.failed is not none
-      and @frame.inputs.size > inputs,
-    reads: @frame.reads,
+      and @frame.workings.inputs.size > inputs,
+    reads: @frame.workings.reads,
   }
 
   for each in tests {
@@ -55,7 +62,7 @@ fn Tracer.purpose(edit self, test: Test, whole: Expr, split: Split, fork: Fork) 
   if test.use.manner == :counted and may_refuse(fork) { return :refuses }
 
   given = test.use.given
-  is_on_own_entry = given.alias == @frame.entry
+  is_on_own_entry = given.alias == @frame.turn.entry
   passes = split.failed is none
   var taken = Outliner(state, given.option, test.use.manner == :counted)
   taken.conversions = @watch.conversions.filter_map(
@@ -126,16 +133,19 @@ fn only_skips(fork: Fork) -> Bool {
 // Evaluates `is_given = size is not None`, whose tests only count where the variable is read.
 fn Tracer.keep_answer(edit self, edit state: State, variable: Str, test: Expr) -> Value
     fails Raised {
-  outer = replace(edit @frame.waiting, List<Test>())
+  outer = replace(edit @frame.testing.waiting, List<Test>())
   answer = @evaluate(edit state, test) catch _ { nothing() }
-  tests = replace(edit @frame.waiting, outer) else panic("evaluating leaves it as a list")
-  for each in tests { @frame.answers.get_or_insert(variable, []).push_unique(each) }
+  tests = replace(edit @frame.testing.waiting, outer) else panic("evaluating leaves it as a list")
+  for each in tests {
+    @frame.testing.answers.get_or_insert(variable, []).push_unique(each)
+  }
+
   if answer.atoms.is_empty() { fail Raised {} }
   answer
 }
 
 fn Tracer.read_answer(edit self, variable: Str) {
-  if @frame.answers.get(variable) is some(tests) {
+  if @frame.testing.answers.get(variable) is some(tests) {
     for test in copy tests { @record_test(test) }
   }
 }
@@ -146,12 +156,16 @@ fn is_question(expr: Expr) -> Bool {
 }
 
 fn Tracer.record_test(edit self, take test: Test) {
-  if edit @frame.waiting is some(tests) { tests.push(test) } else { @trace.uses.add(test.use) }
+  if edit @frame.testing.waiting is some(tests) {
+    tests.push(test)
+  } else {
+    @trace.uses.add(test.use)
+  }
 }
 
 // Marks the waiting tests at this site that `picks_out` the value that the page wrote.
 fn Tracer.mark_by_value(edit self, site: Site, picks_out: fn(Atom) -> Bool) {
-  if edit @frame.waiting is some(tests) {
+  if edit @frame.testing.waiting is some(tests) {
     for edit test in tests {
       literal = test.use.given.literal else continue
       if test.use.site == site and picks_out(:constant(literal)) { test.is_by_value = true }

@@ -2,7 +2,7 @@ part of trace
 
 // Whether this is one of the option's sites. `value` is what's there now.
 fn Tracer.is_on_route(self, site: Site, value: Value) -> Bool {
-  if not @watch.wants_route or @frame.is_raising { return false }
+  if not @watch.wants_route or @frame.exceptions.is_raising { return false }
   value.atoms.any(atom => atom is :given(_)) or (@frame.is_watched and @watch.sites.has(site))
 }
 

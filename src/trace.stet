@@ -136,32 +136,6 @@ type Raised {}
 pub data TooTangled {}
 const max_work = 1_000_000
 
-type Frame {
-  function: FunctionId,
-  file: Size,
-  // A function that's handed a dictionary works for its caller, so what it returns isn't used yet.
-  is_assistant: Bool = false,
-  is_watched: Bool = false,
-  callers: List<Site> = [],  // the calls that led here, if it's watched
-  key: Text = "",  // the entries that the loops around this code are on
-  entry: Text? = none,  // the innermost of those, if its loop is over a dictionary
-  visits: List<Visit> = [],  // those of the entries that hold an option
-  is_raising: Bool = false,  // whether it's an exception that's being evaluated
-  waiting: List<Test>? = none,  // none unless it's a test that's being evaluated
-  answers: Map<Text, List<Test>> = Map(),  // the tests whose answer each variable may hold
-  owners: Map<Int, ClassId?> = Map(),  // the class of the first object to have each attribute read
-  inputs: List<Input> = [],
-  reads: Int = 0,                        // counts the reads of the option
-  option_names: Set<Text> = Set(),       // those that it had there
-  condition: Condition = Condition {},   // the innermost one around this code
-  readings: Map<Text, Value> = Map(),    // what has been in the option's place, by how it was read
-  attributes: Map<Text, Value> = Map(),  // the basis of what was last stored in each
-  exits: List<(State, Value)> = [],
-  jumps: Jumps = Jumps {},
-  raised: List<State>? = none,  // none unless a handler is waiting
-  catches_any: Bool = false,    // whether one is waiting for more than a KeyError
-}
-
 type Tracer {
   project: read Project,
   watch: read Watch,
@@ -224,7 +198,7 @@ fn run_once(project: Project, helper: Helper, arguments: Arguments, watch: Watch
 }
 
 fn Tracer.site(self, expr: Expr) -> Site {
-  Site { function: @frame.function, node: :code(expr.id), key: @frame.key }
+  Site { function: @frame.function, node: :code(expr.id), key: @frame.turn.key }
 }
 
 fn Site.below(self, key: Str) -> Site { Site { ..self, key: "{@key}/{key}" } }
@@ -305,12 +279,12 @@ fn Tracer.run_statement(
       return []
     }
     :throw(parts) => {
-      @frame.is_raising = true
+      @frame.exceptions.is_raising = true
       for part in parts {
         _ = @evaluate_named(edit state, part) catch _ { break }
       }
 
-      @frame.is_raising = false
+      @frame.exceptions.is_raising = false
       @may_raise(state)
       fail Raised {}
     }
@@ -404,7 +378,7 @@ fn Tracer.assign(
     :attribute(whole) => {
       _ = @evaluate(edit state, whole)
       if @watch.wants_marks() {
-        @frame.attributes[@spelling_of(whole)] = @basis_at(state, value, origin)
+        @frame.workings.attributes[@spelling_of(whole)] = @basis_at(state, value, origin)
       }
 
       @release(edit state, value, @site(whole), "an attribute or a global")
@@ -437,9 +411,10 @@ fn Tracer.note(
   manner: Manner = :used,
   user: FunctionId? = none,
 ) {
-  claim @frame.is_raising == old @frame.is_raising and identical(state.heap, old state.heap)
+  claim @frame.exceptions.is_raising == old @frame.exceptions.is_raising
+    and identical(state.heap, old state.heap)
   claim every use in old @trace.uses { @trace.uses.has(use) }
-  claim if not @frame.is_raising and manner is :used | :handed_to(_) {
+  claim if not @frame.exceptions.is_raising and manner is :used | :handed_to(_) {
     every atom in value.atoms {
       if atom is :given(given) { has_use(@trace.uses, given, manner) }
     }
@@ -451,8 +426,8 @@ fn Tracer.note(
     // Naming leftovers in an error doesn't make them options, but an option may be the message.
     is_leftover = atom is :key(_)
       or (manner is :handed_to(_) and not @trace.spreads.has((site.function, site.node)))
-    if @frame.is_raising and is_leftover { continue }
-    how = if @frame.is_raising and manner == :used { Manner.tested } else { manner }
+    if @frame.exceptions.is_raising and is_leftover { continue }
+    how = if @frame.exceptions.is_raising and manner == :used { Manner.tested } else { manner }
 
     is_of_key = atom is :key(_)
     place = if is_of_key { key_site(site) } else { site }
@@ -462,7 +437,7 @@ fn Tracer.note(
       site: place,
       manner: how,
       is_of_key,
-      is_in_test: @frame.waiting is not none,
+      is_in_test: @frame.testing.waiting is not none,
     }
 
     if manner is :tested | :counted { @record_test(Test { use }) } else { @trace.uses.add(use) }
@@ -493,16 +468,16 @@ fn Tracer.release(
   receiver: Str,
   may_change: Bool = true,
 ) {
-  claim @frame.is_raising == old @frame.is_raising
+  claim @frame.exceptions.is_raising == old @frame.exceptions.is_raising
   claim every use in old @trace.uses { @trace.uses.has(use) }
-  claim if not @frame.is_raising
+  claim if not @frame.exceptions.is_raising
       and value.atoms is [:dictionary(id)]
       and (old state.heap).get(id) is some(held) {
     is_handed_over(@trace.uses, held.bundle, receiver)
   }
 
   @note_items(edit state, value, site, :used, @frame.function)
-  if @frame.is_raising { @note_raised(edit state, value, site) }
+  if @frame.exceptions.is_raising { @note_raised(edit state, value, site) }
   if may_change {
     @note(edit state, keys_of_pairs(value), site, :handed_to(receiver))
   }
@@ -515,7 +490,7 @@ fn Tracer.release(
   }
 
   for id in ids {
-    invariant if not @frame.is_raising
+    invariant if not @frame.exceptions.is_raising
         and value.atoms is [:dictionary(top)]
         and (old state.heap).get(top) is some(held) {
       if _rest.has(top) {
@@ -554,9 +529,10 @@ fn Tracer.hand_over(
   receiver: Str,
   user: FunctionId,
 ) {
-  claim @frame.is_raising == old @frame.is_raising and identical(state.heap, old state.heap)
+  claim @frame.exceptions.is_raising == old @frame.exceptions.is_raising
+    and identical(state.heap, old state.heap)
   claim every use in old @trace.uses { @trace.uses.has(use) }
-  claim if not @frame.is_raising { is_handed_over(@trace.uses, bundle, receiver) }
+  claim if not @frame.exceptions.is_raising { is_handed_over(@trace.uses, bundle, receiver) }
 
   for key, entry in bundle.entries {
     @note_items(edit state, entry, site.below(key), :handed_to(receiver), user)
@@ -577,9 +553,10 @@ fn Tracer.note_items(
   manner: Manner,
   user: FunctionId,
 ) {
-  claim @frame.is_raising == old @frame.is_raising and identical(state.heap, old state.heap)
+  claim @frame.exceptions.is_raising == old @frame.exceptions.is_raising
+    and identical(state.heap, old state.heap)
   claim every use in old @trace.uses { @trace.uses.has(use) }
-  claim if not @frame.is_raising and manner is :used | :handed_to(_) {
+  claim if not @frame.exceptions.is_raising and manner is :used | :handed_to(_) {
     every atom in value.atoms {
       if atom is :given(given) { has_use(@trace.uses, given, manner) }
     }

@@ -36,7 +36,7 @@ fn Tracer.trim_in(self, expr: Expr) -> Trim? {
 
 // Takes the option's trims in this expression for conversions, if it's kept under this name.
 fn Tracer.note_trims_as(edit self, name: Str, expr: Expr) {
-  if @frame.option_names.has(without_underscores(name)) { _ = @note_trims(expr) }
+  if @frame.workings.option_names.has(without_underscores(name)) { _ = @note_trims(expr) }
 }
 
 // Returns whether the expression may give the option, as it is or trimmed.

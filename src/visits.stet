@@ -24,14 +24,14 @@ fn binds(target: Target, name: Str) -> Bool {
 fn Tracer.run_first(edit self, take state: State, block: [Statement], sequel: Sequel) -> List<State>
     fails Raised {
   statement = block[0]
-  if @frame.visits.is_empty()
+  if @frame.turn.visits.is_empty()
       or statement is not :evaluate(_) | :assign(_, _) | :delete(_, _) | :leave(_) | :stop {
     return @run_statement(state, statement, block[1..], sequel)
   }
 
   (uses, calls) = (@history.size, @calls_made)
   ends = @run_statement(copy state, statement, block[1..], sequel)
-  for visit in copy @frame.visits {
+  for visit in copy @frame.turn.visits {
     option = visit.given.option
     if @history[uses..].any(given => given.option == option) { continue }
 

@@ -8,6 +8,15 @@ part of trace
 // from it.
 data Input { node: Int, basis: Value }
 
+// How a function has read the option so far, and what it has worked out from it.
+data Workings {
+  inputs: List<Input> = [],
+  reads: Int = 0,                        // counts the reads of the option
+  option_names: Set<Text> = Set(),       // those that it had there
+  readings: Map<Text, Value> = Map(),    // what has been in the option's place, by how it was read
+  attributes: Map<Text, Value> = Map(),  // the basis of what was last stored in each
+}
+
 fn Watch.wants_marks(self) -> Bool { not @readers.is_empty() or not @conversions.is_empty() }
 
 // Returns an expression's value with its marks. The frame's inputs from `start` on are its parts.
@@ -19,7 +28,7 @@ fn Tracer.mark_result(
   start: Size,
   is_option: Bool,
 ) -> Value {
-  parts = @frame.inputs.split_off(start)
+  parts = @frame.workings.inputs.split_off(start)
   var basis = nothing()
   for part in parts {
     if @depends_on(state, expr, part, is_option) { basis.include(part.basis) }
@@ -27,16 +36,20 @@ fn Tracer.mark_result(
 
   result = state.mark(value, basis)
   if is_option {
-    @frame.readings.get_or_insert(@spelling_of(expr), nothing()).include(value)
+    @frame.workings.readings.get_or_insert(@spelling_of(expr), nothing()).include(value)
     state.keep_as_written(result)
   }
 
   var own = if is_option { state.as_written(result).present() } else { state.basis_of(result) }
-  if expr.form is :attribute(_, _) and @frame.attributes.get(@spelling_of(expr)) is some(stored) {
+  if expr.form is :attribute(_, _)
+      and @frame.workings.attributes.get(@spelling_of(expr)) is some(stored) {
     own.include(stored)
   }
 
-  if not own.atoms.is_empty() { @frame.inputs.push(Input { node: expr.id, basis: own }) }
+  if not own.atoms.is_empty() {
+    @frame.workings.inputs.push(Input { node: expr.id, basis: own })
+  }
+
   result
 }
 
@@ -44,7 +57,7 @@ fn Tracer.mark_result(
 // it, as in `if not css: css += "plain"`, it's enough to read the same value in the same words.
 fn Tracer.reads_option(self, value: Value, expr: Expr) -> Bool {
   @is_reader(expr)
-    or (@frame.readings.get(@spelling_of(expr)) is some(earlier)
+    or (@frame.workings.readings.get(@spelling_of(expr)) is some(earlier)
       and value.atoms.all(atom => earlier.atoms.any(each => is_same_source(each, atom))))
 }
 
@@ -58,7 +71,7 @@ fn Tracer.is_reader(self, expr: Expr) -> Bool {
   @trace.route.readers.has(site) or (@frame.is_watched and @watch.readers.has(site))
 }
 
-fn Tracer.spelling_of(self, expr: Expr) -> Text { "{expr.source}{@frame.key}" }
+fn Tracer.spelling_of(self, expr: Expr) -> Text { "{expr.source}{@frame.turn.key}" }
 
 // Whether an expression works its value out from this part, and doesn't just choose by it.
 fn Tracer.depends_on(self, state: State, whole: Expr, part: Input, is_option: Bool) -> Bool {
@@ -91,7 +104,7 @@ fn Tracer.basis_at(self, state: State, value: Value, expr: Expr) -> Value {
 
 // After `parts.append(css)`, the list is worked out from css too. `expr` has just been evaluated.
 fn Tracer.mark_filled(self, edit state: State, expr: Expr) {
-  input = @frame.inputs.last() else return
+  input = @frame.workings.inputs.last() else return
   :call(call) = expr.form else return
   :attribute(owner, "add" | "append" | "extend" | "insert" | "update") =
     call.callee.form else return
