@@ -246,7 +246,7 @@ fn Tracer.note_candidates(edit self, state: State, names: Value) {
     match atom {
       :sequence(items, _) => for item in items { @note_candidates(state, item) }
       :dictionary(id) | :view(id, _) => @note_keys(state.heap[id].bundle)
-      else => if atom.text() is some(name) { @trace.names.add(name) }
+      else => if atom.text() is some(name) { @trace.keys.names.add(name) }
     }
   }
 }
@@ -264,7 +264,7 @@ fn Tracer.split_on_entry(
     return Split { passed: copy state, failed: state }
   }
 
-  if state.heap[id].bundle.is_open() { @trace.names.add(name) }
+  if state.heap[id].bundle.is_open() { @trace.keys.names.add(name) }
   entry = state.heap[id].bundle.get(name)
   @note_test(edit state, entry, @site(test))
 
@@ -392,11 +392,17 @@ fn Tracer.choose(edit self, edit state: State, test: Expr, sides: [Expr]) -> Val
   join_exits(edit state, exits)
 }
 
+// What tells whether another option wins over this one, which rivals.stet decides.
+pub data Rivals {
+  stand_ins: Set<Text> = Set(),        // the other options that are picked by a test of this one
+  converted: Map<Text, Text> = Map(),  // by its code, the other option that each conversion is of
+}
+
 // After `if height == "auto": height = width`, a width is only there if the height asks for it.
 fn Tracer.note_stand_ins(edit self, value: Value) {
   if not @frame.testing.condition.is_open_on_option or not value.givens().is_empty() { return }
   for atom in value.atoms {
-    if atom is :supplied(name, _) { @trace.stand_ins.add(name) }
+    if atom is :supplied(name, _) { @trace.rivals.stand_ins.add(name) }
   }
 }
 

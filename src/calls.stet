@@ -323,7 +323,7 @@ fn Tracer.note_parameters(edit self, function: Function, rest: Bundle) {
     if at == 0 and (receiver_count(function) == 1 or @receivers.has(parameter.name)) {
       @receivers.add(parameter.name)
     } else if parameter.by_name and @watch.wants_names and rest.is_open() {
-      @trace.names.add(parameter.name)
+      @trace.keys.names.add(parameter.name)
     }
   }
 

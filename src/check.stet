@@ -76,7 +76,7 @@ fn is_near_miss(list: Listing, name: Str, probe: Trace) -> Bool {
 
   not probe.uses.is_empty()
     and probe.uses.all(use => use.manner == :counted)
-    and not probe.copied_keys.has(name)
+    and not probe.keys.copied.has(name)
     and not list.mentions(name)
     and not list.is_incomplete()
     and nearest_option(list, name) is not none
@@ -106,7 +106,7 @@ spec fn Checker.uses_all(self, call: PageCall, names: [Text]) -> Bool {
 // Whether no argument that it gives by position is traced to a clash.
 spec fn Checker.takes_positions(self, call: PageCall, names: [Text]) -> Bool {
   if @trace_positions(arguments_with(call, names)) is some(traced) {
-    traced.position_clashes.is_empty()
+    traced.positions.clashes.is_empty()
   } else {
     true
   }
@@ -165,7 +165,7 @@ pub fn Checker.check(edit self, call: PageCall) -> List<Finding> {
   if count > 0 and not @may_clash.has(count) {
     positional = List.filled(count, only(values.anything()))
     traced = @trace_positions(Arguments { positional, keywords: Bundle.open() })
-    @may_clash[count] = traced?.position_clashes.is_empty() == false
+    @may_clash[count] = traced?.positions.clashes.is_empty() == false
   }
 
   flaws = @flaws(call)
@@ -275,12 +275,12 @@ fn Checker.position_flaws(self, call: PageCall, options: [Text]) -> List<(Text, 
   traced = @trace_positions(arguments_with(call, options)) else return []
 
   // A clash may be avoided by a test such as `len(args) < 2`, or by a partial's later arguments.
-  may_avoid = traced.inspects_positions or call.arguments.more is not none
+  may_avoid = traced.positions.are_inspected or call.arguments.more is not none
   if may_avoid and (traced.returns or traced.clashes.any(each => each.option != by_position)) {
     return []
   }
 
-  firsts = traced.position_clashes.keys().group_by(clash => copy clash.option)
+  firsts = traced.positions.clashes.keys().group_by(clash => copy clash.option)
   firsts.map(
     (option, all) => (copy option, Flaw.clash(all[0].caller, all[0].callee, not traced.returns))
   )
@@ -384,9 +384,10 @@ fn Checker.fatal_flaw(self, name: Str, call: PageCall, options: [Text], traced: 
 
   // The helper raises an exception of its own, which may or may not be about this option.
   if @prober.fate(@probes[name]) == :refused { return :untaken(true) }
-  is_left_over = traced.leftovers.has(name)
-  kept =
-    options.filter(other => other != name and not (is_left_over and traced.leftovers.has(other)))
+  is_left_over = traced.keys.leftovers.has(name)
+  kept = options.filter(
+    other => other != name and not (is_left_over and traced.keys.leftovers.has(other))
+  )
   without = arguments_with(call, kept)
   if (is_left_over or not is_used)
       and trace.run(@project, call.callee, without, @prober.watch()).returns {

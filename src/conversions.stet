@@ -58,7 +58,7 @@ fn Tracer.note_kept_as(edit self, name: Str, expr: Expr, is_chosen: Bool = false
           and @frame.workings.reads > @frame.testing.condition.reads)
       if not @frame.workings.option_names.has(option) {
         if @frame.is_watched and expr.source.contains(option) {
-          @trace.others_converted[expr.source] = option
+          @trace.rivals.converted[expr.source] = option
         }
       } else if is_on_side and not @is_reader(expr) {
         @trace.route.conversions.add(@site(expr))

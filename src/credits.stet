@@ -188,7 +188,7 @@ type Replacements = Map<Step, List<Site>>
 fn replacements_before(uses: [Site], supplied: Trace, omitted: Trace) -> Replacements {
   var replacements = Replacements()
   for site in supplied.route.leading_to(uses) {
-    seen = omitted.seen.get(site) else continue
+    seen = omitted.seen.by_site.get(site) else continue
     for step in omitted.route.before.get(site) else continue {
       atom = step.tested else continue
       if not seen.atoms.has(atom) { replacements.get_or_insert(step, []).push(site) }
@@ -488,7 +488,7 @@ table rank(default: Default) -> Int {
 
 spec fn were_seen(omitted: Trace, value: Value) -> Bool {
   every atom in value.atoms {
-    any _, seen in omitted.seen { seen.atoms.has(atom) }
+    any _, seen in omitted.seen.by_site { seen.atoms.has(atom) }
   }
 }
 

@@ -1,5 +1,12 @@
 part of trace
 
+// What a trace finds out about the keys of its dictionaries.
+pub data KeyNotes {
+  names: Set<Text> = Set(),      // those that the code looks for, or sets, in an open bundle
+  leftovers: Set<Text> = Set(),  // the options that are still in a bundle when it's checked for any
+  copied: Set<Text> = Set(),     // those whose name is put in a dictionary without their value
+}
+
 fn Tracer.allocate(edit self, edit state: State, take bundle: Bundle) -> Value {
   @dictionaries_made += 1
   state.heap[@dictionaries_made] = Dictionary { bundle, maker: @frame.function }
@@ -282,7 +289,7 @@ fn Tracer.call_with_key(
 fn Tracer.note_copied_keys(edit self, key: Value, stored: Value) {
   for atom in key.atoms {
     if atom is :key(given) and not has_given(stored, given.option) {
-      @trace.copied_keys.add(given.option)
+      @trace.keys.copied.add(given.option)
     }
   }
 }

@@ -145,7 +145,7 @@ fn Tracer.without_leftovers(self, entry: Value, dictionary: Dictionary) -> Value
     atoms: entry.atoms.filter_map(atom => match atom {
       :given(given) => {
         // A wrapper may pass an option by name that's a leftover to the function beneath.
-        is_refused = dictionary.is_catch_all and @trace.leftovers.has(given.option)
+        is_refused = dictionary.is_catch_all and @trace.keys.leftovers.has(given.option)
         if is_refused or not @singled_out.has(given.option) { return none }
         alias = @earlier_names.get((dictionary.maker, given)) else given.alias
         Atom.given(Given { ..given, alias })

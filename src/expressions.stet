@@ -18,7 +18,7 @@ fn Tracer.evaluate_stored(edit self, edit state: State, expr: Expr, is_called: B
     fails Raised {
   value = @evaluate_afresh(edit state, expr, is_called)
   place = @place_read_by(state, expr) else return value
-  if expr.recall?.may_have_changed == true { @trace.trusts_places = true }
+  if expr.recall?.may_have_changed == true { @trace.places.are_trusted = true }
   state.places[place].or_default(value)
 }
 

@@ -146,8 +146,9 @@ fn Unconverted.has_fallback(
   left_out = as_written.route.one_sided.intersection(@prober.watch().conversions)
   if @supplied.route.readers.has_any(left_out) { return true }
 
-  emptied = defaults_in(project, name, @omitted.emptied)
-  @omitted.tests_emptied and defaults.any(default => default != :unset and not emptied.has(default))
+  emptied = defaults_in(project, name, @omitted.trims.emptied)
+  @omitted.trims.are_tested
+    and defaults.any(default => default != :unset and not emptied.has(default))
 }
 
 // Returns each of the credits' users that converts the option, with the defaults of the uses that

@@ -6,6 +6,11 @@ part of trace
 
 pub const late_generator = "a generator"
 
+pub data Generators {
+  are_made: Bool = false,
+  late: Set<Site> = Set(),  // where each is made, if they're wanted
+}
+
 // Something that a generator depends on, until the one with this `number` is used up. None has 0.
 pub data Dependency { number: Int, site: Site, on: Resource }
 pub type Resource = variable(Text) | read_dictionary(Int) | changed_dictionary(Int)
@@ -81,7 +86,7 @@ fn Tracer.make_generator(
   variables: [Text],
   code: fn(edit Tracer, edit State) -> Value fails Raised,
 ) -> Value fails Raised {
-  @trace.makes_generator = true
+  @trace.generators.are_made = true
   if not @watch.wants_late_generators { return code(edit self, edit state) }
 
   dictionaries = state.reachable(inputs)
@@ -139,7 +144,7 @@ fn uses_up_first(call: Call) -> Bool {
 
 fn Tracer.note_late(edit self, state: State, on: Resource) {
   for each in state.dependencies {
-    if each.on == on { @trace.late_generators.add(each.site) }
+    if each.on == on { @trace.generators.late.add(each.site) }
   }
 }
 

@@ -34,7 +34,7 @@ pub spec fn was_found(project: Project, omitted: Trace, default: Default) -> Boo
   opaque
   default == :unset
     or (default == :required and not omitted.returns)
-    or (any _, value in omitted.seen { may_be(project, value, default) })
+    or (any _, value in omitted.seen.by_site { may_be(project, value, default) })
     or (any _, value in omitted.route.tested { may_be(project, value, default) })
     or (any _, value in omitted.route.in_entry { may_be(project, value, default) })
 }
@@ -111,7 +111,7 @@ spec fn wins(
 spec fn is_other_option_in(project: Project, traced: Trace, default: Default) -> Bool {
   opaque
   option_in(traced, default) is not none
-    and any _, value in traced.seen { may_be(project, value, default) }
+    and any _, value in traced.seen.by_site { may_be(project, value, default) }
 }
 
 // Whether these defaults include everything that this value may be, apart from an option that wins.

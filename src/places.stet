@@ -5,6 +5,11 @@ part of trace
 // and is used as the function ends. A page's call is judged without that, since any code may read
 // or change the place in between.
 
+pub data Places {
+  stages: Map<Site, Stage> = Map(),  // where the option is put in a place, and where it leaves it
+  are_trusted: Bool = false,         // whether one was read after a call that may have changed it
+}
+
 // A use of an option in a place. Only those at the last stage that it gets to are kept.
 pub data Stage { place: Site, when: When }
 pub type When = stored | overwritten | left
@@ -66,7 +71,7 @@ fn Tracer.keep(edit self, edit state: State, place: Site, value: Value, node: In
       and givens.has(use.given)
   )
   for use in stores {
-    _ = @trace.stages.get_or_insert(use.site, Stage { place, when: :stored })
+    _ = @trace.places.stages.get_or_insert(use.site, Stage { place, when: :stored })
   }
 
   // The route goes on from the step before, so that it's plain which test replaced the value.
@@ -98,7 +103,7 @@ fn Tracer.use_place(
   // A path that has stored nothing is like one that returns before it gets to a use.
   if value.may_be_absent() { @note_return(state, site) }
   if not value.may_be_present() { return }
-  if not value.givens().is_empty() { @trace.stages[site] = Stage { place, when } }
+  if not value.givens().is_empty() { @trace.places.stages[site] = Stage { place, when } }
   @note(edit state, value.present(), site)
 }
 
@@ -117,7 +122,7 @@ fn Tracer.place_read_by(self, state: State, expr: Expr) -> Site? {
 }
 
 fn Trace.keep_last_stages(edit self) {
-  stages = copy @stages
+  stages = copy @places.stages
   if stages.is_empty() { return }
   @uses.retain(use => {
     own = stages.get(use.site) else return true

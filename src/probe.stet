@@ -27,8 +27,8 @@ pub fn Prober.new(project: Project, helper: Helper) -> Prober {
 
   call = any_call(Bundle.open())
   var survey = trace.run(project, helper, call, Watch { wants_names: true })
-  late_generators = if survey.makes_generator {
-    trace.run(project, helper, call, Watch { wants_late_generators: true }).late_generators
+  late_generators = if survey.generators.are_made {
+    trace.run(project, helper, call, Watch { wants_late_generators: true }).generators.late
   } else {
     Set<Site>()
   }
@@ -63,7 +63,7 @@ fn call_with(name: Str, take value: Value) -> Arguments {
 }
 
 // The names that the code mentions, each of which may or may not be an option.
-pub fn Prober.names(self) -> List<Text> { @survey.names.keys().sorted() }
+pub fn Prober.names(self) -> List<Text> { @survey.keys.names.keys().sorted() }
 
 pub fn Prober.always_raises(self) -> Bool { not @survey.returns }
 
@@ -82,7 +82,7 @@ pub fn Prober.supply(self, name: Str) -> Trace {
 pub fn Prober.may_use(self, name: Str, supplied: Trace, site: Site) -> Bool {
   doubting = Watch { ..@watch(), doubts_places: true, wants_route: true }
   supplied.reaches(site)
-    or (supplied.trusts_places
+    or (supplied.places.are_trusted
       and trace.run(@project, @helper, call_supplying(name), doubting).reaches(site))
 }
 
@@ -114,7 +114,7 @@ fn Prober.watch_over(self, supplied: Trace) -> Watch {
     ..@watch(),
     aliases: Set.of(supplied.uses.map(use => use.given.alias)),
     sites: Set.of(supplied.uses.map(use => use.site) + supplied.route.before.keys()),
-    bystanders: Set.of(supplied.calls.filter_map((site, carries) => if carries {
+    bystanders: Set.of(supplied.route.calls.filter_map((site, carries) => if carries {
       none
     } else {
       site

@@ -49,7 +49,7 @@ fn Tracer.split_at(edit self, take state: State, test: Expr, fork: Fork) -> Spli
     match @purpose(each, test, split, fork) {
       :decides => @trace.uses.add(each.use)
       :tidies => @trace.route.tidying.add(each.use.site)
-      :refuses => @trace.leftovers.add(each.use.given.option)
+      :refuses => @trace.keys.leftovers.add(each.use.given.option)
       :hands_on => {}
     }
   }

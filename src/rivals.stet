@@ -53,7 +53,7 @@ fn uses_among(all: [Credit], shown: [Credit]) -> List<Site> {
 fn option_in(traced: Trace, default: Default) -> Text? {
   match default {
     :option(other) => other
-    :code(source) => traced.others_converted.get(source)
+    :code(source) => traced.rivals.converted.get(source)
     else => none
   }
 }
@@ -73,19 +73,19 @@ fn is_rival(
   claim if succeeds and result { is_other_option_in(project, contested, default) }
 
   other = option_in(contested, default) else return false
-  if contested.stand_ins.has(other) or not prober.names().has(other) { return false }
+  if contested.rivals.stand_ins.has(other) or not prober.names().has(other) { return false }
 
-  uses = contested.seen_by_call
+  uses = contested.seen.by_call
     .filter((use, value) => all_uses.has(use.0) and not value.givens().is_empty())
     .keys()
   taken = uses.filter(
-    use => omitted.seen_by_call.get(use) is some(value) and may_show(project, value, default)
+    use => omitted.seen.by_call.get(use) is some(value) and may_show(project, value, default)
   )
   taken.size < uses.size
     and taken.all(
-      use => not sites.has(use.0) or may_show(project, contested.seen_by_call[use], default)
+      use => not sites.has(use.0) or may_show(project, contested.seen.by_call[use], default)
     )
-    and contested.seen.any((_, value) => may_show(project, value, default))
+    and contested.seen.by_site.any((_, value) => may_show(project, value, default))
     and (uses.any(use => sites.has(use.0) and not taken.has(use))
       or not displaces(prober, name, other, sites, omitted))
 }
@@ -98,7 +98,7 @@ fn displaces(prober: Prober, name: Str, other: Str, sites: [Site], omitted: Trac
   }
 
   contested = prober.contest(other, prober.supply(other))
-  not contested.stand_ins.has(name)
+  not contested.rivals.stand_ins.has(name)
     and sites.any(
       site => contested.seen_at(site).atoms.any(atom => atom is :supplied(each, _) and each == name)
     )

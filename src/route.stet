@@ -19,9 +19,10 @@ pub const astray = Step { site: Site { function: FunctionId { file: 0, index: 0 
 pub fn end_of(function: FunctionId) -> Site { Site { function, node: :end } }
 
 pub data Route {
-  before: Map<Site, Set<Step>> = Map(),   // the steps that may come just before each site
+  before: Map<Site, Set<Step>> = Map(),  // the steps that may come just before each site
   returns: Map<Site, Set<Step>> = Map(),  // the same for each `return`
-  tested: Map<Site, Value> = Map(),       // what gets past each test without an exception
+  calls: Map<Site, Bool> = Map(),  // each call that was followed, and whether it ever got an option
+  tested: Map<Site, Value> = Map(),  // what gets past each test without an exception
   // what each loop over a dictionary finds in the option's entry
   in_entry: Map<Site, Value> = Map(),
   withheld: Map<Step, List<Site>> = Map(),  // the sites that each tested value may be kept from

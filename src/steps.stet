@@ -1,5 +1,11 @@
 part of trace
 
+// What arrived at each site that was watched.
+pub data Sightings {
+  by_site: Map<Site, Value> = Map(),
+  by_call: Map<(Site, List<Site>), Value> = Map(),  // the same, by the calls that led there
+}
+
 // Whether this is one of the option's sites. `value` is what's there now.
 fn Tracer.is_on_route(self, site: Site, value: Value) -> Bool {
   if not @watch.wants_route or @frame.exceptions.is_raising { return false }
@@ -15,8 +21,8 @@ fn Tracer.pass_by(edit self, edit state: State, value: Value, site: Site) {
 fn Tracer.look_at(edit self, state: State, value: Value, site: Site) {
   if @frame.is_watched and @watch.sites.has(site) {
     written = state.as_written(value)
-    @trace.seen.get_or_insert(site, nothing()).include(written)
-    @trace.seen_by_call.get_or_insert((site, @frame.callers), nothing()).include(written)
+    @trace.seen.by_site.get_or_insert(site, nothing()).include(written)
+    @trace.seen.by_call.get_or_insert((site, @frame.callers), nothing()).include(written)
   }
 }
 
@@ -70,7 +76,7 @@ fn Tracer.has_lost_option(self, state: State) -> Bool {
 // guide.
 fn Tracer.note_call(edit self, state: State, site: Site, has_option: Bool) {
   if has_option or not (is_astray(state) or @has_lost_option(state)) {
-    @trace.calls[site] = (@trace.calls.get(site) else false) or has_option
+    @trace.route.calls[site] = (@trace.route.calls.get(site) else false) or has_option
   }
 }
 
@@ -79,7 +85,7 @@ fn Tracer.take_side(edit self, edit state: State, site: Site, passes: Bool, part
   if @frame.is_watched {
     written = state.as_written(part).atoms
     state.last_steps = written.map(atom => Step { site, tested: atom })
-    if written.any(atom => @trace.emptied.atoms.has(atom)) { @trace.tests_emptied = true }
+    if written.any(atom => @trace.trims.emptied.atoms.has(atom)) { @trace.trims.are_tested = true }
     if passes { @trace.route.passing.extend(state.last_steps) }
   } else if part.givens().is_empty() {
     state.last_steps = [route.astray]

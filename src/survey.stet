@@ -79,7 +79,7 @@ fn survey_of(project: Project, function: FunctionId, forced: Set<Way>, watch: Wa
   survey = tracer.survey else panic("it's never set to none")
   Survey {
     ..survey,
-    late_generators: tracer.trace.late_generators,
+    late_generators: tracer.trace.generators.late,
     uncertain: tracer.trace.uncertain,
   }
 }

@@ -77,36 +77,30 @@ pub data Use {
 pub data Clash { option: Text, kind: ClashKind, callee: Text, caller: FunctionId }
 pub type ClashKind = twice | unexpected
 
+// What became of the options in one call. Each group after the first few fields is one part's own
+// record, and is declared there.
 pub data Trace {
   returns: Bool = false,  // whether any path ends without an exception
   uses: Set<Use> = Set(),
   clashes: Set<Clash> = Set(),
-  position_clashes: Set<Clash> = Set(),  // each by the name that the page's argument would have
-  inspects_positions: Bool = false,  // whether a tuple of those arguments is more than passed on
-  leftovers: Set<Text> = Set(),  // the options that are still in a bundle when it's checked for any
-  copied_keys: Set<Text> = Set(),  // those whose name is put in a dictionary without their value
-  names: Set<Text> = Set(),  // those that the code looks for, or sets, in an open bundle
-  calls: Map<Site, Bool> = Map(),  // each call that was followed, and whether it ever got an option
   spreads: Set<(FunctionId, Node)> = Set(),  // the nodes that call unknown code with a `**`
-  seen: Map<Site, Value> = Map(),  // what arrived at each site that was watched
-  seen_by_call: Map<(Site, List<Site>), Value> = Map(),  // the same, by the calls that led there
-  route: Route = Route {},
-  makes_generator: Bool = false,
-  late_generators: Set<Site> = Set(),  // where each is made, if they're wanted
   uncertain: Set<Site> = Set(),  // the attributes of an object that may also be something else
-  stages: Map<Site, Stage> = Map(),  // where the option is put in a place, and where it leaves it
-  stand_ins: Set<Text> = Set(),  // the other options that are picked by a test of this one
-  others_converted: Map<Text, Text> = Map(),  // by its code, the other option that each converts
-  emptied: Value = nothing(),  // the defaults that may be empty after a trim that's left out
-  tests_emptied: Bool = false,  // whether one of those is then tested
-  trusts_places: Bool = false,  // whether a place was read after a call that may have changed it
+  keys: KeyNotes = KeyNotes {},
+  positions: Positions = Positions {},
+  generators: Generators = Generators {},
+  // The rest are for finding an option's default.
+  route: Route = Route {},
+  seen: Sightings = Sightings {},
+  places: Places = Places {},
+  rivals: Rivals = Rivals {},
+  trims: Trims = Trims {},
 }
 
-pub fn Trace.seen_at(self, site: Site) -> Value { @seen.get(site) else nothing() }
+pub fn Trace.seen_at(self, site: Site) -> Value { @seen.by_site.get(site) else nothing() }
 
 // Whether the option is used or stored at this site.
 pub fn Trace.reaches(self, site: Site) -> Bool {
-  @stages.has(site) or @uses.any(use => use.site == site)
+  @places.stages.has(site) or @uses.any(use => use.site == site)
 }
 
 // To find an option's default, a call is traced without it, while watching the sites that used it.
@@ -167,7 +161,7 @@ pub fn run(
   var trace = run_once(project, helper, arguments, watch)
 
   // In `while self.busy: self.step()`, it's the call that lets the function end.
-  if not trace.returns and trace.trusts_places {
+  if not trace.returns and trace.places.are_trusted {
     trace = run_once(project, helper, arguments, Watch { ..watch, doubts_places: true })
   }
 
@@ -455,7 +449,7 @@ fn Tracer.note_names(edit self, bundle: Bundle) {
 // A method's `self` leaves an entry behind, as any parameter does, but it's no option.
 fn Tracer.note_keys(edit self, bundle: Bundle) {
   for key, entry in bundle.entries {
-    if entry.is_written() or not @receivers.has(key) { @trace.names.add(key) }
+    if entry.is_written() or not @receivers.has(key) { @trace.keys.names.add(key) }
   }
 }
 
@@ -565,7 +559,7 @@ fn Tracer.note_items(
   @note(edit state, value, site, manner, user)
   for atom in value.atoms {
     :sequence(items, _) = atom else continue
-    if manner != :counted and items.any(is_position) { @trace.inspects_positions = true }
+    if manner != :counted and items.any(is_position) { @trace.positions.are_inspected = true }
     for at, item in items {
       @note_items(edit state, item, site.below("{at}"), manner, user)
     }

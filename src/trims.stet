@@ -3,6 +3,12 @@ part of trace
 // After `color = color.strip() or "red"`, the conversion comes before the test, so it matters what
 // it makes of the default. For a few simple ones, which are called trims here, that's worked out.
 
+// What a trace finds when it leaves the trims out.
+pub data Trims {
+  emptied: Value = nothing(),  // the defaults that may be empty after one
+  are_tested: Bool = false,    // whether one of those is then tested
+}
+
 type TrimKind = strip | lower | upper | int | float
 
 // `letters` is the argument of `strip`.
@@ -65,7 +71,7 @@ fn Tracer.evaluate_untrimmed(edit self, edit state: State, trim: Trim, operand: 
     }
 
     if made?.is_truthy == false or atom is :computed(_) | :external(_, _) | :altered(_) {
-      @trace.emptied.include(written)
+      @trace.trims.emptied.include(written)
     }
 
     result.atoms.push_unique(
@@ -78,14 +84,17 @@ fn Tracer.evaluate_untrimmed(edit self, edit state: State, trim: Trim, operand: 
 
 // Decides `size <= 0` or `len(color)`, if a trim has left that variable or attribute empty.
 fn Tracer.measure_emptied(edit self, state: State, test: Expr) -> Bool? fails Raised {
-  if @trace.emptied.atoms.is_empty() { return none }
+  if @trace.trims.emptied.atoms.is_empty() { return none }
   (subject, passes) = try measure_in(test)
   if subject.form is not :local(_) | :attribute(_, _) { return none }
 
   var trial = copy state
   [:worked_out(:constant(made), basis)] = @evaluate(edit trial, subject).atoms else return none
-  if made.is_truthy or not basis.atoms.all(atom => @trace.emptied.atoms.has(atom)) { return none }
-  @trace.tests_emptied = true
+  if made.is_truthy or not basis.atoms.all(atom => @trace.trims.emptied.atoms.has(atom)) {
+    return none
+  }
+
+  @trace.trims.are_tested = true
   passes
 }
 
