@@ -44,64 +44,92 @@ type Visited {
 
 fn folder_of(path: Str) -> Str { path.cut_last('/').0 }
 
+// Each pass relies on those before it.
 pub fn Project.new(take files: List<File>) -> Project {
   places = files.map(file => "{file.path.trim_suffix(".py").trim_suffix("/__init__")}")
   var project = Project { files, places }
-  for index, file in project.files {
-    project.modules[project.places[index]] = index
-    project.words.extend(file.module.words)
+
+  // No import can be followed until it's known where the modules are.
+  project.index_files()
+
+  // This changes what names mean. It parses some files again, which would also lose any wrappers.
+  project.spell_out_stars()
+
+  // The search for changes looks methods up by these orders, and takes a method with an unknown
+  // decorator for a property.
+  for class in project.classes() { project.add_order(class) }
+  project.note_decorators()
+
+  project.note_changes()
+  project
+}
+
+fn Project.index_files(edit self) {
+  for index, file in @files {
+    @modules[@places[index]] = index
+    @words.extend(file.module.words)
     var folder = folder_of(file.path)
     while not folder.is_empty() {
-      project.folders.add(folder)
+      @folders.add(folder)
       folder = folder_of(folder)
     }
   }
 
   // Any folder that isn't a package may be on Python's path.
-  packages =
-    Set.of(project.files.filter_map(file => "{try file.path.strip_suffix("/__init__.py")}"))
-  for place in project.places + project.folders.keys() {
+  packages = Set.of(@files.filter_map(file => "{try file.path.strip_suffix("/__init__.py")}"))
+  for place in @places + @folders.keys() {
     (folder, some(name)) = place.cut_last('/') else continue
-    if not packages.has(folder) { project.top_level.get_or_insert(name, []).push_unique(place) }
+    if not packages.has(folder) { @top_level.get_or_insert(name, []).push_unique(place) }
   }
+}
 
-  project.spell_out_stars()
-  for class in project.classes() { project.add_order(class) }
-  project.note_decorators()
-
-  found = changes.of(project)
-  project.settings = found.settings
+// Records all that the files can change or set again.
+fn Project.note_changes(edit self) {
+  found = changes.of(self)
+  @settings = found.settings
   var changed = found.tables
-  for index, file in project.files {
+  @add_changed_by_name(edit changed)
+  @wrap_replaced_functions(changed)
+
+  // An object keeps its class whatever is done to it. This has to come before the next step, after
+  // which a class that may be replaced isn't known to make objects.
+  changed.retain(meaning => @class_made_for(meaning) is none or found.rebound.has(meaning))
+  @wrap_replaced_classes(found.rebound)
+
+  // This comes last, as it makes `meaning` hide the very globals that the steps above look for.
+  @changed = changed
+}
+
+// Adds the globals that the parser has seen changed or lent.
+fn Project.add_changed_by_name(self, edit changed: Set<Meaning>) {
+  for index, file in @files {
     for expr in file.module.changed {
-      if project.meaning(index, expr) is some(meaning) { changed.add(meaning) }
+      if @meaning(index, expr) is some(meaning) { changed.add(meaning) }
     }
 
     // After `apply_theme(DEFAULTS)`, what's written in DEFAULTS may not be what takes effect.
     for expr in file.module.lent {
-      some(:value(home, name)) = project.meaning(index, expr) else continue
-      if project.definition(home, name).form is not :constant(_) { changed.add(:value(home, name)) }
+      some(:value(home, name)) = @meaning(index, expr) else continue
+      if @definition(home, name).form is not :constant(_) { changed.add(:value(home, name)) }
     }
   }
+}
 
+fn Project.wrap_replaced_functions(edit self, changed: Set<Meaning>) {
   for meaning in changed {
     :function(id) = meaning else continue
-    edit function = project.files[id.file].module.functions[id.index]
+    edit function = @files[id.file].module.functions[id.index]
     function.wrapped_by = :redefinition(function.name)
   }
+}
 
-  // An object keeps its class whatever is done to it.
-  changed.retain(meaning => project.class_made_for(meaning) is none or found.rebound.has(meaning))
-
-  for id in project.classes() {
-    if found.rebound.has(:class(id)) or project.may_be_set(on_object(id, "__new__"), true) {
-      edit class = project.files[id.file].module.classes[id.index]
+fn Project.wrap_replaced_classes(edit self, rebound: Set<Meaning>) {
+  for id in @classes() {
+    if rebound.has(:class(id)) or @may_be_set(on_object(id, "__new__"), true) {
+      edit class = @files[id.file].module.classes[id.index]
       class.wrapped_by = :redefinition(class.name)
     }
   }
-
-  project.changed = changed
-  project
 }
 
 pub fn Project.function(self, id: FunctionId) -> read Function {
