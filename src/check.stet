@@ -82,8 +82,10 @@ fn is_near_miss(list: Listing, name: Str, probe: Trace) -> Bool {
     and nearest_option(list, name) is not none
 }
 
-// Whether the call as written is traced to its end with each option used, and each of them is also
-// used in a call that has any others, and isn't a near miss.
+// Whether all of these hold:
+// - The call repeats no keyword, and is traced to its end with each option used and no clash.
+// - Nothing that it gives by position is traced to a clash with a wrapper's keyword.
+// - Each of its options is also used in a call that has any others, and isn't a near miss.
 pub spec fn Checker.works(self, call: PageCall) -> Bool {
   call.repeated.is_empty()
     and @uses_all(call, written_names(call))
@@ -136,7 +138,8 @@ pub fn Checker.check(edit self, call: PageCall) -> List<Finding> {
     every finding in result { finding.problem is not :misspelled(_) }
   }
 
-  // A call isn't reported if it's traced to its end with every option used.
+  // A call isn't reported if it's traced to its end with every option used, and with no argument
+  // supplied twice, by name or by position. `works` has the exact terms.
   claim if succeeds and (old self).works(call) { result.is_empty() }
 
   // A name of the helper's is reported if it's traced to the end of any call, and never used.

@@ -41,85 +41,105 @@ pub fn review(
 ) -> Review {
   claim every found in result.findings { is_fair(lists, found.helper, found.finding) }
 
-  var own_lists = Map<Helper, Listing>(), checkers = Map<Helper, Checker>()
-  var checked = Set<(Int, Int)>(), findings = Set<Located>(), skipped = Set<Skipped>()
   scope = Scope { project, pages: Set.of(pages), helper_files, listed: Set.of(lists.keys()) }
-  listed = Set.of(lists.map((helper, _) => helper.name(project)))
-
+  listed_names = Set.of(lists.map((helper, _) => helper.name(project)))
+  var reviewer = Reviewer { project, lists }, skipped = List<Skipped>()
   for file in pages {
-    invariant are_for(checkers, lists)
-    invariant every found in findings { is_fair(lists, found.helper, found.finding) }
-
-    checked_before = checked.size
-    var unread = List<UnreadCall>(), first_lines = Map<Text, Int>()
-    for index, function in project.files[file].module.functions {
-      invariant are_for(checkers, lists)
-      invariant every found in findings { is_fair(lists, found.helper, found.finding) }
-
-      calls = trace.calls_in(project, FunctionId { file, index }) catch _ {
-        skipped.add(Skipped { file, line: function.line, reason: :too_tangled })
-        continue
-      }
-
-      unread += calls.unread.filter(call => listed.has(call.name))
-      ambiguous = scope.ambiguous_names(calls.known)
-      for call in calls.known {
-        invariant are_for(checkers, lists)
-        invariant every found in findings { is_fair(lists, found.helper, found.finding) }
-
-        if ambiguous.get(call.node) is some(name) {
-          first_lines[name] = min(call.line, first_lines.get(name) else call.line)
-          continue
-        }
-
-        // Any other that's one of several is only checked if its list allows for that.
-        helper = call.callee
-        if call.one_of is not none and not helper.is_wrapped(project) { continue }
-        name = scope.name_for(call) else continue
-        found = {
-          if not checkers.has(helper) {
-            list = lists.get(helper)
-              else own_lists.get_or_insert_by(helper, () => listing.of(project, helper))
-            if list.is_too_tangled { fail TooTangled {} }
-            checkers[helper] = Checker(project, list)
-          }
-
-          checkers[helper].check(call)
-        } catch _ {
-          skipped.add(Skipped { file, line: call.line, reason: :too_tangled })
-          continue
-        }
-
-        checked.add((file, call.node))
-        findings.extend(found.map(finding => {
-          Located {
-            file,
-            line: call.keyword_lines.get(finding.option) else call.line,
-            helper,
-            name,
-            finding,
-          }
-        }))
-      }
+    checked_before = reviewer.checked.size
+    var gaps = Gaps { file }
+    for index in 0..project.files[file].module.functions.size {
+      reviewer.check_function(scope, FunctionId { file, index }, edit gaps)
     }
 
-    for name, line in first_lines {
-      skipped.add(Skipped { file, line, reason: :ambiguous(name) })
-    }
-
-    if checked.size == checked_before
+    skipped += gaps.tangled.keys() + gaps.ambiguous_lines()
+    if reviewer.checked.size == checked_before
         and not helper_files.has(file)
-        and unread.min_by(call => call.line) is some(first) {
-      skipped.add(Skipped { file, line: first.line, reason: :unread(first.name.cut('.').0) })
+        and gaps.first_unread(listed_names) is some(first) {
+      skipped.push(first)
     }
   }
 
   Review {
     page_count: pages.size,
-    call_count: checked.size,
-    findings: findings.keys().sorted_by(each => (each.file, each.line)),
-    skipped: skipped.keys().sorted_by(each => (each.file, each.line)),
+    call_count: reviewer.checked.size,
+    findings: reviewer.findings.keys().sorted_by(each => (each.file, each.line)),
+    skipped: skipped.sorted_by(each => (each.file, each.line)),
   }
+}
+
+// Checks calls, and keeps what it has found.
+type Reviewer {
+  project: read Project,
+  lists: read Map<Helper, Listing>,
+  own_lists: Map<Helper, Listing> = Map(),  // those of the pages' own helpers
+  checkers: Map<Helper, Checker> = Map(),
+  checked: Set<(Int, Int)> = Set(),  // each call, by its file and its node
+  findings: Set<Located> = Set(),
+}
+  claim are_for(@checkers, @lists)
+  claim every found in @findings { is_fair(@lists, found.helper, found.finding) }
+
+// Checks the calls in one function of a page, or in its top level.
+fn Reviewer.check_function(edit self, scope: Scope, id: FunctionId, edit gaps: Gaps) {
+  calls = trace.calls_in(@project, id) catch _ {
+    return gaps.add_tangled(@project.function(id).line)
+  }
+
+  gaps.unread += calls.unread
+  ambiguous = scope.ambiguous_names(calls.known)
+  for call in calls.known {
+    if ambiguous.get(call.node) is some(name) {
+      gaps.add_ambiguous(name, call.line)
+    } else if scope.name_for(call) is some(name) {
+      @check_call(id.file, call, name) catch _ { gaps.add_tangled(call.line) }
+    }
+  }
+}
+
+// `name` is what the findings call its helper.
+fn Reviewer.check_call(edit self, file: Size, call: PageCall, name: Str) {
+  project = @project
+  helper = call.callee
+  if not @checkers.has(helper) {
+    list =
+      @lists.get(helper) else @own_lists.get_or_insert_by(helper, () => listing.of(project, helper))
+    if list.is_too_tangled { fail TooTangled {} }
+    @checkers[helper] = Checker(project, list)
+  }
+
+  found = @checkers[helper].check(call)
+  @checked.add((file, call.node))
+  @findings.extend(found.map(finding => {
+    line = call.keyword_lines.get(finding.option) else call.line
+    Located { file, line, helper, name, finding }
+  }))
+}
+
+// What isn't checked on one page, by the reason for it.
+type Gaps {
+  file: Size,
+  tangled: Set<Skipped> = Set(),
+  ambiguous: Map<Text, Int> = Map(),  // the first line that calls each name
+  unread: List<UnreadCall> = [],
+}
+
+fn Gaps.add_tangled(edit self, line: Int) {
+  @tangled.add(Skipped { file: @file, line, reason: :too_tangled })
+}
+
+fn Gaps.add_ambiguous(edit self, name: Str, line: Int) {
+  @ambiguous[name] = min(line, @ambiguous.get(name) else line)
+}
+
+fn Gaps.ambiguous_lines(self) -> List<Skipped> {
+  @ambiguous.map((name, line) => Skipped { file: @file, line, reason: :ambiguous(name) })
+}
+
+// Returns the first call from a module that wasn't read, if any has the name of a listed helper.
+fn Gaps.first_unread(self, listed_names: Set<Text>) -> Skipped? {
+  calls = @unread.filter(call => listed_names.has(call.name))
+  first = try calls.min_by(call => call.line)
+  Skipped { file: @file, line: first.line, reason: :unread(first.name.cut('.').0) }
 }
 
 // What decides which calls are checked.
@@ -141,6 +161,8 @@ fn Scope.ambiguous_names(self, calls: [PageCall]) -> Map<Int, Text> {
 
 // Returns the name that findings use, or none if this call isn't checked.
 fn Scope.name_for(self, call: PageCall) -> Text? {
+  // An unlisted helper that's one of several is only checked if its list allows for that.
+  if call.one_of is not none and not call.callee.is_wrapped(@project) { return none }
   if call.initializes_base and call.callee is :method(lookup) {
     @checked_as(:class(lookup.class))
   } else {
