@@ -362,7 +362,7 @@ fn Walker.evaluate(edit self, expr: Expr) -> References {
       value = copy @frame.variables.get(name) else References()
       if not @frame.is_top_level { return value.or_else(@members_read_by(expr)) }
       if @is_rebound_global(name) { return value }
-      value.or_else(@evaluate(Expr { ..expr, form: :outer(name) }))
+      value.or_else(@evaluate(Expr { ..expr, form: :outer(name), operation: none }))
     }
     :attribute(owner, name) => {
       value = @evaluate(owner)
