@@ -1,6 +1,7 @@
 """Finds the globals that a scope's names may stand for, and those that its code may change."""
 import ast
 import collections
+import weakref
 
 from stet import Form, Origin
 
@@ -28,7 +29,7 @@ class Aliases:
     """Those of one scope."""
 
     def __init__(self, scope, imports, globals_):
-        self.scope = scope
+        self.scope = weakref.proxy(scope)  # It owns this, and a cycle for each scope would slow a large file down.
         self.imports = imports  # What each name that's bound by an import stands for.
         self.globals = globals_  # For each name, the globals that it may be, or be a part of.
 
